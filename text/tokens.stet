@@ -1,0 +1,210 @@
+// Splits a blank form or a returned copy into words and symbols. Everything else works on these
+// tokens, so spacing only matters where a token's gap or column is asked for.
+
+import unicode
+
+const tab_width = 8
+
+// A run of one of these is one token, so that a blank or a divider matches at any length.
+const run_symbols = "_.-=*#~…"
+
+// What separates a token from the one before it. A wide gap is a tab, or two spaces or more.
+pub type Gap = joined | space | wide | line | paragraph
+
+pub data Token {
+  start: Size,
+  end: Size,
+  key_start: Size,
+  key_end: Size,
+  line: Int,
+  column: Int,
+  end_column: Int,
+  gap: Gap,
+  is_word: Bool,
+}
+
+// Some consecutive tokens, by their indexes. The end isn't included.
+pub data Range { start: Int, end: Int }
+
+// `keys` holds each token's key, with nothing between them. Two tokens have the same key if they
+// differ only in case, or in a way that scanners and mail programs often change text.
+pub data Page { text: Str, keys: Text, tokens: List<Token> }
+
+pub fn split(text: Str) -> Page {
+  var tokens = List<Token>(), keys = ""
+  var at: Size = 0, line = 1, column = 1, gap = Gap.paragraph
+  while at < text.size {
+    c = char_at(text, at)
+    if is_spacing(c) {
+      at += c.utf8_size()
+      if c == '\r' and text.get(at) == '\n' { continue }
+      gap = gap.after(c)
+      if is_line_break(c) { line += 1 }
+      column = column_after(column, c)
+      continue
+    }
+
+    end = token_end(text, at)
+    key_start = keys.size
+    add_key(edit keys, text[at..end])
+    end_column = column + unicode.display_width(text[at..end])
+    tokens.push(Token {
+      start: at,
+      end,
+      key_start,
+      key_end: keys.size,
+      line,
+      column,
+      end_column,
+      gap,
+      is_word: is_word_char(c),
+    })
+
+    at = end
+    column = end_column
+    gap = :joined
+  }
+
+  Page { text, keys, tokens }
+}
+
+fn char_at(text: Str, at: Size) -> Char {
+  var rest = text[at..]
+  rest.next_char() else panic("the caller checked that some text is left")
+}
+
+fn is_spacing(c: Char) -> Bool { c.is_space() or unicode.is_default_ignorable(c) }
+
+fn is_line_break(c: Char) -> Bool {
+  c is '\n' | '\r' | '\u{c}' | '\u{85}' | '\u{2028}' | '\u{2029}'
+}
+
+fn is_word_char(c: Char) -> Bool { unicode.is_letter(c) or unicode.is_digit(c) }
+
+// Chinese and Japanese have no spaces between words, so each wide character is a word of its own.
+fn joins_words(c: Char) -> Bool { is_word_char(c) and unicode.char_width(c) < 2 }
+
+fn modifies_previous(c: Char) -> Bool {
+  Int(c) > 127
+    and (unicode.is_default_ignorable(c)
+      or unicode.category(c) is :nonspacing_mark | :spacing_mark | :enclosing_mark)
+}
+
+fn Gap.after(self, c: Char) -> Gap {
+  if is_line_break(c) {
+    return if @starts_line() { :paragraph } else { :line }
+  }
+
+  if @starts_line() or not c.is_space() { return self }
+  if self is :joined and c != '\t' { :space } else { :wide }
+}
+
+pub fn Gap.starts_line(self) -> Bool { self is :line | :paragraph }
+
+// A cell is a part of a line that's set apart from the rest, as in a table.
+pub fn Gap.starts_cell(self) -> Bool { self is :wide | :line | :paragraph }
+
+fn column_after(column: Int, c: Char) -> Int {
+  if is_line_break(c) { return 1 }
+  if c == '\t' { column.round_up(tab_width) + 1 } else { column + unicode.char_width(c) }
+}
+
+fn token_end(text: Str, start: Size) -> Size {
+  first = char_at(text, start)
+  is_word = joins_words(first)
+  is_run = not is_word and run_symbols.chars.any(symbol => symbol == first)
+  var end: Size = start + first.utf8_size()
+  while end < text.size {
+    c = char_at(text, end)
+    if not (is_word and joins_words(c) or is_run and c == first or modifies_previous(c)) { break }
+    end += c.utf8_size()
+  }
+
+  end
+}
+
+fn add_key(edit keys: Text, token: Str) {
+  first = char_at(token, 0)
+  if not is_word_char(first) {
+    keys.push_char(plain_symbol(first))
+  } else if token.bytes.is_ascii() {
+    add_letters(edit keys, token)
+  } else {
+    add_letters(edit keys, unicode.name_key(token))
+  }
+}
+
+// Scanners confuse 0 with o, 1 and l with i, and m with rn, so each set has one spelling in a key.
+fn add_letters(edit keys: Text, word: Str) {
+  for c in word.chars {
+    match c.lower_ascii() {
+      '0' => keys.push('o')
+      '1' | 'l' => keys.push('i')
+      'm' => keys.add("rn")
+      other => if Int(other) < 128 or not unicode.is_default_ignorable(other) {
+        keys.push_char(other)
+      }
+    }
+  }
+}
+
+fn plain_symbol(c: Char) -> Char {
+  match c {
+    '：' => ':'
+    '？' => '?'
+    '（' => '('
+    '）' => ')'
+    '＿' => '_'
+    '…' => '.'
+    '‘' | '’' => '\''
+    '“' | '”' => '"'
+    '–' | '—' => '-'
+    else => c
+  }
+}
+
+pub fn Page.size(self) -> Size { @tokens.size }
+
+// Returns a token's key, or an empty text for a place before the first token or after the last.
+pub fn Page.key(self, at: Int) -> Str {
+  token = @tokens.get(at) else return ""
+  @keys[token.key_start..token.key_end]
+}
+
+pub fn Page.key_of(self, range: Range) -> Str {
+  if range.start >= range.end { return "" }
+  @keys[@tokens[range.start].key_start..@tokens[range.end - 1].key_end]
+}
+
+pub fn Page.spelling(self, at: Int) -> Str { @text[@tokens[at].start..@tokens[at].end] }
+
+// Returns the tokens as they were written, with one space in place of each gap.
+pub fn Page.wording(self, range: Range) -> Text {
+  var wording = ""
+  for at in range.start..range.end {
+    if at > range.start and @gap(at) is not :joined { wording.push(' ') }
+    wording.add(@spelling(at))
+  }
+
+  wording
+}
+
+// Returns the gap before a token. The end of the text counts as the end of a paragraph.
+pub fn Page.gap(self, at: Int) -> Gap { @tokens.get(at)?.gap else :paragraph }
+
+pub fn Page.is_word(self, at: Int) -> Bool { @tokens.get(at)?.is_word else false }
+
+pub fn Page.word_count(self, range: Range) -> Int {
+  @tokens[range.start..range.end].count(token => token.is_word)
+}
+
+pub fn Page.starts_lowercase(self, at: Int) -> Bool {
+  @is_word(at) and unicode.is_lower(char_at(@text, @tokens[at].start))
+}
+
+// Returns the index after the last token on the same line as this one.
+pub fn Page.line_end(self, at: Int) -> Int {
+  var end = at + 1
+  while not @gap(end).starts_line() { end += 1 }
+  end
+}
