@@ -208,3 +208,38 @@ pub fn Page.line_end(self, at: Int) -> Int {
   while not @gap(end).starts_line() { end += 1 }
   end
 }
+
+pub fn Page.is_number(self, at: Int) -> Bool {
+  @is_word(at) and @spelling(at).bytes.all(byte => byte.is_digit())
+}
+
+// Whether this is a bullet, a mark of emphasis or a separator, as may come before a label.
+pub fn Page.is_decoration(self, at: Int) -> Bool {
+  @key(at) is "#" | "*" | "-" | "+" | "=" | ">" | "|" | "•" | "·" | "," | ";" | "."
+}
+
+pub fn Page.touches_word(self, at: Int) -> Bool {
+  @gap(at) is :joined and @is_word(at - 1) or @gap(at + 1) is :joined and @is_word(at + 1)
+}
+
+// If a bracket opens here and closes in the same paragraph, returns the index after its end.
+pub fn Page.bracket_end(self, start: Int) -> Int? {
+  opener = @key(start)
+  closer = match opener {
+    "(" => ")"
+    "[" => "]"
+    "<" => ">"
+    "\{" => "}"
+    else => return none
+  }
+
+  var depth = 1, at = start + 1
+  while @gap(at) is not :paragraph {
+    if @key(at) == opener { depth += 1 }
+    if @key(at) == closer { depth -= 1 }
+    at += 1
+    if depth == 0 { return at }
+  }
+
+  none
+}

@@ -1,0 +1,164 @@
+// Cuts each line of a blank form into phrases, hints and blanks. What they mean together is for
+// the layout to decide.
+
+import ../text/tokens { Page, Range }
+
+// Some printed words. `hints` are the bracketed remarks among them, as in "Name (in full):".
+pub data Phrase { range: Range, hints: List<Range>, is_prompt: Bool }
+
+pub type Piece = phrase(Phrase) | hint(Range) | blank(Range)
+
+// A line of the form. It takes in the following lines too, if a bracketed hint runs onto them.
+pub data Line { range: Range, pieces: List<Piece> }
+
+pub fn lines(page: Page) -> List<Line> {
+  var found = List<Line>(), pieces = List<Piece>(), start = 0, at = 0
+  while at < page.size() {
+    piece = piece_at(page, at)
+    at = piece.range().end
+    pieces.push(piece)
+    if page.gap(at).starts_line() {
+      found.push(Line { range: Range { start, end: at }, pieces: replace(edit pieces, []) })
+      start = at
+    }
+  }
+
+  found
+}
+
+pub fn Piece.range(self) -> Range {
+  match self {
+    :phrase(phrase) => phrase.range
+    :hint(range) | :blank(range) => range
+  }
+}
+
+fn piece_at(page: Page, start: Int) -> Piece {
+  if blank_end(page, start) is some(end) { return :blank(Range { start, end }) }
+  if hint_end(page, start) is some(end) { return :hint(Range { start, end }) }
+  :phrase(phrase_at(page, start))
+}
+
+fn phrase_at(page: Page, start: Int) -> Phrase {
+  words_start = lead_end(page, start)
+  var hints = List<Range>(), is_prompt = false, at = max(words_start, start + 1)
+  while not page.gap(at).starts_line() and blank_end(page, at) is none {
+    if at > words_start and page.gap(at) is :wide and page.key(at) != ":" { break }
+    if is_prompt and not (page.gap(at) is :joined and page.key(at) is "*" | ":") { break }
+    if hint_end(page, at) is some(end) {
+      if at == words_start { break }
+      hints.push(Range { start: at, end })
+      at = end
+    } else {
+      if is_prompt_mark(page, at) { is_prompt = true }
+      at += 1
+    }
+  }
+
+  Phrase { range: Range { start, end: at }, hints, is_prompt }
+}
+
+// A colon or a question mark asks for an answer, unless it's inside something like "10:30".
+fn is_prompt_mark(page: Page, at: Int) -> Bool {
+  page.key(at) is ":" | "?"
+    and (page.gap(at + 1) is not :joined
+      or page.key(at + 1) is "*" | "_" | "." | "[" | "("
+      or page.spelling(at).size > 1)
+}
+
+// Skips the bullets, numbering and emphasis that come before a phrase's words.
+pub fn lead_end(page: Page, start: Int) -> Int {
+  var at = start
+  while at == start or not page.gap(at).starts_line() {
+    if numbering_end(page, at) is some(end) {
+      at = end
+    } else if page.is_decoration(at) and (at == start or not is_rule(page, at)) {
+      at += 1
+    } else {
+      break
+    }
+  }
+
+  at
+}
+
+// Numbering looks like "1.", "2b)", "(c)" or "3.1", and has more text after it.
+pub fn numbering_end(page: Page, start: Int) -> Int? {
+  var at = if page.key(start) == "(" { start + 1 } else { start }
+  if not is_ordinal(page, at) { return none }
+  at += 1
+  while page.key(at) == "." and page.gap(at + 1) is :joined and page.is_number(at + 1) { at += 2 }
+  has_mark = page.gap(at) is :joined and page.spelling(at) is "." | ")"
+  if has_mark { at += 1 }
+  if (has_mark or at > start + 2) and page.gap(at) is :space | :wide { at } else { none }
+}
+
+fn is_ordinal(page: Page, at: Int) -> Bool {
+  if not page.is_word(at) { return false }
+  word = page.spelling(at)
+  word.size == 1 or word.size <= 3 and word.bytes.any(byte => byte.is_digit())
+}
+
+// Returns the end of a remark in brackets or an HTML comment, if one starts here.
+fn hint_end(page: Page, start: Int) -> Int? {
+  if page.text[page.tokens[start].start..].starts_with("<!--") { return comment_end(page, start) }
+  if page.gap(start).starts_cell() and numbering_end(page, start) is not none { return none }
+  end = try page.bracket_end(start)
+  is_link = page.key(start) == "[" and page.key(end) == "(" and page.gap(end) is :joined
+  is_suffix = page.gap(start) is :joined and page.is_word(start - 1) and end - start <= 3
+  has_blank = any at in start..end { is_rule(page, at) }
+  if is_link or is_suffix or has_blank or page.word_count(Range { start, end }) == 0 { return none }
+
+  end
+}
+
+fn comment_end(page: Page, start: Int) -> Int? {
+  for at in start + 3..page.size() {
+    if page.key(at) == ">" and page.text[..page.tokens[at].end].ends_with("-->") { return at + 1 }
+  }
+
+  none
+}
+
+// Whether this token is a line to write on, made of underscores, dots or dashes.
+pub fn is_rule(page: Page, at: Int) -> Bool {
+  match page.key(at) {
+    "_" => page.spelling(at).size > 1 or not page.touches_word(at)
+    "." => page.spelling(at).size > 3 and page.key(at - 1) is not "'" | "\""
+    "-" => page.spelling(at).char_count() > 2
+      and page.key(at - 1) == ":"
+      and not page.gap(at).starts_line()
+    else => false
+  }
+}
+
+// A blank may have several parts, as "(___) ___-____" does, or be the space inside "[      ]".
+fn blank_end(page: Page, start: Int) -> Int? {
+  if page.key(start) == "[" and page.key(start + 1) == "]" and page.gap(start + 1) is :wide {
+    return start + 2
+  }
+
+  has_prefix = page.key(start) is "(" | "[" | "+" | "$" | "€" | "£" | "¥"
+    and not page.gap(start + 1).starts_cell()
+  first = if has_prefix { start + 1 } else { start }
+  if not is_rule(page, first) { return none }
+  var end = first + 1
+  while next_rule(page, end) is some(at) { end = at + 1 }
+  if page.key(end) is ")" | "]" and page.gap(end) is :joined { end + 1 } else { end }
+}
+
+// Finds the blank's next part, which follows a separator such as "/", ", 20" or "to".
+fn next_rule(page: Page, start: Int) -> Int? {
+  for at in start..=start + 2 {
+    if page.gap(at).starts_cell() { return none }
+    if is_rule(page, at) { return at }
+    is_link_word = at == start
+      and page.starts_lowercase(at)
+      and page.spelling(at).size <= 2
+      and is_rule(page, at + 1)
+    if page.is_word(at) and not page.is_number(at) and not is_link_word { return none }
+    if page.key(at) == "[" { return none }
+  }
+
+  none
+}
