@@ -1,3 +1,29 @@
 // Reads labeled answers from a filled-in plain-text form, using the blank form as its guide.
 
 pub module
+
+import ./blank/layout { Layout }
+
+// What was learned from a blank form. Parse it once, and use it to read any number of copies.
+pub type Form { layout: Layout }
+
+// A field of the blank form. `line` is where its label is, counting from 1.
+pub data Question { label: Text, hints: List<Text>, line: Int }
+
+// The blank form has nothing to fill in, so it's probably the wrong text.
+pub data NoFields {}
+
+NoFields is Shown {
+  fn text(self) -> Text { "the blank form has no labels, blanks or check boxes" }
+}
+
+pub fn Form.parse(blank: Str) -> Form fails NoFields {
+  learned = layout.learn(blank)
+  if learned.fields.is_empty() { fail NoFields {} }
+  Form { layout: learned }
+}
+
+// Lists the fields that were found, in the order that they're printed.
+pub fn Form.questions(self) -> List<Question> {
+  @layout.fields.map(field => Question { label: field.label, hints: field.hints, line: field.line })
+}

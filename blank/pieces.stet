@@ -1,5 +1,4 @@
-// Cuts each line of a blank form into phrases, hints and blanks. What they mean together is for
-// the layout to decide.
+// Recognizes the phrases, hints and blanks that a blank form's lines are made of.
 
 import ../text/tokens { Page, Range }
 
@@ -8,24 +7,6 @@ pub data Phrase { range: Range, hints: List<Range>, is_prompt: Bool }
 
 pub type Piece = phrase(Phrase) | hint(Range) | blank(Range)
 
-// A line of the form. It takes in the following lines too, if a bracketed hint runs onto them.
-pub data Line { range: Range, pieces: List<Piece> }
-
-pub fn lines(page: Page) -> List<Line> {
-  var found = List<Line>(), pieces = List<Piece>(), start = 0, at = 0
-  while at < page.size() {
-    piece = piece_at(page, at)
-    at = piece.range().end
-    pieces.push(piece)
-    if page.gap(at).starts_line() {
-      found.push(Line { range: Range { start, end: at }, pieces: replace(edit pieces, []) })
-      start = at
-    }
-  }
-
-  found
-}
-
 pub fn Piece.range(self) -> Range {
   match self {
     :phrase(phrase) => phrase.range
@@ -33,7 +14,7 @@ pub fn Piece.range(self) -> Range {
   }
 }
 
-fn piece_at(page: Page, start: Int) -> Piece {
+pub fn piece_at(page: Page, start: Int) -> Piece {
   if blank_end(page, start) is some(end) { return :blank(Range { start, end }) }
   if hint_end(page, start) is some(end) { return :hint(Range { start, end }) }
   :phrase(phrase_at(page, start))
@@ -161,4 +142,51 @@ fn next_rule(page: Page, start: Int) -> Int? {
   }
 
   none
+}
+
+// Returns the phrase without what comes before its words, or the punctuation and hints after them.
+pub fn Phrase.words(self, page: Page) -> Range {
+  start = lead_end(page, @range.start)
+  var end = @range.end
+  while end > start {
+    if @hints.first_where(hint => hint.end == end) is some(hint) {
+      end = hint.start
+    } else if is_closing_mark(page, end - 1) {
+      end -= 1
+    } else {
+      break
+    }
+  }
+
+  Range { start, end: max(start, end) }
+}
+
+// The symbols in "A-", "A*" and "C#" are a part of the words.
+fn is_closing_mark(page: Page, at: Int) -> Bool {
+  match page.key(at) {
+    ":" | "?" | "." | "," | ";" | "=" | "|" => true
+    "-" => page.gap(at) is not :joined
+    "*" => page.spelling(at).size > 1 or not is_ordinal(page, at - 1)
+    "#" => page.spelling(at).size > 1
+    else => false
+  }
+}
+
+pub fn Phrase.has_words(self, page: Page) -> Bool { page.word_count(@words(page)) > 0 }
+
+// Returns the words as a caller would name them. A question keeps its question mark.
+pub fn Phrase.name(self, page: Page) -> Text {
+  words = @words(page)
+  var name = "", start = words.start
+  for hint in @hints {
+    if hint.end <= words.end {
+      name.add(page.wording(Range { start, end: hint.start }))
+      if page.gap(hint.end) is not :joined and start < hint.start { name.push(' ') }
+      start = hint.end
+    }
+  }
+
+  name.add(page.wording(Range { start, end: words.end }))
+  if any at in words.end..@range.end { page.key(at) == "?" } { name.push('?') }
+  name
 }

@@ -1,9 +1,12 @@
 import ../text/tokens
+import ./lines
 
 // Shows each piece with its kind, and a slash between lines.
 fn cut(text: Str) -> Text {
   page = tokens.split(text)
-  lines(page).map(line => line.pieces.map(piece => describe(page, piece)).join(" ")).join(" / ")
+  lines.split(page)
+    .map(line => line.pieces.map(piece => describe(page, piece)).join(" "))
+    .join(" / ")
 }
 
 fn describe(page: Page, piece: Piece) -> Text {
@@ -41,7 +44,7 @@ expect cut("Click on '....' in my_app") == "words«Click on '....' in my_app»"
 test "the pieces cover every token once" (text: Text) {
   page = tokens.split(text)
   var end = 0
-  for line in lines(page) {
+  for line in lines.split(page) {
     for piece in line.pieces {
       expect piece.range().start == end and piece.range().end > end
       end = piece.range().end

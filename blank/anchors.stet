@@ -1,0 +1,85 @@
+// An anchor is something printed on the blank form, which is looked for in a returned copy. The
+// answers are what's left between the anchors.
+
+import ../text/tokens { Gap, Page, Range }
+import ./pieces { Phrase }
+
+pub type Role = label | hint(Placement)
+
+// Where a hint's words have to be, to count as the hint and not as a part of someone's answer.
+pub type Placement = anywhere | cell_end | own_line
+
+// A copy has to keep a label's words, but may lose its punctuation and hints.
+pub type PartKind = words | symbol | hint
+pub data Part { key: Text, kind: PartKind }
+
+pub data Anchor {
+  role: Role,
+  // The field that this labels or explains, if there is one.
+  field: Size?,
+  // The key of the bullet or numbering in front, which a copy may lose too.
+  lead: Text,
+  // The first part is always words.
+  parts: List<Part>,
+  first_token: Text,
+  word_count: Int,
+  gap: Gap,
+  is_prompt: Bool = false,
+}
+
+pub fn label(page: Page, phrase: Phrase, field: Size) -> Anchor {
+  words = phrase.words(page)
+  var parts = List<Part>(), at = words.start
+  while at < phrase.range.end {
+    if phrase.hints.first_where(hint => hint.start == at) is some(hint) {
+      parts.push(Part { key: page.key_of(hint), kind: :hint })
+      at = hint.end
+    } else if at < words.end {
+      end = phrase.hints.first_where(hint => at < hint.start < words.end)?.start else words.end
+      parts.push(Part { key: page.key_of(Range { start: at, end }), kind: :words })
+      at = end
+    } else {
+      parts.push(Part { key: page.key(at), kind: :symbol })
+      at += 1
+    }
+  }
+
+  // People often add the colon that a form left out.
+  if not parts.any(part => part.key == ":") { parts.push(Part { key: ":", kind: :symbol }) }
+
+  Anchor {
+    role: :label,
+    field,
+    lead: page.key_of(Range { start: phrase.range.start, end: words.start }),
+    parts,
+    first_token: page.spelling(words.start),
+    word_count: page.word_count(words),
+    gap: page.gap(phrase.range.start),
+    is_prompt: phrase.is_prompt,
+  }
+}
+
+// A hint only matches as a whole, so an answer may repeat some of its words.
+pub fn hint(page: Page, range: Range, field: Size?) -> Anchor {
+  var start = range.start
+  while start + 1 < range.end and page.key(start) == ">" { start += 1 }
+  Anchor {
+    role: :hint(placement(page, range)),
+    field,
+    lead: page.key_of(Range { start: range.start, end: start }),
+    parts: [Part { key: page.key_of(Range { start, end: range.end }), kind: :words }],
+    first_token: page.spelling(start),
+    word_count: page.word_count(range),
+    gap: page.gap(range.start),
+  }
+}
+
+// The more likely it is that someone would type the same words, the stricter the placement.
+fn placement(page: Page, range: Range) -> Placement {
+  words = page.word_count(range)
+  is_bracketed = page.bracket_end(range.start) == range.end or page.key_of(range).starts_with("<!-")
+  is_sentence = words >= 6 or words >= 3 and page.key(range.end - 1) is "." | "?" | "!" | ":"
+  if is_bracketed or is_sentence { return :anywhere }
+  if page.gap(range.start).starts_line() { return :own_line }
+  if words >= 2 { :anywhere } else { :cell_end }
+}
