@@ -1,0 +1,99 @@
+// Chooses which of the possible matches are the form's own text. They're the ones with the best
+// total score that don't overlap, and that come in the form's order.
+
+import ../blank/layout { Layout }
+import ../text/tokens { Page }
+import ./index { Index }
+import ./matching { Match }
+
+// The best chain of matches that ends with this one.
+data Link { last: Match, total: Int, previous: Size? }
+
+// `best` is a Fenwick tree over the anchors. It gives the best chain that ends before any anchor.
+type Chains { links: List<Link>, best: List<Size?> }
+
+pub fn align(layout: Layout, index: Index, page: Page) -> List<Match> {
+  var chains = Chains { links: [], best: List.filled(layout.anchors.size + 1, none) }
+
+  // A chain can't be extended until the search has passed its last match.
+  var unfinished = List<Link>(), hint_end = 0
+  for at in 0..page.size() {
+    matches = matching.matches_at(layout.anchors, index, page, at)
+    for found in matches {
+      // An untouched hint hides the labels and shorter hints that it happens to contain.
+      if found.range.end > hint_end { unfinished.push(chains.extend(found)) }
+    }
+
+    for found in matches {
+      if layout.anchors[found.anchor].role is :hint(_) { hint_end = max(hint_end, found.range.end) }
+    }
+
+    for link in unfinished {
+      if link.last.range.end == at + 1 { chains.add(link) }
+    }
+
+    unfinished.retain(link => link.last.range.end > at + 1)
+  }
+
+  with_leads(layout, page, chains.best_matches())
+}
+
+fn Chains.extend(self, found: Match) -> Link {
+  previous = @best_before(found.anchor)
+  Link { last: found, total: @total(previous) + found.score, previous }
+}
+
+fn Chains.total(self, link: Size?) -> Int {
+  if link is some(at) { @links[at].total } else { 0 }
+}
+
+// Of chains with the same total, the one that was found first wins. So a label that's typed twice
+// is taken at its first place.
+fn Chains.best_before(self, anchor: Size) -> Size? {
+  var best: Size? = none, node: Int = anchor
+  while node > 0 {
+    if @best[node] is some(link) and @beats(link, best) { best = link }
+    node -= node & -node
+  }
+
+  best
+}
+
+fn Chains.beats(self, link: Size, other: Size?) -> Bool {
+  rival = other else return true
+  (@links[link].total, rival) > (@links[rival].total, link)
+}
+
+fn Chains.add(edit self, link: Link) {
+  if link.total <= @total(@best_before(link.last.anchor + 1)) { return }
+  added = @links.size
+  @links.push(link)
+  var node: Int = link.last.anchor + 1
+  while node < @best.size {
+    if @beats(added, @best[node]) { @best[node] = added }
+    node += node & -node
+  }
+}
+
+fn Chains.best_matches(self) -> List<Match> {
+  var matches = List<Match>(), next = @best_before(@best.size - 1)
+  while next is some(at) {
+    matches.push(@links[at].last)
+    next = @links[at].previous
+  }
+
+  matches.reverse()
+  matches
+}
+
+// Widens each match to take in its bullet or numbering, as far as the match before it allows.
+fn with_leads(layout: Layout, page: Page, take matches: List<Match>) -> List<Match> {
+  var end = 0
+  for edit found in matches {
+    start = matching.lead_start(page, layout.anchors[found.anchor], found.range.start)
+    found.range.start = max(start, end)
+    end = found.range.end
+  }
+
+  matches
+}

@@ -1,0 +1,167 @@
+// Finds the places in a returned copy where an anchor might be, and scores each by how much it
+// looks like the printed one. Labels' words also turn up in answers, so words alone aren't enough.
+
+import ../blank/anchors { Anchor, Placement }
+import ../blank/pieces
+import ../text/tokens { Page, Range }
+import ./index { Index }
+
+// A label is worth much more than a hint, since people delete hints.
+const label_score = 10_000
+const score_per_word = 1_000
+const score_per_clue = 2_000
+const same_gap_score = 500
+
+// How much longer the key of a new bullet or number can be than the key of the form's own.
+const max_extra_lead = 4
+
+pub data Match {
+  anchor: Size,
+  range: Range,
+  score: Int,
+  // A hint inside the label that was typed in or over, as in "Name (maiden name):".
+  rewritten: Range? = none,
+}
+
+// Returns the matches that start at a token. The bullets and numbering before it aren't included.
+pub fn matches_at(anchors: [Anchor], index: Index, page: Page, start: Int) -> List<Match> {
+  var matches = List<Match>()
+  index.each_at(page, start, (number, end) => {
+    anchor = anchors[number]
+    words = Range { start, end }
+    found = match anchor.role {
+      :label => match_label(page, anchor, number, words)
+      :hint(placement) => match_hint(page, placement, number, words)
+    }
+
+    if found is some(each) { matches.push(each) }
+  })
+
+  matches
+}
+
+fn match_hint(page: Page, placement: Placement, anchor: Size, range: Range) -> Match? {
+  is_placed = match placement {
+    :anywhere => true
+    :cell_end => ends_cell(page, range.end) or pieces.is_rule(page, range.start - 1)
+    :own_line => starts_cell(page, range.start) and ends_cell(page, range.end)
+  }
+
+  if is_placed { Match { anchor, range, score: range.end - range.start } } else { none }
+}
+
+fn starts_cell(page: Page, at: Int) -> Bool {
+  page.gap(at).starts_cell() or page.key(at - 1) is "|" | ">" or pieces.is_rule(page, at - 1)
+}
+
+fn ends_cell(page: Page, end: Int) -> Bool {
+  page.gap(end).starts_cell() or page.key(end) == "|" or pieces.is_rule(page, end)
+}
+
+// What suggests that some words are a label.
+data Clues {
+  has_lead: Bool,
+  has_prompt_mark: Bool,
+  has_same_case: Bool,
+  starts_cell: Bool,
+  ends_cell: Bool,
+  starts_lowercase: Bool,
+  continues_in_lowercase: Bool,
+}
+
+fn match_label(page: Page, anchor: Anchor, number: Size, words: Range) -> Match? {
+  (end, rewritten) = try match_rest(page, anchor, words)
+  start = lead_start(page, anchor, words.start)
+  clues = Clues {
+    has_lead: start < words.start and page.key_of(Range { start, end: words.start }) == anchor.lead,
+    has_prompt_mark: any at in words.end..end { page.key(at) is ":" | "?" | ";" },
+    has_same_case: page.spelling(words.start) == anchor.first_token,
+    starts_cell: starts_cell(page, start),
+    ends_cell: ends_cell(page, end),
+    starts_lowercase: page.starts_lowercase(words.start),
+    continues_in_lowercase: page.starts_lowercase(end),
+  }
+
+  if not is_convincing(anchor, clues) { return none }
+  score = score_label(anchor, clues)
+    + if page.gap(start) == anchor.gap { same_gap_score } else { 0 }
+  Match { anchor: number, range: Range { start: words.start, end }, score, rewritten }
+}
+
+fn is_convincing(anchor: Anchor, clues: Clues) -> Bool {
+  if clues.has_prompt_mark {
+    return clues.starts_cell or clues.has_same_case or not anchor.gap.starts_line()
+  }
+
+  if clues.has_same_case and (not anchor.is_prompt or anchor.word_count >= 3) { return true }
+  if not clues.starts_cell { return false }
+  if clues.starts_lowercase and not clues.has_same_case { return false }
+  clues.ends_cell or not clues.continues_in_lowercase
+}
+
+fn score_label(anchor: Anchor, clues: Clues) -> Int {
+  present = [clues.has_lead, clues.has_prompt_mark, clues.has_same_case, clues.starts_cell]
+  label_score + score_per_word * anchor.word_count + score_per_clue * present.count(clue => clue)
+}
+
+// Matches the parts after a label's first words. Returns their end, and any hint that was
+// rewritten.
+fn match_rest(page: Page, anchor: Anchor, words: Range) -> (Int, Range?)? {
+  is_bold = page.key(words.start - 1) == "*" and page.gap(words.start) is :joined
+  var end = words.end, rewritten: Range? = none
+  for part in anchor.parts[1..] {
+    match part.kind {
+      :words => end = try key_end(page, end, part.key)
+      :symbol => if is_symbol(page, end, part.key) { end += 1 }
+      :hint => if key_end(page, end, part.key) is some(after) {
+        end = after
+      } else if rewritten is none and rewritten_hint_end(page, end) is some(after) {
+        rewritten = Range { start: end, end: after }
+        end = after
+      }
+    }
+  }
+
+  // Bold type that the form didn't have closes here.
+  if page.key(end) == "*" and page.gap(end) is :joined and is_bold { end += 1 }
+  (end, rewritten)
+}
+
+fn is_symbol(page: Page, at: Int, key: Str) -> Bool {
+  // A scanner often reads a colon as a semicolon.
+  is_misread = key == ":" and page.key(at) == ";" and page.gap(at) is :joined
+  (page.key(at) == key or is_misread) and not page.gap(at).starts_line()
+}
+
+fn rewritten_hint_end(page: Page, start: Int) -> Int? {
+  end = try page.bracket_end(start)
+  if page.key(end) is ":" | "?" and page.gap(end) is :joined { end } else { none }
+}
+
+// If the tokens from `start` on spell out a key, returns where they end.
+fn key_end(page: Page, start: Int, key: Str) -> Int? {
+  var rest = key, end = start
+  while not rest.is_empty() {
+    if end == page.size() { return none }
+    rest = try rest.strip_prefix(page.key(end))
+    end += 1
+  }
+
+  end
+}
+
+// Returns where the bullet or numbering before an anchor's words starts. At the start of a line it
+// may differ from the form's, since editors change bullets and renumber lists.
+pub fn lead_start(page: Page, anchor: Anchor, words_start: Int) -> Int {
+  var start = words_start, exact = words_start
+  while not page.gap(start).starts_line() {
+    key = page.key_of(Range { start: start - 1, end: words_start })
+    if key.size > anchor.lead.size + max_extra_lead { return exact }
+    start -= 1
+    if key == anchor.lead { exact = start }
+  }
+
+  is_new_lead = anchor.role is :label and pieces.lead_end(page, start) == words_start
+  has_new_number = page.word_count(Range { start, end: words_start }) > 0 and anchor.lead.is_empty()
+  if is_new_lead and not has_new_number { start } else { exact }
+}
