@@ -2,10 +2,19 @@
 
 pub module
 
+part reading
+
+import unicode
 import ./blank/layout { Layout }
+import ./returned/align
+import ./returned/assign { Slot }
+import ./returned/index { Index }
+import ./returned/joining
+import ./returned/owners
+import ./text/tokens { Page, Range }
 
 // What was learned from a blank form. Parse it once, and use it to read any number of copies.
-pub type Form { layout: Layout }
+pub type Form { layout: Layout, index: Index }
 
 // A field of the blank form. `line` is where its label is, counting from 1.
 pub data Question { label: Text, hints: List<Text>, line: Int }
@@ -20,7 +29,7 @@ NoFields is Shown {
 pub fn Form.parse(blank: Str) -> Form fails NoFields {
   learned = layout.learn(blank)
   if learned.fields.is_empty() { fail NoFields {} }
-  Form { layout: learned }
+  Form { index: Index.new(learned.anchors), layout: learned }
 }
 
 // Lists the fields that were found, in the order that they're printed.

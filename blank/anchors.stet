@@ -7,7 +7,7 @@ import ./pieces { Phrase }
 pub type Role = label | hint(Placement)
 
 // Where a hint's words have to be, to count as the hint and not as a part of someone's answer.
-pub type Placement = anywhere | cell_end | own_line
+pub type Placement = anywhere | cell_end | own_line | untouched
 
 // A copy has to keep a label's words, but may lose its punctuation and hints.
 pub type PartKind = words | symbol | hint
@@ -72,6 +72,11 @@ pub fn hint(page: Page, range: Range, field: Size?) -> Anchor {
     word_count: page.word_count(range),
     gap: page.gap(range.start),
   }
+}
+
+// A blank with several parts, such as "__/__/__", is a kind of hint until it's typed on.
+pub fn blank(page: Page, range: Range, field: Size?) -> Anchor {
+  Anchor { ..hint(page, range, field), role: :hint(:untouched) }
 }
 
 // The more likely it is that someone would type the same words, the stricter the placement.

@@ -19,8 +19,8 @@ pub data Field {
   is_framed: Bool = false,
 }
 
-// The anchors are in the order that they're printed. `blanks` has the key of each whole blank.
-pub data Layout { fields: List<Field> = [], anchors: List<Anchor> = [], blanks: Set<Text> = Set() }
+// The anchors are in the order that they're printed.
+pub data Layout { fields: List<Field> = [], anchors: List<Anchor> = [] }
 
 type Builder {
   page: Page,
@@ -105,7 +105,7 @@ fn Builder.open_current(edit self) {
 }
 
 fn Builder.add_blank(edit self, range: Range, is_below_label: Bool) {
-  @layout.blanks.add(@page.key_of(range))
+  if range.end > range.start + 1 { @layout.anchors.push(anchors.blank(@page, range, @current)) }
   index = @current else return
   edit field = @layout.fields[index]
   field.room = if is_below_label and not field.blank.is_empty() { :ruled } else { :line }
@@ -122,10 +122,10 @@ fn Builder.add_hint(edit self, range: Range) {
   }
 
   // A long hint's lines are anchors too, for a copy that keeps only some of them.
-  if @page.line_end(range.start) >= range.end { return }
+  if @page.line_end(range.start, limit: range.end) == range.end { return }
   var start = range.start
   while start < range.end {
-    end = min(@page.line_end(start), range.end)
+    end = @page.line_end(start, limit: range.end)
     @layout.anchors.push(anchors.hint(@page, Range { start, end }, @current))
     start = end
   }

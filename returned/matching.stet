@@ -44,6 +44,8 @@ fn match_hint(page: Page, placement: Placement, anchor: Size, range: Range) -> M
   is_placed = match placement {
     :anywhere => true
     :cell_end => ends_cell(page, range.end) or pieces.is_rule(page, range.start - 1)
+    :untouched => page.gap(range.end) is not :joined
+      and (page.gap(range.start) is not :joined or page.key(range.start - 1) is ":" | "?")
     :own_line => starts_cell(page, range.start) and ends_cell(page, range.end)
   }
 

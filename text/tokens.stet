@@ -178,6 +178,10 @@ pub fn Page.key_of(self, range: Range) -> Str {
 
 pub fn Page.spelling(self, at: Int) -> Str { @text[@tokens[at].start..@tokens[at].end] }
 
+pub fn Page.text_of(self, range: Range) -> Str {
+  @text[@tokens[range.start].start..@tokens[range.end - 1].end]
+}
+
 // Returns the tokens as they were written, with one space in place of each gap.
 pub fn Page.wording(self, range: Range) -> Text {
   var wording = ""
@@ -202,10 +206,10 @@ pub fn Page.starts_lowercase(self, at: Int) -> Bool {
   @is_word(at) and unicode.is_lower(char_at(@text, @tokens[at].start))
 }
 
-// Returns the index after the last token on the same line as this one.
-pub fn Page.line_end(self, at: Int) -> Int {
+// Returns the index after the last token on the same line as this one, or else the limit.
+pub fn Page.line_end(self, at: Int, limit: Int) -> Int {
   var end = at + 1
-  while not @gap(end).starts_line() { end += 1 }
+  while end < limit and not @gap(end).starts_line() { end += 1 }
   end
 }
 

@@ -1,0 +1,95 @@
+// What was read from one returned copy.
+
+part of filledforms
+
+// A stretch of the copy. `start` and `end` are byte offsets, so its text is
+// `returned[start..end]`. `line` and `column` count from 1, with columns as on a screen.
+pub data Span { start: Size, end: Size, line: Int, column: Int }
+
+pub type Answer = unanswered | text(Text)
+
+pub data Field {
+  label: Text,
+  answer: Answer,
+  // Where the answer is. It has several spans if it wraps, or has underscores or hints inside it.
+  spans: List<Span>,
+  // Where the label is, or none if the copy has lost it.
+  label_span: Span?,
+}
+
+// Text that belongs to no field. Each line of it is separate.
+pub data Stray { text: Text, span: Span }
+
+// `fields` has all of the form's fields in the form's order, whether or not they were answered.
+pub data Reading { fields: List<Field>, stray: List<Stray> }
+
+pub type LookupError = unknown(Text) | ambiguous(Text)
+
+LookupError is Shown {
+  fn text(self) -> Text {
+    match self {
+      :unknown(label) => "the form has no field \"{label}\""
+      :ambiguous(label) => "the form has more than one field \"{label}\""
+    }
+  }
+}
+
+// Finds a field by its label, ignoring case and any final colon, period or question mark.
+pub fn Reading.get(self, label: Str) -> read Field fails LookupError {
+  wanted = name_key(label)
+  var found: Size? = none
+  for index, field in @fields {
+    if name_key(field.label) != wanted { continue }
+    if found is not none { fail LookupError.ambiguous(label) }
+    found = index
+  }
+
+  index = found else fail LookupError.unknown(label)
+  @fields[index]
+}
+
+fn name_key(name: Str) -> Text { unicode.name_key(name.trim_end_chars(ascii_set(":.? "))) }
+
+pub fn Reading.unanswered(self) -> List<Field> {
+  @fields.filter(field => field.answer is :unanswered)
+}
+
+// Returns what was typed, or none if the field is unanswered.
+pub fn Field.text(self) -> Text? {
+  match @answer {
+    :text(text) => text
+    :unanswered => none
+  }
+}
+
+// Reads a filled-in copy of the form. Any text will do: what isn't an answer comes back as stray.
+pub fn Form.read(self, returned: Str) -> Reading {
+  page = tokens.split(returned)
+  assignment = assign.assign(@layout, page, align.align(@layout, @index, page))
+  runs = owners.runs(page.tokens, assignment.owners)
+  answers = owners.by_slot(runs, assignment.slots.size)
+  Reading {
+    fields: List.filled_by(answers.size, at => {
+      read_field(@layout, page, assignment.slots[at], answers[at])
+    }),
+    stray: runs.filter(run => run.owner is :stray).map(run => {
+      Stray { text: page.text_of(run.range), span: span_of(page, run.range) }
+    }),
+  }
+}
+
+fn read_field(form: Layout, page: Page, slot: Slot, runs: [Range]) -> Field {
+  field = form.fields[slot.field]
+  Field {
+    label: field.label,
+    answer: if runs.is_empty() { :unanswered } else { :text(joining.as_one_line(page, runs)) },
+    spans: runs.map(run => span_of(page, run)),
+    label_span: slot.label.map(label => span_of(page, label)),
+  }
+}
+
+fn span_of(page: Page, range: Range) -> Span {
+  first = page.tokens[range.start]
+  end = page.tokens[range.end - 1].end
+  Span { start: first.start, end, line: first.line, column: first.column }
+}

@@ -1,0 +1,49 @@
+// Tells what's left of a field's blank from what was typed on it.
+
+import ../blank/layout { Field }
+import ../text/tokens { Page, Range }
+
+// Whether a token is a part of a line to write on. `text` is the unmatched text that it's in, and
+// `field` is the field that gets that text, if any does.
+pub fn is_filler(page: Page, at: Int, text: Range, field: read Field?) -> Bool {
+  key = page.key(at)
+  if key is not "_" | "." | "-" { return false }
+  length = page.spelling(at).char_count()
+  joins_left = at > text.start and page.gap(at) is :joined
+  joins_right = at + 1 < text.end and page.gap(at + 1) is :joined
+  if field is some(ruled) and ruled.blank.any(printed => printed == key) {
+    if length > 1 { return true }
+    return key == "_" and not (joins_left and joins_right and is_inside_name(page, at, ruled))
+  }
+
+  // This field has no such line, so `__init__` was typed. But a line on its own is still no answer.
+  key == "_" and length > 2 and not joins_left and not joins_right
+}
+
+// The underscore in "ann_lee@example.org" was typed, but the one in "12/_3/2027" wasn't.
+fn is_inside_name(page: Page, at: Int, field: Field) -> Bool {
+  [at - 1, at + 1].all(side => {
+    page.is_word(side) or not field.blank.any(printed => printed == page.key(side))
+  })
+}
+
+// Returns those of a field's tokens that are the form's own after all. That's all of them if
+// they're only the separators of an empty blank, and otherwise any brackets around the answer.
+pub fn printed_among(page: Page, given: [Int], field: Field) -> List<Int> {
+  if has_only_separators(page, given, field) { return copy given }
+  first = given[0]
+  last = given[given.size - 1]
+  is_framed = field.is_framed and page.key(first) == "[" and page.bracket_end(first) == last + 1
+  if is_framed { [first, last] } else { [] }
+}
+
+fn has_only_separators(page: Page, given: [Int], field: Field) -> Bool {
+  var rest = field.blank[..]
+  for at in given {
+    if page.key(at) == "_" { continue }
+    found = rest.find_where(printed => printed == page.key(at)) else return false
+    rest = rest[found + 1..]
+  }
+
+  true
+}

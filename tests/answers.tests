@@ -1,0 +1,64 @@
+import filledforms { Form, Span }
+import ./helpers { read }
+
+test "several fields on a line are read, however the spacing has shifted" {
+  blank = "Name: ________   Age: ___   City ______"
+  expect read(blank, "Name: Ann Lee_   Age: 31_   City Rome__")
+    == "Name=Ann Lee | Age=31 | City=Rome"
+  expect read(blank, "Name:Ann Age:31 City Rome") == "Name=Ann | Age=31 | City=Rome"
+  expect read(blank, "Name: ____   Age: __31__\nCity: Rome") == "Age=31 | City=Rome"
+}
+
+test "untouched hints and blanks aren't answers" {
+  blank = "Name (in full): ____ (print)\nBorn: __/__/____  Tel: (___) ___-____\nWeight ..... kg"
+  expect read(blank, blank) == ""
+  expect read(blank, "Name: _ (print)\nBorn: / /  Tel: (_) _ - _\nWeight ... kg") == ""
+  expect read("OS: [e.g. iOS]\nCode: [     ]", "OS: [e.g. iOS]\nCode: []") == ""
+  expect read("Name:", "Name: __") == ""
+}
+
+test "an answer may come before or after its hint, or replace it" {
+  expect read(
+    "OS: [e.g. iOS]",
+    each("OS: iOS", "OS: [iOS]", "OS: [e.g. iOS] iOS", "OS: iOS [e.g. iOS]"),
+  ) == "OS=iOS"
+  expect read("Weight: ___ kg", each("Weight: 70 kg", "Weight: _70_ kg", "Weight: 70"))
+    == "Weight=70"
+  expect read("Smoker? Yes / No", "Smoker? No") == "Smoker?=No"
+}
+
+test "a blank's separators are a part of the answer that's typed on it" {
+  expect read("Born: __/__/____", each("Born: 12/_3/1990", "Born: __/__/____ 12/3/1990"))
+    == "Born=12/3/1990"
+  expect read("Fee: $_____", "Fee: $__40_") == "Fee=$40"
+  expect read("City ........", "City ..St. Ives....") == "City=St. Ives"
+}
+
+test "underscores that were typed are kept" {
+  expect read("Email: ______", "Email: _ann_lee_@x.org___") == "Email=ann_lee_@x.org"
+  expect read("File:", "File: __init__.py") == "File=__init__.py"
+  expect read("Name: ______", "Name: Ann___Lee") == "Name=Ann Lee"
+}
+
+test "text that fits no field is handed back" {
+  expect read("Use ink.\nName: ___", "Hi Bo,\nUse ink. Done!\nName: Ann")
+    == "Name=Ann | stray: Hi Bo, | stray: Use ink. Done!"
+  expect read("Name (in full): ___", "Name (maiden): Lee") == "Name=Lee | stray: (maiden)"
+}
+
+test "the caller gets positions and unanswered fields" {
+  reading = Form.parse("Name: ___ Age: ___\nCity: ___").read("¡Hola!\nName: _Zoë_ Age: ___")
+  name = reading.get("name:")
+  expect name.text() == "Zoë"
+  expect name.spans == [Span { start: 15, end: 19, line: 2, column: 8 }]
+  expect name.label_span == Span { start: 8, end: 13, line: 2, column: 1 }
+  expect reading.stray.map(stray => stray.span) == [Span { start: 0, end: 7, line: 1, column: 1 }]
+  expect reading.unanswered().map(field => (field.label, field.label_span is none))
+    == [("Age", false), ("City", true)]
+}
+
+test "a lookup never guesses" {
+  reading = Form.parse("Name: ___\nName: ___").read("")
+  expect reading.get("Name") fails :ambiguous(_)
+  expect reading.get("Nmae") fails :unknown(_)
+}

@@ -1,0 +1,16 @@
+import filledforms { Field, Form, Reading }
+
+// Reads a copy, and lists each answered field as "label=answer" and then any stray text.
+pub fn read(blank: Str, returned: Str) -> Text { summary(Form.parse(blank).read(returned)) }
+
+pub fn summary(reading: Reading) -> Text {
+  answers = reading.fields.filter_map(field => describe(field))
+  (answers + reading.stray.map(stray => "stray: {stray.text}")).join(" | ")
+}
+
+fn describe(field: Field) -> Text? {
+  match field.answer {
+    :unanswered => none
+    :text(text) => "{field.label}={text}"
+  }
+}
