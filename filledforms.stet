@@ -5,7 +5,7 @@ pub module
 part reading
 
 import unicode
-import ./blank/layout { Layout }
+import ./blank/layout { Layout, Room }
 import ./returned/align
 import ./returned/assign { Slot }
 import ./returned/index { Index }

@@ -82,10 +82,15 @@ fn read_field(form: Layout, page: Page, slot: Slot, runs: [Range]) -> Field {
   field = form.fields[slot.field]
   Field {
     label: field.label,
-    answer: if runs.is_empty() { :unanswered } else { :text(joining.as_one_line(page, runs)) },
+    answer: typed_answer(page, runs, field.room),
     spans: runs.map(run => span_of(page, run)),
     label_span: slot.label.map(label => span_of(page, label)),
   }
+}
+
+fn typed_answer(page: Page, runs: [Range], room: Room) -> Answer {
+  if runs.is_empty() { return :unanswered }
+  :text(if room is :open { joining.as_lines(page, runs) } else { joining.as_one_line(page, runs) })
 }
 
 fn span_of(page: Page, range: Range) -> Span {

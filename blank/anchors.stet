@@ -7,7 +7,7 @@ import ./pieces { Phrase }
 pub type Role = label | hint(Placement)
 
 // Where a hint's words have to be, to count as the hint and not as a part of someone's answer.
-pub type Placement = anywhere | cell_end | own_line | untouched
+pub type Placement = anywhere | cell_start | cell_end | own_line | untouched
 
 // A copy has to keep a label's words, but may lose its punctuation and hints.
 pub type PartKind = words | symbol | hint
@@ -83,8 +83,14 @@ pub fn blank(page: Page, range: Range, field: Size?) -> Anchor {
 fn placement(page: Page, range: Range) -> Placement {
   words = page.word_count(range)
   is_bracketed = page.bracket_end(range.start) == range.end or page.key_of(range).starts_with("<!-")
-  is_sentence = words >= 6 or words >= 3 and page.key(range.end - 1) is "." | "?" | "!" | ":"
-  if is_bracketed or is_sentence { return :anywhere }
-  if page.gap(range.start).starts_line() { return :own_line }
-  if words >= 2 { :anywhere } else { :cell_end }
+  if is_bracketed or words >= 6 { return :anywhere }
+  if not page.gap(range.start).starts_line() {
+    return if words >= 2 { :anywhere } else { :cell_end }
+  }
+
+  // People add to a sample list item, so "4. See error" may be the start of an answer.
+  if words == 0 or pieces.lead_end(page, range.start) > range.start { return :own_line }
+  if words >= 3 { return :anywhere }
+  is_sentence = page.key(range.end - 1) is "." | "?" | "!" | ":" and not page.is_number(range.start)
+  if is_sentence { :cell_start } else { :own_line }
 }

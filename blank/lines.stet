@@ -3,7 +3,7 @@
 import ../text/tokens { Page, Range }
 import ./pieces { Phrase, Piece }
 
-// A line of the form. It takes in the following lines too, if a bracketed hint runs onto them.
+// A line of the form. It takes in the following lines too, if a phrase or a hint runs onto them.
 pub data Line { range: Range, pieces: List<Piece> }
 
 pub fn split(page: Page) -> List<Line> {

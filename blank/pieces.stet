@@ -23,7 +23,11 @@ pub fn piece_at(page: Page, start: Int) -> Piece {
 fn phrase_at(page: Page, start: Int) -> Phrase {
   words_start = lead_end(page, start)
   var hints = List<Range>(), is_prompt = false, at = max(words_start, start + 1)
-  while not page.gap(at).starts_line() and blank_end(page, at) is none {
+  while blank_end(page, at) is none {
+    if page.gap(at).starts_line() and (is_prompt or not wraps(page, Range { start, end: at })) {
+      break
+    }
+
     if at > words_start and page.gap(at) is :wide and page.key(at) != ":" { break }
     if is_prompt and not (page.gap(at) is :joined and page.key(at) is "*" | ":") { break }
     if hint_end(page, at) is some(end) {
@@ -39,8 +43,17 @@ fn phrase_at(page: Page, start: Int) -> Phrase {
   Phrase { range: Range { start, end: at }, hints, is_prompt }
 }
 
+// Whether a long phrase goes on in the next line, which might instead be a short label of its own.
+fn wraps(page: Page, so_far: Range) -> Bool {
+  next = so_far.end
+  if page.gap(next) is :paragraph or not page.starts_lowercase(next) { return false }
+  if page.key(next - 1) is "." | "!" or so_far.end - so_far.start < 5 { return false }
+  page.tokens[next].column > page.tokens[so_far.start].column
+    or not any at in next + 1..next + 3 { page.key(at) == ":" or is_rule(page, at) }
+}
+
 // A colon or a question mark asks for an answer, unless it's inside something like "10:30".
-fn is_prompt_mark(page: Page, at: Int) -> Bool {
+pub fn is_prompt_mark(page: Page, at: Int) -> Bool {
   page.key(at) is ":" | "?"
     and (page.gap(at + 1) is not :joined
       or page.key(at + 1) is "*" | "_" | "." | "[" | "("

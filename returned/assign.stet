@@ -5,9 +5,15 @@ import ../text/tokens { Page, Range }
 import ./leftovers
 import ./matching { Match }
 import ./owners { Owner }
+import ./wrapping { Column, Progress }
 
 // What the copy has for one field, so far.
-pub data Slot { field: Size, label: Range? = none, given: List<Int> = [] }
+pub data Slot {
+  field: Size,
+  label: Range? = none,
+  given: List<Int> = [],
+  has_spare_blank: Bool = false,
+}
 
 pub data Assignment { slots: List<Slot>, owners: List<Owner> }
 
@@ -16,9 +22,10 @@ type Assigner {
   page: read Page,
   slots: List<Slot>,
   owners: List<Owner>,
-  // The slot whose label came last, and the line that the label ended on.
-  current: Size? = none,
-  label_line: Int = 0,
+  // The columns of the last line that had labels, that line's number, and the columns before those.
+  row: List<Column> = [],
+  row_line: Int = 0,
+  row_above: List<Column> = [],
 }
 
 pub fn assign(layout: Layout, page: Page, matches: [Match]) -> Assignment {
@@ -27,6 +34,13 @@ pub fn assign(layout: Layout, page: Page, matches: [Match]) -> Assignment {
     page,
     slots: List.filled_by(layout.fields.size, field => Slot { field }),
     owners: List.filled(page.size(), Owner.stray),
+  }
+
+  for found in matches {
+    anchor = layout.anchors[found.anchor]
+    if anchor.role is :label and anchor.field is some(slot) {
+      assigner.slots[slot].label = found.range
+    }
   }
 
   var at = 0
@@ -48,36 +62,120 @@ fn Assigner.add_match(edit self, found: Match) {
   if found.rewritten is some(range) { @give(range, none) }
   anchor = @layout.anchors[found.anchor]
   match anchor.role {
-    :label => {
-      @current = anchor.field
-      @label_line = @page.tokens[found.range.end - 1].line
-      if anchor.field is some(slot) { @slots[slot].label = found.range }
+    :label => @add_column(found.range, anchor.field)
+    :hint(placement) => if anchor.field is some(slot) and @row.any(column => column.slot == slot) {
+      if placement is :untouched { @slots[slot].has_spare_blank = true }
+    } else {
+      // What follows another field's hint, or the form's instructions, is no part of this answer.
+      @add_column(found.range, none)
     }
-    :hint(_) => if anchor.field != @current { @current = none }
   }
+}
+
+fn Assigner.add_column(edit self, label: Range, slot: Size?) {
+  first = @page.tokens[label.start]
+  last = @page.tokens[label.end - 1]
+  if first.line != @row_line {
+    @row_above = replace(edit @row, [])
+    if first.gap is :paragraph { @row_above.clear() }
+  }
+
+  if last.line != first.line { @row.clear() }
+  @row_line = last.line
+  answer_start = if @page.gap(label.end).starts_line() {
+    last.end_column + 1
+  } else {
+    @page.tokens[label.end].column
+  }
+
+  label_start = if last.line == first.line { first.column } else { 1 }
+  @row.push(Column { slot, label_start, answer_start })
 }
 
 fn Assigner.add_text(edit self, text: Range) {
   var start = text.start
   while start < text.end {
-    end = @page.line_end(start, limit: text.end)
-    is_beside_label = @page.tokens[start].line == @label_line
-    @give(Range { start, end }, if is_beside_label { @current } else { none })
-    start = end
+    line = Range { start, end: @page.line_end(start, limit: text.end) }
+    if @page.tokens[start].line == @row_line { @add_beside(line) } else { @add_below(line) }
+    start = line.end
   }
+}
+
+// Adds text that's on the same line as the last label.
+fn Assigner.add_beside(edit self, text: Range) {
+  for cell in wrapping.cells(@page, text) {
+    if cell.start > text.start {
+      start = @page.tokens[cell.start].column
+      if wrapping.looks_like_label(@page, cell) {
+        @add_column(cell, none)
+      } else if wrapping.aligned_with(@row_above, start) is some(above)
+          and @is_right_of_row(above) {
+        // The answer in the next column has wrapped down onto this line.
+        @row.push(above)
+      }
+    }
+
+    @give(cell, @row.last()?.slot)
+  }
+}
+
+fn Assigner.is_right_of_row(self, column: Column) -> Bool {
+  column.slot is not none and @row.last() is some(last) and column.label_start > last.answer_start
+}
+
+// Adds text that's on a line under the last labels.
+fn Assigner.add_below(edit self, text: Range) {
+  if @page.gap(text.start) is :paragraph and @row.size > 1 { @row.remove_range(0, @row.size - 1) }
+  parts = wrapping.cells(@page, text)
+  is_overflow = @takes_overflow() and wrapping.is_overflow(@page, @row, parts)
+  for part in parts {
+    if @row.is_empty() {
+      @give(part, none)
+      continue
+    }
+
+    start = @page.tokens[part.start].column
+    at = if is_overflow { @row.size - 1 } else { wrapping.column_at(@row, start) }
+    if part.start == text.start and not @continues(text, @row[at]) { @row.clear() }
+    @give(part, @row.get(at)?.slot)
+  }
+}
+
+// A line can't have overflowed if it ends with a blank that wasn't used.
+fn Assigner.takes_overflow(self) -> Bool {
+  last = @row.last() else return false
+  slot = last.slot else return true
+  not (@slots[slot].given.is_empty() and @slots[slot].has_spare_blank)
+}
+
+fn Assigner.continues(self, line: Range, column: Column) -> Bool {
+  index = column.slot else return true
+  slot = @slots[index]
+  wrapping.continues(@page, line, column, Progress {
+    room: @field(index).room,
+    has_text: not slot.given.is_empty(),
+    starts_below_label: slot.given.is_empty() or @page.tokens[slot.given[0]].line > @row_line,
+    has_spare_blank: slot.has_spare_blank,
+    is_next_label_lost: @slots.get(index + 1) is some(next) and next.label is none,
+  })
 }
 
 // Gives some text to a slot, or hands it back as stray if there's none.
 fn Assigner.give(edit self, text: Range, slot: Size?) {
   for at in text.start..text.end {
     field = if slot is some(index) { @field(index) } else { none }
-    if leftovers.is_filler(@page, at, text, field) {
-      @owners[at] = :printed
+    is_filler = leftovers.is_filler(@page, at, text, field)
+    @owners[at] = if is_filler {
+      :printed
     } else if slot is some(index) {
-      @owners[at] = :slot(index)
-      @slots[index].given.push(at)
+      :slot(index)
     } else {
-      @owners[at] = :stray
+      :stray
+    }
+
+    if slot is some(index) {
+      @slots[index].has_spare_blank = is_filler
+      if not is_filler { @slots[index].given.push(at) }
     }
   }
 }

@@ -19,3 +19,37 @@ fn needs_space(page: Page, before: Range, after: Range) -> Bool {
     or page.key(before.end - 1) is "," | ";"
     or any at in before.end..=after.start { page.gap(at) is not :joined }
 }
+
+// Keeps the line breaks of an answer in an open area, and the indentation that its lines don't
+// share.
+pub fn as_lines(page: Page, runs: [Range]) -> Text {
+  shared =
+    runs.filter_map(run => indentation(page, run.start).map(indent => indent.size)).min() else 0
+  var text = ""
+  for index, run in runs {
+    if index > 0 { text.add(separator(page, runs[index - 1], run, shared)) }
+    text.add(page.text_of(run))
+  }
+
+  text
+}
+
+fn separator(page: Page, before: Range, after: Range, shared_indent: Size) -> Text {
+  breaks = page.tokens[after.start].line - page.tokens[before.start].line
+  if breaks == 0 {
+    return if needs_space(page, before, after) { " " } else { "" }
+  }
+
+  // A hint's lines are taken out, and leave at most one empty line.
+  has_empty_line = any at in before.end..=after.start { page.gap(at) is :paragraph }
+  kept = if before.end == after.start { breaks } else if has_empty_line { 2 } else { 1 }
+  "\n".repeat(kept)
+    + if indentation(page, after.start) is some(indent) { indent[shared_indent..] } else { "" }
+}
+
+// Returns the spaces and tabs before a token, if it's the first on its line.
+fn indentation(page: Page, at: Int) -> Str? {
+  if not page.gap(at).starts_line() { return none }
+  before = page.text[..page.tokens[at].start]
+  before[before.trim_end_chars(ascii_set(" \t")).size..]
+}

@@ -43,6 +43,7 @@ pub fn matches_at(anchors: [Anchor], index: Index, page: Page, start: Int) -> Li
 fn match_hint(page: Page, placement: Placement, anchor: Size, range: Range) -> Match? {
   is_placed = match placement {
     :anywhere => true
+    :cell_start => starts_cell(page, range.start)
     :cell_end => ends_cell(page, range.end) or pieces.is_rule(page, range.start - 1)
     :untouched => page.gap(range.end) is not :joined
       and (page.gap(range.start) is not :joined or page.key(range.start - 1) is ":" | "?")

@@ -42,7 +42,7 @@ test "underscores that were typed are kept" {
 
 test "text that fits no field is handed back" {
   expect read("Use ink.\nName: ___", "Hi Bo,\nUse ink. Done!\nName: Ann")
-    == "Name=Ann | stray: Hi Bo, | stray: Use ink. Done!"
+    == "Name=Ann | stray: Hi Bo, | stray: Done!"
   expect read("Name (in full): ___", "Name (maiden): Lee") == "Name=Lee | stray: (maiden)"
 }
 

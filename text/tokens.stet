@@ -28,7 +28,7 @@ pub data Range { start: Int, end: Int }
 
 // `keys` holds each token's key, with nothing between them. Two tokens have the same key if they
 // differ only in case, or in a way that scanners and mail programs often change text.
-pub data Page { text: Str, keys: Text, tokens: List<Token> }
+pub data Page { text: Str, keys: Text, tokens: List<Token>, bracket_ends: Map<Int, Int> }
 
 pub fn split(text: Str) -> Page {
   var tokens = List<Token>(), keys = ""
@@ -65,7 +65,25 @@ pub fn split(text: Str) -> Page {
     gap = :joined
   }
 
-  Page { text, keys, tokens }
+  Page { text, bracket_ends: pair_brackets(keys, tokens), keys, tokens }
+}
+
+// Each kind of bracket is paired by itself, since "<" is often not a bracket at all.
+fn pair_brackets(keys: Str, tokens: [Token]) -> Map<Int, Int> {
+  var ends = Map<Int, Int>(), open = List.filled(4, List<Int>())
+  for at, token in tokens {
+    if token.gap is :paragraph {
+      for edit starts in open { starts.clear() }
+    }
+
+    symbol = keys[token.key_start]
+    if "([<\{".bytes.find(symbol) is some(kind) { open[kind].push(at) }
+    if ")]>}".bytes.find(symbol) is some(kind) and open[kind].pop() is some(start) {
+      ends[start] = at + 1
+    }
+  }
+
+  ends
 }
 
 fn char_at(text: Str, at: Size) -> Char {
@@ -227,23 +245,4 @@ pub fn Page.touches_word(self, at: Int) -> Bool {
 }
 
 // If a bracket opens here and closes in the same paragraph, returns the index after its end.
-pub fn Page.bracket_end(self, start: Int) -> Int? {
-  opener = @key(start)
-  closer = match opener {
-    "(" => ")"
-    "[" => "]"
-    "<" => ">"
-    "\{" => "}"
-    else => return none
-  }
-
-  var depth = 1, at = start + 1
-  while @gap(at) is not :paragraph {
-    if @key(at) == opener { depth += 1 }
-    if @key(at) == closer { depth -= 1 }
-    at += 1
-    if depth == 0 { return at }
-  }
-
-  none
-}
+pub fn Page.bracket_end(self, start: Int) -> Int? { @bracket_ends.get(start) }

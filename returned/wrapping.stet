@@ -1,0 +1,96 @@
+// Decides whether the text under a line of labels goes on with their answers, and with which.
+
+import ../blank/layout { Room }
+import ../blank/pieces
+import ../text/tokens { Page, Range }
+
+// How far to the left of its column a wrapped line may have drifted.
+const drift = 2
+
+// A label that the form doesn't have is recognized if it has at most this many words.
+const max_unknown_label_words = 4
+
+// The part of a line that one label heads. Text under a column with no slot is stray.
+pub data Column { slot: Size?, label_start: Int, answer_start: Int }
+
+// What's known of the last answer, when another line comes.
+pub data Progress {
+  room: Room,
+  has_text: Bool,
+  starts_below_label: Bool,
+  // Whether the last thing on its lines was an unused part of its blank.
+  has_spare_blank: Bool,
+  // If the copy seems to lack the form's next label, the new line may be what became of it.
+  is_next_label_lost: Bool,
+}
+
+pub fn continues(page: Page, line: Range, column: Column, answer: Progress) -> Bool {
+  has_blank = any at in line.start..line.end { pieces.is_rule(page, at) }
+  is_indented = page.tokens[line.start].column >= column.answer_start - drift
+    and page.tokens[line.start].column > column.label_start
+  if page.gap(line.start) is :paragraph and not takes_paragraph(answer, has_blank, is_indented) {
+    return false
+  }
+
+  if is_indented { return true }
+  if looks_like_label(page, line) {
+    return answer.room is not :line and answer.starts_below_label and not answer.is_next_label_lost
+  }
+
+  not (answer.is_next_label_lost and answer.room is :line and (answer.has_spare_blank or has_blank))
+}
+
+// Whether an answer goes on after an empty line.
+fn takes_paragraph(answer: Progress, has_blank: Bool, is_indented: Bool) -> Bool {
+  match answer.room {
+    :open => true
+    :ruled => has_blank or not answer.has_spare_blank
+    :line => not answer.has_spare_blank and (is_indented or not answer.has_text)
+  }
+}
+
+// Whether some text starts like "Nickname:", and so isn't a part of the answer before it.
+pub fn looks_like_label(page: Page, text: Range) -> Bool {
+  var at = pieces.lead_end(page, text.start), words = 0
+  if not page.is_word(at) or page.starts_lowercase(at) or page.is_number(at) { return false }
+  while at < text.end and words <= max_unknown_label_words {
+    if page.key(at) == ":" { return pieces.is_prompt_mark(page, at) }
+    if page.is_word(at) { words += 1 }
+    at = page.bracket_end(at) else at + 1
+    if page.gap(at) is :wide { return false }
+  }
+
+  false
+}
+
+// Splits a part of a line at its wide gaps.
+pub fn cells(page: Page, text: Range) -> List<Range> {
+  var found = List<Range>(), start = text.start
+  for end in text.start + 1..=text.end {
+    if end == text.end or page.gap(end) is :wide {
+      found.push(Range { start, end })
+      start = end
+    }
+  }
+
+  found
+}
+
+// Returns the column that text is under, given where on the line it starts.
+pub fn column_at(row: [Column], start: Int) -> Size {
+  max(row.partition_point(column => column.label_start - drift <= start) - 1, 0)
+}
+
+// A line that starts at the margin and isn't laid out in columns is the rest of the line above,
+// as a mail program wraps it.
+pub fn is_overflow(page: Page, row: [Column], parts: [Range]) -> Bool {
+  page.tokens[parts[0].start].column < row[0].answer_start - drift
+    and parts.all(part => column_at(row, page.tokens[part.start].column) == 0)
+}
+
+// Returns the column of an earlier line whose answer starts right above this place.
+pub fn aligned_with(row: [Column], start: Int) -> Column? {
+  if row.is_empty() { return none }
+  column = row[column_at(row, start)]
+  if (column.answer_start - start).abs() <= 1 { column } else { none }
+}
