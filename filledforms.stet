@@ -17,7 +17,10 @@ import ./text/tokens { Page, Range }
 pub type Form { layout: Layout, index: Index }
 
 // A field of the blank form. `line` is where its label is, counting from 1.
-pub data Question { label: Text, hints: List<Text>, line: Int }
+pub data Question { label: Text, kind: Kind, hints: List<Text>, line: Int }
+
+// A group of check boxes lists its options.
+pub type Kind = text | choose_one(List<Text>) | choose_any(List<Text>)
 
 // The blank form has nothing to fill in, so it's probably the wrong text.
 pub data NoFields {}
@@ -34,5 +37,12 @@ pub fn Form.parse(blank: Str) -> Form fails NoFields {
 
 // Lists the fields that were found, in the order that they're printed.
 pub fn Form.questions(self) -> List<Question> {
-  @layout.fields.map(field => Question { label: field.label, hints: field.hints, line: field.line })
+  @layout.fields.map(field => {
+    Question { label: field.label, kind: kind_of(field), hints: field.hints, line: field.line }
+  })
+}
+
+fn kind_of(field: layout.Field) -> Kind {
+  if not field.is_group() { return :text }
+  if field.takes_one() { :choose_one(field.options) } else { :choose_any(field.options) }
 }

@@ -6,12 +6,15 @@ part of filledforms
 // `returned[start..end]`. `line` and `column` count from 1, with columns as on a screen.
 pub data Span { start: Size, end: Size, line: Int, column: Int }
 
-pub type Answer = unanswered | text(Text)
+// A group's marked options are named as the blank form has them, and in its order. A conflict is a
+// choose-one group with more than one marked box.
+pub type Answer = unanswered | text(Text) | chosen(List<Text>) | conflict(List<Text>)
 
 pub data Field {
   label: Text,
   answer: Answer,
   // Where the answer is. It has several spans if it wraps, or has underscores or hints inside it.
+  // For a group, these are its marked boxes.
   spans: List<Span>,
   // Where the label is, or none if the copy has lost it.
   label_span: Span?,
@@ -34,6 +37,13 @@ LookupError is Shown {
   }
 }
 
+// A choose-one group was asked for its answer, but has more than one box marked.
+pub data Conflict { label: Text }
+
+Conflict is Shown {
+  fn text(self) -> Text { "more than one box is marked for \"{@label}\"" }
+}
+
 // Finds a field by its label, ignoring case and any final colon, period or question mark.
 pub fn Reading.get(self, label: Str) -> read Field fails LookupError {
   wanted = name_key(label)
@@ -54,11 +64,27 @@ pub fn Reading.unanswered(self) -> List<Field> {
   @fields.filter(field => field.answer is :unanswered)
 }
 
-// Returns what was typed, or none if the field is unanswered.
-pub fn Field.text(self) -> Text? {
+pub fn Reading.conflicts(self) -> List<Field> {
+  @fields.filter(field => field.answer is :conflict(_))
+}
+
+// Returns what was typed, or a group's chosen options with commas between them. Returns none if
+// the field is unanswered.
+pub fn Field.text(self) -> Text? fails Conflict {
   match @answer {
-    :text(text) => text
     :unanswered => none
+    :text(text) => text
+    :chosen(options) => options.join(", ")
+    :conflict(_) => fail Conflict { label: @label }
+  }
+}
+
+// Returns a group's chosen options. It's empty for a field that has none.
+pub fn Field.chosen(self) -> List<Text> fails Conflict {
+  match @answer {
+    :unanswered | :text(_) => []
+    :chosen(options) => options
+    :conflict(_) => fail Conflict { label: @label }
   }
 }
 
@@ -80,12 +106,24 @@ pub fn Form.read(self, returned: Str) -> Reading {
 
 fn read_field(form: Layout, page: Page, slot: Slot, runs: [Range]) -> Field {
   field = form.fields[slot.field]
+  answer = if field.is_group() {
+    marked = slot.marked.sorted().map(option => field.options[option])
+    group_answer(marked, slot.unknown_marks, takes_one: field.takes_one())
+  } else {
+    typed_answer(page, runs, field.room)
+  }
+
   Field {
     label: field.label,
-    answer: typed_answer(page, runs, field.room),
+    answer,
     spans: runs.map(run => span_of(page, run)),
     label_span: slot.label.map(label => span_of(page, label)),
   }
+}
+
+fn group_answer(take marked: List<Text>, unknown_marks: Int, takes_one: Bool) -> Answer {
+  if takes_one and marked.size + unknown_marks > 1 { return :conflict(marked) }
+  if marked.is_empty() { :unanswered } else { :chosen(marked) }
 }
 
 fn typed_answer(page: Page, runs: [Range], room: Room) -> Answer {

@@ -2,9 +2,12 @@
 // answers are what's left between the anchors.
 
 import ../text/tokens { Gap, Page, Range }
-import ./pieces { Phrase }
+import ./pieces { Choice, Phrase }
 
-pub type Role = label | hint(Placement)
+pub type Role = label | option(Option) | hint(Placement)
+
+// `index` is its place in its group. `write_in` is the field for what's typed beside it.
+pub data Option { index: Size, is_box_first: Bool, write_in: Size? }
 
 // Where a hint's words have to be, to count as the hint and not as a part of someone's answer.
 pub type Placement = anywhere | cell_start | cell_end | own_line | untouched
@@ -56,6 +59,14 @@ pub fn label(page: Page, phrase: Phrase, field: Size) -> Anchor {
     word_count: page.word_count(words),
     gap: page.gap(phrase.range.start),
     is_prompt: phrase.is_prompt,
+  }
+}
+
+pub fn option(page: Page, choice: Choice, group: Size, index: Size, write_in: Size?) -> Anchor {
+  is_box_first = choice.box.range.start < choice.phrase.range.start
+  Anchor {
+    ..label(page, choice.phrase, group),
+    role: :option(Option { index, is_box_first, write_in }),
   }
 }
 

@@ -1,9 +1,11 @@
 // Works out a blank form's fields, and the anchors that find them in a returned copy.
 
+part groups
+
 import ../text/tokens { Page, Range }
 import ./anchors { Anchor }
 import ./lines { Line }
-import ./pieces { Phrase }
+import ./pieces { Choice, Phrase }
 
 // How much space a field has: one line, several ruled lines, or an open area under its label.
 pub type Room = line | ruled | open
@@ -17,6 +19,9 @@ pub data Field {
   blank: List<Text> = [],
   // Whether it's answered between square brackets.
   is_framed: Bool = false,
+  // A field that has options is a group of check boxes.
+  options: List<Text> = [],
+  has_round_boxes: Bool = false,
 }
 
 // The anchors are in the order that they're printed.
@@ -28,9 +33,14 @@ type Builder {
   layout: Layout = Layout {},
   // The field that the hints and blanks being read belong to.
   current: Size? = none,
+  // The group that the next box may join, and the line that has its last box so far.
+  group: Size? = none,
+  group_line: Size = 0,
   // The first token of the instructions being read, if they may go on for more lines.
   paragraph_start: Int? = none,
 }
+
+pub fn Field.is_group(self) -> Bool { not @options.is_empty() }
 
 pub fn learn(blank: Str) -> Layout {
   page = tokens.split(blank)
@@ -48,7 +58,7 @@ fn Builder.add_line(edit self, index: Size) {
   }
 
   if not is_printed {
-    @add_pieces(line)
+    @add_pieces(index)
   } else if @asks_in_a_sentence(index) and line.pieces[0] is :phrase(phrase) {
     @add_field(phrase)
     for piece in line.pieces[1..] { @add_hint(piece.range()) }
@@ -65,23 +75,29 @@ fn Builder.asks_in_a_sentence(self, index: Size) -> Bool {
   if not phrase.has_words(@page) { return false }
   is_numbered = pieces.numbering_end(@page, line.range.start) is not none
   starts_paragraph = @page.gap(line.range.start) is :paragraph
-  if @is_waiting() and not starts_paragraph { return false }
+  explains_option = @group is not none and @indent(index) > @indent(@group_line)
+  if (@is_waiting() or explains_option) and not starts_paragraph { return false }
   if is_numbered and starts_paragraph and @page.gap(line.range.end) is :paragraph { return true }
   next = @lines[index + 1..].first_where(after => not after.has_only_hints()) else return false
   not next.is_printed(@page) and not next.has_label(@page)
 }
 
+fn Builder.indent(self, line: Size) -> Int { @page.tokens[@lines[line].range.start].column }
+
 // Whether the current field has a label, but no place to answer yet.
 fn Builder.is_waiting(self) -> Bool {
-  @current is some(field) and @layout.fields[field].blank.is_empty()
+  @current is some(field) and @layout.fields[field].blank.is_empty() and @group is none
 }
 
-fn Builder.add_pieces(edit self, line: Line) {
+fn Builder.add_pieces(edit self, index: Size) {
+  line = @lines[index]
   field_count = @layout.fields.size
   for at, piece in line.pieces {
     match piece {
       :phrase(phrase) if line.is_label(@page, at) => @add_field(phrase)
-      :phrase(_) | :hint(_) => @add_hint(piece.range())
+      :phrase(_) if line.pieces.get(at + 1) is some(:option(_)) => {}  // This is a bullet.
+      :phrase(_) | :hint(_) | :box(_) => @add_hint(piece.range())
+      :option(choice) => @add_option(index, choice, has_write_in: line.has_write_in(@page, at))
       :blank(range) => @add_blank(range, is_below_label: @layout.fields.size == field_count)
     }
   }
@@ -96,6 +112,7 @@ fn Builder.add_field(edit self, phrase: Phrase) {
   @layout.fields.push(Field { label: phrase.name(@page), line })
   @layout.anchors.push(anchors.label(@page, phrase, field))
   @current = field
+  @group = none
   for hint in phrase.hints { @add_hint(hint) }
 }
 
@@ -107,6 +124,7 @@ fn Builder.open_current(edit self) {
 fn Builder.add_blank(edit self, range: Range, is_below_label: Bool) {
   if range.end > range.start + 1 { @layout.anchors.push(anchors.blank(@page, range, @current)) }
   index = @current else return
+  if @current == @group { return }
   edit field = @layout.fields[index]
   field.room = if is_below_label and not field.blank.is_empty() { :ruled } else { :line }
   if @page.key(range.start) == "[" { field.is_framed = true }

@@ -1,7 +1,7 @@
 // Cuts a blank form into lines of pieces, and says which phrases on a line are labels.
 
 import ../text/tokens { Page, Range }
-import ./pieces { Phrase, Piece }
+import ./pieces { Choice, Phrase, Piece }
 
 // A line of the form. It takes in the following lines too, if a phrase or a hint runs onto them.
 pub data Line { range: Range, pieces: List<Piece> }
@@ -13,7 +13,8 @@ pub fn split(page: Page) -> List<Line> {
     at = piece.range().end
     row.push(piece)
     if page.gap(at).starts_line() {
-      found.push(Line { range: Range { start, end: at }, pieces: replace(edit row, []) })
+      found.push(Line { range: Range { start, end: at }, pieces: with_options(page, row) })
+      row.clear()
       start = at
     }
   }
@@ -21,11 +22,73 @@ pub fn split(page: Page) -> List<Line> {
   found
 }
 
+// Pairs each box with the words before or after it.
+fn with_options(page: Page, row: [Piece]) -> List<Piece> {
+  var paired = List<Piece>(), at = 0
+  while at < row.size {
+    match row[at..] {
+      [:box(box), :phrase(phrase), ..] if phrase.has_words(page) => {
+        paired.push(:option(Choice { box, phrase }))
+        at += 2
+      }
+      [:phrase(phrase), :box(box), ..] if comes_before_its_box(page, row, at) => {
+        paired.push(:option(Choice { box, phrase }))
+        at += 2
+      }
+      else => {
+        paired.push(row[at])
+        at += 1
+      }
+    }
+  }
+
+  paired
+}
+
+// The first words in "Yes [ ] No [ ]" are an option, but those in "Married [ ] Yes [ ] No" are a
+// label. The difference is whether any words are left for the last box.
+fn comes_before_its_box(page: Page, row: [Piece], start: Int) -> Bool {
+  var end = start
+  while row[end..] is [:phrase(phrase), :box(_), ..]
+      and phrase.has_words(page)
+      and not phrase.is_prompt {
+    end += 2
+  }
+
+  if end == start { return false }
+  match row[end..] {
+    [:box(_), ..] => false
+    [:phrase(next), ..] if next.has_words(page) => {
+      is_label = next.is_prompt or row.get(end + 1) is some(:blank(_))
+      follows_label = row[..start].last() is some(:phrase(_) | :option(_))
+      is_label and (follows_label or page.gap(next.range.start) is :wide)
+    }
+    else => true
+  }
+}
+
+pub fn Line.option_count(self) -> Int { @pieces.count(piece => piece is :option(_)) }
+
+// Whether the option at this place has room for typing, as "[ ] Other: ____" does.
+pub fn Line.has_write_in(self, page: Page, at: Int) -> Bool {
+  :option(choice) = @pieces[at] else return false
+  match @piece_after(at) {
+    some(:blank(_)) => true
+    some(:phrase(_)) => false
+    else => page.key(choice.phrase.range.end - 1) == ":"
+  }
+}
+
+// Returns what follows a piece, apart from hints.
+fn Line.piece_after(self, at: Int) -> read Piece? {
+  @pieces[at + 1..].first_where(piece => piece is not :hint(_))
+}
+
 pub fn Line.has_only_hints(self) -> Bool { @pieces.all(piece => piece is :hint(_)) }
 
 // Whether the line has only instructions and hints, and nothing to fill in.
 pub fn Line.is_printed(self, page: Page) -> Bool {
-  every at, piece in @pieces { piece is not :blank(_) and not @is_label(page, at) }
+  every at, piece in @pieces { piece is :phrase(_) | :hint(_) and not @is_label(page, at) }
 }
 
 pub fn Line.has_label(self, page: Page) -> Bool {
@@ -36,14 +99,14 @@ pub fn Line.has_label(self, page: Page) -> Bool {
 pub fn Line.is_label(self, page: Page, at: Int) -> Bool {
   :phrase(phrase) = @pieces[at] else return false
   if not phrase.has_words(page) { return false }
-  next = @pieces[at + 1..].first_where(piece => piece is not :hint(_))
-  if next is some(:blank(_)) { return true }
+  next = @piece_after(at)
+  if next is some(:blank(_) | :box(_) | :option(_)) { return true }
   if not phrase.is_prompt { return ends_with_placeholder(page, phrase) }
   some(:phrase(after)) = next else return true
   after.is_prompt
     or not after.has_words(page)
     or is_example(page, after)
-    or @pieces[at + 1..].any(piece => piece is :blank(_))
+    or @pieces[at + 1..].any(piece => piece is :blank(_) | :box(_) | :option(_))
 }
 
 // This is the form of "Browser [e.g. Firefox]".

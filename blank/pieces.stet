@@ -1,20 +1,30 @@
-// Recognizes the phrases, hints and blanks that a blank form's lines are made of.
+// Recognizes the phrases, hints, blanks and boxes that a blank form's lines are made of.
 
+import ../text/boxes { CheckBox }
 import ../text/tokens { Page, Range }
 
 // Some printed words. `hints` are the bracketed remarks among them, as in "Name (in full):".
 pub data Phrase { range: Range, hints: List<Range>, is_prompt: Bool }
 
-pub type Piece = phrase(Phrase) | hint(Range) | blank(Range)
+// A box and the words beside it, which may come first.
+pub data Choice { box: CheckBox, phrase: Phrase }
+
+pub type Piece = phrase(Phrase) | hint(Range) | blank(Range) | box(CheckBox) | option(Choice)
 
 pub fn Piece.range(self) -> Range {
   match self {
     :phrase(phrase) => phrase.range
     :hint(range) | :blank(range) => range
+    :box(box) => box.range
+    :option(Choice { box, phrase }) => Range {
+      start: min(box.range.start, phrase.range.start),
+      end: max(box.range.end, phrase.range.end),
+    }
   }
 }
 
 pub fn piece_at(page: Page, start: Int) -> Piece {
+  if box_at(page, start) is some(box) { return :box(box) }
   if blank_end(page, start) is some(end) { return :blank(Range { start, end }) }
   if hint_end(page, start) is some(end) { return :hint(Range { start, end }) }
   :phrase(phrase_at(page, start))
@@ -23,7 +33,7 @@ pub fn piece_at(page: Page, start: Int) -> Piece {
 fn phrase_at(page: Page, start: Int) -> Phrase {
   words_start = lead_end(page, start)
   var hints = List<Range>(), is_prompt = false, at = max(words_start, start + 1)
-  while blank_end(page, at) is none {
+  while blank_end(page, at) is none and box_at(page, at) is none {
     if page.gap(at).starts_line() and (is_prompt or not wraps(page, Range { start, end: at })) {
       break
     }
@@ -93,6 +103,33 @@ fn is_ordinal(page: Page, at: Int) -> Bool {
   word.size == 1 or word.size <= 3 and word.bytes.any(byte => byte.is_digit())
 }
 
+fn box_at(page: Page, start: Int) -> CheckBox? {
+  box = try printed_box(page, start)
+  if box.is_marked and not is_default_mark(page, box) { none } else { box }
+}
+
+// A box on a blank form is narrow, and isn't a part of something like "main()" or "`[ ]`".
+fn printed_box(page: Page, start: Int) -> CheckBox? {
+  box = try boxes.at(page, start)
+  width = page.tokens[box.range.end - 1].end_column - page.tokens[start].column
+  is_code = page.key(start - 1) is "`" | "'" | "\"" or width == 2 and page.is_word(start - 1)
+  if width > 5 or page.text_of(box.range).contains("__") or is_code and page.gap(start) is :joined {
+    return none
+  }
+
+  box
+}
+
+// A marked box is usually an example or a bullet, unless it's in a row or a list of boxes.
+fn is_default_mark(page: Page, box: CheckBox) -> Bool {
+  line = page.line_around(box.range.start)
+  starts_item =
+    page.key(box.range.start + 1) == "x" and lead_end(page, line.start) == box.range.start
+  starts_item or any at in line.start..line.end {
+    printed_box(page, at) is some(other) and not other.is_marked
+  }
+}
+
 // Returns the end of a remark in brackets or an HTML comment, if one starts here.
 fn hint_end(page: Page, start: Int) -> Int? {
   if page.text[page.tokens[start].start..].starts_with("<!--") { return comment_end(page, start) }
@@ -100,7 +137,7 @@ fn hint_end(page: Page, start: Int) -> Int? {
   end = try page.bracket_end(start)
   is_link = page.key(start) == "[" and page.key(end) == "(" and page.gap(end) is :joined
   is_suffix = page.gap(start) is :joined and page.is_word(start - 1) and end - start <= 3
-  has_blank = any at in start..end { is_rule(page, at) }
+  has_blank = any at in start..end { is_rule(page, at) or box_at(page, at) is not none }
   if is_link or is_suffix or has_blank or page.word_count(Range { start, end }) == 0 { return none }
 
   end
@@ -151,7 +188,7 @@ fn next_rule(page: Page, start: Int) -> Int? {
       and page.spelling(at).size <= 2
       and is_rule(page, at + 1)
     if page.is_word(at) and not page.is_number(at) and not is_link_word { return none }
-    if page.key(at) == "[" { return none }
+    if page.key(at) == "[" or box_at(page, at) is not none { return none }
   }
 
   none
@@ -178,7 +215,7 @@ pub fn Phrase.words(self, page: Page) -> Range {
 fn is_closing_mark(page: Page, at: Int) -> Bool {
   match page.key(at) {
     ":" | "?" | "." | "," | ";" | "=" | "|" => true
-    "-" => page.gap(at) is not :joined
+    "-" | "/" => page.gap(at) is not :joined
     "*" => page.spelling(at).size > 1 or not is_ordinal(page, at - 1)
     "#" => page.spelling(at).size > 1
     else => false

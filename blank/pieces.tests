@@ -14,6 +14,8 @@ fn describe(page: Page, piece: Piece) -> Text {
     :phrase(phrase) => if phrase.is_prompt { "prompt" } else { "words" }
     :hint(_) => "hint"
     :blank(_) => "blank"
+    :box(_) => "box"
+    :option(_) => "option"
   }
 
   "{kind}«{page.wording(piece.range())}»"

@@ -1,6 +1,8 @@
 // Gives the text between the matched anchors to the fields that it answers.
 
 import ../blank/layout { Field, Layout }
+import ../blank/pieces
+import ../text/boxes
 import ../text/tokens { Page, Range }
 import ./leftovers
 import ./matching { Match }
@@ -13,6 +15,12 @@ pub data Slot {
   label: Range? = none,
   given: List<Int> = [],
   has_spare_blank: Bool = false,
+  // Whether the copy has its label, or one of its options.
+  is_found: Bool = false,
+  // The options whose boxes are marked, and the number of marked boxes with other words beside
+  // them.
+  marked: List<Size> = [],
+  unknown_marks: Int = 0,
 }
 
 pub data Assignment { slots: List<Slot>, owners: List<Owner> }
@@ -26,6 +34,8 @@ type Assigner {
   row: List<Column> = [],
   row_line: Int = 0,
   row_above: List<Column> = [],
+  // The group that the last match was a part of.
+  group: Size? = none,
 }
 
 pub fn assign(layout: Layout, page: Page, matches: [Match]) -> Assignment {
@@ -36,12 +46,7 @@ pub fn assign(layout: Layout, page: Page, matches: [Match]) -> Assignment {
     owners: List.filled(page.size(), Owner.stray),
   }
 
-  for found in matches {
-    anchor = layout.anchors[found.anchor]
-    if anchor.role is :label and anchor.field is some(slot) {
-      assigner.slots[slot].label = found.range
-    }
-  }
+  for found in matches { assigner.note_label(found) }
 
   var at = 0
   for found in matches {
@@ -57,13 +62,33 @@ pub fn assign(layout: Layout, page: Page, matches: [Match]) -> Assignment {
 
 fn Assigner.field(self, slot: Size) -> read Field { @layout.fields[@slots[slot].field] }
 
+fn Assigner.note_label(edit self, found: Match) {
+  anchor = @layout.anchors[found.anchor]
+  slot = anchor.field else return
+  if anchor.role is :hint(_) { return }
+  @slots[slot].is_found = true
+  labeled = if anchor.role is :option(option) { option.write_in else return } else { slot }
+  @slots[labeled].is_found = true
+  @slots[labeled].label = found.range
+}
+
 fn Assigner.add_match(edit self, found: Match) {
   for at in found.range.start..found.range.end { @owners[at] = :printed }
   if found.rewritten is some(range) { @give(range, none) }
   anchor = @layout.anchors[found.anchor]
+  is_group = anchor.field is some(slot) and @field(slot).is_group()
+  @group = if is_group { anchor.field } else { none }
   match anchor.role {
-    :label => @add_column(found.range, anchor.field)
-    :hint(placement) => if anchor.field is some(slot) and @row.any(column => column.slot == slot) {
+    :label => @add_column(found.range, if is_group { none } else { anchor.field })
+    :option(option) => {
+      @add_column(found.range, option.write_in)
+      if found.box is some(box) and box.is_marked and @group is some(slot) {
+        @slots[slot].marked.push(option.index)
+        for at in box.range.start..box.range.end { @owners[at] = :slot(slot) }
+      }
+    }
+    :hint(placement) => if anchor.field is some(slot)
+        and @row.find_last_where(column => column.slot == slot) is not none {
       if placement is :untouched { @slots[slot].has_spare_blank = true }
     } else {
       // What follows another field's hint, or the form's instructions, is no part of this answer.
@@ -93,12 +118,28 @@ fn Assigner.add_column(edit self, label: Range, slot: Size?) {
 }
 
 fn Assigner.add_text(edit self, text: Range) {
+  if @group is some(slot) {
+    @slots[slot].unknown_marks += marks_before_next_question(@page, text)
+  }
+
   var start = text.start
   while start < text.end {
     line = Range { start, end: @page.line_end(start, limit: text.end) }
     if @page.tokens[start].line == @row_line { @add_beside(line) } else { @add_below(line) }
     start = line.end
   }
+}
+
+// Counts the marked boxes of options that were added to a group, or changed past recognizing.
+fn marks_before_next_question(page: Page, text: Range) -> Int {
+  var marks = 0
+  for at in text.start..text.end {
+    if page.gap(at) is :paragraph or pieces.is_prompt_mark(page, at) { break }
+    is_box = boxes.at(page, at) is some(box) and box.is_marked
+    if is_box and not (page.gap(at) is :joined and page.is_word(at - 1)) { marks += 1 }
+  }
+
+  marks
 }
 
 // Adds text that's on the same line as the last label.
@@ -156,7 +197,7 @@ fn Assigner.continues(self, line: Range, column: Column) -> Bool {
     has_text: not slot.given.is_empty(),
     starts_below_label: slot.given.is_empty() or @page.tokens[slot.given[0]].line > @row_line,
     has_spare_blank: slot.has_spare_blank,
-    is_next_label_lost: @slots.get(index + 1) is some(next) and next.label is none,
+    is_next_label_lost: @slots.get(index + 1) is some(next) and not next.is_found,
   })
 }
 

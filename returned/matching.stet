@@ -3,6 +3,7 @@
 
 import ../blank/anchors { Anchor, Placement }
 import ../blank/pieces
+import ../text/boxes { CheckBox }
 import ../text/tokens { Page, Range }
 import ./index { Index }
 
@@ -21,6 +22,7 @@ pub data Match {
   score: Int,
   // A hint inside the label that was typed in or over, as in "Name (maiden name):".
   rewritten: Range? = none,
+  box: CheckBox? = none,
 }
 
 // Returns the matches that start at a token. The bullets and numbering before it aren't included.
@@ -31,13 +33,47 @@ pub fn matches_at(anchors: [Anchor], index: Index, page: Page, start: Int) -> Li
     words = Range { start, end }
     found = match anchor.role {
       :label => match_label(page, anchor, number, words)
+      :option(option) => if option.is_box_first {
+        none
+      } else {
+        match_option(page, anchor, number, words, none)
+      }
       :hint(placement) => match_hint(page, placement, number, words)
     }
 
     if found is some(each) { matches.push(each) }
   })
 
+  if boxes.in_copy(page, start) is some(box) {
+    index.each_at(page, box.range.end, (number, end) => {
+      :option(option) = anchors[number].role else return
+      if not option.is_box_first { return }
+      words = Range { start: box.range.end, end }
+      if match_option(page, anchors[number], number, words, box) is some(each) {
+        matches.push(each)
+      }
+    })
+  }
+
   matches
+}
+
+// An option needs its box, which is the next thing after its words if it isn't given.
+fn match_option(
+  page: Page,
+  anchor: Anchor,
+  number: Size,
+  words: Range,
+  box_before: CheckBox?,
+) -> Match? {
+  (end, rewritten) = try match_rest(page, anchor, words)
+  box = try (box_before else boxes.in_copy(page, end))
+  is_tick = box.range.end == box.range.start + 1 and page.is_word(box.range.start)
+  is_on_two_lines = page.gap(if box_before is none { end } else { words.start }).starts_line()
+  if is_tick and is_on_two_lines { return none }
+  clues = [not is_tick, not is_on_two_lines, page.spelling(words.start) == anchor.first_token]
+  range = Range { start: min(words.start, box.range.start), end: max(end, box.range.end) }
+  Match { anchor: number, range, score: score(anchor, clues, range, rewritten), rewritten, box }
 }
 
 fn match_hint(page: Page, placement: Placement, anchor: Size, range: Range) -> Match? {
@@ -86,9 +122,15 @@ fn match_label(page: Page, anchor: Anchor, number: Size, words: Range) -> Match?
   }
 
   if not is_convincing(anchor, clues) { return none }
-  score = score_label(anchor, clues)
-    + if page.gap(start) == anchor.gap { same_gap_score } else { 0 }
-  Match { anchor: number, range: Range { start: words.start, end }, score, rewritten }
+  range = Range { start: words.start, end }
+  present = [clues.has_lead, clues.has_prompt_mark, clues.has_same_case, clues.starts_cell]
+  bonus = if page.gap(start) == anchor.gap { same_gap_score } else { 0 }
+  Match {
+    anchor: number,
+    range,
+    score: score(anchor, present, range, rewritten) + bonus,
+    rewritten,
+  }
 }
 
 fn is_convincing(anchor: Anchor, clues: Clues) -> Bool {
@@ -102,9 +144,12 @@ fn is_convincing(anchor: Anchor, clues: Clues) -> Bool {
   clues.ends_cell or not clues.continues_in_lowercase
 }
 
-fn score_label(anchor: Anchor, clues: Clues) -> Int {
-  present = [clues.has_lead, clues.has_prompt_mark, clues.has_same_case, clues.starts_cell]
-  label_score + score_per_word * anchor.word_count + score_per_clue * present.count(clue => clue)
+// A label's own hint counts too, which is what tells "Phone (home)" from "Phone (work)".
+fn score(anchor: Anchor, clues: [Bool], range: Range, rewritten: Range?) -> Int {
+  label_score
+    + score_per_word * anchor.word_count
+    + score_per_clue * clues.count(clue => clue)
+    + if rewritten is none { range.end - range.start } else { 0 }
 }
 
 // Matches the parts after a label's first words. Returns their end, and any hint that was
@@ -164,7 +209,9 @@ pub fn lead_start(page: Page, anchor: Anchor, words_start: Int) -> Int {
     if key == anchor.lead { exact = start }
   }
 
-  is_new_lead = anchor.role is :label and pieces.lead_end(page, start) == words_start
-  has_new_number = page.word_count(Range { start, end: words_start }) > 0 and anchor.lead.is_empty()
+  is_new_lead = anchor.role is not :hint(_) and pieces.lead_end(page, start) == words_start
+  has_new_number = page.word_count(Range { start, end: words_start }) > 0
+    and anchor.lead.is_empty()
+    and anchor.role is :label
   if is_new_lead and not has_new_number { start } else { exact }
 }

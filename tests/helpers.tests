@@ -12,5 +12,7 @@ fn describe(field: Field) -> Text? {
   match field.answer {
     :unanswered => none
     :text(text) => "{field.label}={text}"
+    :chosen(options) => "{field.label}=[{options.join(", ")}]"
+    :conflict(options) => "{field.label}=conflict[{options.join(", ")}]"
   }
 }

@@ -231,6 +231,12 @@ pub fn Page.line_end(self, at: Int, limit: Int) -> Int {
   end
 }
 
+pub fn Page.line_around(self, at: Int) -> Range {
+  var start = at
+  while not @gap(start).starts_line() { start -= 1 }
+  Range { start, end: @line_end(at, limit: @size()) }
+}
+
 pub fn Page.is_number(self, at: Int) -> Bool {
   @is_word(at) and @spelling(at).bytes.all(byte => byte.is_digit())
 }

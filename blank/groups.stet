@@ -1,0 +1,86 @@
+// Gathers a blank form's check boxes into groups.
+
+part of layout
+
+const choose_one_words = [
+  "choose one", "select one", "pick one", "check one", "tick one", "mark one",
+  "only one", "one only", "exactly one", "just one", "one of", "single choice",
+]
+
+const choose_any_words = ["or more", "at least", "that apply", "select all", "check all"]
+
+const not_letters = ascii_set_where(c => not c.is_letter())
+
+fn Builder.add_option(edit self, line: Size, choice: Choice, has_write_in: Bool) {
+  name = choice.phrase.name(@page)
+  first_line = @page.tokens[choice.phrase.range.start].line
+  group = @group_to_join(line, choice) else {
+    // Boxes that have no label are known by their first option.
+    @layout.fields.push(Field { label: name, line: first_line })
+    @layout.fields.size - 1
+  }
+
+  write_in: Size? = if has_write_in { @layout.fields.size } else { none }
+  if has_write_in { @layout.fields.push(Field { label: name, line: first_line }) }
+  edit field = @layout.fields[group]
+  @layout.anchors.push(anchors.option(@page, choice, group, field.options.size, write_in))
+  field.options.push(name)
+  field.has_round_boxes = choice.box.is_round
+  @group = group
+  @group_line = line
+  @current = write_in else group
+  for hint in choice.phrase.hints { @add_hint(hint) }
+}
+
+fn Builder.group_to_join(self, line: Size, choice: Choice) -> Size? {
+  if @is_waiting() {
+    return if @stands_alone(line) { none } else { @current }
+  }
+
+  group = try @group
+  if line == @group_line { return group }
+  field = @layout.fields[group]
+  if field.has_round_boxes != choice.box.is_round or @current is none { return none }
+
+  // Markdown lets a list have empty lines between its items.
+  start = @lines[line].range.start
+  if @page.gap(start) is :paragraph {
+    bullet = @page.key(@lines[@group_line].range.start)
+    return if @page.is_decoration(start) and @page.key(start) == bullet { group } else { none }
+  }
+
+  is_complete = field.is_yes_or_no()
+    and @lines[@group_line].option_count() > 1
+    and @indent(line) <= @indent(@group_line)
+  if is_complete { none } else { group }
+}
+
+// One box under "Email:" is a question of its own, and not the way to give an address.
+fn Builder.stands_alone(self, line: Size) -> Bool {
+  field = @current else return true
+  @lines[line].option_count() == 1
+    and not @lines[line].has_label(@page)
+    and not @layout.fields[field].label.ends_with("?")
+    and not @lines[line + 1..].first_items(2)
+      .any(next => next.option_count() > 0 and not next.has_label(@page))
+}
+
+fn Field.is_yes_or_no(self) -> Bool {
+  ["yes", "no"].all(word => @options.any(option => option.lower_ascii().cut(',').0 == word))
+}
+
+pub fn Field.takes_one(self) -> Bool {
+  if choose_any_words.any(words => @says(words)) { return false }
+  @has_round_boxes or @is_yes_or_no() or choose_one_words.any(words => @says(words))
+}
+
+fn Field.says(self, words: Str) -> Bool {
+  has_words(@label, words) or @hints.any(hint => has_words(hint, words))
+}
+
+// Whether a text has these whole words, in any case.
+fn has_words(text: Str, words: Str) -> Bool {
+  lowercase = text.lower_ascii()
+  found = lowercase.split_in(not_letters).filter(word => not word.is_empty())
+  " {found.join(" ")} ".contains(" {words} ")
+}

@@ -1,0 +1,78 @@
+import filledforms { Conflict, Form, Kind, Span }
+import ./helpers { read }
+
+fn kinds(blank: Str) -> List<(Text, Kind)> {
+  Form.parse(blank).questions().map(question => (question.label, question.kind))
+}
+
+test "round boxes, wording, and Yes and No make a group choose-one" {
+  expect kinds("Size: ( ) S ( ) M") == [("Size", :choose_one(["S", "M"]))]
+  expect kinds("Size (Choose ONE): ☐ S ☐ M") == [("Size", :choose_one(["S", "M"]))]
+  expect kinds("Married [ ] Yes [ ] No") == [("Married", :choose_one(["Yes", "No"]))]
+  expect kinds("Phone off: [ ] A+ [ ] A-") == [("Phone off", :choose_any(["A+", "A-"]))]
+  expect kinds("Days (pick one or more): ( ) Mon ( ) Tue")
+    == [("Days", :choose_any(["Mon", "Tue"]))]
+}
+
+test "a group may run over several lines, and ends where another question starts" {
+  expect kinds("Pick your days.\n- [ ] Mon\n  Closed in May\n- [ ] Tue\n\n- [ ] Wed")
+    == [("Pick your days", :choose_any(["Mon", "Tue", "Wed"]))]
+  expect kinds("Smoker? [ ] Yes [ ] No\n[ ] I agree")
+    == [("Smoker?", :choose_one(["Yes", "No"])), ("I agree", :choose_any(["I agree"]))]
+  expect kinds("Email:\n[ ] Send news")
+    == [("Email", :text), ("Send news", :choose_any(["Send news"]))]
+}
+
+expect kinds("Mark with [x], as in main() or `[ ]`.\n\nName: ___") == [("Name", :text)]
+
+test "a box can be marked in many ways" {
+  mark =
+    each("[x]", "[X]", "[ x]", "[x ]", "[*]", "[✓]", "(x)", "(o)", "☒", "☑\u{fe0f}", "X", "[_x_]")
+  empty = each("[ ]", "[]", "[   ]", "[_]", "☐")
+  expect read("Pets: [ ] Cat [ ] Dog", "Pets: {empty} Cat {mark} Dog") == "Pets=[Dog]"
+}
+
+test "boxes may follow their words, and share a line with other fields" {
+  blank = "Sex: M [ ] F [ ]   Age: ___   Smoker? Yes [ ] / No [ ]"
+  expect read(blank, blank) == ""
+  expect read(blank, "Sex: M [ ] F [x] Age: 30 Smoker? Yes [x] / No [ ]")
+    == "Sex=[F] | Age=30 | Smoker?=[Yes]"
+}
+
+test "two marks in a choose-one group are a conflict" {
+  reading = Form.parse("Size: ( ) S ( ) M ( ) L").read("Size: (x) S ( ) M (x) L")
+  size = reading.get("Size")
+  expect size.answer == :conflict(["S", "L"]) and reading.conflicts() == [size]
+  expect size.spans.map(span => span.column) == [7, 19] and reading.unanswered().is_empty()
+  expect size.text() fails Conflict { label: "Size" }
+  expect size.chosen() fails Conflict { label: "Size" }
+}
+
+test "a second mark is a conflict even if its option can't be read" {
+  expect read("Post: ( ) Slow ( ) Express", "Post: (x) Slow (x) Exprcss")
+    == "Post=conflict[Slow] | stray: (x) Exprcss"
+}
+
+test "any number of marks is fine in other groups" {
+  pets = Form.parse("Pets: [ ] Cat [ ] Dog").read("Pets: [x] Cat\n[x] Dog").get("Pets")
+  expect pets.chosen() == ["Cat", "Dog"] and pets.text() == "Cat, Dog"
+}
+
+test "unmarked options may be deleted" {
+  blank = "Smoker? [ ] Yes [ ] No\nDriver? [ ] Yes [ ] No"
+  expect read(blank, "Smoker? [x] No\nDriver? [x] Yes") == "Smoker?=[No] | Driver?=[Yes]"
+  expect read(blank, "Driver? [x] No") == "Driver?=[No]"
+  expect read(blank, "Smoker? [x] Yes") == "Smoker?=[Yes]"
+}
+
+test "an unclear mark or a remark is handed back" {
+  blank = "Smoker? [ ] Yes [ ] No"
+  expect read(blank, "Smoker? [?] Yes [ ] No") == "stray: [?] Yes"
+  expect read(blank, "Smoker? [x] Yes rarely [ ] No") == "Smoker?=[Yes] | stray: rarely"
+}
+
+test "an option's blank is a field of its own" {
+  blank = "Pets: [ ] Cat [ ] Other (say which): _____"
+  expect read(blank, blank) == ""
+  expect read(blank, "Pets: [ ] Cat [x] Other: Newt__") == "Pets=[Other] | Other=Newt"
+}
