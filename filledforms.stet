@@ -17,7 +17,7 @@ import ./text/tokens { Page, Range }
 pub type Form { layout: Layout, index: Index }
 
 // A field of the blank form. `line` is where its label is, counting from 1.
-pub data Question { label: Text, kind: Kind, hints: List<Text>, line: Int }
+pub data Question { label: Text, section: Text?, kind: Kind, hints: List<Text>, line: Int }
 
 // A group of check boxes lists its options.
 pub type Kind = text | choose_one(List<Text>) | choose_any(List<Text>)
@@ -38,7 +38,13 @@ pub fn Form.parse(blank: Str) -> Form fails NoFields {
 // Lists the fields that were found, in the order that they're printed.
 pub fn Form.questions(self) -> List<Question> {
   @layout.fields.map(field => {
-    Question { label: field.label, kind: kind_of(field), hints: field.hints, line: field.line }
+    Question {
+      label: field.label,
+      section: field.section,
+      kind: kind_of(field),
+      hints: field.hints,
+      line: field.line,
+    }
   })
 }
 

@@ -12,6 +12,8 @@ pub type Answer = unanswered | text(Text) | chosen(List<Text>) | conflict(List<T
 
 pub data Field {
   label: Text,
+  // The nearest heading or title above it.
+  section: Text?,
   answer: Answer,
   // Where the answer is. It has several spans if it wraps, or has underscores or hints inside it.
   // For a group, these are its marked boxes.
@@ -45,17 +47,27 @@ Conflict is Shown {
 }
 
 // Finds a field by its label, ignoring case and any final colon, period or question mark.
-pub fn Reading.get(self, label: Str) -> read Field fails LookupError {
+// The section is only needed if several have that label.
+pub fn Reading.get(self, label: Str, section: Str? = none) -> read Field fails LookupError {
+  @fields[find_field(@fields, label, section)]
+}
+
+fn find_field(fields: [Field], label: Str, section: Str?) -> Size fails LookupError {
   wanted = name_key(label)
-  var found: Size? = none
-  for index, field in @fields {
-    if name_key(field.label) != wanted { continue }
-    if found is not none { fail LookupError.ambiguous(label) }
-    found = index
+  var named = List<Size>()
+  for index, field in fields {
+    if name_key(field.label) == wanted { named.push(index) }
   }
 
-  index = found else fail LookupError.unknown(label)
-  @fields[index]
+  // With no section given, a field that's in none is preferred.
+  wanted_section = section.map(name => name_key(name))
+  in_section =
+    named.filter(index => fields[index].section.map(name => name_key(name)) == wanted_section)
+  match if section is none and in_section.is_empty() { named } else { in_section } {
+    [index] => index
+    [] => fail LookupError.unknown(label)
+    else => fail LookupError.ambiguous(label)
+  }
 }
 
 fn name_key(name: Str) -> Text { unicode.name_key(name.trim_end_chars(ascii_set(":.? "))) }
@@ -115,6 +127,7 @@ fn read_field(form: Layout, page: Page, slot: Slot, runs: [Range]) -> Field {
 
   Field {
     label: field.label,
+    section: field.section,
     answer,
     spans: runs.map(run => span_of(page, run)),
     label_span: slot.label.map(label => span_of(page, label)),

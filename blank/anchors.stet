@@ -4,7 +4,8 @@
 import ../text/tokens { Gap, Page, Range }
 import ./pieces { Choice, Phrase }
 
-pub type Role = label | option(Option) | hint(Placement)
+// A title names a section.
+pub type Role = label | title | option(Option) | hint(Placement)
 
 // `index` is its place in its group. `write_in` is the field for what's typed beside it.
 pub data Option { index: Size, is_box_first: Bool, write_in: Size? }
@@ -28,9 +29,10 @@ pub data Anchor {
   word_count: Int,
   gap: Gap,
   is_prompt: Bool = false,
+  is_heading: Bool = false,
 }
 
-pub fn label(page: Page, phrase: Phrase, field: Size) -> Anchor {
+pub fn label(page: Page, phrase: Phrase, field: Size?, is_heading: Bool = false) -> Anchor {
   words = phrase.words(page)
   var parts = List<Part>(), at = words.start
   while at < phrase.range.end {
@@ -59,7 +61,12 @@ pub fn label(page: Page, phrase: Phrase, field: Size) -> Anchor {
     word_count: page.word_count(words),
     gap: page.gap(phrase.range.start),
     is_prompt: phrase.is_prompt,
+    is_heading,
   }
+}
+
+pub fn title(page: Page, phrase: Phrase) -> Anchor {
+  Anchor { ..label(page, phrase, none, is_heading: true), role: :title }
 }
 
 pub fn option(page: Page, choice: Choice, group: Size, index: Size, write_in: Size?) -> Anchor {

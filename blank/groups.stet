@@ -12,19 +12,12 @@ const choose_any_words = ["or more", "at least", "that apply", "select all", "ch
 const not_letters = ascii_set_where(c => not c.is_letter())
 
 fn Builder.add_option(edit self, line: Size, choice: Choice, has_write_in: Bool) {
-  name = choice.phrase.name(@page)
-  first_line = @page.tokens[choice.phrase.range.start].line
-  group = @group_to_join(line, choice) else {
-    // Boxes that have no label are known by their first option.
-    @layout.fields.push(Field { label: name, line: first_line })
-    @layout.fields.size - 1
-  }
-
-  write_in: Size? = if has_write_in { @layout.fields.size } else { none }
-  if has_write_in { @layout.fields.push(Field { label: name, line: first_line }) }
+  // Boxes that have no label are known by their first option.
+  group = @group_to_join(line, choice) else @push_field(choice.phrase)
+  write_in: Size? = if has_write_in { @push_field(choice.phrase) } else { none }
   edit field = @layout.fields[group]
   @layout.anchors.push(anchors.option(@page, choice, group, field.options.size, write_in))
-  field.options.push(name)
+  field.options.push(choice.phrase.name(@page))
   field.has_round_boxes = choice.box.is_round
   @group = group
   @group_line = line
@@ -60,6 +53,7 @@ fn Builder.stands_alone(self, line: Size) -> Bool {
   field = @current else return true
   @lines[line].option_count() == 1
     and not @lines[line].has_label(@page)
+    and not @is_under_heading()
     and not @layout.fields[field].label.ends_with("?")
     and not @lines[line + 1..].first_items(2)
       .any(next => next.option_count() > 0 and not next.has_label(@page))

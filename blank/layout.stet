@@ -1,6 +1,6 @@
 // Works out a blank form's fields, and the anchors that find them in a returned copy.
 
-part groups
+part groups, headings
 
 import ../text/tokens { Page, Range }
 import ./anchors { Anchor }
@@ -12,6 +12,10 @@ pub type Room = line | ruled | open
 
 pub data Field {
   label: Text,
+  // The first hint inside its label.
+  qualifier: Text? = none,
+  section: Text? = none,
+  heading_level: Int? = none,
   line: Int,
   hints: List<Text> = [],
   room: Room = :line,
@@ -31,6 +35,7 @@ type Builder {
   page: Page,
   lines: List<Line>,
   layout: Layout = Layout {},
+  sections: List<OpenSection> = [],
   // The field that the hints and blanks being read belong to.
   current: Size? = none,
   // The group that the next box may join, and the line that has its last box so far.
@@ -45,21 +50,41 @@ pub fn Field.is_group(self) -> Bool { not @options.is_empty() }
 pub fn learn(blank: Str) -> Layout {
   page = tokens.split(blank)
   var builder = Builder { page, lines: lines.split(page) }
-  for index in 0..builder.lines.size { builder.add_line(index) }
+  body = builder.add_front_matter()
+  for index in body..builder.lines.size { builder.add_line(index) }
   builder.end_paragraph(builder.page.size())
+  qualify_labels(edit builder.layout.fields)
   take builder.layout
+}
+
+// An issue template starts with settings between two lines of dashes, which look like fields.
+// Returns the line after them.
+fn Builder.add_front_matter(edit self) -> Size {
+  if not (@page.size() > 1 and @page.spelling(0) == "---" and @page.starts_lowercase(1)) {
+    return 0
+  }
+
+  last = 1 + (@lines[1..].find_where(line => line.is_divider(@page)) else return 0)
+  @add_hint(Range { start: 0, end: @lines[last].range.end })
+  last + 1
 }
 
 fn Builder.add_line(edit self, index: Size) {
   line = @lines[index]
-  is_printed = line.is_printed(@page)
-  if not is_printed or @page.gap(line.range.start) is :paragraph {
+  @end_sections_before(index)
+  is_explanation = @is_under_heading() and @markup_level(index) is none and @explains_heading(index)
+  level = if is_explanation { none } else { @markup_level(index) else @title_level(index) }
+  is_printed = is_explanation or line.is_printed(@page)
+  if not is_printed or level is not none or @page.gap(line.range.start) is :paragraph {
     @end_paragraph(line.range.start)
   }
 
-  if not is_printed {
+  if level is some(depth) {
+    @add_heading(index, depth)
+  } else if not is_printed {
     @add_pieces(index)
   } else if @asks_in_a_sentence(index) and line.pieces[0] is :phrase(phrase) {
+    @end_paragraph(line.range.start)
     @add_field(phrase)
     for piece in line.pieces[1..] { @add_hint(piece.range()) }
     @open_current()
@@ -72,13 +97,13 @@ fn Builder.add_line(edit self, index: Size) {
 fn Builder.asks_in_a_sentence(self, index: Size) -> Bool {
   line = @lines[index]
   :phrase(phrase) = line.pieces[0] else return false
-  if not phrase.has_words(@page) { return false }
+  if not phrase.has_words(@page) or @is_under_heading() { return false }
   is_numbered = pieces.numbering_end(@page, line.range.start) is not none
   starts_paragraph = @page.gap(line.range.start) is :paragraph
   explains_option = @group is not none and @indent(index) > @indent(@group_line)
   if (@is_waiting() or explains_option) and not starts_paragraph { return false }
   if is_numbered and starts_paragraph and @page.gap(line.range.end) is :paragraph { return true }
-  next = @lines[index + 1..].first_where(after => not after.has_only_hints()) else return false
+  next = @lines[@next_with_words(index) else return false]
   not next.is_printed(@page) and not next.has_label(@page)
 }
 
@@ -106,11 +131,22 @@ fn Builder.add_pieces(edit self, index: Size) {
   if is_alone and @page.gap(line.range.end) is :paragraph { @open_current() }
 }
 
-fn Builder.add_field(edit self, phrase: Phrase) {
-  field = @layout.fields.size
-  line = @page.tokens[phrase.range.start].line
-  @layout.fields.push(Field { label: phrase.name(@page), line })
-  @layout.anchors.push(anchors.label(@page, phrase, field))
+// Adds a field that has no anchor yet, and returns its index.
+fn Builder.push_field(edit self, phrase: Phrase) -> Size {
+  @layout.fields.push(Field {
+    label: phrase.name(@page),
+    qualifier: phrase.hints.first().map(hint => @page.wording(hint)),
+    section: @sections.last()?.name,
+    line: @page.tokens[phrase.range.start].line,
+  })
+
+  @layout.fields.size - 1
+}
+
+fn Builder.add_field(edit self, phrase: Phrase, heading_level: Int? = none) {
+  field = @push_field(phrase)
+  @layout.fields[field].heading_level = heading_level
+  @layout.anchors.push(anchors.label(@page, phrase, field, is_heading: heading_level is not none))
   @current = field
   @group = none
   for hint in phrase.hints { @add_hint(hint) }
@@ -154,7 +190,8 @@ fn Builder.add_instructions(edit self, line: Line) {
     @end_paragraph(line.range.start)
     for piece in line.pieces { @add_hint(piece.range()) }
   } else {
-    if @page.gap(line.range.start) is :paragraph { @current = none }
+    is_set_apart = @page.gap(line.range.start) is :paragraph
+    if is_set_apart and (line.is_divider(@page) or not @is_under_heading()) { @current = none }
     if @paragraph_start is none { @paragraph_start = line.range.start }
   }
 

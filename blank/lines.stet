@@ -67,6 +67,25 @@ fn comes_before_its_box(page: Page, row: [Piece], start: Int) -> Bool {
   }
 }
 
+// Returns the line's phrase, if it has nothing else but hints.
+pub fn Line.only_phrase(self, page: Page) -> Phrase? {
+  :phrase(phrase) = @pieces[0] else return none
+  is_alone = @pieces[1..].all(piece => piece is :hint(_))
+  if is_alone and phrase.has_words(page) { phrase } else { none }
+}
+
+pub fn Line.is_divider(self, page: Page) -> Bool {
+  @range.end == @range.start + 1
+    and page.key(@range.start) is "-" | "=" | "*" | "~"
+    and page.spelling(@range.start).size >= 3
+}
+
+// Whether the line starts with a bullet or a number.
+pub fn Line.has_bullet(self, page: Page) -> Bool {
+  page.spelling(@range.start) is "-" | "*" | "+" | "•"
+    or pieces.numbering_end(page, @range.start) is not none
+}
+
 pub fn Line.option_count(self) -> Int { @pieces.count(piece => piece is :option(_)) }
 
 // Whether the option at this place has room for typing, as "[ ] Other: ____" does.

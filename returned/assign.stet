@@ -79,7 +79,7 @@ fn Assigner.add_match(edit self, found: Match) {
   is_group = anchor.field is some(slot) and @field(slot).is_group()
   @group = if is_group { anchor.field } else { none }
   match anchor.role {
-    :label => @add_column(found.range, if is_group { none } else { anchor.field })
+    :label | :title => @add_column(found.range, if is_group { none } else { anchor.field })
     :option(option) => {
       @add_column(found.range, option.write_in)
       if found.box is some(box) and box.is_marked and @group is some(slot) {
@@ -194,6 +194,7 @@ fn Assigner.continues(self, line: Range, column: Column) -> Bool {
   slot = @slots[index]
   wrapping.continues(@page, line, column, Progress {
     room: @field(index).room,
+    heading_level: @field(index).heading_level,
     has_text: not slot.given.is_empty(),
     starts_below_label: slot.given.is_empty() or @page.tokens[slot.given[0]].line > @row_line,
     has_spare_blank: slot.has_spare_blank,

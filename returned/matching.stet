@@ -32,13 +32,13 @@ pub fn matches_at(anchors: [Anchor], index: Index, page: Page, start: Int) -> Li
     anchor = anchors[number]
     words = Range { start, end }
     found = match anchor.role {
-      :label => match_label(page, anchor, number, words)
+      :label | :title => match_label(page, anchor, number, words)
       :option(option) => if option.is_box_first {
         none
       } else {
         match_option(page, anchor, number, words, none)
       }
-      :hint(placement) => match_hint(page, placement, number, words)
+      :hint(placement) => match_hint(page, anchor, placement, number, words)
     }
 
     if found is some(each) { matches.push(each) }
@@ -76,7 +76,13 @@ fn match_option(
   Match { anchor: number, range, score: score(anchor, clues, range, rewritten), rewritten, box }
 }
 
-fn match_hint(page: Page, placement: Placement, anchor: Size, range: Range) -> Match? {
+fn match_hint(
+  page: Page,
+  anchor: Anchor,
+  placement: Placement,
+  number: Size,
+  range: Range,
+) -> Match? {
   is_placed = match placement {
     :anywhere => true
     :cell_start => starts_cell(page, range.start)
@@ -86,7 +92,9 @@ fn match_hint(page: Page, placement: Placement, anchor: Size, range: Range) -> M
     :own_line => starts_cell(page, range.start) and ends_cell(page, range.end)
   }
 
-  if is_placed { Match { anchor, range, score: range.end - range.start } } else { none }
+  if not is_placed { return none }
+  bonus = if page.spelling(range.start) == anchor.first_token { 1 } else { 0 }
+  Match { anchor: number, range, score: range.end - range.start + bonus }
 }
 
 fn starts_cell(page: Page, at: Int) -> Bool {
@@ -123,7 +131,12 @@ fn match_label(page: Page, anchor: Anchor, number: Size, words: Range) -> Match?
 
   if not is_convincing(anchor, clues) { return none }
   range = Range { start: words.start, end }
-  present = [clues.has_lead, clues.has_prompt_mark, clues.has_same_case, clues.starts_cell]
+  present = [
+    clues.has_lead,
+    clues.has_prompt_mark and anchor.is_prompt,
+    clues.has_same_case,
+    clues.starts_cell,
+  ]
   bonus = if page.gap(start) == anchor.gap { same_gap_score } else { 0 }
   Match {
     anchor: number,
@@ -134,6 +147,11 @@ fn match_label(page: Page, anchor: Anchor, number: Size, words: Range) -> Match?
 }
 
 fn is_convincing(anchor: Anchor, clues: Clues) -> Bool {
+  if anchor.is_heading {
+    is_alone = clues.ends_cell and (clues.has_same_case or not clues.starts_lowercase)
+    return clues.has_lead or clues.starts_cell and (is_alone or clues.has_prompt_mark)
+  }
+
   if clues.has_prompt_mark {
     return clues.starts_cell or clues.has_same_case or not anchor.gap.starts_line()
   }
@@ -149,7 +167,7 @@ fn score(anchor: Anchor, clues: [Bool], range: Range, rewritten: Range?) -> Int 
   label_score
     + score_per_word * anchor.word_count
     + score_per_clue * clues.count(clue => clue)
-    + if rewritten is none { range.end - range.start } else { 0 }
+    + if rewritten is none { range.end - range.start } else { -score_per_clue }
 }
 
 // Matches the parts after a label's first words. Returns their end, and any hint that was

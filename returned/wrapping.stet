@@ -16,6 +16,7 @@ pub data Column { slot: Size?, label_start: Int, answer_start: Int }
 // What's known of the last answer, when another line comes.
 pub data Progress {
   room: Room,
+  heading_level: Int?,
   has_text: Bool,
   starts_below_label: Bool,
   // Whether the last thing on its lines was an unused part of its blank.
@@ -25,6 +26,10 @@ pub data Progress {
 }
 
 pub fn continues(page: Page, line: Range, column: Column, answer: Progress) -> Bool {
+  if answer.room is :open and answer.starts_below_label and answer.heading_level is some(level) {
+    return not is_heading(page, line.start, level)
+  }
+
   has_blank = any at in line.start..line.end { pieces.is_rule(page, at) }
   is_indented = page.tokens[line.start].column >= column.answer_start - drift
     and page.tokens[line.start].column > column.label_start
@@ -38,6 +43,15 @@ pub fn continues(page: Page, line: Range, column: Column, answer: Progress) -> B
   }
 
   not (answer.is_next_label_lost and answer.room is :line and (answer.has_spare_blank or has_blank))
+}
+
+// A single # isn't taken for a heading, since it also starts a comment in a pasted script.
+fn is_heading(page: Page, at: Int, level: Int) -> Bool {
+  page.gap(at).starts_line()
+    and page.key(at) == "#"
+    and page.gap(at + 1) is :space
+    and level > 1
+    and page.spelling(at).size == level
 }
 
 // Whether an answer goes on after an empty line.

@@ -30,9 +30,10 @@ test "instructions aren't fields" {
 test "a field lists its hints" {
   form = Form.parse("\nWeight (no shoes): ___ kg\nWhy?\n<!-- be brief -->\nUse ink,\nor pencil.")
   expect form.questions() == [
-    Question { label: "Weight", kind: :text, hints: ["(no shoes)", "kg"], line: 2 },
+    Question { label: "Weight", section: none, kind: :text, hints: ["(no shoes)", "kg"], line: 2 },
     Question {
       label: "Why?",
+      section: none,
       kind: :text,
       hints: ["<!-- be brief -->", "Use ink, or pencil."],
       line: 3,

@@ -1,0 +1,191 @@
+// Recognizes headings. One with fields under it names a section, and one without is a field's
+// label, as in an issue template.
+
+part of layout
+
+// Markdown's levels go from 1 to 6.
+const bold_level = 7
+const capitals_level = 8
+const plain_level = 9
+
+const max_title_words = 6
+
+data OpenSection { name: Text, level: Int, indent: Int, is_indented: Bool, first_field: Size }
+
+// Returns the level of a line that's marked up as a heading.
+fn Builder.markup_level(self, index: Size) -> Int? {
+  line = @lines[index]
+  phrase = try line.only_phrase(@page)
+  first = @page.spelling(line.range.start)
+  if first.starts_with("#") and @page.gap(line.range.start + 1) is not :joined {
+    return min(first.size, 6)
+  }
+
+  if @lines.get(index + 1) is some(next)
+      and @page.gap(next.range.start) is :line
+      and not phrase.is_prompt {
+    if next.is_divider(@page) {
+      return if @page.key(next.range.start) == "=" { 1 } else { 2 }
+    }
+  }
+
+  closes_bold = any at in phrase.words(@page).end..phrase.range.end { @page.spelling(at) == "**" }
+  is_sentence =
+    @page.key(phrase.words(@page).end) is "." or @page.key(phrase.words(@page).end - 1) is "!"
+  if first == "**" and closes_bold and not is_sentence { bold_level } else { none }
+}
+
+fn Builder.is_question(self, index: Size) -> Bool {
+  @lines[index].pieces[0] is :phrase(phrase) and phrase.name(@page).ends_with("?")
+}
+
+// Returns the level of a short line that names the fields after it.
+fn Builder.title_level(self, index: Size) -> Int? {
+  line = @lines[index]
+  phrase = try line.only_phrase(@page)
+  next = try @next_with_words(index)
+  name = phrase.name(@page)
+  is_short = @page.word_count(phrase.words(@page)) <= max_title_words
+  if not phrase.is_prompt
+      and is_short
+      and name != name.lower_ascii()
+      and name == name.upper_ascii() {
+    return if @first_to_fill(index) is some(first) and @starts_field(first) {
+      capitals_level
+    } else {
+      none
+    }
+  }
+
+  if not @lines[next].has_label(@page) or line.has_label(@page) and not phrase.is_prompt {
+    return none
+  }
+
+  is_title = if phrase.is_prompt {
+    not @is_question(index)
+      and (@is_nested(next, under: index)
+        or has_words(name, "following")
+        or has_words(name, "below"))
+  } else {
+    is_short
+      and @page.gap(line.range.start) is :paragraph
+      and @page.key(line.range.end - 1) is not "." | "!"
+      and (not @is_under_heading() or @page.gap(@lines[next].range.start) is :line)
+  }
+
+  if is_title { plain_level } else { none }
+}
+
+fn Builder.is_nested(self, line: Size, under: Size) -> Bool {
+  @indent(line) > @indent(under)
+    or @lines[line].has_bullet(@page) and not @lines[under].has_bullet(@page)
+}
+
+fn Builder.next_with_words(self, index: Size) -> Size? {
+  index + 1 + try @lines[index + 1..].find_where(line => not line.has_only_hints())
+}
+
+// Returns the first line after this one that's a heading, or has something to fill in.
+fn Builder.first_to_fill(self, index: Size) -> Size? {
+  for next in index + 1..@lines.size {
+    if not @lines[next].is_printed(@page) or @markup_level(next) is not none { return next }
+  }
+
+  none
+}
+
+// Whether a line starts a field, with its own label or the sentence before its ruled lines.
+fn Builder.starts_field(self, index: Size) -> Bool {
+  @lines[index].has_label(@page) or @lines[index].option_count() == 0 and @follows_sentence(index)
+}
+
+fn Builder.follows_sentence(self, index: Size) -> Bool {
+  before = @lines[index - 1]
+  before.is_printed(@page) and @page.key(before.range.end - 1) == "."
+}
+
+fn Builder.is_under_heading(self) -> Bool {
+  @is_waiting() and @current is some(field) and @layout.fields[field].heading_level is not none
+}
+
+// A lone question under a heading explains it, as "What did you expect?" does under "## Outcome".
+fn Builder.explains_heading(self, index: Size) -> Bool {
+  line = @lines[index]
+  if not line.pieces.all(piece => piece is :phrase(_) | :hint(_)) { return false }
+  :phrase(phrase) = line.pieces[0] else return false
+  is_long = @is_question(index) or @page.word_count(phrase.words(@page)) >= 4
+  if not phrase.is_prompt or not is_long or line.has_bullet(@page) { return false }
+  next = @first_to_fill(index) else return true
+  @markup_level(next) is not none or not @lines[next].has_label(@page)
+}
+
+fn Builder.add_heading(edit self, index: Size, level: Int) {
+  line = @lines[index]
+  phrase = line.only_phrase(@page) else panic("a heading is one phrase")
+  @sections.retain(section => section.level < level)
+  is_field = level <= bold_level and @takes_answer(index, level)
+  if is_field {
+    @add_field(phrase, heading_level: level)
+    @open_current()
+  } else {
+    @current = none
+    @group = none
+    @layout.anchors.push(anchors.title(@page, phrase))
+    for hint in phrase.hints { @add_hint(hint) }
+  }
+
+  for piece in line.pieces[1..] { @add_hint(piece.range()) }
+  if not is_field or level < bold_level {
+    @sections.push(OpenSection {
+      name: phrase.name(@page),
+      level,
+      indent: @indent(index),
+      is_indented: @first_to_fill(index) is some(first) and @indent(first) > @indent(index),
+      first_field: @layout.fields.size,
+    })
+  }
+}
+
+fn Builder.takes_answer(self, index: Size, level: Int) -> Bool {
+  next = @first_to_fill(index) else return true
+  if @markup_level(next) is some(other) { return other <= level }
+  if not @starts_field(next) or @explains_heading(next) { return true }
+
+  if level == bold_level and @lines[index].has_label(@page) {
+    return not @is_nested(next, under: index)
+  }
+
+  // Instructions and then an empty line leave room for an answer before the next field.
+  line = @lines[next]
+  has_room = next > index + 1 and @page.gap(line.range.start) is :paragraph
+  has_blanks = line.pieces.any(piece => piece is :blank(_) | :option(_))
+  has_room and level > 1 and not line.has_bullet(@page) and (level == bold_level or not has_blanks)
+}
+
+// A title that isn't marked up covers one paragraph of fields, and any that are indented under it.
+fn Builder.end_sections_before(edit self, index: Size) {
+  line = @lines[index]
+  is_divider = line.is_divider(@page)
+  while @sections.last() is some(section) and section.level >= bold_level {
+    has_fields = @layout.fields.size > section.first_field
+    is_outdented = @indent(index) <= section.indent
+      and (@page.gap(line.range.start) is :paragraph or section.is_indented)
+    if not has_fields or not (is_divider or is_outdented and section.level == plain_level) {
+      return
+    }
+
+    _ = @sections.pop()
+  }
+}
+
+// Where two fields of a section have the same label, their hints tell them apart, as in
+// "Phone (home)" and "Phone (work)".
+fn qualify_labels(edit fields: List<Field>) {
+  var counts = Map<(Text?, Text), Int>()
+  for field in fields { counts.increment((field.section, field.label)) }
+  for edit field in fields {
+    if counts.get((field.section, field.label)) != 1 and field.qualifier is some(qualifier) {
+      field.label = "{field.label} {qualifier}"
+    }
+  }
+}
