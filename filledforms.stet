@@ -8,6 +8,7 @@ import unicode
 import ./blank/layout { Layout, Room }
 import ./returned/align
 import ./returned/assign { Slot }
+import ./returned/entries
 import ./returned/index { Index }
 import ./returned/joining
 import ./returned/owners
@@ -16,31 +17,35 @@ import ./text/tokens { Page, Range }
 // What was learned from a blank form. Parse it once, and use it to read any number of copies.
 pub type Form { layout: Layout, index: Index }
 
-// A field of the blank form. `line` is where its label is, counting from 1.
-pub data Question { label: Text, section: Text?, kind: Kind, hints: List<Text>, line: Int }
+// A field of the blank form. `line` is where its label is, counting from 1. `repeats_with` names
+// the repeatable section that it's in.
+pub data Question {
+  label: Text,
+  section: Text?,
+  repeats_with: Text?,
+  kind: Kind,
+  hints: List<Text>,
+  line: Int,
+}
 
 // A group of check boxes lists its options.
 pub type Kind = text | choose_one(List<Text>) | choose_any(List<Text>)
 
-// The blank form has nothing to fill in, so it's probably the wrong text.
-pub data NoFields {}
+pub type FormError = layout.FormError
 
-NoFields is Shown {
-  fn text(self) -> Text { "the blank form has no labels, blanks or check boxes" }
-}
-
-pub fn Form.parse(blank: Str) -> Form fails NoFields {
+pub fn Form.parse(blank: Str) -> Form fails FormError {
   learned = layout.learn(blank)
-  if learned.fields.is_empty() { fail NoFields {} }
   Form { index: Index.new(learned.anchors), layout: learned }
 }
 
 // Lists the fields that were found, in the order that they're printed.
 pub fn Form.questions(self) -> List<Question> {
-  @layout.fields.map(field => {
+  List.filled_by(@layout.fields.size, at => {
+    field = @layout.fields[at]
     Question {
       label: field.label,
       section: field.section,
+      repeats_with: @layout.repeat_of_field(at).map(repeat => @layout.repeats[repeat].name),
       kind: kind_of(field),
       hints: field.hints,
       line: field.line,

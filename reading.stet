@@ -10,10 +10,17 @@ pub data Span { start: Size, end: Size, line: Int, column: Int }
 // choose-one group with more than one marked box.
 pub type Answer = unanswered | text(Text) | chosen(List<Text>) | conflict(List<Text>)
 
+// A section's entries are numbered from 1, in the copy's order.
+pub data EntryId { section: Text, number: Int }
+
+pub data Entry { number: Int, fields: List<Field> }
+
 pub data Field {
   label: Text,
   // The nearest heading or title above it.
   section: Text?,
+  // Which entry of a repeatable section it's in, if any.
+  entry: EntryId?,
   answer: Answer,
   // Where the answer is. It has several spans if it wraps, or has underscores or hints inside it.
   // For a group, these are its marked boxes.
@@ -26,6 +33,7 @@ pub data Field {
 pub data Stray { text: Text, span: Span }
 
 // `fields` has all of the form's fields in the form's order, whether or not they were answered.
+// A repeatable section's are there once for each entry, and at least once.
 pub data Reading { fields: List<Field>, stray: List<Stray> }
 
 pub type LookupError = unknown(Text) | ambiguous(Text)
@@ -33,7 +41,7 @@ pub type LookupError = unknown(Text) | ambiguous(Text)
 LookupError is Shown {
   fn text(self) -> Text {
     match self {
-      :unknown(label) => "the form has no field \"{label}\""
+      :unknown(label) => "the form has nothing called \"{label}\""
       :ambiguous(label) => "the form has more than one field \"{label}\""
     }
   }
@@ -49,6 +57,26 @@ Conflict is Shown {
 // Finds a field by its label, ignoring case and any final colon, period or question mark.
 // The section is only needed if several have that label.
 pub fn Reading.get(self, label: Str, section: Str? = none) -> read Field fails LookupError {
+  @fields[find_field(@fields, label, section)]
+}
+
+// Returns the entries of a repeatable section, leaving out any that have no answers at all.
+pub fn Reading.entries(self, section: Str) -> List<Entry> fails LookupError {
+  wanted = name_key(section)
+  var found = List<Entry>()
+  for field in @fields {
+    id = field.entry else continue
+    if name_key(id.section) != wanted { continue }
+    if found.last()?.number != id.number { found.push(Entry { number: id.number, fields: [] }) }
+    found[found.size - 1].fields.push(field)
+  }
+
+  if found.is_empty() { fail LookupError.unknown(section) }
+  found.retain(entry => entry.fields.any(field => field.answer is not :unanswered))
+  found
+}
+
+pub fn Entry.get(self, label: Str, section: Str? = none) -> read Field fails LookupError {
   @fields[find_field(@fields, label, section)]
 }
 
@@ -103,7 +131,8 @@ pub fn Field.chosen(self) -> List<Text> fails Conflict {
 // Reads a filled-in copy of the form. Any text will do: what isn't an answer comes back as stray.
 pub fn Form.read(self, returned: Str) -> Reading {
   page = tokens.split(returned)
-  assignment = assign.assign(@layout, page, align.align(@layout, @index, page))
+  matches = align.align(@layout, @index, page)
+  assignment = assign.assign(@layout, page, entries.arrange(@layout, matches))
   runs = owners.runs(page.tokens, assignment.owners)
   answers = owners.by_slot(runs, assignment.slots.size)
   Reading {
@@ -117,7 +146,7 @@ pub fn Form.read(self, returned: Str) -> Reading {
 }
 
 fn read_field(form: Layout, page: Page, slot: Slot, runs: [Range]) -> Field {
-  field = form.fields[slot.field]
+  field = form.fields[slot.place.field]
   answer = if field.is_group() {
     marked = slot.marked.sorted().map(option => field.options[option])
     group_answer(marked, slot.unknown_marks, takes_one: field.takes_one())
@@ -128,6 +157,9 @@ fn read_field(form: Layout, page: Page, slot: Slot, runs: [Range]) -> Field {
   Field {
     label: field.label,
     section: field.section,
+    entry: form.repeat_of_field(slot.place.field).map(repeat => {
+      EntryId { section: form.repeats[repeat].name, number: slot.place.entry + 1 }
+    }),
     answer,
     spans: runs.map(run => span_of(page, run)),
     label_span: slot.label.map(label => span_of(page, label)),

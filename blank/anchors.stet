@@ -14,7 +14,7 @@ pub data Option { index: Size, is_box_first: Bool, write_in: Size? }
 pub type Placement = anywhere | cell_start | cell_end | own_line | untouched
 
 // A copy has to keep a label's words, but may lose its punctuation and hints.
-pub type PartKind = words | symbol | hint
+pub type PartKind = words | symbol | hint | number
 pub data Part { key: Text, kind: PartKind }
 
 pub data Anchor {
@@ -39,6 +39,8 @@ pub fn label(page: Page, phrase: Phrase, field: Size?, is_heading: Bool = false)
     if phrase.hints.first_where(hint => hint.start == at) is some(hint) {
       parts.push(Part { key: page.key_of(hint), kind: :hint })
       at = hint.end
+    } else if phrase.number is some(number) and number.start == at {
+      at = number.end
     } else if at < words.end {
       end = phrase.hints.first_where(hint => at < hint.start < words.end)?.start else words.end
       parts.push(Part { key: page.key_of(Range { start: at, end }), kind: :words })
@@ -67,6 +69,13 @@ pub fn label(page: Page, phrase: Phrase, field: Size?, is_heading: Bool = false)
 
 pub fn title(page: Page, phrase: Phrase) -> Anchor {
   Anchor { ..label(page, phrase, none, is_heading: true), role: :title }
+}
+
+// Lets a copy number the entries of the section that this heads, as in "Child 2".
+pub fn Anchor.allow_number(edit self) {
+  last_words =
+    @parts.find_last_where(part => part.kind is :words) else panic("the first part is words")
+  @parts.insert(last_words + 1, Part { key: "", kind: :number })
 }
 
 pub fn option(page: Page, choice: Choice, group: Size, index: Size, write_in: Size?) -> Anchor {

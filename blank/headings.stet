@@ -7,10 +7,9 @@ part of layout
 const bold_level = 7
 const capitals_level = 8
 const plain_level = 9
+const line_level = 10
 
 const max_title_words = 6
-
-data OpenSection { name: Text, level: Int, indent: Int, is_indented: Bool, first_field: Size }
 
 // Returns the level of a line that's marked up as a heading.
 fn Builder.markup_level(self, index: Size) -> Int? {
@@ -21,12 +20,9 @@ fn Builder.markup_level(self, index: Size) -> Int? {
     return min(first.size, 6)
   }
 
-  if @lines.get(index + 1) is some(next)
-      and @page.gap(next.range.start) is :line
-      and not phrase.is_prompt {
-    if next.is_divider(@page) {
-      return if @page.key(next.range.start) == "=" { 1 } else { 2 }
-    }
+  is_underlined = @page.gap(line.range.end) is :line and @lines[index + 1].is_divider(@page)
+  if is_underlined and not phrase.is_prompt {
+    return if @page.key(line.range.end) == "=" { 1 } else { 2 }
   }
 
   closes_bold = any at in phrase.words(@page).end..phrase.range.end { @page.spelling(at) == "**" }
@@ -64,11 +60,13 @@ fn Builder.title_level(self, index: Size) -> Int? {
   is_title = if phrase.is_prompt {
     not @is_question(index)
       and (@is_nested(next, under: index)
+        or @says_repeat(index) and @lines[next].has_blank_or_box()
         or has_words(name, "following")
         or has_words(name, "below"))
   } else {
     is_short
-      and @page.gap(line.range.start) is :paragraph
+      and (@page.gap(line.range.start) is :paragraph
+        or not phrase.hints.is_empty() and @says_repeat(index))
       and @page.key(line.range.end - 1) is not "." | "!"
       and (not @is_under_heading() or @page.gap(@lines[next].range.start) is :line)
   }
@@ -119,38 +117,42 @@ fn Builder.explains_heading(self, index: Size) -> Bool {
   @markup_level(next) is not none or not @lines[next].has_label(@page)
 }
 
-fn Builder.add_heading(edit self, index: Size, level: Int) {
+fn Builder.add_heading(edit self, index: Size, level: Int) fails FormError {
   line = @lines[index]
   phrase = line.only_phrase(@page) else panic("a heading is one phrase")
-  @sections.retain(section => section.level < level)
-  is_field = level <= bold_level and @takes_answer(index, level)
+  @end_sections_from(level)
+  is_repeatable = @is_repeatable_heading(index, level)
+  is_field = level <= bold_level and @takes_answer(index, level, is_repeatable)
+  title = if is_repeatable { phrase.without_number(@page) } else { phrase }
+  section = OpenSection {
+    name: title.name(@page),
+    level: if is_repeatable and level == capitals_level { plain_level } else { level },
+    indent: @indent(index),
+    is_indented: @first_to_fill(index) is some(first) and @indent(first) > @indent(index),
+    is_repeatable,
+    start: @mark(),
+  }
+
   if is_field {
-    @add_field(phrase, heading_level: level)
+    @add_field(title, heading_level: level)
     @open_current()
   } else {
     @current = none
     @group = none
-    @layout.anchors.push(anchors.title(@page, phrase))
+    @layout.anchors.push(anchors.title(@page, title))
     for hint in phrase.hints { @add_hint(hint) }
   }
 
+  if is_repeatable { @layout.anchors[section.start.anchors].allow_number() }
   for piece in line.pieces[1..] { @add_hint(piece.range()) }
-  if not is_field or level < bold_level {
-    @sections.push(OpenSection {
-      name: phrase.name(@page),
-      level,
-      indent: @indent(index),
-      is_indented: @first_to_fill(index) is some(first) and @indent(first) > @indent(index),
-      first_field: @layout.fields.size,
-    })
-  }
+  if not is_field or level < bold_level or is_repeatable { @open_section(index, section) }
 }
 
-fn Builder.takes_answer(self, index: Size, level: Int) -> Bool {
+fn Builder.takes_answer(self, index: Size, level: Int, is_repeatable: Bool) -> Bool {
   next = @first_to_fill(index) else return true
   if @markup_level(next) is some(other) { return other <= level }
   if not @starts_field(next) or @explains_heading(next) { return true }
-
+  if is_repeatable { return false }
   if level == bold_level and @lines[index].has_label(@page) {
     return not @is_nested(next, under: index)
   }
@@ -158,24 +160,10 @@ fn Builder.takes_answer(self, index: Size, level: Int) -> Bool {
   // Instructions and then an empty line leave room for an answer before the next field.
   line = @lines[next]
   has_room = next > index + 1 and @page.gap(line.range.start) is :paragraph
-  has_blanks = line.pieces.any(piece => piece is :blank(_) | :option(_))
-  has_room and level > 1 and not line.has_bullet(@page) and (level == bold_level or not has_blanks)
-}
-
-// A title that isn't marked up covers one paragraph of fields, and any that are indented under it.
-fn Builder.end_sections_before(edit self, index: Size) {
-  line = @lines[index]
-  is_divider = line.is_divider(@page)
-  while @sections.last() is some(section) and section.level >= bold_level {
-    has_fields = @layout.fields.size > section.first_field
-    is_outdented = @indent(index) <= section.indent
-      and (@page.gap(line.range.start) is :paragraph or section.is_indented)
-    if not has_fields or not (is_divider or is_outdented and section.level == plain_level) {
-      return
-    }
-
-    _ = @sections.pop()
-  }
+  has_room
+    and level > 1
+    and not line.has_bullet(@page)
+    and (level == bold_level or not line.has_blank_or_box())
 }
 
 // Where two fields of a section have the same label, their hints tell them apart, as in

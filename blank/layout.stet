@@ -1,6 +1,6 @@
 // Works out a blank form's fields, and the anchors that find them in a returned copy.
 
-part groups, headings
+part groups, headings, sections
 
 import ../text/tokens { Page, Range }
 import ./anchors { Anchor }
@@ -29,13 +29,27 @@ pub data Field {
 }
 
 // The anchors are in the order that they're printed.
-pub data Layout { fields: List<Field> = [], anchors: List<Anchor> = [] }
+pub data Layout { fields: List<Field> = [], anchors: List<Anchor> = [], repeats: List<Repeat> = [] }
+
+// With no fields, the text is probably not the blank form at all. A nested repeat gives its line.
+pub type FormError = no_fields | nested_repeat(Int)
+
+FormError is Shown {
+  fn text(self) -> Text {
+    match self {
+      :no_fields => "the blank form has no labels, blanks or check boxes"
+      :nested_repeat(line) => "line {line} starts a repeatable section inside another"
+    }
+  }
+}
 
 type Builder {
   page: Page,
   lines: List<Line>,
   layout: Layout = Layout {},
   sections: List<OpenSection> = [],
+  repeat_names: Map<Text, Int> = Map(),
+  paragraph_mark: Mark = Mark {},
   // The field that the hints and blanks being read belong to.
   current: Size? = none,
   // The group that the next box may join, and the line that has its last box so far.
@@ -47,12 +61,14 @@ type Builder {
 
 pub fn Field.is_group(self) -> Bool { not @options.is_empty() }
 
-pub fn learn(blank: Str) -> Layout {
+pub fn learn(blank: Str) -> Layout fails FormError {
   page = tokens.split(blank)
   var builder = Builder { page, lines: lines.split(page) }
   body = builder.add_front_matter()
   for index in body..builder.lines.size { builder.add_line(index) }
   builder.end_paragraph(builder.page.size())
+  builder.end_sections_from(1)
+  if builder.layout.fields.is_empty() { fail FormError.no_fields }
   qualify_labels(edit builder.layout.fields)
   take builder.layout
 }
@@ -69,9 +85,8 @@ fn Builder.add_front_matter(edit self) -> Size {
   last + 1
 }
 
-fn Builder.add_line(edit self, index: Size) {
+fn Builder.add_line(edit self, index: Size) fails FormError {
   line = @lines[index]
-  @end_sections_before(index)
   is_explanation = @is_under_heading() and @markup_level(index) is none and @explains_heading(index)
   level = if is_explanation { none } else { @markup_level(index) else @title_level(index) }
   is_printed = is_explanation or line.is_printed(@page)
@@ -79,9 +94,11 @@ fn Builder.add_line(edit self, index: Size) {
     @end_paragraph(line.range.start)
   }
 
-  if level is some(depth) {
-    @add_heading(index, depth)
-  } else if not is_printed {
+  @end_sections_before(index)
+  start = @mark()
+  if @page.gap(line.range.start) is :paragraph { @paragraph_mark = start }
+  if level is some(depth) { return @add_heading(index, depth) }
+  if not is_printed {
     @add_pieces(index)
   } else if @asks_in_a_sentence(index) and line.pieces[0] is :phrase(phrase) {
     @end_paragraph(line.range.start)
@@ -91,6 +108,8 @@ fn Builder.add_line(edit self, index: Size) {
   } else {
     @add_instructions(line)
   }
+
+  if @says_repeat(index) { @add_repeat_instruction(index, start) }
 }
 
 // "Describe the damage." is a label if it has ruled lines under it, or a number and an empty line.
@@ -136,7 +155,7 @@ fn Builder.push_field(edit self, phrase: Phrase) -> Size {
   @layout.fields.push(Field {
     label: phrase.name(@page),
     qualifier: phrase.hints.first().map(hint => @page.wording(hint)),
-    section: @sections.last()?.name,
+    section: @sections.last_where(section => section.name is not none)?.name,
     line: @page.tokens[phrase.range.start].line,
   })
 

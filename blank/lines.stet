@@ -86,6 +86,10 @@ pub fn Line.has_bullet(self, page: Page) -> Bool {
     or pieces.numbering_end(page, @range.start) is not none
 }
 
+pub fn Line.has_blank_or_box(self) -> Bool {
+  @pieces.any(piece => piece is not :phrase(_) | :hint(_))
+}
+
 pub fn Line.option_count(self) -> Int { @pieces.count(piece => piece is :option(_)) }
 
 // Whether the option at this place has room for typing, as "[ ] Other: ____" does.

@@ -4,7 +4,8 @@ import ../text/boxes { CheckBox }
 import ../text/tokens { Page, Range }
 
 // Some printed words. `hints` are the bracketed remarks among them, as in "Name (in full):".
-pub data Phrase { range: Range, hints: List<Range>, is_prompt: Bool }
+// `number` is set if a number after the words only counts the entries of a section.
+pub data Phrase { range: Range, hints: List<Range>, is_prompt: Bool, number: Range? = none }
 
 // A box and the words beside it, which may come first.
 pub data Choice { box: CheckBox, phrase: Phrase }
@@ -197,7 +198,7 @@ fn next_rule(page: Page, start: Int) -> Int? {
 // Returns the phrase without what comes before its words, or the punctuation and hints after them.
 pub fn Phrase.words(self, page: Page) -> Range {
   start = lead_end(page, @range.start)
-  var end = @range.end
+  var end = @number?.start else @range.end
   while end > start {
     if @hints.first_where(hint => hint.end == end) is some(hint) {
       end = hint.start
@@ -220,6 +221,15 @@ fn is_closing_mark(page: Page, at: Int) -> Bool {
     "#" => page.spelling(at).size > 1
     else => false
   }
+}
+
+// Sets aside the number in "Child 1" or "Child #1".
+pub fn Phrase.without_number(self, page: Page) -> Phrase {
+  words = @words(page)
+  if not page.is_number(words.end - 1) { return self }
+  start = if page.key(words.end - 2) == "#" { words.end - 2 } else { words.end - 1 }
+  shorter = Phrase { ..self, number: Range { start, end: words.end } }
+  if shorter.has_words(page) { shorter } else { self }
 }
 
 pub fn Phrase.has_words(self, page: Page) -> Bool { page.word_count(@words(page)) > 0 }

@@ -1,10 +1,14 @@
 // Chooses which of the possible matches are the form's own text. They're the ones with the best
-// total score that don't overlap, and that come in the form's order.
+// total score that don't overlap, and that come in the form's order, apart from going back for
+// another entry of a repeatable section.
 
-import ../blank/layout { Layout }
+import ../blank/layout { Layout, Repeat }
 import ../text/tokens { Page }
 import ./index { Index }
 import ./matching { Match }
+
+// This is less than any label scores. It makes a label that could come next in the form do so.
+const going_back_cost = 3_000
 
 // The best chain of matches that ends with this one.
 data Link { last: Match, total: Int, previous: Size? }
@@ -21,7 +25,7 @@ pub fn align(layout: Layout, index: Index, page: Page) -> List<Match> {
     matches = matching.matches_at(layout.anchors, index, page, at)
     for found in matches {
       // An untouched hint hides the labels and shorter hints that it happens to contain.
-      if found.range.end > hint_end { unfinished.push(chains.extend(found)) }
+      if found.range.end > hint_end { unfinished.push(chains.extend(layout, found)) }
     }
 
     for found in matches {
@@ -38,9 +42,22 @@ pub fn align(layout: Layout, index: Index, page: Page) -> List<Match> {
   with_leads(layout, page, chains.best_matches())
 }
 
-fn Chains.extend(self, found: Match) -> Link {
+fn Chains.extend(self, layout: Layout, found: Match) -> Link {
   previous = @best_before(found.anchor)
-  Link { last: found, total: @total(previous) + found.score, previous }
+  onward = Link { last: found, total: @total(previous) + found.score, previous }
+  repeat = repeat_started_by(layout, found) else return onward
+  last_entry = @best_before(Size(repeat.anchors.end))
+  total = @total(last_entry) + found.score - going_back_cost
+  if total > onward.total { Link { last: found, total, previous: last_entry } } else { onward }
+}
+
+// Returns the section that this match could start another entry of. An option only can if its
+// group starts the section, since it has more likely been moved within its group.
+fn repeat_started_by(layout: Layout, found: Match) -> read Repeat? {
+  repeat = layout.repeats[try layout.repeat_of_anchor(found.anchor)]
+  is_later_option = layout.anchors[found.anchor].role is :option(_)
+    and layout.anchors[repeat.anchors.start].field != layout.anchors[found.anchor].field
+  if found.is_clear and not is_later_option { repeat } else { none }
 }
 
 fn Chains.total(self, link: Size?) -> Int {

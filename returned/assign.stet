@@ -4,14 +4,14 @@ import ../blank/layout { Field, Layout }
 import ../blank/pieces
 import ../text/boxes
 import ../text/tokens { Page, Range }
+import ./entries { Entries, Place, Placed }
 import ./leftovers
-import ./matching { Match }
 import ./owners { Owner }
 import ./wrapping { Column, Progress }
 
 // What the copy has for one field, so far.
 pub data Slot {
-  field: Size,
+  place: Place,
   label: Range? = none,
   given: List<Int> = [],
   has_spare_blank: Bool = false,
@@ -38,21 +38,21 @@ type Assigner {
   group: Size? = none,
 }
 
-pub fn assign(layout: Layout, page: Page, matches: [Match]) -> Assignment {
+pub fn assign(layout: Layout, page: Page, entries: Entries) -> Assignment {
   var assigner = Assigner {
     layout,
     page,
-    slots: List.filled_by(layout.fields.size, field => Slot { field }),
+    slots: entries.places.map(place => Slot { place }),
     owners: List.filled(page.size(), Owner.stray),
   }
 
-  for found in matches { assigner.note_label(found) }
+  for placed in entries.matches { assigner.note_label(placed) }
 
   var at = 0
-  for found in matches {
-    assigner.add_text(Range { start: at, end: found.range.start })
-    assigner.add_match(found)
-    at = found.range.end
+  for placed in entries.matches {
+    assigner.add_text(Range { start: at, end: placed.found.range.start })
+    assigner.add_match(placed)
+    at = placed.found.range.end
   }
 
   assigner.add_text(Range { start: at, end: page.size() })
@@ -60,34 +60,34 @@ pub fn assign(layout: Layout, page: Page, matches: [Match]) -> Assignment {
   Assignment { slots: assigner.slots, owners: assigner.owners }
 }
 
-fn Assigner.field(self, slot: Size) -> read Field { @layout.fields[@slots[slot].field] }
+fn Assigner.field(self, slot: Size) -> read Field { @layout.fields[@slots[slot].place.field] }
 
-fn Assigner.note_label(edit self, found: Match) {
-  anchor = @layout.anchors[found.anchor]
-  slot = anchor.field else return
+fn Assigner.note_label(edit self, placed: Placed) {
+  anchor = @layout.anchors[placed.found.anchor]
+  slot = placed.slot else return
   if anchor.role is :hint(_) { return }
   @slots[slot].is_found = true
-  labeled = if anchor.role is :option(option) { option.write_in else return } else { slot }
+  labeled = if anchor.role is :option(_) { placed.write_in else return } else { slot }
   @slots[labeled].is_found = true
-  @slots[labeled].label = found.range
+  @slots[labeled].label = placed.found.range
 }
 
-fn Assigner.add_match(edit self, found: Match) {
+fn Assigner.add_match(edit self, placed: Placed) {
+  found = placed.found
   for at in found.range.start..found.range.end { @owners[at] = :printed }
   if found.rewritten is some(range) { @give(range, none) }
-  anchor = @layout.anchors[found.anchor]
-  is_group = anchor.field is some(slot) and @field(slot).is_group()
-  @group = if is_group { anchor.field } else { none }
-  match anchor.role {
-    :label | :title => @add_column(found.range, if is_group { none } else { anchor.field })
+  is_group = placed.slot is some(slot) and @field(slot).is_group()
+  @group = if is_group { placed.slot } else { none }
+  match @layout.anchors[found.anchor].role {
+    :label | :title => @add_column(found.range, if is_group { none } else { placed.slot })
     :option(option) => {
-      @add_column(found.range, option.write_in)
+      @add_column(found.range, placed.write_in)
       if found.box is some(box) and box.is_marked and @group is some(slot) {
         @slots[slot].marked.push(option.index)
         for at in box.range.start..box.range.end { @owners[at] = :slot(slot) }
       }
     }
-    :hint(placement) => if anchor.field is some(slot)
+    :hint(placement) => if placed.slot is some(slot)
         and @row.find_last_where(column => column.slot == slot) is not none {
       if placement is :untouched { @slots[slot].has_spare_blank = true }
     } else {
@@ -224,7 +224,7 @@ fn Assigner.give(edit self, text: Range, slot: Size?) {
 
 fn Assigner.take_back_printed(edit self) {
   for slot in @slots {
-    for at in leftovers.printed_among(@page, slot.given, @layout.fields[slot.field]) {
+    for at in leftovers.printed_among(@page, slot.given, @layout.fields[slot.place.field]) {
       @owners[at] = :printed
     }
   }

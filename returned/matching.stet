@@ -23,6 +23,8 @@ pub data Match {
   // A hint inside the label that was typed in or over, as in "Name (maiden name):".
   rewritten: Range? = none,
   box: CheckBox? = none,
+  // Whether it's sure enough to be taken for a label that's out of the form's order.
+  is_clear: Bool = true,
 }
 
 // Returns the matches that start at a token. The bullets and numbering before it aren't included.
@@ -142,6 +144,7 @@ fn match_label(page: Page, anchor: Anchor, number: Size, words: Range) -> Match?
     anchor: number,
     range,
     score: score(anchor, present, range, rewritten) + bonus,
+    is_clear: clues.has_lead or clues.has_prompt_mark or clues.starts_cell and not anchor.is_prompt,
     rewritten,
   }
 }
@@ -178,6 +181,10 @@ fn match_rest(page: Page, anchor: Anchor, words: Range) -> (Int, Range?)? {
   for part in anchor.parts[1..] {
     match part.kind {
       :words => end = try key_end(page, end, part.key)
+      :number => {
+        digits = if page.key(end) == "#" { end + 1 } else { end }
+        if page.is_number(digits) and not page.gap(end).starts_line() { end = digits + 1 }
+      }
       :symbol => if is_symbol(page, end, part.key) { end += 1 }
       :hint => if key_end(page, end, part.key) is some(after) {
         end = after

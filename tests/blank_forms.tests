@@ -1,4 +1,4 @@
-import filledforms { Form, NoFields, Question }
+import filledforms { Form, Question }
 
 fn labels(blank: Str) -> List<Text> {
   Form.parse(blank).questions().map(question => question.label)
@@ -23,17 +23,25 @@ test "a sentence is a label if there's room under it" {
 
 test "instructions aren't fields" {
   expect labels("Please use ink.\nNote: we open at 9:30.\n\nName: ___\n\nThank you!") == ["Name"]
-  expect Form.parse("Dear Ann,\nsee you soon.") fails NoFields {}
-  expect Form.parse("") fails NoFields {}
+  expect Form.parse("Dear Ann,\nsee you soon.") fails :no_fields
+  expect Form.parse("") fails :no_fields
 }
 
 test "a field lists its hints" {
   form = Form.parse("\nWeight (no shoes): ___ kg\nWhy?\n<!-- be brief -->\nUse ink,\nor pencil.")
   expect form.questions() == [
-    Question { label: "Weight", section: none, kind: :text, hints: ["(no shoes)", "kg"], line: 2 },
+    Question {
+      label: "Weight",
+      section: none,
+      repeats_with: none,
+      kind: :text,
+      hints: ["(no shoes)", "kg"],
+      line: 2,
+    },
     Question {
       label: "Why?",
       section: none,
+      repeats_with: none,
       kind: :text,
       hints: ["<!-- be brief -->", "Use ink, or pencil."],
       line: 3,

@@ -9,10 +9,11 @@ pub fn summary(reading: Reading) -> Text {
 }
 
 fn describe(field: Field) -> Text? {
+  label = if field.entry is some(entry) { "{field.label} {entry.number}" } else { field.label }
   match field.answer {
     :unanswered => none
-    :text(text) => "{field.label}={text}"
-    :chosen(options) => "{field.label}=[{options.join(", ")}]"
-    :conflict(options) => "{field.label}=conflict[{options.join(", ")}]"
+    :text(text) => "{label}={text}"
+    :chosen(options) => "{label}=[{options.join(", ")}]"
+    :conflict(options) => "{label}=conflict[{options.join(", ")}]"
   }
 }

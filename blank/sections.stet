@@ -1,0 +1,132 @@
+// Keeps track of the sections that a line of the blank form is in, and of which may be repeated.
+
+part of layout
+
+const repeat_words = [
+  "repeat as",
+  "repeat for",
+  "repeat if",
+  "repeat this",
+  "repeat these",
+  "repeat the above",
+  "repeatable",
+  "may be repeated",
+  "can be repeated",
+  "add more as",
+  "add more if",
+  "copy this section",
+  "copy this block",
+  "copy for each",
+  "copy as needed",
+  "duplicate this section",
+  "duplicate for each",
+  "duplicate as needed",
+]
+
+// The fields and anchors of a section that a copy may have any number of times.
+pub data Repeat { name: Text, fields: Range, anchors: Range }
+
+// How many fields and anchors come before some point in the form.
+data Mark { fields: Size = 0, anchors: Size = 0 }
+
+// A section has no name if it's only some lines that an instruction says to repeat.
+data OpenSection {
+  name: Text?,
+  level: Int,
+  indent: Int,
+  is_indented: Bool = false,
+  is_repeatable: Bool,
+  start: Mark,
+}
+
+fn Builder.mark(self) -> Mark {
+  Mark { fields: @layout.fields.size, anchors: @layout.anchors.size }
+}
+
+fn Builder.says_repeat(self, index: Size) -> Bool {
+  wording = @page.wording(@lines[index].range)
+  repeat_words.any(words => has_words(wording, words))
+}
+
+// A heading may say so itself, or in the instructions under it. Under the form's own title, those
+// are about some later part. A bare "(repeat)" only counts in a heading, because of "Password
+// (repeat):".
+fn Builder.is_repeatable_heading(self, index: Size, level: Int) -> Bool {
+  end = if level == 1 { index + 1 } else { @first_to_fill(index) else @lines.size }
+  (any line in index..end { @says_repeat(line) })
+    or @page.wording(@lines[index].range).lower_ascii().contains("(repeat)")
+}
+
+fn Builder.is_repeating(self) -> Bool { @sections.any(section => section.is_repeatable) }
+
+fn Builder.open_section(edit self, index: Size, take section: OpenSection) fails FormError {
+  // Which of the two a repeated line belonged to could only be guessed.
+  if section.is_repeatable and @is_repeating() {
+    fail FormError.nested_repeat(@page.tokens[@lines[index].range.start].line)
+  }
+
+  @sections.push(section)
+}
+
+// An instruction to repeat covers its own line if that has a label, and otherwise its paragraph.
+fn Builder.add_repeat_instruction(edit self, index: Size, line_start: Mark) fails FormError {
+  has_label = @layout.fields.size > line_start.fields
+  if not has_label and @is_repeating() { return }
+  @open_section(index, OpenSection {
+    name: none,
+    level: if has_label { line_level } else { plain_level },
+    indent: @indent(index),
+    is_repeatable: true,
+    start: if has_label { line_start } else { @paragraph_mark },
+  })
+}
+
+fn Builder.end_sections_before(edit self, index: Size) {
+  while @sections.last() is some(section) and @ends_before(section, index) { @close_section() }
+}
+
+// A title that isn't marked up covers one paragraph of fields, and any that are indented under it.
+fn Builder.ends_before(self, section: OpenSection, index: Size) -> Bool {
+  line = @lines[index]
+  if section.level < bold_level or @layout.fields.size == section.start.fields { return false }
+  if line.is_divider(@page) { return true }
+  if section.level < plain_level or @indent(index) > section.indent { return false }
+  @page.gap(line.range.start) is :paragraph
+    or section.is_indented
+    or section.level == line_level and line.has_label(@page)
+}
+
+fn Builder.end_sections_from(edit self, level: Int) {
+  while @sections.last() is some(section) and section.level >= level { @close_section() }
+}
+
+fn Builder.close_section(edit self) {
+  section = @sections.pop() else panic("the caller found an open section")
+  fields = Range { start: section.start.fields, end: @layout.fields.size }
+  if not section.is_repeatable or fields.start == fields.end { return }
+
+  // Entries are asked for by their section's name, so two sections can't share one.
+  name = section.name else @layout.fields[fields.start].label
+  edit uses = @repeat_names.get_or_insert(name.lower_ascii(), 0)
+  uses += 1
+  @layout.repeats.push(Repeat {
+    name: if uses == 1 { name } else { "{name} ({uses})" },
+    fields,
+    anchors: Range { start: section.start.anchors, end: @layout.anchors.size },
+  })
+
+  @paragraph_mark = @mark()
+  @current = none
+  @group = none
+}
+
+// Returns the index of the repeatable section that an anchor is in.
+pub fn Layout.repeat_of_anchor(self, anchor: Size) -> Size? {
+  at = @repeats.partition_point(repeat => repeat.anchors.end <= anchor)
+  if @repeats.get(at) is some(repeat) and repeat.anchors.start <= anchor { at } else { none }
+}
+
+pub fn Layout.repeat_of_field(self, field: Size) -> Size? {
+  at = @repeats.partition_point(repeat => repeat.fields.end <= field)
+  if @repeats.get(at) is some(repeat) and repeat.fields.start <= field { at } else { none }
+}
