@@ -130,8 +130,7 @@ pub fn Field.chosen(self) -> List<Text> fails Conflict {
 
 // Reads a filled-in copy of the form. Any text will do: what isn't an answer comes back as stray.
 pub fn Form.read(self, returned: Str) -> Reading {
-  page = tokens.split(returned)
-  matches = align.align(@layout, @index, page)
+  (page, matches) = align.find_form(@layout, @index, returned)
   assignment = assign.assign(@layout, page, entries.arrange(@layout, matches))
   runs = owners.runs(page.tokens, assignment.owners)
   answers = owners.by_slot(runs, assignment.slots.size)
@@ -173,7 +172,8 @@ fn group_answer(take marked: List<Text>, unknown_marks: Int, takes_one: Bool) ->
 
 fn typed_answer(page: Page, runs: [Range], room: Room) -> Answer {
   if runs.is_empty() { return :unanswered }
-  :text(if room is :open { joining.as_lines(page, runs) } else { joining.as_one_line(page, runs) })
+  keeps_lines = room is :open or runs.any(run => page.is_fenced(run.start))
+  :text(if keeps_lines { joining.as_lines(page, runs) } else { joining.as_one_line(page, runs) })
 }
 
 fn span_of(page: Page, range: Range) -> Span {

@@ -30,6 +30,7 @@ pub data Anchor {
   gap: Gap,
   is_prompt: Bool = false,
   is_heading: Bool = false,
+  is_fenced: Bool = false,
 }
 
 pub fn label(page: Page, phrase: Phrase, field: Size?, is_heading: Bool = false) -> Anchor {
@@ -64,6 +65,7 @@ pub fn label(page: Page, phrase: Phrase, field: Size?, is_heading: Bool = false)
     gap: page.gap(phrase.range.start),
     is_prompt: phrase.is_prompt,
     is_heading,
+    is_fenced: page.is_fenced(words.start),
   }
 }
 

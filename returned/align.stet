@@ -4,6 +4,7 @@
 
 import ../blank/layout { Layout, Repeat }
 import ../text/tokens { Page }
+import ./email
 import ./index { Index }
 import ./matching { Match }
 
@@ -16,7 +17,29 @@ data Link { last: Match, total: Int, previous: Size? }
 // `best` is a Fenwick tree over the anchors. It gives the best chain that ends before any anchor.
 type Chains { links: List<Link>, best: List<Size?> }
 
-pub fn align(layout: Layout, index: Index, page: Page) -> List<Match> {
+// Splits a copy into tokens, in whichever way lets the form be found in it, and aligns them.
+pub fn find_form(layout: Layout, index: Index, returned: Str) -> (Page, List<Match>) {
+  var page = tokens.split(returned, skips_quotes: true)
+  var matches = align(layout, index, page)
+
+  // The whole form may have been pasted into a code block.
+  is_pasted = not page.fences.is_empty()
+    and matches.all(found => layout.anchors[found.anchor].role is :hint(_))
+  if is_pasted {
+    page.fences.clear()
+    matches = align(layout, index, page)
+  }
+
+  if page.tokens.any(token => token.is_quoted) and not email.is_form_quoted(layout, page, matches) {
+    page = tokens.split(returned)
+    if is_pasted { page.fences.clear() }
+    matches = align(layout, index, page)
+  }
+
+  (page, matches)
+}
+
+fn align(layout: Layout, index: Index, page: Page) -> List<Match> {
   var chains = Chains { links: [], best: List.filled(layout.anchors.size + 1, none) }
 
   // A chain can't be extended until the search has passed its last match.

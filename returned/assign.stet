@@ -4,6 +4,7 @@ import ../blank/layout { Field, Layout }
 import ../blank/pieces
 import ../text/boxes
 import ../text/tokens { Page, Range }
+import ./email
 import ./entries { Entries, Place, Placed }
 import ./leftovers
 import ./owners { Owner }
@@ -36,6 +37,7 @@ type Assigner {
   row_above: List<Column> = [],
   // The group that the last match was a part of.
   group: Size? = none,
+  last_label_end: Int = 0,
 }
 
 pub fn assign(layout: Layout, page: Page, entries: Entries) -> Assignment {
@@ -64,8 +66,9 @@ fn Assigner.field(self, slot: Size) -> read Field { @layout.fields[@slots[slot].
 
 fn Assigner.note_label(edit self, placed: Placed) {
   anchor = @layout.anchors[placed.found.anchor]
-  slot = placed.slot else return
   if anchor.role is :hint(_) { return }
+  @last_label_end = placed.found.range.end
+  slot = placed.slot else return
   @slots[slot].is_found = true
   labeled = if anchor.role is :option(_) { placed.write_in else return } else { slot }
   @slots[labeled].is_found = true
@@ -166,7 +169,14 @@ fn Assigner.is_right_of_row(self, column: Column) -> Bool {
 
 // Adds text that's on a line under the last labels.
 fn Assigner.add_below(edit self, text: Range) {
-  if @page.gap(text.start) is :paragraph and @row.size > 1 { @row.remove_range(0, @row.size - 1) }
+  if text.start >= @last_label_end and email.ends_message(@page, text) { @row.clear() }
+
+  // After an empty line, there's no telling which of several fields a new answer is for.
+  if @page.gap(text.start) is :paragraph and @row.size > 1 {
+    is_begun = @row.last()?.slot is some(slot) and not @slots[slot].given.is_empty()
+    @row.remove_range(0, if is_begun { @row.size - 1 } else { @row.size })
+  }
+
   parts = wrapping.cells(@page, text)
   is_overflow = @takes_overflow() and wrapping.is_overflow(@page, @row, parts)
   for part in parts {
@@ -197,6 +207,7 @@ fn Assigner.continues(self, line: Range, column: Column) -> Bool {
     heading_level: @field(index).heading_level,
     has_text: not slot.given.is_empty(),
     starts_below_label: slot.given.is_empty() or @page.tokens[slot.given[0]].line > @row_line,
+    is_label_quoted: slot.label is some(label) and @page.tokens[label.start].is_quoted,
     has_spare_blank: slot.has_spare_blank,
     is_next_label_lost: @slots.get(index + 1) is some(next) and not next.is_found,
   })

@@ -7,7 +7,7 @@ import ../text/tokens { Page, Range }
 // `field` is the field that gets that text, if any does.
 pub fn is_filler(page: Page, at: Int, text: Range, field: read Field?) -> Bool {
   key = page.key(at)
-  if key is not "_" | "." | "-" { return false }
+  if key is not "_" | "." | "-" or page.is_fenced(at) { return false }
   length = page.spelling(at).char_count()
   joins_left = at > text.start and page.gap(at) is :joined
   joins_right = at + 1 < text.end and page.gap(at + 1) is :joined

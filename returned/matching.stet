@@ -13,6 +13,9 @@ const score_per_word = 1_000
 const score_per_clue = 2_000
 const same_gap_score = 500
 
+// A reply may quote the blank form below the filled one. This outweighs the hints that it keeps.
+const unquoted_score = 500
+
 // How much longer the key of a new bullet or number can be than the key of the form's own.
 const max_extra_lead = 4
 
@@ -55,6 +58,18 @@ pub fn matches_at(anchors: [Anchor], index: Index, page: Page, start: Int) -> Li
         matches.push(each)
       }
     })
+  }
+
+  for edit found in matches {
+    is_label = anchors[found.anchor].role is not :hint(_)
+    if is_label and not page.tokens[start].is_quoted { found.score += unquoted_score }
+  }
+
+  // A pasted log or script may have anything in it.
+  if page.is_fenced(start) {
+    matches.retain(
+      found => anchors[found.anchor].role is :hint(_) or anchors[found.anchor].is_fenced
+    )
   }
 
   matches

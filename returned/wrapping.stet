@@ -19,6 +19,7 @@ pub data Progress {
   heading_level: Int?,
   has_text: Bool,
   starts_below_label: Bool,
+  is_label_quoted: Bool,
   // Whether the last thing on its lines was an unused part of its blank.
   has_spare_blank: Bool,
   // If the copy seems to lack the form's next label, the new line may be what became of it.
@@ -26,6 +27,7 @@ pub data Progress {
 }
 
 pub fn continues(page: Page, line: Range, column: Column, answer: Progress) -> Bool {
+  if page.is_fenced(line.start) { return true }
   if answer.room is :open and answer.starts_below_label and answer.heading_level is some(level) {
     return not is_heading(page, line.start, level)
   }
@@ -33,6 +35,9 @@ pub fn continues(page: Page, line: Range, column: Column, answer: Progress) -> B
   has_blank = any at in line.start..line.end { pieces.is_rule(page, at) }
   is_indented = page.tokens[line.start].column >= column.answer_start - drift
     and page.tokens[line.start].column > column.label_start
+  is_reply =
+    answer.is_label_quoted and not page.tokens[line.start].is_quoted and not answer.has_text
+  if is_reply { return true }
   if page.gap(line.start) is :paragraph and not takes_paragraph(answer, has_blank, is_indented) {
     return false
   }

@@ -6,7 +6,7 @@ import unicode
 const tab_width = 8
 
 // A run of one of these is one token, so that a blank or a divider matches at any length.
-const run_symbols = "_.-=*#~…"
+const run_symbols = "_.-=*#~`…"
 
 // What separates a token from the one before it. A wide gap is a tab, or two spaces or more.
 pub type Gap = joined | space | wide | line | paragraph
@@ -21,6 +21,8 @@ pub data Token {
   end_column: Int,
   gap: Gap,
   is_word: Bool,
+  // Whether its line starts with a quote mark.
+  is_quoted: Bool,
 }
 
 // Some consecutive tokens, by their indexes. The end isn't included.
@@ -28,14 +30,24 @@ pub data Range { start: Int, end: Int }
 
 // `keys` holds each token's key, with nothing between them. Two tokens have the same key if they
 // differ only in case, or in a way that scanners and mail programs often change text.
-pub data Page { text: Str, keys: Text, tokens: List<Token>, bracket_ends: Map<Int, Int> }
+// `fences` are the insides of Markdown code blocks.
+pub data Page {
+  text: Str,
+  keys: Text,
+  tokens: List<Token>,
+  bracket_ends: Map<Int, Int>,
+  fences: List<Range>,
+}
 
-pub fn split(text: Str) -> Page {
+// With `skips_quotes`, the ">" marks that start the lines of a reply count as spacing.
+pub fn split(text: Str, skips_quotes: Bool = false) -> Page {
   var tokens = List<Token>(), keys = ""
-  var at: Size = 0, line = 1, column = 1, gap = Gap.paragraph
+  var at: Size = 0, line = 1, column = 1, gap = Gap.paragraph, is_quoted = false
   while at < text.size {
     c = char_at(text, at)
-    if is_spacing(c) {
+    is_quote = c == '>' and gap.starts_line()
+    is_quoted = is_quote or is_quoted and not is_line_break(c)
+    if is_spacing(c) or is_quote and skips_quotes {
       at += c.utf8_size()
       if c == '\r' and text.get(at) == '\n' { continue }
       gap = gap.after(c)
@@ -58,6 +70,7 @@ pub fn split(text: Str) -> Page {
       end_column,
       gap,
       is_word: is_word_char(c),
+      is_quoted,
     })
 
     at = end
@@ -65,7 +78,13 @@ pub fn split(text: Str) -> Page {
     gap = :joined
   }
 
-  Page { text, bracket_ends: pair_brackets(keys, tokens), keys, tokens }
+  Page {
+    text,
+    bracket_ends: pair_brackets(keys, tokens),
+    fences: find_fences(text, tokens),
+    keys,
+    tokens,
+  }
 }
 
 // Each kind of bracket is paired by itself, since "<" is often not a bracket at all.
@@ -84,6 +103,23 @@ fn pair_brackets(keys: Str, tokens: [Token]) -> Map<Int, Int> {
   }
 
   ends
+}
+
+fn find_fences(text: Str, tokens: [Token]) -> List<Range> {
+  var fences = List<Range>(), opener: Int? = none
+  for at, token in tokens {
+    mark = text[token.start..token.end]
+    if not token.gap.starts_line() or not mark.starts_with("```") { continue }
+    if opener is some(start) {
+      if not mark.starts_with(text[tokens[start].start..tokens[start].end]) { continue }
+      fences.push(Range { start: start + 1, end: at + 1 })
+      opener = none
+    } else {
+      opener = at
+    }
+  }
+
+  fences
 }
 
 fn char_at(text: Str, at: Size) -> Char {
@@ -252,3 +288,8 @@ pub fn Page.touches_word(self, at: Int) -> Bool {
 
 // If a bracket opens here and closes in the same paragraph, returns the index after its end.
 pub fn Page.bracket_end(self, start: Int) -> Int? { @bracket_ends.get(start) }
+
+pub fn Page.is_fenced(self, at: Int) -> Bool {
+  @fences.get(@fences.partition_point(fence => fence.end <= at)) is some(fence)
+    and fence.start <= at
+}

@@ -1,0 +1,62 @@
+import ./helpers { read }
+
+const survey = """
+  Name: ______
+  (as it is on
+  your card)
+  Member? [ ] Yes [ ] No
+
+  What could we do better?
+  """
+
+test "answers may be typed inside a quoted form" {
+  returned = """
+    On Monday, Bo wrote:
+    > Name: Ann Marie
+    > Lee (as it is
+    > on your card)
+    >> Member? [x] Yes [ ] No
+    >
+    > What could we do better?
+    > Open early,
+    > close late.
+    """
+  expect read(survey, returned)
+    == "Name=Ann Marie Lee | Member?=[Yes] | What could we do better?=Open early,\nclose late."
+      + " | stray: On Monday, Bo wrote:"
+}
+
+test "answers may be typed between quoted questions" {
+  expect read(survey, "> Name: ______\n\nAnn\n\n> What could we do better?\n\nTea")
+    == "Name=Ann | What could we do better?=Tea"
+  expect read("Name: __ Age: __", "> Name: __ Age: __\n\nAnn, 31") == "stray: Ann, 31"
+}
+
+test "quote marks that were typed are kept" {
+  expect read(survey, "What could we do better?\n> 9 hours\nis long")
+    == "What could we do better?=> 9 hours\nis long"
+  expect read("> Be brief, please.\n\nName: __", "> Be brief, please.\n\nName: Ann") == "Name=Ann"
+}
+
+test "a closing or a signature isn't a part of the last answer" {
+  ending = each("Thanks, Ann", "Best,", "--", "Sent from my phone", "-----Original Message-----")
+  expect read(survey, "What could we do better?\nTea\n\n{ending}\nAL")
+    == "What could we do better?=Tea | stray: {ending} | stray: AL"
+}
+
+test "a filled form wins over a blank one that's quoted under it" {
+  expect read(
+    "Name: __ (in full)\nWhy?",
+    "Name: Ann\nWhy? Tea\nOn 1 May, Bo wrote:\n> Name: __ (in full)\n> Why?",
+  ).starts_with("Name=Ann | Why?=Tea | stray: On 1 May, Bo wrote: | stray: > Name:")
+}
+
+test "a code block is kept as it is, even if it has labels in it" {
+  log = "```\nVersion: 1\n\n## Log\n  ______\n```"
+  expect read("## Log\n\n## System\nVersion:", "## Log\n{log}") == "Log={log}"
+  expect read("## Log\n```\nPaste it here\n```", "## Log\n```\nok\n```") == "Log=ok"
+}
+
+test "a whole form may be pasted into a code block" {
+  expect read("Name: __", "```\nName: Ann\n```") == "Name=Ann | stray: ``` | stray: ```"
+}
