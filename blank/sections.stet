@@ -72,6 +72,10 @@ fn Builder.open_section(edit self, index: Size, take section: OpenSection) fails
 fn Builder.add_repeat_instruction(edit self, index: Size, line_start: Mark) fails FormError {
   has_label = @layout.fields.size > line_start.fields
   if not has_label and @is_repeating() { return }
+  if has_label and @layout.anchors[line_start.anchors].role is :label {
+    @layout.anchors[line_start.anchors].allow_number()
+  }
+
   @open_section(index, OpenSection {
     name: none,
     level: if has_label { line_level } else { plain_level },

@@ -7,6 +7,7 @@ import ../text/tokens { Page }
 import ./email
 import ./index { Index }
 import ./matching { Match }
+import ./moved
 
 // This is less than any label scores. It makes a label that could come next in the form do so.
 const going_back_cost = 3_000
@@ -62,7 +63,7 @@ fn align(layout: Layout, index: Index, page: Page) -> List<Match> {
     unfinished.retain(link => link.last.range.end > at + 1)
   }
 
-  with_leads(layout, page, chains.best_matches())
+  with_leads(layout, page, moved.add_moved(layout, index, page, chains.best_matches()))
 }
 
 fn Chains.extend(self, layout: Layout, found: Match) -> Link {

@@ -86,7 +86,7 @@ fn Assigner.add_match(edit self, placed: Placed) {
     :option(option) => {
       @add_column(found.range, placed.write_in)
       if found.box is some(box) and box.is_marked and @group is some(slot) {
-        @slots[slot].marked.push(option.index)
+        @slots[slot].marked.push_unique(option.index)
         for at in box.range.start..box.range.end { @owners[at] = :slot(slot) }
       }
     }

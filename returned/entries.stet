@@ -19,7 +19,7 @@ pub fn arrange(layout: Layout, matches: [Match]) -> Entries {
   var previous: Size? = none, wanted = List<(Place?, Place?)>()
   for found in matches {
     anchor = layout.anchors[found.anchor]
-    if anchor.role is not :hint(_) {
+    if anchor.role is not :hint(_) and not found.is_moved {
       // A new entry starts where the copy goes back to an earlier part of the section.
       if previous is some(before)
           and found.anchor <= before

@@ -13,6 +13,9 @@ const score_per_word = 1_000
 const score_per_clue = 2_000
 const same_gap_score = 500
 
+// Sections often have the same labels as each other, so a title outweighs a section's worth.
+const title_score = 1_000_000
+
 // A reply may quote the blank form below the filled one. This outweighs the hints that it keeps.
 const unquoted_score = 500
 
@@ -28,6 +31,7 @@ pub data Match {
   box: CheckBox? = none,
   // Whether it's sure enough to be taken for a label that's out of the form's order.
   is_clear: Bool = true,
+  is_moved: Bool = false,
 }
 
 // Returns the matches that start at a token. The bullets and numbering before it aren't included.
@@ -100,8 +104,9 @@ fn match_hint(
   number: Size,
   range: Range,
 ) -> Match? {
+  has_same_case = page.spelling(range.start) == anchor.first_token
   is_placed = match placement {
-    :anywhere => true
+    :anywhere => has_same_case or starts_cell(page, range.start) or not page.is_word(range.start)
     :cell_start => starts_cell(page, range.start)
     :cell_end => ends_cell(page, range.end) or pieces.is_rule(page, range.start - 1)
     :untouched => page.gap(range.end) is not :joined
@@ -110,15 +115,15 @@ fn match_hint(
   }
 
   if not is_placed { return none }
-  bonus = if page.spelling(range.start) == anchor.first_token { 1 } else { 0 }
+  bonus = if has_same_case { 1 } else { 0 }
   Match { anchor: number, range, score: range.end - range.start + bonus }
 }
 
-fn starts_cell(page: Page, at: Int) -> Bool {
+pub fn starts_cell(page: Page, at: Int) -> Bool {
   page.gap(at).starts_cell() or page.key(at - 1) is "|" | ">" or pieces.is_rule(page, at - 1)
 }
 
-fn ends_cell(page: Page, end: Int) -> Bool {
+pub fn ends_cell(page: Page, end: Int) -> Bool {
   page.gap(end).starts_cell() or page.key(end) == "|" or pieces.is_rule(page, end)
 }
 
@@ -154,7 +159,8 @@ fn match_label(page: Page, anchor: Anchor, number: Size, words: Range) -> Match?
     clues.has_same_case,
     clues.starts_cell,
   ]
-  bonus = if page.gap(start) == anchor.gap { same_gap_score } else { 0 }
+  var bonus = if page.gap(start) == anchor.gap { same_gap_score } else { 0 }
+  if anchor.role is :title and clues.has_same_case { bonus += title_score }
   Match {
     anchor: number,
     range,
@@ -198,7 +204,10 @@ fn match_rest(page: Page, anchor: Anchor, words: Range) -> (Int, Range?)? {
       :words => end = try key_end(page, end, part.key)
       :number => {
         digits = if page.key(end) == "#" { end + 1 } else { end }
-        if page.is_number(digits) and not page.gap(end).starts_line() { end = digits + 1 }
+        is_closed = anchor.is_heading or page.key(digits + 1) is ":" | "("
+        if page.is_number(digits) and is_closed and not page.gap(end).starts_line() {
+          end = digits + 1
+        }
       }
       :symbol => if is_symbol(page, end, part.key) { end += 1 }
       :hint => if key_end(page, end, part.key) is some(after) {

@@ -65,10 +65,10 @@ test "a section that's untouched or deleted has no entries, and its fields are u
   expect reading.unanswered().size == 5
 }
 
-test "a repeated line may keep its hint" {
+test "a repeated line may keep its hint, or be numbered" {
   expect read(
     "Author: __ (repeat as needed)\nYear: __",
-    "Author: A (repeat as needed)\nAuthor: B\nYear: 9",
+    "Author: A (repeat as needed)\nAuthor 2: B\nYear: 9",
   ) == "Author 1=A | Author 2=B | Year=9"
 }
 

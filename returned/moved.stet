@@ -1,0 +1,113 @@
+// Finds the parts of the form that a copy has out of order. Left alone, a moved field would be read
+// as the rest of the answer above it, and a moved option's mark would be missed.
+
+import ../blank/anchors { Anchor }
+import ../blank/layout { Layout }
+import ../text/tokens { Page }
+import ./index { Index }
+import ./matching { Match }
+
+type Search {
+  layout: read Layout,
+  index: read Index,
+  page: read Page,
+  used: Set<Size>,
+  found: List<Match> = [],
+  // The last match that wasn't a hint, and the anchors of its field that led up to it.
+  previous: Match? = none,
+  run: Set<Size> = Set(),
+}
+
+// Returns the matches that are in order, with those that were moved among them.
+pub fn add_moved(layout: Layout, index: Index, page: Page, in_order: [Match]) -> List<Match> {
+  var search = Search { layout, index, page, used: Set.of(in_order.map(found => found.anchor)) }
+  for found in in_order {
+    search.look_before(found.range.start)
+    search.add(search.regrouped(found) else found)
+  }
+
+  search.look_before(page.size())
+  take search.found
+}
+
+fn Search.anchor(self, found: Match) -> read Anchor { @layout.anchors[found.anchor] }
+
+fn Search.add(edit self, found: Match) {
+  if @anchor(found).role is not :hint(_) {
+    if @anchor(found).role is :label or not @is_in_last_field(found) { @run = Set() }
+    @run.add(found.anchor)
+    @previous = found
+  }
+
+  @used.add(found.anchor)
+  @found.push(found)
+}
+
+fn Search.is_in_last_field(self, found: Match) -> Bool {
+  @previous is some(before) and @anchor(before).field == @anchor(found).field
+}
+
+fn Search.look_before(edit self, limit: Int) {
+  var at = @found.last()?.range.end else 0
+  while at < limit {
+    candidates = matching.matches_at(@layout.anchors, @index, @page, at)
+    label_count = candidates.count(found => @anchor(found).role is not :hint(_))
+    fitting = candidates.filter(found => found.range.end <= limit and @fits(found, label_count))
+    best = fitting.max_by(found => (@is_in_last_field(found), found.score)) else {
+      at += 1
+      continue
+    }
+
+    at = best.range.end
+    @add(Match { ..best, is_moved: true })
+  }
+}
+
+// `label_count` is how many of the form's labels and options match at the same place.
+fn Search.fits(self, found: Match, label_count: Int) -> Bool {
+  is_new = not @used.has(found.anchor)
+  if @anchor(found).role is :hint(_) {
+    return is_new and @is_in_last_field(found) and @anchor(found).field is not none
+      or @is_plainly_hint(found)
+  }
+
+  // A label that the form has several times is only known by what it follows.
+  is_known = found.is_clear and (label_count == 1 or @comes_next(found))
+  @joins_group(found) or is_new and is_known and @layout.repeat_of_anchor(found.anchor) is none
+}
+
+// Someone might type a hint's words in another answer, so there it takes more to be sure.
+fn Search.is_plainly_hint(self, found: Match) -> Bool {
+  start = found.range.start
+  if @page.is_fenced(start) { return false }
+  is_long = @anchor(found).word_count >= 3
+  is_bracketed = @page.key(start) is "(" | "[" | "<" | "\{"
+  is_alone = matching.starts_cell(@page, start) and matching.ends_cell(@page, found.range.end)
+  @anchor(found).role is :hint(:untouched)
+    or is_bracketed and (is_alone or is_long)
+    or is_alone and is_long
+}
+
+fn Search.comes_next(self, found: Match) -> Bool {
+  @previous is some(before)
+    and before.anchor < found.anchor
+    and @layout.anchors[before.anchor + 1..found.anchor].all(anchor => anchor.role is :hint(_))
+}
+
+// Whether this is another option of the last group, right after its label or one of its options.
+fn Search.joins_group(self, found: Match) -> Bool {
+  last = @found.last() else return false
+  @anchor(found).role is :option(_)
+    and @is_in_last_field(found)
+    and not @run.has(found.anchor)
+    and matching.lead_start(@page, @anchor(found), found.range.start) <= last.range.end
+}
+
+// When questions are swapped, the form's order would give "Yes" and "No" to the wrong ones. An
+// option belongs with the label that it follows.
+fn Search.regrouped(self, found: Match) -> Match? {
+  if @anchor(found).role is not :option(_) or @is_in_last_field(found) { return none }
+  candidates = matching.matches_at(@layout.anchors, @index, @page, found.range.start)
+  same = try candidates.first_where(other => other.range == found.range and @joins_group(other))
+  Match { ..same, is_moved: true }
+}

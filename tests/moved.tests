@@ -1,0 +1,44 @@
+import ./helpers { read }
+
+test "fields may come back in another order" {
+  blank = "Name: __ (in full)\nAge: __\nSmoker? [ ] Yes [ ] No\nCity: __"
+  expect read(blank, "Smoker? [ ] Yes [x] No\nCity: Rome\nAge: 3 Name: Ann (in full)")
+    == "Name=Ann | Age=3 | Smoker?=[No] | City=Rome"
+}
+
+test "sections with the same labels keep their own answers when they're swapped" {
+  blank = "YOU\nName: __\nAge: __\nJob: __\nSPOUSE\nName: __\nAge: __\nJob: __"
+  expect read(blank, "SPOUSE\nName: B\nAge: 2\nJob: b\nYOU\nName: A\nAge: 1\nJob: a")
+    == "Name=A | Age=1 | Job=a | Name=B | Age=2 | Job=b"
+}
+
+test "options may come back in another order" {
+  blank = "Smoker? [ ] Yes [ ] No\nDriver? [ ] Yes [ ] No"
+  expect read(blank, "Smoker? [x] No [x] Yes\nDriver? [x] No [ ] Yes")
+    == "Smoker?=conflict[Yes, No] | Driver?=[No]"
+}
+
+test "the boxes of a question that was added don't join the group above" {
+  expect read("Smoker? [ ] Yes [ ] No", "Smoker? [ ] Yes [x] No\nCats? [x] Yes [ ] No")
+    == "Smoker?=[No] | stray: Cats? [x] Yes [ ] No"
+}
+
+test "a hint that was moved or copied isn't an answer" {
+  blank = "## Steps\n<!-- One on each line -->\n## Notes\nAdd anything else here."
+  expect read(blank, "## Steps\nRun\n## Notes\nNone\n<!-- One on each line -->")
+    == "Steps=Run | Notes=None"
+  expect read(blank, "## Notes\nAdd anything else here.\nAdd anything else here.") == ""
+}
+
+test "an answer may use a hint's words" {
+  blank = "Name: __ (optional)\nAge: __\nWhy?\nDescribe the problem"
+  expect read(blank, "Name: A\nAge: 3\nWhy?\nI can't describe the problem (optional) well")
+    == "Name=A | Age=3 | Why?=I can't describe the problem (optional) well"
+}
+
+test "swapped questions keep their own boxes" {
+  blank = "Smoker? [ ] Yes [ ] No\nDriver? [ ] Yes [ ] No"
+  expect read(blank, "Driver? [x] Yes [ ] No\nSmoker? [ ] Yes [x] No")
+    == "Smoker?=[No] | Driver?=[Yes]"
+  expect read(blank, "Smoker? [x] No [x] Yes") == "Smoker?=conflict[Yes, No]"
+}
