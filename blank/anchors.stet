@@ -31,6 +31,8 @@ pub data Anchor {
   is_prompt: Bool = false,
   is_heading: Bool = false,
   is_fenced: Bool = false,
+  // The number of boxes that follow a label and have no words, as in a row of a grid.
+  bare_boxes: Size = 0,
 }
 
 pub fn label(page: Page, phrase: Phrase, field: Size?, is_heading: Bool = false) -> Anchor {

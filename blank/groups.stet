@@ -25,6 +25,30 @@ fn Builder.add_option(edit self, line: Size, choice: Choice, has_write_in: Bool)
   for hint in choice.phrase.hints { @add_hint(hint) }
 }
 
+// A lone box is named by its label. Several are named by the headings above them, or else numbered.
+fn Builder.add_bare_boxes(edit self, line: Size, label: Size, row: [Piece]) {
+  [:box(first), ..] = row else return
+  group = @layout.fields.size - 1
+  edit field = @layout.fields[group]
+  field.has_round_boxes = first.is_round
+  field.options = if row.size == 1 {
+    [field.label]
+  } else if @columns.size >= row.size {
+    copy @columns.last_items(row.size)
+  } else {
+    List.filled_by(row.size, at => "{at + 1}")
+  }
+
+  @layout.anchors[label].bare_boxes = row.size
+  @group = group
+  @group_line = line
+}
+
+fn column_headings(page: Page, line: Line) -> List<Text> {
+  if line.pieces.size < 2 { return [] }
+  line.pieces.map(piece => page.wording(piece.range()))
+}
+
 fn Builder.group_to_join(self, line: Size, choice: Choice) -> Size? {
   if @is_waiting() {
     return if @stands_alone(line) { none } else { @current }

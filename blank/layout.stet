@@ -5,7 +5,7 @@ part groups, headings, sections
 import ../text/tokens { Page, Range }
 import ./anchors { Anchor }
 import ./lines { Line }
-import ./pieces { Choice, Phrase }
+import ./pieces { Choice, Phrase, Piece }
 
 // How much space a field has: one line, several ruled lines, or an open area under its label.
 pub type Room = line | ruled | open
@@ -55,6 +55,8 @@ type Builder {
   // The group that the next box may join, and the line that has its last box so far.
   group: Size? = none,
   group_line: Size = 0,
+  // The headings of the columns, if the last instructions could be the top of a grid.
+  columns: List<Text> = [],
   // The first token of the instructions being read, if they may go on for more lines.
   paragraph_start: Int? = none,
 }
@@ -138,7 +140,12 @@ fn Builder.add_pieces(edit self, index: Size) {
   field_count = @layout.fields.size
   for at, piece in line.pieces {
     match piece {
-      :phrase(phrase) if line.is_label(@page, at) => @add_field(phrase)
+      :phrase(phrase) if line.is_label(@page, at) => {
+        label = @layout.anchors.size
+        @add_field(phrase)
+        @add_bare_boxes(index, label, line.pieces[at + 1..][..line.bare_boxes_after(at)])
+      }
+      :box(_) if @group is not none and @group_line == index => {}     // Its label has added it.
       :phrase(_) if line.pieces.get(at + 1) is some(:option(_)) => {}  // This is a bullet.
       :phrase(_) | :hint(_) | :box(_) => @add_hint(piece.range())
       :option(choice) => @add_option(index, choice, has_write_in: line.has_write_in(@page, at))
@@ -211,6 +218,7 @@ fn Builder.add_instructions(edit self, line: Line) {
   } else {
     is_set_apart = @page.gap(line.range.start) is :paragraph
     if is_set_apart and (line.is_divider(@page) or not @is_under_heading()) { @current = none }
+    @columns = column_headings(@page, line)
     if @paragraph_start is none { @paragraph_start = line.range.start }
   }
 

@@ -27,7 +27,7 @@ fn with_options(page: Page, row: [Piece]) -> List<Piece> {
   var paired = List<Piece>(), at = 0
   while at < row.size {
     match row[at..] {
-      [:box(box), :phrase(phrase), ..] if phrase.has_words(page) => {
+      [:box(box), :phrase(phrase), ..] if phrase.has_words(page) and not is_bare(page, row, at) => {
         paired.push(:option(Choice { box, phrase }))
         at += 2
       }
@@ -43,6 +43,17 @@ fn with_options(page: Page, row: [Piece]) -> List<Piece> {
   }
 
   paired
+}
+
+// Whether a box has no words of its own, though some follow it. That's so at the end of a row of
+// boxes, and in "Agree? [ ]   Date: ____".
+fn is_bare(page: Page, row: [Piece], at: Int) -> Bool {
+  match row[max(at - 1, 0)..] {
+    [:box(_), :box(_), ..] => at > 0
+    [:phrase(label), :box(_), :phrase(next), ..] =>
+      label.is_prompt and next.is_prompt and page.gap(next.range.start) is :wide
+    else => false
+  }
 }
 
 // The first words in "Yes [ ] No [ ]" are an option, but those in "Married [ ] Yes [ ] No" are a
@@ -88,6 +99,11 @@ pub fn Line.has_bullet(self, page: Page) -> Bool {
 
 pub fn Line.has_blank_or_box(self) -> Bool {
   @pieces.any(piece => piece is not :phrase(_) | :hint(_))
+}
+
+// Returns how many boxes with no words follow the piece at this place.
+pub fn Line.bare_boxes_after(self, at: Int) -> Size {
+  @pieces[at + 1..].find_where(piece => piece is not :box(_)) else @pieces.size - at - 1
 }
 
 pub fn Line.option_count(self) -> Int { @pieces.count(piece => piece is :option(_)) }

@@ -2,7 +2,7 @@
 
 import ../blank/layout { Field, Layout }
 import ../blank/pieces
-import ../text/boxes
+import ../text/boxes { CheckBox }
 import ../text/tokens { Page, Range }
 import ./email
 import ./entries { Entries, Place, Placed }
@@ -82,13 +82,13 @@ fn Assigner.add_match(edit self, placed: Placed) {
   is_group = placed.slot is some(slot) and @field(slot).is_group()
   @group = if is_group { placed.slot } else { none }
   match @layout.anchors[found.anchor].role {
-    :label | :title => @add_column(found.range, if is_group { none } else { placed.slot })
+    :label | :title => {
+      @add_column(found.range, if is_group { none } else { placed.slot })
+      @add_marks(found.boxes, first_option: 0)
+    }
     :option(option) => {
       @add_column(found.range, placed.write_in)
-      if found.box is some(box) and box.is_marked and @group is some(slot) {
-        @slots[slot].marked.push_unique(option.index)
-        for at in box.range.start..box.range.end { @owners[at] = :slot(slot) }
-      }
+      @add_marks(found.boxes, first_option: option.index)
     }
     :hint(placement) => if placed.slot is some(slot)
         and @row.find_last_where(column => column.slot == slot) is not none {
@@ -97,6 +97,15 @@ fn Assigner.add_match(edit self, placed: Placed) {
       // What follows another field's hint, or the form's instructions, is no part of this answer.
       @add_column(found.range, none)
     }
+  }
+}
+
+fn Assigner.add_marks(edit self, row: [CheckBox], first_option: Size) {
+  slot = @group else return
+  for offset, box in row {
+    if not box.is_marked { continue }
+    @slots[slot].marked.push_unique(first_option + offset)
+    for at in box.range.start..box.range.end { @owners[at] = :slot(slot) }
   }
 }
 

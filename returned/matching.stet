@@ -28,7 +28,8 @@ pub data Match {
   score: Int,
   // A hint inside the label that was typed in or over, as in "Name (maiden name):".
   rewritten: Range? = none,
-  box: CheckBox? = none,
+  // An option's box, or the boxes with no words that follow a label.
+  boxes: List<CheckBox> = [],
   // Whether it's sure enough to be taken for a label that's out of the form's order.
   is_clear: Bool = true,
   is_moved: Bool = false,
@@ -94,7 +95,13 @@ fn match_option(
   if is_tick and is_on_two_lines { return none }
   clues = [not is_tick, not is_on_two_lines, page.spelling(words.start) == anchor.first_token]
   range = Range { start: min(words.start, box.range.start), end: max(end, box.range.end) }
-  Match { anchor: number, range, score: score(anchor, clues, range, rewritten), rewritten, box }
+  Match {
+    anchor: number,
+    range,
+    score: score(anchor, clues, range, rewritten),
+    rewritten,
+    boxes: [box],
+  }
 }
 
 fn match_hint(
@@ -152,7 +159,8 @@ fn match_label(page: Page, anchor: Anchor, number: Size, words: Range) -> Match?
   }
 
   if not is_convincing(anchor, clues) { return none }
-  range = Range { start: words.start, end }
+  row = bare_boxes(page, end, anchor.bare_boxes)
+  range = Range { start: words.start, end: row.last()?.range.end else end }
   present = [
     clues.has_lead,
     clues.has_prompt_mark and anchor.is_prompt,
@@ -167,7 +175,19 @@ fn match_label(page: Page, anchor: Anchor, number: Size, words: Range) -> Match?
     score: score(anchor, present, range, rewritten) + bonus,
     is_clear: clues.has_lead or clues.has_prompt_mark or clues.starts_cell and not anchor.is_prompt,
     rewritten,
+    boxes: row,
   }
+}
+
+// Boxes with no words are only known by their places, so none is read unless all of them are there.
+fn bare_boxes(page: Page, start: Int, count: Size) -> List<CheckBox> {
+  var row = List<CheckBox>(), at = start
+  while count > 0 and not page.gap(at).starts_line() and boxes.in_copy(page, at) is some(box) {
+    row.push(box)
+    at = box.range.end
+  }
+
+  if row.size == count { row } else { [] }
 }
 
 fn is_convincing(anchor: Anchor, clues: Clues) -> Bool {

@@ -76,3 +76,24 @@ test "an option's blank is a field of its own" {
   expect read(blank, blank) == ""
   expect read(blank, "Pets: [ ] Cat [x] Other: Newt__") == "Pets=[Other] | Other=Newt"
 }
+
+const grid = """
+             Good   Fair   Very poor
+  Food       ( )    ( )    ( )
+  Service    ( )    ( )    ( )
+  """
+
+test "the boxes of a grid are named by its columns" {
+  expect read(grid, grid) == ""
+  expect read(grid, "Food ( ) ( ) (x)\nService X (x) ( )")
+    == "Food=[Very poor] | Service=conflict[Good, Fair]"
+  expect read("Pain: [ ] [ ] [ ]", "Pain: [ ] [x] [ ]") == "Pain=[2]"
+}
+
+test "a row that has lost boxes is handed back" {
+  expect read(grid, "Food ( ) (x)") == "stray: ( ) (x)"
+}
+
+test "a lone box is named by its label" {
+  expect read("Agree? [ ]   Date: ___", "Agree? [x]   Date: May") == "Agree?=[Agree?] | Date=May"
+}
