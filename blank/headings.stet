@@ -94,7 +94,9 @@ fn Builder.first_to_fill(self, index: Size) -> Size? {
 
 // Whether a line starts a field, with its own label or the sentence before its ruled lines.
 fn Builder.starts_field(self, index: Size) -> Bool {
-  @lines[index].has_label(@page) or @lines[index].option_count() == 0 and @follows_sentence(index)
+  @lines[index].has_label(@page)
+    or @has_captions(index)
+    or @lines[index].option_count() == 0 and @follows_sentence(index)
 }
 
 fn Builder.follows_sentence(self, index: Size) -> Bool {

@@ -1,6 +1,6 @@
 // Works out a blank form's fields, and the anchors that find them in a returned copy.
 
-part groups, headings, sections
+part captions, groups, headings, sections
 
 import ../text/tokens { Page, Range }
 import ./anchors { Anchor }
@@ -19,6 +19,7 @@ pub data Field {
   line: Int,
   hints: List<Text> = [],
   room: Room = :line,
+  is_above_label: Bool = false,
   // The keys of the tokens that its blanks are printed with.
   blank: List<Text> = [],
   // Whether it's answered between square brackets.
@@ -67,7 +68,11 @@ pub fn learn(blank: Str) -> Layout fails FormError {
   page = tokens.split(blank)
   var builder = Builder { page, lines: lines.split(page) }
   body = builder.add_front_matter()
-  for index in body..builder.lines.size { builder.add_line(index) }
+  for index in body..builder.lines.size {
+    // A line of captions is added along with its blanks.
+    if index == body or not builder.has_captions(index - 1) { builder.add_line(index) }
+  }
+
   builder.end_paragraph(builder.page.size())
   builder.end_sections_from(1)
   if builder.layout.fields.is_empty() { fail FormError.no_fields }
@@ -100,7 +105,9 @@ fn Builder.add_line(edit self, index: Size) fails FormError {
   start = @mark()
   if @page.gap(line.range.start) is :paragraph { @paragraph_mark = start }
   if level is some(depth) { return @add_heading(index, depth) }
-  if not is_printed {
+  if @has_captions(index) {
+    @add_captions(index)
+  } else if not is_printed {
     @add_pieces(index)
   } else if @asks_in_a_sentence(index) and line.pieces[0] is :phrase(phrase) {
     @end_paragraph(line.range.start)
@@ -124,8 +131,8 @@ fn Builder.asks_in_a_sentence(self, index: Size) -> Bool {
   explains_option = @group is not none and @indent(index) > @indent(@group_line)
   if (@is_waiting() or explains_option) and not starts_paragraph { return false }
   if is_numbered and starts_paragraph and @page.gap(line.range.end) is :paragraph { return true }
-  next = @lines[@next_with_words(index) else return false]
-  not next.is_printed(@page) and not next.has_label(@page)
+  next = @next_with_words(index) else return false
+  not (@lines[next].is_printed(@page) or @lines[next].has_label(@page) or @has_captions(next))
 }
 
 fn Builder.indent(self, line: Size) -> Int { @page.tokens[@lines[line].range.start].column }

@@ -38,6 +38,8 @@ type Assigner {
   // The group that the last match was a part of.
   group: Size? = none,
   last_label_end: Int = 0,
+  // The fields that are answered above their labels, by the number of the line to answer on.
+  captions: Map<Int, List<Column>> = Map(),
 }
 
 pub fn assign(layout: Layout, page: Page, entries: Entries) -> Assignment {
@@ -73,6 +75,11 @@ fn Assigner.note_label(edit self, placed: Placed) {
   labeled = if anchor.role is :option(_) { placed.write_in else return } else { slot }
   @slots[labeled].is_found = true
   @slots[labeled].label = placed.found.range
+  if @field(slot).is_above_label {
+    first = @page.tokens[placed.found.range.start]
+    column = Column { slot, label_start: first.column, answer_start: first.column }
+    @captions.get_or_insert(first.line - 1, []).push(column)
+  }
 }
 
 fn Assigner.add_match(edit self, placed: Placed) {
@@ -83,7 +90,9 @@ fn Assigner.add_match(edit self, placed: Placed) {
   @group = if is_group { placed.slot } else { none }
   match @layout.anchors[found.anchor].role {
     :label | :title => {
-      @add_column(found.range, if is_group { none } else { placed.slot })
+      is_answered_after =
+        placed.slot is some(slot) and not is_group and not @field(slot).is_above_label
+      @add_column(found.range, if is_answered_after { placed.slot } else { none })
       @add_marks(found.boxes, first_option: 0)
     }
     :option(option) => {
@@ -137,7 +146,15 @@ fn Assigner.add_text(edit self, text: Range) {
   var start = text.start
   while start < text.end {
     line = Range { start, end: @page.line_end(start, limit: text.end) }
-    if @page.tokens[start].line == @row_line { @add_beside(line) } else { @add_below(line) }
+    number = @page.tokens[start].line
+    if number == @row_line {
+      @add_beside(line)
+    } else if @captions.get(number) is some(captions) {
+      @add_above(line, captions)
+    } else {
+      @add_below(line)
+    }
+
     start = line.end
   }
 }
@@ -174,6 +191,15 @@ fn Assigner.add_beside(edit self, text: Range) {
 
 fn Assigner.is_right_of_row(self, column: Column) -> Bool {
   column.slot is not none and @row.last() is some(last) and column.label_start > last.answer_start
+}
+
+// A caption may be centered under its blank, so their order is a better guide than their columns.
+fn Assigner.add_above(edit self, text: Range, captions: [Column]) {
+  parts = wrapping.cells(@page, text)
+  for index, part in parts {
+    at = if parts.size == captions.size { index } else { wrapping.nearest(@page, captions, part) }
+    @give(part, captions[at].slot)
+  }
 }
 
 // Adds text that's on a line under the last labels.

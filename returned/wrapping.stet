@@ -100,6 +100,14 @@ pub fn column_at(row: [Column], start: Int) -> Size {
   max(row.partition_point(column => column.label_start - drift <= start) - 1, 0)
 }
 
+// Returns the column whose label is closest to some text.
+pub fn nearest(page: Page, row: [Column], text: Range) -> Size {
+  start = page.tokens[text.start].column
+  end = page.tokens[text.end - 1].end_column
+  row.find_min_by(column => max(start - column.label_start, column.label_start - end))
+    else panic("a row has at least one column")
+}
+
 // A line that starts at the margin and isn't laid out in columns is the rest of the line above,
 // as a mail program wraps it.
 pub fn is_overflow(page: Page, row: [Column], parts: [Range]) -> Bool {

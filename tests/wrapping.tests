@@ -75,3 +75,11 @@ test "each line of a wrapped answer has its own span" {
   field = Form.parse(two_columns).read("Name: Ann    City: New\n      Lee").get("Name")
   expect field.spans.map(span => (span.line, span.column)) == [(1, 7), (2, 7)]
 }
+
+test "an answer is above a label that's printed under its blank" {
+  blank = "Email: ___\n\nAll this is true.\n\n__________   __/__/__\n Signature     Date"
+  expect read(blank, blank) == ""
+  expect read(blank, "Email: a@b\n_Ann Lee__   1/5/27\n Signature     Date")
+    == "Email=a@b | Signature=Ann Lee | Date=1/5/27"
+  expect read(blank, "             1/5/27\n Signature     Date") == "Date=1/5/27"
+}

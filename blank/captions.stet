@@ -1,0 +1,39 @@
+// Recognizes labels that are printed under their blanks, as on a signature line.
+
+part of layout
+
+// Whether this line has only blanks, and the next has a caption for each.
+fn Builder.has_captions(self, index: Size) -> Bool {
+  line = @lines[index]
+  if @page.gap(line.range.end) is not :line { return false }
+  below = @lines[index + 1]
+  is_pair = below.pieces.size == line.pieces.size
+    and line.pieces.all(piece => piece is :blank(_))
+    and below.pieces.all(piece => piece is :phrase(phrase) and is_caption(@page, phrase))
+
+  // One blank is more likely a field's ruled line, unless it and its caption are set apart.
+  is_set_apart =
+    @page.gap(line.range.start) is :paragraph and @page.gap(below.range.end) is :paragraph
+  is_pair and (line.pieces.size > 1 or is_set_apart)
+}
+
+fn is_caption(page: Page, phrase: Phrase) -> Bool {
+  phrase.has_words(page)
+    and not phrase.is_prompt
+    and page.word_count(phrase.words(page)) <= max_title_words
+    and page.key(phrase.range.end - 1) is not "." | "!"
+}
+
+fn Builder.add_captions(edit self, index: Size) {
+  blanks = @lines[index].pieces.map(piece => piece.range())
+  captions = copy @lines[index + 1].pieces
+  for at, caption in captions {
+    :phrase(phrase) = caption else panic("has_captions found only phrases")
+    @add_field(phrase)
+    edit field = @layout.fields[@layout.fields.size - 1]
+    field.is_above_label = true
+    for token in blanks[at].start..blanks[at].end { field.blank.push(@page.key(token)) }
+  }
+
+  @current = none
+}
