@@ -150,7 +150,7 @@ fn read_field(form: Layout, page: Page, slot: Slot, runs: [Range]) -> Field {
     marked = slot.marked.sorted().map(option => field.options[option])
     group_answer(marked, slot.unknown_marks, takes_one: field.takes_one())
   } else {
-    typed_answer(page, runs, field.room)
+    typed_answer(page, runs, field.room, slot.label)
   }
 
   Field {
@@ -170,10 +170,16 @@ fn group_answer(take marked: List<Text>, unknown_marks: Int, takes_one: Bool) ->
   if marked.is_empty() { :unanswered } else { :chosen(marked) }
 }
 
-fn typed_answer(page: Page, runs: [Range], room: Room) -> Answer {
+fn typed_answer(page: Page, runs: [Range], room: Room, label: Range?) -> Answer {
   if runs.is_empty() { return :unanswered }
-  keeps_lines = room is :open or runs.any(run => page.is_fenced(run.start))
-  :text(if keeps_lines { joining.as_lines(page, runs) } else { joining.as_one_line(page, runs) })
+  if room is not :open and not runs.any(run => page.is_fenced(run.start)) {
+    return :text(joining.as_one_line(page, runs))
+  }
+
+  // An answer that starts beside its label was wrapped, but one that's under it was laid out.
+  is_beside =
+    label is some(range) and page.tokens[range.end - 1].line == page.tokens[runs[0].start].line
+  :text(joining.as_lines(page, runs, unwraps: is_beside))
 }
 
 fn span_of(page: Page, range: Range) -> Span {

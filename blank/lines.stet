@@ -91,11 +91,7 @@ pub fn Line.is_divider(self, page: Page) -> Bool {
     and page.spelling(@range.start).size >= 3
 }
 
-// Whether the line starts with a bullet or a number.
-pub fn Line.has_bullet(self, page: Page) -> Bool {
-  page.spelling(@range.start) is "-" | "*" | "+" | "•"
-    or pieces.numbering_end(page, @range.start) is not none
-}
+pub fn Line.has_bullet(self, page: Page) -> Bool { pieces.is_bullet(page, @range.start) }
 
 pub fn Line.has_blank_or_box(self) -> Bool {
   @pieces.any(piece => piece is not :phrase(_) | :hint(_))

@@ -87,6 +87,11 @@ pub fn lead_end(page: Page, start: Int) -> Int {
   at
 }
 
+// Whether a list item starts here, with a bullet or a number.
+pub fn is_bullet(page: Page, at: Int) -> Bool {
+  page.spelling(at) is "-" | "*" | "+" | "•" or numbering_end(page, at) is not none
+}
+
 // Numbering looks like "1.", "2b)", "(c)" or "3.1", and has more text after it.
 pub fn numbering_end(page: Page, start: Int) -> Int? {
   var at = if page.key(start) == "(" { start + 1 } else { start }

@@ -1,5 +1,6 @@
 // Puts an answer's runs of text together.
 
+import ../blank/pieces
 import ../text/tokens { Page, Range }
 
 // Joins wrapped lines with a space. Where underscores were left out, words are kept apart, but
@@ -22,16 +23,25 @@ fn needs_space(page: Page, before: Range, after: Range) -> Bool {
 
 // Keeps the line breaks of an answer in an open area, and the indentation that its lines don't
 // share.
-pub fn as_lines(page: Page, runs: [Range]) -> Text {
+// With `unwraps`, only the breaks before paragraphs, list items and code are kept.
+pub fn as_lines(page: Page, runs: [Range], unwraps: Bool) -> Text {
   shared =
     runs.filter_map(run => indentation(page, run.start).map(indent => indent.size)).min() else 0
   var text = ""
   for index, run in runs {
-    if index > 0 { text.add(separator(page, runs[index - 1], run, shared)) }
+    if index > 0 {
+      is_wrap = unwraps and page.gap(run.start) is :line and not starts_block(page, run.start)
+      text.add(if is_wrap { " " } else { separator(page, runs[index - 1], run, shared) })
+    }
+
     text.add(page.text_of(run))
   }
 
   text
+}
+
+fn starts_block(page: Page, at: Int) -> Bool {
+  pieces.is_bullet(page, at) or page.is_fenced(at - 1) or page.is_fenced(at + 1)
 }
 
 fn separator(page: Page, before: Range, after: Range, shared_indent: Size) -> Text {

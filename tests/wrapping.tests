@@ -42,7 +42,13 @@ test "an open area keeps its lines, paragraphs and indentation" {
   blank = "What happened?\nBe brief.\n\nVersion:"
   returned = "What happened?\nBe brief. It said\nError: no\n\n\n\tfor _ in x\nVersion: 2"
   expect read(blank, returned) == "What happened?=It said\nError: no\n\n\n\tfor _ in x | Version=2"
-  expect read("Notes:\n\n", "Notes: one\n       two") == "Notes=one\ntwo"
+  expect read("Notes:\n\n", "Notes:\n  one\n    two") == "Notes=one\n  two"
+}
+
+test "an open answer that starts beside its label is unwrapped, apart from lists and paragraphs" {
+  expect read("Notes:\n\n", "Notes: one\n       two") == "Notes=one two"
+  expect read("Notes:\n\n", "Notes: buy\n- tea\n- jam\n\nand\ngo")
+    == "Notes=buy\n- tea\n- jam\n\nand go"
 }
 
 test "an empty line ends a short answer" {
