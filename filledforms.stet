@@ -6,16 +6,14 @@ part reading
 
 import unicode
 import ./blank/layout { Layout, Room }
-import ./returned/align
 import ./returned/assign { Slot }
-import ./returned/entries
-import ./returned/index { Index }
 import ./returned/joining
 import ./returned/owners
+import ./returned/reader { Reader }
 import ./text/tokens { Page, Range }
 
 // What was learned from a blank form. Parse it once, and use it to read any number of copies.
-pub type Form { layout: Layout, index: Index }
+pub type Form { reader: Reader }
 
 // A field of the blank form. `line` is where its label is, counting from 1. `repeats_with` names
 // the repeatable section that it's in.
@@ -34,18 +32,18 @@ pub type Kind = text | choose_one(List<Text>) | choose_any(List<Text>)
 pub type FormError = layout.FormError
 
 pub fn Form.parse(blank: Str) -> Form fails FormError {
-  learned = layout.learn(blank)
-  Form { index: Index.new(learned.anchors), layout: learned }
+  Form { reader: Reader.new(layout.learn(blank), blank) }
 }
 
 // Lists the fields that were found, in the order that they're printed.
 pub fn Form.questions(self) -> List<Question> {
-  List.filled_by(@layout.fields.size, at => {
-    field = @layout.fields[at]
+  form = @reader.layout
+  List.filled_by(form.fields.size, at => {
+    field = form.fields[at]
     Question {
       label: field.label,
       section: field.section,
-      repeats_with: @layout.repeat_of_field(at).map(repeat => @layout.repeats[repeat].name),
+      repeats_with: form.repeat_of_field(at).map(repeat => form.repeats[repeat].name),
       kind: kind_of(field),
       hints: field.hints,
       line: field.line,

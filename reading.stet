@@ -130,13 +130,12 @@ pub fn Field.chosen(self) -> List<Text> fails Conflict {
 
 // Reads a filled-in copy of the form. Any text will do: what isn't an answer comes back as stray.
 pub fn Form.read(self, returned: Str) -> Reading {
-  (page, matches) = align.find_form(@layout, @index, returned)
-  assignment = assign.assign(@layout, page, entries.arrange(@layout, matches))
+  (page, assignment) = @reader.read(returned)
   runs = owners.runs(page.tokens, assignment.owners)
   answers = owners.by_slot(runs, assignment.slots.size)
   Reading {
     fields: List.filled_by(answers.size, at => {
-      read_field(@layout, page, assignment.slots[at], answers[at])
+      read_field(@reader.layout, page, assignment.slots[at], answers[at])
     }),
     stray: runs.filter(run => run.owner is :stray).map(run => {
       Stray { text: page.text_of(run.range), span: span_of(page, run.range) }

@@ -17,7 +17,7 @@ pub fn is_filler(page: Page, at: Int, text: Range, field: read Field?) -> Bool {
   }
 
   // This field has no such line, so `__init__` was typed. But a line on its own is still no answer.
-  key == "_" and length > 2 and not joins_left and not joins_right
+  key == "_" and (length > 2 or field is none) and not joins_left and not joins_right
 }
 
 // The underscore in "ann_lee@example.org" was typed, but the one in "12/_3/2027" wasn't.

@@ -62,3 +62,9 @@ test "a lookup never guesses" {
   expect reading.get("Name") fails :ambiguous(_)
   expect reading.get("Nmae") fails :unknown(_)
 }
+
+test "odd marks on the blank form aren't answers" {
+  blank = "Fee: ___\n$ [ ] Paid\nNotes: :##"
+  expect read(blank, blank) == ""
+  expect read(blank, "Fee: 5\n$ [x] Paid\nNotes: :##") == "Fee=5 | Paid=[Paid]"
+}

@@ -1,0 +1,26 @@
+// Runs the steps that decide who owns each token of a returned copy.
+
+import ../blank/layout { Layout }
+import ../text/tokens { Page }
+import ./align
+import ./assign { Assignment }
+import ./entries
+import ./index { Index }
+import ./residue { Scrap }
+
+pub type Reader { pub readonly layout: Layout, index: Index, scraps: Set<Scrap> }
+
+pub fn Reader.new(take layout: Layout, blank: Str) -> Reader {
+  index = Index.new(layout.anchors)
+  (page, matches) = align.find_form(layout, index, blank)
+  assignment = assign.assign(layout, page, entries.arrange(layout, matches))
+  scraps = residue.collect(layout, page, matches, assignment)
+  Reader { layout, index, scraps }
+}
+
+pub fn Reader.read(self, returned: Str) -> (Page, Assignment) {
+  (page, matches) = align.find_form(@layout, @index, returned)
+  var assignment = assign.assign(@layout, page, entries.arrange(@layout, matches))
+  residue.remove(@scraps, @layout, page, matches, edit assignment)
+  (page, assignment)
+}

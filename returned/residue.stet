@@ -1,0 +1,43 @@
+// A blank form may have odd marks that no anchor accounts for, such as a lone "$" before a box.
+// Reading the blank form as if it were a copy finds them, so that they never count as an answer.
+
+import ../blank/layout { Layout }
+import ../text/tokens { Page }
+import ./assign { Assignment }
+import ./matching { Match }
+import ./owners { Run }
+
+// The key of some text, and the anchor that comes before it.
+pub data Scrap { after: Size?, key: Text }
+
+pub fn collect(layout: Layout, page: Page, matches: [Match], assignment: Assignment) -> Set<Scrap> {
+  Set.of(typed_runs(layout, page, assignment).map(run => scrap(page, matches, run)))
+}
+
+pub fn remove(
+  scraps: Set<Scrap>,
+  layout: Layout,
+  page: Page,
+  matches: [Match],
+  edit assignment: Assignment,
+) {
+  if scraps.is_empty() { return }
+  for run in typed_runs(layout, page, assignment) {
+    if not scraps.has(scrap(page, matches, run)) { continue }
+    for at in run.range.start..run.range.end { assignment.owners[at] = :printed }
+  }
+}
+
+// A marked box isn't one of these, since it's marked even if the form came that way.
+fn typed_runs(layout: Layout, page: Page, assignment: Assignment) -> List<Run> {
+  owners.runs(page.tokens, assignment.owners).filter(run => match run.owner {
+    :printed => false
+    :stray => true
+    :slot(slot) => not layout.fields[assignment.slots[slot].place.field].is_group()
+  })
+}
+
+fn scrap(page: Page, matches: [Match], run: Run) -> Scrap {
+  before = matches.partition_point(found => found.range.start <= run.range.start)
+  Scrap { after: matches.get(before - 1)?.anchor, key: page.key_of(run.range) }
+}

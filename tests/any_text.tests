@@ -1,0 +1,94 @@
+// Checks the rules that hold for any form and any copy, on jumbles of the things that forms have.
+
+import filledforms { Form, Reading }
+import random { Rng }
+
+const fragments = [
+  "Name", "Name:", "Age?", "Yes", "No", "OTHER", "to", "the day it was", "Use ink.", "e.g. x", "20",
+  "名", "é", ":", ",", ".", "/", "|", "$", "'", "X", "_", "____", "__/__", ".....", "---", "===",
+  "[ ]", "( )", "☐", "[", "]", "(", ")", "[     ]", "(in full)", "[e.g. 3]", "<!--", "-->",
+  "(choose one)", "(repeat as needed)", "#", "##", "**", "-", "1.", ">", "```",
+]
+
+const gaps = ["", " ", " ", " ", "   ", "\t", "\n", "\n", "\n  ", "\n\n"]
+
+fn jumble(edit rng: Rng) -> List<Text> {
+  List.filled_by(rng.between(1, 25), _ => {
+    fragments[rng.below(fragments.size)] + gaps[rng.below(gaps.size)]
+  })
+}
+
+// Returns a copy with some parts marked, deleted, moved or typed over, and the words that were
+// typed.
+fn scribble(edit rng: Rng, blank: [Text]) -> (Text, List<Text>) {
+  var returned = "", typed = List<Text>()
+  for at, piece in blank {
+    match rng.below(8) {
+      0 => {}
+      1 => returned.add(blank[rng.below(blank.size)] + piece)
+      2 | 3 => {
+        typed.push("zq{at}zq")
+        returned.add("{piece} zq{at}zq{gaps[rng.below(gaps.size)]}")
+      }
+      4 => returned.add(piece.replace("[ ]", "[x]").replace("( )", "(x)"))
+      else => returned.add(piece)
+    }
+  }
+
+  (returned, typed)
+}
+
+fn expect_sound(returned: Str, reading: Reading) {
+  spans = reading.fields.flat_map(field => field.spans) + reading.stray.map(stray => stray.span)
+  var end = 0
+  for span in spans.sorted_by(span => span.start) {
+    expect end <= span.start < span.end <= returned.size
+    end = span.end
+  }
+
+  for stray in reading.stray {
+    expect stray.text == returned[stray.span.start..stray.span.end]
+  }
+
+  for field in reading.fields {
+    :text(text) = field.answer else continue
+    expect squeezed(text)
+      == squeezed(field.spans.map(span => returned[span.start..span.end]).join(""))
+    expect text.chars.any(c => c != '_' and not c.is_space())
+  }
+}
+
+fn squeezed(text: Str) -> Text { text.words().list().join("") }
+
+test "a form that comes back untouched has no answers and no stray text" (seed: u32) {
+  var rng = random.new(seed)
+  for _ in 0..20 {
+    blank = jumble(edit rng).join("")
+    form = Form.parse(blank) catch _ { continue }
+    reading = form.read(blank)
+    typed = reading.fields.filter(field => field.answer is :text(_))
+    expect (blank, typed.map(field => field.answer), reading.stray.map(stray => stray.text))
+      == (blank, [], [])
+  }
+}
+
+test "each word that was typed comes back exactly once" (seed: u32) {
+  var rng = random.new(seed)
+  for _ in 0..20 {
+    blank = jumble(edit rng)
+    form = Form.parse(blank.join("")) catch _ { continue }
+    (returned, typed) = scribble(edit rng, blank)
+    reading = form.read(returned)
+    expect_sound(returned, reading)
+    answers = reading.fields.map(field => if field.answer is :text(text) { text } else { "" })
+    everything = (answers + reading.stray.map(stray => stray.text)).join(" ")
+    for word in typed { expect everything.count(word) == 1 }
+  }
+}
+
+test "any text can be a form or a copy" (before: Text, after: Text, returned: Text) {
+  form = Form.parse("{before}\n\nName: ___ {after}") catch _ { return }
+  expect_sound(returned, form.read(returned))
+  filled = "{before}\n\nName: {returned} {after}"
+  expect_sound(filled, form.read(filled))
+}
