@@ -6,11 +6,11 @@ part reading
 
 import unicode
 import ./blank/layout { Layout, Room }
-import ./returned/assign { Slot }
+import ./returned/assign { Assignment, Slot }
 import ./returned/joining
 import ./returned/owners
 import ./returned/reader { Reader }
-import ./text/tokens { Page, Range }
+import ./text/tokens { Page, Range, Token }
 
 // What was learned from a blank form. Parse it once, and use it to read any number of copies.
 pub type Form { reader: Reader }

@@ -130,20 +130,69 @@ pub fn Field.chosen(self) -> List<Text> fails Conflict {
 
 // Reads a filled-in copy of the form. Any text will do: what isn't an answer comes back as stray.
 pub fn Form.read(self, returned: Str) -> Reading {
+  claim gives_nothing_twice(result) and points_into(result, returned.size)
+
   (page, assignment) = @reader.read(returned)
-  runs = owners.runs(page.tokens, assignment.owners)
-  answers = owners.by_slot(runs, assignment.slots.size)
+  report(@reader.layout, page, assignment)
+}
+
+// No byte is in the answers of two fields, or in both an answer and the stray text.
+pub spec fn gives_nothing_twice(reading: Reading) -> Bool {
+  every i, field in reading.fields {
+    every span in field.spans {
+      (every j in 0..i {
+        every other in reading.fields[j].spans { are_apart(span, other) }
+      }) and every stray in reading.stray { are_apart(span, stray.span) }
+    }
+  }
+}
+
+pub spec fn points_into(reading: Reading, size: Int) -> Bool {
+  (every field in reading.fields {
+    every span in field.spans { span.start < span.end <= size }
+  }) and every stray in reading.stray { stray.span.start < stray.span.end <= size }
+}
+
+spec fn holds(span: Span, token: Token) -> Bool {
+  span.start <= token.start and token.end <= span.end
+}
+
+spec fn are_apart(a: Span, b: Span) -> Bool { a.end <= b.start or b.end <= a.start }
+
+fn report(form: Layout, page: Page, assignment: Assignment) -> Reading {
+  claim gives_nothing_twice(result) and points_into(result, page.text.size)
+
+  // Whatever wasn't taken for the form's own text is in its field's answer, or is handed back.
+  claim every at, token in page.tokens {
+    match assignment.owners[at] {
+      :printed => true
+      :stray => any stray in result.stray { holds(stray.span, token) }
+      :slot(slot) => any span in result.fields[slot].spans { holds(span, token) }
+    }
+  }
+
+  shares = owners.share_out(page.tokens, assignment.owners, assignment.slots.size)
   Reading {
-    fields: List.filled_by(answers.size, at => {
-      read_field(@reader.layout, page, assignment.slots[at], answers[at])
-    }),
-    stray: runs.filter(run => run.owner is :stray).map(run => {
-      Stray { text: page.text_of(run.range), span: span_of(page, run.range) }
-    }),
+    fields: List.filled_by(
+      shares.slots.size,
+      at => read_field(form, page, assignment.slots[at], shares.slots[at]),
+    ),
+    stray: shares.stray.map(run => Stray { text: page.text_of(run), span: span_of(page, run) }),
   }
 }
 
 fn read_field(form: Layout, page: Page, slot: Slot, runs: [Range]) -> Field {
+  spec asked = form.fields[slot.place.field]
+  claim if asked.is_group() and asked.takes_one() and slot.marked.size >= 2 {
+    result.answer is :conflict(_)
+  }
+
+  claim result.spans.size == runs.size
+  claim every at, run in runs {
+    result.spans[at].start == page.tokens[run.start].start
+      and result.spans[at].end == page.tokens[run.end - 1].end
+  }
+
   field = form.fields[slot.place.field]
   answer = if field.is_group() {
     marked = slot.marked.sorted().map(option => field.options[option])
@@ -164,7 +213,14 @@ fn read_field(form: Layout, page: Page, slot: Slot, runs: [Range]) -> Field {
   }
 }
 
-fn group_answer(take marked: List<Text>, unknown_marks: Int, takes_one: Bool) -> Answer {
+fn group_answer(take marked: List<Text>, unknown_marks: Size, takes_one: Bool) -> Answer {
+  claim (result is :conflict(_)) == (takes_one and old marked.size + unknown_marks >= 2)
+
+  // Nobody is taken to have chosen two options of which they could have only one.
+  claim if result is :chosen(options) {
+    options == old marked and (options.size == 1 or not takes_one)
+  }
+
   if takes_one and marked.size + unknown_marks > 1 { return :conflict(marked) }
   if marked.is_empty() { :unanswered } else { :chosen(marked) }
 }

@@ -125,7 +125,7 @@ fn Builder.add_heading(edit self, index: Size, level: Int) fails FormError {
   @end_sections_from(level)
   is_repeatable = @is_repeatable_heading(index, level)
   is_field = level <= bold_level and @takes_answer(index, level, is_repeatable)
-  title = if is_repeatable { phrase.without_number(@page) } else { phrase }
+  title = if is_repeatable { phrase.without_number(@page) } else { copy phrase }
   section = OpenSection {
     name: title.name(@page),
     level: if is_repeatable and level == capitals_level { plain_level } else { level },

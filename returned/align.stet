@@ -20,20 +20,22 @@ type Chains { links: List<Link>, best: List<Size?> }
 
 // Splits a copy into tokens, in whichever way lets the form be found in it, and aligns them.
 pub fn find_form(layout: Layout, index: Index, returned: Str) -> (Page, List<Match>) {
+  claim result.0.text == returned
+
   var page = tokens.split(returned, skips_quotes: true)
   var matches = align(layout, index, page)
 
   // The whole form may have been pasted into a code block.
-  is_pasted = not page.fences.is_empty()
-    and matches.all(found => layout.anchors[found.anchor].role is :hint(_))
+  is_pasted =
+    page.has_fences() and matches.all(found => layout.anchors[found.anchor].role is :hint(_))
   if is_pasted {
-    page.fences.clear()
+    page.ignore_fences()
     matches = align(layout, index, page)
   }
 
   if page.tokens.any(token => token.is_quoted) and not email.is_form_quoted(layout, page, matches) {
     page = tokens.split(returned)
-    if is_pasted { page.fences.clear() }
+    if is_pasted { page.ignore_fences() }
     matches = align(layout, index, page)
   }
 

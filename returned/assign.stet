@@ -21,7 +21,7 @@ pub data Slot {
   // The options whose boxes are marked, and the number of marked boxes with other words beside
   // them.
   marked: List<Size> = [],
-  unknown_marks: Int = 0,
+  unknown_marks: Size = 0,
 }
 
 pub data Assignment { slots: List<Slot>, owners: List<Owner> }

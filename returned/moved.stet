@@ -53,13 +53,13 @@ fn Search.look_before(edit self, limit: Int) {
     candidates = matching.matches_at(@layout.anchors, @index, @page, at)
     label_count = candidates.count(found => @anchor(found).role is not :hint(_))
     fitting = candidates.filter(found => found.range.end <= limit and @fits(found, label_count))
-    best = fitting.max_by(found => (@is_in_last_field(found), found.score)) else {
+    best = fitting.find_max_by(found => (@is_in_last_field(found), found.score)) else {
       at += 1
       continue
     }
 
-    at = best.range.end
-    @add(Match { ..best, is_moved: true })
+    at = fitting[best].range.end
+    @add(Match { ..copy fitting[best], is_moved: true })
   }
 }
 

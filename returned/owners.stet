@@ -8,11 +8,25 @@ pub type Owner = printed | stray | slot(Size)
 // Consecutive tokens on one line that have the same owner.
 pub data Run { owner: Owner, range: Range }
 
+// The runs of each slot, and those that no slot has.
+pub data Shares { slots: List<List<Range>>, stray: List<Range> }
+
 pub fn runs(tokens: [Token], owners: [Owner]) -> List<Run> {
   require tokens.size == owners.size
+  claim every run in result { owns(owners, run.owner, run.range) }
+  claim every at in 0..owners.size {
+    any run in result { run.range.start <= at < run.range.end }
+  }
 
   var found = List<Run>(), start = 0
   for at, owner in owners {
+    invariant 0 <= start <= at and (start == at or at < owners.size)
+    invariant every i in start..at { owners[i] == owners[at] }
+    invariant every run in found { owns(owners, run.owner, run.range) }
+    invariant every i in 0..start {
+      any run in found { run.range.start <= i < run.range.end }
+    }
+
     end = at + 1
     if end == owners.size or owners[end] != owner or tokens[end].gap.starts_line() {
       found.push(Run { owner, range: Range { start, end } })
@@ -23,12 +37,58 @@ pub fn runs(tokens: [Token], owners: [Owner]) -> List<Run> {
   found
 }
 
-// Returns the runs of each slot.
-pub fn by_slot(all: [Run], slot_count: Size) -> List<List<Range>> {
-  var slots = List.filled(slot_count, List<Range>())
-  for run in all {
-    if run.owner is :slot(slot) { slots[slot].push(run.range) }
+pub fn share_out(tokens: [Token], owners: [Owner], slot_count: Size) -> Shares {
+  claim result.slots.size == slot_count
+  claim every slot, ranges in result.slots {
+    every range in ranges { owns(owners, :slot(slot), range) }
   }
 
-  slots
+  claim every range in result.stray { owns(owners, :stray, range) }
+  claim tokens.size == owners.size
+
+  // No token that isn't the form's own is left out.
+  claim every at, owner in owners {
+    match owner {
+      :printed => true
+      :stray => covers(result.stray, at)
+      :slot(slot) => slot < slot_count and covers(result.slots[slot], at)
+    }
+  }
+
+  var shares = Shares { slots: List.filled(slot_count, []), stray: [] }
+  all = runs(tokens, owners)
+  for done, run in all {
+    invariant shares.slots.size == slot_count
+    invariant every slot, ranges in shares.slots {
+      every range in ranges { owns(owners, :slot(slot), range) }
+    }
+
+    invariant every range in shares.stray { owns(owners, :stray, range) }
+    invariant every i in 0..done { shares.has(all[i]) }
+
+    match run.owner {
+      :printed => {}
+      :stray => shares.stray.push(run.range)
+      :slot(slot) => shares.slots[slot].push(run.range)
+    }
+  }
+
+  shares
+}
+
+pub spec fn owns(owners: [Owner], owner: Owner, range: Range) -> Bool {
+  0 <= range.start < range.end <= owners.size
+    and every at in range.start..range.end { owners[at] == owner }
+}
+
+pub spec fn covers(ranges: [Range], at: Int) -> Bool {
+  any range in ranges { range.start <= at < range.end }
+}
+
+spec fn Shares.has(self, run: Run) -> Bool {
+  match run.owner {
+    :printed => true
+    :stray => @stray.has(run.range)
+    :slot(slot) => slot < @slots.size and @slots[slot].has(run.range)
+  }
 }

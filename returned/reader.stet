@@ -19,6 +19,8 @@ pub fn Reader.new(take layout: Layout, blank: Str) -> Reader {
 }
 
 pub fn Reader.read(self, returned: Str) -> (Page, Assignment) {
+  claim result.0.text == returned
+
   (page, matches) = align.find_form(@layout, @index, returned)
   var assignment = assign.assign(@layout, page, entries.arrange(@layout, matches))
   residue.remove(@scraps, @layout, page, matches, edit assignment)

@@ -31,19 +31,31 @@ pub data Range { start: Int, end: Int }
 // `keys` holds each token's key, with nothing between them. Two tokens have the same key if they
 // differ only in case, or in a way that scanners and mail programs often change text.
 // `fences` are the insides of Markdown code blocks.
-pub data Page {
-  text: Str,
+pub type Page {
+  pub readonly text: Str,
+  pub readonly tokens: List<Token>,
   keys: Text,
-  tokens: List<Token>,
   bracket_ends: Map<Int, Int>,
   fences: List<Range>,
+}
+  claim are_in_order(@tokens, @text.size)
+
+// No token is empty or past the end of the text, and each ends before any later one starts.
+pub spec fn are_in_order(tokens: [Token], size: Int) -> Bool {
+  every i in 0..tokens.size {
+    tokens[i].start < tokens[i].end <= size and every j in 0..i { tokens[j].end <= tokens[i].start }
+  }
 }
 
 // With `skips_quotes`, the ">" marks that start the lines of a reply count as spacing.
 pub fn split(text: Str, skips_quotes: Bool = false) -> Page {
+  claim result.text == text
+
   var tokens = List<Token>(), keys = ""
   var at: Size = 0, line = 1, column = 1, gap = Gap.paragraph, is_quoted = false
   while at < text.size {
+    invariant at <= text.size and are_in_order(tokens, at)
+
     c = char_at(text, at)
     is_quote = c == '>' and gap.starts_line()
     is_quoted = is_quote or is_quoted and not is_line_break(c)
@@ -123,6 +135,8 @@ fn find_fences(text: Str, tokens: [Token]) -> List<Range> {
 }
 
 fn char_at(text: Str, at: Size) -> Char {
+  claim at + result.utf8_size() <= text.size
+
   var rest = text[at..]
   rest.next_char() else panic("the caller checked that some text is left")
 }
@@ -164,6 +178,8 @@ fn column_after(column: Int, c: Char) -> Int {
 }
 
 fn token_end(text: Str, start: Size) -> Size {
+  claim start < result <= text.size
+
   first = char_at(text, start)
   is_word = joins_words(first)
   is_run = not is_word and run_symbols.chars.any(symbol => symbol == first)
@@ -293,3 +309,7 @@ pub fn Page.is_fenced(self, at: Int) -> Bool {
   @fences.get(@fences.partition_point(fence => fence.end <= at)) is some(fence)
     and fence.start <= at
 }
+
+pub fn Page.has_fences(self) -> Bool { not @fences.is_empty() }
+
+pub fn Page.ignore_fences(edit self) { @fences.clear() }
