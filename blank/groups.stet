@@ -88,17 +88,30 @@ fn Field.is_yes_or_no(self) -> Bool {
 }
 
 pub fn Field.takes_one(self) -> Bool {
-  if choose_any_words.any(words => @says(words)) { return false }
-  @has_round_boxes or @is_yes_or_no() or choose_one_words.any(words => @says(words))
+  not @says(choose_any_words) and (@has_round_boxes or @is_yes_or_no() or @says(choose_one_words))
 }
 
-fn Field.says(self, words: Str) -> Bool {
-  has_words(@label, words) or @hints.any(hint => has_words(hint, words))
+fn Field.says(self, phrases: [Str]) -> Bool {
+  has_words(@label, phrases) or @hints.any(hint => has_words(hint, phrases))
 }
 
-// Whether a text has these whole words, in any case.
-fn has_words(text: Str, words: Str) -> Bool {
+// "Choose one:" is a hint and not a label, if it comes right after a label that has no blank.
+fn Builder.says_how_to_choose(self, phrase: Phrase) -> Bool {
+  @is_waiting()
+    and @page.gap(phrase.range.start) is not :paragraph
+    and is_about_choosing(@page, phrase)
+}
+
+fn is_about_choosing(page: Page, phrase: Phrase) -> Bool {
+  name = phrase.name(page).lower_ascii()
+  (verb, rest) = name.trim_prefix("please ").cut(' ')
+  verb is "choose" | "select" | "pick" | "check" | "tick" | "mark"
+    and (rest else "") is "one" | "only one" | "one only" | "all that apply"
+}
+
+// Whether a text has one of these phrases as whole words, in any case.
+fn has_words(text: Str, phrases: [Str]) -> Bool {
   lowercase = text.lower_ascii()
-  found = lowercase.split_in(not_letters).filter(word => not word.is_empty())
-  " {found.join(" ")} ".contains(" {words} ")
+  words = " {lowercase.split_in(not_letters).filter(word => not word.is_empty()).join(" ")} "
+  phrases.any(phrase => words.contains(" {phrase} "))
 }

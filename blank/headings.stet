@@ -61,8 +61,7 @@ fn Builder.title_level(self, index: Size) -> Int? {
     not @is_question(index)
       and (@is_nested(next, under: index)
         or @says_repeat(index) and @lines[next].has_blank_or_box()
-        or has_words(name, "following")
-        or has_words(name, "below"))
+        or has_words(name, ["following", "below"]))
   } else {
     is_short
       and (@page.gap(line.range.start) is :paragraph
@@ -85,11 +84,15 @@ fn Builder.next_with_words(self, index: Size) -> Size? {
 
 // Returns the first line after this one that's a heading, or has something to fill in.
 fn Builder.first_to_fill(self, index: Size) -> Size? {
-  for next in index + 1..@lines.size {
-    if not @lines[next].is_printed(@page) or @markup_level(next) is not none { return next }
-  }
+  @lines_to_fill.get(@lines_to_fill.partition_point(line => line <= index))
+}
 
-  none
+fn Builder.find_lines_to_fill(edit self) {
+  for index in 0..@lines.size {
+    if not @lines[index].is_printed(@page) or @markup_level(index) is not none {
+      @lines_to_fill.push(index)
+    }
+  }
 }
 
 // Whether a line starts a field, with its own label or the sentence before its ruled lines.
@@ -113,8 +116,10 @@ fn Builder.explains_heading(self, index: Size) -> Bool {
   line = @lines[index]
   if not line.pieces.all(piece => piece is :phrase(_) | :hint(_)) { return false }
   :phrase(phrase) = line.pieces[0] else return false
-  is_long = @is_question(index) or @page.word_count(phrase.words(@page)) >= 4
-  if not phrase.is_prompt or not is_long or line.has_bullet(@page) { return false }
+  is_remark = @is_question(index)
+    or @page.word_count(phrase.words(@page)) >= 4
+    or is_about_choosing(@page, phrase)
+  if not phrase.is_prompt or not is_remark or line.has_bullet(@page) { return false }
   next = @first_to_fill(index) else return true
   @markup_level(next) is not none or not @lines[next].has_label(@page)
 }
@@ -152,7 +157,13 @@ fn Builder.add_heading(edit self, index: Size, level: Int) fails FormError {
 
 fn Builder.takes_answer(self, index: Size, level: Int, is_repeatable: Bool) -> Bool {
   next = @first_to_fill(index) else return true
-  if @markup_level(next) is some(other) { return other <= level }
+  if @markup_level(next) is some(other) {
+    // A sample list or a placeholder asks for an answer, even if there are smaller headings below.
+    last = @lines[next - 1]
+    has_sample = next > index + 1 and (last.has_bullet(@page) or last.has_only_hints())
+    return other <= level or has_sample and level > 1 and not is_repeatable
+  }
+
   if not @starts_field(next) or @explains_heading(next) { return true }
   if is_repeatable { return false }
   if level == bold_level and @lines[index].has_label(@page) {

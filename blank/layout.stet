@@ -47,6 +47,7 @@ FormError is Shown {
 type Builder {
   page: Page,
   lines: List<Line>,
+  lines_to_fill: List<Size> = [],
   layout: Layout = Layout {},
   sections: List<OpenSection> = [],
   repeat_names: Map<Text, Int> = Map(),
@@ -67,6 +68,7 @@ pub fn Field.is_group(self) -> Bool { not @options.is_empty() }
 pub fn learn(blank: Str) -> Layout fails FormError {
   page = tokens.split(blank)
   var builder = Builder { page, lines: lines.split(page) }
+  builder.find_lines_to_fill()
   body = builder.add_front_matter()
   for index in body..builder.lines.size {
     // A line of captions is added along with its blanks.
@@ -147,6 +149,7 @@ fn Builder.add_pieces(edit self, index: Size) {
   field_count = @layout.fields.size
   for at, piece in line.pieces {
     match piece {
+      :phrase(phrase) if @says_how_to_choose(phrase) => @add_hint(phrase.range)
       :phrase(phrase) if line.is_label(@page, at) => {
         label = @layout.anchors.size
         @add_field(phrase)

@@ -44,17 +44,24 @@ fn Builder.mark(self) -> Mark {
 }
 
 fn Builder.says_repeat(self, index: Size) -> Bool {
-  wording = @page.wording(@lines[index].range)
-  repeat_words.any(words => has_words(wording, words))
+  has_words(@page.wording(@lines[index].range), repeat_words)
 }
 
 // A heading may say so itself, or in the instructions under it. Under the form's own title, those
 // are about some later part. A bare "(repeat)" only counts in a heading, because of "Password
 // (repeat):".
 fn Builder.is_repeatable_heading(self, index: Size, level: Int) -> Bool {
-  end = if level == 1 { index + 1 } else { @first_to_fill(index) else @lines.size }
-  (any line in index..end { @says_repeat(line) })
-    or @page.wording(@lines[index].range).lower_ascii().contains("(repeat)")
+  if @says_repeat(index) or @page.wording(@lines[index].range).lower_ascii().contains("(repeat)") {
+    return true
+  }
+
+  if level == 1 { return false }
+  for line in index + 1..(@first_to_fill(index) else @lines.size) {
+    if @title_level(line) is not none { return false }
+    if @says_repeat(line) { return true }
+  }
+
+  false
 }
 
 fn Builder.is_repeating(self) -> Bool { @sections.any(section => section.is_repeatable) }

@@ -97,3 +97,13 @@ test "a row that has lost boxes is handed back" {
 test "a lone box is named by its label" {
   expect read("Agree? [ ]   Date: ___", "Agree? [x]   Date: May") == "Agree?=[Agree?] | Date=May"
 }
+
+test "a prompt that only says how to choose belongs to the label before it" {
+  blank = each(
+    "Size:\nChoose one:\n[ ] S\n[ ] M",
+    "Size: pick one [ ] S [ ] M",
+    "## Size\n\nChoose one:\n[ ] S [ ] M",
+  )
+  expect kinds(blank) == [("Size", :choose_one(["S", "M"]))]
+  expect read(blank, blank.replace("[ ]", "[x]")) == "Size=conflict[S, M]"
+}

@@ -121,3 +121,9 @@ test "an answer under a heading can look like a form, until a heading that was a
 test "hints tell apart labels that are otherwise the same" {
   expect read("Phone (home): ___ Phone (work): ___", "Phone (work): 5") == "Phone (work)=5"
 }
+
+test "a heading with a sample list takes an answer, though it has fields under it too" {
+  blank = "### Steps\n\n1. [First]\n2. [Second]\n\n**Expected:** [What should happen]"
+  expect read(blank, "### Steps\n\n1. Open it\n2. [Second]\n\n**Expected:** it runs")
+    == "Steps=1. Open it | Expected=it runs"
+}

@@ -27,6 +27,7 @@ test "an instruction to repeat covers a section, a paragraph or a line" {
   expect repeatable("Title: __\nAuthor: __ (repeat as needed)\nYear: __") == ["Author/Author"]
   expect repeatable("Pets (repeat for each):\nName: __\n\nPets (repeat)\nKind: __")
     == ["Pets/Name", "Pets (2)/Kind"]
+  expect repeatable("## Family\nChild (repeat for each)\nName: __\n\nPet: __") == ["Child/Name"]
   expect repeatable("Password: __\nPassword (repeat): __").is_empty()
 }
 
