@@ -7,8 +7,9 @@ import ./pieces { Choice, Phrase }
 // A title names a section.
 pub type Role = label | title | option(Option) | hint(Placement)
 
-// `index` is its place in its group. `write_in` is the field for what's typed beside it.
-pub data Option { index: Size, is_box_first: Bool, write_in: Size? }
+// `index` is its place in its group, and `is_on_line` says that its box is a short blank.
+// `write_in` is the field for what's typed beside it.
+pub data Option { index: Size, is_box_first: Bool, is_on_line: Bool, write_in: Size? }
 
 // Where a hint's words have to be, to count as the hint and not as a part of someone's answer.
 pub type Placement = anywhere | cell_start | cell_end | own_line | untouched
@@ -86,7 +87,12 @@ pub fn option(page: Page, choice: Choice, group: Size, index: Size, write_in: Si
   is_box_first = choice.box.range.start < choice.phrase.range.start
   Anchor {
     ..label(page, choice.phrase, group),
-    role: :option(Option { index, is_box_first, write_in }),
+    role: :option(Option {
+      index,
+      is_box_first,
+      is_on_line: page.key(choice.box.range.start) == "_",
+      write_in,
+    }),
   }
 }
 

@@ -1,7 +1,10 @@
 // Cuts a blank form into lines of pieces, and says which phrases on a line are labels.
 
+import ../text/boxes { CheckBox }
 import ../text/tokens { Page, Range }
 import ./pieces { Choice, Phrase, Piece }
+
+const max_tick_line_size = 4
 
 // A line of the form. It takes in the following lines too, if a phrase or a hint runs onto them.
 pub data Line { range: Range, pieces: List<Piece> }
@@ -13,13 +16,42 @@ pub fn split(page: Page) -> List<Line> {
     at = piece.range().end
     row.push(piece)
     if page.gap(at).starts_line() {
-      found.push(Line { range: Range { start, end: at }, pieces: with_options(page, row) })
-      row.clear()
+      found.push(Line {
+        range: Range { start, end: at },
+        pieces: with_options(page, with_tick_lines(page, replace(edit row, []))),
+      })
+
       start = at
     }
   }
 
   found
+}
+
+// The short blanks in "Smoker? ___ Yes ___ No" are boxes, since no blank is left for the last
+// words.
+fn with_tick_lines(page: Page, take row: List<Piece>) -> List<Piece> {
+  first = if row[0] is :phrase(_) { 1 } else { 0 }
+  var end = first
+  while row[end..] is [:blank(line), :phrase(words), ..] and is_tick_line(page, line, words) {
+    end += 2
+  }
+
+  is_done = end == row.size or end > first and page.key(row[end - 1].range().start) == "other"
+  if not is_done or first == 1 and end < 5 { return row }
+  for at in first..end by 2 {
+    row[at] = :box(CheckBox { range: row[at].range(), is_marked: false, is_round: false })
+  }
+
+  row
+}
+
+fn is_tick_line(page: Page, line: Range, words: Phrase) -> Bool {
+  page.key_of(line) == "_"
+    and page.text_of(line).size <= max_tick_line_size
+    and page.is_word(words.range.start)
+    and not page.starts_lowercase(words.range.start)
+    and (not words.is_prompt or page.key(words.range.start) == "other")
 }
 
 // Pairs each box with the words before or after it.

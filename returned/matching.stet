@@ -54,10 +54,11 @@ pub fn matches_at(anchors: [Anchor], index: Index, page: Page, start: Int) -> Li
     if found is some(each) { matches.push(each) }
   })
 
-  if boxes.in_copy(page, start) is some(box) {
+  line = boxes.on_line(page, start)
+  if (line else boxes.in_copy(page, start)) is some(box) {
     index.each_at(page, box.range.end, (number, end) => {
       :option(option) = anchors[number].role else return
-      if not option.is_box_first { return }
+      if not option.is_box_first or line is not none and not option.is_on_line { return }
       words = Range { start: box.range.end, end }
       if match_option(page, anchors[number], number, words, box) is some(each) {
         matches.push(each)

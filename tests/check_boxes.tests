@@ -107,3 +107,13 @@ test "a prompt that only says how to choose belongs to the label before it" {
   expect kinds(blank) == [("Size", :choose_one(["S", "M"]))]
   expect read(blank, blank.replace("[ ]", "[x]")) == "Size=conflict[S, M]"
 }
+
+test "short blanks before options are boxes" {
+  blank = "Smoker? ___ Yes ___ No\nPets:\n__ Cat\n__ Other: ______"
+  expect read(blank, blank) == ""
+  expect read(
+    blank,
+    "Smoker? ___ Yes {each("_X_", "X__", "__x", "X")} No\nPets:\n__ Cat\nX_ Other: Newt",
+  ) == "Smoker?=[No] | Pets=[Other] | Other=Newt"
+  expect kinds("Age: ___ Sex ___ Zip ___").all(((_, kind)) => kind is :text)
+}

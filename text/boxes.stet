@@ -35,6 +35,29 @@ fn is_tick(page: Page, at: Int) -> Bool {
   page.key(at) is "x" | "xx" | "×" | "✓" | "✔" | "✗" | "✘" | "√" | "❌"
 }
 
+// A short line to tick may come back as "___", "_X_", "X__" or "__X".
+pub fn on_line(page: Page, start: Int) -> CheckBox? {
+  if page.gap(start) is :joined and page.key(start - 1) is not ":" | "?" { return none }
+  var end = start, has_line = false, is_marked = false
+  while end == start or page.gap(end) is :joined {
+    if page.key(end) == "_" {
+      has_line = true
+    } else if is_tick(page, end) and not is_marked {
+      is_marked = true
+    } else {
+      break
+    }
+
+    end += 1
+  }
+
+  if has_line {
+    CheckBox { range: Range { start, end }, is_marked, is_round: false }
+  } else {
+    none
+  }
+}
+
 // In a returned copy, a tick may have been typed over the whole box.
 pub fn in_copy(page: Page, start: Int) -> CheckBox? {
   if not is_tick(page, start) { return at(page, start) }
