@@ -96,12 +96,14 @@ fn match_option(
   if is_tick and is_on_two_lines { return none }
   clues = [not is_tick, not is_on_two_lines, page.spelling(words.start) == anchor.first_token]
   range = Range { start: min(words.start, box.range.start), end: max(end, box.range.end) }
+  is_clear = not is_tick or page.gap(lead_start(page, anchor, range.start)).starts_line()
   Match {
     anchor: number,
     range,
     score: score(anchor, clues, range, rewritten),
     rewritten,
     boxes: [box],
+    is_clear,
   }
 }
 

@@ -20,14 +20,29 @@ type Search {
 
 // Returns the matches that are in order, with those that were moved among them.
 pub fn add_moved(layout: Layout, index: Index, page: Page, in_order: [Match]) -> List<Match> {
-  var search = Search { layout, index, page, used: Set.of(in_order.map(found => found.anchor)) }
-  for found in in_order {
+  kept = without_stray_ticks(layout, page, in_order)
+  var search = Search { layout, index, page, used: Set.of(kept.map(found => found.anchor)) }
+  for found in kept {
     search.look_before(found.range.start)
     search.add(search.regrouped(found) else found)
   }
 
   search.look_before(page.size())
   take search.found
+}
+
+// The x in "2 x Large" isn't a tick. One with no box has to start a line or follow its own group.
+fn without_stray_ticks(layout: Layout, page: Page, matches: [Match]) -> List<Match> {
+  var kept = List<Match>()
+  for found in matches {
+    anchor = layout.anchors[found.anchor]
+    follows_group = kept.last() is some(last)
+      and layout.anchors[last.anchor].field == anchor.field
+      and matching.lead_start(page, anchor, found.range.start) <= last.range.end
+    if anchor.role is not :option(_) or found.is_clear or follows_group { kept.push(found) }
+  }
+
+  kept
 }
 
 fn Search.anchor(self, found: Match) -> read Anchor { @layout.anchors[found.anchor] }

@@ -117,3 +117,9 @@ test "short blanks before options are boxes" {
   ) == "Smoker?=[No] | Pets=[Other] | Other=Newt"
   expect kinds("Age: ___ Sex ___ Zip ___").all(((_, kind)) => kind is :text)
 }
+
+test "an x in other text isn't a tick" {
+  expect read("Order: ___\n[ ] Small [ ] Large", "Order: 2 x Large") == "Order=2 x Large"
+  blank = "OTHER # e.g. x   OTHER .....\n(repeat as needed) ☐\tOther:   #\n  Name"
+  expect read(blank, blank) == ""
+}
