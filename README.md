@@ -1,3 +1,74 @@
 # filledforms
 
-Reads labeled answers from a filled-in plain-text form, using the blank form as its guide.
+Reads labeled answers from a filled-in plain-text form, using the blank form as its guide. It suits issue templates, emailed questionnaires and text from scanned forms. You get each field's answer and position, the fields that weren't answered, and any text that fits no field.
+
+Add it to your project with `stet add PATH/TO/THIS/FOLDER forms/filledforms`.
+
+```stet
+import forms/filledforms { Form }
+
+fn main() {
+  form = Form.parse("""
+    Name (in full): __________   Age: ____
+    Size (choose one): [ ] S  [ ] M
+    """)
+
+  reading = form.read("""
+    Hello!
+    Name: Maria del     Age: ____
+          Carmen
+    Size: [x] S [x] M
+    """)
+
+  Console.print(reading.get("Name").text() else "no name")  // Maria del Carmen
+  for field in reading.unanswered() { Console.print("Missing: {field.label}") }  // Age
+  for field in reading.conflicts() { Console.print("Conflict: {field.label}") }  // Size
+  for stray in reading.stray { Console.print("Line {stray.span.line}: {stray.text}") }  // Hello!
+}
+```
+
+demo/main.stet is a longer example, with a repeatable section.
+
+## Calls
+| Call | What it gives |
+|-|-|
+| `Form.parse(blank)` | A form, which can read any number of copies. It fails if the text has no fields, or has one repeatable section inside another. |
+| `form.questions()` | The fields that were found, with their sections, hints and options. Look at these when you try a new form. |
+| `form.read(returned)` | A `Reading`, for any text. It has `fields` and `stray`. |
+| `reading.get(label)`, `reading.get(label, section)` | One field. It fails if there's no such label, or more than one. |
+| `reading.entries(section)` | The filled entries of a repeatable section, each with its own `fields` and `get`. |
+| `reading.unanswered()`, `reading.conflicts()` | The fields that need another look. |
+| `field.answer` | `:unanswered`, `:text(text)`, `:chosen(options)` or `:conflict(options)`. |
+| `field.text()`, `field.chosen()` | The answer as optional text, or as a list of options. Both fail on a conflict. |
+| `field.spans`, `field.label_span`, `stray.span` | Positions in the copy, as byte offsets and as a line and column. |
+
+## What a blank form can have
+There's no special markup. These are recognized as they're usually written:
+
+| Part | Examples |
+|-|-|
+| Labels, several to a line | `Name: ____`, `Name ......`, `Name:`, `Why?`, `Browser [e.g. Firefox]`, a sentence above ruled lines, a caption under its blank |
+| Blanks | `____`, `__/__/____`, `(___) ___-____`, `$____`, `[      ]`, ruled lines, the space under a question |
+| Hints | `(in full)`, `[e.g. 3]`, `<your name>`, `<!-- … -->`, a unit after a blank, instructions and sample text |
+| Check boxes | `[ ] Tea`, `Tea [ ]`, `( )`, `☐`, `○`, `___ Yes ___ No`, `[ ] Other: ____`, a grid under column headings |
+| Choose-one groups | Round boxes, words such as "choose one" in the label or a hint, or options that include Yes and No |
+| Headings | `## Steps`, `**Steps**` or an underlined line. One with fields under it names a section, as a short plain title does. Otherwise it's a field. |
+| Repeatable sections | "repeat for each", "repeat as needed" or "copy this section" in or under a heading, in a paragraph of fields, or on a field's line |
+
+A copy may shift its spacing, change case, wrap labels and answers, delete hints, fields or options, move fields, be quoted with `>`, and have a scanner's slips between 0 and o, 1 and l, or m and rn. NOTES.md has the finer rules.
+
+## Limits
+- The words that mark choose-one groups, repeats and an email's closing are English. Labels and answers can be in any language.
+- A label with any other misspelling isn't found. Its field is unanswered, and its line is stray if it still looks like a label. Otherwise it's read as more of the answer above.
+- A table of text cells under column headings isn't read as fields.
+- Reading a 10 MB copy takes about a second and 330 MB. Time grows with the square of how often the form prints the same words, so 1,000 Yes or No questions take under a second.
+
+## What's proved
+These hold for every form and copy, whenever `read` returns:
+- No byte of the copy is in the spans of two fields, or in both a field's spans and stray text.
+- No answer's or stray text's span is empty or runs past the end of the copy.
+- Each word or symbol that was judged to be typed is in its field's spans, or is handed back as stray. Judging what was typed, and for which field, is only tested.
+- A choose-one group in which two options were found marked is a conflict. Finding the marks, and deciding that a group is choose-one, are only tested.
+
+## What's only tested
+Besides examples, the tests fill in generated forms and expect the same answers back. On jumbled forms and copies they check that an untouched form has no text answers or stray text, that each typed word comes back exactly once, that an answer's text is what its spans hold, and that nothing crashes. Indexes and arithmetic that aren't proved are checked at run time.

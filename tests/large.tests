@@ -1,0 +1,21 @@
+// These are large enough that work that grew with the square of a copy's size would time out.
+
+import filledforms { Form }
+
+test "a copy may have many entries, even on one line" {
+  form = Form.parse("Pet (repeat for each)\nName: __ (in full) Age: __")
+  entries = form.read("Name: Rex (in full) Age: 3{each("\n", " ")}".repeat(20_000)).entries("Pet")
+  expect entries.size == 20_000 and entries[19_999].get("Name").text() == "Rex"
+}
+
+test "an answer may be a long log" {
+  log = "Error (Version mismatch in __init__ [x]\n".repeat(20_000)
+  reading = Form.parse("## Log\n\n## Version").read("## Log\n{log}## Version\n2")
+  expect reading.get("Log").text() == log.trim() and reading.get("Version").text() == "2"
+}
+
+test "a form may have many fields" {
+  blank = List.filled_by(5_000, n => "Field {n}: ____ (hint {n})").join("\n")
+  reading = Form.parse(blank).read(blank.replace("____", "ok"))
+  expect reading.fields.size == 5_000 and reading.fields.all(field => field.answer == :text("ok"))
+}
