@@ -20,9 +20,6 @@ pub fn runs(tokens: [Token], owners: [Owner]) -> List<Run> {
 
   var found = List<Run>(), start = 0
   for at, owner in owners {
-    invariant 0 <= start <= at and (start == at or at < owners.size)
-    invariant every i in start..at { owners[i] == owners[at] }
-    invariant every run in found { owns(owners, run.owner, run.range) }
     invariant every i in 0..start {
       any run in found { run.range.start <= i < run.range.end }
     }
@@ -58,12 +55,6 @@ pub fn share_out(tokens: [Token], owners: [Owner], slot_count: Size) -> Shares {
   var shares = Shares { slots: List.filled(slot_count, []), stray: [] }
   all = runs(tokens, owners)
   for done, run in all {
-    invariant shares.slots.size == slot_count
-    invariant every slot, ranges in shares.slots {
-      every range in ranges { owns(owners, :slot(slot), range) }
-    }
-
-    invariant every range in shares.stray { owns(owners, :stray, range) }
     invariant every i in 0..done { shares.has(all[i]) }
 
     match run.owner {

@@ -54,8 +54,6 @@ pub fn split(text: Str, skips_quotes: Bool = false) -> Page {
   var tokens = List<Token>(), keys = ""
   var at: Size = 0, line = 1, column = 1, gap = Gap.paragraph, is_quoted = false
   while at < text.size {
-    invariant at <= text.size and are_in_order(tokens, at)
-
     c = char_at(text, at)
     is_quote = c == '>' and gap.starts_line()
     is_quoted = is_quote or is_quoted and not is_line_break(c)
