@@ -157,10 +157,21 @@ spec fn holds(span: Span, token: Token) -> Bool {
   span.start <= token.start and token.end <= span.end
 }
 
+spec fn is_overmarked(form: Layout, slot: Slot) -> Bool {
+  form.fields.get(slot.place.field) is some(asked)
+    and asked.is_group()
+    and asked.takes_one()
+    and slot.marked.size >= 2
+}
+
 spec fn are_apart(a: Span, b: Span) -> Bool { a.end <= b.start or b.end <= a.start }
 
 fn report(form: Layout, page: Page, assignment: Assignment) -> Reading {
   claim gives_nothing_twice(result) and points_into(result, page.text.size)
+
+  claim every at, slot in assignment.slots {
+    if is_overmarked(form, slot) { result.fields[at].answer is :conflict(_) }
+  }
 
   // Whatever wasn't taken for the form's own text is in its field's answer, or is handed back.
   claim every at, token in page.tokens {
@@ -182,10 +193,7 @@ fn report(form: Layout, page: Page, assignment: Assignment) -> Reading {
 }
 
 fn read_field(form: Layout, page: Page, slot: Slot, runs: [Range]) -> Field {
-  spec asked = form.fields[slot.place.field]
-  claim if asked.is_group() and asked.takes_one() and slot.marked.size >= 2 {
-    result.answer is :conflict(_)
-  }
+  claim if is_overmarked(form, slot) { result.answer is :conflict(_) }
 
   claim result.spans.size == runs.size
   claim every at, run in runs {
