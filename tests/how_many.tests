@@ -1,0 +1,91 @@
+// Makes up forms that say how many boxes to mark, and marks two. The form's maker knows what it
+// asked for, so it knows which groups have to be conflicts, and which must never be.
+
+import filledforms { Answer, Form, Kind }
+import random { Rng }
+
+const verbs: List<Text> = ["choose", "select", "pick", "check", "tick", "mark", "circle"]
+const limits: List<Text> = ["", "", "only ", "just ", "exactly ", "at most ", "the ", "only the "]
+const links: List<Text> = [" or ", " to ", "-", " - ", "–", ", or "]
+
+const larger: List<Text> = [
+  "2", "3", "10", "11", "250", "two", "three", "four", "five", "six", "seven", "eight", "nine",
+  "ten",
+]
+
+const open_ends: List<Text> = [" or more", " or several", " or both", ", or both"]
+
+// None of these makes a range.
+const remarks: List<Text> = [
+  "",
+  "",
+  " of these",
+  " for each day",
+  ", or ask us",
+  " or none",
+  " or 0",
+  " to attend",
+  " - thanks",
+  " of the 3",
+  " at least 2 days ahead",
+  " for groups of 6 or more",
+]
+
+data Instruction { words: Text, takes_one: Bool }
+
+fn pick(edit rng: Rng, items: [Text]) -> Text { items[rng.below(items.size)] }
+
+fn instruction(edit rng: Rng) -> Instruction {
+  start = pick(edit rng, verbs) + " " + pick(edit rng, limits) + pick(edit rng, ["one", "1"])
+  takes_one = rng.chance(0.5)
+  rest = if takes_one {
+    pick(edit rng, remarks)
+  } else if rng.chance(0.3) {
+    pick(edit rng, open_ends)
+  } else {
+    pick(edit rng, links) + pick(edit rng, larger) + pick(edit rng, ["", " of these", " only"])
+  }
+
+  words = start + rest
+  Instruction { words: if rng.chance(0.2) { words.upper_ascii() } else { words }, takes_one }
+}
+
+// Marks every box, and reads the copy both with and without its instructions. `groups` has each
+// group's label and whether it takes one, and every group has the same two options.
+fn expect_groups(blank: Str, instructions: [Text], groups: [(Text, Bool)], options: List<Text>) {
+  form = Form.parse(blank)
+  kinds: List<(Text, Kind)> = groups.map(((label, takes_one)) => {
+    (label, if takes_one { Kind.choose_one(options) } else { Kind.choose_any(options) })
+  })
+
+  answers: List<Answer> = groups.map(((_, takes_one)) => {
+    if takes_one { Answer.conflict(options) } else { Answer.chosen(options) }
+  })
+
+  expect (blank, form.questions().map(question => (question.label, question.kind)))
+    == (blank, kinds)
+  marked = blank.replace("[ ]", "[x]").replace("( )", "(x)")
+  var bare = marked
+  for words in instructions { bare = bare.replace(words, "") }
+  for returned in [marked, bare] {
+    reading = form.read(returned)
+    expect (returned, reading.fields.map(field => field.answer), reading.stray)
+      == (returned, answers, [])
+  }
+}
+
+test "a group takes as many marks as its own wording says" (seed: u32) {
+  var rng = random.new(seed)
+  for _ in 0..20 {
+    Instruction { words, takes_one } = instruction(edit rng)
+    box = pick(edit rng, ["[ ]", "( )"])
+    blank = pick(edit rng, [
+      "Size ({words}): {box} S {box} M",
+      "Size: {box} S {box} M ({words})",
+      "Size:\n({words})\n{box} S\n{box} M",
+      "## Size ({words})\n\n- {box} S\n- {box} M",
+    ])
+
+    expect_groups(blank, ["({words})"], [("Size", takes_one)], ["S", "M"])
+  }
+}
