@@ -123,3 +123,10 @@ test "an x in other text isn't a tick" {
   blank = "OTHER # e.g. x   OTHER .....\n(repeat as needed) ☐\tOther:   #\n  Name"
   expect read(blank, blank) == ""
 }
+
+test "the bullet before a marked box isn't stray, whatever the box" {
+  bullet = each("-", "*", "•", "1.")
+  mark = each("(x)", "(X)", "(o)", "(v)", "(*)", "[x]", "●")
+  expect read("Size:\n{bullet} ( ) S\n{bullet} ( ) M", "Size:\n{bullet} {mark} S\n{bullet} ( ) M")
+    == "Size=[S]"
+}
