@@ -72,9 +72,10 @@ pub fn is_prompt_mark(page: Page, at: Int) -> Bool {
 }
 
 // Skips the bullets, numbering and emphasis that come before a phrase's words.
-pub fn lead_end(page: Page, start: Int) -> Int {
+pub fn lead_end(page: Page, start: Int, stops_at_box: Bool = false) -> Int {
   var at = start
   while at == start or not page.gap(at).starts_line() {
+    if stops_at_box and boxes.at(page, at) is not none { break }
     if numbering_end(page, at) is some(end) {
       at = end
     } else if page.is_decoration(at) and (at == start or not is_rule(page, at)) {

@@ -281,7 +281,10 @@ pub fn lead_start(page: Page, anchor: Anchor, words_start: Int) -> Int {
     if key == anchor.lead { exact = start }
   }
 
-  is_new_lead = anchor.role is not :hint(_) and pieces.lead_end(page, start) == words_start
+  // An option's marked box may look like more numbering, as in "- (x) Tea".
+  stops_at_box = anchor.role is :option(_) and pieces.numbering_end(page, words_start) is not none
+  is_new_lead =
+    anchor.role is not :hint(_) and pieces.lead_end(page, start, stops_at_box) == words_start
   has_new_number = page.word_count(Range { start, end: words_start }) > 0
     and anchor.lead.is_empty()
     and anchor.role is :label

@@ -130,3 +130,7 @@ test "the bullet before a marked box isn't stray, whatever the box" {
   expect read("Size:\n{bullet} ( ) S\n{bullet} ( ) M", "Size:\n{bullet} {mark} S\n{bullet} ( ) M")
     == "Size=[S]"
 }
+
+test "a second mark before an option isn't taken for its numbering" {
+  expect read("Size:\n( ) S\n( ) M", "Size:\n(x) (x) S") == "Size=conflict[S] | stray: (x)"
+}
