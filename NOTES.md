@@ -1,19 +1,17 @@
 # Notes
 
 ## Open questions
-- SPEC.md gives no syntax for a blank form. The package reads forms as people already write them, with no markup of its own. README.md lists what it recognizes.
-- SPEC.md doesn't say what makes a group choose-one. Here it is round boxes, words such as "choose one", or options that include both Yes and No. So `[ ] Male [ ] Female` with no such words allows both.
-- SPEC.md doesn't say how a wrapped answer differs from stray text. Here a line right under an answer continues it, so a remark that's typed there is read as part of the answer.
-- SPEC.md doesn't say whether a box that the blank form has already marked is an answer. Here it is, as a default that was accepted.
+None.
 
 ## Rules that must always hold
 1. A hint or a blank that I left alone is never my answer, so a form that comes back untouched has no stray text, and no answers but the boxes that came marked.
 2. No piece of my text is given to two fields.
 3. Nothing that I typed is lost. It's in an answer, or it's handed back as stray text.
-4. If I mark two boxes in a choose-one group, that's a conflict, and neither is picked for me.
+4. If I mark two boxes in a choose-one group, that's a conflict, and neither is picked for me. That's so whenever the form tells me to choose one in the ways that README.md gives, whether or not my copy still has the instruction.
 5. My answer goes to the field where I typed it, even if I shift the spacing, delete hints or wrap onto more lines.
 6. An answer's position points at the text that I typed.
 7. Any text can be read as a returned copy, without a crash.
+8. If the form lets me mark several and I do, that's never a conflict.
 
 ## Other rules
 Labels
@@ -26,6 +24,7 @@ Answers
 - A hint only counts as one when it's whole. One that was edited is an answer, or is stray if it's inside a label.
 - A field's own line of underscores or dots is dropped from its answer, apart from one underscore inside a word. In a field with no such line, `__init__` is kept.
 - A blank's separators and currency sign are a part of the answer, but aren't one by themselves. A unit after the blank, and square brackets that the form had, are left out.
+- A line right under an answer continues it, so a remark that's typed there is a part of the answer.
 - Wrapped lines are joined with a space. An answer that's typed under a heading, or under a label with only empty space below it, keeps its lines.
 - Text under a line of several fields goes to the field whose column it's in. A line that starts at the margin goes on with the last field.
 - A one-line field's answer ends at an empty line, or at a line that starts like another label. An answer under a heading ends at a heading of the same level that was added.
@@ -35,6 +34,8 @@ Answers
 Check boxes
 - A mark is an x, a tick, `*`, `+`, `/`, v, y, o or a dot in the box, or an x or a tick in its place. A box with anything else in it is stray, with its words.
 - A marked box whose words aren't one of the options is stray, but still counts toward a conflict. So a conflict may list fewer than two options.
+- A box that came marked on the blank form counts as chosen.
+- A prompt that only says how to choose, such as "Circle one:" or "Pick 1 or 2:", belongs to the label right before it, if that has no blank.
 - A row of a grid is only read if it has all its boxes.
 
 Repeatable sections

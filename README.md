@@ -51,11 +51,26 @@ There's no special markup. These are recognized as they're usually written:
 | Blanks | `____`, `__/__/____`, `(___) ___-____`, `$____`, `[      ]`, ruled lines, the space under a question |
 | Hints | `(in full)`, `[e.g. 3]`, `<your name>`, `<!-- … -->`, a unit after a blank, instructions and sample text |
 | Check boxes | `[ ] Tea`, `Tea [ ]`, `( )`, `☐`, `○`, `___ Yes ___ No`, `[ ] Other: ____`, a grid under column headings |
-| Choose-one groups | Round boxes, words such as "choose one" in the label or a hint, or options that include Yes and No |
+| Choose-one groups | Round boxes, options that include Yes and No, or wording such as "choose one", as set out below |
 | Headings | `## Steps`, `**Steps**` or an underlined line. One with fields under it names a section, as a short plain title does. Otherwise it's a field. |
 | Repeatable sections | "repeat for each", "repeat as needed" or "copy this section" in or under a heading, in a paragraph of fields, or on a field's line |
 
 A copy may shift its spacing, change case, wrap labels and answers, delete hints, fields or options, move fields, be quoted with `>`, and have a scanner's slips between 0 and o, 1 and l, or m and rn. NOTES.md has the finer rules.
+
+## Saying how many to choose
+Two marks in a choose-one group are a conflict. Only the blank form decides which groups those are, so a copy may lose the instruction. `form.questions()` shows each group's kind, as reading uses it. With no wording, round boxes and Yes and No take one, and other boxes take any number.
+
+### Wording
+| It says | When it has | Examples |
+|-|-|-|
+| One | Choose, select, pick, check, tick, mark or circle, and then "one" or "1". "Only", "just", "exactly", "at most" or "the" may come between. | "circle one", "select only 1", "check the one that applies", "choose one, or ask us" |
+| Several | The same, going on into a range: "or", "to" or a dash and then a larger number (in digits, or in words up to ten), or "or more", "or several" or "or both". | "choose one or two", "pick 1-3", "tick one or both" |
+| One | "only one", "one only", "exactly one", "just one", "one of" or "single choice" | "one of these" |
+| Several | "select all", "check all", "that apply", or "at least" or "or more" with a verb above or a number up to ten | "choose at least one", "2 or more" |
+
+Where a group has wording of both kinds, the one with a verb wins, so "choose one, at least 2 days ahead" takes one. If that doesn't settle it, several are allowed.
+
+The list stops there. "Choose a single size" and "no more than one" say nothing, and "choose one or eleven" says one. A "not" isn't understood.
 
 ## Limits
 - The words that mark choose-one groups, repeats and an email's closing are English. Labels and answers can be in any language.

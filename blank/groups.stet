@@ -2,13 +2,6 @@
 
 part of layout
 
-const choose_one_words = [
-  "choose one", "select one", "pick one", "check one", "tick one", "mark one",
-  "only one", "one only", "exactly one", "just one", "one of", "single choice",
-]
-
-const choose_any_words = ["or more", "at least", "that apply", "select all", "check all"]
-
 const not_letters = ascii_set_where(c => not c.is_letter())
 
 fn Builder.add_option(edit self, line: Size, choice: Choice, has_write_in: Bool) {
@@ -88,25 +81,18 @@ fn Field.is_yes_or_no(self) -> Bool {
 }
 
 pub fn Field.takes_one(self) -> Bool {
-  not @says(choose_any_words) and (@has_round_boxes or @is_yes_or_no() or @says(choose_one_words))
-}
-
-fn Field.says(self, phrases: [Str]) -> Bool {
-  has_words(@label, phrases) or @hints.any(hint => has_words(hint, phrases))
+  match @cue {
+    :one | :told_one => true
+    :several | :told_several => false
+    :nothing => @has_round_boxes or @is_yes_or_no()
+  }
 }
 
 // "Choose one:" is a hint and not a label, if it comes right after a label that has no blank.
 fn Builder.says_how_to_choose(self, phrase: Phrase) -> Bool {
   @is_waiting()
     and @page.gap(phrase.range.start) is not :paragraph
-    and is_about_choosing(@page, phrase)
-}
-
-fn is_about_choosing(page: Page, phrase: Phrase) -> Bool {
-  name = phrase.name(page).lower_ascii()
-  (verb, rest) = name.trim_prefix("please ").cut(' ')
-  verb is "choose" | "select" | "pick" | "check" | "tick" | "mark"
-    and (rest else "") is "one" | "only one" | "one only" | "all that apply"
+    and wording.is_only_instruction(@page, phrase)
 }
 
 // Whether a text has one of these phrases as whole words, in any case.

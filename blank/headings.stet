@@ -118,7 +118,7 @@ fn Builder.explains_heading(self, index: Size) -> Bool {
   :phrase(phrase) = line.pieces[0] else return false
   is_remark = @is_question(index)
     or @page.word_count(phrase.words(@page)) >= 4
-    or is_about_choosing(@page, phrase)
+    or wording.is_only_instruction(@page, phrase)
   if not phrase.is_prompt or not is_remark or line.has_bullet(@page) { return false }
   next = @first_to_fill(index) else return true
   @markup_level(next) is not none or not @lines[next].has_label(@page)

@@ -6,6 +6,7 @@ import ../text/tokens { Page, Range }
 import ./anchors { Anchor }
 import ./lines { Line }
 import ./pieces { Choice, Phrase, Piece }
+import ./wording { Cue }
 
 // How much space a field has: one line, several ruled lines, or an open area under its label.
 pub type Room = line | ruled | open
@@ -27,6 +28,8 @@ pub data Field {
   // A field that has options is a group of check boxes.
   options: List<Text> = [],
   has_round_boxes: Bool = false,
+  // What its own label and hints say about how many to choose.
+  cue: Cue = :nothing,
 }
 
 // The anchors are in the order that they're printed.
@@ -174,6 +177,7 @@ fn Builder.push_field(edit self, phrase: Phrase) -> Size {
     qualifier: phrase.hints.first().map(hint => @page.wording(hint)),
     section: @sections.last_where(section => section.name is not none)?.name,
     line: @page.tokens[phrase.range.start].line,
+    cue: wording.in_phrase(@page, phrase),
   })
 
   @layout.fields.size - 1
@@ -208,6 +212,7 @@ fn Builder.add_hint(edit self, range: Range) {
   if @current is some(index) and @page.word_count(range) > 0 {
     edit field = @layout.fields[index]
     field.hints.push(@page.wording(range))
+    field.cue = wording.stronger(field.cue, wording.in_hint(@page, range))
     if @page.key(range.start) == "[" { field.is_framed = true }
   }
 

@@ -31,3 +31,63 @@ test "two marks are chosen where the form allows several" {
     "Workshops (choose one or two): [x] Clay [ ] Paint [x] Wood",
   ) == "Workshops=[Clay, Wood]"
 }
+
+test "other wording says to choose one too" {
+  words = each(
+    "only one",
+    "one only",
+    "exactly one",
+    "just one",
+    "one of these",
+    "single-choice",
+    "select: one",
+    "choose **1**",
+    "choose, at most, 1",
+    "choose one or eleven",
+    "choose one of those that apply",
+  )
+  expect with_two_marks(words) == "Size=conflict[S, M]"
+}
+
+test "other wording allows several too, even with round boxes" {
+  words = each(
+    "one or more",
+    "at least 2",
+    "tick any that apply",
+    "check all",
+    "only one or two",
+    "choose one size or more",
+    "choose one at least",
+    "choose one or all that apply",
+    "select one (1) or two (2)",
+    "choose 1 to 100000000000000000000",
+  )
+  expect read("Size ({words}): ( ) S ( ) M", "Size: (x) S (x) M") == "Size=[S, M]"
+}
+
+test "a 1 that isn't a number of boxes says nothing" {
+  blank = each(
+    "Check (1 of 3): [ ] S [ ] M",
+    "Check (pick 1.5 kg): [ ] S [ ] M",
+    "Check: [ ] S [ ] M\nThings to check\n1. Your size",
+  )
+  expect read(blank, "Check: [x] S [x] M") == "Check=[S, M]"
+}
+
+test "a range may go on in a hint, but not after one" {
+  expect read("Pick one (or two): [ ] S [ ] M", "[x] S [x] M") == "Pick one=[S, M]"
+  expect read("Stay (pick one) - 2 days: [ ] A [ ] B", "[x] A [x] B")
+    == "Stay - 2 days=conflict[A, B]"
+}
+
+test "a least amount of something else doesn't allow several" {
+  label = each("Are you at least 18?", "Aged 65 or more?", "Do you swim once a week or more?")
+  expect read("{label} [ ] Yes [ ] No", "[x] Yes [x] No") == "{label}=conflict[Yes, No]"
+}
+
+test "any of the wordings belongs to the label before it, if it stands alone" {
+  blank = each("Size:\nWORDS:\n[ ] S\n[ ] M", "Size: WORDS [ ] S [ ] M")
+  one = each("Circle one", "Please select only 1", "Check the one that applies")
+  expect read(blank.replace("WORDS", one), "Size: [x] S [x] M") == "Size=conflict[S, M]"
+  expect read(blank.replace("WORDS", "Pick 1 or 2"), "Size: [x] S [x] M") == "Size=[S, M]"
+}

@@ -1,0 +1,189 @@
+// Reads what a label or a hint says about how many boxes to mark.
+
+import ../text/tokens { Page, Range }
+import ./pieces { Phrase }
+
+const number_words = ["one", "two", "three", "four", "five", "six", "seven", "eight", "nine", "ten"]
+
+// These go from the weakest to the strongest. Wording that has a verb of choosing is "told", and
+// outweighs words that could be about something else, as in "choose one, at least 2 days ahead".
+pub type Cue = nothing | one | several | told_one | told_several
+
+// The punctuation before a word, from the weakest to the strongest.
+type Break = space | dash | pause | stop
+
+// Some words in lowercase, with the break before each.
+data Words { texts: List<Text> = [], breaks: List<Break> = [] }
+
+pub fn stronger(a: Cue, b: Cue) -> Cue {
+  if Int(a) >= Int(b) { a } else { b }
+}
+
+pub fn in_hint(page: Page, hint: Range) -> Cue { split(page, hint).cue() }
+
+// A phrase's hints are read apart from its words, so "Safety check (1 of 3)" says nothing. But a
+// range may go on in one, as in "Choose one (or two)".
+pub fn in_phrase(page: Page, phrase: Phrase) -> Cue {
+  var cue = split(page, phrase.range, without: phrase.hints).cue()
+  for hint in phrase.hints { cue = stronger(cue, in_hint(page, hint)) }
+  has_range = not phrase.hints.is_empty() and split(page, phrase.range).cue() is :told_several
+  if has_range { :told_several } else { cue }
+}
+
+// Whether a phrase says how many to choose and nothing else, so that it can't name a group.
+pub fn is_only_instruction(page: Page, phrase: Phrase) -> Bool {
+  words = split(page, phrase.words(page), without: phrase.hints)
+  start = if words.text(0) == "please" { 1 } else { 0 }
+  if not is_verb(words.text(start)) { return false }
+  if words.texts[start + 1..] is ["all", "that", "apply"] { return true }
+  one = words.texts.find_where(word => is_one(word)) else return false
+  end = words.range_end(one) else one + 1
+  words.verb_before(one) == start and words.texts[end..] is [] | ["only"] | ["that", "applies"]
+}
+
+fn split(page: Page, range: Range, without: [Range] = []) -> Words {
+  var words = Words {}, before = Break.stop, at = range.start
+  while at < range.end {
+    if without.first_where(hint => hint.start == at) is some(hint) {
+      at = hint.end
+    } else if aside_end(page, at) is some(end) and end < range.end {
+      at = end
+    } else if page.is_word(at) {
+      end = min(number_end(page, at), range.end)
+      words.texts.push(page.text_of(Range { start: at, end }).lower_ascii())
+      words.breaks.push(replace(edit before, :space))
+      at = end
+    } else {
+      if Int(break_at(page, at)) > Int(before) { before = break_at(page, at) }
+      at += 1
+    }
+  }
+
+  words
+}
+
+// A list item's number isn't a count, and the one in "one (1) or two (2)" isn't another.
+fn aside_end(page: Page, at: Int) -> Int? {
+  if page.gap(at).starts_line() { return pieces.numbering_end(page, at) }
+  is_restated = page.key(at) == "("
+    and page.is_number(at + 1)
+    and page.key(at + 2) == ")"
+    and number_words.has(page.spelling(at - 1).lower_ascii())
+  if is_restated { at + 3 } else { none }
+}
+
+// "1.5" and "1,000" are each one word, and not the number 1.
+fn number_end(page: Page, start: Int) -> Int {
+  var end = start + 1
+  while page.is_number(end - 1)
+      and page.key(end) is "." | "," | ":"
+      and page.gap(end) is :joined
+      and page.gap(end + 1) is :joined
+      and page.is_number(end + 1) {
+    end += 2
+  }
+
+  end
+}
+
+// A dash that starts a line is a bullet.
+fn break_at(page: Page, at: Int) -> Break {
+  match page.key(at) {
+    "*" | "_" | "`" | "\"" | "'" => :space
+    "-" | "‐" | "‑" | "−" if not page.gap(at).starts_line() => :dash
+    "," | "(" | "[" => :pause
+    else => :stop
+  }
+}
+
+fn is_verb(word: Str) -> Bool {
+  word is "choose" | "select" | "pick" | "check" | "tick" | "mark" | "circle"
+}
+
+fn is_one(word: Str) -> Bool { word is "one" | "1" }
+
+fn is_digits(word: Str) -> Bool {
+  not word.is_empty() and word.bytes.all(byte => byte.is_digit())
+}
+
+fn is_number(word: Str) -> Bool { number_words.has(word) or is_digits(word) }
+
+fn is_above_one(word: Str) -> Bool {
+  is_number(word) and word.trim_start_chars("0") is not "" | "1" | "one"
+}
+
+// A larger number with no verb, as in "at least 18", isn't a number of boxes.
+fn is_few(word: Str) -> Bool { number_words.has(word) or word.to_u64() is some(1..=10) }
+
+// Returns an empty text for a place before the first word or after the last.
+fn Words.text(self, at: Int) -> Str { @texts.get(at) else "" }
+
+fn Words.break_before(self, at: Int) -> Break { @breaks.get(at) else :stop }
+
+fn Words.starts_clause(self, at: Int) -> Bool { @break_before(at) is not :space }
+
+fn Words.cue(self) -> Cue {
+  var cue = Cue.nothing, is_counting = false
+  for at, word in @texts {
+    if is_number(word) { is_counting = @verb_before(at) is not none }
+    cue = stronger(cue, @cue_at(at, is_counting))
+  }
+
+  cue
+}
+
+// `is_counting` says that the last number came after a verb, and so is a number of boxes.
+fn Words.cue_at(self, at: Int, is_counting: Bool) -> Cue {
+  match @texts[at..] {
+    [word, ..] if is_one(word) and is_counting => if @range_end(at) is none {
+      :told_one
+    } else {
+      :told_several
+    }
+    ["one", ..] if @limits_to_one(at) => if @range_end(at) is none { :one } else { :several }
+    ["single", "choice", ..] => :one
+    ["select" | "check", "all", ..] | ["or", "all" | "any", "that", "apply", ..] => :told_several
+    ["that", "apply", ..] => if is_verb(@text(at - 2)) { :told_several } else { :several }
+    ["or", "more", ..] if is_counting => :told_several
+    ["or", "more", ..] if is_few(@text(at - 1)) or is_few(@text(at - 2)) or @starts_clause(at) =>
+      :several
+    ["at", "least", ..] if is_verb(@text(at - 1)) or is_counting and @starts_clause(at + 2) =>
+      :told_several
+    ["at", "least", ..] if is_few(@text(at + 2)) or @starts_clause(at + 2) => :several
+    else => :nothing
+  }
+}
+
+fn Words.limits_to_one(self, one: Int) -> Bool {
+  @text(one - 1) is "only" | "exactly" | "just"
+    or @text(one + 1) is "only" | "of"
+    or is_verb(@text(one - 1))
+}
+
+// Returns the place of the verb that a number completes, as in "choose at most one".
+fn Words.verb_before(self, number: Int) -> Int? {
+  var start = number
+  loop {
+    if @text(start - 1) is "only" | "just" | "exactly" | "the" {
+      start -= 1
+    } else if @text(start - 2) == "at" and @text(start - 1) == "most" {
+      start -= 2
+    } else {
+      break
+    }
+  }
+
+  is_joined = @break_before(start) is :space or start < number and @break_before(start) is :pause
+  if is_verb(@text(start - 1)) and is_joined { start - 1 } else { none }
+}
+
+// If a "one" or a "1" goes on into a range, returns where the range ends.
+fn Words.range_end(self, one: Int) -> Int? {
+  if @break_before(one + 1) is :stop { return none }
+  match @texts[one + 1..] {
+    [last, ..] if @break_before(one + 1) is :dash and is_above_one(last) => one + 2
+    ["or" | "to", last, ..] if is_above_one(last) => one + 3
+    ["or", "more" | "several" | "both", ..] => one + 3
+    else => none
+  }
+}
