@@ -89,3 +89,54 @@ test "a group takes as many marks as its own wording says" (seed: u32) {
     expect_groups(blank, ["({words})"], [("Size", takes_one)], ["S", "M"])
   }
 }
+
+// A form as it's being made up, with what it asks of each group.
+data Draft { blank: Text = "", instructions: List<Text> = [], groups: List<(Text, Bool)> = [] }
+
+// Sometimes adds an instruction to the line, and returns whether that says to choose one.
+fn Draft.maybe_instruct(edit self, edit rng: Rng, chance: F64) -> Bool? {
+  if not rng.chance(chance) { return none }
+  Instruction { words, takes_one } = if rng.chance(0.2) {
+    Instruction { words: "check all that apply", takes_one: false }
+  } else {
+    instruction(edit rng)
+  }
+
+  hint = pick(edit rng, ["({words})", "<!-- {words} -->"])
+  @blank.add(" {hint}")
+  @instructions.push(hint)
+  takes_one
+}
+
+fn Draft.add_groups(edit self, edit rng: Rng, outer: Bool?) {
+  for _ in 0..rng.between(1, 2) {
+    label = "Day {@groups.size + 1}"
+    @blank.add(label)
+    own = @maybe_instruct(edit rng, 0.3)
+    is_round = rng.chance(0.2)
+    @blank.add(if is_round { ": ( ) Fish ( ) Beef\n" } else { ": [ ] Fish [ ] Beef\n" })
+    @groups.push((label, own else (is_round or outer == true)))
+  }
+}
+
+// Sections nest from Markdown headings down to a plain title.
+fn Draft.add_sections(edit self, edit rng: Rng, depth: Int, outer: Bool?) {
+  titles: List<Text> = ["## Part N", "### Part N", "**Part N**", "Part N"]
+  for _ in 0..rng.between(0, 2) {
+    @blank.add("\n" + titles[depth].replace("N", "{@groups.size + 1}"))
+    nearest = @maybe_instruct(edit rng, 0.5) else outer
+    @blank.add("\n")
+    @add_groups(edit rng, nearest)
+    if depth + 1 < titles.size { @add_sections(edit rng, depth + 1, nearest) }
+  }
+}
+
+test "a group takes as many marks as the nearest wording that reaches it says" (seed: u32) {
+  var rng = random.new(seed)
+  for _ in 0..5 {
+    var draft = Draft {}
+    draft.add_groups(edit rng, none)
+    draft.add_sections(edit rng, rng.below(4), none)
+    expect_groups(draft.blank, draft.instructions, draft.groups, ["Fish", "Beef"])
+  }
+}
