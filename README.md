@@ -72,6 +72,16 @@ Where a group has wording of both kinds, the one with a verb wins, so "choose on
 
 The list stops there. "Choose a single size" and "no more than one" say nothing, and "choose one or eleven" says one. A "not" isn't understood.
 
+### Reach
+Wording holds for a group when it's in the group's label or hints. It also holds for every group in a section, when it's in that section's title or heading, or in a hint on that line.
+
+A group's own wording wins, and a nearer heading's wins over an outer one's. Round boxes, and Yes and No, stay choose-one unless the group's own wording, from the table above, says otherwise. "Choose two", "pick up to 3", "tick any" and "mark as many" keep an outer "choose one" away from square boxes.
+
+It stops there:
+- An instruction on a line of its own, even right under a heading, doesn't reach the labeled groups below it. If it comes right after a label or a group, it's that one's hint.
+- A plain title has up to six words apart from its hints, an empty line above it unless it starts the form, and a label right under it. Its section ends at the next empty line. With a colon at its end it's a field, unless the groups are indented under it.
+- "One of" in the middle of other words, as in "Part one of two", doesn't reach from a heading.
+
 ## Limits
 - The words that mark choose-one groups, repeats and an email's closing are English. Labels and answers can be in any language.
 - A label with any other misspelling isn't found. Its field is unanswered, and its line is stray if it still looks like a label. Otherwise it's read as more of the answer above.

@@ -81,11 +81,7 @@ fn Field.is_yes_or_no(self) -> Bool {
 }
 
 pub fn Field.takes_one(self) -> Bool {
-  match @cue {
-    :one | :told_one => true
-    :several | :told_several => false
-    :nothing => @has_round_boxes or @is_yes_or_no()
-  }
+  wording.takes_one(@cue, looks_single: @has_round_boxes or @is_yes_or_no(), outer: @outer_cue)
 }
 
 // "Choose one:" is a hint and not a label, if it comes right after a label that has no blank.

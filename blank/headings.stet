@@ -138,6 +138,7 @@ fn Builder.add_heading(edit self, index: Size, level: Int) fails FormError {
     is_indented: @first_to_fill(index) is some(first) and @indent(first) > @indent(index),
     is_repeatable,
     start: @mark(),
+    cue: wording.in_line(@page, line),
   }
 
   if is_field {

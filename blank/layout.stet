@@ -28,8 +28,9 @@ pub data Field {
   // A field that has options is a group of check boxes.
   options: List<Text> = [],
   has_round_boxes: Bool = false,
-  // What its own label and hints say about how many to choose.
+  // What its own label and hints say about how many to choose, and what reaches it from above.
   cue: Cue = :nothing,
+  outer_cue: Cue = :nothing,
 }
 
 // The anchors are in the order that they're printed.
@@ -178,6 +179,7 @@ fn Builder.push_field(edit self, phrase: Phrase) -> Size {
     section: @sections.last_where(section => section.name is not none)?.name,
     line: @page.tokens[phrase.range.start].line,
     cue: wording.in_phrase(@page, phrase),
+    outer_cue: @sections.last_where(section => section.cue.reaches())?.cue else :nothing,
   })
 
   @layout.fields.size - 1

@@ -37,6 +37,8 @@ data OpenSection {
   is_indented: Bool = false,
   is_repeatable: Bool,
   start: Mark,
+  // What its heading's line says about how many to choose.
+  cue: Cue = :nothing,
 }
 
 fn Builder.mark(self) -> Mark {

@@ -1,13 +1,23 @@
 // Reads what a label or a hint says about how many boxes to mark.
 
 import ../text/tokens { Page, Range }
+import ./lines { Line }
 import ./pieces { Phrase }
 
 const number_words = ["one", "two", "three", "four", "five", "six", "seven", "eight", "nine", "ten"]
 
-// These go from the weakest to the strongest. Wording that has a verb of choosing is "told", and
-// outweighs words that could be about something else, as in "choose one, at least 2 days ahead".
-pub type Cue = nothing | one | several | told_one | told_several
+// These go from the weakest to the strongest.
+pub type Cue =
+  | nothing
+  // "Part one of two" may not be about choosing at all.
+  | one_in_passing
+  // "Choose two" is enough to keep a heading's "choose one" away, but not to overrule round boxes.
+  | larger_number
+  | one
+  | several
+  // These have a verb of choosing, so they decide "choose one, at least 2 days ahead".
+  | told_one
+  | told_several
 
 // The punctuation before a word, from the weakest to the strongest.
 type Break = space | dash | pause | stop
@@ -17,6 +27,37 @@ data Words { texts: List<Text> = [], breaks: List<Break> = [] }
 
 pub fn stronger(a: Cue, b: Cue) -> Cue {
   if Int(a) >= Int(b) { a } else { b }
+}
+
+// Whether a heading that says this says it for the groups under it.
+pub fn Cue.reaches(self) -> Bool { self is not :nothing | :one_in_passing }
+
+// `outer` is the nearest wording that reaches the group. It looks single if it has round boxes, or
+// Yes and No.
+pub table takes_one(own: Cue, looks_single: Bool, outer: Cue) -> Bool {
+  :one or :told_one         | _    | _                 => true
+  :several or :told_several | _    | _                 => false
+  _                         | true | _                 => true
+  :larger_number            | _    | _                 => false
+  _                         | _    | :one or :told_one => true
+  _                         | _    | :larger_number or :several or :told_several => false
+  :one_in_passing           | _    | _                 => true
+  :nothing                  | _    | _                 => false
+}
+
+pub fn in_line(page: Page, line: Line) -> Cue {
+  var cue = Cue.nothing
+  for piece in line.pieces {
+    said = if piece is :phrase(phrase) {
+      in_phrase(page, phrase)
+    } else {
+      in_hint(page, piece.range())
+    }
+
+    cue = stronger(cue, said)
+  }
+
+  cue
 }
 
 pub fn in_hint(page: Page, hint: Range) -> Cue { split(page, hint).cue() }
@@ -141,6 +182,11 @@ fn Words.cue_at(self, at: Int, is_counting: Bool) -> Cue {
       :told_several
     }
     ["one", ..] if @limits_to_one(at) => if @range_end(at) is none { :one } else { :several }
+    ["one", ..] if @text(at + 1) == "of" or is_verb(@text(at - 1)) => if @range_end(at) is none {
+      :one_in_passing
+    } else {
+      :larger_number
+    }
     ["single", "choice", ..] => :one
     ["select" | "check", "all", ..] | ["or", "all" | "any", "that", "apply", ..] => :told_several
     ["that", "apply", ..] => if is_verb(@text(at - 2)) { :told_several } else { :several }
@@ -150,14 +196,26 @@ fn Words.cue_at(self, at: Int, is_counting: Bool) -> Cue {
     ["at", "least", ..] if is_verb(@text(at - 1)) or is_counting and @starts_clause(at + 2) =>
       :told_several
     ["at", "least", ..] if is_few(@text(at + 2)) or @starts_clause(at + 2) => :several
+    [word, ..] if is_above_one(word) and is_counting or @asks_for_more(at) => :larger_number
     else => :nothing
   }
 }
 
 fn Words.limits_to_one(self, one: Int) -> Bool {
   @text(one - 1) is "only" | "exactly" | "just"
-    or @text(one + 1) is "only" | "of"
-    or is_verb(@text(one - 1))
+    or @text(one + 1) == "only"
+    or @text(one + 1) == "of" and (@starts_clause(one) or @text(one - 1) == "which")
+}
+
+fn Words.asks_for_more(self, verb: Int) -> Bool {
+  if not is_verb(@text(verb)) or @starts_clause(verb + 1) { return false }
+  match @texts[verb + 1..] {
+    ["any", word, ..] => not is_one(word)
+    ["all" | "any" | "both" | "several" | "multiple", ..] | ["as", "many", ..] => true
+    ["up", "to", word, ..] => is_above_one(word)
+    ["more", "than", ..] => @text(verb - 1) is not "not" | "t"  // "Don't" ends with the word "t".
+    else => false
+  }
 }
 
 // Returns the place of the verb that a number completes, as in "choose at most one".
