@@ -80,6 +80,7 @@ A group's own wording wins, and a nearer heading's wins over an outer one's. Rou
 It stops there:
 - An instruction on a line of its own, even right under a heading, doesn't reach the labeled groups below it. If it comes right after a label or a group, it's that one's hint.
 - A plain title has up to six words apart from its hints, an empty line above it unless it starts the form, and a label right under it. Its section ends at the next empty line. With a colon at its end it's a field, unless the groups are indented under it.
+- A title with words after a colon, such as "Part 2: Meals", is an instruction. Its wording only reaches if it has `#` marks or is underlined.
 - "One of" in the middle of other words, as in "Part one of two", doesn't reach from a heading.
 
 ## Limits

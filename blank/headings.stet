@@ -11,20 +11,25 @@ const line_level = 10
 
 const max_title_words = 6
 
-// Returns the level of a line that's marked up as a heading.
-fn Builder.markup_level(self, index: Size) -> Int? {
+// Returns the level of a line that starts with "#" marks, or may be underlined and is.
+fn Builder.markdown_level(self, index: Size, may_be_underlined: Bool) -> Int? {
   line = @lines[index]
-  phrase = try line.only_phrase(@page)
   first = @page.spelling(line.range.start)
   if first.starts_with("#") and @page.gap(line.range.start + 1) is not :joined {
     return min(first.size, 6)
   }
 
   is_underlined = @page.gap(line.range.end) is :line and @lines[index + 1].is_divider(@page)
-  if is_underlined and not phrase.is_prompt {
-    return if @page.key(line.range.end) == "=" { 1 } else { 2 }
-  }
+  if not (is_underlined and may_be_underlined) { return none }
+  if @page.key(line.range.end) == "=" { 1 } else { 2 }
+}
 
+// Returns the level of a line that's marked up as a heading.
+fn Builder.markup_level(self, index: Size) -> Int? {
+  line = @lines[index]
+  phrase = try line.only_phrase(@page)
+  if @markdown_level(index, may_be_underlined: not phrase.is_prompt) is some(level) { return level }
+  first = @page.spelling(line.range.start)
   closes_bold = any at in phrase.words(@page).end..phrase.range.end { @page.spelling(at) == "**" }
   is_sentence =
     @page.key(phrase.words(@page).end) is "." or @page.key(phrase.words(@page).end - 1) is "!"

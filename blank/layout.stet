@@ -111,6 +111,7 @@ fn Builder.add_line(edit self, index: Size) fails FormError {
   start = @mark()
   if @page.gap(line.range.start) is :paragraph { @paragraph_mark = start }
   if level is some(depth) { return @add_heading(index, depth) }
+  if is_printed { @add_unnamed_heading(index) }
   if @has_captions(index) {
     @add_captions(index)
   } else if not is_printed {

@@ -151,6 +151,10 @@ fn Line.piece_after(self, at: Int) -> read Piece? {
   @pieces[at + 1..].first_where(piece => piece is not :hint(_))
 }
 
+pub fn Line.has_prompt(self) -> Bool {
+  @pieces.any(piece => piece is :phrase(phrase) and phrase.is_prompt)
+}
+
 pub fn Line.has_only_hints(self) -> Bool { @pieces.all(piece => piece is :hint(_)) }
 
 // Whether the line has only instructions and hints, and nothing to fill in.

@@ -29,7 +29,8 @@ pub data Repeat { name: Text, fields: Range, anchors: Range }
 // How many fields and anchors come before some point in the form.
 data Mark { fields: Size = 0, anchors: Size = 0 }
 
-// A section has no name if it's only some lines that an instruction says to repeat.
+// A section has no name if it's only some lines that an instruction says to repeat, or if its
+// heading has words after a colon.
 data OpenSection {
   name: Text?,
   level: Int,
@@ -75,6 +76,32 @@ fn Builder.open_section(edit self, index: Size, take section: OpenSection) fails
   }
 
   @sections.push(section)
+}
+
+// "## Part 2: Travel" has words after its colon, so it's read as an instruction, and neither names
+// a section nor ends one. But the wording of the headings before it mustn't reach past it.
+fn Builder.add_unnamed_heading(edit self, index: Size) {
+  line = @lines[index]
+  [:phrase(_), :phrase(_), ..] = line.pieces else return
+  level = @markdown_level(index, may_be_underlined: line.has_prompt()) else return
+  if @group is not none {
+    @end_paragraph(line.range.start)
+    @current = none
+  }
+
+  @sections.retain(
+    section => section.name is not none or section.is_repeatable or section.level < level
+  )
+  at = @sections.find_where(section => section.level >= level) else @sections.size
+  for edit section in @sections[at..] { section.cue = :nothing }
+  @sections.insert(at, OpenSection {
+    name: none,
+    level,
+    indent: @indent(index),
+    is_repeatable: false,
+    start: @mark(),
+    cue: wording.in_line(@page, line),
+  })
 }
 
 // An instruction to repeat covers its own line if that has a label, and otherwise its paragraph.

@@ -99,3 +99,21 @@ test "an instruction anywhere else doesn't reach the groups below it" {
   )
   expect with_all_marked("{above}\nPets: [ ] Cat [ ] Dog") == "Pets=[Cat, Dog]"
 }
+
+test "a Markdown heading with words after a colon starts and ends the reach of wording" {
+  blank = """
+    ## Meals (choose one)
+    Friday: [ ] Fish [ ] Beef
+    ## Part 2: Travel
+    By: [ ] Bus [ ] Train
+    ## Rooms: choose one for each night
+    ### Weekend
+    Sunday: [ ] Tent [ ] Hut
+
+    Part 4: Extras
+    --------------
+    Hire: [ ] Bike [ ] Boat
+    """
+  expect with_all_marked(blank)
+    == "Friday=conflict[Fish, Beef] | By=[Bus, Train] | Sunday=conflict[Tent, Hut] | Hire=[Bike, Boat]"
+}
