@@ -109,13 +109,33 @@ fn Draft.maybe_instruct(edit self, edit rng: Rng, chance: F64) -> Bool? {
 }
 
 fn Draft.add_groups(edit self, edit rng: Rng, outer: Bool?) {
-  for _ in 0..rng.between(1, 2) {
+  for _ in 0..rng.between(1, 3) {
+    if rng.chance(0.3) {
+      @add_grid(edit rng, outer)
+      continue
+    }
+
     label = "Day {@groups.size + 1}"
     @blank.add(label)
     own = @maybe_instruct(edit rng, 0.3)
     is_round = rng.chance(0.2)
     @blank.add(if is_round { ": ( ) Fish ( ) Beef\n" } else { ": [ ] Fish [ ] Beef\n" })
     @groups.push((label, own else (is_round or outer == true)))
+  }
+}
+
+// A grid's rows take its introduction's wording, and the groups around it don't.
+fn Draft.add_grid(edit self, edit rng: Rng, outer: Bool?) {
+  @blank.add(pick(edit rng, ["Please rate these meals", "Which would you like"]))
+  nearest = @maybe_instruct(edit rng, 0.7) else outer
+  @blank.add(pick(edit rng, [":", "?"]) + "\n" + " ".repeat(12) + "Fish  Beef\n")
+  for _ in 0..rng.between(1, 3) {
+    label = "Row {@groups.size + 1}"
+    @blank.add(label)
+    own = @maybe_instruct(edit rng, 0.2)
+    is_round = rng.chance(0.2)
+    @blank.add(if is_round { "      ( )   ( )\n" } else { "      [ ]   [ ]\n" })
+    @groups.push((label, own else (is_round or nearest == true)))
   }
 }
 
