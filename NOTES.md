@@ -1,7 +1,9 @@
 # Notes
 
 ## Open questions
-None.
+- Should `Meals (choose one for each day):`, with a colon and groups under it that aren't indented, be a title? It's a field, as any such label is, so its wording doesn't reach them. Nor does that of a plain title with no empty line above it.
+- Should "choose two" overrule round boxes? It isn't among the wordings that allow several, so it doesn't. It only keeps a heading's or a grid's "choose one" away from square boxes.
+- A label with no blank, right above a grid's column headings, could be a field or the grid's introduction. It's told by its length, as README.md says, so `Date of birth:` there is taken for the introduction, and what's typed beside it is stray.
 
 ## Rules that must always hold
 1. A hint or a blank that I left alone is never my answer, so a form that comes back untouched has no stray text, and no answers but the boxes that came marked.
@@ -37,6 +39,7 @@ Check boxes
 - A box that came marked on the blank form counts as chosen.
 - A prompt that only says how to choose, such as "Circle one:" or "Pick 1 or 2:", belongs to the label right before it, if that has no blank.
 - A row of a grid is only read if it has all its boxes.
+- Text that's typed beside a grid's introduction is stray.
 
 Repeatable sections
 - A new entry starts where the copy goes back to an earlier label of the section, with or without the title. So an entry's fields have to stay in order.

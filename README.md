@@ -73,15 +73,17 @@ Where a group has wording of both kinds, the one with a verb wins, so "choose on
 The list stops there. "Choose a single size" and "no more than one" say nothing, and "choose one or eleven" says one. A "not" isn't understood.
 
 ### Reach
-Wording holds for a group when it's in the group's label or hints. It also holds for every group in a section, when it's in that section's title or heading, or in a hint on that line.
+Wording holds for a group when it's in the group's label or hints. It also holds for every group in a section, when it's in that section's title or heading, or in a hint on that line. It holds for every row of a grid when it's in the line that introduces the grid, just above the column headings. That line isn't a field.
 
-A group's own wording wins, and a nearer heading's wins over an outer one's. Round boxes, and Yes and No, stay choose-one unless the group's own wording, from the table above, says otherwise. "Choose two", "pick up to 3", "tick any" and "mark as many" keep an outer "choose one" away from square boxes.
+A group's own wording wins, then that of its grid, and then a nearer heading's over an outer one's. Round boxes, and Yes and No, stay choose-one unless the group's own wording, from the table above, says otherwise. "Choose two", "pick up to 3", "tick any" and "mark as many" keep an outer "choose one" away from square boxes.
 
 It stops there:
 - An instruction on a line of its own, even right under a heading, doesn't reach the labeled groups below it. If it comes right after a label or a group, it's that one's hint.
 - A plain title has up to six words apart from its hints, an empty line above it unless it starts the form, and a label right under it. Its section ends at the next empty line. With a colon at its end it's a field, unless the groups are indented under it.
 - A title with words after a colon, such as "Part 2: Meals", is an instruction. Its wording only reaches if it has `#` marks or is underlined.
 - "One of" in the middle of other words, as in "Part one of two", doesn't reach from a heading.
+- A grid has column headings, and rows of boxes with no words of their own. Wording two lines above the headings doesn't reach it, unless only hints or an empty line come between. The grid ends at a Markdown or bold heading, new column headings or new wording. After any other break, line a row's boxes up with those above to keep it in the grid.
+- A label of one or two words above a grid, such as "Email:", is still a field, unless it says how many to choose or starts with "Rate". To keep a longer one a field, give it a blank or an empty line.
 
 ## Limits
 - The words that mark choose-one groups, repeats and an email's closing are English. Labels and answers can be in any language.

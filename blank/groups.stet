@@ -24,6 +24,7 @@ fn Builder.add_bare_boxes(edit self, line: Size, label: Size, row: [Piece]) {
   group = @layout.fields.size - 1
   edit field = @layout.fields[group]
   field.has_round_boxes = first.is_round
+  if @row_cues.get(line) is some(cue) { field.outer_cue = cue }
   field.options = if row.size == 1 {
     [field.label]
   } else if @columns.size >= row.size {

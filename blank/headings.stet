@@ -146,7 +146,7 @@ fn Builder.add_heading(edit self, index: Size, level: Int) fails FormError {
     cue: wording.in_line(@page, line),
   }
 
-  if is_field {
+  if is_field and not @introductions.has(index) {
     @add_field(title, heading_level: level)
     @open_current()
   } else {

@@ -1,6 +1,6 @@
 // Works out a blank form's fields, and the anchors that find them in a returned copy.
 
-part captions, groups, headings, sections
+part captions, grids, groups, headings, sections
 
 import ../text/tokens { Page, Range }
 import ./anchors { Anchor }
@@ -52,6 +52,9 @@ type Builder {
   page: Page,
   lines: List<Line>,
   lines_to_fill: List<Size> = [],
+  // The lines that only introduce a grid, and the wording that reaches each row, by its line.
+  introductions: Set<Size> = Set(),
+  row_cues: Map<Size, Cue> = Map(),
   layout: Layout = Layout {},
   sections: List<OpenSection> = [],
   repeat_names: Map<Text, Int> = Map(),
@@ -73,6 +76,7 @@ pub fn learn(blank: Str) -> Layout fails FormError {
   page = tokens.split(blank)
   var builder = Builder { page, lines: lines.split(page) }
   builder.find_lines_to_fill()
+  builder.find_grids()
   body = builder.add_front_matter()
   for index in body..builder.lines.size {
     // A line of captions is added along with its blanks.
@@ -114,6 +118,8 @@ fn Builder.add_line(edit self, index: Size) fails FormError {
   if is_printed { @add_unnamed_heading(index) }
   if @has_captions(index) {
     @add_captions(index)
+  } else if @introductions.has(index) {
+    @add_introduction(index)
   } else if not is_printed {
     @add_pieces(index)
   } else if @asks_in_a_sentence(index) and line.pieces[0] is :phrase(phrase) {

@@ -24,3 +24,98 @@ test "the wording above a grid holds for its rows" {
 test "the line that introduces a grid isn't a field" {
   expect Form.parse(survey).read(returned).unanswered().map(field => field.label) == []
 }
+
+const headings = "           Poor  Good"
+const rows = "Food       [ ]   [ ]\nService    [ ]   [ ]"
+
+// Lists every field's label, with a 1 after it if it's choose-one.
+fn outline(blank: Str) -> Text {
+  expect read(blank, blank) == ""
+  Form.parse(blank)
+    .questions()
+    .map(asked => if asked.kind is :choose_one(_) { "{asked.label} 1" } else { asked.label })
+    .join(", ")
+}
+
+test "a copy may lose the instruction, or the whole line" {
+  above = each("Please rate us:\n", "")
+  expect read(survey, "{above}Food [x] [ ] [x]") == "Food=conflict[Poor, Good]"
+}
+
+test "what's typed beside the introduction is handed back" {
+  expect read(survey, "Please rate us: gladly\nFood [x] [ ] [ ]") == "Food=[Poor] | stray: gladly"
+}
+
+test "an introduction can be written in many ways" {
+  above = each(
+    "Please rate us (choose one per row)",
+    "Circle 1 in each row.",
+    "Ratings: choose one per row",
+    "How did we do? Choose one per row:",
+    "How did we do? (choose one per row)",
+    "Please rate us:\n(choose one per row)",
+    "Please rate us (choose one per row):\n(be honest)",
+    "**Please rate us (choose one per row):**",
+    "## Please rate us (choose one per row)",
+    "1. Please rate us (choose one per row)\n",
+    "Food and service (choose one per row):\n",
+  )
+  expect outline("{above}\n{headings}\n{rows}") == "Food 1, Service 1"
+  expect outline("Pets: [ ] Cat [ ] Dog\n\n{above}\n{headings}\n{rows}")
+    == "Pets, Food 1, Service 1"
+}
+
+test "column headings can be written in many ways" {
+  above = each(
+    "Item       Poor  Good",
+    "           Poor Good",
+    "           poor  good",
+    "           Very  Very\n           poor  good",
+    "           Poor  Good\n--------------------",
+    "           Poor  Good\n",
+    "           Poor  Good\nKitchen",
+  )
+  expect outline("Please rate us (choose one per row){each(":", "")}\n{above}\n{rows}")
+    == "Food 1, Service 1"
+}
+
+test "an introduction with no wording isn't a field either" {
+  above = each("Please rate us:", "Rate us:", "How did we do?")
+  expect outline("{above}\n{headings}\n{rows}") == "Food, Service"
+}
+
+test "a field above a grid keeps its answer" {
+  above = each("Name:", "Name: ____", "Name (in full):", "Name:\n", "Name: [e.g. Ann]")
+  expect read("{above}\n{headings}\n{rows}", "Name: Bo\n{headings}\n{rows}") == "Name=Bo"
+  expect outline("What else should we know?\n\n{headings}\n{rows}")
+    == "What else should we know?, Food, Service"
+}
+
+test "an introduction's wording isn't for the group before it" {
+  expect outline("Pets: [ ] Cat [ ] Dog\nChoose one per row.\n{headings}\n{rows}")
+    == "Pets, Food 1, Service 1"
+  expect outline("{survey}\n(check all that apply)\n{headings}\nRooms      [ ]   [ ]")
+    == "Food 1, Service 1, Rooms"
+}
+
+test "a grid's rows go on past empty lines, captions and remarks" {
+  between = each("\n", "(hot meals)\n", "-----\n", "\nUpstairs\n")
+  expect outline("{survey}\n{between}Rooms      [ ]   [ ]   [ ]") == "Food 1, Service 1, Rooms 1"
+}
+
+test "an introduction's wording ends with its grid" {
+  after = each(
+    "Rooms: [ ] Tent [ ] Hut",
+    "\nRooms: [ ] [ ]",
+    "\nNow for something else.\nRooms: [ ] [ ] [ ]",
+    "\nNow check all that apply.\nRooms      [ ]   [ ]   [ ]",
+    "## More\nRooms      [ ]   [ ]   [ ]",
+    "{headings}\nRooms      [ ]   [ ]",
+  )
+  expect outline("{survey}\n{after}") == "Food 1, Service 1, Rooms"
+}
+
+test "an instruction further up doesn't reach a grid" {
+  expect outline("Choose one per row.\nBe honest.\n{headings}\n{rows}") == "Food, Service"
+  expect outline("Size (choose one): [ ] S [ ] M\n{headings}\n{rows}") == "Size 1, Food, Service"
+}
