@@ -119,3 +119,8 @@ test "an instruction further up doesn't reach a grid" {
   expect outline("Choose one per row.\nBe honest.\n{headings}\n{rows}") == "Food, Service"
   expect outline("Size (choose one): [ ] S [ ] M\n{headings}\n{rows}") == "Size 1, Food, Service"
 }
+
+test "an introduction isn't a part of a lowercase column heading" {
+  blank = "Please rate us (choose one per row)\n      poor  good\nFood  [ ]   [ ]"
+  expect read(blank, "Food [x] [x]") == "Food=conflict[poor, good]"
+}
