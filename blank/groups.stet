@@ -40,7 +40,13 @@ fn Builder.add_bare_boxes(edit self, line: Size, label: Size, row: [Piece]) {
 
 fn column_headings(page: Page, line: Line) -> List<Text> {
   if line.pieces.size < 2 { return [] }
-  line.pieces.map(piece => page.wording(piece.range()))
+
+  // A first heading in lowercase has the sentence above it in its phrase.
+  first = line.pieces[0].range()
+  start = max(first.start, page.line_around(first.end - 1).start)
+  var headings = line.pieces.map(piece => page.wording(piece.range()))
+  if page.starts_lowercase(start) { headings[0] = page.wording(Range { start, end: first.end }) }
+  headings
 }
 
 fn Builder.group_to_join(self, line: Size, choice: Choice) -> Size? {
