@@ -68,3 +68,7 @@ test "odd marks on the blank form aren't answers" {
   expect read(blank, blank) == ""
   expect read(blank, "Fee: 5\n$ [x] Paid\nNotes: :##") == "Fee=5 | Paid=[Paid]"
 }
+
+test "an underscore isn't an answer, even before an odd mark of the form's own" {
+  expect read("Name:\n$ ☐", "Name: _\n$ ☐") == ""
+}

@@ -10,11 +10,21 @@ const fragments = [
   "(choose one)", "(repeat as needed)", "#", "##", "**", "-", "1.", ">", "```",
 ]
 
+const grid_fragments = [
+  "\n    Poor  Good\nTea [ ]  [ ]\n",
+  "Rate us",
+  "pick 1",
+  "or two",
+  "## A: b",
+]
+
 const gaps = ["", " ", " ", " ", "   ", "\t", "\n", "\n", "\n  ", "\n\n"]
 
 fn jumble(edit rng: Rng) -> List<Text> {
   List.filled_by(rng.between(1, 25), _ => {
-    fragments[rng.below(fragments.size)] + gaps[rng.below(gaps.size)]
+    at = rng.below(fragments.size + grid_fragments.size)
+    fragment = if at < fragments.size { fragments[at] } else { grid_fragments[at - fragments.size] }
+    fragment + gaps[rng.below(gaps.size)]
   })
 }
 
