@@ -37,7 +37,7 @@ pub fn printed_among(page: Page, given: [Int], field: Field) -> List<Int> {
   if is_framed { [first, last] } else { [] }
 }
 
-fn has_only_separators(page: Page, given: [Int], field: Field) -> Bool {
+pub fn has_only_separators(page: Page, given: [Int], field: Field) -> Bool {
   var rest = field.blank[..]
   for at in given {
     if page.key(at) == "_" { continue }

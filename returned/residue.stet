@@ -4,6 +4,7 @@
 import ../blank/layout { Layout }
 import ../text/tokens { Page }
 import ./assign { Assignment }
+import ./leftovers
 import ./matching { Match }
 import ./owners { Run }
 
@@ -25,6 +26,14 @@ pub fn remove(
   for run in typed_runs(layout, page, assignment) {
     if not scraps.has(scrap(page, matches, run)) { continue }
     for at in run.range.start..run.range.end { assignment.owners[at] = :printed }
+  }
+
+  // What's left of an answer may be only its blank.
+  for slot in assignment.slots {
+    left = slot.given.filter(at => assignment.owners[at] is :slot(_))
+    if leftovers.has_only_separators(page, left, layout.fields[slot.place.field]) {
+      for at in left { assignment.owners[at] = :printed }
+    }
   }
 }
 
