@@ -96,7 +96,7 @@ These hold for every form and copy, whenever `read` returns:
 - No byte of the copy is in the spans of two fields, or in both a field's spans and stray text.
 - No answer's or stray text's span is empty or runs past the end of the copy.
 - Each word or symbol that was judged to be typed is in its field's spans, or is handed back as stray. Judging what was typed, and for which field, is only tested.
-- A choose-one group in which two options were found marked is a conflict. Finding the marks, and deciding that a group is choose-one, are only tested.
+- A choose-one group in which two options were found marked is a conflict, and no other kind of field is ever one. Finding the marks, and deciding from the wording and its reach that a group is choose-one, are only tested.
 
 ## What's only tested
-Besides examples, the tests fill in generated forms and expect the same answers back. On jumbled forms and copies they check that an untouched form has no text answers or stray text, that each typed word comes back exactly once, that an answer's text is what its spans hold, and that nothing crashes. Indexes and arithmetic that aren't proved are checked at run time.
+Besides examples, the tests fill in generated forms and expect the same answers back. They also generate instructions, nested sections and grids, mark every box, and expect each group's kind and conflict to be as the form asked, with and without the instructions in the copy. On jumbled forms and copies they check that an untouched form has no text answers or stray text, that each typed word comes back exactly once, that an answer's text is what its spans hold, and that nothing crashes. Indexes and arithmetic that aren't proved are checked at run time.

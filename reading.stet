@@ -164,6 +164,10 @@ spec fn is_overmarked(form: Layout, slot: Slot) -> Bool {
     and slot.marked.size >= 2
 }
 
+spec fn takes_one_mark(form: Layout, slot: Slot) -> Bool {
+  form.fields.get(slot.place.field) is some(asked) and kind_of(asked) is :choose_one(_)
+}
+
 spec fn are_apart(a: Span, b: Span) -> Bool { a.end <= b.start or b.end <= a.start }
 
 fn report(form: Layout, page: Page, assignment: Assignment) -> Reading {
@@ -171,6 +175,11 @@ fn report(form: Layout, page: Page, assignment: Assignment) -> Reading {
 
   claim every at, slot in assignment.slots {
     if is_overmarked(form, slot) { result.fields[at].answer is :conflict(_) }
+  }
+
+  // Nobody is sent back over a group that the list of questions doesn't call choose-one.
+  claim every at, slot in assignment.slots {
+    if result.fields[at].answer is :conflict(_) { takes_one_mark(form, slot) }
   }
 
   // Whatever wasn't taken for the form's own text is in its field's answer, or is handed back.
@@ -194,6 +203,7 @@ fn report(form: Layout, page: Page, assignment: Assignment) -> Reading {
 
 fn read_field(form: Layout, page: Page, slot: Slot, runs: [Range]) -> Field {
   claim if is_overmarked(form, slot) { result.answer is :conflict(_) }
+  claim if result.answer is :conflict(_) { takes_one_mark(form, slot) }
 
   claim result.spans.size == runs.size
   claim every at, run in runs {

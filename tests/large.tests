@@ -19,3 +19,9 @@ test "a form may have many fields" {
   reading = Form.parse(blank).read(blank.replace("____", "ok"))
   expect reading.fields.size == 5_000 and reading.fields.all(field => field.answer == :text("ok"))
 }
+
+test "a grid may have many rows" {
+  rows = List.filled_by(5_000, n => "Row {n}  [ ]  [ ]").join("\n")
+  blank = "Rate these (choose one per row):\n       Poor  Good\n{rows}"
+  expect Form.parse(blank).read(blank.replace("[ ]", "[x]")).conflicts().size == 5_000
+}
