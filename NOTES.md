@@ -39,6 +39,7 @@ Check boxes
 - A box that came marked on the blank form counts as chosen.
 - A prompt that only says how to choose, such as "Circle one:" or "Pick 1 or 2:", belongs to the label right before it, if that has no blank.
 - A row of a grid is only read if it has all its boxes.
+- After an empty line, a row whose boxes don't line up is only in the grid if it has as many as the row above, and both labels or neither end with a colon or a question mark.
 - Text that's typed beside a grid's introduction is stray.
 
 Repeatable sections

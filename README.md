@@ -82,8 +82,8 @@ It stops there:
 - A plain title has up to six words apart from its hints, an empty line above it unless it starts the form, and a label right under it. Its section ends at the next empty line. With a colon at its end it's a field, unless the groups are indented under it.
 - A title with words after a colon, such as "Part 2: Meals", is an instruction. Its wording only reaches if it has `#` marks or is underlined.
 - "One of" in the middle of other words, as in "Part one of two", doesn't reach from a heading.
-- A grid has column headings, and rows of boxes with no words of their own. Wording two lines above the headings doesn't reach it, unless only hints or an empty line come between. The grid ends at a Markdown or bold heading, new column headings or new wording. After any other break, line a row's boxes up with those above to keep it in the grid.
-- A label of one or two words above a grid, such as "Email:", is still a field, unless it says how many to choose or starts with "Rate". To keep a longer one a field, give it a blank or an empty line.
+- A grid has column headings, which are over the boxes or two spaces apart, and rows of boxes with no words of their own. Wording two lines above the headings doesn't reach it, unless only hints or an empty line come between. The grid ends at a Markdown or bold heading, new column headings or new wording. After any other break, line a row's boxes up with those above to keep it in the grid.
+- A label of one or two words above a grid, such as "Email:", is still a field, unless it says how many to choose or starts with "Rate" or "Ratings". To keep a longer one a field, give it a blank or an empty line.
 
 ## Limits
 - The words that mark choose-one groups, repeats and an email's closing are English. Labels and answers can be in any language.

@@ -3,7 +3,7 @@
 part of layout
 
 // A line's first label that has several boxes with no words. The columns are as on a screen.
-data Row { line: Size, label_end: Int, box_columns: List<Int> }
+data Row { line: Size, label_end: Int, is_prompt: Bool, box_columns: List<Int> }
 
 fn Builder.find_grids(edit self) {
   var last: Row? = none, cue = Cue.nothing
@@ -28,14 +28,13 @@ fn Builder.find_grids(edit self) {
 fn Builder.row_at(self, index: Size) -> Row? {
   line = @lines[index]
   for at, piece in line.pieces {
-    if not (piece is :phrase(_) and line.bare_boxes_after(at) > 1 and line.is_label(@page, at)) {
-      continue
-    }
-
+    :phrase(label) = piece else continue
+    if line.bare_boxes_after(at) < 2 or not line.is_label(@page, at) { continue }
     boxes = line.pieces[at + 1..][..line.bare_boxes_after(at)]
     return Row {
       line: index,
-      label_end: @page.tokens[piece.range().end - 1].end_column,
+      label_end: @page.tokens[label.range.end - 1].end_column,
+      is_prompt: label.is_prompt,
       box_columns: boxes.map(box => @page.tokens[box.range().start].column),
     }
   }
@@ -56,6 +55,7 @@ fn Builder.is_next_row(self, before: Row, row: Row) -> Bool {
   if between.is_empty() and @page.gap(@lines[row.line].range.start) is :line { return true }
   row.box_columns == before.box_columns
     or row.box_columns.size == before.box_columns.size
+      and row.is_prompt == before.is_prompt
       and between.all(line => line.is_printed(@page) and @page.gap(line.range.start) is :line)
 }
 

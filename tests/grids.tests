@@ -101,12 +101,14 @@ test "an introduction's wording isn't for the group before it" {
 test "a grid's rows go on past empty lines, captions and remarks" {
   between = each("\n", "(hot meals)\n", "-----\n", "\nUpstairs\n")
   expect outline("{survey}\n{between}Rooms      [ ]   [ ]   [ ]") == "Food 1, Service 1, Rooms 1"
+  expect outline("{survey}\n\nRooms [ ] [ ] [ ]") == "Food 1, Service 1, Rooms 1"
 }
 
 test "an introduction's wording ends with its grid" {
   after = each(
     "Rooms: [ ] Tent [ ] Hut",
     "\nRooms: [ ] [ ]",
+    "\nRooms: [ ] [ ] [ ]",
     "\nNow for something else.\nRooms: [ ] [ ] [ ]",
     "\nNow check all that apply.\nRooms      [ ]   [ ]   [ ]",
     "## More\nRooms      [ ]   [ ]   [ ]",
