@@ -8,8 +8,15 @@ import ./pieces { Choice, Phrase }
 pub type Role = label | title | option(Option) | hint(Placement)
 
 // `index` is its place in its group, and `is_on_line` says that its box is a short blank.
-// `write_in` is the field for what's typed beside it.
-pub data Option { index: Size, is_box_first: Bool, is_on_line: Bool, write_in: Size? }
+// `write_in` is the field for what's typed beside it. `after_box` is the key of the numbering and
+// emphasis between its box and its words, which a copy may lose.
+pub data Option {
+  index: Size,
+  is_box_first: Bool,
+  is_on_line: Bool,
+  write_in: Size?,
+  after_box: Text,
+}
 
 // Where a hint's words have to be, to count as the hint and not as a part of someone's answer.
 pub type Placement = anywhere | cell_start | cell_end | own_line | untouched
@@ -84,14 +91,17 @@ pub fn Anchor.allow_number(edit self) {
 }
 
 pub fn option(page: Page, choice: Choice, group: Size, index: Size, write_in: Size?) -> Anchor {
-  is_box_first = choice.box.range.start < choice.phrase.range.start
+  is_box_first = choice.is_box_first()
+  anchor = label(page, choice.phrase, group)
   Anchor {
-    ..label(page, choice.phrase, group),
+    ..anchor,
+    lead: if is_box_first { "" } else { anchor.lead },
     role: :option(Option {
       index,
       is_box_first,
       is_on_line: page.key(choice.box.range.start) == "_",
       write_in,
+      after_box: if is_box_first { anchor.lead } else { "" },
     }),
   }
 }

@@ -4,11 +4,33 @@ part of layout
 
 const not_letters = ascii_set_where(c => not c.is_letter())
 
+// An option's name depends on how the rest of its group is numbered, so it's settled last.
+data OpenOption {
+  choice: Choice,
+  group: Size,
+  index: Size,
+  anchor: Size,
+  write_in: Size?,
+  names_group: Bool,
+}
+
 fn Builder.add_option(edit self, line: Size, choice: Choice, has_write_in: Bool) {
+  joined = @group_to_join(line, choice)
+  if joined != @open_options.last()?.group { @end_options() }
+
   // Boxes that have no label are known by their first option.
-  group = @group_to_join(line, choice) else @push_field(choice.phrase)
+  group = joined else @push_field(choice.phrase)
   write_in: Size? = if has_write_in { @push_field(choice.phrase) } else { none }
   edit field = @layout.fields[group]
+  @open_options.push(OpenOption {
+    choice,
+    group,
+    index: field.options.size,
+    anchor: @layout.anchors.size,
+    write_in,
+    names_group: joined is none,
+  })
+
   @layout.anchors.push(anchors.option(@page, choice, group, field.options.size, write_in))
   field.options.push(choice.phrase.name(@page))
   field.has_round_boxes = choice.box.is_round
@@ -16,6 +38,25 @@ fn Builder.add_option(edit self, line: Size, choice: Choice, has_write_in: Bool)
   @group_line = line
   @current = write_in else group
   for hint in choice.phrase.hints { @add_hint(hint) }
+}
+
+// Gives the last group's options their names. Until now they've had no numbering in them, so that
+// "0. No" is known for a No.
+fn Builder.end_options(edit self) {
+  options = replace(edit @open_options, [])
+  group = options.first()?.group else return
+  @layout.fields[group].is_yes_or_no = has_yes_and_no(@layout.fields[group].options)
+  for at, phrase in numbering.name_options(@page, options.map(option => option.choice)) {
+    option = options[at]
+    if phrase.words_start == option.choice.phrase.words_start { continue }
+    name = phrase.name(@page)
+    @layout.fields[group].options[option.index] = name
+    if option.names_group { @layout.fields[group].label = name }
+    if option.write_in is some(field) { @layout.fields[field].label = name }
+    choice = Choice { ..option.choice, phrase }
+    @layout.anchors[option.anchor] =
+      anchors.option(@page, choice, group, option.index, option.write_in)
+  }
 }
 
 // A lone box is named by its label. Several are named by the headings above them, or else numbered.
@@ -33,6 +74,7 @@ fn Builder.add_bare_boxes(edit self, line: Size, label: Size, row: [Piece]) {
     List.filled_by(row.size, at => "{at + 1}")
   }
 
+  field.is_yes_or_no = has_yes_and_no(field.options)
   @layout.anchors[label].bare_boxes = row.size
   @group = group
   @group_line = line
@@ -66,7 +108,7 @@ fn Builder.group_to_join(self, line: Size, choice: Choice) -> Size? {
     return if @page.is_decoration(start) and @page.key(start) == bullet { group } else { none }
   }
 
-  is_complete = field.is_yes_or_no()
+  is_complete = has_yes_and_no(field.options)
     and @lines[@group_line].option_count() > 1
     and @indent(line) <= @indent(@group_line)
   if is_complete { none } else { group }
@@ -83,12 +125,12 @@ fn Builder.stands_alone(self, line: Size) -> Bool {
       .any(next => next.option_count() > 0 and not next.has_label(@page))
 }
 
-fn Field.is_yes_or_no(self) -> Bool {
-  ["yes", "no"].all(word => @options.any(option => option.lower_ascii().cut(',').0 == word))
+fn has_yes_and_no(options: [Text]) -> Bool {
+  ["yes", "no"].all(word => options.any(option => option.lower_ascii().cut(',').0 == word))
 }
 
 pub fn Field.takes_one(self) -> Bool {
-  wording.takes_one(@cue, looks_single: @has_round_boxes or @is_yes_or_no(), outer: @outer_cue)
+  wording.takes_one(@cue, looks_single: @has_round_boxes or @is_yes_or_no, outer: @outer_cue)
 }
 
 // "Choose one:" is a hint and not a label, if it comes right after a label that has no blank.

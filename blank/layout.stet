@@ -5,6 +5,7 @@ part captions, grids, groups, headings, sections
 import ../text/tokens { Page, Range }
 import ./anchors { Anchor }
 import ./lines { Line }
+import ./numbering
 import ./pieces { Choice, Phrase, Piece }
 import ./wording { Cue }
 
@@ -28,6 +29,7 @@ pub data Field {
   // A field that has options is a group of check boxes.
   options: List<Text> = [],
   has_round_boxes: Bool = false,
+  is_yes_or_no: Bool = false,
   // What its own label and hints say about how many to choose, and what reaches it from above.
   cue: Cue = :nothing,
   outer_cue: Cue = :nothing,
@@ -64,6 +66,8 @@ type Builder {
   // The group that the next box may join, and the line that has its last box so far.
   group: Size? = none,
   group_line: Size = 0,
+  // The options of the last group, until it's known that it has no more.
+  open_options: List<OpenOption> = [],
   // The headings of the columns, if the last instructions could be the top of a grid.
   columns: List<Text> = [],
   // The first token of the instructions being read, if they may go on for more lines.
@@ -84,6 +88,7 @@ pub fn learn(blank: Str) -> Layout fails FormError {
   }
 
   builder.end_paragraph(builder.page.size())
+  builder.end_options()
   builder.end_sections_from(1)
   if builder.layout.fields.is_empty() { fail FormError.no_fields }
   qualify_labels(edit builder.layout.fields)

@@ -2,6 +2,7 @@
 
 import ../text/boxes { CheckBox }
 import ../text/tokens { Page, Range }
+import ./numbering
 import ./pieces { Choice, Phrase, Piece }
 
 const max_tick_line_size = 4
@@ -18,7 +19,10 @@ pub fn split(page: Page) -> List<Line> {
     if page.gap(at).starts_line() {
       found.push(Line {
         range: Range { start, end: at },
-        pieces: with_options(page, with_tick_lines(page, replace(edit row, []))),
+        pieces: with_options(
+          page,
+          with_numbering(page, with_tick_lines(page, replace(edit row, []))),
+        ),
       })
 
       start = at
@@ -52,6 +56,42 @@ fn is_tick_line(page: Page, line: Range, words: Phrase) -> Bool {
     and page.is_word(words.range.start)
     and not page.starts_lowercase(words.range.start)
     and (not words.is_prompt or page.key(words.range.start) == "other")
+}
+
+// Joins the numbering after a box to its words. By itself, "(b)" is a hint and "(o)" a marked box.
+fn with_numbering(page: Page, take row: List<Piece>) -> List<Piece> {
+  var joined = List<Piece>()
+  for piece in take row {
+    if piece is :phrase(words) and numbering_before(page, joined, words) is some(numbers) {
+      joined[joined.size - 1] =
+        :phrase(Phrase { ..words, range: Range { start: numbers.start, end: words.range.end } })
+    } else {
+      joined.push(piece)
+    }
+  }
+
+  joined
+}
+
+// Returns the last of a row's pieces so far, if it's numbering between a box and these words.
+fn numbering_before(page: Page, row: [Piece], words: Phrase) -> Range? {
+  [:box(_), last] = row.last_items(2) else return none
+  if not is_numbering(page, last) or page.word_count(words.range) == 0 { return none }
+  match row[..row.size - 2].last() {
+    some(:box(_)) => none
+
+    // This is the footnote in "Agree? [ ] (1)   Date: ____".
+    some(:phrase(label))
+      if label.has_words(page)
+        and words.is_prompt
+        and page.gap(words.range.start) is :wide
+        and page.key(words.range.start) != "other" => none
+    else => last.range()
+  }
+}
+
+fn is_numbering(page: Page, piece: Piece) -> Bool {
+  numbering.at(page, piece.range().start) == piece.range()
 }
 
 // Pairs each box with the words before or after it.

@@ -4,11 +4,20 @@ import ../text/boxes { CheckBox }
 import ../text/tokens { Page, Range }
 
 // Some printed words. `hints` are the bracketed remarks among them, as in "Name (in full):".
+// What comes before `words_start`, such as a bullet or numbering, is no part of its name.
 // `number` is set if a number after the words only counts the entries of a section.
-pub data Phrase { range: Range, hints: List<Range>, is_prompt: Bool, number: Range? = none }
+pub data Phrase {
+  range: Range,
+  words_start: Int,
+  hints: List<Range> = [],
+  is_prompt: Bool = false,
+  number: Range? = none,
+}
 
 // A box and the words beside it, which may come first.
 pub data Choice { box: CheckBox, phrase: Phrase }
+
+pub fn Choice.is_box_first(self) -> Bool { @box.range.start < @phrase.range.start }
 
 pub type Piece = phrase(Phrase) | hint(Range) | blank(Range) | box(CheckBox) | option(Choice)
 
@@ -51,7 +60,7 @@ fn phrase_at(page: Page, start: Int) -> Phrase {
     }
   }
 
-  Phrase { range: Range { start, end: at }, hints, is_prompt }
+  Phrase { range: Range { start, end: at }, words_start, hints, is_prompt }
 }
 
 // Whether a long phrase goes on in the next line, which might instead be a short label of its own.
@@ -104,7 +113,7 @@ pub fn numbering_end(page: Page, start: Int) -> Int? {
   if (has_mark or at > start + 2) and page.gap(at) is :space | :wide { at } else { none }
 }
 
-fn is_ordinal(page: Page, at: Int) -> Bool {
+pub fn is_ordinal(page: Page, at: Int) -> Bool {
   if not page.is_word(at) { return false }
   word = page.spelling(at)
   word.size == 1 or word.size <= 3 and word.bytes.any(byte => byte.is_digit())
@@ -203,7 +212,7 @@ fn next_rule(page: Page, start: Int) -> Int? {
 
 // Returns the phrase without what comes before its words, or the punctuation and hints after them.
 pub fn Phrase.words(self, page: Page) -> Range {
-  start = lead_end(page, @range.start)
+  start = @words_start
   var end = @number?.start else @range.end
   while end > start {
     if @hints.first_where(hint => hint.end == end) is some(hint) {

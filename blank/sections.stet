@@ -145,6 +145,9 @@ fn Builder.close_section(edit self) {
   fields = Range { start: section.start.fields, end: @layout.fields.size }
   if not section.is_repeatable or fields.start == fields.end { return }
 
+  // The section may be named by its first option.
+  @end_options()
+
   // Entries are asked for by their section's name, so two sections can't share one.
   name = section.name else @layout.fields[fields.start].label
   edit uses = @repeat_names.get_or_insert(name.lower_ascii(), 0)

@@ -2,6 +2,7 @@
 // looks like the printed one. Labels' words also turn up in answers, so words alone aren't enough.
 
 import ../blank/anchors { Anchor, Placement }
+import ../blank/numbering
 import ../blank/pieces
 import ../text/boxes { CheckBox }
 import ../text/tokens { Page, Range }
@@ -56,14 +57,18 @@ pub fn matches_at(anchors: [Anchor], index: Index, page: Page, start: Int) -> Li
 
   line = boxes.on_line(page, start)
   if (line else boxes.in_copy(page, start)) is some(box) {
-    index.each_at(page, box.range.end, (number, end) => {
-      :option(option) = anchors[number].role else return
-      if not option.is_box_first or line is not none and not option.is_on_line { return }
-      words = Range { start: box.range.end, end }
-      if match_option(page, anchors[number], number, words, box) is some(each) {
-        matches.push(each)
-      }
-    })
+    for words_start in word_starts(page, box.range.end) {
+      skipped = page.key_of(Range { start: box.range.end, end: words_start })
+      index.each_at(page, words_start, (number, end) => {
+        :option(option) = anchors[number].role else return
+        if not option.is_box_first or line is not none and not option.is_on_line { return }
+        if not is_left_of(option.after_box, skipped) { return }
+        words = Range { start: words_start, end }
+        if match_option(page, anchors[number], number, words, box) is some(each) {
+          matches.push(each)
+        }
+      })
+    }
   }
 
   for edit found in matches {
@@ -81,6 +86,22 @@ pub fn matches_at(anchors: [Anchor], index: Index, page: Page, start: Int) -> Li
   matches
 }
 
+// An option's words may come right after its box, after emphasis, or after numbering too.
+fn word_starts(page: Page, box_end: Int) -> List<Int> {
+  plain = numbering.decoration_end(page, box_end)
+  var starts: List<Int> = [box_end]
+  starts.push_unique(plain)
+  mark = if page.key(plain) == "(" { plain + 2 } else { plain + 1 }
+  if page.key(mark) is "." | ")" { starts.push(numbering.decoration_end(page, mark + 1)) }
+  starts
+}
+
+// Whether a copy has only what the form had between a box and its words, or has lost some of that.
+fn is_left_of(printed: Str, kept: Str) -> Bool {
+  if kept == "" or kept == printed { return true }
+  printed.has('*') and (kept == "*" or kept == printed.replace("*", ""))
+}
+
 // An option needs its box, which is the next thing after its words if it isn't given.
 fn match_option(
   page: Page,
@@ -92,9 +113,11 @@ fn match_option(
   (end, rewritten) = try match_rest(page, anchor, words)
   box = try (box_before else boxes.in_copy(page, end))
   is_tick = box.range.end == box.range.start + 1 and page.is_word(box.range.start)
-  is_on_two_lines = page.gap(if box_before is none { end } else { words.start }).starts_line()
+  is_on_two_lines = page.gap(if box_before is none { end } else { box.range.end }).starts_line()
   if is_tick and is_on_two_lines { return none }
-  clues = [not is_tick, not is_on_two_lines, page.spelling(words.start) == anchor.first_token]
+  has_numbering = words.start > box.range.end and page.gap(words.start) is not :joined
+  has_same_case = page.spelling(words.start) == anchor.first_token
+  clues = [not is_tick, not is_on_two_lines, has_same_case, has_numbering]
   range = Range { start: min(words.start, box.range.start), end: max(end, box.range.end) }
   is_clear = not is_tick or page.gap(lead_start(page, anchor, range.start)).starts_line()
   Match {
