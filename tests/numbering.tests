@@ -58,3 +58,84 @@ test "decimals, initials and other numbering are a part of the names" {
   expect read(blank, returned)
     == "Weight=[2.5 kg] | Doctor=[K. Smith] | Nurse=[B. Lee] | Car=[4. Hired]"
 }
+
+fn with_all_marked(blank: Str) -> Text {
+  read(blank, blank.replace("[ ]", "[x]").replace("( )", "(x)"))
+}
+
+test "numbering stays unless every option has it, in order, and the names differ without it" {
+  expect with_all_marked("Pet: [ ] 1. Cat [ ] 2. Dog [ ] None") == "Pet=[1. Cat, 2. Dog, None]"
+  expect with_all_marked("Pet: [ ] a. Cat [ ] c. Dog") == "Pet=[a. Cat, c. Dog]"
+  expect with_all_marked("Call: [ ] 1. Phone (home) [ ] 2. Phone (work)")
+    == "Call=[1. Phone, 2. Phone]"
+  expect with_all_marked("Era: [ ] A.D. [ ] B.C.") == "Era=[A.D, B.C]"
+  expect with_all_marked("Bag: [ ] 1.5kg [ ] 2.25kg") == "Bag=[1.5kg, 2.25kg]"
+  expect with_all_marked("Pet: [ ] 1.Cat [ ] 2.Dog") == "Pet=[Cat, Dog]"
+}
+
+test "a copy that changes an option's numbering, or drops a part of its name, isn't guessed at" {
+  expect read("Nurse: [ ] A. Lee [ ] B. Lee", "Nurse: [x] Lee") == "stray: [x] Lee"
+  expect read("Nurse: [ ] A. Lee [ ] B. Kim", "Nurse: [x] C. Lee") == "stray: [x] C. Lee"
+  expect read("Nurse: [ ] I. Lee [ ] L. Lee", "Nurse: [x] L. Lee") == "Nurse=[L. Lee]"
+}
+
+test "numbering isn't confused with the start of another option" {
+  blank = "Bag: [ ] 1. 5 kg [ ] 2. 1.5 kg"
+  expect read(blank, "Bag: [x] 1. 5 kg") == "Bag=[5 kg]"
+  expect read(blank, "Bag: [x] 1.5 kg") == "Bag=[1.5 kg]"
+}
+
+test "boxes with no label, and an option's blank, are known by the option's name" {
+  expect read("[ ] 1. Cat\n[ ] 2. Dog", "[x] 2. Dog") == "Cat=[Dog]"
+  expect read("[ ] 3. Own\n[ ] 4. Other: __", "[x] 4. Other: Lent")
+    == "3. Own=[4. Other] | 4. Other=Lent"
+}
+
+test "Yes and No take one, however they're numbered" {
+  expect with_all_marked("Wine? [ ] 1. Yes [ ] 0. No") == "Wine?=conflict[1. Yes, 0. No]"
+  expect with_all_marked("Wine? [ ] (y) Yes [ ] (n) No") == "Wine?=conflict[(y) Yes, (n) No]"
+  expect with_all_marked("Wine? [ ] i. Yes [ ] ii. No") == "Wine?=conflict[i. Yes, ii. No]"
+  expect with_all_marked("Wine? [ ] 1.Yes [ ] 2.No") == "Wine?=conflict[Yes, No]"
+}
+
+test "emphasis after a box is no part of the name, but a sign is" {
+  blank = each(
+    "[ ] **Cat** [ ] **Dog**",
+    "[ ] **1. Cat** [ ] **2. Dog**",
+    "[ ] **1.** Cat [ ] **2.** Dog",
+    "[ ] - Cat [ ] - Dog",
+  )
+  expect with_all_marked("Pet: {blank}") == "Pet=[Cat, Dog]"
+  expect read("Pet: {blank}", "Pet: [x] Dog") == "Pet=[Dog]"
+  expect with_all_marked("Age: [ ] < 5 [ ] > 5") == "Age=[< 5, > 5]"
+}
+
+test "an option may be only a number" {
+  expect with_all_marked("Dose: [ ] 1.5 [ ] 2.5 [ ] 3.5 (mg)") == "Dose=[1.5, 2.5, 3.5]"
+  expect with_all_marked("Dose [ ] 1. [ ] 2. [ ] 3.") == "Dose=[1, 2, 3]"
+  expect with_all_marked("Dose: [ ] (a) [ ] (b)") == "Dose=[(a), (b)]"
+  expect read("Dose: 1.5 [ ] 2.5 [ ]   Day: __", "Dose: 1.5 [x] 2.5 [ ]") == "Dose=[1.5]"
+}
+
+test "words before their boxes keep their numbering if they'd be the same without it" {
+  expect with_all_marked("Weight: 1.5 kg [ ] 2.5 kg [ ]") == "Weight=[1.5 kg, 2.5 kg]"
+  expect read("Doctor:\n- J. Smith [ ]\n- K. Smith [ ]", "Doctor:\n- K. Smith [x]")
+    == "Doctor=[K. Smith]"
+  expect with_all_marked("Car:\n3. Own [ ]\n4. Hired [ ]") == "Car=[Own, Hired]"
+}
+
+test "a short blank before a numbered option is a box" {
+  [first, second] = each("1. 2.", "a. b.", "(a) (b)").words().list() else panic("each has two")
+  gap = each(" ", "\n")
+  blank = "Pet:{gap}___ {first} Cat{gap}___ {second} Other: ______"
+  expect read(blank, "Pet:{gap}_X_ {first} Cat{gap}_X_ {second} Other: Newt")
+    == "Pet=[Cat, Other] | Other=Newt"
+}
+
+test "a code, a footnote or a unit after a box or a blank isn't numbering" {
+  expect with_all_marked("Pet: Cat [ ] (1)  Dog [ ] (2)") == "Pet=[Cat, Dog]"
+  expect read("Agree? [ ] (1)   Date: __", "Agree? [x] (1)   Date: May")
+    == "Agree?=[Agree?] | Date=May"
+  expect read("Height: ___ (m) Weight: ___", "Height: 2 (m)\nWeight: 9") == "Height=2 | Weight=9"
+  expect kinds("1. Home ___ 2. Work ___ 3. Other ___").all(((_, kind)) => kind is :text)
+}
