@@ -36,14 +36,22 @@ pub fn split(page: Page) -> List<Line> {
 // words.
 fn with_tick_lines(page: Page, take row: List<Piece>) -> List<Piece> {
   first = if row[0] is :phrase(_) { 1 } else { 0 }
-  var end = first
-  while row[end..] is [:blank(line), :phrase(words), ..] and is_tick_line(page, line, words) {
-    end += 2
+  var tick_lines = List<Int>(), end = first, ends_with_other = false
+  while row.get(end) is some(:blank(line)) {
+    has_numbering = row[end + 1..] is [piece, :phrase(_), ..] and is_numbering(page, piece)
+    words_at = if has_numbering { end + 2 } else { end + 1 }
+    some(:phrase(words)) = row.get(words_at) else break
+    if not is_tick_line(page, line, words) { break }
+    tick_lines.push(end)
+    end = words_at + 1
+
+    // The "Other" in "1. Home ___ 2. Work ___ 3. Other ___" is one more label.
+    word = if first == 0 or words.is_prompt { first_word(page, words) } else { words.range.start }
+    ends_with_other = page.key(word) == "other"
   }
 
-  is_done = end == row.size or end > first and page.key(row[end - 1].range().start) == "other"
-  if not is_done or first == 1 and end < 5 { return row }
-  for at in first..end by 2 {
+  if not (end == row.size or ends_with_other) or first == 1 and tick_lines.size < 2 { return row }
+  for at in tick_lines {
     row[at] = :box(CheckBox { range: row[at].range(), is_marked: false, is_round: false })
   }
 
@@ -53,18 +61,26 @@ fn with_tick_lines(page: Page, take row: List<Piece>) -> List<Piece> {
 fn is_tick_line(page: Page, line: Range, words: Phrase) -> Bool {
   page.key_of(line) == "_"
     and page.text_of(line).size <= max_tick_line_size
-    and page.is_word(words.range.start)
-    and not page.starts_lowercase(words.range.start)
-    and (not words.is_prompt or page.key(words.range.start) == "other")
+    and [words.range.start, first_word(page, words)].any(
+      at => page.is_word(at) and not page.starts_lowercase(at)
+    )
+    and (not words.is_prompt or page.key(first_word(page, words)) == "other")
+}
+
+fn first_word(page: Page, words: Phrase) -> Int {
+  end = numbering.at(page, words.range.start)?.end else words.range.start
+  if end < words.range.end { end } else { words.range.start }
 }
 
 // Joins the numbering after a box to its words. By itself, "(b)" is a hint and "(o)" a marked box.
-fn with_numbering(page: Page, take row: List<Piece>) -> List<Piece> {
+fn with_numbering(page: Page, row: [Piece]) -> List<Piece> {
   var joined = List<Piece>()
-  for piece in take row {
-    if piece is :phrase(words) and numbering_before(page, joined, words) is some(numbers) {
+  for at, piece in row {
+    if piece is :phrase(words) and numbering_before(page, row[..at], words) is some(numbers) {
       joined[joined.size - 1] =
         :phrase(Phrase { ..words, range: Range { start: numbers.start, end: words.range.end } })
+    } else if piece is :hint(range) and is_numbering(page, piece) and lacks_words(page, row, at) {
+      joined.push(:phrase(Phrase { range, words_start: range.end }))
     } else {
       joined.push(piece)
     }
@@ -90,6 +106,17 @@ fn numbering_before(page: Page, row: [Piece], words: Phrase) -> Range? {
   }
 }
 
+// Whether the piece here follows a box that has nothing else to be named by, as in "[ ] (a) [ ]
+// (b)".
+fn lacks_words(page: Page, row: [Piece], at: Int) -> Bool {
+  if row[..at].last() is not some(:box(_)) { return false }
+  match row[..at - 1].last() {
+    some(:box(_)) => false
+    some(:phrase(before)) if before.has_words(page) => row.get(at + 1) is some(:box(_))
+    else => true
+  }
+}
+
 fn is_numbering(page: Page, piece: Piece) -> Bool {
   numbering.at(page, piece.range().start) == piece.range()
 }
@@ -99,12 +126,12 @@ fn with_options(page: Page, row: [Piece]) -> List<Piece> {
   var paired = List<Piece>(), at = 0
   while at < row.size {
     match row[at..] {
-      [:box(box), :phrase(phrase), ..] if phrase.has_words(page) and not is_bare(page, row, at) => {
-        paired.push(:option(Choice { box, phrase }))
+      [:box(box), :phrase(phrase), ..] if can_name(page, phrase) and not is_bare(page, row, at) => {
+        paired.push(:option(numbering.set_aside(page, Choice { box, phrase })))
         at += 2
       }
       [:phrase(phrase), :box(box), ..] if comes_before_its_box(page, row, at) => {
-        paired.push(:option(Choice { box, phrase }))
+        paired.push(:option(numbering.set_aside(page, Choice { box, phrase })))
         at += 2
       }
       else => {
@@ -115,6 +142,11 @@ fn with_options(page: Page, row: [Piece]) -> List<Piece> {
   }
 
   paired
+}
+
+// An option may be only a number, as in "[ ] 1.5".
+fn can_name(page: Page, phrase: Phrase) -> Bool {
+  phrase.has_words(page) or phrase.has_numbering(page)
 }
 
 // Whether a box has no words of its own, though some follow it. That's so at the end of a row of
@@ -133,18 +165,22 @@ fn is_bare(page: Page, row: [Piece], at: Int) -> Bool {
 fn comes_before_its_box(page: Page, row: [Piece], start: Int) -> Bool {
   var end = start
   while row[end..] is [:phrase(phrase), :box(_), ..]
-      and phrase.has_words(page)
+      and can_name(page, phrase)
       and not phrase.is_prompt {
     end += 2
   }
 
-  if end == start { return false }
+  // The number in "1. [ ] Tea" only counts, unlike the first in "1.5 [ ] 2.5 [ ]".
+  may_count = row[start] is :phrase(first)
+    and not first.has_words(page)
+    and row[..start].last() is not some(:box(_))
+  if end == start or may_count and end == start + 2 { return false }
   match row[end..] {
     [:box(_), ..] => false
-    [:phrase(next), ..] if next.has_words(page) => {
+    [:phrase(next), ..] if can_name(page, next) => {
       is_label = next.is_prompt or row.get(end + 1) is some(:blank(_))
       follows_label = row[..start].last() is some(:phrase(_) | :option(_))
-      is_label and (follows_label or page.gap(next.range.start) is :wide)
+      is_label and (follows_label and not may_count or page.gap(next.range.start) is :wide)
     }
     else => true
   }

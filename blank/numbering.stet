@@ -57,38 +57,55 @@ pub fn decoration_end(page: Page, start: Int) -> Int {
   end
 }
 
-// One option's phrase, with its words starting at its numbering and after it.
-data Wordings { whole: Phrase, short: Phrase, ordinal: Str = "" }
-
-fn wordings(page: Page, choice: Choice) -> Wordings {
+// Returns an option's phrase with any numbering among its words.
+fn whole(page: Page, choice: Choice) -> Phrase {
   phrase = choice.phrase
-  if not choice.is_box_first() { return Wordings { whole: phrase, short: phrase } }
-  start = min(decoration_end(page, phrase.range.start), phrase.words_start)
-  whole = Phrase { ..phrase, words_start: start }
-  if at(page, start) is some(numbering) {
-    short = Phrase { ..phrase, words_start: decoration_end(page, numbering.end) }
-    if short.has_words(page) {
-      return Wordings { whole, short, ordinal: ordinal(page, numbering) }
-    }
+  var start = phrase.range.start
+  if choice.is_box_first() {
+    start = decoration_end(page, start)
+  } else {
+    while page.is_decoration(start) { start += 1 }
   }
 
-  Wordings { whole, short: whole }
+  Phrase { ..phrase, words_start: min(start, phrase.words_start) }
+}
+
+// Returns an option's phrase without its numbering, and the number or letter if that follows its
+// box.
+fn split(page: Page, choice: Choice) -> (Phrase, Str) {
+  if not choice.is_box_first() { return (choice.phrase, "") }
+  phrase = whole(page, choice)
+  numbering = at(page, phrase.words_start) else return (phrase, "")
+  short = Phrase { ..phrase, words_start: decoration_end(page, numbering.end) }
+  if short.has_words(page) { (short, ordinal(page, numbering)) } else { (phrase, "") }
+}
+
+// Sets aside all of an option's numbering, unless that's all that it has to be named by.
+pub fn set_aside(page: Page, choice: Choice) -> Choice {
+  if not choice.phrase.has_words(page) { return Choice { ..choice, phrase: whole(page, choice) } }
+  (short, _) = split(page, choice)
+  if short.words_start > choice.phrase.words_start {
+    Choice { ..choice, phrase: short }
+  } else {
+    choice
+  }
 }
 
 // Returns the phrases of a group's options, each with its words starting where its name does.
-// Nobody can always tell a letter from an initial, so numbering stays unless it plainly only
-// counts.
+// After a box, a letter may be an initial, so it's only left out if it plainly counts the options.
 pub fn name_options(page: Page, choices: [Choice]) -> List<Phrase> {
-  options = choices.map(choice => wordings(page, choice))
-  counts_up = every index, option in options {
+  parts = choices.map(choice => split(page, choice))
+  counts_up = every index, part in parts {
     if index == 0 {
-      option.ordinal is "a" | "A" or option.ordinal.to_int() == 1
+      part.1 is "a" | "A" or part.1.to_int() == 1
     } else {
-      comes_next(options[index - 1].ordinal, option.ordinal)
+      comes_next(parts[index - 1].1, part.1)
     }
   }
 
-  is_left_out =
-    counts_up and Set.of(options.map(option => option.short.name(page))).size == options.size
-  options.map(option => if is_left_out { option.short } else { option.whole })
+  do_names_differ = Set.of(parts.map(part => part.0.name(page))).size == parts.size
+  List.filled_by(choices.size, index => {
+    is_left_out = do_names_differ and (counts_up or not choices[index].is_box_first())
+    if is_left_out { parts[index].0 } else { whole(page, choices[index]) }
+  })
 }

@@ -247,6 +247,11 @@ pub fn Phrase.without_number(self, page: Page) -> Phrase {
   if shorter.has_words(page) { shorter } else { self }
 }
 
+// Whether there's a number or a letter before its words, or in place of them.
+pub fn Phrase.has_numbering(self, page: Page) -> Bool {
+  page.word_count(Range { start: @range.start, end: @words_start }) > 0
+}
+
 pub fn Phrase.has_words(self, page: Page) -> Bool { page.word_count(@words(page)) > 0 }
 
 // Returns the words as a caller would name them. A question keeps its question mark.
