@@ -139,3 +139,33 @@ test "a code, a footnote or a unit after a box or a blank isn't numbering" {
   expect read("Height: ___ (m) Weight: ___", "Height: 2 (m)\nWeight: 9") == "Height=2 | Weight=9"
   expect kinds("1. Home ___ 2. Work ___ 3. Other ___").all(((_, kind)) => kind is :text)
 }
+
+test "a lettered line isn't more of the label above it" {
+  options = each("a. [ ] Cat\nb. [ ] Dog", "a) [ ] Cat\nb) [ ] Dog", "a. Cat [ ]\nb. Dog [ ]")
+  blank = "Pet (choose one)\n{options}"
+  expect kinds(blank) == [("Pet", :choose_one(["Cat", "Dog"]))]
+  expect read(blank, blank.replace("[ ] Cat", "[x] Cat").replace("Cat [ ]", "Cat [x]"))
+    == "Pet=[Cat]"
+}
+
+test "a lettered line isn't more of the title above it" {
+  blank = """
+    Meals (choose one for each day){each("", ":")}
+    a. Friday: [ ] Fish [ ] Beef
+    b. Saturday: [ ] Fish [ ] Beef
+    """
+  expect Form.parse(blank).questions().map(question => question.section) == ["Meals", "Meals"]
+  expect with_all_marked(blank) == "Friday=conflict[Fish, Beef] | Saturday=conflict[Fish, Beef]"
+}
+
+test "a numbered prompt that says how to choose is a question of its own" {
+  expect read("1. Name:\n2. Choose one: [ ] S [ ] M", "1. Name: Bo\n2. Choose one: [x] S [ ] M")
+    == "Name=Bo | Choose one=[S]"
+}
+
+test "the letter before a box isn't more of the words before it on its line" {
+  label = each("Pet:", "Pet (choose one)")
+  expect read("{label} a. [ ] Cat b. [ ] Dog", "{label} a. [x] Cat b. [ ] Dog") == "Pet=[Cat]"
+  expect read("{label} a. [ ] Cat b. [ ] Dog", "{label} b. [x] Dog") == "Pet=[Dog]"
+  expect with_all_marked("1. [ ] Plan A. [ ] Plan B.") == "Plan A=[Plan A, Plan B]"
+}
