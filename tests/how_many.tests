@@ -109,14 +109,16 @@ fn Draft.maybe_instruct(edit self, edit rng: Rng, chance: F64) -> Bool? {
 }
 
 fn Draft.add_groups(edit self, edit rng: Rng, outer: Bool?) {
-  for _ in 0..rng.between(1, 3) {
+  numbering = pick(edit rng, ["", "", "N. ", "N) ", "(N) "])
+  ordinals = pick(edit rng, ["abc", "ABC", "123"])
+  for at in 0..rng.between(1, 3) {
     if rng.chance(0.3) {
       @add_grid(edit rng, outer)
       continue
     }
 
     label = "Day {@groups.size + 1}"
-    @blank.add(label)
+    @blank.add(numbering.replace("N", ordinals[at..at + 1]) + label)
     own = @maybe_instruct(edit rng, 0.3)
     is_round = rng.chance(0.2)
     @blank.add(if is_round { ": ( ) Fish ( ) Beef\n" } else { ": [ ] Fish [ ] Beef\n" })

@@ -22,8 +22,8 @@ fn roman(number: Int) -> Text {
 }
 
 // Returns each option's numbering, and whether that counts up from 1, a or A.
-fn numbering(edit rng: Rng, count: Size) -> (List<Text>, Bool) {
-  kind = rng.below(9)
+fn numbering(edit rng: Rng, count: Size, kinds: Int = 9) -> (List<Text>, Bool) {
+  kind = rng.below(kinds)
   mark = pick(edit rng, marks)
   labels = List.filled_by(count, at => mark.replace("N", match kind {
     0 | 1 => "{at + 1}"
@@ -60,11 +60,15 @@ fn after_boxes(edit rng: Rng, count: Size) -> List<Option> {
   })
 }
 
-fn expect_marks_read(edit rng: Rng, options: [Option]) {
+const line_starts: List<Text> = ["\n", "\n  ", "\n- "]
+const spaces: List<Text> = [" ", "   "]
+
+// `before` comes before each option.
+fn expect_marks_read(edit rng: Rng, options: [Option], before: Str) {
   (empty, mark) = boxes[rng.below(boxes.size)]
-  before = pick(edit rng, [" ", "   ", "\n", "\n  ", "\n- "])
   takes_one = rng.chance(0.5)
-  label = if takes_one { "Kind (choose one):" } else { "Kind (check all that apply):" }
+  colon = if line_starts.has(before) and rng.chance(0.5) { "" } else { ":" }
+  label = if takes_one { "Kind (choose one){colon}" } else { "Kind (check all that apply){colon}" }
   var blank = "Name: ____\n{label}", returned = "Name: ____\n{label}", marked = List<Text>()
   for option in options {
     is_marked = rng.chance(0.3)
@@ -97,6 +101,42 @@ test "the marked options are read, whatever numbering follows their boxes" (seed
   var rng = random.new(seed)
   for _ in 0..20 {
     options = after_boxes(edit rng, some_count(edit rng))
-    expect_marks_read(edit rng, options)
+    before = pick(edit rng, line_starts + spaces)
+    expect_marks_read(edit rng, options, before)
+  }
+}
+
+test "the marked options are read, whatever numbering comes before their boxes" (seed: u32) {
+  var rng = random.new(seed)
+  for _ in 0..20 {
+    said = rng.sample(words, some_count(edit rng))
+    before = pick(edit rng, line_starts + spaces)
+
+    // With only a space between options, nothing but counting tells "Plan B." from "Plan" and "B.".
+    (labels, _) = numbering(edit rng, said.size, kinds: if before == " " { 6 } else { 9 })
+    options = List.filled_by(said.size, at => Option {
+      printed: "{labels[at]} BOX {said[at]}",
+      name: said[at],
+    })
+
+    expect_marks_read(edit rng, options, before)
+  }
+}
+
+test "the marked options are read if their numbers or letters and their words come first" (
+  seed: u32,
+) {
+  var rng = random.new(seed)
+
+  // Before a box, these would lose their starts along with the numbering.
+  plain = words.filter(word => word is not "1.5 kg" | "A. Lee" | ">65" | "-1")
+  for _ in 0..20 {
+    count = some_count(edit rng)
+    said = List.filled_by(count, at => "{plain[at % plain.size]} {at}")
+    (labels, _) = numbering(edit rng, count, kinds: 5)
+    options =
+      List.filled_by(count, at => Option { printed: "{labels[at]} {said[at]} BOX", name: said[at] })
+    before = pick(edit rng, line_starts + spaces)
+    expect_marks_read(edit rng, options, before)
   }
 }
