@@ -95,7 +95,11 @@ pub fn option(page: Page, choice: Choice, group: Size, index: Size, write_in: Si
   anchor = label(page, choice.phrase, group)
   Anchor {
     ..anchor,
-    lead: if is_box_first { "" } else { anchor.lead },
+    lead: if is_box_first {
+      choice.lead.map(lead => page.key_of(lead)) else ""
+    } else {
+      anchor.lead
+    },
     role: :option(Option {
       index,
       is_box_first,

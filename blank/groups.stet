@@ -137,6 +137,7 @@ pub fn Field.takes_one(self) -> Bool {
 fn Builder.says_how_to_choose(self, phrase: Phrase) -> Bool {
   @is_waiting()
     and @page.gap(phrase.range.start) is not :paragraph
+    and not (@page.gap(phrase.range.start) is :line and phrase.has_numbering(@page))
     and wording.is_only_instruction(@page, phrase)
 }
 

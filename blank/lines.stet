@@ -17,14 +17,9 @@ pub fn split(page: Page) -> List<Line> {
     at = piece.range().end
     row.push(piece)
     if page.gap(at).starts_line() {
-      found.push(Line {
-        range: Range { start, end: at },
-        pieces: with_options(
-          page,
-          with_numbering(page, with_tick_lines(page, replace(edit row, []))),
-        ),
-      })
-
+      var cut = with_tick_lines(page, replace(edit row, []))
+      cut = with_leads_cut_off(page, with_numbering(page, cut))
+      found.push(Line { range: Range { start, end: at }, pieces: with_options(page, cut) })
       start = at
     }
   }
@@ -121,13 +116,56 @@ fn is_numbering(page: Page, piece: Piece) -> Bool {
   numbering.at(page, piece.range().start) == piece.range()
 }
 
+// In "Pet a. [ ] Cat b. [ ] Dog", each letter goes with the box after it. That's only sure where
+// all of a line's boxes have one, and they count up.
+fn with_leads_cut_off(page: Page, take row: List<Piece>) -> List<Piece> {
+  var leads = List<Range>()
+  for at, piece in row {
+    :box(box) = piece else continue
+    start = box.range.start - 2
+    has_lead = row[..at].last() is some(:phrase(_))
+      and page.gap(start) is not :joined
+      and numbering.end_before_box(page, start) == box.range.start
+    if not has_lead or leads.is_empty() and comes_before_its_box(page, row, at - 1) { return row }
+    leads.push(Range { start, end: box.range.start })
+  }
+
+  if leads.size < 2 or not numbering.counts_on(page, leads) { return row }
+  var cut = List<Piece>()
+  for at, piece in row {
+    Range { start, end } = piece.range()
+    rest = Range { start, end: end - 2 }
+    if piece is :phrase(words) and row.get(at + 1) is some(:box(_)) and page.word_count(rest) > 0 {
+      cut.push(:phrase(Phrase {
+        ..words,
+        range: rest,
+        words_start: min(words.words_start, rest.end),
+      }))
+
+      cut.push(:phrase(Phrase { range: Range { start: rest.end, end }, words_start: end }))
+    } else {
+      cut.push(piece)
+    }
+  }
+
+  cut
+}
+
 // Pairs each box with the words before or after it.
 fn with_options(page: Page, row: [Piece]) -> List<Piece> {
   var paired = List<Piece>(), at = 0
   while at < row.size {
     match row[at..] {
       [:box(box), :phrase(phrase), ..] if can_name(page, phrase) and not is_bare(page, row, at) => {
-        paired.push(:option(numbering.set_aside(page, Choice { box, phrase })))
+        var lead: Range? = none
+        if paired.last() is some(:phrase(before))
+            and before.has_numbering(page)
+            and not before.has_words(page) {
+          lead = before.range
+          _ = paired.pop()
+        }
+
+        paired.push(:option(numbering.set_aside(page, Choice { box, phrase, lead })))
         at += 2
       }
       [:phrase(phrase), :box(box), ..] if comes_before_its_box(page, row, at) => {

@@ -1,5 +1,6 @@
 // Recognizes the numbering beside an option's box, and decides whether it's a part of the name.
 
+import ../text/boxes
 import ../text/tokens { Page, Range }
 import ./pieces { Choice, Phrase }
 
@@ -43,6 +44,35 @@ fn ordinal(page: Page, numbering: Range) -> Str {
 fn comes_next(before: Str, after: Str) -> Bool {
   if after.to_int() is some(number) { return before.to_int() == number - 1 }
   before.size == 1 and after.size == 1 and after[0].is_letter() and before[0] == after[0] - 1
+}
+
+pub fn counts_on(page: Page, numberings: [Range]) -> Bool {
+  every index in 1..numberings.size {
+    comes_next(ordinal(page, numberings[index - 1]), ordinal(page, numberings[index]))
+  }
+}
+
+// If there's numbering here, and then a box with words after it, returns where the numbering ends.
+pub fn end_before_box(page: Page, start: Int) -> Int? {
+  end = (try at(page, start)).end
+  after = (try boxes.at(page, end)).range.end
+  is_one_line = every token in start + 1..=after { not page.gap(token).starts_line() }
+  if is_one_line and boxes.at(page, after) is none { end } else { none }
+}
+
+// Whether "(o)", "(v)", "(x)" or "(y)" is a list's numbering, and not a box that came marked.
+pub fn is_letter_of_list(page: Page, box: Range) -> Bool {
+  if at(page, box.start) != box { return false }
+  follows_box = boxes.at(page, box.start - 2)?.range.end == box.start
+  if not follows_box and end_before_box(page, box.start) is not none { return true }
+  letter = ordinal(page, box).lower_ascii()
+  for start in reverse 0..box.start {
+    if page.key(start) != "(" or page.gap(start) is :joined { continue }
+    last = ordinal(page, at(page, start) else continue).lower_ascii()
+    return comes_next(last, letter) or last == "i{letter}"
+  }
+
+  false
 }
 
 // Skips the emphasis or the dash before an option's words. The signs in "-1" and "> 5" are words.

@@ -2,6 +2,7 @@
 
 import ../text/boxes { CheckBox }
 import ../text/tokens { Page, Range }
+import ./numbering
 
 // Some printed words. `hints` are the bracketed remarks among them, as in "Name (in full):".
 // What comes before `words_start`, such as a bullet or numbering, is no part of its name.
@@ -14,8 +15,8 @@ pub data Phrase {
   number: Range? = none,
 }
 
-// A box and the words beside it, which may come first.
-pub data Choice { box: CheckBox, phrase: Phrase }
+// A box and the words beside it, which may come first. `lead` is any numbering before the box.
+pub data Choice { box: CheckBox, phrase: Phrase, lead: Range? = none }
 
 pub fn Choice.is_box_first(self) -> Bool { @box.range.start < @phrase.range.start }
 
@@ -26,8 +27,8 @@ pub fn Piece.range(self) -> Range {
     :phrase(phrase) => phrase.range
     :hint(range) | :blank(range) => range
     :box(box) => box.range
-    :option(Choice { box, phrase }) => Range {
-      start: min(box.range.start, phrase.range.start),
+    :option(Choice { box, phrase, lead }) => Range {
+      start: lead?.start else min(box.range.start, phrase.range.start),
       end: max(box.range.end, phrase.range.end),
     }
   }
@@ -41,7 +42,8 @@ pub fn piece_at(page: Page, start: Int) -> Piece {
 }
 
 fn phrase_at(page: Page, start: Int) -> Phrase {
-  words_start = lead_end(page, start)
+  lead = lead_end(page, start)
+  words_start = numbering.end_before_box(page, lead) else lead
   var hints = List<Range>(), is_prompt = false, at = max(words_start, start + 1)
   while blank_end(page, at) is none and box_at(page, at) is none {
     if page.gap(at).starts_line() and (is_prompt or not wraps(page, Range { start, end: at })) {
@@ -67,6 +69,10 @@ fn phrase_at(page: Page, start: Int) -> Phrase {
 fn wraps(page: Page, so_far: Range) -> Bool {
   next = so_far.end
   if page.gap(next) is :paragraph or not page.starts_lowercase(next) { return false }
+  if numbering.at(page, next) is some(numbers) and not page.gap(numbers.end).starts_line() {
+    return false
+  }
+
   if page.key(next - 1) is "." | "!" or so_far.end - so_far.start < 5 { return false }
   page.tokens[next].column > page.tokens[so_far.start].column
     or not any at in next + 1..next + 3 { page.key(at) == ":" or is_rule(page, at) }
@@ -138,6 +144,7 @@ fn printed_box(page: Page, start: Int) -> CheckBox? {
 
 // A marked box is usually an example or a bullet, unless it's in a row or a list of boxes.
 fn is_default_mark(page: Page, box: CheckBox) -> Bool {
+  if numbering.is_letter_of_list(page, box.range) { return false }
   line = page.line_around(box.range.start)
   starts_item =
     page.key(box.range.start + 1) == "x" and lead_end(page, line.start) == box.range.start

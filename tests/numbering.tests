@@ -168,4 +168,13 @@ test "the letter before a box isn't more of the words before it on its line" {
   expect read("{label} a. [ ] Cat b. [ ] Dog", "{label} a. [x] Cat b. [ ] Dog") == "Pet=[Cat]"
   expect read("{label} a. [ ] Cat b. [ ] Dog", "{label} b. [x] Dog") == "Pet=[Dog]"
   expect with_all_marked("1. [ ] Plan A. [ ] Plan B.") == "Plan A=[Plan A, Plan B]"
+  expect with_all_marked("Plan A. [ ] Plan B. [ ]   Date: __") == "Plan A=[Plan A, Plan B]"
+}
+
+test "a letter that looks like a marked box may number a label, and a real one is still marked" {
+  blank = "(n) Tea: ( ) Hot ( ) Iced\n(o) Milk: ( ) Cow ( ) Oat"
+  expect read(blank, blank.replace("( ) Oat", "(x) Oat")) == "Milk=[Oat]"
+  expect read("Size: ( ) S (x) M", "Size: ( ) S (x) M") == "Size=[M]"
+  row = "Pain: ( ) (x) ( )   Notes: __"
+  expect read(row, row) == "Pain=[2]"
 }
