@@ -91,3 +91,16 @@ test "any of the wordings belongs to the label before it, if it stands alone" {
   expect read(blank.replace("WORDS", one), "Size: [x] S [x] M") == "Size=conflict[S, M]"
   expect read(blank.replace("WORDS", "Pick 1 or 2"), "Size: [x] S [x] M") == "Size=[S, M]"
 }
+
+test "a least number with no verb doesn't overrule round boxes, or Yes and No" {
+  blank = """
+    Do you have at least 3 years of experience? [ ] Yes [ ] No
+    Have you had 2 or more falls? ( ) Never ( ) This year
+    Days (choose at least one): ( ) Mon ( ) Tue
+    Shifts (2 or more): [ ] Early [ ] Late
+    """
+  expect read(blank, blank.replace("[ ]", "[x]").replace("( )", "(x)"))
+    == "Do you have at least 3 years of experience?=conflict[Yes, No]"
+      + " | Have you had 2 or more falls?=conflict[Never, This year]"
+      + " | Days=[Mon, Tue] | Shifts=[Early, Late]"
+}
