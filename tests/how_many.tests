@@ -90,6 +90,44 @@ test "a group takes as many marks as its own wording says" (seed: u32) {
   }
 }
 
+const bounds: List<Text> = ["at least N", "N or more", "N at least"]
+
+// N is where an amount of something other than boxes goes.
+const amounts: List<Text> = [
+  "Have you had N",
+  "Were there N last year",
+  "Did you work for N years",
+  "Choose a room for N",
+  "Tick if you have N children",
+  "Pets (N)",
+]
+
+const least_to_choose: List<Text> = [
+  "Days (VERB N)",
+  "Days (please VERB N of these)",
+  "Days (VERB any N)",
+  "Days (VERB: N)",
+  "Now VERB your days (N)",
+]
+
+test "a least number only overrules round boxes, or Yes and No, if it's of boxes" (seed: u32) {
+  var rng = random.new(seed)
+  for _ in 0..20 {
+    bound = pick(edit rng, bounds)
+      .replace("N", pick(edit rng, larger.filter(n => n is not "11" | "250") + ["one", "1"]))
+    is_of_boxes = rng.chance(0.5)
+    label = pick(edit rng, if is_of_boxes { least_to_choose } else { amounts })
+      .replace(" N", " {bound}")
+      .replace("(N", "({bound}")
+      .replace("VERB", pick(edit rng, verbs))
+    group = pick(edit rng, ["( ) S ( ) M", "[ ] Yes [ ] No", "[ ] S [ ] M"])
+    blank = "{label}{pick(edit rng, [":", "?"])} {group}"
+    reading = Form.parse(blank).read(blank.replace("[ ]", "[x]").replace("( )", "(x)"))
+    is_conflict = not is_of_boxes and group != "[ ] S [ ] M"
+    expect (blank, reading.conflicts().size == 1) == (blank, is_conflict)
+  }
+}
+
 // A form as it's being made up, with what it asks of each group.
 data Draft { blank: Text = "", instructions: List<Text> = [], groups: List<(Text, Bool)> = [] }
 
