@@ -14,6 +14,8 @@ pub type Cue =
   // "Choose two" is enough to keep a heading's "choose one" away, but not to overrule round boxes.
   | larger_number
   | one
+  // With no verb, "2 or more" may be about something else, so it doesn't overrule round boxes.
+  | least_number
   | several
   // These have a verb of choosing, so they decide "choose one, at least 2 days ahead".
   | told_one
@@ -35,14 +37,15 @@ pub fn Cue.reaches(self) -> Bool { self is not :nothing | :one_in_passing }
 // `outer` is the nearest wording that reaches the group. It looks single if it has round boxes, or
 // Yes and No.
 pub table takes_one(own: Cue, looks_single: Bool, outer: Cue) -> Bool {
-  :one or :told_one         | _    | _                 => true
-  :several or :told_several | _    | _                 => false
-  _                         | true | _                 => true
-  :larger_number            | _    | _                 => false
-  _                         | _    | :one or :told_one => true
-  _                         | _    | :larger_number or :several or :told_several => false
-  :one_in_passing           | _    | _                 => true
-  :nothing                  | _    | _                 => false
+  :one or :told_one               | _    | _                               => true
+  :several or :told_several       | _    | _                               => false
+  _                               | true | _                               => true
+  :larger_number or :least_number | _    | _                               => false
+  _                               | _    | :one or :told_one               => true
+  _                               | _    | :larger_number or :least_number => false
+  _                               | _    | :several or :told_several       => false
+  :one_in_passing                 | _    | _                               => true
+  :nothing                        | _    | _                               => false
 }
 
 pub fn in_line(page: Page, line: Line) -> Cue {
@@ -63,12 +66,16 @@ pub fn in_line(page: Page, line: Line) -> Cue {
 pub fn in_hint(page: Page, hint: Range) -> Cue { split(page, hint).cue() }
 
 // A phrase's hints are read apart from its words, so "Safety check (1 of 3)" says nothing. But a
-// range may go on in one, as in "Choose one (or two)".
+// range may go on in one, as in "Choose one (or two)", and so may a verb's least number.
 pub fn in_phrase(page: Page, phrase: Phrase) -> Cue {
   var cue = split(page, phrase.range, without: phrase.hints).cue()
   for hint in phrase.hints { cue = stronger(cue, in_hint(page, hint)) }
-  has_range = not phrase.hints.is_empty() and split(page, phrase.range).cue() is :told_several
-  if has_range { :told_several } else { cue }
+  if phrase.hints.is_empty() { return cue }
+  match split(page, phrase.range).cue() {
+    :told_several => :told_several
+    :several if cue is :least_number => :several
+    else => cue
+  }
 }
 
 // Whether a phrase says how many to choose and nothing else, so that it can't name a group.
@@ -181,7 +188,13 @@ fn Words.cue_at(self, at: Int, is_counting: Bool) -> Cue {
     } else {
       :told_several
     }
-    ["one", ..] if @limits_to_one(at) => if @range_end(at) is none { :one } else { :several }
+    ["one", ..] if @limits_to_one(at) => if @range_end(at) is none {
+      :one
+    } else if @text(at + 2) == "more" {
+      :least_number
+    } else {
+      :several
+    }
     ["one", ..] if @text(at + 1) == "of" or is_verb(@text(at - 1)) => if @range_end(at) is none {
       :one_in_passing
     } else {
@@ -191,14 +204,27 @@ fn Words.cue_at(self, at: Int, is_counting: Bool) -> Cue {
     ["select" | "check", "all", ..] | ["or", "all" | "any", "that", "apply", ..] => :told_several
     ["that", "apply", ..] => if is_verb(@text(at - 2)) { :told_several } else { :several }
     ["or", "more", ..] if is_counting => :told_several
-    ["or", "more", ..] if is_few(@text(at - 1)) or is_few(@text(at - 2)) or @starts_clause(at) =>
-      :several
+    ["or", "more", ..] if is_few(@text(at - 1)) => @least_cue(at - 1, at + 2)
+    ["or", "more", ..] if is_few(@text(at - 2)) => @least_cue(at - 2, at + 2)
+    ["or", "more", ..] if @starts_clause(at) => @least_cue(at, at + 2)
     ["at", "least", ..] if is_verb(@text(at - 1)) or is_counting and @starts_clause(at + 2) =>
       :told_several
-    ["at", "least", ..] if is_few(@text(at + 2)) or @starts_clause(at + 2) => :several
+    ["at", "least", "of", ..] if is_counting => :told_several
+    ["at", "least", ..] if is_few(@text(at + 2)) => @least_cue(at, at + 3)
+    ["at", "least", ..] if @starts_clause(at + 2) =>
+      @least_cue(if is_few(@text(at - 1)) { at - 1 } else { at }, at + 2)
     [word, ..] if is_above_one(word) and is_counting or @asks_for_more(at) => :larger_number
     else => :nothing
   }
+}
+
+// A least number goes with a verb if it follows one, as in "tick any 2 or more", or if it's a
+// remark by itself after one, as in "Pick your days (at least one)".
+fn Words.least_cue(self, start: Int, end: Int) -> Cue {
+  verb = if @text(start - 1) is "any" | "from" | "off" | "out" { start - 2 } else { start - 1 }
+  is_remark =
+    @starts_clause(start) and @starts_clause(end) and @texts[..start].any(word => is_verb(word))
+  if is_verb(@text(verb)) or is_remark { :several } else { :least_number }
 }
 
 fn Words.limits_to_one(self, one: Int) -> Bool {

@@ -51,18 +51,24 @@ test "other wording says to choose one too" {
 
 test "other wording allows several too, even with round boxes" {
   words = each(
-    "one or more",
-    "at least 2",
     "tick any that apply",
     "check all",
     "only one or two",
     "choose one size or more",
     "choose one at least",
+    "tick one at least of these",
     "choose one or all that apply",
     "select one (1) or two (2)",
     "choose 1 to 100000000000000000000",
   )
   expect read("Size ({words}): ( ) S ( ) M", "Size: (x) S (x) M") == "Size=[S, M]"
+}
+
+test "a least number with no verb allows several square boxes, but not round ones" {
+  words = each("one or more", "at least 2", "just one or more")
+  expect read("## Shop (choose one)\nSize ({words}): [ ] S [ ] M", "Size: [x] S [x] M")
+    == "Size=[S, M]"
+  expect read("Size ({words}): ( ) S ( ) M", "Size: (x) S (x) M") == "Size=conflict[S, M]"
 }
 
 test "a 1 that isn't a number of boxes says nothing" {
