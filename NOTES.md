@@ -1,9 +1,8 @@
 # Notes
 
 ## Open questions
-- Should `Meals (choose one for each day):`, with a colon and groups under it that aren't indented, be a title? It's a field, as any such label is, so its wording doesn't reach them. Nor does that of a plain title with no empty line above it.
-- Should "choose two" overrule round boxes? It isn't among the wordings that allow several, so it doesn't. It only keeps a heading's or a grid's "choose one" away from square boxes.
-- A label with no blank, right above a grid's column headings, could be a field or the grid's introduction. It's told by its length, as README.md says, so `Date of birth:` there is taken for the introduction, and what's typed beside it is stray.
+- Should numbering before an option's words follow the same rule when the box comes last? It's left out there unless the names would be the same without it, so `1.5 kg [ ] 2 kg [ ]` lists "kg" and "2 kg".
+- Is "Check both tires:" or "Check 2:" an instruction to mark several? It's read as one, even before Yes and No, since nothing tells it from "Check both:" or "Pick 2:".
 
 ## Rules that must always hold
 1. A hint or a blank that I left alone is never my answer, so a form that comes back untouched has no stray text, and no answers but the boxes that came marked.
@@ -14,6 +13,7 @@
 6. An answer's position points at the text that I typed.
 7. Any text can be read as a returned copy, without a crash.
 8. If the form lets me mark several and I do, that's never a conflict.
+9. If I only mark boxes on the form as it came, I get exactly the options that I marked and no stray text, however they're numbered.
 
 ## Other rules
 Labels
@@ -37,7 +37,8 @@ Check boxes
 - A mark is an x, a tick, `*`, `+`, `/`, v, y, o or a dot in the box, or an x or a tick in its place. A box with anything else in it is stray, with its words.
 - A marked box whose words aren't one of the options is stray, but still counts toward a conflict. So a conflict may list fewer than two options.
 - A box that came marked on the blank form counts as chosen.
-- A prompt that only says how to choose, such as "Circle one:" or "Pick 1 or 2:", belongs to the label right before it, if that has no blank.
+- A prompt that only says how to choose, such as "Circle one:" or "Pick 1 or 2:", belongs to the label right before it, if that has no blank and the prompt doesn't start a numbered line.
+- An option's box is stray if a copy changes the numbering after it, or drops numbering that's a part of the name.
 - A row of a grid is only read if it has all its boxes.
 - After an empty line, a row whose boxes don't line up is only in the grid if it has as many as the row above, and both labels or neither end with a colon or a question mark.
 - Text that's typed beside a grid's introduction is stray.
@@ -45,4 +46,5 @@ Check boxes
 Repeatable sections
 - A new entry starts where the copy goes back to an earlier label of the section, with or without the title. So an entry's fields have to stay in order.
 - A Markdown or bold heading's section runs to the next heading of its level. A plain title's ends at the first empty line after its fields, unless more are indented.
+- A title such as `Meals (choose one for each day):` doesn't end a plain title's section that it's in, unless its groups are indented, bulleted or numbered.
 - A section with no title is named by its first field. A second section with the same name is "Name (2)".
