@@ -39,6 +39,7 @@ Check boxes
 - A box that came marked on the blank form counts as chosen.
 - A prompt that only says how to choose, such as "Circle one:" or "Pick 1 or 2:", belongs to the label right before it, if that has no blank and the prompt doesn't start a numbered line.
 - An option's box is stray if a copy changes the numbering after it, or drops numbering that's a part of the name.
+- "Choose two" and the like don't overrule round boxes where they aren't an instruction: right after "not" or "you" (but not "can you"), in a question that starts like "Did …" or "How …", as a name such as "Safety check 2", or with a four-digit year.
 - A row of a grid is only read if it has all its boxes.
 - After an empty line, a row whose boxes don't line up is only in the grid if it has as many as the row above, and both labels or neither end with a colon or a question mark.
 - Text that's typed beside a grid's introduction is stray.

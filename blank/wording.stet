@@ -11,7 +11,7 @@ pub type Cue =
   | nothing
   // "Part one of two" may not be about choosing at all.
   | one_in_passing
-  // "Choose two" is enough to keep a heading's "choose one" away, but not to overrule round boxes.
+  // "Did you check both?" isn't an instruction, so it only keeps a heading's "choose one" away.
   | larger_number
   | one
   // With no verb, "2 or more" may be about something else, so it doesn't overrule round boxes.
@@ -198,7 +198,7 @@ fn Words.cue_at(self, at: Int, is_counting: Bool) -> Cue {
     ["one", ..] if @text(at + 1) == "of" or is_verb(@text(at - 1)) => if @range_end(at) is none {
       :one_in_passing
     } else {
-      :larger_number
+      @larger_cue(at - 1, "one")
     }
     ["single", "choice", ..] => :one
     ["select" | "check", "all", ..] | ["or", "all" | "any", "that", "apply", ..] => :told_several
@@ -213,7 +213,8 @@ fn Words.cue_at(self, at: Int, is_counting: Bool) -> Cue {
     ["at", "least", ..] if is_few(@text(at + 2)) => @least_cue(at, at + 3)
     ["at", "least", ..] if @starts_clause(at + 2) =>
       @least_cue(if is_few(@text(at - 1)) { at - 1 } else { at }, at + 2)
-    [word, ..] if is_above_one(word) and is_counting or @asks_for_more(at) => :larger_number
+    [word, ..] if is_above_one(word) and @verb_before(at) is some(verb) => @larger_cue(verb, word)
+    _ if @asks_for_more(at) => @larger_cue(at, @text(at + 1))
     else => :nothing
   }
 }
@@ -238,9 +239,37 @@ fn Words.asks_for_more(self, verb: Int) -> Bool {
   match @texts[verb + 1..] {
     ["any", word, ..] => not is_one(word)
     ["all" | "any" | "both" | "several" | "multiple", ..] | ["as", "many", ..] => true
-    ["up", "to", word, ..] => is_above_one(word)
+    ["up", "to", word, ..]
+      | ["no", "more", "than", word, ..]
+      | ["a", "maximum", "of", word, ..]
+      | ["your" | "the", "top", word, ..] => is_above_one(word)
     ["more", "than", ..] => @text(verb - 1) is not "not" | "t"  // "Don't" ends with the word "t".
     else => false
+  }
+}
+
+// Says how surely a verb allows several marks, given the first word of how many it asks for.
+fn Words.larger_cue(self, verb: Int, amount: Str) -> Cue {
+  is_year = is_digits(amount) and amount.size == 4
+  if is_year or not @instructs(verb) { return :larger_number }
+
+  // These give way to a "choose one", as in "circle 1 for yes, circle 2 for no".
+  if is_digits(amount) or amount is "all" | "any" | "both" { :several } else { :told_several }
+}
+
+// Whether a verb tells the reader what to do. It doesn't in "Did you check both doors?", in "if you
+// tick two" or in "Safety check 2".
+fn Words.instructs(self, verb: Int) -> Bool {
+  var start = verb
+  while not @starts_clause(start) { start -= 1 }
+  match @texts[start..verb] {
+    [] | [.., "please" | "may" | "can" | "must" | "should"] | [.., "can" | "could", "you"] => true
+    [.., "not" | "t" | "never" | "cannot" | "you"] => false
+    ["do" | "does" | "did" | "has" | "is" | "was" | "will" | "how" | "why", ..] => false
+    else => {
+      end = if is_digits(@text(verb + 1)) { verb + 2 } else { verb + 1 }
+      not (@text(verb) is "check" | "mark" and @starts_clause(end))
+    }
   }
 }
 

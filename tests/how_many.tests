@@ -36,6 +36,14 @@ data Instruction { words: Text, takes_one: Bool }
 fn pick(edit rng: Rng, items: [Text]) -> Text { items[rng.below(items.size)] }
 
 fn instruction(edit rng: Rng) -> Instruction {
+  if rng.chance(0.2) {
+    limit = pick(edit rng, limits + ["up to ", "any "])
+    return Instruction {
+      words: "{pick(edit rng, verbs)} {limit}{pick(edit rng, larger)}",
+      takes_one: false,
+    }
+  }
+
   start = pick(edit rng, verbs) + " " + pick(edit rng, limits) + pick(edit rng, ["one", "1"])
   takes_one = rng.chance(0.5)
   rest = if takes_one {

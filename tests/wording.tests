@@ -71,6 +71,45 @@ test "a least number with no verb allows several square boxes, but not round one
   expect read("Size ({words}): ( ) S ( ) M", "Size: (x) S (x) M") == "Size=conflict[S, M]"
 }
 
+test "choose two, or the like, allows several marks in any boxes" {
+  words = each(
+    "choose two",
+    "pick up to 3",
+    "check 2",
+    "select at most three",
+    "select: one or two",
+    "choose no more than 3",
+    "pick your top 3",
+    "tick any",
+    "mark as many as you like",
+    "you may mark more than one",
+    "from this list choose two",
+    "can you pick two",
+    "choose two, at least 3 days ahead",
+    "choose two, only one on Monday",
+    "pick up to 3, and circle one as your first",
+  )
+  blank = each("Topics (WORDS): ( ) Art ( ) Law ( ) Tax", "Topics: ( ) Art ( ) Law ( ) Tax (WORDS)")
+  expect read(blank.replace("WORDS", words), "Topics: (x) Art (x) Law (x) Tax")
+    == "Topics=[Art, Law, Tax]"
+  expect read("Vote ({words}): [ ] Yes [ ] No [ ] Maybe", "[x] No [x] Maybe") == "Vote=[No, Maybe]"
+}
+
+test "a larger number that isn't the group's own instruction doesn't overrule round boxes" {
+  blank = each(
+    "Did you check both doors? BOXES",
+    "Did the nurse mark 2 arms? BOXES",
+    "Safety check 2: BOXES",
+    "Select 2027 plan: BOXES",
+    "Size (do not tick both): BOXES",
+    "Size: BOXES (void if you tick more than one)",
+    "Size (circle 1 for small, circle 2 for medium): BOXES",
+    "Size (choose one): BOXES\nPlease check both pages.",
+    "## Shop (choose two)\nSize: BOXES",
+  )
+  expect read(blank.replace("BOXES", "( ) S ( ) M"), "(x) S (x) M").ends_with("=conflict[S, M]")
+}
+
 test "a 1 that isn't a number of boxes says nothing" {
   blank = each(
     "Check (1 of 3): [ ] S [ ] M",
@@ -103,10 +142,11 @@ test "a least number with no verb doesn't overrule round boxes, or Yes and No" {
     Do you have at least 3 years of experience? [ ] Yes [ ] No
     Have you had 2 or more falls? ( ) Never ( ) This year
     Days (choose at least one): ( ) Mon ( ) Tue
+    Topics (choose two): ( ) Art ( ) Law
     Shifts (2 or more): [ ] Early [ ] Late
     """
   expect read(blank, blank.replace("[ ]", "[x]").replace("( )", "(x)"))
     == "Do you have at least 3 years of experience?=conflict[Yes, No]"
       + " | Have you had 2 or more falls?=conflict[Never, This year]"
-      + " | Days=[Mon, Tue] | Shifts=[Early, Late]"
+      + " | Days=[Mon, Tue] | Topics=[Art, Law] | Shifts=[Early, Late]"
 }
