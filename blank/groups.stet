@@ -129,6 +129,17 @@ fn has_yes_and_no(options: [Text]) -> Bool {
   ["yes", "no"].all(word => options.any(option => option.lower_ascii().cut(',').0 == word))
 }
 
+// Whether a group's lines have round boxes, or Yes and No.
+fn looks_single(page: Page, group: [Line]) -> Bool {
+  var names = List<Text>()
+  for piece in group.flat_map(line => line.pieces) {
+    if piece is :box(box) | :option(Choice { box, .. }) and box.is_round { return true }
+    if piece is :option(choice) { names.push(choice.phrase.name(page)) }
+  }
+
+  has_yes_and_no(names)
+}
+
 pub fn Field.takes_one(self) -> Bool {
   wording.takes_one(@cue, looks_single: @has_round_boxes or @is_yes_or_no, outer: @outer_cue)
 }

@@ -7,7 +7,8 @@ part of layout
 const bold_level = 7
 const capitals_level = 8
 const plain_level = 9
-const line_level = 10
+const instruction_level = 10
+const line_level = 11
 
 const max_title_words = 6
 
@@ -75,7 +76,37 @@ fn Builder.title_level(self, index: Size) -> Int? {
       and (not @is_under_heading() or @page.gap(@lines[next].range.start) is :line)
   }
 
-  if is_title { plain_level } else { none }
+  if is_title { return plain_level }
+
+  // This one is inside any plain title's section, which may be a repeatable one.
+  if @instructs_groups(index) { instruction_level } else { none }
+}
+
+// Whether a line such as "Meals (choose one for each day):" is about the labeled groups under it.
+fn Builder.instructs_groups(self, index: Size) -> Bool {
+  line = @lines[index]
+  if not line.has_prompt() or @is_question(index) { return false }
+  cue = wording.in_line(@page, line)
+  if not cue.says_how_many() { return false }
+  next = @next_with_words(index) else return false
+  is_right_under = @lines[index + 1..=next].all(under => @page.gap(under.range.start) is :line)
+  group = @labeled_group(next) else return false
+
+  // "References (at least 2):" is a question of its own, if it can't be about the boxes under it.
+  is_right_under and not (cue is :least_number and looks_single(@page, group))
+}
+
+// If a line starts with the label of a group, returns the group's lines.
+fn Builder.labeled_group(self, index: Size) -> [Line]? {
+  line = @lines[index]
+  :phrase(label) = line.pieces[0] else return none
+  if not line.is_label(@page, 0) or wording.is_only_instruction(@page, label) { return none }
+  start = if line.has_blank_or_box() { index } else { try @next_with_words(index) }
+  first = try @lines[start].pieces.first_where(piece => piece is not :phrase(_) | :hint(_))
+  if first is :blank(_) or start > index and @lines[start].has_label(@page) { return none }
+  rest = @lines[start + 1..]
+  more = rest.find_where(next => next.option_count() == 0 or next.has_label(@page)) else rest.size
+  @lines[start..=start + more]
 }
 
 fn Builder.is_nested(self, line: Size, under: Size) -> Bool {
@@ -173,7 +204,7 @@ fn Builder.takes_answer(self, index: Size, level: Int, is_repeatable: Bool) -> B
   if not @starts_field(next) or @explains_heading(next) { return true }
   if is_repeatable { return false }
   if level == bold_level and @lines[index].has_label(@page) {
-    return not @is_nested(next, under: index)
+    return not (@is_nested(next, under: index) or @instructs_groups(index))
   }
 
   // Instructions and then an empty line leave room for an answer before the next field.

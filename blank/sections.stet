@@ -133,6 +133,7 @@ fn Builder.ends_before(self, section: OpenSection, index: Size) -> Bool {
   if section.level < plain_level or @indent(index) > section.indent { return false }
   @page.gap(line.range.start) is :paragraph
     or section.is_indented
+    or section.level == instruction_level and @indent(index) < section.indent
     or section.level == line_level and line.has_label(@page)
 }
 

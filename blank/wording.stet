@@ -34,6 +34,8 @@ pub fn stronger(a: Cue, b: Cue) -> Cue {
 // Whether a heading that says this says it for the groups under it.
 pub fn Cue.reaches(self) -> Bool { self is not :nothing | :one_in_passing }
 
+pub fn Cue.says_how_many(self) -> Bool { @reaches() and self is not :larger_number }
+
 // `outer` is the nearest wording that reaches the group. It looks single if it has round boxes, or
 // Yes and No.
 pub table takes_one(own: Cue, looks_single: Bool, outer: Cue) -> Bool {

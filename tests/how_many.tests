@@ -187,6 +187,16 @@ fn Draft.add_grid(edit self, edit rng: Rng, outer: Bool?) {
   }
 }
 
+// This needs no empty line above it, but has to say how many to choose.
+fn Draft.add_title_with_colon(edit self, edit rng: Rng) {
+  @blank.add("Meals {@groups.size + 1}")
+  takes_one = @maybe_instruct(edit rng, 1.0) == true
+  label = "Day {@groups.size + 1}"
+  @blank.add(":\n{label}: [ ] Fish [ ] Beef\n")
+  @groups.push((label, takes_one))
+  @add_groups(edit rng, takes_one)
+}
+
 // Sections nest from Markdown headings down to a plain title.
 fn Draft.add_sections(edit self, edit rng: Rng, depth: Int, outer: Bool?) {
   titles: List<Text> = ["## Part N", "### Part N", "**Part N**", "Part N"]
@@ -195,6 +205,7 @@ fn Draft.add_sections(edit self, edit rng: Rng, depth: Int, outer: Bool?) {
     nearest = @maybe_instruct(edit rng, 0.5) else outer
     @blank.add("\n")
     @add_groups(edit rng, nearest)
+    if titles[depth] == "Part N" and rng.chance(0.5) { @add_title_with_colon(edit rng) }
     if depth + 1 < titles.size { @add_sections(edit rng, depth + 1, nearest) }
   }
 }

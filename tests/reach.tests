@@ -117,3 +117,59 @@ test "a Markdown heading with words after a colon starts and ends the reach of w
   expect with_all_marked(blank)
     == "Friday=conflict[Fish, Beef] | By=[Bus, Train] | Sunday=conflict[Tent, Hut] | Hire=[Bike, Boat]"
 }
+
+// Lists each field after its section.
+fn paths(blank: Str) -> Text {
+  Form.parse(blank).questions().map(asked => "{asked.section else ""}/{asked.label}").join(" ")
+}
+
+test "a line that says how many to choose is a title despite its colon, if a labeled group follows" {
+  title = each(
+    "Meals (choose one for each day):",
+    "Meals: (choose one for each day)",
+    "**Meals (choose one for each day):**",
+    "Meals (choose one for each day):\n(children eat free)",
+  )
+  groups = each(
+    "Friday: [ ] Fish [ ] Beef\nSaturday: [ ] Fish [ ] Beef",
+    "Friday:\n[ ] Fish\n[ ] Beef\nSaturday:\n[ ] Fish\n[ ] Beef",
+    "Friday  [ ] Fish [ ] Beef\nSaturday: Fish [ ] Beef [ ]",
+  )
+  expect paths("{title}\n{groups}") == "Meals/Friday Meals/Saturday"
+  blank = "{each("", "Name: ___\n", "Name:\n", "Name: ___\n\n")}{title}\n{groups}"
+  expect with_all_marked(blank) == "Friday=conflict[Fish, Beef] | Saturday=conflict[Fish, Beef]"
+}
+
+test "any wording makes such a title, and its section ends at an empty line" {
+  words = each("check all that apply", "choose two", "2 or more")
+  expect paths("Meals ({words}):\nFriday: [ ] Fish [ ] Beef\n\nName: __") == "Meals/Friday /Name"
+}
+
+test "any other label with a colon is still a field" {
+  blank = each(
+    "Meals:\nFriday: [ ] Fish [ ] Beef",
+    "Meals (choose one): ____\nFriday: [ ] Fish [ ] Beef",
+    "Meals (choose one):\n\nFriday: [ ] Fish [ ] Beef",
+    "Meals (choose one):\nFriday: ____",
+    "Meals (choose one):\nFriday:",
+    "Meals (choose one):\n[ ] Fish [ ] Beef   Friday: ____",
+    "Meals (choose one):\nFish [ ]\nBeef [ ]\nFriday: [ ] Yes [ ] No",
+    "Meals (choose one):\nCircle one: [ ] Fish [ ] Beef\nFriday: ____",
+    "Meals (at least 2):\nFriday: [ ] Yes [ ] No",
+    "Meals (at least 2):\nFriday:\n[ ] Yes\n[ ] No",
+  )
+  expect paths(blank) == "/Meals /Friday"
+}
+
+test "a plain title still needs an empty line above it" {
+  expect with_all_marked("Name: ___\n{meals}") == "Friday=[Fish, Beef] | Saturday=[Fish, Beef]"
+}
+
+test "a title with a colon stays inside the section around it" {
+  title = "Meals (choose one for each day):"
+  expect read(
+    "Guest (repeat for each)\nName: __\n{title}\nFriday: [ ] Fish [ ] Beef",
+    "Name: Al\n{title}\nFriday: [x] Fish\nName: Bo\n{title}\nFriday: [x] Fish [x] Beef",
+  ) == "Name 1=Al | Friday 1=[Fish] | Name 2=Bo | Friday 2=conflict[Fish, Beef]"
+  expect paths("Stay:\n  {title}\n  Friday: [ ] Fish [ ] Beef\nName: __") == "Meals/Friday /Name"
+}
