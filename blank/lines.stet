@@ -94,6 +94,7 @@ fn numbering_before(page: Page, row: [Piece], words: Phrase) -> Range? {
     // This is the footnote in "Agree? [ ] (1)   Date: ____".
     some(:phrase(label))
       if label.has_words(page)
+        and (label.is_prompt or starts_with_words(page, row))
         and words.is_prompt
         and page.gap(words.range.start) is :wide
         and page.key(words.range.start) != "other" => none
@@ -101,8 +102,13 @@ fn numbering_before(page: Page, row: [Piece], words: Phrase) -> Range? {
   }
 }
 
-// Whether the piece here follows a box that has nothing else to be named by, as in "[ ] (a) [ ]
-// (b)".
+// Whether a row's first box comes after words that may be its own.
+fn starts_with_words(page: Page, row: [Piece]) -> Bool {
+  box = row.find_where(piece => piece is :box(_)) else return false
+  row[..box].last() is some(:phrase(words)) and words.has_words(page) and not words.is_prompt
+}
+
+// Whether the piece here follows a box that has no other name, as in "[ ] (a) [ ] (b)".
 fn lacks_words(page: Page, row: [Piece], at: Int) -> Bool {
   if row[..at].last() is not some(:box(_)) { return false }
   match row[..at - 1].last() {
@@ -117,8 +123,20 @@ fn is_numbering(page: Page, piece: Piece) -> Bool {
 }
 
 // In "Pet a. [ ] Cat b. [ ] Dog", each letter goes with the box after it. That's only sure where
-// all of a line's boxes have one, and they count up.
-fn with_leads_cut_off(page: Page, take row: List<Piece>) -> List<Piece> {
+// all the boxes from one prompt to the next have one, and they count up.
+fn with_leads_cut_off(page: Page, row: [Piece]) -> List<Piece> {
+  var cut = List<Piece>(), start = 0
+  for at, piece in row {
+    if at + 1 < row.size and not (piece is :phrase(words) and words.is_prompt) { continue }
+    run = row[start..=at]
+    if has_counting_leads(page, run) { cut_leads(page, run, edit cut) } else { cut.extend(run) }
+    start = at + 1
+  }
+
+  cut
+}
+
+fn has_counting_leads(page: Page, row: [Piece]) -> Bool {
   var leads = List<Range>()
   for at, piece in row {
     :box(box) = piece else continue
@@ -126,12 +144,14 @@ fn with_leads_cut_off(page: Page, take row: List<Piece>) -> List<Piece> {
     has_lead = row[..at].last() is some(:phrase(_))
       and page.gap(start) is not :joined
       and numbering.end_before_box(page, start) == box.range.start
-    if not has_lead or leads.is_empty() and comes_before_its_box(page, row, at - 1) { return row }
+    if not has_lead or leads.is_empty() and comes_before_its_box(page, row, at - 1) { return false }
     leads.push(Range { start, end: box.range.start })
   }
 
-  if leads.size < 2 or not numbering.counts_on(page, leads) { return row }
-  var cut = List<Piece>()
+  leads.size >= 2 and numbering.counts_on(page, leads)
+}
+
+fn cut_leads(page: Page, row: [Piece], edit cut: List<Piece>) {
   for at, piece in row {
     Range { start, end } = piece.range()
     rest = Range { start, end: end - 2 }
@@ -147,8 +167,6 @@ fn with_leads_cut_off(page: Page, take row: List<Piece>) -> List<Piece> {
       cut.push(piece)
     }
   }
-
-  cut
 }
 
 // Pairs each box with the words before or after it.

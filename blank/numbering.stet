@@ -4,8 +4,12 @@ import ../text/boxes
 import ../text/tokens { Page, Range }
 import ./pieces { Choice, Phrase }
 
-// Returns the numbering that starts here, such as "12.", "b)", "(iv)" or "2.1.".
+// Returns the numbering that starts here, such as "12.", "b)", "(iv)", "2.1.", "3.)" or "[4]".
 pub fn at(page: Page, start: Int) -> Range? {
+  if page.key(start) == "[" and page.is_number(start + 1) and page.key(start + 2) == "]" {
+    return Range { start, end: start + 3 }
+  }
+
   is_bracketed = page.key(start) == "("
   first = if is_bracketed { start + 1 } else { start }
   if not is_ordinal(page, first) { return none }
@@ -15,6 +19,7 @@ pub fn at(page: Page, start: Int) -> Range? {
   }
 
   if page.gap(mark) is not :joined { return none }
+  if page.spelling(mark) == "." and page.key(mark + 1) == ")" { mark += 1 }
   is_period = not is_bracketed and page.spelling(mark) == "." and not is_inside_word(page, mark)
   if is_period or page.key(mark) == ")" { Range { start, end: mark + 1 } } else { none }
 }
@@ -35,7 +40,8 @@ fn is_inside_word(page: Page, period: Int) -> Bool {
     and (page.spelling(period + 1).size == 1 or page.spelling(period + 1)[0].is_digit())
 }
 
-// Returns the number or letter, without its brackets or period.
+// Returns the number or letter, without its round brackets or its period. Numbering that's written
+// in any other way keeps a symbol, and so never counts up.
 fn ordinal(page: Page, numbering: Range) -> Str {
   start = if page.key(numbering.start) == "(" { numbering.start + 1 } else { numbering.start }
   page.text_of(Range { start, end: numbering.end - 1 })

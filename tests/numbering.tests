@@ -178,3 +178,24 @@ test "a letter that looks like a marked box may number a label, and a real one i
   row = "Pain: ( ) (x) ( )   Notes: __"
   expect read(row, row) == "Pain=[2]"
 }
+
+test "other ways of numbering are a part of the names" {
+  expect with_all_marked("Pet: [ ] a.) Cat [ ] b.) Dog") == "Pet=[a.) Cat, b.) Dog]"
+  expect with_all_marked("Pet: [ ] [1] Cat [ ] [2] Dog") == "Pet=[[1] Cat, [2] Dog]"
+  expect with_all_marked("Pet (choose one)\na.) [ ] Cat\nb.) [ ] Dog") == "Pet=conflict[Cat, Dog]"
+}
+
+test "numbered options may share a line with another group, or with a blank" {
+  expect with_all_marked("Pet: a. [ ] Cat b. [ ] Dog   Size: a. [ ] S b. [ ] M")
+    == "Pet=[Cat, Dog] | Size=[S, M]"
+  expect with_all_marked("From: [ ] (a)  Radio  [ ] (b)  Friend: ____") == "From=[Radio, Friend]"
+  expect with_all_marked("Cat [ ] (1) Dog [ ] (2)   Date: ____") == "Cat=[Cat, Dog]"
+}
+
+test "a numbered line above some options is their label, and not a hint for the one before" {
+  blank = "1. Name:\n2. Pet (choose one)\na. [ ] Cat\nb. [ ] Dog"
+  expect read(blank, blank.replace("Name:", "Name: Bo").replace("[ ] Dog", "[x] Dog"))
+    == "Name=Bo | Pet=[Dog]"
+  expect kinds("Steps:\n1. Go\n2. Click\n[ ] Urgent")
+    == [("Steps", :text), ("Urgent", :choose_any(["Urgent"]))]
+}
