@@ -175,6 +175,7 @@ fn Builder.add_heading(edit self, index: Size, level: Int) fails FormError {
     is_repeatable,
     start: @mark(),
     cue: wording.in_line(@page, line),
+    numbering: if level == instruction_level { @outer_numbering(index) } else { none },
   }
 
   if is_field and not @introductions.has(index) {
@@ -190,6 +191,15 @@ fn Builder.add_heading(edit self, index: Size, level: Int) fails FormError {
   if is_repeatable { @layout.anchors[section.start.anchors].allow_number() }
   for piece in line.pieces[1..] { @add_hint(piece.range()) }
   if not is_field or level < bold_level or is_repeatable { @open_section(index, section) }
+}
+
+// Returns a title's numbering, unless its groups are numbered in the same way.
+fn Builder.outer_numbering(self, index: Size) -> Range? {
+  own = try numbering.at(@page, @lines[index].range.start)
+  inner = numbering.at(@page, @lines[try @next_with_words(index)].range.start) else return own
+  is_same_list =
+    @page.text_of(inner) == @page.text_of(own) or numbering.counts_on(@page, [own, inner])
+  if is_same_list { none } else { own }
 }
 
 fn Builder.takes_answer(self, index: Size, level: Int, is_repeatable: Bool) -> Bool {

@@ -58,6 +58,10 @@ pub fn counts_on(page: Page, numberings: [Range]) -> Bool {
   }
 }
 
+pub fn goes_on_at(page: Page, before: Range, start: Int) -> Bool {
+  at(page, start) is some(next) and counts_on(page, [before, next])
+}
+
 // If there's numbering here, and then a box with words after it, returns where the numbering ends.
 pub fn end_before_box(page: Page, start: Int) -> Int? {
   end = (try at(page, start)).end

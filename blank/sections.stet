@@ -40,6 +40,8 @@ data OpenSection {
   start: Mark,
   // What its heading's line says about how many to choose.
   cue: Cue = :nothing,
+  // Its title's numbering, if it ends where that goes on.
+  numbering: Range? = none,
 }
 
 fn Builder.mark(self) -> Mark {
@@ -134,6 +136,7 @@ fn Builder.ends_before(self, section: OpenSection, index: Size) -> Bool {
   @page.gap(line.range.start) is :paragraph
     or section.is_indented
     or section.level == instruction_level and @indent(index) < section.indent
+    or section.numbering is some(own) and numbering.goes_on_at(@page, own, line.range.start)
     or section.level == line_level and line.has_label(@page)
 }
 

@@ -173,3 +173,16 @@ test "a title with a colon stays inside the section around it" {
   ) == "Name 1=Al | Friday 1=[Fish] | Name 2=Bo | Friday 2=conflict[Fish, Beef]"
   expect paths("Stay:\n  {title}\n  Friday: [ ] Fish [ ] Beef\nName: __") == "Meals/Friday /Name"
 }
+
+test "a numbered title with a colon doesn't reach the next question of its list" {
+  blank = """
+    1. Meals (choose one for each day):
+    a. Friday: [ ] Fish [ ] Beef
+    b. Saturday: [ ] Fish [ ] Beef
+    2. Extras: [ ] Tea [ ] Cake
+    """
+  expect with_all_marked(blank)
+    == "Friday=conflict[Fish, Beef] | Saturday=conflict[Fish, Beef] | Extras=[Tea, Cake]"
+  expect paths(blank.replace("a. ", "1. ").replace("2. ", "3. ").replace("b. ", "2. "))
+    == "Meals/Friday Meals/Saturday Meals/Extras"
+}
