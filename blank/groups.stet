@@ -37,7 +37,7 @@ fn Builder.add_option(edit self, line: Size, choice: Choice, has_write_in: Bool)
   @group = group
   @group_line = line
   @current = write_in else group
-  for hint in choice.phrase.hints { @add_hint(hint) }
+  for hint in choice.phrase.hints { @add_hint(hint, is_about_option: true) }
 }
 
 // Gives the last group's options their names. Until now they've had no numbering in them, so that
@@ -45,18 +45,36 @@ fn Builder.add_option(edit self, line: Size, choice: Choice, has_write_in: Bool)
 fn Builder.end_options(edit self) {
   options = replace(edit @open_options, [])
   group = options.first()?.group else return
-  @layout.fields[group].is_yes_or_no = has_yes_and_no(@layout.fields[group].options)
+  edit field = @layout.fields[group]
+  field.is_yes_or_no = has_yes_and_no(field.options)
+
+  field.cue = wording.stronger(field.cue, closing_cue(@page, options))
   for at, phrase in numbering.name_options(@page, options.map(option => option.choice)) {
     option = options[at]
     if phrase.words_start == option.choice.phrase.words_start { continue }
     name = phrase.name(@page)
     @layout.fields[group].options[option.index] = name
     if option.names_group { @layout.fields[group].label = name }
-    if option.write_in is some(field) { @layout.fields[field].label = name }
+    if option.write_in is some(blank) { @layout.fields[blank].label = name }
     choice = Choice { ..option.choice, phrase }
     @layout.anchors[option.anchor] =
       anchors.option(@page, choice, group, option.index, option.write_in)
   }
+}
+
+// Wording after the last option is for the whole group, unless other options have wording too.
+fn closing_cue(page: Page, options: [OpenOption]) -> Cue {
+  for at, option in options {
+    var cue = Cue.nothing
+    for hint in option.choice.phrase.hints {
+      cue = wording.stronger(cue, wording.in_hint(page, hint))
+    }
+
+    if not cue.says_how_many() { continue }
+    return if at == options.size - 1 and option.write_in is none { cue } else { :nothing }
+  }
+
+  :nothing
 }
 
 // A lone box is named by its label. Several are named by the headings above them, or else numbered.

@@ -228,12 +228,12 @@ fn Builder.add_blank(edit self, range: Range, is_below_label: Bool) {
   for at in range.start..range.end { field.blank.push(@page.key(at)) }
 }
 
-fn Builder.add_hint(edit self, range: Range) {
+fn Builder.add_hint(edit self, range: Range, is_about_option: Bool = false) {
   @layout.anchors.push(anchors.hint(@page, range, @current))
   if @current is some(index) and @page.word_count(range) > 0 {
     edit field = @layout.fields[index]
     field.hints.push(@page.wording(range))
-    field.cue = wording.stronger(field.cue, wording.in_hint(@page, range))
+    field.cue = wording.stronger(field.cue, wording.in_hint(@page, range, is_about_option))
     if @page.key(range.start) == "[" { field.is_framed = true }
   }
 

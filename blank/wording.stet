@@ -25,7 +25,7 @@ pub type Cue =
 type Break = space | dash | pause | stop
 
 // Some words in lowercase, with the break before each.
-data Words { texts: List<Text> = [], breaks: List<Break> = [] }
+data Words { texts: List<Text> = [], breaks: List<Break> = [], is_about_option: Bool = false }
 
 pub fn stronger(a: Cue, b: Cue) -> Cue {
   if Int(a) >= Int(b) { a } else { b }
@@ -65,7 +65,10 @@ pub fn in_line(page: Page, line: Line) -> Cue {
   cue
 }
 
-pub fn in_hint(page: Page, hint: Range) -> Cue { split(page, hint).cue() }
+// The hint in "( ) Small (choose two sides)" is about that option, and not its group's instruction.
+pub fn in_hint(page: Page, hint: Range, is_about_option: Bool = false) -> Cue {
+  Words { ..split(page, hint), is_about_option }.cue()
+}
 
 // A phrase's hints are read apart from its words, so "Safety check (1 of 3)" says nothing. But a
 // range may go on in one, as in "Choose one (or two)", and so may a verb's least number.
@@ -253,7 +256,7 @@ fn Words.asks_for_more(self, verb: Int) -> Bool {
 // Says how surely a verb allows several marks, given the first word of how many it asks for.
 fn Words.larger_cue(self, verb: Int, amount: Str) -> Cue {
   is_year = is_digits(amount) and amount.size == 4
-  if is_year or not @instructs(verb) { return :larger_number }
+  if is_year or @is_about_option or not @instructs(verb) { return :larger_number }
 
   // These give way to a "choose one", as in "circle 1 for yes, circle 2 for no".
   if is_digits(amount) or amount is "all" | "any" | "both" { :several } else { :told_several }

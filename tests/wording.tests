@@ -110,6 +110,15 @@ test "a larger number that isn't the group's own instruction doesn't overrule ro
   expect read(blank.replace("BOXES", "( ) S ( ) M"), "(x) S (x) M").ends_with("=conflict[S, M]")
 }
 
+test "an option's own choose two isn't for its group" {
+  blank = each(
+    "Size: ( ) S (choose two sides) ( ) M",
+    "Size: ( ) S (choose two sides) ( ) M (pick up to 4 sides)",
+  )
+  expect read(blank, "Size: (x) S (x) M") == "Size=conflict[S, M]"
+  expect read("Size: ( ) S (small) ( ) M (choose two)", "Size: (x) S (x) M") == "Size=[S, M]"
+}
+
 test "a 1 that isn't a number of boxes says nothing" {
   blank = each(
     "Check (1 of 3): [ ] S [ ] M",
