@@ -18,13 +18,16 @@ const grid_fragments = [
   "## A: b",
 ]
 
+const numbering_fragments = ["a.", "b)", "(n)", "(o)", "ii.", "1.5", "[1]", "___", "(choose two):"]
+
 const gaps = ["", " ", " ", " ", "   ", "\t", "\n", "\n", "\n  ", "\n\n"]
 
 fn jumble(edit rng: Rng) -> List<Text> {
   List.filled_by(rng.between(1, 25), _ => {
     at = rng.below(fragments.size + grid_fragments.size)
     fragment = if at < fragments.size { fragments[at] } else { grid_fragments[at - fragments.size] }
-    fragment + gaps[rng.below(gaps.size)]
+    numbering = numbering_fragments[rng.below(numbering_fragments.size)]
+    (if rng.chance(0.15) { numbering } else { fragment }) + gaps[rng.below(gaps.size)]
   })
 }
 

@@ -25,3 +25,10 @@ test "a grid may have many rows" {
   blank = "Rate these (choose one per row):\n       Poor  Good\n{rows}"
   expect Form.parse(blank).read(blank.replace("[ ]", "[x]")).conflicts().size == 5_000
 }
+
+test "a group may have many numbered options" {
+  options = List.filled_by(5_000, n => "[ ] ({n + 1}) Item {n}").join(each("\n", " "))
+  blank = "Items: {options}"
+  chosen = Form.parse(blank).read(blank.replace("[ ]", "[x]")).get("Items").chosen()
+  expect chosen.size == 5_000 and chosen[4_999] == "Item 4999"
+}
