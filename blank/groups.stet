@@ -135,10 +135,22 @@ fn Builder.group_to_join(self, line: Size, choice: Choice) -> Size? {
 // One box under "Email:" is a question of its own, and not the way to give an address.
 fn Builder.stands_alone(self, line: Size) -> Bool {
   field = @current else return true
-  @lines[line].option_count() == 1
-    and not @lines[line].has_label(@page)
+  @is_lone_option(line)
     and not @is_under_heading()
     and not @layout.fields[field].label.ends_with("?")
+}
+
+// Whether several options come right under a line, which isn't itself one such as "(x) Tea".
+fn Builder.heads_options(self, line: Size) -> Bool {
+  @lines.get(line + 1) is some(next)
+    and next.option_count() > 0
+    and not @is_lone_option(line + 1)
+    and boxes.at(@page, @lines[line].range.start) is none
+}
+
+fn Builder.is_lone_option(self, line: Size) -> Bool {
+  @lines[line].option_count() == 1
+    and not @lines[line].has_label(@page)
     and not @lines[line + 1..].first_items(2)
       .any(next => next.option_count() > 0 and not next.has_label(@page))
 }

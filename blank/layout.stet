@@ -2,6 +2,7 @@
 
 part captions, grids, groups, headings, sections
 
+import ../text/boxes
 import ../text/tokens { Page, Range }
 import ./anchors { Anchor }
 import ./lines { Line }
@@ -147,14 +148,8 @@ fn Builder.asks_in_a_sentence(self, index: Size) -> Bool {
   is_numbered = pieces.numbering_end(@page, line.range.start) is not none
   starts_paragraph = @page.gap(line.range.start) is :paragraph
   explains_option = @group is not none and @indent(index) > @indent(@group_line)
-  heads_options = is_numbered
-    and @lines.get(index + 1) is some(next)
-    and next.option_count() > 0
-    and not @stands_alone(index + 1)
-  if (@is_waiting() and not heads_options or explains_option) and not starts_paragraph {
-    return false
-  }
-
+  is_hint = explains_option or @is_waiting() and not (is_numbered and @heads_options(index))
+  if is_hint and not starts_paragraph { return false }
   if is_numbered and starts_paragraph and @page.gap(line.range.end) is :paragraph { return true }
   next = @next_with_words(index) else return false
   not (@lines[next].is_printed(@page) or @lines[next].has_label(@page) or @has_captions(next))

@@ -196,6 +196,8 @@ test "a numbered line above some options is their label, and not a hint for the 
   blank = "1. Name:\n2. Pet (choose one)\na. [ ] Cat\nb. [ ] Dog"
   expect read(blank, blank.replace("Name:", "Name: Bo").replace("[ ] Dog", "[x] Dog"))
     == "Name=Bo | Pet=[Dog]"
+  expect kinds("Size:\n(x) S\n( ) M\n( ) L").map(((label, _)) => label) == ["Size"]
+  expect kinds("Why?\n1. Be brief\n[ ] Cost") == [("Why?", :choose_any(["Cost"]))]
   expect kinds("Steps:\n1. Go\n2. Click\n[ ] Urgent")
     == [("Steps", :text), ("Urgent", :choose_any(["Urgent"]))]
 }
