@@ -19,6 +19,7 @@
 Labels
 - A label is named without its numbering, hints and colon. Where two in a section are the same, each keeps its first hint, as in "Phone (home)".
 - "Note: use ink" is an instruction, since its colon is followed by words and no blank. Words such as "your name here" or "Yes / No" are a placeholder instead.
+- A numbered line right above several options is their label, even under a label that has no blank.
 - Boxes with no label are known by their first option. An option's blank is a separate text field with the option's name.
 - A label that's typed twice is read at its first place, and a second line with it is stray.
 
@@ -36,7 +37,8 @@ Answers
 Check boxes
 - A mark is an x, a tick, `*`, `+`, `/`, v, y, o or a dot in the box, or an x or a tick in its place. A box with anything else in it is stray, with its words.
 - A marked box whose words aren't one of the options is stray, but still counts toward a conflict. So a conflict may list fewer than two options.
-- A box that came marked on the blank form counts as chosen.
+- A box that came marked on the blank form counts as chosen. But `(o)`, `(v)`, `(x)` or `(y)` is numbering where it's next to an option's box, or follows the letter before it in a list.
+- Emphasis or a dash between a box and its words isn't in the option's name, but the sign in "-1" or "> 5" is.
 - A prompt that only says how to choose, such as "Circle one:" or "Pick 1 or 2:", belongs to the label right before it, if that has no blank and the prompt doesn't start a numbered line.
 - An option's box is stray if a copy changes the numbering after it, or drops numbering that's a part of the name.
 - "Choose two" and the like don't overrule round boxes where they aren't an instruction: right after "not" or "you" (but not "can you"), in a question that starts like "Did …" or "How …", as a name such as "Safety check 2", or with a four-digit year.
@@ -47,5 +49,5 @@ Check boxes
 Repeatable sections
 - A new entry starts where the copy goes back to an earlier label of the section, with or without the title. So an entry's fields have to stay in order.
 - A Markdown or bold heading's section runs to the next heading of its level. A plain title's ends at the first empty line after its fields, unless more are indented.
-- A title such as `Meals (choose one for each day):` doesn't end a plain title's section that it's in, unless its groups are indented, bulleted or numbered.
+- A title such as `Meals (choose one for each day):` doesn't end a plain title's section that it's in, unless its groups are indented under it, or they have bullets or numbers and it has none.
 - A section with no title is named by its first field. A second section with the same name is "Name (2)".

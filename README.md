@@ -51,11 +51,30 @@ There's no special markup. These are recognized as they're usually written:
 | Blanks | `____`, `__/__/____`, `(___) ___-____`, `$____`, `[      ]`, ruled lines, the space under a question |
 | Hints | `(in full)`, `[e.g. 3]`, `<your name>`, `<!-- … -->`, a unit after a blank, instructions and sample text |
 | Check boxes | `[ ] Tea`, `Tea [ ]`, `( )`, `☐`, `○`, `___ Yes ___ No`, `[ ] Other: ____`, a grid under column headings |
+| Numbered options | `[ ] 1. Tea`, `[ ] (a) Tea`, `a) [ ] Tea`, `a. Tea [ ]`, as set out below |
 | Choose-one groups | Round boxes, options that include Yes and No, or wording such as "choose one", as set out below |
 | Headings | `## Steps`, `**Steps**` or an underlined line. One with fields under it names a section, as a short plain title does. Otherwise it's a field. |
 | Repeatable sections | "repeat for each", "repeat as needed" or "copy this section" in or under a heading, in a paragraph of fields, or on a field's line |
 
 A copy may shift its spacing, change case, wrap labels and answers, delete hints, fields or options, move fields, be quoted with `>`, and have a scanner's slips between 0 and o, 1 and l, or m and rn. NOTES.md has the finer rules.
+
+## Numbered and lettered options
+Numbering after a box is a whole number or one letter, followed by "." or ")" or set in round brackets, with the option's words after it. It's left out of the names where every option of the group has it, it counts up from 1, a or A, and the names would still differ without it. A copy may then keep or drop it. In any other group it's a part of the name, and a copy has to keep it. Either way, the marked box is read.
+
+| The form has | The options are |
+|-|-|
+| `[ ] 1. Cat  [ ] 2. Dog`, or `[ ] (a) Cat  [ ] (b) Dog` | Cat, Dog |
+| `[ ] 3. Own  [ ] 4. Hired` | 3. Own, 4. Hired |
+| `[ ] A. Lee  [ ] B. Lee` | A. Lee, B. Lee |
+| `[ ] 1.5 kg  [ ] 2.5 kg` | 1.5 kg, 2.5 kg |
+
+An option's blank, and a group with no label, are named as the option is. Yes and No are known behind any numbering. A line that starts with numbering is never more of the label or title above it.
+
+It stops there:
+- Initials that happen to count up are taken for letters, so `[ ] A. Lee  [ ] B. Kim` gives Lee and Kim.
+- Counting goes in the order of reading, so numbers that run down columns stay in the names. So do `ii.`, `1a.`, `1.2`, `a.)`, `[1]` and `1 -`. Other things in brackets between a box and its words, such as `(aa)`, hide the option, and a colon, as in `[ ] 1: Cat`, ends its name.
+- Numbering before a box, as in `a. [ ] Cat`, is never in the name. With only one space between options, it has to count up.
+- Where the box comes last, as in `a. Cat [ ]`, a number, a letter or a decimal before the words is left out, unless the names would be the same without it. So `1.5 kg [ ]  2 kg [ ]` gives "kg" and "2 kg". Put the boxes first there.
 
 ## Saying how many to choose
 Two marks in a choose-one group are a conflict. Only the blank form decides which groups those are, so a copy may lose the instruction. `form.questions()` shows each group's kind, as reading uses it. With no wording, round boxes and Yes and No take one, and other boxes take any number.
@@ -66,20 +85,25 @@ Two marks in a choose-one group are a conflict. Only the blank form decides whic
 | One | Choose, select, pick, check, tick, mark or circle, and then "one" or "1". "Only", "just", "exactly", "at most" or "the" may come between. | "circle one", "select only 1", "check the one that applies", "choose one, or ask us" |
 | Several | The same, going on into a range: "or", "to" or a dash and then a larger number (in digits, or in words up to ten), or "or more", "or several" or "or both". | "choose one or two", "pick 1-3", "tick one or both" |
 | One | "only one", "one only", "exactly one", "just one", "one of" or "single choice" | "one of these" |
-| Several | "select all", "check all", "that apply", or "at least" or "or more" with a verb above or a number up to ten | "choose at least one", "2 or more" |
+| Several | "select all", "check all", "that apply", or "at least" or "or more" with a verb above | "choose at least one", "tick 2 or more", "Pick your days (at least one)" |
+| Several | A verb above and then a larger number, perhaps after "up to", "no more than", "a maximum of" or "your top". Or the verb and "any", "all", "both", "several", "multiple", "as many" or "more than". The marks aren't counted. | "choose two", "pick up to 3", "tick any" |
+| Several, but not for round boxes or Yes and No | "At least" or "or more" with a number up to ten and no verb | "2 or more", "at least 3 years" |
 
-Where a group has wording of both kinds, the one with a verb wins, so "choose one, at least 2 days ahead" takes one. If that doesn't settle it, several are allowed.
+Where a group has wording of both kinds, the one with a verb wins, so "choose one, at least 2 days ahead" takes one. If that doesn't settle it, several are allowed. But "choose one" wins over a verb with digits, "any" or "both", as in "circle 1 for yes, circle 2 for no".
 
-The list stops there. "Choose a single size" and "no more than one" say nothing, and "choose one or eleven" says one. A "not" isn't understood.
+The list stops there. "Choose a single size" and "no more than one" say nothing, and "choose one or eleven" says one. A "not" isn't understood, except that "do not tick both" leaves round boxes alone. "At least" and "or more" only go with a verb that's right before them, or that's earlier in the label if they're a remark by themselves, so "Choose a room for 2 or more" takes one round box. "Choose two" has to be an instruction for the group to overrule round boxes or Yes and No. It isn't one in "Did you check both doors?", or in an option's hint, unless that's the last option and no other has wording.
 
 ### Reach
 Wording holds for a group when it's in the group's label or hints. It also holds for every group in a section, when it's in that section's title or heading, or in a hint on that line. It holds for every row of a grid when it's in the line that introduces the grid, just above the column headings. That line isn't a field.
 
-A group's own wording wins, then that of its grid, and then a nearer heading's over an outer one's. Round boxes, and Yes and No, stay choose-one unless the group's own wording, from the table above, says otherwise. "Choose two", "pick up to 3", "tick any" and "mark as many" keep an outer "choose one" away from square boxes.
+A group's own wording wins, then that of its grid, and then a nearer heading's over an outer one's. Round boxes, and Yes and No, stay choose-one unless the group's own wording, from the table above, says otherwise.
+
+A line such as `Meals (choose one for each day):` is a title despite its colon, and isn't a field, where it says how many to choose, has no blank or box, and has a labeled group right under it. It needs no empty line above it. Its section ends at the next empty line or title, or, if it's numbered, at the next number of its list.
 
 It stops there:
 - An instruction on a line of its own, even right under a heading, doesn't reach the labeled groups below it. If it comes right after a label or a group, it's that one's hint.
-- A plain title has up to six words apart from its hints, an empty line above it unless it starts the form, and a label right under it. Its section ends at the next empty line. With a colon at its end it's a field, unless the groups are indented under it.
+- A plain title has up to six words apart from its hints, an empty line above it unless it starts the form, and a label right under it. Its section ends at the next empty line. With a colon at its end it's a field, unless the groups are indented, bulleted or numbered under it, or it says how many to choose.
+- For a title with a colon, only hints may come between it and the group, and a group's label on a line of its own needs a colon or a question mark. A "2 or more" with no verb doesn't make a title above round boxes or Yes and No.
 - A title with words after a colon, such as "Part 2: Meals", is an instruction. Its wording only reaches if it has `#` marks or is underlined.
 - "One of" in the middle of other words, as in "Part one of two", doesn't reach from a heading.
 - A grid has column headings, which are over the boxes or two spaces apart, and rows of boxes with no words of their own. Wording two lines above the headings doesn't reach it, unless only hints or an empty line come between. The grid ends at a Markdown or bold heading, new column headings or new wording. After any other break, line a row's boxes up with those above to keep it in the grid.
@@ -96,7 +120,7 @@ These hold for every form and copy, whenever `read` returns:
 - No byte of the copy is in the spans of two fields, or in both a field's spans and stray text.
 - No answer's or stray text's span is empty or runs past the end of the copy.
 - Each word or symbol that was judged to be typed is in its field's spans, or is handed back as stray. Judging what was typed, and for which field, is only tested.
-- A choose-one group in which two options were found marked is a conflict, and no other kind of field is ever one. Finding the marks, and deciding from the wording and its reach that a group is choose-one, are only tested.
+- A choose-one group in which two options were found marked is a conflict, and no other kind of field is ever one. Finding the marks, naming the options, and deciding from the wording and its reach that a group is choose-one, are only tested.
 
 ## What's only tested
-Besides examples, the tests fill in generated forms and expect the same answers back. They also generate instructions, nested sections and grids, mark every box, and expect each group's kind and conflict to be as the form asked, with and without the instructions in the copy. On jumbled forms and copies they check that an untouched form has no text answers or stray text, that each typed word comes back exactly once, that an answer's text is what its spans hold, and that nothing crashes. Indexes and arithmetic that aren't proved are checked at run time.
+Besides examples, the tests fill in generated forms and expect the same answers back. They also generate instructions, nested sections and grids, mark every box, and expect each group's kind and conflict to be as the form asked, with and without the instructions in the copy. They number and letter options in many ways, before and after their boxes, mark some, and expect just those back under the right names. On jumbled forms and copies they check that an untouched form has no text answers or stray text, that each typed word comes back exactly once, that an answer's text is what its spans hold, and that nothing crashes. Indexes and arithmetic that aren't proved are checked at run time.
