@@ -2,7 +2,7 @@
 
 ## Open questions
 - Should numbering before an option's words follow the same rule when the box comes last? It's left out there unless the names would be the same without it, so `1.5 kg [ ] 2 kg [ ]` lists "kg" and "2 kg".
-- Is "Check both tires:" or "Check 2:" an instruction to mark several? It's read as one, even before Yes and No, since nothing tells it from "Check both:" or "Pick 2:".
+- Should a lone "Check 2:" or "Check 2 tires:" take one mark before three round boxes such as Good, Fair and Poor? It allows several, since nothing tells it from "Check 2 toppings:".
 
 ## Rules that must always hold
 1. A hint or a blank that I left alone is never my answer, so a form that comes back untouched has no stray text, and no answers but the boxes that came marked.

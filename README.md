@@ -93,6 +93,10 @@ Where a group has wording of both kinds, the one with a verb wins, so "choose on
 
 The list stops there. "Choose a single size" and "no more than one" say nothing, and "choose one or eleven" says one. A "not" isn't understood, except that "do not tick both" leaves round boxes alone. "At least" and "or more" only go with a verb that's right before them, or that's earlier in the label if they're a remark by themselves, so "Choose a room for 2 or more" takes one round box. "Choose two" has to be an instruction for the group to overrule round boxes or Yes and No. It isn't one in "Did you check both doors?", or in an option's hint, unless that's the last option and no other has wording.
 
+"Check" and "mark" have other meanings, so the group's options help to decide. Opposites are Yes and No, Y and N, Pass and Fail, True and False, or OK and Not OK.
+- A label such as "Check 2" is only a name if the group has opposites, or no more than that many options, or if the form has a "Check 1" too.
+- "Check both tires", "check 4 tires" and "check all tires" say nothing to a group with opposites. Nor do they overrule other round boxes if they have "both", or a number that's no less than the number of options. "Check both", "check both boxes" and "check 2 of these" are always about the boxes.
+
 ### Reach
 Wording holds for a group when it's in the group's label or hints. It also holds for every group in a section, when it's in that section's title or heading, or in a hint on that line. It holds for every row of a grid when it's in the line that introduces the grid, just above the column headings. That line isn't a field.
 

@@ -4,6 +4,11 @@ part of layout
 
 const not_letters = ascii_set_where(c => not c.is_letter())
 
+const opposites = [["yes", "no"], ["y", "n"], ["pass", "fail"], ["true", "false"], ["ok", "not ok"]]
+
+// A hint, which may say how many of its field's boxes to mark.
+data Remark { field: Size, range: Range, is_about_option: Bool = false }
+
 // An option's name depends on how the rest of its group is numbered, so it's settled last.
 data OpenOption {
   choice: Choice,
@@ -45,10 +50,8 @@ fn Builder.add_option(edit self, line: Size, choice: Choice, has_write_in: Bool)
 fn Builder.end_options(edit self) {
   options = replace(edit @open_options, [])
   group = options.first()?.group else return
-  edit field = @layout.fields[group]
-  field.is_yes_or_no = has_yes_and_no(field.options)
-
-  field.cue = wording.stronger(field.cue, closing_cue(@page, options))
+  @layout.fields[group].note_opposites()
+  for range in closing_hints(@page, options) { @remarks.push(Remark { field: group, range }) }
   for at, phrase in numbering.name_options(@page, options.map(option => option.choice)) {
     option = options[at]
     if phrase.words_start == option.choice.phrase.words_start { continue }
@@ -63,18 +66,45 @@ fn Builder.end_options(edit self) {
 }
 
 // Wording after the last option is for the whole group, unless other options have wording too.
-fn closing_cue(page: Page, options: [OpenOption]) -> Cue {
+fn closing_hints(page: Page, options: [OpenOption]) -> List<Range> {
   for at, option in options {
-    var cue = Cue.nothing
-    for hint in option.choice.phrase.hints {
-      cue = wording.stronger(cue, wording.in_hint(page, hint))
-    }
-
-    if not cue.says_how_many() { continue }
-    return if at == options.size - 1 and option.write_in is none { cue } else { :nothing }
+    hints = option.choice.phrase.hints
+    if not hints.any(hint => wording.in_hint(page, hint).says_how_many()) { continue }
+    return if at == options.size - 1 and option.write_in is none { hints } else { [] }
   }
 
-  :nothing
+  []
+}
+
+// Works out what each group's own label and hints say about how many to choose.
+fn Builder.read_wording(edit self) {
+  names = Set.of(@layout.fields.filter_map(field => numbered_name(field.label)))
+  groups = @layout.fields.map(field => wording.Group {
+    option_count: field.options.size,
+    has_opposites: field.has_opposites,
+    is_in_series: numbered_name(field.label) is some((word, number))
+      and names.has((word, number - 1)),
+  })
+
+  for at, edit field in @layout.fields {
+    if field.is_group() {
+      field.cue = wording.in_phrase(@page, @labels[at], groups[at])
+    }
+  }
+
+  for remark in @remarks {
+    edit field = @layout.fields[remark.field]
+    if not field.is_group() { continue }
+    said = wording.in_hint(@page, remark.range, groups[remark.field], remark.is_about_option)
+    field.cue = wording.stronger(field.cue, said)
+  }
+}
+
+// Returns the word and the number that start a label such as "Check 2".
+fn numbered_name(label: Str) -> (Text, Int)? {
+  (word, rest) = label.cut(' ')
+  number = try (try rest).cut(' ').0.to_int()
+  if number > 0 { (word.lower_ascii(), number) } else { none }
 }
 
 // A lone box is named by its label. Several are named by the headings above them, or else numbered.
@@ -92,7 +122,7 @@ fn Builder.add_bare_boxes(edit self, line: Size, label: Size, row: [Piece]) {
     List.filled_by(row.size, at => "{at + 1}")
   }
 
-  field.is_yes_or_no = has_yes_and_no(field.options)
+  field.note_opposites()
   @layout.anchors[label].bare_boxes = row.size
   @group = group
   @group_line = line
@@ -155,8 +185,15 @@ fn Builder.is_lone_option(self, line: Size) -> Bool {
       .any(next => next.option_count() > 0 and not next.has_label(@page))
 }
 
-fn has_yes_and_no(options: [Text]) -> Bool {
-  ["yes", "no"].all(word => options.any(option => option.lower_ascii().cut(',').0 == word))
+fn has_all(options: [Text], words: [Str]) -> Bool {
+  words.all(word => options.any(option => option.lower_ascii().cut(',').0 == word))
+}
+
+fn has_yes_and_no(options: [Text]) -> Bool { has_all(options, ["yes", "no"]) }
+
+fn Field.note_opposites(edit self) {
+  @is_yes_or_no = has_yes_and_no(@options)
+  @has_opposites = opposites.any(pair => has_all(@options, pair))
 }
 
 // Whether a group's lines have round boxes, or Yes and No.

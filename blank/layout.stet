@@ -31,6 +31,7 @@ pub data Field {
   options: List<Text> = [],
   has_round_boxes: Bool = false,
   is_yes_or_no: Bool = false,
+  has_opposites: Bool = false,
   // What its own label and hints say about how many to choose, and what reaches it from above.
   cue: Cue = :nothing,
   outer_cue: Cue = :nothing,
@@ -69,6 +70,9 @@ type Builder {
   group_line: Size = 0,
   // The options of the last group, until it's known that it has no more.
   open_options: List<OpenOption> = [],
+  // Each field's label and the hints, whose wording is read once the groups have their options.
+  labels: List<Phrase> = [],
+  remarks: List<Remark> = [],
   // The headings of the columns, if the last instructions could be the top of a grid.
   columns: List<Text> = [],
   // The first token of the instructions being read, if they may go on for more lines.
@@ -92,6 +96,7 @@ pub fn learn(blank: Str) -> Layout fails FormError {
   builder.end_options()
   builder.end_sections_from(1)
   if builder.layout.fields.is_empty() { fail FormError.no_fields }
+  builder.read_wording()
   qualify_labels(edit builder.layout.fields)
   take builder.layout
 }
@@ -192,10 +197,10 @@ fn Builder.push_field(edit self, phrase: Phrase) -> Size {
     qualifier: phrase.hints.first().map(hint => @page.wording(hint)),
     section: @sections.last_where(section => section.name is not none)?.name,
     line: @page.tokens[phrase.range.start].line,
-    cue: wording.in_phrase(@page, phrase),
     outer_cue: @sections.last_where(section => section.cue.reaches())?.cue else :nothing,
   })
 
+  @labels.push(phrase)
   @layout.fields.size - 1
 }
 
@@ -228,8 +233,8 @@ fn Builder.add_hint(edit self, range: Range, is_about_option: Bool = false) {
   if @current is some(index) and @page.word_count(range) > 0 {
     edit field = @layout.fields[index]
     field.hints.push(@page.wording(range))
-    field.cue = wording.stronger(field.cue, wording.in_hint(@page, range, is_about_option))
     if @page.key(range.start) == "[" { field.is_framed = true }
+    @remarks.push(Remark { field: index, range, is_about_option })
   }
 
   // A long hint's lines are anchors too, for a copy that keeps only some of them.

@@ -6,6 +6,13 @@ import ./pieces { Phrase }
 
 const number_words = ["one", "two", "three", "four", "five", "six", "seven", "eight", "nine", "ten"]
 
+// After "check both" or "mark 2", these words don't name something else to inspect or to mark.
+const box_words = [
+  "box", "boxes", "circles", "option", "options", "answer", "answers", "choices", "responses",
+  "applicable", "relevant", "apply", "of", "that", "which", "if", "when", "where", "from", "or",
+  "to", "and", "only", "at", "as", "max", "maximum", "below", "above",
+]
+
 // These go from the weakest to the strongest.
 pub type Cue =
   | nothing
@@ -24,8 +31,18 @@ pub type Cue =
 // The punctuation before a word, from the weakest to the strongest.
 type Break = space | dash | pause | stop
 
-// Some words in lowercase, with the break before each.
-data Words { texts: List<Text> = [], breaks: List<Break> = [], is_about_option: Bool = false }
+// What's known of the group that some wording belongs to. Opposites are options such as Pass and
+// Fail. A label is in a series if it's "Check 2" and the form has a "Check 1" too.
+pub data Group { option_count: Int, has_opposites: Bool, is_in_series: Bool }
+
+// Some words in lowercase, with the break before each. A heading's words have no group.
+data Words {
+  texts: List<Text> = [],
+  breaks: List<Break> = [],
+  group: Group? = none,
+  is_label: Bool = false,
+  is_about_option: Bool = false,
+}
 
 pub fn stronger(a: Cue, b: Cue) -> Cue {
   if Int(a) >= Int(b) { a } else { b }
@@ -66,17 +83,23 @@ pub fn in_line(page: Page, line: Line) -> Cue {
 }
 
 // The hint in "( ) Small (choose two sides)" is about that option, and not its group's instruction.
-pub fn in_hint(page: Page, hint: Range, is_about_option: Bool = false) -> Cue {
-  Words { ..split(page, hint), is_about_option }.cue()
+pub fn in_hint(
+  page: Page,
+  hint: Range,
+  group: Group? = none,
+  is_about_option: Bool = false,
+) -> Cue {
+  Words { ..split(page, hint), group, is_about_option }.cue()
 }
 
 // A phrase's hints are read apart from its words, so "Safety check (1 of 3)" says nothing. But a
 // range may go on in one, as in "Choose one (or two)", and so may a verb's least number.
-pub fn in_phrase(page: Page, phrase: Phrase) -> Cue {
-  var cue = split(page, phrase.range, without: phrase.hints).cue()
-  for hint in phrase.hints { cue = stronger(cue, in_hint(page, hint)) }
+pub fn in_phrase(page: Page, phrase: Phrase, group: Group? = none) -> Cue {
+  var cue =
+    Words { ..split(page, phrase.range, without: phrase.hints), group, is_label: true }.cue()
+  for hint in phrase.hints { cue = stronger(cue, in_hint(page, hint, group)) }
   if phrase.hints.is_empty() { return cue }
-  match split(page, phrase.range).cue() {
+  match Words { ..split(page, phrase.range), group, is_label: true }.cue() {
     :told_several => :told_several
     :several if cue is :least_number => :several
     else => cue
@@ -179,10 +202,40 @@ fn Words.cue(self) -> Cue {
   var cue = Cue.nothing, is_counting = false
   for at, word in @texts {
     if is_number(word) { is_counting = @verb_before(at) is not none }
-    cue = stronger(cue, @cue_at(at, is_counting))
+    verb = if is_above_one(word) { at - 1 } else { at }
+    cue = stronger(cue, @task_cue(verb) else @cue_at(at, is_counting))
   }
 
   cue
+}
+
+// "Check 2" may be a name, and "check both tires" a task. If the group's options show that the verb
+// here isn't about its boxes, returns the little that it still says.
+fn Words.task_cue(self, verb: Int) -> Cue? {
+  group = try @group
+  if @text(verb) is not "check" | "mark" or @starts_clause(verb + 1) { return none }
+  amount = @text(verb + 1)
+  if not (is_above_one(amount) or amount is "all" | "any" | "both") { return none }
+  count = amount.to_int() else number_words.find(amount).map(at => at + 1)
+  leaves_no_choice = amount == "both" or count is some(n) and n >= group.option_count
+  if @is_name(verb) {
+    return if group.has_opposites or group.is_in_series or leaves_no_choice {
+      :nothing
+    } else {
+      none
+    }
+  }
+
+  if @starts_clause(verb + 2) or box_words.has(@text(verb + 2)) { return none }
+  if group.has_opposites { :nothing } else if leaves_no_choice { :larger_number } else { none }
+}
+
+// Whether a label starts with what may be a name, such as "Check 2" or "Check 2 of 5".
+fn Words.is_name(self, verb: Int) -> Bool {
+  @is_label
+    and verb == 0
+    and is_digits(@text(1))
+    and (@starts_clause(2) and not is_number(@text(2)) or @text(2) == "of" and is_digits(@text(3)))
 }
 
 // `is_counting` says that the last number came after a verb, and so is a number of boxes.

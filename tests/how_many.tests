@@ -136,6 +136,41 @@ test "a least number only overrules round boxes, or Yes and No, if it's of boxes
   }
 }
 
+const tasks: List<Text> = [
+  "Check N",
+  "Mark N",
+  "Check N of 99",
+  "Check N - brakes",
+  "Check N tires",
+  "Check both tires",
+  "Please check all belts",
+  "Mark both ends",
+  "Check any leaks",
+  "Safety check N",
+]
+
+test "no item of a checklist is both passed and failed" (seed: u32) {
+  var rng = random.new(seed)
+  for _ in 0..10 {
+    results = pick(edit rng, [
+      "[ ] Yes [ ] No",
+      "[ ] Yes [ ] No [ ] N/A",
+      "( ) Pass ( ) Fail",
+      "( ) Pass ( ) Fail ( ) N/A",
+      "( ) OK ( ) Not OK ( ) Skipped",
+    ])
+
+    items = List.filled_by(rng.between(1, 5), at => {
+      task = pick(edit rng, tasks).replace("N", "{rng.between(1, 12)}")
+      pick(edit rng, ["", "- ", "{at + 1}. "]) + "{task}:" + pick(edit rng, [" ", "\n  "]) + results
+    })
+
+    blank = items.join("\n")
+    reading = Form.parse(blank).read(blank.replace("[ ]", "[x]").replace("( )", "(x)"))
+    expect (blank, reading.conflicts().size, reading.stray) == (blank, items.size, [])
+  }
+}
+
 // A form as it's being made up, with what it asks of each group.
 data Draft { blank: Text = "", instructions: List<Text> = [], groups: List<(Text, Bool)> = [] }
 

@@ -159,3 +159,56 @@ test "a least number with no verb doesn't overrule round boxes, or Yes and No" {
       + " | Have you had 2 or more falls?=conflict[Never, This year]"
       + " | Days=[Mon, Tue] | Topics=[Art, Law] | Shifts=[Early, Late]"
 }
+
+fn with_all_marked(blank: Str) -> Text {
+  read(blank, blank.replace("[ ]", "[x]").replace("( )", "(x)"))
+}
+
+test "a check that's numbered takes one mark, as the first of them does" {
+  expect with_all_marked("Check 1: ( ) Pass ( ) Fail") == "Check 1=conflict[Pass, Fail]"
+  expect with_all_marked("Check 2: ( ) Pass ( ) Fail") == "Check 2=conflict[Pass, Fail]"
+  expect with_all_marked("Check 2: ( ) Dry ( ) Wet") == "Check 2=conflict[Dry, Wet]"
+  expect with_all_marked("3. Check 2 of 5 (brakes): ( ) Pass ( ) Fail ( ) N/A")
+    == "Check 2 of 5=conflict[Pass, Fail, N/A]"
+  expect with_all_marked("Check 1: ( ) A ( ) B ( ) C\nCheck 2: ( ) A ( ) B ( ) C")
+    == "Check 1=conflict[A, B, C] | Check 2=conflict[A, B, C]"
+  expect with_all_marked("         Pass  Fail\nCheck 2  ( )   ( )")
+    == "Check 2=conflict[Pass, Fail]"
+  expect with_all_marked("## Checks (choose one for each)\nCheck 2: [ ] Pass [ ] Fail")
+    == "Check 2=conflict[Pass, Fail]"
+}
+
+test "something to inspect isn't a number of boxes to mark" {
+  expect with_all_marked("Check both tires: [ ] Yes [ ] No") == "Check both tires=conflict[Yes, No]"
+  expect with_all_marked("Check both tires: ( ) Good ( ) Fair ( ) Worn")
+    == "Check both tires=conflict[Good, Fair, Worn]"
+  blank = each(
+    "Check all tires: [ ] Yes [ ] No",
+    "Check two references: [ ] 1. Yes [ ] 0. No",
+    "Check 4 tires (choose one): [ ] Yes [ ] No",
+    "Open the hood and check both belts: [ ] Yes [ ] No",
+    "Mark both ends: [ ] Yes [ ] No",
+    "Tires (check both sides): [ ] Yes [ ] No",
+    "Tires: [ ] Yes [ ] No (check both sides)",
+    "Tires: [ ] Yes [ ] No\nPlease check both pages.",
+  )
+  expect with_all_marked(blank).count("=conflict[") == 1
+}
+
+test "check and mark still allow several where they're about the boxes" {
+  label = each(
+    "Check 2",
+    "Check 2-3",
+    "Check two",
+    "Check 2 topics",
+    "Check 3 of these",
+    "Check both",
+    "Check both boxes",
+    "Check all topics you like",
+    "Mark any topics",
+    "Pick 3",
+  )
+  expect with_all_marked("{label}: ( ) Art ( ) Law ( ) Tax") == "{label}=[Art, Law, Tax]"
+  expect with_all_marked("Check all that apply: [ ] Yes [ ] No") == "Check all that apply=[Yes, No]"
+  expect with_all_marked("Check both days: [ ] Mon [ ] Tue") == "Check both days=[Mon, Tue]"
+}
