@@ -6,6 +6,7 @@ import ../text/boxes { CheckBox }
 import ../text/tokens { Page, Range }
 import ./numbering
 import ./pieces { Choice, Phrase, Piece }
+import ./printed_boxes
 
 const max_tick_line_size = 4
 
@@ -13,9 +14,10 @@ const max_tick_line_size = 4
 pub data Line { range: Range, pieces: List<Piece> }
 
 pub fn split(page: Page) -> List<Line> {
+  printed = printed_boxes.find(page)
   var found = List<Line>(), row = List<Piece>(), start = 0, at = 0
   while at < page.size() {
-    piece = pieces.piece_at(page, at)
+    piece = pieces.piece_at(page, printed, at)
     at = piece.range().end
     row.push(piece)
     if page.gap(at).starts_line() {
@@ -34,7 +36,7 @@ pub fn split(page: Page) -> List<Line> {
 fn with_tick_lines(page: Page, take row: List<Piece>) -> List<Piece> {
   first = if row[0] is :phrase(_) { 1 } else { 0 }
   var tick_lines = List<Int>(), end = first, ends_with_other = false
-  while row.get(end) is some(:blank(line)) {
+  while row.get(end) is some(:blank(line) | :box(CheckBox { range: line, .. })) {
     has_numbering = row[end + 1..] is [piece, :phrase(_), ..] and is_numbering(page, piece)
     words_at = if has_numbering { end + 2 } else { end + 1 }
     some(:phrase(words)) = row.get(words_at) else break
@@ -49,15 +51,17 @@ fn with_tick_lines(page: Page, take row: List<Piece>) -> List<Piece> {
 
   if not (end == row.size or ends_with_other) or first == 1 and tick_lines.size < 2 { return row }
   for at in tick_lines {
-    row[at] = :box(CheckBox { range: row[at].range(), is_marked: false, is_round: false })
+    if row[at] is :blank(range) {
+      row[at] = :box(CheckBox { range, is_marked: false, is_round: false })
+    }
   }
 
   row
 }
 
 fn is_tick_line(page: Page, line: Range, words: Phrase) -> Bool {
-  page.key_of(line) == "_"
-    and page.text_of(line).size <= max_tick_line_size
+  (page.key_of(line) == "_x_"
+      or page.key_of(line) == "_" and page.text_of(line).size <= max_tick_line_size)
     and [words.range.start, first_word(page, words)].any(
       at => page.is_word(at) and not page.starts_lowercase(at)
     )

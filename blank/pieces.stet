@@ -3,6 +3,7 @@
 import ../text/boxes { CheckBox }
 import ../text/tokens { Page, Range }
 import ./numbering
+import ./printed_boxes { Boxes }
 
 // Some printed words. `hints` are the bracketed remarks among them, as in "Name (in full):".
 // What comes before `words_start`, such as a bullet or numbering, is no part of its name.
@@ -34,25 +35,28 @@ pub fn Piece.range(self) -> Range {
   }
 }
 
-pub fn piece_at(page: Page, start: Int) -> Piece {
-  if box_at(page, start) is some(box) { return :box(box) }
-  if blank_end(page, start) is some(end) { return :blank(Range { start, end }) }
-  if hint_end(page, start) is some(end) { return :hint(Range { start, end }) }
-  :phrase(phrase_at(page, start))
+pub fn piece_at(page: Page, printed: Boxes, start: Int) -> Piece {
+  if printed.get(start) is some(box) { return :box(box) }
+  if blank_end(page, printed, start) is some(end) { return :blank(Range { start, end }) }
+  if hint_end(page, printed, start) is some(end) { return :hint(Range { start, end }) }
+  :phrase(phrase_at(page, printed, start))
 }
 
-fn phrase_at(page: Page, start: Int) -> Phrase {
-  lead = lead_end(page, start)
+fn phrase_at(page: Page, printed: Boxes, start: Int) -> Phrase {
+  // A box that came marked may look like more numbering, as in "- (x) Tea".
+  var lead = start
+  lead_limit = lead_end(page, start)
+  while lead < lead_limit and not printed.has(lead) { lead += 1 }
   words_start = numbering.end_before_box(page, lead) else lead
   var hints = List<Range>(), is_prompt = false, at = max(words_start, start + 1)
-  while blank_end(page, at) is none and box_at(page, at) is none {
+  while blank_end(page, printed, at) is none and printed.get(at) is none {
     if page.gap(at).starts_line() and (is_prompt or not wraps(page, Range { start, end: at })) {
       break
     }
 
     if at > words_start and page.gap(at) is :wide and page.key(at) != ":" { break }
     if is_prompt and not (page.gap(at) is :joined and page.key(at) is "*" | ":") { break }
-    if hint_end(page, at) is some(end) {
+    if hint_end(page, printed, at) is some(end) {
       if at == words_start { break }
       hints.push(Range { start: at, end })
       at = end
@@ -125,42 +129,14 @@ pub fn is_ordinal(page: Page, at: Int) -> Bool {
   word.size == 1 or word.size <= 3 and word.bytes.any(byte => byte.is_digit())
 }
 
-fn box_at(page: Page, start: Int) -> CheckBox? {
-  box = try printed_box(page, start)
-  if box.is_marked and not is_default_mark(page, box) { none } else { box }
-}
-
-// A box on a blank form is narrow, and isn't a part of something like "main()" or "`[ ]`".
-fn printed_box(page: Page, start: Int) -> CheckBox? {
-  box = try boxes.at(page, start)
-  width = page.tokens[box.range.end - 1].end_column - page.tokens[start].column
-  is_code = page.key(start - 1) is "`" | "'" | "\"" or width == 2 and page.is_word(start - 1)
-  if width > 5 or page.text_of(box.range).contains("__") or is_code and page.gap(start) is :joined {
-    return none
-  }
-
-  box
-}
-
-// A marked box is usually an example or a bullet, unless it's in a row or a list of boxes.
-fn is_default_mark(page: Page, box: CheckBox) -> Bool {
-  if numbering.is_letter_of_list(page, box.range) { return false }
-  line = page.line_around(box.range.start)
-  starts_item =
-    page.key(box.range.start + 1) == "x" and lead_end(page, line.start) == box.range.start
-  starts_item or any at in line.start..line.end {
-    printed_box(page, at) is some(other) and not other.is_marked
-  }
-}
-
 // Returns the end of a remark in brackets or an HTML comment, if one starts here.
-fn hint_end(page: Page, start: Int) -> Int? {
+fn hint_end(page: Page, printed: Boxes, start: Int) -> Int? {
   if page.text[page.tokens[start].start..].starts_with("<!--") { return comment_end(page, start) }
   if page.gap(start).starts_cell() and numbering_end(page, start) is not none { return none }
   end = try page.bracket_end(start)
   is_link = page.key(start) == "[" and page.key(end) == "(" and page.gap(end) is :joined
   is_suffix = page.gap(start) is :joined and page.is_word(start - 1) and end - start <= 3
-  has_blank = any at in start..end { is_rule(page, at) or box_at(page, at) is not none }
+  has_blank = any at in start..end { is_rule(page, at) or printed.get(at) is not none }
   if is_link or is_suffix or has_blank or page.word_count(Range { start, end }) == 0 { return none }
 
   end
@@ -187,7 +163,7 @@ pub fn is_rule(page: Page, at: Int) -> Bool {
 }
 
 // A blank may have several parts, as "(___) ___-____" does, or be the space inside "[      ]".
-fn blank_end(page: Page, start: Int) -> Int? {
+fn blank_end(page: Page, printed: Boxes, start: Int) -> Int? {
   if page.key(start) == "[" and page.key(start + 1) == "]" and page.gap(start + 1) is :wide {
     return start + 2
   }
@@ -197,12 +173,12 @@ fn blank_end(page: Page, start: Int) -> Int? {
   first = if has_prefix { start + 1 } else { start }
   if not is_rule(page, first) { return none }
   var end = first + 1
-  while next_rule(page, end) is some(at) { end = at + 1 }
+  while next_rule(page, printed, end) is some(at) { end = at + 1 }
   if page.key(end) is ")" | "]" and page.gap(end) is :joined { end + 1 } else { end }
 }
 
 // Finds the blank's next part, which follows a separator such as "/", ", 20" or "to".
-fn next_rule(page: Page, start: Int) -> Int? {
+fn next_rule(page: Page, printed: Boxes, start: Int) -> Int? {
   for at in start..=start + 2 {
     if page.gap(at).starts_cell() { return none }
     if is_rule(page, at) { return at }
@@ -211,7 +187,7 @@ fn next_rule(page: Page, start: Int) -> Int? {
       and page.spelling(at).size <= 2
       and is_rule(page, at + 1)
     if page.is_word(at) and not page.is_number(at) and not is_link_word { return none }
-    if page.key(at) == "[" or box_at(page, at) is not none { return none }
+    if page.key(at) == "[" or printed.get(at) is not none { return none }
   }
 
   none
