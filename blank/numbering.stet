@@ -70,19 +70,55 @@ pub fn end_before_box(page: Page, start: Int) -> Int? {
   if is_one_line and boxes.at(page, after) is none { end } else { none }
 }
 
-// Whether "(o)", "(v)", "(x)" or "(y)" is a list's numbering, and not a box that came marked.
-pub fn is_letter_of_list(page: Page, box: Range) -> Bool {
-  if at(page, box.start) != box { return false }
-  follows_box = boxes.at(page, box.start - 2)?.range.end == box.start
-  if not follows_box and end_before_box(page, box.start) is not none { return true }
-  letter = ordinal(page, box).lower_ascii()
-  for start in reverse 0..box.start {
-    if page.key(start) != "(" or page.gap(start) is :joined { continue }
-    last = ordinal(page, at(page, start) else continue).lower_ascii()
-    return comes_next(last, letter) or last == "i{letter}"
+// Some numbering in round brackets, and whether it's right after a box on its line.
+data Letter { range: Range, follows_box: Bool }
+
+// Returns where "(o)", "(v)", "(x)" or "(y)" is a list's numbering, and not a box that came marked.
+pub fn letters_like_boxes(page: Page) -> Set<Int> {
+  var letters = Set<Int>(), last: Letter? = none, box_end = -1
+  for start in 0..page.size() {
+    box = boxes.at(page, start)
+    numbers = if page.key(start) == "(" { at(page, start) } else { none }
+    follows_box = box_end == start and not page.gap(start).starts_line()
+    if numbers is some(range) and (box is none or is_letter(page, range, last, follows_box)) {
+      if box is not none { letters.add(start) }
+      if page.gap(start) is not :joined { last = Letter { range, follows_box } }
+    } else if box is some(real) {
+      box_end = real.range.end
+    }
   }
 
-  false
+  letters
+}
+
+// `last` is the numbering in round brackets that came before it.
+fn is_letter(page: Page, box: Range, last: Letter?, follows_box: Bool) -> Bool {
+  starts_line = page.gap(box.start).starts_line()
+  if not starts_line and last?.range.end == box.start { return false }
+  if not follows_box and end_before_box(page, box.start) is not none {
+    return numbers_next_box(page, box, last?.range)
+  }
+
+  Letter { range: before, follows_box: did_follow_box } = last else return false
+  if did_follow_box and page.key(box.start - 1) is not ")" | "]" and not follows_box {
+    return false
+  }
+
+  // The letters of "(w) Size: ( ) S (x) M" go down the page, and "(w) Tea (x)" ends with its box.
+  is_in_place = starts_line
+    or follows_box
+    or not page.gap(box.end).starts_line() and not page.gap(before.start).starts_line()
+  letter = ordinal(page, box).lower_ascii()
+  previous = ordinal(page, before).lower_ascii()
+  is_in_place and (comes_next(previous, letter) or previous == "i{letter}")
+}
+
+// In "(x) (v) Tea", either might be the box. It's the "(x)", or else it's as in the option before.
+fn numbers_next_box(page: Page, box: Range, last: Range?) -> Bool {
+  next = at(page, box.end) else return true
+  if page.text_of(box) != "(x)" { return true }
+  page.text_of(next) == "(x)"
+    and (last.map(before => boxes.at(page, before.end) is not none) else true)
 }
 
 // Skips the emphasis or the dash before an option's words. The signs in "-1" and "> 5" are words.

@@ -47,7 +47,12 @@ fn phrase_at(page: Page, printed: Boxes, start: Int) -> Phrase {
   var lead = start
   lead_limit = lead_end(page, start)
   while lead < lead_limit and not printed.has(lead) { lead += 1 }
-  words_start = numbering.end_before_box(page, lead) else lead
+  words_start = if printed.has(lead) {
+    lead
+  } else {
+    numbering.end_before_box(page, lead) else lead
+  }
+
   var hints = List<Range>(), is_prompt = false, at = max(words_start, start + 1)
   while blank_end(page, printed, at) is none and printed.get(at) is none {
     if page.gap(at).starts_line() and (is_prompt or not wraps(page, Range { start, end: at })) {

@@ -21,11 +21,12 @@ type Place = first | after_label | last
 data Item { line: Range, row: List<CheckBox>, place: Place }
 
 pub fn find(page: Page) -> Boxes {
+  letters = numbering.letters_like_boxes(page)
   var found = Boxes(), list = List<Item>(), start = 0
   while start < page.size() {
     line = Range { start, end: page.line_end(start, limit: page.size()) }
     start = line.end
-    row = row_in(page, line)
+    row = row_in(page, line, letters)
     item = item_in(page, line, row)
     if row.any(box => not box.is_marked) or item is some(task) and is_done_task(page, task) {
       for box in row { found[box.range.start] = box }
@@ -47,11 +48,10 @@ pub fn find(page: Page) -> Boxes {
 }
 
 // Returns what look like boxes on a line, apart from the letters of a list.
-fn row_in(page: Page, line: Range) -> List<CheckBox> {
+fn row_in(page: Page, line: Range, letters: Set<Int>) -> List<CheckBox> {
   var row = List<CheckBox>()
   for at in line.start..line.end {
-    box = narrow_box(page, at) else continue
-    if not (box.is_marked and numbering.is_letter_of_list(page, box.range)) { row.push(box) }
+    if narrow_box(page, at) is some(box) and not letters.has(at) { row.push(box) }
   }
 
   row
@@ -91,15 +91,15 @@ fn is_done_task(page: Page, item: Item) -> Bool {
 }
 
 fn item_in(page: Page, line: Range, row: [CheckBox]) -> Item? {
-  Range { start, end } = (try row.first()).range
+  first = (try row.first()).range
+  start = numbering_start(page, line, first.start)
   last_end = row[row.size - 1].range.end
-  place: Place = if pieces.lead_end(page, line.start, stops_at_box: true) == start
-      or numbering.end_before_box(page, pieces.lead_end(page, line.start)) == start {
+  place: Place = if pieces.lead_end(page, line.start, stops_at_box: true) >= start {
     :first
   } else if is_example(page, start) {
     return none
   } else if page.key(start - 1) is ":" | "?" {
-    if end == line.end { return none }
+    if first.end == line.end { return none }
     :after_label
   } else if (page.bracket_end(last_end) else last_end) == line.end or last_end == line.end {
     :last
@@ -110,6 +110,13 @@ fn item_in(page: Page, line: Range, row: [CheckBox]) -> Item? {
   }
 
   Item { line, row, place }
+}
+
+// Returns where a box's own numbering starts, or else where the box does.
+fn numbering_start(page: Page, line: Range, box: Int) -> Int {
+  var start = box - 1
+  while start > line.start and page.gap(start) is :joined { start -= 1 }
+  if start >= line.start and numbering.at(page, start)?.end == box { start } else { box }
 }
 
 fn is_example(page: Page, box: Int) -> Bool {

@@ -31,7 +31,12 @@ test "a box may come marked in any layout" {
 }
 
 test "every box of a group may come marked" {
-  blank = each("Pets: [x] Cat [x] Dog", "Pets: Cat [x] Dog [x]", "Pets:\n☒ Cat\n☒ Dog")
+  blank = each(
+    "Pets: [x] Cat [x] Dog",
+    "Pets: Cat [x] Dog [x]",
+    "Pets: 1. [x] Cat 2. [x] Dog",
+    "Pets:\n☒ Cat\n☒ Dog",
+  )
   expect read(blank, blank) == "Pets=[Cat, Dog]"
 }
 
@@ -56,4 +61,17 @@ test "an example, a bullet or a footnote isn't a box that came marked" {
   expect kinds(blank).any(
     ((_, kind)) => kind is :choose_one(options) | :choose_any(options) and options == ["Cat", "Dog"]
   )
+}
+
+test "a box that came marked is told from the letter beside it" {
+  blank = each(
+    "Pet:\n(ix) (x) Cat\n(x) ( ) Dog",
+    "Pet:\n(v) (x) Cat\n(w) ( ) Dog",
+    "Pet:\n(w) Cat (x)\n(x) Dog ( )",
+    "(w) Pet: ( ) Dog (x) Cat",
+    "Pet:\n( ) (w) Dog\n(x) Cat",
+  )
+  expect read(blank, blank) == "Pet=[Cat]"
+  after = each("Pet: ( ) (U) Dog (x) (V) Cat", "Pet:\n- ( ) (U) Dog\n- (x) (V) Cat")
+  expect read(after, after) == "Pet=[(V) Cat]"
 }

@@ -63,8 +63,13 @@ fn after_boxes(edit rng: Rng, count: Size) -> List<Option> {
 const line_starts: List<Text> = ["\n", "\n  ", "\n- "]
 const spaces: List<Text> = [" ", "   "]
 
-// `before` comes before each option.
+// `before` comes before each option. The form is tried with empty boxes, and then with some that
+// came marked, which the copy may keep or clear.
 fn expect_marks_read(edit rng: Rng, options: [Option], before: Str) {
+  for came_marked in [0.0, 0.4] { expect_copy_read(edit rng, options, before, came_marked) }
+}
+
+fn expect_copy_read(edit rng: Rng, options: [Option], before: Str, came_marked: F64) {
   (empty, mark) = boxes[rng.below(boxes.size)]
   takes_one = rng.chance(0.5)
   colon = if line_starts.has(before) and rng.chance(0.5) { "" } else { ":" }
@@ -73,7 +78,9 @@ fn expect_marks_read(edit rng: Rng, options: [Option], before: Str) {
   for option in options {
     is_marked = rng.chance(0.3)
     if is_marked { marked.push(option.name) }
-    blank.add(before + option.printed.replace("BOX", empty))
+    blank.add(
+      before + option.printed.replace("BOX", if rng.chance(came_marked) { mark } else { empty })
+    )
     returned.add(before + option.printed.replace("BOX", if is_marked { mark } else { empty }))
   }
 
