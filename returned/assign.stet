@@ -1,7 +1,6 @@
 // Gives the text between the matched anchors to the fields that it answers.
 
 import ../blank/layout { Field, Layout }
-import ../blank/pieces
 import ../text/boxes { CheckBox }
 import ../text/tokens { Page, Range }
 import ./email
@@ -18,8 +17,7 @@ pub data Slot {
   has_spare_blank: Bool = false,
   // Whether the copy has its label, or one of its options.
   is_found: Bool = false,
-  // The options whose boxes are marked, and the number of marked boxes with other words beside
-  // them.
+  // The options whose boxes are marked, and the number of marks that are no option's for sure.
   marked: List<Size> = [],
   unknown_marks: Size = 0,
 }
@@ -35,8 +33,6 @@ type Assigner {
   row: List<Column> = [],
   row_line: Int = 0,
   row_above: List<Column> = [],
-  // The group that the last match was a part of.
-  group: Size? = none,
   last_label_end: Int = 0,
   // The fields that are answered above their labels, by the number of the line to answer on.
   captions: Map<Int, List<Column>> = Map(),
@@ -87,17 +83,17 @@ fn Assigner.add_match(edit self, placed: Placed) {
   for at in found.range.start..found.range.end { @owners[at] = :printed }
   if found.rewritten is some(range) { @give(range, none) }
   is_group = placed.slot is some(slot) and @field(slot).is_group()
-  @group = if is_group { placed.slot } else { none }
+  group = if is_group { placed.slot } else { none }
   match @layout.anchors[found.anchor].role {
     :label | :title => {
       is_answered_after =
         placed.slot is some(slot) and not is_group and not @field(slot).is_above_label
       @add_column(found.range, if is_answered_after { placed.slot } else { none })
-      @add_marks(found.boxes, first_option: 0)
+      @add_marks(group, found.boxes, first_option: 0)
     }
     :option(option) => {
       @add_column(found.range, placed.write_in)
-      @add_marks(found.boxes, first_option: option.index)
+      @add_marks(group, found.boxes, first_option: option.index)
     }
     :hint(placement) => if placed.slot is some(slot)
         and @row.find_last_where(column => column.slot == slot) is not none {
@@ -109,8 +105,8 @@ fn Assigner.add_match(edit self, placed: Placed) {
   }
 }
 
-fn Assigner.add_marks(edit self, row: [CheckBox], first_option: Size) {
-  slot = @group else return
+fn Assigner.add_marks(edit self, group: Size?, row: [CheckBox], first_option: Size) {
+  slot = group else return
   for offset, box in row {
     if not box.is_marked { continue }
     @slots[slot].marked.push_unique(first_option + offset)
@@ -139,10 +135,6 @@ fn Assigner.add_column(edit self, label: Range, slot: Size?) {
 }
 
 fn Assigner.add_text(edit self, text: Range) {
-  if @group is some(slot) {
-    @slots[slot].unknown_marks += marks_before_next_question(@page, text)
-  }
-
   var start = text.start
   while start < text.end {
     line = Range { start, end: @page.line_end(start, limit: text.end) }
@@ -157,18 +149,6 @@ fn Assigner.add_text(edit self, text: Range) {
 
     start = line.end
   }
-}
-
-// Counts the marked boxes of options that were added to a group, or changed past recognizing.
-fn marks_before_next_question(page: Page, text: Range) -> Int {
-  var marks = 0
-  for at in text.start..text.end {
-    if page.gap(at) is :paragraph or pieces.is_prompt_mark(page, at) { break }
-    is_box = boxes.at(page, at) is some(box) and box.is_marked
-    if is_box and not (page.gap(at) is :joined and page.is_word(at - 1)) { marks += 1 }
-  }
-
-  marks
 }
 
 // Adds text that's on the same line as the last label.

@@ -57,18 +57,7 @@ pub fn matches_at(anchors: [Anchor], index: Index, page: Page, start: Int) -> Li
 
   line = boxes.on_line(page, start)
   if (line else boxes.in_copy(page, start)) is some(box) {
-    for words_start in word_starts(page, box.range.end) {
-      skipped = page.key_of(Range { start: box.range.end, end: words_start })
-      index.each_at(page, words_start, (number, end) => {
-        :option(option) = anchors[number].role else return
-        if not option.is_box_first or line is not none and not option.is_on_line { return }
-        if not is_left_of(option.after_box, skipped) { return }
-        words = Range { start: words_start, end }
-        if match_option(page, anchors[number], number, words, box) is some(each) {
-          matches.push(each)
-        }
-      })
-    }
+    matches.append(options_after(anchors, index, page, box, is_on_line: line is not none))
   }
 
   for edit found in matches {
@@ -82,6 +71,66 @@ pub fn matches_at(anchors: [Anchor], index: Index, page: Page, start: Int) -> Li
       found => anchors[found.anchor].role is :hint(_) or anchors[found.anchor].is_fenced
     )
   }
+
+  matches
+}
+
+// Returns the options whose words follow a box.
+fn options_after(
+  anchors: [Anchor],
+  index: Index,
+  page: Page,
+  box: CheckBox,
+  is_on_line: Bool,
+) -> List<Match> {
+  var matches = List<Match>()
+  for words_start in word_starts(page, box.range.end) {
+    skipped = page.key_of(Range { start: box.range.end, end: words_start })
+    index.each_at(page, words_start, (number, end) => {
+      :option(option) = anchors[number].role else return
+      if not option.is_box_first or is_on_line and not option.is_on_line { return }
+      if not is_left_of(option.after_box, skipped) { return }
+      words = Range { start: words_start, end }
+      if match_option(page, anchors[number], number, words, box) is some(each) {
+        matches.push(each)
+      }
+    })
+  }
+
+  matches
+}
+
+// Returns the options of a group that would match at a token, if their boxes weren't unclear.
+pub fn unclear_options_at(
+  anchors: [Anchor],
+  index: Index,
+  page: Page,
+  start: Int,
+  group: Size,
+) -> List<Match> {
+  var matches = List<Match>()
+  if boxes.unclear(page, start) is some(box) and not page.gap(box.range.end).starts_line() {
+    key = page.key_of(box.range)
+    matches = options_after(anchors, index, page, box, is_on_line: false)
+
+    // A copy may keep an option's numbering and delete its box.
+    matches.retain(found => {
+      anchor = anchors[found.anchor]
+      anchor.field == group
+        and not anchor.lead.ends_with(key)
+        and not (anchor.role is :option(option) and option.after_box == key)
+    })
+  }
+
+  index.each_at(page, start, (number, words_end) => {
+    anchor = anchors[number]
+    :option(option) = anchor.role else return
+    if option.is_box_first or anchor.field != group { return }
+    (end, _) = match_rest(page, anchor, Range { start, end: words_end }) else return
+    if boxes.unclear(page, end) is some(box) and not page.gap(end).starts_line() {
+      matches.push(Match { anchor: number, range: Range { start, end: box.range.end }, score: 0 })
+    }
+  })
 
   matches
 }

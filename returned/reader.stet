@@ -6,6 +6,7 @@ import ./align
 import ./assign { Assignment }
 import ./entries
 import ./index { Index }
+import ./other_marks
 import ./residue { Scrap }
 
 pub type Reader { pub readonly layout: Layout, index: Index, scraps: Set<Scrap> }
@@ -22,7 +23,10 @@ pub fn Reader.read(self, returned: Str) -> (Page, Assignment) {
   claim result.0.text == returned
 
   (page, matches) = align.find_form(@layout, @index, returned)
-  var assignment = assign.assign(@layout, page, entries.arrange(@layout, matches))
+  arranged = entries.arrange(@layout, matches)
+  var assignment = assign.assign(@layout, page, arranged)
   residue.remove(@scraps, @layout, page, matches, edit assignment)
+  counts = other_marks.count(@layout, @index, page, arranged.matches, assignment)
+  for at, edit slot in assignment.slots { slot.unknown_marks = counts[at] }
   (page, assignment)
 }

@@ -1,0 +1,181 @@
+// Counts the marks that aren't read as any option's, since a box or its words were changed past
+// recognizing. Nothing is chosen by one, but it keeps a second mark from being picked as the
+// answer.
+
+import ../blank/anchors { Anchor }
+import ../blank/layout { Layout }
+import ../blank/numbering
+import ../blank/pieces
+import ../text/boxes
+import ../text/tokens { Page, Range }
+import ./assign { Assignment }
+import ./entries { Placed }
+import ./index { Index }
+import ./matching
+
+// `found` has the slot and the anchor of each option that was read.
+type Counter {
+  layout: read Layout,
+  index: read Index,
+  page: read Page,
+  assignment: read Assignment,
+  found: Set<(Size?, Size)>,
+  counts: List<Size>,
+}
+
+// Returns how many such marks each slot has.
+pub fn count(
+  layout: Layout,
+  index: Index,
+  page: Page,
+  matches: [Placed],
+  assignment: Assignment,
+) -> List<Size> {
+  var counter = Counter {
+    layout,
+    index,
+    page,
+    assignment,
+    found: Set.of(matches.filter_map(placed => {
+      if layout.anchors[placed.found.anchor].role is :option(_) {
+        (placed.slot, placed.found.anchor)
+      } else {
+        none
+      }
+    })),
+    counts: List.filled(assignment.slots.size, 0),
+  }
+
+  var group: Size? = none, write_in: Size? = none
+  for at in 0..=matches.size {
+    before = matches.get(at - 1)
+    after = matches.get(at)
+    var text = Range {
+      start: before?.found.range.end else 0,
+      end: after?.found.range.start else page.size(),
+    }
+
+    if before is some(last) {
+      // An option's blank, and that blank's hints, are still inside its group.
+      if last.slot is none or last.slot != write_in {
+        group = counter.group_of(last)
+        write_in = last.write_in
+      }
+
+      if group is some(slot) { text.start = counter.add_after(slot, last, text) }
+    }
+
+    if after is some(next) and counter.anchor(next).role is :option(_) and next.slot is some(slot) {
+      counter.add_before(slot, next, text, starts_group: next.slot != group)
+    }
+  }
+
+  take counter.counts
+}
+
+fn Counter.anchor(self, placed: Placed) -> read Anchor { @layout.anchors[placed.found.anchor] }
+
+fn Counter.group_of(self, placed: Placed) -> Size? {
+  slot = try placed.slot
+  if @layout.fields[@assignment.slots[slot].place.field].is_group() { slot } else { none }
+}
+
+// Counts the marks from a part of a group up to the next question. Returns the end of the last.
+fn Counter.add_after(edit self, slot: Size, last: Placed, text: Range) -> Int {
+  var at = text.start, counted_end = text.start, is_near = true
+  var is_in_row = @anchor(last).bare_boxes > last.found.boxes.size
+  while at < text.end and not pieces.is_prompt_mark(@page, at) {
+    if @page.gap(at).starts_line() { is_in_row = false }
+    if @page.gap(at) is :paragraph and not @is_next_item(last, at) { is_near = false }
+    var end = @unclear_option_end(slot, at)
+    if is_near { end = end else marked_box_end(@page, at) }
+    if is_in_row {
+      end = end else boxes.unclear(@page, at)?.range.end else @tick_end(at)
+    }
+
+    if at == text.start and last.found.boxes.last()?.is_marked == false and @is_alone(at, text) {
+      end = end else @tick_end(at)
+    }
+
+    if end is some(mark_end) and @was_typed(at, mark_end) {
+      @counts[slot] += 1
+      counted_end = mark_end
+    }
+
+    at = end else @step(at)
+  }
+
+  counted_end
+}
+
+// Counts the marks before an option. If the copy has no label for its group, that may have begun
+// further up.
+fn Counter.add_before(edit self, slot: Size, next: Placed, text: Range, starts_group: Bool) {
+  var at = text.start, marks = 0
+  while starts_group and at < text.end {
+    if @page.gap(at) is :paragraph or pieces.is_prompt_mark(@page, at) { marks = 0 }
+    is_listed = @page.gap(at).starts_line() or @page.tokens[at].line == @page.tokens[text.end].line
+    if @unclear_option_end(slot, at) is some(end) and @was_typed(at, end) {
+      @counts[slot] += 1
+      at = end
+    } else if is_listed and @is_stray(at) and marked_box_end(@page, at) is some(end) {
+      marks += 1
+      at = end
+    } else {
+      at = @step(at)
+    }
+  }
+
+  if @page.gap(text.end) is not :paragraph { @counts[slot] += marks }
+
+  // This is the tick in "x[ ] Tea".
+  tick = text.end - 1
+  is_beside = tick >= text.start
+    and (@page.gap(text.end) is :joined | :space)
+    and (tick == text.start or @page.gap(tick).starts_line() or not @page.is_word(tick - 1))
+  if is_beside and not next.found.boxes[0].is_marked and @tick_end(tick) is not none {
+    @counts[slot] += 1
+  }
+}
+
+// Markdown lets a list have empty lines between its items.
+fn Counter.is_next_item(self, last: Placed, at: Int) -> Bool {
+  @page.is_decoration(at) and @page.key(at) == @page.key(last.found.range.start)
+}
+
+// Whether a token is all that follows an option on its line, as the tick in "[ ] Tea x" is.
+fn Counter.is_alone(self, at: Int, text: Range) -> Bool {
+  not @page.gap(at).starts_line() and (at + 1 == text.end or @page.gap(at + 1).starts_cell())
+}
+
+fn Counter.was_typed(self, start: Int, end: Int) -> Bool {
+  any at in start..end { @assignment.owners[at] is not :printed }
+}
+
+fn Counter.is_stray(self, at: Int) -> Bool { @assignment.owners[at] is :stray }
+
+fn Counter.tick_end(self, at: Int) -> Int? {
+  if boxes.is_tick(@page, at) and @is_stray(at) { at + 1 } else { none }
+}
+
+// Steps over a token, or over an empty box and any numbering that might pass for an unclear one.
+fn Counter.step(self, at: Int) -> Int {
+  box = boxes.at(@page, at) else return at + 1
+  if box.is_marked or @page.gap(box.range.end).starts_line() { return box.range.end }
+  numbering.at(@page, box.range.end)?.end else box.range.end
+}
+
+// If one of a group's options that wasn't read is here with an unclear box, returns its end.
+fn Counter.unclear_option_end(self, slot: Size, at: Int) -> Int? {
+  field = @assignment.slots[slot].place.field
+  matching.unclear_options_at(@layout.anchors, @index, @page, at, field)
+    .filter(option => not @found.has((slot, option.anchor)))
+    .map(option => option.range.end)
+    .max()
+}
+
+fn marked_box_end(page: Page, at: Int) -> Int? {
+  if page.gap(at) is :joined and page.is_word(at - 1) { return none }
+  box = try (boxes.at(page, at) else boxes.on_line(page, at))
+  if box.is_marked { box.range.end } else { none }
+}
