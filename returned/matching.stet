@@ -33,6 +33,8 @@ pub data Match {
   boxes: List<CheckBox> = [],
   // Whether it's sure enough to be taken for a label that's out of the form's order.
   is_clear: Bool = true,
+  // Whether an option's box or words may belong with an unclear box just before them.
+  is_contested: Bool = false,
   is_moved: Bool = false,
 }
 
@@ -60,7 +62,17 @@ pub fn matches_at(anchors: [Anchor], index: Index, page: Page, start: Int) -> Li
     matches.append(options_after(anchors, index, page, box, is_on_line: line is not none))
   }
 
+  // "[#] M [ ]x S" probably isn't another group's "M [ ]", nor "M x[ ] S [#]" its "[ ] S".
+  has_option = matches.any(found => anchors[found.anchor].role is :option(_))
+  unclear_end = if has_option { unclear_end_around(page, start) } else { none }
   for edit found in matches {
+    if unclear_end is some(end) and anchors[found.anchor].role is :option(option) {
+      found.is_contested = option.is_box_first == (end > start)
+      if found.is_contested {
+        found.score = label_score + found.range.end - found.range.start
+      }
+    }
+
     is_label = anchors[found.anchor].role is not :hint(_)
     if is_label and not page.tokens[start].is_quoted { found.score += unquoted_score }
   }
@@ -73,6 +85,17 @@ pub fn matches_at(anchors: [Anchor], index: Index, page: Page, start: Int) -> Li
   }
 
   matches
+}
+
+// If an unclear box starts before a token and reaches it, returns where that box ends.
+fn unclear_end_around(page: Page, at: Int) -> Int? {
+  if page.gap(at).starts_line() { return none }
+  for start in max(at - boxes.max_unclear_size, 0)..at {
+    box = boxes.unclear(page, start) else continue
+    if box.range.end >= at and numbering.at(page, start) is none { return box.range.end }
+  }
+
+  none
 }
 
 // Returns the options whose words follow a box.

@@ -87,7 +87,7 @@ fn Search.fits(self, found: Match, label_count: Int) -> Bool {
   }
 
   // A label that the form has several times is only known by what it follows.
-  is_known = found.is_clear and (label_count == 1 or @comes_next(found))
+  is_known = found.is_clear and not found.is_contested and (label_count == 1 or @comes_next(found))
   @joins_group(found) or is_new and is_known and @layout.repeat_of_anchor(found.anchor) is none
 }
 

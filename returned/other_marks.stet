@@ -93,7 +93,7 @@ fn Counter.add_after(edit self, slot: Size, last: Placed, text: Range) -> Int {
       end = end else boxes.unclear(@page, at)?.range.end else @tick_end(at)
     }
 
-    if at == text.start and last.found.boxes.last()?.is_marked == false and @is_alone(at, text) {
+    if at == text.start and last.found.boxes.last()?.is_marked == false and @is_beside(at, text) {
       end = end else @tick_end(at)
     }
 
@@ -143,9 +143,11 @@ fn Counter.is_next_item(self, last: Placed, at: Int) -> Bool {
   @page.is_decoration(at) and @page.key(at) == @page.key(last.found.range.start)
 }
 
-// Whether a token is all that follows an option on its line, as the tick in "[ ] Tea x" is.
-fn Counter.is_alone(self, at: Int, text: Range) -> Bool {
-  not @page.gap(at).starts_line() and (at + 1 == text.end or @page.gap(at + 1).starts_cell())
+// Whether a token touches the option before it, as in "Tea [ ]x", or is all that follows it, as in
+// "[ ] Tea x".
+fn Counter.is_beside(self, at: Int, text: Range) -> Bool {
+  is_alone = at + 1 == text.end or @page.gap(at + 1).starts_cell()
+  @page.gap(at) is :joined or is_alone and not @page.gap(at).starts_line()
 }
 
 fn Counter.was_typed(self, start: Int, end: Int) -> Bool {

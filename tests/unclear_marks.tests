@@ -11,12 +11,15 @@ test "a second mark is a conflict even if it isn't a known one" {
   expect read(blank, "Size: [ ] S {mark} M") == "stray: {mark} M"
 }
 
+expect read("Size: ( ) S ( ) M ( ) L", "Size: (x) S (x M ( ) L") == "Size=conflict[S] | stray: (x M"
+
 test "a tick that missed its box counts too" {
   blank = "Size: ( ) S ( ) M"
   expect read(blank, each("Size: (x) S x( ) M", "Size: (x) S ( ) M x", "Size:\n(x) S\nx ( ) M"))
     == "Size=conflict[S] | stray: x"
   expect read(blank, "Size: (x) S ✓M") == "Size=conflict[S] | stray: ✓M"
   expect read("Size: S ( ) M ( )", "Size: S (x) M ( )x") == "Size=conflict[S] | stray: x"
+  expect read("Size: S ( ) M ( )", "Size: S ( )x M (#)") == "Size=conflict[] | stray: x M (#)"
 }
 
 test "an unclear mark counts in any layout" {
@@ -56,4 +59,13 @@ test "a remark, an empty box or another question's mark isn't a second mark" {
 
 test "an unclear mark is only handed back where several are allowed" {
   expect read("Pets: [ ] Cat [ ] Dog", "Pets: [x] Cat [#] Dog") == "Pets=[Cat] | stray: [#] Dog"
+}
+
+test "an option with an unclear box isn't taken for another group's" {
+  expect read("Size: ○ M ○ S\nMeal: L [ ] M [ ]", "Size: (#) M ○x S\nMeal: L [ ]")
+    == "Size=conflict[] | stray: (#) M ○x S"
+  expect read("Go: Bus ○ By car ○\nBack: ○ By car ○ S", "Go: Bus ○\nBack: (#) By car ○x S")
+    == "Back=conflict[] | stray: (#) By car ○x S"
+  expect read("Size: ○ L ○ S\nMeal: M ○ S ○", "Size: ○ L\nMeal: M x○ S (#)")
+    == "Meal=conflict[] | stray: M x○ S (#)"
 }

@@ -4,6 +4,7 @@ import ./tokens { Page, Range }
 
 // How many words and symbols an unclear box may hold.
 const max_scrawl = 3
+pub const max_unclear_size = max_scrawl + 2
 
 pub data CheckBox { range: Range, is_marked: Bool, is_round: Bool }
 
@@ -100,7 +101,7 @@ fn is_side(page: Page, at: Int) -> Bool { page.key(at) is "]" | ")" | "}" | ">" 
 // Returns the end of some brackets that have something in them. They needn't be a pair.
 fn scrawl_end(page: Page, start: Int) -> Int? {
   for side in start + 1..=start + 1 + max_scrawl {
-    if page.gap(side).starts_line() { return none }
+    if page.gap(side).starts_line() or page.key(side) is "[" | "(" { return none }
     if not is_side(page, side) { continue }
     has_scrawl = any at in start + 1..side { page.key(at) != "_" }
     return if has_scrawl { side + 1 } else { none }
