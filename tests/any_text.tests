@@ -2,6 +2,7 @@
 
 import filledforms { Form, Reading }
 import random { Rng }
+import ./helpers { expect_positions }
 
 const fragments = [
   "Name", "Name:", "Age?", "Yes", "No", "OTHER", "to", "the day it was", "Use ink.", "e.g. x", "20",
@@ -52,6 +53,7 @@ fn scribble(edit rng: Rng, blank: [Text]) -> (Text, List<Text>) {
 }
 
 fn expect_sound(returned: Str, reading: Reading) {
+  expect_positions(returned, reading)
   spans = reading.fields.flat_map(field => field.spans) + reading.stray.map(stray => stray.span)
   var end = 0
   for span in spans.sorted_by(span => span.start) {

@@ -1,4 +1,5 @@
 import filledforms { Field, Form, Reading }
+import unicode
 
 // Reads a copy, and lists each answered field as "label=answer" and then any stray text.
 pub fn read(blank: Str, returned: Str) -> Text { summary(Form.parse(blank).read(returned)) }
@@ -15,5 +16,33 @@ fn describe(field: Field) -> Text? {
     :text(text) => "{label}={text}"
     :chosen(options) => "{label}=[{options.join(", ")}]"
     :conflict(options) => "{label}=conflict[{options.join(", ")}]"
+  }
+}
+
+pub const line_breaks: List<Text> = ["\r\n", "\r", "\n", "\u{c}", "\u{85}", "\u{2028}", "\u{2029}"]
+
+// Returns the line and the column of a byte, with a tab stop at every eighth column.
+fn position(text: Str, offset: Size) -> (Int, Int) {
+  var before = copy text[..offset]
+  for line_break in line_breaks { before = before.replace(line_break, "\n") }
+  lines = before.split('\n').list()
+  var width = 0
+  for at, cell in lines[lines.size - 1].split('\t').list() {
+    if at > 0 { width += 8 - width % 8 }
+    width += unicode.display_width(cell)
+  }
+
+  (lines.size, width + 1)
+}
+
+pub fn expect_positions(returned: Str, reading: Reading) {
+  spans = reading.fields.flat_map(field => field.spans)
+    + reading.fields.filter_map(field => field.label_span)
+    + reading.stray.map(stray => stray.span)
+  for span in spans {
+    expect span.start < span.end <= returned.size
+    (line, column) = position(returned, span.start)
+    expect (returned[..span.end], (span.line, span.column))
+      == (returned[..span.end], (line, column))
   }
 }

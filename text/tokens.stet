@@ -156,6 +156,12 @@ fn modifies_previous(c: Char) -> Bool {
       or unicode.category(c) is :nonspacing_mark | :spacing_mark | :enclosing_mark)
 }
 
+// An emoji with a skin tone, or several with joiners between them, is one picture on a screen.
+fn joins_emoji(last: Char, c: Char) -> Bool {
+  c is '\u{1f3fb}'..='\u{1f3ff}'
+    or last == '\u{200d}' and Int(c) > 127 and unicode.category(c) is :other_symbol
+}
+
 fn Gap.after(self, c: Char) -> Gap {
   if is_line_break(c) {
     return if @starts_line() { :paragraph } else { :line }
@@ -181,11 +187,13 @@ fn token_end(text: Str, start: Size) -> Size {
   first = char_at(text, start)
   is_word = joins_words(first)
   is_run = not is_word and run_symbols.chars.any(symbol => symbol == first)
-  var end: Size = start + first.utf8_size()
+  var end: Size = start + first.utf8_size(), last = first
   while end < text.size {
     c = char_at(text, end)
-    if not (is_word and joins_words(c) or is_run and c == first or modifies_previous(c)) { break }
+    goes_on = if is_word { joins_words(c) } else { is_run and c == first or joins_emoji(last, c) }
+    if not (goes_on or modifies_previous(c)) { break }
     end += c.utf8_size()
+    last = c
   }
 
   end
