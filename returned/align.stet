@@ -65,7 +65,38 @@ fn align(layout: Layout, index: Index, page: Page) -> List<Match> {
     unfinished.retain(link => link.last.range.end > at + 1)
   }
 
-  with_leads(layout, page, moved.add_moved(layout, index, page, chains.best_matches()))
+  var chosen = moved.add_moved(layout, index, page, chains.best_matches())
+  count = chosen.size
+  chosen = without_false_entries(layout, chosen)
+
+  // What was taken for a section's hint may be the heading's own.
+  if chosen.size < count { chosen = moved.add_moved(layout, index, page, chosen) }
+  with_leads(layout, page, chosen)
+}
+
+// An answer under a heading may have a line such as "Age: unknown". That doesn't start an entry of
+// a repeatable section, if the copy has the section's title somewhere else.
+fn without_false_entries(layout: Layout, take matches: List<Match>) -> List<Match> {
+  if layout.repeats.is_empty() { return matches }
+  headings = Set.of(matches.map(found => found.anchor).filter(at => layout.anchors[at].is_heading))
+  var kept = List<Match>(), answered_heading: Size? = none
+  for found in take matches {
+    anchor = layout.anchors[found.anchor]
+    is_in_answer = answered_heading is some(heading)
+      and not anchor.is_heading
+      and layout.repeat_of_anchor(found.anchor) is some(repeat)
+      and layout.repeat_of_anchor(heading) != repeat
+      and headings.has(Size(layout.repeats[repeat].anchors.start))
+    if is_in_answer { continue }
+    if anchor.role is not :hint(_) {
+      takes_text = anchor.field is some(field) and not layout.fields[field].is_group()
+      answered_heading = if anchor.is_heading and takes_text { found.anchor } else { none }
+    }
+
+    kept.push(found)
+  }
+
+  kept
 }
 
 fn Chains.extend(self, layout: Layout, found: Match) -> Link {

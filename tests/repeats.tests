@@ -78,3 +78,16 @@ test "one repeatable section can't be inside another" {
     2
   )
 }
+
+test "a section's label in an answer under another heading doesn't start an entry" {
+  notes = "## Notes\nName: lost\nAge: unknown\n"
+  child = "## Child\nName: Bo\nAge: 7\n"
+  section = "## Child (repeat for each)\nName: __\nAge: __\n"
+  expect read("## Notes\n\n{section}", notes + child)
+    == "Notes=Name: lost\nAge: unknown | Name 1=Bo | Age 1=7"
+  expect read("{section}\n## Notes", child + notes)
+    == "Name 1=Bo | Age 1=7 | Notes=Name: lost\nAge: unknown"
+  underlined = "Child (repeat)\n---\nName: __\nAge: __\n\nNotes\n---\n"
+  expect read(underlined, "{underlined}Late\nName: lost\nAge: unknown")
+    == "Notes=Late\nName: lost\nAge: unknown"
+}
