@@ -25,6 +25,8 @@ pub data Field {
   is_above_label: Bool = false,
   // The keys of the tokens that its blanks are printed with.
   blank: List<Text> = [],
+  // Whether its blank is printed inside a Markdown code block.
+  is_blank_fenced: Bool = false,
   // Whether it's answered between square brackets.
   is_framed: Bool = false,
   // A field that has options is a group of check boxes.
@@ -225,6 +227,7 @@ fn Builder.add_blank(edit self, range: Range, is_below_label: Bool) {
   edit field = @layout.fields[index]
   field.room = if is_below_label and not field.blank.is_empty() { :ruled } else { :line }
   if @page.key(range.start) == "[" { field.is_framed = true }
+  if @page.is_fenced(range.start) { field.is_blank_fenced = true }
   for at in range.start..range.end { field.blank.push(@page.key(at)) }
 }
 

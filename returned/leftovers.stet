@@ -1,13 +1,16 @@
 // Tells what's left of a field's blank from what was typed on it.
 
 import ../blank/layout { Field }
+import ../blank/pieces
 import ../text/tokens { Page, Range }
+import ./owners { Owner }
 
 // Whether a token is a part of a line to write on. `text` is the unmatched text that it's in, and
 // `field` is the field that gets that text, if any does.
 pub fn is_filler(page: Page, at: Int, text: Range, field: read Field?) -> Bool {
   key = page.key(at)
-  if key is not "_" | "." | "-" or page.is_fenced(at) { return false }
+  if key is not "_" | "." | "-" { return false }
+  if page.is_fenced(at) and field?.is_blank_fenced != true { return false }
   length = page.spelling(at).char_count()
   joins_left = at > text.start and page.gap(at) is :joined
   joins_right = at + 1 < text.end and page.gap(at + 1) is :joined
@@ -18,6 +21,14 @@ pub fn is_filler(page: Page, at: Int, text: Range, field: read Field?) -> Bool {
 
   // This field has no such line, so `__init__` was typed. But a line on its own is still no answer.
   key == "_" and (length > 2 or field is none) and not joins_left and not joins_right
+}
+
+// Whether a token is a row of dots that has its line to itself.
+pub fn is_dotted_line(page: Page, at: Int) -> Bool {
+  page.key(at) == "."
+    and pieces.is_rule(page, at)
+    and page.gap(at).starts_line()
+    and page.gap(at + 1).starts_line()
 }
 
 // The underscore in "ann_lee@example.org" was typed, but the one in "12/_3/2027" wasn't.
@@ -46,4 +57,17 @@ pub fn has_only_separators(page: Page, given: [Int], field: Field) -> Bool {
   }
 
   true
+}
+
+// Takes back what a slot was given, if that's nothing but underscores. However they came to be
+// there, as in "[____]" typed over "[e.g. 3]", they aren't an answer.
+pub fn drop_bare_lines(page: Page, edit owners: List<Owner>, slot_count: Size) {
+  var has_answer = List.filled(slot_count, false)
+  for at, owner in owners {
+    if owner is :slot(slot) and page.key(at) != "_" { has_answer[slot] = true }
+  }
+
+  for edit owner in owners {
+    if owner is :slot(slot) and not has_answer[slot] { owner = :printed }
+  }
 }

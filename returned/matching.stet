@@ -214,7 +214,8 @@ fn match_hint(
     :anywhere => has_same_case or starts_cell(page, range.start) or not page.is_word(range.start)
     :cell_start => starts_cell(page, range.start)
     :cell_end => ends_cell(page, range.end) or pieces.is_rule(page, range.start - 1)
-    :untouched => page.gap(range.end) is not :joined
+    :untouched => (page.gap(range.end) is not :joined
+        or page.key(range.end) is "(" | "[" | "<" | "," | ";" | "|")
       and (page.gap(range.start) is not :joined or page.key(range.start - 1) is ":" | "?")
     :own_line => starts_cell(page, range.start) and ends_cell(page, range.end)
   }

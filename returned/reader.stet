@@ -6,6 +6,7 @@ import ./align
 import ./assign { Assignment }
 import ./entries
 import ./index { Index }
+import ./leftovers
 import ./other_marks
 import ./residue { Scrap }
 
@@ -26,6 +27,7 @@ pub fn Reader.read(self, returned: Str) -> (Page, Assignment) {
   arranged = entries.arrange(@layout, matches)
   var assignment = assign.assign(@layout, page, arranged)
   residue.remove(@scraps, @layout, page, matches, edit assignment)
+  leftovers.drop_bare_lines(page, edit assignment.owners, assignment.slots.size)
   counts = other_marks.count(@layout, @index, page, arranged.matches, assignment)
   for at, edit slot in assignment.slots { slot.unknown_marks = counts[at] }
   (page, assignment)

@@ -2,7 +2,7 @@
 // Reading the blank form as if it were a copy finds them, so that they never count as an answer.
 
 import ../blank/layout { Layout }
-import ../text/tokens { Page }
+import ../text/tokens { Page, Range }
 import ./assign { Assignment }
 import ./leftovers
 import ./matching { Match }
@@ -12,7 +12,7 @@ import ./owners { Run }
 pub data Scrap { after: Size?, key: Text }
 
 pub fn collect(layout: Layout, page: Page, matches: [Match], assignment: Assignment) -> Set<Scrap> {
-  Set.of(typed_runs(layout, page, assignment).map(run => scrap(page, matches, run)))
+  Set.of(typed_runs(layout, page, assignment).map(run => scrap(page, matches, run.range)))
 }
 
 pub fn remove(
@@ -23,9 +23,18 @@ pub fn remove(
   edit assignment: Assignment,
 ) {
   if scraps.is_empty() { return }
+  longest = scraps.map(known => known.key.size).max() else 0
   for run in typed_runs(layout, page, assignment) {
-    if not scraps.has(scrap(page, matches, run)) { continue }
-    for at in run.range.start..run.range.end { assignment.owners[at] = :printed }
+    // An answer may have been typed before a scrap, as in "Name: Bo | [ ] Paid".
+    var start = run.range.end
+    for at in reverse run.range.start..run.range.end {
+      rest = Range { start: at, end: run.range.end }
+      if page.key_of(rest).size > longest { break }
+      is_apart = at == run.range.start or page.gap(at) is not :joined
+      if is_apart and scraps.has(scrap(page, matches, rest)) { start = at }
+    }
+
+    for at in start..run.range.end { assignment.owners[at] = :printed }
   }
 
   // What's left of an answer may be only its blank.
@@ -46,7 +55,7 @@ fn typed_runs(layout: Layout, page: Page, assignment: Assignment) -> List<Run> {
   })
 }
 
-fn scrap(page: Page, matches: [Match], run: Run) -> Scrap {
-  before = matches.partition_point(found => found.range.start <= run.range.start)
-  Scrap { after: matches.get(before - 1)?.anchor, key: page.key_of(run.range) }
+fn scrap(page: Page, matches: [Match], text: Range) -> Scrap {
+  before = matches.partition_point(found => found.range.start <= text.start)
+  Scrap { after: matches.get(before - 1)?.anchor, key: page.key_of(text) }
 }

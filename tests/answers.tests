@@ -72,3 +72,17 @@ test "odd marks on the blank form aren't answers" {
 test "an underscore isn't an answer, even before an odd mark of the form's own" {
   expect read("Name:\n$ ☐", "Name: _\n$ ☐") == ""
 }
+
+test "what's printed after an answer isn't a part of it" {
+  expect read("Name: ___ | [ ] Paid", "Name: Bo | [x] Paid") == "Name=Bo | Paid=[Paid]"
+  expect read("Born: __/__(mm/yy)", "Born: May __/__(mm/yy)") == "Born=May"
+  expect read("Code: [     ](digits)", "Code: 12 [     ](digits)") == "Code=12"
+  expect read("Why?\n\n........", "Why? Cost\n\n........") == "Why?=Cost"
+}
+
+expect read("OS: [e.g. iOS]", each("OS: [____]", "OS: [_]")) == ""
+
+test "a blank isn't an answer in a form that's printed as a code block" {
+  blank = "```\nName: ______\nCity: ......\nAge: ___\n```"
+  expect read(blank, "```\nName: Bo____\nCity: Rome ......\nAge: ___\n```") == "Name=Bo | City=Rome"
+}
