@@ -21,6 +21,8 @@ const grid_fragments = [
 
 const numbering_fragments = ["a.", "b)", "(n)", "(o)", "ii.", "1.5", "[1]", "___", "(choose two):"]
 
+const marked_fragments = ["[x]", "(x)", "●", "_X_", "[#]", "Check 2:"]
+
 const gaps = ["", " ", " ", " ", "   ", "\t", "\n", "\n", "\n  ", "\n\n"]
 
 fn jumble(edit rng: Rng) -> List<Text> {
@@ -28,7 +30,9 @@ fn jumble(edit rng: Rng) -> List<Text> {
     at = rng.below(fragments.size + grid_fragments.size)
     fragment = if at < fragments.size { fragments[at] } else { grid_fragments[at - fragments.size] }
     numbering = numbering_fragments[rng.below(numbering_fragments.size)]
-    (if rng.chance(0.15) { numbering } else { fragment }) + gaps[rng.below(gaps.size)]
+    marked = marked_fragments[rng.below(marked_fragments.size)]
+    part = if rng.chance(0.15) { numbering } else if rng.chance(0.08) { marked } else { fragment }
+    part + gaps[rng.below(gaps.size)]
   })
 }
 
@@ -73,6 +77,12 @@ fn expect_sound(returned: Str, reading: Reading) {
   }
 }
 
+// Returns all the text answers and stray text.
+fn everything(reading: Reading) -> Text {
+  answers = reading.fields.map(field => if field.answer is :text(text) { text } else { "" })
+  (answers + reading.stray.map(stray => stray.text)).join(" ")
+}
+
 fn squeezed(text: Str) -> Text { text.words().list().join("") }
 
 test "a form that comes back untouched has no answers and no stray text" (seed: u32) {
@@ -87,6 +97,36 @@ test "a form that comes back untouched has no answers and no stray text" (seed: 
   }
 }
 
+// Returns a copy with a word typed after some of its labels, and everything else left alone.
+fn fill_some(edit rng: Rng, blank: Str, untouched: Reading) -> Text {
+  var returned = "", start: Size = 0
+  for end in untouched.fields.filter_map(field => field.label_span?.end).sorted() {
+    if rng.chance(0.5) { continue }
+    returned.add("{blank[start..end]} zq ")
+    start = end
+  }
+
+  returned + blank[start..]
+}
+
+test "a hint that's left alone doesn't come back from a copy that's partly filled in" (seed: u32) {
+  var rng = random.new(seed)
+  for _ in 0..20 {
+    blank = jumble(edit rng).join("")
+    form = Form.parse(blank) catch _ { continue }
+    returned = fill_some(edit rng, blank, form.read(blank))
+    reading = form.read(returned)
+    expect_sound(returned, reading)
+    hints = form.questions().flat_map(question => question.hints)
+    for hint in ["(in full)", "[e.g. 3]", "(choose one)", "(repeat as needed)"] {
+      // In a jumble, these words may be a part of something else too.
+      others = blank.count(hint) - hints.count(each => each == hint)
+      expect (blank, returned, everything(reading).count(hint) <= max(others, 0))
+        == (blank, returned, true)
+    }
+  }
+}
+
 test "each word that was typed comes back exactly once" (seed: u32) {
   var rng = random.new(seed)
   for _ in 0..20 {
@@ -95,9 +135,7 @@ test "each word that was typed comes back exactly once" (seed: u32) {
     (returned, typed) = scribble(edit rng, blank)
     reading = form.read(returned)
     expect_sound(returned, reading)
-    answers = reading.fields.map(field => if field.answer is :text(text) { text } else { "" })
-    everything = (answers + reading.stray.map(stray => stray.text)).join(" ")
-    for word in typed { expect everything.count(word) == 1 }
+    for word in typed { expect everything(reading).count(word) == 1 }
   }
 }
 
