@@ -6,10 +6,12 @@ part reading
 
 import unicode
 import ./blank/layout { Layout, Room }
-import ./returned/assign { Assignment, Slot }
+import ./returned/assign { Slot }
 import ./returned/joining
+import ./returned/leftovers
+import ./returned/marks
 import ./returned/owners
-import ./returned/reader { Reader }
+import ./returned/reader { Findings, Reader }
 import ./text/tokens { Page, Range, Token }
 
 // What was learned from a blank form. Parse it once, and use it to read any number of copies.

@@ -132,8 +132,8 @@ pub fn Field.chosen(self) -> List<Text> fails Conflict {
 pub fn Form.read(self, returned: Str) -> Reading {
   claim gives_nothing_twice(result) and points_into(result, returned.size)
 
-  (page, assignment) = @reader.read(returned)
-  report(@reader.layout, page, assignment)
+  (page, findings) = @reader.read(returned)
+  report(@reader.layout, page, findings)
 }
 
 // No byte is in the answers of two fields, or in both an answer and the stray text.
@@ -157,11 +157,8 @@ spec fn holds(span: Span, token: Token) -> Bool {
   span.start <= token.start and token.end <= span.end
 }
 
-spec fn is_overmarked(form: Layout, slot: Slot) -> Bool {
-  form.fields.get(slot.place.field) is some(asked)
-    and asked.is_group()
-    and asked.takes_one()
-    and slot.marked.size >= 2
+spec fn is_marked(form: Layout, findings: Findings, slot: Int, option: Int) -> Bool {
+  any placed in findings.matches { marks.marks(form, placed, slot, option) }
 }
 
 spec fn takes_one_mark(form: Layout, slot: Slot) -> Bool {
@@ -170,40 +167,122 @@ spec fn takes_one_mark(form: Layout, slot: Slot) -> Bool {
 
 spec fn are_apart(a: Span, b: Span) -> Bool { a.end <= b.start or b.end <= a.start }
 
-fn report(form: Layout, page: Page, assignment: Assignment) -> Reading {
-  claim gives_nothing_twice(result) and points_into(result, page.text.size)
+fn report(form: Layout, page: Page, findings: Findings) -> Reading {
+  proved require reader.has_every_mark(form, findings)
+  proved require leftovers.has_no_bare_lines(page, findings.owners)
 
-  claim every at, slot in assignment.slots {
-    if is_overmarked(form, slot) { result.fields[at].answer is :conflict(_) }
+  claim gives_nothing_twice(result) and points_into(result, page.text.size)
+  claim result.fields.size == findings.slots.size
+
+  // In a choose-one group, a marked option is a conflict with any other mark, clear or not.
+  claim every at, slot in findings.slots {
+    every one: Size, other: Size {
+      if takes_one_mark(form, slot)
+          and is_marked(form, findings, at, one)
+          and (other != one and is_marked(form, findings, at, other)
+            or findings.other_marks[at] > 0) {
+        result.fields[at].answer is :conflict(_)
+      }
+    }
+  }
+
+  // Nobody is sent back over a single mark.
+  claim every at, field in result.fields {
+    if field.answer is :conflict(_) and findings.other_marks[at] == 0 {
+      any one in findings.marked[at] {
+        any other in findings.marked[at] {
+          one != other
+            and is_marked(form, findings, at, one)
+            and is_marked(form, findings, at, other)
+        }
+      }
+    }
+  }
+
+  // Nothing is chosen unless its box was marked, and a group's marked options are all named.
+  claim every at, slot in findings.slots {
+    if result.fields[at].answer is :chosen(names) | :conflict(names) {
+      every name in names {
+        any option, printed in form.fields[slot.place.field].options {
+          name == printed and is_marked(form, findings, at, option)
+        }
+      }
+    }
+  }
+
+  claim every at, slot in findings.slots {
+    every option, printed in form.fields[slot.place.field].options {
+      if is_marked(form, findings, at, option) {
+        result.fields[at].answer is :chosen(names) | :conflict(names) and names.has(printed)
+      }
+    }
+  }
+
+  // No answer is only underscores.
+  claim every field in result.fields {
+    if field.answer is :text(_) {
+      any at, token in page.tokens {
+        page.key(at) != "_" and any span in field.spans { holds(span, token) }
+      }
+    }
   }
 
   // Nobody is sent back over a group that the list of questions doesn't call choose-one.
-  claim every at, slot in assignment.slots {
+  claim every at, slot in findings.slots {
     if result.fields[at].answer is :conflict(_) { takes_one_mark(form, slot) }
   }
 
   // Whatever wasn't taken for the form's own text is in its field's answer, or is handed back.
   claim every at, token in page.tokens {
-    match assignment.owners[at] {
+    match findings.owners[at] {
       :printed => true
       :stray => any stray in result.stray { holds(stray.span, token) }
       :slot(slot) => any span in result.fields[slot].spans { holds(span, token) }
     }
   }
 
-  shares = owners.share_out(page.tokens, assignment.owners, assignment.slots.size)
+  shares = owners.share_out(page.tokens, findings.owners, findings.slots.size)
   Reading {
     fields: List.filled_by(
       shares.slots.size,
-      at => read_field(form, page, assignment.slots[at], shares.slots[at]),
+      at => read_field(
+        form,
+        page,
+        findings.slots[at],
+        shares.slots[at],
+        findings.marked[at],
+        findings.other_marks[at],
+      ),
     ),
     stray: shares.stray.map(run => Stray { text: page.text_of(run), span: span_of(page, run) }),
   }
 }
 
-fn read_field(form: Layout, page: Page, slot: Slot, runs: [Range]) -> Field {
-  claim if is_overmarked(form, slot) { result.answer is :conflict(_) }
-  claim if result.answer is :conflict(_) { takes_one_mark(form, slot) }
+fn read_field(
+  form: Layout,
+  page: Page,
+  slot: Slot,
+  runs: [Range],
+  marked: [Size],
+  other_marks: Size,
+) -> Field {
+  claim slot.place.field < form.fields.size
+  claim (result.answer is :conflict(_))
+    == (takes_one_mark(form, slot) and marked.size + other_marks >= 2)
+  claim if result.answer is :text(_) { not runs.is_empty() }
+
+  spec options = form.fields[slot.place.field].options
+  claim if result.answer is :chosen(names) | :conflict(names) {
+    every name in names {
+      any option in marked { option < options.size and name == options[option] }
+    }
+  }
+
+  claim every option in marked {
+    if option < options.size {
+      result.answer is :chosen(names) | :conflict(names) and names.has(options[option])
+    }
+  }
 
   claim result.spans.size == runs.size
   claim every at, run in runs {
@@ -213,8 +292,8 @@ fn read_field(form: Layout, page: Page, slot: Slot, runs: [Range]) -> Field {
 
   field = form.fields[slot.place.field]
   answer = if field.is_group() {
-    marked = slot.marked.sorted().map(option => field.options[option])
-    group_answer(marked, slot.unknown_marks, takes_one: field.takes_one())
+    names = marked.sorted().map(option => field.options[option])
+    group_answer(names, other_marks, takes_one: field.takes_one())
   } else {
     typed_answer(page, runs, field.room, slot.label)
   }
@@ -231,15 +310,15 @@ fn read_field(form: Layout, page: Page, slot: Slot, runs: [Range]) -> Field {
   }
 }
 
-fn group_answer(take marked: List<Text>, unknown_marks: Size, takes_one: Bool) -> Answer {
-  claim (result is :conflict(_)) == (takes_one and old marked.size + unknown_marks >= 2)
+fn group_answer(take marked: List<Text>, other_marks: Size, takes_one: Bool) -> Answer {
+  claim (result is :conflict(_)) == (takes_one and old marked.size + other_marks >= 2)
 
   // Nobody is taken to have chosen two options of which they could have only one.
   claim if result is :chosen(options) {
     options == old marked and (options.size == 1 or not takes_one)
   }
 
-  if takes_one and marked.size + unknown_marks > 1 { return :conflict(marked) }
+  if takes_one and marked.size + other_marks > 1 { return :conflict(marked) }
   if marked.is_empty() { :unanswered } else { :chosen(marked) }
 }
 

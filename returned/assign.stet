@@ -17,9 +17,6 @@ pub data Slot {
   has_spare_blank: Bool = false,
   // Whether the copy has its label, or one of its options.
   is_found: Bool = false,
-  // The options whose boxes are marked, and the number of marks that are no option's for sure.
-  marked: List<Size> = [],
-  unknown_marks: Size = 0,
 }
 
 pub data Assignment { slots: List<Slot>, owners: List<Owner> }
@@ -91,11 +88,11 @@ fn Assigner.add_match(edit self, placed: Placed) {
       is_answered_after =
         placed.slot is some(slot) and not is_group and not @field(slot).is_above_label
       @add_column(found.range, if is_answered_after { placed.slot } else { none })
-      @add_marks(group, found.boxes, first_option: 0)
+      @add_marks(group, found.boxes)
     }
-    :option(option) => {
+    :option(_) => {
       @add_column(found.range, placed.write_in)
-      @add_marks(group, found.boxes, first_option: option.index)
+      @add_marks(group, found.boxes)
     }
     :hint(placement) => if placed.slot is some(slot)
         and @row.find_last_where(column => column.slot == slot) is not none {
@@ -107,11 +104,10 @@ fn Assigner.add_match(edit self, placed: Placed) {
   }
 }
 
-fn Assigner.add_marks(edit self, group: Size?, row: [CheckBox], first_option: Size) {
+fn Assigner.add_marks(edit self, group: Size?, row: [CheckBox]) {
   slot = group else return
-  for offset, box in row {
+  for box in row {
     if not box.is_marked { continue }
-    @slots[slot].marked.push_unique(first_option + offset)
     for at in box.range.start..box.range.end { @owners[at] = :slot(slot) }
   }
 }

@@ -62,12 +62,39 @@ pub fn has_only_separators(page: Page, given: [Int], field: Field) -> Bool {
 // Takes back what a slot was given, if that's nothing but underscores. However they came to be
 // there, as in "[____]" typed over "[e.g. 3]", they aren't an answer.
 pub fn drop_bare_lines(page: Page, edit owners: List<Owner>, slot_count: Size) {
+  claim has_no_bare_lines(page, owners)
+
+  // Nothing else is taken back.
+  claim owners.size == old owners.size
+  claim every at, owner in owners { owner == (old owners)[at] or page.key(at) == "_" }
+
   var has_answer = List.filled(slot_count, false)
   for at, owner in owners {
+    invariant has_answer.size == slot_count
+    invariant every slot, is_answered in has_answer {
+      is_answered == any i in 0..at { owners[i] == :slot(slot) and page.key(i) != "_" }
+    }
+
     if owner is :slot(slot) and page.key(at) != "_" { has_answer[slot] = true }
   }
 
-  for edit owner in owners {
+  for at, edit owner in owners {
+    invariant owners.size == old owners.size
+    invariant every i, before in old owners {
+      if i < at and before is :slot(slot) and not (slot < slot_count and has_answer[slot]) {
+        owners[i] is :printed and page.key(i) == "_"
+      } else {
+        owners[i] == before
+      }
+    }
+
     if owner is :slot(slot) and not has_answer[slot] { owner = :printed }
+  }
+}
+
+// A slot that has any token has one that isn't underscores.
+pub spec fn has_no_bare_lines(page: Page, owners: [Owner]) -> Bool {
+  every owner in owners {
+    owner is not :slot(_) or any at, other in owners { other == owner and page.key(at) != "_" }
   }
 }

@@ -3,11 +3,13 @@
 import ../blank/layout { Layout }
 import ../text/tokens { Page }
 import ./align
-import ./assign { Assignment }
-import ./entries
+import ./assign { Slot }
+import ./entries { Placed }
 import ./index { Index }
 import ./leftovers
+import ./marks
 import ./other_marks
+import ./owners { Owner }
 import ./residue { Scrap }
 
 pub type Reader { pub readonly layout: Layout, index: Index, scraps: Set<Scrap> }
@@ -20,15 +22,43 @@ pub fn Reader.new(take layout: Layout, blank: Str) -> Reader {
   Reader { layout, index, scraps }
 }
 
-pub fn Reader.read(self, returned: Str) -> (Page, Assignment) {
+// What was found in a copy. For each slot, `marked` has the options whose boxes are marked, and
+// `other_marks` counts the marks that are no option's for sure.
+pub data Findings {
+  matches: List<Placed>,
+  slots: List<Slot>,
+  owners: List<Owner>,
+  marked: List<List<Size>>,
+  other_marks: List<Size>,
+}
+
+pub fn Reader.read(self, returned: Str) -> (Page, Findings) {
   claim result.0.text == returned
+  claim has_every_mark(@layout, result.1)
+  claim leftovers.has_no_bare_lines(result.0, result.1.owners)
 
   (page, matches) = align.find_form(@layout, @index, returned)
   arranged = entries.arrange(@layout, matches)
   var assignment = assign.assign(@layout, page, arranged)
   residue.remove(@scraps, @layout, page, matches, edit assignment)
   leftovers.drop_bare_lines(page, edit assignment.owners, assignment.slots.size)
-  counts = other_marks.count(@layout, @index, page, arranged.matches, assignment)
-  for at, edit slot in assignment.slots { slot.unknown_marks = counts[at] }
-  (page, assignment)
+  findings = Findings {
+    marked: marks.gather(@layout, arranged.matches, assignment.slots.size),
+    other_marks: other_marks.count(@layout, @index, page, arranged.matches, assignment),
+    matches: arranged.matches,
+    slots: assignment.slots,
+    owners: assignment.owners,
+  }
+
+  (page, findings)
+}
+
+// A slot's marked options are just those whose boxes were found marked.
+pub spec fn has_every_mark(layout: Layout, findings: Findings) -> Bool {
+  findings.marked.size == findings.slots.size and every slot, marked in findings.marked {
+    marks.has_no_repeats(marked) and every option: Size {
+      marked.has(option)
+        == any placed in findings.matches { marks.marks(layout, placed, slot, option) }
+    }
+  }
 }
