@@ -39,6 +39,10 @@ pub fn Form.parse(blank: Str) -> Form fails FormError {
 
 // Lists the fields that were found, in the order that they're printed.
 pub fn Form.questions(self) -> List<Question> {
+  // These are the kinds that the claims about reading speak of.
+  claim result.size == @reader.layout.fields.size
+  claim every at, field in @reader.layout.fields { result[at].kind == kind_of(field) }
+
   form = @reader.layout
   List.filled_by(form.fields.size, at => {
     field = form.fields[at]

@@ -208,6 +208,19 @@ fn looks_single(page: Page, group: [Line]) -> Bool {
 }
 
 pub fn Field.takes_one(self) -> Bool {
+  // What a group is told itself is never overruled, by its boxes or by a heading.
+  claim if @cue is :one | :told_one { result }
+  claim if @cue is :several | :told_several { not result }
+
+  // Nothing else lets two round boxes, or both Yes and No, be chosen.
+  claim if (@has_round_boxes or @is_yes_or_no) and not result { @cue is :several | :told_several }
+
+  // Other boxes follow a heading if they have no wording, and take several if nothing says "one".
+  claim if @cue is :nothing and @outer_cue is :one | :told_one { result }
+  claim if result and not (@has_round_boxes or @is_yes_or_no) {
+    @cue is :one_in_passing | :one | :told_one or @outer_cue is :one | :told_one
+  }
+
   wording.takes_one(@cue, looks_single: @has_round_boxes or @is_yes_or_no, outer: @outer_cue)
 }
 
