@@ -131,6 +131,7 @@ pub fn Field.chosen(self) -> List<Text> fails Conflict {
 // Reads a filled-in copy of the form. Any text will do: what isn't an answer comes back as stray.
 pub fn Form.read(self, returned: Str) -> Reading {
   claim gives_nothing_twice(result) and points_into(result, returned.size)
+  claim has_true_lines(result, returned.bytes)
 
   (page, findings) = @reader.read(returned)
   report(@reader.layout, page, findings)
@@ -153,12 +154,23 @@ pub spec fn points_into(reading: Reading, size: Int) -> Bool {
   }) and every stray in reading.stray { stray.span.start < stray.span.end <= size }
 }
 
-spec fn holds(span: Span, token: Token) -> Bool {
-  span.start <= token.start and token.end <= span.end
+// Each span's line is the one that its first byte is on.
+pub spec fn has_true_lines(reading: Reading, text: [u8]) -> Bool {
+  (every field in reading.fields { is_on_its_lines(field, text) })
+    and every stray in reading.stray { is_on_its_line(stray.span, text) }
 }
 
-spec fn is_marked(form: Layout, findings: Findings, slot: Int, option: Int) -> Bool {
-  any placed in findings.matches { marks.marks(form, placed, slot, option) }
+spec fn is_on_its_lines(field: Field, text: [u8]) -> Bool {
+  (every span in field.spans { is_on_its_line(span, text) })
+    and if field.label_span is some(span) { is_on_its_line(span, text) }
+}
+
+spec fn is_on_its_line(span: Span, text: [u8]) -> Bool {
+  span.line == tokens.line_at(text, span.start)
+}
+
+spec fn holds(span: Span, token: Token) -> Bool {
+  span.start <= token.start and token.end <= span.end
 }
 
 spec fn takes_one_mark(form: Layout, slot: Slot) -> Bool {
@@ -167,70 +179,70 @@ spec fn takes_one_mark(form: Layout, slot: Slot) -> Bool {
 
 spec fn are_apart(a: Span, b: Span) -> Bool { a.end <= b.start or b.end <= a.start }
 
+spec fn is_marked(form: Layout, findings: Findings, slot: Int, option: Int) -> Bool {
+  any placed in findings.matches { marks.marks(form, placed, slot, option) }
+}
+
+// In a choose-one group, a marked option is a conflict with any other mark, clear or not.
+spec fn picks_neither(form: Layout, findings: Findings, at: Int, answer: Answer) -> Bool {
+  slot = findings.slots.get(at) else return false
+  unread = findings.other_marks.get(at) else return false
+  not takes_one_mark(form, slot) or answer is :conflict(_) or every one: Size, other: Size {
+    if is_marked(form, findings, at, one) {
+      unread == 0 and (other == one or not is_marked(form, findings, at, other))
+    }
+  }
+}
+
+// Nobody is sent back over a single mark, or over a group that isn't listed as choose-one.
+spec fn has_cause(form: Layout, findings: Findings, at: Int, answer: Answer) -> Bool {
+  slot = findings.slots.get(at) else return false
+  unread = findings.other_marks.get(at) else return false
+  is_one_marked = any one: Size { is_marked(form, findings, at, one) }
+  are_two_marked = any one: Size, other: Size {
+    one != other and is_marked(form, findings, at, one) and is_marked(form, findings, at, other)
+  }
+
+  answer is not :conflict(_)
+    or takes_one_mark(form, slot) and (are_two_marked or is_one_marked and unread > 0 or unread > 1)
+}
+
+// An answer names every option whose box is marked, and no other.
+spec fn names_marked(form: Layout, findings: Findings, at: Int, answer: Answer) -> Bool {
+  slot = findings.slots.get(at) else return false
+  asked = form.fields.get(slot.place.field) else return false
+  (every option, printed in asked.options {
+    if is_marked(form, findings, at, option) {
+      answer is :chosen(names) | :conflict(names) and names.has(printed)
+    }
+  })
+    and if answer is :chosen(names) | :conflict(names) {
+      every name in names {
+        any option, printed in asked.options {
+          name == printed and is_marked(form, findings, at, option)
+        }
+      }
+    }
+}
+
+// A text answer has something besides underscores.
+spec fn has_more_than_lines(page: Page, field: Field) -> Bool {
+  field.answer is not :text(_) or any at, token in page.tokens {
+    page.key(at) != "_" and any span in field.spans { holds(span, token) }
+  }
+}
+
 fn report(form: Layout, page: Page, findings: Findings) -> Reading {
   proved require reader.has_every_mark(form, findings)
   proved require leftovers.has_no_bare_lines(page, findings.owners)
 
   claim gives_nothing_twice(result) and points_into(result, page.text.size)
+  claim has_true_lines(result, page.text.bytes)
   claim result.fields.size == findings.slots.size
-
-  // In a choose-one group, a marked option is a conflict with any other mark, clear or not.
-  claim every at, slot in findings.slots {
-    every one: Size, other: Size {
-      if takes_one_mark(form, slot)
-          and is_marked(form, findings, at, one)
-          and (other != one and is_marked(form, findings, at, other)
-            or findings.other_marks[at] > 0) {
-        result.fields[at].answer is :conflict(_)
-      }
-    }
-  }
-
-  // Nobody is sent back over a single mark.
-  claim every at, field in result.fields {
-    if field.answer is :conflict(_) and findings.other_marks[at] == 0 {
-      any one in findings.marked[at] {
-        any other in findings.marked[at] {
-          one != other
-            and is_marked(form, findings, at, one)
-            and is_marked(form, findings, at, other)
-        }
-      }
-    }
-  }
-
-  // Nothing is chosen unless its box was marked, and a group's marked options are all named.
-  claim every at, slot in findings.slots {
-    if result.fields[at].answer is :chosen(names) | :conflict(names) {
-      every name in names {
-        any option, printed in form.fields[slot.place.field].options {
-          name == printed and is_marked(form, findings, at, option)
-        }
-      }
-    }
-  }
-
-  claim every at, slot in findings.slots {
-    every option, printed in form.fields[slot.place.field].options {
-      if is_marked(form, findings, at, option) {
-        result.fields[at].answer is :chosen(names) | :conflict(names) and names.has(printed)
-      }
-    }
-  }
-
-  // No answer is only underscores.
-  claim every field in result.fields {
-    if field.answer is :text(_) {
-      any at, token in page.tokens {
-        page.key(at) != "_" and any span in field.spans { holds(span, token) }
-      }
-    }
-  }
-
-  // Nobody is sent back over a group that the list of questions doesn't call choose-one.
-  claim every at, slot in findings.slots {
-    if result.fields[at].answer is :conflict(_) { takes_one_mark(form, slot) }
-  }
+  claim every at, field in result.fields { picks_neither(form, findings, at, field.answer) }
+  claim every at, field in result.fields { has_cause(form, findings, at, field.answer) }
+  claim every at, field in result.fields { names_marked(form, findings, at, field.answer) }
+  claim every field in result.fields { has_more_than_lines(page, field) }
 
   // Whatever wasn't taken for the form's own text is in its field's answer, or is handed back.
   claim every at, token in page.tokens {
@@ -245,54 +257,33 @@ fn report(form: Layout, page: Page, findings: Findings) -> Reading {
   Reading {
     fields: List.filled_by(
       shares.slots.size,
-      at => read_field(
-        form,
-        page,
-        findings.slots[at],
-        shares.slots[at],
-        findings.marked[at],
-        findings.other_marks[at],
-      ),
+      at => read_field(form, page, findings, at, shares.slots[at]),
     ),
     stray: shares.stray.map(run => Stray { text: page.text_of(run), span: span_of(page, run) }),
   }
 }
 
-fn read_field(
-  form: Layout,
-  page: Page,
-  slot: Slot,
-  runs: [Range],
-  marked: [Size],
-  other_marks: Size,
-) -> Field {
-  claim slot.place.field < form.fields.size
-  claim (result.answer is :conflict(_))
-    == (takes_one_mark(form, slot) and marked.size + other_marks >= 2)
-  claim if result.answer is :text(_) { not runs.is_empty() }
+fn read_field(form: Layout, page: Page, findings: Findings, index: Size, runs: [Range]) -> Field {
+  proved require reader.has_every_mark(form, findings)
+  proved require runs.is_empty()
+    or any at in 0..page.tokens.size { page.key(at) != "_" and owners.covers(runs, at) }
 
-  spec options = form.fields[slot.place.field].options
-  claim if result.answer is :chosen(names) | :conflict(names) {
-    every name in names {
-      any option in marked { option < options.size and name == options[option] }
-    }
-  }
-
-  claim every option in marked {
-    if option < options.size {
-      result.answer is :chosen(names) | :conflict(names) and names.has(options[option])
-    }
-  }
-
+  claim picks_neither(form, findings, index, result.answer)
+  claim has_cause(form, findings, index, result.answer)
+  claim names_marked(form, findings, index, result.answer)
+  claim has_more_than_lines(page, result)
+  claim is_on_its_lines(result, page.text.bytes)
   claim result.spans.size == runs.size
   claim every at, run in runs {
     result.spans[at].start == page.tokens[run.start].start
       and result.spans[at].end == page.tokens[run.end - 1].end
   }
 
+  slot = findings.slots[index]
+  other_marks = findings.other_marks[index]
   field = form.fields[slot.place.field]
   answer = if field.is_group() {
-    names = marked.sorted().map(option => field.options[option])
+    names = findings.marked[index].sorted().map(option => field.options[option])
     group_answer(names, other_marks, takes_one: field.takes_one())
   } else {
     typed_answer(page, runs, field.room, slot.label)

@@ -39,12 +39,34 @@ pub type Page {
   fences: List<Range>,
 }
   claim are_in_order(@tokens, @text.size)
+  claim every token in @tokens { token.line == line_at(@text.bytes, token.start) }
 
 // No token is empty or past the end of the text, and each ends before any later one starts.
 pub spec fn are_in_order(tokens: [Token], size: Int) -> Bool {
   every i in 0..tokens.size {
     tokens[i].start < tokens[i].end <= size and every j in 0..i { tokens[j].end <= tokens[i].start }
   }
+}
+
+// The number of the line that a byte is on, counting from 1.
+pub spec fn line_at(text: [u8], at: Int) -> Int {
+  if at <= 0 {
+    1
+  } else {
+    line_at(text, at - 1) + if ends_line(text, at - 1) { 1 } else { 0 }
+  }
+}
+
+// Whether a line break starts at a byte: LF, a CR with no LF after it, a form feed, or U+0085,
+// U+2028 or U+2029 in UTF-8.
+spec fn ends_line(text: [u8], at: Int) -> Bool {
+  first = text.get(at) else 0
+  second = text.get(at + 1) else 0
+  third = text.get(at + 2) else 0
+  first is 0x0a | 0x0c
+    or first == 0x0d and second != 0x0a
+    or first == 0xc2 and second == 0x85
+    or first == 0xe2 and second == 0x80 and third is 0xa8 | 0xa9
 }
 
 // With `skips_quotes`, the ">" marks that start the lines of a reply count as spacing.
@@ -54,6 +76,9 @@ pub fn split(text: Str, skips_quotes: Bool = false) -> Page {
   var tokens = List<Token>(), keys = ""
   var at: Size = 0, line = 1, column = 1, gap = Gap.paragraph, is_quoted = false
   while at < text.size {
+    invariant line == line_at(text.bytes, at)
+    invariant every token in tokens { token.line == line_at(text.bytes, token.start) }
+
     c = char_at(text, at)
     is_quote = c == '>' and gap.starts_line()
     is_quoted = is_quote or is_quoted and not is_line_break(c)
@@ -135,6 +160,12 @@ fn find_fences(text: Str, tokens: [Token]) -> List<Range> {
 fn char_at(text: Str, at: Size) -> Char {
   claim at + result.utf8_size() <= text.size
 
+  spec is_break = is_line_break(result) and not (result == '\r' and text.get(at + 1) == '\n')
+  claim line_at(text.bytes, at + result.utf8_size())
+      == line_at(text.bytes, at) + if is_break { 1 } else { 0 } by {
+    unfold line_at(text.bytes, at + result.utf8_size()) 4
+  }
+
   var rest = text[at..]
   rest.next_char() else panic("the caller checked that some text is left")
 }
@@ -183,15 +214,19 @@ fn column_after(column: Int, c: Char) -> Int {
 
 fn token_end(text: Str, start: Size) -> Size {
   claim start < result <= text.size
+  claim is_line_break(char_at(text, start))
+    or line_at(text.bytes, result) == line_at(text.bytes, start)
 
   first = char_at(text, start)
   is_word = joins_words(first)
   is_run = not is_word and run_symbols.chars.any(symbol => symbol == first)
   var end: Size = start + first.utf8_size(), last = first
   while end < text.size {
+    invariant is_line_break(first) or line_at(text.bytes, end) == line_at(text.bytes, start)
+
     c = char_at(text, end)
     goes_on = if is_word { joins_words(c) } else { is_run and c == first or joins_emoji(last, c) }
-    if not (goes_on or modifies_previous(c)) { break }
+    if not (goes_on or modifies_previous(c)) or is_line_break(c) { break }
     end += c.utf8_size()
     last = c
   }
