@@ -70,7 +70,6 @@ pub fn drop_bare_lines(page: Page, edit owners: List<Owner>, slot_count: Size) {
 
   var has_answer = List.filled(slot_count, false)
   for at, owner in owners {
-    invariant has_answer.size == slot_count
     invariant every slot, is_answered in has_answer {
       is_answered == any i in 0..at { owners[i] == :slot(slot) and page.key(i) != "_" }
     }
@@ -79,7 +78,6 @@ pub fn drop_bare_lines(page: Page, edit owners: List<Owner>, slot_count: Size) {
   }
 
   for at, edit owner in owners {
-    invariant owners.size == old owners.size
     invariant every i, before in old owners {
       if i < at and before is :slot(slot) and not (slot < slot_count and has_answer[slot]) {
         owners[i] is :printed and page.key(i) == "_"

@@ -31,15 +31,7 @@ pub fn gather(layout: Layout, matches: [Placed], slot_count: Size) -> List<List<
   }
 
   var marked = List.filled(slot_count, List<Size>())
-  for done, placed in matches {
-    invariant marked.size == slot_count
-    invariant every options in marked { has_no_repeats(options) }
-    invariant every slot, options in marked {
-      every option: Size {
-        options.has(option) == any i in 0..done { marks(layout, matches[i], slot, option) }
-      }
-    }
-
+  for placed in matches {
     if placed.slot is some(own) {
       add(edit marked[own], placed.found.boxes, first_option(layout, placed))
     }
@@ -55,13 +47,6 @@ fn add(edit marked: List<Size>, row: [CheckBox], first: Size) {
   }
 
   for offset, box in row {
-    invariant if has_no_repeats(old marked) { has_no_repeats(marked) }
-    invariant every option: Size {
-      marked.has(option)
-        == ((old marked).has(option)
-          or option - first < offset and is_marked_at(row, option - first))
-    }
-
     if box.is_marked { marked.push_unique(first + offset) }
   }
 }

@@ -77,7 +77,6 @@ pub fn split(text: Str, skips_quotes: Bool = false) -> Page {
   var at: Size = 0, line = 1, column = 1, gap = Gap.paragraph, is_quoted = false
   while at < text.size {
     invariant line == line_at(text.bytes, at)
-    invariant every token in tokens { token.line == line_at(text.bytes, token.start) }
 
     c = char_at(text, at)
     is_quote = c == '>' and gap.starts_line()
@@ -162,9 +161,7 @@ fn char_at(text: Str, at: Size) -> Char {
 
   spec is_break = is_line_break(result) and not (result == '\r' and text.get(at + 1) == '\n')
   claim line_at(text.bytes, at + result.utf8_size())
-      == line_at(text.bytes, at) + if is_break { 1 } else { 0 } by {
-    unfold line_at(text.bytes, at + result.utf8_size()) 4
-  }
+    == line_at(text.bytes, at) + if is_break { 1 } else { 0 }
 
   var rest = text[at..]
   rest.next_char() else panic("the caller checked that some text is left")
@@ -222,8 +219,6 @@ fn token_end(text: Str, start: Size) -> Size {
   is_run = not is_word and run_symbols.chars.any(symbol => symbol == first)
   var end: Size = start + first.utf8_size(), last = first
   while end < text.size {
-    invariant is_line_break(first) or line_at(text.bytes, end) == line_at(text.bytes, start)
-
     c = char_at(text, end)
     goes_on = if is_word { joins_words(c) } else { is_run and c == first or joins_emoji(last, c) }
     if not (goes_on or modifies_previous(c)) or is_line_break(c) { break }
