@@ -156,9 +156,9 @@ fn Builder.group_to_join(self, line: Size, choice: Choice) -> Size? {
     return if @page.is_decoration(start) and @page.key(start) == bullet { group } else { none }
   }
 
-  is_complete = has_yes_and_no(field.options)
-    and @lines[@group_line].option_count() > 1
+  is_complete = @lines[@group_line].option_count() > 1
     and @indent(line) <= @indent(@group_line)
+    and has_yes_and_no(field.options)
   if is_complete { none } else { group }
 }
 

@@ -77,7 +77,8 @@ fn align(layout: Layout, index: Index, page: Page) -> List<Match> {
 // An answer under a heading may have a line such as "Age: unknown". That doesn't start an entry of
 // a repeatable section, if the copy has the section's title somewhere else.
 fn without_false_entries(layout: Layout, take matches: List<Match>) -> List<Match> {
-  if layout.repeats.is_empty() { return matches }
+  has_heading_field = layout.fields.any(field => field.heading_level is not none)
+  if layout.repeats.is_empty() or not has_heading_field { return matches }
   headings = Set.of(matches.map(found => found.anchor).filter(at => layout.anchors[at].is_heading))
   var kept = List<Match>(), answered_heading: Size? = none
   for found in take matches {

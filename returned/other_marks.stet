@@ -13,13 +13,14 @@ import ./entries { Placed }
 import ./index { Index }
 import ./matching
 
-// `found` has the slot and the anchor of each option that was read.
 type Counter {
   layout: read Layout,
   index: read Index,
   page: read Page,
   assignment: read Assignment,
-  found: Set<(Size?, Size)>,
+  matches: [Placed],
+  // The slot and the anchor of each match. It's only worked out for a copy with an unclear box.
+  found: Set<(Size?, Size)> = Set(),
   counts: List<Size>,
 }
 
@@ -36,13 +37,7 @@ pub fn count(
     index,
     page,
     assignment,
-    found: Set.of(matches.filter_map(placed => {
-      if layout.anchors[placed.found.anchor].role is :option(_) {
-        (placed.slot, placed.found.anchor)
-      } else {
-        none
-      }
-    })),
+    matches,
     counts: List.filled(assignment.slots.size, 0),
   }
 
@@ -168,9 +163,15 @@ fn Counter.step(self, at: Int) -> Int {
 }
 
 // If one of a group's options that wasn't read is here with an unclear box, returns its end.
-fn Counter.unclear_option_end(self, slot: Size, at: Int) -> Int? {
+fn Counter.unclear_option_end(edit self, slot: Size, at: Int) -> Int? {
   field = @assignment.slots[slot].place.field
-  matching.unclear_options_at(@layout.anchors, @index, @page, at, field)
+  options = matching.unclear_options_at(@layout.anchors, @index, @page, at, field)
+  if options.is_empty() { return none }
+  if @found.is_empty() {
+    @found = Set.of(@matches.map(placed => (placed.slot, placed.found.anchor)))
+  }
+
+  options
     .filter(option => not @found.has((slot, option.anchor)))
     .map(option => option.range.end)
     .max()

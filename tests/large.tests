@@ -32,3 +32,10 @@ test "a group may have many numbered options" {
   chosen = Form.parse(blank).read(blank.replace("[ ]", "[x]")).get("Items").chosen()
   expect chosen.size == 5_000 and chosen[4_999] == "Item 4999"
 }
+
+test "a list may have many boxes that came marked, or that are unclear" {
+  blank = "Items:\n" + List.filled_by(5_000, n => "(x) Item {n}\n").join("") + "( ) None"
+  form = Form.parse(blank)
+  expect form.read(blank).get("Items").answer is :conflict(names) and names.size == 5_000
+  expect form.read(blank.replace("(x)", "(#)")).get("Items").answer == :conflict([])
+}
