@@ -133,25 +133,50 @@ fn goes_on(page: Page, last: Item, line: Range, item: Item?) -> Bool {
   is_bulleted = page.is_decoration(line.start) and page.key(line.start) == page.key(last.line.start)
   if page.gap(line.start) is :paragraph and not is_bulleted { return false }
   last.row[0].is_round == next.row[0].is_round and match (last.place, next.place) {
-    (:after_label, :first) | (:last, :last) => true
+    (:after_label, :first) => true
+    (:last, :last) => not any at in line.start..next.row[0].range.start {
+      pieces.is_prompt_mark(page, at)
+    }
     (:first, :first) => indent == 0 or not starts_solid(page, last) and not starts_solid(page, next)
     else => false
   }
 }
 
 // These are common as bullets, even right above a list of empty boxes.
-fn starts_solid(page: Page, item: Item) -> Bool { page.key(item.line.start) is "■" | "●" | "⚫" }
+fn starts_solid(page: Page, item: Item) -> Bool {
+  page.key(item.line.start) is "■" | "●" | "⚫" | "✅" | "☑"
+}
+
+fn has_asterisk(page: Page, item: Item) -> Bool {
+  item.row.size == 1 and page.key(item.row[0].range.start + 1) is "*" | "+"
+}
 
 // A list's marked boxes are real if it has an empty one too, or several with an x.
 fn add_list(page: Page, list: [Item], edit found: Boxes) {
   all = list.flat_map(item => item.row)
   if not (all.any(box => not box.is_marked) or all.count(box => has_x(page, box)) >= 2) { return }
-  has_bullets = starts_solid(page, list[0]) and not follows_label(page, list[0].line)
-  for item in list {
-    is_label = has_bullets or page.key(item.line.end - 1) is ":" | "?"
-    if starts_solid(page, item) and is_label { continue }
+  has_label = follows_label(page, list[0].line)
+  has_bullets = starts_solid(page, list[0]) and not has_label
+  for at, item in list {
+    // These are labels, as in "■ Size" and "Size (*)".
+    if starts_solid(page, item) and (has_bullets or page.key(item.line.end - 1) is ":" | "?") {
+      continue
+    }
+
+    if at == 0 and item.place is :last and has_asterisk(page, item) and not has_label { continue }
+    if at > 0 and at == list.size - 1 and is_footnote(page, item, list[at - 1]) { continue }
     for box in item.row { found[box.range.start] = box }
   }
+}
+
+// Whether a line such as "(*) Required" or "(+) costs extra" only explains the list above it.
+fn is_footnote(page: Page, item: Item, above: Item) -> Bool {
+  words = page.wording(item.line).lower_ascii()
+  is_unlike = page.starts_lowercase(item.row[0].range.end)
+    and not page.starts_lowercase(above.row[0].range.end)
+  item.place is :first
+    and has_asterisk(page, item)
+    and (is_unlike or words.contains("required") or words.contains("mandatory"))
 }
 
 fn follows_label(page: Page, line: Range) -> Bool {

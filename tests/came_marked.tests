@@ -56,6 +56,11 @@ test "an example, a bullet or a footnote isn't a box that came marked" {
     "■ Size\n□ S\n□ M\n■ Pets\n□ Cat\n□ Dog",
     "Please answer:\n● Pets\n  ○ Cat\n  ○ Dog\n● Size\n  ○ S\n  ○ M",
     "Pets:\n( ) Cat\n( ) Dog\n\n(*) Required",
+    "Pets:\n( ) Cat\n( ) Dog\n(*) Required field",
+    "Pets:\n( ) Cat\n( ) Dog\n(+) costs extra",
+    "Pets (*)\nCat ( )\nDog ( )",
+    "Your name:\nSee below (*)\nPets: Cat ( ) Dog ( )",
+    "✅ Pets\n- [ ] Cat\n- [ ] Dog",
   )
   expect read(blank, blank) == ""
   expect kinds(blank).any(

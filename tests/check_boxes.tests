@@ -26,8 +26,21 @@ test "a group may run over several lines, and ends where another question starts
 expect kinds("Mark with [x], as in main() or `[ ]`.\n\nName: ___") == [("Name", :text)]
 
 test "a box can be marked in many ways" {
-  mark =
-    each("[x]", "[X]", "[ x]", "[x ]", "[*]", "[✓]", "(x)", "(o)", "☒", "☑\u{fe0f}", "X", "[_x_]")
+  mark = each(
+    "[x]",
+    "[X]",
+    "[ x]",
+    "[x ]",
+    "[*]",
+    "[✓]",
+    "(x)",
+    "(o)",
+    "☒",
+    "☑\u{fe0f}",
+    "X",
+    "✖",
+    "[_x_]",
+  )
   empty = each("[ ]", "[]", "[   ]", "[_]", "☐")
   expect read("Pets: [ ] Cat [ ] Dog", "Pets: {empty} Cat {mark} Dog") == "Pets=[Dog]"
 }

@@ -3,7 +3,8 @@
 import ./helpers { read }
 
 test "a second mark is a conflict even if it isn't a known one" {
-  mark = each("[#]", "[X)", "[ ]x", "[ ] x", "[yes]", "[1]", "\{x}", "[x", "x]", "[??]", "[_#_]")
+  mark =
+    each("[#]", "[X)", "[ ]x", "[ ] x", "[ ]#", "[yes]", "[1]", "\{x}", "[x", "x]", "[??]", "[_#_]")
   blank = "Size (choose one): [ ] S [ ] M"
   expect read(blank, "Size: [x] S {mark} M") == "Size=conflict[S] | stray: {mark} M"
   expect read(blank, "Size: {mark} S [x] M") == "Size=conflict[M] | stray: {mark} S"
@@ -45,6 +46,7 @@ test "a remark, an empty box or another question's mark isn't a second mark" {
     "Size: (x) S (not) S ( ) M",
     "Size: (x) S ( ) M (sic)",
     "Size: (x) S ( ] M",
+    "Size: (x) S | big | M |",
     "Size: (x) S ( ) **M**",
     "Size: (x) S ( ) (c) M",
     "Size: (x) S x 2 ( ) M",

@@ -40,7 +40,7 @@ fn is_mark(page: Page, at: Int) -> Bool {
 }
 
 pub fn is_tick(page: Page, at: Int) -> Bool {
-  page.key(at) is "x" | "xx" | "×" | "✓" | "✔" | "✗" | "✘" | "√" | "❌"
+  page.key(at) is "x" | "xx" | "×" | "✓" | "✔" | "✕" | "✖" | "☓" | "✗" | "✘" | "√" | "❌"
 }
 
 // A short line to tick may come back as "___", "_X_", "X__" or "__X".
@@ -79,13 +79,14 @@ pub fn unclear(page: Page, start: Int) -> CheckBox? {
   end = if at(page, start) is some(box) {
     has_missed = match page.gap(box.range.end) {
       :joined => is_mark(page, box.range.end) and page.spelling(box.range.end) != "**"
+        or page.key(box.range.end) is "#" | "@" | "\\" | "?" | "!"
       :space | :wide => is_tick(page, box.range.end)
       :line | :paragraph => false
     }
 
     if box.is_marked or not has_missed { return none }
     box.range.end + 1
-  } else if page.key(start) is "[" | "(" | "\{" | "<" | "|" {
+  } else if page.key(start) is "[" | "(" | "\{" | "<" {
     try (scrawl_end(page, start) else if is_tick(page, start + 1) { start + 2 } else { none })
   } else if is_tick(page, start) and page.gap(start + 1) is :joined {
     at(page, start + 1)?.range.end else if is_side(page, start + 1) { start + 2 } else { start + 1 }
