@@ -3,6 +3,7 @@
 ## Open questions
 - Should numbering before an option's words follow the same rule when the box comes last? It's left out there unless the names would be the same without it, so `1.5 kg [ ] 2 kg [ ]` lists "kg" and "2 kg".
 - Should a lone "Check 2:" or "Check 2 tires:" take one mark before three round boxes such as Good, Fair and Poor? It allows several, since nothing tells it from "Check 2 toppings:".
+- Should `[x] S [-] M` or `[x] S [no] M` give S? It's a conflict, since an unclear mark isn't guessed at.
 
 ## Rules that must always hold
 1. A hint or a blank that I left alone is never my answer, so a form that comes back untouched has no stray text, and no answers but the boxes that came marked.
@@ -13,7 +14,7 @@
 6. An answer's position points at the text that I typed.
 7. Any text can be read as a returned copy, without a crash.
 8. If the form lets me mark several and I do, that's never a conflict.
-9. If I only mark boxes on the form as it came, I get exactly the options that I marked and no stray text, however they're numbered.
+9. If I only mark boxes on the form as it came, I get exactly the options that I marked, with any that came marked, and no stray text, however they're numbered.
 
 ## Other rules
 Labels
@@ -26,18 +27,19 @@ Labels
 Answers
 - A hint only counts as one when it's whole. One that was edited is an answer, or is stray if it's inside a label.
 - A field's own line of underscores or dots is dropped from its answer, apart from one underscore inside a word. In a field with no such line, `__init__` is kept.
+- Underscores alone are never an answer, even in square brackets. A dotted line by itself isn't stray, if the form has dotted blanks.
 - A blank's separators and currency sign are a part of the answer, but aren't one by themselves. A unit after the blank, and square brackets that the form had, are left out.
 - A line right under an answer continues it, so a remark that's typed there is a part of the answer.
 - Wrapped lines are joined with a space. An answer that's typed under a heading, or under a label with only empty space below it, keeps its lines.
 - Text under a line of several fields goes to the field whose column it's in. A line that starts at the margin goes on with the last field.
 - A one-line field's answer ends at an empty line, or at a line that starts like another label. An answer under a heading ends at a heading of the same level that was added.
 - The last answer ends at an email's closing, signature or quoted original, which are stray. The quote marks before a quoted form's lines are dropped.
-- A Markdown code block in an answer is kept as it is, and isn't searched for labels.
+- A Markdown code block in an answer is kept as it is, and isn't searched for labels. In a form that's itself printed in a code block, blanks are dropped as usual.
 
 Check boxes
 - A mark is an x, a tick, `*`, `+`, `/`, v, y, o or a dot in the box, or an x or a tick in its place. A box with anything else in it is stray, with its words.
 - A marked box whose words aren't one of the options is stray, but still counts toward a conflict. So does an unclear mark on one of the options, such as `[#] M`, `[X) M`, `[ ]x M` or `[ ] M x`, even if it's `[no] M`. So a conflict may list fewer than two options.
-- A mark doesn't count if both its box and its option's words are unclear, or if something that looks like another question comes between it and its group.
+- An unclear mark doesn't count if its option's words are changed too or run into it, as in `[ ]xM`, or if something that looks like another question comes between it and its group.
 - A box that came marked on the blank form counts as chosen, so marking another without clearing it is a conflict in a choose-one group. But `(o)`, `(v)`, `(x)` or `(y)` is numbering where it's next to an option's box, or follows the letter before it in a list.
 - Emphasis or a dash between a box and its words isn't in the option's name, but the sign in "-1" or "> 5" is.
 - A prompt that only says how to choose, such as "Circle one:" or "Pick 1 or 2:", belongs to the label right before it, if that has no blank and the prompt doesn't start a numbered line.

@@ -117,16 +117,35 @@ It stops there:
 ## Limits
 - The words that mark choose-one groups, repeats and an email's closing are English. Labels and answers can be in any language.
 - A label with any other misspelling isn't found. Its field is unanswered, and its line is stray if it still looks like a label. Otherwise it's read as more of the answer above.
-- A marked box on the blank form is taken for an example if it's alone after a label, as in `Agree? [x]`, or if no empty box is on its line and it follows a word such as "with" or "Example:". A `■` or `●` that starts a list is a bullet, unless the line above is a Markdown or bold heading or ends with a colon, a question mark or a hint.
+- A marked box on the blank form is taken for an example if it's alone after a label, as in `Agree? [x]`, or if no empty box is on its line and it follows a word such as "with" or "Example:". A `■`, `●`, `✅` or `☑` that starts a list is a bullet, unless the line above is a Markdown or bold heading or ends with a colon, a question mark or a hint. A last line such as `(*) Required` is a footnote.
+- A blank or an odd mark that the form prints with no label of its own can come back as part of an answer that's typed next to it. So can an underlined heading that's typed on with no colon.
 - A table of text cells under column headings isn't read as fields.
 - Reading a 10 MB copy takes about a second and 330 MB. Time grows with the square of how often the form prints the same words, so 1,000 Yes or No questions take under a second.
 
 ## What's proved
-These hold for every form and copy, whenever `read` returns:
+These hold for every form and copy, whenever `read` returns. Each says where its proof stops.
 - No byte of the copy is in the spans of two fields, or in both a field's spans and stray text.
 - No answer's or stray text's span is empty or runs past the end of the copy.
+- Every span's line, a label's too, is the line that its first byte is on. Its column is only tested.
 - Each word or symbol that was judged to be typed is in its field's spans, or is handed back as stray. Judging what was typed, and for which field, is only tested.
-- A choose-one group in which two options were found marked is a conflict, and no other kind of field is ever one. Finding the marks, naming the options, and deciding from the wording and its reach that a group is choose-one, are only tested.
+- A text answer's spans always hold something besides underscores. That an answer's text is what its spans hold, and that hints and unused blanks are left out of them, is only tested.
+- A group's answer names every option whose box was found marked, and no other. Finding the options and their boxes, naming them, and telling a mark from an empty box are only tested.
+- In a choose-one group, a box that was found marked is a conflict with a second one, or with any unclear mark that was counted. Nothing is a conflict with fewer than two marks, or in a field that `questions` doesn't list as choose-one. Counting the unclear marks is only tested.
+- A group whose own wording was read as "one" or "several" is of that kind, whatever its boxes or its heading. Nothing else lets round boxes, or Yes and No, take several. Other boxes with no wording take one just when their heading or grid says so. Reading the wording, working out its reach, and noticing round boxes and Yes and No are only tested.
 
 ## What's only tested
-Besides examples, the tests fill in generated forms and expect the same answers back. They also generate instructions, nested sections and grids, mark every box, and expect each group's kind and conflict to be as the form asked, with and without the instructions in the copy. They number and letter options in many ways, before and after their boxes, mark some, and expect just those back under the right names. On jumbled forms and copies they check that an untouched form has no text answers or stray text, that each typed word comes back exactly once, that an answer's text is what its spans hold, and that nothing crashes. Indexes and arithmetic that aren't proved are checked at run time.
+Besides examples, the tests make up forms, fill them in, and expect just what they put there:
+
+| What's made up | What has to come back |
+|-|-|
+| Several fields to a line, with shifted spacing, deleted hints and wrapped answers | Each answer, in its own field |
+| The usual kinds of blank and hint, with some fields filled in | Those answers, none for the fields left alone, and no stray text |
+| Answers under headings, and repeatable sections with up to three entries | Each answer in its own field and entry, with spans that hold what was typed |
+| Instructions, checklists, nested sections and grids, with every box marked | The kinds and conflicts that the form asked for |
+| Options that are numbered or lettered in many ways, some of which came marked | The marked options, under the right names |
+| Groups with known marks, unclear ones, and ones that came printed | A conflict wherever a choose-one group has two marks of any kind |
+| Copies with tabs, wide letters, emoji and every kind of line break | The line and column that counting from the start gives |
+
+On jumbled forms and copies they check that an untouched form has no text answers or stray text, that a field's hint in brackets doesn't come back when some fields are filled in, that each typed word comes back exactly once, that an answer's text is what its spans hold, and that nothing crashes.
+
+That `read` never crashes isn't proved. Indexes and arithmetic that aren't proved are checked at run time.
