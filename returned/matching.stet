@@ -64,10 +64,11 @@ pub fn matches_at(anchors: [Anchor], index: Index, page: Page, start: Int) -> Li
 
   // "[#] M [ ]x S" probably isn't another group's "M [ ]", nor "M x[ ] S [#]" its "[ ] S".
   has_option = matches.any(found => anchors[found.anchor].role is :option(_))
-  unclear_end = if has_option { unclear_end_around(page, start) } else { none }
+  unclear = if has_option { unclear_around(page, start) } else { none }
   for edit found in matches {
-    if unclear_end is some(end) and anchors[found.anchor].role is :option(option) {
-      found.is_contested = option.is_box_first == (end > start)
+    if unclear is some(box) and anchors[found.anchor].role is :option(option) {
+      is_own_numbering = anchors[found.anchor].lead.ends_with(page.key_of(box))
+      found.is_contested = option.is_box_first == (box.end > start) and not is_own_numbering
       if found.is_contested {
         found.score = label_score + found.range.end - found.range.start
       }
@@ -87,12 +88,11 @@ pub fn matches_at(anchors: [Anchor], index: Index, page: Page, start: Int) -> Li
   matches
 }
 
-// If an unclear box starts before a token and reaches it, returns where that box ends.
-fn unclear_end_around(page: Page, at: Int) -> Int? {
+// If an unclear box starts before a token and reaches it, returns that box.
+fn unclear_around(page: Page, at: Int) -> Range? {
   if page.gap(at).starts_line() { return none }
   for start in max(at - boxes.max_unclear_size, 0)..at {
-    box = boxes.unclear(page, start) else continue
-    if box.range.end >= at and numbering.at(page, start) is none { return box.range.end }
+    if boxes.unclear(page, start) is some(box) and box.range.end >= at { return box.range }
   }
 
   none

@@ -66,6 +66,8 @@ test "an unclear mark is only handed back where several are allowed" {
 test "an option with an unclear box isn't taken for another group's" {
   expect read("Size: ○ M ○ S\nMeal: L [ ] M [ ]", "Size: (#) M ○x S\nMeal: L [ ]")
     == "Size=conflict[] | stray: (#) M ○x S"
+  expect read("Meal: L ○ M ○\nSize: ○ M ○ S", "Meal: L ○\nSize: x) M ○x S")
+    == "Size=conflict[] | stray: x) M ○x S"
   expect read("Go: Bus ○ By car ○\nBack: ○ By car ○ S", "Go: Bus ○\nBack: (#) By car ○x S")
     == "Back=conflict[] | stray: (#) By car ○x S"
   expect read("Size: ○ L ○ S\nMeal: M ○ S ○", "Size: ○ L\nMeal: M x○ S (#)")
