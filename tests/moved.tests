@@ -42,3 +42,11 @@ test "swapped questions keep their own boxes" {
     == "Smoker?=[No] | Driver?=[Yes]"
   expect read(blank, "Smoker? [x] No [x] Yes") == "Smoker?=conflict[Yes, No]"
 }
+
+test "the boxes of a question that the form lacks aren't given to another" {
+  blank = "Go? ( ) Yes ( ) No\nStay? ( ) Yes ( ) No\nEat? ( ) Yes ( ) No"
+  expect read(blank, "Go? ( ) Yes ( ) No\nCats? (x) Yes ( ) No\nStay? ( ) Yes (x) No")
+    == "Stay?=[No] | stray: Cats? (x) Yes ( ) No"
+  expect read(blank, "Go? (x) Yes\nCats? (x) No") == "Go?=[Yes] | stray: Cats? (x) No"
+  expect read(blank, "Go? ( ) Yes ( ) No\nEta? (x) Yes ( ) No") == "stray: Eta? (x) Yes ( ) No"
+}
