@@ -1,4 +1,5 @@
-import filledforms { Field, Form, Reading }
+import filledforms { Answer, Field, Form, Reading }
+import random { Rng }
 import unicode
 
 // Reads a copy, and lists each answered field as "label=answer" and then any stray text.
@@ -44,5 +45,21 @@ pub fn expect_positions(returned: Str, reading: Reading) {
     (line, column) = position(returned, span.start)
     expect (returned[..span.end], (span.line, span.column))
       == (returned[..span.end], (line, column))
+  }
+}
+
+pub fn one_of<T: Copy>(edit rng: Rng, items: [T]) -> T { items[rng.below(items.size)] }
+
+// Lists each field's label with its answer.
+pub fn answers(reading: Reading) -> List<(Text, Answer)> {
+  reading.fields.map(field => (field.label, field.answer))
+}
+
+// What a choose-one group has to give, if these are the options that were marked.
+pub fn single_choice(marked: [Text]) -> Answer {
+  match marked.size {
+    0 => :unanswered
+    1 => :chosen(marked)
+    else => :conflict(marked)
   }
 }
