@@ -1,8 +1,10 @@
 // Finds the parts of the form that a copy has out of order. Left alone, a moved field would be read
-// as the rest of the answer above it, and a moved option's mark would be missed.
+// as the rest of the answer above it, and a moved option's mark would be missed. It also leaves out
+// the options of a question that the form doesn't have.
 
 import ../blank/anchors { Anchor }
 import ../blank/layout { Layout }
+import ../blank/pieces
 import ../text/tokens { Page }
 import ./index { Index }
 import ./matching { Match }
@@ -16,6 +18,9 @@ type Search {
   // The last match that wasn't a hint, and the anchors of its field that led up to it.
   previous: Match? = none,
   run: Set<Size> = Set(),
+  // The end of the last match that was added or left out, and whether the last option was left out.
+  end: Int = 0,
+  is_skipping: Bool = false,
 }
 
 // Returns the matches that are in order, with those that were moved among them.
@@ -48,7 +53,11 @@ fn without_stray_ticks(layout: Layout, page: Page, matches: [Match]) -> List<Mat
 fn Search.anchor(self, found: Match) -> read Anchor { @layout.anchors[found.anchor] }
 
 fn Search.add(edit self, found: Match) {
+  is_unknown = @is_of_unknown_question(found)
+  @end = found.range.end
   if @anchor(found).role is not :hint(_) {
+    @is_skipping = is_unknown
+    if is_unknown { return }
     if @anchor(found).role is :label or not @is_in_last_field(found) { @run = Set() }
     @run.add(found.anchor)
     @previous = found
@@ -58,16 +67,53 @@ fn Search.add(edit self, found: Match) {
   @found.push(found)
 }
 
+// The "Yes" in "Cats? [x] Yes" answers none of the form's questions, if that isn't one of them.
+// But an option that only one group has is still that group's, under a label that's misspelled.
+fn Search.is_of_unknown_question(self, found: Match) -> Bool {
+  if @anchor(found).role is not :option(_) { return false }
+  start = matching.lead_start(@page, @anchor(found), found.range.start)
+  has_label = @has_label_before(start)
+  if not has_label and not @is_skipping { return false }
+  alike = matching.matches_at(@layout.anchors, @index, @page, found.range.start)
+    .filter(other => @anchor(other).role is :option(_))
+  is_shared = alike.any(other => @anchor(other).field != @anchor(found).field)
+  own = alike.filter(other => @is_in_last_field(other))
+  if own.is_empty() { return is_shared }
+  if not has_label or own.all(other => @run.has(other.anchor)) { return true }
+
+  // A remark may come between a group's options, and an edited hint between its label and them.
+  is_under_own_label =
+    @page.gap(start).starts_line() and @previous is some(before) and @anchor(before).role is :label
+  is_shared and pieces.is_prompt_mark(@page, start - 1) and not is_under_own_label
+}
+
+// Whether the text before an option may be a label, and is nothing that the form has. It starts the
+// option's line, or it's the line above and ends with a colon or a question mark.
+fn Search.has_label_before(self, option: Int) -> Bool {
+  if option <= @end { return false }
+  if @page.gap(option).starts_line() and not pieces.is_prompt_mark(@page, option - 1) {
+    return false
+  }
+
+  start = @page.tokens.partition_point(token => token.line < @page.tokens[option - 1].line)
+  if start < @end { return false }
+  words = pieces.lead_end(@page, start, stops_at_box: true)
+  words < option and @page.is_word(words) and not @page.starts_lowercase(words)
+}
+
 fn Search.is_in_last_field(self, found: Match) -> Bool {
   @previous is some(before) and @anchor(before).field == @anchor(found).field
 }
 
 fn Search.look_before(edit self, limit: Int) {
-  var at = @found.last()?.range.end else 0
+  var at = @end
   while at < limit {
     candidates = matching.matches_at(@layout.anchors, @index, @page, at)
     label_count = candidates.count(found => @anchor(found).role is not :hint(_))
-    fitting = candidates.filter(found => found.range.end <= limit and @fits(found, label_count))
+    fitting = candidates.filter(found => {
+      found.range.end <= limit and (@fits(found, label_count) or @is_of_unknown_question(found))
+    })
+
     best = fitting.find_max_by(found => (@is_in_last_field(found), found.score)) else {
       at += 1
       continue

@@ -2,6 +2,7 @@
 
 import ../blank/layout { Room }
 import ../blank/pieces
+import ../text/boxes
 import ../text/tokens { Page, Range }
 
 // How far to the left of its column a wrapped line may have drifted.
@@ -68,12 +69,14 @@ fn takes_paragraph(answer: Progress, has_blank: Bool, is_indented: Bool) -> Bool
   }
 }
 
-// Whether some text starts like "Nickname:", and so isn't a part of the answer before it.
+// Whether some text starts like "Nickname:" or "Cats? [ ]", and so isn't a part of the answer
+// before it.
 pub fn looks_like_label(page: Page, text: Range) -> Bool {
   var at = pieces.lead_end(page, text.start), words = 0
   if not page.is_word(at) or page.starts_lowercase(at) or page.is_number(at) { return false }
   while at < text.end and words <= max_unknown_label_words {
     if page.key(at) == ":" { return pieces.is_prompt_mark(page, at) }
+    if page.key(at) == "?" and boxes.at(page, at + 1) is not none { return true }
     if page.is_word(at) { words += 1 }
     at = page.bracket_end(at) else at + 1
     if page.gap(at) is :wide { return false }

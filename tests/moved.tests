@@ -50,3 +50,13 @@ test "the boxes of a question that the form lacks aren't given to another" {
   expect read(blank, "Go? (x) Yes\nCats? (x) No") == "Go?=[Yes] | stray: Cats? (x) No"
   expect read(blank, "Go? ( ) Yes ( ) No\nEta? (x) Yes ( ) No") == "stray: Eta? (x) Yes ( ) No"
 }
+
+test "an option is still its group's after a remark, or under a misspelled label of its own" {
+  blank = "Name: __\nGo? ( ) Yes ( ) No\nStay? ( ) Yes ( ) No\nSize: ( ) S ( ) M"
+  expect read(blank, "Go?\n(x) Yes\nOnly in May\n(x) No")
+    == "Go?=conflict[Yes, No] | stray: Only in May"
+  expect read(blank, "Go?\nMy answer:\n(x) Yes") == "Go?=[Yes] | stray: My answer:"
+  expect read(blank, "Szie: (x) S\nOr maybe:\n(x) M")
+    == "Size=conflict[S, M] | stray: Szie: | stray: Or maybe:"
+  expect read(blank, "Name: Ann\nCats? (x) Yes") == "Name=Ann | stray: Cats? (x) Yes"
+}
