@@ -12,7 +12,7 @@ data Remark { field: Size, range: Range, is_about_option: Bool = false }
 // An option's name depends on how the rest of its group is numbered, so it's settled last.
 data OpenOption {
   choice: Choice,
-  group: Size,
+  line: Size,
   index: Size,
   anchor: Size,
   write_in: Size?,
@@ -20,16 +20,16 @@ data OpenOption {
 }
 
 fn Builder.add_option(edit self, line: Size, choice: Choice, has_write_in: Bool) {
-  joined = @group_to_join(line, choice)
-  if joined != @open_options.last()?.group { @end_options() }
+  joined = @interrupted_group(line, choice) else @group_to_join(line, choice)
 
   // Boxes that have no label are known by their first option.
   group = joined else @push_field(choice.phrase)
   write_in: Size? = if has_write_in { @push_field(choice.phrase) } else { none }
+  @note_list_item(line, group, choice)
   edit field = @layout.fields[group]
-  @open_options.push(OpenOption {
+  @open_groups.get_or_insert(group, []).push(OpenOption {
     choice,
-    group,
+    line,
     index: field.options.size,
     anchor: @layout.anchors.size,
     write_in,
@@ -45,11 +45,15 @@ fn Builder.add_option(edit self, line: Size, choice: Choice, has_write_in: Bool)
   for hint in choice.phrase.hints { @add_hint(hint, is_about_option: true) }
 }
 
-// Gives the last group's options their names. Until now they've had no numbering in them, so that
-// "0. No" is known for a No.
-fn Builder.end_options(edit self) {
-  options = replace(edit @open_options, [])
-  group = options.first()?.group else return
+fn Builder.end_groups_from(edit self, first: Size) {
+  for group in first..@layout.fields.size {
+    if @open_groups.swap_remove(group) is some(options) { @name_options(group, options) }
+  }
+}
+
+// Gives a group's options their names. Until now they've had no numbering in them, so that "0. No"
+// is known for a No.
+fn Builder.name_options(edit self, group: Size, options: [OpenOption]) {
   @layout.fields[group].note_opposites()
   for range in closing_hints(@page, options) { @remarks.push(Remark { field: group, range }) }
   for at, phrase in numbering.name_options(@page, options.map(option => option.choice)) {
@@ -179,10 +183,13 @@ fn Builder.heads_options(self, line: Size) -> Bool {
 }
 
 fn Builder.is_lone_option(self, line: Size) -> Bool {
+  // One line may explain the option, but after a label the next options are that label's.
+  near = if @lines.get(line + 1)?.has_label(@page) == true { 0 } else { 2 }
   @lines[line].option_count() == 1
     and not @lines[line].has_label(@page)
-    and not @lines[line + 1..].first_items(2)
+    and not @lines[line + 1..].first_items(near)
       .any(next => next.option_count() > 0 and not next.has_label(@page))
+    and not @has_next_item(line)
 }
 
 fn has_all(options: [Text], words: [Str]) -> Bool {

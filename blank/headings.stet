@@ -65,6 +65,7 @@ fn Builder.title_level(self, index: Size) -> Int? {
 
   is_title = if phrase.is_prompt {
     not @is_question(index)
+      and (@says_repeat(index) or not @lines[next].starts_with_option(@page))
       and (@is_nested(next, under: index)
         or @says_repeat(index) and @lines[next].has_blank_or_box()
         or has_words(name, ["following", "below"]))

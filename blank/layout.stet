@@ -1,6 +1,6 @@
 // Works out a blank form's fields, and the anchors that find them in a returned copy.
 
-part captions, grids, groups, headings, sections
+part captions, grids, groups, headings, lists, sections
 
 import ../text/boxes
 import ../text/tokens { Page, Range }
@@ -70,8 +70,9 @@ type Builder {
   // The group that the next box may join, and the line that has its last box so far.
   group: Size? = none,
   group_line: Size = 0,
-  // The options of the last group, until it's known that it has no more.
-  open_options: List<OpenOption> = [],
+  // Each group's options, until it's known that it has no more, and the lines that they're on.
+  open_groups: Map<Size, List<OpenOption>> = Map(),
+  list_items: Map<Size, ListItem> = Map(),
   // Each field's label and the hints, whose wording is read once the groups have their options.
   labels: List<Phrase> = [],
   remarks: List<Remark> = [],
@@ -95,7 +96,7 @@ pub fn learn(blank: Str) -> Layout fails FormError {
   }
 
   builder.end_paragraph(builder.page.size())
-  builder.end_options()
+  builder.end_groups_from(0)
   builder.end_sections_from(1)
   if builder.layout.fields.is_empty() { fail FormError.no_fields }
   builder.read_wording()
@@ -117,6 +118,11 @@ fn Builder.add_front_matter(edit self) -> Size {
 
 fn Builder.add_line(edit self, index: Size) fails FormError {
   line = @lines[index]
+  if line.is_or(@page) and @lines.get(index + 1)?.starts_with_option(@page) == true {
+    @end_paragraph(line.range.start)
+    return @add_hint(line.range)
+  }
+
   is_explanation = @is_under_heading() and @markup_level(index) is none and @explains_heading(index)
   level = if is_explanation { none } else { @markup_level(index) else @title_level(index) }
   is_printed = is_explanation or line.is_printed(@page)

@@ -172,6 +172,16 @@ pub fn Line.bare_boxes_after(self, at: Int) -> Size {
 
 pub fn Line.option_count(self) -> Int { @pieces.count(piece => piece is :option(_)) }
 
+// Whether the line has an option with no label before it.
+pub fn Line.starts_with_option(self, page: Page) -> Bool {
+  first = @pieces.find_where(piece => piece is :option(_)) else return false
+  not any at in 0..first { @is_label(page, at) }
+}
+
+pub fn Line.is_or(self, page: Page) -> Bool {
+  @pieces is [:phrase(phrase)] and page.key_of(phrase.words(page)) == "or"
+}
+
 // Whether the option at this place has room for typing, as "[ ] Other: ____" does.
 pub fn Line.has_write_in(self, page: Page, at: Int) -> Bool {
   :option(choice) = @pieces[at] else return false

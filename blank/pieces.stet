@@ -78,6 +78,7 @@ fn phrase_at(page: Page, printed: Boxes, start: Int) -> Phrase {
 fn wraps(page: Page, so_far: Range) -> Bool {
   next = so_far.end
   if page.gap(next) is :paragraph or not page.starts_lowercase(next) { return false }
+  if page.key(next) == "or" and page.gap(next + 1).starts_line() { return false }
   if numbering.at(page, next) is some(numbers) and not page.gap(numbers.end).starts_line() {
     return false
   }

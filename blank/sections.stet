@@ -150,7 +150,7 @@ fn Builder.close_section(edit self) {
   if not section.is_repeatable or fields.start == fields.end { return }
 
   // The section may be named by its first option.
-  @end_options()
+  @end_groups_from(section.start.fields)
 
   // Entries are asked for by their section's name, so two sections can't share one.
   name = section.name else @layout.fields[fields.start].label
