@@ -60,3 +60,19 @@ test "a code block is kept as it is, even if it has labels in it" {
 test "a whole form may be pasted into a code block" {
   expect read("Name: __", "```\nName: Ann\n```") == "Name=Ann | stray: ``` | stray: ```"
 }
+
+test "a label in a signature doesn't take the place of the form's own" {
+  expect read("Name: ___ Phone: ___", "Name: Ann Phone: 1\n\n--\nAcme\nPhone: 555")
+    == "Name=Ann | Phone=1 | stray: -- | stray: Acme | stray: Phone: 555"
+}
+
+test "the message that's replied to has no answers in it" {
+  blank = "Name (in full): ___\nPhone (day): ___"
+  start = each("-----Original Message-----\nFrom: Bo", "From: Bo\nSent: Monday")
+  expect read(blank, "Name: Ann\nPhone: 5\n\n{start}\n\n{blank}")
+    .starts_with("Name=Ann | Phone=5 | stray: ")
+  expect read("Name: __\nDate: __", "Name: Ann\n\n{start}\nDate: Monday")
+    .starts_with("Name=Ann | stray: ")
+  expect read("Pet (repeat for each)\nName: ___", "Name: Rex\n\nOn Monday, Ann wrote:\n> Name: Rax")
+    == "Name 1=Rex | stray: On Monday, Ann wrote: | stray: > Name: Rax"
+}
