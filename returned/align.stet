@@ -3,8 +3,8 @@
 // another entry of a repeatable section.
 
 import ../blank/layout { Layout, Repeat }
-import ../text/tokens { Page }
-import ./email
+import ../text/tokens { Page, Range }
+import ./email { Ending }
 import ./index { Index }
 import ./matching { Match }
 import ./moved
@@ -23,23 +23,60 @@ pub fn find_form(layout: Layout, index: Index, returned: Str) -> (Page, List<Mat
   claim result.0.text == returned
 
   var page = tokens.split(returned, skips_quotes: true)
-  var matches = align(layout, index, page)
+  var matches = align_message(layout, index, edit page)
 
   // The whole form may have been pasted into a code block.
   is_pasted =
     page.has_fences() and matches.all(found => layout.anchors[found.anchor].role is :hint(_))
   if is_pasted {
     page.ignore_fences()
-    matches = align(layout, index, page)
+    matches = align_message(layout, index, edit page)
   }
 
   if page.tokens.any(token => token.is_quoted) and not email.is_form_quoted(layout, page, matches) {
     page = tokens.split(returned)
     if is_pasted { page.ignore_fences() }
-    matches = align(layout, index, page)
+    matches = align_message(layout, index, edit page)
   }
 
   (page, matches)
+}
+
+// An email's signature, and the message that it replies to, may have the form's labels too. Each is
+// left out if the text above it has been filled in, and it adds nothing to that.
+fn align_message(layout: Layout, index: Index, edit page: Page) -> List<Match> {
+  claim page.text == old page.text
+
+  original = email.find_original(layout, index, page)
+  page.skipped = if original is some(header) { [header] } else { [] }
+  var matches = align(layout, index, page)
+  if original is some(header) {
+    leave_out(layout, index, edit page, Ending.original(header), edit matches)
+  }
+
+  if email.find_signature(layout, page, matches) is some(start) {
+    leave_out(layout, index, edit page, Ending.signature(start), edit matches)
+  }
+
+  matches
+}
+
+fn leave_out(
+  layout: Layout,
+  index: Index,
+  edit page: Page,
+  ending: Ending,
+  edit matches: List<Match>,
+) {
+  claim page.text == old page.text
+
+  page.skipped.push(Range { start: ending.start(), end: page.size() })
+  above = align(layout, index, page)
+  if email.adds_nothing(layout, page, ending, above, whole: matches) {
+    matches = above
+  } else {
+    _ = page.skipped.pop()
+  }
 }
 
 fn align(layout: Layout, index: Index, page: Page) -> List<Match> {

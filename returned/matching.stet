@@ -40,6 +40,7 @@ pub data Match {
 
 // Returns the matches that start at a token. The bullets and numbering before it aren't included.
 pub fn matches_at(anchors: [Anchor], index: Index, page: Page, start: Int) -> List<Match> {
+  if page.is_skipped(start) { return [] }
   var matches = List<Match>()
   index.each_at(page, start, (number, end) => {
     anchor = anchors[number]

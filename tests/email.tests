@@ -76,3 +76,18 @@ test "the message that's replied to has no answers in it" {
   expect read("Pet (repeat for each)\nName: ___", "Name: Rex\n\nOn Monday, Ann wrote:\n> Name: Rax")
     == "Name 1=Rex | stray: On Monday, Ann wrote: | stray: > Name: Rax"
 }
+
+test "a closing or a quoted message in the middle of a form doesn't end it" {
+  middle = each("\nThanks!", "On Monday, Bo wrote:\n> Pay", "From: Bo\nSent: Monday")
+  expect read("## Why\n\n## Notes\n", "## Why\nSee:\n{middle}\n## Notes\n") == "Why=See:\n{middle}"
+  expect read("Pet (repeat for each)\nName: ___", "Name: Rex\n--\nName: Tom")
+    .ends_with("Name 2=Tom")
+}
+
+test "answers may be typed in the message that's replied to" {
+  expect read(
+    "Date: __\nName: __",
+    "Done\n\n-----Original Message-----\nDate: Monday\n\nDate: 5 May\nName: Ann",
+  ).starts_with("Date=5 May | Name=Ann | stray: Done")
+  expect read("From: __\nSent: __", "From: Bo\nSent: May") == "From=Bo | Sent=May"
+}

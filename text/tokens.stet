@@ -30,13 +30,14 @@ pub data Range { start: Int, end: Int }
 
 // `keys` holds each token's key, with nothing between them. Two tokens have the same key if they
 // differ only in case, or in a way that scanners and mail programs often change text.
-// `fences` are the insides of Markdown code blocks.
+// `fences` are the insides of Markdown code blocks. The form isn't looked for in what's `skipped`.
 pub type Page {
   pub readonly text: Str,
   pub readonly tokens: List<Token>,
   keys: Text,
   bracket_ends: Map<Int, Int>,
   fences: List<Range>,
+  pub skipped: List<Range> = [],
 }
   claim are_in_order(@tokens, @text.size)
   claim every token in @tokens { token.line == line_at(@text.bytes, token.start) }
@@ -344,6 +345,10 @@ pub fn Page.bracket_end(self, start: Int) -> Int? { @bracket_ends.get(start) }
 pub fn Page.is_fenced(self, at: Int) -> Bool {
   @fences.get(@fences.partition_point(fence => fence.end <= at)) is some(fence)
     and fence.start <= at
+}
+
+pub fn Page.is_skipped(self, at: Int) -> Bool {
+  @skipped.any(range => range.start <= at < range.end)
 }
 
 pub fn Page.has_fences(self) -> Bool { not @fences.is_empty() }
