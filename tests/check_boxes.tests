@@ -147,3 +147,9 @@ test "the bullet before a marked box isn't stray, whatever the box" {
 test "a second mark before an option isn't taken for its numbering" {
   expect read("Size:\n( ) S\n( ) M", "Size:\n(x) (x) S") == "Size=conflict[S] | stray: (x)"
 }
+
+test "a question may come after its boxes" {
+  blank = "[ ] Yes [ ] No  Do you smoke?\n[ ] Yes [ ] No  Do you drive?"
+  expect read(blank, "[x] Yes [ ] No  Do you smoke?\n[ ] Yes [x] No  Do you drive?")
+    == "Do you smoke?=[Yes] | Do you drive?=[No]"
+}
