@@ -18,6 +18,9 @@ const styles: List<Style> = [
   Style { question: "LABEL ROW", option: "NAME BOX" },
   Style { question: "LABEL\nROW", gap: "\n" },
   Style { question: "LABEL\n  ROW", option: "- BOX NAME", gap: "\n  " },
+  Style { question: "ROW   LABEL" },
+  Style { question: "- ROW   LABEL", gap: " " },
+  Style { question: "ROW   LABEL", option: "NAME BOX" },
 ]
 
 fn Style.print(self, label: Str, marked: [Text]) -> Text {
