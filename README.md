@@ -50,7 +50,7 @@ There's no special markup. These are recognized as they're usually written:
 | Labels, several to a line | `Name: ____`, `Name ......`, `Name:`, `Why?`, `Browser [e.g. Firefox]`, a sentence above ruled lines, a caption under its blank |
 | Blanks | `____`, `__/__/____`, `(___) ___-____`, `$____`, `[      ]`, ruled lines, the space under a question |
 | Hints | `(in full)`, `[e.g. 3]`, `<your name>`, `<!-- … -->`, a unit after a blank, instructions and sample text |
-| Check boxes | `[ ] Tea`, `Tea [ ]`, `( )`, `☐`, `○`, `___ Yes ___ No`, `[ ] Other: ____`, a grid under column headings |
+| Check boxes | `[ ] Tea`, `Tea [ ]`, `( )`, `☐`, `○`, `___ Yes ___ No`, `[ ] Other: ____`, `[ ] Yes [ ] No   Do you smoke?`, a grid under column headings |
 | Lists of options | One to a line, with an "or" or an empty line between each two, or with an option's own questions beside it or indented under it |
 | Boxes that came marked | `(x) Standard`, `● Standard` or `Standard [x]` in a row or a list that has an empty box or a second x, and `[x] Tea` or `_X_ Yes` by itself |
 | Numbered options | `[ ] 1. Tea`, `[ ] (a) Tea`, `a) [ ] Tea`, `a. Tea [ ]`, as set out below |

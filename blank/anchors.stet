@@ -39,6 +39,8 @@ pub data Anchor {
   is_prompt: Bool = false,
   is_heading: Bool = false,
   is_fenced: Bool = false,
+  // Whether it's a part of a group that has its label after its options.
+  is_label_last: Bool = false,
   // The number of boxes that follow a label and have no words, as in a row of a grid.
   bare_boxes: Size = 0,
 }

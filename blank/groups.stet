@@ -19,9 +19,35 @@ data OpenOption {
   names_group: Bool,
 }
 
-fn Builder.add_option(edit self, line: Size, choice: Choice, has_write_in: Bool) {
-  joined = @interrupted_group(line, choice) else @group_to_join(line, choice)
+// On one line by itself, it may only follow up on a group that the options are a part of.
+fn Builder.label_after_options(self, index: Size) -> Size? {
+  line = @lines[index]
+  at = try line.label_after_options(@page)
+  is_one_of_several =
+    [index - 1, index + 1].any(near => @lines.get(near)?.label_after_options(@page) is not none)
+  is_question = line.pieces[at] is :phrase(label) and label.name(@page).ends_with("?")
+  is_apart = line.pieces[at - 1] is :option(last) and @group_to_join(index, last) is none
+  if is_one_of_several or is_question and is_apart { at } else { none }
+}
 
+// Adds a line's first pieces, if they're a group with its label last. Returns how many it added.
+fn Builder.add_options_before_label(edit self, line: Size) -> Size {
+  at = @label_after_options(line) else return 0
+  row = copy @lines[line].pieces[..=at]
+  :phrase(label) = row[at] else panic("a label is a phrase")
+  group = @push_field(label)
+  first_anchor = @layout.anchors.size
+  for piece in row {
+    if piece is :option(choice) { @add_option(line, choice, group, has_write_in: false) }
+  }
+
+  @layout.anchors.push(anchors.label(@page, label, group))
+  for edit anchor in @layout.anchors[first_anchor..] { anchor.is_label_last = true }
+  for hint in label.hints { @add_hint(hint) }
+  row.size
+}
+
+fn Builder.add_option(edit self, line: Size, choice: Choice, joined: Size?, has_write_in: Bool) {
   // Boxes that have no label are known by their first option.
   group = joined else @push_field(choice.phrase)
   write_in: Size? = if has_write_in { @push_field(choice.phrase) } else { none }
@@ -64,8 +90,10 @@ fn Builder.name_options(edit self, group: Size, options: [OpenOption]) {
     if option.names_group { @layout.fields[group].label = name }
     if option.write_in is some(blank) { @layout.fields[blank].label = name }
     choice = Choice { ..option.choice, phrase }
-    @layout.anchors[option.anchor] =
-      anchors.option(@page, choice, group, option.index, option.write_in)
+    @layout.anchors[option.anchor] = Anchor {
+      ..anchors.option(@page, choice, group, option.index, option.write_in),
+      is_label_last: @layout.anchors[option.anchor].is_label_last,
+    }
   }
 }
 

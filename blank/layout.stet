@@ -178,7 +178,9 @@ fn Builder.is_waiting(self) -> Bool {
 fn Builder.add_pieces(edit self, index: Size) {
   line = @lines[index]
   field_count = @layout.fields.size
+  added = @add_options_before_label(index)
   for at, piece in line.pieces {
+    if at < added { continue }
     match piece {
       :phrase(phrase) if @says_how_to_choose(phrase) => @add_hint(phrase.range)
       :phrase(phrase) if line.is_label(@page, at) => {
@@ -189,7 +191,10 @@ fn Builder.add_pieces(edit self, index: Size) {
       :box(_) if @group is not none and @group_line == index => {}     // Its label has added it.
       :phrase(_) if line.pieces.get(at + 1) is some(:option(_)) => {}  // This is a bullet.
       :phrase(_) | :hint(_) | :box(_) => @add_hint(piece.range())
-      :option(choice) => @add_option(index, choice, has_write_in: line.has_write_in(@page, at))
+      :option(choice) => {
+        joined = @interrupted_group(index, choice) else @group_to_join(index, choice)
+        @add_option(index, choice, joined, has_write_in: line.has_write_in(@page, at))
+      }
       :blank(range) => @add_blank(range, is_below_label: @layout.fields.size == field_count)
     }
   }

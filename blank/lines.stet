@@ -178,6 +178,16 @@ pub fn Line.starts_with_option(self, page: Page) -> Bool {
   not any at in 0..first { @is_label(page, at) }
 }
 
+// Returns the place of the label in a line such as "[ ] Yes [ ] No   Do you smoke?".
+pub fn Line.label_after_options(self, page: Page) -> Size? {
+  at = try @pieces.find_where(piece => piece is :phrase(phrase) and phrase.has_words(page))
+  is_prompt = @pieces[at] is :phrase(phrase) and phrase.is_prompt
+  has_no_room = @piece_after(at) is none | some(:phrase(_))
+  has_options = @pieces[..at].count(piece => piece is :option(_)) > 1
+    and @pieces[..at].all(piece => piece is :option(_) | :phrase(_))
+  if is_prompt and has_no_room and has_options { at } else { none }
+}
+
 pub fn Line.is_or(self, page: Page) -> Bool {
   @pieces is [:phrase(phrase)] and page.key_of(phrase.words(page)) == "or"
 }

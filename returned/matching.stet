@@ -63,6 +63,16 @@ pub fn matches_at(anchors: [Anchor], index: Index, page: Page, start: Int) -> Li
     matches.append(options_after(anchors, index, page, box, is_on_line: line is not none))
   }
 
+  // Options that come before their question are only known by it.
+  if matches.any(found => is_before_label(anchors[found.anchor])) {
+    groups = groups_asked_after(anchors, index, page, start)
+    matches.retain(found => {
+      anchor = anchors[found.anchor]
+      anchor.role is not :option(_)
+        or if groups.is_empty() { not anchor.is_label_last } else { groups.has(anchor.field) }
+    })
+  }
+
   // "[#] M [ ]x S" probably isn't another group's "M [ ]", nor "M x[ ] S [#]" its "[ ] S".
   has_option = matches.any(found => anchors[found.anchor].role is :option(_))
   unclear = if has_option { unclear_around(page, start) } else { none }
@@ -87,6 +97,25 @@ pub fn matches_at(anchors: [Anchor], index: Index, page: Page, start: Int) -> Li
   }
 
   matches
+}
+
+fn is_before_label(anchor: Anchor) -> Bool { anchor.is_label_last and anchor.role is :option(_) }
+
+// Returns the groups whose label comes after its options, and is the next one on a token's line.
+fn groups_asked_after(anchors: [Anchor], index: Index, page: Page, start: Int) -> List<Size?> {
+  var groups = List<Size?>(), longest = 0, at = start + 1
+  while groups.is_empty() and not page.gap(at).starts_line() and page.key(at - 1) != "?" {
+    index.each_at(page, at, (number, end) => {
+      if not anchors[number].is_label_last or anchors[number].role is not :label { return }
+      if end > longest { groups.clear() }
+      longest = end
+      groups.push(anchors[number].field)
+    })
+
+    at += 1
+  }
+
+  groups
 }
 
 // If an unclear box starts before a token and reaches it, returns that box.

@@ -57,6 +57,7 @@ pub fn count(
         write_in = last.write_in
       }
 
+      if counter.anchor(last).is_label_last and counter.anchor(last).role is :label { group = none }
       if group is some(slot) { text.start = counter.add_after(slot, last, text) }
     }
 

@@ -153,3 +153,16 @@ test "a question may come after its boxes" {
   expect read(blank, "[x] Yes [ ] No  Do you smoke?\n[ ] Yes [x] No  Do you drive?")
     == "Do you smoke?=[Yes] | Do you drive?=[No]"
 }
+
+test "such a question is the boxes' own, unless a label above them has no others" {
+  rows = "[ ] Yes [ ] No  Smoker?\n[ ] Yes [ ] No  Driver?"
+  expect kinds("## Health\n{rows}").map(kind => kind.0) == ["Smoker?", "Driver?"]
+  expect kinds(rows.replace("?", each(":", "? (ever)", "? Since: __"))).count(
+    kind => kind.1 == :choose_one(["Yes", "No"]) and kind.0.trim_suffix("?") is "Smoker" | "Driver"
+  ) == 2
+  expect kinds("Pets: [ ] Cat [ ] Dog\n[ ] Fish [ ] Bird   How many?").map(kind => kind.0)
+    == ["Pets", "How many?"]
+  expect read(rows, "[x] Yes [#] No  Driver?") == "Driver?=conflict[Yes] | stray: [#] No"
+  expect read("Smoker?\n[ ] Yes [ ] No  How many?", "Smoker?\n[x] Yes [ ] No  How many? 5")
+    == "Smoker?=[Yes] | How many?=5"
+}
