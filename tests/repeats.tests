@@ -91,3 +91,10 @@ test "a section's label in an answer under another heading doesn't start an entr
   expect read(underlined, "{underlined}Late\nName: lost\nAge: unknown")
     == "Notes=Late\nName: lost\nAge: unknown"
 }
+
+test "two repeatable sections may be swapped, or take turns" {
+  blank = "Child (repeat for each)\nName: __\n\nPet (repeat for each)\nName: __"
+  expect read(blank, "Child\nName: Bo\nPet\nName: Rex\nChild\nName: Di\nPet\nName: Tom")
+    == "Name 1=Bo | Name 2=Di | Name 1=Rex | Name 2=Tom"
+  expect read(blank, "Pet\nName: Rex\n\nChild\nName: Bo") == "Name 1=Bo | Name 1=Rex"
+}
