@@ -55,6 +55,7 @@ Check boxes
 
 Repeatable sections
 - A new entry starts where the copy goes back to an earlier label of the section, with or without the title. So an entry's fields have to stay in order.
+- Sections may be swapped or take turns, if each entry that's out of the form's order has its title.
 - In an answer under a heading, a section's labels are a part of that answer and start no entry, unless the copy has lost the section's title altogether.
 - A Markdown or bold heading's section runs to the next heading of its level. A plain title's ends at the first empty line after its fields, unless more are indented.
 - A title such as `Meals (choose one for each day):` doesn't end a plain title's section that it's in, unless its groups are indented under it, or they have bullets or numbers and it has none.

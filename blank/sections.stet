@@ -177,3 +177,15 @@ pub fn Layout.repeat_of_field(self, field: Size) -> Size? {
   at = @repeats.partition_point(repeat => repeat.fields.end <= field)
   if @repeats.get(at) is some(repeat) and repeat.fields.start <= field { at } else { none }
 }
+
+// Returns the anchors that follow a title, up to another title or a field of another section.
+pub fn Layout.anchors_under(self, title: Size) -> Range {
+  rest = @anchors[title + 1..]
+  section =
+    rest.first_where(anchor => anchor.field is not none)?.field.map(at => @fields[at].section)
+  count = rest.find_where(anchor => {
+    anchor.role is :title or anchor.field is some(at) and some(@fields[at].section) != section
+  })
+
+  Range { start: title + 1, end: title + 1 + (count else rest.size) }
+}

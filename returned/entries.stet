@@ -16,18 +16,17 @@ pub data Entries { places: List<Place>, matches: List<Placed> }
 
 pub fn arrange(layout: Layout, matches: [Match]) -> Entries {
   var last_entry = List.filled(layout.repeats.size, Size(0))
-  var previous: Size? = none, wanted = List<(Place?, Place?)>()
+  var last_anchor = List<Size?>.filled(layout.repeats.size, none)
+  var wanted = List<(Place?, Place?)>()
   for found in matches {
     anchor = layout.anchors[found.anchor]
-    if anchor.role is not :hint(_) and not found.is_moved {
+    is_moved_option = found.is_moved and anchor.role is :option(_)
+    if anchor.role is not :hint(_)
+        and not is_moved_option
+        and layout.repeat_of_anchor(found.anchor) is some(repeat) {
       // A new entry starts where the copy goes back to an earlier part of the section.
-      if previous is some(before)
-          and found.anchor <= before
-          and layout.repeat_of_anchor(found.anchor) is some(repeat) {
-        last_entry[repeat] += 1
-      }
-
-      previous = found.anchor
+      if last_anchor[repeat] is some(before) and found.anchor <= before { last_entry[repeat] += 1 }
+      last_anchor[repeat] = found.anchor
     }
 
     write_in = if anchor.role is :option(option) { option.write_in } else { none }

@@ -5,7 +5,7 @@
 import ../blank/anchors { Anchor }
 import ../blank/layout { Layout }
 import ../blank/pieces
-import ../text/tokens { Page }
+import ../text/tokens { Page, Range }
 import ./index { Index }
 import ./matching { Match }
 
@@ -13,7 +13,9 @@ type Search {
   layout: read Layout,
   index: read Index,
   page: read Page,
+  // The anchors that any match has, and those that the matches so far have.
   used: Set<Size>,
+  added: Set<Size> = Set(),
   found: List<Match> = [],
   // The last match that wasn't a hint, and the anchors of its field that led up to it.
   previous: Match? = none,
@@ -21,15 +23,24 @@ type Search {
   // The end of the last match that was added or left out, and whether the last option was left out.
   end: Int = 0,
   is_skipping: Bool = false,
+  // The anchors under the last title, if that was moved and the copy hasn't left its section.
+  section: Range? = none,
 }
 
 // Returns the matches that are in order, with those that were moved among them.
 pub fn add_moved(layout: Layout, index: Index, page: Page, in_order: [Match]) -> List<Match> {
-  kept = without_stray_ticks(layout, page, in_order)
+  found = search_among(layout, index, page, without_stray_ticks(layout, page, in_order))
+
+  // A label that's gone to a moved title has left its first section's own label free to be found.
+  has_moved_title = found.any(each => each.is_moved and layout.anchors[each.anchor].role is :title)
+  if has_moved_title { search_among(layout, index, page, found) } else { found }
+}
+
+fn search_among(layout: Layout, index: Index, page: Page, kept: [Match]) -> List<Match> {
   var search = Search { layout, index, page, used: Set.of(kept.map(found => found.anchor)) }
   for found in kept {
     search.look_before(found.range.start)
-    search.add(search.regrouped(found) else found)
+    search.add(search.regrouped(found) else search.under_moved_title(found) else found)
   }
 
   search.look_before(page.size())
@@ -57,13 +68,19 @@ fn Search.add(edit self, found: Match) {
   @end = found.range.end
   if @anchor(found).role is not :hint(_) {
     @is_skipping = is_unknown
-    if is_unknown { return }
+    if is_unknown or @anchor(found).role is :label and @is_taken(found, @added) { return }
     if @anchor(found).role is :label or not @is_in_last_field(found) { @run = Set() }
     @run.add(found.anchor)
     @previous = found
+    if @anchor(found).role is :title and found.is_moved {
+      @section = @layout.anchors_under(found.anchor)
+    } else if not @is_in_moved_section(found) {
+      @section = none
+    }
   }
 
   @used.add(found.anchor)
+  @added.add(found.anchor)
   @found.push(found)
 }
 
@@ -114,7 +131,9 @@ fn Search.look_before(edit self, limit: Int) {
       found.range.end <= limit and (@fits(found, label_count) or @is_of_unknown_question(found))
     })
 
-    best = fitting.find_max_by(found => (@is_in_last_field(found), found.score)) else {
+    best = fitting.find_max_by(found => {
+      (@is_in_last_field(found), @is_in_moved_section(found), found.score)
+    }) else {
       at += 1
       continue
     }
@@ -134,7 +153,38 @@ fn Search.fits(self, found: Match, label_count: Int) -> Bool {
 
   // A label that the form has several times is only known by what it follows.
   is_known = found.is_clear and not found.is_contested and (label_count == 1 or @comes_next(found))
-  @joins_group(found) or is_new and is_known and @layout.repeat_of_anchor(found.anchor) is none
+  may_come = if @layout.repeat_of_anchor(found.anchor) is none {
+    is_new
+  } else {
+    @anchor(found).role is :title and matching.ends_cell(@page, found.range.end)
+  }
+
+  @joins_group(found) or is_known and may_come or @goes_on_with_section(found, @used)
+}
+
+fn Search.is_taken(self, found: Match, anchors: Set<Size>) -> Bool {
+  anchors.has(found.anchor) and @layout.repeat_of_anchor(found.anchor) is none
+}
+
+fn Search.is_in_moved_section(self, found: Match) -> Bool {
+  @section is some(section) and section.start <= found.anchor < section.end
+}
+
+fn Search.goes_on_with_section(self, found: Match, taken: Set<Size>) -> Bool {
+  @is_in_moved_section(found)
+    and @anchor(found).role is :label
+    and found.is_clear
+    and not @is_taken(found, taken)
+}
+
+// Sections often share their labels, and the form's order would give these to the one above.
+fn Search.under_moved_title(self, found: Match) -> Match? {
+  if @section is none or @anchor(found).role is not :label { return none }
+  candidates = matching.matches_at(@layout.anchors, @index, @page, found.range.start)
+  same = try candidates.first_where(
+    other => other.range == found.range and @goes_on_with_section(other, @added)
+  )
+  Match { ..same, is_moved: true }
 }
 
 // Someone might type a hint's words in another answer, so there it takes more to be sure.

@@ -97,4 +97,6 @@ test "two repeatable sections may be swapped, or take turns" {
   expect read(blank, "Child\nName: Bo\nPet\nName: Rex\nChild\nName: Di\nPet\nName: Tom")
     == "Name 1=Bo | Name 2=Di | Name 1=Rex | Name 2=Tom"
   expect read(blank, "Pet\nName: Rex\n\nChild\nName: Bo") == "Name 1=Bo | Name 1=Rex"
+  expect read("PET (repeat for each)\nName: __\n\nNotes:\n", "PET\nName: Rex\nNotes:\nPet: shy")
+    == "Name 1=Rex | Notes=Pet: shy"
 }
