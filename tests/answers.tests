@@ -86,3 +86,10 @@ test "a blank isn't an answer in a form that's printed as a code block" {
   blank = "```\nName: ______\nCity: ......\nAge: ___\n```"
   expect read(blank, "```\nName: Bo____\nCity: Rome ......\nAge: ___\n```") == "Name=Bo | City=Rome"
 }
+
+test "a number isn't taken for the unit that it looks like" {
+  blank = "Volume: ___ l"
+  expect read(blank, "Volume: 1") == "Volume=1"
+  expect read(blank, "Volume: 0.1") == "Volume=0.1"
+  expect read(blank, "Volume: 1 L") == "Volume=1"
+}
