@@ -102,3 +102,11 @@ test "a field that's left alone has no answer, whichever others are filled in" (
     expect (blank, returned, answers, reading.stray) == (blank, returned, expected, [])
   }
 }
+
+test "any number comes back whole, whether or not its unit is kept" {
+  unit = each("l", "L", "ml", "oz", "lb", "m", "in", "°C", "%", "per day", "(l)")
+  number = each("0", "1", "10", "11", "0.1", "1.0", "1/10", "-1", "1 1/2", "10:01")
+  kept = each("", " {unit}", "___", "___ {unit}")
+  reading = Form.parse("Amount: ____ {unit}\nName: ____").read("Amount: {number}{kept}\nName: Al")
+  expect (reading.get("Amount").text(), reading.stray) == (number, [])
+}
