@@ -250,7 +250,10 @@ fn match_hint(
     :own_line => starts_cell(page, range.start) and ends_cell(page, range.end)
   }
 
-  if not is_placed { return none }
+  // The 1 in "Volume: 1" is more likely the answer than a scanner's slip for the unit "l".
+  is_typed_number =
+    anchor.word_count == 1 and page.is_number(range.start) and not anchor.first_token[0].is_digit()
+  if not is_placed or is_typed_number { return none }
   bonus = if has_same_case { 1 } else { 0 }
   Match { anchor: number, range, score: range.end - range.start + bonus }
 }
