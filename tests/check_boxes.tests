@@ -166,3 +166,9 @@ test "such a question is the boxes' own, unless a label above them has no others
   expect read("Smoker?\n[ ] Yes [ ] No  How many?", "Smoker?\n[x] Yes [ ] No  How many? 5")
     == "Smoker?=[Yes] | How many?=5"
 }
+
+test "an option's name has what tells it from the others" {
+  expect read("Plan: ( ) Basic (monthly) ( ) Basic (yearly)", "Plan: (x) Basic (yearly)")
+    == "Plan=[Basic (yearly)]"
+  expect read("Bag: 1.5 kg [ ] 2 kg [ ]", "Bag: 1.5 kg [x] 2 kg [ ]") == "Bag=[1.5 kg]"
+}
