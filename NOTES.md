@@ -1,7 +1,7 @@
 # Notes
 
 ## Open questions
-- Should numbering before an option's words follow the same rule when the box comes last? It's left out there unless the names would be the same without it, so `1.5 kg [ ] 2 kg [ ]` lists "kg" and "2 kg".
+- Should numbering before an option's words follow the same rule when the box comes last? It's left out there unless the names would be the same without it, so `J. Smith [ ] R. Jones [ ]` lists Smith and Jones.
 - Should a lone "Check 2:" or "Check 2 tires:" take one mark before three round boxes such as Good, Fair and Poor? It allows several, since nothing tells it from "Check 2 toppings:".
 - Should `[x] S [-] M` or `[x] S [no] M` give S? It's a conflict, since an unclear mark isn't guessed at.
 
@@ -21,6 +21,7 @@ Labels
 - A label is named without its numbering, hints and colon. Where two in a section are the same, each keeps its first hint, as in "Phone (home)".
 - "Note: use ink" is an instruction, since its colon is followed by words and no blank. Words such as "your name here" or "Yes / No" are a placeholder instead.
 - A numbered line right above several options is their label, even under a label that has no blank.
+- An option is named without its hints too. Where two in a group are the same, each keeps them, as in "Basic (yearly)".
 - Boxes with no label are known by their first option. An option's blank is a separate text field with the option's name.
 - A label that's typed twice is read at its first place, and a second line with it is stray.
 

@@ -76,7 +76,7 @@ It stops there:
 - Initials that happen to count up are taken for letters, so `[ ] A. Lee  [ ] B. Kim` gives Lee and Kim.
 - Counting goes in the order of reading, so numbers that run down columns stay in the names. So do `ii.`, `1a.`, `1.2`, `a.)`, `[1]` and `1 -`. Other things in brackets between a box and its words, such as `(aa)`, hide the option, and a colon, as in `[ ] 1: Cat`, ends its name.
 - Numbering before a box, as in `a. [ ] Cat`, is never in the name. With only one space between options, it has to count up.
-- Where the box comes last, as in `a. Cat [ ]`, a number, a letter or a decimal before the words is left out, unless the names would be the same without it. So `1.5 kg [ ]  2 kg [ ]` gives "kg" and "2 kg". Put the boxes first there.
+- Where the box comes last, as in `a. Cat [ ]`, a number or a letter before the words is left out, unless the names would be the same without it. So `J. Smith [ ]  R. Jones [ ]` gives Smith and Jones. A decimal stays, unless every option has one and they count up, as 2.1 and 2.2 do.
 
 ## Saying how many to choose
 Two marks in a choose-one group are a conflict. Only the blank form decides which groups those are, so a copy may lose the instruction. `form.questions()` shows each group's kind, as reading uses it. With no wording, round boxes and Yes and No take one, and other boxes take any number.

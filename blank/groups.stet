@@ -82,19 +82,30 @@ fn Builder.end_groups_from(edit self, first: Size) {
 fn Builder.name_options(edit self, group: Size, options: [OpenOption]) {
   @layout.fields[group].note_opposites()
   for range in closing_hints(@page, options) { @remarks.push(Remark { field: group, range }) }
-  for at, phrase in numbering.name_options(@page, options.map(option => option.choice)) {
+  phrases = numbering.name_options(@page, options.map(option => option.choice))
+  for at, name in distinct_names(@page, phrases) {
     option = options[at]
-    if phrase.words_start == option.choice.phrase.words_start { continue }
-    name = phrase.name(@page)
     @layout.fields[group].options[option.index] = name
     if option.names_group { @layout.fields[group].label = name }
     if option.write_in is some(blank) { @layout.fields[blank].label = name }
-    choice = Choice { ..option.choice, phrase }
+    choice = Choice { ..option.choice, phrase: phrases[at] }
     @layout.anchors[option.anchor] = Anchor {
       ..anchors.option(@page, choice, group, option.index, option.write_in),
       is_label_last: @layout.anchors[option.anchor].is_label_last,
     }
   }
+}
+
+// Options with the same words keep their hints, as in "Basic (monthly)" and "Basic (yearly)".
+fn distinct_names(page: Page, phrases: [Phrase]) -> List<Text> {
+  var names = phrases.map(phrase => phrase.name(page)), counts = Map<Text, Int>()
+  for name in names { counts.increment(name) }
+  for at, edit name in names {
+    if counts.get(name) == 1 { continue }
+    for hint in phrases[at].hints { name.add(" {page.wording(hint)}") }
+  }
+
+  names
 }
 
 // Wording after the last option is for the whole group, unless other options have wording too.

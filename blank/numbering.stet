@@ -180,8 +180,26 @@ pub fn name_options(page: Page, choices: [Choice]) -> List<Phrase> {
   }
 
   do_names_differ = Set.of(parts.map(part => part.0.name(page))).size == parts.size
+  has_amounts = starts_with_amounts(page, choices)
   List.filled_by(choices.size, index => {
-    is_left_out = do_names_differ and (counts_up or not choices[index].is_box_first())
-    if is_left_out { parts[index].0 } else { whole(page, choices[index]) }
+    only_counts = if choices[index].is_box_first() { counts_up } else { not has_amounts }
+    if do_names_differ and only_counts { parts[index].0 } else { whole(page, choices[index]) }
   })
+}
+
+// The decimal in "1.5 kg [ ]" is an amount, unless every option has one and they count up, as in
+// "2.1 Cat [ ] 2.2 Dog [ ]".
+fn starts_with_amounts(page: Page, choices: [Choice]) -> Bool {
+  decimals = choices.filter_map(choice => {
+    start = whole(page, choice).words_start
+    is_decimal =
+      choice.phrase.words_start == start + 3 and page.is_number(start) and page.is_number(start + 2)
+    if is_decimal { (page.spelling(start), page.spelling(start + 2)) } else { none }
+  })
+
+  counts_up = decimals.size == choices.size and every at in 1..decimals.size {
+    decimals[at - 1].0 == decimals[at].0 and comes_next(decimals[at - 1].1, decimals[at].1)
+  }
+
+  not decimals.is_empty() and not counts_up
 }

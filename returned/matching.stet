@@ -222,10 +222,13 @@ fn match_option(
   clues = [not is_tick, not is_on_two_lines, has_same_case, has_numbering]
   range = Range { start: min(words.start, box.range.start), end: max(end, box.range.end) }
   is_clear = not is_tick or page.gap(lead_start(page, anchor, range.start)).starts_line()
+
+  // "Basic" by itself is that option, and not "Basic (yearly)" with its hint deleted.
+  lost_hints = count_lost_hints(page, anchor, range)
   Match {
     anchor: number,
     range,
-    score: score(anchor, clues, range, rewritten),
+    score: score(anchor, clues, range, rewritten) - lost_hints,
     rewritten,
     boxes: [box],
     is_clear,
@@ -301,6 +304,13 @@ fn match_label(page: Page, anchor: Anchor, number: Size, words: Range) -> Match?
   ]
   var bonus = if page.gap(start) == anchor.gap { same_gap_score } else { 0 }
   if anchor.role is :title and clues.has_same_case { bonus += title_score }
+
+  // With no colon to show it, the "(work)" in "Phone (work)" still isn't "(home)".
+  has_other_hint = page.bracket_end(end) is not none and boxes.at(page, end) is none
+  if has_other_hint and not clues.has_prompt_mark and count_lost_hints(page, anchor, range) > 0 {
+    bonus -= score_per_clue
+  }
+
   Match {
     anchor: number,
     range,
@@ -309,6 +319,10 @@ fn match_label(page: Page, anchor: Anchor, number: Size, words: Range) -> Match?
     rewritten,
     boxes: row,
   }
+}
+
+fn count_lost_hints(page: Page, anchor: Anchor, range: Range) -> Int {
+  anchor.parts.count(part => part.kind is :hint and not page.key_of(range).contains(part.key))
 }
 
 // Boxes with no words are only known by their places, so none is read unless all of them are there.
@@ -338,12 +352,13 @@ fn is_convincing(anchor: Anchor, clues: Clues) -> Bool {
   clues.ends_cell or not clues.continues_in_lowercase
 }
 
-// A label's own hint counts too, which is what tells "Phone (home)" from "Phone (work)".
+// A label's own hint counts too, which is what tells "Phone (home)" from "Phone (work)". It's worth
+// more there than by itself, where it could follow the other label.
 fn score(anchor: Anchor, clues: [Bool], range: Range, rewritten: Range?) -> Int {
   label_score
     + score_per_word * anchor.word_count
     + score_per_clue * clues.count(clue => clue)
-    + if rewritten is none { range.end - range.start } else { -score_per_clue }
+    + if rewritten is none { 2 * (range.end - range.start) } else { -score_per_clue }
 }
 
 // Matches the parts after a label's first words. Returns their end, and any hint that was

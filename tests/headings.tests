@@ -120,6 +120,7 @@ test "an answer under a heading can look like a form, until a heading that was a
 
 test "hints tell apart labels that are otherwise the same" {
   expect read("Phone (home): ___ Phone (work): ___", "Phone (work): 5") == "Phone (work)=5"
+  expect read("Phone (home) ___ Phone (work) ___", "Phone (work) 5") == "Phone (work)=5"
 }
 
 test "a heading with a sample list takes an answer, though it has fields under it too" {

@@ -36,6 +36,10 @@ test "different marks give different answers, which have their numbers in them" 
       is_faithful = name.starts_with(option.cut('(').0.trim()) and option.starts_with(name)
       expect (blank, name, is_faithful, names.has(name)) == (blank, name, true, false)
       names.add(name)
+
+      // It's the same if the other options are deleted.
+      alone = form.read("Plan:" + boxes[marked]).get("Plan").text()
+      expect (blank, option, alone) == (blank, option, name)
     }
   }
 }

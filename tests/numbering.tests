@@ -121,6 +121,7 @@ test "words before their boxes keep their numbering if they'd be the same withou
   expect with_all_marked("Weight: 1.5 kg [ ] 2.5 kg [ ]") == "Weight=[1.5 kg, 2.5 kg]"
   expect read("Doctor:\n- J. Smith [ ]\n- K. Smith [ ]", "Doctor:\n- K. Smith [x]")
     == "Doctor=[K. Smith]"
+  expect with_all_marked("Pet:\n2.1 Cat [ ]\n2.2 Dog [ ]") == "Pet=[Cat, Dog]"
   expect with_all_marked("Car:\n3. Own [ ]\n4. Hired [ ]") == "Car=[Own, Hired]"
 }
 
