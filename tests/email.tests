@@ -91,3 +91,16 @@ test "answers may be typed in the message that's replied to" {
   ).starts_with("Date=5 May | Name=Ann | stray: Done")
   expect read("From: __\nSent: __", "From: Bo\nSent: May") == "From=Bo | Sent=May"
 }
+
+test "a code block starts and ends where Markdown says" {
+  blank = "## Bug\n\n## Notes\n"
+  expect read(blank, "## Bug\n```run``` fails\n## Notes\n```\nlog\n```")
+    == "Bug=```run``` fails | Notes=```\nlog\n```"
+  expect read(blank, "## Bug\n~~~\n## Notes\n~~~\n## Notes\nNone")
+    == "Bug=~~~\n## Notes\n~~~ | Notes=None"
+}
+
+test "a comment in a form's code block isn't a heading" {
+  expect read("## Log\n```\n# Paste it here\n```", "## Log\n```\n# Paste it here\nerror\n```")
+    == "Log=error"
+}
