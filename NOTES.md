@@ -36,7 +36,7 @@ Answers
 - A one-line field's answer ends at an empty line, or at a line that starts like another label. An answer under a heading ends at a heading of the same level that was added.
 - The last answer ends at an email's closing, signature or quoted original, which are stray. The quote marks before a quoted form's lines are dropped.
 - Under a filled-in form, the labels in a signature or in the message that's replied to are stray, unless one of them answers a field whose label the form above has lost, or starts an entry in a signature. That message's header never answers anything.
-- A Markdown code block in an answer is kept as it is, and isn't searched for labels. In a form that's itself printed in a code block, blanks are dropped as usual.
+- A Markdown code block in an answer is kept as it is, and isn't searched for labels. In a form that's itself printed in a code block, blanks are dropped as usual. A `#` line in a form's code block is only a heading if the form has none outside.
 
 Check boxes
 - A mark is an x, a tick, `*`, `+`, `/`, v, y, o or a dot in the box, or an x or a tick in its place. A box with anything else in it is stray, with its words.

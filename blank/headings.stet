@@ -15,6 +15,7 @@ const max_title_words = 6
 // Returns the level of a line that starts with "#" marks, or may be underlined and is.
 fn Builder.markdown_level(self, index: Size, may_be_underlined: Bool) -> Int? {
   line = @lines[index]
+  if @has_sample_blocks and @page.is_fenced(line.range.start) { return none }
   first = @page.spelling(line.range.start)
   if first.starts_with("#") and @page.gap(line.range.start + 1) is not :joined {
     return min(first.size, 6)
@@ -35,6 +36,14 @@ fn Builder.markup_level(self, index: Size) -> Int? {
   is_sentence =
     @page.key(phrase.words(@page).end) is "." or @page.key(phrase.words(@page).end - 1) is "!"
   if first == "**" and closes_bold and not is_sentence { bold_level } else { none }
+}
+
+// A form may be printed in a code block, but if it has a heading outside, a "#" in one is a
+// comment.
+fn Builder.find_sample_blocks(edit self) {
+  @has_sample_blocks = @page.has_fences() and any index, line in @lines {
+    not @page.is_fenced(line.range.start) and @markup_level(index) is not none
+  }
 }
 
 fn Builder.is_question(self, index: Size) -> Bool {

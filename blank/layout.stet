@@ -57,6 +57,7 @@ FormError is Shown {
 type Builder {
   page: Page,
   lines: List<Line>,
+  has_sample_blocks: Bool = false,
   lines_to_fill: List<Size> = [],
   // The lines that only introduce a grid, and the wording that reaches each row, by its line.
   introductions: Set<Size> = Set(),
@@ -87,6 +88,7 @@ pub fn Field.is_group(self) -> Bool { not @options.is_empty() }
 pub fn learn(blank: Str) -> Layout fails FormError {
   page = tokens.split(blank)
   var builder = Builder { page, lines: lines.split(page) }
+  builder.find_sample_blocks()
   builder.find_lines_to_fill()
   builder.find_grids()
   body = builder.add_front_matter()

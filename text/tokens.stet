@@ -140,16 +140,20 @@ fn pair_brackets(keys: Str, tokens: [Token]) -> Map<Int, Int> {
   ends
 }
 
+// A longer row of tildes is more likely a divider.
 fn find_fences(text: Str, tokens: [Token]) -> List<Range> {
   var fences = List<Range>(), opener: Int? = none
   for at, token in tokens {
     mark = text[token.start..token.end]
-    if not token.gap.starts_line() or not mark.starts_with("```") { continue }
+    if not token.gap.starts_line() or not (mark.starts_with("```") or mark == "~~~") { continue }
+    after = tokens[at + 1..]
+    rest = after[..after.find_where(next => next.gap.starts_line()) else after.size]
     if opener is some(start) {
-      if not mark.starts_with(text[tokens[start].start..tokens[start].end]) { continue }
+      is_closer = rest.is_empty() and mark.starts_with(text[tokens[start].start..tokens[start].end])
+      if not is_closer { continue }
       fences.push(Range { start: start + 1, end: at + 1 })
       opener = none
-    } else {
+    } else if not rest.any(next => text[next.start] == mark[0]) {
       opener = at
     }
   }
