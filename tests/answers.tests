@@ -93,3 +93,8 @@ test "a number isn't taken for the unit that it looks like" {
   expect read(blank, "Volume: 0.1") == "Volume=0.1"
   expect read(blank, "Volume: 1 L") == "Volume=1"
 }
+
+test "each label of a row has the blank that's under it" {
+  expect read("Name:        Age:\n_________    ____", "Name:        Age:\nAnn______    3___")
+    == "Name=Ann | Age=3"
+}
