@@ -110,3 +110,23 @@ test "any number comes back whole, whether or not its unit is kept" {
   reading = Form.parse("Amount: ____ {unit}\nName: ____").read("Amount: {number}{kept}\nName: Al")
   expect (reading.get("Amount").text(), reading.stray) == (number, [])
 }
+
+test "no answer has any of its blank, in a row of labels above their blanks" (seed: u32) {
+  var rng = random.new(seed)
+  row = rng.sample(labels, rng.between(2, 4))
+  var heads = "", lines = "", filled = "", expected = List<(Text, Answer)>()
+  for at, label in row {
+    line = pick(edit rng, ["_", "."]).repeat(12)
+    typed = if rng.chance(0.6) { "W{at}w" } else { "" }
+    heads.add("{label}:".pad_end(16))
+    lines.add(line.pad_end(16))
+    filled.add((typed + line[typed.size..]).pad_end(16))
+    expected.push((label, if typed == "" { :unanswered } else { :text(typed) }))
+  }
+
+  spare = "\n{lines}".repeat(rng.below(2))
+  returned = "{heads}\n{filled}{spare}"
+  reading = Form.parse("{heads}\n{lines}{spare}").read(returned)
+  answers = reading.fields.map(field => (field.label, field.answer))
+  expect (returned, answers, reading.stray) == (returned, expected, [])
+}
