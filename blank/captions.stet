@@ -1,4 +1,5 @@
-// Recognizes labels that are printed under their blanks, as on a signature line.
+// Recognizes labels that are printed under their blanks, as on a signature line, or in a row above
+// them.
 
 part of layout
 
@@ -36,4 +37,23 @@ fn Builder.add_captions(edit self, index: Size) {
   }
 
   @current = none
+}
+
+// Whether this line has only blanks, and there's one for each label of the last row.
+fn Builder.is_under_row(self, index: Size) -> Bool {
+  blanks = @lines[index].pieces
+  first = @layout.fields.size - blanks.size
+  if blanks.size < 2 or first < 0 or @current != @layout.fields.size - 1 { return false }
+  row_line = @layout.fields[first].line
+  blanks.all(piece => piece is :blank(_))
+    and @layout.fields.get(first - 1)?.line != row_line
+    and @layout.fields[first..].all(field => field.line == row_line and not field.is_group())
+}
+
+fn Builder.add_blanks_under_row(edit self, index: Size) {
+  blanks = @lines[index].pieces.map(piece => piece.range())
+  for at, blank in blanks {
+    @current = @layout.fields.size - blanks.size + at
+    @add_blank(blank, is_below_label: true)
+  }
 }

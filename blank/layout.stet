@@ -139,6 +139,8 @@ fn Builder.add_line(edit self, index: Size) fails FormError {
   if is_printed { @add_unnamed_heading(index) }
   if @has_captions(index) {
     @add_captions(index)
+  } else if @is_under_row(index) {
+    @add_blanks_under_row(index)
   } else if @introductions.has(index) {
     @add_introduction(index)
   } else if not is_printed {
