@@ -80,3 +80,9 @@ test "a box that came marked is told from the letter beside it" {
   after = each("Pet: ( ) (U) Dog (x) (V) Cat", "Pet:\n- ( ) (U) Dog\n- (x) (V) Cat")
   expect read(after, after) == "Pet=[(V) Cat]"
 }
+
+test "a lone box after a label may come marked" {
+  blank = "Name: ___\nNewsletter: [x]"
+  expect read(blank, blank) == "Newsletter=[Newsletter]"
+  expect read(blank, "Name: ___\nNewsletter: [ ]") == ""
+}

@@ -73,3 +73,8 @@ test "an option with an unclear box isn't taken for another group's" {
   expect read("Size: ○ L ○ S\nMeal: M ○ S ○", "Size: ○ L\nMeal: M x○ S (#)")
     == "Meal=conflict[] | stray: M x○ S (#)"
 }
+
+test "a tick that runs into its option's words counts too" {
+  expect read("Size (choose one): [ ] S [ ] M", "Size: [x] S [ ]xM")
+    == "Size=conflict[S] | stray: [ ]xM"
+}
