@@ -101,3 +101,20 @@ test "an unclear mark is handed back, and no option is picked beside it" (seed: 
   var rng = random.new(seed)
   for _ in 0..20 { check_form(edit rng, unclear_chance: 0.2) }
 }
+
+test "a lone box is read as the copy has it, however it came" {
+  label = each("Agree?", "Newsletter:", "Send me the news:")
+  after = each("", "\nName: ___", "   Date: ___", "\nSize: [ ] S [ ] M", "\n\nThank you.")
+  (printed, returned) = (each("[ ]", "[x]", "☒"), each("[ ]", "[x]"))
+  reading = Form.parse("{label} {printed}{after}").read("{label} {returned}{after}")
+  expect (reading.fields[0].answer is :chosen(_), reading.stray) == (returned == "[x]", [])
+}
+
+test "an x anywhere from a box to its words keeps another option from being picked" {
+  name = each(names[1..])
+  missed = each("x( ) ", "(x) ", "( )x ", "( ) x ", "( )x", "( ) x", "( )X", "(x)", "x ")
+  gap = each(" ", "\n")
+  form = Form.parse("Size:{gap}( ) S{gap}( ) {name}")
+  returned = each("Size:{gap}(x) S{gap}{missed}{name}", "Size:{gap}{missed}{name}{gap}(x) S")
+  expect form.read(returned).get("Size").answer is :conflict(_)
+}
