@@ -40,8 +40,8 @@ Answers
 
 Check boxes
 - A mark is an x, a tick, `*`, `+`, `/`, v, y, o or a dot in the box, or an x or a tick in its place. A box with anything else in it is stray, with its words.
-- A marked box whose words aren't one of the options is stray, but still counts toward a conflict. So does an unclear mark on one of the options, such as `[#] M`, `[X) M`, `[ ]x M` or `[ ] M x`, even if it's `[no] M`. So a conflict may list fewer than two options.
-- An unclear mark doesn't count if its option's words are changed too or run into it, as in `[ ]xM`, or if something that looks like another question comes between it and its group.
+- A marked box whose words aren't one of the options is stray, but still counts toward a conflict. So does an unclear mark on one of the options, such as `[#] M`, `[X) M`, `[ ]x M`, `[ ]xM` or `[ ] M x`, even if it's `[no] M`. So a conflict may list fewer than two options.
+- An unclear mark doesn't count if its option's words are changed too, or if something that looks like another question comes between it and its group.
 - A label that comes after its options needs two spaces before it, and a question mark, or else a colon and another such line next to it. A copy has to keep it on their line.
 - A list of options only goes on after an empty line if it has bullets, or if it has one option to a line and an empty line between each two. So a box that's set apart from a close list is a question of its own. A list ends at a sentence or a label that isn't indented under its option.
 - The boxes of a question that the form doesn't have, or whose label is misspelled, aren't another group's. They're only read if their words are the options of just one group, which the copy doesn't have elsewhere.

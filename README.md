@@ -52,7 +52,7 @@ There's no special markup. These are recognized as they're usually written:
 | Hints | `(in full)`, `[e.g. 3]`, `<your name>`, `<!-- … -->`, a unit after a blank, instructions and sample text |
 | Check boxes | `[ ] Tea`, `Tea [ ]`, `( )`, `☐`, `○`, `___ Yes ___ No`, `[ ] Other: ____`, `[ ] Yes [ ] No   Do you smoke?`, a grid under column headings |
 | Lists of options | One to a line, with an "or" or an empty line between each two, or with an option's own questions beside it or indented under it |
-| Boxes that came marked | `(x) Standard`, `● Standard` or `Standard [x]` in a row or a list that has an empty box or a second x, and `[x] Tea` or `_X_ Yes` by itself |
+| Boxes that came marked | `(x) Standard`, `● Standard` or `Standard [x]` in a row or a list that has an empty box or a second x, and `[x] Tea`, `Agree? [x]` or `_X_ Yes` by itself |
 | Numbered options | `[ ] 1. Tea`, `[ ] (a) Tea`, `a) [ ] Tea`, `a. Tea [ ]`, as set out below |
 | Choose-one groups | Round boxes, options that include Yes and No, or wording such as "choose one", as set out below |
 | Headings | `## Steps`, `**Steps**` or an underlined line. One with fields under it names a section, as a short plain title does. Otherwise it's a field. |
@@ -118,7 +118,7 @@ It stops there:
 ## Limits
 - The words that mark choose-one groups, repeats and an email's closing are English. Labels and answers can be in any language.
 - A label with any other misspelling isn't found. Its field is unanswered, and its line is stray if it still looks like a label. Otherwise it's read as more of the answer above.
-- A marked box on the blank form is taken for an example if it's alone after a label, as in `Agree? [x]`, or if no empty box is on its line and it follows a word such as "with" or "Example:". A `■`, `●`, `✅` or `☑` that starts a list is a bullet, unless the line above is a Markdown or bold heading or ends with a colon, a question mark or a hint. A last line such as `(*) Required` is a footnote.
+- A marked box on the blank form is taken for an example if no empty box is on its line and it follows a word such as "with" or "Example:", or if it's alone after a colon with options under it. A `■`, `●`, `✅` or `☑` that starts a list is a bullet, unless the line above is a Markdown or bold heading or ends with a colon, a question mark or a hint. A last line such as `(*) Required` is a footnote.
 - A blank or an odd mark that the form prints with no label of its own can come back as part of an answer that's typed next to it. So can an underlined heading that's typed on with no colon.
 - A table of text cells under column headings isn't read as fields.
 - Reading a 10 MB copy takes about a second and 330 MB. Time grows with the square of how often the form prints the same words, so 1,000 Yes or No questions take under a second.

@@ -28,7 +28,10 @@ pub fn find(page: Page) -> Boxes {
     start = line.end
     row = row_in(page, line, letters)
     item = item_in(page, line, row)
-    if row.any(box => not box.is_marked) or item is some(task) and is_done_task(page, task) {
+    are_real = row.any(box => not box.is_marked)
+      or item is some(task) and is_done_task(page, task)
+      or row is [only] and is_ticked_answer(page, only, line)
+    if are_real {
       for box in row { found[box.range.start] = box }
     }
 
@@ -88,6 +91,21 @@ fn has_x(page: Page, box: CheckBox) -> Bool { page.key_of(box.range) is "[x]" | 
 // "[x] Tea" is an option even by itself, as it is in Markdown.
 fn is_done_task(page: Page, item: Item) -> Bool {
   item.place is :first and not item.row[0].is_round and item.row.all(box => has_x(page, box))
+}
+
+// The box in "Agree? [x]" is its label's own. But "Tick yours: [x]" may show how to mark the
+// options under it.
+fn is_ticked_answer(page: Page, box: CheckBox, line: Range) -> Bool {
+  Range { start, end } = box.range
+  if box.is_round or not has_x(page, box) or is_example(page, start) { return false }
+  if page.key(start - 1) is not ":" | "?" or not page.gap(end).starts_cell() { return false }
+  if line.end == page.size() { return true }
+  for at in line.end..page.line_end(line.end, limit: page.size()) {
+    if pieces.is_prompt_mark(page, at) { break }
+    if narrow_box(page, at) is not none { return page.key(start - 1) == "?" }
+  }
+
+  true
 }
 
 fn item_in(page: Page, line: Range, row: [CheckBox]) -> Item? {

@@ -167,7 +167,7 @@ fn Counter.step(self, at: Int) -> Int {
 fn Counter.unclear_option_end(edit self, slot: Size, at: Int) -> Int? {
   field = @assignment.slots[slot].place.field
   options = matching.unclear_options_at(@layout.anchors, @index, @page, at, field)
-  if options.is_empty() { return none }
+  if options.is_empty() { return @run_in_tick_end(field, at) }
   if @found.is_empty() {
     @found = Set.of(@matches.map(placed => (placed.slot, placed.found.anchor)))
   }
@@ -176,6 +176,19 @@ fn Counter.unclear_option_end(edit self, slot: Size, at: Int) -> Int? {
     .filter(option => not @found.has((slot, option.anchor)))
     .map(option => option.range.end)
     .max()
+}
+
+// The x in "[ ]xM" has become a part of its option's first word. But "[ ] XL" may be a new size.
+fn Counter.run_in_tick_end(self, field: Size, at: Int) -> Int? {
+  box = try boxes.at(@page, at)
+  word = box.range.end
+  if box.is_marked or @page.gap(word).starts_line() { return none }
+  tick = if @page.gap(word) is :joined { ascii_set("xX") } else { ascii_set("x") }
+  spelling = @page.spelling(word)
+  is_run_in = spelling.size > 1
+    and tick.has(spelling[0])
+    and @layout.fields[field].options.any(name => name.starts_with(spelling[1..]))
+  if is_run_in { word + 1 } else { none }
 }
 
 fn marked_box_end(page: Page, at: Int) -> Int? {

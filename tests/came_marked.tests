@@ -50,6 +50,7 @@ test "a short blank may come marked" {
 test "an example, a bullet or a footnote isn't a box that came marked" {
   blank = each(
     "Mark your choice with [x]\nCat [ ]\nDog [ ]",
+    "Tick yours: [x]\n[ ] Cat\n[ ] Dog",
     "Example: [x] Yes\n[ ] Cat\n[ ] Dog",
     "Use [x] or [X]\n\nPets: [ ] Cat [ ] Dog",
     "✅ Be brief\n✅ Use ink\n\nPets: [ ] Cat [ ] Dog",
