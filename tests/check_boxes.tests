@@ -33,6 +33,8 @@ test "a box can be marked in many ways" {
     "[x ]",
     "[*]",
     "[✓]",
+    "[✅]",
+    "[☑\u{fe0f}]",
     "(x)",
     "(o)",
     "☒",
