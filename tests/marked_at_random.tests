@@ -118,3 +118,28 @@ test "an x anywhere from a box to its words keeps another option from being pick
   returned = each("Size:{gap}(x) S{gap}{missed}{name}", "Size:{gap}{missed}{name}{gap}(x) S")
   expect form.read(returned).get("Size").answer is :conflict(_)
 }
+
+test "whatever marks an option in place of its box also marks it inside the box" {
+  mark = each(
+    "x",
+    "X",
+    "×",
+    "✓",
+    "✔\u{fe0f}",
+    "✗",
+    "✘",
+    "❌",
+    "☑",
+    "☒",
+    "✅",
+    "■",
+    "▣",
+    "●",
+    "◉",
+    "⚫",
+    "🔘",
+  )
+  box = each("MARK", "[MARK]", "(MARK)", "[ MARK ]").replace("MARK", mark)
+  reading = Form.parse("Size: [ ] S [ ] M").read("Size: [ ] S {box} M")
+  expect (reading.get("Size").chosen(), reading.stray) == (["M"], [])
+}
