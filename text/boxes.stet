@@ -11,14 +11,20 @@ pub data CheckBox { range: Range, is_marked: Bool, is_round: Bool }
 // A box with anything else in it, such as "[?]" or "[no]", isn't recognized, so it's never guessed
 // at.
 pub fn at(page: Page, start: Int) -> CheckBox? {
+  match page.key(start) {
+    "[" => bracketed(page, start, "]")
+    "(" => bracketed(page, start, ")")
+    else => symbol(page, start)
+  }
+}
+
+fn symbol(page: Page, start: Int) -> CheckBox? {
   one_token = Range { start, end: start + 1 }
   match page.key(start) {
     "☐" | "□" | "▢" | "❑" | "⬜" => CheckBox { range: one_token, is_marked: false, is_round: false }
     "☑" | "☒" | "■" | "▣" | "✅" => CheckBox { range: one_token, is_marked: true, is_round: false }
     "○" | "◯" | "⚪" => CheckBox { range: one_token, is_marked: false, is_round: true }
     "●" | "◉" | "⚫" | "🔘" => CheckBox { range: one_token, is_marked: true, is_round: true }
-    "[" => bracketed(page, start, "]")
-    "(" => bracketed(page, start, ")")
     else => none
   }
 }
@@ -35,7 +41,8 @@ fn bracketed(page: Page, start: Int, closer: Str) -> CheckBox? {
 
 fn is_mark(page: Page, at: Int) -> Bool {
   is_tick(page, at)
-    or page.key(at) is "*" | "+" | "/" | "v" | "y" | "•" | "●"
+    or symbol(page, at)?.is_marked == true
+    or page.key(at) is "*" | "+" | "/" | "v" | "y" | "•"
     or page.key(at) == "o" and not page.is_number(at)
 }
 
