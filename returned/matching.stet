@@ -23,6 +23,10 @@ const unquoted_score = 500
 // How much longer the key of a new bullet or number can be than the key of the form's own.
 const max_extra_lead = 4
 
+// How many tokens of a line may come between an option and a label that's printed after it. No form
+// comes near this, and it keeps a copy with endless options from being searched again for each.
+const max_row_size = 300
+
 pub data Match {
   anchor: Size,
   range: Range,
@@ -103,16 +107,15 @@ fn is_before_label(anchor: Anchor) -> Bool { anchor.is_label_last and anchor.rol
 
 // Returns the groups whose label comes after its options, and is the next one on a token's line.
 fn groups_asked_after(anchors: [Anchor], index: Index, page: Page, start: Int) -> List<Size?> {
-  var groups = List<Size?>(), longest = 0, at = start + 1
-  while groups.is_empty() and not page.gap(at).starts_line() and page.key(at - 1) != "?" {
+  var groups = List<Size?>(), longest = 0
+  for at in start + 1..start + max_row_size {
+    if not groups.is_empty() or page.gap(at).starts_line() or page.key(at - 1) == "?" { break }
     index.each_at(page, at, (number, end) => {
       if not anchors[number].is_label_last or anchors[number].role is not :label { return }
       if end > longest { groups.clear() }
       longest = end
       groups.push(anchors[number].field)
     })
-
-    at += 1
   }
 
   groups

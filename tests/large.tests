@@ -39,3 +39,8 @@ test "a list may have many boxes that came marked, or that are unclear" {
   expect form.read(blank).get("Items").answer is :conflict(names) and names.size == 5_000
   expect form.read(blank.replace("(x)", "(#)")).get("Items").answer == :conflict([])
 }
+
+test "a line may have endless options, and not the question that should follow them" {
+  reading = Form.parse("[ ] Yes [ ] No   Smoker?").read("[x] Yes ".repeat(20_000))
+  expect reading.get("Smoker?").answer is :unanswered and reading.stray.size == 1
+}
