@@ -4,6 +4,12 @@
 - Should numbering before an option's words follow the same rule when the box comes last? It's left out there unless the names would be the same without it, so `J. Smith [ ] R. Jones [ ]` lists Smith and Jones.
 - Should a lone "Check 2:" or "Check 2 tires:" take one mark before three round boxes such as Good, Fair and Poor? It allows several, since nothing tells it from "Check 2 toppings:".
 - Should `[x] S [-] M` or `[x] S [no] M` give S? It's a conflict, since an unclear mark isn't guessed at.
+- Under `Name: Ann`, is a line `Work Phone: 5` a label that the form lacks? If the form has a `Phone:` that the copy has nowhere else, it's read as a wrapped answer and that label, which gives the name "Ann Work". Handing the line back would also hand back a rewrapped `Lee Phone: 5`.
+- Should a line of an answer that starts like a deleted label stay in that answer? `Version: 2` under a heading, or a wrapped "State Street", goes to Version or State, since fields may be moved. So does a signature's `Phone: 555`, if the copy has lost its own `Phone:`.
+- Should boxes that are indented under an option be a group of their own? With the same shape and no label they join its group, so Card and the Visa under it are a conflict.
+- Should a group that's typed twice, with different marks, be a conflict? The first is read, and the second is stray.
+- Should `--force`, "wait..." and `a__b` be kept where the field's blank is made of that symbol? The run is dropped as a piece of the blank, and isn't handed back. So is a `___` that stands alone in any answer.
+- Should "no more than one", "at most one" with no verb, "up to one", "a single" and `[ ] Y [ ] N` make a group choose-one? They allow several, as the rule for wording that was agreed has it.
 
 ## Rules that must always hold
 1. A hint or a blank that I left alone is never my answer, so a form that comes back untouched has no stray text, and no answers but the boxes that came marked.

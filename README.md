@@ -120,11 +120,13 @@ It stops there:
 - A label with any other misspelling isn't found. Its field is unanswered, and its line is stray if it still looks like a label. Otherwise it's read as more of the answer above.
 - A marked box on the blank form is taken for an example if no empty box is on its line and it follows a word such as "with" or "Example:", or if it's alone after a colon with options under it. A `■`, `●`, `✅` or `☑` that starts a list is a bullet, unless the line above is a Markdown or bold heading or ends with a colon, a question mark or a hint. A last line such as `(*) Required` is a footnote.
 - A blank or an odd mark that the form prints with no label of its own can come back as part of an answer that's typed next to it. So can an underlined heading that's typed on with no colon.
-- A table of text cells under column headings isn't read as fields.
-- Reading a 10 MB copy takes about a second and 330 MB. Time grows with the square of how often the form prints the same words, so 1,000 Yes or No questions take under a second.
+- Some layouts are misread, which `form.questions()` shows: a table of text cells under column headings, a grid with `|` between its boxes or with its boxes before its labels, options with no words such as `( ) $$`, a blank that's joined to a number as in `Year: 20__`, and a label that's only one space after another group's option.
+- A line of spaced dots, or one that's drawn with `─` or `═`, isn't known for a blank. What's left of it comes back in the answer.
+- Give `read` an email's body, since a `Date:` or `Subject:` in its own header could be taken for a field.
+- Reading a 10 MB copy takes about a second and 330 MB, and up to four times as long in an email that repeats the form. Time grows with the square of how often the form prints the same words, so 1,000 Yes or No questions take under a second.
 
 ## What's proved
-These hold for every form and copy, whenever `read` returns. Each says where its proof stops.
+These hold for every form and copy, whenever `read` returns. Each says where its proof stops. They take the form's fields and groups as `parse` learned them, and that's only tested.
 - No byte of the copy is in the spans of two fields, or in both a field's spans and stray text.
 - No answer's or stray text's span is empty or runs past the end of the copy.
 - Every span's line, a label's too, is the line that its first byte is on. Its column is only tested.
@@ -145,6 +147,12 @@ Besides examples, the tests make up forms, fill them in, and expect just what th
 | Instructions, checklists, nested sections and grids, with every box marked | The kinds and conflicts that the form asked for |
 | Options that are numbered or lettered in many ways, some of which came marked | The marked options, under the right names |
 | Groups with known marks, unclear ones, and ones that came printed | A conflict wherever a choose-one group has two marks of any kind |
+| Questionnaires with the same options throughout, and with questions added or deleted | Each question's own marks, and the added ones as stray text |
+| Lists of options with empty lines, an "or" or questions among them | One group, with all its marks |
+| Options that differ only in a hint or a number | A different answer for each |
+| Sections that share their labels, with their entries shuffled | Each answer in the section that it was typed in |
+| Copies in emails, above signatures and earlier copies | The answers of the copy by itself |
+| Issues with code blocks that look like the template | Each answer as it was typed |
 | Copies with tabs, wide letters, emoji and every kind of line break | The line and column that counting from the start gives |
 
 On jumbled forms and copies they check that an untouched form has no text answers or stray text, that a field's hint in brackets doesn't come back when some fields are filled in, that each typed word comes back exactly once, that an answer's text is what its spans hold, and that nothing crashes.
