@@ -8,7 +8,6 @@
 - Should a line of an answer that starts like a deleted label stay in that answer? `Version: 2` under a heading, or a wrapped "State Street", goes to Version or State, since fields may be moved. So does a signature's `Phone: 555`, if the copy has lost its own `Phone:`.
 - Should boxes that are indented under an option be a group of their own? With the same shape and no label they join its group, so Card and the Visa under it are a conflict.
 - Should a group that's typed twice, with different marks, be a conflict? The first is read, and the second is stray.
-- Should `--force`, "wait..." and `a__b` be kept where the field's blank is made of that symbol? The run is dropped as a piece of the blank, and isn't handed back. So is a `___` that stands alone in any answer.
 - Should "no more than one", "at most one" with no verb, "up to one", "a single" and `[ ] Y [ ] N` make a group choose-one? They allow several, as the rule for wording that was agreed has it.
 
 ## Rules that must always hold
@@ -33,7 +32,8 @@ Labels
 
 Answers
 - A hint only counts as one when it's whole. One that was edited is an answer, or is stray if it's inside a label.
-- A field's own line of underscores or dots is dropped from its answer, apart from one underscore inside a word. In a field with no such line, `__init__` is kept.
+- A field's own line of underscores or dots is dropped from its answer, apart from one underscore inside a word, and the short runs that README.md gives. In a field with no such line, `__init__` is kept.
+- Ruled lines count as one plain run, if each line is one. A hint that's left in an answer ends a line of it, so the `___` in `Ann ___ (print) Lee` is dropped.
 - Underscores alone are never an answer, even in square brackets. A dotted line by itself isn't stray, if the form has dotted blanks.
 - A blank's separators and currency sign are a part of the answer, but aren't one by themselves. A unit after the blank, and square brackets that the form had, are left out.
 - A line right under an answer continues it, so a remark that's typed there is a part of the answer.

@@ -119,6 +119,7 @@ It stops there:
 - The words that mark choose-one groups, repeats and an email's closing are English. Labels and answers can be in any language.
 - A label with any other misspelling isn't found. Its field is unanswered, and its line is stray if it still looks like a label. Otherwise it's read as more of the answer above.
 - A marked box on the blank form is taken for an example if no empty box is on its line and it follows a word such as "with" or "Example:", or if it's alone after a colon with options under it. A `■`, `●`, `✅` or `☑` that starts a list is a bullet, unless the line above is a Markdown or bold heading or ends with a colon, a question mark or a hint. A last line such as `(*) Required` is a footnote.
+- A typed run of up to three symbols, as in `git push --force`, "wait... what" or `a__b`, is kept inside a line of an answer, where the field's blank is one plain run or it has none. But if the line starts or ends with the blank's symbol (a single closing full stop aside), its runs of that symbol are taken for the blank, and aren't handed back. So `--force` by itself over dashes gives "force", and `__Ann__Lee__` over underscores gives "Ann Lee". So are longer runs, those in a blank such as `__/__/____`, and a `___` that stands alone at either end of a line.
 - A blank or an odd mark that the form prints with no label of its own can come back as part of an answer that's typed next to it. So can an underlined heading that's typed on with no colon.
 - Some layouts are misread, which `form.questions()` shows: a table of text cells under column headings, a grid with `|` between its boxes or with its boxes before its labels, options with no words such as `( ) $$`, a blank that's joined to a number as in `Year: 20__`, and a label that's only one space after another group's option.
 - A line of spaced dots, or one that's drawn with `─` or `═`, isn't known for a blank. What's left of it comes back in the answer.
@@ -143,6 +144,7 @@ Besides examples, the tests make up forms, fill them in, and expect just what th
 |-|-|
 | Several fields to a line, with shifted spacing, deleted hints and wrapped answers | Each answer, in its own field |
 | The usual kinds of blank and hint, with some fields filled in | Those answers, none for the fields left alone, and no stray text |
+| Answers with short runs of symbols inside them, over each plain blank | Each answer, letter for letter |
 | Answers under headings, and repeatable sections with up to three entries | Each answer in its own field and entry, with spans that hold what was typed |
 | Instructions, checklists, nested sections and grids, with every box marked | The kinds and conflicts that the form asked for |
 | Options that are numbered or lettered in many ways, some of which came marked | The marked options, under the right names |

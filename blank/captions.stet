@@ -31,9 +31,9 @@ fn Builder.add_captions(edit self, index: Size) {
   for at, caption in captions {
     :phrase(phrase) = caption else panic("has_captions found only phrases")
     @add_field(phrase)
-    edit field = @layout.fields[@layout.fields.size - 1]
-    field.is_above_label = true
-    for token in blanks[at].start..blanks[at].end { field.blank.push(@page.key(token)) }
+    field = @layout.fields.size - 1
+    @layout.fields[field].is_above_label = true
+    @note_blank(field, blanks[at])
   }
 
   @current = none

@@ -25,6 +25,8 @@ pub data Field {
   is_above_label: Bool = false,
   // The keys of the tokens that its blanks are printed with.
   blank: List<Text> = [],
+  // Whether a line of its blank is more than one plain run, as "__/__" and "[    ]" are.
+  has_blank_in_parts: Bool = false,
   // Whether its blank is printed inside a Markdown code block.
   is_blank_fenced: Bool = false,
   // Whether it's answered between square brackets.
@@ -68,6 +70,8 @@ type Builder {
   paragraph_mark: Mark = Mark {},
   // The field that the hints and blanks being read belong to.
   current: Size? = none,
+  // The field that has the last blank, and the number of the line that it's on.
+  last_blank: (Size, Int)? = none,
   // The group that the next box may join, and the line that has its last box so far.
   group: Size? = none,
   group_line: Size = 0,
@@ -243,7 +247,15 @@ fn Builder.add_blank(edit self, range: Range, is_below_label: Bool) {
   field.room = if is_below_label and not field.blank.is_empty() { :ruled } else { :line }
   if @page.key(range.start) == "[" { field.is_framed = true }
   if @page.is_fenced(range.start) { field.is_blank_fenced = true }
+  @note_blank(index, range)
+}
+
+fn Builder.note_blank(edit self, index: Size, range: Range) {
+  place = (index, @page.tokens[range.start].line)
+  edit field = @layout.fields[index]
+  if range.end > range.start + 1 or @last_blank == place { field.has_blank_in_parts = true }
   for at in range.start..range.end { field.blank.push(@page.key(at)) }
+  @last_blank = place
 }
 
 fn Builder.add_hint(edit self, range: Range, is_about_option: Bool = false) {

@@ -14,6 +14,8 @@ pub data Slot {
   place: Place,
   label: Range? = none,
   given: List<Int> = [],
+  // The tokens among those that were left out, as parts of its blank.
+  fillers: List<Int> = [],
   has_spare_blank: Bool = false,
   // Whether the copy has its label, or one of its options.
   is_found: Bool = false,
@@ -242,7 +244,7 @@ fn Assigner.give(edit self, text: Range, slot: Size?) {
 
     if slot is some(index) {
       @slots[index].has_spare_blank = is_filler
-      if not is_filler { @slots[index].given.push(at) }
+      if is_filler { @slots[index].fillers.push(at) } else { @slots[index].given.push(at) }
     }
   }
 }

@@ -6,6 +6,7 @@ import ./align
 import ./assign { Slot }
 import ./entries { Placed }
 import ./index { Index }
+import ./inner_runs
 import ./leftovers
 import ./marks
 import ./other_marks
@@ -41,6 +42,7 @@ pub fn Reader.read(self, returned: Str) -> (Page, Findings) {
   arranged = entries.arrange(@layout, matches)
   var assignment = assign.assign(@layout, page, arranged)
   residue.remove(@scraps, @layout, page, matches, edit assignment)
+  inner_runs.keep(@layout, page, edit assignment)
   leftovers.drop_bare_lines(page, edit assignment.owners, assignment.slots.size)
   findings = Findings {
     marked: marks.gather(@layout, arranged.matches, assignment.slots.size),

@@ -37,7 +37,7 @@ test "a blank's separators are a part of the answer that's typed on it" {
 test "underscores that were typed are kept" {
   expect read("Email: ______", "Email: _ann_lee_@x.org___") == "Email=ann_lee_@x.org"
   expect read("File:", "File: __init__.py") == "File=__init__.py"
-  expect read("Name: ______", "Name: Ann___Lee") == "Name=Ann Lee"
+  expect read("Name: ______", "Name: Ann___Lee") == "Name=Ann___Lee"
 }
 
 test "text that fits no field is handed back" {
