@@ -16,6 +16,7 @@ data OpenOption {
   index: Size,
   anchor: Size,
   write_in: Size?,
+  sub_group: Size? = none,
   names_group: Bool,
 }
 
@@ -69,6 +70,7 @@ fn Builder.add_option(edit self, line: Size, choice: Choice, joined: Size?, has_
   @group_line = line
   @current = write_in else group
   for hint in choice.phrase.hints { @add_hint(hint, is_about_option: true) }
+  @note_parent(line, group, choice)
 }
 
 fn Builder.end_groups_from(edit self, first: Size) {
@@ -87,7 +89,7 @@ fn Builder.name_options(edit self, group: Size, options: [OpenOption]) {
     option = options[at]
     @layout.fields[group].options[option.index] = name
     if option.names_group { @layout.fields[group].label = name }
-    if option.write_in is some(blank) { @layout.fields[blank].label = name }
+    if (option.write_in else option.sub_group) is some(own) { @layout.fields[own].label = name }
     choice = Choice { ..option.choice, phrase: phrases[at] }
     @layout.anchors[option.anchor] = Anchor {
       ..anchors.option(@page, choice, group, option.index, option.write_in),
@@ -111,6 +113,7 @@ fn distinct_names(page: Page, phrases: [Phrase]) -> List<Text> {
 // Wording after the last option is for the whole group, unless other options have wording too.
 fn closing_hints(page: Page, options: [OpenOption]) -> List<Range> {
   for at, option in options {
+    if option.sub_group is not none { continue }
     hints = option.choice.phrase.hints
     if not hints.any(hint => wording.in_hint(page, hint).says_how_many()) { continue }
     return if at == options.size - 1 and option.write_in is none { hints } else { [] }

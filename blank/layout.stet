@@ -1,6 +1,6 @@
 // Works out a blank form's fields, and the anchors that find them in a returned copy.
 
-part captions, grids, groups, headings, lists, sections
+part captions, grids, groups, headings, lists, nesting, sections
 
 import ../text/boxes
 import ../text/tokens { Page, Range }
@@ -19,6 +19,8 @@ pub data Field {
   qualifier: Text? = none,
   section: Text? = none,
   heading_level: Int? = none,
+  // The group of the option that it's indented under.
+  outer: Size? = none,
   line: Int,
   hints: List<Text> = [],
   room: Room = :line,
@@ -78,6 +80,8 @@ type Builder {
   // Each group's options, until it's known that it has no more, and the lines that they're on.
   open_groups: Map<Size, List<OpenOption>> = Map(),
   list_items: Map<Size, ListItem> = Map(),
+  // The options that the line being read is indented under, from the outermost.
+  parents: List<Parent> = [],
   // Each field's label and the hints, whose wording is read once the groups have their options.
   labels: List<Phrase> = [],
   remarks: List<Remark> = [],
@@ -137,6 +141,7 @@ fn Builder.add_line(edit self, index: Size) fails FormError {
   }
 
   @end_sections_before(index)
+  @leave_parents(index)
   start = @mark()
   if @page.gap(line.range.start) is :paragraph { @paragraph_mark = start }
   if level is some(depth) { return @add_heading(index, depth) }
@@ -201,7 +206,8 @@ fn Builder.add_pieces(edit self, index: Size) {
       :phrase(_) | :hint(_) | :box(_) => @add_hint(piece.range())
       :option(choice) => {
         joined = @interrupted_group(index, choice) else @group_to_join(index, choice)
-        @add_option(index, choice, joined, has_write_in: line.has_write_in(@page, at))
+        group = @nested_group(index, joined)
+        @add_option(index, choice, group, has_write_in: line.has_write_in(@page, at))
       }
       :blank(range) => @add_blank(range, is_below_label: @layout.fields.size == field_count)
     }
@@ -218,7 +224,8 @@ fn Builder.push_field(edit self, phrase: Phrase) -> Size {
     qualifier: phrase.hints.first().map(hint => @page.wording(hint)),
     section: @sections.last_where(section => section.name is not none)?.name,
     line: @page.tokens[phrase.range.start].line,
-    outer_cue: @sections.last_where(section => section.cue.reaches())?.cue else :nothing,
+    outer: @parents.last()?.group,
+    outer_cue: @outer_cue(),
   })
 
   @labels.push(phrase)

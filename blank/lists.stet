@@ -3,23 +3,27 @@
 
 part of layout
 
-// A line's first option. Its group is spaced if each of its options so far has had a line to
-// itself, with empty lines between them.
-data ListItem { group: Size, column: Int, is_spaced: Bool }
+// A line's first option. It's alone if each of its group's options so far has had a line to itself,
+// and spaced if they've had empty lines between them too.
+data ListItem { group: Size, column: Int, is_alone: Bool, is_spaced: Bool }
 
 fn Builder.note_list_item(edit self, line: Size, group: Size, choice: Choice) {
   if edit @list_items.get(line) is some(item) {
-    if item.group == group { item.is_spaced = false }
+    if item.group == group {
+      item = ListItem { ..item, is_alone: false, is_spaced: false }
+    }
+
     return
   }
 
-  is_spaced = if @open_groups.get(group)?.last()?.line is some(above) {
-    @list_items.get(above)?.is_spaced == true and @page.gap(@lines[line].range.start) is :paragraph
-  } else {
-    true
+  var item = ListItem { group, column: @column_of(choice), is_alone: true, is_spaced: true }
+  if @open_groups.get(group)?.last()?.line is some(above) {
+    item.is_alone = @list_items.get(above)?.is_alone == true
+    item.is_spaced = @list_items.get(above)?.is_spaced == true
+      and @page.gap(@lines[line].range.start) is :paragraph
   }
 
-  @list_items[line] = ListItem { group, column: @column_of(choice), is_spaced }
+  @list_items[line] = item
 }
 
 fn Builder.column_of(self, choice: Choice) -> Int {

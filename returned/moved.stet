@@ -7,6 +7,7 @@ import ../blank/anchors { Anchor }
 import ../blank/layout { Layout }
 import ../blank/pieces
 import ../text/tokens { Page, Range }
+import ./indents { Indents }
 import ./index { Index }
 import ./matching { Match }
 
@@ -26,6 +27,8 @@ type Search {
   is_skipping: Bool = false,
   // The anchors under the last title, if that was moved and the copy hasn't left its section.
   section: Range? = none,
+  has_indents: Bool = false,
+  indents: Indents = Indents.new(),
 }
 
 // Returns the matches that are in order, with those that were moved among them.
@@ -39,9 +42,12 @@ pub fn add_moved(layout: Layout, index: Index, page: Page, in_order: [Match]) ->
 
 fn search_among(layout: Layout, index: Index, page: Page, kept: [Match]) -> List<Match> {
   var search = Search { layout, index, page, used: Set.of(kept.map(found => found.anchor)) }
+  search.has_indents = any at in 1..kept.size { search.is_indented(kept[at - 1], kept[at]) }
   for found in kept {
     search.look_before(found.range.start)
-    search.add(search.regrouped(found) else search.under_moved_title(found) else found)
+    settled =
+      search.at_its_depth(found) else search.regrouped(found) else search.under_moved_title(found)
+    search.add(settled else found)
   }
 
   search.look_before(page.size())
@@ -73,6 +79,7 @@ fn Search.add(edit self, found: Match) {
     if @anchor(found).role is :label or not @is_in_last_field(found) { @run = Set() }
     @run.add(found.anchor)
     @previous = found
+    @indents.note(@layout, found.anchor, @page.tokens[@start_of(found)].column)
     if @anchor(found).role is :title and found.is_moved {
       @section = @layout.anchors_under(found.anchor)
     } else if not @is_in_moved_section(found) {
@@ -179,7 +186,7 @@ fn Search.joins_group(self, found: Match) -> Bool {
   @anchor(found).role is :option(_)
     and @is_in_last_field(found)
     and not @run.has(found.anchor)
-    and matching.lead_start(@page, @anchor(found), found.range.start) <= last.range.end
+    and @start_of(found) <= last.range.end
 }
 
 // When questions are swapped, the form's order would give "Yes" and "No" to the wrong ones. An
@@ -189,4 +196,39 @@ fn Search.regrouped(self, found: Match) -> Match? {
   candidates = matching.matches_at(@layout.anchors, @index, @page, found.range.start)
   same = try candidates.first_where(other => other.range == found.range and @joins_group(other))
   Match { ..same, is_moved: true }
+}
+
+// An option and a sub-option may have the same words, such as "Other". If a match follows another
+// option of its list, returns the one that its indentation shows it to be.
+fn Search.at_its_depth(self, found: Match) -> Match? {
+  before = try @previous
+  if @anchor(found).role is not :option(_) or @anchor(before).role is not :option(_) { return none }
+  own = try @anchor(found).field
+  if @layout.outermost(own) != @layout.outermost(try @anchor(before).field) { return none }
+  start = @page.tokens[@start_of(found)]
+  group = @indents.group_at(@layout, before.anchor, start.column)
+  if group == own or not start.gap.starts_line() { return found }
+
+  // In a copy that has lost its indentation, a line doesn't take an option from a later one.
+  taken = if @has_indents { @added } else { @used }
+  candidates = matching.matches_at(@layout.anchors, @index, @page, found.range.start)
+  same = candidates.first_where(other => {
+    other.range == found.range and @anchor(other).field == group and not @is_taken(other, taken)
+  }) else return found
+
+  Match { ..same, is_moved: true }
+}
+
+// Whether an option starts its line further in than the one before it.
+fn Search.is_indented(self, before: Match, found: Match) -> Bool {
+  if @anchor(found).role is not :option(_) or @anchor(before).role is not :option(_) {
+    return false
+  }
+
+  start = @page.tokens[@start_of(found)]
+  start.gap.starts_line() and start.column > @page.tokens[@start_of(before)].column
+}
+
+fn Search.start_of(self, found: Match) -> Int {
+  matching.lead_start(@page, @anchor(found), found.range.start)
 }

@@ -10,6 +10,7 @@ import ../text/boxes
 import ../text/tokens { Page, Range }
 import ./assign { Assignment }
 import ./entries { Placed }
+import ./indents { Indents }
 import ./index { Index }
 import ./matching
 
@@ -21,6 +22,7 @@ type Counter {
   matches: [Placed],
   // The slot and the anchor of each match. It's only worked out for a copy with an unclear box.
   found: Set<(Size?, Size)> = Set(),
+  indents: Indents = Indents.new(),
   counts: List<Size>,
 }
 
@@ -57,6 +59,7 @@ pub fn count(
         write_in = last.write_in
       }
 
+      counter.indents.note(layout, last.found.anchor, page.tokens[last.found.range.start].column)
       if counter.anchor(last).is_label_last and counter.anchor(last).role is :label { group = none }
       if group is some(slot) { text.start = counter.add_after(slot, last, text) }
     }
@@ -77,11 +80,15 @@ fn Counter.group_of(self, placed: Placed) -> Size? {
 }
 
 // Counts the marks from a part of a group up to the next question. Returns the end of the last.
-fn Counter.add_after(edit self, slot: Size, last: Placed, text: Range) -> Int {
-  var at = text.start, counted_end = text.start, is_near = true
+fn Counter.add_after(edit self, group: Size, last: Placed, text: Range) -> Int {
+  var at = text.start, counted_end = text.start, is_near = true, slot = group
   var is_in_row = @anchor(last).bare_boxes > last.found.boxes.size
   while at < text.end and not pieces.is_prompt_mark(@page, at) {
-    if @page.gap(at).starts_line() { is_in_row = false }
+    if @page.gap(at).starts_line() {
+      is_in_row = false
+      slot = @slot_at(at, last) else group
+    }
+
     if @page.gap(at) is :paragraph and not @is_next_item(last, at) { is_near = false }
     var end = @unclear_option_end(slot, at)
     if is_near { end = end else marked_box_end(@page, at) }
@@ -102,6 +109,14 @@ fn Counter.add_after(edit self, slot: Size, last: Placed, text: Range) -> Int {
   }
 
   counted_end
+}
+
+// Returns the slot of the group that a line is lined up with, in the entry of the match above it.
+fn Counter.slot_at(self, line_start: Int, last: Placed) -> Size? {
+  field = try @indents.group_at(@layout, last.found.anchor, @page.tokens[line_start].column)
+  near = (try last.slot) + field - (try @anchor(last).field)
+  is_group = @layout.fields[field].is_group()
+  if is_group and @assignment.slots.get(near)?.place.field == field { Size(near) } else { none }
 }
 
 // Counts the marks before an option. If the copy has no label for its group, that may have begun

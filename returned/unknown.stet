@@ -6,7 +6,7 @@ part of moved
 // But an option that only one group has is still that group's, under a label that's misspelled.
 fn Search.is_of_unknown_question(self, found: Match) -> Bool {
   if @anchor(found).role is not :option(_) { return false }
-  start = matching.lead_start(@page, @anchor(found), found.range.start)
+  start = @start_of(found)
   has_label = @has_label_before(start)
   if not has_label and not @is_skipping { return false }
   alike = matching.matches_at(@layout.anchors, @index, @page, found.range.start)

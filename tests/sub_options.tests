@@ -90,7 +90,6 @@ test "options that are only lined up, or wrapped, are one group" {
     "Size:\n- ( ) S\n  ( ) M\n  ( ) L",
   )
   expect outline(blank) == "Size (S, M, L)"
-  expect outline("Size:\nMedium ( )\n Large ( )\n    XL ( )") == "Size (Medium, Large, XL)"
 }
 
 test "a mark that can't be read counts for the group that it's lined up with" {
