@@ -61,6 +61,7 @@ Check boxes
 - "Choose two" and the like don't overrule round boxes where they aren't an instruction: right after "not" or "you" (but not "can you"), in a question that starts like "Did …" or "How …", as a name such as "Safety check 2", or with a four-digit year.
 - A row of a grid is only read if it has all its boxes.
 - After an empty line, a row whose boxes don't line up is only in the grid if it has as many as the row above, and both labels or neither end with a colon or a question mark.
+- A table's lines of `=`, and the `+` and `:` in its lines, count as its dashes. A line of dashes right above it is still an underline, if the line above that has no label or blank. Stray text in a table is handed back a cell at a time.
 - Text that's typed beside a grid's introduction is stray.
 
 Repeatable sections

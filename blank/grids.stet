@@ -15,11 +15,13 @@ fn Builder.find_grids(edit self) {
 
     if @headings_start(row) is some(headings) {
       cue = @find_introduction(headings)
+      @grids.push(List.filled_by(index - headings, at => Size(headings + at)))
     } else if not (last is some(before) and @is_next_row(before, row)) {
       last = none
       continue
     }
 
+    @grids[@grids.size - 1].push(index)
     if cue.reaches() { @row_cues[index] = cue }
     last = row
   }

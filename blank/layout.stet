@@ -1,8 +1,9 @@
 // Works out a blank form's fields, and the anchors that find them in a returned copy.
 
-part captions, grids, groups, headings, lists, nesting, sections
+part captions, grids, groups, headings, lists, nesting, sections, tables
 
 import ../text/boxes
+import ../text/frames
 import ../text/tokens { Page, Range }
 import ./anchors { Anchor }
 import ./lines { Line }
@@ -44,7 +45,13 @@ pub data Field {
 }
 
 // The anchors are in the order that they're printed.
-pub data Layout { fields: List<Field> = [], anchors: List<Anchor> = [], repeats: List<Repeat> = [] }
+pub data Layout {
+  fields: List<Field> = [],
+  anchors: List<Anchor> = [],
+  repeats: List<Repeat> = [],
+  // The key of each line of a grid that's drawn as a table, and whether it's in a code block.
+  table_lines: Map<Text, Bool> = Map(),
+}
 
 // With no fields, the text is probably not the blank form at all. A nested repeat gives its line.
 pub type FormError = no_fields | nested_repeat(Int)
@@ -63,6 +70,8 @@ type Builder {
   lines: List<Line>,
   has_sample_blocks: Bool = false,
   lines_to_fill: List<Size> = [],
+  // The lines of each grid's column headings and rows.
+  grids: List<List<Size>> = [],
   // The lines that only introduce a grid, and the wording that reaches each row, by its line.
   introductions: Set<Size> = Set(),
   row_cues: Map<Size, Cue> = Map(),
@@ -94,8 +103,9 @@ type Builder {
 pub fn Field.is_group(self) -> Bool { not @options.is_empty() }
 
 pub fn learn(blank: Str) -> Layout fails FormError {
-  page = tokens.split(blank)
-  var builder = Builder { page, lines: lines.split(page) }
+  var page = tokens.split(blank)
+  table_lines = remove_frames(edit page)
+  var builder = Builder { page, lines: lines.split(page), layout: Layout { table_lines } }
   builder.find_sample_blocks()
   builder.find_lines_to_fill()
   builder.find_grids()

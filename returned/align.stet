@@ -8,6 +8,7 @@ import ./email { Ending }
 import ./index { Index }
 import ./matching { Match }
 import ./moved
+import ./tables
 
 // This is less than any label scores. It makes a label that could come next in the form do so.
 const going_back_cost = 3_000
@@ -47,6 +48,7 @@ pub fn find_form(layout: Layout, index: Index, returned: Str) -> (Page, List<Mat
 fn align_message(layout: Layout, index: Index, edit page: Page) -> List<Match> {
   claim page.text == old page.text
 
+  tables.remove_frames(layout, index, edit page)
   original = email.find_original(layout, index, page)
   page.skipped = if original is some(header) { [header] } else { [] }
   var matches = align(layout, index, page)

@@ -5,7 +5,7 @@ import ../text/tokens { Range, Token }
 // A slot is the place for one answer.
 pub type Owner = printed | stray | slot(Size)
 
-// Consecutive tokens on one line that have the same owner.
+// Consecutive tokens on one line, or in one cell of a table, that have the same owner.
 pub data Run { owner: Owner, range: Range }
 
 // The runs of each slot, and those that no slot has.
@@ -25,7 +25,7 @@ pub fn runs(tokens: [Token], owners: [Owner]) -> List<Run> {
     }
 
     end = at + 1
-    if end == owners.size or owners[end] != owner or tokens[end].gap.starts_line() {
+    if end == owners.size or owners[end] != owner or starts_run(tokens[end]) {
       found.push(Run { owner, range: Range { start, end } })
       start = end
     }
@@ -33,6 +33,8 @@ pub fn runs(tokens: [Token], owners: [Owner]) -> List<Run> {
 
   found
 }
+
+fn starts_run(token: Token) -> Bool { token.gap.starts_line() or token.follows_frame }
 
 pub fn share_out(tokens: [Token], owners: [Owner], slot_count: Size) -> Shares {
   claim result.slots.size == slot_count

@@ -30,3 +30,15 @@ test "a heading above a table keeps its underline, and a divider under one still
   expect Form.parse("Kitchen\n-------\n{rows}").questions()[0].section == "Kitchen"
   expect Form.parse("**Kitchen**\n{rows}\n\n---\n\nName: ___").questions()[1].section is none
 }
+
+test "a table with no column headings has numbered options, as a plain grid does" {
+  expect read("| Food | [ ] | [ ] |", "| Food | [ ] | [x] |") == "Food=[2]"
+}
+
+test "a table may be pasted in a code block, or have an empty line after each line" {
+  filled = survey.replace("Food | [ ]", "Food | [x]")
+  expect read(survey, filled.replace("\n", "\n\n")) == "Food=[Good]"
+  expect read(survey, "```\n{filled}\n```") == "Food=[Good] | stray: ``` | stray: ```"
+  expect read("{survey}\n\n## Log\n", "{survey}\n\n## Log\n```\n{filled}\n```")
+    == "Log=```\n{filled}\n```"
+}

@@ -23,6 +23,8 @@ pub data Token {
   is_word: Bool,
   // Whether its line starts with a quote mark.
   is_quoted: Bool,
+  // Whether a table's frame was taken out before it.
+  follows_frame: Bool = false,
 }
 
 // Some consecutive tokens, by their indexes. The end isn't included.
@@ -120,6 +122,35 @@ pub fn split(text: Str, skips_quotes: Bool = false) -> Page {
     keys,
     tokens,
   }
+}
+
+// Takes out a table's frame. A part of a line leaves a wide gap, and a whole line leaves none.
+pub fn Page.remove_frame(edit self, is_frame: [Bool]) {
+  claim @text == old @text
+
+  var tokens = List<Token>(), keys = "", skipped: Gap? = none
+  for at, token in @tokens {
+    gap = skipped.map(before => wider(before, token.gap)) else token.gap
+    if is_frame[at] {
+      skipped = wider(gap, :wide)
+      continue
+    }
+
+    key_start = keys.size
+    keys.add(@key(at))
+    follows_frame = skipped is not none or token.follows_frame
+    tokens.push(Token { ..token, key_start, key_end: keys.size, gap, follows_frame })
+    skipped = none
+  }
+
+  @bracket_ends = pair_brackets(keys, tokens)
+  if @has_fences() { @fences = find_fences(@text, tokens) }
+  @keys = keys
+  @tokens = tokens
+}
+
+fn wider(a: Gap, b: Gap) -> Gap {
+  if Int(a) >= Int(b) { a } else { b }
 }
 
 // Each kind of bracket is paired by itself, since "<" is often not a bracket at all.
@@ -322,6 +353,17 @@ pub fn Page.line_end(self, at: Int, limit: Int) -> Int {
   var end = at + 1
   while end < limit and not @gap(end).starts_line() { end += 1 }
   end
+}
+
+pub fn Page.lines(self) -> List<Range> {
+  var lines = List<Range>(), start = 0
+  while start < @size() {
+    end = @line_end(start, limit: @size())
+    lines.push(Range { start, end })
+    start = end
+  }
+
+  lines
 }
 
 pub fn Page.line_around(self, at: Int) -> Range {
