@@ -6,7 +6,6 @@
 - Should `[x] S [-] M` or `[x] S [no] M` give S? It's a conflict, since an unclear mark isn't guessed at.
 - Under `Name: Ann`, is a line `Work Phone: 5` a label that the form lacks? If the form has a `Phone:` that the copy has nowhere else, it's read as a wrapped answer and that label, which gives the name "Ann Work". Handing the line back would also hand back a rewrapped `Lee Phone: 5`.
 - Should a line of an answer that starts like a deleted label stay in that answer? `Version: 2` under a heading, or a wrapped "State Street", goes to Version or State, since fields may be moved. So does a signature's `Phone: 555`, if the copy has lost its own `Phone:`.
-- Should a group that's typed twice, with different marks, be a conflict? The first is read, and the second is stray.
 - Should "no more than one", "at most one" with no verb, "up to one", "a single" and `[ ] Y [ ] N` make a group choose-one? They allow several, as the rule for wording that was agreed has it.
 - Where a list has no label and its first option has sub-options, should one of the two groups take another name? Both are named after that option, so `get` fails as ambiguous, and the caller has to go by `fields`.
 
@@ -14,7 +13,7 @@
 1. A hint or a blank that I left alone is never my answer, so a form that comes back untouched has no stray text, and no answers but the boxes that came marked.
 2. No piece of my text is given to two fields.
 3. Nothing that I typed is lost. It's in an answer, or it's handed back as stray text.
-4. If I mark two boxes in a choose-one group, that's a conflict, and neither is picked for me. That's so whenever the form tells me to choose one in the ways that README.md gives, whether or not my copy still has the instruction. An option and one of its sub-options aren't a conflict.
+4. If I mark two options in a choose-one group, in one place or in two, that's a conflict, and neither is picked for me. That's so whenever the form tells me to choose one in the ways that README.md gives, whether or not my copy still has the instruction. An option and one of its sub-options aren't a conflict.
 5. My answer goes to the field where I typed it, even if I shift the spacing, delete hints or wrap onto more lines.
 6. An answer's position points at the text that I typed.
 7. Any text can be read as a returned copy, without a crash.
@@ -54,6 +53,7 @@ Check boxes
 - An option isn't a sub-option where it only lines up with the one above: after numbering that's set to the right, or under a first option that has a label or a bullet before it, if the list never comes back out.
 - A mark that can't be read, or an option that two levels of a list both have, goes to the level that it's lined up with in the copy.
 - The boxes of a question that the form doesn't have, or whose label is misspelled, aren't another group's. They're only read if their words are the options of just one group, which the copy doesn't have elsewhere.
+- A choose-one group that's typed twice is a conflict if its places together mark two options, clearly or not. The conflict names them all, though the other places stay stray or in the answer that they were typed in. With no conflict, those places add nothing. A place in a signature, a message that's replied to or a code block doesn't count.
 - A box that came marked on the blank form counts as chosen, so marking another without clearing it is a conflict in a choose-one group. But `(o)`, `(v)`, `(x)` or `(y)` is numbering where it's next to an option's box, or follows the letter before it in a list.
 - Emphasis or a dash between a box and its words isn't in the option's name, but the sign in "-1" or "> 5" is.
 - A prompt that only says how to choose, such as "Circle one:" or "Pick 1 or 2:", belongs to the label right before it, if that has no blank and the prompt doesn't start a numbered line.

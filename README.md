@@ -81,7 +81,7 @@ It stops there:
 - Where the box comes last, as in `a. Cat [ ]`, a number or a letter before the words is left out, unless the names would be the same without it. So `J. Smith [ ]  R. Jones [ ]` gives Smith and Jones. A decimal stays, unless every option has one and they count up, as 2.1 and 2.2 do.
 
 ## Saying how many to choose
-Two marks in a choose-one group are a conflict. Only the blank form decides which groups those are, so a copy may lose the instruction. `form.questions()` shows each group's kind, as reading uses it. With no wording, round boxes and Yes and No take one, and other boxes take any number.
+Two marks in a choose-one group are a conflict, even if a copy has the group twice with one in each place. Only the blank form decides which groups those are, so a copy may lose the instruction. `form.questions()` shows each group's kind, as reading uses it. With no wording, round boxes and Yes and No take one, and other boxes take any number.
 
 ### Wording
 | It says | When it has | Examples |
@@ -137,7 +137,7 @@ These hold for every form and copy, whenever `read` returns. Each says where its
 - Every span's line, a label's too, is the line that its first byte is on. Its column is only tested.
 - Each word or symbol that was judged to be typed is in its field's spans, or is handed back as stray. Judging what was typed, and for which field, is only tested.
 - A text answer's spans always hold something besides underscores. That an answer's text is what its spans hold, and that hints and unused blanks are left out of them, is only tested.
-- A group's answer names every option whose box was found marked, and no other. Finding the options and their boxes, naming them, and telling a mark from an empty box are only tested.
+- A group's answer names every option whose box was found marked, and no other. Finding the options and their boxes, naming them, telling a mark from an empty box, and deciding whether a group's second place counts are only tested.
 - In a choose-one group, a box that was found marked is a conflict with a second one, or with any unclear mark that was counted. Nothing is a conflict with fewer than two marks, or in a field that `questions` doesn't list as choose-one. Counting the unclear marks is only tested.
 - A group whose own wording was read as "one" or "several" is of that kind, whatever its boxes or its heading. Nothing else lets round boxes, or Yes and No, take several. Other boxes with no wording take one just when their heading or grid says so. Reading the wording, working out its reach, and noticing round boxes and Yes and No are only tested.
 
@@ -157,6 +157,7 @@ Besides examples, the tests make up forms, fill them in, and expect just what th
 | Questionnaires with the same options throughout, and with questions added or deleted | Each question's own marks, and the added ones as stray text |
 | Lists of options with empty lines, an "or" or questions among them | One group, with all its marks |
 | Lists with up to three levels of options, which share their words | Each level's own marks and conflicts |
+| Copies that have their groups several times, in any order | A conflict just where a group's places together mark two options |
 | Options that differ only in a hint or a number | A different answer for each |
 | Sections that share their labels, with their entries shuffled | Each answer in the section that it was typed in |
 | Copies in emails, above signatures and earlier copies | The answers of the copy by itself |

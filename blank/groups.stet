@@ -287,3 +287,7 @@ fn has_words(text: Str, phrases: [Str]) -> Bool {
   words = " {lowercase.split_in(not_letters).filter(word => not word.is_empty()).join(" ")} "
   phrases.any(phrase => words.contains(" {phrase} "))
 }
+
+pub fn Layout.is_group_label(self, anchor: Size) -> Bool {
+  @anchors[anchor].role is :label and @anchors[anchor].field is some(at) and @fields[at].is_group()
+}

@@ -85,16 +85,23 @@ fn align(layout: Layout, index: Index, page: Page) -> List<Match> {
   var chains = Chains { links: [], best: List.filled(layout.anchors.size + 1, none) }
 
   // A chain can't be extended until the search has passed its last match.
-  var unfinished = List<Link>(), hint_end = 0
+  var unfinished = List<Link>(), hint_end = 0, label_end = 0
   for at in 0..page.size() {
     matches = matching.matches_at(layout.anchors, index, page, at)
     for found in matches {
-      // An untouched hint hides the labels and shorter hints that it happens to contain.
-      if found.range.end > hint_end { unfinished.push(chains.extend(layout, found)) }
+      // An untouched hint hides the labels and shorter hints that it happens to contain. A group's
+      // label hides its own hints, which other groups may have too.
+      is_in_label = layout.anchors[found.anchor].role is :hint(_) and found.range.end <= label_end
+      if found.range.end > hint_end and not is_in_label {
+        unfinished.push(chains.extend(layout, found))
+      }
     }
 
     for found in matches {
       if layout.anchors[found.anchor].role is :hint(_) { hint_end = max(hint_end, found.range.end) }
+      if found.is_clear and layout.is_group_label(found.anchor) {
+        label_end = max(label_end, found.range.end)
+      }
     }
 
     for link in unfinished {

@@ -6,6 +6,7 @@ import ./assign
 import ./entries
 import ./index { Index }
 import ./matching { Match }
+import ./owners { Owner }
 
 const closings = [
   "thanks", "thank you", "many thanks", "regards", "best regards", "kind regards", "best wishes",
@@ -49,6 +50,17 @@ pub fn ends_message(page: Page, line: Range) -> Bool {
     or names_writer(page, line)
     or starts_header(page, line)
     or page.gap(line.start) is :paragraph and is_closing(wording)
+}
+
+// Returns where each signature or earlier message starts. A closing with labels under it isn't one.
+pub fn find_endings(page: Page, owners: [Owner], last_label_end: Int) -> List<Int> {
+  page.lines()
+    .filter(line => {
+      is_sure =
+        line.start >= last_label_end or page.text_of(line) == "--" or starts_header(page, line)
+      is_sure and owners[line.start] is not :printed and ends_message(page, line)
+    })
+    .map(line => line.start)
 }
 
 fn names_writer(page: Page, line: Range) -> Bool {

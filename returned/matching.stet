@@ -23,9 +23,12 @@ const unquoted_score = 500
 // How much longer the key of a new bullet or number can be than the key of the form's own.
 const max_extra_lead = 4
 
+// How far back to look for the start of a longer option that ends with the same words.
+const max_extra_words = 4
+
 // How many tokens of a line may come between an option and a label that's printed after it. No form
 // comes near this, and it keeps a copy with endless options from being searched again for each.
-const max_row_size = 300
+pub const max_row_size = 300
 
 pub data Match {
   anchor: Size,
@@ -67,6 +70,11 @@ pub fn matches_at(anchors: [Anchor], index: Index, page: Page, start: Int) -> Li
     matches.append(options_after(anchors, index, page, box, is_on_line: line is not none))
   }
 
+  if matches.any(found => anchors[found.anchor].role is :option(_)) {
+    all = copy matches
+    matches.retain(found => not is_in_longer_option(anchors, index, page, found, all))
+  }
+
   // Options that come before their question are only known by it.
   if matches.any(found => is_before_label(anchors[found.anchor])) {
     groups = groups_asked_after(anchors, index, page, start)
@@ -101,6 +109,39 @@ pub fn matches_at(anchors: [Anchor], index: Index, page: Page, start: Int) -> Li
   }
 
   matches
+}
+
+// "[x] Red wine" isn't its group's Red, nor is "Not OK [x]" its OK. `rivals` start where it does.
+fn is_in_longer_option(
+  anchors: [Anchor],
+  index: Index,
+  page: Page,
+  found: Match,
+  rivals: [Match],
+) -> Bool {
+  anchor = anchors[found.anchor]
+  :option(option) = anchor.role else return false
+  if option.is_box_first {
+    return rivals.any(other => {
+      anchors[other.anchor].field == anchor.field
+        and anchors[other.anchor].role is :option(_)
+        and anchors[other.anchor].word_count > anchor.word_count
+        and other.range.end > found.range.end
+    })
+  }
+
+  var is_found = false, start = found.range.start
+  while found.range.start - start < max_extra_words
+      and page.gap(start) is :space
+      and page.is_word(start - 1) {
+    start -= 1
+    index.each_at(page, start, (number, end) => {
+      is_option = anchors[number].role is :option(_) and anchors[number].field == anchor.field
+      if is_option and end == found.boxes[0].range.start { is_found = true }
+    })
+  }
+
+  is_found
 }
 
 fn is_before_label(anchor: Anchor) -> Bool { anchor.is_label_last and anchor.role is :option(_) }

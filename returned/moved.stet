@@ -33,11 +33,15 @@ type Search {
 
 // Returns the matches that are in order, with those that were moved among them.
 pub fn add_moved(layout: Layout, index: Index, page: Page, in_order: [Match]) -> List<Match> {
-  found = search_among(layout, index, page, without_stray_ticks(layout, page, in_order))
+  kept = without_stray_ticks(layout, page, in_order)
+  found = search_among(layout, index, page, kept)
 
   // A label that's gone to a moved title has left its first section's own label free to be found.
+  // So has an option that turned out to be another question's.
   has_moved_title = found.any(each => each.is_moved and layout.anchors[each.anchor].role is :title)
-  if has_moved_title { search_among(layout, index, page, found) } else { found }
+  anchors = Set.of(found.map(each => each.anchor))
+  has_freed = has_moved_title or kept.any(each => not anchors.has(each.anchor))
+  if has_freed { search_among(layout, index, page, found) } else { found }
 }
 
 fn search_among(layout: Layout, index: Index, page: Page, kept: [Match]) -> List<Match> {
@@ -108,13 +112,23 @@ fn Search.look_before(edit self, limit: Int) {
     best = fitting.find_max_by(found => {
       (@is_in_last_field(found), @is_in_moved_section(found), found.score)
     }) else {
-      at += 1
+      retyped = candidates.first_where(found => @is_retyped_label(found))
+      if retyped is not none { @is_skipping = true }
+      at = retyped?.range.end else at + 1
       continue
     }
 
     at = fitting[best].range.end
     @add(Match { ..copy fitting[best], is_moved: true })
   }
+}
+
+// The options under a group's second label are no other group's.
+fn Search.is_retyped_label(self, found: Match) -> Bool {
+  @layout.is_group_label(found.anchor)
+    and found.is_clear
+    and @is_taken(found, @used)
+    and matching.starts_cell(@page, @start_of(found))
 }
 
 // `label_count` is how many of the form's labels and options match at the same place.
@@ -189,12 +203,24 @@ fn Search.joins_group(self, found: Match) -> Bool {
     and @start_of(found) <= last.range.end
 }
 
+// Whether this is the first option after its own label, whatever hints are between them.
+fn Search.starts_group(self, found: Match) -> Bool {
+  @anchor(found).role is :option(_)
+    and @is_in_last_field(found)
+    and @previous is some(before)
+    and @anchor(before).role is :label
+    and not @anchor(before).is_label_last
+    and not @is_skipping
+}
+
 // When questions are swapped, the form's order would give "Yes" and "No" to the wrong ones. An
 // option belongs with the label that it follows.
 fn Search.regrouped(self, found: Match) -> Match? {
   if @anchor(found).role is not :option(_) or @is_in_last_field(found) { return none }
   candidates = matching.matches_at(@layout.anchors, @index, @page, found.range.start)
-  same = try candidates.first_where(other => other.range == found.range and @joins_group(other))
+  same = try candidates.first_where(
+    other => other.range == found.range and (@joins_group(other) or @starts_group(other))
+  )
   Match { ..same, is_moved: true }
 }
 

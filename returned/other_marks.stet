@@ -20,26 +20,33 @@ type Counter {
   page: read Page,
   assignment: read Assignment,
   matches: [Placed],
-  // The slot and the anchor of each match. It's only worked out for a copy with an unclear box.
-  found: Set<(Size?, Size)> = Set(),
+  // The slots of the groups that the copy has more than once.
+  retyped: Set<Size?>,
+  // The slot and the anchor of each option that an unclear box can't add a mark to. It's only
+  // worked out for a copy with such a box.
+  found: Set<(Size?, Size)>? = none,
   indents: Indents = Indents.new(),
   counts: List<Size>,
 }
 
-// Returns how many such marks each slot has.
+// Returns how many such marks each slot has, where it was read and where it was retyped.
 pub fn count(
   layout: Layout,
   index: Index,
   page: Page,
-  matches: [Placed],
+  first_places: [Placed],
+  retyped: [Placed],
   assignment: Assignment,
 ) -> List<Size> {
+  all_places = if retyped.is_empty() { [] } else { merged(first_places, retyped) }
+  matches = if retyped.is_empty() { first_places } else { all_places[..] }
   var counter = Counter {
     layout,
     index,
     page,
     assignment,
     matches,
+    retyped: Set.of(retyped.map(placed => placed.slot)),
     counts: List.filled(assignment.slots.size, 0),
   }
 
@@ -70,6 +77,16 @@ pub fn count(
   }
 
   take counter.counts
+}
+
+// A hint that was found by itself may be inside a retyped label, and is then left out.
+fn merged(matches: [Placed], retyped: [Placed]) -> List<Placed> {
+  var all = List<Placed>()
+  for placed in (retyped + matches).sorted_by(placed => placed.found.range.start) {
+    if placed.found.range.start >= (all.last()?.found.range.end else 0) { all.push(placed) }
+  }
+
+  all
 }
 
 fn Counter.anchor(self, placed: Placed) -> read Anchor { @layout.anchors[placed.found.anchor] }
@@ -183,14 +200,24 @@ fn Counter.unclear_option_end(edit self, slot: Size, at: Int) -> Int? {
   field = @assignment.slots[slot].place.field
   options = matching.unclear_options_at(@layout.anchors, @index, @page, at, field)
   if options.is_empty() { return @run_in_tick_end(field, at) }
-  if @found.is_empty() {
-    @found = Set.of(@matches.map(placed => (placed.slot, placed.found.anchor)))
+  if @found is none { @found = @settled_options() }
+  edit found = @found else panic("it was just worked out")
+  unread = options.filter(option => not found.has((slot, option.anchor)))
+  if @retyped.has(slot) {
+    found.extend(unread.map(option => (some(slot), option.anchor)))
   }
 
-  options
-    .filter(option => not @found.has((slot, option.anchor)))
-    .map(option => option.range.end)
-    .max()
+  unread.map(option => option.range.end).max()
+}
+
+// An option that was read isn't there again with an unclear box, unless its group was retyped. Then
+// it only counts once.
+fn Counter.settled_options(self) -> Set<(Size?, Size)> {
+  settled = @matches.filter(placed => {
+    not @retyped.has(placed.slot) or placed.found.boxes.any(box => box.is_marked)
+  })
+
+  Set.of(settled.map(placed => (placed.slot, placed.found.anchor)))
 }
 
 // The x in "[ ]xM" has become a part of its option's first word. But "[ ] XL" may be a new size.

@@ -12,6 +12,7 @@ import ./marks
 import ./other_marks
 import ./owners { Owner }
 import ./residue { Scrap }
+import ./retyped
 
 pub type Reader { pub readonly layout: Layout, index: Index, scraps: Set<Scrap> }
 
@@ -23,7 +24,8 @@ pub fn Reader.new(take layout: Layout, blank: Str) -> Reader {
   Reader { layout, index, scraps }
 }
 
-// What was found in a copy. For each slot, `marked` has the options whose boxes are marked, and
+// What was found in a copy. The matches take in a group's other places, if it's a conflict there.
+// For each slot, `marked` has the options whose boxes are marked, and
 // `other_marks` counts the marks that are no option's for sure.
 pub data Findings {
   matches: List<Placed>,
@@ -44,10 +46,15 @@ pub fn Reader.read(self, returned: Str) -> (Page, Findings) {
   residue.remove(@scraps, @layout, page, matches, edit assignment)
   inner_runs.keep(@layout, page, edit assignment)
   leftovers.drop_bare_lines(page, edit assignment.owners, assignment.slots.size)
+  again = retyped.find(@layout, @index, page, arranged.matches, assignment)
+  unread = other_marks.count(@layout, @index, page, arranged.matches, again, assignment)
+  conflicting = retyped.in_conflict(@layout, arranged.matches, again, unread)
+  var counted = take arranged.matches
+  counted.append(conflicting)
   findings = Findings {
-    marked: marks.gather(@layout, arranged.matches, assignment.slots.size),
-    other_marks: other_marks.count(@layout, @index, page, arranged.matches, assignment),
-    matches: arranged.matches,
+    marked: marks.gather(@layout, counted, assignment.slots.size),
+    other_marks: unread,
+    matches: counted,
     slots: assignment.slots,
     owners: assignment.owners,
   }

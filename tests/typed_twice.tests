@@ -59,3 +59,15 @@ test "a label that two sections have is typed again for the one that it's in" {
   expect answers_to(blank, "YOU\n{filled}\n{denial}\nSPOUSE\n{denial}")
     == "Smoker?=conflict[Yes, No] | Drinker?=[No] | Smoker?=[No]"
 }
+
+test "a mark isn't taken for a shorter option's, because its own has been read elsewhere" {
+  expect answers_to("Drink: ( ) Red ( ) Red wine", "Drink: (x) Red wine\nDrink: (x) Red wine")
+    == "Drink=[Red wine]"
+  row = "Brakes: OK ( ) Not OK (x)"
+  expect answers_to(row.replace("x", " "), "{row}\n{row}") == "Brakes=[Not OK]"
+}
+
+test "words in an answer that only start like a grid's row aren't a second place" {
+  expect read("Food ( ) ( )\n\nNotes:\n", "Food (x) ( )\nNotes:\nFood (hot) x 2")
+    == "Food=[1] | Notes=Food (hot) x 2"
+}

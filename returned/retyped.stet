@@ -1,0 +1,219 @@
+// Finds the groups that a copy has more than once. Each is read at one place, and its other places
+// stay stray, but their marks may make it a conflict.
+
+import ../blank/anchors { Anchor }
+import ../blank/layout { Layout }
+import ../blank/pieces
+import ../text/boxes
+import ../text/tokens { Page, Range }
+import ./assign { Assignment }
+import ./email
+import ./entries { Placed }
+import ./indents { Indents }
+import ./index { Index }
+import ./marks
+import ./matching { Match, max_row_size }
+
+// A group's slot, and the token where it was read.
+data Home { slot: Size, start: Int }
+
+type Scan {
+  layout: read Layout,
+  index: read Index,
+  page: read Page,
+  assignment: read Assignment,
+  // The groups that were read, apart from those of a repeatable section, by their fields.
+  homes: Map<Size?, Home>,
+  labeled: Set<Size?>,
+  // Where a signature or an earlier message starts.
+  endings: List<Int>,
+  found: List<Placed> = [],
+  // The last label, title or option, whether it was read or retyped.
+  previous: Match? = none,
+  indents: Indents = Indents.new(),
+  // What the text since then has been.
+  since: Since = :nothing,
+}
+
+// A remark may come between a group's options, but a new paragraph of other words ends it.
+type Since = nothing | paragraph | unknown_label
+
+// Returns the labels and options of groups that are in the text between the matches.
+pub fn find(
+  layout: Layout,
+  index: Index,
+  page: Page,
+  matches: [Placed],
+  assignment: Assignment,
+) -> List<Placed> {
+  if not layout.fields.any(field => field.is_group() and field.takes_one()) { return [] }
+  read_parts = matches.filter(placed => layout.anchors[placed.found.anchor].role is not :hint(_))
+  gaps = List.filled_by(read_parts.size + 1, at => Range {
+    start: read_parts.get(at - 1)?.found.range.end else 0,
+    end: read_parts.get(at)?.found.range.start else page.size(),
+  })
+
+  if not gaps.any(gap => has_box(page, gap)) { return [] }
+  var scan = Scan {
+    layout,
+    index,
+    page,
+    assignment,
+    homes: homes_of(layout, read_parts),
+    labeled: Set.of(
+      layout.anchors.filter(anchor => anchor.role is :label).map(label => label.field)
+    ),
+    endings: email.find_endings(page, assignment.owners, last_label_end: gaps[gaps.size - 1].start),
+  }
+
+  for at, gap in gaps {
+    if has_box(page, gap) { scan.search(gap) }
+    if read_parts.get(at) is some(next) { scan.pass(next.found) }
+  }
+
+  take scan.found
+}
+
+// Returns those of the retyped parts whose groups are conflicts, once all their places are counted.
+pub fn in_conflict(
+  layout: Layout,
+  matches: [Placed],
+  retyped: [Placed],
+  other_marks: [Size],
+) -> List<Placed> {
+  if retyped.is_empty() { return [] }
+  marked = marks.gather(layout, matches + retyped, other_marks.size)
+  retyped.filter(placed => {
+    placed.slot is some(slot)
+      and layout.anchors[placed.found.anchor].field is some(field)
+      and layout.fields[field].takes_one()
+      and marked[slot].size + other_marks[slot] > 1
+  })
+}
+
+fn has_box(page: Page, text: Range) -> Bool {
+  any at in text.start..text.end { boxes.at(page, at) is not none or boxes.is_tick(page, at) }
+}
+
+fn homes_of(layout: Layout, parts: [Placed]) -> Map<Size?, Home> {
+  var homes = Map<Size?, Home>()
+  for placed in parts {
+    field = layout.anchors[placed.found.anchor].field else continue
+    slot = placed.slot else continue
+    if layout.fields[field].is_group() and layout.repeat_of_field(field) is none {
+      _ = homes.get_or_insert(field, Home { slot, start: placed.found.range.start })
+    }
+  }
+
+  homes
+}
+
+fn Scan.anchor(self, found: Match) -> read Anchor { @layout.anchors[found.anchor] }
+
+fn Scan.pass(edit self, found: Match) {
+  @previous = found
+  @since = :nothing
+  @indents.note(@layout, found.anchor, @page.tokens[found.range.start].column)
+}
+
+fn Scan.search(edit self, text: Range) {
+  var at = text.start, end = text.start, first_word = -1
+  while at < text.end {
+    if @page.gap(at).starts_line() { first_word = pieces.lead_end(@page, at, stops_at_box: true) }
+    if @best_at(at, Range { start: end, end: text.end }) is some(found) {
+      start = max(matching.lead_start(@page, @anchor(found), at), end)
+      @add(Match { ..found, range: Range { start, end: found.range.end } })
+      end = found.range.end
+      at = end
+      continue
+    }
+
+    if @assignment.owners[at] is not :printed { @note_typed(at, first_word) }
+    at += 1
+  }
+}
+
+// Boxes aren't the last group's if they come after a prompt, or after other words on their line.
+fn Scan.note_typed(edit self, at: Int, first_word: Int) {
+  starts_words = at == first_word and @page.is_word(at) and not boxes.is_tick(@page, at)
+  if pieces.is_prompt_mark(@page, at) or starts_words and has_box(@page, @page.line_around(at)) {
+    @since = :unknown_label
+  } else if starts_words and @page.gap(at) is :paragraph {
+    @since = :paragraph
+  }
+}
+
+fn Scan.add(edit self, found: Match) {
+  if @anchor(found).role is :hint(_) { return }
+  @pass(found)
+  home = @homes.get(@anchor(found).field) else return
+  start = found.range.start
+  is_same_message = @page.tokens[start].is_quoted == @page.tokens[home.start].is_quoted
+    and @message_at(start) == @message_at(home.start)
+
+  // Some words may only start like the label of a grid's row.
+  lacks_row = @anchor(found).bare_boxes > found.boxes.size
+    and not any at in start..@page.line_end(start, limit: start + max_row_size) {
+      boxes.at(@page, at) is not none
+    }
+
+  if is_same_message and not lacks_row {
+    @found.push(Placed { found, slot: home.slot, write_in: none })
+  }
+}
+
+fn Scan.message_at(self, at: Int) -> Size { @endings.partition_point(start => start <= at) }
+
+// Returns the part of the form that starts at a token, in the text that's left. Of several that
+// have the same words, it's the nearest to the last one.
+fn Scan.best_at(self, at: Int, rest: Range) -> Match? {
+  fitting = matching.matches_at(@layout.anchors, @index, @page, at)
+    .filter(found => found.range.end <= rest.end and @fits(found, rest.start))
+  fitting.max_by(found => (found.range.end, @nearness(found), found.score))
+}
+
+fn Scan.fits(self, found: Match, last_end: Int) -> Bool {
+  anchor = @anchor(found)
+  start = matching.lead_start(@page, anchor, found.range.start)
+  match anchor.role {
+    :hint(_) => @previous is some(before) and @anchor(before).field == anchor.field
+    :option(_) =>
+      (found.is_clear and not found.is_contested or start <= last_end) and @may_come(found)
+    :label | :title => {
+      // "Partner Smoker?" is another question.
+      is_apart = matching.starts_cell(@page, start) or start <= last_end
+      found.is_clear and (is_apart or not anchor.gap.starts_line())
+    }
+  }
+}
+
+// An option has to follow its group's label or another part of its list, if there is such a label.
+fn Scan.may_come(self, option: Match) -> Bool {
+  if @anchor(option).is_label_last { return true }
+  list = @list_of(option)
+  is_in_list = @since is :nothing and @previous is some(before) and @list_of(before) == list
+  is_in_list or not @labeled.has(list) and @since is not :unknown_label
+}
+
+fn Scan.list_of(self, found: Match) -> Size? { @layout.outermost(try @anchor(found).field) }
+
+// Ranks a match by whether it's in the last one's section, and then by how many fields away it is.
+fn Scan.nearness(self, found: Match) -> (Bool, Int, Int) {
+  own = @field_from(found.anchor)
+  before = @previous else return (true, -own, 0)
+  column = @page.tokens[matching.lead_start(@page, @anchor(found), found.range.start)].column
+  lined_up = @indents.group_at(@layout, before.anchor, column)
+  last = if @anchor(found).role is :option(_) and lined_up is some(group) {
+    group
+  } else {
+    @field_from(before.anchor)
+  }
+
+  (@layout.fields[own].section == @layout.fields[last].section, -(own - last).abs(), own)
+}
+
+// Returns an anchor's field, or for a title, the first one under it.
+fn Scan.field_from(self, anchor: Size) -> Size {
+  @layout.anchors[anchor..].first_where(next => next.field is not none)?.field
+    else @layout.fields.size - 1
+}
