@@ -174,3 +174,13 @@ test "an option's name has what tells it from the others" {
     == "Plan=[Basic (yearly)]"
   expect read("Bag: 1.5 kg [ ] 2 kg [ ]", "Bag: 1.5 kg [x] 2 kg [ ]") == "Bag=[1.5 kg]"
 }
+
+test "True and False, and the like, can't both be chosen unless the form says so" {
+  blank = """
+    Smoker: Y [ ]  N [ ]
+    Brakes: [ ] Pass [ ] Fail [ ] Retest
+    Results seen (check all that apply): [ ] True [ ] False
+    """
+  expect read(blank, blank.replace("[ ]", "[x]"))
+    == "Smoker=conflict[Y, N] | Brakes=conflict[Pass, Fail, Retest] | Results seen=[True, False]"
+}
