@@ -6,7 +6,6 @@
 - Should `[x] S [-] M` or `[x] S [no] M` give S? It's a conflict, since an unclear mark isn't guessed at.
 - Under `Name: Ann`, is a line `Work Phone: 5` a label that the form lacks? If the form has a `Phone:` that the copy has nowhere else, it's read as a wrapped answer and that label, which gives the name "Ann Work". Handing the line back would also hand back a rewrapped `Lee Phone: 5`.
 - Should a line of an answer that starts like a deleted label stay in that answer? `Version: 2` under a heading, or a wrapped "State Street", goes to Version or State, since fields may be moved. So does a signature's `Phone: 555`, if the copy has lost its own `Phone:`.
-- Should "no more than one", "at most one" with no verb, "up to one", "a single" and `[ ] Y [ ] N` make a group choose-one? They allow several, as the rule for wording that was agreed has it.
 - Where a list has no label and its first option has sub-options, should one of the two groups take another name? Both are named after that option, so `get` fails as ambiguous, and the caller has to go by `fields`.
 
 ## Rules that must always hold

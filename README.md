@@ -56,7 +56,7 @@ There's no special markup. These are recognized as they're usually written:
 | Sub-options | Boxes indented under an option, in a list with one option to a line. They're a group of their own. With no label, it's named after that option, or after its own first one if that option has a blank. |
 | Boxes that came marked | `(x) Standard`, `● Standard` or `Standard [x]` in a row or a list that has an empty box or a second x, and `[x] Tea`, `Agree? [x]` or `_X_ Yes` by itself |
 | Numbered options | `[ ] 1. Tea`, `[ ] (a) Tea`, `a) [ ] Tea`, `a. Tea [ ]`, as set out below |
-| Choose-one groups | Round boxes, options that include Yes and No, or wording such as "choose one", as set out below |
+| Choose-one groups | Round boxes, options that include opposites such as Yes and No, or wording such as "choose one", as set out below |
 | Headings | `## Steps`, `**Steps**` or an underlined line. One with fields under it names a section, as a short plain title does. Otherwise it's a field. |
 | Repeatable sections | "repeat for each", "repeat as needed" or "copy this section" in or under a heading, in a paragraph of fields, or on a field's line |
 
@@ -72,7 +72,7 @@ Numbering after a box is a whole number or one letter, followed by "." or ")" or
 | `[ ] A. Lee  [ ] B. Lee` | A. Lee, B. Lee |
 | `[ ] 1.5 kg  [ ] 2.5 kg` | 1.5 kg, 2.5 kg |
 
-An option's blank, and a group with no label, are named as the option is. Yes and No are known behind any numbering. A line that starts with numbering is never more of the label or title above it.
+An option's blank, and a group with no label, are named as the option is. Opposites are known behind any numbering. A line that starts with numbering is never more of the label or title above it.
 
 It stops there:
 - Initials that happen to count up are taken for letters, so `[ ] A. Lee  [ ] B. Kim` gives Lee and Kim.
@@ -81,7 +81,7 @@ It stops there:
 - Where the box comes last, as in `a. Cat [ ]`, a number or a letter before the words is left out, unless the names would be the same without it. So `J. Smith [ ]  R. Jones [ ]` gives Smith and Jones. A decimal stays, unless every option has one and they count up, as 2.1 and 2.2 do.
 
 ## Saying how many to choose
-Two marks in a choose-one group are a conflict, even if a copy has the group twice with one in each place. Only the blank form decides which groups those are, so a copy may lose the instruction. `form.questions()` shows each group's kind, as reading uses it. With no wording, round boxes and Yes and No take one, and other boxes take any number.
+Two marks in a choose-one group are a conflict, even if a copy has the group twice with one in each place. Only the blank form decides which groups those are, so a copy may lose the instruction. `form.questions()` shows each group's kind, as reading uses it. With no wording, round boxes take one, and so do options that include a pair of opposites: Yes and No, Y and N, True and False, Pass and Fail, or OK and Not OK. Other boxes take any number.
 
 ### Wording
 | It says | When it has | Examples |
@@ -91,13 +91,13 @@ Two marks in a choose-one group are a conflict, even if a copy has the group twi
 | One | "only one", "one only", "exactly one", "just one", "one of" or "single choice" | "one of these" |
 | Several | "select all", "check all", "that apply", or "at least" or "or more" with a verb above | "choose at least one", "tick 2 or more", "Pick your days (at least one)" |
 | Several | A verb above and then a larger number, perhaps after "up to", "no more than", "a maximum of" or "your top". Or the verb and "any", "all", "both", "several", "multiple", "as many" or "more than". The marks aren't counted. | "choose two", "pick up to 3", "tick any" |
-| Several, but not for round boxes or Yes and No | "At least" or "or more" with a number up to ten and no verb | "2 or more", "at least 3 years" |
+| Several, but not for round boxes or opposites | "At least" or "or more" with a number up to ten and no verb | "2 or more", "at least 3 years" |
 
 Where a group has wording of both kinds, the one with a verb wins, so "choose one, at least 2 days ahead" takes one. If that doesn't settle it, several are allowed. But "choose one" wins over a verb with digits, "any" or "both", as in "circle 1 for yes, circle 2 for no".
 
-The list stops there. "Choose a single size" and "no more than one" say nothing, and "choose one or eleven" says one. A "not" isn't understood, except that "do not tick both" leaves round boxes alone. "At least" and "or more" only go with a verb that's right before them, or that's earlier in the label if they're a remark by themselves, so "Choose a room for 2 or more" takes one round box. "Choose two" has to be an instruction for the group to overrule round boxes or Yes and No. It isn't one in "Did you check both doors?", or in an option's hint, unless that's the last option and no other has wording.
+The list stops there. "Choose a single size", "no more than one", "up to one", and "at most one" with no verb say nothing, and "choose one or eleven" says one. A "not" isn't understood, except that "do not tick both" leaves round boxes alone. "At least" and "or more" only go with a verb that's right before them, or that's earlier in the label if they're a remark by themselves, so "Choose a room for 2 or more" takes one round box. "Choose two" has to be an instruction for the group to overrule round boxes or opposites. It isn't one in "Did you check both doors?", or in an option's hint, unless that's the last option and no other has wording.
 
-"Check" and "mark" have other meanings, so the group's options help to decide. Opposites are Yes and No, Y and N, Pass and Fail, True and False, or OK and Not OK.
+"Check" and "mark" have other meanings, so the group's options help to decide.
 - A label such as "Check 2" is only a name if the group has opposites, or no more than that many options, or if the form has a "Check 1" too.
 - "Check both tires", "check 4 tires" and "check all tires" say nothing to a group with opposites. Nor do they overrule other round boxes if they have "both", or a number that's no less than the number of options. "Check both", "check both boxes" and "check 2 of these" are always about the boxes.
 
@@ -106,14 +106,14 @@ Wording holds for a group when it's in the group's label or hints. It also holds
 
 A group's wording doesn't reach its sub-options, even where its label is a heading. A section's does.
 
-A group's own wording wins, then that of its grid, and then a nearer heading's over an outer one's. Round boxes, and Yes and No, stay choose-one unless the group's own wording, from the table above, says otherwise.
+A group's own wording wins, then that of its grid, and then a nearer heading's over an outer one's. Round boxes, and opposites, stay choose-one unless the group's own wording, from the table above, says otherwise.
 
 A line such as `Meals (choose one for each day):` is a title despite its colon, and isn't a field, where it says how many to choose, has no blank or box, and has a labeled group right under it. It needs no empty line above it. Its section ends at the next empty line or title, or, if it's numbered, at the next number of its list.
 
 It stops there:
 - An instruction on a line of its own, even right under a heading, doesn't reach the labeled groups below it. If it comes right after a label or a group, it's that one's hint.
 - A plain title has up to six words apart from its hints, an empty line above it unless it starts the form, and a label right under it. Its section ends at the next empty line. With a colon at its end it's a field, unless the groups are indented, bulleted or numbered under it, or it says how many to choose.
-- For a title with a colon, only hints may come between it and the group, and a group's label on a line of its own needs a colon or a question mark. A "2 or more" with no verb doesn't make a title above round boxes or Yes and No.
+- For a title with a colon, only hints may come between it and the group, and a group's label on a line of its own needs a colon or a question mark. A "2 or more" with no verb doesn't make a title above round boxes or opposites.
 - A title with words after a colon, such as "Part 2: Meals", is an instruction. Its wording only reaches if it has `#` marks or is underlined.
 - "One of" in the middle of other words, as in "Part one of two", doesn't reach from a heading.
 - A grid has column headings, which are over the boxes or two spaces apart, and rows of boxes with no words of their own. Wording two lines above the headings doesn't reach it, unless only hints or an empty line come between. The grid ends at a Markdown or bold heading, new column headings or new wording. After any other break, line a row's boxes up with those above to keep it in the grid.
@@ -139,7 +139,7 @@ These hold for every form and copy, whenever `read` returns. Each says where its
 - A text answer's spans always hold something besides underscores. That an answer's text is what its spans hold, and that hints and unused blanks are left out of them, is only tested.
 - A group's answer names every option whose box was found marked, and no other. Finding the options and their boxes, naming them, telling a mark from an empty box, and deciding whether a group's second place counts are only tested.
 - In a choose-one group, a box that was found marked is a conflict with a second one, or with any unclear mark that was counted. Nothing is a conflict with fewer than two marks, or in a field that `questions` doesn't list as choose-one. Counting the unclear marks is only tested.
-- A group whose own wording was read as "one" or "several" is of that kind, whatever its boxes or its heading. Nothing else lets round boxes, or Yes and No, take several. Other boxes with no wording take one just when their heading or grid says so. Reading the wording, working out its reach, and noticing round boxes and Yes and No are only tested.
+- A group whose own wording was read as "one" or "several" is of that kind, whatever its boxes or its heading. Nothing else lets round boxes, or opposites, take several. Other boxes with no wording take one just when their heading or grid says so. Reading the wording, working out its reach, and noticing round boxes and opposites are only tested.
 
 ## What's only tested
 Besides examples, the tests make up forms, fill them in, and expect just what they put there:
@@ -152,6 +152,7 @@ Besides examples, the tests make up forms, fill them in, and expect just what th
 | Answers under headings, and repeatable sections with up to three entries | Each answer in its own field and entry, with spans that hold what was typed |
 | Instructions, checklists, nested sections and grids, with every box marked | The kinds and conflicts that the form asked for |
 | Grids drawn as tables in several ways, and spaced otherwise in the copy | Each row's marks under its column headings, and no stray text |
+| Each pair of opposites, in the layouts where Yes and No matter | What Yes and No give |
 | Options that are numbered or lettered in many ways, some of which came marked | The marked options, under the right names |
 | Groups with known marks, unclear ones, and ones that came printed | A conflict wherever a choose-one group has two marks of any kind |
 | Questionnaires with the same options throughout, and with questions added or deleted | Each question's own marks, and the added ones as stray text |

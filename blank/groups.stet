@@ -204,7 +204,7 @@ fn Builder.group_to_join(self, line: Size, choice: Choice) -> Size? {
 
   is_complete = @lines[@group_line].option_count() > 1
     and @indent(line) <= @indent(@group_line)
-    and has_yes_and_no(field.options)
+    and has_opposites(field.options)
   if is_complete { none } else { group }
 }
 
@@ -238,14 +238,11 @@ fn has_all(options: [Text], words: [Str]) -> Bool {
   words.all(word => options.any(option => option.lower_ascii().cut(',').0 == word))
 }
 
-fn has_yes_and_no(options: [Text]) -> Bool { has_all(options, ["yes", "no"]) }
+fn has_opposites(options: [Text]) -> Bool { opposites.any(pair => has_all(options, pair)) }
 
-fn Field.note_opposites(edit self) {
-  @is_yes_or_no = has_yes_and_no(@options)
-  @has_opposites = opposites.any(pair => has_all(@options, pair))
-}
+fn Field.note_opposites(edit self) { @has_opposites = has_opposites(@options) }
 
-// Whether a group's lines have round boxes, or Yes and No.
+// Whether a group's lines have round boxes, or opposites.
 fn looks_single(page: Page, group: [Line]) -> Bool {
   var names = List<Text>()
   for piece in group.flat_map(line => line.pieces) {
@@ -253,7 +250,7 @@ fn looks_single(page: Page, group: [Line]) -> Bool {
     if piece is :option(choice) { names.push(choice.phrase.name(page)) }
   }
 
-  has_yes_and_no(names)
+  has_opposites(names)
 }
 
 pub fn Field.takes_one(self) -> Bool {
@@ -261,16 +258,16 @@ pub fn Field.takes_one(self) -> Bool {
   claim if @cue is :one | :told_one { result }
   claim if @cue is :several | :told_several { not result }
 
-  // Nothing else lets two round boxes, or both Yes and No, be chosen.
-  claim if (@has_round_boxes or @is_yes_or_no) and not result { @cue is :several | :told_several }
+  // Nothing else lets two round boxes, or opposites such as Yes and No, be chosen.
+  claim if (@has_round_boxes or @has_opposites) and not result { @cue is :several | :told_several }
 
   // Other boxes follow a heading if they have no wording, and take several if nothing says "one".
   claim if @cue is :nothing and @outer_cue is :one | :told_one { result }
-  claim if result and not (@has_round_boxes or @is_yes_or_no) {
+  claim if result and not (@has_round_boxes or @has_opposites) {
     @cue is :one_in_passing | :one | :told_one or @outer_cue is :one | :told_one
   }
 
-  wording.takes_one(@cue, looks_single: @has_round_boxes or @is_yes_or_no, outer: @outer_cue)
+  wording.takes_one(@cue, looks_single: @has_round_boxes or @has_opposites, outer: @outer_cue)
 }
 
 // "Choose one:" is a hint and not a label, if it comes right after a label that has no blank.

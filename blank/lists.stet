@@ -62,7 +62,7 @@ fn Builder.list_above(self, line: Size, choice: Choice) -> Size? {
 
   // Otherwise this may be a box by itself, such as "[ ] I agree".
   has_label = @open_groups.get(item.group)?.first()?.names_group == false
-  is_complete = has_yes_and_no(@layout.fields[item.group].options)
+  is_complete = has_opposites(@layout.fields[item.group].options)
   if is_complete or is_set_apart and not has_label { none } else { item.group }
 }
 
@@ -71,7 +71,7 @@ fn Builder.expects(self, group: Size, choice: Choice) -> Bool {
   field = @layout.fields[group]
   field.has_round_boxes
     or wording.in_phrase(@page, @labels[group]).says_how_many()
-    or field.options is [first] and has_yes_and_no([first, choice.phrase.name(@page)])
+    or field.options is [first] and has_opposites([first, choice.phrase.name(@page)])
 }
 
 // Whether a line may come between two options of a list, given the line of one of them.

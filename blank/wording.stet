@@ -54,7 +54,7 @@ pub fn Cue.reaches(self) -> Bool { self is not :nothing | :one_in_passing }
 pub fn Cue.says_how_many(self) -> Bool { @reaches() and self is not :larger_number }
 
 // `outer` is the nearest wording that reaches the group. It looks single if it has round boxes, or
-// Yes and No.
+// opposites.
 pub table takes_one(own: Cue, looks_single: Bool, outer: Cue) -> Bool {
   :one or :told_one               | _    | _                               => true
   :several or :told_several       | _    | _                               => false
