@@ -4,7 +4,6 @@
 - Should numbering before an option's words follow the same rule when the box comes last? It's left out there unless the names would be the same without it, so `J. Smith [ ] R. Jones [ ]` lists Smith and Jones.
 - Should a lone "Check 2:" or "Check 2 tires:" take one mark before three round boxes such as Good, Fair and Poor? It allows several, since nothing tells it from "Check 2 toppings:".
 - Should `[x] S [-] M` or `[x] S [no] M` give S? It's a conflict, since an unclear mark isn't guessed at.
-- Under `Name: Ann`, is a line `Work Phone: 5` a label that the form lacks? If the form has a `Phone:` that the copy has nowhere else, it's read as a wrapped answer and that label, which gives the name "Ann Work". Handing the line back would also hand back a rewrapped `Lee Phone: 5`.
 - Should a line of an answer that starts like a deleted label stay in that answer? `Version: 2` under a heading, or a wrapped "State Street", goes to Version or State, since fields may be moved. So does a signature's `Phone: 555`, if the copy has lost its own `Phone:`.
 - Where a list has no label and its first option has sub-options, should one of the two groups take another name? Both are named after that option, so `get` fails as ambiguous, and the caller has to go by `fields`.
 
@@ -26,6 +25,7 @@ Labels
 - A numbered line right above several options is their label, even under a label that has no blank.
 - An option is named without its hints too. Where two in a group are the same, each keeps them, as in "Basic (yearly)".
 - Boxes with no label are known by their first option. An option's blank is a separate text field with the option's name.
+- Words that lengthen a label are at the margin if they start no further in than the line of the label above. They may have a bullet or a number before them.
 - A label that's typed twice is read at its first place, and a second line with it is stray.
 
 Answers

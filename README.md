@@ -122,6 +122,7 @@ It stops there:
 ## Limits
 - The words that mark choose-one groups, repeats and an email's closing are English. Labels and answers can be in any language.
 - A label with any other misspelling isn't found. Its field is unanswered, and its line is stray if it still looks like a label. Otherwise it's read as more of the answer above.
+- A label that a copy has lengthened, as `Cell Phone:` does `Phone:`, is still read. The added words are stray if they're at most three, are all capitalized, start at the margin and have one space after them, and the label starts a line on the blank form. Otherwise they join the answer above. The end of a wrapped answer that looks the same, as in `Lee Phone: 555`, is stray too.
 - A marked box on the blank form is taken for an example if no empty box is on its line and it follows a word such as "with" or "Example:", or if it's alone after a colon with options under it. A `■`, `●`, `✅` or `☑` that starts a list is a bullet, unless the line above is a Markdown or bold heading or ends with a colon, a question mark or a hint. A last line such as `(*) Required` is a footnote.
 - A typed run of up to three symbols, as in `git push --force`, "wait... what" or `a__b`, is kept inside a line of an answer, where the field's blank is one plain run or it has none. But if the line starts or ends with the blank's symbol (a single closing full stop aside), its runs of that symbol are taken for the blank, and aren't handed back. So `--force` by itself over dashes gives "force", and `__Ann__Lee__` over underscores gives "Ann Lee". So are longer runs, those in a blank such as `__/__/____`, and a `___` that stands alone at either end of a line.
 - A blank or an odd mark that the form prints with no label of its own can come back as part of an answer that's typed next to it. So can an underlined heading that's typed on with no colon.
@@ -148,6 +149,7 @@ Besides examples, the tests make up forms, fill them in, and expect just what th
 |-|-|
 | Several fields to a line, with shifted spacing, deleted hints and wrapped answers | Each answer, in its own field |
 | The usual kinds of blank and hint, with some fields filled in | Those answers, none for the fields left alone, and no stray text |
+| Copies with words put before their labels | The same answers, and those words as stray text |
 | Answers with short runs of symbols inside them, over each plain blank | Each answer, letter for letter |
 | Answers under headings, and repeatable sections with up to three entries | Each answer in its own field and entry, with spans that hold what was typed |
 | Instructions, checklists, nested sections and grids, with every box marked | The kinds and conflicts that the form asked for |

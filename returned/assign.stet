@@ -33,7 +33,11 @@ type Assigner {
   row: List<Column> = [],
   row_line: Int = 0,
   row_above: List<Column> = [],
+  // The column that the last line with labels starts in.
+  margin: Int = 1,
   last_label_end: Int = 0,
+  // Where the next match starts, if it's a label that starts a line on the blank form.
+  next_line_label: Int? = none,
   // The fields that are answered above their labels, by the number of the line to answer on.
   captions: Map<Int, List<Column>> = Map(),
 }
@@ -51,6 +55,9 @@ pub fn assign(layout: Layout, page: Page, entries: Entries) -> Assignment {
 
   var at = 0
   for placed in entries.matches {
+    anchor = layout.anchors[placed.found.anchor]
+    starts_line = anchor.role is :label and anchor.gap.starts_line()
+    assigner.next_line_label = if starts_line { placed.found.range.start } else { none }
     assigner.add_text(Range { start: at, end: placed.found.range.start })
     assigner.add_match(placed)
     at = placed.found.range.end
@@ -119,6 +126,7 @@ fn Assigner.add_column(edit self, label: Range, slot: Size?) {
   last = @page.tokens[label.end - 1]
   if first.line != @row_line {
     @row_above = replace(edit @row, [])
+    @margin = @page.tokens[@page.line_around(label.start).start].column
     if first.gap is :paragraph { @row_above.clear() }
   }
 
@@ -184,6 +192,10 @@ fn Assigner.add_above(edit self, text: Range, captions: [Column]) {
 
 // Adds text that's on a line under the last labels.
 fn Assigner.add_below(edit self, text: Range) {
+  if @next_line_label == text.end and wrapping.lengthens_label(@page, text, @margin) {
+    return @give(text, none)
+  }
+
   if text.start >= @last_label_end and email.ends_message(@page, text) { @row.clear() }
 
   // After an empty line, there's no telling which of several fields a new answer is for.

@@ -11,6 +11,9 @@ const drift = 2
 // A label that the form doesn't have is recognized if it has at most this many words.
 const max_unknown_label_words = 4
 
+// A copy may put this many words before one of the form's labels.
+const max_added_words = 3
+
 // The part of a line that one label heads. Text under a column with no slot is stray.
 pub data Column { slot: Size?, label_start: Int, answer_start: Int }
 
@@ -83,6 +86,23 @@ pub fn looks_like_label(page: Page, text: Range) -> Bool {
   }
 
   false
+}
+
+// Whether the text before a label is like the "Cell" in "Cell Phone:", and so is no more of the
+// answer above.
+pub fn lengthens_label(page: Page, text: Range, margin: Int) -> Bool {
+  first = page.tokens[text.start]
+  if not first.gap.starts_line() or first.column > margin { return false }
+  if page.gap(text.end) is not :space or pieces.is_rule(page, text.end - 1) { return false }
+  start = pieces.lead_end(page, text.start)
+  var words = 0
+  for at in start..text.end {
+    if at > start and page.gap(at) is :joined { continue }
+    if not page.starts_uppercase(at) { return false }
+    words += 1
+  }
+
+  1 <= words <= max_added_words
 }
 
 // Splits a part of a line at its wide gaps.

@@ -348,6 +348,10 @@ pub fn Page.starts_lowercase(self, at: Int) -> Bool {
   @is_word(at) and unicode.is_lower(char_at(@text, @tokens[at].start))
 }
 
+pub fn Page.starts_uppercase(self, at: Int) -> Bool {
+  @is_word(at) and unicode.is_upper(char_at(@text, @tokens[at].start))
+}
+
 // Returns the index after the last token on the same line as this one, or else the limit.
 pub fn Page.line_end(self, at: Int, limit: Int) -> Int {
   var end = at + 1
