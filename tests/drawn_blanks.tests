@@ -27,3 +27,36 @@ test "a drawn line under a grid's headings is a part of its frame" {
   top = "Rate each (choose one):\nItem  Good  Poor\n{each("─", "═").repeat(16)}"
   expect read("{top}\nFood  [ ]   [ ]", "{top}\nFood  [x]   [x]") == "Food=conflict[Good, Poor]"
 }
+
+// A form and a copy, with LINE for a whole blank and REST for what's left of one.
+const layouts: List<(Text, Text)> = [
+  ("Name: LINE\nAge: LINE", "Name: Ann REST\nAge: LINE"),
+  ("Name:LINE  Age:LINE", "Name:AnnREST  Age:REST"),
+  ("Name LINE Age LINE", "Name REST Ann Lee REST Age 3"),
+  ("Weight LINE kg", "Weight 70 REST kg"),
+  ("Fee: $LINE", "Fee: $40REST"),
+  ("Born: LINE/LINE", "Born: LINE/LINE"),
+  ("Describe the damage.\nLINE\nLINE", "Describe the damage.\nA dent REST\nLINE"),
+  ("Why?\nLINE\n\nLINE", "Why?\nCost\n\nand time REST"),
+  ("Pets: [ ] Cat [ ] Other LINE", "Pets: [ ] Cat [x] Other Newt REST"),
+  ("LINE    LINE\nName            Date", "Ann REST    LINE\nName            Date"),
+  ("Name:           Age:\nLINE    LINE", "Name:           Age:\nAnn REST"),
+  ("Name: LINE", "Hello\nLINE\nName: Ann"),
+  ("## Notes\nLINE\n\n## Name\nLINE", "## Notes\nNone REST\n\n## Name\nLINE"),
+]
+
+// Returns a form's fields, and what's read from its copy.
+fn outcome(layout: (Text, Text), line: Str, rest: Str) -> Text {
+  blank = layout.0.replace("LINE", line)
+  labels = Form.parse(blank).questions().map(asked => asked.label)
+  "{labels}: {read(blank, layout.1.replace("LINE", line).replace("REST", rest))}"
+}
+
+test "each is a blank wherever a dotted line is, however little of it is left" {
+  layout = each(layouts)
+  (unit, gap, least) = each(("─", "", 3), ("═", "", 3), (".", " ", 4))
+  line = List.filled(each(least, 7), copy unit).join(gap)
+  rest = List.filled(each(2, 3, 6), copy unit).join(gap)
+  dots = ".".repeat(max(line.char_count(), 4))
+  expect outcome(layout, line, rest).replace(line, dots) == outcome(layout, dots, "....")
+}
