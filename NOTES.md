@@ -32,7 +32,8 @@ Answers
 - A hint only counts as one when it's whole. One that was edited is an answer, or is stray if it's inside a label.
 - A field's own line of underscores or dots is dropped from its answer, apart from one underscore inside a word, and the short runs that README.md gives. In a field with no such line, `__init__` is kept.
 - Ruled lines count as one plain run, if each line is one. A hint that's left in an answer ends a line of it, so the `___` in `Ann ___ (print) Lee` is dropped.
-- Underscores alone are never an answer, even in square brackets. A dotted line by itself isn't stray, if the form has dotted blanks.
+- Underscores alone are never an answer, even in square brackets. A dotted or drawn line by itself isn't stray, if the form has blanks of that kind.
+- Over spaced dots, a dot at the end of a line is the blank's if it stands alone or is next to another, so `Acme Inc. . . .` gives "Acme Inc".
 - A blank's separators and currency sign are a part of the answer, but aren't one by themselves. A unit after the blank, and square brackets that the form had, are left out.
 - A line right under an answer continues it, so a remark that's typed there is a part of the answer.
 - Wrapped lines are joined with a space. An answer that's typed under a heading, or under a label with only empty space below it, keeps its lines.
@@ -60,7 +61,7 @@ Check boxes
 - "Choose two" and the like don't overrule round boxes where they aren't an instruction: right after "not" or "you" (but not "can you"), in a question that starts like "Did …" or "How …", as a name such as "Safety check 2", or with a four-digit year.
 - A row of a grid is only read if it has all its boxes.
 - After an empty line, a row whose boxes don't line up is only in the grid if it has as many as the row above, and both labels or neither end with a colon or a question mark.
-- A table's lines of `=`, and the `+` and `:` in its lines, count as its dashes. A line of dashes right above it is still an underline, if the line above that has no label or blank. Stray text in a table is handed back a cell at a time.
+- A table's lines of `=`, `─` or `═`, and the `+` and `:` in its lines, count as its dashes. A line of dashes right above it is still an underline, if the line above that has no label or blank. Stray text in a table is handed back a cell at a time.
 - Text that's typed beside a grid's introduction is stray.
 
 Repeatable sections

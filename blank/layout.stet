@@ -30,6 +30,7 @@ pub data Field {
   blank: List<Text> = [],
   // Whether a line of its blank is more than one plain run, as "__/__" and "[    ]" are.
   has_blank_in_parts: Bool = false,
+  has_spaced_dots: Bool = false,
   // Whether its blank is printed inside a Markdown code block.
   is_blank_fenced: Bool = false,
   // Whether it's answered between square brackets.
@@ -271,7 +272,11 @@ fn Builder.note_blank(edit self, index: Size, range: Range) {
   place = (index, @page.tokens[range.start].line)
   edit field = @layout.fields[index]
   if range.end > range.start + 1 or @last_blank == place { field.has_blank_in_parts = true }
-  for at in range.start..range.end { field.blank.push(@page.key(at)) }
+  for at in range.start..range.end {
+    field.blank.push(@page.key(at))
+    if @page.spelling(at).starts_with(". ") { field.has_spaced_dots = true }
+  }
+
   @last_blank = place
 }
 

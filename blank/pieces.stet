@@ -92,7 +92,7 @@ fn wraps(page: Page, so_far: Range) -> Bool {
 pub fn is_prompt_mark(page: Page, at: Int) -> Bool {
   page.key(at) is ":" | "?"
     and (page.gap(at + 1) is not :joined
-      or page.key(at + 1) is "*" | "_" | "." | "[" | "("
+      or page.key(at + 1) is "*" | "_" | "." | "─" | "═" | "[" | "("
       or page.spelling(at).size > 1)
 }
 
@@ -156,11 +156,12 @@ fn comment_end(page: Page, start: Int) -> Int? {
   none
 }
 
-// Whether this token is a line to write on, made of underscores, dots or dashes.
+// Whether this token is a line to write on, made of underscores, dots, dashes or drawn lines.
 pub fn is_rule(page: Page, at: Int) -> Bool {
   match page.key(at) {
     "_" => page.spelling(at).size > 1 or not page.touches_word(at)
     "." => page.spelling(at).size > 3 and page.key(at - 1) is not "'" | "\""
+    "─" | "═" => page.spelling(at).char_count() > 2
     "-" => page.spelling(at).char_count() > 2
       and page.key(at - 1) == ":"
       and not page.gap(at).starts_line()

@@ -28,7 +28,8 @@ type Assigner {
   page: read Page,
   slots: List<Slot>,
   owners: List<Owner>,
-  has_dotted_lines: Bool,
+  // The keys that the form's blanks are printed with.
+  blank_keys: Set<Text>,
   // The columns of the last line that had labels, that line's number, and the columns before those.
   row: List<Column> = [],
   row_line: Int = 0,
@@ -48,7 +49,7 @@ pub fn assign(layout: Layout, page: Page, entries: Entries) -> Assignment {
     page,
     slots: entries.places.map(place => Slot { place }),
     owners: List.filled(page.size(), Owner.stray),
-    has_dotted_lines: layout.fields.any(field => field.blank.any(key => key == ".")),
+    blank_keys: Set.of(layout.fields.flat_map(field => field.blank)),
   }
 
   for placed in entries.matches { assigner.note_label(placed) }
@@ -245,7 +246,7 @@ fn Assigner.give(edit self, text: Range, slot: Size?) {
   for at in text.start..text.end {
     field = if slot is some(index) { @field(index) } else { none }
     is_filler = leftovers.is_filler(@page, at, text, field)
-      or field is none and @has_dotted_lines and leftovers.is_dotted_line(@page, at)
+      or field is none and leftovers.is_spare_line(@page, at, @blank_keys)
     @owners[at] = if is_filler {
       :printed
     } else if slot is some(index) {

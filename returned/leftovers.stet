@@ -9,13 +9,14 @@ import ./owners { Owner }
 // `field` is the field that gets that text, if any does.
 pub fn is_filler(page: Page, at: Int, text: Range, field: read Field?) -> Bool {
   key = page.key(at)
-  if key is not "_" | "." | "-" { return false }
+  if key is not "_" | "." | "-" | "─" | "═" { return false }
   if page.is_fenced(at) and field?.is_blank_fenced != true { return false }
   length = page.spelling(at).char_count()
   joins_left = at > text.start and page.gap(at) is :joined
   joins_right = at + 1 < text.end and page.gap(at + 1) is :joined
   if field is some(ruled) and ruled.blank.any(printed => printed == key) {
-    if length > 1 { return true }
+    if key == "." and ruled.has_spaced_dots { return is_left_of_spaced_dots(page, at) }
+    if length > 1 or key is "─" | "═" { return true }
     return key == "_" and not (joins_left and joins_right and is_inside_name(page, at, ruled))
   }
 
@@ -23,9 +24,18 @@ pub fn is_filler(page: Page, at: Int, text: Range, field: read Field?) -> Bool {
   key == "_" and (length > 2 or field is none) and not joins_left and not joins_right
 }
 
-// Whether a token is a row of dots that has its line to itself.
-pub fn is_dotted_line(page: Page, at: Int) -> Bool {
-  page.key(at) == "."
+// A few spaced dots are each a token. The dots in "St. Ives" and "wait..." aren't among them.
+fn is_left_of_spaced_dots(page: Page, at: Int) -> Bool {
+  if page.spelling(at) != "." { return pieces.is_rule(page, at) }
+  page.gap(at) is not :joined and page.gap(at + 1) is not :joined
+    or page.gap(at) is :space and page.key(at - 1) == "."
+    or page.gap(at + 1) is :space and page.key(at + 1) == "."
+}
+
+// Whether a token is a dotted or drawn line of a kind that the form has, with its line to itself.
+pub fn is_spare_line(page: Page, at: Int, blank_keys: Set<Text>) -> Bool {
+  page.key(at) is "." | "─" | "═"
+    and blank_keys.has(page.key(at))
     and pieces.is_rule(page, at)
     and page.gap(at).starts_line()
     and page.gap(at + 1).starts_line()

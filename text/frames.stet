@@ -68,11 +68,12 @@ fn is_dashes(page: Page, line: Range) -> Bool {
     and page.text_of(line).char_count() >= 3
 }
 
-fn is_dash(page: Page, at: Int) -> Bool { page.key(at) is "-" | "=" }
+fn is_dash(page: Page, at: Int) -> Bool { page.key(at) is "-" | "=" | "─" | "═" }
 
 // Whether a line makes a heading of the words above it.
 fn is_underline(page: Page, line: Range) -> Bool {
   if page.gap(line.start) is not :line or role_of(page, line) is not :divider { return false }
+  if page.key(line.start) is not "-" | "=" { return false }
   above = page.line_around(line.start - 1)
   not any at in above.start..above.end { page.key(at) is ":" | "?" | "_" }
 }

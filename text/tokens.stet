@@ -6,7 +6,10 @@ import unicode
 const tab_width = 8
 
 // A run of one of these is one token, so that a blank or a divider matches at any length.
-const run_symbols = "_.-=*#~`…"
+const run_symbols = "_.-=*#~`…─═"
+
+// So is a row of this many dots or more, with a space between each two.
+const min_spaced_dots = 4
 
 // What separates a token from the one before it. A wide gap is a tab, or two spaces or more.
 pub type Gap = joined | space | wide | line | paragraph
@@ -253,16 +256,28 @@ fn token_end(text: Str, start: Size) -> Size {
   first = char_at(text, start)
   is_word = joins_words(first)
   is_run = not is_word and run_symbols.chars.any(symbol => symbol == first)
+  dots_end = if first == '.' { spaced_dots_end(text, start) } else { start }
   var end: Size = start + first.utf8_size(), last = first
   while end < text.size {
     c = char_at(text, end)
     goes_on = if is_word { joins_words(c) } else { is_run and c == first or joins_emoji(last, c) }
-    if not (goes_on or modifies_previous(c)) or is_line_break(c) { break }
+    if not (goes_on or end < dots_end or modifies_previous(c)) or is_line_break(c) { break }
     end += c.utf8_size()
     last = c
   }
 
   end
+}
+
+// Returns the end of the spaced dots that start at a dot, or their start if there are too few.
+fn spaced_dots_end(text: Str, start: Size) -> Size {
+  var end: Size = start + 1, count = 1
+  while text.bytes[end..].starts_with(" .") and text.get(end + 2) != '.' {
+    end += 2
+    count += 1
+  }
+
+  if count >= min_spaced_dots { end } else { start }
 }
 
 fn add_key(edit keys: Text, token: Str) {
