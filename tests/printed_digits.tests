@@ -1,0 +1,27 @@
+// A form may print the first digits of an answer, right before its blank.
+
+import filledforms { Form }
+import ./helpers { read }
+
+test "digits before a blank are a part of its answer, and aren't a field" {
+  blank = "Name: ──────────\nTown: . . . . . . . .\nYear: 20__"
+  expect Form.parse(blank).questions().map(asked => asked.label) == ["Name", "Town", "Year"]
+  expect read(blank, blank) == ""
+  expect read(blank, "Name: Ann───────\nTown: Oslo . . . . . .\nYear: 2027")
+    == "Name=Ann | Town=Oslo | Year=2027"
+}
+
+test "the same digits are an answer on another field's blank" {
+  expect read("Age: ____  Year: 20__", "Age: 20__{each("", "  Year: 20__")}") == "Age=20"
+}
+
+test "each line or part of a blank may have its digits" {
+  expect read("Names:\n1______\n2______", "Names:\n1 Ann\n2______") == "Names=1 Ann"
+  expect read("Years: 20__ to 20__", "Years: 2025 to 2027") == "Years=2025 to 2027"
+  expect read("Year: 202_", "Year: 2027") == "Year=2027"
+}
+
+test "a number that's set apart from a blank, is in a word or names an option is still a name" {
+  expect read("Room 10 ____ B-52____", "Room 10 Ann B-52 Bo") == "Room 10=Ann | B-52=Bo"
+  expect read("Size: ( ) 19 ( ) 20____", "Size: ( ) 19 (x) 20____") == "Size=[20]"
+}
