@@ -25,3 +25,22 @@ test "a number that's set apart from a blank, is in a word or names an option is
   expect read("Room 10 ____ B-52____", "Room 10 Ann B-52 Bo") == "Room 10=Ann | B-52=Bo"
   expect read("Size: ( ) 19 ( ) 20____", "Size: ( ) 19 (x) 20____") == "Size=[20]"
 }
+
+test "printed digits are read with what's typed after them, and never by themselves" {
+  label = each("Code: ", "Code:", "Code ", "Code (in full): ", "Code:\n")
+  digits = each("20", "0", "4711", "+44", "$1")
+  line = each("__", "______", "....", "───")
+  (typed, answer) = each(
+    ("{digits}{line}", ""),
+    (copy digits, ""),
+    ("{digits}20", "{digits}20"),
+    ("{digits}27{line}", "{digits}27"),
+    ("{digits}{line}20", "{digits}20"),
+    ("{digits}{line} 1999", "1999"),
+  )
+  after = each("\nName: ___", "   Name: ___")
+  form = Form.parse("{label}{digits}{line}{after}")
+  reading = form.read("{label}{typed}{after}")
+  expect form.questions().map(asked => asked.label) == ["Code", "Name"]
+  expect (reading.get("Code").text() else "", reading.stray) == (answer, [])
+}
