@@ -6,6 +6,7 @@
 - Should `[x] S [-] M` or `[x] S [no] M` give S? It's a conflict, since an unclear mark isn't guessed at.
 - Should a line of an answer that starts like a deleted label stay in that answer? `Version: 2` under a heading, or a wrapped "State Street", goes to Version or State, since fields may be moved. So does a signature's `Phone: 555`, if the copy has lost its own `Phone:`.
 - Where a list has no label and its first option has sub-options, should one of the two groups take another name? Both are named after that option, so `get` fails as ambiguous, and the caller has to go by `fields`.
+- Should the 1 in `Address 1______`, with no space or colon before its blank, stay in the label? It's taken for the start of the answer, as the 20 in `Year 20__` is, so the field is "Address" and its answer starts with "1".
 
 ## Rules that must always hold
 1. A hint or a blank that I left alone is never my answer, so a form that comes back untouched has no stray text, and no answers but the boxes that came marked.
@@ -34,7 +35,7 @@ Answers
 - Ruled lines count as one plain run, if each line is one. A hint that's left in an answer ends a line of it, so the `___` in `Ann ___ (print) Lee` is dropped.
 - Underscores alone are never an answer, even in square brackets. A dotted or drawn line by itself isn't stray, if the form has blanks of that kind.
 - Over spaced dots, a dot at the end of a line is the blank's if it stands alone or is next to another, so `Acme Inc. . . .` gives "Acme Inc".
-- A blank's separators and currency sign are a part of the answer, but aren't one by themselves. A unit after the blank, and square brackets that the form had, are left out.
+- A blank's separators and currency sign, and digits that are printed right before it, are a part of the answer, but aren't one by themselves. Digits that end a word, as in `B-52____`, or follow a box are still a name. A unit after the blank, and square brackets that the form had, are left out.
 - A line right under an answer continues it, so a remark that's typed there is a part of the answer.
 - Wrapped lines are joined with a space. An answer that's typed under a heading, or under a label with only empty space below it, keeps its lines.
 - Text under a line of several fields goes to the field whose column it's in. A line that starts at the margin goes on with the last field.

@@ -48,7 +48,7 @@ There's no special markup. These are recognized as they're usually written:
 | Part | Examples |
 |-|-|
 | Labels, several to a line | `Name: ____`, `Name ......`, `Name:`, `Why?`, `Browser [e.g. Firefox]`, a sentence above ruled lines, a caption under its blank |
-| Blanks | `____`, `__/__/____`, `(___) ___-____`, `$____`, `[      ]`, three or more `─` or `═`, four or more spaced dots as in `. . . .`, ruled lines, the space under a question |
+| Blanks | `____`, `__/__/____`, `(___) ___-____`, `$____`, `20__`, `[      ]`, three or more `─` or `═`, four or more spaced dots as in `. . . .`, ruled lines, the space under a question |
 | Hints | `(in full)`, `[e.g. 3]`, `<your name>`, `<!-- … -->`, a unit after a blank, instructions and sample text |
 | Check boxes | `[ ] Tea`, `Tea [ ]`, `( )`, `☐`, `○`, `___ Yes ___ No`, `[ ] Other: ____`, `[ ] Yes [ ] No   Do you smoke?`, a grid under column headings |
 | Grids drawn as tables | `\|` between the cells, and lines of dashes under the column headings, between the rows or around them. The grid is read without these, and they're never stray. |
@@ -126,7 +126,7 @@ It stops there:
 - A marked box on the blank form is taken for an example if no empty box is on its line and it follows a word such as "with" or "Example:", or if it's alone after a colon with options under it. A `■`, `●`, `✅` or `☑` that starts a list is a bullet, unless the line above is a Markdown or bold heading or ends with a colon, a question mark or a hint. A last line such as `(*) Required` is a footnote.
 - A typed run of up to three symbols, as in `git push --force`, "wait... what" or `a__b`, is kept inside a line of an answer, where the field's blank is one plain run or it has none. But if the line starts or ends with the blank's symbol (a single closing full stop aside), its runs of that symbol are taken for the blank, and aren't handed back. So `--force` by itself over dashes gives "force", and `__Ann__Lee__` over underscores gives "Ann Lee". So are longer runs, those in a blank such as `__/__/____`, and a `___` that stands alone at either end of a line.
 - A blank or an odd mark that the form prints with no label of its own can come back as part of an answer that's typed next to it. So can an underlined heading that's typed on with no colon.
-- Some layouts are misread, which `form.questions()` shows: a table of text cells under column headings, a grid with its boxes before its labels, a list whose words are set to the right, which is taken for sub-options, options with no words such as `( ) $$`, a blank that's joined to a number as in `Year: 20__`, and a label that's only one space after another group's option.
+- Some layouts are misread, which `form.questions()` shows: a table of text cells under column headings, a grid with its boxes before its labels, a list whose words are set to the right, which is taken for sub-options, options with no words such as `( ) $$`, and a label that's only one space after another group's option.
 - Give `read` an email's body, since a `Date:` or `Subject:` in its own header could be taken for a field.
 - Reading a 10 MB copy takes about a second and 330 MB, and up to four times as long in an email that repeats the form. Time grows with the square of how often the form prints the same words, so 1,000 Yes or No questions take under a second.
 
@@ -150,6 +150,7 @@ Besides examples, the tests make up forms, fill them in, and expect just what th
 | The usual kinds of blank and hint, with some fields filled in | Those answers, none for the fields left alone, and no stray text |
 | Copies with words put before their labels | The same answers, and those words as stray text |
 | Blanks of drawn lines or spaced dots, wherever a dotted line can be | What the dotted line gives |
+| Digits that are printed right before each kind of blank | Those digits with what's typed after them, and never by themselves |
 | Answers with short runs of symbols inside them, over each plain blank | Each answer, letter for letter |
 | Answers under headings, and repeatable sections with up to three entries | Each answer in its own field and entry, with spans that hold what was typed |
 | Instructions, checklists, nested sections and grids, with every box marked | The kinds and conflicts that the form asked for |

@@ -5,7 +5,7 @@ pub module
 part reading
 
 import unicode
-import ./blank/layout { Layout, Room }
+import ./blank/layout { Layout }
 import ./returned/assign { Slot }
 import ./returned/joining
 import ./returned/leftovers

@@ -286,7 +286,7 @@ fn read_field(form: Layout, page: Page, findings: Findings, index: Size, runs: [
     names = findings.marked[index].sorted().map(option => field.options[option])
     group_answer(names, other_marks, takes_one: field.takes_one())
   } else {
-    typed_answer(page, runs, field.room, slot.label)
+    typed_answer(page, runs, field, slot.label)
   }
 
   Field {
@@ -313,10 +313,10 @@ fn group_answer(take marked: List<Text>, other_marks: Size, takes_one: Bool) -> 
   if marked.is_empty() { :unanswered } else { :chosen(marked) }
 }
 
-fn typed_answer(page: Page, runs: [Range], room: Room, label: Range?) -> Answer {
+fn typed_answer(page: Page, runs: [Range], field: layout.Field, label: Range?) -> Answer {
   if runs.is_empty() { return :unanswered }
-  if room is not :open and not runs.any(run => page.is_fenced(run.start)) {
-    return :text(joining.as_one_line(page, runs))
+  if field.room is not :open and not runs.any(run => page.is_fenced(run.start)) {
+    return :text(joining.as_one_line(page, runs, field))
   }
 
   // An answer that starts beside its label was wrapped, but one that's under it was laid out.

@@ -31,6 +31,8 @@ pub data Field {
   // Whether a line of its blank is more than one plain run, as "__/__" and "[    ]" are.
   has_blank_in_parts: Bool = false,
   has_spaced_dots: Bool = false,
+  // The key of the digits before each blank such as "20__".
+  leading_digits: List<Text> = [],
   // Whether its blank is printed inside a Markdown code block.
   is_blank_fenced: Bool = false,
   // Whether it's answered between square brackets.
@@ -258,7 +260,11 @@ fn Builder.open_current(edit self) {
 }
 
 fn Builder.add_blank(edit self, range: Range, is_below_label: Bool) {
-  if range.end > range.start + 1 { @layout.anchors.push(anchors.blank(@page, range, @current)) }
+  // "20__" isn't an anchor, since it may be a number that's typed on another field's blank.
+  if range.end > range.start + 1 and pieces.leading_digits(@page, range) is none {
+    @layout.anchors.push(anchors.blank(@page, range, @current))
+  }
+
   index = @current else return
   if @current == @group { return }
   edit field = @layout.fields[index]
@@ -272,6 +278,7 @@ fn Builder.note_blank(edit self, index: Size, range: Range) {
   place = (index, @page.tokens[range.start].line)
   edit field = @layout.fields[index]
   if range.end > range.start + 1 or @last_blank == place { field.has_blank_in_parts = true }
+  if pieces.leading_digits(@page, range) is some(digits) { field.leading_digits.push(digits) }
   for at in range.start..range.end {
     field.blank.push(@page.key(at))
     if @page.spelling(at).starts_with(". ") { field.has_spaced_dots = true }

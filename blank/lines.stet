@@ -159,7 +159,11 @@ pub fn Line.is_divider(self, page: Page) -> Bool {
     and page.spelling(@range.start).size >= 3
 }
 
-pub fn Line.has_bullet(self, page: Page) -> Bool { pieces.is_bullet(page, @range.start) }
+// The sign in "+44____" isn't one.
+pub fn Line.has_bullet(self, page: Page) -> Bool {
+  pieces.is_bullet(page, @range.start)
+    and not (@pieces[0] is :blank(blank) and pieces.leading_digits(page, blank) is not none)
+}
 
 pub fn Line.has_blank_or_box(self) -> Bool {
   @pieces.any(piece => piece is not :phrase(_) | :hint(_))

@@ -163,7 +163,8 @@ pub fn is_rule(page: Page, at: Int) -> Bool {
     "." => page.spelling(at).size > 3 and page.key(at - 1) is not "'" | "\""
     "─" | "═" => page.spelling(at).char_count() > 2
     "-" => page.spelling(at).char_count() > 2
-      and page.key(at - 1) == ":"
+      and page.key(if page.is_number(at - 1) and page.gap(at) is :joined { at - 2 } else { at - 1 })
+        == ":"
       and not page.gap(at).starts_line()
     else => false
   }
@@ -175,13 +176,34 @@ fn blank_end(page: Page, printed: Boxes, start: Int) -> Int? {
     return start + 2
   }
 
-  has_prefix = page.key(start) is "(" | "[" | "+" | "$" | "€" | "£" | "¥"
-    and not page.gap(start + 1).starts_cell()
-  first = if has_prefix { start + 1 } else { start }
-  if not is_rule(page, first) { return none }
-  var end = first + 1
+  first = if is_prefix(page, start) { start + 1 } else { start }
+  has_digits = starts_with_digits(page, printed, first)
+  if not (has_digits or is_rule(page, first)) { return none }
+  var end = if has_digits { first + 2 } else { first + 1 }
   while next_rule(page, printed, end) is some(at) { end = at + 1 }
   if page.key(end) is ")" | "]" and page.gap(end) is :joined { end + 1 } else { end }
+}
+
+// Whether a blank starts with digits, as "20__" does. Those in "B-52__" and "[ ] 20__" are a name.
+fn starts_with_digits(page: Page, printed: Boxes, at: Int) -> Bool {
+  if page.gap(at + 1) is not :joined or not page.is_number(at) { return false }
+  follows_colon = page.key(at - 1) == ":" and not page.is_number(at - 2)
+  is_short = follows_colon and page.key(at + 1) == "_" and page.gap(at + 2) is not :joined
+  if not (is_short or is_rule(page, at + 1)) { return false }
+  follows_box = not page.gap(at).starts_line()
+    and any start in at - boxes.max_unclear_size..at { printed.get(start)?.range.end == at }
+  not follows_box and (page.gap(at) is not :joined or follows_colon or is_prefix(page, at - 1))
+}
+
+fn is_prefix(page: Page, at: Int) -> Bool {
+  page.key(at) is "(" | "[" | "+" | "$" | "€" | "£" | "¥" and not page.gap(at + 1).starts_cell()
+}
+
+// If a blank is one run with digits before it, as "20__" and "+44___" are, returns their key.
+pub fn leading_digits(page: Page, blank: Range) -> Str? {
+  lead = Range { start: blank.start, end: blank.end - 1 }
+  is_lead = lead.end == lead.start + 1 or lead.end == lead.start + 2 and is_prefix(page, lead.start)
+  if is_lead and page.is_number(lead.end - 1) { page.key_of(lead) } else { none }
 }
 
 // Finds the blank's next part, which follows a separator such as "/", ", 20" or "to".
@@ -192,7 +214,7 @@ fn next_rule(page: Page, printed: Boxes, start: Int) -> Int? {
     is_link_word = at == start
       and page.starts_lowercase(at)
       and page.spelling(at).size <= 2
-      and is_rule(page, at + 1)
+      and (is_rule(page, at + 1) or starts_with_digits(page, printed, at + 1))
     if page.is_word(at) and not page.is_number(at) and not is_link_word { return none }
     if page.key(at) == "[" or printed.get(at) is not none { return none }
   }

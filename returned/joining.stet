@@ -1,14 +1,26 @@
 // Puts an answer's runs of text together.
 
+import ../blank/layout { Field }
 import ../blank/pieces
 import ../text/tokens { Page, Range }
+import ./leftovers
 
 // Joins wrapped lines with a space. Where underscores were left out, words are kept apart, but
-// "12_/_3" becomes "12/3".
-pub fn as_one_line(page: Page, runs: [Range]) -> Text {
+// "12_/_3" becomes "12/3", and "20_27" over "20__" becomes "2027".
+pub fn as_one_line(page: Page, runs: [Range], field: Field) -> Text {
   var text = ""
   for index, run in runs {
-    if index > 0 and needs_space(page, runs[index - 1], run) { text.push(' ') }
+    if runs.get(index - 1) is some(before) {
+      follows_digits = leftovers.is_printed_digits(page, before.end - 1, field)
+      is_apart = if follows_digits {
+        has_gap(page, before, run)
+      } else {
+        needs_space(page, before, run)
+      }
+
+      if is_apart { text.push(' ') }
+    }
+
     text.add(page.text_of(run))
   }
 
@@ -18,7 +30,11 @@ pub fn as_one_line(page: Page, runs: [Range]) -> Text {
 fn needs_space(page: Page, before: Range, after: Range) -> Bool {
   page.is_word(before.end - 1) and page.is_word(after.start)
     or page.key(before.end - 1) is "," | ";"
-    or any at in before.end..=after.start { page.gap(at) is not :joined }
+    or has_gap(page, before, after)
+}
+
+fn has_gap(page: Page, before: Range, after: Range) -> Bool {
+  any at in before.end..=after.start { page.gap(at) is not :joined }
 }
 
 // Keeps the line breaks of an answer in an open area, and the indentation that its lines don't

@@ -8,6 +8,7 @@ import ./owners { Owner }
 // Whether a token is a part of a line to write on. `text` is the unmatched text that it's in, and
 // `field` is the field that gets that text, if any does.
 pub fn is_filler(page: Page, at: Int, text: Range, field: read Field?) -> Bool {
+  if field is some(own) and starts_untouched_blank(page, at, own) { return true }
   key = page.key(at)
   if key is not "_" | "." | "-" | "─" | "═" { return false }
   if page.is_fenced(at) and field?.is_blank_fenced != true { return false }
@@ -22,6 +23,23 @@ pub fn is_filler(page: Page, at: Int, text: Range, field: read Field?) -> Bool {
 
   // This field has no such line, so `__init__` was typed. But a line on its own is still no answer.
   key == "_" and (length > 2 or field is none) and not joins_left and not joins_right
+}
+
+// Whether a token is before the line of a blank such as "20__" or "+44___" that wasn't typed on.
+fn starts_untouched_blank(page: Page, at: Int, field: Field) -> Bool {
+  if field.leading_digits.is_empty() { return false }
+  [(at, at + 1), (at, at + 2), (at - 1, at + 1)].any(((start, line)) => {
+    page.gap(line) is :joined
+      and page.gap(line + 1) is not :joined
+      and (page.gap(start) is not :joined or page.key(start - 1) == ":")
+      and field.blank.has(page.key(line))
+      and field.leading_digits.has(page.key_of(Range { start, end: line }))
+  })
+}
+
+// Whether a token is the digits that its field's blank is printed with.
+pub fn is_printed_digits(page: Page, at: Int, field: Field) -> Bool {
+  page.is_number(at) and field.leading_digits.any(digits => digits.ends_with(page.key(at)))
 }
 
 // A few spaced dots are each a token. The dots in "St. Ives" and "wait..." aren't among them.
@@ -43,6 +61,7 @@ pub fn is_spare_line(page: Page, at: Int, blank_keys: Set<Text>) -> Bool {
 
 // The underscore in "ann_lee@example.org" was typed, but the one in "12/_3/2027" wasn't.
 fn is_inside_name(page: Page, at: Int, field: Field) -> Bool {
+  if is_printed_digits(page, at - 1, field) { return false }
   [at - 1, at + 1].all(side => {
     page.is_word(side) or not field.blank.any(printed => printed == page.key(side))
   })
