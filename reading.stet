@@ -198,9 +198,12 @@ spec fn picks_neither(form: Layout, findings: Findings, at: Int, answer: Answer)
 spec fn has_cause(form: Layout, findings: Findings, at: Int, answer: Answer) -> Bool {
   slot = findings.slots.get(at) else return false
   unread = findings.other_marks.get(at) else return false
-  is_one_marked = any one: Size { is_marked(form, findings, at, one) }
-  are_two_marked = any one: Size, other: Size {
-    one != other and is_marked(form, findings, at, one) and is_marked(form, findings, at, other)
+  asked = form.fields.get(slot.place.field) else return false
+  count = asked.options.size
+  is_one_marked = any one in 0..count { is_marked(form, findings, at, one) }
+  are_two_marked = any one in 0..count {
+    is_marked(form, findings, at, one)
+      and any other in 0..one { is_marked(form, findings, at, other) }
   }
 
   answer is not :conflict(_)

@@ -70,10 +70,7 @@ pub fn matches_at(anchors: [Anchor], index: Index, page: Page, start: Int) -> Li
     matches.append(options_after(anchors, index, page, box, is_on_line: line is not none))
   }
 
-  if matches.any(found => anchors[found.anchor].role is :option(_)) {
-    all = copy matches
-    matches.retain(found => not is_in_longer_option(anchors, index, page, found, all))
-  }
+  drop_parts_of_options(anchors, index, page, start, edit matches)
 
   // Options that come before their question are only known by it.
   if matches.any(found => is_before_label(anchors[found.anchor])) {
@@ -111,37 +108,44 @@ pub fn matches_at(anchors: [Anchor], index: Index, page: Page, start: Int) -> Li
   matches
 }
 
-// "[x] Red wine" isn't its group's Red, nor is "Not OK [x]" its OK. `rivals` start where it does.
-fn is_in_longer_option(
+// "[x] Red wine" isn't its group's Red, nor is "Not OK [x]" its OK.
+fn drop_parts_of_options(
   anchors: [Anchor],
   index: Index,
   page: Page,
-  found: Match,
-  rivals: [Match],
-) -> Bool {
-  anchor = anchors[found.anchor]
-  :option(option) = anchor.role else return false
-  if option.is_box_first {
-    return rivals.any(other => {
-      anchors[other.anchor].field == anchor.field
-        and anchors[other.anchor].role is :option(_)
-        and anchors[other.anchor].word_count > anchor.word_count
-        and other.range.end > found.range.end
+  start: Int,
+  edit matches: List<Match>,
+) {
+  first = matches.first_where(found => anchors[found.anchor].role is :option(_)) else return
+  if first.boxes[0].range.start > start {
+    groups = groups_ending_at(anchors, index, page, start, first.boxes[0].range.start)
+    matches.retain(found => found.boxes.is_empty() or not groups.has(anchors[found.anchor].field))
+  } else if matches.any(found => found.range.end != first.range.end) {
+    var longest = Map<Size?, Int>()
+    for found in matches {
+      edit words = longest.get_or_insert(anchors[found.anchor].field, 0)
+      if not found.boxes.is_empty() { words = max(words, anchors[found.anchor].word_count) }
+    }
+
+    matches.retain(found => {
+      anchor = anchors[found.anchor]
+      found.boxes.is_empty() or longest.get(anchor.field) == anchor.word_count
     })
   }
+}
 
-  var is_found = false, start = found.range.start
-  while found.range.start - start < max_extra_words
-      and page.gap(start) is :space
-      and page.is_word(start - 1) {
+// Returns the groups that have an option whose words start a little before a token, and end at a
+// box.
+fn groups_ending_at(anchors: [Anchor], index: Index, page: Page, at: Int, box: Int) -> Set<Size?> {
+  var groups = Set<Size?>(), start = at
+  while at - start < max_extra_words and page.gap(start) is :space and page.is_word(start - 1) {
     start -= 1
     index.each_at(page, start, (number, end) => {
-      is_option = anchors[number].role is :option(_) and anchors[number].field == anchor.field
-      if is_option and end == found.boxes[0].range.start { is_found = true }
+      if end == box and anchors[number].role is :option(_) { groups.add(anchors[number].field) }
     })
   }
 
-  is_found
+  groups
 }
 
 fn is_before_label(anchor: Anchor) -> Bool { anchor.is_label_last and anchor.role is :option(_) }

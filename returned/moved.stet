@@ -105,8 +105,11 @@ fn Search.look_before(edit self, limit: Int) {
   while at < limit {
     candidates = matching.matches_at(@layout.anchors, @index, @page, at)
     label_count = candidates.count(found => @anchor(found).role is not :hint(_))
+    alike = @alike(candidates)
     fitting = candidates.filter(found => {
-      found.range.end <= limit and (@fits(found, label_count) or @is_of_unknown_question(found))
+      found.range.end <= limit
+        and (@fits(found, label_count)
+          or @may_be_unknown(found) and @is_unknown_among(found, alike))
     })
 
     best = fitting.find_max_by(found => {

@@ -2,24 +2,40 @@
 
 part of moved
 
+// The options that match at one place: whether several groups have one, and the last group's own.
+data Alike { is_shared: Bool, own: List<Match> }
+
+fn Search.alike(self, candidates: [Match]) -> Alike {
+  options = candidates.filter(other => @anchor(other).role is :option(_))
+  Alike {
+    is_shared: options.any(other => @anchor(other).field != @anchor(options[0]).field),
+    own: options.filter(other => @is_in_last_field(other)),
+  }
+}
+
+fn Search.is_of_unknown_question(self, found: Match) -> Bool {
+  @may_be_unknown(found)
+    and @is_unknown_among(
+      found,
+      @alike(matching.matches_at(@layout.anchors, @index, @page, found.range.start)),
+    )
+}
+
+fn Search.may_be_unknown(self, found: Match) -> Bool {
+  @anchor(found).role is :option(_) and (@is_skipping or @has_label_before(@start_of(found)))
+}
+
 // The "Yes" in "Cats? [x] Yes" answers none of the form's questions, if that isn't one of them.
 // But an option that only one group has is still that group's, under a label that's misspelled.
-fn Search.is_of_unknown_question(self, found: Match) -> Bool {
-  if @anchor(found).role is not :option(_) { return false }
+fn Search.is_unknown_among(self, found: Match, alike: Alike) -> Bool {
   start = @start_of(found)
-  has_label = @has_label_before(start)
-  if not has_label and not @is_skipping { return false }
-  alike = matching.matches_at(@layout.anchors, @index, @page, found.range.start)
-    .filter(other => @anchor(other).role is :option(_))
-  is_shared = alike.any(other => @anchor(other).field != @anchor(found).field)
-  own = alike.filter(other => @is_in_last_field(other))
-  if own.is_empty() { return is_shared }
-  if not has_label or own.all(other => @run.has(other.anchor)) { return true }
+  if alike.own.is_empty() { return alike.is_shared }
+  if not @has_label_before(start) or alike.own.all(other => @run.has(other.anchor)) { return true }
 
   // A remark may come between a group's options, and an edited hint between its label and them.
   is_under_own_label =
     @page.gap(start).starts_line() and @previous is some(before) and @anchor(before).role is :label
-  is_shared and pieces.is_prompt_mark(@page, start - 1) and not is_under_own_label
+  alike.is_shared and pieces.is_prompt_mark(@page, start - 1) and not is_under_own_label
 }
 
 // Whether the text before an option may be a label, and is nothing that the form has. It starts the

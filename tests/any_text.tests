@@ -23,6 +23,17 @@ const numbering_fragments = ["a.", "b)", "(n)", "(o)", "ii.", "1.5", "[1]", "___
 
 const marked_fragments = ["[x]", "(x)", "●", "_X_", "[#]", "Check 2:"]
 
+const drawn_fragments = [
+  "───",
+  ". . . .",
+  "20__",
+  "--",
+  "\n|A|B|\n|-|-|\n|Tea|[ ]|[ ]|\n",
+  "\n( ) Tea\n  ( ) Hot\n",
+  "Y",
+  "N",
+]
+
 const gaps = ["", " ", " ", " ", "   ", "\t", "\n", "\n", "\n  ", "\n\n"]
 
 fn jumble(edit rng: Rng) -> List<Text> {
@@ -32,7 +43,8 @@ fn jumble(edit rng: Rng) -> List<Text> {
     numbering = numbering_fragments[rng.below(numbering_fragments.size)]
     marked = marked_fragments[rng.below(marked_fragments.size)]
     part = if rng.chance(0.15) { numbering } else if rng.chance(0.08) { marked } else { fragment }
-    part + gaps[rng.below(gaps.size)]
+    drawn = drawn_fragments[rng.below(drawn_fragments.size)]
+    (if rng.chance(0.1) { drawn } else { part }) + gaps[rng.below(gaps.size)]
   })
 }
 

@@ -44,3 +44,35 @@ test "a line may have endless options, and not the question that should follow t
   reading = Form.parse("[ ] Yes [ ] No   Smoker?").read("[x] Yes ".repeat(20_000))
   expect reading.get("Smoker?").answer is :unanswered and reading.stray.size == 1
 }
+
+test "a table may have many rows, and a copy may have it twice" {
+  rows = List.filled_by(3_000, n => "| Row {n} | ( ) | ( ) |").join("\n")
+  blank = "| Item | Poor | Good |\n|---|---|---|\n{rows}"
+  returned = blank.replace("( ) | ( )", "(x) | ( )") + "\n" + rows.replace("( ) | ( )", "( ) | (x)")
+  expect Form.parse(blank).read(returned).conflicts().size == 3_000
+}
+
+test "a list may have many options with sub-options" {
+  blank = "Items:\n" + List.filled_by(2_000, n => "[ ] Item {n}\n  ( ) Part {n}\n").join("")
+  reading = Form.parse(blank).read(blank.replace("( )", "(x)"))
+  expect reading.fields.size == 2_001 and reading.unanswered().size == 1
+}
+
+test "one line may have endless short runs, or a group over and over" {
+  form = Form.parse("Size: ( ) S ( ) M   Run: ------")
+  typed = "a --b ".repeat(20_000).trim()
+  reading = form.read("{"Size: (x) S ( ) M ".repeat(10_000)} Run: {typed}")
+  expect reading.get("Size").chosen() == ["S"] and reading.get("Run").text() == typed
+}
+
+test "a form may have many questions with the same options" {
+  blank = List.filled_by(600, n => "Question {n}? [ ] Yes [ ] No").join("\n")
+  reading = Form.parse(blank).read(blank.replace("[ ] No", "[x] No"))
+  expect reading.fields.all(field => field.answer == :chosen(["No"]))
+}
+
+test "a copy may have many such questions twice" {
+  blank = List.filled_by(200, n => "Question {n}? [ ] Yes [ ] No").join("\n")
+  returned = blank.replace("[ ] No", "[x] No") + "\n" + blank.replace("[ ] Yes", "[x] Yes")
+  expect Form.parse(blank).read(returned).conflicts().size == 200
+}
