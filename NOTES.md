@@ -1,10 +1,6 @@
 # Notes
 
 ## Open questions
-- Should numbering before an option's words follow the same rule when the box comes last? It's left out there unless the names would be the same without it, so `J. Smith [ ] R. Jones [ ]` lists Smith and Jones.
-- Should a lone "Check 2:" or "Check 2 tires:" take one mark before three round boxes such as Good, Fair and Poor? It allows several, since nothing tells it from "Check 2 toppings:".
-- Should `[x] S [-] M` or `[x] S [no] M` give S? It's a conflict, since an unclear mark isn't guessed at.
-- Should a line of an answer that starts like a deleted label stay in that answer? `Version: 2` under a heading, or a wrapped "State Street", goes to Version or State, since fields may be moved. So does a signature's `Phone: 555`, if the copy has lost its own `Phone:`.
 - Where a list has no label and its first option has sub-options, should one of the two groups take another name? Both are named after that option, so `get` fails as ambiguous, and the caller has to go by `fields`.
 - Should the 1 in `Address 1______`, with no space or colon before its blank, stay in the label? It's taken for the start of the answer, as the 20 in `Year 20__` is, so the field is "Address" and its answer starts with "1".
 
@@ -37,6 +33,7 @@ Answers
 - Over spaced dots, a dot at the end of a line is the blank's if it stands alone or is next to another, so `Acme Inc. . . .` gives "Acme Inc".
 - A blank's separators and currency sign, and digits that are printed right before it, are a part of the answer, but aren't one by themselves. Digits that end a word, as in `B-52____`, or follow a box are still a name. A unit after the blank, and square brackets that the form had, are left out.
 - A line right under an answer continues it, so a remark that's typed there is a part of the answer.
+- A line that starts like a label that the copy has nowhere else goes to that field, since fields may be moved. That's so for `Version: 2` under a heading, a wrapped "State Street", or a signature's `Phone: 555`.
 - Wrapped lines are joined with a space. An answer that's typed under a heading, or under a label with only empty space below it, keeps its lines.
 - Text under a line of several fields goes to the field whose column it's in. A line that starts at the margin goes on with the last field.
 - A one-line field's answer ends at an empty line, or at a line that starts like another label. An answer under a heading ends at a heading of the same level that was added.
@@ -54,12 +51,13 @@ Check boxes
 - An option isn't a sub-option where it only lines up with the one above: after numbering that's set to the right, or under a first option that has a label or a bullet before it, if the list never comes back out.
 - A mark that can't be read, or an option that two levels of a list both have, goes to the level that it's lined up with in the copy.
 - The boxes of a question that the form doesn't have, or whose label is misspelled, aren't another group's. They're only read if their words are the options of just one group, which the copy doesn't have elsewhere.
-- A choose-one group that's typed twice is a conflict if its places together mark two options, clearly or not. The conflict names them all, though the other places stay stray or in the answer that they were typed in. With no conflict, those places add nothing. A place in a signature, a message that's replied to or a code block doesn't count.
+- A choose-one group that's typed twice is a conflict if its places together mark two options, clearly or not. The conflict names them all, though the other places stay stray or in the answer that they were typed in. With no conflict, it's read at its first place. A place in a signature, a message that's replied to or a code block doesn't count.
 - A box that came marked on the blank form counts as chosen, so marking another without clearing it is a conflict in a choose-one group. But `(o)`, `(v)`, `(x)` or `(y)` is numbering where it's next to an option's box, or follows the letter before it in a list.
 - Emphasis or a dash between a box and its words isn't in the option's name, but the sign in "-1" or "> 5" is.
 - A prompt that only says how to choose, such as "Circle one:" or "Pick 1 or 2:", belongs to the label right before it, if that has no blank and the prompt doesn't start a numbered line.
 - An option's box is stray if a copy changes the numbering after it, or drops numbering that's a part of the name.
 - "Choose two" and the like don't overrule round boxes where they aren't an instruction: right after "not" or "you" (but not "can you"), in a question that starts like "Did …" or "How …", as a name such as "Safety check 2", or with a four-digit year.
+- A lone "Check 2:" or "Check 2 tires:" allows several marks before three round boxes, as "Check 2 toppings:" does.
 - A row of a grid is only read if it has all its boxes.
 - After an empty line, a row whose boxes don't line up is only in the grid if it has as many as the row above, and both labels or neither end with a colon or a question mark.
 - A table's lines of `=`, `─` or `═`, and the `+` and `:` in its lines, count as its dashes. A line of dashes right above it is still an underline, if the line above that has no label or blank. Stray text in a table is handed back a cell at a time.

@@ -124,11 +124,11 @@ It stops there:
 - A label with any other misspelling isn't found. Its field is unanswered, and its line is stray if it still looks like a label. Otherwise it's read as more of the answer above.
 - A label that a copy has lengthened, as `Cell Phone:` does `Phone:`, is still read. The added words are stray if they're at most three, are all capitalized, start at the margin and have one space after them, and the label starts a line on the blank form. Otherwise they join the answer above. The end of a wrapped answer that looks the same, as in `Lee Phone: 555`, is stray too.
 - A marked box on the blank form is taken for an example if no empty box is on its line and it follows a word such as "with" or "Example:", or if it's alone after a colon with options under it. A `■`, `●`, `✅` or `☑` that starts a list is a bullet, unless the line above is a Markdown or bold heading or ends with a colon, a question mark or a hint. A last line such as `(*) Required` is a footnote.
-- A typed run of up to three symbols, as in `git push --force`, "wait... what" or `a__b`, is kept inside a line of an answer, where the field's blank is one plain run or it has none. But if the line starts or ends with the blank's symbol (a single closing full stop aside), its runs of that symbol are taken for the blank, and aren't handed back. So `--force` by itself over dashes gives "force", and `__Ann__Lee__` over underscores gives "Ann Lee". So are longer runs, those in a blank such as `__/__/____`, and a `___` that stands alone at either end of a line.
+- A typed run of up to three symbols, as in `git push --force`, "wait... what" or `a__b`, is kept inside a line of an answer, where the field's blank is one plain run or it has none. But if the line starts or ends with the blank's symbol (a single closing full stop aside), its runs of that symbol are taken for the blank, and aren't handed back. So `--force` by itself over dashes gives "force", and `__Ann__Lee__` over underscores gives "Ann Lee". Also dropped are longer runs of that symbol, its runs in a blank such as `__/__/____`, and a `___` that stands alone at either end of a line.
 - A blank or an odd mark that the form prints with no label of its own can come back as part of an answer that's typed next to it. So can an underlined heading that's typed on with no colon.
 - Some layouts are misread, which `form.questions()` shows: a table of text cells under column headings, a grid with its boxes before its labels, a list whose words are set to the right, which is taken for sub-options, options with no words such as `( ) $$`, and a label that's only one space after another group's option.
 - Give `read` an email's body, since a `Date:` or `Subject:` in its own header could be taken for a field.
-- Reading a 10 MB copy takes about a second and 330 MB, and up to four times as long in an email that repeats the form. Time grows with the square of how often the form prints the same words, so 1,000 Yes or No questions take under a second.
+- Reading a 10 MB copy takes about a second and 330 MB, and up to four times as long if it repeats the form or its groups. Time grows with the square of how often the form prints the same words, so 1,000 Yes or No questions take under a second.
 
 ## What's proved
 These hold for every form and copy, whenever `read` returns. Each says where its proof stops. They take the form's fields and groups as `parse` learned them, and that's only tested.
