@@ -14,7 +14,7 @@ pub data Slot {
   place: Place,
   label: Range? = none,
   given: List<Int> = [],
-  // The tokens among those that were left out, as parts of its blank.
+  // The tokens that were left out of its answer, as parts of its blank.
   fillers: List<Int> = [],
   has_spare_blank: Bool = false,
   // Whether the copy has its label, or one of its options.

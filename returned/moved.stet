@@ -27,6 +27,7 @@ type Search {
   is_skipping: Bool = false,
   // The anchors under the last title, if that was moved and the copy hasn't left its section.
   section: Range? = none,
+  // Whether the copy has any option indented under another, and where its last options start.
   has_indents: Bool = false,
   indents: Indents = Indents.new(),
 }

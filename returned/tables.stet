@@ -26,7 +26,9 @@ fn is_row(layout: Layout, index: Index, page: Page, line: Range) -> Bool {
   var is_found = false
   index.each_at(page, pieces.lead_end(page, line.start), (number, end) => {
     anchor = layout.anchors[number]
-    if anchor.bare_boxes < 2 or page.is_fenced(line.start) and not anchor.is_fenced { return }
+    is_pasted = page.is_fenced(line.start) and not anchor.is_fenced
+      or page.key(line.start) == ">" and not anchor.lead.has('>')
+    if anchor.bare_boxes < 2 or is_pasted { return }
     is_found = is_found
       or any at in end..line.end { boxes.at(page, at) is not none or boxes.is_tick(page, at) }
   })

@@ -42,3 +42,11 @@ test "a table may be pasted in a code block, or have an empty line after each li
   expect read("{survey}\n\n## Log\n", "{survey}\n\n## Log\n```\n{filled}\n```")
     == "Log=```\n{filled}\n```"
 }
+
+test "a table in the message that's replied to is handed back a line at a time" {
+  quoted = survey.lines().map(line => "> {line}")
+  filled = survey.replace("Food | [ ]", "Food | [x]")
+  reading = Form.parse(survey).read("{filled}\n\nOn Monday, Bo wrote:\n{quoted.join("\n")}")
+  expect reading.get("Food").chosen() == ["Good"]
+  expect reading.stray[1..].map(stray => stray.text) == quoted
+}
