@@ -63,3 +63,8 @@ pub fn single_choice(marked: [Text]) -> Answer {
     else => :conflict(marked)
   }
 }
+
+// Returns a message as a mail program quotes it.
+pub fn quoted(text: Str) -> Text {
+  text.lines().map(line => if line.is_empty() { ">" } else { "> {line}" }).join("\n")
+}

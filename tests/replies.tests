@@ -1,0 +1,58 @@
+// A reply may have just some of the form's questions, with the form itself quoted.
+
+import ./helpers { quoted, read }
+
+const party = "Name: ________\n\nTeam: ________\n\nDiet: ________"
+const introduction = "On Monday, Sam wrote:"
+
+// Reads a copy, and leaves out any of its quoted lines that are stray.
+fn read_reply(blank: Str, returned: Str) -> Text {
+  read(blank, returned)
+    .split_text(" | ")
+    .filter(part => not part.starts_with("stray: >"))
+    .join(" | ")
+}
+
+test "a reply above the quoted form may leave out a question" {
+  blank = """
+    1. What is your name?
+
+    2. Which team are you on?
+
+    3. Any dietary needs?
+
+    4. Size (choose one): [ ] S [ ] M
+    """
+  reply = "1. What is your name?\nAnn\n\n2. Which team are you on?\nOps\n\n4. Size: [ ] S [x] M"
+  expect read_reply(blank, "{reply}\n\n{introduction}\n{quoted(blank)}")
+    == "What is your name?=Ann | Which team are you on?=Ops | Size=[M] | stray: {introduction}"
+}
+
+test "a quote mark is no answer, and a closing above it is stray" {
+  expect read_reply(
+    party,
+    "Team: Ops\nDiet: vegan\n\nThanks,\nAnn\n\n{introduction}\n{quoted(party)}",
+  ) == "Team=Ops | Diet=vegan | stray: Thanks, | stray: Ann | stray: {introduction}"
+}
+
+test "a reply ends at the header of the message that has the form" {
+  header = ["-----Original Message-----", "From: Sam", "Sent: Monday", "Subject: Party"]
+  blank = "## Name\n\n## Team"
+  expect read(blank, "## Name\nAnn\n\n{header.join("\n")}\n\n{blank}")
+    == "Name=Ann | stray: {header.join(" | stray: ")} | stray: ## Name | stray: ## Team"
+}
+
+test "a quote that's typed in an answer stays there, even with a label in it" {
+  blank = "Version: ___\n\n## Log\n\n## System\n\n## Notes\n"
+  quote = each("> Version: 2", "It says:\n> Version: 2\n> Version: 3", "Bo wrote:\n> Version: 2")
+  expect read(blank, "Version: 1\n## Log\n{quote}\n## System\nBSD")
+    == "Version=1 | Log={quote} | System=BSD"
+  expect read(blank, "Version: 1\n## Notes\n> Version: 2") == "Version=1 | Notes=> Version: 2"
+}
+
+test "a form's own From, or one that's added to it, starts no header" {
+  expect read("Trip (repeat for each)\nFrom: ___\nTo: ___", "From: A\nTo: B\n\nFrom: C\n\nFrom: D")
+    == "From 1=A | To 1=B | From 2=C | From 3=D"
+  expect read("Name: __\nDate: __\nTeam: __", "Name: Ann\n\nFrom: Oslo\nDate: May\n\nTeam: Ops")
+    == "Name=Ann | Date=May | Team=Ops | stray: From: Oslo"
+}
