@@ -1,0 +1,109 @@
+// Makes up forms, and replies to some of their questions. However the form is quoted, each reply
+// has to give what it does by itself.
+
+import filledforms { Form, Reading }
+import random { Rng }
+import ./helpers { answers, expect_positions, one_of, quoted }
+
+const labels: List<Text> = ["Name", "Team", "Any dietary needs", "Date", "Subject", "Home town"]
+
+// A question as it's printed, and some ways to answer it.
+data Pattern { printed: Text, filled: List<Text> }
+
+const patterns: List<Pattern> = [
+  Pattern { printed: "LABEL: ________", filled: ["LABEL: TYPED", "LABEL: TYPED____"] },
+  Pattern { printed: "LABEL (print) ......", filled: ["LABEL TYPED", "LABEL (print) TYPED ...."] },
+  Pattern { printed: "LABEL: __/__/____", filled: ["LABEL: TYPED/1/2"] },
+  Pattern { printed: "NUMBER. LABEL?\n", filled: ["NUMBER. LABEL?\nTYPED", "LABEL? TYPED"] },
+  Pattern {
+    printed: "## LABEL\n<!-- Tell us all. -->\n",
+    filled: ["## LABEL\nTYPED\n\nand so on", "## LABEL\n> TYPED", "## LABEL\n```\nTYPED\n```"],
+  },
+  Pattern { printed: "> Be brief.\nLABEL: ____", filled: ["LABEL: TYPED"] },
+  Pattern {
+    printed: "LABEL (choose one): [ ] S [ ] M",
+    filled: ["LABEL: [ ] S [x] M", "LABEL: [x] S [x] M", "LABEL: [x] S"],
+  },
+  Pattern { printed: "LABEL:\n(x) Post\n( ) Van", filled: ["LABEL:\n( ) Post\n(x) Van"] },
+]
+
+// What comes before the message that's replied to, and whether that has quote marks.
+const introductions: List<(Text, Bool)> = [
+  ("On Monday, Sam wrote:\n", true),
+  ("On 4 May, at 10:00, Sam <sam@example.org>\nwrote:\n\n", true),
+  ("Sam wrote:\n", true),
+  ("Am Montag schrieb Sam:\n", true),
+  ("> On Monday, Sam wrote:\n>\n", true),
+  ("", true),
+  ("On Monday, Sam wrote:\n\n", false),
+  ("-----Original Message-----\nFrom: Sam\nSent: Monday\nSubject: Party\n\n", false),
+  ("From: Sam\nSent: Monday\nTo: Ann\n\n", false),
+  ("From: Sam\nDate: Monday\nReply-To: Sam\nSubject: Party\n\n", false),
+  ("---------- Forwarded message ---------\nFrom: Sam\nDate: Monday\n\n", false),
+  ("From: Sam\n\n", true),
+]
+
+const greetings: List<Text> = ["", "", "Hi Sam,\n\n", "Thanks!\n\n"]
+const closings: List<Text> = ["", "", "\n\nThanks,\nAnn", "\n--\nAnn Lee"]
+
+data Made { questions: List<Pattern>, gap: Text }
+
+fn make_form(edit rng: Rng) -> Made {
+  var questions = List<Pattern>()
+  for at, label in rng.sample(labels, rng.between(1, labels.size)) {
+    pattern = one_of(edit rng, patterns)
+    questions.push(Pattern {
+      printed: pattern.printed.replace("LABEL", label).replace("NUMBER", "{at + 1}"),
+      filled: pattern.filled.map(way => way.replace("LABEL", label).replace("NUMBER", "{at + 1}")),
+    })
+  }
+
+  Made { questions, gap: one_of(edit rng, ["\n", "\n\n"]) }
+}
+
+fn Made.blank(self) -> Text { @questions.map(question => question.printed).join(@gap) }
+
+fn Made.answer(self, edit rng: Rng, at: Size, word: Str) -> Text {
+  one_of(edit rng, @questions[at].filled).replace("TYPED", "{word}{at}")
+}
+
+// Returns the numbers of one question or more, in the form's order.
+fn Made.some_questions(self, edit rng: Rng) -> List<Size> {
+  all = List.filled_by(@questions.size, at => Size(at))
+  rng.sample(all, rng.between(1, all.size)).sorted()
+}
+
+fn Made.reply(self, edit rng: Rng, asked: [Size], word: Str) -> Text {
+  one_of(edit rng, greetings)
+    + asked.map(at => @answer(edit rng, at, word)).join(one_of(edit rng, ["\n", "\n\n"]))
+    + one_of(edit rng, closings)
+}
+
+// Returns a message as it's replied to, with what introduces it.
+fn cite(edit rng: Rng, message: Str) -> Text {
+  (introduction, has_marks) = one_of(edit rng, introductions)
+  introduction + if has_marks { quoted(message) } else { copy message }
+}
+
+// Checks that each word that was typed comes back once, and that Sam's name is only ever stray.
+fn expect_nothing_lost(email: Str, reading: Reading) {
+  expect_positions(email, reading)
+  stray = reading.stray.map(each => each.text).join(" ")
+  given = reading.fields.flat_map(field => field.spans).map(span => email[span.start..span.end])
+  expect (email, stray.count("Sam")) == (email, email.count("Sam"))
+  for word in ["New", "Old", "Ann"] {
+    expect (email, stray.count(word) + given.join(" ").count(word)) == (email, email.count(word))
+  }
+}
+
+test "a reply above the blank form gives what it does by itself" (seed: u32) {
+  var rng = random.new(seed)
+  for _ in 0..20 {
+    made = make_form(edit rng)
+    form = Form.parse(made.blank())
+    reply = made.reply(edit rng, made.some_questions(edit rng), "New")
+    email = "{reply}\n\n{cite(edit rng, made.blank())}"
+    expect (email, answers(form.read(email))) == (email, answers(form.read(reply)))
+    expect_nothing_lost(email, form.read(email))
+  }
+}
