@@ -3,7 +3,7 @@
 // another entry of a repeatable section.
 
 import ../blank/layout { Layout, Repeat }
-import ../text/tokens { Page, Range }
+import ../text/tokens { Extent, Page, Range }
 import ./email { Ending }
 import ./index { Index }
 import ./matching { Match }
@@ -19,11 +19,19 @@ data Link { last: Match, total: Int, previous: Size? }
 // `best` is a Fenwick tree over the anchors. It gives the best chain that ends before any anchor.
 type Chains { links: List<Link>, best: List<Size?> }
 
-// Splits a copy into tokens, in whichever way lets the form be found in it, and aligns them.
-pub fn find_form(layout: Layout, index: Index, returned: Str) -> (Page, List<Match>) {
+// Splits a part of a copy into tokens, in whichever way lets the form be found in it, and aligns
+// them.
+pub fn find_form(
+  layout: Layout,
+  index: Index,
+  returned: Str,
+  extent: Extent,
+) -> (Page, List<Match>) {
+  from returned
+  proved require extent.is_in(returned)
   claim result.0.text == returned
 
-  var page = tokens.split(returned, skips_quotes: true)
+  var page = tokens.split_part(returned, extent, skips_quotes: true)
   var matches = align_message(layout, index, edit page)
 
   // The whole form may have been pasted into a code block.
@@ -35,7 +43,7 @@ pub fn find_form(layout: Layout, index: Index, returned: Str) -> (Page, List<Mat
   }
 
   if page.tokens.any(token => token.is_quoted) and not email.is_form_quoted(layout, page, matches) {
-    page = tokens.split(returned)
+    page = tokens.split_part(returned, extent)
     if is_pasted { page.ignore_fences() }
     matches = align_message(layout, index, edit page)
   }

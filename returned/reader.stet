@@ -1,7 +1,7 @@
 // Runs the steps that decide who owns each token of a returned copy.
 
 import ../blank/layout { Layout }
-import ../text/tokens { Page }
+import ../text/tokens { Extent, Page }
 import ./align
 import ./assign { Slot }
 import ./entries { Placed }
@@ -18,7 +18,7 @@ pub type Reader { pub readonly layout: Layout, index: Index, scraps: Set<Scrap> 
 
 pub fn Reader.new(take layout: Layout, blank: Str) -> Reader {
   index = Index.new(layout.anchors)
-  (page, matches) = align.find_form(layout, index, blank)
+  (page, matches) = align.find_form(layout, index, blank, Extent { end: blank.size })
   assignment = assign.assign(layout, page, entries.arrange(layout, matches))
   scraps = residue.collect(layout, page, matches, assignment)
   Reader { layout, index, scraps }
@@ -40,7 +40,7 @@ pub fn Reader.read(self, returned: Str) -> (Page, Findings) {
   claim has_every_mark(@layout, result.1)
   claim leftovers.has_no_bare_lines(result.0, result.1.owners)
 
-  (page, matches) = align.find_form(@layout, @index, returned)
+  (page, matches) = align.find_form(@layout, @index, returned, Extent { end: returned.size })
   arranged = entries.arrange(@layout, matches)
   var assignment = assign.assign(@layout, page, arranged)
   residue.remove(@scraps, @layout, page, matches, edit assignment)

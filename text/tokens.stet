@@ -33,6 +33,10 @@ pub data Token {
 // Some consecutive tokens, by their indexes. The end isn't included.
 pub data Range { start: Int, end: Int }
 
+pub fn Range.shifted(self, count: Int) -> Range {
+  Range { start: @start + count, end: @end + count }
+}
+
 // `keys` holds each token's key, with nothing between them. Two tokens have the same key if they
 // differ only in case, or in a way that scanners and mail programs often change text.
 // `fences` are the insides of Markdown code blocks. The form isn't looked for in what's `skipped`.
@@ -75,13 +79,34 @@ spec fn ends_line(text: [u8], at: Int) -> Bool {
     or first == 0xe2 and second == 0x80 and third is 0xa8 | 0xa9
 }
 
-// With `skips_quotes`, the ">" marks that start the lines of a reply count as spacing.
-pub fn split(text: Str, skips_quotes: Bool = false) -> Page {
+// The bytes of some whole lines of a text, and where on the screen they start.
+pub data Extent { start: Size = 0, end: Size, line: Int = 1, column: Int = 1 }
+
+pub spec fn Extent.is_in(self, text: Str) -> Bool { @line == line_at(text.bytes, @start) }
+
+pub fn Page.extent(self, lines: Range) -> Extent {
+  claim result.is_in(@text)
+
+  if lines.start == lines.end { return Extent { end: 0 } }
+  Token { start, line, column, .. } = @tokens[lines.start]
+  Extent { start, end: @tokens[lines.end - 1].end, line, column }
+}
+
+pub fn split(text: Str) -> Page {
   claim result.text == text
 
-  var tokens = List<Token>(), keys = ""
-  var at: Size = 0, line = 1, column = 1, gap = Gap.paragraph, is_quoted = false
-  while at < text.size {
+  split_part(text, Extent { end: text.size })
+}
+
+// Makes a page of some lines, whose tokens keep their places in the whole text. With
+// `skips_quotes`, the ">" marks that start the lines of a reply count as spacing.
+pub fn split_part(text: Str, extent: Extent, skips_quotes: Bool = false) -> Page {
+  proved require extent.is_in(text)
+  claim result.text == text
+
+  var tokens = List<Token>(), keys = "", gap = Gap.paragraph, is_quoted = false
+  var at = extent.start, line = extent.line, column = extent.column
+  while at < extent.end {
     invariant line == line_at(text.bytes, at)
 
     c = char_at(text, at)
@@ -125,6 +150,24 @@ pub fn split(text: Str, skips_quotes: Bool = false) -> Page {
     keys,
     tokens,
   }
+}
+
+// Adds a later part of the same text.
+pub fn Page.append(edit self, next: Page) {
+  proved require next.text == @text
+  require @tokens.is_empty()
+    or next.tokens.is_empty()
+    or @tokens[@tokens.size - 1].end <= next.tokens[0].start
+  claim @text == old @text
+
+  count = @size()
+  key_size = @keys.size
+  @keys.add(next.keys)
+  for start, end in next.bracket_ends { @bracket_ends[start + count] = end + count }
+  for fence in next.fences { @fences.push(fence.shifted(count)) }
+  @tokens.append(next.tokens.map(token => {
+    Token { ..token, key_start: token.key_start + key_size, key_end: token.key_end + key_size }
+  }))
 }
 
 // Takes out a table's frame. A part of a line leaves a wide gap, and a whole line leaves none.

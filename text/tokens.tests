@@ -38,3 +38,24 @@ test "only spacing is left between tokens" (text: Text) {
 
   expect text[end..].chars.all(c => is_spacing(c))
 }
+
+test "a page's parts, put together again, have its tokens in their places" (text: Text, cut: u8) {
+  whole = split(text)
+  middle = whole.lines().get(cut % 4)?.start else whole.size()
+  var page = split_part(text, whole.extent(Range { start: 0, end: middle }))
+  page.append(split_part(text, whole.extent(Range { start: middle, end: whole.size() })))
+  expect page.size() == whole.size()
+  for at, token in whole.tokens {
+    expect page.key(at) == whole.key(at)
+    expect page.tokens[at] == if at == middle { Token { ..token, gap: :paragraph } } else { token }
+  }
+}
+
+test "a part keeps its brackets and code blocks, and may lose its quote marks" {
+  whole = split("a\n> (b)\n> ```\n> c\n> ```")
+  var page = split_part(whole.text, whole.extent(Range { start: 0, end: 1 }))
+  rest = whole.extent(Range { start: 1, end: whole.size() })
+  page.append(split_part(whole.text, rest, skips_quotes: true))
+  expect page.keys == "a(b)`c`" and page.bracket_end(1) == 4
+  expect page.is_fenced(5) and page.tokens[5].line == 4 and page.tokens[5].column == 3
+}
