@@ -14,6 +14,8 @@
 7. Any text can be read as a returned copy, without a crash.
 8. If the form lets me mark several and I do, that's never a conflict.
 9. If I only mark boxes on the form as it came, I get exactly the options that I marked, with any that came marked, and no stray text, however they're numbered.
+10. Quoting the blank form under a reply that has its labels never changes that reply's answers.
+11. A question that I didn't answer anywhere is unanswered.
 
 ## Other rules
 Labels

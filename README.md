@@ -62,6 +62,19 @@ There's no special markup. These are recognized as they're usually written:
 
 A copy may shift its spacing, change case, wrap labels and answers, delete hints, fields or options, move fields, be quoted with `>`, and have a scanner's slips between 0 and o, 1 and l, or m and rn. NOTES.md has the finer rules.
 
+## Replies by email
+A reply may have just some of the questions. Above the quoted blank form, it gives the answers that it gives by itself, and the rest are unanswered. The quoted message is stray, with its header or the line that introduces it.
+
+An earlier message is known by the form's labels in it, and by one of these:
+
+| It has | And its labels |
+|-|-|
+| `>` marks under a line such as `On Monday, Sam wrote:` | Are any of the form's, unless the reply goes on with later labels under the quote |
+| `>` marks alone | Are more than half of the form's |
+| No marks, under "Original Message", a `From:` header or `On Monday, Sam wrote:` | Go back to a part of the form that the reply has reached |
+
+Any other quote or header stays in the answer that it was typed in. A header with no `Sent:` or "Original Message" needs an empty line above it. It isn't noticed if the form has a "From" of its own, unless it has a `Subject:` and some line that the form doesn't.
+
 ## Numbered and lettered options
 Numbering after a box is a whole number or one letter, followed by "." or ")" or set in round brackets, with the option's words after it. It's left out of the names where every option of the group has it, it counts up from 1, a or A, and the names would still differ without it. A copy may then keep or drop it. In any other group it's a part of the name, and a copy has to keep it. Either way, the marked box is read.
 
@@ -165,6 +178,7 @@ Besides examples, the tests make up forms, fill them in, and expect just what th
 | Options that differ only in a hint or a number | A different answer for each |
 | Sections that share their labels, with their entries shuffled | Each answer in the section that it was typed in |
 | Copies in emails, above signatures and earlier copies | The answers of the copy by itself |
+| Replies to some of the questions, with the form quoted in many ways | The answers of the reply by itself, and each typed word once |
 | Issues with code blocks that look like the template | Each answer as it was typed |
 | Copies with tabs, wide letters, emoji and every kind of line break | The line and column that counting from the start gives |
 

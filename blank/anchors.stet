@@ -39,6 +39,8 @@ pub data Anchor {
   is_prompt: Bool = false,
   is_heading: Bool = false,
   is_fenced: Bool = false,
+  // How many ">" marks start a label's or an option's line.
+  quote_depth: Int = 0,
   // Whether it's a part of a group that has its label after its options.
   is_label_last: Bool = false,
   // The number of boxes that follow a label and have no words, as in a row of a grid.
@@ -78,6 +80,7 @@ pub fn label(page: Page, phrase: Phrase, field: Size?, is_heading: Bool = false)
     is_prompt: phrase.is_prompt,
     is_heading,
     is_fenced: page.is_fenced(words.start),
+    quote_depth: page.quote_depth(words.start),
   }
 }
 

@@ -3,7 +3,7 @@
 // another entry of a repeatable section.
 
 import ../blank/layout { Layout, Repeat }
-import ../text/tokens { Extent, Page, Range }
+import ../text/tokens { Page, Range }
 import ./email { Ending }
 import ./index { Index }
 import ./matching { Match }
@@ -19,36 +19,30 @@ data Link { last: Match, total: Int, previous: Size? }
 // `best` is a Fenwick tree over the anchors. It gives the best chain that ends before any anchor.
 type Chains { links: List<Link>, best: List<Size?> }
 
-// Splits a part of a copy into tokens, in whichever way lets the form be found in it, and aligns
-// them.
-pub fn find_form(
-  layout: Layout,
-  index: Index,
-  returned: Str,
-  extent: Extent,
-) -> (Page, List<Match>) {
-  from returned
-  proved require extent.is_in(returned)
-  claim result.0.text == returned
+// Aligns a message with or without its quote marks, whichever lets the form be found in it.
+pub fn find_form(layout: Layout, index: Index, take typed: Page) -> (Page, List<Match>) {
+  claim result.0.text == old typed.text
 
-  var page = tokens.split_part(returned, extent, skips_quotes: true)
-  var matches = align_message(layout, index, edit page)
+  if typed.has_quotes() {
+    var bare = tokens.split_part(typed.text, typed.extent(typed.all()), skips_quotes: true)
+    matches = align_pasted(layout, index, edit bare)
+    if email.is_form_quoted(layout, bare, matches) { return (bare, matches) }
+  }
 
-  // The whole form may have been pasted into a code block.
+  matches = align_pasted(layout, index, edit typed)
+  (typed, matches)
+}
+
+// The whole form may have been pasted into a code block.
+fn align_pasted(layout: Layout, index: Index, edit page: Page) -> List<Match> {
+  claim page.text == old page.text
+
+  matches = align_message(layout, index, edit page)
   is_pasted =
     page.has_fences() and matches.all(found => layout.anchors[found.anchor].role is :hint(_))
-  if is_pasted {
-    page.ignore_fences()
-    matches = align_message(layout, index, edit page)
-  }
-
-  if page.tokens.any(token => token.is_quoted) and not email.is_form_quoted(layout, page, matches) {
-    page = tokens.split_part(returned, extent)
-    if is_pasted { page.ignore_fences() }
-    matches = align_message(layout, index, edit page)
-  }
-
-  (page, matches)
+  if not is_pasted { return matches }
+  page.ignore_fences()
+  align_message(layout, index, edit page)
 }
 
 // An email's signature, and the message that it replies to, may have the form's labels too. Each is

@@ -34,7 +34,7 @@ pub fn is_form_quoted(layout: Layout, page: Page, matches: [Match]) -> Bool {
     anchor = layout.anchors[found.anchor]
     anchor.role is not :hint(_)
       and page.tokens[found.range.start].is_quoted
-      and not anchor.lead.has('>')
+      and (not anchor.lead.has('>') or page.quote_depth(found.range.start) > anchor.quote_depth)
   })
 }
 
@@ -90,7 +90,7 @@ pub fn find_original(layout: Layout, index: Index, page: Page) -> Range? {
 
     // Many forms have a "From", so it's the "Sent" that tells.
     telling = if is_header(page, line.start, ["from"]) { line.end } else { line.start }
-    if not matching.matches_at(layout.anchors, index, page, telling).is_empty() { continue }
+    if is_printed(layout, index, page, telling) { continue }
     var end = line.end
     while not is_quote and page.gap(end) is :line and is_header(page, end, header_names) {
       end = page.line_end(end, limit: page.size())
@@ -100,6 +100,79 @@ pub fn find_original(layout: Layout, index: Index, page: Page) -> Range? {
   }
 
   none
+}
+
+// If a line may start a header, or say who wrote the lines under it, returns where that ends.
+pub fn introduction_end(layout: Layout, index: Index, page: Page, line: Range) -> Int? {
+  if page.is_fenced(line.start) { return none }
+  if may_start_header(page, line) { return header_end(layout, index, page, line) }
+  end = try naming_end(page, line)
+  if is_printed(layout, index, page, line.start) { none } else { end }
+}
+
+// Whether a part of the form starts at a token.
+pub fn is_printed(layout: Layout, index: Index, page: Page, at: Int) -> Bool {
+  not matching.matches_at(layout.anchors, index, page, at).is_empty()
+}
+
+// A header's "From" may have a line above it, such as "--- Forwarded message ---".
+fn may_start_header(page: Page, line: Range) -> Bool {
+  sender = if page.key(line.start) is "-" | "_" { line.end } else { line.start }
+  starts_header(page, line)
+    or page.gap(line.start) is :paragraph and is_header(page, sender, ["from"])
+}
+
+// A header goes on past lines that aren't known, up to a line of the form or another header.
+fn header_end(layout: Layout, index: Index, page: Page, first: Range) -> Int? {
+  var lines: List<Range> = [first]
+  while page.gap(lines[lines.size - 1].end) is :line {
+    start = lines[lines.size - 1].end
+    line = Range { start, end: page.line_end(start, limit: page.size()) }
+    is_next_header = starts_header(page, line) and (start > first.end or page.is_word(first.start))
+    is_form = not is_header(page, start, header_names) and is_printed(layout, index, page, start)
+    if is_next_header or is_form { break }
+    lines.push(line)
+  }
+
+  // Many forms have a "From", and then it's another line that tells.
+  has_subject = lines.any(line => is_header(page, line.start, ["subject"]))
+  is_known = lines.any(line => {
+    is_telling = is_header(page, line.start, ["from", "sent"])
+      or has_subject and is_header(page, line.start, header_names)
+      or not page.is_word(line.start) and starts_header(page, line)
+    is_telling and not is_printed(layout, index, page, line.start)
+  })
+
+  if not is_known { return none }
+  lines.last_where(line => is_header(page, line.start, header_names))?.end else first.end
+}
+
+// A mail program may have wrapped a long "On Monday, Sam wrote:". With no date, it needs a quote.
+fn naming_end(page: Page, line: Range) -> Int? {
+  has_date = page.key(line.start) == "on"
+  is_wrapped = has_date
+    and page.gap(line.start) is :paragraph
+    and page.gap(line.end) is :line
+    and not names_someone(page, line)
+  end = if is_wrapped { page.line_end(line.end, limit: page.size()) } else { line.end }
+  if end == page.size() or not names_someone(page, Range { start: line.start, end }) { return none }
+  if has_date or page.quote_depth(end) > page.quote_depth(line.start) { end } else { none }
+}
+
+pub fn names_someone(page: Page, words: Range) -> Bool {
+  page.key(words.end - 1) == ":" and page.key(words.end - 2) == "wrote"
+}
+
+// Whether the lines that introduce a message are unlikely to have been typed in an answer.
+pub fn is_sure(page: Page, lines: Range) -> Bool {
+  page.line_end(lines.start, limit: lines.end) < lines.end or ends_message(page, lines)
+}
+
+// Whether a line that's right above a quoted form is like "Am Montag schrieb Sam:".
+pub fn may_introduce(page: Page, line: Range) -> Bool {
+  page.gap(line.start) is :paragraph
+    and page.key(line.end - 1) == ":"
+    and page.gap(line.end) is :line
 }
 
 // Returns the start of the nearest closing or signature above the last label.

@@ -1,27 +1,39 @@
 // Runs the steps that decide who owns each token of a returned copy.
 
 import ../blank/layout { Layout }
-import ../text/tokens { Extent, Page }
+import ../text/tokens { Page }
 import ./align
 import ./assign { Slot }
-import ./entries { Placed }
+import ./entries { Entries, Placed }
 import ./index { Index }
 import ./inner_runs
 import ./leftovers
 import ./marks
+import ./messages
 import ./other_marks
 import ./owners { Owner }
 import ./residue { Scrap }
 import ./retyped
 
-pub type Reader { pub readonly layout: Layout, index: Index, scraps: Set<Scrap> }
+pub type Reader {
+  pub readonly layout: Layout,
+  index: Index,
+  scraps: Set<Scrap>,
+  // The field and the option of each box that's marked on the blank form.
+  came_marked: Set<(Size, Size)>,
+}
 
 pub fn Reader.new(take layout: Layout, blank: Str) -> Reader {
   index = Index.new(layout.anchors)
-  (page, matches) = align.find_form(layout, index, blank, Extent { end: blank.size })
-  assignment = assign.assign(layout, page, entries.arrange(layout, matches))
-  scraps = residue.collect(layout, page, matches, assignment)
-  Reader { layout, index, scraps }
+  (page, matches) = align.find_form(layout, index, tokens.split(blank))
+  arranged = entries.arrange(layout, matches)
+  scraps = residue.collect(layout, page, matches, assign.assign(layout, page, arranged))
+  var came_marked = Set<(Size, Size)>()
+  for slot, options in marks.gather(layout, arranged.matches, arranged.places.size) {
+    came_marked.extend(options.map(option => (arranged.places[slot].field, option)))
+  }
+
+  Reader { layout, index, scraps, came_marked }
 }
 
 // What was found in a copy. The matches take in a group's other places, if it's a conflict there.
@@ -40,7 +52,44 @@ pub fn Reader.read(self, returned: Str) -> (Page, Findings) {
   claim has_every_mark(@layout, result.1)
   claim leftovers.has_no_bare_lines(result.0, result.1.owners)
 
-  (page, matches) = align.find_form(@layout, @index, returned, Extent { end: returned.size })
+  typed = tokens.split(returned)
+  parts = messages.find(@layout, @index, typed)
+  if parts.size == 1 { return @read_message(typed) }
+  var (page, findings) = @read_message(tokens.split_part(returned, typed.extent(parts[0].lines)))
+  for part in parts[1..] {
+    rest = tokens.split_part(returned, typed.extent(part.lines))
+    if part.kind is :earlier and @adds_to(findings, @read_message(rest).1) {
+      return @read_message(typed)
+    }
+
+    findings.owners.append(assign.assign(@layout, rest, Entries { places: [], matches: [] }).owners)
+    page.append(rest)
+  }
+
+  (page, findings)
+}
+
+// Whether an earlier message has been filled in, and answers a field that a reply doesn't have.
+fn Reader.adds_to(self, reply: Findings, earlier: Findings) -> Bool {
+  known = Set.of(reply.slots.filter(slot => slot.is_found).map(slot => slot.place.field))
+  answered = Set.of(earlier.owners.filter_map(owner => if owner is :slot(at) { at } else { none }))
+  is_filled_in = any at, slot in earlier.slots {
+    earlier.other_marks[at] > 0
+      or answered.has(at)
+        and (earlier.marked[at].is_empty()
+          or earlier.marked[at].any(option => not @came_marked.has((slot.place.field, option))))
+  }
+
+  is_filled_in and answered.any(at => not known.has(earlier.slots[at].place.field))
+}
+
+fn Reader.read_message(self, take typed: Page) -> (Page, Findings) {
+  from typed, self
+  claim result.0.text == old typed.text
+  claim has_every_mark(@layout, result.1)
+  claim leftovers.has_no_bare_lines(result.0, result.1.owners)
+
+  (page, matches) = align.find_form(@layout, @index, typed)
   arranged = entries.arrange(@layout, matches)
   var assignment = assign.assign(@layout, page, arranged)
   residue.remove(@scraps, @layout, page, matches, edit assignment)

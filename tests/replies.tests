@@ -42,6 +42,16 @@ test "a reply ends at the header of the message that has the form" {
     == "Name=Ann | stray: {header.join(" | stray: ")} | stray: ## Name | stray: ## Team"
 }
 
+test "a reply may be only an option, or be pasted into a code block" {
+  blank = "Name: ___\n\nTeam: ___\n\nSize: [ ] S [ ] M"
+  cited = "\n\n{introduction}\n{quoted(blank)}"
+  expect read_reply(blank, "[x] M{cited}") == "Size=[M] | stray: {introduction}"
+  expect read_reply(blank, "```\nTeam: Ops\n```{cited}")
+    == "Team=Ops | stray: ``` | stray: ``` | stray: {introduction}"
+  expect read_reply(blank, "```\nTeam: Ops{cited}\n```")
+    == "Team=Ops | stray: ``` | stray: {introduction} | stray: ```"
+}
+
 test "a quote that's typed in an answer stays there, even with a label in it" {
   blank = "Version: ___\n\n## Log\n\n## System\n\n## Notes\n"
   quote = each("> Version: 2", "It says:\n> Version: 2\n> Version: 3", "Bo wrote:\n> Version: 2")

@@ -1,7 +1,7 @@
 // Makes up forms, and replies to some of their questions. However the form is quoted, each reply
 // has to give what it does by itself.
 
-import filledforms { Form, Reading }
+import filledforms { Answer, Form }
 import random { Rng }
 import ./helpers { answers, expect_positions, one_of, quoted }
 
@@ -58,7 +58,13 @@ fn make_form(edit rng: Rng) -> Made {
     })
   }
 
-  Made { questions, gap: one_of(edit rng, ["\n", "\n\n"]) }
+  // A heading above some kinds of question is their title, and no question itself.
+  made = Made { questions, gap: one_of(edit rng, ["\n", "\n\n"]) }
+  if Form.parse(made.blank()).questions().size == questions.size {
+    made
+  } else {
+    make_form(edit rng)
+  }
 }
 
 fn Made.blank(self) -> Text { @questions.map(question => question.printed).join(@gap) }
@@ -85,8 +91,10 @@ fn cite(edit rng: Rng, message: Str) -> Text {
   introduction + if has_marks { quoted(message) } else { copy message }
 }
 
-// Checks that each word that was typed comes back once, and that Sam's name is only ever stray.
-fn expect_nothing_lost(email: Str, reading: Reading) {
+// Also checks that each word that was typed comes back once, and that Sam's name is only stray.
+fn expect_answers(form: Form, email: Str, expected: [(Text, Answer)]) {
+  reading = form.read(email)
+  expect "{email} gives {answers(reading)}" == "{email} gives {expected}"
   expect_positions(email, reading)
   stray = reading.stray.map(each => each.text).join(" ")
   given = reading.fields.flat_map(field => field.spans).map(span => email[span.start..span.end])
@@ -103,7 +111,6 @@ test "a reply above the blank form gives what it does by itself" (seed: u32) {
     form = Form.parse(made.blank())
     reply = made.reply(edit rng, made.some_questions(edit rng), "New")
     email = "{reply}\n\n{cite(edit rng, made.blank())}"
-    expect (email, answers(form.read(email))) == (email, answers(form.read(reply)))
-    expect_nothing_lost(email, form.read(email))
+    expect_answers(form, email, answers(form.read(reply)))
   }
 }

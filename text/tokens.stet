@@ -11,6 +11,8 @@ const run_symbols = "_.-=*#~`…─═"
 // So is a row of this many dots or more, with a space between each two.
 const min_spaced_dots = 4
 
+const quote_marks = ascii_set("> \t")
+
 // What separates a token from the one before it. A wide gap is a tab, or two spaces or more.
 pub type Gap = joined | space | wide | line | paragraph
 
@@ -365,6 +367,8 @@ fn plain_symbol(c: Char) -> Char {
 
 pub fn Page.size(self) -> Size { @tokens.size }
 
+pub fn Page.all(self) -> Range { Range { start: 0, end: @size() } }
+
 // Returns a token's key, or an empty text for a place before the first token or after the last.
 pub fn Page.key(self, at: Int) -> Str {
   token = @tokens.get(at) else return ""
@@ -432,6 +436,17 @@ pub fn Page.line_around(self, at: Int) -> Range {
   var start = at
   while not @gap(start).starts_line() { start -= 1 }
   Range { start, end: @line_end(at, limit: @size()) }
+}
+
+pub fn Page.has_quotes(self) -> Bool { @tokens.any(token => token.is_quoted) }
+
+// Returns how many quote marks start a token's line, whether or not they're tokens themselves.
+pub fn Page.quote_depth(self, at: Int) -> Int {
+  if not @tokens[at].is_quoted { return 0 }
+  start = @text[..@tokens[@line_around(at).start].start].trim_end_chars(quote_marks).size
+
+  // An odd kind of space may hide the marks.
+  max(@text[start..@text.bytes.skip(start, quote_marks)].count(">"), 1)
 }
 
 pub fn Page.is_number(self, at: Int) -> Bool {

@@ -1,0 +1,199 @@
+// Finds where an email has the form's labels, how deeply they're quoted, and what introduces them.
+
+import ../blank/layout { Layout }
+import ../text/tokens { Page, Range }
+import ./email
+import ./index { Index }
+import ./matching { Match }
+
+// An anchor that a label may be, and its field.
+data Candidate { anchor: Size, field: Size }
+
+// Parts of the form that follow one another at one depth of quoting, with no introduction between.
+pub data Run {
+  // The lines from its first part to its last, and those that introduce it.
+  lines: Range,
+  introduction: Range?,
+  depth: Int,
+  // The candidates of each label that's plainly one.
+  labels: List<List<Candidate>> = [],
+  // The furthest anchor that any of its parts has to be.
+  reach: Size? = none,
+}
+
+// The lines that introduce a message, and how deeply that's quoted.
+data Introduction { lines: Range, depth: Int }
+
+type Scan {
+  layout: read Layout,
+  index: read Index,
+  // The copy with its quote marks, whose tokens the runs give, and the same without them.
+  typed: read Page,
+  page: read Page,
+  // The field that each anchor is known by, if it is.
+  fields: List<Size?>,
+  runs: List<Run> = [],
+  introduction: Introduction? = none,
+  hint_end: Int = 0,
+}
+
+// Returns no runs for a copy that quotes nothing.
+pub fn find_runs(layout: Layout, index: Index, typed: Page) -> List<Run> {
+  may_quote = typed.has_quotes()
+    or typed.lines().any(line => email.introduction_end(layout, index, typed, line) is not none)
+  if not may_quote { return [] }
+  var page = tokens.split_part(typed.text, typed.extent(typed.all()), skips_quotes: true)
+  runs = scan(layout, index, typed, page)
+
+  // The whole email may have been pasted into a code block.
+  if not page.has_fences() or runs.any(run => run.reach is not none) { return runs }
+  page.ignore_fences()
+  scan(layout, index, typed, page)
+}
+
+fn scan(layout: Layout, index: Index, typed: Page, page: Page) -> List<Run> {
+  var state = Scan { layout, index, typed, page, fields: labeled_fields(layout) }, start = 0
+  while start < page.size() {
+    line = Range { start, end: page.line_end(start, limit: page.size()) }
+    end = if start < state.hint_end {
+      none
+    } else {
+      email.introduction_end(layout, index, page, line)
+    }
+
+    if end is some(after) {
+      state.add_introduction(Range { start, end: after })
+    } else {
+      state.add_line(line)
+    }
+
+    start = end else line.end
+  }
+
+  take state.runs
+}
+
+// A group with no label is known by its options.
+fn labeled_fields(layout: Layout) -> List<Size?> {
+  labeled = Set.of(layout.anchors.filter(anchor => anchor.role is :label).map(label => label.field))
+  layout.anchors.map(anchor => {
+    is_label = anchor.role is :label or anchor.role is :option(_) and not labeled.has(anchor.field)
+    if is_label { anchor.field } else { none }
+  })
+}
+
+// Returns how many fields the whole form would have labels for.
+pub fn count_fields(layout: Layout) -> Size {
+  Set.of(labeled_fields(layout).filter_map(field => field)).size
+}
+
+// A message with none of the form's labels is left with the lines that introduce it and the next.
+fn Scan.add_introduction(edit self, words: Range) {
+  var lines = @typed_lines(words)
+  if @introduction is some(first) and email.is_sure(@typed, first.lines) {
+    lines.start = first.lines.start
+  }
+
+  depth = @page.quote_depth(words.start)
+  is_deeper = email.names_someone(@page, words)
+    and @page.quote_depth(words.end) > depth
+    and not email.is_printed(@layout, @index, @page, words.end)
+  @introduction = Introduction { lines, depth: if is_deeper { depth + 1 } else { depth } }
+}
+
+fn Scan.add_line(edit self, line: Range) {
+  depth = @page.quote_depth(line.start)
+
+  // A reply may have been pasted into a code block, where no label is looked for.
+  if @page.is_fenced(line.end) and not @page.is_fenced(line.start) { @reach_line(line, depth) }
+
+  // The form may have quote marks of its own.
+  var own_depth: Int? = none
+  for at in line.start..line.end {
+    found = @parts_at(at)
+    first = found.min_by(each => each.anchor) else continue
+    if own_depth is none {
+      own_depth = found.map(each => @layout.anchors[each.anchor].quote_depth).max()
+      @reach_line(Range { start: at, end: first.range.end }, max(depth - (own_depth else 0), 0))
+    }
+
+    candidates = found
+      .filter(each => @is_plain(each))
+      .sorted_by(each => each.anchor)
+      .filter_map(each => @fields[each.anchor].map(field => Candidate {
+        anchor: each.anchor,
+        field,
+      }))
+
+    edit run = @runs[@runs.size - 1]
+    run.reach = max(first.anchor, run.reach else 0)
+    if not candidates.is_empty() { run.labels.push(candidates) }
+  }
+}
+
+// Returns the labels, titles and options that start at a token, unless a hint has it.
+fn Scan.parts_at(edit self, at: Int) -> List<Match> {
+  var matches = matching.matches_at(@layout.anchors, @index, @page, at)
+  hidden_end = @hint_end
+  for found in matches {
+    if @layout.anchors[found.anchor].role is :hint(_) {
+      @hint_end = max(@hint_end, found.range.end)
+    }
+  }
+
+  matches.retain(
+    found => @layout.anchors[found.anchor].role is not :hint(_) and found.range.end > hidden_end
+  )
+  matches
+}
+
+// Lengthens the last run as far as some words, or starts another with them.
+fn Scan.reach_line(edit self, words: Range, depth: Int) {
+  lines = @typed_lines(words)
+  above = @introduction.take()
+  introduction = if above is some(own) and own.depth <= depth { own.lines } else { none }
+  if introduction is none and @runs.last()?.depth == depth {
+    @runs[@runs.size - 1].lines.end = lines.end
+  } else {
+    @runs.push(Run { lines, introduction, depth })
+  }
+}
+
+fn Scan.is_plain(self, found: Match) -> Bool {
+  anchor = @layout.anchors[found.anchor]
+  start = matching.lead_start(@page, anchor, found.range.start)
+  found.is_clear and (matching.starts_cell(@page, start) or not anchor.gap.starts_line())
+}
+
+// Returns the lines that some words are on, with their quote marks.
+fn Scan.typed_lines(self, words: Range) -> Range {
+  Range {
+    start: @typed.tokens.partition_point(token => token.line < @page.tokens[words.start].line),
+    end: @typed.tokens.partition_point(token => token.line <= @page.tokens[words.end - 1].line),
+  }
+}
+
+// Returns how many of the form's fields it has labels for.
+pub fn Run.field_count(self) -> Size {
+  var fields = Set<Size>()
+  for candidates in @labels {
+    if candidates.first_where(each => not fields.has(each.field)) is some(own) {
+      fields.add(own.field)
+    }
+  }
+
+  fields.size
+}
+
+// Whether it has a label that can only be from the part of the form that's been reached already.
+pub fn Run.goes_back(self, reached: Size?) -> Bool {
+  last = reached else return true
+  var used = Set<Size>()
+  for candidates in @labels {
+    if candidates[0].anchor > last { continue }
+    later = candidates.first_where(each => each.anchor > last and not used.has(each.anchor))
+    used.add((later else return true).anchor)
+  }
+
+  false
+}
