@@ -66,3 +66,36 @@ test "a form's own From, or one that's added to it, starts no header" {
   expect read("Name: __\nDate: __\nTeam: __", "Name: Ann\n\nFrom: Oslo\nDate: May\n\nTeam: Ops")
     == "Name=Ann | Date=May | Team=Ops | stray: From: Oslo"
 }
+
+test "a correction wins, and the earlier copy answers the rest" {
+  earlier = "Name: Ann\n\nTeam: Ops\n\nDiet: ________"
+  expect read(party, "Team: Sales\n\n{introduction}\n{quoted(earlier)}")
+    == "Name=Ann | Team=Sales | stray: {introduction} | stray: Team: Ops"
+}
+
+test "a correction may clear an answer, or change a group and its blank" {
+  blank = "Name: ___\nTeam: ___\nSize: ( ) S ( ) Other: ___"
+  earlier = "\n\n{introduction}\n{quoted("Name: Ann\nTeam: Ops\nSize: ( ) S (x) Other: XL")}"
+  expect read(blank, "Team: ___{earlier}")
+    == "Name=Ann | Size=[Other] | Other=XL | stray: {introduction} | stray: Team: Ops"
+  expect read(blank, "Size: (x) S{earlier}")
+    == "Name=Ann | Team=Ops | Size=[S] | stray: {introduction} | stray: Size: ( ) S (x) Other: XL"
+}
+
+test "a correction may go with answers that are typed between the quoted questions" {
+  between = "> Name: ___\nAnn\n> Team: ___\nOps\n> Diet: ___"
+  expect read(party, "Team: Sales\n\n{introduction}\n{between}")
+    == "Name=Ann | Team=Sales | stray: {introduction} | stray: Team: | stray: Ops"
+}
+
+test "entries are only corrected where both copies have as many" {
+  blank = "Owner: ___\n\nPet (repeat for each)\nName: ___ Age: ___"
+  earlier = "\n\n{introduction}\n{quoted("Owner: Ann\nName: Rex Age: 3\nName: Tom Age: 5")}"
+  expect read(blank, "Owner: Bo{earlier}")
+    .starts_with("Owner=Bo | Name 1=Rex | Age 1=3 | Name 2=Tom | Age 2=5 | stray: ")
+  expect read(blank, "Age: 4\nAge: 6{earlier}")
+    .starts_with("Owner=Ann | Name 1=Rex | Age 1=4 | Name 2=Tom | Age 2=6 | stray: ")
+  expect read(blank, "Name: Kit{earlier}")
+    == "Owner=Ann | Name 1=Kit | stray: {introduction} | stray: Name: Rex Age: 3"
+      + " | stray: Name: Tom Age: 5"
+}
