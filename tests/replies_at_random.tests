@@ -114,3 +114,32 @@ test "a reply above the blank form gives what it does by itself" (seed: u32) {
     expect_answers(form, email, answers(form.read(reply)))
   }
 }
+
+test "each question is answered by the latest message that has it" (seed: u32) {
+  var rng = random.new(seed)
+  for _ in 0..20 {
+    made = make_form(edit rng)
+    form = Form.parse(made.blank())
+
+    // The first copy has every question, though some are left blank.
+    var email = List
+      .filled_by(made.questions.size, at => {
+        if at == 0 or rng.chance(0.7) {
+          made.answer(edit rng, at, "Old")
+        } else {
+          made.questions[at].printed
+        }
+      })
+      .join(made.gap)
+    var expected = answers(form.read(email))
+    if rng.chance(0.5) { email.add("\n\n{cite(edit rng, made.blank())}") }
+    for turn in 0..rng.between(1, 3) {
+      asked = made.some_questions(edit rng)
+      reply = made.reply(edit rng, asked, "New{turn}x")
+      for at in asked { expected[at] = answers(form.read(reply))[at] }
+      email = "{reply}\n\n{cite(edit rng, email)}"
+    }
+
+    expect_answers(form, email, expected)
+  }
+}
