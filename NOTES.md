@@ -40,7 +40,9 @@ Answers
 - Text under a line of several fields goes to the field whose column it's in. A line that starts at the margin goes on with the last field.
 - A one-line field's answer ends at an empty line, or at a line that starts like another label. An answer under a heading ends at a heading of the same level that was added.
 - The last answer ends at an email's closing, signature or quoted original, which are stray. The quote marks before a quoted form's lines are dropped.
-- Under a filled-in form, the labels in a signature or in the message that's replied to are stray, unless one of them answers a field whose label the form above has lost, or starts an entry in a signature. That message's header never answers anything.
+- Under a filled-in form, the labels in a signature are stray, unless one of them is a label that the form above has lost, or starts an entry.
+- An earlier message that adds no answer is stray as a whole, with its quote marks. Its header never answers anything. The boxes that came marked only count there if something else is filled in.
+- A correction of a group replaces its options' blanks too, but only those of its sub-options that it has.
 - A Markdown code block in an answer is kept as it is, and isn't searched for labels. In a form that's itself printed in a code block, blanks are dropped as usual. A `#` line in a form's code block is only a heading if the form has none outside.
 
 Check boxes
@@ -67,6 +69,7 @@ Check boxes
 
 Repeatable sections
 - A new entry starts where the copy goes back to an earlier label of the section, with or without the title. So an entry's fields have to stay in order.
+- A correction's entries go with an earlier copy's, in order, if there are as many. Otherwise the earlier entries are stray.
 - Sections may be swapped or take turns, if each entry that's out of the form's order has its title.
 - In an answer under a heading, a section's labels are a part of that answer and start no entry, unless the copy has lost the section's title altogether.
 - A Markdown or bold heading's section runs to the next heading of its level. A plain title's ends at the first empty line after its fields, unless more are indented.

@@ -65,13 +65,15 @@ A copy may shift its spacing, change case, wrap labels and answers, delete hints
 ## Replies by email
 A reply may have just some of the questions. Above the quoted blank form, it gives the answers that it gives by itself, and the rest are unanswered. The quoted message is stray, with its header or the line that introduces it.
 
+Above an earlier filled-in copy, a reply wins for each label that it has, even one that it leaves empty. The earlier copy answers the other questions, without its quote marks, and its answers that were replaced are stray. In a longer thread, each message wins over those under it.
+
 An earlier message is known by the form's labels in it, and by one of these:
 
 | It has | And its labels |
 |-|-|
 | `>` marks under a line such as `On Monday, Sam wrote:` | Are any of the form's, unless the reply goes on with later labels under the quote |
 | `>` marks alone | Are more than half of the form's |
-| No marks, under "Original Message", a `From:` header or `On Monday, Sam wrote:` | Go back to a part of the form that the reply has reached |
+| No marks, under "Original Message", a `From:` header or `On Monday, Sam wrote:` | Go back to a part of the form that the reply has reached, or start the message, after at most a greeting that ends with a comma |
 
 Any other quote or header stays in the answer that it was typed in. A header with no `Sent:` or "Original Message" needs an empty line above it. It isn't noticed if the form has a "From" of its own, unless it has a `Subject:` and some line that the form doesn't.
 
@@ -179,6 +181,7 @@ Besides examples, the tests make up forms, fill them in, and expect just what th
 | Sections that share their labels, with their entries shuffled | Each answer in the section that it was typed in |
 | Copies in emails, above signatures and earlier copies | The answers of the copy by itself |
 | Replies to some of the questions, with the form quoted in many ways | The answers of the reply by itself, and each typed word once |
+| Threads of corrections above a filled-in copy | Each question's answer from the latest message that has it |
 | Issues with code blocks that look like the template | Each answer as it was typed |
 | Copies with tabs, wide letters, emoji and every kind of line break | The line and column that counting from the start gives |
 

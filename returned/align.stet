@@ -4,7 +4,7 @@
 
 import ../blank/layout { Layout, Repeat }
 import ../text/tokens { Page, Range }
-import ./email { Ending }
+import ./email
 import ./index { Index }
 import ./matching { Match }
 import ./moved
@@ -19,18 +19,26 @@ data Link { last: Match, total: Int, previous: Size? }
 // `best` is a Fenwick tree over the anchors. It gives the best chain that ends before any anchor.
 type Chains { links: List<Link>, best: List<Size?> }
 
-// Aligns a message with or without its quote marks, whichever lets the form be found in it.
-pub fn find_form(layout: Layout, index: Index, take typed: Page) -> (Page, List<Match>) {
-  claim result.0.text == old typed.text
+// Aligns a message that's quoted to some depth. Any marks beyond that are dropped too, if that lets
+// the form be found in it.
+pub fn find_form(
+  layout: Layout,
+  index: Index,
+  take page: Page,
+  depth: Int = 0,
+) -> (Page, List<Match>) {
+  claim result.0.text == old page.text
 
-  if typed.has_quotes() {
-    var bare = tokens.split_part(typed.text, typed.extent(typed.all()), skips_quotes: true)
+  extent = page.extent(page.all())
+  if page.has_quotes() and page.lines().any(line => page.quote_depth(line.start) > depth) {
+    var bare = tokens.split_part(page.text, extent, quotes: tokens.all_quotes)
     matches = align_pasted(layout, index, edit bare)
-    if email.is_form_quoted(layout, bare, matches) { return (bare, matches) }
+    if email.is_form_quoted(layout, bare, matches, depth) { return (bare, matches) }
   }
 
-  matches = align_pasted(layout, index, edit typed)
-  (typed, matches)
+  if depth > 0 { page = tokens.split_part(page.text, extent, quotes: depth) }
+  matches = align_pasted(layout, index, edit page)
+  (page, matches)
 }
 
 // The whole form may have been pasted into a code block.
@@ -45,42 +53,21 @@ fn align_pasted(layout: Layout, index: Index, edit page: Page) -> List<Match> {
   align_message(layout, index, edit page)
 }
 
-// An email's signature, and the message that it replies to, may have the form's labels too. Each is
-// left out if the text above it has been filled in, and it adds nothing to that.
+// An email's signature may have the form's labels too. It's left out if the text above it has been
+// filled in, and it adds nothing to that.
 fn align_message(layout: Layout, index: Index, edit page: Page) -> List<Match> {
   claim page.text == old page.text
 
   tables.remove_frames(layout, index, edit page)
   original = email.find_original(layout, index, page)
   page.skipped = if original is some(header) { [header] } else { [] }
-  var matches = align(layout, index, page)
-  if original is some(header) {
-    leave_out(layout, index, edit page, Ending.original(header), edit matches)
-  }
-
-  if email.find_signature(layout, page, matches) is some(start) {
-    leave_out(layout, index, edit page, Ending.signature(start), edit matches)
-  }
-
-  matches
-}
-
-fn leave_out(
-  layout: Layout,
-  index: Index,
-  edit page: Page,
-  ending: Ending,
-  edit matches: List<Match>,
-) {
-  claim page.text == old page.text
-
-  page.skipped.push(Range { start: ending.start(), end: page.size() })
+  whole = align(layout, index, page)
+  start = email.find_signature(layout, page, whole) else return whole
+  page.skipped.push(Range { start, end: page.size() })
   above = align(layout, index, page)
-  if email.adds_nothing(layout, page, ending, above, whole: matches) {
-    matches = above
-  } else {
-    _ = page.skipped.pop()
-  }
+  if email.adds_nothing(layout, page, start, above, whole) { return above }
+  _ = page.skipped.pop()
+  whole
 }
 
 fn align(layout: Layout, index: Index, page: Page) -> List<Match> {

@@ -16,25 +16,17 @@ const closings = [
 // A closing may have a name after it, as in "Thanks, Ann Lee".
 const max_name_words = 3
 
+// A "From" and a "Date" may be a part of someone's answers.
+const min_header_lines = 3
+
 const header_names = ["from", "sent", "date", "to", "cc", "subject"]
 
-// Where a message ends. An original has the lines that introduce it, and a signature its start.
-pub type Ending = original(Range) | signature(Int)
-
-pub fn Ending.start(self) -> Int {
-  match self {
-    :original(header) => header.start
-    :signature(start) => start
-  }
-}
-
-// Whether the form itself was quoted. If it wasn't, then any ">" is a part of what was typed.
-pub fn is_form_quoted(layout: Layout, page: Page, matches: [Match]) -> Bool {
+// Whether the form itself has more than `depth` quote marks. If not, any other ">" was typed.
+pub fn is_form_quoted(layout: Layout, page: Page, matches: [Match], depth: Int) -> Bool {
   matches.any(found => {
     anchor = layout.anchors[found.anchor]
-    anchor.role is not :hint(_)
-      and page.tokens[found.range.start].is_quoted
-      and (not anchor.lead.has('>') or page.quote_depth(found.range.start) > anchor.quote_depth)
+    own = if anchor.lead.has('>') { anchor.quote_depth } else { 0 }
+    anchor.role is not :hint(_) and page.quote_depth(found.range.start) > depth + own
   })
 }
 
@@ -168,11 +160,17 @@ pub fn is_sure(page: Page, lines: Range) -> Bool {
   page.line_end(lines.start, limit: lines.end) < lines.end or ends_message(page, lines)
 }
 
-// Whether a line that's right above a quoted form is like "Am Montag schrieb Sam:".
-pub fn may_introduce(page: Page, line: Range) -> Bool {
-  page.gap(line.start) is :paragraph
-    and page.key(line.end - 1) == ":"
-    and page.gap(line.end) is :line
+// Returns where a message starts after its header and any greeting, if the header is set apart.
+pub fn body_start(page: Page, header: Range) -> Int? {
+  if page.gap(header.start) is not :paragraph or page.gap(header.end) is not :paragraph {
+    return none
+  }
+
+  first = page.line_around(header.start)
+  line_count = page.tokens[header.end - 1].line - page.tokens[header.start].line + 1
+  if not ends_message(page, first) and line_count < min_header_lines { return none }
+  end = page.line_end(header.end, limit: page.size())
+  if page.key(end - 1) == "," { end } else { header.end }
 }
 
 // Returns the start of the nearest closing or signature above the last label.
@@ -188,48 +186,30 @@ pub fn find_signature(layout: Layout, page: Page, matches: [Match]) -> Int? {
   none
 }
 
-// Whether the text above an ending is the copy, and what's below only has its labels again. A
-// closing may be in the middle of a form, and answers may be typed in the message that's quoted.
+// Whether the text above a signature is the copy, and what's below only has its labels again. A
+// closing may be in the middle of a form.
 pub fn adds_nothing(
   layout: Layout,
   page: Page,
-  ending: Ending,
+  start: Int,
   above: [Match],
   whole: [Match],
 ) -> Bool {
-  start = ending.start()
   known = Set.of(labels_from(layout, above, 0).map(found => layout.anchors[found.anchor].field))
-  var below = labels_from(layout, whole, start)
-  if not below.any(found => known.has(layout.anchors[found.anchor].field)) { return false }
-  if answered(layout, page, above, start).is_empty() { return false }
-
-  // The blank form still has any fields that were deleted from the copy.
-  if ending is :original(_) {
-    below = labels_from(layout, answered(layout, page, whole, page.size()), start)
-  }
-
-  below.all(found => {
-    is_earlier_copy = ending is :original(header)
-      and (page.tokens[found.range.start].is_quoted or not names_writer(page, header))
-    starts_entry = layout.repeat_of_anchor(found.anchor) is not none and not is_earlier_copy
-    known.has(layout.anchors[found.anchor].field) and not starts_entry
+  below = labels_from(layout, whole, start)
+  only_repeats = below.all(found => {
+    known.has(layout.anchors[found.anchor].field) and layout.repeat_of_anchor(found.anchor) is none
   })
+
+  if below.is_empty() or not only_repeats { return false }
+  owners = assign.assign(layout, page, entries.arrange(layout, above)).owners
+  owners[..start].any(owner => owner is :slot(_))
 }
 
 fn labels_from(layout: Layout, matches: [Match], start: Int) -> List<Match> {
   matches.filter(
     found => found.range.start >= start and layout.anchors[found.anchor].role is not :hint(_)
   )
-}
-
-// Returns the matches whose fields have an answer before some token.
-fn answered(layout: Layout, page: Page, matches: [Match], end: Int) -> List<Match> {
-  arranged = entries.arrange(layout, matches)
-  owners = assign.assign(layout, page, arranged).owners
-  slots = Set.of(owners[..end].filter_map(owner => if owner is :slot(slot) { slot } else { none }))
-  arranged.matches
-    .filter(placed => [placed.slot, placed.write_in].any(own => own is some(at) and slots.has(at)))
-    .map(placed => placed.found)
 }
 
 fn is_closing(line: Str) -> Bool {

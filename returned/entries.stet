@@ -56,7 +56,7 @@ fn slot_of(slots: Map<Place, Size>, place: Place?) -> Size? {
   slots.get(try place) else panic("every field has a slot in each entry that was counted")
 }
 
-fn all_places(layout: Layout, last_entry: [Size]) -> List<Place> {
+pub fn all_places(layout: Layout, last_entry: [Size]) -> List<Place> {
   var places = List<Place>(), field: Size = 0
   while field < layout.fields.size {
     repeat = layout.repeat_of_field(field)

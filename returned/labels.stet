@@ -14,6 +14,8 @@ pub data Run {
   // The lines from its first part to its last, and those that introduce it.
   lines: Range,
   introduction: Range?,
+  // Whether it's the first thing in a message whose header is set apart.
+  opens_message: Bool = false,
   depth: Int,
   // The candidates of each label that's plainly one.
   labels: List<List<Candidate>> = [],
@@ -21,8 +23,9 @@ pub data Run {
   reach: Size? = none,
 }
 
-// The lines that introduce a message, and how deeply that's quoted.
-data Introduction { lines: Range, depth: Int }
+// The lines that introduce a message, how deeply that's quoted, and its first word if it's set
+// apart.
+data Introduction { lines: Range, depth: Int, body: Int? }
 
 type Scan {
   layout: read Layout,
@@ -42,7 +45,7 @@ pub fn find_runs(layout: Layout, index: Index, typed: Page) -> List<Run> {
   may_quote = typed.has_quotes()
     or typed.lines().any(line => email.introduction_end(layout, index, typed, line) is not none)
   if not may_quote { return [] }
-  var page = tokens.split_part(typed.text, typed.extent(typed.all()), skips_quotes: true)
+  var page = tokens.split_part(typed.text, typed.extent(typed.all()), quotes: tokens.all_quotes)
   runs = scan(layout, index, typed, page)
 
   // The whole email may have been pasted into a code block.
@@ -98,7 +101,11 @@ fn Scan.add_introduction(edit self, words: Range) {
   is_deeper = email.names_someone(@page, words)
     and @page.quote_depth(words.end) > depth
     and not email.is_printed(@layout, @index, @page, words.end)
-  @introduction = Introduction { lines, depth: if is_deeper { depth + 1 } else { depth } }
+  @introduction = Introduction {
+    lines,
+    depth: if is_deeper { depth + 1 } else { depth },
+    body: email.body_start(@page, words),
+  }
 }
 
 fn Scan.add_line(edit self, line: Range) {
@@ -155,7 +162,8 @@ fn Scan.reach_line(edit self, words: Range, depth: Int) {
   if introduction is none and @runs.last()?.depth == depth {
     @runs[@runs.size - 1].lines.end = lines.end
   } else {
-    @runs.push(Run { lines, introduction, depth })
+    opens_message = introduction is not none and above?.body == @page.line_around(words.start).start
+    @runs.push(Run { lines, introduction, opens_message, depth })
   }
 }
 

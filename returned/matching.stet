@@ -45,6 +45,15 @@ pub data Match {
   is_moved: Bool = false,
 }
 
+pub fn Match.shifted(self, count: Int) -> Match {
+  Match {
+    ..self,
+    range: @range.shifted(count),
+    rewritten: @rewritten.map(range => range.shifted(count)),
+    boxes: @boxes.map(box => CheckBox { ..box, range: box.range.shifted(count) }),
+  }
+}
+
 // Returns the matches that start at a token. The bullets and numbering before it aren't included.
 pub fn matches_at(anchors: [Anchor], index: Index, page: Page, start: Int) -> List<Match> {
   if page.is_skipped(start) { return [] }

@@ -3,15 +3,14 @@
 
 import ../blank/layout { Layout }
 import ../text/tokens { Page, Range }
-import ./email
 import ./index { Index }
 import ./labels { Run }
 
 // An introduction is the header or the line that comes before an earlier message.
 pub type Kind = reply | introduction | earlier
 
-// Some whole lines, by their tokens.
-pub data Message { lines: Range, kind: Kind }
+// Some whole lines, by their tokens, and how many quote marks they start with.
+pub data Message { lines: Range, kind: Kind, depth: Int = 0 }
 
 type Cutter {
   page: read Page,
@@ -30,7 +29,13 @@ pub fn find(layout: Layout, index: Index, page: Page) -> List<Message> {
   var cutter = Cutter {
     page,
     field_count: labels.count_fields(layout),
-    messages: [whole],
+    messages: [
+      Message {
+        ..whole,
+        kind: if first.depth > 0 { :earlier } else { :reply },
+        depth: first.depth,
+      },
+    ],
     depth: first.depth,
     reach: first.reach,
   }
@@ -50,7 +55,7 @@ fn Cutter.add(edit self, before: Run, run: Run, next: read Run?) {
 fn Cutter.starts_earlier(self, run: Run, next: read Run?) -> Bool {
   if run.labels.is_empty() { return false }
   if run.depth <= @depth {
-    return run.introduction is not none and run.goes_back(@reach)
+    return run.introduction is not none and (run.opens_message or run.goes_back(@reach))
   }
 
   if run.field_count() * 2 > @field_count { return true }
@@ -64,14 +69,14 @@ fn Cutter.starts_earlier(self, run: Run, next: read Run?) -> Bool {
 fn Cutter.cut_before(edit self, before: Run, run: Run) {
   if run.introduction is some(lines) {
     @cut(lines.start, :introduction)
-    @cut(lines.end, :earlier)
+    @cut(lines.end, :earlier, run.depth)
   } else {
     start = @quote_start(run.lines.start, limit: before.lines.end)
-    if start > before.lines.end and email.may_introduce(@page, @page.line_around(start - 1)) {
+    if start > before.lines.end and @follows_introduction(start) {
       @cut(@page.line_around(start - 1).start, :introduction)
     }
 
-    @cut(start, :earlier)
+    @cut(start, :earlier, run.depth)
   }
 
   @depth = run.depth
@@ -88,7 +93,14 @@ fn Cutter.quote_start(self, line: Int, limit: Int) -> Int {
   start
 }
 
-fn Cutter.cut(edit self, start: Int, kind: Kind) {
+// Whether a quote is right under a line like "Am Montag schrieb Sam:", which starts a paragraph.
+fn Cutter.follows_introduction(self, start: Int) -> Bool {
+  if @page.gap(start) is not :line or @page.key(start - 1) != ":" { return false }
+  line = @page.line_around(start - 1).start
+  @page.gap(line) is :paragraph or @page.key(line - 1) == ">"
+}
+
+fn Cutter.cut(edit self, start: Int, kind: Kind, depth: Int = 0) {
   @messages[@messages.size - 1].lines.end = start
-  @messages.push(Message { lines: Range { start, end: @page.size() }, kind })
+  @messages.push(Message { lines: Range { start, end: @page.size() }, kind, depth })
 }

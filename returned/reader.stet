@@ -1,7 +1,7 @@
 // Runs the steps that decide who owns each token of a returned copy.
 
 import ../blank/layout { Layout }
-import ../text/tokens { Page }
+import ../text/tokens { Extent, Page }
 import ./align
 import ./assign { Slot }
 import ./entries { Entries, Placed }
@@ -9,11 +9,12 @@ import ./index { Index }
 import ./inner_runs
 import ./leftovers
 import ./marks
-import ./messages
+import ./messages { Message }
 import ./other_marks
 import ./owners { Owner }
 import ./residue { Scrap }
 import ./retyped
+import ./thread { Thread }
 
 pub type Reader {
   pub readonly layout: Layout,
@@ -54,42 +55,83 @@ pub fn Reader.read(self, returned: Str) -> (Page, Findings) {
 
   typed = tokens.split(returned)
   parts = messages.find(@layout, @index, typed)
-  if parts.size == 1 { return @read_message(typed) }
-  var (page, findings) = @read_message(tokens.split_part(returned, typed.extent(parts[0].lines)))
-  for part in parts[1..] {
-    rest = tokens.split_part(returned, typed.extent(part.lines))
-    if part.kind is :earlier and @adds_to(findings, @read_message(rest).1) {
-      return @read_message(typed)
+  if parts.size == 1 { @read_message(typed) } else { @read_thread(returned, typed, parts) }
+}
+
+// A message that adds no answer is handed back as it is, unless there's no other.
+fn Reader.read_thread(self, returned: Str, typed: Page, parts: [Message]) -> (Page, Findings) {
+  from returned
+  proved require typed.text == returned
+  claim result.0.text == returned
+  claim has_every_mark(@layout, result.1)
+  claim leftovers.has_no_bare_lines(result.0, result.1.owners)
+
+  var page = tokens.split_part(returned, Extent { end: 0 })
+  var thread = Thread.new(@layout), all_owners = List<Owner>()
+  for at, part in parts {
+    extent = typed.extent(part.lines)
+    if part.kind is not :introduction {
+      (own, found) = @read_message(tokens.split_part(returned, extent), part.depth)
+      is_kept = part.kind is :reply or thread.is_empty() and at == parts.size - 1
+      is_used = if is_kept or @is_filled_in(found) { thread.offer(found.slots) } else { [] }
+      if is_kept or answered(found).any(slot => is_used.get(slot) == true) {
+        all_owners.grow_by(own.size(), :stray)
+        thread.add(found, start: page.size(), is_used: is_used)
+        page.append(own)
+        continue
+      }
     }
 
-    findings.owners.append(assign.assign(@layout, rest, Entries { places: [], matches: [] }).owners)
-    page.append(rest)
+    unused = tokens.split_part(returned, extent)
+    all_owners.append(assign.assign(@layout, unused, Entries { places: [], matches: [] }).owners)
+    page.append(unused)
+  }
+
+  var merged = thread.merge(all_owners)
+  leftovers.drop_bare_lines(page, edit merged.owners, merged.slots.size)
+  findings = Findings {
+    marked: marks.gather(@layout, merged.matches, merged.slots.size),
+    other_marks: merged.other_marks,
+    matches: merged.matches,
+    slots: merged.slots,
+    owners: merged.owners,
   }
 
   (page, findings)
 }
 
-// Whether an earlier message has been filled in, and answers a field that a reply doesn't have.
-fn Reader.adds_to(self, reply: Findings, earlier: Findings) -> Bool {
-  known = Set.of(reply.slots.filter(slot => slot.is_found).map(slot => slot.place.field))
-  answered = Set.of(earlier.owners.filter_map(owner => if owner is :slot(at) { at } else { none }))
-  is_filled_in = any at, slot in earlier.slots {
-    earlier.other_marks[at] > 0
-      or answered.has(at)
-        and (earlier.marked[at].is_empty()
-          or earlier.marked[at].any(option => not @came_marked.has((slot.place.field, option))))
+// Returns the slots that have text or marks.
+fn answered(found: Findings) -> Set<Size> {
+  var slots = Set<Size>()
+  for owner in found.owners {
+    if owner is :slot(slot) { slots.add(slot) }
   }
 
-  is_filled_in and answered.any(at => not known.has(earlier.slots[at].place.field))
+  for slot, count in found.other_marks {
+    if count > 0 { slots.add(slot) }
+  }
+
+  slots
 }
 
-fn Reader.read_message(self, take typed: Page) -> (Page, Findings) {
+// Whether a message has any answer but the boxes that came marked.
+fn Reader.is_filled_in(self, found: Findings) -> Bool {
+  answered(found).any(slot => {
+    field = found.slots[slot].place.field
+    found.other_marks[slot] > 0
+      or not @layout.fields[field].is_group()
+      or found.marked[slot].any(option => not @came_marked.has((field, option)))
+  })
+}
+
+// `depth` is how many quote marks the message's lines are known to start with.
+fn Reader.read_message(self, take typed: Page, depth: Int = 0) -> (Page, Findings) {
   from typed, self
   claim result.0.text == old typed.text
   claim has_every_mark(@layout, result.1)
   claim leftovers.has_no_bare_lines(result.0, result.1.owners)
 
-  (page, matches) = align.find_form(@layout, @index, typed)
+  (page, matches) = align.find_form(@layout, @index, typed, depth)
   arranged = entries.arrange(@layout, matches)
   var assignment = assign.assign(@layout, page, arranged)
   residue.remove(@scraps, @layout, page, matches, edit assignment)

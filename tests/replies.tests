@@ -88,6 +88,15 @@ test "a correction may go with answers that are typed between the quoted questio
     == "Name=Ann | Team=Sales | stray: {introduction} | stray: Team: | stray: Ops"
 }
 
+test "an earlier message may have only later questions, unlike one that's pasted in an answer" {
+  blank = "## Name\n\n## Team"
+  header = "From: Ann\nSent: Monday"
+  expect read(blank, "## Name\nAnn\n\n{header}\n\nHi,\n## Team\nOps")
+    == "Name=Ann | Team=Ops | stray: From: Ann | stray: Sent: Monday | stray: Hi,"
+  expect read(blank, "## Name\nSee:\n\n{header}\n\nIt's Ann.\n## Team\nOps")
+    == "Name=See:\n\n{header}\n\nIt's Ann. | Team=Ops"
+}
+
 test "entries are only corrected where both copies have as many" {
   blank = "Owner: ___\n\nPet (repeat for each)\nName: ___ Age: ___"
   earlier = "\n\n{introduction}\n{quoted("Owner: Ann\nName: Rex Age: 3\nName: Tom Age: 5")}"

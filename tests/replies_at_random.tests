@@ -32,9 +32,7 @@ const introductions: List<(Text, Bool)> = [
   ("On Monday, Sam wrote:\n", true),
   ("On 4 May, at 10:00, Sam <sam@example.org>\nwrote:\n\n", true),
   ("Sam wrote:\n", true),
-  ("Am Montag schrieb Sam:\n", true),
   ("> On Monday, Sam wrote:\n>\n", true),
-  ("", true),
   ("On Monday, Sam wrote:\n\n", false),
   ("-----Original Message-----\nFrom: Sam\nSent: Monday\nSubject: Party\n\n", false),
   ("From: Sam\nSent: Monday\nTo: Ann\n\n", false),
@@ -42,6 +40,9 @@ const introductions: List<(Text, Bool)> = [
   ("---------- Forwarded message ---------\nFrom: Sam\nDate: Monday\n\n", false),
   ("From: Sam\n\n", true),
 ]
+
+// These only show a quote to be a message if it has most of the form.
+const bare_introductions: List<(Text, Bool)> = [("Am Montag schrieb Sam:\n", true), ("", true)]
 
 const greetings: List<Text> = ["", "", "Hi Sam,\n\n", "Thanks!\n\n"]
 const closings: List<Text> = ["", "", "\n\nThanks,\nAnn", "\n--\nAnn Lee"]
@@ -86,8 +87,9 @@ fn Made.reply(self, edit rng: Rng, asked: [Size], word: Str) -> Text {
 }
 
 // Returns a message as it's replied to, with what introduces it.
-fn cite(edit rng: Rng, message: Str) -> Text {
-  (introduction, has_marks) = one_of(edit rng, introductions)
+fn cite(edit rng: Rng, message: Str, is_whole: Bool = true) -> Text {
+  ways = if is_whole { introductions + bare_introductions } else { copy introductions }
+  (introduction, has_marks) = one_of(edit rng, ways)
   introduction + if has_marks { quoted(message) } else { copy message }
 }
 
@@ -135,9 +137,11 @@ test "each question is answered by the latest message that has it" (seed: u32) {
     if rng.chance(0.5) { email.add("\n\n{cite(edit rng, made.blank())}") }
     for turn in 0..rng.between(1, 3) {
       asked = made.some_questions(edit rng)
-      reply = made.reply(edit rng, asked, "New{turn}x")
+
+      // With more than a greeting, a message may pass for one that's pasted into an answer.
+      reply = made.reply(edit rng, asked, "New{turn}x").replace("Thanks!", "Thanks,")
       for at in asked { expected[at] = answers(form.read(reply))[at] }
-      email = "{reply}\n\n{cite(edit rng, email)}"
+      email = "{reply}\n\n{cite(edit rng, email, is_whole: turn == 0)}"
     }
 
     expect_answers(form, email, expected)

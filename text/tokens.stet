@@ -94,27 +94,29 @@ pub fn Page.extent(self, lines: Range) -> Extent {
   Extent { start, end: @tokens[lines.end - 1].end, line, column }
 }
 
+pub const all_quotes = Int.max_value()
+
 pub fn split(text: Str) -> Page {
   claim result.text == text
 
   split_part(text, Extent { end: text.size })
 }
 
-// Makes a page of some lines, whose tokens keep their places in the whole text. With
-// `skips_quotes`, the ">" marks that start the lines of a reply count as spacing.
-pub fn split_part(text: Str, extent: Extent, skips_quotes: Bool = false) -> Page {
+// Makes a page of some lines, whose tokens keep their places in the whole text. Up to `quotes` of
+// the ">" marks that start each line count as spacing.
+pub fn split_part(text: Str, extent: Extent, quotes: Int = 0) -> Page {
   proved require extent.is_in(text)
   claim result.text == text
 
-  var tokens = List<Token>(), keys = "", gap = Gap.paragraph, is_quoted = false
+  var tokens = List<Token>(), keys = "", gap = Gap.paragraph, depth = 0
   var at = extent.start, line = extent.line, column = extent.column
   while at < extent.end {
     invariant line == line_at(text.bytes, at)
 
     c = char_at(text, at)
     is_quote = c == '>' and gap.starts_line()
-    is_quoted = is_quote or is_quoted and not is_line_break(c)
-    if is_spacing(c) or is_quote and skips_quotes {
+    if is_quote { depth += 1 } else if is_line_break(c) { depth = 0 }
+    if is_spacing(c) or is_quote and depth <= quotes {
       at += c.utf8_size()
       if c == '\r' and text.get(at) == '\n' { continue }
       gap = gap.after(c)
@@ -137,7 +139,7 @@ pub fn split_part(text: Str, extent: Extent, skips_quotes: Bool = false) -> Page
       end_column,
       gap,
       is_word: is_word_char(c),
-      is_quoted,
+      is_quoted: depth > 0,
     })
 
     at = end
@@ -443,7 +445,8 @@ pub fn Page.has_quotes(self) -> Bool { @tokens.any(token => token.is_quoted) }
 // Returns how many quote marks start a token's line, whether or not they're tokens themselves.
 pub fn Page.quote_depth(self, at: Int) -> Int {
   if not @tokens[at].is_quoted { return 0 }
-  start = @text[..@tokens[@line_around(at).start].start].trim_end_chars(quote_marks).size
+  first = @tokens[@tokens.partition_point(token => token.line < @tokens[at].line)]
+  start = @text[..first.start].trim_end_chars(quote_marks).size
 
   // An odd kind of space may hide the marks.
   max(@text[start..@text.bytes.skip(start, quote_marks)].count(">"), 1)

@@ -55,7 +55,7 @@ test "a part keeps its brackets and code blocks, and may lose its quote marks" {
   whole = split("a\n> (b)\n> ```\n> c\n> ```")
   var page = split_part(whole.text, whole.extent(Range { start: 0, end: 1 }))
   rest = whole.extent(Range { start: 1, end: whole.size() })
-  page.append(split_part(whole.text, rest, skips_quotes: true))
+  page.append(split_part(whole.text, rest, quotes: 1))
   expect page.keys == "a(b)`c`" and page.bracket_end(1) == 4
   expect page.is_fenced(5) and page.tokens[5].line == 4 and page.tokens[5].column == 3
 }
