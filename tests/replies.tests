@@ -108,3 +108,33 @@ test "entries are only corrected where both copies have as many" {
     == "Owner=Ann | Name 1=Kit | stray: {introduction} | stray: Name: Rex Age: 3"
       + " | stray: Name: Tom Age: 5"
 }
+
+test "a reply with a label may be under the quoted form" {
+  expect read_reply(party, "{introduction}\n{quoted(party)}\n\nTeam: Ops")
+    == "Team=Ops | stray: {introduction}"
+}
+
+test "text under the quoted form is the last answer if it has no label" {
+  expect read(party, "{introduction}\n{quoted(party)}\n\nvegan")
+    == "Diet=vegan | stray: {introduction}"
+  expect read_reply(party, "Team: Ops\n\n{introduction}\n{quoted(party)}\n\nvegan")
+    == "Team=Ops | Diet=vegan | stray: {introduction}"
+  blank = "Smoker? [ ] Yes [ ] No\nDriver? [ ] Yes [ ] No"
+  expect read_reply(blank, "{quoted(blank)}\n\n[x] Yes") == "stray: [x] Yes"
+}
+
+test "answers between the quoted questions stay there, even with labels" {
+  expect read(party, "> Name: ___\nAnn\n> Team: ___\n> Diet: ___\nno Team Lunch")
+    == "Name=Ann | Diet=no Team Lunch"
+  expect read(party, "> Name: ___\nName: Ann\n\n> Team: ___\nOps\n> Diet: ___")
+    == "Name=Name: Ann | Team=Ops"
+}
+
+test "a reply may be on both sides of the quoted form, and conflict with itself" {
+  blank = "Name: ___\nTeam: ___\nSize: ( ) S ( ) M"
+  cited = "{introduction}\n{quoted(blank)}"
+  expect read_reply(blank, "Name: Ann\n\n{cited}\n\nTeam: Ops")
+    == "Name=Ann | Team=Ops | stray: {introduction}"
+  expect read_reply(blank, "Size: (x) S\n\n{cited}\n\nSize: (x) M")
+    == "Size=conflict[S, M] | stray: {introduction} | stray: Size: (x) M"
+}
