@@ -147,3 +147,15 @@ test "each question is answered by the latest message that has it" (seed: u32) {
     expect_answers(form, email, expected)
   }
 }
+
+test "a reply under the blank form gives what it does by itself" (seed: u32) {
+  var rng = random.new(seed)
+  for _ in 0..20 {
+    made = make_form(edit rng)
+    form = Form.parse(made.blank())
+    reply = made.reply(edit rng, made.some_questions(edit rng), "New")
+    var email = "{one_of(edit rng, greetings)}{cite(edit rng, made.blank())}\n\n{reply}"
+    if rng.chance(0.2) { email.add("\n\n{cite(edit rng, made.blank())}") }
+    expect_answers(form, email, answers(form.read(reply)))
+  }
+}
