@@ -14,7 +14,7 @@
 7. Any text can be read as a returned copy, without a crash.
 8. If the form lets me mark several and I do, that's never a conflict.
 9. If I only mark boxes on the form as it came, I get exactly the options that I marked, with any that came marked, and no stray text, however they're numbered.
-10. Quoting the blank form under a reply that has its labels never changes that reply's answers.
+10. Quoting the blank form above or below a reply that has its labels never changes that reply's answers.
 11. A question that I didn't answer anywhere is unanswered.
 
 ## Other rules
@@ -42,6 +42,7 @@ Answers
 - The last answer ends at an email's closing, signature or quoted original, which are stray. The quote marks before a quoted form's lines are dropped.
 - Under a filled-in form, the labels in a signature are stray, unless one of them is a label that the form above has lost, or starts an entry.
 - An earlier message that adds no answer is stray as a whole, with its quote marks. Its header never answers anything. The boxes that came marked only count there if something else is filled in.
+- A reply that's on both sides of the quoted form is read as two, and the upper one wins for a label that both have, unless their marks conflict.
 - A correction of a group replaces its options' blanks too, but only those of its sub-options that it has.
 - A Markdown code block in an answer is kept as it is, and isn't searched for labels. In a form that's itself printed in a code block, blanks are dropped as usual. A `#` line in a form's code block is only a heading if the form has none outside.
 

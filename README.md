@@ -63,9 +63,11 @@ There's no special markup. These are recognized as they're usually written:
 A copy may shift its spacing, change case, wrap labels and answers, delete hints, fields or options, move fields, be quoted with `>`, and have a scanner's slips between 0 and o, 1 and l, or m and rn. NOTES.md has the finer rules.
 
 ## Replies by email
-A reply may have just some of the questions. Above the quoted blank form, it gives the answers that it gives by itself, and the rest are unanswered. The quoted message is stray, with its header or the line that introduces it.
+A reply may have just some of the questions. Above or under the quoted blank form, it gives the answers that it gives by itself, and the rest are unanswered. The quoted message is stray, with its header or the line that introduces it.
 
 Above an earlier filled-in copy, a reply wins for each label that it has, even one that it leaves empty. The earlier copy answers the other questions, without its quote marks, and its answers that were replaced are stray. In a longer thread, each message wins over those under it.
+
+Text under a quoted form is only a reply if it has a label, and nothing is typed in or between the quoted lines. Otherwise it's read with the quote, as answers that are typed between the questions are. A form with no quote marks has to come right after its header, word for word, to have a reply under it.
 
 An earlier message is known by the form's labels in it, and by one of these:
 
@@ -180,7 +182,7 @@ Besides examples, the tests make up forms, fill them in, and expect just what th
 | Options that differ only in a hint or a number | A different answer for each |
 | Sections that share their labels, with their entries shuffled | Each answer in the section that it was typed in |
 | Copies in emails, above signatures and earlier copies | The answers of the copy by itself |
-| Replies to some of the questions, with the form quoted in many ways | The answers of the reply by itself, and each typed word once |
+| Replies to some of the questions, with the form quoted above or under them in many ways | The answers of the reply by itself, and each typed word once |
 | Threads of corrections above a filled-in copy | Each question's answer from the latest message that has it |
 | Issues with code blocks that look like the template | Each answer as it was typed |
 | Copies with tabs, wide letters, emoji and every kind of line break | The line and column that counting from the start gives |

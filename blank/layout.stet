@@ -54,6 +54,8 @@ pub data Layout {
   repeats: List<Repeat> = [],
   // The key of each line of a grid that's drawn as a table, and whether it's in a code block.
   table_lines: Map<Text, Bool> = Map(),
+  // The key of the whole form.
+  key: Text = "",
 }
 
 // With no fields, the text is probably not the blank form at all. A nested repeat gives its line.
@@ -107,8 +109,9 @@ pub fn Field.is_group(self) -> Bool { not @options.is_empty() }
 
 pub fn learn(blank: Str) -> Layout fails FormError {
   var page = tokens.split(blank)
+  key: Text = page.key_of(page.all())
   table_lines = remove_frames(edit page)
-  var builder = Builder { page, lines: lines.split(page), layout: Layout { table_lines } }
+  var builder = Builder { page, lines: lines.split(page), layout: Layout { table_lines, key } }
   builder.find_sample_blocks()
   builder.find_lines_to_fill()
   builder.find_grids()

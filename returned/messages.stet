@@ -4,10 +4,11 @@
 import ../blank/layout { Layout }
 import ../text/tokens { Page, Range }
 import ./index { Index }
-import ./labels { Run }
+import ./runs { Run }
 
-// An introduction is the header or the line that comes before an earlier message.
-pub type Kind = reply | introduction | earlier
+// An introduction is the header or the line that comes before an earlier message. What's `below` an
+// earlier message may be a reply to it, or only the end of its last answer.
+pub type Kind = reply | introduction | earlier | below
 
 // Some whole lines, by their tokens, and how many quote marks they start with.
 pub data Message { lines: Range, kind: Kind, depth: Int = 0 }
@@ -16,77 +17,96 @@ type Cutter {
   page: read Page,
   field_count: Size,
   messages: List<Message>,
-  // How deeply the last message is quoted, and the furthest anchor that its labels have reached.
-  depth: Int,
-  reach: Size?,
+  // The furthest anchor that the last message has reached.
+  reach: Size? = none,
 }
 
 // Returns the messages that make up a copy, in its order. `page` has to have its quote marks.
 pub fn find(layout: Layout, index: Index, page: Page) -> List<Message> {
-  whole = Message { lines: page.all(), kind: :reply }
-  runs = labels.find_runs(layout, index, page)
-  first = runs.first() else return [whole]
+  found = runs.find(layout, index, page)
+  depth = found.first()?.depth else 0
   var cutter = Cutter {
     page,
-    field_count: labels.count_fields(layout),
+    field_count: runs.count_fields(layout),
     messages: [
-      Message {
-        ..whole,
-        kind: if first.depth > 0 { :earlier } else { :reply },
-        depth: first.depth,
-      },
+      Message { lines: page.all(), kind: if depth > 0 { :earlier } else { :reply }, depth },
     ],
-    depth: first.depth,
-    reach: first.reach,
   }
 
-  for at in 1..runs.size { cutter.add(runs[at - 1], runs[at], runs.get(at + 1)) }
+  for at in 0..found.size { cutter.add(found.get(at - 1), found[at..]) }
   take cutter.messages
 }
 
-fn Cutter.add(edit self, before: Run, run: Run, next: read Run?) {
-  if @starts_earlier(run, next) {
-    @cut_before(before, run)
-  } else if run.depth == @depth {
-    @reach = if run.reach is some(reach) { max(reach, @reach else 0) } else { @reach }
+// Adds the first of the runs that are left.
+fn Cutter.add(edit self, before: read Run?, rest: [Run]) {
+  run = rest[0]
+  above = before?.lines.end else 0
+  if run.is_blank_form or before is not none and @starts_earlier(rest) {
+    @cut_earlier(run, above)
+  } else if before?.is_blank_form == true {
+    @cut(above, :below, run.depth)
+  } else if run.depth < @depth()
+      and not (rest.get(1) is some(next) and next.depth >= @depth() and @goes_on(next)) {
+    @cut(@quote_end(min(above, run.lines.start), run), :below, run.depth)
   }
+
+  if run.depth == @depth() and run.reach is some(reach) { @reach = max(reach, @reach else 0) }
 }
 
-fn Cutter.starts_earlier(self, run: Run, next: read Run?) -> Bool {
+fn Cutter.starts_earlier(self, rest: [Run]) -> Bool {
+  run = rest[0]
   if run.labels.is_empty() { return false }
-  if run.depth <= @depth {
+  if run.depth <= @depth() {
     return run.introduction is not none and (run.opens_message or run.goes_back(@reach))
   }
 
-  if run.field_count() * 2 > @field_count { return true }
-  goes_on = next is some(after)
-    and after.depth <= @depth
-    and after.introduction is none
-    and not after.goes_back(@reach)
-  run.introduction is not none and not goes_on
+  if run.introduction is none { return @have_most(rest[..1]) }
+  is_inside_answer = rest.get(1) is some(next) and next.depth <= @depth() and @goes_on(next)
+  count = rest[1..].find_where(next => next.introduction is not none) else rest.size - 1
+  not is_inside_answer or @have_most(rest[..=count])
 }
 
-fn Cutter.cut_before(edit self, before: Run, run: Run) {
-  if run.introduction is some(lines) {
-    @cut(lines.start, :introduction)
-    @cut(lines.end, :earlier, run.depth)
-  } else {
-    start = @quote_start(run.lines.start, limit: before.lines.end)
-    if start > before.lines.end and @follows_introduction(start) {
-      @cut(@page.line_around(start - 1).start, :introduction)
-    }
-
-    @cut(start, :earlier, run.depth)
+// Whether the runs that are quoted in the last message have most of the form's labels.
+fn Cutter.have_most(self, found: [Run]) -> Bool {
+  var fields = Set<Size>()
+  for run in found {
+    if run.depth > @depth() { run.add_fields(edit fields) }
   }
 
-  @depth = run.depth
-  @reach = run.reach
+  fields.size * 2 > @field_count
+}
+
+// Whether a run takes up the form where the last message left off.
+fn Cutter.goes_on(self, run: Run) -> Bool { run.introduction is none and not run.goes_back(@reach) }
+
+fn Cutter.cut_earlier(edit self, run: Run, above: Int) {
+  if run.introduction is some(lines) {
+    @cut(lines.start, :introduction)
+    return @cut(lines.end, :earlier, run.depth)
+  }
+
+  start = @quote_start(run.lines.start, limit: above)
+  if start > above and @follows_introduction(start) {
+    @cut(@page.line_around(start - 1).start, :introduction)
+  }
+
+  @cut(start, :earlier, run.depth)
+}
+
+// Returns the end of the quoted lines that go on from a line, above a run that's less deep.
+fn Cutter.quote_end(self, line: Int, run: Run) -> Int {
+  var end = line
+  while end < run.lines.start and @page.gap(end) is :line and @page.quote_depth(end) > run.depth {
+    end = @page.line_end(end, limit: run.lines.start)
+  }
+
+  end
 }
 
 // Returns the start of the quoted lines that lead up to a line, with no empty line between them.
 fn Cutter.quote_start(self, line: Int, limit: Int) -> Int {
   var start = line
-  while start > limit and @page.gap(start) is :line and @page.quote_depth(start - 1) > @depth {
+  while start > limit and @page.gap(start) is :line and @page.quote_depth(start - 1) > @depth() {
     start = @page.line_around(start - 1).start
   }
 
@@ -103,4 +123,7 @@ fn Cutter.follows_introduction(self, start: Int) -> Bool {
 fn Cutter.cut(edit self, start: Int, kind: Kind, depth: Int = 0) {
   @messages[@messages.size - 1].lines.end = start
   @messages.push(Message { lines: Range { start, end: @page.size() }, kind, depth })
+  @reach = none
 }
+
+fn Cutter.depth(self) -> Int { @messages[@messages.size - 1].depth }

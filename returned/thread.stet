@@ -6,9 +6,10 @@ import ./assign { Slot }
 import ./entries { Place, Placed }
 import ./owners { Owner }
 import ./reader { Findings }
+import ./retyped
 
 // What was found in a message, the index of its first token, and which of its slots are used.
-data Share { findings: Findings, start: Int, is_used: List<Bool> }
+data Share { findings: Findings, start: Int, is_used: List<Bool>, is_reply: Bool }
 
 pub type Thread {
   layout: read Layout,
@@ -69,8 +70,14 @@ pub fn Thread.offer(edit self, slots: [Slot]) -> List<Bool> {
   is_used
 }
 
-pub fn Thread.add(edit self, take findings: Findings, start: Int, take is_used: List<Bool>) {
-  @shares.push(Share { findings, start, is_used })
+pub fn Thread.add(
+  edit self,
+  take findings: Findings,
+  start: Int,
+  take is_used: List<Bool>,
+  is_reply: Bool,
+) {
+  @shares.push(Share { findings, start, is_used, is_reply })
 }
 
 // `owners` has an owner for every token, and those of the messages that were added are replaced.
@@ -84,14 +91,38 @@ pub fn Thread.merge(self, take owners: List<Owner>) -> Merged {
     other_marks: List.filled(places.size, 0),
   }
 
+  // A reply may have a group above the quoted form, and again under it.
+  var in_reply = Set<Size?>(), again = List<Placed>()
   for share in @shares {
     slots = share.findings.slots
-    merged.add(@layout, share, List.filled_by(slots.size, at => {
-      if share.is_used[at] { numbers.get(slots[at].place) } else { none }
-    }))
+    same = slots.map(slot => numbers.get(slot.place))
+    used = List.filled_by(slots.size, at => if share.is_used[at] { same[at] } else { none })
+    merged.add(@layout, share, used)
+    if not share.is_reply { continue }
+    repeated = List.filled_by(slots.size, at => {
+      is_again = in_reply.has(same[at]) and @layout.repeat_of_field(slots[at].place.field) is none
+      if is_again { same[at] } else { none }
+    })
+
+    again.append(merged.count_marks(share, repeated))
+    in_reply.extend(used)
   }
 
+  merged.matches.append(retyped.in_conflict(@layout, merged.matches, again, merged.other_marks))
   merged
+}
+
+// Counts the unclear marks of some of a message's slots, and returns their matches.
+fn Merged.count_marks(edit self, share: Share, numbers: [Size?]) -> List<Placed> {
+  for at, count in share.findings.other_marks {
+    if numbers[at] is some(number) { @other_marks[number] += count }
+  }
+
+  share.findings.matches.filter_map(placed => {
+    slot = try numbers[try placed.slot]
+    write_in = if placed.write_in is some(own) { numbers[own] } else { none }
+    Placed { found: placed.found.shifted(share.start), slot, write_in }
+  })
 }
 
 // `numbers` has the merged slot for each of a message's own that's used.
@@ -101,7 +132,6 @@ fn Merged.add(edit self, layout: Layout, share: Share, numbers: [Size?]) {
     number = numbers[at] else continue
     @slots[number].label = slot.label.map(label => label.shifted(start))
     @slots[number].is_found = slot.is_found
-    @other_marks[number] = findings.other_marks[at]
   }
 
   var replaced = Set<Size?>()
@@ -112,20 +142,14 @@ fn Merged.add(edit self, layout: Layout, share: Share, numbers: [Size?]) {
     if numbers[slot] is none { replaced.add(slot) }
   }
 
-  for placed in findings.matches {
-    found = placed.found.shifted(start)
-    if placed.slot is some(slot) and numbers[slot] is some(number) {
-      @matches.push(Placed {
-        found,
-        slot: number,
-        write_in: numbers.get(placed.write_in else -1) else none,
-      })
-    }
+  @matches.append(@count_marks(share, numbers))
 
-    // An answer that was replaced is handed back with its label.
+  // An answer that was replaced is handed back with its label.
+  for placed in findings.matches {
     is_replaced = replaced.has(placed.slot) or replaced.has(placed.write_in)
-    if not is_replaced or layout.anchors[found.anchor].role is :hint(_) { continue }
-    for edit owner in @owners[found.range.start..found.range.end] {
+    if not is_replaced or layout.anchors[placed.found.anchor].role is :hint(_) { continue }
+    label = placed.found.range.shifted(start)
+    for edit owner in @owners[label.start..label.end] {
       if owner is :printed { owner = :stray }
     }
   }

@@ -16,6 +16,8 @@ pub data Run {
   introduction: Range?,
   // Whether it's the first thing in a message whose header is set apart.
   opens_message: Bool = false,
+  // Whether it's the blank form word for word, under a header and with no quote marks.
+  is_blank_form: Bool = false,
   depth: Int,
   // The candidates of each label that's plainly one.
   labels: List<List<Candidate>> = [],
@@ -41,7 +43,7 @@ type Scan {
 }
 
 // Returns no runs for a copy that quotes nothing.
-pub fn find_runs(layout: Layout, index: Index, typed: Page) -> List<Run> {
+pub fn find(layout: Layout, index: Index, typed: Page) -> List<Run> {
   may_quote = typed.has_quotes()
     or typed.lines().any(line => email.introduction_end(layout, index, typed, line) is not none)
   if not may_quote { return [] }
@@ -64,20 +66,19 @@ fn scan(layout: Layout, index: Index, typed: Page, page: Page) -> List<Run> {
       email.introduction_end(layout, index, page, line)
     }
 
-    if end is some(after) {
-      state.add_introduction(Range { start, end: after })
+    start = if end is some(after) {
+      state.add_header(Range { start, end: after })
     } else {
       state.add_line(line)
+      line.end
     }
-
-    start = end else line.end
   }
 
   take state.runs
 }
 
 // A group with no label is known by its options.
-fn labeled_fields(layout: Layout) -> List<Size?> {
+pub fn labeled_fields(layout: Layout) -> List<Size?> {
   labeled = Set.of(layout.anchors.filter(anchor => anchor.role is :label).map(label => label.field))
   layout.anchors.map(anchor => {
     is_label = anchor.role is :label or anchor.role is :option(_) and not labeled.has(anchor.field)
@@ -88,6 +89,32 @@ fn labeled_fields(layout: Layout) -> List<Size?> {
 // Returns how many fields the whole form would have labels for.
 pub fn count_fields(layout: Layout) -> Size {
   Set.of(labeled_fields(layout).filter_map(field => field)).size
+}
+
+// Adds a header, and the blank form if that comes next. Returns their end.
+fn Scan.add_header(edit self, header: Range) -> Int {
+  // The form's first lines may look like more of the header.
+  for body in header.start + 1..=header.end {
+    if not @page.gap(body).starts_line() { continue }
+    above = Range { start: header.start, end: body }
+    start = @typed_lines(above).end
+    end = matching.key_end(@typed, start, @layout.key) else continue
+    if not @typed.gap(end).starts_line() { continue }
+    @add_introduction(above)
+    introduction = @introduction.take()?.lines
+    @runs.push(Run {
+      lines: Range { start, end },
+      introduction,
+      is_blank_form: true,
+      depth: 0,
+      reach: @layout.anchors.size,
+    })
+
+    return @page.tokens.partition_point(token => token.start < @typed.tokens[end - 1].end)
+  }
+
+  @add_introduction(header)
+  header.end
 }
 
 // A message with none of the form's labels is left with the lines that introduce it and the next.
@@ -159,7 +186,10 @@ fn Scan.reach_line(edit self, words: Range, depth: Int) {
   lines = @typed_lines(words)
   above = @introduction.take()
   introduction = if above is some(own) and own.depth <= depth { own.lines } else { none }
-  if introduction is none and @runs.last()?.depth == depth {
+  if introduction is none
+      and @runs.last() is some(last)
+      and last.depth == depth
+      and not last.is_blank_form {
     @runs[@runs.size - 1].lines.end = lines.end
   } else {
     opens_message = introduction is not none and above?.body == @page.line_around(words.start).start
@@ -181,16 +211,13 @@ fn Scan.typed_lines(self, words: Range) -> Range {
   }
 }
 
-// Returns how many of the form's fields it has labels for.
-pub fn Run.field_count(self) -> Size {
-  var fields = Set<Size>()
+// Adds a field for each of its labels, unless all of a label's fields are there already.
+pub fn Run.add_fields(self, edit fields: Set<Size>) {
   for candidates in @labels {
     if candidates.first_where(each => not fields.has(each.field)) is some(own) {
       fields.add(own.field)
     }
   }
-
-  fields.size
 }
 
 // Whether it has a label that can only be from the part of the form that's been reached already.
