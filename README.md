@@ -67,7 +67,7 @@ A reply may have just some of the questions. Above or under the quoted blank for
 
 Above an earlier filled-in copy, a reply wins for each label that it has, even one that it leaves empty. The earlier copy answers the other questions, without its quote marks, and its answers that were replaced are stray. In a longer thread, each message wins over those under it.
 
-Text under a quoted form is only a reply if it has a label, and nothing is typed in or between the quoted lines. Otherwise it's read with the quote, as answers that are typed between the questions are. A form with no quote marks has to come right after its header, word for word, to have a reply under it.
+Text under a quoted form is only a reply if it has a label, and nothing is typed in or between the quoted lines. Otherwise it's read with the quote, as answers that are typed between the questions are. With no colon, a label has to start its line to count here, or to correct an earlier copy. A form with no quote marks has to come right after its header, word for word, to have a reply under it.
 
 An earlier message is known by the form's labels in it, and by one of these:
 
@@ -187,6 +187,6 @@ Besides examples, the tests make up forms, fill them in, and expect just what th
 | Issues with code blocks that look like the template | Each answer as it was typed |
 | Copies with tabs, wide letters, emoji and every kind of line break | The line and column that counting from the start gives |
 
-On jumbled forms and copies they check that an untouched form has no text answers or stray text, that a field's hint in brackets doesn't come back when some fields are filled in, that each typed word comes back exactly once, that an answer's text is what its spans hold, and that nothing crashes.
+On jumbled forms and copies they check that an untouched form has no text answers or stray text, that a field's hint in brackets doesn't come back when some fields are filled in, that each typed word comes back exactly once, even from an email, that quoting the form under a copy changes no answer, that an answer's text is what its spans hold, and that nothing crashes.
 
 That `read` never crashes isn't proved. Indexes and arithmetic that aren't proved are checked at run time.

@@ -54,8 +54,9 @@ pub data Layout {
   repeats: List<Repeat> = [],
   // The key of each line of a grid that's drawn as a table, and whether it's in a code block.
   table_lines: Map<Text, Bool> = Map(),
-  // The key of the whole form.
+  // The key of the whole form, without any ">", and how many of those start its first line of text.
   key: Text = "",
+  first_quotes: Int = 0,
 }
 
 // With no fields, the text is probably not the blank form at all. A nested repeat gives its line.
@@ -109,9 +110,18 @@ pub fn Field.is_group(self) -> Bool { not @options.is_empty() }
 
 pub fn learn(blank: Str) -> Layout fails FormError {
   var page = tokens.split(blank)
-  key: Text = page.key_of(page.all())
+  key = page.key_of(page.all()).replace(">", "")
+  first_quotes = page.tokens
+      .find_where(token => blank[token.start] != '>')
+      .map(at => page.quote_depth(at))
+    else 0
   table_lines = remove_frames(edit page)
-  var builder = Builder { page, lines: lines.split(page), layout: Layout { table_lines, key } }
+  var builder = Builder {
+    page,
+    lines: lines.split(page),
+    layout: Layout { table_lines, key, first_quotes },
+  }
+
   builder.find_sample_blocks()
   builder.find_lines_to_fill()
   builder.find_grids()

@@ -29,14 +29,15 @@ pub fn find_form(
 ) -> (Page, List<Match>) {
   claim result.0.text == old page.text
 
-  extent = page.extent(page.all())
-  if page.has_quotes() and page.lines().any(line => page.quote_depth(line.start) > depth) {
+  if page.has_quotes() {
+    extent = page.extent(page.all())
     var bare = tokens.split_part(page.text, extent, quotes: tokens.all_quotes)
     matches = align_pasted(layout, index, edit bare)
-    if email.is_form_quoted(layout, bare, matches, depth) { return (bare, matches) }
+    has_more = bare.lines().any(line => bare.quote_depth(line.start) > depth)
+    if not has_more or email.is_form_quoted(layout, bare, matches, depth) { return (bare, matches) }
+    if depth > 0 { page = tokens.split_part(page.text, extent, quotes: depth) }
   }
 
-  if depth > 0 { page = tokens.split_part(page.text, extent, quotes: depth) }
   matches = align_pasted(layout, index, edit page)
   (page, matches)
 }

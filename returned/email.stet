@@ -1,6 +1,7 @@
 // Recognizes the parts of an email that surround a form.
 
 import ../blank/layout { Layout }
+import ../blank/pieces
 import ../text/tokens { Page, Range }
 import ./assign
 import ./entries
@@ -96,15 +97,16 @@ pub fn find_original(layout: Layout, index: Index, page: Page) -> Range? {
 
 // If a line may start a header, or say who wrote the lines under it, returns where that ends.
 pub fn introduction_end(layout: Layout, index: Index, page: Page, line: Range) -> Int? {
-  if page.is_fenced(line.start) { return none }
   if may_start_header(page, line) { return header_end(layout, index, page, line) }
   end = try naming_end(page, line)
   if is_printed(layout, index, page, line.start) { none } else { end }
 }
 
-// Whether a part of the form starts at a token.
-pub fn is_printed(layout: Layout, index: Index, page: Page, at: Int) -> Bool {
-  not matching.matches_at(layout.anchors, index, page, at).is_empty()
+// Whether a line starts with a part of the form.
+pub fn is_printed(layout: Layout, index: Index, page: Page, line: Int) -> Bool {
+  [line, pieces.lead_end(page, line)].any(at => {
+    at < page.size() and not matching.matches_at(layout.anchors, index, page, at).is_empty()
+  })
 }
 
 // A header's "From" may have a line above it, such as "--- Forwarded message ---".

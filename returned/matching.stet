@@ -460,7 +460,7 @@ fn rewritten_hint_end(page: Page, start: Int) -> Int? {
 }
 
 // If the tokens from `start` on spell out a key, returns where they end.
-pub fn key_end(page: Page, start: Int, key: Str) -> Int? {
+fn key_end(page: Page, start: Int, key: Str) -> Int? {
   var rest = key, end = start
   while not rest.is_empty() {
     if end == page.size() { return none }

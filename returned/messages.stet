@@ -43,7 +43,7 @@ fn Cutter.add(edit self, before: read Run?, rest: [Run]) {
   above = before?.lines.end else 0
   if run.is_blank_form or before is not none and @starts_earlier(rest) {
     @cut_earlier(run, above)
-  } else if before?.is_blank_form == true {
+  } else if before?.is_blank_form == true and @depth() == 0 {
     @cut(above, :below, run.depth)
   } else if run.depth < @depth()
       and not (rest.get(1) is some(next) and next.depth >= @depth() and @goes_on(next)) {

@@ -16,7 +16,7 @@ pub data Run {
   introduction: Range?,
   // Whether it's the first thing in a message whose header is set apart.
   opens_message: Bool = false,
-  // Whether it's the blank form word for word, under a header and with no quote marks.
+  // Whether it's the blank form word for word, right under its introduction.
   is_blank_form: Bool = false,
   depth: Int,
   // The candidates of each label that's plainly one.
@@ -60,12 +60,7 @@ fn scan(layout: Layout, index: Index, typed: Page, page: Page) -> List<Run> {
   var state = Scan { layout, index, typed, page, fields: labeled_fields(layout) }, start = 0
   while start < page.size() {
     line = Range { start, end: page.line_end(start, limit: page.size()) }
-    end = if start < state.hint_end {
-      none
-    } else {
-      email.introduction_end(layout, index, page, line)
-    }
-
+    end = state.introduction_end(line)
     start = if end is some(after) {
       state.add_header(Range { start, end: after })
     } else {
@@ -91,30 +86,47 @@ pub fn count_fields(layout: Layout) -> Size {
   Set.of(labeled_fields(layout).filter_map(field => field)).size
 }
 
+fn Scan.introduction_end(self, line: Range) -> Int? {
+  // A code block that a reply left open would seem to be closed by one in the quoted form.
+  is_code = @page.is_fenced(line.start)
+    and (@page.tokens[line.start].is_quoted or @typed.is_fenced(@typed_lines(line).start))
+  if is_code or line.start < @hint_end { return none }
+  email.introduction_end(@layout, @index, @page, line)
+}
+
 // Adds a header, and the blank form if that comes next. Returns their end.
 fn Scan.add_header(edit self, header: Range) -> Int {
   // The form's first lines may look like more of the header.
-  for body in header.start + 1..=header.end {
-    if not @page.gap(body).starts_line() { continue }
-    above = Range { start: header.start, end: body }
-    start = @typed_lines(above).end
-    end = matching.key_end(@typed, start, @layout.key) else continue
-    if not @typed.gap(end).starts_line() { continue }
-    @add_introduction(above)
-    introduction = @introduction.take()?.lines
+  for start in header.start + 1..=header.end {
+    if not @page.gap(start).starts_line() { continue }
+    end = @blank_form_end(start) else continue
+    @add_introduction(Range { start: header.start, end: start })
+    form = Range { start, end }
+    depth = max(@page.quote_depth(start) - @layout.first_quotes, 0)
     @runs.push(Run {
-      lines: Range { start, end },
-      introduction,
+      lines: @typed_lines(form),
+      introduction: @introduction.take()?.lines,
       is_blank_form: true,
-      depth: 0,
+      depth,
       reach: @layout.anchors.size,
     })
 
-    return @page.tokens.partition_point(token => token.start < @typed.tokens[end - 1].end)
+    return end
   }
 
   @add_introduction(header)
   header.end
+}
+
+// If the blank form starts at a token, word for word, returns the end of its last line.
+fn Scan.blank_form_end(self, start: Int) -> Int? {
+  var rest = @layout.key[..], end = start
+  while end < @page.size() and not (rest.is_empty() and @page.gap(end).starts_line()) {
+    if @page.key(end) != ">" { rest = try rest.strip_prefix(@page.key(end)) }
+    end += 1
+  }
+
+  if rest.is_empty() { end } else { none }
 }
 
 // A message with none of the form's labels is left with the lines that introduce it and the next.
@@ -139,7 +151,8 @@ fn Scan.add_line(edit self, line: Range) {
   depth = @page.quote_depth(line.start)
 
   // A reply may have been pasted into a code block, where no label is looked for.
-  if @page.is_fenced(line.end) and not @page.is_fenced(line.start) { @reach_line(line, depth) }
+  opens_fence = @page.is_fenced(line.end) and not @page.is_fenced(line.start)
+  if opens_fence and depth == 0 { @reach_line(line, depth) }
 
   // The form may have quote marks of its own.
   var own_depth: Int? = none

@@ -45,8 +45,10 @@ pub fn Thread.new(layout: Layout) -> Thread {
 pub fn Thread.is_empty(self) -> Bool { @taken.is_empty() }
 
 // Gives a message those of its questions that none above it has. Returns which slots those are.
-pub fn Thread.offer(edit self, slots: [Slot]) -> List<Bool> {
-  found = Set.of(slots.filter(slot => slot.is_found).map(slot => @questions[slot.place.field]))
+pub fn Thread.offer(edit self, findings: Findings) -> List<Bool> {
+  slots = findings.slots
+  var found = Set.of(findings.answered().map(at => @questions[slots[at].place.field]))
+  found.extend(slots.filter(slot => slot.is_found).map(slot => @questions[slot.place.field]))
   var last_entry = List.filled(@layout.repeats.size, Size(0))
   for slot in slots {
     if @layout.repeat_of_field(slot.place.field) is some(at) { last_entry[at] = slot.place.entry }
@@ -62,9 +64,10 @@ pub fn Thread.offer(edit self, slots: [Slot]) -> List<Bool> {
   })
 
   for at, slot in slots {
-    if not is_used[at] { continue }
-    @taken.add(@questions[slot.place.field])
-    if @layout.repeat_of_field(slot.place.field) is some(own) { @last_entry[own] = last_entry[own] }
+    if is_used[at] { @taken.add(@questions[slot.place.field]) }
+    repeat = @layout.repeat_of_field(slot.place.field) else continue
+    has_entries = is_used[at] or slot.place.entry > 0
+    if has_entries and @last_entry[repeat] is none { @last_entry[repeat] = last_entry[repeat] }
   }
 
   is_used

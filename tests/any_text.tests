@@ -2,7 +2,7 @@
 
 import filledforms { Form, Reading }
 import random { Rng }
-import ./helpers { expect_positions }
+import ./helpers { answers, expect_positions, one_of, quoted }
 
 const fragments = [
   "Name", "Name:", "Age?", "Yes", "No", "OTHER", "to", "the day it was", "Use ink.", "e.g. x", "20",
@@ -148,6 +148,62 @@ test "each word that was typed comes back exactly once" (seed: u32) {
     reading = form.read(returned)
     expect_sound(returned, reading)
     for word in typed { expect everything(reading).count(word) == 1 }
+  }
+}
+
+const email_fragments: List<Text> = [
+  "\nOn Monday, Bo wrote:\n",
+  "\n\nBo wrote:\n> ",
+  "\n\nFrom: Bo\nSent: May\n\n",
+  "\n\nFrom: ",
+  "\n---Original Message---\n",
+  "\n--\n",
+  "\n> ",
+  "\n\n",
+]
+
+test "each word that was typed in a jumbled email comes back exactly once" (seed: u32) {
+  var rng = random.new(seed)
+  for _ in 0..20 {
+    var blank = jumble(edit rng), email = "", typed = List<Text>()
+    if rng.chance(0.3) {
+      blank.insert(rng.below(blank.size), one_of(edit rng, email_fragments))
+    }
+
+    form = Form.parse(blank.join("")) catch _ { continue }
+    expect "{blank.join("")} has {form.read(blank.join("")).stray.size}" == "{blank.join("")} has 0"
+    for _ in 0..rng.between(2, 4) {
+      (filled, words) = if rng.chance(0.3) {
+        (blank.join(""), List<Text>())
+      } else {
+        scribble(edit rng, blank)
+      }
+
+      typed.append(words)
+      email.add(one_of(edit rng, email_fragments) + filled)
+      if rng.chance(0.3) { email = quoted(email) }
+      if rng.chance(0.3) { email.add("\n\n" + quoted(blank.join(""))) }
+    }
+
+    reading = form.read(email)
+    expect_sound(email, reading)
+    for word in typed {
+      expect everything(reading).count(word) == typed.count(each => each == word)
+    }
+  }
+}
+
+test "a jumbled form that's quoted under a reply changes none of its answers" (seed: u32) {
+  var rng = random.new(seed)
+  for _ in 0..20 {
+    parts = jumble(edit rng)
+    blank = parts.join("")
+    form = Form.parse(blank) catch _ { continue }
+    (reply, _) = scribble(edit rng, parts)
+    alone = form.read(reply)
+    if alone.fields.all(field => field.label_span is none) { continue }
+    email = "{reply}\n\nOn Monday, Bo wrote:\n{quoted(blank)}"
+    expect "{email} gives {answers(form.read(email))}" == "{email} gives {answers(alone)}"
   }
 }
 

@@ -88,6 +88,18 @@ test "a correction may go with answers that are typed between the quoted questio
     == "Name=Ann | Team=Sales | stray: {introduction} | stray: Team: | stray: Ops"
 }
 
+test "a note that only has a label's words corrects nothing" {
+  note = "Here it is. The Team lunch sounds good."
+  expect read("Name ___\nTeam ___", "{note}\n\n{introduction}\n> Name Ann\n> Team Ops")
+    == "Name=Ann | Team=Ops | stray: {note} | stray: {introduction}"
+}
+
+test "a code block that a reply leaves open isn't closed by the quoted form's" {
+  blank = "## Log\n```\nPaste it here\n```\n\n## Notes"
+  expect read_reply(blank, "## Log\n```\nerror\n\n{introduction}\n{quoted(blank)}")
+    == "{read(blank, "## Log\n```\nerror")} | stray: {introduction}"
+}
+
 test "an earlier message may have only later questions, unlike one that's pasted in an answer" {
   blank = "## Name\n\n## Team"
   header = "From: Ann\nSent: Monday"

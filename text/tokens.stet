@@ -231,7 +231,8 @@ fn find_fences(text: Str, tokens: [Token]) -> List<Range> {
     rest = after[..after.find_where(next => next.gap.starts_line()) else after.size]
     if opener is some(start) {
       is_closer = rest.is_empty() and mark.starts_with(text[tokens[start].start..tokens[start].end])
-      if not is_closer { continue }
+      is_quoted_inside = token.is_quoted and not tokens[start].is_quoted
+      if not is_closer or is_quoted_inside { continue }
       fences.push(Range { start: start + 1, end: at + 1 })
       opener = none
     } else if not rest.any(next => text[next.start] == mark[0]) {

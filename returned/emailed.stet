@@ -1,0 +1,109 @@
+// Reads each of an email's messages by itself, and decides which of them answer the form.
+
+part of reader
+
+// What's under a quoted form is only a reply if it has a label, and the form is untouched. A note
+// with no label corrects nothing either, whatever words of the form it has.
+fn Reader.settle_replies(self, typed: Page, parts: [Message]) -> List<Message> {
+  var kept = List<Message>(), is_joined = false
+  for at, part in parts {
+    is_joined = part.kind is :below
+      and (is_joined or not @has_label(typed, part) or @has_answers(typed, parts[at - 1]))
+    if is_joined { kept[kept.size - 1].lines.end = part.lines.end } else { kept.push(part) }
+  }
+
+  is_note = kept.size > 1
+    and kept[0].kind is :reply
+    and not @has_label(typed, kept[0])
+    and kept[1..].any(part => part.kind is not :introduction and @has_answers(typed, part))
+  if is_note { kept[0].kind = :introduction }
+  kept
+}
+
+// With no colon, words in the middle of a line may only happen to be a label's.
+fn Reader.has_label(self, typed: Page, part: Message) -> Bool {
+  (page, found) = @read_part(typed.text, typed, part)
+  fields = runs.labeled_fields(@layout)
+  found.matches.any(placed => {
+    fields[placed.found.anchor] is not none
+      and (placed.found.is_clear or page.gap(placed.found.range.start).starts_line())
+  })
+}
+
+fn Reader.has_answers(self, typed: Page, part: Message) -> Bool {
+  @is_filled_in(typed, part, @read_part(typed.text, typed, part).1)
+}
+
+// A message that adds no answer is handed back as it is, unless there's no other.
+fn Reader.read_thread(self, returned: Str, typed: Page, parts: [Message]) -> (Page, Findings) {
+  from returned
+  proved require typed.text == returned
+  claim result.0.text == returned
+  claim has_every_mark(@layout, result.1)
+  claim leftovers.has_no_bare_lines(result.0, result.1.owners)
+
+  var page = tokens.split_part(returned, Extent { end: 0 })
+  var thread = Thread.new(@layout), all_owners = List<Owner>()
+  for at, part in parts {
+    if part.kind is not :introduction {
+      (own, found) = @read_part(returned, typed, part)
+      is_kept = part.kind is not :earlier or thread.is_empty() and at == parts.size - 1
+      is_used = if is_kept or @is_filled_in(typed, part, found) { thread.offer(found) } else { [] }
+      if is_kept or found.answered().any(slot => is_used.get(slot) == true) {
+        all_owners.grow_by(own.size(), :stray)
+        thread.add(found, start: page.size(), is_used: is_used, is_reply: part.kind is not :earlier)
+        page.append(own)
+        continue
+      }
+    }
+
+    unused = tokens.split_part(returned, typed.extent(part.lines))
+    all_owners.append(assign.assign(@layout, unused, Entries { places: [], matches: [] }).owners)
+    page.append(unused)
+  }
+
+  var merged = thread.merge(all_owners)
+  leftovers.drop_bare_lines(page, edit merged.owners, merged.slots.size)
+  findings = Findings {
+    marked: marks.gather(@layout, merged.matches, merged.slots.size),
+    other_marks: merged.other_marks,
+    matches: merged.matches,
+    slots: merged.slots,
+    owners: merged.owners,
+  }
+
+  (page, findings)
+}
+
+// Returns the slots that have text or marks.
+pub fn Findings.answered(self) -> Set<Size> {
+  var slots = Set<Size>()
+  for owner in @owners {
+    if owner is :slot(slot) { slots.add(slot) }
+  }
+
+  for slot, count in @other_marks {
+    if count > 0 { slots.add(slot) }
+  }
+
+  slots
+}
+
+// Whether a message has any answer but the boxes that came marked.
+fn Reader.is_filled_in(self, typed: Page, part: Message, found: Findings) -> Bool {
+  if typed.key_of(part.lines).replace(">", "") == @layout.key { return false }
+  found.answered().any(slot => {
+    field = found.slots[slot].place.field
+    found.other_marks[slot] > 0
+      or not @layout.fields[field].is_group()
+      or found.marked[slot].any(option => not @came_marked.has((field, option)))
+  })
+}
+
+fn Reader.read_part(self, returned: Str, typed: Page, part: Message) -> (Page, Findings) {
+  from returned, self
+  proved require typed.text == returned
+  claim result.0.text == returned
+
+  @read_message(tokens.split_part(returned, typed.extent(part.lines)), part.depth)
+}
