@@ -44,3 +44,7 @@ test "printed digits are read with what's typed after them, and never by themsel
   expect form.questions().map(asked => asked.label) == ["Code", "Name"]
   expect (reading.get("Code").text() else "", reading.stray) == (answer, [])
 }
+
+test "a copy may start with what's typed over a blank's digits" {
+  expect read("20__\nYear", "27__\nYear") == "Year=27"
+}
