@@ -48,3 +48,10 @@ test "printed digits are read with what's typed after them, and never by themsel
 test "a copy may start with what's typed over a blank's digits" {
   expect read("20__\nYear", "27__\nYear") == "Year=27"
 }
+
+test "anything may be typed on such a blank at either end of a copy" {
+  line = "{each("20", "+44", "$1")}{each("__", "....")}"
+  typed = "{each("", "+", "27", "+27", "Ann")}{each("", "_", "__", "....")}{each("", "7")}"
+  (blank, returned) = each(("{line}\nYear", "{typed}\nYear"), ("Year: {line}", "Year: {typed}"))
+  expect read(blank, returned).count("7") == typed.count("7")
+}
