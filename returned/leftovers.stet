@@ -29,7 +29,8 @@ pub fn is_filler(page: Page, at: Int, text: Range, field: read Field?) -> Bool {
 fn starts_untouched_blank(page: Page, at: Int, field: Field) -> Bool {
   if field.leading_digits.is_empty() { return false }
   [(at, at + 1), (at, at + 2), (at - 1, at + 1)].any(((start, line)) => {
-    page.gap(line) is :joined
+    start >= 0
+      and page.gap(line) is :joined
       and page.gap(line + 1) is not :joined
       and (page.gap(start) is not :joined or page.key(start - 1) == ":")
       and field.blank.has(page.key(line))
