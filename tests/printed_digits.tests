@@ -55,3 +55,10 @@ test "anything may be typed on such a blank at either end of a copy" {
   (blank, returned) = each(("{line}\nYear", "{typed}\nYear"), ("Year: {line}", "Year: {typed}"))
   expect read(blank, returned).count("7") == typed.count("7")
 }
+
+test "a number after a label's words stays in the label, unless it starts a year" {
+  blank = "Child 1________\nChild 2________\nYear 20__\nCode: 55____"
+  expect read(blank, "Child 1 Ann____\nChild 2_Bob____\nYear 2027\nCode: 5512")
+    == "Child 1=Ann | Child 2=Bob | Year=2027 | Code=5512"
+  expect read(blank, blank) == ""
+}
