@@ -62,3 +62,26 @@ test "a number after a label's words stays in the label, unless it starts a year
     == "Child 1=Ann | Child 2=Bob | Year=2027 | Code=5512"
   expect read(blank, blank) == ""
 }
+
+test "such a number is read as it is with a space before the blank" {
+  label = each(
+    "Child ",
+    "2. Home address ",
+    "Child (eldest) ",
+    "Pets: [ ] Cat [ ] Room ",
+    "Age: __  Room ",
+  )
+  digits = each("1", "2", "0", "02", "12", "21", "119", "4711")
+  line = each("__", "______", "....", "───")
+  typed = each(copy line, " Ann", " Ann{line}", "{line}Ann")
+  after = each("\nName: ___", "   Name: ___")
+  blank = "{label}{digits}{line}{after}"
+  spaced = "{label}{digits} {line}{after}"
+  expect Form.parse(blank).questions() == Form.parse(spaced).questions()
+  expect read(blank, "{label}{digits}{typed}{after}")
+    == read(spaced, "{label}{digits} {typed}{after}")
+}
+
+test "a wide gap before the number doesn't part it from its label" {
+  expect read("Child  1____\nChild  2____", "Child 2 Bob") == "Child 2=Bob"
+}
