@@ -2,7 +2,7 @@
 
 ## Open questions
 - Where a list has no label and its first option has sub-options, should one of the two groups take another name? Both are named after that option, so `get` fails as ambiguous, and the caller has to go by `fields`.
-- Should the 1 in `Address 1______`, with no space or colon before its blank, stay in the label? It's taken for the start of the answer, as the 20 in `Year 20__` is, so the field is "Address" and its answer starts with "1".
+- Should the 44 in `Phone +44______`, with no colon, stay in the label? I took it to follow the sign and not the label's words, so it still starts the answer, as the 1 in `Fee $1____` does.
 
 ## Rules that must always hold
 1. A hint or a blank that I left alone is never my answer, so a form that comes back untouched has no stray text, and no answers but the boxes that came marked.

@@ -141,6 +141,7 @@ It stops there:
 - A label with any other misspelling isn't found. Its field is unanswered, and its line is stray if it still looks like a label. Otherwise it's read as more of the answer above.
 - A label that a copy has lengthened, as `Cell Phone:` does `Phone:`, is still read. The added words are stray if they're at most three, are all capitalized, start at the margin and have one space after them, and the label starts a line on the blank form. Otherwise they join the answer above. The end of a wrapped answer that looks the same, as in `Lee Phone: 555`, is stray too.
 - A marked box on the blank form is taken for an example if no empty box is on its line and it follows a word such as "with" or "Example:", or if it's alone after a colon with options under it. A `■`, `●`, `✅` or `☑` that starts a list is a bullet, unless the line above is a Markdown or bold heading or ends with a colon, a question mark or a hint. A last line such as `(*) Required` is a footnote.
+- Digits between a label's words and its blank, with no colon or question mark before them, stay in the label unless they begin with 19 or 20. So `Child 1____` is the field "Child 1", and `Year 20__` is "Year", but `Room 201____` is "Room", with an answer that starts with 201. A copy has to keep its answer apart from a label's number, since `Child 1Ann` doesn't have that label.
 - A typed run of up to three symbols, as in `git push --force`, "wait... what" or `a__b`, is kept inside a line of an answer, where the field's blank is one plain run or it has none. But if the line starts or ends with the blank's symbol (a single closing full stop aside), its runs of that symbol are taken for the blank, and aren't handed back. So `--force` by itself over dashes gives "force", and `__Ann__Lee__` over underscores gives "Ann Lee". Also dropped are longer runs of that symbol, its runs in a blank such as `__/__/____`, and a `___` that stands alone at either end of a line.
 - A blank or an odd mark that the form prints with no label of its own can come back as part of an answer that's typed next to it. So can an underlined heading that's typed on with no colon.
 - Some layouts are misread, which `form.questions()` shows: a table of text cells under column headings, a grid with its boxes before its labels, a list whose words are set to the right, which is taken for sub-options, options with no words such as `( ) $$`, and a label that's only one space after another group's option.
@@ -168,6 +169,7 @@ Besides examples, the tests make up forms, fill them in, and expect just what th
 | Copies with words put before their labels | The same answers, and those words as stray text |
 | Blanks of drawn lines or spaced dots, wherever a dotted line can be | What the dotted line gives |
 | Digits that are printed right before each kind of blank | Those digits with what's typed after them, and never by themselves |
+| A label's number that touches its blank | What it gives with a space before the blank |
 | Answers with short runs of symbols inside them, over each plain blank | Each answer, letter for letter |
 | Answers under headings, and repeatable sections with up to three entries | Each answer in its own field and entry, with spans that hold what was typed |
 | Instructions, checklists, nested sections and grids, with every box marked | The kinds and conflicts that the form asked for |

@@ -54,7 +54,12 @@ fn phrase_at(page: Page, printed: Boxes, start: Int) -> Phrase {
   }
 
   var hints = List<Range>(), is_prompt = false, at = max(words_start, start + 1)
-  while blank_end(page, printed, at) is none and printed.get(at) is none {
+  while printed.get(at) is none {
+    if blank_end(page, printed, at) is not none {
+      if not is_prompt and is_label_number(page, Range { start: words_start, end: at }) { at += 1 }
+      break
+    }
+
     if page.gap(at).starts_line() and (is_prompt or not wraps(page, Range { start, end: at })) {
       break
     }
@@ -72,6 +77,15 @@ fn phrase_at(page: Page, printed: Boxes, start: Int) -> Phrase {
   }
 
   Phrase { range: Range { start, end: at }, words_start, hints, is_prompt }
+}
+
+// Whether the digits before a blank go with some words, as in "Child 1___", but not "Year 20__".
+fn is_label_number(page: Page, words: Range) -> Bool {
+  at = words.end
+  page.is_number(at)
+    and page.gap(at) is :space | :wide
+    and page.word_count(words) > 0
+    and page.spelling(at).first_bytes(2) is not "19" | "20"
 }
 
 // Whether a long phrase goes on in the next line, which might instead be a short label of its own.

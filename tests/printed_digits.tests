@@ -28,7 +28,12 @@ test "a number that's set apart from a blank, is in a word or names an option is
 
 test "printed digits are read with what's typed after them, and never by themselves" {
   label = each("Code: ", "Code:", "Code ", "Code (in full): ", "Code:\n")
-  digits = each("20", "0", "4711", "+44", "$1")
+  digits = if label == "Code " {
+    each("20", "19", "202", "+44", "$1")
+  } else {
+    each("20", "0", "4711", "+44", "$1")
+  }
+
   line = each("__", "______", "....", "───")
   (typed, answer) = each(
     ("{digits}{line}", ""),
