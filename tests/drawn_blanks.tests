@@ -60,3 +60,23 @@ test "each is a blank wherever a dotted line is, however little of it is left" {
   dots = ".".repeat(max(line.char_count(), 4))
   expect outcome(layout, line, rest).replace(line, dots) == outcome(layout, dots, "....")
 }
+
+// Lists each field under its section.
+fn outline(blank: Str) -> Text {
+  Form.parse(blank).questions().map(asked => "{asked.section else ""}/{asked.label}").join(" | ")
+}
+
+test "a drawn line under a title isn't a blank" {
+  blank = "Contact\n═══════\nName: ________\n\nEmergency contact\n─────────────────\nName: ________"
+  expect outline(blank) == "Contact/Name | Emergency contact/Name"
+  expect read(blank, blank) == ""
+}
+
+test "it's still a blank under words that name no section, or that have a colon" {
+  blank = "Name\n────────\n\nTown\n────────"
+  expect outline(blank) == "/Name | /Town"
+  expect read(blank, "Name\nAnn─────\n\nTown\n────────") == "Name=Ann"
+  label = each("Start:", "Start?", "Start (hh:mm)")
+  expect read("{label}\n────────\nName: ___", "{label}\nnoon────\nName: Ann")
+    .ends_with("=noon | Name=Ann")
+}
