@@ -80,3 +80,37 @@ test "it's still a blank under words that name no section, or that have a colon"
   expect read("{label}\n────────\nName: ___", "{label}\nnoon────\nName: Ann")
     .ends_with("=noon | Name=Ann")
 }
+
+// What may come under a title, as it's printed and as it's filled in.
+const bodies: List<(Text, Text)> = [
+  ("", ""),
+  ("Name: ____", "Name: Ann"),
+  ("\nName ───── Age ─────", "\nName Ann── Age ─────"),
+  ("Please use ink.\nName: ____", "Name: Ann"),
+  ("\nWhy?", "\nWhy?\nCost"),
+  ("Describe it.\n________", "Describe it.\nA dent"),
+  ("[ ] Tea\n[ ] Milk", "[x] Tea\n[ ] Milk"),
+  ("Lunch: [ ] Tea [ ] Milk", "Lunch: [x] Tea [x] Milk"),
+  ("      Good  Poor\nFood  [ ]   [ ]", "      Good  Poor\nFood  [x]   [x]"),
+  ("| Item | Good | Poor |\n| Food | [ ] | [ ] |", "| Item | Good | Poor |\n| Food | [x] | [x] |"),
+  ("\n### Pet\nName: ____", "\n### Pet\nName: Rex"),
+  ("\n## Pet\nName: ____", "\n## Pet\nName: Rex"),
+]
+
+test "a drawn line makes a section's title just where dashes do" {
+  title =
+    each("Contact", "CONTACT", "2. Contact", "Contact (repeat for each)", "Contact (choose one)")
+  top = "{each("", "Town: ____\n\n")}{title}\nLINE\n"
+  (printed, filled) = each(bodies)
+  line = each("─", "═").repeat(7)
+  blank = "{top}{printed}"
+  returned = "{top}{filled}"
+
+  // Where dashes make the words a field, the line is a blank, as a dotted one is.
+  is_title = not outline(blank.replace("LINE", "-------")).lower_ascii().contains("/contact")
+  like = if is_title { "-------" } else { "......." }
+  expect Form.parse(blank.replace("LINE", line)).questions()
+    == Form.parse(blank.replace("LINE", like)).questions()
+  expect read(blank.replace("LINE", line), returned.replace("LINE", line))
+    == read(blank.replace("LINE", like), returned.replace("LINE", like))
+}
