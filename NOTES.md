@@ -3,6 +3,7 @@
 ## Open questions
 - Where a list has no label and its first option has sub-options, should one of the two groups take another name? Both are named after that option, so `get` fails as ambiguous, and the caller has to go by `fields`.
 - Should the 44 in `Phone +44______`, with no colon, stay in the label? I took it to follow the sign and not the label's words, so it still starts the answer, as the 1 in `Fee $1____` does.
+- Should a form's own title above `═══` be a title when a section's underlined title comes next? Dashes there make it a field, so by the ticket's rule it's still a field with a blank, and is reported as unanswered. A line of `===` makes it a title.
 
 ## Rules that must always hold
 1. A hint or a blank that I left alone is never my answer, so a form that comes back untouched has no stray text, and no answers but the boxes that came marked.

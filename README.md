@@ -57,7 +57,7 @@ There's no special markup. These are recognized as they're usually written:
 | Boxes that came marked | `(x) Standard`, `● Standard` or `Standard [x]` in a row or a list that has an empty box or a second x, and `[x] Tea`, `Agree? [x]` or `_X_ Yes` by itself |
 | Numbered options | `[ ] 1. Tea`, `[ ] (a) Tea`, `a) [ ] Tea`, `a. Tea [ ]`, as set out below |
 | Choose-one groups | Round boxes, options that include opposites such as Yes and No, or wording such as "choose one", as set out below |
-| Headings | `## Steps`, `**Steps**` or an underlined line. One with fields under it names a section, as a short plain title does. Otherwise it's a field. |
+| Headings | `## Steps`, `**Steps**` or an underlined line. One with fields under it names a section, as a short plain title does. Otherwise it's a field. A line of `─` or `═` underlines a section's title as dashes do, if that has no colon or question mark, and is a blank elsewhere. |
 | Repeatable sections | "repeat for each", "repeat as needed" or "copy this section" in or under a heading, in a paragraph of fields, or on a field's line |
 
 A copy may shift its spacing, change case, wrap labels and answers, delete hints, fields or options, move fields, be quoted with `>`, and have a scanner's slips between 0 and o, 1 and l, or m and rn. NOTES.md has the finer rules.
@@ -168,6 +168,7 @@ Besides examples, the tests make up forms, fill them in, and expect just what th
 | The usual kinds of blank and hint, with some fields filled in | Those answers, none for the fields left alone, and no stray text |
 | Copies with words put before their labels | The same answers, and those words as stray text |
 | Blanks of drawn lines or spaced dots, wherever a dotted line can be | What the dotted line gives |
+| Titles above a drawn line, with each kind of question under them | What dashes give where they make a section, and otherwise what dots give |
 | Digits that are printed right before each kind of blank | Those digits with what's typed after them, and never by themselves |
 | A label's number that touches its blank | What it gives with a space before the blank |
 | Answers with short runs of symbols inside them, over each plain blank | Each answer, letter for letter |

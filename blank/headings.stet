@@ -141,6 +141,26 @@ fn Builder.find_lines_to_fill(edit self) {
   }
 }
 
+// A drawn line is a blank, unless dashes in its place would make a section's title of the line
+// above. That depends on what comes after it, so the last is settled first.
+fn Builder.find_underlines(edit self) {
+  for index in reverse 1..@lines.size {
+    above = @lines[index - 1].range
+    has_prompt_mark = any at in above.start..above.end { @page.key(at) is ":" | "?" }
+    if has_prompt_mark or @page.gap(above.end) is not :line { continue }
+    underline = @lines[index].as_underline(@page) else continue
+    blank = replace(edit @lines[index], underline)
+    place = @lines_to_fill.partition_point(line => line < index)
+    @lines_to_fill[place] = index - 1
+    is_title = @markup_level(index - 1) is some(level)
+      and not @takes_answer(index - 1, level, @is_repeatable_heading(index - 1, level))
+    if not is_title {
+      @lines[index] = blank
+      @lines_to_fill[place] = index
+    }
+  }
+}
+
 // Whether a line starts a field, with its own label or the sentence before its ruled lines.
 fn Builder.starts_field(self, index: Size) -> Bool {
   @lines[index].has_label(@page)

@@ -124,6 +124,7 @@ pub fn learn(blank: Str) -> Layout fails FormError {
 
   builder.find_sample_blocks()
   builder.find_lines_to_fill()
+  builder.find_underlines()
   builder.find_grids()
   body = builder.add_front_matter()
   for index in body..builder.lines.size {

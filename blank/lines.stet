@@ -154,9 +154,18 @@ pub fn Line.only_phrase(self, page: Page) -> Phrase? {
 }
 
 pub fn Line.is_divider(self, page: Page) -> Bool {
-  @range.end == @range.start + 1
-    and page.key(@range.start) is "-" | "=" | "*" | "~"
-    and page.spelling(@range.start).size >= 3
+  @range.end == @range.start + 1 and match page.key(@range.start) {
+    "-" | "=" | "*" | "~" => page.spelling(@range.start).size >= 3
+    "─" | "═" => pieces.is_rule(page, @range.start) and @pieces[0] is :phrase(_)
+    else => false
+  }
+}
+
+// If the line is only a drawn blank, returns it as a divider.
+pub fn Line.as_underline(self, page: Page) -> Line? {
+  is_drawn = @pieces is [:blank(_)] and page.key_of(@range) is "─" | "═"
+  if not is_drawn { return none }
+  Line { range: @range, pieces: [:phrase(Phrase { range: @range, words_start: @range.end })] }
 }
 
 // The sign in "+44____" isn't one.

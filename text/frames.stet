@@ -73,7 +73,6 @@ fn is_dash(page: Page, at: Int) -> Bool { page.key(at) is "-" | "=" | "â”€" | "â
 // Whether a line makes a heading of the words above it.
 fn is_underline(page: Page, line: Range) -> Bool {
   if page.gap(line.start) is not :line or role_of(page, line) is not :divider { return false }
-  if page.key(line.start) is not "-" | "=" { return false }
   above = page.line_around(line.start - 1)
   not any at in above.start..above.end { page.key(at) is ":" | "?" | "_" }
 }
