@@ -1,7 +1,8 @@
 # Notes
 
 ## Open questions
-- Where a list has no label and its first option has sub-options, should one of the two groups take another name? Both are named after that option, so `get` fails as ambiguous, and the caller has to go by `fields`.
+- Should a labeled reply under a quote that has answers in it be a correction, as it is above one? The ticket only covers an untouched quote, so it's read as before, and `Team: Sales` may become the last question's answer.
+- Should a correction with fewer entries than the earlier copy keep the other entries? There's no telling which one it corrects, so it replaces them all, and the earlier ones are stray.
 - Should the 44 in `Phone +44______`, with no colon, stay in the label? I took it to follow the sign and not the label's words, so it still starts the answer, as the 1 in `Fee $1____` does.
 - Should a form's own title above `═══` be a title when a section's underlined title comes next? Dashes there make it a field, so by the ticket's rule it's still a field with a blank, and is reported as unanswered. A line of `===` makes it a title.
 
@@ -71,7 +72,7 @@ Check boxes
 
 Repeatable sections
 - A new entry starts where the copy goes back to an earlier label of the section, with or without the title. So an entry's fields have to stay in order.
-- A correction's entries go with an earlier copy's, in order, if there are as many. Otherwise the earlier entries are stray.
+- A correction's entries go with an earlier copy's, in order, if there are as many. Otherwise they replace them.
 - Sections may be swapped or take turns, if each entry that's out of the form's order has its title.
 - In an answer under a heading, a section's labels are a part of that answer and start no entry, unless the copy has lost the section's title altogether.
 - A Markdown or bold heading's section runs to the next heading of its level. A plain title's ends at the first empty line after its fields, unless more are indented.

@@ -53,7 +53,7 @@ There's no special markup. These are recognized as they're usually written:
 | Check boxes | `[ ] Tea`, `Tea [ ]`, `( )`, `☐`, `○`, `___ Yes ___ No`, `[ ] Other: ____`, `[ ] Yes [ ] No   Do you smoke?`, a grid under column headings |
 | Grids drawn as tables | `\|` between the cells, and lines of dashes under the column headings, between the rows or around them. The grid is read without these, and they're never stray. |
 | Lists of options | One to a line, with an "or" or an empty line between each two, or with an option's own questions beside it or indented under it |
-| Sub-options | Boxes indented under an option, in a list with one option to a line. They're a group of their own. With no label, it's named after that option, or after its own first one if that option has a blank. |
+| Sub-options | Boxes indented under an option, in a list with one option to a line. They're a group of their own. With no label, it's named after that option, or after its own first one if that option has a blank or already names its list. |
 | Boxes that came marked | `(x) Standard`, `● Standard` or `Standard [x]` in a row or a list that has an empty box or a second x, and `[x] Tea`, `Agree? [x]` or `_X_ Yes` by itself |
 | Numbered options | `[ ] 1. Tea`, `[ ] (a) Tea`, `a) [ ] Tea`, `a. Tea [ ]`, as set out below |
 | Choose-one groups | Round boxes, options that include opposites such as Yes and No, or wording such as "choose one", as set out below |

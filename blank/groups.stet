@@ -17,6 +17,8 @@ data OpenOption {
   anchor: Size,
   write_in: Size?,
   sub_group: Size? = none,
+  // Whether it starts a group that has no label, and whether that group is named after it.
+  is_unlabeled: Bool,
   names_group: Bool,
 }
 
@@ -53,6 +55,7 @@ fn Builder.add_option(edit self, line: Size, choice: Choice, joined: Size?, has_
   group = joined else @push_field(choice.phrase)
   write_in: Size? = if has_write_in { @push_field(choice.phrase) } else { none }
   @note_list_item(line, group, choice)
+  names_group = joined is none or @needs_own_name(group)
   edit field = @layout.fields[group]
   @open_groups.get_or_insert(group, []).push(OpenOption {
     choice,
@@ -60,7 +63,8 @@ fn Builder.add_option(edit self, line: Size, choice: Choice, joined: Size?, has_
     index: field.options.size,
     anchor: @layout.anchors.size,
     write_in,
-    names_group: joined is none,
+    is_unlabeled: joined is none,
+    names_group,
   })
 
   @layout.anchors.push(anchors.option(@page, choice, group, field.options.size, write_in))
@@ -89,7 +93,8 @@ fn Builder.name_options(edit self, group: Size, options: [OpenOption]) {
     option = options[at]
     @layout.fields[group].options[option.index] = name
     if option.names_group { @layout.fields[group].label = name }
-    if (option.write_in else option.sub_group) is some(own) { @layout.fields[own].label = name }
+    sub_group = if option.names_group { none } else { option.sub_group }
+    if (option.write_in else sub_group) is some(own) { @layout.fields[own].label = name }
     choice = Choice { ..option.choice, phrase: phrases[at] }
     @layout.anchors[option.anchor] = Anchor {
       ..anchors.option(@page, choice, group, option.index, option.write_in),

@@ -61,7 +61,7 @@ fn Builder.list_above(self, line: Size, choice: Choice) -> Size? {
   if @expects(item.group, choice) { return item.group }
 
   // Otherwise this may be a box by itself, such as "[ ] I agree".
-  has_label = @open_groups.get(item.group)?.first()?.names_group == false
+  has_label = @open_groups.get(item.group)?.first()?.is_unlabeled == false
   is_complete = has_opposites(@layout.fields[item.group].options)
   if is_complete or is_set_apart and not has_label { none } else { item.group }
 }

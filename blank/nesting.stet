@@ -97,6 +97,13 @@ fn Builder.nested_group(edit self, line: Size, joined: Size?) -> Size? {
   group
 }
 
+// Whether a new group is under an option that its outer group is named after.
+fn Builder.needs_own_name(self, group: Size) -> Bool {
+  outer = @layout.fields[group].outer else return false
+  first = @open_groups.get(outer)?.first() else return false
+  first.names_group and first.sub_group == group and not @layout.fields[group].is_group()
+}
+
 // Returns the nearest wording that reaches a new field. A heading that's a list's own label says
 // nothing to the groups under that list's options.
 fn Builder.outer_cue(self) -> Cue {

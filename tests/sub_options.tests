@@ -76,6 +76,16 @@ test "sub-options are named after their option, unless that names a blank" {
     == "Pay (Card, Cash) | Card | Visa (Visa, Amex)"
 }
 
+test "sub-options are named after their own first one, if their option names its list" {
+  blank = "- [ ] Tests\n  - [ ] Unit\n  - [ ] Browser\n- [ ] Docs"
+  expect outline(blank) == "Tests [Tests, Docs] | Unit [Unit, Browser]"
+  reading = Form.parse(blank).read("- [x] Tests\n  - [x] Unit\n  - [ ] Browser\n- [ ] Docs")
+  expect reading.get("Tests").chosen() == ["Tests"] and reading.get("Unit").chosen() == ["Unit"]
+  expect outline(
+    "[ ] Tests (choose one)\n  [ ] Unit\n    [ ] Fast\n  [ ] Browser\n[ ] Docs\n  [ ] API"
+  ) == "Tests [Tests, Docs] | Unit (Unit, Browser) | Fast [Fast] | Docs [API]"
+}
+
 test "the outer list goes on after a Yes and a No" {
   expect outline("Go?\n[ ] Yes\n[ ] No\n  [ ] Cost\n  [ ] Time\n[ ] Maybe")
     == "Go? (Yes, No, Maybe) | No [Cost, Time]"
