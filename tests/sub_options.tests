@@ -81,9 +81,8 @@ test "sub-options are named after their own first one, if their option names its
   expect outline(blank) == "Tests [Tests, Docs] | Unit [Unit, Browser]"
   reading = Form.parse(blank).read("- [x] Tests\n  - [x] Unit\n  - [ ] Browser\n- [ ] Docs")
   expect reading.get("Tests").chosen() == ["Tests"] and reading.get("Unit").chosen() == ["Unit"]
-  expect outline(
-    "[ ] Tests (choose one)\n  [ ] Unit\n    [ ] Fast\n  [ ] Browser\n[ ] Docs\n  [ ] API"
-  ) == "Tests [Tests, Docs] | Unit (Unit, Browser) | Fast [Fast] | Docs [API]"
+  expect outline("[ ] Tests\n  ( ) Unit\n    [ ] Fast\n  ( ) Browser\n[ ] Docs\n  [ ] API")
+    == "Tests [Tests, Docs] | Unit (Unit, Browser) | Fast [Fast] | Docs [API]"
 }
 
 test "the outer list goes on after a Yes and a No" {
