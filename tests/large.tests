@@ -76,3 +76,21 @@ test "a copy may have many such questions twice" {
   returned = blank.replace("[ ] No", "[x] No") + "\n" + blank.replace("[ ] Yes", "[x] Yes")
   expect Form.parse(blank).read(returned).conflicts().size == 200
 }
+
+test "an email may have many messages, or many lines that might start one" {
+  blank = "Name: ___\nTeam: ___"
+  message = each(
+    "Team: Ops\n\nFrom: Sam\nSent: Monday\n\n",
+    "Team: Ops\n\nOn Monday, Sam wrote:\n> Name: ___\n> Team: ___\n\n",
+    "Team: Ops\n-----Original Message-----\n-----Original Message-----\n",
+  )
+  reading = Form.parse(blank).read("Team: Sales\n\n{message.repeat(5_000)}\nName: Ann")
+  expect reading.get("Team").text() == "Sales" and reading.get("Name").text() == "Ann"
+}
+
+test "a correction may be above a long copy" {
+  form = Form.parse("Owner: __\n\nPet (repeat for each)\nName: __")
+  reading =
+    form.read("Owner: Bo\n\nOn Monday, Ann wrote:\n> Owner: Ann\n> {"Name: Rex ".repeat(20_000)}")
+  expect reading.get("Owner").text() == "Bo" and reading.entries("Pet").size == 20_000
+}

@@ -169,9 +169,14 @@ pub fn Page.append(edit self, next: Page) {
   @keys.add(next.keys)
   for start, end in next.bracket_ends { @bracket_ends[start + count] = end + count }
   for fence in next.fences { @fences.push(fence.shifted(count)) }
-  @tokens.append(next.tokens.map(token => {
-    Token { ..token, key_start: token.key_start + key_size, key_end: token.key_end + key_size }
-  }))
+  @tokens.reserve(next.size())
+  for token in next.tokens {
+    @tokens.push(Token {
+      ..token,
+      key_start: token.key_start + key_size,
+      key_end: token.key_end + key_size,
+    })
+  }
 }
 
 // Takes out a table's frame. A part of a line leaves a wide gap, and a whole line leaves none.
