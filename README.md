@@ -67,7 +67,7 @@ A reply may have just some of the questions. Above or under the quoted blank for
 
 Above an earlier filled-in copy, a reply wins for each label that it has, even one that it leaves empty. The earlier copy answers the other questions, without its quote marks, and its answers that were replaced are stray. In a longer thread, each message wins over those under it.
 
-Text under a quoted form is only a reply if it has a label, and nothing is typed in or between the quoted lines. Otherwise it's read with the quote, as answers that are typed between the questions are. With no colon, a label has to start its line to count here, or to correct an earlier copy. A form with no quote marks has to come right after its header, word for word, to have a reply under it.
+Text under a quoted form is only a reply if it has a label, and nothing is typed in or between the quoted lines. Otherwise it's read with the quote, as answers that are typed between the questions are. With no colon, one of its labels has to start a line, and so does one of a correction's. A form with no quote marks has to come right after its header, word for word, to have a reply under it, and then there may be none above it.
 
 An earlier message is known by the form's labels in it, and by one of these:
 
@@ -145,17 +145,18 @@ It stops there:
 - A typed run of up to three symbols, as in `git push --force`, "wait... what" or `a__b`, is kept inside a line of an answer, where the field's blank is one plain run or it has none. But if the line starts or ends with the blank's symbol (a single closing full stop aside), its runs of that symbol are taken for the blank, and aren't handed back. So `--force` by itself over dashes gives "force", and `__Ann__Lee__` over underscores gives "Ann Lee". Also dropped are longer runs of that symbol, its runs in a blank such as `__/__/____`, and a `___` that stands alone at either end of a line.
 - A blank or an odd mark that the form prints with no label of its own can come back as part of an answer that's typed next to it. So can an underlined heading that's typed on with no colon.
 - Some layouts are misread, which `form.questions()` shows: a table of text cells under column headings, a grid with its boxes before its labels, a list whose words are set to the right, which is taken for sub-options, options with no words such as `( ) $$`, and a label that's only one space after another group's option.
+- What the sender wrote under a quoted form's last question, before any closing, can't be told from an earlier copy's answer to it.
 - Give `read` an email's body, since a `Date:` or `Subject:` in its own header could be taken for a field.
-- Reading a 10 MB copy takes about a second and 330 MB, and up to four times as long if it repeats the form or its groups. Time grows with the square of how often the form prints the same words, so 1,000 Yes or No questions take under a second.
+- Reading a 10 MB copy takes about a second and 330 MB, and up to four times as long if it repeats the form or its groups. An email that quotes the form takes up to three times the time and memory, and each of its messages adds time for every field of the form. Time grows with the square of how often the form prints the same words, so 1,000 Yes or No questions take under a second.
 
 ## What's proved
 These hold for every form and copy, whenever `read` returns. Each says where its proof stops. They take the form's fields and groups as `parse` learned them, and that's only tested.
 - No byte of the copy is in the spans of two fields, or in both a field's spans and stray text.
 - No answer's or stray text's span is empty or runs past the end of the copy.
 - Every span's line, a label's too, is the line that its first byte is on. Its column is only tested.
-- Each word or symbol that was judged to be typed is in its field's spans, or is handed back as stray. Judging what was typed, and for which field, is only tested.
+- Each word or symbol that was judged to be typed is in its field's spans, or is handed back as stray. Judging what was typed, for which field, and whether a later message replaced it, is only tested.
 - A text answer's spans always hold something besides underscores. That an answer's text is what its spans hold, and that hints and unused blanks are left out of them, is only tested.
-- A group's answer names every option whose box was found marked, and no other. Finding the options and their boxes, naming them, telling a mark from an empty box, and deciding whether a group's second place counts are only tested.
+- A group's answer names every option whose box was found marked, and no other. Finding the options and their boxes, naming them, telling a mark from an empty box, and deciding whether a group's second place counts, or which of an email's messages does, are only tested.
 - In a choose-one group, a box that was found marked is a conflict with a second one, or with any unclear mark that was counted. Nothing is a conflict with fewer than two marks, or in a field that `questions` doesn't list as choose-one. Counting the unclear marks is only tested.
 - A group whose own wording was read as "one" or "several" is of that kind, whatever its boxes or its heading. Nothing else lets round boxes, or opposites, take several. Other boxes with no wording take one just when their heading or grid says so. Reading the wording, working out its reach, and noticing round boxes and opposites are only tested.
 

@@ -39,7 +39,7 @@ pub data Anchor {
   is_prompt: Bool = false,
   is_heading: Bool = false,
   is_fenced: Bool = false,
-  // How many ">" marks start a label's or an option's line.
+  // How many ">" marks start its line.
   quote_depth: Int = 0,
   // Whether it's a part of a group that has its label after its options.
   is_label_last: Bool = false,
@@ -127,6 +127,7 @@ pub fn hint(page: Page, range: Range, field: Size?) -> Anchor {
     first_token: page.spelling(start),
     word_count: page.word_count(range),
     gap: page.gap(range.start),
+    quote_depth: page.quote_depth(range.start),
   }
 }
 

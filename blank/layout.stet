@@ -108,6 +108,11 @@ type Builder {
 
 pub fn Field.is_group(self) -> Bool { not @options.is_empty() }
 
+// Whether some lines are the blank form word for word, however they're quoted.
+pub fn Layout.is_untouched(self, page: Page, lines: Range) -> Bool {
+  page.key_of(lines).replace(">", "") == @key
+}
+
 pub fn learn(blank: Str) -> Layout fails FormError {
   var page = tokens.split(blank)
   key = page.key_of(page.all()).replace(">", "")

@@ -3,30 +3,33 @@
 part of reader
 
 // What's under a quoted form is only a reply if it has a label, and the form is untouched. A note
-// with no label corrects nothing either, whatever words of the form it has.
+// with no label or option corrects nothing either, whatever words of the form it has.
 fn Reader.settle_replies(self, typed: Page, parts: [Message]) -> List<Message> {
   var kept = List<Message>(), is_joined = false
   for at, part in parts {
     is_joined = part.kind is :below
-      and (is_joined or not @has_label(typed, part) or @has_answers(typed, parts[at - 1]))
+      and (is_joined
+        or not @has_any(runs.labeled_fields(@layout), typed, part)
+        or @has_answers(typed, parts[at - 1]))
     if is_joined { kept[kept.size - 1].lines.end = part.lines.end } else { kept.push(part) }
   }
 
   is_note = kept.size > 1
     and kept[0].kind is :reply
-    and not @has_label(typed, kept[0])
+    and not @has_any(@layout.anchors.map(anchor => anchor.field), typed, kept[0])
     and kept[1..].any(part => part.kind is not :introduction and @has_answers(typed, part))
   if is_note { kept[0].kind = :introduction }
   kept
 }
 
-// With no colon, words in the middle of a line may only happen to be a label's.
-fn Reader.has_label(self, typed: Page, part: Message) -> Bool {
-  (page, found) = @read_part(typed.text, typed, part)
-  fields = runs.labeled_fields(@layout)
-  found.matches.any(placed => {
-    fields[placed.found.anchor] is not none
-      and (placed.found.is_clear or page.gap(placed.found.range.start).starts_line())
+// Whether a message has a label or an option that's given a field in `fields`. With no colon, words
+// in the middle of a line may only happen to be a label's.
+fn Reader.has_any(self, fields: [Size?], typed: Page, part: Message) -> Bool {
+  (page, findings) = @read_part(typed.text, typed, part)
+  findings.matches.any((Placed { found, .. }) => {
+    fields[found.anchor] is not none
+      and @layout.anchors[found.anchor].role is not :hint(_)
+      and (found.is_clear or page.gap(found.range.start).starts_line())
   })
 }
 
@@ -91,7 +94,8 @@ pub fn Findings.answered(self) -> Set<Size> {
 
 // Whether a message has any answer but the boxes that came marked.
 fn Reader.is_filled_in(self, typed: Page, part: Message, found: Findings) -> Bool {
-  if typed.key_of(part.lines).replace(">", "") == @layout.key { return false }
+  is_blank = part.is_signed_blank or @layout.is_untouched(typed, part.lines)
+  if is_blank { return false }
   found.answered().any(slot => {
     field = found.slots[slot].place.field
     found.other_marks[slot] > 0

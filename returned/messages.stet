@@ -10,8 +10,14 @@ import ./runs { Run }
 // earlier message may be a reply to it, or only the end of its last answer.
 pub type Kind = reply | introduction | earlier | below
 
-// Some whole lines, by their tokens, and how many quote marks they start with.
-pub data Message { lines: Range, kind: Kind, depth: Int = 0 }
+pub data Message {
+  // Some whole lines, by their tokens, and how many quote marks they start with.
+  lines: Range,
+  kind: Kind,
+  depth: Int = 0,
+  // Whether it's the blank form and then a closing, so that any other labels are the sender's.
+  is_signed_blank: Bool = false,
+}
 
 type Cutter {
   page: read Page,
@@ -23,7 +29,10 @@ type Cutter {
 
 // Returns the messages that make up a copy, in its order. `page` has to have its quote marks.
 pub fn find(layout: Layout, index: Index, page: Page) -> List<Message> {
-  found = runs.find(layout, index, page)
+  var found = runs.find(layout, index, page)
+
+  // The form's own quotes and headers may look like anything.
+  if not found.is_empty() and layout.is_untouched(page, page.all()) { found.clear() }
   depth = found.first()?.depth else 0
   var cutter = Cutter {
     page,
@@ -33,20 +42,24 @@ pub fn find(layout: Layout, index: Index, page: Page) -> List<Message> {
     ],
   }
 
-  for at in 0..found.size { cutter.add(found.get(at - 1), found[at..]) }
+  for at in 0..found.size { cutter.add(found[..at], found[at..]) }
   take cutter.messages
 }
 
 // Adds the first of the runs that are left.
-fn Cutter.add(edit self, before: read Run?, rest: [Run]) {
+fn Cutter.add(edit self, done: [Run], rest: [Run]) {
   run = rest[0]
-  above = before?.lines.end else 0
-  if run.is_blank_form or before is not none and @starts_earlier(rest) {
+  above = done.last()?.lines.end else 0
+
+  // With no quote marks to show where it ends, a form only has a reply under it if none is above.
+  is_under_unmarked_form = done is [first] and first.is_blank_form and first.depth == 0
+  is_between_questions = rest.get(1) is some(next) and next.depth >= @depth() and @goes_on(next)
+  if run.is_blank_form or not done.is_empty() and @starts_earlier(rest) {
     @cut_earlier(run, above)
-  } else if before?.is_blank_form == true and @depth() == 0 {
+    @messages[@messages.size - 1].is_signed_blank = run.is_signed
+  } else if is_under_unmarked_form {
     @cut(above, :below, run.depth)
-  } else if run.depth < @depth()
-      and not (rest.get(1) is some(next) and next.depth >= @depth() and @goes_on(next)) {
+  } else if run.depth < @depth() and not is_between_questions {
     @cut(@quote_end(min(above, run.lines.start), run), :below, run.depth)
   }
 

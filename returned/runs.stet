@@ -18,6 +18,8 @@ pub data Run {
   opens_message: Bool = false,
   // Whether it's the blank form word for word, right under its introduction.
   is_blank_form: Bool = false,
+  // Whether its sender's closing or signature comes right after that.
+  is_signed: Bool = false,
   depth: Int,
   // The candidates of each label that's plainly one.
   labels: List<List<Candidate>> = [],
@@ -107,6 +109,7 @@ fn Scan.add_header(edit self, header: Range) -> Int {
       lines: @typed_lines(form),
       introduction: @introduction.take()?.lines,
       is_blank_form: true,
+      is_signed: end < @page.size() and email.ends_message(@page, @page.line_around(end)),
       depth,
       reach: @layout.anchors.size,
     })
@@ -178,14 +181,15 @@ fn Scan.add_line(edit self, line: Range) {
   }
 }
 
-// Returns the labels, titles and options that start at a token, unless a hint has it.
+// Returns the labels, titles and options that start at a token, unless a hint has it. A form may
+// quote an example that starts with one of its labels.
 fn Scan.parts_at(edit self, at: Int) -> List<Match> {
-  var matches = matching.matches_at(@layout.anchors, @index, @page, at)
-  hidden_end = @hint_end
+  var matches = matching.matches_at(@layout.anchors, @index, @page, at), hidden_end = @hint_end
   for found in matches {
-    if @layout.anchors[found.anchor].role is :hint(_) {
-      @hint_end = max(@hint_end, found.range.end)
-    }
+    anchor = @layout.anchors[found.anchor]
+    if anchor.role is not :hint(_) { continue }
+    @hint_end = max(@hint_end, found.range.end)
+    if anchor.quote_depth > 0 and @page.tokens[at].is_quoted { hidden_end = @hint_end }
   }
 
   matches.retain(

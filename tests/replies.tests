@@ -52,12 +52,24 @@ test "a reply may be only an option, or be pasted into a code block" {
     == "Team=Ops | stray: ``` | stray: {introduction} | stray: ```"
 }
 
+test "the sender's own signature under the blank form answers nothing" {
+  blank = "Name: ___\n{each("Phone: ___", "Phone ___", "Phone (day) ___")}{each("", "\nTeam: ___")}"
+  sent = "{blank}\n\n{each("--", "Thanks,")}\nSam\nPhone: 555"
+  cited = each("{introduction}\n{quoted(sent)}", "From: Sam\nSent: Monday\n\n{sent}")
+  expect read(blank, "Name: Ann\n\n{cited}").starts_with("Name=Ann | stray: ")
+}
+
 test "a quote that's typed in an answer stays there, even with a label in it" {
   blank = "Version: ___\n\n## Log\n\n## System\n\n## Notes\n"
   quote = each("> Version: 2", "It says:\n> Version: 2\n> Version: 3", "Bo wrote:\n> Version: 2")
   expect read(blank, "Version: 1\n## Log\n{quote}\n## System\nBSD")
     == "Version=1 | Log={quote} | System=BSD"
   expect read(blank, "Version: 1\n## Notes\n> Version: 2") == "Version=1 | Notes=> Version: 2"
+}
+
+test "an example that the form itself quotes is no earlier message" {
+  blank = "Name: ___\n\n> Name: Ann Lee"
+  expect read(blank, blank) == "" and read(blank, blank.replace("___", "Bo")) == "Name=Bo"
 }
 
 test "a form's own From, or one that's added to it, starts no header" {
@@ -86,6 +98,11 @@ test "a correction may go with answers that are typed between the quoted questio
   between = "> Name: ___\nAnn\n> Team: ___\nOps\n> Diet: ___"
   expect read(party, "Team: Sales\n\n{introduction}\n{between}")
     == "Name=Ann | Team=Sales | stray: {introduction} | stray: Team: | stray: Ops"
+}
+
+test "a correction may be only an option" {
+  expect read("Name: ___\nSize: ( ) S ( ) M", "(x) M\n\n{introduction}\n> Name: Ann\n> Size: (x) S")
+    == "Name=Ann | Size=[M] | stray: {introduction} | stray: Size: (x) S"
 }
 
 test "a note that only has a label's words corrects nothing" {

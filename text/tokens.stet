@@ -105,6 +105,7 @@ pub fn split(text: Str) -> Page {
 // Makes a page of some lines, whose tokens keep their places in the whole text. Up to `quotes` of
 // the ">" marks that start each line count as spacing.
 pub fn split_part(text: Str, extent: Extent, quotes: Int = 0) -> Page {
+  require text.slice(extent.start, extent.end) is not none
   proved require extent.is_in(text)
   claim result.text == text
 
