@@ -78,3 +78,10 @@ test "a tick that runs into its option's words counts too" {
   expect read("Size (choose one): [ ] S [ ] M", "Size: [x] S [ ]xM")
     == "Size=conflict[S] | stray: [ ]xM"
 }
+
+test "an unclear box at the end of a line starts no other question" {
+  others = "\n\nMilk: [ ] Tea [ ] Soda\n\nIce: [ ] Tea [ ] Soda"
+  blank = "Drink (choose one):\nBeer [ ]\nTea [ ]\nWine [ ]{others}"
+  expect read(blank, "Drink:\nBeer {each("x[ ]", "[ ]x", "[#]")}\nTea [#]\nWine [x]{others}")
+    .starts_with("Drink=conflict[Wine] | stray: ")
+}
