@@ -110,7 +110,7 @@ fn Search.look_before(edit self, limit: Int) {
     fitting = candidates.filter(found => {
       found.range.end <= limit
         and (@fits(found, label_count)
-          or @may_be_unknown(found) and @is_unknown_among(found, alike))
+          or not found.is_contested and @may_be_unknown(found) and @is_unknown_among(found, alike))
     })
 
     best = fitting.find_max_by(found => {
