@@ -67,7 +67,7 @@ A reply may have just some of the questions. Above or under the quoted blank for
 
 Above an earlier filled-in copy, a reply wins for each label that it has, even one that it leaves empty. The earlier copy answers the other questions, without its quote marks, and its answers that were replaced are stray. In a longer thread, each message wins over those under it.
 
-Text under a quoted form is only a reply if it has a label, and nothing is typed in or between the quoted lines. Otherwise it's read with the quote, as answers that are typed between the questions are. With no colon, one of its labels has to start a line, and so does one of a correction's. A form with no quote marks has to come right after its header, word for word, to have a reply under it, and then there may be none above it.
+Text under a quoted form is only a reply if it has a label, and nothing is typed in or between the quoted lines. Otherwise it's read with the quote, as answers that are typed between the questions are. A label's words in the middle of a sentence, with no colon, don't make it a reply, and nor do they make a correction. A form with no quote marks has to come right after its header, word for word, to have a reply under it, and then there may be none above it.
 
 An earlier message is known by the form's labels in it, and by one of these:
 
@@ -77,7 +77,7 @@ An earlier message is known by the form's labels in it, and by one of these:
 | `>` marks alone | Are more than half of the form's |
 | No marks, under "Original Message", a `From:` header or `On Monday, Sam wrote:` | Go back to a part of the form that the reply has reached, or start the message, after at most a greeting that ends with a comma |
 
-Any other quote or header stays in the answer that it was typed in. A header with no `Sent:` or "Original Message" needs an empty line above it. It isn't noticed if the form has a "From" of its own, unless it has a `Subject:` and some line that the form doesn't.
+Any other quote or header is read as a part of the reply, and may be in one of its answers. A header with no `Sent:` or "Original Message" needs an empty line above it. It isn't noticed if the form has a "From" of its own, unless it has a `Subject:` and some line that the form doesn't.
 
 ## Numbered and lettered options
 Numbering after a box is a whole number or one letter, followed by "." or ")" or set in round brackets, with the option's words after it. It's left out of the names where every option of the group has it, it counts up from 1, a or A, and the names would still differ without it. A copy may then keep or drop it. In any other group it's a part of the name, and a copy has to keep it. Either way, the marked box is read.
@@ -147,7 +147,7 @@ It stops there:
 - Some layouts are misread, which `form.questions()` shows: a table of text cells under column headings, a grid with its boxes before its labels, a list whose words are set to the right, which is taken for sub-options, options with no words such as `( ) $$`, and a label that's only one space after another group's option.
 - What the sender wrote under a quoted form's last question, before any closing, can't be told from an earlier copy's answer to it.
 - Give `read` an email's body, since a `Date:` or `Subject:` in its own header could be taken for a field.
-- Reading a 10 MB copy takes about a second and 330 MB, and up to four times as long if it repeats the form or its groups. An email that quotes the form takes up to three times the time and memory, and each of its messages adds time for every field of the form. Time grows with the square of how often the form prints the same words, so 1,000 Yes or No questions take under a second.
+- Reading a 10 MB copy takes about a second and 330 MB, and up to four times as long if it repeats the form or its groups. An email that quotes the form takes up to four times the time and three times the memory, and each of its messages adds time for every field of the form. Time grows with the square of how often the form prints the same words, so 1,000 Yes or No questions take under a second.
 
 ## What's proved
 These hold for every form and copy, whenever `read` returns. Each says where its proof stops. They take the form's fields and groups as `parse` learned them, and that's only tested.

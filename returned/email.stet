@@ -73,6 +73,7 @@ fn is_header(page: Page, at: Int, names: [Str]) -> Bool {
 }
 
 // Returns the lines that introduce the first message that's replied to, unless the form has them.
+// They answer nothing, even where the email wasn't cut there.
 pub fn find_original(layout: Layout, index: Index, page: Page) -> Range? {
   var start = 0
   while start < page.size() {
@@ -153,6 +154,7 @@ fn naming_end(page: Page, line: Range) -> Int? {
   if has_date or page.quote_depth(end) > page.quote_depth(line.start) { end } else { none }
 }
 
+// Whether some words end with "wrote:".
 pub fn names_someone(page: Page, words: Range) -> Bool {
   page.key(words.end - 1) == ":" and page.key(words.end - 2) == "wrote"
 }
