@@ -1,10 +1,8 @@
 # Notes
 
 ## Open questions
-- Should a labeled reply under a quote that has answers in it be a correction, as it is above one? The ticket only covers an untouched quote, so it's read as before, and `Team: Sales` may become the last question's answer.
-- Should a correction with fewer entries than the earlier copy keep the other entries? There's no telling which one it corrects, so it replaces them all, and the earlier ones are stray.
-- Should the 44 in `Phone +44______`, with no colon, stay in the label? I took it to follow the sign and not the label's words, so it still starts the answer, as the 1 in `Fee $1____` does.
-- Should a form's own title above `═══` be a title when a section's underlined title comes next? Dashes there make it a field, so by the ticket's rule it's still a field with a blank, and is reported as unanswered. A line of `===` makes it a title.
+- Should a numbered line that doesn't count be stray after an answer by number? The ticket only says so for a number that no question has. So `2. Maybe?`, or a 2 that two questions have, goes on with the answer above, as it does after a label.
+- Should `1. Ann   Age: 31` answer both, where Name and Age share the form's line? I took Age for another question's label, so the number doesn't count and `1. Ann` is stray.
 
 ## Rules that must always hold
 1. A hint or a blank that I left alone is never my answer, so a form that comes back untouched has no stray text, and no answers but the boxes that came marked.
@@ -18,6 +16,8 @@
 9. If I only mark boxes on the form as it came, I get exactly the options that I marked, with any that came marked, and no stray text, however they're numbered.
 10. Quoting the blank form above or below a reply that has its labels never changes that reply's answers.
 11. A question that I didn't answer anywhere is unanswered.
+12. Answering in words or by number gives the answers and conflicts that marking those boxes, or typing at those labels, gives.
+13. A number never replaces an answer that I gave at its label in the same message.
 
 ## Other rules
 Labels
@@ -43,8 +43,9 @@ Answers
 - A one-line field's answer ends at an empty line, or at a line that starts like another label. An answer under a heading ends at a heading of the same level that was added.
 - The last answer ends at an email's closing, signature or quoted original, which are stray. The quote marks before a quoted form's lines are dropped.
 - Under a filled-in form, the labels in a signature are stray, unless one of them is a label that the form above has lost, or starts an entry.
-- An earlier message that adds no answer is stray as a whole, with its quote marks. Its header never answers anything. The boxes that came marked only count there if something else is filled in.
+- A filled-in earlier message that adds no answer is stray as a whole, with its quote marks. In one that isn't filled in, only the lines that aren't the form's are stray, such as the sender's greeting. Its header never answers anything. The boxes that came marked only count there if something else is filled in.
 - A reply that's on both sides of the quoted form is read as two, and the upper one wins for a label that both have, unless their marks conflict.
+- A labeled reply under a quoted, filled-in copy is a correction, if nothing is typed between the quoted lines.
 - A correction of a group replaces its options' blanks too, but only those of its sub-options that it has.
 - A Markdown code block in an answer is kept as it is, and isn't searched for labels. In a form that's itself printed in a code block, blanks are dropped as usual. A `#` line in a form's code block is only a heading if the form has none outside.
 
@@ -69,6 +70,15 @@ Check boxes
 - After an empty line, a row whose boxes don't line up is only in the grid if it has as many as the row above, and both labels or neither end with a colon or a question mark.
 - A table's lines of `=`, `─` or `═`, and the `+` and `:` in its lines, count as its dashes. A line of dashes right above it is still an underline, if the line above that has no label or blank. Stray text in a table is handed back a cell at a time.
 - Text that's typed beside a grid's introduction is stray.
+
+In words
+- A group or a grid's row may be answered with its options' names, after its label or its boxes or on the next line. A name counts as a mark on its box.
+- A remark after the names is stray. If it has another option's name, nothing is answered. Nor is it by names with only spaces or line breaks between them.
+
+By number
+- A line that starts with a question's number stands for its label, where the message doesn't have that label, and the line has no box, question mark or other label.
+- A number stands for nothing if two questions have it, if it's a section's, or if its question is in a repeatable section.
+- A list that starts inside a text answer, indented or at 1, stays there while it counts on. Any other line after an answer by number is stray if it starts with a number that no question has.
 
 Repeatable sections
 - A new entry starts where the copy goes back to an earlier label of the section, with or without the title. So an entry's fields have to stay in order.
