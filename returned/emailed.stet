@@ -37,7 +37,7 @@ fn Reader.has_answers(self, typed: Page, part: Message) -> Bool {
   @is_filled_in(typed, part, @read_part(typed.text, typed, part).1)
 }
 
-// A message that adds no answer is handed back as it is, unless there's no other.
+// A message that adds no answer is handed back, apart from the blank form, unless there's no other.
 fn Reader.read_thread(self, returned: Str, typed: Page, parts: [Message]) -> (Page, Findings) {
   from returned
   proved require typed.text == returned
@@ -48,6 +48,7 @@ fn Reader.read_thread(self, returned: Str, typed: Page, parts: [Message]) -> (Pa
   var page = tokens.split_part(returned, Extent { end: 0 })
   var thread = Thread.new(@layout), all_owners = List<Owner>()
   for at, part in parts {
+    var form_lines = Set<Int>()
     if part.kind is not :introduction {
       (own, found) = @read_part(returned, typed, part)
       is_kept = part.kind is not :earlier or thread.is_empty() and at == parts.size - 1
@@ -58,10 +59,17 @@ fn Reader.read_thread(self, returned: Str, typed: Page, parts: [Message]) -> (Pa
         page.append(own)
         continue
       }
+
+      form_lines = @untouched_lines(typed, part, own, found)
     }
 
     unused = tokens.split_part(returned, typed.extent(part.lines))
-    all_owners.append(assign.assign(@layout, unused, Entries { places: [], matches: [] }).owners)
+    var left = assign.assign(@layout, unused, Entries { places: [], matches: [] }).owners
+    for number, token in unused.tokens {
+      if form_lines.has(token.line) { left[number] = :printed }
+    }
+
+    all_owners.append(left)
     page.append(unused)
   }
 
@@ -76,6 +84,30 @@ fn Reader.read_thread(self, returned: Str, typed: Page, parts: [Message]) -> (Pa
   }
 
   (page, findings)
+}
+
+// Returns the numbers of a message's lines that are the untouched form's, or only its quote marks.
+fn Reader.untouched_lines(
+  self,
+  typed: Page,
+  part: Message,
+  own: Page,
+  found: Findings,
+) -> Set<Int> {
+  form = if @layout.is_untouched(typed, part.lines) { part.lines } else { part.blank_form }
+  if form is none and @is_filled_in(typed, part, found) { return Set() }
+  var others = Set<Int>()
+  if form is some(lines) {
+    for at in lines.end..part.lines.end {
+      if typed.key(at) != ">" { others.add(typed.tokens[at].line) }
+    }
+  } else {
+    for at, owner in found.owners {
+      if owner is :stray { others.add(own.tokens[at].line) }
+    }
+  }
+
+  Set.of(typed.tokens[part.lines.start..part.lines.end].map(token => token.line)).difference(others)
 }
 
 // Returns the slots that have text or marks.

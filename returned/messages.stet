@@ -15,6 +15,8 @@ pub data Message {
   lines: Range,
   kind: Kind,
   depth: Int = 0,
+  // Its lines that are the blank form word for word, if it starts with that.
+  blank_form: Range? = none,
   // Whether it's the blank form and then a closing, so that any other labels are the sender's.
   is_signed_blank: Bool = false,
 }
@@ -56,7 +58,9 @@ fn Cutter.add(edit self, done: [Run], rest: [Run]) {
   is_between_questions = rest.get(1) is some(next) and next.depth >= @depth() and @goes_on(next)
   if run.is_blank_form or not done.is_empty() and @starts_earlier(rest) {
     @cut_earlier(run, above)
-    @messages[@messages.size - 1].is_signed_blank = run.is_signed
+    edit earlier = @messages[@messages.size - 1]
+    if run.is_blank_form { earlier.blank_form = run.lines }
+    earlier.is_signed_blank = run.is_signed
   } else if is_under_unmarked_form {
     @cut(above, :below, run.depth)
   } else if run.depth < @depth() and not is_between_questions {

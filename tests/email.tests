@@ -48,7 +48,7 @@ test "a filled form wins over a blank one that's quoted under it" {
   expect read(
     "Name: __ (in full)\nWhy?",
     "Name: Ann\nWhy? Tea\nOn 1 May, Bo wrote:\n> Name: __ (in full)\n> Why?",
-  ).starts_with("Name=Ann | Why?=Tea | stray: On 1 May, Bo wrote: | stray: > Name:")
+  ) == "Name=Ann | Why?=Tea | stray: On 1 May, Bo wrote:"
 }
 
 test "a code block is kept as it is, even if it has labels in it" {

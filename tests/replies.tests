@@ -5,14 +5,6 @@ import ./helpers { quoted, read }
 const party = "Name: ________\n\nTeam: ________\n\nDiet: ________"
 const introduction = "On Monday, Sam wrote:"
 
-// Reads a copy, and leaves out any of its quoted lines that are stray.
-fn read_reply(blank: Str, returned: Str) -> Text {
-  read(blank, returned)
-    .split_text(" | ")
-    .filter(part => not part.starts_with("stray: >"))
-    .join(" | ")
-}
-
 test "a reply above the quoted form may leave out a question" {
   blank = """
     1. What is your name?
@@ -24,31 +16,29 @@ test "a reply above the quoted form may leave out a question" {
     4. Size (choose one): [ ] S [ ] M
     """
   reply = "1. What is your name?\nAnn\n\n2. Which team are you on?\nOps\n\n4. Size: [ ] S [x] M"
-  expect read_reply(blank, "{reply}\n\n{introduction}\n{quoted(blank)}")
+  expect read(blank, "{reply}\n\n{introduction}\n{quoted(blank)}")
     == "What is your name?=Ann | Which team are you on?=Ops | Size=[M] | stray: {introduction}"
 }
 
 test "a quote mark is no answer, and a closing above it is stray" {
-  expect read_reply(
-    party,
-    "Team: Ops\nDiet: vegan\n\nThanks,\nAnn\n\n{introduction}\n{quoted(party)}",
-  ) == "Team=Ops | Diet=vegan | stray: Thanks, | stray: Ann | stray: {introduction}"
+  expect read(party, "Team: Ops\nDiet: vegan\n\nThanks,\nAnn\n\n{introduction}\n{quoted(party)}")
+    == "Team=Ops | Diet=vegan | stray: Thanks, | stray: Ann | stray: {introduction}"
 }
 
 test "a reply ends at the header of the message that has the form" {
   header = ["-----Original Message-----", "From: Sam", "Sent: Monday", "Subject: Party"]
   blank = "## Name\n\n## Team"
   expect read(blank, "## Name\nAnn\n\n{header.join("\n")}\n\n{blank}")
-    == "Name=Ann | stray: {header.join(" | stray: ")} | stray: ## Name | stray: ## Team"
+    == "Name=Ann | stray: {header.join(" | stray: ")}"
 }
 
 test "a reply may be only an option, or be pasted into a code block" {
   blank = "Name: ___\n\nTeam: ___\n\nSize: [ ] S [ ] M"
   cited = "\n\n{introduction}\n{quoted(blank)}"
-  expect read_reply(blank, "[x] M{cited}") == "Size=[M] | stray: {introduction}"
-  expect read_reply(blank, "```\nTeam: Ops\n```{cited}")
+  expect read(blank, "[x] M{cited}") == "Size=[M] | stray: {introduction}"
+  expect read(blank, "```\nTeam: Ops\n```{cited}")
     == "Team=Ops | stray: ``` | stray: ``` | stray: {introduction}"
-  expect read_reply(blank, "```\nTeam: Ops{cited}\n```")
+  expect read(blank, "```\nTeam: Ops{cited}\n```")
     == "Team=Ops | stray: ``` | stray: {introduction} | stray: ```"
 }
 
@@ -113,7 +103,7 @@ test "a note that only has a label's words corrects nothing" {
 
 test "a code block that a reply leaves open isn't closed by the quoted form's" {
   blank = "## Log\n```\nPaste it here\n```\n\n## Notes"
-  expect read_reply(blank, "## Log\n```\nerror\n\n{introduction}\n{quoted(blank)}")
+  expect read(blank, "## Log\n```\nerror\n\n{introduction}\n{quoted(blank)}")
     == "{read(blank, "## Log\n```\nerror")} | stray: {introduction}"
 }
 
@@ -139,17 +129,17 @@ test "entries are only corrected where both copies have as many" {
 }
 
 test "a reply with a label may be under the quoted form" {
-  expect read_reply(party, "{introduction}\n{quoted(party)}\n\nTeam: Ops")
+  expect read(party, "{introduction}\n{quoted(party)}\n\nTeam: Ops")
     == "Team=Ops | stray: {introduction}"
 }
 
 test "text under the quoted form is the last answer if it has no label" {
   expect read(party, "{introduction}\n{quoted(party)}\n\nvegan")
     == "Diet=vegan | stray: {introduction}"
-  expect read_reply(party, "Team: Ops\n\n{introduction}\n{quoted(party)}\n\nvegan")
+  expect read(party, "Team: Ops\n\n{introduction}\n{quoted(party)}\n\nvegan")
     == "Team=Ops | Diet=vegan | stray: {introduction}"
   blank = "Smoker? [ ] Yes [ ] No\nDriver? [ ] Yes [ ] No"
-  expect read_reply(blank, "{quoted(blank)}\n\n[x] Yes") == "stray: [x] Yes"
+  expect read(blank, "{quoted(blank)}\n\n[x] Yes") == "stray: [x] Yes"
 }
 
 test "answers between the quoted questions stay there, even with labels" {
@@ -162,8 +152,23 @@ test "answers between the quoted questions stay there, even with labels" {
 test "a reply may be on both sides of the quoted form, and conflict with itself" {
   blank = "Name: ___\nTeam: ___\nSize: ( ) S ( ) M"
   cited = "{introduction}\n{quoted(blank)}"
-  expect read_reply(blank, "Name: Ann\n\n{cited}\n\nTeam: Ops")
+  expect read(blank, "Name: Ann\n\n{cited}\n\nTeam: Ops")
     == "Name=Ann | Team=Ops | stray: {introduction}"
-  expect read_reply(blank, "Size: (x) S\n\n{cited}\n\nSize: (x) M")
+  expect read(blank, "Size: (x) S\n\n{cited}\n\nSize: (x) M")
     == "Size=conflict[S, M] | stray: {introduction} | stray: Size: (x) M"
+}
+
+test "an untouched quoted form isn't stray, however it's quoted" {
+  blank = "Party\n\nName (in full): ___\n\nTeam: ___\n\nSend: (x) Post ( ) Van"
+  sent = each(blank, "\n{blank}\n\n", blank.replace("(in full)", "(in\nfull)"))
+  cited = each(quoted(sent), quoted(quoted(sent)))
+  expect read(blank, "Team: Ops\n\n{introduction}\n{cited}") == "Team=Ops | stray: {introduction}"
+  expect read(blank, "{cited}\n\nTeam: Ops") == "Team=Ops"
+}
+
+test "what the sender wrote around the form is still stray" {
+  expect read(party, "Team: Ops\n\n{introduction}\n{quoted("Hi all,\n\n{party}\n\nThanks,\nSam")}")
+    == "Team=Ops | stray: {introduction} | stray: > Hi all, | stray: > Thanks, | stray: > Sam"
+  expect read(party, "Team: Ops\n\n{introduction}\n{quoted("{party}\n\n--\nTeam: HR")}")
+    == "Team=Ops | stray: {introduction} | stray: > -- | stray: > Team: HR"
 }

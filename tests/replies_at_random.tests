@@ -112,8 +112,14 @@ test "a reply above the blank form gives what it does by itself" (seed: u32) {
     made = make_form(edit rng)
     form = Form.parse(made.blank())
     reply = made.reply(edit rng, made.some_questions(edit rng), "New")
-    email = "{reply}\n\n{cite(edit rng, made.blank())}"
+    cited = cite(edit rng, made.blank())
+    email = "{reply}\n\n{cited}"
     expect_answers(form, email, answers(form.read(reply)))
+
+    // Only what introduces the form is added to the stray text.
+    form_line = email.lines().size - made.blank().lines().size + 1
+    expect (email, form.read(email).stray.count(stray => stray.span.line >= form_line))
+      == (email, 0)
   }
 }
 

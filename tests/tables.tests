@@ -44,9 +44,11 @@ test "a table may be pasted in a code block, or have an empty line after each li
 }
 
 test "a table in the message that's replied to is handed back a line at a time" {
-  quoted = survey.lines().map(line => "> {line}")
   filled = survey.replace("Food | [ ]", "Food | [x]")
+  quoted = filled.lines().map(line => "> {line}")
   reading = Form.parse(survey).read("{filled}\n\nOn Monday, Bo wrote:\n{quoted.join("\n")}")
   expect reading.get("Food").chosen() == ["Good"]
   expect reading.stray[1..].map(stray => stray.text) == quoted
+  expect read(survey, "{filled}\n\nOn Monday, Bo wrote:\n> {survey.replace("\n", "\n> ")}")
+    == "Food=[Good] | stray: On Monday, Bo wrote:"
 }
