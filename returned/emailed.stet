@@ -2,15 +2,15 @@
 
 part of reader
 
-// What's under a quoted form is only a reply if it has a label, and the form is untouched. A note
-// with no label or option corrects nothing either, whatever words of the form it has.
+// What's under a quoted form is only a reply if it has a label, and no answers are typed between
+// the quoted lines. A note with no label or option corrects nothing either, whatever words it has.
 fn Reader.settle_replies(self, typed: Page, parts: [Message]) -> List<Message> {
   var kept = List<Message>(), is_joined = false
   for at, part in parts {
     is_joined = part.kind is :below
-      and (is_joined
-        or not @has_any(runs.labeled_fields(@layout), typed, part)
-        or @has_answers(typed, parts[at - 1]))
+      and (not @has_any(runs.labeled_fields(@layout), typed, part)
+        or kept[kept.size - 1].is_typed_between(typed, part.depth)
+          and (is_joined or @has_answers(typed, parts[at - 1])))
     if is_joined { kept[kept.size - 1].lines.end = part.lines.end } else { kept.push(part) }
   }
 
@@ -47,15 +47,32 @@ fn Reader.read_thread(self, returned: Str, typed: Page, parts: [Message]) -> (Pa
 
   var page = tokens.split_part(returned, Extent { end: 0 })
   var thread = Thread.new(@layout), all_owners = List<Owner>()
+  corrections = messages.corrections(parts)
+  var offered = Map<Size, List<Bool>>()
   for at, part in parts {
     var form_lines = Set<Int>()
     if part.kind is not :introduction {
       (own, found) = @read_part(returned, typed, part)
       is_kept = part.kind is not :earlier or thread.is_empty() and at == parts.size - 1
-      is_used = if is_kept or @is_filled_in(typed, part, found) { thread.offer(found) } else { [] }
+      var is_used = List<Bool>()
+      if is_kept or @is_filled_in(typed, part, found) {
+        // A correction under this message goes first, and so does one under that.
+        var first = List<Size>(), next = corrections[at]
+        while next is some(below) and not offered.has(below) {
+          first.push(below)
+          next = corrections[below]
+        }
+
+        for below in reverse first {
+          offered[below] = thread.offer(@read_part(returned, typed, parts[below]).1)
+        }
+
+        is_used = offered.swap_remove(at) else thread.offer(found)
+      }
+
       if is_kept or found.answered().any(slot => is_used.get(slot) == true) {
         all_owners.grow_by(own.size(), :stray)
-        thread.add(found, start: page.size(), is_used: is_used, is_reply: part.kind is not :earlier)
+        thread.add(found, start: page.size(), is_used: is_used, message: part)
         page.append(own)
         continue
       }

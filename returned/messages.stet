@@ -48,6 +48,32 @@ pub fn find(layout: Layout, index: Index, page: Page) -> List<Message> {
   take cutter.messages
 }
 
+// Whether a line among a message's quoted ones has no more than `depth` quote marks.
+pub fn Message.is_typed_between(self, page: Page, depth: Int) -> Bool {
+  var has_quote = false, start = @lines.start
+  while start < @lines.end {
+    is_quoted = page.quote_depth(start) > depth
+    if has_quote and not is_quoted { return true }
+    has_quote = is_quoted
+    start = page.line_end(start, limit: @lines.end)
+  }
+
+  false
+}
+
+// Returns for each message the reply under the quote that it's in, if there is one.
+pub fn corrections(parts: [Message]) -> List<Size?> {
+  var found = List<Size?>.filled(parts.size, none), later = List<Size>()
+  for at, part in reverse parts {
+    if part.kind is :introduction { continue }
+    while later.last() is some(next) and parts[next].depth >= part.depth { _ = later.pop() }
+    if later.last() is some(next) and parts[next].kind is :below { found[at] = next }
+    later.push(at)
+  }
+
+  found
+}
+
 // Adds the first of the runs that are left.
 fn Cutter.add(edit self, done: [Run], rest: [Run]) {
   run = rest[0]

@@ -1,15 +1,16 @@
 // Puts an email's messages together, once each has been read by itself. A question is answered by
-// the first message that has it, and a later one's answer to it is stray.
+// the first message that's offered with it, and another one's answer to it is stray.
 
 import ../blank/layout { Layout }
 import ./assign { Slot }
 import ./entries { Place, Placed }
+import ./messages { Message }
 import ./owners { Owner }
 import ./reader { Findings }
 import ./retyped
 
 // What was found in a message, the index of its first token, and which of its slots are used.
-data Share { findings: Findings, start: Int, is_used: List<Bool>, is_reply: Bool }
+data Share { findings: Findings, start: Int, is_used: List<Bool>, message: Message }
 
 pub type Thread {
   layout: read Layout,
@@ -44,7 +45,7 @@ pub fn Thread.new(layout: Layout) -> Thread {
 
 pub fn Thread.is_empty(self) -> Bool { @taken.is_empty() }
 
-// Gives a message those of its questions that none above it has. Returns which slots those are.
+// Gives a message those of its questions that none before it has. Returns which slots those are.
 pub fn Thread.offer(edit self, findings: Findings) -> List<Bool> {
   slots = findings.slots
   var found = Set.of(findings.answered().map(at => @questions[slots[at].place.field]))
@@ -78,9 +79,9 @@ pub fn Thread.add(
   take findings: Findings,
   start: Int,
   take is_used: List<Bool>,
-  is_reply: Bool,
+  message: Message,
 ) {
-  @shares.push(Share { findings, start, is_used, is_reply })
+  @shares.push(Share { findings, start, is_used, message })
 }
 
 // `owners` has an owner for every token, and those of the messages that were added are replaced.
@@ -94,21 +95,23 @@ pub fn Thread.merge(self, take owners: List<Owner>) -> Merged {
     other_marks: List.filled(places.size, 0),
   }
 
-  // A reply may have a group above the quoted form, and again under it.
-  var in_reply = Set<Size?>(), again = List<Placed>()
+  // A reply may have a group above the quoted form, and again under it. Both are as deeply quoted.
+  var in_reply = Set<(Int, Size?)>(), again = List<Placed>()
   for share in @shares {
     slots = share.findings.slots
     same = slots.map(slot => numbers.get(slot.place))
     used = List.filled_by(slots.size, at => if share.is_used[at] { same[at] } else { none })
     merged.add(@layout, share, used)
-    if not share.is_reply { continue }
+    if share.message.kind is :earlier { continue }
+    depth = share.message.depth
     repeated = List.filled_by(slots.size, at => {
-      is_again = in_reply.has(same[at]) and @layout.repeat_of_field(slots[at].place.field) is none
+      is_again =
+        in_reply.has((depth, same[at])) and @layout.repeat_of_field(slots[at].place.field) is none
       if is_again { same[at] } else { none }
     })
 
     again.append(merged.count_marks(share, repeated))
-    in_reply.extend(used)
+    in_reply.extend(used.map(slot => (depth, slot)))
   }
 
   merged.matches.append(retyped.in_conflict(@layout, merged.matches, again, merged.other_marks))

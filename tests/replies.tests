@@ -172,3 +172,24 @@ test "what the sender wrote around the form is still stray" {
   expect read(party, "Team: Ops\n\n{introduction}\n{quoted("{party}\n\n--\nTeam: HR")}")
     == "Team=Ops | stray: {introduction} | stray: > -- | stray: > Team: HR"
 }
+
+test "a labeled reply under a filled-in copy is a correction" {
+  earlier = quoted("Name: Ann\n\nTeam: Ops\n\nDiet: ________")
+  expect read(party, "On Monday, Ann wrote:\n{earlier}\n\nTeam: Sales")
+    == "Name=Ann | Team=Sales | stray: On Monday, Ann wrote: | stray: Team: Ops"
+  expect read(party, "{earlier}\nTeam: ___") == "Name=Ann | stray: Team: Ops"
+  expect read(party, "Name: Bo\n\n{introduction}\n{earlier}\n\nDiet: vegan")
+    == "Name=Bo | Team=Ops | Diet=vegan | stray: {introduction} | stray: Name: Ann"
+}
+
+test "it isn't one if answers are typed between the quoted lines" {
+  expect read(party, "> Name: Ann\n> Team: ___\nOps\n> Diet: ___\n\nTeam: Sales")
+    == "Name=Ann | Team=Ops | Diet=Team: Sales"
+}
+
+test "a correction of a reply that was under the form is no conflict" {
+  blank = "Name: ___\nSize: ( ) S ( ) M"
+  earlier = "{introduction}\n{quoted("{introduction}\n{quoted(blank)}\n\nName: Ann\nSize: (x) S")}"
+  expect read(blank, each("{earlier}\n\nSize: (x) M", "Size: (x) M\n\n{earlier}"))
+    .starts_with("Name=Ann | Size=[M] | stray: ")
+}

@@ -165,3 +165,23 @@ test "a reply under the blank form gives what it does by itself" (seed: u32) {
     expect_answers(form, email, answers(form.read(reply)))
   }
 }
+
+test "a correction under a quoted copy gives what it does above one" (seed: u32) {
+  var rng = random.new(seed)
+  for _ in 0..20 {
+    made = make_form(edit rng)
+    form = Form.parse(made.blank())
+    var email =
+      List.filled_by(made.questions.size, at => made.answer(edit rng, at, "Old")).join(made.gap)
+    var expected = answers(form.read(email))
+    for turn in 0..rng.between(1, 3) {
+      asked = made.some_questions(edit rng)
+      reply = made.reply(edit rng, asked, "New{turn}x")
+      for at in asked { expected[at] = answers(form.read(reply))[at] }
+      cited = "On Monday, Sam wrote:\n{quoted(email)}"
+      email = if rng.chance(0.7) { "{cited}\n\n{reply}" } else { "{reply}\n\n{cited}" }
+    }
+
+    expect_answers(form, email, expected)
+  }
+}
