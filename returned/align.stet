@@ -66,7 +66,7 @@ fn align_message(layout: Layout, index: Index, edit page: Page) -> List<Match> {
   start = email.find_signature(layout, page, whole) else return whole
   page.skipped.push(Range { start, end: page.size() })
   above = align(layout, index, page)
-  if email.adds_nothing(layout, page, start, above, whole) { return above }
+  if email.adds_nothing(layout, index, page, start, above, whole) { return above }
   _ = page.skipped.pop()
   whole
 }

@@ -77,7 +77,8 @@ fn Assigner.note_label(edit self, placed: Placed) {
   @last_label_end = placed.found.range.end
   slot = placed.slot else return
   @slots[slot].is_found = true
-  labeled = if anchor.role is :option(_) { placed.write_in else return } else { slot }
+  is_option = anchor.role is :option(_) or placed.found.named is not none
+  labeled = if is_option { placed.write_in else return } else { slot }
   @slots[labeled].is_found = true
   @slots[labeled].label = placed.found.range
   if @field(slot).is_above_label {

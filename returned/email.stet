@@ -8,6 +8,8 @@ import ./entries
 import ./index { Index }
 import ./matching { Match }
 import ./owners { Owner }
+import ./residue { Scrap }
+import ./words { Finder }
 
 const closings = [
   "thanks", "thank you", "many thanks", "regards", "best regards", "kind regards", "best wishes",
@@ -194,6 +196,7 @@ pub fn find_signature(layout: Layout, page: Page, matches: [Match]) -> Int? {
 // closing may be in the middle of a form.
 pub fn adds_nothing(
   layout: Layout,
+  index: Index,
   page: Page,
   start: Int,
   above: [Match],
@@ -206,7 +209,9 @@ pub fn adds_nothing(
   })
 
   if below.is_empty() or not only_repeats { return false }
-  owners = assign.assign(layout, page, entries.arrange(layout, above)).owners
+  no_scraps = Set<Scrap>()
+  finder = Finder { layout, names: index.names, printed: no_scraps, page, matches: above }
+  owners = assign.assign(layout, page, entries.arrange(layout, finder.with_names())).owners
   owners[..start].any(owner => owner is :slot(_))
 }
 

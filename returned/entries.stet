@@ -20,7 +20,7 @@ pub fn arrange(layout: Layout, matches: [Match]) -> Entries {
   var wanted = List<(Place?, Place?)>()
   for found in matches {
     anchor = layout.anchors[found.anchor]
-    is_moved_option = found.is_moved and anchor.role is :option(_)
+    is_moved_option = found.is_moved and anchor.role is :option(_) or found.named is not none
     if anchor.role is not :hint(_)
         and not is_moved_option
         and layout.repeat_of_anchor(found.anchor) is some(repeat) {
@@ -29,7 +29,7 @@ pub fn arrange(layout: Layout, matches: [Match]) -> Entries {
       last_anchor[repeat] = found.anchor
     }
 
-    write_in = if anchor.role is :option(option) { option.write_in } else { none }
+    write_in = found.write_in(layout)
     wanted.push(
       (place_of(layout, last_entry, anchor.field), place_of(layout, last_entry, write_in))
     )

@@ -1,15 +1,16 @@
 // A trie of the anchors' first words. It ignores where tokens divide, so "First name" is found in
 // "FirstName" and across a line break.
 
-import ../blank/anchors { Anchor }
+import ../blank/layout { Layout }
 import ../text/tokens { Page }
+import ./names { Names }
 
 // Node 0 is the root, and `ends` lists the anchors whose words end at a node.
-pub type Index { edges: Map<(Size, u8), Size>, ends: List<List<Size>> }
+pub type Index { edges: Map<(Size, u8), Size>, ends: List<List<Size>>, pub readonly names: Names }
 
-pub fn Index.new(anchors: [Anchor]) -> Index {
-  var index = Index { edges: Map(), ends: [[]] }
-  for number, anchor in anchors {
+pub fn Index.new(layout: Layout) -> Index {
+  var index = Index { edges: Map(), ends: [[]], names: Names.new(layout) }
+  for number, anchor in layout.anchors {
     var node: Size = 0
     for byte in anchor.parts[0].key.bytes {
       node = index.edges.get_or_insert((node, byte), index.ends.size)

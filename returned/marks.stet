@@ -6,7 +6,9 @@ import ./entries { Placed }
 
 // Returns the place in its group of a match's first box. A row of a grid has all its group's boxes.
 fn first_option(layout: Layout, placed: Placed) -> Size {
-  if layout.anchors.get(placed.found.anchor)?.role is some(:option(option)) {
+  if placed.found.named is some(option) {
+    option
+  } else if layout.anchors.get(placed.found.anchor)?.role is some(:option(option)) {
     option.index
   } else {
     0

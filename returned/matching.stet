@@ -2,6 +2,7 @@
 // looks like the printed one. Labels' words also turn up in answers, so words alone aren't enough.
 
 import ../blank/anchors { Anchor, Placement }
+import ../blank/layout { Layout }
 import ../blank/numbering
 import ../blank/pieces
 import ../text/boxes { CheckBox }
@@ -43,6 +44,14 @@ pub data Match {
   // Whether an option's box or words may belong with an unclear box just before them.
   is_contested: Bool = false,
   is_moved: Bool = false,
+  // The option that it names in words. Those words are then its one box.
+  named: Size? = none,
+}
+
+// Returns the field for what's typed beside an option.
+pub fn Match.write_in(self, layout: Layout) -> Size? {
+  :option(option) = layout.anchors[@anchor].role else return none
+  if @named is none { option.write_in } else { none }
 }
 
 pub fn Match.shifted(self, count: Int) -> Match {

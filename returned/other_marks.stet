@@ -99,7 +99,7 @@ fn Counter.group_of(self, placed: Placed) -> Size? {
 // Counts the marks from a part of a group up to the next question. Returns the end of the last.
 fn Counter.add_after(edit self, group: Size, last: Placed, text: Range) -> Int {
   var at = text.start, counted_end = text.start, is_near = true, slot = group
-  var is_in_row = @anchor(last).bare_boxes > last.found.boxes.size
+  var is_in_row = @anchor(last).bare_boxes > last.found.boxes.size and last.found.named is none
   while at < text.end and not pieces.is_prompt_mark(@page, at) {
     if @page.gap(at).starts_line() {
       is_in_row = false

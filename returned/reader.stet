@@ -18,17 +18,19 @@ import ./residue { Scrap }
 import ./retyped
 import ./runs
 import ./thread { Thread }
+import ./words { Finder }
 
 pub type Reader {
   pub readonly layout: Layout,
   index: Index,
   scraps: Set<Scrap>,
+  printed_names: Set<Scrap>,
   // The field and the option of each box that's marked on the blank form.
   came_marked: Set<(Size, Size)>,
 }
 
 pub fn Reader.new(take layout: Layout, blank: Str) -> Reader {
-  index = Index.new(layout.anchors)
+  index = Index.new(layout)
   (page, matches) = align.find_form(layout, index, tokens.split(blank))
   arranged = entries.arrange(layout, matches)
   scraps = residue.collect(layout, page, matches, assign.assign(layout, page, arranged))
@@ -37,7 +39,8 @@ pub fn Reader.new(take layout: Layout, blank: Str) -> Reader {
     came_marked.extend(options.map(option => (arranged.places[slot].field, option)))
   }
 
-  Reader { layout, index, scraps, came_marked }
+  printed_names = words.find_printed(layout, index.names, page, matches)
+  Reader { layout, index, scraps, printed_names, came_marked }
 }
 
 // What was found in a copy. The matches take in a group's other places, if it's a conflict there.
@@ -69,7 +72,8 @@ fn Reader.read_message(self, take typed: Page, depth: Int = 0) -> (Page, Finding
   claim leftovers.has_no_bare_lines(result.0, result.1.owners)
 
   (page, matches) = align.find_form(@layout, @index, typed, depth)
-  arranged = entries.arrange(@layout, matches)
+  finder = Finder { layout: @layout, names: @index.names, printed: @printed_names, page, matches }
+  arranged = entries.arrange(@layout, finder.with_names())
   var assignment = assign.assign(@layout, page, arranged)
   residue.remove(@scraps, @layout, page, matches, edit assignment)
   inner_runs.keep(@layout, page, edit assignment)

@@ -55,7 +55,7 @@ fn typed_runs(layout: Layout, page: Page, assignment: Assignment) -> List<Run> {
   })
 }
 
-fn scrap(page: Page, matches: [Match], text: Range) -> Scrap {
+pub fn scrap(page: Page, matches: [Match], text: Range) -> Scrap {
   before = matches.partition_point(found => found.range.start <= text.start)
   Scrap { after: matches.get(before - 1)?.anchor, key: page.key_of(text) }
 }

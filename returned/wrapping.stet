@@ -6,7 +6,7 @@ import ../text/boxes
 import ../text/tokens { Page, Range }
 
 // How far to the left of its column a wrapped line may have drifted.
-const drift = 2
+pub const drift = 2
 
 // A label that the form doesn't have is recognized if it has at most this many words.
 const max_unknown_label_words = 4

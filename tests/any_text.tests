@@ -106,6 +106,12 @@ test "a form that comes back untouched has no answers and no stray text" (seed: 
     typed = reading.fields.filter(field => field.answer is :text(_))
     expect (blank, typed.map(field => field.answer), reading.stray.map(stray => stray.text))
       == (blank, [], [])
+
+    // A box that came marked starts with no letter but an X, unlike an option's name.
+    for span in reading.fields.flat_map(field => field.spans) {
+      first = blank[span.start]
+      expect (blank, first.is_letter() and first.lower_ascii() != 'x') == (blank, false)
+    }
   }
 }
 

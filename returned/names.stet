@@ -1,0 +1,71 @@
+// Knows the words that name each group's options. These are matched by their spelling and not by
+// their keys, since a scanner's slips would make the 1 in "Size: 1" an L.
+
+import unicode
+import ../blank/layout { Layout }
+import ../text/tokens { Page, Range }
+
+// An option, by its place in its group, and the anchor that has its box.
+pub data Choice { option: Size, anchor: Size }
+
+// A name that two options have names neither.
+data Meaning { choice: Choice, is_shared: Bool = false }
+
+// Some words that name an option.
+pub data Name { choice: Choice, words: Range }
+
+// A trie of tokens. Each field's root has the field's own number.
+pub type Names { edges: Map<(Size, Text), Size>, meanings: List<Meaning?> }
+
+pub fn Names.new(layout: Layout) -> Names {
+  var names = Names { edges: Map(), meanings: List.filled(layout.fields.size, none) }
+  for number, anchor in layout.anchors {
+    group = anchor.field else continue
+    options = layout.fields[group].options
+    if anchor.role is :option(option) {
+      names.add(group, options[option.index], Choice { option: option.index, anchor: number })
+    }
+
+    for option in 0..anchor.bare_boxes {
+      names.add(group, options[option], Choice { option, anchor: number })
+    }
+  }
+
+  names
+}
+
+fn Names.add(edit self, group: Size, name: Str, choice: Choice) {
+  page = tokens.split(name)
+  var node = group
+  for at in 0..page.size() {
+    node = @edges.get_or_insert((node, folded(page, at)), @meanings.size)
+    if node == @meanings.size { @meanings.push(none) }
+  }
+
+  is_shared = @meanings[node] is some(other) and (other.is_shared or other.choice != choice)
+  @meanings[node] = Meaning { choice, is_shared }
+}
+
+fn folded(page: Page, at: Int) -> Text {
+  if page.is_word(at) { unicode.name_key(page.spelling(at)) } else { page.key(at) }
+}
+
+// Returns the longest of a group's names that starts some text. The dash in "A - good" isn't the
+// one in "A-".
+pub fn Names.at(self, page: Page, group: Size, text: Range) -> Name? {
+  var node = group, longest: Name? = none
+  for at in text.start..text.end {
+    if at > text.start and page.gap(at) is :paragraph { break }
+    node = @edges.get((node, folded(page, at))) else break
+    meaning = @meanings[node] else continue
+    if is_spaced_dash(page, at) { continue }
+    words = Range { start: text.start, end: at + 1 }
+    longest = if meaning.is_shared { none } else { Name { choice: meaning.choice, words } }
+  }
+
+  longest
+}
+
+pub fn is_spaced_dash(page: Page, at: Int) -> Bool {
+  page.key(at) == "-" and page.gap(at) is not :joined and page.gap(at + 1) is not :joined
+}

@@ -1,0 +1,301 @@
+// Finds the options that a copy chooses by typing their names. Each name becomes a match whose
+// words stand for a marked box, so that everything after this reads it as it would that box.
+
+import ../blank/anchors { Anchor }
+import ../blank/layout { Layout }
+import ../text/boxes { CheckBox }
+import ../text/tokens { Page, Range }
+import ./email
+import ./matching { Match }
+import ./names { Names }
+import ./residue { Scrap }
+import ./wrapping
+
+// What's needed to read the names in a copy, between the parts of the form that were found in it.
+pub data Finder {
+  layout: read Layout,
+  names: read Names,
+  // The names that the blank form itself has, where an answer could be.
+  printed: read Set<Scrap>,
+  page: read Page,
+  matches: [Match],
+}
+
+// The text that may answer a group. It comes after a match, and only has hints in it.
+data Place { group: Size, after: Size, text: Range, hints: [Match] }
+
+// Returns the matches with the names among them. A hint that's inside a name is left out.
+pub fn Finder.with_names(self) -> List<Match> {
+  var all = List<Match>(), named = List<Match>()
+  for at, found in @matches {
+    if named.first() is some(first) and first.range.start <= found.range.start {
+      all.append(replace(edit named, []))
+    }
+
+    if found.range.start < (all.last()?.range.end else 0) { continue }
+    all.push(found)
+    named.append(@names_after(at))
+  }
+
+  all.append(named)
+  all
+}
+
+// Returns the names that the blank form would be read to have, as scraps.
+pub fn find_printed(layout: Layout, names: Names, page: Page, matches: [Match]) -> Set<Scrap> {
+  none_yet = Set<Scrap>()
+  all = Finder { layout, names, printed: none_yet, page, matches }.with_names()
+  Set.of(
+    all
+      .filter(found => found.named is not none)
+      .map(name => residue.scrap(page, matches, name.range))
+  )
+}
+
+// Returns the names that follow a match, if that's a group's label or its last box.
+pub fn Finder.names_after(self, at: Size) -> List<Match> {
+  anchor = @anchor(@matches[at])
+  group = anchor.field else return []
+  if anchor.role is :hint(_) or not @layout.fields[group].is_group() { return [] }
+  rest = @matches[at + 1..]
+  hints = rest[..rest.find_where(next => @anchor(next).role is not :hint(_)) else rest.size]
+  next = rest.get(hints.size)
+  text = Range { start: @matches[at].range.end, end: next?.range.start else @page.size() }
+  if text.start == text.end { return [] }
+
+  // The end of a list of sub-options may be the end of their outer list too.
+  var place = Place { group, after: at, text, hints }
+  loop {
+    follows_box = anchor.role is :option(_) or place.group != group
+    if follows_box and next is some(later) and @is_in_list(later, place.group) { return [] }
+    found = @answer(place)
+    if found.any(name => @printed.has(residue.scrap(@page, @matches, name.range))) { return [] }
+    if not found.is_empty() { return found }
+    place.group = @layout.fields[place.group].outer else return []
+  }
+}
+
+fn Finder.anchor(self, found: Match) -> read Anchor { @layout.anchors[found.anchor] }
+
+// Whether a match is one of a group's options, or is under one.
+fn Finder.is_in_list(self, found: Match, group: Size) -> Bool {
+  if @anchor(found).role is not :option(_) { return false }
+  var field = @anchor(found).field
+  while field is some(inner) and inner != group { field = @layout.fields[inner].outer }
+  field is not none
+}
+
+fn Finder.answer(self, place: Place) -> List<Match> {
+  start = @start_of_answer(place) else return []
+  found = @read_names(place, start)
+  last = found.last() else return []
+  end = last.range.end
+
+  // A line of its own may be the start of the next question, as in "Cell Phone:".
+  shares_line = not @page.gap(place.text.end).starts_line()
+    and @page.tokens[place.text.end].line == @page.tokens[start].line
+  if shares_line and @page.gap(start).starts_line() { return [] }
+
+  // A scanner may have lost the boxes of a list with one option to a line.
+  below = @skip_hints(place, @page.line_end(end - 1, limit: place.text.end))
+  if @has_lost_box(place, found) or not @read_names(place, below).is_empty() { return [] }
+  found
+}
+
+// Returns where the typed text starts, beside the last part of a group or on the next line.
+fn Finder.start_of_answer(self, place: Place) -> Int? {
+  last = @matches[place.after]
+  var start = @skip_hints(place, place.text.start)
+  if start == place.text.end { return none }
+  if last.write_in(@layout) is not none { return none }
+  line = Range { start, end: @page.line_end(start, limit: place.text.end) }
+  is_left_out = place.hint_end(start) is not none or @page.is_skipped(start)
+  if is_left_out or email.ends_message(@page, line) or @is_under_another(last, start) {
+    return none
+  }
+
+  start
+}
+
+// Whether a line starts in the column of a field that's further left than a group.
+fn Finder.is_under_another(self, last: Match, start: Int) -> Bool {
+  if @page.gap(start) is not :line { return false }
+  line = @page.line_around(last.range.start)
+  first = @matches.partition_point(found => found.range.start < line.start)
+  own = @matches[first..].first_where(found => @anchor(found).field == @anchor(last).field)
+    else panic("the match itself is on its line")
+  column = @page.tokens[start].column
+  @page.tokens[line.start].column + wrapping.drift < column
+    and column < @page.tokens[own.range.start].column - wrapping.drift
+}
+
+// If one of the form's hints starts at a token, returns its end.
+fn Place.hint_end(self, at: Int) -> Int? { @hint_at(at)?.range.end }
+
+fn Place.hint_at(self, at: Int) -> read Match? {
+  hint = try @hints.get(@hints.partition_point(found => found.range.start < at))
+  if hint.range.start == at { hint } else { none }
+}
+
+// Steps over the hints of a group, and of the fields under it.
+fn Finder.skip_hints(self, place: Place, start: Int) -> Int {
+  var at = start
+  while place.hint_at(at) is some(hint)
+      and @anchor(hint).field is some(own)
+      and own >= place.group {
+    at = hint.range.end
+  }
+
+  at
+}
+
+// Returns the names that start at a token, if nothing but a remark follows them on their line.
+fn Finder.read_names(self, place: Place, start: Int) -> List<Match> {
+  var found = List<Match>(), end = start, at = start
+  while @names.at(@page, place.group, Range { start: at, end: place.text.end }) is some(name) {
+    // What's between two names was typed too, so it's in the answer's position.
+    words = Range { start: end, end: name.words.end }
+    after = @name_end(place, words.end)
+    next = @separator_end(place, after)
+    if next is none and not @may_end(place, after) { break }
+    found.push(Match {
+      anchor: name.choice.anchor,
+      range: Range { start: end, end: after },
+      score: 0,
+      boxes: [CheckBox { range: words, is_marked: true, is_round: false }],
+      named: name.choice.option,
+    })
+
+    end = after
+    at = next else break
+  }
+
+  if found.is_empty() or not @may_end(place, end) { return [] }
+  if @ends_line(place, end) { return found }
+  if @page.key(end) == "." { found[found.size - 1].range.end += 1 }
+  chosen = Set.of(found.map(name => name.named))
+  if @has_name(place, @remark(place, end), besides: chosen) { [] } else { found }
+}
+
+// A name may still have its hints after it.
+fn Finder.name_end(self, place: Place, words_end: Int) -> Int {
+  var end = words_end
+  while not @page.gap(end).starts_line() and place.hint_end(end) is some(after) { end = after }
+
+  // A hint may have started inside the name.
+  before = place.hints.partition_point(hint => hint.range.start < end)
+  max(end, place.hints.get(before - 1)?.range.end else end)
+}
+
+fn Finder.ends_line(self, place: Place, at: Int) -> Bool {
+  at == place.text.end or @page.gap(at).starts_line()
+}
+
+// If a comma, an "and" or both are at a token, returns where the next name would start.
+fn Finder.separator_end(self, place: Place, start: Int) -> Int? {
+  var end = start
+  for word in [",", "and"] {
+    if end < place.text.end and @page.key(end) == word and @page.gap(end) is not :paragraph {
+      end += 1
+    }
+  }
+
+  if end > start and @page.gap(end) is not :paragraph { end } else { none }
+}
+
+// Whether the names may end at a token, with their line or before a remark.
+fn Finder.may_end(self, place: Place, at: Int) -> Bool {
+  if @ends_line(place, at) { return true }
+  is_joined = @page.gap(at + 1) is :joined
+  match @page.key(at) {
+    "," => not (is_joined and @page.is_number(at - 1) and @page.is_number(at + 1))
+    "." => @page.spelling(at) == "." and not is_joined
+    "(" | "[" | "\{" => not @may_be_box(place, at)
+    else => names.is_spaced_dash(@page, at)
+  }
+}
+
+// The brackets in "M [#]" are a box. So are those in "M [no]", if the copy has the boxes before it.
+fn Finder.may_be_box(self, place: Place, at: Int) -> Bool {
+  if boxes.at(@page, at) is not none { return true }
+  box = boxes.unclear(@page, at)?.range else return false
+  has_word = any inside in box.start..box.end {
+    @page.is_word(inside) and @page.spelling(inside).char_count() > 1
+  }
+
+  next = @matches.get(place.after + place.hints.size + 1)
+  is_among_boxes = @is_box_last(@matches[place.after], place.group)
+    or next is some(later) and @is_box_last(later, place.group)
+  not has_word or is_among_boxes
+}
+
+fn Finder.is_box_last(self, found: Match, group: Size) -> Bool {
+  @anchor(found).field == group
+    and @anchor(found).role is :option(option)
+    and not option.is_box_first
+}
+
+// A remark is the rest of its line, and goes on for as long as its sentence seems to.
+fn Finder.remark(self, place: Place, start: Int) -> Range {
+  var end = @page.line_end(start, limit: place.text.end)
+  while end < place.text.end
+      and @page.gap(end) is :line
+      and (@page.starts_lowercase(end)
+        or @page.key(end - 1) is "," | "or" | "and"
+        or @page.bracket_end(start) is some(close) and close > end) {
+    end = @page.line_end(end, limit: place.text.end)
+  }
+
+  Range { start, end }
+}
+
+// Whether some text names one of a group's options, apart from any hints in it.
+fn Finder.has_name(self, place: Place, text: Range, besides: Set<Size?>) -> Bool {
+  var at = text.start
+  while at < text.end {
+    hint_end = place.hint_end(at)
+    name = if hint_end is none {
+      @names.at(@page, place.group, Range { ..text, start: at })
+    } else {
+      none
+    }
+
+    if name is some(own) and not besides.has(own.choice.option) and @stands_apart(own.words) {
+      return true
+    }
+
+    at = hint_end else name?.words.end else at + 1
+  }
+
+  false
+}
+
+// The s in "it's" and the m in "a.m." aren't words.
+fn Finder.stands_apart(self, words: Range) -> Bool {
+  not [words.start - 1, words.end].any(at => {
+    @page.key(at) is "'" | "."
+      and [at, at + 1].all(side => @page.gap(side) is :joined)
+      and [at - 1, at + 1].all(side => @page.is_word(side))
+  })
+}
+
+// The S in "S [ ] M [ ] L" has only lost its box, and so has the L in "[ ] S [ ] M L".
+fn Finder.has_lost_box(self, place: Place, found: [Match]) -> Bool {
+  [name] = found else return false
+  before = @matches[..=place.after]
+  after = @matches[place.after + place.hints.size + 1..]
+  follows_box =
+    @is_in_list(before[place.after], place.group) and not @page.gap(name.range.start).starts_line()
+  precedes_box = after.first() is some(next)
+    and @is_in_list(next, place.group)
+    and next.range.start == name.range.end
+    and @page.gap(next.range.start) is not :paragraph
+  if not (follows_box or precedes_box) { return false }
+  first = before.find_last_where(near => not @is_beside(near, place.group)) else -1
+  count = after.find_where(near => not @is_beside(near, place.group)) else after.size
+  not [before[first + 1..], after[..count]].any(row => row.any(near => near.anchor == name.anchor))
+}
+
+fn Finder.is_beside(self, found: Match, group: Size) -> Bool {
+  @anchor(found).role is :hint(_) or @is_in_list(found, group)
+}
