@@ -2,6 +2,7 @@
 // answers are what's left between the anchors.
 
 import ../text/tokens { Gap, Page, Range }
+import ./numbering
 import ./pieces { Choice, Phrase }
 
 // A title names a section.
@@ -31,6 +32,8 @@ pub data Anchor {
   field: Size?,
   // The key of the bullet or numbering in front, which a copy may lose too.
   lead: Text,
+  // The number or letter that it's printed with.
+  number: Text? = none,
   // The first part is always words.
   parts: List<Part>,
   first_token: Text,
@@ -105,6 +108,7 @@ pub fn option(page: Page, choice: Choice, group: Size, index: Size, write_in: Si
     } else {
       anchor.lead
     },
+    number: numbering.of_option(page, choice),
     role: :option(Option {
       index,
       is_box_first,

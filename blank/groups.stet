@@ -70,6 +70,7 @@ fn Builder.add_option(edit self, line: Size, choice: Choice, joined: Size?, has_
   @layout.anchors.push(anchors.option(@page, choice, group, field.options.size, write_in))
   field.options.push(choice.phrase.name(@page))
   field.has_round_boxes = choice.box.is_round
+  field.has_boxes_last = not choice.is_box_first()
   @group = group
   @group_line = line
   @current = write_in else group

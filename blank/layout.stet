@@ -40,6 +40,7 @@ pub data Field {
   // A field that has options is a group of check boxes.
   options: List<Text> = [],
   has_round_boxes: Bool = false,
+  has_boxes_last: Bool = false,
   // Whether its options have a pair such as Yes and No, or Pass and Fail.
   has_opposites: Bool = false,
   // What its own label and hints say about how many to choose, and what reaches it from above.

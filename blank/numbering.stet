@@ -146,6 +146,23 @@ fn whole(page: Page, choice: Choice) -> Phrase {
   Phrase { ..phrase, words_start: min(start, phrase.words_start) }
 }
 
+// Returns the number or letter that's printed with an option, on either side of its box.
+pub fn of_option(page: Page, choice: Choice) -> Text? {
+  // The "(a)" in "Pet: (a) Cat [ ]" has been taken for a hint.
+  start = min(choice.box.range.start, choice.phrase.range.start)
+  is_after_hint = page.key(start - 4) is ":" | "?" and page.key(start - 3) == "("
+  before = if is_after_hint { at(page, start - 3) } else { none }
+  bare(page, try (choice.lead else at(page, whole(page, choice).words_start) else before))
+}
+
+// Returns some numbering without the symbols around it.
+fn bare(page: Page, numbering: Range) -> Text? {
+  printed = page.tokens[numbering.start..numbering.end]
+  start = numbering.start + try printed.find_where(token => token.is_word)
+  last = numbering.start + try printed.find_last_where(token => token.is_word)
+  page.wording(Range { start, end: last + 1 })
+}
+
 // Returns an option's phrase without its numbering, and the number or letter if that follows its
 // box.
 fn split(page: Page, choice: Choice) -> (Phrase, Str) {

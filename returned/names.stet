@@ -8,11 +8,12 @@ import ../text/tokens { Page, Range }
 // An option, by its place in its group, and the anchor that has its box.
 pub data Choice { option: Size, anchor: Size }
 
-// A name that two options have names neither.
-data Meaning { choice: Choice, is_shared: Bool = false }
+// Where words could name two options, an earlier kind wins. Two of one kind name neither.
+type Kind = name | alias | numbering
+data Meaning { choice: Choice, kind: Kind, is_shared: Bool }
 
-// Some words that name an option.
-pub data Name { choice: Choice, words: Range }
+// Some words that name an option. They're short if they aren't its name itself, as "Y" and "b" are.
+pub data Name { choice: Choice, words: Range, is_short: Bool }
 
 // A trie of tokens. Each field's root has the field's own number.
 pub type Names { edges: Map<(Size, Text), Size>, meanings: List<Meaning?> }
@@ -23,27 +24,56 @@ pub fn Names.new(layout: Layout) -> Names {
     group = anchor.field else continue
     options = layout.fields[group].options
     if anchor.role is :option(option) {
-      names.add(group, options[option.index], Choice { option: option.index, anchor: number })
+      names.add_option(
+        group,
+        options,
+        Choice { option: option.index, anchor: number },
+        anchor.number,
+      )
     }
 
     for option in 0..anchor.bare_boxes {
-      names.add(group, options[option], Choice { option, anchor: number })
+      names.add_option(group, options, Choice { option, anchor: number }, none)
     }
   }
 
   names
 }
 
-fn Names.add(edit self, group: Size, name: Str, choice: Choice) {
-  page = tokens.split(name)
+fn Names.add_option(edit self, group: Size, options: [Text], choice: Choice, numbering: Text?) {
+  name = options[choice.option]
+  @add(group, name, choice, :name)
+  match name.lower_ascii() {
+    "yes" => @add(group, "y", choice, :alias)
+    "no" => @add(group, "n", choice, :alias)
+    else => if options.size == 1 {
+      for word in ["yes", "y"] { @add(group, word, choice, :alias) }
+    }
+  }
+
+  number = numbering else return
+  @add(group, number, choice, :numbering)
+  for printed in ["{number}.", "{number})", "({number})"] {
+    if not printed.ends_with(".") { @add(group, printed, choice, :numbering) }
+    @add(group, "{printed} {name}", choice, :numbering)
+  }
+}
+
+fn Names.add(edit self, group: Size, words: Str, choice: Choice, kind: Kind) {
+  page = tokens.split(words)
   var node = group
   for at in 0..page.size() {
     node = @edges.get_or_insert((node, folded(page, at)), @meanings.size)
     if node == @meanings.size { @meanings.push(none) }
   }
 
-  is_shared = @meanings[node] is some(other) and (other.is_shared or other.choice != choice)
-  @meanings[node] = Meaning { choice, is_shared }
+  var is_shared = false
+  if @meanings[node] is some(other) {
+    if Int(other.kind) < Int(kind) { return }
+    is_shared = other.kind == kind and (other.is_shared or other.choice != choice)
+  }
+
+  @meanings[node] = Meaning { choice, kind, is_shared }
 }
 
 fn folded(page: Page, at: Int) -> Text {
@@ -60,7 +90,8 @@ pub fn Names.at(self, page: Page, group: Size, text: Range) -> Name? {
     meaning = @meanings[node] else continue
     if is_spaced_dash(page, at) { continue }
     words = Range { start: text.start, end: at + 1 }
-    longest = if meaning.is_shared { none } else { Name { choice: meaning.choice, words } }
+    name = Name { choice: meaning.choice, words, is_short: meaning.kind is not :name }
+    longest = if meaning.is_shared { none } else { name }
   }
 
   longest

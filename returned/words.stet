@@ -7,7 +7,7 @@ import ../text/boxes { CheckBox }
 import ../text/tokens { Page, Range }
 import ./email
 import ./matching { Match }
-import ./names { Names }
+import ./names { Name, Names }
 import ./residue { Scrap }
 import ./wrapping
 
@@ -174,7 +174,8 @@ fn Finder.read_names(self, place: Place, start: Int) -> List<Match> {
   if @ends_line(place, end) { return found }
   if @page.key(end) == "." { found[found.size - 1].range.end += 1 }
   chosen = Set.of(found.map(name => name.named))
-  if @has_name(place, @remark(place, end), besides: chosen) { [] } else { found }
+  remark = @remark(place, end)
+  if @has_box(place, remark) or @has_name(place, remark, besides: chosen) { [] } else { found }
 }
 
 // A name may still have its hints after it.
@@ -210,29 +211,31 @@ fn Finder.may_end(self, place: Place, at: Int) -> Bool {
   match @page.key(at) {
     "," => not (is_joined and @page.is_number(at - 1) and @page.is_number(at + 1))
     "." => @page.spelling(at) == "." and not is_joined
-    "(" | "[" | "\{" => not @may_be_box(place, at)
+    "(" | "[" | "\{" => true
     else => names.is_spaced_dash(@page, at)
   }
 }
 
-// The brackets in "M [#]" are a box. So are those in "M [no]", if the copy has the boxes before it.
-fn Finder.may_be_box(self, place: Place, at: Int) -> Bool {
-  if boxes.at(@page, at) is not none { return true }
-  box = boxes.unclear(@page, at)?.range else return false
-  has_word = any inside in box.start..box.end {
-    @page.is_word(inside) and @page.spelling(inside).char_count() > 1
+// Whether a remark is only what's left of an option, as in "M [#]", "1. [no] M" or "1. [ ] Mm".
+fn Finder.has_box(self, place: Place, remark: Range) -> Bool {
+  has_clear_box = any at in remark.start..remark.end {
+    boxes.at(@page, at) is not none and not (@page.gap(at) is :joined and @page.is_word(at - 1))
   }
 
-  next = @matches.get(place.after + place.hints.size + 1)
-  is_among_boxes = @is_box_last(@matches[place.after], place.group)
-    or next is some(later) and @is_box_last(later, place.group)
-  not has_word or is_among_boxes
-}
+  start = if @page.key(remark.start) == "." { remark.start + 1 } else { remark.start }
+  if has_clear_box or boxes.at(@page, start) is not none { return true }
+  box = boxes.unclear(@page, start)?.range else return false
+  has_word = any at in box.start..box.end {
+    @page.is_number(at) or @page.is_word(at) and @page.spelling(at).char_count() > 1
+  }
 
-fn Finder.is_box_last(self, found: Match, group: Size) -> Bool {
-  @anchor(found).field == group
-    and @anchor(found).role is :option(option)
-    and not option.is_box_first
+  is_among_boxes = [place.after, place.after + place.hints.size + 1].any(at => {
+    @matches.get(at) is some(near) and @is_in_list(near, place.group)
+  })
+
+  not has_word
+    or @names.at(@page, place.group, Range { ..remark, start: box.end }) is not none
+    or is_among_boxes and @layout.fields[place.group].has_boxes_last
 }
 
 // A remark is the rest of its line, and goes on for as long as its sentence seems to.
@@ -260,9 +263,7 @@ fn Finder.has_name(self, place: Place, text: Range, besides: Set<Size?>) -> Bool
       none
     }
 
-    if name is some(own) and not besides.has(own.choice.option) and @stands_apart(own.words) {
-      return true
-    }
+    if name is some(own) and not besides.has(own.choice.option) and @is_meant(own) { return true }
 
     at = hint_end else name?.words.end else at + 1
   }
@@ -270,8 +271,13 @@ fn Finder.has_name(self, place: Place, text: Range, besides: Set<Size?>) -> Bool
   false
 }
 
-// The s in "it's" and the m in "a.m." aren't words.
-fn Finder.stands_apart(self, words: Range) -> Bool {
+// The s in "it's" and the m in "a.m." name no option, and nor does the letter in "a big one".
+fn Finder.is_meant(self, name: Name) -> Bool {
+  words = name.words
+  leads_on = @page.gap(words.end) is :space
+    and @page.is_word(words.end)
+    and @page.key(words.end) is not "or" | "and"
+  if name.is_short and leads_on and words.end == words.start + 1 { return false }
   not [words.start - 1, words.end].any(at => {
     @page.key(at) is "'" | "."
       and [at, at + 1].all(side => @page.gap(side) is :joined)
@@ -291,6 +297,10 @@ fn Finder.has_lost_box(self, place: Place, found: [Match]) -> Bool {
     and next.range.start == name.range.end
     and @page.gap(next.range.start) is not :paragraph
   if not (follows_box or precedes_box) { return false }
+
+  // This is the numbering in "a. [ ] Cat".
+  is_on_its_line = precedes_box and not @page.gap(name.range.end).starts_line()
+  if is_on_its_line and @page.key(name.range.end - 1) is "." | ")" { return true }
   first = before.find_last_where(near => not @is_beside(near, place.group)) else -1
   count = after.find_where(near => not @is_beside(near, place.group)) else after.size
   not [before[first + 1..], after[..count]].any(row => row.any(near => near.anchor == name.anchor))

@@ -100,3 +100,74 @@ test "words that are something else's aren't a name" {
   blank = each("Go? [ ] Yes [ ] No\nYes, you may bring a guest.", "     A  B\nTea [ ] [ ]\na. [x]")
   expect read(blank, blank) == ""
 }
+
+test "Y and N name Yes and No" {
+  expect read(order, "Allergies? {each("N", "n.")}") == "Allergies?=[No]"
+  expect read(order, "Allergies? y") == "Allergies?=[Yes]"
+  expect read(order, "Allergies? N/A") == "stray: N/A"
+}
+
+test "an option's printed letter or number names it" {
+  blank = each(
+    "Pet: [ ] a. Cat [ ] b. Dog",
+    "Pet: a) [ ] Cat  b) [ ] Dog",
+    "Pet: (a) Cat [ ]  (b) Dog [ ]",
+    "Pet:\n- a. [ ] Cat\n- b. [ ] Dog",
+  )
+  expect read(blank, "Pet: {each("b", "B.", "b)", "(b)", "b. Dog")}") == "Pet=[Dog]"
+  expect read(blank, "Pet: b and a") == "Pet=[Cat, Dog]"
+  expect read(blank, "Pet: Dog, a big one") == "Pet=[Dog] | stray: , a big one"
+  words = each("a or b", "b (or a)", "a. Cat b. Dog", "c")
+  expect read(blank, "Pet: {words}") == "stray: {words}"
+}
+
+test "a number may be a part of a name, or another option's name" {
+  expect read("Car: [ ] 3. Own [ ] 4. Hired", "Car: 4") == "Car=[4. Hired]"
+  blank = "Rooms: [ ] 1. 2 [ ] 2. 3 [ ] 3. More"
+  expect read(blank, "Rooms: 2") == "Rooms=[2]" and read(blank, "Rooms: 3") == "Rooms=[3]"
+  expect read(blank, "Rooms: 1") == "Rooms=[2]"
+  number = each("2.5", "2,000")
+  expect read(blank, "Rooms: {number}") == "stray: {number}"
+}
+
+test "a lone box takes a yes" {
+  expect read("Agree? [ ]", "Agree?{each(" ", " [ ] ", "\n")}{each("yes", "Y")}")
+    == "Agree?=[Agree?]"
+  expect read("Agree? [ ]", "Agree? no") == "stray: no"
+  expect read("[ ] I agree", "[ ] I agree\nYes") == "I agree=[I agree]"
+}
+
+test "an issue's headings may be answered in words" {
+  blank = """
+    ### Severity
+    - [ ] Low
+    - [ ] High
+
+    ### Rate us
+             Good  Poor
+    Food      ( )   ( )
+    Service   ( )   ( )
+
+    Agree? [ ]
+    """
+  expect read(blank, "### Severity\n\nHigh\n\n### Rate us\nFood: Good\nService: poor\n\nAgree? yes")
+    == "Severity=[High] | Food=[Good] | Service=[Poor] | Agree?=[Agree?]"
+}
+
+test "each question of a reply may be answered in its own way" {
+  blank =
+    "Sex: [ ] M [ ] F\nDo you smoke? [ ] Yes [ ] No\n{days}\nPet: [ ] a. Cat [ ] b. Dog\n{meal}"
+  returned = "Sex: f\nDo you smoke? N\nDays: Mon and Wed.\nPet: b\nMeal: fish and chips"
+  expect read(blank, returned)
+    == "Sex=[F] | Do you smoke?=[No] | Days=[Mon, Wed] | Pet=[Dog] | Meal=[Fish and chips]"
+  expect Form.parse(blank).read(returned).get("Sex").spans.map(span => (span.start, span.end))
+    == [(5, 6)]
+}
+
+test "an option whose box or words can't be read isn't named by what's left of it" {
+  option = each("1. [#] Cat", "1. [no] Cat", "1. [ ] Kat")
+  expect read("Pet:\n1. [ ] Cat\n2. [ ] Dog", "Pet:\n{option}\n2. [ ] Dog") == "stray: {option}"
+  expect read("Pet: [ ] a. Cat [ ] b. Dog", "Pet: a. [ ] Cat") == "stray: a."
+  expect read("Pet: Cat [ ] Dog [ ]", "Pet: Cat [ ] Dog [no]") == "stray: Dog [no]"
+  expect read("Pet: Cat [ ] Dog [ ]", "Pet: Dog (2)") == "Pet=[Dog] | stray: (2)"
+}
