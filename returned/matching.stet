@@ -46,12 +46,14 @@ pub data Match {
   is_moved: Bool = false,
   // The option that it names in words. Those words are then its one box.
   named: Size? = none,
+  // Whether a colon after that name leads to the option's blank.
+  opens_blank: Bool = false,
 }
 
 // Returns the field for what's typed beside an option.
 pub fn Match.write_in(self, layout: Layout) -> Size? {
   :option(option) = layout.anchors[@anchor].role else return none
-  if @named is none { option.write_in } else { none }
+  if @named is none or @opens_blank { option.write_in } else { none }
 }
 
 pub fn Match.shifted(self, count: Int) -> Match {

@@ -3,6 +3,7 @@
 
 import ../blank/anchors { Anchor }
 import ../blank/layout { Layout }
+import ../blank/pieces
 import ../text/boxes { CheckBox }
 import ../text/tokens { Page, Range }
 import ./email
@@ -98,16 +99,25 @@ fn Finder.answer(self, place: Place) -> List<Match> {
 
   // A scanner may have lost the boxes of a list with one option to a line.
   below = @skip_hints(place, @page.line_end(end - 1, limit: place.text.end))
-  if @has_lost_box(place, found) or not @read_names(place, below).is_empty() { return [] }
-  found
+  is_list = not last.opens_blank and @starts_option(place, below)
+  if is_list or @has_lost_box(place, found) { [] } else { found }
+}
+
+fn Finder.starts_option(self, place: Place, at: Int) -> Bool {
+  name = @names.at(@page, place.group, Range { ..place.text, start: at }) else return false
+  end = @name_end(place, name.words.end)
+  @may_end(place, end)
+    or @page.key(end) is "_" | "and"
+    or @page.key(end) == ":" and @has_blank(name)
+    or @names.at(@page, place.group, Range { ..place.text, start: end }) is not none
 }
 
 // Returns where the typed text starts, beside the last part of a group or on the next line.
 fn Finder.start_of_answer(self, place: Place) -> Int? {
   last = @matches[place.after]
   var start = @skip_hints(place, place.text.start)
+  if not last.boxes.is_empty() { start = try @after_boxes(place, start) }
   if start == place.text.end { return none }
-  if last.write_in(@layout) is not none { return none }
   line = Range { start, end: @page.line_end(start, limit: place.text.end) }
   is_left_out = place.hint_end(start) is not none or @page.is_skipped(start)
   if is_left_out or email.ends_message(@page, line) or @is_under_another(last, start) {
@@ -115,6 +125,23 @@ fn Finder.start_of_answer(self, place: Place) -> Int? {
   }
 
   start
+}
+
+// Steps over what's left of the last box's line, if that's its blank or a remark with no name in
+// it. Returns none if the next line may be more of what's typed there.
+fn Finder.after_boxes(self, place: Place, start: Int) -> Int? {
+  has_blank = @matches[place.after].write_in(@layout) is not none
+  var at = start
+  while has_blank and at < place.text.end and pieces.is_rule(@page, at) {
+    at = @skip_hints(place, at + 1)
+  }
+
+  if @ends_line(place, at) { return at }
+  rest = Range { start: at, end: @page.line_end(at, limit: place.text.end) }
+  if not has_blank and @has_name(place, rest, besides: Set()) { return at }
+  is_question = any mark in rest.start..rest.end { pieces.is_prompt_mark(@page, mark) }
+  may_wrap = @page.gap(rest.end) is :line and (has_blank or @page.starts_lowercase(rest.end))
+  if is_question or may_wrap { none } else { @skip_hints(place, rest.end) }
 }
 
 // Whether a line starts in the column of a field that's further left than a group.
@@ -157,15 +184,18 @@ fn Finder.read_names(self, place: Place, start: Int) -> List<Match> {
     words = Range { start: end, end: name.words.end }
     after = @name_end(place, words.end)
     next = @separator_end(place, after)
-    if next is none and not @may_end(place, after) { break }
+    opens_blank = @opens_blank(place, name, after)
+    if next is none and not (opens_blank or @may_end(place, after)) { break }
     found.push(Match {
       anchor: name.choice.anchor,
-      range: Range { start: end, end: after },
+      range: Range { start: end, end: if opens_blank { after + 1 } else { after } },
       score: 0,
       boxes: [CheckBox { range: words, is_marked: true, is_round: false }],
       named: name.choice.option,
+      opens_blank,
     })
 
+    if opens_blank { return found }
     end = after
     at = next else break
   }
@@ -186,6 +216,16 @@ fn Finder.name_end(self, place: Place, words_end: Int) -> Int {
   // A hint may have started inside the name.
   before = place.hints.partition_point(hint => hint.range.start < end)
   max(end, place.hints.get(before - 1)?.range.end else end)
+}
+
+// Whether a name goes on like "Other: juice". In "Other: ____", it has only lost its box.
+fn Finder.opens_blank(self, place: Place, name: Name, at: Int) -> Bool {
+  if not @has_blank(name) or @ends_line(place, at) or @page.key(at) != ":" { return false }
+  not (pieces.is_rule(@page, at + 1) and @ends_line(place, @skip_hints(place, at + 2)))
+}
+
+fn Finder.has_blank(self, name: Name) -> Bool {
+  @layout.anchors[name.choice.anchor].role is :option(option) and option.write_in is not none
 }
 
 fn Finder.ends_line(self, place: Place, at: Int) -> Bool {

@@ -171,3 +171,31 @@ test "an option whose box or words can't be read isn't named by what's left of i
   expect read("Pet: Cat [ ] Dog [ ]", "Pet: Cat [ ] Dog [no]") == "stray: Dog [no]"
   expect read("Pet: Cat [ ] Dog [ ]", "Pet: Dog (2)") == "Pet=[Dog] | stray: (2)"
 }
+
+test "a colon after a name leads to its option's blank" {
+  returned = "Allergies? Yes, penicillin\nSize: [ ] S [ ] M [ ] L\nM\nDrink: Other: juice"
+  expect read(order, returned)
+    == "Allergies?=[Yes] | Size=[M] | Drink=[Other] | Other=juice | stray: , penicillin"
+  expect read(order, "Drink: Tea and other: green\ntea") == "Drink=[Tea, Other] | Other=green tea"
+  expect read(order, "Drink: Other, maybe") == "Drink=[Other] | stray: , maybe"
+  expect read(order, "Drink: Tea: green") == "stray: Tea: green"
+  expect read("Drink: [ ] Tea [ ] Other (say what): ___", "Drink: Other (say what): juice")
+    == "Drink=[Other] | Other=juice"
+}
+
+test "a name may be under an option's blank, but not on it" {
+  boxes = "Drink: [ ] Tea [ ] Other:"
+  expect read(order, "{boxes} ______\nTea") == "Drink=[Tea]"
+  expect read(order, "{boxes} ______\nOther: juice") == "Drink=[Other] | Other=juice"
+  expect read(order, "{boxes} juice\n\nTea") == "Drink=[Tea] | Other=juice"
+  expect read(order, "{boxes} {each("Tea", "__Tea__")}") == "Other=Tea"
+  expect read(order, "{boxes} green\nTea") == "Other=green Tea"
+  expect read(order, "Drink:\n[ ] Tea\nOther: ______") == "stray: Other:"
+  expect read(order, "Drink:\nTea\nOther: ______") == "stray: Tea | stray: Other:"
+}
+
+test "a name may be under boxes that have a remark beside them" {
+  boxes = "Allergies? [x] Yes [ ] No"
+  expect read(order, "{boxes} (see note)\nNo") == "Allergies?=conflict[Yes, No] | stray: (see note)"
+  expect read(order, "{boxes}  Pets?\nNo") == "Allergies?=[Yes] | stray: Pets? | stray: No"
+}
