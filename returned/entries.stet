@@ -71,3 +71,14 @@ pub fn all_places(layout: Layout, last_entry: [Size]) -> List<Place> {
 
   places
 }
+
+// Puts a copy's matches and its retyped ones in order.
+// A hint that was found by itself may be inside a retyped label, and is then left out.
+pub fn merged(matches: [Placed], retyped: [Placed]) -> List<Placed> {
+  var all = List<Placed>()
+  for placed in (retyped + matches).sorted_by(placed => placed.found.range.start) {
+    if placed.found.range.start >= (all.last()?.found.range.end else 0) { all.push(placed) }
+  }
+
+  all
+}

@@ -38,7 +38,7 @@ pub fn count(
   retyped: [Placed],
   assignment: Assignment,
 ) -> List<Size> {
-  all_places = if retyped.is_empty() { [] } else { merged(first_places, retyped) }
+  all_places = if retyped.is_empty() { [] } else { entries.merged(first_places, retyped) }
   matches = if retyped.is_empty() { first_places } else { all_places[..] }
   var counter = Counter {
     layout,
@@ -77,16 +77,6 @@ pub fn count(
   }
 
   take counter.counts
-}
-
-// A hint that was found by itself may be inside a retyped label, and is then left out.
-fn merged(matches: [Placed], retyped: [Placed]) -> List<Placed> {
-  var all = List<Placed>()
-  for placed in (retyped + matches).sorted_by(placed => placed.found.range.start) {
-    if placed.found.range.start >= (all.last()?.found.range.end else 0) { all.push(placed) }
-  }
-
-  all
 }
 
 fn Counter.anchor(self, placed: Placed) -> read Anchor { @layout.anchors[placed.found.anchor] }

@@ -13,6 +13,8 @@ import ./indents { Indents }
 import ./index { Index }
 import ./marks
 import ./matching { Match, max_row_size }
+import ./residue { Scrap }
+import ./words { Finder }
 
 // A group's slot, and the token where it was read.
 data Home { slot: Size, start: Int }
@@ -28,6 +30,8 @@ type Scan {
   // Where a signature or an earlier message starts.
   endings: List<Int>,
   found: List<Placed> = [],
+  // Where the labels start that have no boxes near them, and so only count if names follow them.
+  unboxed: Set<Int> = Set(),
   // The last label, title or option, whether it was read or retyped.
   previous: Match? = none,
   indents: Indents = Indents.new(),
@@ -38,7 +42,7 @@ type Scan {
 // A remark may come between a group's options, but a new paragraph of other words ends it.
 type Since = nothing | paragraph | unknown_label
 
-// Returns the labels and options of groups that are in the text between the matches.
+// Returns the labels, options and names of groups that are in the text between the matches.
 pub fn find(
   layout: Layout,
   index: Index,
@@ -53,7 +57,8 @@ pub fn find(
     end: read_parts.get(at)?.found.range.start else page.size(),
   })
 
-  if not gaps.any(gap => has_box(page, gap)) { return [] }
+  is_searched = gaps.map(gap => has_box(page, gap) or has_group_label(layout, index, page, gap))
+  if not is_searched.has(true) { return [] }
   var scan = Scan {
     layout,
     index,
@@ -67,11 +72,33 @@ pub fn find(
   }
 
   for at, gap in gaps {
-    if has_box(page, gap) { scan.search(gap) }
+    if is_searched[at] { scan.search(gap) }
     if read_parts.get(at) is some(next) { scan.pass(next.found) }
   }
 
-  take scan.found
+  scan.with_names(matches)
+}
+
+fn Scan.with_names(self, first_places: [Placed]) -> List<Placed> {
+  if @found.is_empty() { return [] }
+  matches = entries.merged(first_places, @found).map(placed => placed.found)
+  nothing = Set<Scrap>()
+  finder = Finder { layout: @layout, names: @index.names, printed: nothing, page: @page, matches }
+  var all = List<Placed>()
+  for placed in @found {
+    start = placed.found.range.start
+    at = matches.partition_point(found => found.range.start < start)
+
+    // A hint may have hidden it.
+    named = if matches.get(at)?.range == placed.found.range { finder.names_after(at) } else { [] }
+    if not named.is_empty() or not @unboxed.has(start) { all.push(placed) }
+    for found in named {
+      home = @homes.get(@anchor(found).field) else continue
+      all.push(Placed { found, slot: home.slot, write_in: none })
+    }
+  }
+
+  all
 }
 
 // Returns those of the retyped parts whose groups are conflicts, once all their places are counted.
@@ -93,6 +120,15 @@ pub fn in_conflict(
 
 fn has_box(page: Page, text: Range) -> Bool {
   any at in text.start..text.end { boxes.at(page, at) is not none or boxes.is_tick(page, at) }
+}
+
+fn has_group_label(layout: Layout, index: Index, page: Page, text: Range) -> Bool {
+  var is_found = false
+  for at in text.start..text.end {
+    index.each_at(page, at, (anchor, _) => { is_found = is_found or layout.is_group_label(anchor) })
+  }
+
+  is_found
 }
 
 fn homes_of(layout: Layout, parts: [Placed]) -> Map<Size?, Home> {
@@ -118,11 +154,12 @@ fn Scan.pass(edit self, found: Match) {
 
 fn Scan.search(edit self, text: Range) {
   var at = text.start, end = text.start, first_word = -1
+  has_boxes = has_box(@page, text)
   while at < text.end {
     if @page.gap(at).starts_line() { first_word = pieces.lead_end(@page, at, stops_at_box: true) }
     if @best_at(at, Range { start: end, end: text.end }) is some(found) {
       start = max(matching.lead_start(@page, @anchor(found), at), end)
-      @add(Match { ..found, range: Range { start, end: found.range.end } })
+      @add(Match { ..found, range: Range { start, end: found.range.end } }, has_boxes)
       end = found.range.end
       at = end
       continue
@@ -143,7 +180,7 @@ fn Scan.note_typed(edit self, at: Int, first_word: Int) {
   }
 }
 
-fn Scan.add(edit self, found: Match) {
+fn Scan.add(edit self, found: Match, has_boxes: Bool) {
   if @anchor(found).role is :hint(_) { return }
   @pass(found)
   home = @homes.get(@anchor(found).field) else return
@@ -157,9 +194,9 @@ fn Scan.add(edit self, found: Match) {
       boxes.at(@page, at) is not none
     }
 
-  if is_same_message and not lacks_row {
-    @found.push(Placed { found, slot: home.slot, write_in: none })
-  }
+  if not is_same_message { return }
+  @found.push(Placed { found, slot: home.slot, write_in: none })
+  if lacks_row or not has_boxes { @unboxed.add(start) }
 }
 
 fn Scan.message_at(self, at: Int) -> Size { @endings.partition_point(start => start <= at) }

@@ -156,6 +156,9 @@ fn Finder.is_under_another(self, last: Match, start: Int) -> Bool {
     and column < @page.tokens[own.range.start].column - wrapping.drift
 }
 
+// Returns the index of the match that ends its text.
+fn Place.next(self) -> Int { @after + @hints.size + 1 }
+
 // If one of the form's hints starts at a token, returns its end.
 fn Place.hint_end(self, at: Int) -> Int? { @hint_at(at)?.range.end }
 
@@ -205,7 +208,8 @@ fn Finder.read_names(self, place: Place, start: Int) -> List<Match> {
   if @page.key(end) == "." { found[found.size - 1].range.end += 1 }
   chosen = Set.of(found.map(name => name.named))
   remark = @remark(place, end)
-  if @has_box(place, remark) or @has_name(place, remark, besides: chosen) { [] } else { found }
+  is_box = @has_box(place, found[found.size - 1], remark)
+  if is_box or @has_name(place, remark, besides: chosen) { [] } else { found }
 }
 
 // A name may still have its hints after it.
@@ -257,7 +261,7 @@ fn Finder.may_end(self, place: Place, at: Int) -> Bool {
 }
 
 // Whether a remark is only what's left of an option, as in "M [#]", "1. [no] M" or "1. [ ] Mm".
-fn Finder.has_box(self, place: Place, remark: Range) -> Bool {
+fn Finder.has_box(self, place: Place, name: Match, remark: Range) -> Bool {
   has_clear_box = any at in remark.start..remark.end {
     boxes.at(@page, at) is not none and not (@page.gap(at) is :joined and @page.is_word(at - 1))
   }
@@ -269,13 +273,9 @@ fn Finder.has_box(self, place: Place, remark: Range) -> Bool {
     @page.is_number(at) or @page.is_word(at) and @page.spelling(at).char_count() > 1
   }
 
-  is_among_boxes = [place.after, place.after + place.hints.size + 1].any(at => {
-    @matches.get(at) is some(near) and @is_in_list(near, place.group)
-  })
-
   not has_word
     or @names.at(@page, place.group, Range { ..remark, start: box.end }) is not none
-    or is_among_boxes and @layout.fields[place.group].has_boxes_last
+    or @layout.fields[place.group].has_boxes_last and @is_missing(place, name)
 }
 
 // A remark is the rest of its line, and goes on for as long as its sentence seems to.
@@ -328,22 +328,28 @@ fn Finder.is_meant(self, name: Name) -> Bool {
 // The S in "S [ ] M [ ] L" has only lost its box, and so has the L in "[ ] S [ ] M L".
 fn Finder.has_lost_box(self, place: Place, found: [Match]) -> Bool {
   [name] = found else return false
-  before = @matches[..=place.after]
-  after = @matches[place.after + place.hints.size + 1..]
-  follows_box =
-    @is_in_list(before[place.after], place.group) and not @page.gap(name.range.start).starts_line()
-  precedes_box = after.first() is some(next)
+  follows_box = @is_in_list(@matches[place.after], place.group)
+    and not @page.gap(name.range.start).starts_line()
+  precedes_box = @matches.get(place.next()) is some(next)
     and @is_in_list(next, place.group)
     and next.range.start == name.range.end
     and @page.gap(next.range.start) is not :paragraph
-  if not (follows_box or precedes_box) { return false }
 
   // This is the numbering in "a. [ ] Cat".
-  is_on_its_line = precedes_box and not @page.gap(name.range.end).starts_line()
-  if is_on_its_line and @page.key(name.range.end - 1) is "." | ")" { return true }
-  first = before.find_last_where(near => not @is_beside(near, place.group)) else -1
+  is_numbering = precedes_box
+    and not @page.gap(name.range.end).starts_line()
+    and @page.key(name.range.end - 1) is "." | ")"
+  is_numbering or (follows_box or precedes_box) and @is_missing(place, name)
+}
+
+// Whether a name is beside some of its group's boxes, and its own isn't one of them.
+fn Finder.is_missing(self, place: Place, name: Match) -> Bool {
+  first = @matches[..=place.after].find_last_where(near => not @is_beside(near, place.group))
+  after = @matches[place.next()..]
   count = after.find_where(near => not @is_beside(near, place.group)) else after.size
-  not [before[first + 1..], after[..count]].any(row => row.any(near => near.anchor == name.anchor))
+  row = @matches[(first else -1) + 1..place.next() + count]
+  row.any(near => @is_in_list(near, place.group))
+    and not row.any(near => near.anchor == name.anchor)
 }
 
 fn Finder.is_beside(self, found: Match, group: Size) -> Bool {

@@ -199,3 +199,19 @@ test "a name may be under boxes that have a remark beside them" {
   expect read(order, "{boxes} (see note)\nNo") == "Allergies?=conflict[Yes, No] | stray: (see note)"
   expect read(order, "{boxes}  Pets?\nNo") == "Allergies?=[Yes] | stray: Pets? | stray: No"
 }
+
+test "a group that's answered twice is a conflict, in words or with boxes" {
+  first = each("Size: S", "Size: [x] S [ ] M [ ] L")
+  second = each("Size: L", "Size:\nl.", "Size: [ ] S [ ] M [ ] L\nL", "Size: [x] L")
+  between = each("\n", "\n\nAllergies? No\n")
+  expect Form.parse(order).read("{first}{between}{second}").get("Size").answer
+    == :conflict(["S", "L"])
+  expect read(order, "Size: S\nSize: S") == "Size=[S] | stray: Size: S"
+  expect read("      Good  Poor\nFood  ( )   ( )", "Good  Poor\nFood: Good\nFood: Poor")
+    == "Food=conflict[Good, Poor] | stray: Food: Poor"
+}
+
+test "a correction may be in words, and so may what it replaces" {
+  expect read(order, "Size: L\n\nOn Monday, Ann wrote:\n> Allergies? No\n> Size: S")
+    == "Allergies?=[No] | Size=[L] | stray: On Monday, Ann wrote: | stray: Size: S"
+}
