@@ -22,10 +22,11 @@ pub data Finder {
   matches: [Match],
 }
 
-// The text that may answer a group. It comes after a match, and only has hints in it.
-data Place { group: Size, after: Size, text: Range, hints: [Match] }
+// The text that may answer a group. It comes after a match, and the matches inside it are hints,
+// or labels that may only be names.
+data Place { group: Size, after: Size, text: Range, inside: [Match] }
 
-// Returns the matches with the names among them. A hint that's inside a name is left out.
+// Returns the matches with the names among them. A match that's inside a name is left out.
 pub fn Finder.with_names(self) -> List<Match> {
   var all = List<Match>(), named = List<Match>()
   for at, found in @matches {
@@ -59,13 +60,18 @@ pub fn Finder.names_after(self, at: Size) -> List<Match> {
   group = anchor.field else return []
   if anchor.role is :hint(_) or not @layout.fields[group].is_group() { return [] }
   rest = @matches[at + 1..]
-  hints = rest[..rest.find_where(next => @anchor(next).role is not :hint(_)) else rest.size]
-  next = rest.get(hints.size)
+  count = rest.find_where(next => {
+    @anchor(next).role is not :hint(_)
+      and not (@matches[at].boxes.is_empty() and @may_be_name(next, group))
+  })
+
+  inside = rest[..count else rest.size]
+  next = rest.get(inside.size)
   text = Range { start: @matches[at].range.end, end: next?.range.start else @page.size() }
   if text.start == text.end { return [] }
 
   // The end of a list of sub-options may be the end of their outer list too.
-  var place = Place { group, after: at, text, hints }
+  var place = Place { group, after: at, text, inside }
   loop {
     follows_box = anchor.role is :option(_) or place.group != group
     if follows_box and next is some(later) and @is_in_list(later, place.group) { return [] }
@@ -77,6 +83,13 @@ pub fn Finder.names_after(self, at: Size) -> List<Match> {
 }
 
 fn Finder.anchor(self, found: Match) -> read Anchor { @layout.anchors[found.anchor] }
+
+// The Email in "Contact by: Email" may have been taken for a label that the copy has left out.
+fn Finder.may_be_name(self, found: Match, group: Size) -> Bool {
+  @anchor(found).role is :label
+    and not found.is_clear
+    and @names.at(@page, group, found.range)?.words == found.range
+}
 
 // Whether a match is one of a group's options, or is under one.
 fn Finder.is_in_list(self, found: Match, group: Size) -> Bool {
@@ -119,7 +132,7 @@ fn Finder.start_of_answer(self, place: Place) -> Int? {
   if not last.boxes.is_empty() { start = try @after_boxes(place, start) }
   if start == place.text.end { return none }
   line = Range { start, end: @page.line_end(start, limit: place.text.end) }
-  is_left_out = place.hint_end(start) is not none or @page.is_skipped(start)
+  is_left_out = @hint_end(place, start) is not none or @page.is_skipped(start)
   if is_left_out or email.ends_message(@page, line) or @is_under_another(last, start) {
     return none
   }
@@ -157,20 +170,20 @@ fn Finder.is_under_another(self, last: Match, start: Int) -> Bool {
 }
 
 // Returns the index of the match that ends its text.
-fn Place.next(self) -> Int { @after + @hints.size + 1 }
+fn Place.next(self) -> Int { @after + @inside.size + 1 }
 
 // If one of the form's hints starts at a token, returns its end.
-fn Place.hint_end(self, at: Int) -> Int? { @hint_at(at)?.range.end }
+fn Finder.hint_end(self, place: Place, at: Int) -> Int? { @hint_at(place, at)?.range.end }
 
-fn Place.hint_at(self, at: Int) -> read Match? {
-  hint = try @hints.get(@hints.partition_point(found => found.range.start < at))
-  if hint.range.start == at { hint } else { none }
+fn Finder.hint_at(self, place: Place, at: Int) -> Match? {
+  hint = try place.inside.get(place.inside.partition_point(found => found.range.start < at))
+  if hint.range.start == at and @anchor(hint).role is :hint(_) { hint } else { none }
 }
 
 // Steps over the hints of a group, and of the fields under it.
 fn Finder.skip_hints(self, place: Place, start: Int) -> Int {
   var at = start
-  while place.hint_at(at) is some(hint)
+  while @hint_at(place, at) is some(hint)
       and @anchor(hint).field is some(own)
       and own >= place.group {
     at = hint.range.end
@@ -215,11 +228,11 @@ fn Finder.read_names(self, place: Place, start: Int) -> List<Match> {
 // A name may still have its hints after it.
 fn Finder.name_end(self, place: Place, words_end: Int) -> Int {
   var end = words_end
-  while not @page.gap(end).starts_line() and place.hint_end(end) is some(after) { end = after }
+  while not @page.gap(end).starts_line() and @hint_end(place, end) is some(after) { end = after }
 
   // A hint may have started inside the name.
-  before = place.hints.partition_point(hint => hint.range.start < end)
-  max(end, place.hints.get(before - 1)?.range.end else end)
+  before = place.inside.partition_point(hint => hint.range.start < end)
+  max(end, place.inside.get(before - 1)?.range.end else end)
 }
 
 // Whether a name goes on like "Other: juice". In "Other: ____", it has only lost its box.
@@ -296,7 +309,7 @@ fn Finder.remark(self, place: Place, start: Int) -> Range {
 fn Finder.has_name(self, place: Place, text: Range, besides: Set<Size?>) -> Bool {
   var at = text.start
   while at < text.end {
-    hint_end = place.hint_end(at)
+    hint_end = @hint_end(place, at)
     name = if hint_end is none {
       @names.at(@page, place.group, Range { ..text, start: at })
     } else {

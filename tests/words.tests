@@ -215,3 +215,11 @@ test "a correction may be in words, and so may what it replaces" {
   expect read(order, "Size: L\n\nOn Monday, Ann wrote:\n> Allergies? No\n> Size: S")
     == "Allergies?=[No] | Size=[L] | stray: On Monday, Ann wrote: | stray: Size: S"
 }
+
+test "a name may also be a label that the copy has left out" {
+  blank = "Contact by: [ ] Email [ ] Phone\nEmail ______\nPhone: ______"
+  expect read(blank, "Contact by: Email and Phone") == "Contact by=[Email, Phone]"
+  expect read(blank, "Contact by:\nPhone") == "Contact by=[Phone]"
+  expect read(blank, "Contact by: Email\nEmail a@b.c") == "Contact by=[Email] | Email=a@b.c"
+  expect read(blank, "Contact by: [ ] Email [ ] Phone\nEmail\nPhone") == ""
+}
