@@ -76,6 +76,7 @@ pub fn label(page: Page, phrase: Phrase, field: Size?, is_heading: Bool = false)
     role: :label,
     field,
     lead: page.key_of(Range { start: phrase.range.start, end: words.start }),
+    number: numbering.of_label(page, phrase),
     parts,
     first_token: page.spelling(words.start),
     word_count: page.word_count(words),

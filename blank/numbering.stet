@@ -155,6 +155,14 @@ pub fn of_option(page: Page, choice: Choice) -> Text? {
   bare(page, try (choice.lead else at(page, whole(page, choice).words_start) else before))
 }
 
+// Returns the number or letter that a label's line starts with.
+pub fn of_label(page: Page, phrase: Phrase) -> Text? {
+  var start = phrase.range.start
+  while start < phrase.words_start and page.is_decoration(start) { start += 1 }
+  end = try pieces.numbering_end(page, start)
+  if end <= phrase.words_start { bare(page, Range { start, end }) } else { none }
+}
+
 // Returns some numbering without the symbols around it.
 fn bare(page: Page, numbering: Range) -> Text? {
   printed = page.tokens[numbering.start..numbering.end]

@@ -8,6 +8,7 @@ import ./email
 import ./index { Index }
 import ./matching { Match }
 import ./moved
+import ./numbered
 import ./tables
 
 // This is less than any label scores. It makes a label that could come next in the form do so.
@@ -107,7 +108,15 @@ fn align(layout: Layout, index: Index, page: Page) -> List<Match> {
 
   // What was taken for a section's hint may be the heading's own.
   if chosen.size < count { chosen = moved.add_moved(layout, index, page, chosen) }
+  if not index.numbers.is_empty() { chosen = with_numbers(layout, index, page, chosen) }
   with_leads(layout, page, chosen)
+}
+
+// The boxes under a number are its own question's, though another may have been given them.
+fn with_numbers(layout: Layout, index: Index, page: Page, labeled: [Match]) -> List<Match> {
+  all = numbered.add(layout, index, page, labeled)
+  has_both = all.any(found => found.is_number) and all.any(found => not found.boxes.is_empty())
+  if has_both { moved.add_moved(layout, index, page, all) } else { all }
 }
 
 // An answer under a heading may have a line such as "Age: unknown". That doesn't start an entry of

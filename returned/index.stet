@@ -4,12 +4,24 @@
 import ../blank/layout { Layout }
 import ../text/tokens { Page }
 import ./names { Names }
+import ./numbers { Numbers }
 
 // Node 0 is the root, and `ends` lists the anchors whose words end at a node.
-pub type Index { edges: Map<(Size, u8), Size>, ends: List<List<Size>>, pub readonly names: Names }
+pub type Index {
+  edges: Map<(Size, u8), Size>,
+  ends: List<List<Size>>,
+  pub readonly names: Names,
+  pub readonly numbers: Numbers,
+}
 
 pub fn Index.new(layout: Layout) -> Index {
-  var index = Index { edges: Map(), ends: [[]], names: Names.new(layout) }
+  var index = Index {
+    edges: Map(),
+    ends: [[]],
+    names: Names.new(layout),
+    numbers: Numbers.new(layout),
+  }
+
   for number, anchor in layout.anchors {
     var node: Size = 0
     for byte in anchor.parts[0].key.bytes {

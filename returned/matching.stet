@@ -44,6 +44,8 @@ pub data Match {
   // Whether an option's box or words may belong with an unclear box just before them.
   is_contested: Bool = false,
   is_moved: Bool = false,
+  // Whether it's only its question's number.
+  is_number: Bool = false,
   // The option that it names in words. Those words are then its one box.
   named: Size? = none,
   // Whether a colon after that name leads to the option's blank.
@@ -53,7 +55,7 @@ pub data Match {
 // Returns the field for what's typed beside an option.
 pub fn Match.write_in(self, layout: Layout) -> Size? {
   :option(option) = layout.anchors[@anchor].role else return none
-  if @named is none or @opens_blank { option.write_in } else { none }
+  if @named is none and not @is_number or @opens_blank { option.write_in } else { none }
 }
 
 pub fn Match.shifted(self, count: Int) -> Match {

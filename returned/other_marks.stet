@@ -151,7 +151,7 @@ fn Counter.add_before(edit self, slot: Size, next: Placed, text: Range, starts_g
   is_beside = tick >= text.start
     and (@page.gap(text.end) is :joined | :space)
     and (tick == text.start or @page.gap(tick).starts_line() or not @page.is_word(tick - 1))
-  if is_beside and not next.found.boxes[0].is_marked and @tick_end(tick) is not none {
+  if is_beside and next.found.boxes.first()?.is_marked == false and @tick_end(tick) is not none {
     @counts[slot] += 1
   }
 }

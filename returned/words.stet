@@ -73,7 +73,7 @@ pub fn Finder.names_after(self, at: Size) -> List<Match> {
   // The end of a list of sub-options may be the end of their outer list too.
   var place = Place { group, after: at, text, inside }
   loop {
-    follows_box = anchor.role is :option(_) or place.group != group
+    follows_box = not @matches[at].boxes.is_empty() or place.group != group
     if follows_box and next is some(later) and @is_in_list(later, place.group) { return [] }
     found = @answer(place)
     if found.any(name => @printed.has(residue.scrap(@page, @matches, name.range))) { return [] }
@@ -93,7 +93,7 @@ fn Finder.may_be_name(self, found: Match, group: Size) -> Bool {
 
 // Whether a match is one of a group's options, or is under one.
 fn Finder.is_in_list(self, found: Match, group: Size) -> Bool {
-  if @anchor(found).role is not :option(_) { return false }
+  if @anchor(found).role is not :option(_) or found.is_number { return false }
   var field = @anchor(found).field
   while field is some(inner) and inner != group { field = @layout.fields[inner].outer }
   field is not none
@@ -275,10 +275,7 @@ fn Finder.may_end(self, place: Place, at: Int) -> Bool {
 
 // Whether a remark is only what's left of an option, as in "M [#]", "1. [no] M" or "1. [ ] Mm".
 fn Finder.has_box(self, place: Place, name: Match, remark: Range) -> Bool {
-  has_clear_box = any at in remark.start..remark.end {
-    boxes.at(@page, at) is not none and not (@page.gap(at) is :joined and @page.is_word(at - 1))
-  }
-
+  has_clear_box = any at in remark.start..remark.end { boxes.stands_at(@page, at) }
   start = if @page.key(remark.start) == "." { remark.start + 1 } else { remark.start }
   if has_clear_box or boxes.at(@page, start) is not none { return true }
   box = boxes.unclear(@page, start)?.range else return false

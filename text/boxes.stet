@@ -18,6 +18,11 @@ pub fn at(page: Page, start: Int) -> CheckBox? {
   }
 }
 
+// The brackets in "init()" aren't one.
+pub fn stands_at(page: Page, start: Int) -> Bool {
+  at(page, start) is not none and not (page.gap(start) is :joined and page.is_word(start - 1))
+}
+
 fn symbol(page: Page, start: Int) -> CheckBox? {
   one_token = Range { start, end: start + 1 }
   match page.key(start) {

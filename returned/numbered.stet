@@ -1,0 +1,97 @@
+// Finds the lines of a copy that answer by number. Such a number becomes a match for its question's
+// label, so that everything after this reads it as it would that label.
+
+import ../blank/layout { Layout }
+import ../text/boxes
+import ../text/tokens { Page, Range }
+import ./index { Index }
+import ./matching { Match }
+import ./numbers
+import ./runs
+
+// Returns a message's matches with the numbers that count among them.
+pub fn add(layout: Layout, index: Index, page: Page, matches: [Match]) -> List<Match> {
+  lines = page.lines()
+  labeled = labeled_fields(layout, index, page, lines, matches)
+  var all = List<Match>(), used = Set<Size>()
+  for line in lines {
+    own = starting_in(matches, line)
+    if free_number(layout, index, page, line, matches) is some(found)
+        and not labeled.has(layout.anchors[found.anchor].field)
+        and not used.has(found.anchor)
+        and numbers.at(page, line.start)?.has_space(page) == true {
+      used.add(found.anchor)
+      all.push(found)
+      all.append(own.filter(each => layout.anchors[each.anchor].role is :hint(_)))
+    } else {
+      all.extend(own)
+    }
+  }
+
+  all
+}
+
+// Returns the fields that a message has the labels of. A group with no label is known by its boxes.
+fn labeled_fields(
+  layout: Layout,
+  index: Index,
+  page: Page,
+  lines: [Range],
+  matches: [Match],
+) -> Set<Size?> {
+  fields = runs.labeled_fields(layout)
+  var labeled = Set<Size?>()
+  for line in lines {
+    own = starting_in(matches, line)
+    if not own.is_empty() and free_number(layout, index, page, line, matches) is none {
+      labeled.extend(own.map(found => fields[found.anchor]))
+    }
+  }
+
+  labeled
+}
+
+fn starting_in(matches: [Match], line: Range) -> [Match] {
+  from matches
+
+  rest = matches[matches.partition_point(found => found.range.start < line.start)..]
+  rest[..rest.partition_point(found => found.range.start < line.end)]
+}
+
+// Returns the match for a line's number, unless the line has been found to be the form's own.
+fn free_number(layout: Layout, index: Index, page: Page, line: Range, matches: [Match]) -> Match? {
+  number = try match_at(layout, index, page, line)
+  before = matches.get(matches.partition_point(found => found.range.start < number.range.end) - 1)
+  is_free = (before?.range.end else 0) <= line.start
+    and starting_in(matches, line).all(found => is_in_passing(layout, found, number, line))
+  if is_free { number } else { none }
+}
+
+// Whether a match on a numbered line leaves its number free. "Email" is no label in "3. Email" or
+// "3. Please Email me", unless it's beside another label on the form.
+fn is_in_passing(layout: Layout, found: Match, number: Match, line: Range) -> Bool {
+  anchor = layout.anchors[found.anchor]
+  match anchor.role {
+    :hint(_) | :title => true
+    :option(_) => false
+    :label => not found.is_clear
+      and anchor.gap.starts_line()
+      and (found.range.start > number.range.end or found.range.end == line.end)
+  }
+}
+
+// If a line starts with a number that stands for a question, and has no box, question mark or
+// label, returns that number as a match for the question's label.
+pub fn match_at(layout: Layout, index: Index, page: Page, line: Range) -> Match? {
+  number = try numbers.at(page, line.start)
+  anchor = try index.numbers.anchor(number)
+  is_code = page.is_fenced(line.start) and not layout.anchors[anchor].is_fenced
+  if is_code or page.is_skipped(line.start) { return none }
+  for at in number.range.end..line.end {
+    has_label = matching.matches_at(layout.anchors, index, page, at)
+      .any(found => found.is_clear and layout.anchors[found.anchor].role is :label)
+    if has_label or page.key(at) == "?" or boxes.stands_at(page, at) { return none }
+  }
+
+  Match { anchor, range: number.range, score: 0, is_number: true }
+}

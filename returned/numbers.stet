@@ -1,0 +1,88 @@
+// Knows which question each number stands for, and recognizes a line that starts with one.
+
+import ../blank/layout { Layout }
+import ../blank/pieces
+import ../text/tokens { Page, Range }
+
+// Each number that a question has, and the anchor that it stands for, if it does.
+pub type Numbers { anchors: Map<Text, Size?> }
+
+// A number that starts a line, with the mark after it. `value` is for a whole number.
+pub data Number { range: Range, key: Text, value: Int? }
+
+pub fn Numbers.new(layout: Layout) -> Numbers {
+  var anchors = Map<Text, Size?>(), sections = List<Text>()
+  for at, printed in printed_numbers(layout) {
+    key = key_of(printed else continue)
+    if layout.anchors[at].field is none {
+      sections.push(key)
+    } else if key.bytes.any(byte => byte.is_digit()) {
+      is_known = not anchors.has(key) and layout.repeat_of_anchor(at) is none
+      anchors[key] = if is_known { at } else { none }
+    }
+  }
+
+  for key in sections {
+    if anchors.has(key) { anchors[key] = none }
+  }
+
+  Numbers { anchors }
+}
+
+// Returns the number of each label and title. If a group has no label before it, as in "3. [ ] I
+// agree", a number that only its first option has is the group's.
+fn printed_numbers(layout: Layout) -> List<Text?> {
+  var labels = Map<Size?, Size>(), numbered_options = Map<Size?, Int>()
+  for at, anchor in layout.anchors {
+    if anchor.role is :label { labels[anchor.field] = at }
+    if anchor.role is :option(_) and anchor.number is not none {
+      numbered_options.increment(anchor.field)
+    }
+  }
+
+  var found =
+    layout.anchors.map(anchor => if anchor.role is :option(_) { none } else { anchor.number })
+  for at, anchor in layout.anchors {
+    starts_question = anchor.role is :option(option)
+      and option.index == 0
+      and not anchor.lead.is_empty()
+      and numbered_options.get(anchor.field) == 1
+      and (anchor.is_label_last or not labels.has(anchor.field))
+      and anchor.field is some(group)
+      and layout.fields[group].outer is none
+    if starts_question { found[labels.get(anchor.field) else at] = anchor.number }
+  }
+
+  found
+}
+
+fn key_of(number: Str) -> Text {
+  if number.to_int() is some(value) { "{value}" } else { number.lower_ascii() }
+}
+
+pub fn Numbers.is_empty(self) -> Bool { @anchors.is_empty() }
+
+pub fn Numbers.anchor(self, number: Number) -> Size? { try @anchors.get(number.key) }
+
+// Returns the number at a token, if it's like "12.", "2b)" or "3.1:" and nothing touches it.
+pub fn at(page: Page, start: Int) -> Number? {
+  is_ordinal =
+    pieces.is_ordinal(page, start) and page.spelling(start).bytes.any(byte => byte.is_digit())
+  if not (is_ordinal or page.is_number(start)) { return none }
+  var mark = start + 1
+  while page.key(mark) == "."
+      and [mark, mark + 1].all(part => page.gap(part) is :joined)
+      and page.is_number(mark + 1) {
+    mark += 2
+  }
+
+  if page.gap(mark) is not :joined or page.gap(mark + 1) is :joined { return none }
+  if page.spelling(mark) is not "." | ")" | ":" { return none }
+  digits = page.text_of(Range { start, end: mark })
+  Number { range: Range { start, end: mark + 1 }, key: key_of(digits), value: digits.to_int() }
+}
+
+// Whether there's a space after it, even at the end of its line.
+pub fn Number.has_space(self, page: Page) -> Bool {
+  not page.gap(@range.end).starts_line() or page.text.get(page.tokens[@range.end - 1].end) == ' '
+}

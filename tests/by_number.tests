@@ -1,0 +1,93 @@
+// A question may be answered by its number, in place of its label.
+
+import filledforms { Form }
+import ./helpers { read }
+
+const survey = """
+  1. What is your name?
+
+  2. Are you coming? [ ] Yes [ ] No
+
+  3. How do we reproduce it?
+
+  4. Any comments?
+  """
+
+const contact = "1. Name: ____   Age: ____\n2. Email: ____\n3. Contact by: [ ] Email [ ] Post"
+
+// Reads a copy of the survey, with shorter labels.
+fn reply(returned: Str) -> Text {
+  read(survey, returned)
+    .replace("What is your name?=", "Name=")
+    .replace("Are you coming?=", "Coming=")
+    .replace("How do we reproduce it?=", "Steps=")
+    .replace("Any comments?=", "Comments=")
+}
+
+test "a number stands for its question's label" {
+  mark = each(".", ")", ":")
+  returned = "1{mark} Priya\n2{mark} yes\n4{mark} None\nat all"
+  expect reply(returned) == "Name=Priya | Coming=[Yes] | Comments=None at all"
+  name = Form.parse(survey).read(returned).fields[0]
+  expect name.label_span?.end == 2 and name.spans.map(span => (span.start, span.end)) == [(3, 8)]
+}
+
+test "numbers may be out of order, or mixed with labels" {
+  expect reply("4. None\nWhat is your name? Ann\n2. N") == "Name=Ann | Coming=[No] | Comments=None"
+}
+
+test "a number needs its mark and a space, at the start of a line" {
+  line = each("1 Ann", "1.Ann", "1.5 kg", "1:30 pm", "See 1. Ann", "1.", "l. Ann")
+  expect reply(line) == "stray: {line}"
+  expect reply("1. \nAnn") == "Name=Ann"
+}
+
+test "a number doesn't count where the message has that label" {
+  expect reply("1. Bob\n\n1. What is your name? Ann\n\n2. Are you coming? Yes")
+    == "Name=Ann | Coming=[Yes] | stray: 1. Bob"
+  expect reply("Are you coming? Yes\n2. No") == "Coming=[Yes] | stray: 2. No"
+}
+
+test "nor on a line that has a box, a question mark or another label" {
+  expect reply("1. [ ] Ann") == "stray: 1. [ ] Ann"
+  expect reply("1. Who, me?") == "stray: 1. Who, me?"
+  expect reply("1. Any comments: none") == "Comments=none"
+  expect reply("3. Call init() twice") == "Steps=Call init() twice"
+}
+
+test "a number is the first field's, where fields share a line" {
+  expect read(contact, "1. Ann\nAge: 31") == "Name=Ann | Age=31"
+  expect read(contact, "1. Ann   Age: 31") == "Age=31 | stray: 1. Ann"
+  expect read("1. Name: __   2. Age: __", "2. 31") == "Age=31"
+}
+
+test "a label's words in an answer by number aren't that label" {
+  expect read(contact, "2. a@b.c\n3. Email") == "Email=a@b.c | Contact by=[Email]"
+  expect read("1. Email ____\n2. Notes ____", "1. a@b.c\n2. Please Email me")
+    == "Email=a@b.c | Notes=Please Email me"
+}
+
+test "some numbers stand for nothing" {
+  blank = each(
+    "## A\n1. Name: __\n\n## B\n1. Team: __",
+    "## 1. You\nName: __",
+    "## 1. You\n1. Name: __",
+    "Pet (repeat for each)\n1. Name: __",
+  )
+  expect read(blank, "1. Ann") == "stray: 1. Ann"
+}
+
+test "any kind of question may have a number" {
+  expect read("## 1. Log\n\n## 2. Notes\n", "2. None") == "Notes=None"
+  expect read("(1) Name ____\n2b) Team ____\n3.1 Diet ____", "1. Ann\n2B. Ops\n3.1: None")
+    == "Name=Ann | Team=Ops | Diet=None"
+  expect read("        Good  Poor\n1. Food  ( )   ( )", "1. Poor") == "Food=[Poor]"
+  expect read("1. Name: __\n2. [ ] I agree", "2. yes") == "I agree=[I agree]"
+  expect read("1. [ ] Yes [ ] No   Do you smoke?", "1. No") == "Do you smoke?=[No]"
+  expect read("Pet:\n1. [ ] Cat\n2. [ ] Dog", "2. yes") == "stray: 2. yes"
+}
+
+test "the boxes under a number are its question's" {
+  blank = "1. Smoker? [ ] Yes [ ] No\n2. Driver? [ ] Yes [ ] No"
+  expect read(blank, "1. Yes\n2. \n[x] No") == "Smoker?=[Yes] | Driver?=[No]"
+}
