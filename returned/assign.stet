@@ -37,6 +37,7 @@ type Assigner {
   // The column that the last line with labels starts in.
   margin: Int = 1,
   last_label_end: Int = 0,
+  answer_end: Int? = none,
   // Where the next match starts, if it's a label that starts a line on the blank form.
   next_line_label: Int? = none,
   // The fields that are answered above their labels, by the number of the line to answer on.
@@ -90,6 +91,7 @@ fn Assigner.note_label(edit self, placed: Placed) {
 
 fn Assigner.add_match(edit self, placed: Placed) {
   found = placed.found
+  @answer_end = found.answer_end else @answer_end
   for at in found.range.start..found.range.end { @owners[at] = :printed }
   if found.rewritten is some(range) { @give(range, none) }
   is_group = placed.slot is some(slot) and @field(slot).is_group()
@@ -199,6 +201,7 @@ fn Assigner.add_below(edit self, text: Range) {
   }
 
   if text.start >= @last_label_end and email.ends_message(@page, text) { @row.clear() }
+  if @answer_end is some(end) and text.start == end { @row.clear() }
 
   // After an empty line, there's no telling which of several fields a new answer is for.
   if @page.gap(text.start) is :paragraph and @row.size > 1 {

@@ -46,6 +46,8 @@ pub data Match {
   is_moved: Bool = false,
   // Whether it's only its question's number.
   is_number: Bool = false,
+  // The start of a line under it that's no part of its answer, because of its number.
+  answer_end: Int? = none,
   // The option that it names in words. Those words are then its one box.
   named: Size? = none,
   // Whether a colon after that name leads to the option's blank.
@@ -63,6 +65,7 @@ pub fn Match.shifted(self, count: Int) -> Match {
     ..self,
     range: @range.shifted(count),
     rewritten: @rewritten.map(range => range.shifted(count)),
+    answer_end: @answer_end.map(end => end + count),
     boxes: @boxes.map(box => CheckBox { ..box, range: box.range.shifted(count) }),
   }
 }

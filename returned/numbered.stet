@@ -5,6 +5,7 @@ import ../blank/layout { Layout }
 import ../text/boxes
 import ../text/tokens { Page, Range }
 import ./index { Index }
+import ./lists { Lists }
 import ./matching { Match }
 import ./numbers
 import ./runs
@@ -13,18 +14,35 @@ import ./runs
 pub fn add(layout: Layout, index: Index, page: Page, matches: [Match]) -> List<Match> {
   lines = page.lines()
   labeled = labeled_fields(layout, index, page, lines, matches)
-  var all = List<Match>(), used = Set<Size>()
+  var all = List<Match>(), used = Set<Size>(), lists = Lists.new(page), last_label: Size? = none
   for line in lines {
+    start = all.size
     own = starting_in(matches, line)
-    if free_number(layout, index, page, line, matches) is some(found)
-        and not labeled.has(layout.anchors[found.anchor].field)
-        and not used.has(found.anchor)
-        and numbers.at(page, line.start)?.has_space(page) == true {
-      used.add(found.anchor)
-      all.push(found)
-      all.append(own.filter(each => layout.anchors[each.anchor].role is :hint(_)))
+    number = lists.read(line)
+    found = if number is none { none } else { free_number(layout, index, page, line, matches) }
+    counts = found is some(each) and not labeled.has(layout.anchors[each.anchor].field)
+    if counts and found is some(each) and not used.has(each.anchor) {
+      used.add(each.anchor)
+      all.push(each)
+      all.append(own.filter(other => layout.anchors[other.anchor].role is :hint(_)))
     } else {
+      // A number that's typed twice is read at its first place, as a label is.
+      is_unknown = lists.is_by_number
+        and number is some(each)
+        and not index.numbers.is_asked(each)
+        and not page.is_fenced(line.start)
+      if (counts or is_unknown) and last_label is some(at) and all[at].answer_end is none {
+        all[at].answer_end = line.start
+        lists.end_answer()
+      }
+
       all.extend(own)
+    }
+
+    for at in start..all.size {
+      if layout.anchors[all[at].anchor].role is :hint(_) { continue }
+      lists.pass(layout, all[at])
+      last_label = at
     }
   }
 

@@ -62,6 +62,9 @@ fn key_of(number: Str) -> Text {
 
 pub fn Numbers.is_empty(self) -> Bool { @anchors.is_empty() }
 
+// Whether any question has a number, even if it stands for none.
+pub fn Numbers.is_asked(self, number: Number) -> Bool { @anchors.has(number.key) }
+
 pub fn Numbers.anchor(self, number: Number) -> Size? { try @anchors.get(number.key) }
 
 // Returns the number at a token, if it's like "12.", "2b)" or "3.1:" and nothing touches it.

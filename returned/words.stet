@@ -67,7 +67,8 @@ pub fn Finder.names_after(self, at: Size) -> List<Match> {
 
   inside = rest[..count else rest.size]
   next = rest.get(inside.size)
-  text = Range { start: @matches[at].range.end, end: next?.range.start else @page.size() }
+  end = next?.range.start else @page.size()
+  text = Range { start: @matches[at].range.end, end: min(end, @matches[at].answer_end else end) }
   if text.start == text.end { return [] }
 
   // The end of a list of sub-options may be the end of their outer list too.

@@ -91,3 +91,39 @@ test "the boxes under a number are its question's" {
   blank = "1. Smoker? [ ] Yes [ ] No\n2. Driver? [ ] Yes [ ] No"
   expect read(blank, "1. Yes\n2. \n[x] No") == "Smoker?=[Yes] | Driver?=[No]"
 }
+
+test "a list that starts inside a text answer stays there while it counts on" {
+  steps = "1. Open it\n2. Save\n3. Close\n4. Reopen"
+  expect reply("1. What is your name? Ann\n2. No\n3. How do we reproduce it?\n{steps}")
+    == "Name=Ann | Coming=[No] | Steps={steps}"
+  expect reply("1. Ann\n3. Like so\n   1. Open it\n   2. Save\n   3. Close\n4. None")
+    == "Name=Ann | Steps=Like so\n1. Open it\n2. Save\n3. Close | Comments=None"
+  expect reply("3. So\n  2. Save\n\n  3. Close\n2. No")
+    == "Coming=[No] | Steps=So\n2. Save\n\n3. Close"
+  expect reply("3. So\n1. Open\n2. Save\n4. None") == "Steps=So\n1. Open\n2. Save | Comments=None"
+}
+
+test "a list may have another inside it, or wrapped lines" {
+  steps = "1. Open\nthe file\n   1. Look\n   2. Click\n2. Save"
+  expect reply("How do we reproduce it?\n{steps}") == "Steps={steps}"
+}
+
+test "a list can't start in a group's answer, or in one that has ended" {
+  expect reply("2. Yes\n1. Ann") == "Name=Ann | Coming=[Yes]"
+  expect read("Team: ___\n1. Name: ___", "Team: Ops\n\n1. Ann") == "Team=Ops | Name=Ann"
+  expect reply("  3. So\n  4. None") == "Steps=So | Comments=None"
+}
+
+test "after an answer by number, a number that no question has is stray" {
+  gap = each("\n", "\n\n")
+  expect reply("4. None{gap}7. Parking\nplease\n2. No")
+    == "Coming=[No] | Comments=None | stray: 7. Parking | stray: please"
+  expect reply("4. None\n7 people came") == "Comments=None 7 people came"
+  expect reply("Any comments? None\n7. Parking") == "Comments=None\n7. Parking"
+  expect reply("3. So\n```\n7. x\n2. No\n```") == "Steps=So\n```\n7. x\n2. No\n```"
+}
+
+test "a number may have no answer, or be typed twice" {
+  expect reply("1. Ann\n2.\n3. So") == "Name=Ann | Steps=So"
+  expect reply("3. So\n4. None\n3. Again") == "Steps=So | Comments=None | stray: 3. Again"
+}
