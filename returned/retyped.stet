@@ -13,11 +13,13 @@ import ./indents { Indents }
 import ./index { Index }
 import ./marks
 import ./matching { Match, max_row_size }
+import ./numbered
+import ./numbers
 import ./residue { Scrap }
 import ./words { Finder }
 
-// A group's slot, and the token where it was read.
-data Home { slot: Size, start: Int }
+// A group's slot, the token where it was read, and whether that's its number.
+data Home { slot: Size, start: Int, is_number: Bool }
 
 type Scan {
   layout: read Layout,
@@ -125,6 +127,10 @@ fn has_box(page: Page, text: Range) -> Bool {
 fn has_group_label(layout: Layout, index: Index, page: Page, text: Range) -> Bool {
   var is_found = false
   for at in text.start..text.end {
+    if page.gap(at).starts_line() and numbers.at(page, at) is some(number) {
+      is_found = is_found or index.numbers.is_asked(number)
+    }
+
     index.each_at(page, at, (anchor, _) => { is_found = is_found or layout.is_group_label(anchor) })
   }
 
@@ -137,7 +143,11 @@ fn homes_of(layout: Layout, parts: [Placed]) -> Map<Size?, Home> {
     field = layout.anchors[placed.found.anchor].field else continue
     slot = placed.slot else continue
     if layout.fields[field].is_group() and layout.repeat_of_field(field) is none {
-      _ = homes.get_or_insert(field, Home { slot, start: placed.found.range.start })
+      _ = homes.get_or_insert(field, Home {
+        slot,
+        start: placed.found.range.start,
+        is_number: placed.found.is_number,
+      })
     }
   }
 
@@ -207,6 +217,16 @@ fn Scan.best_at(self, at: Int, rest: Range) -> Match? {
   fitting = matching.matches_at(@layout.anchors, @index, @page, at)
     .filter(found => found.range.end <= rest.end and @fits(found, rest.start))
   fitting.max_by(found => (found.range.end, @nearness(found), found.score))
+    else @number_at(at, rest)
+}
+
+// A group that was read by its number may have that again. One in a list isn't stray.
+fn Scan.number_at(self, at: Int, rest: Range) -> Match? {
+  if not @page.gap(at).starts_line() or @assignment.owners[at] is not :stray { return none }
+  line = @page.line_around(at)
+  found = try numbered.match_at(@layout, @index, @page, line)
+  is_again = @homes.get(@anchor(found).field)?.is_number == true
+  if is_again and found.range.end <= rest.end { found } else { none }
 }
 
 fn Scan.fits(self, found: Match, last_end: Int) -> Bool {

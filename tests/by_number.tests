@@ -127,3 +127,9 @@ test "a number may have no answer, or be typed twice" {
   expect reply("1. Ann\n2.\n3. So") == "Name=Ann | Steps=So"
   expect reply("3. So\n4. None\n3. Again") == "Steps=So | Comments=None | stray: 3. Again"
 }
+
+test "a group that's answered twice by its number is a conflict" {
+  expect reply("2. Yes\n{each("", "4. None\n")}2. No").starts_with("Coming=conflict[Yes, No] | ")
+  expect reply("2. Yes\n2. Yes") == "Coming=[Yes] | stray: 2. Yes"
+  expect reply("2. Yes\n3. So\n1. Ask\n2. No") == "Coming=[Yes] | Steps=So\n1. Ask\n2. No"
+}
