@@ -37,6 +37,8 @@ pub fn Lists.pass(edit self, layout: Layout, found: Match) {
   }
 }
 
+pub fn Lists.is_open(self) -> Bool { not @open.is_empty() }
+
 pub fn Lists.end_answer(edit self) {
   @answer = none
   @open.clear()

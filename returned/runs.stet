@@ -4,7 +4,9 @@ import ../blank/layout { Layout }
 import ../text/tokens { Page, Range }
 import ./email
 import ./index { Index }
+import ./lists { Lists }
 import ./matching { Match }
+import ./numbered
 
 // An anchor that a label may be, and its field.
 data Candidate { anchor: Size, field: Size }
@@ -42,6 +44,13 @@ type Scan {
   runs: List<Run> = [],
   introduction: Introduction? = none,
   hint_end: Int = 0,
+  lists: Lists,
+  // The anchors that have been found since the last introduction.
+  seen: Set<Size> = Set(),
+  // Where the last of those ends, and how deeply it's quoted. Whether words have followed it.
+  part_end: Int = 0,
+  part_depth: Int = 0,
+  is_answered: Bool = false,
 }
 
 // Returns no runs for a copy that quotes nothing.
@@ -59,7 +68,16 @@ pub fn find(layout: Layout, index: Index, typed: Page) -> List<Run> {
 }
 
 fn scan(layout: Layout, index: Index, typed: Page, page: Page) -> List<Run> {
-  var state = Scan { layout, index, typed, page, fields: labeled_fields(layout) }, start = 0
+  var state = Scan {
+    layout,
+    index,
+    typed,
+    page,
+    fields: labeled_fields(layout),
+    lists: Lists.new(page),
+  }
+
+  var start = 0
   while start < page.size() {
     line = Range { start, end: page.line_end(start, limit: page.size()) }
     end = state.introduction_end(line)
@@ -98,6 +116,9 @@ fn Scan.introduction_end(self, line: Range) -> Int? {
 
 // Adds a header, and the blank form if that comes next. Returns their end.
 fn Scan.add_header(edit self, header: Range) -> Int {
+  @lists.end_answer()
+  @seen = Set()
+
   // The form's first lines may look like more of the header.
   for start in header.start + 1..=header.end {
     if not @page.gap(start).starts_line() { continue }
@@ -157,10 +178,14 @@ fn Scan.add_line(edit self, line: Range) {
   opens_fence = @page.is_fenced(line.end) and not @page.is_fenced(line.start)
   if opens_fence and depth == 0 { @reach_line(line, depth) }
 
+  number = @number_of(line, depth)
+
   // The form may have quote marks of its own.
   var own_depth: Int? = none
   for at in line.start..line.end {
-    found = @parts_at(at)
+    var found = @parts_at(at)
+    if number is some(each) and at == line.start and at >= @hint_end { found = [each] }
+    @note_parts(at, found, depth)
     first = found.min_by(each => each.anchor) else continue
     if own_depth is none {
       own_depth = found.map(each => @layout.anchors[each.anchor].quote_depth).max()
@@ -178,6 +203,36 @@ fn Scan.add_line(edit self, line: Range) {
     edit run = @runs[@runs.size - 1]
     run.reach = max(first.anchor, run.reach else 0)
     if not candidates.is_empty() { run.labels.push(candidates) }
+  }
+}
+
+// Returns the match for a line that answers by number.
+fn Scan.number_of(edit self, line: Range, depth: Int) -> Match? {
+  if @index.numbers.is_empty() { return none }
+  found = numbered.match_at(@layout, @index, @page, line)
+
+  // A list that's typed under a quoted question is its answer. It's a reply by number if that has
+  // an answer already, or if the quote has the list's first question too.
+  is_reply = depth < @part_depth
+    and not @lists.is_open()
+    and found is some(each)
+    and (@is_answered or @seen.has(each.anchor))
+  if is_reply { @lists.end_answer() }
+  if @lists.read(line) is none { none } else { found }
+}
+
+// Notes the parts of the form that start at a token, which number_of needs to know of.
+fn Scan.note_parts(edit self, at: Int, found: [Match], depth: Int) {
+  if @index.numbers.is_empty() { return }
+  plain = found.filter(each => @is_plain(each))
+  if (plain.first() else found.first_where(each => not each.boxes.is_empty())) is some(part) {
+    @lists.pass(@layout, part)
+    @seen.extend(plain.map(each => each.anchor))
+    @part_end = part.range.end
+    @part_depth = depth
+    @is_answered = false
+  } else if at >= max(@part_end, @hint_end) and depth >= @part_depth and @page.is_word(at) {
+    @is_answered = true
   }
 }
 

@@ -1,7 +1,7 @@
 // A question may be answered by its number, in place of its label.
 
 import filledforms { Form }
-import ./helpers { read }
+import ./helpers { quoted, read }
 
 const survey = """
   1. What is your name?
@@ -132,4 +132,43 @@ test "a group that's answered twice by its number is a conflict" {
   expect reply("2. Yes\n{each("", "4. None\n")}2. No").starts_with("Coming=conflict[Yes, No] | ")
   expect reply("2. Yes\n2. Yes") == "Coming=[Yes] | stray: 2. Yes"
   expect reply("2. Yes\n3. So\n1. Ask\n2. No") == "Coming=[Yes] | Steps=So\n1. Ask\n2. No"
+}
+
+const introduction = "On Monday, Sam wrote:"
+
+test "a reply by number may be above the quoted form" {
+  returned = "Hi Sam,\n\n1. Priya\n2) yes\n4: None at all\n7. Parking please\n\nThanks,\nPriya"
+  expect reply("{returned}\n\n{introduction}\n{quoted(survey)}")
+    == "Name=Priya | Coming=[Yes] | Comments=None at all | stray: Hi Sam, | stray: 7. Parking please"
+      + " | stray: Thanks, | stray: Priya | stray: {introduction}"
+}
+
+test "or under it" {
+  expect reply("{introduction}\n{quoted(survey)}\n\n1. Priya\n2) yes")
+    == "Name=Priya | Coming=[Yes] | stray: {introduction}"
+  expect reply("{quoted(survey)}\n\n1. Priya\n2) yes") == "Name=Priya | Coming=[Yes]"
+}
+
+test "a list under a quoted question is its answer" {
+  steps = "1. Open\n2. Save\n3. Close"
+  expect reply("> 3. How do we reproduce it?\n{steps}") == "Steps={steps}"
+  expect reply("> 1. What is your name?\nAnn\n> 3. How do we reproduce it?\n{steps}")
+    == "Name=Ann | Steps={steps}"
+  expect reply(quoted(survey).replace("it?", "it?\n{steps}")) == "Steps={steps}"
+}
+
+test "a list that's quoted in an answer is no earlier message" {
+  list = "> 1. Open\n> 2. Save\n> 3. Close"
+  expect reply("Any comments?\n{list}") == "Comments={list}"
+}
+
+test "a correction may be by number, and so may what it replaces" {
+  earlier = "> 1. What is your name? Ann\n>\n> 2. Are you coming? [x] Yes [ ] No"
+  expect reply("2. No\n\nOn Monday, Ann wrote:\n{earlier}")
+    == "Name=Ann | Coming=[No] | stray: On Monday, Ann wrote:"
+      + " | stray: 2. Are you coming? [x] Yes [ ] No"
+  cited = "{introduction}\n> 2. Yes\n> 4. None"
+  correction = "1. Bo\n2. No"
+  expect reply(each("{correction}\n\n{cited}", "{cited}\n\n{correction}"))
+    == "Name=Bo | Coming=[No] | Comments=None | stray: {introduction} | stray: 2. Yes"
 }
