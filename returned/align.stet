@@ -21,58 +21,59 @@ data Link { last: Match, total: Int, previous: Size? }
 type Chains { links: List<Link>, best: List<Size?> }
 
 // Aligns a message that's quoted to some depth. Any marks beyond that are dropped too, if that lets
-// the form be found in it.
+// the form be found in it. `labeled` has the fields whose labels are in its other parts.
 pub fn find_form(
   layout: Layout,
   index: Index,
   take page: Page,
   depth: Int = 0,
+  labeled: [Size] = [],
 ) -> (Page, List<Match>) {
   claim result.0.text == old page.text
 
   if page.has_quotes() {
     extent = page.extent(page.all())
     var bare = tokens.split_part(page.text, extent, quotes: tokens.all_quotes)
-    matches = align_pasted(layout, index, edit bare)
+    matches = align_pasted(layout, index, edit bare, labeled)
     has_more = bare.lines().any(line => bare.quote_depth(line.start) > depth)
     if not has_more or email.is_form_quoted(layout, bare, matches, depth) { return (bare, matches) }
     if depth > 0 { page = tokens.split_part(page.text, extent, quotes: depth) }
   }
 
-  matches = align_pasted(layout, index, edit page)
+  matches = align_pasted(layout, index, edit page, labeled)
   (page, matches)
 }
 
 // The whole form may have been pasted into a code block.
-fn align_pasted(layout: Layout, index: Index, edit page: Page) -> List<Match> {
+fn align_pasted(layout: Layout, index: Index, edit page: Page, labeled: [Size]) -> List<Match> {
   claim page.text == old page.text
 
-  matches = align_message(layout, index, edit page)
+  matches = align_message(layout, index, edit page, labeled)
   is_pasted =
     page.has_fences() and matches.all(found => layout.anchors[found.anchor].role is :hint(_))
   if not is_pasted { return matches }
   page.ignore_fences()
-  align_message(layout, index, edit page)
+  align_message(layout, index, edit page, labeled)
 }
 
 // An email's signature may have the form's labels too. It's left out if the text above it has been
 // filled in, and it adds nothing to that.
-fn align_message(layout: Layout, index: Index, edit page: Page) -> List<Match> {
+fn align_message(layout: Layout, index: Index, edit page: Page, labeled: [Size]) -> List<Match> {
   claim page.text == old page.text
 
   tables.remove_frames(layout, index, edit page)
   original = email.find_original(layout, index, page)
   page.skipped = if original is some(header) { [header] } else { [] }
-  whole = align(layout, index, page)
+  whole = align(layout, index, page, labeled)
   start = email.find_signature(layout, page, whole) else return whole
   page.skipped.push(Range { start, end: page.size() })
-  above = align(layout, index, page)
+  above = align(layout, index, page, labeled)
   if email.adds_nothing(layout, index, page, start, above, whole) { return above }
   _ = page.skipped.pop()
   whole
 }
 
-fn align(layout: Layout, index: Index, page: Page) -> List<Match> {
+fn align(layout: Layout, index: Index, page: Page, labeled: [Size] = []) -> List<Match> {
   var chains = Chains { links: [], best: List.filled(layout.anchors.size + 1, none) }
 
   // A chain can't be extended until the search has passed its last match.
@@ -108,13 +109,19 @@ fn align(layout: Layout, index: Index, page: Page) -> List<Match> {
 
   // What was taken for a section's hint may be the heading's own.
   if chosen.size < count { chosen = moved.add_moved(layout, index, page, chosen) }
-  if not index.numbers.is_empty() { chosen = with_numbers(layout, index, page, chosen) }
+  if not index.numbers.is_empty() { chosen = with_numbers(layout, index, page, chosen, labeled) }
   with_leads(layout, page, chosen)
 }
 
 // The boxes under a number are its own question's, though another may have been given them.
-fn with_numbers(layout: Layout, index: Index, page: Page, labeled: [Match]) -> List<Match> {
-  all = numbered.add(layout, index, page, labeled)
+fn with_numbers(
+  layout: Layout,
+  index: Index,
+  page: Page,
+  matches: [Match],
+  labeled: [Size],
+) -> List<Match> {
+  all = numbered.add(layout, index, page, matches, labeled)
   has_both = all.any(found => found.is_number) and all.any(found => not found.boxes.is_empty())
   if has_both { moved.add_moved(layout, index, page, all) } else { all }
 }

@@ -7,6 +7,7 @@ import ./assign
 import ./entries
 import ./index { Index }
 import ./matching { Match }
+import ./numbers
 import ./owners { Owner }
 import ./residue { Scrap }
 import ./words { Finder }
@@ -209,6 +210,16 @@ pub fn adds_nothing(
   })
 
   if below.is_empty() or not only_repeats { return false }
+
+  // A number gives way to its label, if that's numbered or asks a question, as no signature's does.
+  by_number = Set.of(above.filter(found => found.is_number).map(found => found.anchor))
+  has_label = below.any(found => {
+    by_number.has(found.anchor)
+      and not found.is_number
+      and (page.key(found.range.end - 1) == "?" or numbers.at(page, found.range.start) is not none)
+  })
+
+  if has_label { return false }
   no_scraps = Set<Scrap>()
   finder = Finder { layout, names: index.names, printed: no_scraps, page, matches: above }
   owners = assign.assign(layout, page, entries.arrange(layout, finder.with_names())).owners

@@ -37,6 +37,23 @@ fn Reader.has_answers(self, typed: Page, part: Message) -> Bool {
   @is_filled_in(typed, part, @read_part(typed.text, typed, part).1)
 }
 
+// If a reply is on both sides of a quote, returns the fields that it has the labels of. A number on
+// one side doesn't replace what's typed at its label on the other.
+fn Reader.labeled_in_reply(self, typed: Page, parts: [Message]) -> List<Size> {
+  sides = parts.filter(part => part.is_latest() and part.lines.start < part.lines.end)
+  if @index.numbers.is_empty() or sides.size < 2 { return [] }
+  fields = runs.labeled_fields(@layout)
+  var labeled = Set<Size>()
+  for side in sides {
+    for placed in @read_part(typed.text, typed, side).1.matches {
+      is_typed = placed.found.is_number or placed.found.named is not none
+      if not is_typed and fields[placed.found.anchor] is some(field) { labeled.add(field) }
+    }
+  }
+
+  labeled.keys()
+}
+
 // A message that adds no answer is handed back, apart from the blank form, unless there's no other.
 fn Reader.read_thread(self, returned: Str, typed: Page, parts: [Message]) -> (Page, Findings) {
   from returned
@@ -47,12 +64,13 @@ fn Reader.read_thread(self, returned: Str, typed: Page, parts: [Message]) -> (Pa
 
   var page = tokens.split_part(returned, Extent { end: 0 })
   var thread = Thread.new(@layout), all_owners = List<Owner>()
+  labeled = @labeled_in_reply(typed, parts)
   corrections = messages.corrections(parts)
   var offered = Map<Size, List<Bool>>()
   for at, part in parts {
     var form_lines = Set<Int>()
     if part.kind is not :introduction {
-      (own, found) = @read_part(returned, typed, part)
+      (own, found) = @read_part(returned, typed, part, labeled)
       is_kept = part.kind is not :earlier or thread.is_empty() and at == parts.size - 1
       var is_used = List<Bool>()
       if is_kept or @is_filled_in(typed, part, found) {
@@ -64,7 +82,7 @@ fn Reader.read_thread(self, returned: Str, typed: Page, parts: [Message]) -> (Pa
         }
 
         for below in reverse first {
-          offered[below] = thread.offer(@read_part(returned, typed, parts[below]).1)
+          offered[below] = thread.offer(@read_part(returned, typed, parts[below], labeled).1)
         }
 
         is_used = offered.swap_remove(at) else thread.offer(found)
@@ -153,10 +171,17 @@ fn Reader.is_filled_in(self, typed: Page, part: Message, found: Findings) -> Boo
   })
 }
 
-fn Reader.read_part(self, returned: Str, typed: Page, part: Message) -> (Page, Findings) {
-  from returned, self
+fn Reader.read_part(
+  self,
+  returned: Str,
+  typed: Page,
+  part: Message,
+  labeled: [Size] = [],
+) -> (Page, Findings) {
+  from returned, self, labeled
   proved require typed.text == returned
   claim result.0.text == returned
 
-  @read_message(tokens.split_part(returned, typed.extent(part.lines)), part.depth)
+  own = tokens.split_part(returned, typed.extent(part.lines))
+  @read_message(own, part.depth, if part.is_latest() { labeled } else { [] })
 }

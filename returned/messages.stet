@@ -48,6 +48,9 @@ pub fn find(layout: Layout, index: Index, page: Page) -> List<Message> {
   take cutter.messages
 }
 
+// Whether it's a part of the reply itself, and of nothing that it quotes.
+pub fn Message.is_latest(self) -> Bool { @kind is :reply | :below and @depth == 0 }
+
 // Whether a line among a message's quoted ones has no more than `depth` quote marks.
 pub fn Message.is_typed_between(self, page: Page, depth: Int) -> Bool {
   var has_quote = false, start = @lines.start

@@ -10,10 +10,18 @@ import ./matching { Match }
 import ./numbers
 import ./runs
 
-// Returns a message's matches with the numbers that count among them.
-pub fn add(layout: Layout, index: Index, page: Page, matches: [Match]) -> List<Match> {
+// Returns a message's matches with the numbers that count among them. It has the labels of the
+// fields in `elsewhere` too.
+pub fn add(
+  layout: Layout,
+  index: Index,
+  page: Page,
+  matches: [Match],
+  elsewhere: [Size],
+) -> List<Match> {
   lines = page.lines()
-  labeled = labeled_fields(layout, index, page, lines, matches)
+  var labeled = labeled_fields(layout, index, page, lines, matches)
+  labeled.extend(elsewhere.map(field => some(field)))
   var all = List<Match>(), used = Set<Size>(), lists = Lists.new(page), last_label: Size? = none
   for line in lines {
     start = all.size

@@ -65,13 +65,18 @@ pub fn Reader.read(self, returned: Str) -> (Page, Findings) {
 }
 
 // `depth` is how many quote marks the message's lines are known to start with.
-fn Reader.read_message(self, take typed: Page, depth: Int = 0) -> (Page, Findings) {
-  from typed, self
+fn Reader.read_message(
+  self,
+  take typed: Page,
+  depth: Int = 0,
+  labeled: [Size] = [],
+) -> (Page, Findings) {
+  from typed, self, labeled
   claim result.0.text == old typed.text
   claim has_every_mark(@layout, result.1)
   claim leftovers.has_no_bare_lines(result.0, result.1.owners)
 
-  (page, matches) = align.find_form(@layout, @index, typed, depth)
+  (page, matches) = align.find_form(@layout, @index, typed, depth, labeled)
   finder = Finder { layout: @layout, names: @index.names, printed: @printed_names, page, matches }
   arranged = entries.arrange(@layout, finder.with_names())
   var assignment = assign.assign(@layout, page, arranged)

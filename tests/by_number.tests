@@ -172,3 +172,17 @@ test "a correction may be by number, and so may what it replaces" {
   expect reply(each("{correction}\n\n{cited}", "{cited}\n\n{correction}"))
     == "Name=Bo | Coming=[No] | Comments=None | stray: {introduction} | stray: 2. Yes"
 }
+
+test "a number doesn't replace an answer at its label, across a quote or a closing" {
+  between = each("{introduction}\n{quoted(survey)}", "Thanks")
+  (numbers, labels) = ("1. Bob\n2. No", "What is your name? Ann\n2. Are you coming? Yes")
+  expect reply("{numbers}\n\n{between}\n\n{labels}")
+    .starts_with("Name=Ann | Coming=[Yes] | stray: ")
+  expect reply("{labels}\n\n{between}\n\n{numbers}")
+    .starts_with("Name=Ann | Coming=[Yes] | stray: ")
+}
+
+test "a label in a signature doesn't take a number's place" {
+  expect read(contact, "2. a@b.c\n\n--\nEmail: hr@b.c")
+    == "Email=a@b.c | stray: -- | stray: Email: hr@b.c"
+}
