@@ -3,6 +3,7 @@
 // another entry of a repeatable section.
 
 import ../blank/layout { Layout, Repeat }
+import ../text/boxes
 import ../text/tokens { Page, Range }
 import ./email
 import ./index { Index }
@@ -29,6 +30,7 @@ pub fn find_form(
   depth: Int = 0,
   labeled: [Size] = [],
 ) -> (Page, List<Match>) {
+  from page
   claim result.0.text == old page.text
 
   if page.has_quotes() {
@@ -122,7 +124,8 @@ fn with_numbers(
   labeled: [Size],
 ) -> List<Match> {
   all = numbered.add(layout, index, page, matches, labeled)
-  has_both = all.any(found => found.is_number) and all.any(found => not found.boxes.is_empty())
+  has_both = all.any(found => found.is_number)
+    and any at in 0..page.size() { boxes.in_copy(page, at) is not none }
   if has_both { moved.add_moved(layout, index, page, all) } else { all }
 }
 

@@ -178,7 +178,7 @@ fn Reader.read_part(
   part: Message,
   labeled: [Size] = [],
 ) -> (Page, Findings) {
-  from returned, self, labeled
+  from returned, self
   proved require typed.text == returned
   claim result.0.text == returned
 

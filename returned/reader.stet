@@ -71,7 +71,7 @@ fn Reader.read_message(
   depth: Int = 0,
   labeled: [Size] = [],
 ) -> (Page, Findings) {
-  from typed, self, labeled
+  from typed, self
   claim result.0.text == old typed.text
   claim has_every_mark(@layout, result.1)
   claim leftovers.has_no_bare_lines(result.0, result.1.owners)

@@ -214,9 +214,8 @@ fn Scan.number_of(edit self, line: Range, depth: Int) -> Match? {
   // A list that's typed under a quoted question is its answer. It's a reply by number if that has
   // an answer already, or if the quote has the list's first question too.
   is_reply = depth < @part_depth
-    and not @lists.is_open()
     and found is some(each)
-    and (@is_answered or @seen.has(each.anchor))
+    and (@is_answered or @seen.has(each.anchor) and not @lists.is_open())
   if is_reply { @lists.end_answer() }
   if @lists.read(line) is none { none } else { found }
 }

@@ -186,3 +186,7 @@ test "a label in a signature doesn't take a number's place" {
   expect read(contact, "2. a@b.c\n\n--\nEmail: hr@b.c")
     == "Email=a@b.c | stray: -- | stray: Email: hr@b.c"
 }
+
+test "a correction may be under an answer that ends with a list" {
+  expect reply("> 3. So\n>   1. Open\n\n1. Ann") == "Name=Ann | Steps=So\n1. Open"
+}

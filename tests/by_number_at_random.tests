@@ -1,0 +1,121 @@
+// Makes up numbered forms, and answers them once at their labels and once by number.
+
+import filledforms { Answer, Form }
+import random { Rng }
+import ./helpers { answers, expect_positions, one_of, quoted }
+
+const labels: List<Text> = ["Name", "Team", "Any dietary needs", "Home town", "Size", "Notes"]
+
+// What's printed before and after a label's words, and some things to type after it.
+data Pattern { before: Text = "", after: Text, blank: Text, typed: List<Text> }
+
+const texts: List<Text> = [
+  "TYPED",
+  "TYPED and\nso on",
+  "TYPED: 3.5 kg",
+  "TYPED\n  1. One\n  2. Two",
+]
+
+const patterns: List<Pattern> = [
+  Pattern { after: ":", blank: " ________", typed: texts },
+  Pattern { after: "", blank: " ........", typed: texts },
+  Pattern { after: "?", blank: "\n", typed: texts },
+  Pattern { after: " (in full):", blank: "\n______\n______", typed: texts },
+  Pattern { before: "## ", after: ":", blank: "\n<!-- Tell us all. -->\n", typed: texts },
+  Pattern {
+    after: "?",
+    blank: " [ ] Yes [ ] No",
+    typed: ["Yes", "n", "no, sorry", "Yes and No", "Hm"],
+  },
+  Pattern {
+    after: ":",
+    blank: "\n( ) 1. Cat\n( ) 2. Dog",
+    typed: ["2", "cat.", "1, 2", "\n(x) 2. Dog"],
+  },
+  Pattern { after: ":", blank: " [ ] Tea [ ] Other: ___", typed: ["Tea", "Tea, Other: TYPED"] },
+  Pattern { after: "?", blank: " [ ]", typed: ["yes", "no"] },
+]
+
+data Question { number: Int, label: Text, pattern: Pattern }
+
+fn make_form(edit rng: Rng) -> List<Question> {
+  var questions = List<Question>()
+  first = one_of(edit rng, [1, 1, 1, 8])
+  for at, words in rng.sample(labels, rng.between(1, labels.size)) {
+    pattern = one_of(edit rng, patterns)
+    label = "{pattern.before}{first + at}. {words}{pattern.after}"
+    questions.push(Question { number: first + at, label, pattern })
+  }
+
+  // A heading above some kinds of question is their title, and no question itself.
+  fields = Form.parse(blank_of(questions)).questions().count(asked => asked.label != "Other")
+  if fields == questions.size { questions } else { make_form(edit rng) }
+}
+
+fn blank_of(questions: [Question]) -> Text {
+  questions.map(question => question.label + question.pattern.blank).join("\n\n")
+}
+
+// Returns a reply to some questions with their labels, and the same with mostly numbers.
+fn make_replies(edit rng: Rng, questions: [Question], word: Str) -> (Text, Text) {
+  var labeled = List<Text>(), numbered = List<Text>()
+  for question in rng.sample(questions, rng.between(1, questions.size))
+      .sorted_by(each => each.number) {
+    typed = one_of(edit rng, question.pattern.typed).replace("TYPED", "{word}{question.number}")
+    number = "{question.number}{one_of(edit rng, [".", ")", ":"])}"
+    labeled.push("{question.label} {typed}")
+    numbered.push("{if rng.chance(0.8) { number } else { question.label }} {typed}")
+  }
+
+  gap = one_of(edit rng, ["\n", "\n\n"])
+  greeting = one_of(edit rng, ["", "Hi Sam,\n\n"])
+  closing = one_of(edit rng, ["", "\n\nThanks,\nAnn"])
+  (greeting + labeled.join(gap) + closing, greeting + numbered.join(gap) + closing)
+}
+
+fn expect_same(form: Form, labeled: Str, numbered: Str) {
+  reading = form.read(numbered)
+  expect "{numbered} gives {answers(reading)}" == "{numbered} gives {answers(form.read(labeled))}"
+  expect_positions(numbered, reading)
+}
+
+test "answering by number gives what typing at the labels does" (seed: u32) {
+  var rng = random.new(seed)
+  for _ in 0..10 {
+    questions = make_form(edit rng)
+    form = Form.parse(blank_of(questions))
+    (labeled, numbered) = make_replies(edit rng, questions, "New")
+    expect_same(form, labeled, numbered)
+    cited = "{one_of(edit rng, ["On Monday, Sam wrote:\n", ""])}{quoted(blank_of(questions))}"
+    expect_same(form, labeled, "{cited}\n\n{numbered}")
+    expect_same(form, labeled, "{numbered}\n\nOn Monday, Sam wrote:\n{quoted(blank_of(questions))}")
+  }
+}
+
+test "a correction by number gives what one with labels does" (seed: u32) {
+  var rng = random.new(seed)
+  for _ in 0..10 {
+    questions = make_form(edit rng)
+    form = Form.parse(blank_of(questions))
+    (old_labeled, old_numbered) = make_replies(edit rng, questions, "Old")
+    (labeled, numbered) = make_replies(edit rng, questions, "New")
+    expected = "{labeled}\n\nOn Monday, Ann wrote:\n{quoted(old_labeled)}"
+    cited = "On Monday, Ann wrote:\n{quoted(old_numbered)}"
+    expect_same(form, expected, "{numbered}\n\n{cited}")
+    expect_same(form, expected, "{cited}\n\n{numbered}")
+  }
+}
+
+test "no numbered line changes the answers that are typed at their labels" (seed: u32) {
+  var rng = random.new(seed)
+  for _ in 0..10 {
+    questions = make_form(edit rng)
+    form = Form.parse(blank_of(questions))
+    (labeled, _) = make_replies(edit rng, questions, "New")
+    lines = questions
+      .filter(question => labeled.contains(question.label))
+      .map(question => "{question.number}. {one_of(edit rng, ["Bob", "Yes", "No", "Cat"])}")
+    between = one_of(edit rng, ["", "On Monday, Sam wrote:\n{quoted(blank_of(questions))}\n\n"])
+    expect_same(form, labeled, "{lines.join("\n")}\n\n{between}{labeled}")
+  }
+}
