@@ -34,6 +34,19 @@ const drawn_fragments = [
   "N",
 ]
 
+const reply_fragments: List<Text> = [
+  "\n1. ",
+  "\n2) ",
+  "\n  3: ",
+  "\n1. Why?\n",
+  "\n2. Go? [ ] Yes [ ] No\n",
+  "\n3. [ ] Other: ___\n",
+  "and",
+  "Tea",
+  "Good",
+  "Other:",
+]
+
 const gaps = ["", " ", " ", " ", "   ", "\t", "\n", "\n", "\n  ", "\n\n"]
 
 fn jumble(edit rng: Rng) -> List<Text> {
@@ -44,7 +57,8 @@ fn jumble(edit rng: Rng) -> List<Text> {
     marked = marked_fragments[rng.below(marked_fragments.size)]
     part = if rng.chance(0.15) { numbering } else if rng.chance(0.08) { marked } else { fragment }
     drawn = drawn_fragments[rng.below(drawn_fragments.size)]
-    (if rng.chance(0.1) { drawn } else { part }) + gaps[rng.below(gaps.size)]
+    other = if rng.chance(0.5) { copy drawn } else { one_of(edit rng, reply_fragments) }
+    (if rng.chance(0.2) { other } else { copy part }) + gaps[rng.below(gaps.size)]
   })
 }
 
