@@ -32,6 +32,12 @@ pub fn Names.new(layout: Layout) -> Names {
       )
     }
 
+    // A lone box that has no words of its own is named after its label, which chooses nothing.
+    if anchor.bare_boxes == 1 {
+      names.add_yes(group, Choice { option: 0, anchor: number })
+      continue
+    }
+
     for option in 0..anchor.bare_boxes {
       names.add_option(group, options, Choice { option, anchor: number }, none)
     }
@@ -46,9 +52,7 @@ fn Names.add_option(edit self, group: Size, options: [Text], choice: Choice, num
   match name.lower_ascii() {
     "yes" => @add(group, "y", choice, :alias)
     "no" => @add(group, "n", choice, :alias)
-    else => if options.size == 1 {
-      for word in ["yes", "y"] { @add(group, word, choice, :alias) }
-    }
+    else => if options.size == 1 { @add_yes(group, choice) }
   }
 
   number = numbering else return
@@ -57,6 +61,10 @@ fn Names.add_option(edit self, group: Size, options: [Text], choice: Choice, num
     if not printed.ends_with(".") { @add(group, printed, choice, :numbering) }
     @add(group, "{printed} {name}", choice, :numbering)
   }
+}
+
+fn Names.add_yes(edit self, group: Size, choice: Choice) {
+  for word in ["yes", "y"] { @add(group, word, choice, :alias) }
 }
 
 fn Names.add(edit self, group: Size, words: Str, choice: Choice, kind: Kind) {

@@ -116,8 +116,19 @@ pub fn match_at(layout: Layout, index: Index, page: Page, line: Range) -> Match?
   for at in number.range.end..line.end {
     has_label = matching.matches_at(layout.anchors, index, page, at)
       .any(found => found.is_clear and layout.anchors[found.anchor].role is :label)
-    if has_label or page.key(at) == "?" or boxes.stands_at(page, at) { return none }
+    has_box = boxes.stands_at(page, at)
+      or is_unclear_box(page, at, Range { ..line, start: number.range.end })
+    if has_label or has_box or page.key(at) == "?" { return none }
   }
 
   Match { anchor, range: number.range, score: 0, is_number: true }
+}
+
+// Whether some words start or end with a box like "[#]", as an option's do.
+fn is_unclear_box(page: Page, at: Int, words: Range) -> Bool {
+  if page.key(at) is not "[" | "(" or page.gap(at) is :joined { return false }
+  box = boxes.unclear(page, at)?.range else return false
+  (box.start == words.start or box.end == words.end) and every inside in box.start..box.end {
+    not page.is_word(inside) or boxes.is_tick(page, inside)
+  }
 }

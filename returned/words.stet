@@ -339,18 +339,29 @@ fn Finder.is_meant(self, name: Name) -> Bool {
 // The S in "S [ ] M [ ] L" has only lost its box, and so has the L in "[ ] S [ ] M L".
 fn Finder.has_lost_box(self, place: Place, found: [Match]) -> Bool {
   [name] = found else return false
-  follows_box = @is_in_list(@matches[place.after], place.group)
-    and not @page.gap(name.range.start).starts_line()
-  precedes_box = @matches.get(place.next()) is some(next)
-    and @is_in_list(next, place.group)
-    and next.range.start == name.range.end
-    and @page.gap(next.range.start) is not :paragraph
-
-  // This is the numbering in "a. [ ] Cat".
-  is_numbering = precedes_box
+  last = @matches[place.after]
+  next = @matches.get(place.next())
+  is_before_box = next is some(option)
+    and @anchor(option).role is :option(_)
+    and option.range.start == name.range.end
     and not @page.gap(name.range.end).starts_line()
-    and @page.key(name.range.end - 1) is "." | ")"
-  is_numbering or (follows_box or precedes_box) and @is_missing(place, name)
+
+  // The box may be its own, as in "a. [ ] Cat", or have been taken for another group's.
+  is_numbering = @page.key(name.range.end - 1) is "." | ")"
+  if is_before_box
+      and (is_numbering or next is some(option) and not @is_in_list(option, place.group)) {
+    return true
+  }
+
+  // A name that's set apart from a list, or under a row of boxes, is no part of it.
+  is_under_row = not last.boxes.is_empty() and not @page.gap(last.range.start).starts_line()
+  is_apart = match @page.gap(name.range.start) {
+    :paragraph => not last.boxes.is_empty()
+    :line => is_under_row
+    else => false
+  }
+
+  not is_apart and @is_missing(place, name)
 }
 
 // Whether a name is beside some of its group's boxes, and its own isn't one of them.

@@ -49,7 +49,8 @@ test "a number doesn't count where the message has that label" {
 }
 
 test "nor on a line that has a box, a question mark or another label" {
-  expect reply("1. [ ] Ann") == "stray: 1. [ ] Ann"
+  line = each("1. [ ] Ann", "1. [#] Ann", "1. Ann [x)")
+  expect reply(line) == "stray: {line}"
   expect reply("1. Who, me?") == "stray: 1. Who, me?"
   expect reply("1. Any comments: none") == "Comments=none"
   expect reply("3. Call init() twice") == "Steps=Call init() twice"

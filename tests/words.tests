@@ -66,7 +66,7 @@ test "options that have only lost their boxes aren't chosen" {
   gap = each("\n", "\n\n")
   expect read(order, "Size:\nS{gap}M{gap}L") == "stray: S | stray: M | stray: L"
   expect read(order, "Size:{each(" S ", "\nS\n")}[ ] M [x] L") == "Size=[L] | stray: S"
-  expect read(order, "Size: [x] S [ ] M L") == "Size=[S] | stray: L"
+  expect read(order, "Size:{each(" [x] S [ ] M L", "\n[x] S\n[ ] M\nL")}") == "Size=[S] | stray: L"
   expect read(order, "Size: S [ ] S [ ] M [ ] L") == "Size=[S]"
 }
 
@@ -222,4 +222,11 @@ test "a name may also be a label that the copy has left out" {
   expect read(blank, "Contact by:\nPhone") == "Contact by=[Phone]"
   expect read(blank, "Contact by: Email\nEmail a@b.c") == "Contact by=[Email] | Email=a@b.c"
   expect read(blank, "Contact by: [ ] Email [ ] Phone\nEmail\nPhone") == ""
+}
+
+test "a label that's typed twice, or a lost box among sub-options, chooses nothing" {
+  expect read("Agree? [ ]", "Agree?\nAgree?") == "stray: Agree?"
+  blank = "Drink:\n[ ] Tea\n  ( ) Hot\n  ( ) Iced\n[ ] Milk"
+  expect read(blank, blank.replace("[ ] Milk", "Milk")) == "stray: Milk"
+  expect read(blank, blank.replace("[ ] Tea\n  ( )", "Tea\n  (#)")) == "stray: Tea | stray: (#) Hot"
 }
