@@ -202,7 +202,7 @@ fn unclear_around(page: Page, at: Int) -> Range? {
 }
 
 // Returns the options whose words follow a box.
-fn options_after(
+pub fn options_after(
   anchors: [Anchor],
   index: Index,
   page: Page,

@@ -117,18 +117,20 @@ pub fn match_at(layout: Layout, index: Index, page: Page, line: Range) -> Match?
     has_label = matching.matches_at(layout.anchors, index, page, at)
       .any(found => found.is_clear and layout.anchors[found.anchor].role is :label)
     has_box = boxes.stands_at(page, at)
-      or is_unclear_box(page, at, Range { ..line, start: number.range.end })
+      or is_unclear_box(layout, index, page, at, Range { ..line, start: number.range.end })
     if has_label or has_box or page.key(at) == "?" { return none }
   }
 
   Match { anchor, range: number.range, score: 0, is_number: true }
 }
 
-// Whether some words start or end with a box like "[#]", as an option's do.
-fn is_unclear_box(page: Page, at: Int, words: Range) -> Bool {
+// Whether some words start or end with a box like "[#]", or are an option like "[no] Tea".
+fn is_unclear_box(layout: Layout, index: Index, page: Page, at: Int, words: Range) -> Bool {
   if page.key(at) is not "[" | "(" or page.gap(at) is :joined { return false }
-  box = boxes.unclear(page, at)?.range else return false
-  (box.start == words.start or box.end == words.end) and every inside in box.start..box.end {
-    not page.is_word(inside) or boxes.is_tick(page, inside)
-  }
+  box = boxes.unclear(page, at) else return false
+  Range { start, end } = box.range
+  is_scrawl = every inside in start..end { not page.is_word(inside) or boxes.is_tick(page, inside) }
+  is_option = end < words.end
+    and not matching.options_after(layout.anchors, index, page, box, is_on_line: false).is_empty()
+  start == words.start and (is_scrawl or is_option) or end == words.end and is_scrawl
 }

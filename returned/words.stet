@@ -102,6 +102,7 @@ fn Finder.is_in_list(self, found: Match, group: Size) -> Bool {
 
 fn Finder.answer(self, place: Place) -> List<Match> {
   start = @start_of_answer(place) else return []
+  if @starts_question(place, start) { return [] }
   found = @read_names(place, start)
   last = found.last() else return []
   end = last.range.end
@@ -117,8 +118,24 @@ fn Finder.answer(self, place: Place) -> List<Match> {
   if is_list or @has_lost_box(place, found) { [] } else { found }
 }
 
+// The 2 in "2. Size: M" names no option, even where that line isn't one of the form's.
+fn Finder.starts_question(self, place: Place, start: Int) -> Bool {
+  if not @page.gap(start).starts_line() or @page.key(start) is "y" | "n" { return false }
+  words = pieces.numbering_end(@page, start) else return false
+  name = @names.at(@page, place.group, Range { ..place.text, start }) else return false
+  name.is_short
+    and name.words.end <= words
+    and any at in words..@page.line_end(start, limit: place.text.end) {
+      pieces.is_prompt_mark(@page, at)
+    }
+}
+
 fn Finder.starts_option(self, place: Place, at: Int) -> Bool {
   name = @names.at(@page, place.group, Range { ..place.text, start: at }) else return false
+  if name.is_short and pieces.numbering_end(@page, at) is some(words) and name.words.end <= words {
+    return false
+  }
+
   end = @name_end(place, name.words.end)
   @may_end(place, end)
     or @page.key(end) is "_" | "and"

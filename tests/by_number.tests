@@ -191,3 +191,11 @@ test "a label in a signature doesn't take a number's place" {
 test "a correction may be under an answer that ends with a list" {
   expect reply("> 3. So\n>   1. Open\n\n1. Ann") == "Name=Ann | Steps=So\n1. Open"
 }
+
+test "an option's number and a question's aren't taken for each other" {
+  blank = "1. Pet:\n1. ( ) Cat\n2. ( ) Dog\n\n2. Name: ___"
+  expect read(blank, "1. 2\n2. Ann") == "Pet=[Dog] | Name=Ann"
+  expect read(blank, "Pet:\n1. (x) Cat\n2. (no) Dog") == "Pet=conflict[Cat] | stray: 2. (no) Dog"
+  expect read(blank, "Pet:\n1. ( ) Cat\n2. ( ) Dog\n2. Why?") == "stray: 2. Why?"
+  expect read(blank, "Name: Ann\nPet: Cat\n2. Bob") == "Pet=[Cat] | Name=Ann | stray: 2. Bob"
+}
