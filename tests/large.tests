@@ -94,3 +94,15 @@ test "a correction may be above a long copy" {
     form.read("Owner: Bo\n\nOn Monday, Ann wrote:\n> Owner: Ann\n> {"Name: Rex ".repeat(20_000)}")
   expect reading.get("Owner").text() == "Bo" and reading.entries("Pet").size == 20_000
 }
+
+test "an answer may have endless names, or a number that's typed over and over" {
+  form = Form.parse("1. Size: ( ) S ( ) M\n2. Steps:\n")
+  returned = each("1. {"S, ".repeat(20_000)}M", "{"1. S\n".repeat(20_000)}1. M")
+  expect form.read(returned).get("Size").answer == :conflict(["S", "M"])
+}
+
+test "an answer by number may be a long list" {
+  steps = List.filled_by(20_000, n => "{n + 1}. Step").join("\n")
+  reading = Form.parse("1. Name: ___\n2. Steps?\n").read("2. \n{steps}")
+  expect reading.get("Steps").text() == steps and reading.get("Name").answer is :unanswered
+}
