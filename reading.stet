@@ -23,9 +23,9 @@ pub data Field {
   entry: EntryId?,
   answer: Answer,
   // Where the answer is. It has several spans if it wraps, or has underscores or hints inside it.
-  // For a group, these are its marked boxes.
+  // For a group, these are its marked boxes and the words that name its options.
   spans: List<Span>,
-  // Where the label is, or none if the copy has lost it.
+  // Where the label or the number that stands for it is, or none if the copy has lost it.
   label_span: Span?,
 }
 

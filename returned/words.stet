@@ -148,7 +148,7 @@ fn Finder.start_of_answer(self, place: Place) -> Int? {
   last = @matches[place.after]
   var start = @skip_hints(place, place.text.start)
   if not last.boxes.is_empty() { start = try @after_boxes(place, start) }
-  if start == place.text.end { return none }
+  if start >= place.text.end { return none }
   line = Range { start, end: @page.line_end(start, limit: place.text.end) }
   is_left_out = @hint_end(place, start) is not none or @page.is_skipped(start)
   if is_left_out or email.ends_message(@page, line) or @is_under_another(last, start) {
@@ -235,7 +235,8 @@ fn Finder.read_names(self, place: Place, start: Int) -> List<Match> {
   }
 
   if found.is_empty() or not @may_end(place, end) { return [] }
-  if @ends_line(place, end) { return found }
+  goes_on = end < place.text.end and @page.gap(end) is :line and @page.key(end) is "or" | "and"
+  if @ends_line(place, end) and not goes_on { return found }
   if @page.key(end) == "." { found[found.size - 1].range.end += 1 }
   chosen = Set.of(found.map(name => name.named))
   remark = @remark(place, end)
@@ -264,7 +265,7 @@ fn Finder.has_blank(self, name: Name) -> Bool {
 }
 
 fn Finder.ends_line(self, place: Place, at: Int) -> Bool {
-  at == place.text.end or @page.gap(at).starts_line()
+  at >= place.text.end or @page.gap(at).starts_line()
 }
 
 // If a comma, an "and" or both are at a token, returns where the next name would start.
@@ -332,7 +333,6 @@ fn Finder.has_name(self, place: Place, text: Range, besides: Set<Size?>) -> Bool
     }
 
     if name is some(own) and not besides.has(own.choice.option) and @is_meant(own) { return true }
-
     at = hint_end else name?.words.end else at + 1
   }
 

@@ -199,3 +199,8 @@ test "an option's number and a question's aren't taken for each other" {
   expect read(blank, "Pet:\n1. ( ) Cat\n2. ( ) Dog\n2. Why?") == "stray: 2. Why?"
   expect read(blank, "Name: Ann\nPet: Cat\n2. Bob") == "Pet=[Cat] | Name=Ann | stray: 2. Bob"
 }
+
+test "a numbered hint may end a copy that answers by number" {
+  expect read("1. Go? [ ] Yes [ ] No\n7. Be brief\nand be kind.", "1. \n7. Be brief\nand be kind.")
+    == ""
+}

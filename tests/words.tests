@@ -60,6 +60,7 @@ test "anything else answers nothing" {
   )
   expect read(order, "{label} {words}") == "stray: {words}"
   expect read(order, "Size: M, or else\nan L") == "stray: M, or else | stray: an L"
+  expect read(order, "Size: M\nor L") == "stray: M | stray: or L"
 }
 
 test "options that have only lost their boxes aren't chosen" {
