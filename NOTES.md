@@ -27,6 +27,8 @@ Labels
 - An option is named without its hints too. Where two in a group are the same, each keeps them, as in "Basic (yearly)".
 - Boxes with no label are known by their first option. An option's blank is a separate text field with the option's name.
 - Words that lengthen a label are at the margin if they start no further in than the line of the label above. They may have a bullet or a number before them.
+- Digits after a sign start the answer, so `Phone +44______` is the field "Phone".
+- A form's own title above `═══` is a field with a blank if a section's underlined title comes next, as it is above dashes. A line of `===` makes it a title.
 - A label that's typed twice is read at its first place, and a second line with it is stray.
 
 Answers
@@ -45,7 +47,6 @@ Answers
 - Under a filled-in form, the labels in a signature are stray, unless one of them is a label that the form above has lost, or starts an entry.
 - A filled-in earlier message that adds no answer is stray as a whole, with its quote marks. In one that isn't filled in, only the lines that aren't the form's are stray, such as the sender's greeting. Its header never answers anything. The boxes that came marked only count there if something else is filled in.
 - A reply that's on both sides of the quoted form is read as two, and the upper one wins for a label that both have, unless their marks conflict.
-- A labeled reply under a quoted, filled-in copy is a correction, if nothing is typed between the quoted lines.
 - A correction of a group replaces its options' blanks too, but only those of its sub-options that it has.
 - A Markdown code block in an answer is kept as it is, and isn't searched for labels. In a form that's itself printed in a code block, blanks are dropped as usual. A `#` line in a form's code block is only a heading if the form has none outside.
 
@@ -72,13 +73,20 @@ Check boxes
 - Text that's typed beside a grid's introduction is stray.
 
 In words
-- A group or a grid's row may be answered with its options' names, after its label or its boxes or on the next line. A name counts as a mark on its box.
-- A remark after the names is stray. If it has another option's name, nothing is answered. Nor is it by names with only spaces or line breaks between them.
+- A remark is stray with its comma, dash or bracket. It goes on in the next line if that starts in lowercase, or after a comma, "or", "and" or an open bracket. A remark with a box in it answers nothing.
+- In a remark, the s in "it's" isn't a name. Nor is a letter, a number, Y or N before another word, as in "a big one", unless that word is "or" or "and".
+- Words that could name two options name neither. A name wins over Y and N, and those win over a letter.
+- A name may keep its option's hints. Only a colon after it leads to the option's blank.
+- Names under a group's boxes count even if a remark is beside the boxes, unless that asks something or has a name in it.
+- Names at a group's second place only count toward a conflict, as its boxes do.
 
 By number
-- A line that starts with a question's number stands for its label, where the message doesn't have that label, and the line has no box, question mark or other label.
-- A number stands for nothing if two questions have it, if it's a section's, or if its question is in a repeatable section.
-- A list that starts inside a text answer, indented or at 1, stays there while it counts on. Any other line after an answer by number is stray if it starts with a number that no question has.
+- A question's number has a digit, as 12, 2b and 3.1 do. A group with no label before it has the number that only its first option has, as in `3. [ ] I agree`.
+- A number that ends its line, with no space, only counts right after an answer by number.
+- A number that's typed twice is read at its first place, and a second line with it is stray. A choose-one group's two places may be a conflict.
+- The lines under a stray number are stray too, up to the next label or number. That's so even after an empty line.
+- A label's words with no colon don't keep a number from counting, if they're in the middle of its line and the label starts a line on the form.
+- A reply on both sides of a quote is one message to its numbers. A label in a signature only keeps its number from counting if it's numbered or ends with a question mark.
 
 Repeatable sections
 - A new entry starts where the copy goes back to an earlier label of the section, with or without the title. So an entry's fields have to stay in order.

@@ -63,11 +63,11 @@ There's no special markup. These are recognized as they're usually written:
 A copy may shift its spacing, change case, wrap labels and answers, delete hints, fields or options, move fields, be quoted with `>`, and have a scanner's slips between 0 and o, 1 and l, or m and rn. NOTES.md has the finer rules.
 
 ## Replies by email
-A reply may have just some of the questions. Above or under the quoted blank form, it gives the answers that it gives by itself, and the rest are unanswered. The quoted message is stray, with its header or the line that introduces it.
+A reply may have just some of the questions. Above or under the quoted blank form, it gives the answers that it gives by itself, and the rest are unanswered. The form's own lines and its bare `>` lines aren't stray. Its header or the line that introduces it is, and so is anything that its sender wrote around it.
 
-Above an earlier filled-in copy, a reply wins for each label that it has, even one that it leaves empty. The earlier copy answers the other questions, without its quote marks, and its answers that were replaced are stray. In a longer thread, each message wins over those under it.
+Above an earlier filled-in copy, or under a quoted one, a reply wins for each label that it has, even one that it leaves empty. The earlier copy answers the other questions, without its quote marks, and its answers that were replaced are stray. In a longer thread, each message wins over those that it quotes.
 
-Text under a quoted form is only a reply if it has a label, and nothing is typed in or between the quoted lines. Otherwise it's read with the quote, as answers that are typed between the questions are. A label's words in the middle of a sentence, with no colon, don't make it a reply, and nor do they make a correction. A form with no quote marks has to come right after its header, word for word, to have a reply under it, and then there may be none above it.
+Text under a quoted form is only a reply if it has a label, and no answers are typed between the quoted lines. Otherwise it's read with the quote, as answers that are typed between the questions are. A label's words in the middle of a sentence, with no colon, don't make it a reply, and nor do they make a correction. A form with no quote marks has to come right after its header, word for word, to have a reply under it, and then there may be none above it.
 
 An earlier message is known by the form's labels in it, and by one of these:
 
@@ -78,6 +78,42 @@ An earlier message is known by the form's labels in it, and by one of these:
 | No marks, under "Original Message", a `From:` header or `On Monday, Sam wrote:` | Go back to a part of the form that the reply has reached, or start the message, after at most a greeting that ends with a comma |
 
 Any other quote or header is read as a part of the reply, and may be in one of its answers. A header with no `Sent:` or "Original Message" needs an empty line above it. It isn't noticed if the form has a "From" of its own, unless it has a `Subject:` and some line that the form doesn't.
+
+## Answers in words
+A group or a grid's row may be answered with its options' names. They come after its label or its boxes, or on the next line that isn't empty. A name counts as a mark on its box, so two in a choose-one group are a conflict. The field's spans hold the names, and what's between them.
+
+| A copy has | It gives |
+|-|-|
+| `Size: m.` | M. Case and a closing full stop don't matter. |
+| `Days: Mon, Tue and Wed` | All three. The longest name wins, so "Fish and chips" can be one option. |
+| `Smoker? N`, `Pet: b`, `Pet: b. Dog` | No, and the option that's printed with that letter or number, unless that's another option's name |
+| `Agree? yes` | A lone box. A "no" there is stray. |
+| `Drink: Other: juice` | Other, with "juice" in its blank |
+| `Allergies? Yes, nuts` | Yes, and a stray remark. One may follow a comma, a spaced dash, a full stop or an opening bracket. |
+| `Size: S, M or L`, `Allergies? Yes, no nuts` | Nothing, since the remark has another option's name. All the words are stray. |
+| `Allergies? No idea`, `Allergies? Yes No` | Nothing. With only spaces or line breaks between names, a scanner may have lost their boxes. |
+
+It stops there:
+- A name has to be spelled as the form has it, without a scanner's slips, a bullet or emphasis.
+- One name that's left when a scanner has lost all of a group's other options and boxes is read as an answer. So is a list's last option, if it has lost its box and has an empty line above it. Otherwise a name among its group's boxes is stray if its own box is missing.
+- All that follows `Other:` is its blank, even a name. So is a name that's typed on that blank, or right under text that's on it.
+- Names on the next line are only for the last field of the line above.
+- A box with no label of its own, as in `[ ] I agree`, has to be in the copy or be answered by number. `I agree: yes` is stray.
+
+## Answers by number
+A line that starts with a question's number, then `.`, `)` or `:` and a space, stands for that question's label, and its `label_span` is the number. So `1. Priya` and `2) yes` answer the first two questions. Where fields share the form's line, the number is the first one's. Numbers and labels may be mixed, and a number counts as a label in the rules for emails and corrections.
+
+- A number doesn't count if the message has that label, or if its line has a box, a question mark or another question's label.
+- It stands for nothing if two questions have it, if it's a section's, or if its question is in a repeatable section.
+- A list that starts inside a text answer, indented or at 1, stays in that answer while it counts on at the same indent.
+- Any other line after an answer by number is stray if it starts with a number that no question has.
+
+Where the text can't settle it, those rules do:
+- A list at the margin takes in the next number. After `3. Like so` and steps 1 to 3, `4. None` is a fourth step. And `1. Ann` right under a text answer starts a list, even if it was meant for question 1.
+- A list that's in no answer, such as one in a greeting, is read as answers by number. So is one that starts at 1 under a quote, if that has question 1 or ends with an answer, and nothing is typed between its lines.
+- A numbered line that doesn't count, such as `2. Maybe?`, is ordinary text, and may go on with the answer above.
+- `3. Email` is the label of a question "Email", if that has no colon or question mark on the form.
+- An option that has lost its box, as in `2. Dog`, answers question 2 if the copy doesn't have that label.
 
 ## Numbered and lettered options
 Numbering after a box is a whole number or one letter, followed by "." or ")" or set in round brackets, with the option's words after it. It's left out of the names where every option of the group has it, it counts up from 1, a or A, and the names would still differ without it. A copy may then keep or drop it. In any other group it's a part of the name, and a copy has to keep it. Either way, the marked box is read.
@@ -137,7 +173,7 @@ It stops there:
 - A label of one or two words above a grid, such as "Email:", is still a field, unless it says how many to choose or starts with "Rate" or "Ratings". To keep a longer one a field, give it a blank or an empty line.
 
 ## Limits
-- The words that mark choose-one groups, repeats and an email's closing are English. Labels and answers can be in any language.
+- The words that mark choose-one groups, repeats and an email's closing are English, and so are "and", "yes", Y and N in an answer. Labels and answers can be in any language.
 - A label with any other misspelling isn't found. Its field is unanswered, and its line is stray if it still looks like a label. Otherwise it's read as more of the answer above.
 - A label that a copy has lengthened, as `Cell Phone:` does `Phone:`, is still read. The added words are stray if they're at most three, are all capitalized, start at the margin and have one space after them, and the label starts a line on the blank form. Otherwise they join the answer above. The end of a wrapped answer that looks the same, as in `Lee Phone: 555`, is stray too.
 - A marked box on the blank form is taken for an example if no empty box is on its line and it follows a word such as "with" or "Example:", or if it's alone after a colon with options under it. A `■`, `●`, `✅` or `☑` that starts a list is a bullet, unless the line above is a Markdown or bold heading or ends with a colon, a question mark or a hint. A last line such as `(*) Required` is a footnote.
@@ -147,7 +183,7 @@ It stops there:
 - Some layouts are misread, which `form.questions()` shows: a table of text cells under column headings, a grid with its boxes before its labels, a list whose words are set to the right, which is taken for sub-options, options with no words such as `( ) $$`, and a label that's only one space after another group's option.
 - What the sender wrote under a quoted form's last question, before any closing, can't be told from an earlier copy's answer to it.
 - Give `read` an email's body, since a `Date:` or `Subject:` in its own header could be taken for a field.
-- Reading a 10 MB copy takes about a second and 330 MB, and up to four times as long if it repeats the form or its groups. An email that quotes the form takes up to four times the time and three times the memory, and each of its messages adds time for every field of the form. Time grows with the square of how often the form prints the same words, so 1,000 Yes or No questions take under a second.
+- Reading a 10 MB copy takes about a second and 330 MB, and up to four times as long if it repeats the form or its groups. One that's nothing but short answers by number or in words takes up to 3 seconds and 1.5 GB. An email that quotes the form takes up to four times the time and three times the memory, and each of its messages adds time for every field of the form. Time grows with the square of how often the form prints the same words, so 1,000 Yes or No questions take under a second.
 
 ## What's proved
 These hold for every form and copy, whenever `read` returns. Each says where its proof stops. They take the form's fields and groups as `parse` learned them, and that's only tested.
@@ -156,7 +192,7 @@ These hold for every form and copy, whenever `read` returns. Each says where its
 - Every span's line, a label's too, is the line that its first byte is on. Its column is only tested.
 - Each word or symbol that was judged to be typed is in its field's spans, or is handed back as stray. Judging what was typed, for which field, and whether a later message replaced it, is only tested.
 - A text answer's spans always hold something besides underscores. That an answer's text is what its spans hold, and that hints and unused blanks are left out of them, is only tested.
-- A group's answer names every option whose box was found marked, and no other. Finding the options and their boxes, naming them, telling a mark from an empty box, and deciding whether a group's second place counts, or which of an email's messages does, are only tested.
+- A group's answer names every option whose box was found marked, and no other. Here and below, a name that was read as an answer is such a box. Finding the options, their boxes and the words that name them, naming them, telling a mark from an empty box, and deciding whether a group's second place counts, or which of an email's messages does, are only tested.
 - In a choose-one group, a box that was found marked is a conflict with a second one, or with any unclear mark that was counted. Nothing is a conflict with fewer than two marks, or in a field that `questions` doesn't list as choose-one. Counting the unclear marks is only tested.
 - A group whose own wording was read as "one" or "several" is of that kind, whatever its boxes or its heading. Nothing else lets round boxes, or opposites, take several. Other boxes with no wording take one just when their heading or grid says so. Reading the wording, working out its reach, and noticing round boxes and opposites are only tested.
 
@@ -188,9 +224,13 @@ Besides examples, the tests make up forms, fill them in, and expect just what th
 | Copies in emails, above signatures and earlier copies | The answers of the copy by itself |
 | Replies to some of the questions, with the form quoted above or under them in many ways | The answers of the reply by itself, and each typed word once |
 | Threads of corrections above a filled-in copy | Each question's answer from the latest message that has it |
+| Corrections under a quoted copy, or on either side in turn | What they give above it |
+| Groups that are answered in words, with remarks, and under quoted questions | What marking those boxes gives, and only the remarks as stray text |
+| Replies and corrections by number, with lists in their answers | What typing at those labels gives |
+| Numbered lines above a reply that has those labels | The answers of that reply by itself |
 | Issues with code blocks that look like the template | Each answer as it was typed |
 | Copies with tabs, wide letters, emoji and every kind of line break | The line and column that counting from the start gives |
 
-On jumbled forms and copies they check that an untouched form has no text answers or stray text, that a field's hint in brackets doesn't come back when some fields are filled in, that each typed word comes back exactly once, even from an email, that quoting the form under a copy changes no answer, that an answer's text is what its spans hold, and that nothing crashes.
+On jumbled forms and copies they check that an untouched form has no text answers, answers in words or stray text, that a field's hint in brackets doesn't come back when some fields are filled in, that each typed word comes back exactly once, even from an email, that quoting the form under a copy changes no answer, that an answer's text is what its spans hold, and that nothing crashes.
 
 That `read` never crashes isn't proved. Indexes and arithmetic that aren't proved are checked at run time.
