@@ -84,7 +84,7 @@ By number
 - A question's number has a digit, as 12, 2b and 3.1 do. A group with no label before it has the number that only its first option has, as in `3. [ ] I agree`.
 - A number that ends its line, with no space, only counts right after an answer by number.
 - A number that's typed twice is read at its first place, and a second line with it is stray. A choose-one group's two places may be a conflict.
-- The lines under a stray number are stray too, up to the next label or number. That's so even after an empty line.
+- A number that no question has is stray after an empty line too, and so are the lines under it, up to the next label or number.
 - A label's words with no colon don't keep a number from counting, if they're in the middle of its line and the label starts a line on the form.
 - A reply on both sides of a quote is one message to its numbers. A label in a signature only keeps its number from counting if it's numbered or ends with a question mark.
 
