@@ -68,3 +68,12 @@ pub fn single_choice(marked: [Text]) -> Answer {
 pub fn quoted(text: Str) -> Text {
   text.lines().map(line => if line.is_empty() { ">" } else { "> {line}" }).join("\n")
 }
+
+pub const outing = """
+  1. Name: ________
+  2. Relationship (to the child): ________
+  3. Home address: ________
+  4. Are you coming? [ ] Yes [ ] No
+  5. Describe any special needs.
+  ________________
+  """

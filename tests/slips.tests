@@ -1,0 +1,43 @@
+// A scanner may have misspelled the label that follows a question's number.
+
+import filledforms { Form }
+import ./helpers { outing, read }
+
+test "a numbered label may have a slip" {
+  returned = """
+    1. Name: Ann
+    2. Relationshp (to the child): ________
+    3. Home adress: 1 High St
+    4. Are you comng? [x] Yes [ ] No
+    5. Descrbe any specal needs.
+    ________________
+    """
+  expect read(outing, returned) == "Name=Ann | Home address=1 High St | Are you coming?=[Yes]"
+  expect read(outing, "2. Relationshp: ________") == ""
+  expect read(outing, "2. Relationshp: sister") == "Relationship=sister"
+}
+
+test "a character may be wrong, missing or added" {
+  label = each("Nane", "Nate", "Nae", "ame", "Naame", "Na'me", "Name.", "|ame", "Narnc")
+  returned = "1. {label}: Ann"
+  expect read(outing, returned) == "Name=Ann"
+  expect Form.parse(outing).read(returned).get("Name").label_span?.end == returned.size - 4
+}
+
+test "other words after the number are an answer by number" {
+  expect read(outing, "1. Nate") == "Name=Nate"
+  expect read(outing, "1. Note: Ann") == "Name=Note: Ann"
+  expect read(outing, "3. Address: 1 High St") == "Home address=Address: 1 High St"
+  expect read(outing, "3. Home adress is new") == "Home address=Home adress is new"
+}
+
+test "a misspelled label needs its own number" {
+  expect read(outing, "Nane: Ann") == "stray: Nane: Ann"
+  expect read(outing, "3. Nane: Ann") == "Home address=Nane: Ann"
+  expect read("## A\n1. Name: __\n\n## B\n1. Team: __", "1. Nane: Ann") == "stray: 1. Nane: Ann"
+}
+
+test "another question's label is still that label" {
+  expect read("1. Name: __\n2. Game: __", "1. Game: chess") == "Game=chess"
+  expect read("1. Phone: __\n2. Phone Number: __", "2. Phone Numbr: 5") == "Phone Number=5"
+}
