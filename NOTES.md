@@ -3,6 +3,7 @@
 ## Open questions
 - Should a numbered line that doesn't count be stray after an answer by number? The ticket only says so for a number that no question has. So `2. Maybe?`, or a 2 that two questions have, goes on with the answer above, as it does after a label.
 - Should `1. Ann   Age: 31` answer both, where Name and Age share the form's line? I took Age for another question's label, so the number doesn't count and `1. Ann` is stray.
+- Should a slip count inside a list? I read it as the right spelling is read there, so `1. Game: chess` in an answer's list is the label of `1. Name:`.
 
 ## Rules that must always hold
 1. A hint or a blank that I left alone is never my answer, so a form that comes back untouched has no stray text, and no answers but the boxes that came marked.
@@ -18,6 +19,7 @@
 11. A question that I didn't answer anywhere is unanswered.
 12. Answering in words or by number gives the answers and conflicts that marking those boxes, or typing at those labels, gives.
 13. A number never replaces an answer that I gave at its label in the same message.
+14. A question that I left empty stays unanswered when a scanner makes a slip in its numbered label, of the kinds that README.md gives.
 
 ## Other rules
 Labels
@@ -59,7 +61,7 @@ Check boxes
 - An option's own wording, as in `[ ] Cheese (choose one)`, is for its sub-options if it has any. The colon in `( ) Card:` above sub-options isn't a blank.
 - An option isn't a sub-option where it only lines up with the one above: after numbering that's set to the right, or under a first option that has a label or a bullet before it, if the list never comes back out.
 - A mark that can't be read, or an option that two levels of a list both have, goes to the level that it's lined up with in the copy.
-- The boxes of a question that the form doesn't have, or whose label is misspelled, aren't another group's. They're only read if their words are the options of just one group, which the copy doesn't have elsewhere.
+- The boxes of a question that the form doesn't have, or whose label is misspelled and so isn't found, aren't another group's. They're only read if their words are the options of just one group, which the copy doesn't have elsewhere.
 - A choose-one group that's typed twice is a conflict if its places together mark two options, clearly or not. The conflict names them all, though the other places stay stray or in the answer that they were typed in. With no conflict, it's read at its first place. A place in a signature, a message that's replied to or a code block doesn't count.
 - A box that came marked on the blank form counts as chosen, so marking another without clearing it is a conflict in a choose-one group. But `(o)`, `(v)`, `(x)` or `(y)` is numbering where it's next to an option's box, or follows the letter before it in a list.
 - Emphasis or a dash between a box and its words isn't in the option's name, but the sign in "-1" or "> 5" is.
@@ -87,6 +89,8 @@ By number
 - A number that no question has is stray after an empty line too, and so are the lines under it, up to the next label or number.
 - A label's words with no colon don't keep a number from counting, if they're in the middle of its line and the label starts a line on the form.
 - A reply on both sides of a quote is one message to its numbers. A label in a signature only keeps its number from counting if it's numbered or ends with a question mark.
+- A misspelled label's letters and words are counted without its hints, and its words by their spaces. Spacing and the slips that any label may have, such as rn for m, cost nothing.
+- A blank on a later line only shows some words to be a misspelled label if the form has it on a later line too.
 
 Repeatable sections
 - A new entry starts where the copy goes back to an earlier label of the section, with or without the title. So an entry's fields have to stay in order.

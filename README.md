@@ -115,6 +115,15 @@ Where the text can't settle it, those rules do:
 - `3. Email` is the label of a question "Email", if that has no colon or question mark on the form.
 - An option that has lost its box, as in `2. Dog`, answers question 2 if the copy doesn't have that label.
 
+### Slips in a numbered label
+Right after such a number, its question's own label may have one character wrong, missing or added, or two if the label has ten letters or more. It needs its colon, question mark, hint or blank right after it, unless it has three words or more. The line is then read as if the label were spelled right, even with boxes or a question mark. So `1. Nane: Ann` gives Name the answer "Ann", and `1. Nane: ____` leaves it unanswered.
+
+It stops there:
+- Any other words after the number are an answer by number, as `1. Nate` and `3. Address: 1 High St` are for "Name" and "Home address". Two letters that are swapped are two slips.
+- A misspelled label with no number isn't found. Nor is one whose number doesn't start its line, as in `## 2. Nots`, or stands for nothing.
+- Words that spell another question's label exactly are that label.
+- Boxes aren't a blank, so a grid's row of one or two words can't have a slip.
+
 ## Numbered and lettered options
 Numbering after a box is a whole number or one letter, followed by "." or ")" or set in round brackets, with the option's words after it. It's left out of the names where every option of the group has it, it counts up from 1, a or A, and the names would still differ without it. A copy may then keep or drop it. In any other group it's a part of the name, and a copy has to keep it. Either way, the marked box is read.
 
@@ -174,7 +183,7 @@ It stops there:
 
 ## Limits
 - The words that mark choose-one groups, repeats and an email's closing are English, and so are "and", "yes", Y and N in an answer. Labels and answers can be in any language.
-- A label with any other misspelling isn't found. Its field is unanswered, and its line is stray if it still looks like a label. Otherwise it's read as more of the answer above.
+- Apart from a slip right after its number, a label with any other misspelling isn't found. Its field is unanswered, and its line is stray if it still looks like a label. Otherwise it's read as more of the answer above.
 - A label that a copy has lengthened, as `Cell Phone:` does `Phone:`, is still read. The added words are stray if they're at most three, are all capitalized, start at the margin and have one space after them, and the label starts a line on the blank form. Otherwise they join the answer above. The end of a wrapped answer that looks the same, as in `Lee Phone: 555`, is stray too.
 - A marked box on the blank form is taken for an example if no empty box is on its line and it follows a word such as "with" or "Example:", or if it's alone after a colon with options under it. A `■`, `●`, `✅` or `☑` that starts a list is a bullet, unless the line above is a Markdown or bold heading or ends with a colon, a question mark or a hint. A last line such as `(*) Required` is a footnote.
 - Digits between a label's words and its blank, with no colon or question mark before them, stay in the label unless they begin with 19 or 20. So `Child 1____` is the field "Child 1", and `Year 20__` is "Year", but `Room 201____` is "Room", with an answer that starts with 201. A copy has to keep its answer apart from a label's number, since `Child 1Ann` doesn't have that label.
@@ -228,6 +237,7 @@ Besides examples, the tests make up forms, fill them in, and expect just what th
 | Groups that are answered in words, with remarks, and under quoted questions | What marking those boxes gives, and only the remarks as stray text |
 | Replies and corrections by number, with lists in their answers | What typing at those labels gives |
 | Numbered lines above a reply that has those labels | The answers of that reply by itself |
+| Copies with slips in their numbered labels, filled in or left empty | What the right spelling gives. Words with more slips are an answer. |
 | Issues with code blocks that look like the template | Each answer as it was typed |
 | Copies with tabs, wide letters, emoji and every kind of line break | The line and column that counting from the start gives |
 

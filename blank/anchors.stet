@@ -94,9 +94,12 @@ pub fn title(page: Page, phrase: Phrase) -> Anchor {
 
 // Lets a copy number the entries of the section that this heads, as in "Child 2".
 pub fn Anchor.allow_number(edit self) {
-  last_words =
-    @parts.find_last_where(part => part.kind is :words) else panic("the first part is words")
-  @parts.insert(last_words + 1, Part { key: "", kind: :number })
+  @parts.insert(@words_end(), Part { key: "", kind: :number })
+}
+
+// Returns the index of the part after its last words.
+pub fn Anchor.words_end(self) -> Size {
+  1 + (@parts.find_last_where(part => part.kind is :words) else panic("the first part is words"))
 }
 
 pub fn option(page: Page, choice: Choice, group: Size, index: Size, write_in: Size?) -> Anchor {

@@ -28,6 +28,8 @@ pub data Field {
   is_above_label: Bool = false,
   // The keys of the tokens that its blanks are printed with.
   blank: List<Text> = [],
+  // Whether its blank starts on a line under its label.
+  is_blank_below: Bool = false,
   // Whether a line of its blank is more than one plain run, as "__/__" and "[    ]" are.
   has_blank_in_parts: Bool = false,
   has_spaced_dots: Bool = false,
@@ -297,6 +299,7 @@ fn Builder.add_blank(edit self, range: Range, is_below_label: Bool) {
 fn Builder.note_blank(edit self, index: Size, range: Range) {
   place = (index, @page.tokens[range.start].line)
   edit field = @layout.fields[index]
+  if field.blank.is_empty() { field.is_blank_below = place.1 > field.line }
   if range.end > range.start + 1 or @last_blank == place { field.has_blank_in_parts = true }
   if pieces.leading_digits(@page, range) is some(digits) { field.leading_digits.push(digits) }
   for at in range.start..range.end {

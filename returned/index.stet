@@ -5,6 +5,7 @@ import ../blank/layout { Layout }
 import ../text/tokens { Page }
 import ./names { Names }
 import ./numbers { Numbers }
+import ./slips { Slips }
 
 // Node 0 is the root, and `ends` lists the anchors whose words end at a node.
 pub type Index {
@@ -12,6 +13,7 @@ pub type Index {
   ends: List<List<Size>>,
   pub readonly names: Names,
   pub readonly numbers: Numbers,
+  pub readonly slips: Slips,
 }
 
 pub fn Index.new(layout: Layout) -> Index {
@@ -20,6 +22,7 @@ pub fn Index.new(layout: Layout) -> Index {
     ends: [[]],
     names: Names.new(layout),
     numbers: Numbers.new(layout),
+    slips: Slips.new(layout),
   }
 
   for number, anchor in layout.anchors {

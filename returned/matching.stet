@@ -1,13 +1,14 @@
 // Finds the places in a returned copy where an anchor might be, and scores each by how much it
 // looks like the printed one. Labels' words also turn up in answers, so words alone aren't enough.
 
-import ../blank/anchors { Anchor, Placement }
+import ../blank/anchors { Anchor, Part, Placement }
 import ../blank/layout { Layout }
 import ../blank/numbering
 import ../blank/pieces
 import ../text/boxes { CheckBox }
 import ../text/tokens { Page, Range }
 import ./index { Index }
+import ./numbers
 
 // A label is worth much more than a hint, since people delete hints.
 const label_score = 10_000
@@ -90,6 +91,11 @@ pub fn matches_at(anchors: [Anchor], index: Index, page: Page, start: Int) -> Li
     if found is some(each) { matches.push(each) }
   })
 
+  if misspelled_label(anchors, index, page, start, matches) is some(label) {
+    matches.retain(found => found.anchor != label.anchor)
+    matches.push(label)
+  }
+
   line = boxes.on_line(page, start)
   if (line else boxes.in_copy(page, start)) is some(box) {
     matches.append(options_after(anchors, index, page, box, is_on_line: line is not none))
@@ -131,6 +137,47 @@ pub fn matches_at(anchors: [Anchor], index: Index, page: Page, start: Int) -> Li
   }
 
   matches
+}
+
+// Returns the label of the question whose number is right before a token, if it has a slip there.
+fn misspelled_label(
+  anchors: [Anchor],
+  index: Index,
+  page: Page,
+  start: Int,
+  exact: [Match],
+) -> Match? {
+  if index.numbers.is_empty() { return none }
+  number = try numbers.before(page, start)
+  own = try index.numbers.anchor(number)
+  anchor = anchors[own]
+
+  // "Name.:" has a slip, though it starts with the label. "Name A:" and "Name#5" have an answer.
+  if exact.first_where(found => found.anchor == own)?.range.end is some(after) {
+    has_speck = page.gap(after) is :joined
+      and not page.is_word(after)
+      and not (page.gap(after + 1) is :joined and page.is_word(after + 1))
+    if not has_speck { return none }
+  }
+
+  rest = anchor.parts[anchor.words_end()..]
+  end = try index.slips.words_end(own, page, start, end => {
+    match_parts(page, rest, anchor, Range { start, end })?.0 else end
+  })
+
+  // The words may be another label or a hint, or the label itself after a word of their own.
+  var is_spelled_right = false
+  for at in number.range.start..end {
+    index.each_at(page, at, (other, words_end) => {
+      reach = match_rest(page, anchors[other], Range { start: at, end: words_end })?.0 else return
+      is_other = at <= start and other != own and anchors[other].role is not :option(_)
+      is_lengthened = at > start and other == own and page.gap(at) is not :joined
+      if reach >= end and (is_other or is_lengthened) { is_spelled_right = true }
+    })
+  }
+
+  if is_spelled_right { return none }
+  match_label(page, anchor, own, Range { start, end }, has_slip: true)
 }
 
 // "[x] Red wine" isn't its group's Red, nor is "Not OK [x]" its OK.
@@ -353,13 +400,21 @@ data Clues {
   continues_in_lowercase: Bool,
 }
 
-fn match_label(page: Page, anchor: Anchor, number: Size, words: Range) -> Match? {
-  (end, rewritten) = try match_rest(page, anchor, words)
+// `words` are the label's first ones, or all of them if they have a slip.
+fn match_label(
+  page: Page,
+  anchor: Anchor,
+  number: Size,
+  words: Range,
+  has_slip: Bool = false,
+) -> Match? {
+  rest = anchor.parts[if has_slip { anchor.words_end() } else { 1 }..]
+  (end, rewritten) = try match_parts(page, rest, anchor, words)
   start = lead_start(page, anchor, words.start)
   clues = Clues {
     has_lead: start < words.start and page.key_of(Range { start, end: words.start }) == anchor.lead,
     has_prompt_mark: any at in words.end..end { page.key(at) is ":" | "?" | ";" },
-    has_same_case: page.spelling(words.start) == anchor.first_token,
+    has_same_case: has_slip or page.spelling(words.start) == anchor.first_token,
     starts_cell: starts_cell(page, start),
     ends_cell: ends_cell(page, end),
     starts_lowercase: page.starts_lowercase(words.start),
@@ -437,11 +492,15 @@ fn score(anchor: Anchor, clues: [Bool], range: Range, rewritten: Range?) -> Int 
 // Matches the parts after a label's first words. Returns their end, and any hint that was
 // rewritten.
 fn match_rest(page: Page, anchor: Anchor, words: Range) -> (Int, Range?)? {
+  match_parts(page, anchor.parts[1..], anchor, words)
+}
+
+fn match_parts(page: Page, parts: [Part], anchor: Anchor, words: Range) -> (Int, Range?)? {
   is_bold = page.key(words.start - 1) == "*" and page.gap(words.start) is :joined
   var end = words.end, rewritten: Range? = none
-  for part in anchor.parts[1..] {
+  for part in parts {
     match part.kind {
-      :words => end = try key_end(page, end, part.key)
+      :words => end = try page.key_end(end, part.key)
       :number => {
         digits = if page.key(end) == "#" { end + 1 } else { end }
         is_closed = anchor.is_heading or page.key(digits + 1) is ":" | "("
@@ -450,7 +509,7 @@ fn match_rest(page: Page, anchor: Anchor, words: Range) -> (Int, Range?)? {
         }
       }
       :symbol => if is_symbol(page, end, part.key) { end += 1 }
-      :hint => if key_end(page, end, part.key) is some(after) {
+      :hint => if page.key_end(end, part.key) is some(after) {
         end = after
       } else if rewritten is none and rewritten_hint_end(page, end) is some(after) {
         rewritten = Range { start: end, end: after }
@@ -473,18 +532,6 @@ fn is_symbol(page: Page, at: Int, key: Str) -> Bool {
 fn rewritten_hint_end(page: Page, start: Int) -> Int? {
   end = try page.bracket_end(start)
   if page.key(end) is ":" | "?" and page.gap(end) is :joined { end } else { none }
-}
-
-// If the tokens from `start` on spell out a key, returns where they end.
-fn key_end(page: Page, start: Int, key: Str) -> Int? {
-  var rest = key, end = start
-  while not rest.is_empty() {
-    if end == page.size() { return none }
-    rest = try rest.strip_prefix(page.key(end))
-    end += 1
-  }
-
-  end
 }
 
 // Returns where the bullet or numbering before an anchor's words starts. At the start of a line it

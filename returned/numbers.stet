@@ -85,6 +85,25 @@ pub fn at(page: Page, start: Int) -> Number? {
   Number { range: Range { start, end: mark + 1 }, key: key_of(digits), value: digits.to_int() }
 }
 
+// Returns the number that starts a line, if a token is the first after it, apart from decoration.
+pub fn before(page: Page, words: Int) -> Number? {
+  if page.gap(words).starts_line() or page.is_word(words - 1) or page.is_decoration(words) {
+    return none
+  }
+
+  var end = words
+  while page.is_decoration(end - 1)
+      and not page.is_word(end - 2)
+      and not page.gap(end - 1).starts_line() {
+    end -= 1
+  }
+
+  if page.gap(end) is :joined { return none }
+  var start = end - 1
+  while page.gap(start) is :joined { start -= 1 }
+  if page.gap(start).starts_line() { at(page, start) } else { none }
+}
+
 // Whether there's a space after it, even at the end of its line.
 pub fn Number.has_space(self, page: Page) -> Bool {
   not page.gap(@range.end).starts_line() or page.text.get(page.tokens[@range.end - 1].end) == ' '

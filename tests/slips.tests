@@ -41,3 +41,30 @@ test "another question's label is still that label" {
   expect read("1. Name: __\n2. Game: __", "1. Game: chess") == "Game=chess"
   expect read("1. Phone: __\n2. Phone Number: __", "2. Phone Numbr: 5") == "Phone Number=5"
 }
+
+test "a label of ten letters may have two slips" {
+  blank = "1. Home phone: __\n2. Work phones: __"
+  expect read(blank, "1. Hme phne: 5\n2. Wrk phnes: 6") == "Home phone=Hme phne: 5 | Work phones=6"
+}
+
+test "a hint or a blank may stand in for the colon" {
+  rest = each(" ____", " (print)", " [e.g. Ann]", " $____", " 20__", " [      ]", "\n______")
+  expect read("1. Name{rest}", "1. Nane{rest}") == ""
+  expect read("1. Name ____", "1. name ____") == ""
+  expect read("1. Name (in full) of pet: __", "1. Name (in full) of pt: Rex") == "Name of pet=Rex"
+}
+
+test "an answer isn't taken for a slip" {
+  expect read("1. Number of pets ____", "1. Number of pet 5___") == "Number of pets=5"
+  expect read("1. Size of team B ____", "1. Size of team 8 5___") == "Size of team B=5"
+  expect read("1. Home address ____", "1. Home address#5___") == "Home address=#5"
+  expect read("1. From: __\n2. To: __", "2. 10:30") == "To=10:30"
+  expect read("1. Team: [ ] Tea\n2. Name: __", "1. Tea\n2: Ann") == "Team=[Tea] | Name=Ann"
+  expect read(outing, "1. Nate\n\n____________") == "Name=Nate"
+  expect read(outing, "2. My Relationship: aunt") == "Relationship=aunt | stray: 2. My"
+}
+
+test "a group's second place may have a slip" {
+  expect read(outing, "1. Ann\n4. Are you coming? Yes\n4. Are you comng? No")
+    == "Name=Ann | Are you coming?=conflict[Yes, No] | stray: 4. Are you comng? No"
+}

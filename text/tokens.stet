@@ -266,7 +266,7 @@ fn is_line_break(c: Char) -> Bool {
   c is '\n' | '\r' | '\u{c}' | '\u{85}' | '\u{2028}' | '\u{2029}'
 }
 
-fn is_word_char(c: Char) -> Bool { unicode.is_letter(c) or unicode.is_digit(c) }
+pub fn is_word_char(c: Char) -> Bool { unicode.is_letter(c) or unicode.is_digit(c) }
 
 // Chinese and Japanese have no spaces between words, so each wide character is a word of its own.
 fn joins_words(c: Char) -> Bool { is_word_char(c) and unicode.char_width(c) < 2 }
@@ -387,6 +387,18 @@ pub fn Page.key(self, at: Int) -> Str {
 pub fn Page.key_of(self, range: Range) -> Str {
   if range.start >= range.end { return "" }
   @keys[@tokens[range.start].key_start..@tokens[range.end - 1].key_end]
+}
+
+// If the tokens from `start` on spell out a key, returns where they end.
+pub fn Page.key_end(self, start: Int, key: Str) -> Int? {
+  var rest = key, end = start
+  while not rest.is_empty() {
+    if end == @size() { return none }
+    rest = try rest.strip_prefix(@key(end))
+    end += 1
+  }
+
+  end
 }
 
 pub fn Page.spelling(self, at: Int) -> Str { @text[@tokens[at].start..@tokens[at].end] }
