@@ -119,3 +119,41 @@ test "no numbered line changes the answers that are typed at their labels" (seed
     expect_same(form, labeled, "{lines.join("\n")}\n\n{between}{labeled}")
   }
 }
+
+// None of these lets its number count.
+const asides: List<Text> = [
+  "Aside, may I?", "aside? then", "Aside [#]", "( ) Aside", "Aside?\nmore",
+]
+
+test "a line about another question changes no answer, and is handed back" (seed: u32) {
+  var rng = random.new(seed)
+  for _ in 0..20 {
+    questions = make_form(edit rng)
+    form = Form.parse(blank_of(questions))
+    var plain = List<Text>(), lines = List<Text>(), added = List<Text>()
+    var labeled = List<Int>(), is_by_number = false
+    for question in questions {
+      typed = one_of(edit rng, question.pattern.typed).replace("TYPED", "New")
+      if rng.chance(0.6) {
+        is_by_number = rng.chance(0.6)
+        if not is_by_number { labeled.push(question.number) }
+        plain.push("{if is_by_number { "{question.number}." } else { question.label }} {typed}")
+        lines.push(plain[plain.size - 1])
+      } else {
+        added.push("{question.number}. {one_of(edit rng, asides)}")
+        lines.push(added[added.size - 1])
+      }
+
+      // Under an answer by number, that's so even for a question that has its label.
+      if is_by_number and labeled.last() is some(number) and number > 1 and rng.chance(0.3) {
+        added.push("{number}) Aside")
+        lines.push(added[added.size - 1])
+      }
+    }
+
+    returned = lines.join(one_of(edit rng, ["\n", "\n\n"]))
+    expect_same(form, plain.join("\n"), returned)
+    stray = form.read(returned).stray.map(each => each.text)
+    for line in added.join("\n").lines() { expect (returned, stray.has(line)) == (returned, true) }
+  }
+}
