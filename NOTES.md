@@ -1,7 +1,6 @@
 # Notes
 
 ## Open questions
-- Should a numbered line that doesn't count be stray after an answer by number? The ticket only says so for a number that no question has. So `2. Maybe?`, or a 2 that two questions have, goes on with the answer above, as it does after a label.
 - Should `1. Ann   Age: 31` answer both, where Name and Age share the form's line? I took Age for another question's label, so the number doesn't count and `1. Ann` is stray.
 - Should a slip count inside a list? I read it as the right spelling is read there, so `1. Game: chess` in an answer's list is the label of `1. Name:`.
 
@@ -20,6 +19,7 @@
 12. Answering in words or by number gives the answers and conflicts that marking those boxes, or typing at those labels, gives.
 13. A number never replaces an answer that I gave at its label in the same message.
 14. A question that I left empty stays unanswered when a scanner makes a slip in its numbered label, of the kinds that README.md gives.
+15. A line that starts with one question's number never goes on with my answer by number to another, unless it's in a list or a code block there.
 
 ## Other rules
 Labels
@@ -84,9 +84,9 @@ In words
 
 By number
 - A question's number has a digit, as 12, 2b and 3.1 do. A group with no label before it has the number that only its first option has, as in `3. [ ] I agree`.
-- A number that ends its line, with no space, only counts right after an answer by number.
+- A number that ends its line, with no space, only counts if the last answer was by number, and no closing has come since.
 - A number that's typed twice is read at its first place, and a second line with it is stray. A choose-one group's two places may be a conflict.
-- A number that no question has is stray after an empty line too, and so are the lines under it, up to the next label or number.
+- A numbered line that doesn't count is stray after an empty line too. A list under it is in no answer, so its numbers may count.
 - A label's words with no colon don't keep a number from counting, if they're in the middle of its line and the label starts a line on the form.
 - A reply on both sides of a quote is one message to its numbers. A label in a signature only keeps its number from counting if it's numbered or ends with a question mark.
 - A misspelled label's letters and words are counted without its hints, and its words by their spaces. Spacing and the slips that any label may have, such as rn for m, cost nothing.

@@ -106,12 +106,12 @@ A line that starts with a question's number, then `.`, `)` or `:` and a space, s
 - A number doesn't count if the message has that label, or if its line has a box, a question mark or another question's label.
 - It stands for nothing if two questions have it, if it's a section's, or if its question is in a repeatable section.
 - A list that starts inside a text answer, indented or at 1, stays in that answer while it counts on at the same indent.
-- Any other line after an answer by number is stray if it starts with a number that no question has.
+- Any other numbered line that doesn't count is stray after an answer by number, and so are the lines under it, up to the next label or number. After a labeled answer, that's so if its number stands for a question whose label the message doesn't have. Its boxes and labels are still read.
 
 Where the text can't settle it, those rules do:
 - A list at the margin takes in the next number. After `3. Like so` and steps 1 to 3, `4. None` is a fourth step. And `1. Ann` right under a text answer starts a list, even if it was meant for question 1.
 - A list that's in no answer, such as one in a greeting, is read as answers by number. So is one that starts at 1 under a quote, if that has question 1 or ends with an answer, and nothing is typed between its lines.
-- A numbered line that doesn't count, such as `2. Maybe?`, is ordinary text, and may go on with the answer above.
+- Any other numbered line under a labeled answer is ordinary text, and may go on with that answer.
 - `3. Email` is the label of a question "Email", if that has no colon or question mark on the form.
 - An option that has lost its box, as in `2. Dog`, answers question 2 if the copy doesn't have that label.
 
@@ -237,6 +237,7 @@ Besides examples, the tests make up forms, fill them in, and expect just what th
 | Groups that are answered in words, with remarks, and under quoted questions | What marking those boxes gives, and only the remarks as stray text |
 | Replies and corrections by number, with lists in their answers | What typing at those labels gives |
 | Numbered lines above a reply that has those labels | The answers of that reply by itself |
+| Replies with numbered lines that don't count among their answers | The same answers, and those lines as stray text |
 | Copies with slips in their numbered labels, filled in or left empty | What the right spelling gives. Words with more slips are an answer. |
 | Issues with code blocks that look like the template | Each answer as it was typed |
 | Copies with tabs, wide letters, emoji and every kind of line break | The line and column that counting from the start gives |

@@ -21,8 +21,12 @@ pub type Lists {
   answer: Answer? = none,
   // The lists that may go on, from the outermost.
   open: List<Item> = [],
-  // Whether the last label was a number.
+  // The line and the field of the last label or option.
+  last_line: Int = 0,
+  last_field: Size? = none,
+  // Whether that was a number, or is on a number's line or among its boxes.
   pub readonly is_by_number: Bool = false,
+  is_closed: Bool = false,
 }
 
 pub fn Lists.new(page: Page) -> Lists { Lists { page } }
@@ -30,8 +34,13 @@ pub fn Lists.new(page: Page) -> Lists { Lists { page } }
 // Notes a label, a title or an option on the last line that was read.
 pub fn Lists.pass(edit self, layout: Layout, found: Match) {
   @end_answer()
-  @is_by_number = found.is_number
-  field = layout.fields[found.write_in(layout) else layout.anchors[found.anchor].field else return]
+  own = layout.anchors[found.anchor].field
+  line = @page.tokens[found.range.start].line
+  @is_by_number = found.is_number or @is_by_number and (line == @last_line or own == @last_field)
+  @last_line = line
+  @last_field = own
+  @is_closed = false
+  field = layout.fields[found.write_in(layout) else own else return]
   if not field.is_group() {
     @answer = Answer { room: field.room, label_end: found.range.end, margin: @margin }
   }
@@ -42,17 +51,22 @@ pub fn Lists.is_open(self) -> Bool { not @open.is_empty() }
 pub fn Lists.end_answer(edit self) {
   @answer = none
   @open.clear()
-  @is_by_number = false
+}
+
+// Notes that what comes next is no more of the same message.
+pub fn Lists.close(edit self) {
+  @end_answer()
+  @is_closed = true
 }
 
 // Reads the next line. Returns the number that it starts with, unless that's a list's.
 pub fn Lists.read(edit self, line: Range) -> Number? {
   @margin = @page.tokens[line.start].column
   if @answer is some(answer) and @ends_before(answer, line) { @answer = none }
-  if email.ends_message(@page, line) { @end_answer() }
+  if email.ends_message(@page, line) { @close() }
   number = try numbers.at(@page, line.start)
   if number.value is some(value) and @add_item(number, value) { return none }
-  if number.has_space(@page) or @is_by_number { number } else { none }
+  if number.has_space(@page) or @is_by_number and not @is_closed { number } else { none }
 }
 
 // Returns whether a line goes on with a list, or starts one.

@@ -27,19 +27,21 @@ pub fn add(
     start = all.size
     own = starting_in(matches, line)
     number = lists.read(line)
-    found = if number is none { none } else { free_number(layout, index, page, line, matches) }
-    counts = found is some(each) and not labeled.has(layout.anchors[each.anchor].field)
-    if counts and found is some(each) and not used.has(each.anchor) {
+    is_unlabeled = number is some(each)
+      and index.numbers.anchor(each) is some(anchor)
+      and not labeled.has(layout.anchors[anchor].field)
+    found = if is_unlabeled { free_number(layout, index, page, line, matches) } else { none }
+
+    // A number that's typed twice is read at its first place, as a label is.
+    if found is some(each) and not used.has(each.anchor) {
       used.add(each.anchor)
       all.push(each)
       all.append(own.filter(other => layout.anchors[other.anchor].role is :hint(_)))
     } else {
-      // A number that's typed twice is read at its first place, as a label is.
-      is_unknown = lists.is_by_number
-        and number is some(each)
-        and not index.numbers.is_asked(each)
-        and not page.is_fenced(line.start)
-      if (counts or is_unknown) and last_label is some(at) and all[at].answer_end is none {
+      if (is_unlabeled or number is not none and lists.is_by_number)
+          and last_label is some(at)
+          and all[at].answer_end is none
+          and may_end_answer(page, line, all[at], matches) {
         all[at].answer_end = line.start
         lists.end_answer()
       }
@@ -55,6 +57,13 @@ pub fn add(
   }
 
   all
+}
+
+// A numbered line stays where it is if the form has it, or if it's in an answer's code block.
+fn may_end_answer(page: Page, line: Range, label: Match, matches: [Match]) -> Bool {
+  before = matches.get(matches.partition_point(found => found.range.start <= line.start) - 1)
+  is_code = page.is_fenced(line.start) and not page.is_fenced(label.range.start)
+  (before?.range.end else 0) <= line.start and not is_code
 }
 
 // Returns the fields that a message has the labels of. A group with no label is known by its boxes.

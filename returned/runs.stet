@@ -116,7 +116,7 @@ fn Scan.introduction_end(self, line: Range) -> Int? {
 
 // Adds a header, and the blank form if that comes next. Returns their end.
 fn Scan.add_header(edit self, header: Range) -> Int {
-  @lists.end_answer()
+  @lists.close()
   @seen = Set()
 
   // The form's first lines may look like more of the header.
@@ -216,7 +216,7 @@ fn Scan.number_of(edit self, line: Range, depth: Int) -> Match? {
   is_reply = depth < @part_depth
     and found is some(each)
     and (@is_answered or @seen.has(each.anchor) and not @lists.is_open())
-  if is_reply { @lists.end_answer() }
+  if is_reply { @lists.close() }
   if @lists.read(line) is none { none } else { found }
 }
 
