@@ -204,3 +204,9 @@ test "a numbered hint may end a copy that answers by number" {
   expect read("1. Go? [ ] Yes [ ] No\n7. Be brief\nand be kind.", "1. \n7. Be brief\nand be kind.")
     == ""
 }
+
+test "a question mark inside a link doesn't keep a number from counting" {
+  expect read("1. Name: ________\n2. Website: ________", "1. Ann\n2. https://example.com/a?b=1")
+    == "Name=Ann | Website=https://example.com/a?b=1"
+  expect reply("4. See a?b=1, ok?") == "stray: 4. See a?b=1, ok?"
+}
