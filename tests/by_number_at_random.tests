@@ -157,3 +157,18 @@ test "a line about another question changes no answer, and is handed back" (seed
     for line in added.join("\n").lines() { expect (returned, stray.has(line)) == (returned, true) }
   }
 }
+
+test "a symbol inside a word is a part of an answer by number" (seed: u32) {
+  var rng = random.new(seed)
+  form = Form.parse("1. Name: ____\n2. Website: ____")
+  for _ in 0..20 {
+    var typed = "see"
+    for _ in 0..rng.between(1, 4) {
+      typed.add(one_of(edit rng, ["?", "??", ":", "://", "=", "&", "#", ".", "!", "()", "[0]"]))
+      typed.add(one_of(edit rng, ["a", "1", "Bc"]))
+    }
+
+    expect answers(form.read("1. Ann\n2. {typed}"))
+      == [("Name", Answer.text("Ann")), ("Website", Answer.text(typed))]
+  }
+}
