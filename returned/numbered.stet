@@ -127,7 +127,8 @@ pub fn match_at(layout: Layout, index: Index, page: Page, line: Range) -> Match?
       .any(found => found.is_clear and layout.anchors[found.anchor].role is :label)
     has_box = boxes.stands_at(page, at)
       or is_unclear_box(layout, index, page, at, Range { ..line, start: number.range.end })
-    if has_label or has_box or page.key(at) == "?" { return none }
+    asks = page.key(at) == "?" and page.gap(at + 1) is not :joined
+    if has_label or has_box or asks { return none }
   }
 
   Match { anchor, range: number.range, score: 0, is_number: true }
