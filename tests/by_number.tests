@@ -58,7 +58,7 @@ test "nor on a line that has a box, a question mark or another label" {
 
 test "a number is the first field's, where fields share a line" {
   expect read(contact, "1. Ann\nAge: 31") == "Name=Ann | Age=31"
-  expect read(contact, "1. Ann   Age: 31") == "Age=31 | stray: 1. Ann"
+  expect read(contact, "1. Ann   Age: 31") == "Name=Ann | Age=31"
   expect read("1. Name: __   2. Age: __", "2. 31") == "Age=31"
 }
 
@@ -209,4 +209,25 @@ test "a question mark inside a link doesn't keep a number from counting" {
   expect read("1. Name: ________\n2. Website: ________", "1. Ann\n2. https://example.com/a?b=1")
     == "Name=Ann | Website=https://example.com/a?b=1"
   expect reply("4. See a?b=1, ok?") == "stray: 4. See a?b=1, ok?"
+}
+
+const habits = """
+  1. Name: ________   Age: ____
+  2. Do you smoke? [ ] Yes [ ] No   If yes, how many? ____
+  3. Partner: ________   Age: ____   Member? [ ] Yes [ ] No
+  """
+
+test "a label that shares its question's line doesn't keep a number from counting" {
+  expect read(habits, "1. Ann   Age: 31\n2. Yes   If yes, how many? 5")
+    == "Name=Ann | Age=31 | Do you smoke?=[Yes] | If yes, how many?=5"
+  expect read(habits, "3. Bo   Member? [x] Yes [ ] No") == "Partner=Bo | Member?=[Yes]"
+  fields = Form.parse(habits).read("3. Bo   Age: 33").fields
+  expect fields[1].answer is :unanswered and fields[5].answer == :text("33")
+}
+
+test "but it does if nothing is typed before it, and so do other labels, boxes and questions" {
+  expect read(habits, "1. {each("", "____   ")}Age: 31").starts_with("Age=31 | stray: 1.")
+  expect read(habits, "1. Ann   Partner: Bo") == "Partner=Bo | stray: 1. Ann"
+  expect read(habits, "1. Ann?   Age: 31") == "Age=31 | stray: 1. Ann?"
+  expect read(habits, "1. Ann   Age: 31 [x]") == "Age=31 [x] | stray: 1. Ann"
 }
