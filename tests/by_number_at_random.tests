@@ -172,3 +172,37 @@ test "a symbol inside a word is a part of an answer by number" (seed: u32) {
       == [("Name", Answer.text("Ann")), ("Website", Answer.text(typed))]
   }
 }
+
+// Fields that follow a question on its line, and ways to fill them in. Several lines may have one.
+const neighbors: List<(Text, List<Text>)> = [
+  ("Age: ____", ["Age: TYPED", "Age: ____", ""]),
+  ("Since ......", ["Since TYPED"]),
+  (
+    "If so, how many? ____ (roughly)",
+    ["If so, how many? TYPED", "If so, how many? (roughly) TYPED"],
+  ),
+  ("Member? [ ] Yes [ ] No", ["Member? [x] Yes [ ] No", "Member? [x] Yes [x] No", "Member? no"]),
+]
+
+test "a number with the rest of its line gives what its label does" (seed: u32) {
+  var rng = random.new(seed)
+  for _ in 0..20 {
+    var blank = List<Text>(), labeled = List<Text>(), numbered = List<Text>()
+    for at, words in rng.sample(labels, rng.between(1, labels.size)) {
+      (room, typed) = one_of(edit rng, [("______", "New{at}"), ("[ ] Tea [ ] Milk", "Tea")])
+      beside = rng.sample(neighbors, rng.between(0, 2))
+      blank.push("{at + 1}. {words}: {room}   {beside.map(each => each.0).join("   ")}")
+      if rng.chance(0.4) { continue }
+      rest = beside.map(each => one_of(edit rng, each.1).replace("TYPED", "Also{at}")).join("   ")
+      labeled.push("{at + 1}. {words}: {typed}   {rest}")
+      numbered.push(
+        if rng.chance(0.8) { "{at + 1}. {typed}   {rest}" } else { copy labeled[labeled.size - 1] }
+      )
+    }
+
+    form = Form.parse(blank.join("\n"))
+    cited = "On Monday, Sam wrote:\n{quoted(blank.join("\n"))}"
+    email = one_of(edit rng, ["COPY", "COPY\n\n{cited}", "{cited}\n\nCOPY"])
+    expect_same(form, labeled.join("\n"), email.replace("COPY", numbered.join("\n")))
+  }
+}
