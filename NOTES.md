@@ -1,7 +1,6 @@
 # Notes
 
 ## Open questions
-- Should `1. Ann   Age: 31` answer both, where Name and Age share the form's line? I took Age for another question's label, so the number doesn't count and `1. Ann` is stray.
 - Should a slip count inside a list? I read it as the right spelling is read there, so `1. Game: chess` in an answer's list is the label of `1. Name:`.
 
 ## Rules that must always hold
@@ -87,6 +86,8 @@ By number
 - A number that ends its line, with no space, only counts if the last answer was by number, and no closing has come since.
 - A number that's typed twice is read at its first place, and a second line with it is stray. A choose-one group's two places may be a conflict.
 - A numbered line that doesn't count is stray after an empty line too. A list under it is in no answer, so its numbers may count.
+- A question's own blank and hints aren't something typed between its number and a label that shares its line. That label goes to the field on the number's line, even if other lines have the same one.
+- An answer at a label on a number's line, or beside one of its question's boxes, counts as an answer by number for the numbered lines under it.
 - A label's words with no colon don't keep a number from counting, if they're in the middle of its line and the label starts a line on the form.
 - A reply on both sides of a quote is one message to its numbers. A label in a signature only keeps its number from counting if it's numbered or ends with a question mark.
 - A misspelled label's letters and words are counted without its hints, and its words by their spaces. Spacing and the slips that any label may have, such as rn for m, cost nothing.

@@ -104,6 +104,7 @@ It stops there:
 A line that starts with a question's number, then `.`, `)` or `:` and a space, stands for that question's label, and its `label_span` is the number. So `1. Priya` and `2) yes` answer the first two questions. Where fields share the form's line, the number is the first one's. Numbers and labels may be mixed, and a number counts as a label in the rules for emails and corrections.
 
 - A number doesn't count if the message has that label, or if its line has a box, a question mark or another question's label. A question mark only matters if a space or the end of the line follows it, so a link is an ordinary answer.
+- A label that shares the form's line with the number's question doesn't keep the number from counting, if something is typed between the two. Nor do that label's question mark and boxes. So `1. Ann   Age: 31` answers both, but in `1. Age: 31` and `1. Ann   Age: 31?` the number doesn't count.
 - It stands for nothing if two questions have it, if it's a section's, or if its question is in a repeatable section.
 - A list that starts inside a text answer, indented or at 1, stays in that answer while it counts on at the same indent.
 - Any other numbered line that doesn't count is stray after an answer by number, and so are the lines under it, up to the next label or number. After a labeled answer, that's so if its number stands for a question whose label the message doesn't have. Its boxes and labels are still read.
@@ -239,6 +240,7 @@ Besides examples, the tests make up forms, fill them in, and expect just what th
 | Numbered lines above a reply that has those labels | The answers of that reply by itself |
 | Replies with numbered lines that don't count among their answers | The same answers, and those lines as stray text |
 | Answers by number with symbols inside a word, as a link has | Each answer, letter for letter |
+| Lines that are answered by number, with the other fields that share them | What typing at the label gives |
 | Copies with slips in their numbered labels, filled in or left empty | What the right spelling gives. Words with more slips are an answer. |
 | Issues with code blocks that look like the template | Each answer as it was typed |
 | Copies with tabs, wide letters, emoji and every kind of line break | The line and column that counting from the start gives |

@@ -115,7 +115,8 @@ fn align(layout: Layout, index: Index, page: Page, labeled: [Size] = []) -> List
   with_leads(layout, page, chosen)
 }
 
-// The boxes under a number are its own question's, though another may have been given them.
+// The boxes under a number are its own question's, though another may have been given them. And
+// a label that has gone to a number's line may have been found elsewhere too.
 fn with_numbers(
   layout: Layout,
   index: Index,
@@ -124,9 +125,10 @@ fn with_numbers(
   labeled: [Size],
 ) -> List<Match> {
   all = numbered.add(layout, index, page, matches, labeled)
-  has_both = all.any(found => found.is_number)
-    and any at in 0..page.size() { boxes.in_copy(page, at) is not none }
-  if has_both { moved.add_moved(layout, index, page, all) } else { all }
+  is_unsettled = all.any(found => found.is_number)
+    and (all.any(found => found.is_moved and layout.anchors[found.anchor].role is :label)
+      or any at in 0..page.size() { boxes.in_copy(page, at) is not none })
+  if is_unsettled { moved.add_moved(layout, index, page, all) } else { all }
 }
 
 // An answer under a heading may have a line such as "Age: unknown". That doesn't start an entry of

@@ -2,6 +2,7 @@
 // label, so that everything after this reads it as it would that label.
 
 import ../blank/layout { Layout }
+import ../blank/pieces
 import ../text/boxes
 import ../text/tokens { Page, Range }
 import ./index { Index }
@@ -9,6 +10,10 @@ import ./lists { Lists }
 import ./matching { Match }
 import ./numbers
 import ./runs
+
+// A line's number as a match for its question's label. From `beside` on, the line has the fields
+// that share the form's line with that question.
+pub data Numbered { number: Match, beside: Int }
 
 // Returns a message's matches with the numbers that count among them. It has the labels of the
 // fields in `elsewhere` too.
@@ -30,13 +35,12 @@ pub fn add(
     is_unlabeled = number is some(each)
       and index.numbers.anchor(each) is some(anchor)
       and not labeled.has(layout.anchors[anchor].field)
-    found = if is_unlabeled { free_number(layout, index, page, line, matches) } else { none }
+    found = if is_unlabeled { read_by_number(layout, index, page, line, matches) } else { [] }
 
     // A number that's typed twice is read at its first place, as a label is.
-    if found is some(each) and not used.has(each.anchor) {
+    if found.first() is some(each) and not used.has(each.anchor) {
       used.add(each.anchor)
-      all.push(each)
-      all.append(own.filter(other => layout.anchors[other.anchor].role is :hint(_)))
+      all.append(found)
     } else {
       if (is_unlabeled or number is not none and lists.is_by_number)
           and last_label is some(at)
@@ -78,9 +82,10 @@ fn labeled_fields(
   var labeled = Set<Size?>()
   for line in lines {
     own = starting_in(matches, line)
-    if not own.is_empty() and free_number(layout, index, page, line, matches) is none {
-      labeled.extend(own.map(found => fields[found.anchor]))
-    }
+    if own.is_empty() { continue }
+    by_number = read_by_number(layout, index, page, line, matches)
+    kept = if by_number.is_empty() { own } else { by_number[1..] }
+    labeled.extend(kept.map(found => fields[found.anchor]))
   }
 
   labeled
@@ -93,13 +98,48 @@ fn starting_in(matches: [Match], line: Range) -> [Match] {
   rest[..rest.partition_point(found => found.range.start < line.end)]
 }
 
-// Returns the match for a line's number, unless the line has been found to be the form's own.
-fn free_number(layout: Layout, index: Index, page: Page, line: Range, matches: [Match]) -> Match? {
-  number = try match_at(layout, index, page, line)
+// Returns what a line has if its number counts, starting with that number. There's nothing if the
+// line has been found to be the form's own.
+fn read_by_number(
+  layout: Layout,
+  index: Index,
+  page: Page,
+  line: Range,
+  matches: [Match],
+) -> List<Match> {
+  Numbered { number, beside } = match_at(layout, index, page, line) else return []
   before = matches.get(matches.partition_point(found => found.range.start < number.range.end) - 1)
-  is_free = (before?.range.end else 0) <= line.start
-    and starting_in(matches, line).all(found => is_in_passing(layout, found, number, line))
-  if is_free { number } else { none }
+  if (before?.range.end else 0) > line.start { return [] }
+  var kept: List<Match> = [number]
+  for found in starting_in(matches, line) {
+    if found.range.start >= beside
+        and as_neighbor(layout, index, page, found, number) is some(own) {
+      kept.push(own)
+    } else if not is_in_passing(layout, found, number, line) {
+      return []
+    } else if layout.anchors[found.anchor].role is :hint(_) {
+      kept.push(found)
+    }
+  }
+
+  kept
+}
+
+// Whether a match is of another field on the form's line that has a number's question.
+fn is_neighbor(layout: Layout, found: Match, number: Match) -> Bool {
+  field = layout.anchors[found.anchor].field else return false
+  own = layout.anchors[number.anchor].field else return false
+  field != own and layout.fields[field].line == layout.fields[own].line
+}
+
+// Several of the form's lines may have an "Age:", and it's the number that tells which this is.
+fn as_neighbor(layout: Layout, index: Index, page: Page, found: Match, number: Match) -> Match? {
+  if is_neighbor(layout, found, number) { return found }
+  candidates = matching.matches_at(layout.anchors, index, page, found.range.start)
+  same = try candidates.first_where(
+    other => other.range == found.range and is_neighbor(layout, other, number)
+  )
+  Match { ..same, is_moved: true }
 }
 
 // Whether a match on a numbered line leaves its number free. "Email" is no label in "3. Email" or
@@ -115,23 +155,64 @@ fn is_in_passing(layout: Layout, found: Match, number: Match, line: Range) -> Bo
   }
 }
 
-// If a line starts with a number that stands for a question, and has no box, question mark or
-// label, returns that number as a match for the question's label.
-pub fn match_at(layout: Layout, index: Index, page: Page, line: Range) -> Match? {
-  number = try numbers.at(page, line.start)
-  anchor = try index.numbers.anchor(number)
+// Finds a number that starts a line and stands for a question, if the line has no box, question
+// mark or label. Once something has been typed, it may have those of the question's neighbors.
+pub fn match_at(layout: Layout, index: Index, page: Page, line: Range) -> Numbered? {
+  printed = try numbers.at(page, line.start)
+  anchor = try index.numbers.anchor(printed)
   is_code = page.is_fenced(line.start) and not layout.anchors[anchor].is_fenced
   if is_code or page.is_skipped(line.start) { return none }
-  for at in number.range.end..line.end {
-    has_label = matching.matches_at(layout.anchors, index, page, at)
-      .any(found => found.is_clear and layout.anchors[found.anchor].role is :label)
-    has_box = boxes.stands_at(page, at)
-      or is_unclear_box(layout, index, page, at, Range { ..line, start: number.range.end })
+  number = Match { anchor, range: printed.range, score: 0, is_number: true }
+  words = Range { ..line, start: number.range.end }
+  var at = words.start, beside = line.end, neighbor: Size? = none
+  while at < line.end {
+    found = matching.matches_at(layout.anchors, index, page, at)
+    part = found.first_where(
+      each => neighbor is some(field) and layout.anchors[each.anchor].field == field
+    ) else found.first_where(each => starts_neighbor(layout, each, number))
+    if part is some(each)
+        and (neighbor is not none or is_typed_between(layout, index, page, number, each)) {
+      beside = min(beside, at)
+      neighbor = layout.anchors[each.anchor].field
+      at = each.range.end
+      continue
+    }
+
+    has_label = found.any(each => each.is_clear and layout.anchors[each.anchor].role is :label)
+    has_box = (boxes.stands_at(page, at) or is_unclear_box(layout, index, page, at, words))
+      and not (neighbor is some(field) and layout.fields[field].is_group())
     asks = page.key(at) == "?" and page.gap(at + 1) is not :joined
     if has_label or has_box or asks { return none }
+    at += 1
   }
 
-  Match { anchor, range: number.range, score: 0, is_number: true }
+  Numbered { number, beside }
+}
+
+// Whether there's more between a number and a label than its question's blank and hints.
+fn is_typed_between(layout: Layout, index: Index, page: Page, number: Match, label: Match) -> Bool {
+  end = matching.lead_start(page, layout.anchors[label.anchor], label.range.start)
+  var at = number.range.end
+  while at < end {
+    hint_end = matching.matches_at(layout.anchors, index, page, at)
+      .first_where(found => {
+        anchor = layout.anchors[found.anchor]
+        anchor.role is :hint(_) and anchor.field == layout.anchors[number.anchor].field
+      })?.range.end
+
+    if hint_end is none and not pieces.is_rule(page, at) { return true }
+    at = hint_end else at + 1
+  }
+
+  false
+}
+
+// A neighbor starts with its label, or with the options that the form has before that.
+fn starts_neighbor(layout: Layout, found: Match, number: Match) -> Bool {
+  anchor = layout.anchors[found.anchor]
+  (anchor.role is :label or anchor.is_label_last)
+    and (found.is_clear or not anchor.gap.starts_line())
+    and is_neighbor(layout, found, number)
 }
 
 // Whether some words start or end with a box like "[#]", or are an option like "[no] Tea".

@@ -224,7 +224,7 @@ fn Scan.best_at(self, at: Int, rest: Range) -> Match? {
 fn Scan.number_at(self, at: Int, rest: Range) -> Match? {
   if not @page.gap(at).starts_line() or @assignment.owners[at] is not :stray { return none }
   line = @page.line_around(at)
-  found = try numbered.match_at(@layout, @index, @page, line)
+  found = try numbered.match_at(@layout, @index, @page, line)?.number
   is_again = @homes.get(@anchor(found).field)?.is_number == true
   if is_again and found.range.end <= rest.end { found } else { none }
 }
