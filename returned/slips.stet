@@ -137,6 +137,7 @@ fn Label.is_printed_at(self, page: Page, start: Int) -> Bool {
 }
 
 // Returns how many characters are wrong, missing or added between two keys, up to a limit.
+// allow(may-not-terminate): each call lowers the limit, which starts at no more than 2.
 fn count(label: Str, typed: Str, limit: Int) -> Int? {
   if label == typed { return 0 }
   if limit == 0 or (label.size - typed.size).abs() > limit * max_char_size { return none }
