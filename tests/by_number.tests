@@ -231,3 +231,9 @@ test "but it does if nothing is typed before it, and so do other labels, boxes a
   expect read(habits, "1. Ann?   Age: 31") == "Age=31 | stray: 1. Ann?"
   expect read(habits, "1. Ann   Age: 31 [x]") == "Age=31 [x] | stray: 1. Ann"
 }
+
+test "a group's second place counts with another field beside it" {
+  start = each("2.", "2. Do you smoke?")
+  returned = "{start} Yes   If yes, how many? 5\n{start} No   If yes, how many? 0"
+  expect read(habits, returned).starts_with("Do you smoke?=conflict[Yes, No] | ")
+}
