@@ -206,3 +206,17 @@ test "a number with the rest of its line gives what its label does" (seed: u32) 
     expect_same(form, labeled.join("\n"), email.replace("COPY", numbered.join("\n")))
   }
 }
+
+test "a line that's typed twice is a conflict just where its names differ" (seed: u32) {
+  var rng = random.new(seed)
+  for _ in 0..20 {
+    (beside, ways) = one_of(edit rng, neighbors)
+    form = Form.parse("1. Name: ____\n2. Size: ( ) S ( ) M   {beside}")
+    start = one_of(edit rng, ["2.", "2. Size:"])
+    names = List.filled_by(2, _ => one_of(edit rng, ["S", "M"]))
+    lines = names.map(name => "{start} {name}   {one_of(edit rng, ways)}")
+    returned = "1. Name: Ann\n{lines.join("\n")}"
+    expect (returned, form.read(returned).get("Size").answer is :conflict(_))
+      == (returned, names[0] != names[1])
+  }
+}
