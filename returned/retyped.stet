@@ -32,6 +32,8 @@ type Scan {
   // Where a signature or an earlier message starts.
   endings: List<Int>,
   found: List<Placed> = [],
+  // The text fields' labels that follow other words on their line, and so end any names there.
+  beside: List<Placed> = [],
   // Where the labels start that have no boxes near them, and so only count if names follow them.
   unboxed: Set<Int> = Set(),
   // The last label, title or option, whether it was read or retyped.
@@ -83,7 +85,7 @@ pub fn find(
 
 fn Scan.with_names(self, first_places: [Placed]) -> List<Placed> {
   if @found.is_empty() { return [] }
-  matches = entries.merged(first_places, @found).map(placed => placed.found)
+  matches = entries.merged(first_places, @found + @beside).map(placed => placed.found)
   nothing = Set<Scrap>()
   finder = Finder { layout: @layout, names: @index.names, printed: nothing, page: @page, matches }
   var all = List<Placed>()
@@ -193,8 +195,13 @@ fn Scan.note_typed(edit self, at: Int, first_word: Int) {
 fn Scan.add(edit self, found: Match, has_boxes: Bool) {
   if @anchor(found).role is :hint(_) { return }
   @pass(found)
-  home = @homes.get(@anchor(found).field) else return
   start = found.range.start
+  home = @homes.get(@anchor(found).field) else {
+    is_beside = @anchor(found).role is :label and not @page.gap(start).starts_line()
+    if is_beside { @beside.push(Placed { found, slot: none, write_in: none }) }
+    return
+  }
+
   is_same_message = @page.tokens[start].is_quoted == @page.tokens[home.start].is_quoted
     and @message_at(start) == @message_at(home.start)
 
