@@ -2,7 +2,7 @@
 
 import filledforms { Answer, Form }
 import random { Rng }
-import ./helpers { answers, expect_positions, one_of, quoted }
+import ./helpers { answers, expect_positions, one_of, quoted, summary }
 
 const labels: List<Text> = ["Name", "Team", "Any dietary needs", "Home town", "Size", "Notes"]
 
@@ -218,5 +218,31 @@ test "a line that's typed twice is a conflict just where its names differ" (seed
     returned = "1. Name: Ann\n{lines.join("\n")}"
     expect (returned, form.read(returned).get("Size").answer is :conflict(_))
       == (returned, names[0] != names[1])
+  }
+}
+
+const closings: List<Text> = ["Thanks", "Thank you!", "Kind regards,", "Best,", "Cheers, Ann Lee"]
+
+test "a closing ends a text answer as it does after an empty line" (seed: u32) {
+  var rng = random.new(seed)
+  for _ in 0..20 {
+    questions = make_form(edit rng)
+    last = questions[questions.size - 1]
+    if last.pattern.typed != texts { continue }
+    form = Form.parse(blank_of(questions))
+    lines = questions.map(question => {
+      typed = one_of(edit rng, question.pattern.typed).replace("TYPED", "New")
+      "{if rng.chance(0.5) { "{question.number}." } else { question.label }} {typed}"
+    })
+
+    // A signature may have one of the form's labels, but doesn't number it or ask it.
+    asked = one_of(edit rng, questions).label
+    again = labels.first_where(words => asked.contains(words)) else panic("it's made from one")
+    ending = one_of(edit rng, closings)
+      + one_of(edit rng, ["", "\nAnn", "\nAnn\n{again}: No", "\nSent from my phone"])
+      + one_of(edit rng, ["", "\n\nOn Monday, Sam wrote:\n{quoted(blank_of(questions))}"])
+    returned = "{lines.join("\n")}\n{ending}"
+    expect "{returned} gives {summary(form.read(returned))}"
+      == "{returned} gives {summary(form.read("{lines.join("\n")}\n\n{ending}"))}"
   }
 }
