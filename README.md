@@ -65,6 +65,8 @@ A copy may shift its spacing, change case, wrap labels and answers, delete hints
 ## Replies by email
 A reply may have just some of the questions. Above or under the quoted blank form, it gives the answers that it gives by itself, and the rest are unanswered. The form's own lines and its bare `>` lines aren't stray. Its header or the line that introduces it is, and so is anything that its sender wrote around it.
 
+The last answer ends at a closing such as "Thanks" or "Kind regards,", which is stray with all that's under it. A closing needs an empty line above it, unless it starts with a capital and the answer already has some text. So "Thanks!" can be a whole answer. One that's right under any other answer than the last goes on with it, as it does if a signature's label answers a question.
+
 Above an earlier filled-in copy, or under a quoted one, a reply wins for each label that it has, even one that it leaves empty. The earlier copy answers the other questions, without its quote marks, and its answers that were replaced are stray. In a longer thread, each message wins over those that it quotes.
 
 Text under a quoted form is only a reply if it has a label, and no answers are typed between the quoted lines. Otherwise it's read with the quote, as answers that are typed between the questions are. A label's words in the middle of a sentence, with no colon, don't make it a reply, and nor do they make a correction. A form with no quote marks has to come right after its header, word for word, to have a reply under it, and then there may be none above it.
@@ -231,6 +233,7 @@ Besides examples, the tests make up forms, fill them in, and expect just what th
 | Copies that have their groups several times, in any order | A conflict just where a group's places together mark two options |
 | Options that differ only in a hint or a number | A different answer for each |
 | Sections that share their labels, with their entries shuffled | Each answer in the section that it was typed in |
+| Closings right under a text answer, with signatures under them | What they give after an empty line |
 | Copies in emails, above signatures and earlier copies | The answers of the copy by itself |
 | Replies to some of the questions, with the form quoted above or under them in many ways | The answers of the reply by itself, and each typed word once |
 | Threads of corrections above a filled-in copy | Each question's answer from the latest message that has it |

@@ -67,11 +67,13 @@ fn align_message(layout: Layout, index: Index, edit page: Page, labeled: [Size])
   original = email.find_original(layout, index, page)
   page.skipped = if original is some(header) { [header] } else { [] }
   whole = align(layout, index, page, labeled)
-  start = email.find_signature(layout, page, whole) else return whole
-  page.skipped.push(Range { start, end: page.size() })
-  above = align(layout, index, page, labeled)
-  if email.adds_nothing(layout, index, page, start, above, whole) { return above }
-  _ = page.skipped.pop()
+  for start in email.find_signatures(layout, page, whole) {
+    page.skipped.push(Range { start, end: page.size() })
+    above = align(layout, index, page, labeled)
+    if email.adds_nothing(layout, index, page, start, above, whole) { return above }
+    _ = page.skipped.pop()
+  }
+
   whole
 }
 

@@ -219,7 +219,11 @@ fn Assigner.add_below(edit self, text: Range) {
 
     start = @page.tokens[part.start].column
     at = if is_overflow { @row.size - 1 } else { wrapping.column_at(@row, start) }
-    if part.start == text.start and not @continues(text, @row[at]) { @row.clear() }
+    if part.start == text.start
+        and (@is_closed_by(text, @row[at]) or not @continues(text, @row[at])) {
+      @row.clear()
+    }
+
     @give(part, @row.get(at)?.slot)
   }
 }
@@ -229,6 +233,14 @@ fn Assigner.takes_overflow(self) -> Bool {
   last = @row.last() else return false
   slot = last.slot else return true
   not (@slots[slot].given.is_empty() and @slots[slot].has_spare_blank)
+}
+
+// "Thanks!" may be the whole answer, but right under the last answer's text it's a closing.
+fn Assigner.is_closed_by(self, line: Range, column: Column) -> Bool {
+  slot = column.slot else return false
+  line.start >= @last_label_end
+    and email.may_close_answer(@page, line)
+    and not leftovers.has_only_separators(@page, @slots[slot].given, @field(slot))
 }
 
 fn Assigner.continues(self, line: Range, column: Column) -> Bool {

@@ -48,10 +48,25 @@ pub fn ends_message(page: Page, line: Range) -> Bool {
     or page.gap(line.start) is :paragraph and is_closing(wording)
 }
 
+// Whether a line is a closing that needs no empty line above it, once the last answer has some
+// text.
+pub fn may_close_answer(page: Page, line: Range) -> Bool {
+  page.gap(line.start) is :line
+    and page.starts_uppercase(line.start)
+    and not page.is_fenced(line.start)
+    and is_closing(page.wording(line).lower_ascii())
+}
+
 // Returns where each signature or earlier message starts. A closing with labels under it isn't one.
 pub fn find_endings(page: Page, owners: [Owner], last_label_end: Int) -> List<Int> {
+  last_answer = owners[last_label_end..].find_where(owner => owner is :slot(_))
   page.lines()
     .filter(line => {
+      is_under_answer = last_answer is some(at) and last_label_end + at < line.start
+      if is_under_answer and owners[line.start] is :stray and may_close_answer(page, line) {
+        return true
+      }
+
       is_sure =
         line.start >= last_label_end or page.text_of(line) == "--" or starts_header(page, line)
       is_sure and owners[line.start] is not :printed and ends_message(page, line)
@@ -180,17 +195,23 @@ pub fn body_start(page: Page, header: Range) -> Int? {
   if page.key(end - 1) == "," { end } else { header.end }
 }
 
-// Returns the start of the nearest closing or signature above the last label.
-pub fn find_signature(layout: Layout, page: Page, matches: [Match]) -> Int? {
-  last = try matches.last_where(found => layout.anchors[found.anchor].role is not :hint(_))
-  for start in reverse 1..last.range.start {
+// Returns where a signature may start, above the last label. That's at the nearest line that ends a
+// message, or else at a closing under that which has no empty line above it.
+pub fn find_signatures(layout: Layout, page: Page, matches: [Match]) -> List<Int> {
+  last = last_label(layout, matches) else return []
+  var closing = List<Int>()
+  for start in reverse 1..last.start {
     if not page.gap(start).starts_line() { continue }
-    if ends_message(page, Range { start, end: page.line_end(start, limit: page.size()) }) {
-      return start
-    }
+    line = Range { start, end: page.line_end(start, limit: page.size()) }
+    if ends_message(page, line) { return [start] + closing }
+    if closing.is_empty() and may_close_answer(page, line) { closing.push(start) }
   }
 
-  none
+  closing
+}
+
+fn last_label(layout: Layout, matches: [Match]) -> Range? {
+  matches.last_where(found => layout.anchors[found.anchor].role is not :hint(_))?.range
 }
 
 // Whether the text above a signature is the copy, and what's below only has its labels again. A
@@ -223,7 +244,11 @@ pub fn adds_nothing(
   no_scraps = Set<Scrap>()
   finder = Finder { layout, names: index.names, printed: no_scraps, page, matches: above }
   owners = assign.assign(layout, page, entries.arrange(layout, finder.with_names())).owners
-  owners[..start].any(owner => owner is :slot(_))
+
+  // With no empty line above it, a closing has to follow the last answer's own text.
+  needs_text = may_close_answer(page, page.line_around(start))
+  first = if needs_text { last_label(layout, above)?.end else 0 } else { 0 }
+  any at in first..start { owners[at] is :slot(_) }
 }
 
 fn labels_from(layout: Layout, matches: [Match], start: Int) -> List<Match> {
