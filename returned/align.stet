@@ -67,7 +67,7 @@ fn align_message(layout: Layout, index: Index, edit page: Page, labeled: [Size])
   original = email.find_original(layout, index, page)
   page.skipped = if original is some(header) { [header] } else { [] }
   whole = align(layout, index, page, labeled)
-  for start in email.find_signatures(layout, page, whole) {
+  for start in email.find_signatures(layout, index, page, whole) {
     page.skipped.push(Range { start, end: page.size() })
     above = align(layout, index, page, labeled)
     if email.adds_nothing(layout, index, page, start, above, whole) { return above }

@@ -196,15 +196,19 @@ pub fn body_start(page: Page, header: Range) -> Int? {
 }
 
 // Returns where a signature may start, above the last label. That's at the nearest line that ends a
-// message, or else at a closing under that which has no empty line above it.
-pub fn find_signatures(layout: Layout, page: Page, matches: [Match]) -> List<Int> {
+// message, or else at a closing under that which has no empty line above it and isn't the form's.
+pub fn find_signatures(layout: Layout, index: Index, page: Page, matches: [Match]) -> List<Int> {
   last = last_label(layout, matches) else return []
   var closing = List<Int>()
   for start in reverse 1..last.start {
     if not page.gap(start).starts_line() { continue }
     line = Range { start, end: page.line_end(start, limit: page.size()) }
     if ends_message(page, line) { return [start] + closing }
-    if closing.is_empty() and may_close_answer(page, line) { closing.push(start) }
+    if closing.is_empty()
+        and may_close_answer(page, line)
+        and not is_printed(layout, index, page, start) {
+      closing.push(start)
+    }
   }
 
   closing

@@ -29,3 +29,8 @@ test "what's under it is a signature" {
   expect read("1. Go? ( ) Yes ( ) No\n2. Why?", "1. Yes\n2. Tea\nThanks,\n1. No")
     == "Go?=[Yes] | Why?=Tea | stray: Thanks, | stray: 1. No"
 }
+
+test "the form's own thanks start no signature" {
+  blank = "Size: ( ) S ( ) M\nName: __\n\nThank you!"
+  expect read(blank, "Size:\nName: Ann\nThank you!\n(x) M") == "Size=[M] | Name=Ann"
+}
