@@ -2,6 +2,7 @@
 
 ## Open questions
 - Should a slip count inside a list? I read it as the right spelling is read there, so `1. Game: chess` in an answer's list is the label of `1. Name:`.
+- Should a closing with no empty line end an answer that isn't the last? I kept it to the last one. So in `1. Ann`, `Thanks,`, `Phone: 555`, where the signature has the only Phone, the closing still joins the name.
 
 ## Rules that must always hold
 1. A hint or a blank that I left alone is never my answer, so a form that comes back untouched has no stray text, and no answers but the boxes that came marked.

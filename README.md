@@ -65,7 +65,7 @@ A copy may shift its spacing, change case, wrap labels and answers, delete hints
 ## Replies by email
 A reply may have just some of the questions. Above or under the quoted blank form, it gives the answers that it gives by itself, and the rest are unanswered. The form's own lines and its bare `>` lines aren't stray. Its header or the line that introduces it is, and so is anything that its sender wrote around it.
 
-The last answer ends at a closing such as "Thanks" or "Kind regards,", which is stray with all that's under it. A closing needs an empty line above it, unless it starts with a capital and the answer already has some text. So "Thanks!" can be a whole answer. One that's right under any other answer than the last goes on with it, as it does if a signature's label answers a question.
+The last answer ends at a closing such as "Thanks" or "Kind regards,", which is stray with all that's under it. A closing needs an empty line above it, unless it starts with a capital and the answer already has some text. So "Thanks!" can be a whole answer. Right under an answer that isn't the last, a closing is more of that answer. That's so too if a label in the signature under it answers a question.
 
 Above an earlier filled-in copy, or under a quoted one, a reply wins for each label that it has, even one that it leaves empty. The earlier copy answers the other questions, without its quote marks, and its answers that were replaced are stray. In a longer thread, each message wins over those that it quotes.
 
@@ -195,7 +195,7 @@ It stops there:
 - Some layouts are misread, which `form.questions()` shows: a table of text cells under column headings, a grid with its boxes before its labels, a list whose words are set to the right, which is taken for sub-options, options with no words such as `( ) $$`, and a label that's only one space after another group's option.
 - What the sender wrote under a quoted form's last question, before any closing, can't be told from an earlier copy's answer to it.
 - Give `read` an email's body, since a `Date:` or `Subject:` in its own header could be taken for a field.
-- Reading a 10 MB copy takes about a second and 330 MB, and up to four times as long if it repeats the form or its groups. One that's nothing but short answers by number or in words takes up to 3 seconds and 1.5 GB. An email that quotes the form takes up to four times the time and three times the memory, and each of its messages adds time for every field of the form. Time grows with the square of how often the form prints the same words, so 1,000 Yes or No questions take under a second.
+- Reading a 10 MB copy takes about a second and 330 MB, and up to four times as long if it repeats the form or its groups. One that's nothing but short answers by number or in words takes about 4 seconds and 1.5 GB, and one that's nothing but misspelled labels takes about 5 seconds. An email that quotes the form takes up to four times the time and three times the memory, and each of its messages adds time for every field of the form. Time grows with the square of how often the form prints the same words, so 1,000 Yes or No questions take under a second.
 
 ## What's proved
 These hold for every form and copy, whenever `read` returns. Each says where its proof stops. They take the form's fields and groups as `parse` learned them, and that's only tested.

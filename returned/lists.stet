@@ -26,6 +26,7 @@ pub type Lists {
   last_field: Size? = none,
   // Whether that was a number, or is on a number's line or among its boxes.
   pub readonly is_by_number: Bool = false,
+  // Whether a closing or another message has come since.
   is_closed: Bool = false,
 }
 

@@ -106,3 +106,9 @@ test "an answer by number may be a long list" {
   reading = Form.parse("1. Name: ___\n2. Steps?\n").read("2. \n{steps}")
   expect reading.get("Steps").text() == steps and reading.get("Name").answer is :unanswered
 }
+
+test "a copy may have endless slips, labels beside a number, or closings" {
+  form = Form.parse("1. Name: ___   Age: ___\n2. Any other needs?\n")
+  rest = each("\n2. Any othr neds?", "   Age: 3", "\nThanks", "\n2. Why?").repeat(20_000)
+  expect form.read("1. Ann{rest}").get("Name").text() == "Ann"
+}
