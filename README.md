@@ -107,7 +107,7 @@ A line that starts with a question's number, then `.`, `)` or `:` and a space, s
 
 - A number doesn't count if the message has that label, or if its line has a box, a question mark or another question's label. A question mark only matters if a space or the end of the line follows it, so a link is an ordinary answer.
 - A label that shares the form's line with the number's question doesn't keep the number from counting, if something is typed between the two. Nor do that label's question mark and boxes. So `1. Ann   Age: 31` answers both, but in `1. Age: 31` and `1. Ann   Age: 31?` the number doesn't count.
-- It stands for nothing if two questions have it, if it's a section's, or if its question is in a repeatable section.
+- A number stands for nothing if two questions have it, if it's a section's, or if its question is in a repeatable section.
 - A list that starts inside a text answer, indented or at 1, stays in that answer while it counts on at the same indent.
 - Any other numbered line that doesn't count is stray after an answer by number, and so are the lines under it, up to the next label or number. After a labeled answer, that's so if its number stands for a question whose label the message doesn't have. Its boxes and labels are still read.
 
