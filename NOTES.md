@@ -1,8 +1,9 @@
 # Notes
 
 ## Open questions
-- Should a slip count inside a list? I read it as the right spelling is read there, so `1. Game: chess` in an answer's list is the label of `1. Name:`.
-- Should a closing with no empty line end an answer that isn't the last? I kept it to the last one. So in `1. Ann`, `Thanks,`, `Phone: 555`, where the signature has the only Phone, the closing still joins the name.
+- Is the dash in `Balance: -5` the label's? The ticket says so, but then the minus sign is lost, against rule 3, so I kept it in the answer. In `Balance -5` it's the label's if the form has a colon there, as in `Age -31`.
+- Should a dash show a label that the form doesn't have? `Nickname - Al` looks like a wrapped `Great day - thank you`, so it still goes on with the answer above, where `Nickname: Al` is stray.
+- Is an option with a blank that blank's label? I took it to be, so `Drink: Other - juice` fills in the blank, where "- juice" was a stray remark.
 
 ## Rules that must always hold
 1. A hint or a blank that I left alone is never my answer, so a form that comes back untouched has no stray text, and no answers but the boxes that came marked.
@@ -20,6 +21,7 @@
 13. A number never replaces an answer that I gave at its label in the same message.
 14. A question that I left empty stays unanswered when a scanner makes a slip in its numbered label, of the kinds that README.md gives.
 15. A line that starts with one question's number never goes on with my answer by number to another, unless it's in a list or a code block there.
+16. When I separate my answers from their labels with dashes, I get the answers and conflicts that colons give, within the limits that README.md gives.
 
 ## Other rules
 Labels
@@ -32,6 +34,8 @@ Labels
 - Digits after a sign start the answer, so `Phone +44______` is the field "Phone".
 - A form's own title above `═══` is a field with a blank if a section's underlined title comes next, as it is above dashes. A line of `===` makes it a title.
 - A label that's typed twice is read at its first place, and a second line with it is stray.
+- A label takes one dash. If the form prints one after it, as in `Name - ____`, that's the one. A dash that starts one of the field's own hints is that hint's, and one in a table's next cell isn't the label's.
+- A hint that was typed over may come before a label's dash, as before its colon, unless it starts with a number or is a box. So `Phone (555)-1234` is all an answer.
 
 Answers
 - A hint only counts as one when it's whole. One that was edited is an answer, or is stray if it's inside a label.
@@ -78,7 +82,7 @@ In words
 - A remark is stray with its comma, dash or bracket. It goes on in the next line if that starts in lowercase, or after a comma, "or", "and" or an open bracket. A remark with a box in it answers nothing.
 - In a remark, the s in "it's" isn't a name. Nor is a letter, a number, Y or N before another word, as in "a big one", unless that word is "or" or "and".
 - Words that could name two options name neither. A name wins over Y and N, and those win over a letter.
-- A name may keep its option's hints. Only a colon after it leads to the option's blank.
+- A name may keep its option's hints. Only a colon or a dash after it leads to the option's blank.
 - Names under a group's boxes count even if a remark is beside the boxes, unless that asks something or has a name in it.
 - Names at a group's second place only count toward a conflict, as its boxes do.
 
@@ -92,6 +96,8 @@ By number
 - A label's words with no colon don't keep a number from counting, if they're in the middle of its line and the label starts a line on the form.
 - A reply on both sides of a quote is one message to its numbers. A label in a signature only keeps its number from counting if it's numbered or ends with a question mark.
 - A misspelled label's letters and words are counted without its hints, and its words by their spaces. Spacing and the slips that any label may have, such as rn for m, cost nothing.
+- A slip counts inside a list, as the right spelling does, so `1. Game: chess` in an answer's list is the label of `1. Name:`.
+- A dash doesn't show a misspelled label if the words name one of its options, as in `3. Meat - no sauce` for "Meal", or if it's between two numbers and the first isn't the label's, as in `2. 10-12` for "To".
 - A blank on a later line only shows some words to be a misspelled label if the form has it on a later line too.
 
 Repeatable sections
