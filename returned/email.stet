@@ -4,6 +4,7 @@ import ../blank/layout { Layout }
 import ../blank/pieces
 import ../text/tokens { Page, Range }
 import ./assign
+import ./dashes
 import ./entries
 import ./index { Index }
 import ./matching { Match }
@@ -239,9 +240,10 @@ pub fn adds_nothing(
   // A number gives way to its label, if that's numbered or asks a question, as no signature's does.
   by_number = Set.of(above.filter(found => found.is_number).map(found => found.anchor))
   has_label = below.any(found => {
+    last = found.range.end - if dashes.is_dash(page, found.range.end - 1) { 2 } else { 1 }
     by_number.has(found.anchor)
       and not found.is_number
-      and (page.key(found.range.end - 1) == "?" or numbers.at(page, found.range.start) is not none)
+      and (page.key(last) == "?" or numbers.at(page, found.range.start) is not none)
   })
 
   if has_label { return false }

@@ -7,6 +7,7 @@ import ../blank/numbering
 import ../blank/pieces
 import ../text/boxes { CheckBox }
 import ../text/tokens { Page, Range }
+import ./dashes
 import ./index { Index }
 import ./numbers
 
@@ -79,7 +80,7 @@ pub fn matches_at(anchors: [Anchor], index: Index, page: Page, start: Int) -> Li
     anchor = anchors[number]
     words = Range { start, end }
     found = match anchor.role {
-      :label | :title => match_label(page, anchor, number, words)
+      :label | :title => match_label(anchors, index, page, number, words)
       :option(option) => if option.is_box_first {
         none
       } else {
@@ -177,7 +178,7 @@ fn misspelled_label(
   }
 
   if is_spelled_right { return none }
-  match_label(page, anchor, own, Range { start, end }, has_slip: true)
+  match_label(anchors, index, page, own, Range { start, end }, has_slip: true)
 }
 
 // "[x] Red wine" isn't its group's Red, nor is "Not OK [x]" its OK.
@@ -402,14 +403,23 @@ data Clues {
 
 // `words` are the label's first ones, or all of them if they have a slip.
 fn match_label(
+  anchors: [Anchor],
+  index: Index,
   page: Page,
-  anchor: Anchor,
   number: Size,
   words: Range,
   has_slip: Bool = false,
 ) -> Match? {
+  anchor = anchors[number]
   rest = anchor.parts[if has_slip { anchor.words_end() } else { 1 }..]
   (end, rewritten) = try match_parts(page, rest, anchor, words)
+  label = Range { start: words.start, end }
+  dash = if anchor.role is :label {
+    dashes.after(anchors, index, page, anchor, label)
+  } else {
+    none
+  }
+
   start = lead_start(page, anchor, words.start)
   clues = Clues {
     has_lead: start < words.start and page.key_of(Range { start, end: words.start }) == anchor.lead,
@@ -422,8 +432,8 @@ fn match_label(
   }
 
   if not is_convincing(anchor, clues) { return none }
-  row = bare_boxes(page, end, anchor.bare_boxes)
-  range = Range { start: words.start, end: row.last()?.range.end else end }
+  row = bare_boxes(page, dash?.end else end, anchor.bare_boxes)
+  range = Range { start: words.start, end: row.last()?.range.end else dash?.end else end }
   present = [
     clues.has_lead,
     clues.has_prompt_mark and anchor.is_prompt,

@@ -6,6 +6,7 @@ import ../blank/layout { Layout }
 import ../blank/pieces
 import ../text/boxes { CheckBox }
 import ../text/tokens { Page, Range }
+import ./dashes
 import ./email
 import ./matching { Match }
 import ./names { Name, Names }
@@ -87,9 +88,11 @@ fn Finder.anchor(self, found: Match) -> read Anchor { @layout.anchors[found.anch
 
 // The Email in "Contact by: Email" may have been taken for a label that the copy has left out.
 fn Finder.may_be_name(self, found: Match, group: Size) -> Bool {
-  @anchor(found).role is :label
-    and not found.is_clear
-    and @names.at(@page, group, found.range)?.words == found.range
+  if @anchor(found).role is not :label or found.is_clear { return false }
+  end = @names.at(@page, group, found.range)?.words.end else return false
+
+  // Its dash then starts a remark.
+  end == found.range.end or end + 1 == found.range.end and dashes.is_dash(@page, end)
 }
 
 // Whether a match is one of a group's options, or is under one.
@@ -250,8 +253,8 @@ fn Finder.name_end(self, place: Place, words_end: Int) -> Int {
   while not @page.gap(end).starts_line() and @hint_end(place, end) is some(after) { end = after }
 
   // A hint may have started inside the name.
-  before = place.inside.partition_point(hint => hint.range.start < end)
-  max(end, place.inside.get(before - 1)?.range.end else end)
+  last = place.inside.get(place.inside.partition_point(hint => hint.range.start < end) - 1)
+  if last is some(hint) and @anchor(hint).role is :hint(_) { max(end, hint.range.end) } else { end }
 }
 
 // Whether a name goes on like "Other: juice". In "Other: ____", it has only lost its box.

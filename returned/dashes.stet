@@ -1,0 +1,72 @@
+// Recognizes a dash that a copy has in place of a label's colon, as in "Name - Ann".
+
+import ../blank/anchors { Anchor }
+import ../text/tokens { Page, Range }
+import ./index { Index }
+
+// A dash that belongs to a label, and where that label then ends.
+pub data Dash { at: Int, end: Int }
+
+// Whether a token is one dash that follows something on its line. "——" and "->" aren't.
+pub fn is_dash(page: Page, at: Int) -> Bool {
+  if page.gap(at).starts_line() or page.tokens[at].follows_frame { return false }
+  if page.spelling(at) is not "-" | "‐" | "‑" | "–" | "—" { return false }
+  if page.gap(at + 1) is not :joined { return true }
+  is_arrow = page.key(at + 1) == ">" and page.gap(at + 2) is not :joined
+  not is_arrow and page.spelling(at + 1) != page.spelling(at)
+}
+
+// Returns the dash after a label, which runs from its first word to its last hint or symbol.
+pub fn after(anchors: [Anchor], index: Index, page: Page, anchor: Anchor, label: Range) -> Dash? {
+  at = hint_end(anchors, index, page, anchor, label.end) else label.end
+  if not is_dash(page, at) { return none }
+
+  // A form may print the dash itself.
+  has_one = is_dash(page, at - 1) and not anchor.parts[anchor.words_end() - 1].key.ends_with("-")
+  if has_one or starts_own_part(anchors, index, page, anchor, at) { return none }
+  if is_sign(page, anchor, Range { ..label, end: at }) { return none }
+
+  // The dash may be inside the label's bold type, or before the star that the form ends it with.
+  has_star = page.key(label.start - 1) == "*" and page.gap(label.start) is :joined
+    or anchor.parts[anchor.parts.size - 1].key == "*"
+  is_closed =
+    has_star and page.key(at - 1) != "*" and page.key(at + 1) == "*" and page.gap(at + 1) is :joined
+  Dash { at, end: if is_closed { at + 2 } else { at + 1 } }
+}
+
+// Returns the end of a field's own hint before a dash, as in "Coming? (choose one) - Yes".
+fn hint_end(anchors: [Anchor], index: Index, page: Page, anchor: Anchor, start: Int) -> Int? {
+  if page.gap(start).starts_line() or page.is_word(start) { return none }
+  end = try page.bracket_end(start)
+  var is_own = false
+  index.each_at(page, start, (other, other_end) => {
+    is_hint = anchors[other].role is :hint(:anywhere) and anchors[other].field == anchor.field
+    is_own = is_own or is_hint and other_end == end
+  })
+
+  if is_own { end } else { none }
+}
+
+// Whether a dash starts a field's own hint, or one of its options such as "-1".
+fn starts_own_part(anchors: [Anchor], index: Index, page: Page, anchor: Anchor, at: Int) -> Bool {
+  is_prefix = page.gap(at + 1) is :joined and not (page.gap(at) is :joined and page.is_word(at - 1))
+  var is_found = false
+  index.each_at(page, at, (other, end) => {
+    fits = if anchors[other].role is :option(_) { is_prefix } else { end > at + 1 }
+    is_found = is_found or fits and anchors[other].field == anchor.field
+  })
+
+  is_found
+}
+
+// The dash in "Balance: -5" is a minus sign, since it touches a number and the label has lost no
+// colon for it to replace. Taking it would lose something that was typed.
+fn is_sign(page: Page, anchor: Anchor, label: Range) -> Bool {
+  at = label.end
+  digits = if page.key(at + 1) is "$" | "€" | "£" | "¥" | "." { at + 2 } else { at + 1 }
+  starts_number = page.spelling(at) != "—"
+    and every next in at + 1..=digits { page.gap(next) is :joined }
+    and page.spelling(digits)[0].is_digit()
+  has_mark = any mark in label.start..at { page.key(mark) is ":" | "?" | ";" }
+  starts_number and (has_mark or not anchor.is_prompt and page.gap(at) is not :joined)
+}
