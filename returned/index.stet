@@ -5,6 +5,7 @@ import ../blank/layout { Layout }
 import ../text/tokens { Page }
 import ./names { Names }
 import ./numbers { Numbers }
+import ./prose { Questions }
 import ./slips { Slips }
 
 // Node 0 is the root, and `ends` lists the anchors whose words end at a node.
@@ -13,6 +14,7 @@ pub type Index {
   ends: List<List<Size>>,
   pub readonly names: Names,
   pub readonly numbers: Numbers,
+  pub readonly questions: Questions,
   pub readonly slips: Slips,
 }
 
@@ -22,6 +24,7 @@ pub fn Index.new(layout: Layout) -> Index {
     ends: [[]],
     names: Names.new(layout),
     numbers: Numbers.new(layout),
+    questions: Questions.new(layout),
     slips: Slips.new(layout),
   }
 

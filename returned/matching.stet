@@ -10,6 +10,7 @@ import ../text/tokens { Page, Range }
 import ./dashes
 import ./index { Index }
 import ./numbers
+import ./prose { Before }
 
 // A label is worth much more than a hint, since people delete hints.
 const label_score = 10_000
@@ -75,12 +76,12 @@ pub fn Match.shifted(self, count: Int) -> Match {
 // Returns the matches that start at a token. The bullets and numbering before it aren't included.
 pub fn matches_at(anchors: [Anchor], index: Index, page: Page, start: Int) -> List<Match> {
   if page.is_skipped(start) { return [] }
-  var matches = List<Match>()
+  var matches = List<Match>(), before: Before? = none
   index.each_at(page, start, (number, end) => {
     anchor = anchors[number]
     words = Range { start, end }
     found = match anchor.role {
-      :label | :title => match_label(anchors, index, page, number, words)
+      :label | :title => match_label(anchors, index, page, number, words, edit before)
       :option(option) => if option.is_box_first {
         none
       } else {
@@ -178,7 +179,8 @@ fn misspelled_label(
   }
 
   if is_spelled_right { return none }
-  match_label(anchors, index, page, own, Range { start, end }, has_slip: true)
+  var before: Before? = none
+  match_label(anchors, index, page, own, Range { start, end }, edit before, has_slip: true)
 }
 
 // "[x] Red wine" isn't its group's Red, nor is "Not OK [x]" its OK.
@@ -408,6 +410,7 @@ fn match_label(
   page: Page,
   number: Size,
   words: Range,
+  edit before: Before?,
   has_slip: Bool = false,
 ) -> Match? {
   anchor = anchors[number]
@@ -420,10 +423,12 @@ fn match_label(
     none
   }
 
+  has_dash =
+    dash is some(own) and prose.is_colon(anchors, index, page, number, words, own.at, edit before)
   start = lead_start(page, anchor, words.start)
   clues = Clues {
     has_lead: start < words.start and page.key_of(Range { start, end: words.start }) == anchor.lead,
-    has_prompt_mark: any at in words.end..end { page.key(at) is ":" | "?" | ";" },
+    has_prompt_mark: has_dash or any at in words.end..end { page.key(at) is ":" | "?" | ";" },
     has_same_case: has_slip or page.spelling(words.start) == anchor.first_token,
     starts_cell: starts_cell(page, start),
     ends_cell: ends_cell(page, end),
@@ -501,7 +506,7 @@ fn score(anchor: Anchor, clues: [Bool], range: Range, rewritten: Range?) -> Int 
 
 // Matches the parts after a label's first words. Returns their end, and any hint that was
 // rewritten.
-fn match_rest(page: Page, anchor: Anchor, words: Range) -> (Int, Range?)? {
+pub fn match_rest(page: Page, anchor: Anchor, words: Range) -> (Int, Range?)? {
   match_parts(page, anchor.parts[1..], anchor, words)
 }
 

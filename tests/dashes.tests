@@ -1,15 +1,7 @@
 // A copy may have a dash in place of a label's colon.
 
 import filledforms { Form }
-import ./helpers { outing, read }
-
-const party = """
-  Name (in full): ________   Age: ____
-  Are you coming? [ ] Yes [ ] No
-  Size (choose one): [ ] S [ ] M [ ] L
-  Days: [ ] Mon [ ] Tue [ ] Wed
-  Comments: ________
-  """
+import ./helpers { outing, party, read }
 
 test "a dash may stand for the colon, before text or names" {
   returned = """

@@ -77,3 +77,11 @@ pub const outing = """
   5. Describe any special needs.
   ________________
   """
+
+pub const party = """
+  Name (in full): ________   Age: ____
+  Are you coming? [ ] Yes [ ] No
+  Size (choose one): [ ] S [ ] M [ ] L
+  Days: [ ] Mon [ ] Tue [ ] Wed
+  Comments: ________
+  """

@@ -1,0 +1,138 @@
+// A dash shows some words to be a label, as a colon does. But answers have dashes of their own, as
+// in "fine at any age - thanks" and "age-related", so there it's the label before that tells.
+
+import ../blank/anchors { Anchor }
+import ../blank/layout { Layout }
+import ../blank/pieces
+import ../text/tokens { Page, Range }
+import ./dashes
+import ./index { Index }
+import ./matching
+import ./numbers
+import ./wrapping
+
+// A field's line on the form, whether it may be answered with text, and whether it may come again.
+data Question { line: Int, takes_text: Bool, repeats: Bool }
+
+pub type Questions { fields: List<Question> }
+
+pub fn Questions.new(layout: Layout) -> Questions {
+  var fields = List.filled_by(layout.fields.size, at => Question {
+    line: layout.fields[at].line,
+    takes_text: not layout.fields[at].is_group(),
+    repeats: layout.repeat_of_field(at) is not none,
+  })
+
+  for anchor in layout.anchors {
+    if anchor.role is :option(option) and option.write_in is not none and anchor.field is some(at) {
+      fields[at].takes_text = true
+    }
+  }
+
+  Questions { fields }
+}
+
+// What's known of the last label or number before some words. Several fields may have that label.
+pub data Before {
+  first_field: Size? = none,
+  form_lines: Set<Int> = Set(),
+  is_on_line: Bool = false,
+  takes_text: Bool = false,
+  has_dash: Bool = false,
+  // Whether its answer touches that dash.
+  has_joined_dash: Bool = false,
+  // Whether the words name one of its options.
+  is_named: Bool = false,
+}
+
+// Whether the dash after a label's words counts as its colon. `known` keeps what's before them,
+// for the other labels that start at the same token.
+pub fn is_colon(
+  anchors: [Anchor],
+  index: Index,
+  page: Page,
+  number: Size,
+  words: Range,
+  dash: Int,
+  edit known: Before?,
+) -> Bool {
+  anchor = anchors[number]
+  field = anchor.field else return false
+  start = matching.lead_start(page, anchor, words.start)
+  is_hyphen = is_inside_word(page, dash)
+    and index.names.at(page, field, Range { start: dash + 1, end: page.size() }) is none
+  starts_cell = matching.starts_cell(page, start)
+  if starts_cell and not is_hyphen { return true }
+  if numbers.before(page, words.start) is some(own) and index.numbers.anchor(own) == number {
+    return true
+  }
+
+  if known is none { known = label_before(anchors, index, page, words) }
+  before = known else panic("it was just worked out")
+  if starts_cell { return before.has_joined_dash or not before.takes_text }
+  if before.is_named or is_hyphen and not before.has_joined_dash { return false }
+  question = index.questions.fields[field]
+  if before.is_on_line and before.form_lines.has(question.line) { return true }
+  if page.spelling(words.start) != anchor.first_token { return false }
+  if before.takes_text {
+    return before.has_dash and (question.repeats or before.first_field is some(at) and at < field)
+  }
+
+  before.has_dash or not before.is_on_line and is_lengthened(page, start)
+}
+
+fn is_inside_word(page: Page, dash: Int) -> Bool {
+  page.spelling(dash) is not "–" | "—"
+    and page.gap(dash) is :joined
+    and page.is_word(dash - 1)
+    and page.gap(dash + 1) is :joined
+    and page.starts_lowercase(dash + 1)
+}
+
+fn is_lengthened(page: Page, label: Int) -> Bool {
+  start = page.tokens.partition_point(token => token.line < page.tokens[label].line)
+  wrapping.lengthens_label(page, Range { start, end: label }, margin: page.tokens[start].column)
+}
+
+// Any label with a dash ends this search, so a copy's text is only passed once.
+fn label_before(anchors: [Anchor], index: Index, page: Page, words: Range) -> Before {
+  var before = Before {}
+  for at in reverse 0..words.start {
+    if page.tokens[at].is_quoted != page.tokens[words.start].is_quoted { break }
+    if page.gap(at).starts_line()
+        and numbers.at(page, at) is some(number)
+        and index.numbers.anchor(number) is some(own) {
+      before.add(index, page, anchors[own], words, dash: none)
+    }
+
+    index.each_at(page, at, (other, words_end) => {
+      anchor = anchors[other]
+      if anchor.role is not :label { return }
+      (end, _) = matching.match_rest(page, anchor, Range { start: at, end: words_end }) else return
+      dash = dashes.after(anchors, index, page, anchor, Range { start: at, end })?.at
+      is_label = dash is not none
+        or matching.starts_cell(page, matching.lead_start(page, anchor, at))
+        or any mark in words_end..end { pieces.is_prompt_mark(page, mark) }
+      if is_label and end <= words.start { before.add(index, page, anchor, words, dash) }
+    })
+
+    if before.first_field is not none {
+      before.is_on_line = page.tokens[at].line == page.tokens[words.start].line
+      break
+    }
+  }
+
+  before
+}
+
+fn Before.add(edit self, index: Index, page: Page, label: Anchor, words: Range, dash: Int?) {
+  field = label.field else return
+  question = index.questions.fields[field]
+  @first_field = min(field, @first_field else field)
+  @form_lines.add(question.line)
+  if question.takes_text { @takes_text = true }
+  if index.names.at(page, field, words)?.words == words { @is_named = true }
+  at = dash else return
+  @has_dash = true
+  if page.gap(at + 1) is :joined { @has_joined_dash = true }
+}
