@@ -156,9 +156,9 @@ fn misspelled_label(
 
   // "Name.:" has a slip, though it starts with the label. "Name A:" and "Name#5" have an answer.
   if exact.first_where(found => found.anchor == own)?.range.end is some(after) {
-    has_speck = page.gap(after) is :joined
-      and not page.is_word(after)
-      and not (page.gap(after + 1) is :joined and page.is_word(after + 1))
+    starts_answer =
+      page.key(after) != "'" and page.gap(after + 1) is :joined and page.is_word(after + 1)
+    has_speck = page.gap(after) is :joined and not page.is_word(after) and not starts_answer
     if not has_speck { return none }
   }
 

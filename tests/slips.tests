@@ -54,6 +54,12 @@ test "a hint or a blank may stand in for the colon" {
   expect read("1. Name (in full) of pet: __", "1. Name (in full) of pt: Rex") == "Name of pet=Rex"
 }
 
+test "an apostrophe and a letter after a long label are two slips" {
+  blank = "1. Size of a team ______"
+  expect read(blank, "1. Size of a team'm ______") == ""
+  expect read(blank, "1. Size of a team'big' ____") == "Size of a team='big'"
+}
+
 test "an answer isn't taken for a slip" {
   expect read("1. Number of pets ____", "1. Number of pet 5___") == "Number of pets=5"
   expect read("1. Size of team B ____", "1. Size of team 8 5___") == "Size of team B=5"
