@@ -155,7 +155,8 @@ fn misspelled_label(
   anchor = anchors[own]
 
   // "Name.:" has a slip, though it starts with the label. "Name A:" and "Name#5" have an answer.
-  if exact.first_where(found => found.anchor == own)?.range.end is some(after) {
+  if exact.first_where(found => found.anchor == own)?.range.end is some(label_end) {
+    after = if dashes.is_dash(page, label_end - 1) { label_end - 1 } else { label_end }
     starts_answer =
       page.key(after) != "'" and page.gap(after + 1) is :joined and page.is_word(after + 1)
     has_speck = page.gap(after) is :joined and not page.is_word(after) and not starts_answer
@@ -178,9 +179,13 @@ fn misspelled_label(
     })
   }
 
-  if is_spelled_right { return none }
+  // "Meat - no sauce" is an answer to "Meal".
+  words = Range { start, end }
+  is_name =
+    dashes.is_dash(page, end) and index.names.at(page, try anchor.field, words)?.words == words
+  if is_spelled_right or is_name { return none }
   var before: Before? = none
-  match_label(anchors, index, page, own, Range { start, end }, edit before, has_slip: true)
+  match_label(anchors, index, page, own, words, edit before, has_slip: true)
 }
 
 // "[x] Red wine" isn't its group's Red, nor is "Not OK [x]" its OK.

@@ -5,6 +5,7 @@ import ../blank/anchors { Anchor }
 import ../blank/layout { Field, Layout }
 import ../blank/pieces
 import ../text/tokens { Page }
+import ./dashes
 import ./numbers
 
 // A label may have one slip, or two if it has this many letters.
@@ -66,8 +67,9 @@ fn label_of(anchor: Anchor, field: Field) -> Label {
 }
 
 // Some words that may be a label. They're marked if its colon, question mark, hint or blank follows
-// them, and closed if any of its own hints and symbols does, even a full stop.
-data Candidate { end: Int, slips: Int, is_marked: Bool, is_closed: Bool }
+// them, and closed if any of its own hints and symbols does, even a full stop. A dash in place of
+// its colon does both.
+data Candidate { end: Int, slips: Int, is_marked: Bool, is_closed: Bool, has_dash: Bool = false }
 
 // If the words at a token are an anchor's with a slip or two, returns where they end. `rest_end`
 // steps over the hints and symbols that the label has after its words.
@@ -100,12 +102,29 @@ pub fn Slips.words_end(
     // The 5 in "Number of pet 5___" is an answer.
     is_extra =
       before_word is some(fewer) and (fewer < own or fewer == own and not label.has_short_end)
-    if is_prompt or not is_extra and (is_marked or not label.needs_mark) {
+    if not is_prompt and label.has_dash_at(page, label_end) {
+      found.push(Candidate { end, slips: own, is_marked: true, is_closed: true, has_dash: true })
+    } else if is_prompt or not is_extra and (is_marked or not label.needs_mark) {
       found.push(Candidate { end, slips: own, is_marked, is_closed: label_end > end })
     }
   }
 
-  found.min_by(each => (not each.is_marked, not each.is_closed, each.slips, -each.end))?.end
+  found
+    .filter(each => not (each.has_dash and found.any(other => other.has_dash_of(each))))
+    .min_by(each => (not each.is_marked, not each.is_closed, each.slips, -each.end))?.end
+}
+
+// Whether the dash after some shorter words is only a slip in these, as it is in "Nam-e ____".
+fn Candidate.has_dash_of(self, shorter: Candidate) -> Bool {
+  @end > shorter.end
+    and (@is_marked or @is_closed or @end > shorter.end + 1 and @slips <= shorter.slips)
+}
+
+// "10-12" is no misspelled "To -".
+fn Label.has_dash_at(self, page: Page, at: Int) -> Bool {
+  is_range =
+    page.is_number(at - 1) and page.is_number(at + 1) and not @key.ends_with(page.key(at - 1))
+  dashes.is_dash(page, at) and not dashes.is_dash(page, at - 1) and not is_range
 }
 
 // A label may wrap, but not into its blank or the next question.

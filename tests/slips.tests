@@ -74,3 +74,26 @@ test "a group's second place may have a slip" {
   expect read(outing, "1. Ann\n4. Are you coming? Yes\n4. Are you comng? No")
     == "Name=Ann | Are you coming?=conflict[Yes, No] | stray: 4. Are you comng? No"
 }
+
+test "a dash may stand for the colon after a slip, but not after a bare number" {
+  blank = "1. Name: ________\n2. Relationship: ________"
+  dash = each(" - ", "-", "- ", " –", "—", ": - ")
+  expect read(blank, "1. Name{dash}Ann\n2. Relationshp{dash}aunt") == "Name=Ann | Relationship=aunt"
+  expect read(outing, "4. Are you comng{dash}[x] Yes [ ] No") == "Are you coming?=[Yes]"
+  expect read(blank, "2. Relationshp - -5") == "Relationship=-5"
+  expect read(blank, "1 - Ann") == "stray: 1 - Ann"
+  expect read(blank, "1. - Ann") == "Name=- Ann"
+}
+
+test "a dash may itself be the slip" {
+  rest = each(": ____", " ____", " (in full): ____")
+  expect read("1. Name{rest}", "1. {each("Nam-e", "Name-", "Nam-", "N-me")}{rest}") == ""
+  expect read(outing, "5. Describe any special need-s.") == ""
+}
+
+test "an answer with a dash isn't taken for a slip" {
+  expect read("1. From: __\n2. To: __", "2. 10-12") == "To=10-12"
+  expect read("1. Room 1: __", "1. Rom 1 - 12") == "Room 1=12"
+  expect read("1. Meal: [ ] Meat [ ] Fish", "1. Meat - no sauce")
+    == "Meal=[Meat] | stray: - no sauce"
+}

@@ -63,10 +63,12 @@ fn allowed_slips(words: Str) -> Int {
 
 // Makes some characters wrong, missing or added.
 fn misspell(edit rng: Rng, words: Str, count: Int) -> Text {
+  // With two slips, "team-m" is the label, its dash and an answer.
+  dash = if count == 1 { "-" } else { "'" }
   var chars = words.chars.map(c => "{c}")
   for _ in 0..count {
     at = rng.below(chars.size)
-    other = one_of(edit rng, ["c", "m", "n", "r", "J", "7", "ü", "'"])
+    other = one_of(edit rng, ["c", "m", "n", "r", "J", "7", "ü", "'", dash])
     match rng.below(3) {
       0 => chars[at] = other
       1 => chars[at] = ""
