@@ -5,6 +5,7 @@ import ../text/boxes { CheckBox }
 import ../text/tokens { Page, Range }
 import ./email
 import ./entries { Entries, Place, Placed }
+import ./index { Index }
 import ./leftovers
 import ./owners { Owner }
 import ./wrapping { Column, Progress }
@@ -25,6 +26,7 @@ pub data Assignment { slots: List<Slot>, owners: List<Owner> }
 
 type Assigner {
   layout: read Layout,
+  index: read Index,
   page: read Page,
   slots: List<Slot>,
   owners: List<Owner>,
@@ -44,9 +46,10 @@ type Assigner {
   captions: Map<Int, List<Column>> = Map(),
 }
 
-pub fn assign(layout: Layout, page: Page, entries: Entries) -> Assignment {
+pub fn assign(layout: Layout, index: Index, page: Page, entries: Entries) -> Assignment {
   var assigner = Assigner {
     layout,
+    index,
     page,
     slots: entries.places.map(place => Slot { place }),
     owners: List.filled(page.size(), Owner.stray),
@@ -168,7 +171,7 @@ fn Assigner.add_beside(edit self, text: Range) {
   for cell in wrapping.cells(@page, text) {
     if cell.start > text.start {
       start = @page.tokens[cell.start].column
-      if wrapping.looks_like_label(@page, cell) {
+      if wrapping.looks_like_label(@layout.anchors, @index, @page, cell) {
         @add_column(cell, none)
       } else if wrapping.aligned_with(@row_above, start) is some(above)
           and @is_right_of_row(above) {
@@ -246,7 +249,7 @@ fn Assigner.is_closed_by(self, line: Range, column: Column) -> Bool {
 fn Assigner.continues(self, line: Range, column: Column) -> Bool {
   index = column.slot else return true
   slot = @slots[index]
-  wrapping.continues(@page, line, column, Progress {
+  wrapping.continues(@layout.anchors, @index, @page, line, column, Progress {
     room: @field(index).room,
     heading_level: @field(index).heading_level,
     has_text: not slot.given.is_empty(),

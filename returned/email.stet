@@ -249,7 +249,7 @@ pub fn adds_nothing(
   if has_label { return false }
   no_scraps = Set<Scrap>()
   finder = Finder { layout, names: index.names, printed: no_scraps, page, matches: above }
-  owners = assign.assign(layout, page, entries.arrange(layout, finder.with_names())).owners
+  owners = assign.assign(layout, index, page, entries.arrange(layout, finder.with_names())).owners
 
   // With no empty line above it, a closing has to follow the last answer's own text.
   needs_text = may_close_answer(page, page.line_around(start))

@@ -99,7 +99,7 @@ fn Reader.read_thread(self, returned: Str, typed: Page, parts: [Message]) -> (Pa
     }
 
     unused = tokens.split_part(returned, typed.extent(part.lines))
-    var left = assign.assign(@layout, unused, Entries { places: [], matches: [] }).owners
+    var left = assign.assign(@layout, @index, unused, Entries { places: [], matches: [] }).owners
     for number, token in unused.tokens {
       if form_lines.has(token.line) { left[number] = :printed }
     }

@@ -47,6 +47,8 @@ pub data Match {
   // Whether an option's box or words may belong with an unclear box just before them.
   is_contested: Bool = false,
   is_moved: Bool = false,
+  // Whether a dash stands for a label's colon.
+  has_dash: Bool = false,
   // Whether it's only its question's number.
   is_number: Bool = false,
   // The start of a line under it that's no part of its answer, because of its number.
@@ -464,6 +466,7 @@ fn match_label(
     range,
     score: score(anchor, present, range, rewritten) + bonus,
     is_clear: clues.has_lead or clues.has_prompt_mark or clues.starts_cell and not anchor.is_prompt,
+    has_dash,
     rewritten,
     boxes: row,
   }

@@ -33,7 +33,7 @@ pub fn Reader.new(take layout: Layout, blank: Str) -> Reader {
   index = Index.new(layout)
   (page, matches) = align.find_form(layout, index, tokens.split(blank))
   arranged = entries.arrange(layout, matches)
-  scraps = residue.collect(layout, page, matches, assign.assign(layout, page, arranged))
+  scraps = residue.collect(layout, page, matches, assign.assign(layout, index, page, arranged))
   var came_marked = Set<(Size, Size)>()
   for slot, options in marks.gather(layout, arranged.matches, arranged.places.size) {
     came_marked.extend(options.map(option => (arranged.places[slot].field, option)))
@@ -79,7 +79,7 @@ fn Reader.read_message(
   (page, matches) = align.find_form(@layout, @index, typed, depth, labeled)
   finder = Finder { layout: @layout, names: @index.names, printed: @printed_names, page, matches }
   arranged = entries.arrange(@layout, finder.with_names())
-  var assignment = assign.assign(@layout, page, arranged)
+  var assignment = assign.assign(@layout, @index, page, arranged)
   residue.remove(@scraps, @layout, page, matches, edit assignment)
   inner_runs.keep(@layout, page, edit assignment)
   leftovers.drop_bare_lines(page, edit assignment.owners, assignment.slots.size)

@@ -59,3 +59,17 @@ test "a note that mentions a label before a dash corrects nothing" {
 test "another question's label with a dash keeps a number from counting" {
   expect read(outing, "1. Home address - 1 High St") == "Home address=1 High St"
 }
+
+test "a label that's typed again with a dash isn't more of the answer above" {
+  dash = each(" - ", "-", "—")
+  expect read(party, "Name{dash}Ann{each("\n", "   ")}Name{dash}Bo")
+    == "Name=Ann | stray: Name{dash}Bo"
+  expect read(party, "Size{dash}S\nComments{dash}none\nSize{dash}M")
+    == "Size=conflict[S, M] | Comments=none | stray: Size{dash}M"
+}
+
+test "other words before a dash go on with the answer above" {
+  expect read(party, "Comments - Hello\nGreat day - thanks") == "Comments=Hello Great day - thanks"
+  expect read("Email ____\nNotes ____", "Email a@b\nNotes Use an\nEmail-based login")
+    == "Email=a@b | Notes=Use an Email-based login"
+}
