@@ -61,7 +61,7 @@ fn starts_own_part(anchors: [Anchor], index: Index, page: Page, anchor: Anchor, 
 
 // The dash in "Balance: -5" is a minus sign, since it touches a number and the label has lost no
 // colon for it to replace. Taking it would lose something that was typed.
-fn is_sign(page: Page, anchor: Anchor, label: Range) -> Bool {
+pub fn is_sign(page: Page, anchor: Anchor, label: Range) -> Bool {
   at = label.end
   digits = if page.key(at + 1) is "$" | "€" | "£" | "¥" | "." { at + 2 } else { at + 1 }
   starts_number = page.spelling(at) != "—"

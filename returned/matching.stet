@@ -87,7 +87,7 @@ pub fn matches_at(anchors: [Anchor], index: Index, page: Page, start: Int) -> Li
       :option(option) => if option.is_box_first {
         none
       } else {
-        match_option(page, anchor, number, words, none)
+        match_option(anchors, index, page, number, words, none)
       }
       :hint(placement) => match_hint(page, anchor, placement, number, words)
     }
@@ -274,9 +274,7 @@ pub fn options_after(
       if not option.is_box_first or is_on_line and not option.is_on_line { return }
       if not is_left_of(option.after_box, skipped) { return }
       words = Range { start: words_start, end }
-      if match_option(page, anchors[number], number, words, box) is some(each) {
-        matches.push(each)
-      }
+      if match_option(anchors, index, page, number, words, box) is some(each) { matches.push(each) }
     })
   }
 
@@ -309,7 +307,8 @@ pub fn unclear_options_at(
     anchor = anchors[number]
     :option(option) = anchor.role else return
     if option.is_box_first or anchor.field != group { return }
-    (end, _) = match_rest(page, anchor, Range { start, end: words_end }) else return
+    (rest_end, _) = match_rest(page, anchor, Range { start, end: words_end }) else return
+    end = option_end(anchors, index, page, anchor, Range { start, end: rest_end })
     if boxes.unclear(page, end) is some(box) and not page.gap(end).starts_line() {
       matches.push(Match { anchor: number, range: Range { start, end: box.range.end }, score: 0 })
     }
@@ -336,13 +335,16 @@ fn is_left_of(printed: Str, kept: Str) -> Bool {
 
 // An option needs its box, which is the next thing after its words if it isn't given.
 fn match_option(
+  anchors: [Anchor],
+  index: Index,
   page: Page,
-  anchor: Anchor,
   number: Size,
   words: Range,
   box_before: CheckBox?,
 ) -> Match? {
-  (end, rewritten) = try match_rest(page, anchor, words)
+  anchor = anchors[number]
+  (rest_end, rewritten) = try match_rest(page, anchor, words)
+  end = option_end(anchors, index, page, anchor, Range { ..words, end: rest_end })
   box = try (box_before else boxes.in_copy(page, end))
   is_tick = box.range.end == box.range.start + 1 and page.is_word(box.range.start)
   is_on_two_lines = page.gap(if box_before is none { end } else { box.range.end }).starts_line()
@@ -362,6 +364,17 @@ fn match_option(
     rewritten,
     boxes: [box],
     is_clear,
+  }
+}
+
+// An option is the label of the blank or the box that comes after it, so it may have a dash too.
+fn option_end(anchors: [Anchor], index: Index, page: Page, anchor: Anchor, words: Range) -> Int {
+  is_label =
+    anchor.role is :option(option) and (option.write_in is not none or not option.is_box_first)
+  if is_label {
+    dashes.after(anchors, index, page, anchor, words)?.end else words.end
+  } else {
+    words.end
   }
 }
 

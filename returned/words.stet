@@ -142,7 +142,7 @@ fn Finder.starts_option(self, place: Place, at: Int) -> Bool {
   end = @name_end(place, name.words.end)
   @may_end(place, end)
     or @page.key(end) is "_" | "and"
-    or @page.key(end) == ":" and @has_blank(name)
+    or @leads_to_blank(name, end)
     or @names.at(@page, place.group, Range { ..place.text, start: end }) is not none
 }
 
@@ -259,12 +259,18 @@ fn Finder.name_end(self, place: Place, words_end: Int) -> Int {
 
 // Whether a name goes on like "Other: juice". In "Other: ____", it has only lost its box.
 fn Finder.opens_blank(self, place: Place, name: Name, at: Int) -> Bool {
-  if not @has_blank(name) or @ends_line(place, at) or @page.key(at) != ":" { return false }
+  if @ends_line(place, at) or not @leads_to_blank(name, at) { return false }
   not (pieces.is_rule(@page, at + 1) and @ends_line(place, @skip_hints(place, at + 2)))
 }
 
-fn Finder.has_blank(self, name: Name) -> Bool {
-  @layout.anchors[name.choice.anchor].role is :option(option) and option.write_in is not none
+// Whether an option has a blank, and a colon or a dash is at a token.
+fn Finder.leads_to_blank(self, name: Name, at: Int) -> Bool {
+  anchor = @layout.anchors[name.choice.anchor]
+  label = Range { start: name.words.start, end: at }
+  anchor.role is :option(option)
+    and option.write_in is not none
+    and (@page.key(at) == ":"
+      or dashes.is_dash(@page, at) and not dashes.is_sign(@page, anchor, label))
 }
 
 fn Finder.ends_line(self, place: Place, at: Int) -> Bool {

@@ -108,3 +108,18 @@ test "the form's own dashes are read as they were" {
 test "a number gives way to a question with a dash under a closing" {
   expect read(outing, "1. Ann\n4. yes\n\nThanks\nAre you coming? - no").contains("coming?=[No]")
 }
+
+test "a dash may lead to an option's blank" {
+  blank = "Drink: [ ] Tea [ ] Other: ____"
+  dash = each(" - ", "-", "—")
+  expect read(blank, "Drink{dash}{each("[ ] Tea [x] ", "")}Other{dash}juice")
+    == "Drink=[Other] | Other=juice"
+  expect read(blank, "Drink: [x] Other: -5") == "Drink=[Other] | Other=-5"
+  expect read(blank, "Drink: {each("[x] ", "")}Tea - hot") == "Drink=[Tea] | stray: - hot"
+}
+
+test "a dash may come between an option and its box" {
+  blank = "Size (choose one):\nS [ ]\nM [ ]"
+  expect read(blank, "Size -\nS - [ ]\nM - [x]") == "Size=[M]"
+  expect read(blank, "Size -\nS - [#]\nM - [x]") == "Size=conflict[M] | stray: S - [#]"
+}
