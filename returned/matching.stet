@@ -539,7 +539,8 @@ fn match_parts(page: Page, parts: [Part], anchor: Anchor, words: Range) -> (Int,
       :words => end = try page.key_end(end, part.key)
       :number => {
         digits = if page.key(end) == "#" { end + 1 } else { end }
-        is_closed = anchor.is_heading or page.key(digits + 1) is ":" | "("
+        is_closed =
+          anchor.is_heading or page.key(digits + 1) is ":" | "(" or dashes.is_dash(page, digits + 1)
         if page.is_number(digits) and is_closed and not page.gap(end).starts_line() {
           end = digits + 1
         }
@@ -547,7 +548,7 @@ fn match_parts(page: Page, parts: [Part], anchor: Anchor, words: Range) -> (Int,
       :symbol => if is_symbol(page, end, part.key) { end += 1 }
       :hint => if page.key_end(end, part.key) is some(after) {
         end = after
-      } else if rewritten is none and rewritten_hint_end(page, end) is some(after) {
+      } else if rewritten is none and rewritten_hint_end(page, anchor, end) is some(after) {
         rewritten = Range { start: end, end: after }
         end = after
       }
@@ -565,9 +566,17 @@ fn is_symbol(page: Page, at: Int, key: Str) -> Bool {
   (page.key(at) == key or is_misread) and not page.gap(at).starts_line()
 }
 
-fn rewritten_hint_end(page: Page, start: Int) -> Int? {
+fn rewritten_hint_end(page: Page, anchor: Anchor, start: Int) -> Int? {
   end = try page.bracket_end(start)
-  if page.key(end) is ":" | "?" and page.gap(end) is :joined { end } else { none }
+  if page.key(end) is ":" | "?" and page.gap(end) is :joined { return end }
+
+  // "(555)-1234" and "[x] - thanks" are answers.
+  has_dash = anchor.role is :label
+    and dashes.is_dash(page, end)
+    and not page.gap(start).starts_line()
+    and not page.is_number(start + 1)
+    and boxes.at(page, start) is none
+  if has_dash { end } else { none }
 }
 
 // Returns where the bullet or numbering before an anchor's words starts. At the start of a line it

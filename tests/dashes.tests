@@ -123,3 +123,11 @@ test "a dash may come between an option and its box" {
   expect read(blank, "Size -\nS - [ ]\nM - [x]") == "Size=[M]"
   expect read(blank, "Size -\nS - [#]\nM - [x]") == "Size=conflict[M] | stray: S - [#]"
 }
+
+test "a dash may follow a hint that was typed over, or an entry's number" {
+  expect read(party, "Name (maiden name) - Ann") == "Name=Ann | stray: (maiden name)"
+  expect read("Phone (home) ____", "Phone (555)-1234") == "Phone=(555)-1234"
+  expect read("Agree (tick): [ ]", "Agree [x] - thanks") == "Agree=[Agree] | stray: - thanks"
+  expect read("Child: ____ (repeat for each)", "Child 1 - Al\nChild 2 - Bo")
+    == "Child 1=Al | Child 2=Bo"
+}
