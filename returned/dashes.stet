@@ -16,6 +16,14 @@ pub fn is_dash(page: Page, at: Int) -> Bool {
   not is_arrow and page.spelling(at + 1) != page.spelling(at)
 }
 
+// Whether a token touches a dash that may be a label's. The one in "555-___" is a blank's.
+pub fn is_right_before(page: Page, at: Int) -> Bool {
+  page.gap(at) is :joined
+    and is_dash(page, at - 1)
+    and not page.is_number(at - 2)
+    and page.key(at - 2) != "_"
+}
+
 // Returns the dash after a label, which runs from its first word to its last hint or symbol.
 pub fn after(anchors: [Anchor], index: Index, page: Page, anchor: Anchor, label: Range) -> Dash? {
   at = hint_end(anchors, index, page, anchor, label.end) else label.end

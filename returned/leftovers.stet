@@ -3,6 +3,7 @@
 import ../blank/layout { Field }
 import ../blank/pieces
 import ../text/tokens { Page, Range }
+import ./dashes
 import ./owners { Owner }
 
 // Whether a token is a part of a line to write on. `text` is the unmatched text that it's in, and
@@ -32,7 +33,9 @@ fn starts_untouched_blank(page: Page, at: Int, field: Field) -> Bool {
     start >= 0
       and page.gap(line) is :joined
       and page.gap(line + 1) is not :joined
-      and (page.gap(start) is not :joined or page.key(start - 1) == ":")
+      and (page.gap(start) is not :joined
+        or page.key(start - 1) == ":"
+        or dashes.is_right_before(page, start))
       and field.blank.has(page.key(line))
       and field.leading_digits.has(page.key_of(Range { start, end: line }))
   })

@@ -100,7 +100,7 @@ pub fn matches_at(anchors: [Anchor], index: Index, page: Page, start: Int) -> Li
     matches.push(label)
   }
 
-  line = boxes.on_line(page, start)
+  line = boxes.on_line(page, start, dashes.is_right_before(page, start))
   if (line else boxes.in_copy(page, start)) is some(box) {
     matches.append(options_after(anchors, index, page, box, is_on_line: line is not none))
   }
@@ -392,7 +392,9 @@ fn match_hint(
     :cell_end => ends_cell(page, range.end) or pieces.is_rule(page, range.start - 1)
     :untouched => (page.gap(range.end) is not :joined
         or page.key(range.end) is "(" | "[" | "<" | "," | ";" | "|")
-      and (page.gap(range.start) is not :joined or page.key(range.start - 1) is ":" | "?")
+      and (page.gap(range.start) is not :joined
+        or page.key(range.start - 1) is ":" | "?"
+        or dashes.is_right_before(page, range.start))
     :own_line => starts_cell(page, range.start) and ends_cell(page, range.end)
   }
 

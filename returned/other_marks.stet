@@ -9,6 +9,7 @@ import ../blank/pieces
 import ../text/boxes
 import ../text/tokens { Page, Range }
 import ./assign { Assignment }
+import ./dashes
 import ./entries { Placed }
 import ./indents { Indents }
 import ./index { Index }
@@ -225,6 +226,6 @@ fn Counter.run_in_tick_end(self, field: Size, at: Int) -> Int? {
 
 fn marked_box_end(page: Page, at: Int) -> Int? {
   if page.gap(at) is :joined and page.is_word(at - 1) { return none }
-  box = try (boxes.at(page, at) else boxes.on_line(page, at))
+  box = try (boxes.at(page, at) else boxes.on_line(page, at, dashes.is_right_before(page, at)))
   if box.is_marked { box.range.end } else { none }
 }

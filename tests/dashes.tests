@@ -131,3 +131,12 @@ test "a dash may follow a hint that was typed over, or an entry's number" {
   expect read("Child: ____ (repeat for each)", "Child 1 - Al\nChild 2 - Bo")
     == "Child 1=Al | Child 2=Bo"
 }
+
+test "a blank or a short line to tick may touch the dash" {
+  dash = each("-", " –", "—")
+  expect read("Born: __/__/____", "Born{dash}__/__/____ 12/3/1990") == "Born=12/3/1990"
+  expect read("Year: 20__", "Year{dash}20__ 1999") == "Year=1999"
+  blank = "Smoker: ___ Yes ___ No"
+  expect read(blank, "Smoker{dash}_X_ Yes ___ No") == "Smoker=[Yes]"
+  expect read(blank, "Smoker{dash}_X_ Yse _X_ No") == "Smoker=conflict[No] | stray: _X_ Yse"
+}

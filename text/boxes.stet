@@ -55,9 +55,12 @@ pub fn is_tick(page: Page, at: Int) -> Bool {
   page.key(at) is "x" | "xx" | "×" | "✓" | "✔" | "✕" | "✖" | "☓" | "✗" | "✘" | "√" | "❌"
 }
 
-// A short line to tick may come back as "___", "_X_", "X__" or "__X".
-pub fn on_line(page: Page, start: Int) -> CheckBox? {
-  if page.gap(start) is :joined and page.key(start - 1) is not ":" | "?" { return none }
+// A short line to tick may come back as "___", "_X_", "X__" or "__X". It may only touch a label.
+pub fn on_line(page: Page, start: Int, follows_dash: Bool = false) -> CheckBox? {
+  if page.gap(start) is :joined and not follows_dash and page.key(start - 1) is not ":" | "?" {
+    return none
+  }
+
   var end = start, has_line = false, is_marked = false
   while end == start or page.gap(end) is :joined {
     if page.key(end) == "_" {
