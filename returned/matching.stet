@@ -27,8 +27,8 @@ const unquoted_score = 500
 // How much longer the key of a new bullet or number can be than the key of the form's own.
 const max_extra_lead = 4
 
-// How far back to look for the start of a longer option that ends with the same words.
-const max_extra_words = 4
+// How far back to look for the start of a longer option or label with the same last words.
+pub const max_extra_words = 4
 
 // How many tokens of a line may come between an option and a label that's printed after it. No form
 // comes near this, and it keeps a copy with endless options from being searched again for each.

@@ -74,11 +74,9 @@ pub fn is_colon(
   question = index.questions.fields[field]
   if before.is_on_line and before.form_lines.has(question.line) { return true }
   if page.spelling(words.start) != anchor.first_token { return false }
-  if before.takes_text {
-    return before.has_dash and (question.repeats or before.first_field is some(at) and at < field)
-  }
-
-  before.has_dash or not before.is_on_line and is_lengthened(page, start)
+  comes_later = question.repeats or before.first_field is some(at) and at < field
+  (comes_later or not before.takes_text)
+    and (before.has_dash or not before.is_on_line and is_lengthened(page, start))
 }
 
 fn is_inside_word(page: Page, dash: Int) -> Bool {
@@ -96,12 +94,15 @@ fn is_lengthened(page: Page, label: Int) -> Bool {
 
 // Any label with a dash ends this search, so a copy's text is only passed once.
 fn label_before(anchors: [Anchor], index: Index, page: Page, words: Range) -> Before {
-  var before = Before {}
+  var before = Before {}, found: Range? = none
   for at in reverse 0..words.start {
     if page.tokens[at].is_quoted != page.tokens[words.start].is_quoted { break }
-    if page.gap(at).starts_line()
+    if found is some(label) and label.start - at > matching.max_extra_words { break }
+    if found is none
+        and page.gap(at).starts_line()
         and numbers.at(page, at) is some(number)
         and index.numbers.anchor(number) is some(own) {
+      found = number.range
       before.add(index, page, anchors[own], words, dash: none)
     }
 
@@ -113,15 +114,21 @@ fn label_before(anchors: [Anchor], index: Index, page: Page, words: Range) -> Be
       is_label = dash is not none
         or matching.starts_cell(page, matching.lead_start(page, anchor, at))
         or any mark in words_end..end { pieces.is_prompt_mark(page, mark) }
-      if is_label and end <= words.start { before.add(index, page, anchor, words, dash) }
-    })
+      if not is_label or end > words.start { return }
 
-    if before.first_field is not none {
-      before.is_on_line = page.tokens[at].line == page.tokens[words.start].line
-      break
-    }
+      // "Name" may only be the end of "First name".
+      if found is some(label) and label.start > at {
+        if label.end != end { return }
+        before = Before {}
+      }
+
+      found = Range { start: at, end }
+      before.add(index, page, anchor, words, dash)
+    })
   }
 
+  before.is_on_line =
+    found is some(label) and page.tokens[label.end - 1].line == page.tokens[words.start].line
   before
 }
 

@@ -117,7 +117,7 @@ pub fn Slips.words_end(
 // Whether the dash after some shorter words is only a slip in these, as it is in "Nam-e ____".
 fn Candidate.has_dash_of(self, shorter: Candidate) -> Bool {
   @end > shorter.end
-    and (@is_marked or @is_closed or @end > shorter.end + 1 and @slips <= shorter.slips)
+    and (@is_closed or @end > shorter.end + 1 and (@is_marked or @slips <= shorter.slips))
 }
 
 // "10-12" is no misspelled "To -".

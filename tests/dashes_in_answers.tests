@@ -19,6 +19,10 @@ test "each label on a line may have a dash, even after one space" {
     == "Name=Ann | Size=[M]"
   expect read("1. Name: __   Age: __", "1. Ann age{dash}31") == "Name=Ann | Age=31"
   expect read("Phone: __", "Cell Phone{dash}555") == "Phone=555 | stray: Cell"
+  expect read("Why? __\nPhone: __", "Why? Fun\nCell Phone{dash}555")
+    == "Why?=Fun | Phone=555 | stray: Cell"
+  expect read("First name: __\nCity: __\nName: __", "First name{dash}Ann City{dash}Rome")
+    == "First name=Ann | City=Rome"
 }
 
 test "a label with a dash starts another entry" {

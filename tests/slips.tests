@@ -81,6 +81,7 @@ test "a dash may stand for the colon after a slip, but not after a bare number" 
   expect read(blank, "1. Name{dash}Ann\n2. Relationshp{dash}aunt") == "Name=Ann | Relationship=aunt"
   expect read(outing, "4. Are you comng{dash}[x] Yes [ ] No") == "Are you coming?=[Yes]"
   expect read(blank, "2. Relationshp - -5") == "Relationship=-5"
+  expect read(blank, "2. -Relationship-________") == ""
   expect read(blank, "1 - Ann") == "stray: 1 - Ann"
   expect read(blank, "1. - Ann") == "Name=- Ann"
 }
