@@ -81,13 +81,14 @@ fn align(layout: Layout, index: Index, page: Page, labeled: [Size] = []) -> List
   var chains = Chains { links: [], best: List.filled(layout.anchors.size + 1, none) }
 
   // A chain can't be extended until the search has passed its last match.
-  var unfinished = List<Link>(), hint_end = 0, label_end = 0
+  var unfinished = List<Link>(), hint_end = 0, label_end = 0, last_labels = List<Match>()
   for at in 0..page.size() {
     matches = matching.matches_at(layout.anchors, index, page, at)
     for found in matches {
       // An untouched hint hides the labels and shorter hints that it happens to contain. A group's
       // label hides its own hints, which other groups may have too.
-      is_in_label = layout.anchors[found.anchor].role is :hint(_) and found.range.end <= label_end
+      is_in_label = layout.anchors[found.anchor].role is :hint(_)
+        and (found.range.end <= label_end or is_in_other_label(layout, found, last_labels))
       if found.range.end > hint_end and not is_in_label {
         unfinished.push(chains.extend(layout, found))
       }
@@ -98,6 +99,11 @@ fn align(layout: Layout, index: Index, page: Page, labeled: [Size] = []) -> List
       if found.is_clear and layout.is_group_label(found.anchor) {
         label_end = max(label_end, found.range.end)
       }
+    }
+
+    last_labels.retain(label => label.range.end > at + 1)
+    for found in matches {
+      if found.is_clear and layout.anchors[found.anchor].role is :label { last_labels.push(found) }
     }
 
     for link in unfinished {
@@ -115,6 +121,13 @@ fn align(layout: Layout, index: Index, page: Page, labeled: [Size] = []) -> List
   if chosen.size < count { chosen = moved.add_moved(layout, index, page, chosen) }
   if not index.numbers.is_empty() { chosen = with_numbers(layout, index, page, chosen, labeled) }
   with_leads(layout, page, chosen)
+}
+
+// Whether a hint is inside a label that isn't its field's. If that label was moved, taking the hint
+// would keep it from being found.
+fn is_in_other_label(layout: Layout, hint: Match, labels: [Match]) -> Bool {
+  labels.any(label => hint.range.end <= label.range.end)
+    and labels.all(label => layout.anchors[label.anchor].field != layout.anchors[hint.anchor].field)
 }
 
 // The boxes under a number are its own question's, though another may have been given them. And

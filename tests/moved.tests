@@ -60,3 +60,8 @@ test "an option is still its group's after a remark, or under a misspelled label
     == "Size=conflict[S, M] | stray: Szie: | stray: Or maybe:"
   expect read(blank, "Name: Ann\nCats? (x) Yes") == "Name=Ann | stray: Cats? (x) Yes"
 }
+
+test "a label that's moved may have the same hint as another" {
+  blank = "Age (if any): __\nCity: __\nPhone (if any): __"
+  expect read(blank, "Phone (if any): 5\nCity: Rome") == "City=Rome | Phone=5"
+}
