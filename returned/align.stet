@@ -87,8 +87,8 @@ fn align(layout: Layout, index: Index, page: Page, labeled: [Size] = []) -> List
     for found in matches {
       // An untouched hint hides the labels and shorter hints that it happens to contain. A group's
       // label hides its own hints, which other groups may have too.
-      is_in_label = layout.anchors[found.anchor].role is :hint(_)
-        and (found.range.end <= label_end or is_in_other_label(layout, found, last_labels))
+      is_in_label = layout.anchors[found.anchor].role is :hint(_) and found.range.end <= label_end
+        or is_in_other_label(layout, page, found, last_labels)
       if found.range.end > hint_end and not is_in_label {
         unfinished.push(chains.extend(layout, found))
       }
@@ -123,11 +123,17 @@ fn align(layout: Layout, index: Index, page: Page, labeled: [Size] = []) -> List
   with_leads(layout, page, chosen)
 }
 
-// Whether a hint is inside a label that isn't its field's. If that label was moved, taking the hint
-// would keep it from being found.
-fn is_in_other_label(layout: Layout, hint: Match, labels: [Match]) -> Bool {
-  labels.any(label => hint.range.end <= label.range.end)
-    and labels.all(label => layout.anchors[label.anchor].field != layout.anchors[hint.anchor].field)
+// Whether a hint or a label is inside another field's label, as "name:" is in "First name:". If
+// that one was moved, taking this would keep it from being found.
+fn is_in_other_label(layout: Layout, page: Page, found: Match, labels: [Match]) -> Bool {
+  anchor = layout.anchors[found.anchor]
+  labels.any(label => {
+    found.range.end <= label.range.end
+      and (anchor.role is :hint(_)
+        or anchor.role is :label
+          and page.gap(found.range.start) is :space
+          and matching.starts_cell(page, label.range.start))
+  }) and labels.all(label => layout.anchors[label.anchor].field != anchor.field)
 }
 
 // The boxes under a number are its own question's, though another may have been given them. And

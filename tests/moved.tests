@@ -65,3 +65,8 @@ test "a label that's moved may have the same hint as another" {
   blank = "Age (if any): __\nCity: __\nPhone (if any): __"
   expect read(blank, "Phone (if any): 5\nCity: Rome") == "City=Rome | Phone=5"
 }
+
+test "a label that's moved may end with another" {
+  blank = "Age: __   Name: __\nCity: __\nFirst name: __"
+  expect read(blank, "First name: Ann\nCity: Rome") == "City=Rome | First name=Ann"
+}
