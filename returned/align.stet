@@ -101,10 +101,13 @@ fn align(layout: Layout, index: Index, page: Page, labeled: [Size] = []) -> List
       }
     }
 
+    last_labels.append(matches.filter(found => {
+      found.is_clear
+        and layout.anchors[found.anchor].role is :label
+        and not is_in_other_label(layout, page, found, last_labels)
+    }))
+
     last_labels.retain(label => label.range.end > at + 1)
-    for found in matches {
-      if found.is_clear and layout.anchors[found.anchor].role is :label { last_labels.push(found) }
-    }
 
     for link in unfinished {
       if link.last.range.end == at + 1 { chains.add(link) }
@@ -132,7 +135,8 @@ fn is_in_other_label(layout: Layout, page: Page, found: Match, labels: [Match]) 
       and (anchor.role is :hint(_)
         or anchor.role is :label
           and page.gap(found.range.start) is :space
-          and matching.starts_cell(page, label.range.start))
+          and (matching.starts_cell(page, label.range.start)
+            or page.spelling(label.range.start) == layout.anchors[label.anchor].first_token))
   }) and labels.all(label => layout.anchors[label.anchor].field != anchor.field)
 }
 

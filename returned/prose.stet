@@ -11,6 +11,10 @@ import ./matching
 import ./numbers
 import ./wrapping
 
+// How many lookalikes, such as "any age -", to pass on the way back to a label. It keeps an answer
+// with endless ones from being searched again for each.
+const max_lookalikes = 8
+
 // A field's line on the form, whether it may be answered with text, and whether it may come again.
 data Question { line: Int, takes_text: Bool, repeats: Bool }
 
@@ -37,9 +41,10 @@ pub data Before {
   first_field: Size? = none,
   form_lines: Set<Int> = Set(),
   is_on_line: Bool = false,
+  is_lowercase: Bool = false,
   takes_text: Bool = false,
   has_dash: Bool = false,
-  // Whether its answer touches that dash.
+  // Whether it or its answer touches that dash.
   has_joined_dash: Bool = false,
   // Whether the words name one of its options.
   is_named: Bool = false,
@@ -70,7 +75,9 @@ pub fn is_colon(
   if known is none { known = label_before(anchors, index, page, words) }
   before = known else panic("it was just worked out")
   if starts_cell { return before.has_joined_dash or not before.takes_text }
-  if before.is_named or is_hyphen and not before.has_joined_dash { return false }
+  is_alike =
+    before.has_joined_dash and (before.is_lowercase or not page.starts_lowercase(words.start))
+  if before.is_named or is_hyphen and not is_alike { return false }
   question = index.questions.fields[field]
   if before.is_on_line and before.form_lines.has(question.line) { return true }
   if page.spelling(words.start) != anchor.first_token { return false }
@@ -92,12 +99,12 @@ fn is_lengthened(page: Page, label: Int) -> Bool {
   wrapping.lengthens_label(page, Range { start, end: label }, margin: page.tokens[start].column)
 }
 
-// Any label with a dash ends this search, so a copy's text is only passed once.
 fn label_before(anchors: [Anchor], index: Index, page: Page, words: Range) -> Before {
-  var before = Before {}, found: Range? = none
+  var before = Before {}, found: Range? = none, lookalikes = Set<Int>()
   for at in reverse 0..words.start {
     if page.tokens[at].is_quoted != page.tokens[words.start].is_quoted { break }
     if found is some(label) and label.start - at > matching.max_extra_words { break }
+    if found is none and lookalikes.size > max_lookalikes { return Before { takes_text: true } }
     if found is none
         and page.gap(at).starts_line()
         and numbers.at(page, at) is some(number)
@@ -111,9 +118,13 @@ fn label_before(anchors: [Anchor], index: Index, page: Page, words: Range) -> Be
       if anchor.role is not :label { return }
       (end, _) = matching.match_rest(page, anchor, Range { start: at, end: words_end }) else return
       dash = dashes.after(anchors, index, page, anchor, Range { start: at, end })?.at
-      is_label = dash is not none
+      is_plain = dash is some(own)
+        and page.spelling(at) == anchor.first_token
+        and not is_inside_word(page, own)
+      is_label = is_plain
         or matching.starts_cell(page, matching.lead_start(page, anchor, at))
         or any mark in words_end..end { pieces.is_prompt_mark(page, mark) }
+      if not is_label and dash is not none { lookalikes.add(at) }
       if not is_label or end > words.start { return }
 
       // "Name" may only be the end of "First name".
@@ -127,8 +138,9 @@ fn label_before(anchors: [Anchor], index: Index, page: Page, words: Range) -> Be
     })
   }
 
-  before.is_on_line =
-    found is some(label) and page.tokens[label.end - 1].line == page.tokens[words.start].line
+  label = found else return before
+  before.is_on_line = page.tokens[label.end - 1].line == page.tokens[words.start].line
+  before.is_lowercase = page.starts_lowercase(label.start)
   before
 }
 
@@ -141,5 +153,5 @@ fn Before.add(edit self, index: Index, page: Page, label: Anchor, words: Range, 
   if index.names.at(page, field, words)?.words == words { @is_named = true }
   at = dash else return
   @has_dash = true
-  if page.gap(at + 1) is :joined { @has_joined_dash = true }
+  if page.gap(at) is :joined or page.gap(at + 1) is :joined { @has_joined_dash = true }
 }

@@ -6,6 +6,7 @@ test "a label with a dash may be moved, or be in lowercase" {
   dash = each(" - ", "-", "—")
   expect read(party, "Comments{dash}none\nSize{dash}m\nName{dash}ann")
     == "Name=ann | Size=[M] | Comments=none"
+  expect read(party, "Comments- none\nName-ann") == "Name=ann | Comments=none"
   expect read(party, "name{dash}ann\ncomments{dash}none") == "Name=ann | Comments=none"
   expect read("## Steps\n\n## Version\n", "Steps{dash}run it\nVersion{dash}2")
     == "Steps=run it | Version=2"
@@ -38,6 +39,9 @@ test "a label's words before a dash stay in a sentence" {
     == "Notes=Fine at any age - thanks"
   expect read("Notes: __\nPhone: __", "Notes: lost my Phone - sorry")
     == "Notes=lost my Phone - sorry"
+  expect read(party, "Name-an age-old one") == "Name=an age-old one"
+  expect read(party, "Name - an age-old one Age - 3") == "Name=an age-old one | Age=3"
+  expect read(party, "name-ann age-ten") == "Name=ann | Age=ten"
   expect read(party, "Name - Ann\nwho hides her age - sorry")
     == "Name=Ann who hides her age - sorry"
 }

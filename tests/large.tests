@@ -112,3 +112,9 @@ test "a copy may have endless slips, labels beside a number, or closings" {
   rest = each("\n2. Any othr neds?", "   Age: 3", "\nThanks", "\n2. Why?").repeat(20_000)
   expect form.read("1. Ann{rest}").get("Name").text() == "Ann"
 }
+
+test "an answer may have endless dashes after a label's words" {
+  form = Form.parse("Name: ___   Age: ___\nNotes: ___")
+  typed = each("any age - ", "age-old ", "- ").repeat(20_000) + "end"
+  expect form.read("Notes - {typed}").get("Notes").text() == typed
+}

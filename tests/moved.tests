@@ -69,4 +69,8 @@ test "a label that's moved may have the same hint as another" {
 test "a label that's moved may end with another" {
   blank = "Age: __   Name: __\nCity: __\nFirst name: __"
   expect read(blank, "First name: Ann\nCity: Rome") == "City=Rome | First name=Ann"
+  expect read(blank, "Age: 3 First name: Ann\nCity: Rome") == "Age=3 | City=Rome | First name=Ann"
+  hinted = "Age: __   First name (print): __\nCity: __   Name (print): __"
+  expect read(hinted, "City: Rome Name (print): Lee\nAge: 3 First name (print): Ann")
+    == "Age=3 | First name=Ann | City=Rome | Name=Lee"
 }
