@@ -35,6 +35,8 @@ Labels
 - A form's own title above `═══` is a field with a blank if a section's underlined title comes next, as it is above dashes. A line of `===` makes it a title.
 - A label that's typed twice is read at its first place, and a second line with it is stray.
 - A label takes one dash. If the form prints one after it, as in `Name - ____`, that's the one. A dash that starts one of the field's own hints is that hint's, and one in a table's next cell isn't the label's.
+- A group's option isn't a label before a dash, if it comes after other words on its line, so `Contact by - Email - thanks` chooses Email.
+- An option's words may have a dash before a box that comes last, as in `Tea - [x]`.
 - A hint that was typed over may come before a label's dash, as before its colon, unless it starts with a number or is a box. So `Phone (555)-1234` is all an answer.
 
 Answers

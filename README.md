@@ -62,6 +62,25 @@ There's no special markup. These are recognized as they're usually written:
 
 A copy may shift its spacing, change case, wrap labels and answers, delete hints, fields or options, move fields, be quoted with `>`, and have a scanner's slips between 0 and o, 1 and l, or m and rn. NOTES.md has the finer rules.
 
+## A dash in place of the colon
+One hyphen, en dash or em dash right after a label, on its line, stands for its colon however it's spaced. It's in the field's `label_span`, and isn't in the answer or stray. That holds for each label on a line, in a correction, and for a numbered label with a slip.
+
+| A copy has | It gives |
+|-|-|
+| `Name - Ann`, `Name—Ann`, `Name (in full)- Ann`, `Name: - Ann` | "Ann". The label's hint, colon or question mark may come first. |
+| `Size - M`, `Size - [ ] S [x] M` | M |
+| `Drink - Other - juice`, `[x] Other - juice` | Other, with "juice" in its blank |
+| `Comments - Great day - thank you` | "Great day - thank you". A later dash stays. |
+| `Comments -`, `Comments: -` | Nothing |
+
+It stops there:
+- A minus sign stays in the answer. That's a hyphen or an en dash that touches a number, as in `-5` or `-$5`, after the label's own colon or question mark, or after a space if the form has neither. So `Balance: -5` and `Balance - -5` give "-5", but `Balance -5` gives "5" where the form has `Balance:`. An option such as "-1" keeps its sign there too.
+- Any other answer loses a single dash that starts it on the label's line, as `Flag: -v` does. `--`, `——` and `->` aren't a dash.
+- A bare number's dash isn't a colon, so `1 - Ann` doesn't answer by number, and `1. - Ann` gives "- Ann". Nor is a section title's, or one on the blank form.
+- A dash only shows the form's own labels. `Nickname - Al` looks like a wrapped sentence, so it goes on with the answer above, where `Nickname: Al` is stray. And `1. Nate - my son` is a slip for `1. Name:`, as it is with a colon.
+- After other words and one space, a dash may be a sentence's, as in "fine at any age - thanks". There it shows a label that shares its line with the label before it, both on the form and in the copy. Any other label needs the form's capitals, and either a dash after the label before it, or to be lengthened as in `Cell Phone - 555`. After a text field, it also has to come later on the form. So `Name - Ann Size - M` answers both, but `Size - M` in the middle of a later field's text stays there.
+- A hyphen between a label and a lowercase word may be that word's, as in "age-related". Unless the word names an option, it only shows a label under a text answer, or after one space, if the label before has a dash that touches it or its answer. A label that's found without it, such as a capitalized one that starts a line in the form's order, still takes it.
+
 ## Replies by email
 A reply may have just some of the questions. Above or under the quoted blank form, it gives the answers that it gives by itself, and the rest are unanswered. The form's own lines and its bare `>` lines aren't stray. Its header or the line that introduces it is, and so is anything that its sender wrote around it.
 
@@ -98,7 +117,7 @@ A group or a grid's row may be answered with its options' names. They come after
 It stops there:
 - A name has to be spelled as the form has it, without a scanner's slips, a bullet or emphasis.
 - One name that's left when a scanner has lost all of a group's other options and boxes is read as an answer. So is a list's last option, if it has lost its box and has an empty line above it. Otherwise a name among its group's boxes is stray if its own box is missing.
-- All that follows `Other:` is its blank, even a name. So is a name that's typed on that blank, or right under text that's on it.
+- All that follows `Other:` or `Other -` is its blank, even a name. So is a name that's typed on that blank, or right under text that's on it.
 - Names on the next line are only for the last field of the line above.
 - A box with no label of its own, as in `[ ] I agree`, has to be in the copy or be answered by number. `I agree: yes` is stray.
 
@@ -119,7 +138,7 @@ Where the text can't settle it, those rules do:
 - An option that has lost its box, as in `2. Dog`, answers question 2 if the copy doesn't have that label.
 
 ### Slips in a numbered label
-Right after such a number, its question's own label may have one character wrong, missing or added, or two if the label has ten letters or more. It needs its colon, question mark, hint or blank right after it, unless it has three words or more. The line is then read as if the label were spelled right, even with boxes or a question mark. So `1. Nane: Ann` gives Name the answer "Ann", and `1. Nane: ____` leaves it unanswered.
+Right after such a number, its question's own label may have one character wrong, missing or added, or two if the label has ten letters or more. It needs its colon, dash, question mark, hint or blank right after it, unless it has three words or more. The line is then read as if the label were spelled right, even with boxes or a question mark. So `1. Nane: Ann` gives Name the answer "Ann", and `1. Nane: ____` leaves it unanswered.
 
 It stops there:
 - Any other words after the number are an answer by number, as `1. Nate` and `3. Address: 1 High St` are for "Name" and "Home address". Two letters that are swapped are two slips.
@@ -245,6 +264,8 @@ Besides examples, the tests make up forms, fill them in, and expect just what th
 | Answers by number with symbols inside a word, as a link has | Each answer, letter for letter |
 | Lines that are answered by number, with the other fields that share them | What typing at the label gives |
 | Copies with slips in their numbered labels, filled in or left empty | What the right spelling gives. Words with more slips are an answer. |
+| Replies and corrections with dashes for colons, in any order and with any spacing | What colons give, and each answer as it was typed |
+| Numbers after a label's colon or dash | Each with its sign |
 | Issues with code blocks that look like the template | Each answer as it was typed |
 | Copies with tabs, wide letters, emoji and every kind of line break | The line and column that counting from the start gives |
 
