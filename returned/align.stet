@@ -21,6 +21,10 @@ data Link { last: Match, total: Int, previous: Size? }
 // `best` is a Fenwick tree over the anchors. It gives the best chain that ends before any anchor.
 type Chains { links: List<Link>, best: List<Size?> }
 
+// The last words that were plainly a label, and the anchors that they may be. They're sure if they
+// start a cell or have the form's capitals.
+data Outer { start: Int = -1, end: Int = 0, is_sure: Bool = false, anchors: List<Size> = [] }
+
 // Aligns a message that's quoted to some depth. Any marks beyond that are dropped too, if that lets
 // the form be found in it. `labeled` has the fields whose labels are in its other parts.
 pub fn find_form(
@@ -81,14 +85,14 @@ fn align(layout: Layout, index: Index, page: Page, labeled: [Size] = []) -> List
   var chains = Chains { links: [], best: List.filled(layout.anchors.size + 1, none) }
 
   // A chain can't be extended until the search has passed its last match.
-  var unfinished = List<Link>(), hint_end = 0, label_end = 0, last_labels = List<Match>()
+  var unfinished = List<Link>(), hint_end = 0, label_end = 0, outer = Outer {}
   for at in 0..page.size() {
     matches = matching.matches_at(layout.anchors, index, page, at)
     for found in matches {
       // An untouched hint hides the labels and shorter hints that it happens to contain. A group's
       // label hides its own hints, which other groups may have too.
       is_in_label = layout.anchors[found.anchor].role is :hint(_) and found.range.end <= label_end
-        or is_in_other_label(layout, page, found, last_labels)
+        or is_in_other_label(layout, page, found, outer)
       if found.range.end > hint_end and not is_in_label {
         unfinished.push(chains.extend(layout, found))
       }
@@ -96,18 +100,10 @@ fn align(layout: Layout, index: Index, page: Page, labeled: [Size] = []) -> List
 
     for found in matches {
       if layout.anchors[found.anchor].role is :hint(_) { hint_end = max(hint_end, found.range.end) }
-      if found.is_clear and layout.is_group_label(found.anchor) {
-        label_end = max(label_end, found.range.end)
-      }
+      if not found.is_clear or layout.anchors[found.anchor].role is not :label { continue }
+      if layout.is_group_label(found.anchor) { label_end = max(label_end, found.range.end) }
+      if not is_in_other_label(layout, page, found, outer) { outer.add(layout, page, found) }
     }
-
-    last_labels.append(matches.filter(found => {
-      found.is_clear
-        and layout.anchors[found.anchor].role is :label
-        and not is_in_other_label(layout, page, found, last_labels)
-    }))
-
-    last_labels.retain(label => label.range.end > at + 1)
 
     for link in unfinished {
       if link.last.range.end == at + 1 { chains.add(link) }
@@ -128,16 +124,26 @@ fn align(layout: Layout, index: Index, page: Page, labeled: [Size] = []) -> List
 
 // Whether a hint or a label is inside another field's label, as "name:" is in "First name:". If
 // that one was moved, taking this would keep it from being found.
-fn is_in_other_label(layout: Layout, page: Page, found: Match, labels: [Match]) -> Bool {
+fn is_in_other_label(layout: Layout, page: Page, found: Match, outer: Outer) -> Bool {
+  if found.range.start == outer.start or found.range.end > outer.end { return false }
   anchor = layout.anchors[found.anchor]
-  labels.any(label => {
-    found.range.end <= label.range.end
-      and (anchor.role is :hint(_)
-        or anchor.role is :label
-          and page.gap(found.range.start) is :space
-          and (matching.starts_cell(page, label.range.start)
-            or page.spelling(label.range.start) == layout.anchors[label.anchor].first_token))
-  }) and labels.all(label => layout.anchors[label.anchor].field != anchor.field)
+  is_last_words = anchor.role is :label and outer.is_sure and page.gap(found.range.start) is :space
+  (anchor.role is :hint(_) or is_last_words)
+    and outer.anchors.all(label => layout.anchors[label].field != anchor.field)
+}
+
+fn Outer.add(edit self, layout: Layout, page: Page, label: Match) {
+  start = label.range.start
+  if start != @start {
+    @anchors.clear()
+    @start = start
+    @end = start
+    @is_sure = matching.starts_cell(page, start)
+  }
+
+  @anchors.push(label.anchor)
+  @end = max(@end, label.range.end)
+  @is_sure = @is_sure or page.spelling(start) == layout.anchors[label.anchor].first_token
 }
 
 // The boxes under a number are its own question's, though another may have been given them. And

@@ -9,7 +9,10 @@ pub data Dash { at: Int, end: Int }
 
 // Whether a token is one dash that follows something on its line. "——" and "->" aren't.
 pub fn is_dash(page: Page, at: Int) -> Bool {
-  if page.gap(at).starts_line() or page.tokens[at].follows_frame { return false }
+  if page.is_word(at) or page.gap(at).starts_line() or page.tokens[at].follows_frame {
+    return false
+  }
+
   if page.spelling(at) is not "-" | "‐" | "‑" | "–" | "—" { return false }
   if page.gap(at + 1) is not :joined { return true }
   is_arrow = page.key(at + 1) == ">" and page.gap(at + 2) is not :joined
@@ -26,6 +29,7 @@ pub fn is_right_before(page: Page, at: Int) -> Bool {
 
 // Returns the dash after a label, which runs from its first word to its last hint or symbol.
 pub fn after(anchors: [Anchor], index: Index, page: Page, anchor: Anchor, label: Range) -> Dash? {
+  if page.is_word(label.end) { return none }
   at = hint_end(anchors, index, page, anchor, label.end) else label.end
   if not is_dash(page, at) { return none }
 
@@ -44,8 +48,9 @@ pub fn after(anchors: [Anchor], index: Index, page: Page, anchor: Anchor, label:
 
 // Returns the end of a field's own hint before a dash, as in "Coming? (choose one) - Yes".
 fn hint_end(anchors: [Anchor], index: Index, page: Page, anchor: Anchor, start: Int) -> Int? {
-  if page.gap(start).starts_line() or page.is_word(start) { return none }
+  if page.gap(start).starts_line() { return none }
   end = try page.bracket_end(start)
+  if not is_dash(page, end) { return none }
   var is_own = false
   index.each_at(page, start, (other, other_end) => {
     is_hint = anchors[other].role is :hint(:anywhere) and anchors[other].field == anchor.field
