@@ -214,7 +214,7 @@ It stops there:
 - Some layouts are misread, which `form.questions()` shows: a table of text cells under column headings, a grid with its boxes before its labels, a list whose words are set to the right, which is taken for sub-options, options with no words such as `( ) $$`, and a label that's only one space after another group's option.
 - What the sender wrote under a quoted form's last question, before any closing, can't be told from an earlier copy's answer to it.
 - Give `read` an email's body, since a `Date:` or `Subject:` in its own header could be taken for a field.
-- Reading a 10 MB copy takes about a second and 330 MB, and up to four times as long if it repeats the form or its groups. One that's nothing but short answers by number or in words takes about 4 seconds and 1.5 GB, and one that's nothing but misspelled labels takes about 5 seconds, or about 6 if it's nothing but labels' words before dashes in a sentence. An email that quotes the form takes up to four times the time and three times the memory, and each of its messages adds time for every field of the form. Time grows with the square of how often the form prints the same words, so 1,000 Yes or No questions take under a second.
+- Reading a 10 MB copy takes about a second and 330 MB, and up to four times as long if it repeats the form or its groups. One that's nothing but short answers by number or in words takes about 4 seconds and 1.5 GB, and one that's nothing but misspelled labels takes about 5 seconds, or up to 10 if it's nothing but labels' words before dashes in a sentence. An email that quotes the form takes up to four times the time and three times the memory, and each of its messages adds time for every field of the form. Time grows with the square of how often the form prints the same words, so 1,000 Yes or No questions take under a second.
 
 ## What's proved
 These hold for every form and copy, whenever `read` returns. Each says where its proof stops. They take the form's fields and groups as `parse` learned them, and that's only tested.
