@@ -217,15 +217,29 @@ It stops there:
 - Reading a 10 MB copy takes about a second and 330 MB, and up to four times as long if it repeats the form or its groups. One that's nothing but short answers by number or in words takes about 4 seconds and 1.5 GB, and one that's nothing but misspelled labels takes about 5 seconds, or up to 10 if it's nothing but labels' words before dashes in a sentence. An email that quotes the form takes up to four times the time and three times the memory, and each of its messages adds time for every field of the form. Time grows with the square of how often the form prints the same words, so 1,000 Yes or No questions take under a second.
 
 ## What's proved
-These hold for every form and copy, whenever `read` returns. Each says where its proof stops. They take the form's fields and groups as `parse` learned them, and that's only tested.
-- No byte of the copy is in the spans of two fields, or in both a field's spans and stray text.
+The proofs cover how a `Reading` is put together from what was found in a copy. They don't show that the right things were found, so an answer can still be wrong. These rules hold for every form and copy, whenever `read` returns.
+
+Text and positions
+- No part of the copy is in the spans of two fields, or in both a field's spans and stray text.
 - No answer's or stray text's span is empty or runs past the end of the copy.
-- Every span's line, a label's too, is the line that its first byte is on. Its column is only tested.
-- Each word or symbol that was judged to be typed is in its field's spans, or is handed back as stray. Judging what was typed, for which field, and whether a later message replaced it, is only tested.
-- A text answer's spans always hold something besides underscores. That an answer's text is what its spans hold, and that hints and unused blanks are left out of them, is only tested.
-- A group's answer names every option whose box was found marked, and no other. Here and below, a name that was read as an answer is such a box. Finding the options, their boxes and the words that name them, naming them, telling a mark from an empty box, and deciding whether a group's second place counts, or which of an email's messages does, are only tested.
-- In a choose-one group, a box that was found marked is a conflict with a second one, or with any unclear mark that was counted. Nothing is a conflict with fewer than two marks, or in a field that `questions` doesn't list as choose-one. Counting the unclear marks is only tested.
-- A group whose own wording was read as "one" or "several" is of that kind, whatever its boxes or its heading. Nothing else lets round boxes, or opposites, take several. Other boxes with no wording take one just when their heading or grid says so. Reading the wording, working out its reach, and noticing round boxes and opposites are only tested.
+- Every span, a label's too, gives the line that it starts on. A form feed starts a new line.
+- Each word or symbol that was taken for typed text is in a field's spans or in a stray span.
+- A text answer's spans always hold something besides underscores.
+
+Check boxes, where an option's name that was read as an answer counts as a mark
+- A group's answer names every option that was found marked, and no other.
+- A choose-one group is a conflict if two of its options were found marked, or if one was and an unclear mark was counted too.
+- Nothing is a conflict with fewer than two marks, or unless `questions` lists it as choose-one.
+- A group whose own wording was read as "one" or "several" is of that kind, whatever its boxes or its heading.
+- Otherwise, round boxes and opposites take one. Other boxes with no wording take one if their heading or grid says so, and several if it doesn't.
+
+These steps, on which the rules rest, are only tested:
+- Learning the blank form: its fields, options, round boxes and opposites, and what its wording says and reaches.
+- Telling typed text from labels, their dashes, hints and blanks, and choosing its field. Typed text that's mistaken for one of those is in no answer, and isn't stray.
+- Finding boxes and options' names, telling a mark from an empty box, and counting unclear marks.
+- Choosing which of an email's messages counts, and whether a group that's typed twice counts both times.
+- Filling in the rest of the `Reading`: the text of an answer or of stray text, which should be what its spans hold, a span's column, and a field's label, section and entry.
+- Looking things up in it, with `get`, `entries`, `unanswered`, `conflicts`, `text` and `chosen`.
 
 ## What's only tested
 Besides examples, the tests make up forms, fill them in, and expect just what they put there:
