@@ -1,7 +1,8 @@
 # Notes
 
 ## Open questions
-- Is the dash in `Balance: -5` the label's? The ticket says so, but then the minus sign is lost, against rule 3, so I kept it in the answer. In `Balance -5` it's the label's if the form has a colon there, as in `Age -31`.
+- Does the dash in `Age (years)-31` touch the label's words? I took a hint to be among them, so it gives "31", and `Temperature (C)-18` gives "18".
+- Should `Balance:-CHF 500` keep its minus? It's in neither of the ticket's two places, but rule 17 asks for it, so I kept it before a known currency's name.
 - Should a dash show a label that the form doesn't have? `Nickname - Al` looks like a wrapped `Great day - thank you`, so it still goes on with the answer above, where `Nickname: Al` is stray.
 - Is an option with a blank that blank's label? I took it to be, so `Drink: Other - juice` fills in the blank, where "- juice" was a stray remark.
 
@@ -22,6 +23,7 @@
 14. A question that I left empty stays unanswered when a scanner makes a slip in its numbered label, of the kinds that README.md gives.
 15. A line that starts with one question's number never goes on with my answer by number to another, unless it's in a list or a code block there.
 16. When I separate my answers from their labels with dashes, I get the answers and conflicts that colons give, within the limits that README.md gives.
+17. A minus sign that I type after a label's colon, right before my amount, stays in my answer, whatever the currency.
 
 ## Other rules
 Labels

@@ -74,11 +74,13 @@ One hyphen, en dash or em dash right after a label, on its line, stands for its 
 | `Comments -`, `Comments: -` | Nothing |
 
 It stops there:
-- A minus sign stays in the answer. That's a hyphen or an en dash that touches a number, as in `-5` or `-$5`, after the label's own colon or question mark, or after a space if the form has neither. So `Balance: -5` and `Balance - -5` give "-5", but `Balance -5` gives "5" where the form has `Balance:`. An option such as "-1" keeps its sign there too.
-- Any other answer loses a single dash that starts it on the label's line, as `Flag: -v` does. `--`, `——` and `->` aren't a dash.
+- A hyphen or an en dash that touches what follows it stays in a text answer in two places. One is after the label's colon or question mark and a space, as in `Flags: -O2`. The other is before a number or a currency sign, as in `Temperature -18` or `Balance:-R$5`, unless it touches the label's words or their hint, as in `Age-31`. So `Age -31` gives "-31".
+- Right after the colon, it also stays before an amount with an ISO currency code or a common abbreviation, as in `Balance:-CHF 5` or `Balance:-Rs 5`. `Balance -CHF 5` and `Balance:-euros 5` lose it, since they look like `Name -Ann` and `Name:-Ann`.
+- Any other answer loses a single dash that starts it on the label's line, as `Balance: - 5` does. So does `Balance -5`, where the form itself prints a dash after the label. `--`, `——` and `->` aren't a dash, and an option such as "-1" keeps its sign.
+- Where a text answer's label has its colon in the copy, a dash makes no label of words further along that line, unless two spaces, a tab or a blank come before them. So `Event: Story Time - toddlers` is one answer, and so is `Event: Story Time - 10am`. Words that would be a label with no dash still are, as a capitalized one with no colon on the form is.
 - A bare number's dash isn't a colon, so `1 - Ann` doesn't answer by number, and `1. - Ann` gives "- Ann". Nor is a section title's, or one on the blank form.
 - A dash only shows the form's own labels. `Nickname - Al` looks like a wrapped sentence, so it goes on with the answer above, where `Nickname: Al` is stray. And `1. Nate - my son` is a slip for `1. Name:`, as it is with a colon.
-- After other words and one space, a dash may be a sentence's, as in "fine at any age - thanks". There it shows a label that shares its line with the label before it, both on the form and in the copy. Any other label needs the form's capitals, and either a dash after the label before it, or to be lengthened as in `Cell Phone - 555`. After a text field, it also has to come later on the form. So `Name - Ann Size - M` answers both, but `Size - M` in the middle of a later field's text stays there.
+- Anywhere else after other words and one space, a dash may be a sentence's, as in "fine at any age - thanks". There it shows a label that shares its line with the label before it, both on the form and in the copy. Any other label needs the form's capitals, and either a dash after the label before it, or to be lengthened as in `Cell Phone - 555`. After a text field, it also has to come later on the form. So `Name - Ann Size - M` answers both, but `Size - M` in the middle of a later field's text stays there.
 - A hyphen between a label and a lowercase word may be that word's, as in "age-related". Unless the word names an option, it only shows a label under a text answer, or after one space, if the label before has a dash that touches it or its answer. A label that's found without it, such as a capitalized one that starts a line in the form's order, still takes it.
 
 ## Replies by email
@@ -279,7 +281,8 @@ Besides examples, the tests make up forms, fill them in, and expect just what th
 | Lines that are answered by number, with the other fields that share them | What typing at the label gives |
 | Copies with slips in their numbered labels, filled in or left empty | What the right spelling gives. Words with more slips are an answer. |
 | Replies and corrections with dashes for colons, in any order and with any spacing | What colons give, and each answer as it was typed |
-| Numbers after a label's colon or dash | Each with its sign |
+| Numbers after a label's colon or dash, and amounts with every currency sign after its colon | Each with its sign |
+| Answers of labels' words and dashes, after a colon | Each as it was typed |
 | Issues with code blocks that look like the template | Each answer as it was typed |
 | Copies with tabs, wide letters, emoji and every kind of line break | The line and column that counting from the start gives |
 

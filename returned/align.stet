@@ -10,6 +10,7 @@ import ./index { Index }
 import ./matching { Match }
 import ./moved
 import ./numbered
+import ./prose
 import ./tables
 
 // This is less than any label scores. It makes a label that could come next in the form do so.
@@ -70,6 +71,7 @@ fn align_message(layout: Layout, index: Index, edit page: Page, labeled: [Size])
   tables.remove_frames(layout, index, edit page)
   original = email.find_original(layout, index, page)
   page.skipped = if original is some(header) { [header] } else { [] }
+  page.after_colons = prose.find_after_colons(layout.anchors, index, page)
   whole = align(layout, index, page, labeled)
   for start in email.find_signatures(layout, index, page, whole) {
     page.skipped.push(Range { start, end: page.size() })

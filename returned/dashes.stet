@@ -1,10 +1,13 @@
 // Recognizes a dash that a copy has in place of a label's colon, as in "Name - Ann".
 
 import ../blank/anchors { Anchor }
+import ../blank/pieces
 import ../text/tokens { Page, Range }
+import ./amounts
 import ./index { Index }
 
-// A dash that belongs to a label, and where that label then ends.
+// A dash that stands for a label's colon, and where that label then ends. That's before the dash if
+// it's the answer's minus sign too, as in "Temperature -18".
 pub data Dash { at: Int, end: Int }
 
 // Whether a token is one dash that follows something on its line. "——" and "->" aren't.
@@ -36,7 +39,12 @@ pub fn after(anchors: [Anchor], index: Index, page: Page, anchor: Anchor, label:
   // A form may print the dash itself.
   has_one = is_dash(page, at - 1) and not anchor.parts[anchor.words_end() - 1].key.ends_with("-")
   if has_one or starts_own_part(anchors, index, page, anchor, at) { return none }
-  if is_sign(page, anchor, Range { ..label, end: at }) { return none }
+  whole = Range { ..label, end: at }
+  blank = index.questions.blank_after(anchor)
+  if starts_answer(page, anchor, whole, takes_text: blank is not none)
+      and not (blank is some(keys) and is_untouched(page, at + 1, keys)) {
+    return if anchor.is_prompt and not has_mark(page, whole) { Dash { at, end: at } } else { none }
+  }
 
   // The dash may be inside the label's bold type, or before the star that the form ends it with.
   has_star = page.key(label.start - 1) == "*" and page.gap(label.start) is :joined
@@ -72,14 +80,40 @@ fn starts_own_part(anchors: [Anchor], index: Index, page: Page, anchor: Anchor, 
   is_found
 }
 
-// The dash in "Balance: -5" is a minus sign, since it touches a number and the label has lost no
-// colon for it to replace. Taking it would lose something that was typed.
-pub fn is_sign(page: Page, anchor: Anchor, label: Range) -> Bool {
+// Whether the dash after a label is the answer's own, as in "Flags: -O2" and "Balance -5". Before a
+// group's names, it only is as a minus sign that isn't needed for a colon.
+pub fn starts_answer(page: Page, anchor: Anchor, label: Range, takes_text: Bool) -> Bool {
   at = label.end
-  digits = if page.key(at + 1) is "$" | "€" | "£" | "¥" | "." { at + 2 } else { at + 1 }
-  starts_number = page.spelling(at) != "—"
-    and every next in at + 1..=digits { page.gap(next) is :joined }
-    and page.spelling(digits)[0].is_digit()
-  has_mark = any mark in label.start..at { page.key(mark) is ":" | "?" | ";" }
-  starts_number and (has_mark or not anchor.is_prompt and page.gap(at) is not :joined)
+  if page.spelling(at) == "—" or page.gap(at + 1) is not :joined { return false }
+  is_apart = page.gap(at) is not :joined
+  if has_mark(page, label) {
+    takes_text and is_apart or amounts.starts_at(page, at + 1) or amounts.is_named_at(page, at + 1)
+  } else {
+    is_apart and (takes_text or not anchor.is_prompt) and amounts.starts_at(page, at + 1)
+  }
+}
+
+fn has_mark(page: Page, label: Range) -> Bool { prompt_mark(page, label) is not none }
+
+// Returns the colon or question mark after a label's words. The one in "Time (hh:mm)" is a hint's.
+pub fn prompt_mark(page: Page, label: Range) -> Int? {
+  var mark: Int? = none, at = label.start
+  while at < label.end {
+    if page.is_word(at) { mark = none } else if page.key(at) is ":" | "?" | ";" { mark = at }
+    at = page.bracket_end(at) else at + 1
+  }
+
+  mark
+}
+
+// Whether a blank with these keys starts at a token, and nothing that was typed touches it.
+fn is_untouched(page: Page, start: Int, keys: [Text]) -> Bool {
+  var has_line = false, at = start
+  while page.gap(at) is :joined {
+    if not keys.has(page.key(at)) { return false }
+    if pieces.is_rule(page, at) { has_line = true }
+    at += 1
+  }
+
+  has_line
 }

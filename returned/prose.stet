@@ -16,7 +16,7 @@ import ./wrapping
 const max_lookalikes = 8
 
 // A field's line on the form, whether it may be answered with text, and whether it may come again.
-data Question { line: Int, takes_text: Bool, repeats: Bool }
+data Question { line: Int, takes_text: Bool, repeats: Bool, is_group: Bool, blank: List<Text> }
 
 pub type Questions { fields: List<Question> }
 
@@ -25,6 +25,8 @@ pub fn Questions.new(layout: Layout) -> Questions {
     line: layout.fields[at].line,
     takes_text: not layout.fields[at].is_group(),
     repeats: layout.repeat_of_field(at) is not none,
+    is_group: layout.fields[at].is_group(),
+    blank: layout.fields[at].blank,
   })
 
   for anchor in layout.anchors {
@@ -34,6 +36,85 @@ pub fn Questions.new(layout: Layout) -> Questions {
   }
 
   Questions { fields }
+}
+
+// If a text answer comes right after a label or an option, returns the keys of its blank.
+pub fn Questions.blank_after(self, anchor: Anchor) -> [Text]? {
+  from self
+
+  field = match anchor.role {
+    :label => try anchor.field
+    :option(option) if option.is_box_first => try option.write_in
+    else => return none
+  }
+
+  if @fields[field].is_group { none } else { @fields[field].blank[..] }
+}
+
+// Returns the rest of each line that has a dash, from the first text answer's label with a colon.
+pub fn find_after_colons(anchors: [Anchor], index: Index, page: Page) -> List<Range> {
+  var found = List<Range>(), above = 0
+  for line in page.lines() {
+    // The label may have wrapped.
+    start = if page.gap(line.start) is :line { above } else { line.start }
+    if last_colon_before_dash(page, line) is some(last)
+        and first_text_colon(anchors, index, page, start, Range { ..line, end: last }) is some(at) {
+      found.push(Range { start: at + 1, end: line.end })
+    }
+
+    above = line.start
+  }
+
+  found
+}
+
+fn last_colon_before_dash(page: Page, line: Range) -> Int? {
+  var has_dash = false
+  for at in reverse line.start..line.end {
+    if has_dash and page.key(at) is ":" | ";" { return at }
+    has_dash = has_dash or dashes.is_dash(page, at)
+  }
+
+  none
+}
+
+// Returns the first colon in or right after some text that ends a text answer's label. That label
+// is looked for from `start` on.
+fn first_text_colon(anchors: [Anchor], index: Index, page: Page, start: Int, text: Range) -> Int? {
+  var at = start
+  while at < text.end {
+    var labels =
+      matching.matches_at(anchors, index, page, at).map(found => (found.anchor, found.range.end))
+
+    // An option may be named with no box.
+    index.each_at(page, at, (other, end) => {
+      if anchors[other].role is :option(_) and page.key(end) == ":" {
+        labels.push((other, end + 1))
+      }
+    })
+
+    var next = at + 1
+    for (anchor, end) in labels {
+      mark = dashes.prompt_mark(page, Range { start: at, end }) else continue
+      is_own = text.start <= mark <= text.end and page.key(mark) != "?"
+      if is_own and index.questions.blank_after(anchors[anchor]) is not none { return mark }
+
+      // "Name:" may only be the end of a group's "First name:".
+      next = max(next, mark)
+    }
+
+    at = next
+  }
+
+  none
+}
+
+// Whether some words run on in an answer whose label has its colon, as "Time" does in "Event: Story
+// Time - toddlers".
+fn is_in_answer(page: Page, start: Int) -> Bool {
+  page.is_after_colon(start)
+    and not page.gap(start).starts_cell()
+    and not pieces.is_rule(page, start - 1)
 }
 
 // What's known of the last label or number before some words. Several fields may have that label.
@@ -64,6 +145,7 @@ pub fn is_colon(
   anchor = anchors[number]
   field = anchor.field else return false
   start = matching.lead_start(page, anchor, words.start)
+  if is_in_answer(page, start) { return false }
   is_hyphen = is_inside_word(page, dash)
     and index.names.at(page, field, Range { start: dash + 1, end: page.size() }) is none
   starts_cell = matching.starts_cell(page, start)
@@ -121,6 +203,7 @@ fn label_before(anchors: [Anchor], index: Index, page: Page, words: Range) -> Be
       is_plain = dash is some(own)
         and page.spelling(at) == anchor.first_token
         and not is_inside_word(page, own)
+        and not is_in_answer(page, at)
       is_label = is_plain
         or matching.starts_cell(page, matching.lead_start(page, anchor, at))
         or any mark in words_end..end { pieces.is_prompt_mark(page, mark) }

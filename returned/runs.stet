@@ -7,6 +7,7 @@ import ./index { Index }
 import ./lists { Lists }
 import ./matching { Match }
 import ./numbered
+import ./prose
 
 // An anchor that a label may be, and its field.
 data Candidate { anchor: Size, field: Size }
@@ -59,15 +60,16 @@ pub fn find(layout: Layout, index: Index, typed: Page) -> List<Run> {
     or typed.lines().any(line => email.introduction_end(layout, index, typed, line) is not none)
   if not may_quote { return [] }
   var page = tokens.split_part(typed.text, typed.extent(typed.all()), quotes: tokens.all_quotes)
-  runs = scan(layout, index, typed, page)
+  runs = scan(layout, index, typed, edit page)
 
   // The whole email may have been pasted into a code block.
   if not page.has_fences() or runs.any(run => run.reach is not none) { return runs }
   page.ignore_fences()
-  scan(layout, index, typed, page)
+  scan(layout, index, typed, edit page)
 }
 
-fn scan(layout: Layout, index: Index, typed: Page, page: Page) -> List<Run> {
+fn scan(layout: Layout, index: Index, typed: Page, edit page: Page) -> List<Run> {
+  page.after_colons = prose.find_after_colons(layout.anchors, index, page)
   var state = Scan {
     layout,
     index,

@@ -225,7 +225,7 @@ fn Finder.read_names(self, place: Place, start: Int) -> List<Match> {
     if next is none and not (opens_blank or @may_end(place, after)) { break }
     found.push(Match {
       anchor: name.choice.anchor,
-      range: Range { start: end, end: if opens_blank { after + 1 } else { after } },
+      range: Range { start: end, end: if opens_blank { @blank_start(name, after) } else { after } },
       score: 0,
       boxes: [CheckBox { range: words, is_marked: true, is_round: false }],
       named: name.choice.option,
@@ -265,12 +265,17 @@ fn Finder.opens_blank(self, place: Place, name: Name, at: Int) -> Bool {
 
 // Whether an option has a blank, and a colon or a dash is at a token.
 fn Finder.leads_to_blank(self, name: Name, at: Int) -> Bool {
+  @layout.anchors[name.choice.anchor].role is :option(option)
+    and option.write_in is not none
+    and (@page.key(at) == ":" or dashes.is_dash(@page, at))
+}
+
+// Steps over the colon or the dash that leads to an option's blank, unless it's a minus sign.
+fn Finder.blank_start(self, name: Name, at: Int) -> Int {
   anchor = @layout.anchors[name.choice.anchor]
   label = Range { start: name.words.start, end: at }
-  anchor.role is :option(option)
-    and option.write_in is not none
-    and (@page.key(at) == ":"
-      or dashes.is_dash(@page, at) and not dashes.is_sign(@page, anchor, label))
+  is_sign = @page.key(at) != ":" and dashes.starts_answer(@page, anchor, label, takes_text: true)
+  if is_sign { at } else { at + 1 }
 }
 
 fn Finder.ends_line(self, place: Place, at: Int) -> Bool {

@@ -26,7 +26,9 @@ test "it may be any dash, however it's spaced, and may follow a hint or a questi
     """
   expect read(party, returned) == "Name=Ann Lee | Age=31 | Are you coming?=[No] | Comments=none"
   dash = each("", " ", "   ") + each("-", "‐", "‑", "–", "—") + each("", " ", "   ")
-  expect read(party, "Name{dash}Ann   Age{dash}31\nSize{dash}M") == "Name=Ann | Age=31 | Size=[M]"
+  is_sign = dash.starts_with(" ") and not dash.ends_with(" ") and not dash.ends_with("—")
+  expect read(party, "Name{dash}Ann   Age{dash}31\nSize{dash}M")
+    == "Name=Ann | Age={if is_sign { dash.trim() } else { "" }}31 | Size=[M]"
 }
 
 test "it may follow the colon or come before boxes, and a later dash stays" {
@@ -86,8 +88,9 @@ test "a minus sign isn't lost" {
   expect read("Mood: ( ) -1 ( ) 0 ( ) 1", each("Mood: -1", "Mood -1", "Mood - -1")) == "Mood=[-1]"
 }
 
-test "a dash before a number is no sign if it's all that ends the label" {
-  expect read(party, each("Age -31", "Age-31", "Age: - 31", "Age: —31")) == "Age=31"
+test "a dash before a number is no sign if it touches the label, or doesn't touch the number" {
+  expect read(party, each("Age-31", "Age: - 31", "Age: —31")) == "Age=31"
+  expect read(party, "Age -31") == "Age=-31"
   expect read("Age ____", "Age-31") == "Age=31"
   expect read("Mood: ( ) -1 ( ) 0 ( ) 1", each("Mood - 1", "Mood-1")) == "Mood=[1]"
 }

@@ -61,11 +61,24 @@ fn fill_in(edit rng: Rng, rows: [List<Question>]) -> Copies {
     for at, question in row {
       (typed, answer) = one_of(edit rng, question.blank.filled)
       kept = one_of(edit rng, question.ending.kept)
-      gap = if at + 1 == row.size { "\n" } else { one_of(edit rng, [" ", "   "]) }
+      is_text = answer is :text(_)
+      takes_text = question.blank.printed.get(0) is some('_' | '.')
 
-      // After the label's own mark, a dash that touches a number is a minus sign.
+      // After a text answer's colon, it takes two spaces or a blank to set the next label apart.
+      needs_room = takes_text and kept.ends_with(":") and (is_text or typed.is_empty())
+      between = one_of(edit rng, [" ", "   "])
+      gap = if at + 1 == row.size { "\n" } else if needs_room { "   " } else { between }
+
+      // These are the places where a hyphen or an en dash that touches an answer is its own.
       is_marked = kept.ends_with(":") or kept == "?"
-      space = if is_marked and typed.get(0) is some(first) and first.is_digit() { " " } else { "" }
+      is_number = typed.get(0) is some(first) and first.is_digit()
+      is_own = if dash == " -" {
+        is_number or is_marked and is_text
+      } else {
+        is_number and is_marked
+      }
+
+      space = if is_own { " " } else { "" }
       copies.colons.add("{question.label}{question.ending.printed} {typed}{gap}")
       copies.dashed.add("{question.label}{kept}{dash}{space}{typed}{gap}")
       copies.expected[question.label] = answer

@@ -117,4 +117,5 @@ test "an answer may have endless dashes after a label's words" {
   form = Form.parse("Name: ___   Age: ___\nNotes: ___")
   typed = each("any age - ", "age-old ", "- ").repeat(20_000) + "end"
   expect form.read("Notes - {typed}").get("Notes").text() == typed
+  expect form.read("Name: {"Ann Age - 3 ".repeat(20_000)}").get("Age").answer is :unanswered
 }

@@ -42,6 +42,8 @@ pub fn Range.shifted(self, count: Int) -> Range {
 // `keys` holds each token's key, with nothing between them. Two tokens have the same key if they
 // differ only in case, or in a way that scanners and mail programs often change text.
 // `fences` are the insides of Markdown code blocks. The form isn't looked for in what's `skipped`.
+// `after_colons` are the ends of the lines where a dash may be in an answer to a label with a
+// colon.
 pub type Page {
   pub readonly text: Str,
   pub readonly tokens: List<Token>,
@@ -49,6 +51,7 @@ pub type Page {
   bracket_ends: Map<Int, Int>,
   fences: List<Range>,
   pub skipped: List<Range> = [],
+  pub after_colons: List<Range> = [],
 }
   claim are_in_order(@tokens, @text.size)
   claim every token in @tokens { token.line == line_at(@text.bytes, token.start) }
@@ -487,9 +490,13 @@ pub fn Page.touches_word(self, at: Int) -> Bool {
 // If a bracket opens here and closes in the same paragraph, returns the index after its end.
 pub fn Page.bracket_end(self, start: Int) -> Int? { @bracket_ends.get(start) }
 
-pub fn Page.is_fenced(self, at: Int) -> Bool {
-  @fences.get(@fences.partition_point(fence => fence.end <= at)) is some(fence)
-    and fence.start <= at
+pub fn Page.is_fenced(self, at: Int) -> Bool { is_in(@fences, at) }
+
+pub fn Page.is_after_colon(self, at: Int) -> Bool { is_in(@after_colons, at) }
+
+// The ranges are in order, and don't overlap.
+fn is_in(ranges: [Range], at: Int) -> Bool {
+  ranges.get(ranges.partition_point(range => range.end <= at)) is some(range) and range.start <= at
 }
 
 pub fn Page.is_skipped(self, at: Int) -> Bool {
