@@ -74,3 +74,18 @@ test "a label that's moved may end with another" {
   expect read(hinted, "City: Rome Name (print): Lee\nAge: 3 First name (print): Ann")
     == "Age=3 | First name=Ann | City=Rome | Name=Lee"
 }
+
+test "swapped lines keep the answers of the labels that they share" {
+  blank =
+    "Mother: ______   Phone: ______\nEmail: ______\nFather: ______   Phone: ______\nEmail: ______"
+  returned = "Father: Bo   Phone: 222\nEmail: bo@x.org\nMother: Ann   Phone: 111\nEmail: ann@x.org"
+  expect read(blank, returned)
+    == "Mother=Ann | Phone=111 | Email=ann@x.org | Father=Bo | Phone=222 | Email=bo@x.org"
+}
+
+test "swapped questions keep their own details" {
+  blank = "Allergies? [ ] Yes [ ] No\nDetails: ______\nMedicine? [ ] Yes [ ] No\nDetails: ______"
+  returned = "Medicine? [x] Yes [ ] No\nDetails: insulin\nAllergies? [x] Yes [ ] No\nDetails: nuts"
+  expect read(blank, returned)
+    == "Allergies?=[Yes] | Details=nuts | Medicine?=[Yes] | Details=insulin"
+}
