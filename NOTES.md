@@ -24,6 +24,7 @@
 15. A line that starts with one question's number never goes on with my answer by number to another, unless it's in a list or a code block there.
 16. When I separate my answers from their labels with dashes, I get the answers and conflicts that colons give, within the limits that README.md gives.
 17. A minus sign that I type after a label's colon, right before my amount, stays in my answer, whatever the currency.
+18. Outside repeatable sections, moving a label with the repeated ones that it leads changes no answer.
 
 ## Other rules
 Labels
@@ -36,6 +37,7 @@ Labels
 - Digits after a sign start the answer, so `Phone +44______` is the field "Phone".
 - A form's own title above `═══` is a field with a blank if a section's underlined title comes next, as it is above dashes. A line of `===` makes it a title.
 - A label that's typed twice is read at its first place, and a second line with it is stray.
+- A repeated label's leader is the nearest title above it, or label that's only once under its title. A hint counts as a part of that label, and a group with no label before it counts by its first option.
 - A label takes one dash. If the form prints one after it, as in `Name - ____`, that's the one. A dash that starts one of the field's own hints is that hint's, and one in a table's next cell isn't the label's.
 - A group's option isn't a label before a dash, if it comes after other words on its line, so `Contact by - Email - thanks` chooses Email.
 - An option's words may have a dash before a box that comes last, as in `Tea - [x]`.

@@ -62,6 +62,15 @@ There's no special markup. These are recognized as they're usually written:
 
 A copy may shift its spacing, change case, wrap labels and answers, delete hints, fields or options, move fields, be quoted with `>`, and have a scanner's slips between 0 and o, 1 and l, or m and rn. NOTES.md has the finer rules.
 
+## Labels that a form repeats
+A label that the form has more than once goes with the label that leads it on the form, wherever the copy moves the two together. So do further repeated labels that move with them. With `Mother: __ Phone: __` and `Father: __ Phone: __`, each parent keeps their own number, whichever line comes first.
+
+It stops there:
+- The leader has to be found. One that's moved needs its colon, dash or question mark, if the form has one, and otherwise has to start a line or follow two spaces.
+- A repeated label that's parted from its leader may be stray, or go to another of its fields. One that comes after another leader is that one's, if it leads such a label.
+- A hint or a number that only one of the labels has outweighs the leader, as in `Phone (home):`. A number doesn't where the copy has renumbered its questions.
+- In a repeatable section, an entry's fields have to stay in order.
+
 ## A dash in place of the colon
 One hyphen, en dash or em dash right after a label, on its line, stands for its colon however it's spaced. It's in the field's `label_span`, and isn't in the answer or stray. That holds for each label on a line, in a correction, and for a numbered label with a slip.
 
@@ -268,6 +277,7 @@ Besides examples, the tests make up forms, fill them in, and expect just what th
 | Copies that have their groups several times, in any order | A conflict just where a group's places together mark two options |
 | Options that differ only in a hint or a number | A different answer for each |
 | Sections that share their labels, with their entries shuffled | Each answer in the section that it was typed in |
+| Questions that lead the same labels, in any order and with some labels deleted | Each answer in the field where it was typed |
 | Closings right under a text answer, with signatures under them | What they give after an empty line |
 | Copies in emails, above signatures and earlier copies | The answers of the copy by itself |
 | Replies to some of the questions, with the form quoted above or under them in many ways | The answers of the reply by itself, and each typed word once |

@@ -3,6 +3,7 @@
 
 import ../blank/layout { Layout }
 import ../text/tokens { Page }
+import ./leaders { Leaders }
 import ./names { Names }
 import ./numbers { Numbers }
 import ./prose { Questions }
@@ -12,6 +13,7 @@ import ./slips { Slips }
 pub type Index {
   edges: Map<(Size, u8), Size>,
   ends: List<List<Size>>,
+  pub readonly leaders: Leaders,
   pub readonly names: Names,
   pub readonly numbers: Numbers,
   pub readonly questions: Questions,
@@ -22,6 +24,7 @@ pub fn Index.new(layout: Layout) -> Index {
   var index = Index {
     edges: Map(),
     ends: [[]],
+    leaders: Leaders.new(layout),
     names: Names.new(layout),
     numbers: Numbers.new(layout),
     questions: Questions.new(layout),

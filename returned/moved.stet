@@ -1,14 +1,16 @@
 // Finds the parts of the form that a copy has out of order. Left alone, a moved field would be read
 // as the rest of the answer above it, and a moved option's mark would be missed.
 
-part unknown
+part repeated, unknown
 
 import ../blank/anchors { Anchor }
 import ../blank/layout { Layout }
 import ../blank/pieces
 import ../text/tokens { Page, Range }
+import ./dashes
 import ./indents { Indents }
 import ./index { Index }
+import ./leaders { Part }
 import ./matching { Match }
 
 type Search {
@@ -27,6 +29,11 @@ type Search {
   is_skipping: Bool = false,
   // The anchors under the last title, if that was moved and the copy hasn't left its section.
   section: Range? = none,
+  // The last title's anchor, and whether the last numbered label had another number on the form.
+  title: Size? = none,
+  is_renumbered: Bool = false,
+  // Whether an earlier search found a label or a title that was moved.
+  has_moved: Bool,
   // Whether the copy has any option indented under another, and where its last options start.
   has_indents: Bool = false,
   indents: Indents = Indents.new(),
@@ -38,20 +45,44 @@ pub fn add_moved(layout: Layout, index: Index, page: Page, in_order: [Match]) ->
   found = search_among(layout, index, page, kept)
 
   // A label that's gone to a moved title has left its first section's own label free to be found.
-  // So has an option that turned out to be another question's.
-  has_moved_title = found.any(each => each.is_moved and layout.anchors[each.anchor].role is :title)
+  // So has an option that turned out to be another question's. And a moved label may have been
+  // taken for deleted, by one that it leads.
+  has_moved_leader = found.any(each => is_moved_leader(layout, index, each))
   anchors = Set.of(found.map(each => each.anchor))
-  has_freed = has_moved_title or kept.any(each => not anchors.has(each.anchor))
-  if has_freed { search_among(layout, index, page, found) } else { found }
+  has_freed = has_moved_leader or kept.any(each => not anchors.has(each.anchor))
+  if not has_freed { return found }
+  again = search_among(layout, index, page, found)
+
+  // A leader that sections share may only have been settled by that search.
+  is_settled = again.map(each => each.anchor) == found.map(each => each.anchor)
+  if is_settled or not has_moved_leader { again } else { search_among(layout, index, page, again) }
+}
+
+fn is_moved_leader(layout: Layout, index: Index, found: Match) -> Bool {
+  role = layout.anchors[found.anchor].role
+  found.is_moved and (role is :title or role is :label and index.leaders.has_repeated)
 }
 
 fn search_among(layout: Layout, index: Index, page: Page, kept: [Match]) -> List<Match> {
-  var search = Search { layout, index, page, used: Set.of(kept.map(found => found.anchor)) }
+  var search = Search {
+    layout,
+    index,
+    page,
+    used: Set.of(kept.map(found => found.anchor)),
+    has_moved: kept.any(found => is_moved_leader(layout, index, found)),
+  }
+
   search.has_indents = any at in 1..kept.size { search.is_indented(kept[at - 1], kept[at]) }
   for found in kept {
-    search.look_before(found.range.start)
-    settled =
-      search.at_its_depth(found) else search.regrouped(found) else search.under_moved_title(found)
+    search.look_before(found.range.start, is_hint: search.anchor(found).role is :hint(_))
+
+    // It may have turned out to be inside a label.
+    if found.range.start < search.end { continue }
+    settled = search.at_its_depth(found)
+      else search.regrouped(found)
+      else search.led(found)
+      else search.under_moved_title(found)
+      else search.hint_of_moved(found)
     search.add(settled else found)
   }
 
@@ -84,6 +115,11 @@ fn Search.add(edit self, found: Match) {
     if @anchor(found).role is :label or not @is_in_last_field(found) { @run = Set() }
     @run.add(found.anchor)
     @previous = found
+    if @anchor(found).role is :title { @title = found.anchor }
+    if @anchor(found).role is :label and @anchor(found).number is not none {
+      @is_renumbered = @lead_of(found) != "" and @lead_of(found) != @anchor(found).lead
+    }
+
     @indents.note(@layout, found.anchor, @page.tokens[@start_of(found)].column)
     if @anchor(found).role is :title and found.is_moved {
       @section = @layout.anchors_under(found.anchor)
@@ -101,20 +137,23 @@ fn Search.is_in_last_field(self, found: Match) -> Bool {
   @previous is some(before) and @anchor(before).field == @anchor(found).field
 }
 
-fn Search.look_before(edit self, limit: Int) {
+// If a hint is at the limit, it may be a moved label's own.
+fn Search.look_before(edit self, limit: Int, is_hint: Bool = false) {
   var at = @end
   while at < limit {
     candidates = matching.matches_at(@layout.anchors, @index, @page, at)
     label_count = candidates.count(found => @anchor(found).role is not :hint(_))
     alike = @alike(candidates)
+    label = if label_count > 1 { @moved_label(candidates) } else { none }
     fitting = candidates.filter(found => {
-      found.range.end <= limit
-        and (@fits(found, label_count)
+      (found.range.end <= limit or is_hint and found.anchor == label)
+        and (found.anchor == label
+          or @fits(found, label_count)
           or not found.is_contested and @may_be_unknown(found) and @is_unknown_among(found, alike))
     })
 
     best = fitting.find_max_by(found => {
-      (@is_in_last_field(found), @is_in_moved_section(found), found.score)
+      (@is_in_last_field(found), found.anchor == label, @is_in_moved_section(found), found.score)
     }) else {
       retyped = candidates.first_where(found => @is_retyped_label(found))
       if retyped is not none { @is_skipping = true }
@@ -140,6 +179,7 @@ fn Search.fits(self, found: Match, label_count: Int) -> Bool {
   is_new = not @used.has(found.anchor)
   if @anchor(found).role is :hint(_) {
     return is_new and @is_in_last_field(found) and @anchor(found).field is not none
+      or @has_moved and @comes_next(found) and not @added.has(found.anchor)
       or @is_plainly_hint(found)
   }
 

@@ -71,6 +71,13 @@ test "a form may have many questions with the same options" {
   expect reading.fields.all(field => field.answer == :chosen(["No"]))
 }
 
+test "a copy may move many questions that lead the same label" {
+  lines = List.filled_by(300, n => "Question {n}: ____   Details: ____")
+  returned = List.filled_by(300, n => lines[n].replace("____", "a{n}")).reversed().join("\n")
+  reading = Form.parse(lines.join("\n")).read(returned)
+  expect every at, field in reading.fields { field.answer == :text("a{at / 2}") }
+}
+
 test "a copy may have many such questions twice" {
   blank = List.filled_by(200, n => "Question {n}? [ ] Yes [ ] No").join("\n")
   returned = blank.replace("[ ] No", "[x] No") + "\n" + blank.replace("[ ] Yes", "[x] Yes")

@@ -89,3 +89,85 @@ test "swapped questions keep their own details" {
   expect read(blank, returned)
     == "Allergies?=[Yes] | Details=nuts | Medicine?=[Yes] | Details=insulin"
 }
+
+const parents = "Mother: __   Phone: __\nFather: __   Phone: __"
+
+test "a label goes with its leader in a part of the form, by number, and in a correction" {
+  expect read("Mother: __   Phone: __\nFather: __\nPhone: __", "Mother: Ann\nPhone: 1")
+    == "Mother=Ann | Phone=1"
+  expect read(
+    "2. Mother: __\nPhone: __\n3. Father: __\nPhone: __",
+    "3. Bo\nPhone: 2\n2. Ann\nPhone: 1",
+  ) == "Mother=Ann | Phone=1 | Father=Bo | Phone=2"
+  earlier = "On Monday, Ann wrote:\n> Father: Bo   Phone: 2\n> Mother: Ann   Phone: 1"
+  expect read(parents, "Father: Al   Phone: 3\n\n{earlier}")
+    .starts_with("Mother=Ann | Phone=1 | Father=Al | Phone=3 |")
+}
+
+test "it needs no colon that it wouldn't need in order" {
+  expect read(parents.replace(":", ""), "Father Bo Phone 2\nMother Ann Phone 1")
+    == "Mother=Ann | Phone=1 | Father=Bo | Phone=2"
+}
+
+test "one that's typed twice under a leader isn't another's" {
+  expect read(parents, "Father: Bo   Phone: 2\nPhone: 3\nMother: Ann")
+    == "Mother=Ann | Father=Bo | Phone=2 | stray: Phone: 3"
+}
+
+test "labels with no leader are found under those that were moved above them" {
+  blank = "Name: __\nPhone: __\nEmployer: __\nName: __\nPhone: __"
+  expect read(blank, "Employer: Acme\nName: Bo\nPhone: 2\nName: Ann\nPhone: 1")
+    == "Name=Ann | Phone=1 | Employer=Acme | Name=Bo | Phone=2"
+}
+
+test "a label's own hint or number outweighs its leader, unless the copy was renumbered" {
+  hinted = "Mother: __   Phone (home): __\nFather: __   Phone (work): __"
+  expect read(hinted, "Father: Bo   Phone (home): 1") == "Phone (home)=1 | Father=Bo"
+  expect read(hinted, "Father: Bo   Phone: 2\nMother: Ann   Phone: 1")
+    == "Mother=Ann | Phone (home)=1 | Father=Bo | Phone (work)=2"
+  numbered = "1. Food: __\n2. Why: __\n3. Drink: __\n4. Why: __"
+  expect read(numbered, "3. Drink: tea\n2. Why: a") == "Why=a | Drink=tea"
+  expect read(numbered, "1. Drink: tea\n2. Why: b\n3. Food: egg\n4. Why: a")
+    == "Food=egg | Why=a | Drink=tea | Why=b"
+}
+
+test "boxes with no label before them go with their leader too" {
+  boxes = each("[ ] Call first", "[ ] Yes [ ] No   Call first?")
+  marked = boxes.replace("[ ] Call", "[x] Call").replace("[ ] Yes", "[x] Yes")
+  blank = "Mother: __\n{boxes}\nFather: __\n{boxes}"
+  expect read(blank, "Father: Bo\n{marked}\nMother: Ann\n{boxes}")
+    == read(blank, "Mother: Ann\n{boxes}\nFather: Bo\n{marked}")
+}
+
+test "a label that's moved under a repeatable section takes its own with it" {
+  blank = "Parent: __   Phone: __\n\nChild (repeat for each)\nName: __   Phone: __"
+  expect read(blank, "Child\nName: Al   Phone: 2\nParent: Ann   Phone: 1")
+    == "Parent=Ann | Phone=1 | Name 1=Al | Phone 1=2"
+}
+
+test "a deleted leader isn't found in the same place of another section" {
+  blank = """
+    ELDER
+    Father ___
+    Allergies? [ ] Yes [ ] No   Email ___   Details: (be brief) ___
+    Mother: ___   Since: __/__   Urgent? [ ] Yes [ ] No
+    YOUNGER
+    Father ___
+    Allergies? [ ] Yes [ ] No   Email ___
+    Mother: ___   Since: __/__   Details: (be brief) ___
+    Email ___
+    """
+  returned = """
+    YOUNGER
+    Mother: H   Since: __/__ I
+    Email J
+    Allergies? no   Email G
+    Father F
+    ELDER
+    mother: D   Since: __/__   Urgent? [x] Yes [x] No
+    Father A
+    Allergies? no   Email B   Details: (be brief) C
+    """
+  expect read(blank, returned)
+    .ends_with("| Father=F | Allergies?=[No] | Email=G | Mother=H | Since=I | Email=J")
+}
