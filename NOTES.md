@@ -25,6 +25,7 @@
 16. When I separate my answers from their labels with dashes, I get the answers and conflicts that colons give, within the limits that README.md gives.
 17. A minus sign that I type after a label's colon, right before my amount, stays in my answer, whatever the currency.
 18. Outside repeatable sections, moving a label with the repeated ones that it leads changes no answer.
+19. Signing a reply never changes an answer that the quoted copy gives.
 
 ## Other rules
 Labels
@@ -51,12 +52,13 @@ Answers
 - Over spaced dots, a dot at the end of a line is the blank's if it stands alone or is next to another, so `Acme Inc. . . .` gives "Acme Inc".
 - A blank's separators and currency sign, and digits that are printed right before it, are a part of the answer, but aren't one by themselves. Digits that end a word, as in `B-52____`, or follow a box are still a name. A unit after the blank, and square brackets that the form had, are left out.
 - A line right under an answer continues it, so a remark that's typed there is a part of the answer.
-- A line that starts like a label that the copy has nowhere else goes to that field, since fields may be moved. That's so for `Version: 2` under a heading, a wrapped "State Street", or a signature's `Phone: 555`.
+- A line that starts like a label that the copy has nowhere else goes to that field, since fields may be moved. That's so for `Version: 2` under a heading, a wrapped "State Street", or a signature's `Phone: 555` if no earlier copy answers it.
 - Wrapped lines are joined with a space. An answer that's typed under a heading, or under a label with only empty space below it, keeps its lines.
 - Text under a line of several fields goes to the field whose column it's in. A line that starts at the margin goes on with the last field.
 - A one-line field's answer ends at an empty line, or at a line that starts like another label. An answer under a heading ends at a heading of the same level that was added.
 - The last answer ends at an email's closing, signature or quoted original, which are stray. What's left of its blank isn't the text that a closing needs above it. The quote marks before a quoted form's lines are dropped.
 - Under a filled-in form, the labels in a signature are stray, unless one of them is a label that the form above has lost, or starts an entry.
+- If an earlier copy answers anything in a repeatable section, a signature answers nothing there, since it could replace the entries. A `--` line that the form prints only starts a signature as a closing does.
 - A filled-in earlier message that adds no answer is stray as a whole, with its quote marks. In one that isn't filled in, only the lines that aren't the form's are stray, such as the sender's greeting. Its header never answers anything. The boxes that came marked only count there if something else is filled in.
 - A reply that's on both sides of the quoted form is read as two, and the upper one wins for a label that both have, unless their marks conflict.
 - A correction of a group replaces its options' blanks too, but only those of its sub-options that it has.

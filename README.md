@@ -99,14 +99,16 @@ The last answer ends at a closing such as "Thanks" or "Kind regards,", which is 
 
 Above an earlier filled-in copy, or under a quoted one, a reply wins for each label that it has, even one that it leaves empty. The earlier copy answers the other questions, without its quote marks, and its answers that were replaced are stray. In a longer thread, each message wins over those that it quotes.
 
+A signature's labels never replace an earlier copy's answer, and are stray. For this, a signature starts at a `--` line, or at a closing whose next line of text has none of the form's labels, and runs to the end of its message. So `Phone: 555` right after "Thanks!" or "Thanks, Sam" is still a correction, and one in a postscript under the signature isn't. Where no earlier copy answers the question, a signature's label still does. A signature under a copy with no quote marks, or under a quote that isn't known for an earlier message, is taken for that copy's own.
+
 Text under a quoted form is only a reply if it has a label, and no answers are typed between the quoted lines. Otherwise it's read with the quote, as answers that are typed between the questions are. A label's words in the middle of a sentence, with no colon, don't make it a reply, and nor do they make a correction. A form with no quote marks has to come right after its header, word for word, to have a reply under it, and then there may be none above it.
 
 An earlier message is known by the form's labels in it, and by one of these:
 
 | It has | And its labels |
 |-|-|
-| `>` marks under a line such as `On Monday, Sam wrote:` | Are any of the form's, unless the reply goes on with later labels under the quote |
-| `>` marks alone | Are more than half of the form's |
+| `>` marks under a line such as `On Monday, Sam wrote:` | Are any of the form's, unless the reply goes on with later labels under the quote that aren't a signature's |
+| `>` marks alone | Are more than half of the form's, or any of them under a signature that has a label |
 | No marks, under "Original Message", a `From:` header or `On Monday, Sam wrote:` | Go back to a part of the form that the reply has reached, or start the message, after at most a greeting that ends with a comma |
 
 Any other quote or header is read as a part of the reply, and may be in one of its answers. A header with no `Sent:` or "Original Message" needs an empty line above it. It isn't noticed if the form has a "From" of its own, unless it has a `Subject:` and some line that the form doesn't.
@@ -282,6 +284,7 @@ Besides examples, the tests make up forms, fill them in, and expect just what th
 | Copies in emails, above signatures and earlier copies | The answers of the copy by itself |
 | Replies to some of the questions, with the form quoted above or under them in many ways | The answers of the reply by itself, and each typed word once |
 | Threads of corrections above a filled-in copy | Each question's answer from the latest message that has it |
+| Threads whose replies are signed with the form's labels | The same, and the signatures as stray text |
 | Corrections under a quoted copy, or on either side in turn | What they give above it |
 | Groups that are answered in words, with remarks, and under quoted questions | What marking those boxes gives, and only the remarks as stray text |
 | Replies and corrections by number, with lists in their answers | What typing at those labels gives |

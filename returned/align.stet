@@ -83,7 +83,7 @@ fn align_message(layout: Layout, index: Index, edit page: Page, labeled: [Size])
   whole
 }
 
-fn align(layout: Layout, index: Index, page: Page, labeled: [Size] = []) -> List<Match> {
+pub fn align(layout: Layout, index: Index, page: Page, labeled: [Size] = []) -> List<Match> {
   var chains = Chains { links: [], best: List.filled(layout.anchors.size + 1, none) }
 
   // A chain can't be extended until the search has passed its last match.

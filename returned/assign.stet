@@ -152,7 +152,9 @@ fn Assigner.add_column(edit self, label: Range, slot: Size?) {
 fn Assigner.add_text(edit self, text: Range) {
   var start = text.start
   while start < text.end {
-    line = Range { start, end: @page.line_end(start, limit: text.end) }
+    if @answer_end == start { @row.clear() }
+    limit = if @answer_end is some(end) and start < end { min(end, text.end) } else { text.end }
+    line = Range { start, end: @page.line_end(start, limit) }
     number = @page.tokens[start].line
     if number == @row_line {
       @add_beside(line)
@@ -204,7 +206,6 @@ fn Assigner.add_below(edit self, text: Range) {
   }
 
   if text.start >= @last_label_end and email.ends_message(@page, text) { @row.clear() }
-  if @answer_end is some(end) and text.start == end { @row.clear() }
 
   // After an empty line, there's no telling which of several fields a new answer is for.
   if @page.gap(text.start) is :paragraph and @row.size > 1 {

@@ -46,7 +46,12 @@ pub fn ends_message(page: Page, line: Range) -> Bool {
     or wording.starts_with("sent from my ")
     or names_writer(page, line)
     or starts_header(page, line)
-    or page.gap(line.start) is :paragraph and is_closing(wording)
+    or is_closing_apart(page, line)
+}
+
+// Whether a line is a closing with an empty line above it.
+pub fn is_closing_apart(page: Page, line: Range) -> Bool {
+  page.gap(line.start) is :paragraph and is_closing(page.wording(line).lower_ascii())
 }
 
 // Whether a line is a closing that needs no empty line above it, once the last answer has some

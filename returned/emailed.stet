@@ -2,6 +2,47 @@
 
 part of reader
 
+// Tells each signature what the copies that its message quotes answer.
+fn Reader.note_earlier_answers(self, typed: Page, edit parts: List<Message>) {
+  is_needed = any at, part in parts {
+    not part.signature.lines.is_empty() and (at + 1 < parts.size or part.kind is :below)
+  }
+
+  if not is_needed { return }
+
+  // For each field, the last message that answers it and the deepest that any is quoted.
+  var answered = Map<Size, (Int, Int)>()
+  for at, part in parts {
+    if part.is_latest() or part.kind is :introduction { continue }
+    for field in @answered_fields(typed, part) {
+      answered[field] = (at, max(part.depth, answered.get(field)?.1 else 0))
+    }
+  }
+
+  for at, edit part in parts {
+    if part.signature.lines.is_empty() { continue }
+    for field, (last, depth) in answered {
+      if last > at or part.kind is :below and depth > part.depth {
+        part.signature.answered.add(field)
+      }
+    }
+  }
+}
+
+// A group is replaced with its options' blanks, and a section's entries may be replaced as a whole.
+fn Reader.answered_fields(self, typed: Page, part: Message) -> Set<Size> {
+  found = @read_part(typed.text, typed, part).1
+  if not @is_filled_in(typed, part, found) { return Set() }
+  questions = Thread.new(@layout).questions
+  var fields = Set.of(found.answered().map(slot => questions[found.slots[slot].place.field]))
+  for repeat in Set.of(fields.filter_map(field => @layout.repeat_of_field(field))) {
+    Range { start, end } = @layout.repeats[repeat].fields
+    for field in start..end { fields.add(Size(field)) }
+  }
+
+  fields
+}
+
 // What's under a quoted form is only a reply if it has a label, and no answers are typed between
 // the quoted lines. A note with no label or option corrects nothing either, whatever words it has.
 fn Reader.settle_replies(self, typed: Page, parts: [Message]) -> List<Message> {
@@ -11,7 +52,7 @@ fn Reader.settle_replies(self, typed: Page, parts: [Message]) -> List<Message> {
       and (not @has_any(runs.labeled_fields(@layout), typed, part)
         or kept[kept.size - 1].is_typed_between(typed, part.depth)
           and (is_joined or @has_answers(typed, parts[at - 1])))
-    if is_joined { kept[kept.size - 1].lines.end = part.lines.end } else { kept.push(part) }
+    if is_joined { kept[kept.size - 1].join(part) } else { kept.push(part) }
   }
 
   is_note = kept.size > 1
@@ -22,14 +63,14 @@ fn Reader.settle_replies(self, typed: Page, parts: [Message]) -> List<Message> {
   kept
 }
 
-// Whether a message has a label or an option that's given a field in `fields`. With no colon, words
-// in the middle of a line may only happen to be a label's.
+// Whether a message has a label or an option that's given a field in `fields`, even in its
+// signature.
 fn Reader.has_any(self, fields: [Size?], typed: Page, part: Message) -> Bool {
-  (page, findings) = @read_part(typed.text, typed, part)
+  (page, findings) = @read_part(typed.text, typed, Message { ..part, signature: Signature {} })
   findings.matches.any((Placed { found, .. }) => {
     fields[found.anchor] is not none
       and @layout.anchors[found.anchor].role is not :hint(_)
-      and (found.is_clear or page.gap(found.range.start).starts_line())
+      and found.is_plain(page)
   })
 }
 
@@ -183,5 +224,5 @@ fn Reader.read_part(
   claim result.0.text == returned
 
   own = tokens.split_part(returned, typed.extent(part.lines))
-  @read_message(own, part.depth, if part.is_latest() { labeled } else { [] })
+  @read_message(own, part.signature, part.depth, if part.is_latest() { labeled } else { [] })
 }

@@ -51,7 +51,7 @@ pub data Match {
   has_dash: Bool = false,
   // Whether it's only its question's number.
   is_number: Bool = false,
-  // The start of a line under it that's no part of its answer, because of its number.
+  // Where its answer has to end, because a numbered line or a signature's label is no part of it.
   answer_end: Int? = none,
   // The option that it names in words. Those words are then its one box.
   named: Size? = none,
@@ -63,6 +63,11 @@ pub data Match {
 pub fn Match.write_in(self, layout: Layout) -> Size? {
   :option(option) = layout.anchors[@anchor].role else return none
   if @named is none and not @is_number or @opens_blank { option.write_in } else { none }
+}
+
+// With no colon, words in the middle of a line may only happen to be a label's.
+pub fn Match.is_plain(self, page: Page) -> Bool {
+  @is_clear or page.gap(@range.start).starts_line()
 }
 
 pub fn Match.shifted(self, count: Int) -> Match {

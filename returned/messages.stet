@@ -5,6 +5,7 @@ import ../blank/layout { Layout }
 import ../text/tokens { Page, Range }
 import ./index { Index }
 import ./runs { Run }
+import ./signatures { Signature }
 
 // An introduction is the header or the line that comes before an earlier message. What's `below` an
 // earlier message may be a reply to it, or only the end of its last answer.
@@ -19,6 +20,7 @@ pub data Message {
   blank_form: Range? = none,
   // Whether it's the blank form and then a closing, so that any other labels are the sender's.
   is_signed_blank: Bool = false,
+  signature: Signature = Signature {},
 }
 
 type Cutter {
@@ -50,6 +52,13 @@ pub fn find(layout: Layout, index: Index, page: Page) -> List<Message> {
 
 // Whether it's a part of the reply itself, and of nothing that it quotes.
 pub fn Message.is_latest(self) -> Bool { @kind is :reply | :below and @depth == 0 }
+
+// Makes the message that's under this one a part of it.
+pub fn Message.join(edit self, next: Message) {
+  @lines.end = next.lines.end
+  @signature.lines.add_all(next.signature.lines)
+  @signature.answered.add_all(next.signature.answered)
+}
 
 // Whether a line among a message's quoted ones has no more than `depth` quote marks.
 pub fn Message.is_typed_between(self, page: Page, depth: Int) -> Bool {
@@ -85,7 +94,7 @@ fn Cutter.add(edit self, done: [Run], rest: [Run]) {
   // With no quote marks to show where it ends, a form only has a reply under it if none is above.
   is_under_unmarked_form = done is [first] and first.is_blank_form and first.depth == 0
   is_between_questions = rest.get(1) is some(next) and next.depth >= @depth() and @goes_on(next)
-  if run.is_blank_form or not done.is_empty() and @starts_earlier(rest) {
+  if run.is_blank_form or done.last() is some(last) and @starts_earlier(last, rest) {
     @cut_earlier(run, above)
     edit earlier = @messages[@messages.size - 1]
     if run.is_blank_form { earlier.blank_form = run.lines }
@@ -97,17 +106,26 @@ fn Cutter.add(edit self, done: [Run], rest: [Run]) {
   }
 
   if run.depth == @depth() and run.reach is some(reach) { @reach = max(reach, @reach else 0) }
+  if run.signature is some(lines) {
+    edit signature = @messages[@messages.size - 1].signature
+    for line in lines.start..lines.end { signature.lines.add(line) }
+  }
 }
 
-fn Cutter.starts_earlier(self, rest: [Run]) -> Bool {
+fn Cutter.starts_earlier(self, last: Run, rest: [Run]) -> Bool {
   run = rest[0]
   if run.labels.is_empty() { return false }
   if run.depth <= @depth() {
     return run.introduction is not none and (run.opens_message or run.goes_back(@reach))
   }
 
+  // A quote that's next to a signature isn't in the middle of the reply's answers.
+  if last.signature is not none { return true }
   if run.introduction is none { return @have_most(rest[..1]) }
-  is_inside_answer = rest.get(1) is some(next) and next.depth <= @depth() and @goes_on(next)
+  is_inside_answer = rest.get(1) is some(next)
+    and next.depth <= @depth()
+    and @goes_on(next)
+    and not next.is_signature
   count = rest[1..].find_where(next => next.introduction is not none) else rest.size - 1
   not is_inside_answer or @have_most(rest[..=count])
 }

@@ -3,7 +3,7 @@
 part emailed
 
 import ../blank/layout { Layout }
-import ../text/tokens { Extent, Page }
+import ../text/tokens { Extent, Page, Range }
 import ./align
 import ./assign { Slot }
 import ./entries { Entries, Placed }
@@ -17,6 +17,7 @@ import ./owners { Owner }
 import ./residue { Scrap }
 import ./retyped
 import ./runs
+import ./signatures { Signature }
 import ./thread { Thread }
 import ./words { Finder }
 
@@ -60,14 +61,21 @@ pub fn Reader.read(self, returned: Str) -> (Page, Findings) {
   claim leftovers.has_no_bare_lines(result.0, result.1.owners)
 
   typed = tokens.split(returned)
-  parts = @settle_replies(typed, messages.find(@layout, @index, typed))
-  if parts.size == 1 { @read_message(typed) } else { @read_thread(returned, typed, parts) }
+  var found = messages.find(@layout, @index, typed)
+  @note_earlier_answers(typed, edit found)
+  parts = @settle_replies(typed, found)
+  if parts is [only] {
+    @read_message(typed, only.signature)
+  } else {
+    @read_thread(returned, typed, parts)
+  }
 }
 
 // `depth` is how many quote marks the message's lines are known to start with.
 fn Reader.read_message(
   self,
   take typed: Page,
+  signature: Signature,
   depth: Int = 0,
   labeled: [Size] = [],
 ) -> (Page, Findings) {
@@ -76,7 +84,9 @@ fn Reader.read_message(
   claim has_every_mark(@layout, result.1)
   claim leftovers.has_no_bare_lines(result.0, result.1.owners)
 
-  (page, matches) = align.find_form(@layout, @index, typed, depth, labeled)
+  (aligned, all) = align.find_form(@layout, @index, typed, depth, labeled)
+  var page = aligned
+  matches = signatures.set_aside(@layout, @index, edit page, all, labeled, signature)
   finder = Finder { layout: @layout, names: @index.names, printed: @printed_names, page, matches }
   arranged = entries.arrange(@layout, finder.with_names())
   var assignment = assign.assign(@layout, @index, page, arranged)

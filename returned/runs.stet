@@ -8,6 +8,7 @@ import ./lists { Lists }
 import ./matching { Match }
 import ./numbered
 import ./prose
+import ./signatures { Content, Tracker }
 
 // An anchor that a label may be, and its field.
 data Candidate { anchor: Size, field: Size }
@@ -28,6 +29,9 @@ pub data Run {
   labels: List<List<Candidate>> = [],
   // The furthest anchor that any of its parts has to be.
   reach: Size? = none,
+  // The numbers of the lines of a signature that it ends in, and whether that has all its parts.
+  signature: Range? = none,
+  is_signature: Bool = false,
 }
 
 // The lines that introduce a message, how deeply that's quoted, and its first word if it's set
@@ -52,6 +56,9 @@ type Scan {
   part_end: Int = 0,
   part_depth: Int = 0,
   is_answered: Bool = false,
+  signature: Tracker = Tracker.new(),
+  // Where the last text field's label ends.
+  label_end: Int? = none,
 }
 
 // Returns no runs for a copy that quotes nothing.
@@ -120,6 +127,7 @@ fn Scan.introduction_end(self, line: Range) -> Int? {
 fn Scan.add_header(edit self, header: Range) -> Int {
   @lists.close()
   @seen = Set()
+  @signature = Tracker.new()
 
   // The form's first lines may look like more of the header.
   for start in header.start + 1..=header.end {
@@ -183,7 +191,9 @@ fn Scan.add_line(edit self, line: Range) {
   number = @number_of(line, depth)
 
   // The form may have quote marks of its own.
-  var own_depth: Int? = none
+  var own_depth: Int? = none, has_label = false
+  starts_answer = @label_end == line.start
+  run_count = @runs.size
   for at in line.start..line.end {
     var found = @parts_at(at)
     if number is some(each) and at == line.start and at >= @hint_end { found = [each] }
@@ -192,6 +202,11 @@ fn Scan.add_line(edit self, line: Range) {
     if own_depth is none {
       own_depth = found.map(each => @layout.anchors[each.anchor].quote_depth).max()
       @reach_line(Range { start: at, end: first.range.end }, max(depth - (own_depth else 0), 0))
+    }
+
+    if found.any(each => each.is_plain(@page)) { has_label = true }
+    if @index.questions.blank_after(@layout.anchors[first.anchor]) is not none {
+      @label_end = first.range.end
     }
 
     candidates = found
@@ -205,6 +220,17 @@ fn Scan.add_line(edit self, line: Range) {
     edit run = @runs[@runs.size - 1]
     run.reach = max(first.anchor, run.reach else 0)
     if not candidates.is_empty() { run.labels.push(candidates) }
+  }
+
+  is_printed = @hint_end >= line.end and @page.word_count(line) > 0
+  content: Content = if has_label { :label } else if is_printed { :printed } else { :other }
+  @signature.read(@layout, @page, line, content, starts_answer)
+  start = @signature.start else return
+  is_new = @runs.size > run_count
+  edit run = @runs.last() else return
+  if own_depth is not none or run.signature?.start == start {
+    run.signature = Range { start, end: @page.tokens[line.start].line + 1 }
+    if is_new { run.is_signature = true }
   }
 }
 

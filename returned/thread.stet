@@ -15,7 +15,7 @@ data Share { findings: Findings, start: Int, is_used: List<Bool>, message: Messa
 pub type Thread {
   layout: read Layout,
   // The question that each field is a part of. That's the field itself, or its option's group.
-  questions: List<Size>,
+  pub readonly questions: List<Size>,
   // The questions that some message has had, and the last entry of their repeatable sections.
   taken: Set<Size> = Set(),
   last_entry: List<Size?>,

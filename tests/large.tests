@@ -95,6 +95,15 @@ test "an email may have many messages, or many lines that might start one" {
   expect reading.get("Team").text() == "Sales" and reading.get("Name").text() == "Ann"
 }
 
+test "an email may have many signatures, or one with endless labels" {
+  form = Form.parse("Name: ___\nTeam: ___")
+  signed = each(
+    "--\nName: Sam\n\nFrom: Sam\nSent: Monday\n\n".repeat(2_000),
+    "--\n{"Name: Sam\n".repeat(20_000)}\nFrom: Ann\nSent: Monday\n\n",
+  )
+  expect form.read("{signed}Name: Ann").get("Name").text() == "Ann"
+}
+
 test "a correction may be above a long copy" {
   form = Form.parse("Owner: __\n\nPet (repeat for each)\nName: __")
   reading =

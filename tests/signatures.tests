@@ -15,3 +15,39 @@ test "a label that comes next after a closing is a correction" {
   expect read(order, "Thanks!\n\nPhone: 555 0111\n\n{from_ann}")
     .starts_with("Name=Ann | Phone=555 0111 | Size=[S] |")
 }
+
+test "a signature still answers a question that no earlier copy does" {
+  blank = "{order}\nEmail: ______"
+  signature = each("Phone: 0199\nEmail: s@x", "Email: s@x   Phone: 0199")
+  expect read(blank, "Name: Bo\nKind regards,\nSam\n{signature}\n\n{from_ann}").starts_with(
+    "Name=Bo | Phone=555 0100 | Size=[S] | Email=s@x | stray: Kind regards, | stray: Sam | "
+      + "stray: Phone: 0199 |"
+  )
+  expect read(order, "--\nPhone: 0199\n\n{from_ann.replace("555 0100", "____")}")
+    .starts_with("Name=Ann | Phone=0199 |")
+}
+
+test "it doesn't displace the reply's own correction, or make a correction of a note" {
+  expect read(order, "Phone: 0111\n\n--\nName: Sam\nPhone: 0199\n\n{from_ann}")
+    .starts_with("Name=Ann | Phone=0111 |")
+  expect read(
+    "Name ____\nEmail ____",
+    "Her Name is odd.\n--\nEmail s@x\n\n> Name Ann\n> Email ____",
+  ).starts_with("Name=Ann | Email=s@x | stray: Her Name is odd. |")
+}
+
+test "a quote next to a signature is an earlier copy, however few labels it has" {
+  blank = "{order}\nEmail: ______"
+  expect read(blank, "Regards,\nSam\nPhone: 0199\n\n> Phone: 0100").starts_with("Phone=0100 |")
+  expect read(
+    blank,
+    "Name: Bo\n\nOn Monday, Ann wrote:\n> Phone: 0100\n\n--\nPhone: 0199\nEmail: s@x",
+  ).starts_with("Name=Bo | Phone=0100 | Email=s@x |")
+}
+
+test "an answer that starts with thanks, or the form's own dashes, start no signature" {
+  expect read(order, "Name:\nThanks\nfor all\nPhone: 0111\n\n{from_ann}")
+    .starts_with("Name=Thanks for all | Phone=0111 |")
+  expect read("Name: __\n--\nPhone: __", "Name: Bo\n--\nPhone: 0111\n\n{from_ann}")
+    .starts_with("Name=Bo | Phone=0111 |")
+}

@@ -1,5 +1,5 @@
-// Makes up threads above a filled-in copy, and signs their replies with the form's own labels. The
-// answers have to be what they are with no signatures.
+// Makes up threads above a filled-in copy, and signs their replies with the form's own labels. Each
+// question has to keep its answer, unless a reply corrects it above its signature.
 
 import filledforms { Form }
 import random { Rng }
@@ -27,17 +27,18 @@ const filled = """
   Kind: Dog   Age: ____
   """
 
+// Signed or not, these are only read as they're meant right next to the copy, with no later reply.
+const lone_replies: List<Text> = ["Her Email looks odd.", "Name:"]
+
 // TURN tells one reply's answers from another's.
 const replies: List<Text> = [
   "Please file this.",
-  "Her Email looks odd.",
   "Size: M",
   "Size: Other: TURN",
   "Phone: TURN",
   "Email TURN\nName: TURN",
   "2. TURN",
   "Notes?\nTURN",
-  "Name:",
 ]
 
 const closings: List<Text> = [
@@ -74,30 +75,34 @@ const layouts: List<Text> = [
   "REPLYSIGNATURE\n\n---------- Forwarded message ---------\nFrom: Bo\nDate: Monday\n\nEARLIER",
 ]
 
-fn laid_out(layout: Str, reply: Str, signed: Str, earlier: Str) -> Text {
-  layout
-    .replace("REPLY", reply)
-    .replace("SIGNATURE", signed)
-    .replace("QUOTED", quoted(earlier))
-    .replace("EARLIER", earlier)
-}
-
 test "signing a reply changes no answer that the quoted copy gives" (seed: u32) {
   var rng = random.new(seed)
   form = Form.parse(blank)
   for _ in 0..20 {
-    var signed = copy filled, unsigned = copy filled
-    for turn in 0..rng.between(1, 3) {
-      layout = one_of(edit rng, layouts)
-      reply = one_of(edit rng, replies).replace("TURN", "New{turn}")
-      signed = laid_out(layout, reply, signature(edit rng), signed)
-      unsigned = laid_out(layout, reply, "", unsigned)
+    var email = copy filled, expected = answers(form.read(filled))
+    turns = rng.between(1, 3)
+    for turn in 0..turns {
+      ways = if turns == 1 { replies + lone_replies } else { copy replies }
+      reply = one_of(edit rng, ways).replace("TURN", "New{turn}")
+      is_note = reply.ends_with(".")
+      for at, field in form.read(reply).fields {
+        is_corrected = field.label_span is not none or field.label == "Other" and reply == "Size: M"
+        if is_corrected and not is_note { expected[at] = (field.label, field.answer) }
+      }
+
+      // With no quote marks, a forwarded reply that's under its quote would pass for this one's.
+      count = if email.starts_with("On Monday") { layouts.size - 1 } else { layouts.size }
+      email = one_of(edit rng, layouts[..count])
+        .replace("REPLY", reply)
+        .replace("SIGNATURE", signature(edit rng))
+        .replace("QUOTED", quoted(email))
+        .replace("EARLIER", email)
     }
 
-    reading = form.read(signed)
-    expect "{signed} gives {answers(reading)}" == "{signed} gives {answers(form.read(unsigned))}"
-    expect (signed, reading.stray.sum(stray => stray.text.count("sig")))
-      == (signed, signed.count("sig"))
-    expect_positions(signed, reading)
+    reading = form.read(email)
+    expect "{email} gives {answers(reading)}" == "{email} gives {expected}"
+    expect (email, reading.stray.sum(stray => stray.text.count("sig")))
+      == (email, email.count("sig"))
+    expect_positions(email, reading)
   }
 }
