@@ -128,3 +128,32 @@ test "a heading with a sample list takes an answer, though it has fields under i
   expect read(blank, "### Steps\n\n1. Open it\n2. [Second]\n\n**Expected:** it runs")
     == "Steps=1. Open it | Expected=it runs"
 }
+
+test "a heading with two sentences or a colon is a field" {
+  blank = "### Version\n\n### What went wrong? Be specific.\n\n### Environment: OS and browser\n"
+  returned = """
+    ### Version
+    1.2
+
+    ### What went wrong? Be specific.
+    It hangs.
+
+    ### Environment: OS and browser
+    Linux
+    """
+  expect read(blank, returned)
+    == "Version=1.2 | What went wrong? Be specific=It hangs. | Environment: OS and browser=Linux"
+}
+
+test "so is a bold line with a question in it" {
+  blank = """
+    **Is your feature request related to a problem? Please describe.**
+    A clear and concise description of what the problem is.
+
+    **Describe the solution you'd like**
+    A clear and concise description of what you want to happen.
+    """
+  first = "Is your feature request related to a problem? Please describe"
+  expect paths(blank) == ["/{first}", "/Describe the solution you'd like"]
+  expect read(blank, blank.replace(blank.lines()[1], "It is slow.")) == "{first}=It is slow."
+}
