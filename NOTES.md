@@ -36,6 +36,7 @@ Labels
 - Boxes with no label are known by their first option. An option's blank is a separate text field with the option's name.
 - Words that lengthen a label are at the margin if they start no further in than the line of the label above. They may have a bullet or a number before them.
 - Digits after a sign start the answer, so `Phone +44______` is the field "Phone".
+- A heading with several sentences or a colon has fields under it just where a plainer heading would. So boxes with no label are its options, and a lone question under it is its hint.
 - A form's own title above `═══` is a field with a blank if a section's underlined title comes next, as it is above dashes. A line of `===` makes it a title.
 - A label that's typed twice is read at its first place, and a second line with it is stray.
 - A repeated label's leader is the nearest title above it, or label that's only once under its title. A hint counts as a part of that label, and a group with no label before it counts by its first option.

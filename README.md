@@ -57,7 +57,7 @@ There's no special markup. These are recognized as they're usually written:
 | Boxes that came marked | `(x) Standard`, `● Standard` or `Standard [x]` in a row or a list that has an empty box or a second x, and `[x] Tea`, `Agree? [x]` or `_X_ Yes` by itself |
 | Numbered options | `[ ] 1. Tea`, `[ ] (a) Tea`, `a) [ ] Tea`, `a. Tea [ ]`, as set out below |
 | Choose-one groups | Round boxes, options that include opposites such as Yes and No, or wording such as "choose one", as set out below |
-| Headings | `## Steps`, `**Steps**` or an underlined line. One with fields under it names a section, as a short plain title does. Otherwise it's a field. A line of `─` or `═` underlines a section's title as dashes do, if that has no colon or question mark, and is a blank elsewhere. |
+| Headings | `## Steps`, `**Steps**` or an underlined line. One with fields under it names a section, as a short plain title does. Otherwise it's a field. With `#` marks and no blank or box, that's so whatever its punctuation, as it is for a bold line with a question mark. Its whole text names it, and a copy has to keep that. A bold statement such as `**Describe the problem.**` is an instruction. A line of `─` or `═` underlines a section's title as dashes do, if that has no colon or question mark, and is a blank elsewhere. |
 | Repeatable sections | "repeat for each", "repeat as needed" or "copy this section" in or under a heading, in a paragraph of fields, or on a field's line |
 
 A copy may shift its spacing, change case, wrap labels and answers, delete hints, fields or options, move fields, be quoted with `>`, and have a scanner's slips between 0 and o, 1 and l, or m and rn. NOTES.md has the finer rules.
@@ -211,7 +211,7 @@ It stops there:
 - An instruction on a line of its own, even right under a heading, doesn't reach the labeled groups below it. If it comes right after a label or a group, it's that one's hint.
 - A plain title has up to six words apart from its hints, an empty line above it unless it starts the form, and a label right under it. Its section ends at the next empty line. With a colon at its end it's a field, unless the groups are indented, bulleted or numbered under it, or it says how many to choose.
 - For a title with a colon, only hints may come between it and the group, and a group's label on a line of its own needs a colon or a question mark. A "2 or more" with no verb doesn't make a title above round boxes or opposites.
-- A title with words after a colon, such as "Part 2: Meals", is an instruction. Its wording only reaches if it has `#` marks or is underlined.
+- A title with words after a colon, such as "Part 2: Meals", is an instruction if it has fields under it. Its wording only reaches if it has `#` marks or is underlined.
 - "One of" in the middle of other words, as in "Part one of two", doesn't reach from a heading.
 - A grid has column headings, which are over the boxes or two spaces apart, and rows of boxes with no words of their own. Wording two lines above the headings doesn't reach it, unless only hints or an empty line come between. The grid ends at a Markdown or bold heading, new column headings or new wording. After any other break, line a row's boxes up with those above to keep it in the grid.
 - A label of one or two words above a grid, such as "Email:", is still a field, unless it says how many to choose or starts with "Rate" or "Ratings". To keep a longer one a field, give it a blank or an empty line.
@@ -268,6 +268,7 @@ Besides examples, the tests make up forms, fill them in, and expect just what th
 | A label's number that touches its blank | What it gives with a space before the blank |
 | Answers with short runs of symbols inside them, over each plain blank | Each answer, letter for letter |
 | Answers under headings, and repeatable sections with up to three entries | Each answer in its own field and entry, with spans that hold what was typed |
+| Headings with any punctuation | One field for each, named by its whole text |
 | Instructions, checklists, nested sections and grids, with every box marked | The kinds and conflicts that the form asked for |
 | Grids drawn as tables in several ways, and spaced otherwise in the copy | Each row's marks under its column headings, and no stray text |
 | Each pair of opposites, in the layouts where Yes and No matter | What Yes and No give |

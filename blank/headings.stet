@@ -32,10 +32,42 @@ fn Builder.markup_level(self, index: Size) -> Int? {
   phrase = try line.only_phrase(@page)
   if @markdown_level(index, may_be_underlined: not phrase.is_prompt) is some(level) { return level }
   first = @page.spelling(line.range.start)
+  if first == "**" and @long_headings.has(index) { return bold_level }
   closes_bold = any at in phrase.words(@page).end..phrase.range.end { @page.spelling(at) == "**" }
   is_sentence =
     @page.key(phrase.words(@page).end) is "." or @page.key(phrase.words(@page).end - 1) is "!"
   if first == "**" and closes_bold and not is_sentence { bold_level } else { none }
+}
+
+// Takes lines such as "### What went wrong? Be specific." for headings, each with one phrase.
+fn Builder.join_long_headings(edit self) {
+  for index in 0..@lines.size {
+    line = @lines[index]
+    first_line = @page.line_around(line.range.start)
+    if not pieces.is_marked_heading(@page, first_line) or @markup_level(index) is not none {
+      continue
+    }
+
+    whole = line.as_one_phrase(@page) else continue
+    @long_headings[index] = replace(edit @lines[index], whole)
+  }
+}
+
+// Such a heading is only ever a field. One with fields under it goes back to being what its pieces
+// make it, which is usually an instruction.
+fn Builder.split_long_titles(edit self) {
+  titles = @long_headings.keys().filter(index => {
+    level = @markup_level(index) else return true
+    not @takes_answer(index, level, @is_repeatable_heading(index, level))
+  })
+
+  if titles.is_empty() { return }
+  for index in titles {
+    @lines[index] = @long_headings.swap_remove(index) else panic("it's one of the keys")
+  }
+
+  @lines_to_fill.clear()
+  @find_lines_to_fill()
 }
 
 // A form may be printed in a code block, but if it has a heading outside, a "#" in one is a
@@ -168,9 +200,12 @@ fn Builder.starts_field(self, index: Size) -> Bool {
     or @lines[index].option_count() == 0 and @follows_sentence(index)
 }
 
+// A heading that ends with a full stop is still a heading.
 fn Builder.follows_sentence(self, index: Size) -> Bool {
   before = @lines[index - 1]
-  before.is_printed(@page) and @page.key(before.range.end - 1) == "."
+  before.is_printed(@page)
+    and @page.key(before.range.end - 1) == "."
+    and @markup_level(index - 1) is none
 }
 
 fn Builder.is_under_heading(self) -> Bool {
@@ -203,6 +238,7 @@ fn Builder.add_heading(edit self, index: Size, level: Int) fails FormError {
     indent: @indent(index),
     is_indented: @first_to_fill(index) is some(first) and @indent(first) > @indent(index),
     is_repeatable,
+    is_long: @long_headings.has(index),
     start: @mark(),
     cue: wording.in_line(@page, line),
     numbering: if level == instruction_level { @outer_numbering(index) } else { none },
@@ -234,6 +270,9 @@ fn Builder.outer_numbering(self, index: Size) -> Range? {
 
 fn Builder.takes_answer(self, index: Size, level: Int, is_repeatable: Bool) -> Bool {
   next = @first_to_fill(index) else return true
+
+  // The fields after "## Part 2: Travel" are under that, though it's only an instruction.
+  if any line in index + 1..=next { @is_long_title(line, level) } { return true }
   if @markup_level(next) is some(other) {
     // A sample list or a placeholder asks for an answer, even if there are smaller headings below.
     last = @lines[next - 1]
@@ -254,6 +293,14 @@ fn Builder.takes_answer(self, index: Size, level: Int, is_repeatable: Bool) -> B
     and level > 1
     and not line.has_bullet(@page)
     and (level == bold_level or not line.has_blank_or_box())
+}
+
+// Whether a line has "#" marks of this level or an outer one, and several phrases.
+fn Builder.is_long_title(self, index: Size, level: Int) -> Bool {
+  @lines[index].pieces is [:phrase(_), :phrase(_), ..]
+    and not @lines[index].has_blank_or_box()
+    and @markdown_level(index, may_be_underlined: false) is some(own)
+    and own <= level
 }
 
 // Where two fields of a section have the same label, their hints tell them apart, as in

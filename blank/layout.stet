@@ -79,6 +79,8 @@ type Builder {
   lines: List<Line>,
   has_sample_blocks: Bool = false,
   lines_to_fill: List<Size> = [],
+  // The headings whose phrases were joined into one, each as it was before, by its line.
+  long_headings: Map<Size, Line> = Map(),
   // The lines of each grid's column headings and rows.
   grids: List<List<Size>> = [],
   // The lines that only introduce a grid, and the wording that reaches each row, by its line.
@@ -130,9 +132,11 @@ pub fn learn(blank: Str) -> Layout fails FormError {
     layout: Layout { table_lines, key, first_quotes },
   }
 
+  builder.join_long_headings()
   builder.find_sample_blocks()
   builder.find_lines_to_fill()
   builder.find_underlines()
+  builder.split_long_titles()
   builder.find_grids()
   body = builder.add_front_matter()
   for index in body..builder.lines.size {

@@ -153,6 +153,28 @@ pub fn Line.only_phrase(self, page: Page) -> Phrase? {
   if is_alone and phrase.has_words(page) { phrase } else { none }
 }
 
+// Returns the line with all its phrases as one, if it has words and nothing to fill in.
+pub fn Line.as_one_phrase(self, page: Page) -> Line? {
+  if @has_blank_or_box() { return none }
+  phrases = @pieces.filter_map(piece => if piece is :phrase(phrase) { phrase } else { none })
+  words_start = (try phrases.first_where(phrase => phrase.has_words(page))).words_start
+  last = phrases[phrases.size - 1]
+  count = 1 + try @pieces.find_last_where(piece => piece is :phrase(_))
+  hints = @pieces[..count].flat_map(piece => {
+    if piece is :phrase(phrase) { copy phrase.hints } else { [piece.range()] }
+  })
+
+  var whole = copy @pieces[count..]
+  whole.insert(0, :phrase(Phrase {
+    range: Range { start: @range.start, end: last.range.end },
+    words_start,
+    hints: hints.filter(hint => hint.start >= words_start),
+    is_prompt: last.is_prompt,
+  }))
+
+  Line { range: @range, pieces: whole }
+}
+
 pub fn Line.is_divider(self, page: Page) -> Bool {
   @range.end == @range.start + 1 and match page.key(@range.start) {
     "-" | "=" | "*" | "~" => page.spelling(@range.start).size >= 3

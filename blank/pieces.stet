@@ -98,8 +98,26 @@ fn wraps(page: Page, so_far: Range) -> Bool {
   }
 
   if page.key(next - 1) is "." | "!" or so_far.end - so_far.start < 5 { return false }
+  if is_marked_heading(page, page.line_around(next - 1)) { return false }
   page.tokens[next].column > page.tokens[so_far.start].column
     or not any at in next + 1..next + 3 { page.key(at) == ":" or is_rule(page, at) }
+}
+
+// Whether a line is a heading whatever its punctuation. It has "#" marks, or is bold and asks
+// something.
+pub fn is_marked_heading(page: Page, line: Range) -> Bool {
+  if page.key(line.start) == "#" { return page.gap(line.start + 1) is :space | :wide }
+  if page.spelling(line.start) != "**" { return false }
+  count = page.tokens[line.start + 1..line.end].find_where(
+    token => page.text[token.start..token.end] == "**"
+  ) else return false
+  end = line.start + 1 + count
+  has_more = page.word_count(Range {
+    start: min(page.bracket_end(end + 1) else end, line.end),
+    end: line.end,
+  }) > 0
+
+  not has_more and any at in line.start..line.end { page.key(at) == "?" }
 }
 
 // A colon or a question mark asks for an answer, unless it's inside something like "10:30".

@@ -37,6 +37,8 @@ data OpenSection {
   indent: Int,
   is_indented: Bool = false,
   is_repeatable: Bool,
+  // Whether its heading is a field that has several phrases.
+  is_long: Bool = false,
   start: Mark,
   // What its heading's line says about how many to choose.
   cue: Cue = :nothing,
@@ -80,8 +82,8 @@ fn Builder.open_section(edit self, index: Size, take section: OpenSection) fails
   @sections.push(section)
 }
 
-// "## Part 2: Travel" has words after its colon, so it's read as an instruction, and neither names
-// a section nor ends one. But the wording of the headings before it mustn't reach past it.
+// With fields under it, "## Part 2: Travel" is read as an instruction. It names no section, and
+// only ends those of headings like it. But the wording of the others mustn't reach past it.
 fn Builder.add_unnamed_heading(edit self, index: Size) {
   line = @lines[index]
   [:phrase(_), :phrase(_), ..] = line.pieces else return
@@ -92,7 +94,9 @@ fn Builder.add_unnamed_heading(edit self, index: Size) {
   }
 
   @sections.retain(
-    section => section.name is not none or section.is_repeatable or section.level < level
+    section => section.name is not none and not section.is_long
+      or section.is_repeatable
+      or section.level < level
   )
   at = @sections.find_where(section => section.level >= level) else @sections.size
   for edit section in @sections[at..] { section.cue = :nothing }

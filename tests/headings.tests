@@ -157,3 +157,22 @@ test "so is a bold line with a question in it" {
   expect paths(blank) == ["/{first}", "/Describe the solution you'd like"]
   expect read(blank, blank.replace(blank.lines()[1], "It is slow.")) == "{first}=It is slow."
 }
+
+test "such a heading with fields under it, or a bold statement, is no field" {
+  expect paths("# Bugs: widgets\n\n### Version\n") == ["/Version"]
+  expect paths("## Part 2: Travel\n### Going? Tell us.\nFrom: ___") == ["/From"]
+  expect paths("**Going? Tell us.**\nFrom: ___") == ["/From"]
+  expect paths("**Describe the problem.**\n\n**Note: be brief**\n\n**Logs**") == ["/Logs"]
+}
+
+test "the fields under one aren't under the heading before it" {
+  expect paths("### Environment: OS\n\n### Part 2: You\nName: ___") == ["/Environment: OS", "/Name"]
+  expect paths("### Version\n\n### Part 2: You\nName: ___").first() == "/Version"
+}
+
+test "a sample in lowercase isn't more of the heading above it" {
+  expect read(
+    "### Environment: your OS and your browser\ne.g. Linux",
+    "### Environment: your OS and your browser\nBSD",
+  ) == "Environment: your OS and your browser=BSD"
+}

@@ -36,6 +36,7 @@ const endings: List<(Text, Text)> = [
 const bodies: List<(Text, Text, Answer)> = [
   ("", "It hangs.", :text("It hangs.")),
   ("", "", :unanswered),
+  ("________\n________", "Mine____\n________", :text("Mine")),
   ("<!-- Be brief. -->", "<!-- Be brief. -->\nOne\n\nTwo", :text("One\n\nTwo")),
   ("A clear account of it all.", "Mine", :text("Mine")),
   ("A clear account of it all.", "A clear account of it all.", :unanswered),
