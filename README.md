@@ -50,7 +50,7 @@ There's no special markup. These are recognized as they're usually written:
 | Labels, several to a line | `Name: ____`, `Name ......`, `Name:`, `Why?`, `Browser [e.g. Firefox]`, a sentence above ruled lines, a caption under its blank |
 | Blanks | `____`, `__/__/____`, `(___) ___-____`, `$____`, `20__`, `[      ]`, three or more `─` or `═`, four or more spaced dots as in `. . . .`, ruled lines, the space under a question |
 | Hints | `(in full)`, `[e.g. 3]`, `<your name>`, `<!-- … -->`, a unit after a blank, instructions and sample text |
-| Check boxes | `[ ] Tea`, `Tea [ ]`, `( )`, `☐`, `○`, `___ Yes ___ No`, `[ ] Other: ____`, `[ ] Yes [ ] No   Do you smoke?`, a grid under column headings |
+| Check boxes | `[ ] Tea`, `Tea [ ]`, `( )`, `☐`, `○`, `___ Yes ___ No`, `Yes ___ No ___`, `[ ] Other: ____`, `[ ] Yes [ ] No   Do you smoke?`, a grid under column headings |
 | Grids drawn as tables | `\|` between the cells, and lines of dashes under the column headings, between the rows or around them. The grid is read without these, and they're never stray. |
 | Lists of options | One to a line, with an "or" or an empty line between each two, or with an option's own questions beside it or indented under it |
 | Sub-options | Boxes indented under an option, in a list with one option to a line. They're a group of their own. With no label, it's named after that option, or after its own first one if that option has a blank or already names its list. |
@@ -147,7 +147,7 @@ Where the text can't settle it, those rules do:
 - A list at the margin takes in the next number. After `3. Like so` and steps 1 to 3, `4. None` is a fourth step. And `1. Ann` right under a text answer starts a list, even if it was meant for question 1.
 - A list that's in no answer, such as one in a greeting, is read as answers by number. So is one that starts at 1 under a quote, if that has question 1 or ends with an answer, and nothing is typed between its lines.
 - Any other numbered line under a labeled answer is ordinary text, and may go on with that answer.
-- `3. Email` is the label of a question "Email", if that has no colon or question mark on the form.
+- `3. Email` is the label of a question "Email", if that has no colon or question mark on the form, unless question 3 has such an option.
 - An option that has lost its box, as in `2. Dog`, answers question 2 if the copy doesn't have that label.
 
 ### Slips in a numbered label
@@ -158,6 +158,15 @@ It stops there:
 - A misspelled label with no number isn't found. Nor is one whose number doesn't start its line, as in `## 2. Nots`, or stands for nothing.
 - Words that spell another question's label exactly are that label.
 - Boxes aren't a blank, so a grid's row of one or two words can't have a slip.
+
+## Lines after Yes and No
+Yes and No on one line, each with underscores after it, are a choose-one group, and so are the other opposites below. It gives what `___ Yes ___ No` gives, in marks, in words and by number. "N/A" or "Maybe" right after them, with its own underscores, is another option.
+
+It stops there:
+- Other words with blanks are text fields. So are Yes and No on separate lines or with dots after them, and a No that ends a longer label, as in `Card No ____`.
+- They're text fields too if the same line comes right before the first, as in `___ Yes ___ No ________`.
+- A mark has to touch its line, or come between the line and its word. The X in `Yes ___ X No ___` could be either's, so it's unclear.
+- A copy has to keep each line after its word. `___ Yes _X_ No` gives Yes, with a stray "No".
 
 ## Numbered and lettered options
 Numbering after a box is a whole number or one letter, followed by "." or ")" or set in round brackets, with the option's words after it. It's left out of the names where every option of the group has it, it counts up from 1, a or A, and the names would still differ without it. A copy may then keep or drop it. In any other group it's a part of the name, and a copy has to keep it. Either way, the marked box is read.
@@ -272,6 +281,7 @@ Besides examples, the tests make up forms, fill them in, and expect just what th
 | Instructions, checklists, nested sections and grids, with every box marked | The kinds and conflicts that the form asked for |
 | Grids drawn as tables in several ways, and spaced otherwise in the copy | Each row's marks under its column headings, and no stray text |
 | Each pair of opposites, in the layouts where Yes and No matter | What Yes and No give |
+| Opposites with lines after them, beside text fields that have their words | The fields that lines before them give, and each option that's marked or named |
 | Options that are numbered or lettered in many ways, some of which came marked | The marked options, under the right names |
 | Groups with known marks, unclear ones, and ones that came printed | A conflict wherever a choose-one group has two marks of any kind |
 | Questionnaires with the same options throughout, and with questions added or deleted | Each question's own marks, and the added ones as stray text |

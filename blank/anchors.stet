@@ -19,6 +19,8 @@ pub data Option {
   after_box: Text,
 }
 
+pub fn Option.has_line_after(self) -> Bool { @is_on_line and not @is_box_first }
+
 // Where a hint's words have to be, to count as the hint and not as a part of someone's answer.
 pub type Placement = anywhere | cell_start | cell_end | own_line | untouched
 

@@ -4,8 +4,6 @@ part of layout
 
 const not_letters = ascii_set_where(c => not c.is_letter())
 
-const opposites = [["yes", "no"], ["y", "n"], ["pass", "fail"], ["true", "false"], ["ok", "not ok"]]
-
 // A hint, which may say how many of its field's boxes to mark.
 data Remark { field: Size, range: Range, is_about_option: Bool = false }
 
@@ -244,7 +242,7 @@ fn has_all(options: [Text], words: [Str]) -> Bool {
   words.all(word => options.any(option => option.lower_ascii().cut(',').0 == word))
 }
 
-fn has_opposites(options: [Text]) -> Bool { opposites.any(pair => has_all(options, pair)) }
+fn has_opposites(options: [Text]) -> Bool { opposites.pairs.any(pair => has_all(options, pair)) }
 
 fn Field.note_opposites(edit self) { @has_opposites = has_opposites(@options) }
 

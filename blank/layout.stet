@@ -8,6 +8,7 @@ import ../text/tokens { Page, Range }
 import ./anchors { Anchor }
 import ./lines { Line }
 import ./numbering
+import ./opposites
 import ./pieces { Choice, Phrase, Piece }
 import ./wording { Cue }
 

@@ -5,8 +5,9 @@ part recutting
 import ../text/boxes { CheckBox }
 import ../text/tokens { Page, Range }
 import ./numbering
+import ./opposites
 import ./pieces { Choice, Phrase, Piece }
-import ./printed_boxes
+import ./printed_boxes { Boxes }
 
 const max_tick_line_size = 4
 
@@ -14,10 +15,29 @@ const max_tick_line_size = 4
 pub data Line { range: Range, pieces: List<Piece> }
 
 pub fn split(page: Page) -> List<Line> {
-  printed = printed_boxes.find(page)
+  var printed = printed_boxes.find(page), boxed = Set<Int>()
+  found = cut_lines(page, printed, Map())
+  for line in found {
+    for piece in line.pieces {
+      :option(choice) = piece else continue
+      if not choice.is_box_first() { continue }
+      for at in choice.phrase.range.start..choice.phrase.range.end { boxed.add(at) }
+    }
+  }
+
+  // "Yes ___ No ___" has been cut as two text fields. What's before them has to stop as at a box.
+  choices = page.lines().flat_map(line => opposites.find_options(page, line, boxed))
+  if choices.is_empty() { return found }
+  for choice in choices { printed[choice.phrase.range.start] = choice.box }
+  cut_lines(page, printed, Map.of(choices, choice => (choice.phrase.range.start, choice)))
+}
+
+// `options` are those that are known already, by their first tokens.
+fn cut_lines(page: Page, printed: Boxes, options: Map<Int, Choice>) -> List<Line> {
   var found = List<Line>(), row = List<Piece>(), start = 0, at = 0
   while at < page.size() {
-    piece = pieces.piece_at(page, printed, at)
+    piece =
+      options.get(at).map(choice => Piece.option(choice)) else pieces.piece_at(page, printed, at)
     at = piece.range().end
     row.push(piece)
     if page.gap(at).starts_line() {
@@ -233,7 +253,7 @@ pub fn Line.has_write_in(self, page: Page, at: Int) -> Bool {
   match @piece_after(at) {
     some(:blank(_)) => true
     some(:phrase(_)) => false
-    else => page.key(choice.phrase.range.end - 1) == ":"
+    else => choice.is_box_first() and page.key(choice.phrase.range.end - 1) == ":"
   }
 }
 

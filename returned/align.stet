@@ -149,8 +149,8 @@ fn Outer.add(edit self, layout: Layout, page: Page, label: Match) {
 }
 
 // The boxes under a number are its own question's, though another may have been given them. And
-// a label that has gone to a number's line may have been found elsewhere too. A number also leads
-// the repeated labels that its label would.
+// a label that has gone to a number's line, or was only words there, may be elsewhere too. A number
+// also leads the repeated labels that its label would.
 fn with_numbers(
   layout: Layout,
   index: Index,
@@ -161,6 +161,7 @@ fn with_numbers(
   all = numbered.add(layout, index, page, matches, labeled)
   is_unsettled = all.any(found => found.is_number)
     and (index.leaders.has_repeated
+      or all.count(found => not found.is_number) < matches.size
       or all.any(found => found.is_moved and layout.anchors[found.anchor].role is :label)
       or any at in 0..page.size() { boxes.in_copy(page, at) is not none })
   if is_unsettled { moved.add_moved(layout, index, page, all) } else { all }

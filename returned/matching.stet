@@ -4,6 +4,7 @@
 import ../blank/anchors { Anchor, Part, Placement }
 import ../blank/layout { Layout }
 import ../blank/numbering
+import ../blank/opposites
 import ../blank/pieces
 import ../text/boxes { CheckBox }
 import ../text/tokens { Page, Range }
@@ -70,6 +71,13 @@ pub fn Match.is_plain(self, page: Page) -> Bool {
   @is_clear or page.gap(@range.start).starts_line()
 }
 
+// Whether what may be a label only names one of a group's options, as in "Do you smoke? No".
+pub fn Match.is_only_name(self, index: Index, page: Page, group: Size) -> Bool {
+  not @is_clear
+    and index.names.at(page, group, @range)?.words == @range
+    and (page.gap(@range.end).starts_line() or page.key(@range.end) is "," | ".")
+}
+
 pub fn Match.shifted(self, count: Int) -> Match {
   Match {
     ..self,
@@ -111,6 +119,7 @@ pub fn matches_at(anchors: [Anchor], index: Index, page: Page, start: Int) -> Li
   }
 
   drop_parts_of_options(anchors, index, page, start, edit matches)
+  doubt_lone_lines(anchors, page, edit matches)
 
   // Options that come before their question are only known by it.
   if matches.any(found => is_before_label(anchors[found.anchor])) {
@@ -219,6 +228,41 @@ fn drop_parts_of_options(
       found.boxes.is_empty() or longest.get(anchor.field) == anchor.word_count
     })
   }
+}
+
+// "Pets: No____" has an answer on its blank. With no mark, it takes another option near it to make
+// that one of "Yes ___ No ___", unless the form has a question between those two.
+fn doubt_lone_lines(anchors: [Anchor], page: Page, edit matches: List<Match>) {
+  var is_alone: Bool? = none
+  for edit found in matches {
+    :option(option) = anchors[found.anchor].role else continue
+    if not option.has_line_after() or page.key_of(found.boxes[0].range).trim_chars("_") != "" {
+      continue
+    }
+
+    if is_alone is none { is_alone = not has_option_near(page, found.range) }
+    beside = anchors[if option.index == 0 { found.anchor + 1 } else { found.anchor - 1 }]
+    if is_alone == true and beside.field == anchors[found.anchor].field {
+      found.is_clear = false
+      found.score = label_score
+    }
+  }
+}
+
+// Whether another of the opposites is on an option's line, with no prompt between them.
+fn has_option_near(page: Page, option: Range) -> Bool {
+  for at in option.end..option.end + max_row_size {
+    if page.gap(at).starts_line() or pieces.is_prompt_mark(page, at) { break }
+    if opposites.may_start_option(page, at) { return true }
+  }
+
+  for at in reverse option.start - max_row_size..option.start {
+    if page.gap(at + 1).starts_line() { break }
+    if opposites.may_start_option(page, at) { return true }
+    if pieces.is_prompt_mark(page, at) and not opposites.may_start_option(page, at - 1) { break }
+  }
+
+  false
 }
 
 // Returns the groups that have an option whose words start a little before a token, and end at a
@@ -350,7 +394,9 @@ fn match_option(
   anchor = anchors[number]
   (rest_end, rewritten) = try match_rest(page, anchor, words)
   end = option_end(anchors, index, page, anchor, Range { ..words, end: rest_end })
-  box = try (box_before else boxes.in_copy(page, end))
+  has_line_after = anchor.role is :option(option) and option.has_line_after()
+  line = if has_line_after { opposites.line_at(page, end, name: words.start) } else { none }
+  box = try (box_before else line else boxes.in_copy(page, end))
   is_tick = box.range.end == box.range.start + 1 and page.is_word(box.range.start)
   is_on_two_lines = page.gap(if box_before is none { end } else { box.range.end }).starts_line()
   if is_tick and is_on_two_lines { return none }

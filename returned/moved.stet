@@ -76,10 +76,11 @@ fn search_among(layout: Layout, index: Index, page: Page, kept: [Match]) -> List
   for found in kept {
     search.look_before(found.range.start, is_hint: search.anchor(found).role is :hint(_))
 
-    // It may have turned out to be inside a label.
-    if found.range.start < search.end { continue }
+    // It may have turned out to be inside a label, or to be an answer to one.
+    if found.range.start < search.end or search.is_only_name(found) { continue }
     settled = search.at_its_depth(found)
       else search.regrouped(found)
+      else search.as_option(found)
       else search.led(found)
       else search.under_moved_title(found)
       else search.hint_of_moved(found)
@@ -266,6 +267,30 @@ fn Search.regrouped(self, found: Match) -> Match? {
     other => other.range == found.range and (@joins_group(other) or @starts_group(other))
   )
   Match { ..same, is_moved: true }
+}
+
+fn Search.is_only_name(self, found: Match) -> Bool {
+  before = @previous else return false
+  @anchor(found).role is :label
+    and @layout.is_group_label(before.anchor)
+    and @page.tokens[before.range.end - 1].line == @page.tokens[found.range.start].line
+    and @anchor(before).field is some(group)
+    and found.is_only_name(@index, @page, group)
+}
+
+// The No in "Yes ___ No ___" is its group's, even if a text field has that label.
+fn Search.as_option(self, found: Match) -> Match? {
+  follows_line = @previous is some(before)
+    and @anchor(before).field is some(field)
+    and @layout.fields[field].has_boxes_last
+    and not @page.gap(found.range.start).starts_line()
+  if @anchor(found).role is not :label or not follows_line { return none }
+  candidates = matching.matches_at(@layout.anchors, @index, @page, found.range.start)
+  own = try candidates.first_where(other => {
+    @anchor(other).role is :option(option) and option.has_line_after() and @joins_group(other)
+  })
+
+  Match { ..own, is_moved: true }
 }
 
 // An option and a sub-option may have the same words, such as "Other". If a match follows another

@@ -112,6 +112,10 @@ fn read_by_number(
   if (before?.range.end else 0) > line.start { return [] }
   var kept: List<Match> = [number]
   for found in starting_in(matches, line) {
+    is_name = layout.anchors[found.anchor].role is :label
+      and layout.anchors[number.anchor].field is some(own)
+      and found.is_only_name(index, page, own)
+    if is_name { continue }
     if found.range.start >= beside
         and as_neighbor(layout, index, page, found, number) is some(own) {
       kept.push(own)

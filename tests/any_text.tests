@@ -32,6 +32,8 @@ const drawn_fragments = [
   "\n( ) Tea\n  ( ) Hot\n",
   "Y",
   "N",
+  "Yes ___ No ___",
+  "N/A ___",
 ]
 
 const reply_fragments: List<Text> = [

@@ -71,6 +71,12 @@ test "a form may have many questions with the same options" {
   expect reading.fields.all(field => field.answer == :chosen(["No"]))
 }
 
+test "a form may have many questions with lines after their options" {
+  blank = List.filled_by(400, n => "Question {n}? Yes ___ No ___").join("\n")
+  reading = Form.parse(blank).read(blank.replace("No ___", "No _X_"))
+  expect reading.fields.all(field => field.answer == :chosen(["No"]))
+}
+
 test "a copy may move many questions that lead the same label" {
   lines = List.filled_by(300, n => "Question {n}: ____   Details: ____")
   returned = List.filled_by(300, n => lines[n].replace("____", "a{n}")).reversed().join("\n")

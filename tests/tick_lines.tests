@@ -32,3 +32,48 @@ test "such a group is answered by marks or in words" {
   expect read(habits, "Do you smoke? Yes\nDo you drink? N/A")
     == "Do you smoke?=[Yes] | Do you drink?=[N/A]"
 }
+
+test "they may be set out in several ways" {
+  blank = each(
+    "Smoker FIRST ___ No ___",
+    "Smoker:FIRST___No___",
+    "Smoker:\nFIRST: ________ No: ________",
+    "Smoker: FIRST ___ or No ___",
+    "Smoker: (a) FIRST ___ / (b) No ___",
+    "Smoker: FIRST (explain) ___ (go to 5) No ___",
+    "FIRST ___ No ___   Smoker?",
+  ).replace("FIRST", "Yes")
+  expect fields(blank).replace("?", "") == "Smoker one of Yes, No"
+  expect read(blank, blank) == ""
+  expect read(blank, blank.replace("________", "___").replace("___", "_X_")).replace("?", "")
+    == "Smoker=conflict[Yes, No]"
+}
+
+test "they may be in lowercase, come marked, or have a question between them" {
+  expect fields("Smoker: yes ___ no ___") == "Smoker one of yes, no"
+  expect read("Smoker: Yes ___ No _X_", "Smoker: Yes ___ No _X_") == "Smoker=[No]"
+  blank = "Smoker: Yes ___ How many? ____ No ___"
+  expect read(blank, "Smoker: Yes _X_ How many? 5 No ___") == "Smoker=[Yes] | How many?=5"
+}
+
+test "other words with blanks stay text fields, and lines that come first stay first" {
+  expect fields("Smoker: Yes ___ No ___ Unsure ___") == "Smoker one of Yes, No | Unsure"
+  expect fields("Yes ___ Card No ____") == "Yes | Card No"
+  expect fields("Item No ____ Yes ___ No ___") == "Item No | Yes one of Yes, No"
+  expect fields("Smoker: [ ] Yes ____ [ ] No ____") == "Smoker one of Yes, No | Yes | No"
+  blank = "Smoker: ___ Yes ___ No ___ N/A"
+  expect read(blank, "Smoker: ___ Yes _X_ No ___ N/A") == "Smoker=[No]"
+}
+
+test "a mark may be anywhere on its line, and an unclear one counts toward a conflict" {
+  blank = "Smoker: Yes ___ No ___"
+  expect read(blank, "Smoker: Yes {each("X", "X ___", "_ x _", "___X")} No ___") == "Smoker=[Yes]"
+  expect read(blank, "Smoker: Yes _v_ No _X_") == "Smoker=conflict[No] | stray: Yes _v_"
+  expect read(blank, "Smoker: Yes ___ X No ___") == "stray: X"
+}
+
+test "a group's No isn't a text field's, in words or by number" {
+  blank = "1. Smoker: Yes ___ No ___\nStreet ________ No ____"
+  expect read(blank, "1. No") == "Smoker=[No]"
+  expect read(blank, "Street Elm   No 5\nSmoker: No") == "Smoker=[No] | Street=Elm | No=5"
+}

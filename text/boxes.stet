@@ -81,6 +81,32 @@ pub fn on_line(page: Page, start: Int, follows_dash: Bool = false) -> CheckBox? 
   }
 }
 
+// A line that comes after its words may touch them, and may be spaced out, as "_ X _" and "_ _"
+// are.
+pub fn on_line_after(page: Page, start: Int) -> CheckBox? {
+  var end = start, has_line = false, is_marked = false
+  while not page.gap(end).starts_line() {
+    is_near = end == start or page.gap(end) is :joined
+    if page.key(end) == "_" {
+      is_spaced = page.gap(end) is :space and page.spelling(end) == "_"
+      if not (is_near or is_spaced or is_tick(page, end - 1)) { break }
+      has_line = true
+    } else if is_tick(page, end) and not is_marked and (is_near or page.key(end + 1) == "_") {
+      is_marked = true
+    } else {
+      break
+    }
+
+    end += 1
+  }
+
+  if has_line {
+    CheckBox { range: Range { start, end }, is_marked, is_round: false }
+  } else {
+    none
+  }
+}
+
 // In a returned copy, a tick may have been typed over the whole box.
 pub fn in_copy(page: Page, start: Int) -> CheckBox? {
   if not is_tick(page, start) { return at(page, start) }
