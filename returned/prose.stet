@@ -51,13 +51,14 @@ pub fn Questions.blank_after(self, anchor: Anchor) -> [Text]? {
   if @fields[field].is_group { none } else { @fields[field].blank[..] }
 }
 
-// Returns the rest of each line that has a dash, from the first text answer's label with a colon.
+// Returns the rest of each line where a dash may show a label, from the first text answer's label
+// that has its colon.
 pub fn find_after_colons(anchors: [Anchor], index: Index, page: Page) -> List<Range> {
   var found = List<Range>(), above = 0
   for line in page.lines() {
     // The label may have wrapped.
     start = if page.gap(line.start) is :line { above } else { line.start }
-    if last_colon_before_dash(page, line) is some(last)
+    if last_colon_before_label(anchors, index, page, line) is some(last)
         and first_text_colon(anchors, index, page, start, Range { ..line, end: last }) is some(at) {
       found.push(Range { start: at + 1, end: line.end })
     }
@@ -68,11 +69,19 @@ pub fn find_after_colons(anchors: [Anchor], index: Index, page: Page) -> List<Ra
   found
 }
 
-fn last_colon_before_dash(page: Page, line: Range) -> Int? {
-  var has_dash = false
+// Returns a line's last colon that has a label's words after it, and then a dash.
+fn last_colon_before_label(anchors: [Anchor], index: Index, page: Page, line: Range) -> Int? {
+  var has_dash = false, has_label = false
   for at in reverse line.start..line.end {
-    if has_dash and page.key(at) is ":" | ";" { return at }
-    has_dash = has_dash or dashes.is_dash(page, at)
+    if not has_dash {
+      has_dash = dashes.is_dash(page, at)
+    } else if not has_label {
+      index.each_at(page, at, (other, _) => {
+        has_label = has_label or anchors[other].role is :label
+      })
+    } else if page.key(at) is ":" | ";" {
+      return at
+    }
   }
 
   none

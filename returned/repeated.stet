@@ -21,13 +21,20 @@ fn Search.led(self, found: Match) -> Match? {
   may_be_longer = @anchor(found).is_prompt and not @has_mark(found)
   is_doubtful = @part(found.anchor).is_repeated or @part(found.anchor).is_label and may_be_longer
   if not is_doubtful or found.is_number { return none }
-  candidates = matching.matches_at(@layout.anchors, @index, @page, found.range.start)
-  fitting = @best_fitting(candidates)
   is_in_order = @previous?.is_moved != true
+  reach = @reach()
+  is_settled = is_in_order
+    and @tie(found.anchor, reach) is :follows
+    and not @is_taken(found, @added)
+    and @has_mark(found)
+    and found.rewritten is none
+    and (@anchor(found).number is none or @lead_of(found) == @anchor(found).lead)
+  if is_settled { return found }
+  fitting = @best_fitting(matching.matches_at(@layout.anchors, @index, @page, found.range.start))
   (tie, best) = try fitting
     .filter(other => other.anchor == found.anchor or @layout.repeat_of_anchor(other.anchor) is none)
     .filter(other => not @is_taken(other, @added))
-    .map(other => (@tie(other.anchor), other))
+    .map(other => (@tie(other.anchor, reach), other))
     .min_by(((tie, other)) => (Int(tie), not (is_in_order and other.anchor == found.anchor)))
 
   if best.anchor == found.anchor {
@@ -47,9 +54,10 @@ fn Search.led(self, found: Match) -> Match? {
 // Returns the anchor of a label that's out of the form's order, if only one of them can be meant.
 fn Search.moved_label(self, candidates: [Match]) -> Size? {
   fitting = @best_fitting(candidates)
+  reach = @reach()
   (tie, best) = try fitting
     .filter(found => @layout.repeat_of_anchor(found.anchor) is none and @is_free(found))
-    .map(found => (@tie(found.anchor), found))
+    .map(found => (@tie(found.anchor, reach), found))
     .min_by(((tie, _)) => Int(tie))
 
   is_known = tie is not :untied and @part(best.anchor).is_repeated or fitting.size == 1
@@ -81,12 +89,19 @@ fn Search.best_fitting(self, candidates: [Match]) -> List<Match> {
 
   if is_other_option { return [] }
   labels = candidates.filter(found => @part(found.anchor).is_label)
-  best = labels.map(found => @fit(found)).max()
-  labels.filter(found => @fit(found) == best).sorted_by(found => found.anchor)
+  fits = labels.map(found => @fit(found))
+  best = fits.max()
+  var fitting = List<Match>()
+  for at, found in take labels {
+    if fits[at] == best { fitting.push(found) }
+  }
+
+  fitting.sort_by_int(found => found.anchor)
+  fitting
 }
 
-// "Phone (work):" isn't "Phone (home):", "Mother tongue:" isn't "Mother:", and "4. Why?" isn't "2.
-// Why?".
+// Ranks a label by its own text. "Phone (work):" isn't "Phone (home):", "Mother tongue:" isn't
+// "Mother:", and "4. Why?" isn't "2. Why?".
 fn Search.fit(self, found: Match) -> (Bool, Bool, Bool, Bool) {
   anchor = @anchor(found)
   has_hint =
@@ -103,14 +118,23 @@ fn Search.lead_of(self, found: Match) -> Str {
   @page.key_of(Range { start: @start_of(found), end: found.range.start })
 }
 
-fn Search.tie(self, label: Size) -> Tie {
+// Returns the anchors after the last match, up to and with the next leader that the copy has.
+fn Search.reach(self) -> Range {
+  start = @previous.map(last => last.anchor + 1) else 0
+  var end: Int = start
+  while end < @layout.anchors.size and not (@part(end).leader == end and @used.has(Size(end))) {
+    end += 1
+  }
+
+  Range { start, end: end + 1 }
+}
+
+fn Search.tie(self, label: Size, reach: Range) -> Tie {
   last = @previous?.anchor
   if last is some(at) and @layout.repeat_of_anchor(at) is not none { return :untied }
-  first = last.map(at => at + 1) else 0
-  if label >= first {
-    if last is some(at) and @part(at).leader == @part(label - 1).leader { return :follows }
-    has_leader = any at in first..label { @part(at).leader == at and @used.has(Size(at)) }
-    if not has_leader { return :follows_deleted }
+  if reach.start <= label < reach.end {
+    is_next = last is some(at) and @part(at).leader == @part(label - 1).leader
+    return if is_next { :follows } else { :follows_deleted }
   }
 
   Part { leader, title, .. } = @part(label)
