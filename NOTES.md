@@ -82,6 +82,7 @@ Check boxes
 - An option's box is stray if a copy changes the numbering after it, or drops numbering that's a part of the name.
 - "Choose two" and the like don't overrule round boxes where they aren't an instruction: right after "not" or "you" (but not "can you"), in a question that starts like "Did …" or "How …", as a name such as "Safety check 2", or with a four-digit year.
 - A lone "Check 2:" or "Check 2 tires:" allows several marks before three round boxes, as "Check 2 toppings:" does.
+- Words between `Yes ___` and `No ___` are a hint, unless they have a colon, a question mark or a blank. Then they're a text field.
 - With its line after it and no mark, an option by itself has to follow its group's label or another of its options. So `Pets: No____` is a text answer.
 - A row of a grid is only read if it has all its boxes.
 - After an empty line, a row whose boxes don't line up is only in the grid if it has as many as the row above, and both labels or neither end with a colon or a question mark.

@@ -241,8 +241,10 @@ fn Builder.add_pieces(edit self, index: Size) {
         @add_field(phrase)
         @add_bare_boxes(index, label, line.pieces[at + 1..][..line.bare_boxes_after(at)])
       }
-      :box(_) if @group is not none and @group_line == index => {}     // Its label has added it.
-      :phrase(_) if line.pieces.get(at + 1) is some(:option(_)) => {}  // This is a bullet.
+      :box(_) if @group is not none and @group_line == index => {}  // Its label has added it.
+
+      // This is a bullet.
+      :phrase(_) if line.pieces.get(at + 1) is some(:option(next)) and not next.is_opposite => {}
       :phrase(_) | :hint(_) | :box(_) => @add_hint(piece.range())
       :option(choice) => {
         joined = @interrupted_group(index, choice) else @group_to_join(index, choice)

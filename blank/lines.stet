@@ -282,6 +282,7 @@ pub fn Line.is_label(self, page: Page, at: Int) -> Bool {
   :phrase(phrase) = @pieces[at] else return false
   if not phrase.has_words(page) { return false }
   next = @piece_after(at)
+  if next is some(:option(choice)) and choice.is_opposite { return phrase.is_prompt }
   if next is some(:blank(_) | :box(_) | :option(_)) { return true }
   if not phrase.is_prompt { return ends_with_placeholder(page, phrase) }
   some(:phrase(after)) = next else return true

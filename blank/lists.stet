@@ -32,6 +32,14 @@ fn Builder.column_of(self, choice: Choice) -> Int {
 
 // Returns the group that an option goes on with, if something has come between them.
 fn Builder.interrupted_group(self, line: Size, choice: Choice) -> Size? {
+  if choice.is_opposite {
+    first = @layout.anchors.last_where(anchor => {
+      anchor.role is :option(option) and option.has_line_after()
+    })
+
+    return first?.field
+  }
+
   group = if @list_items.get(line) is some(first) {
     // This is the No in "[ ] Yes   How many: ___   [ ] No".
     is_after_blank = @group is none and not @is_waiting()

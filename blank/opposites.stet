@@ -1,5 +1,5 @@
-// Knows the pairs of opposites, and finds those that have a line to tick after each, as in "Yes ___
-// No ___". Any other words with a line after them are a text field's label.
+// Knows the pairs of opposites, and finds those that have a line to tick after each, as in
+// "Yes ___ No ___". Any other words with a line after them are a text field's label.
 
 import ../text/boxes { CheckBox }
 import ../text/tokens { Page, Range }
@@ -57,6 +57,7 @@ fn group_at(page: Page, choices: [Choice]) -> List<Choice> {
   led = with_lead(page, first, after: none)
   has_lead = second.phrase.has_numbering(page) or page.gap(led.phrase.range.start).starts_line()
   var group: List<Choice> = [if has_lead { led } else { copy first }, second]
+  group[1].is_opposite = true
   for choice in choices[at + 1..] {
     last = group[group.size - 1]
     extra = with_lead(page, choice, after: last)
@@ -147,6 +148,11 @@ fn with_lead(page: Page, take choice: Choice, after: read Choice?) -> Choice {
       and page.tokens[at].line == page.tokens[words].line
       and numbering.at(page, at)?.end == words
   }) else words
+
+  // Nor is the "5." in "Yes ___ Go to 5. No ___".
+  ends_words =
+    page.gap(start) is :space and page.is_word(start - 1) and not is_separator(page, start - 1)
+  if ends_words and after is some(before) and start > before.box.range.end { return choice }
 
   if is_separator(page, start - 1) and not page.gap(start).starts_line() { start -= 1 }
   choice.phrase.range.start = start

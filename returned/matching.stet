@@ -241,8 +241,8 @@ fn doubt_lone_lines(anchors: [Anchor], page: Page, edit matches: List<Match>) {
     }
 
     if is_alone is none { is_alone = not has_option_near(page, found.range) }
-    beside = anchors[if option.index == 0 { found.anchor + 1 } else { found.anchor - 1 }]
-    if is_alone == true and beside.field == anchors[found.anchor].field {
+    beside = anchors.get(if option.index == 0 { found.anchor + 1 } else { found.anchor - 1 })
+    if is_alone == true and beside?.field == anchors[found.anchor].field {
       found.is_clear = false
       found.score = label_score
     }

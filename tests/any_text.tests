@@ -33,6 +33,8 @@ const drawn_fragments = [
   "Y",
   "N",
   "Yes ___ No ___",
+  "Yes ___ Why? No ___",
+  "Y ___  go to 5.  N ___",
   "N/A ___",
 ]
 

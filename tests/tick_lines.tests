@@ -56,6 +56,22 @@ test "they may be in lowercase, come marked, or have a question between them" {
   expect read(blank, "Smoker: Yes _X_ How many? 5 No ___") == "Smoker=[Yes] | How many?=5"
 }
 
+test "words between Yes and No don't part them" {
+  words = each("if yes, go to 5", "Go to 5.", "- see below", "X")
+  blank = "Smoker: Yes ___  {words}  No ___"
+  expect fields(blank) == "Smoker one of Yes, No"
+  expect read(blank, blank) == ""
+  expect read(blank, blank.replace("___", "_X_")) == "Smoker=conflict[Yes, No]"
+  expect read(blank, "Smoker: No") == "Smoker=[No]"
+}
+
+test "nor does a question that has no blank, however it's spaced" {
+  blank = "Smoker: Yes ___  Why?  No ___"
+  expect fields(blank) == "Smoker one of Yes, No | Why?"
+  expect read(blank, "Smoker: Yes _X_  Why? Habit  No ___") == "Smoker=[Yes] | Why?=Habit"
+  expect fields(each("Yes_g( No_", "Yes_y?No_", "Yes_ X No_")).starts_with("Yes one of Yes, No")
+}
+
 test "other words with blanks stay text fields, and lines that come first stay first" {
   expect fields("Smoker: Yes ___ No ___ Unsure ___") == "Smoker one of Yes, No | Unsure"
   expect fields("Yes ___ Card No ____") == "Yes | Card No"
