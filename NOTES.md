@@ -58,7 +58,7 @@ Answers
 - Text under a line of several fields goes to the field whose column it's in. A line that starts at the margin goes on with the last field.
 - A one-line field's answer ends at an empty line, or at a line that starts like another label. An answer under a heading ends at a heading of the same level that was added.
 - The last answer ends at an email's closing, signature or quoted original, which are stray. What's left of its blank isn't the text that a closing needs above it. The quote marks before a quoted form's lines are dropped.
-- Under a filled-in form, the labels in a signature are stray, unless one of them is a label that the form above has lost, or starts an entry.
+- Under a filled-in form, the labels in a signature are stray, unless one of them is a label that the form above has lost, or starts an entry. A `--` or a closing that the form prints starts no such signature if the form's hints go on under it.
 - If an earlier copy answers anything in a repeatable section, a signature answers nothing there, since it could replace the entries. A `--` line that the form prints only starts a signature as a closing does.
 - A filled-in earlier message that adds no answer is stray as a whole, with its quote marks. In one that isn't filled in, only the lines that aren't the form's are stray, such as the sender's greeting. Its header never answers anything. The boxes that came marked only count there if something else is filled in.
 - A reply that's on both sides of the quoted form is read as two, and the upper one wins for a label that both have, unless their marks conflict.

@@ -209,7 +209,10 @@ pub fn find_signatures(layout: Layout, index: Index, page: Page, matches: [Match
   for start in reverse 1..last.start {
     if not page.gap(start).starts_line() { continue }
     line = Range { start, end: page.line_end(start, limit: page.size()) }
-    if ends_message(page, line) { return [start] + closing }
+    if ends_message(page, line) {
+      return if is_inside_form(layout, matches, line) { closing } else { [start] + closing }
+    }
+
     if closing.is_empty()
         and may_close_answer(page, line)
         and not is_printed(layout, index, page, start) {
@@ -218,6 +221,12 @@ pub fn find_signatures(layout: Layout, index: Index, page: Page, matches: [Match
   }
 
   closing
+}
+
+// Whether a line is one that the form prints, with more of the form's hints under it.
+fn is_inside_form(layout: Layout, matches: [Match], line: Range) -> Bool {
+  hints = matches.filter(found => layout.anchors[found.anchor].role is :hint(_))
+  hints.any(found => found.range == line) and hints.any(found => found.range.start >= line.end)
 }
 
 fn last_label(layout: Layout, matches: [Match]) -> Range? {

@@ -51,3 +51,13 @@ test "an answer that starts with thanks, or the form's own dashes, start no sign
   expect read("Name: __\n--\nPhone: __", "Name: Bo\n--\nPhone: 0111\n\n{from_ann}")
     .starts_with("Name=Bo | Phone=0111 |")
 }
+
+test "the form's own two dashes start no signature, where its hints go on under them" {
+  blank = "Other: a. (choose two): (Other:\nRate us ____\n\n--\n1. a.\n(choose one) :_"
+  filled = "Other: zq  a. (choose two): (Other:\nRate us zq ____\n\n--\n1. a. zq\n(choose one) :_"
+  expect read(blank, filled) == "Other=zq | Rate us=zq | a=zq"
+
+  // Here they may as well be a signature's.
+  expect read("Name: ___\n--\nPhone: ___", "Name: Ann\nPhone: 1\n--\nPhone: 2")
+    == "Name=Ann | Phone=1 | stray: -- | stray: Phone: 2"
+}
