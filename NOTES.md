@@ -1,31 +1,20 @@
 # Notes
 
-## Open questions
-- Does the dash in `Age (years)-31` touch the label's words? I took a hint to be among them, so it gives "31", and `Temperature (C)-18` gives "18".
-- Should `Balance:-CHF 500` keep its minus? It's in neither of the ticket's two places, but rule 17 asks for it, so I kept it before a known currency's name.
-- Should a dash show a label that the form doesn't have? `Nickname - Al` looks like a wrapped `Great day - thank you`, so it still goes on with the answer above, where `Nickname: Al` is stray.
-- Is an option with a blank that blank's label? I took it to be, so `Drink: Other - juice` fills in the blank, where "- juice" was a stray remark.
-
 ## Rules that must always hold
 1. A hint or a blank that I left alone is never my answer, so a form that comes back untouched has no stray text, and no answers but the boxes that came marked.
-2. No piece of my text is given to two fields.
-3. Nothing that I typed is lost. It's in an answer, or it's handed back as stray text.
-4. If I mark two options in a choose-one group, in one place or in two, that's a conflict, and neither is picked for me. That's so whenever the form tells me to choose one in the ways that README.md gives, whether or not my copy still has the instruction. An option and one of its sub-options aren't a conflict.
-5. My answer goes to the field where I typed it, even if I shift the spacing, delete hints or wrap onto more lines.
+2. A question that I didn't answer anywhere is unanswered. That's so even when a scanner makes a slip in its numbered label, of the kinds that README.md gives.
+3. No piece of my text is given to two fields.
+4. Nothing that I typed is lost. It's in an answer, or it's handed back as stray text. A minus sign that I type after a label's colon, right before my amount, stays in my answer, whatever the currency.
+5. My answer goes to the field where I typed it, even if I shift the spacing, delete hints or wrap onto more lines. Outside repeatable sections, that's so too if I move a label with the repeated ones that it leads.
 6. An answer's position points at the text that I typed.
 7. Any text can be read as a returned copy, without a crash.
-8. If the form lets me mark several and I do, that's never a conflict.
+8. If I mark two options in a choose-one group, in one place or in two, that's a conflict, and neither is picked for me. That's so whenever the form tells me to choose one in the ways that README.md gives, whether or not my copy still has the instruction. An option and one of its sub-options aren't a conflict, and nor are several marks where the form lets me mark several.
 9. If I only mark boxes on the form as it came, I get exactly the options that I marked, with any that came marked, and no stray text, however they're numbered.
-10. Quoting the blank form above or below a reply that has its labels never changes that reply's answers.
-11. A question that I didn't answer anywhere is unanswered.
-12. Answering in words or by number gives the answers and conflicts that marking those boxes, or typing at those labels, gives.
-13. A number never replaces an answer that I gave at its label in the same message.
-14. A question that I left empty stays unanswered when a scanner makes a slip in its numbered label, of the kinds that README.md gives.
-15. A line that starts with one question's number never goes on with my answer by number to another, unless it's in a list or a code block there.
-16. When I separate my answers from their labels with dashes, I get the answers and conflicts that colons give, within the limits that README.md gives.
-17. A minus sign that I type after a label's colon, right before my amount, stays in my answer, whatever the currency.
-18. Outside repeatable sections, moving a label with the repeated ones that it leads changes no answer.
-19. Signing a reply never changes an answer that the quoted copy gives.
+10. Answering in words, by number, or with dashes for colons gives the answers and conflicts that marking those boxes, or typing at those labels with their colons, gives. For dashes, that's within the limits that README.md gives.
+11. A number never replaces an answer that I gave at its label in the same message.
+12. A line that starts with one question's number never goes on with my answer by number to another, unless it's in a list or a code block there.
+13. Quoting the blank form above or below a reply that has its labels never changes that reply's answers.
+14. Signing a reply never changes an answer that the quoted copy gives.
 
 ## Other rules
 Labels
@@ -44,6 +33,7 @@ Labels
 - A group's option isn't a label before a dash, if it comes after other words on its line, so `Contact by - Email - thanks` chooses Email.
 - An option's words may have a dash before a box that comes last, as in `Tea - [x]`.
 - A hint that was typed over may come before a label's dash, as before its colon, unless it starts with a number or is a box. So `Phone (555)-1234` is all an answer.
+- An option with a blank is that blank's label, so it takes a dash too. A dash that touches a label's hint touches the label, so `Temperature (C)-18` gives "18".
 
 Answers
 - A hint only counts as one when it's whole. One that was edited is an answer, or is stray if it's inside a label.
