@@ -48,3 +48,14 @@ test "a field lists its hints" {
     },
   ]
 }
+
+fn error_of(blank: Str) -> Text {
+  _ = Form.parse(blank) catch e { return "{e}" }
+  "no error"
+}
+
+test "a form that can't be used fails with a message that says why" {
+  expect error_of("") == "the blank form has no labels, blanks or check boxes"
+  expect error_of("## Trip (repeat as needed)\nStop: __ (repeat as needed)")
+    == "line 2 starts a repeatable section inside another"
+}

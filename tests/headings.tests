@@ -176,3 +176,9 @@ test "a sample in lowercase isn't more of the heading above it" {
     "### Environment: your OS and your browser\nBSD",
   ) == "Environment: your OS and your browser=BSD"
 }
+
+test "a numbered heading of several phrases may be answered by its number" {
+  blank = "### 1. What went wrong? Be specific.\n\n### 2. Environment: OS and browser"
+  expect read(blank, "2. Linux\n\nThanks,\nAnn")
+    == "Environment: OS and browser=Linux | stray: Thanks, | stray: Ann"
+}

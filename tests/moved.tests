@@ -171,3 +171,9 @@ test "a deleted leader isn't found in the same place of another section" {
   expect read(blank, returned)
     .ends_with("| Father=F | Allergies?=[No] | Email=G | Mother=H | Since=I | Email=J")
 }
+
+test "swapped lines keep their own answers when they're quoted and have dashes" {
+  blank = "Mother: ______   Phone: ______\nFather: ______   Phone: ______"
+  expect read(blank, "> Father - Bo   Phone - 222\n> Mother - Ann   Phone - 111")
+    == "Mother=Ann | Phone=111 | Father=Bo | Phone=222"
+}

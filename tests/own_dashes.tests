@@ -51,3 +51,12 @@ test "an answer's dash corrects nothing" {
   expect read(outing, "Event: Story Time - toddlers\n\n{earlier}")
     .starts_with("Event=Story Time - toddlers | Time=10am |")
 }
+
+test "a minus sign stays after a full-width colon" {
+  expect read("姓名：________\n年龄：____", "姓名：张伟\n年龄：-3") == "姓名=张伟 | 年龄=-3"
+}
+
+test "an answer keeps its dash after a colon that a scanner read as a semicolon" {
+  expect read("Balance: ______\nFlags: ______", "Balance; -5\nFlags; -O2")
+    == "Balance=-5 | Flags=-O2"
+}

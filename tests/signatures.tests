@@ -1,5 +1,6 @@
 // A signature's labels never replace an earlier copy's answer.
 
+import filledforms { Form }
 import ./helpers { read }
 
 const order = "Name: ______\nPhone: ______\nSize: ( ) S ( ) M"
@@ -60,4 +61,27 @@ test "the form's own two dashes start no signature, where its hints go on under 
   // Here they may as well be a signature's.
   expect read("Name: ___\n--\nPhone: ___", "Name: Ann\nPhone: 1\n--\nPhone: 2")
     == "Name=Ann | Phone=1 | stray: -- | stray: Phone: 2"
+}
+
+test "a signed correction in the middle of a thread counts, and its signature is stray" {
+  returned = """
+    Please file this.
+
+    On Tuesday, Bo wrote:
+    > Size: M
+    >
+    > Regards,
+    > Bo
+    > Phone: 555 0199
+    >
+    > On Monday, Ann wrote:
+    >> Name: Ann
+    >> Phone: 555 0100
+    >> Size: (x) S ( ) M
+    """
+
+  reading = Form.parse(order).read(returned.replace("\n", each("\n", "\r\n")))
+  expect reading.fields.map(field => field.answer)
+    == [:text("Ann"), :text("555 0100"), :chosen(["M"])]
+  expect reading.stray.map(stray => stray.span.line) == [1, 3, 6, 7, 8, 10, 13]
 }

@@ -98,3 +98,9 @@ test "an answer with a dash isn't taken for a slip" {
   expect read("1. Meal: [ ] Meat [ ] Fish", "1. Meat - no sauce")
     == "Meal=[Meat] | stray: - no sauce"
 }
+
+test "a label with a slip may have a dash, or lines to tick, after it" {
+  blank = "1. Name: ______\n2. Do you smoke? Yes ___ No ___"
+  expect read(blank, "1. Nane - Ann\n2. Do you smcke? Yes ___ No _X_")
+    == "Name=Ann | Do you smoke?=[No]"
+}

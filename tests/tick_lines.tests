@@ -93,3 +93,24 @@ test "a group's No isn't a text field's, in words or by number" {
   expect read(blank, "1. No") == "Smoker=[No]"
   expect read(blank, "Street Elm   No 5\nSmoker: No") == "Smoker=[No] | Street=Elm | No=5"
 }
+
+test "each entry of a repeatable section has its own lines to tick" {
+  blank = "Child (repeat for each)\nName: ______\nSwims? Yes ___ No ___"
+  returned = """
+    Name: Al
+    Swims? Yes _X_ No ___
+    Name: Bo
+    Swims? no
+    Name: Cy
+    Swims? Yes _X_ No _X_
+    """
+
+  expect read(blank, returned).split_text(" | ").list() == [
+    "Name 1=Al",
+    "Swims? 1=[Yes]",
+    "Name 2=Bo",
+    "Swims? 2=[No]",
+    "Name 3=Cy",
+    "Swims? 3=conflict[Yes, No]",
+  ]
+}
