@@ -5,7 +5,7 @@
 import ../blank/layout { Layout, Repeat }
 import ../text/boxes
 import ../text/tokens { Page, Range }
-import ./email
+import ./email/edges
 import ./index { Index }
 import ./matching { Match }
 import ./moved
@@ -43,7 +43,7 @@ pub fn find_form(
     var bare = tokens.split_part(page.text, extent, quotes: tokens.all_quotes)
     matches = align_pasted(layout, index, edit bare, labeled)
     has_more = bare.lines().any(line => bare.quote_depth(line.start) > depth)
-    if not has_more or email.is_form_quoted(layout, bare, matches, depth) { return (bare, matches) }
+    if not has_more or edges.is_form_quoted(layout, bare, matches, depth) { return (bare, matches) }
     if depth > 0 { page = tokens.split_part(page.text, extent, quotes: depth) }
   }
 
@@ -69,14 +69,14 @@ fn align_message(layout: Layout, index: Index, edit page: Page, labeled: [Size])
   claim page.text == old page.text
 
   tables.remove_frames(layout, index, edit page)
-  original = email.find_original(layout, index, page)
+  original = edges.find_original(layout, index, page)
   page.skipped = if original is some(header) { [header] } else { [] }
   page.after_colons = prose.find_after_colons(layout.anchors, index, page)
   whole = align(layout, index, page, labeled)
-  for start in email.find_signatures(layout, index, page, whole) {
+  for start in edges.find_signatures(layout, index, page, whole) {
     page.skipped.push(Range { start, end: page.size() })
     above = align(layout, index, page, labeled)
-    if email.adds_nothing(layout, index, page, start, above, whole) { return above }
+    if edges.adds_nothing(layout, index, page, start, above, whole) { return above }
     _ = page.skipped.pop()
   }
 

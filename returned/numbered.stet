@@ -5,11 +5,11 @@ import ../blank/layout { Layout }
 import ../blank/pieces
 import ../text/boxes
 import ../text/tokens { Page, Range }
+import ./email/find_passages
 import ./index { Index }
 import ./lists { Lists }
 import ./matching { Match }
 import ./numbers
-import ./runs
 
 // A line's number as a match for its question's label. From `beside` on, the line has the fields
 // that share the form's line with that question.
@@ -78,7 +78,7 @@ fn labeled_fields(
   lines: [Range],
   matches: [Match],
 ) -> Set<Size?> {
-  fields = runs.labeled_fields(layout)
+  fields = find_passages.labeled_fields(layout)
   var labeled = Set<Size?>()
   for line in lines {
     own = starting_in(matches, line)

@@ -1,24 +1,30 @@
 // Runs the steps that decide who owns each token of a returned copy.
+//
+// Every copy is first taken for an email, and goes through these files in email/:
+// 1. find_passages finds where it has the form's labels, and how deeply they're quoted.
+// 2. cut_messages cuts it into messages between those passages. Most copies are one message.
+// 3. choose_messages reads each one with `read_message`, and chooses those that answer the form.
+// 4. merge_answers puts their answers together.
 
-part emailed
+part email/choose_messages
 
 import ../blank/layout { Layout }
 import ../text/tokens { Extent, Page, Range }
 import ./align
 import ./assign { Slot }
+import ./email/cut_messages { Message, cut_messages }
+import ./email/find_passages { find_passages }
+import ./email/merge_answers { Thread }
+import ./email/signatures { Signature }
 import ./entries { Entries, Placed }
 import ./index { Index }
 import ./inner_runs
 import ./leftovers
 import ./marks
-import ./messages { Message }
 import ./other_marks
 import ./owners { Owner }
 import ./residue { Scrap }
 import ./retyped
-import ./runs
-import ./signatures { Signature }
-import ./thread { Thread }
 import ./words { Finder }
 
 pub type Reader {
@@ -61,13 +67,13 @@ pub fn Reader.read(self, returned: Str) -> (Page, Findings) {
   claim leftovers.has_no_bare_lines(result.0, result.1.owners)
 
   typed = tokens.split(returned)
-  var found = messages.find(@layout, @index, typed)
-  @note_earlier_answers(typed, edit found)
-  parts = @settle_replies(typed, found)
-  if parts is [only] {
+  var cut = cut_messages(@layout, typed, find_passages(@layout, @index, typed))
+  @note_earlier_answers(typed, edit cut)
+  messages = @settle_replies(typed, cut)
+  if messages is [only] {
     @read_message(typed, only.signature)
   } else {
-    @read_thread(returned, typed, parts)
+    @read_thread(returned, typed, messages)
   }
 }
 

@@ -7,7 +7,7 @@ import ../blank/pieces
 import ../text/boxes
 import ../text/tokens { Page, Range }
 import ./assign { Assignment }
-import ./email
+import ./email/edges
 import ./entries { Placed }
 import ./indents { Indents }
 import ./index { Index }
@@ -72,7 +72,7 @@ pub fn find(
     labeled: Set.of(
       layout.anchors.filter(anchor => anchor.role is :label).map(label => label.field)
     ),
-    endings: email.find_endings(page, assignment.owners, last_label_end: gaps[gaps.size - 1].start),
+    endings: edges.find_endings(page, assignment.owners, last_label_end: gaps[gaps.size - 1].start),
   }
 
   for at, gap in gaps {

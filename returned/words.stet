@@ -7,7 +7,7 @@ import ../blank/pieces
 import ../text/boxes { CheckBox }
 import ../text/tokens { Page, Range }
 import ./dashes
-import ./email
+import ./email/edges
 import ./matching { Match }
 import ./names { Name, Names }
 import ./residue { Scrap }
@@ -154,7 +154,7 @@ fn Finder.start_of_answer(self, place: Place) -> Int? {
   if start >= place.text.end { return none }
   line = Range { start, end: @page.line_end(start, limit: place.text.end) }
   is_left_out = @hint_end(place, start) is not none or @page.is_skipped(start)
-  if is_left_out or email.ends_message(@page, line) or @is_under_another(last, start) {
+  if is_left_out or edges.ends_message(@page, line) or @is_under_another(last, start) {
     return none
   }
 

@@ -1,17 +1,17 @@
 // Recognizes the parts of an email that surround a form.
 
-import ../blank/layout { Layout }
-import ../blank/pieces
-import ../text/tokens { Page, Range }
-import ./assign
-import ./dashes
-import ./entries
-import ./index { Index }
-import ./matching { Match }
-import ./numbers
-import ./owners { Owner }
-import ./residue { Scrap }
-import ./words { Finder }
+import ../../blank/layout { Layout }
+import ../../blank/pieces
+import ../../text/tokens { Page, Range }
+import ../assign
+import ../dashes
+import ../entries
+import ../index { Index }
+import ../matching { Match }
+import ../numbers
+import ../owners { Owner }
+import ../residue { Scrap }
+import ../words { Finder }
 
 const closings = [
   "thanks", "thank you", "many thanks", "regards", "best regards", "kind regards", "best wishes",

@@ -1,13 +1,13 @@
-// Puts an email's messages together, once each has been read by itself. A question is answered by
-// the first message that's offered with it, and another one's answer to it is stray.
+// The last step in reading an email. It puts the answers of the chosen messages together. A
+// question is answered by the first message that's offered with it, and other answers are stray.
 
-import ../blank/layout { Layout }
-import ./assign { Slot }
-import ./entries { Place, Placed }
-import ./messages { Message }
-import ./owners { Owner }
-import ./reader { Findings }
-import ./retyped
+import ../../blank/layout { Layout }
+import ../assign { Slot }
+import ../entries { Place, Placed }
+import ../owners { Owner }
+import ../reader { Findings }
+import ../retyped
+import ./cut_messages { Message }
 
 // What was found in a message, the index of its first token, and which of its slots are used.
 data Share { findings: Findings, start: Int, is_used: List<Bool>, message: Message }

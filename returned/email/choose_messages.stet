@@ -1,38 +1,39 @@
-// Reads each of an email's messages by itself, and decides which of them answer the form.
+// The third step in reading an email. It reads each message by itself, and decides which of them
+// answer the form.
 
 part of reader
 
 // Tells each signature what the copies that its message quotes answer.
-fn Reader.note_earlier_answers(self, typed: Page, edit parts: List<Message>) {
-  is_needed = any at, part in parts {
-    not part.signature.lines.is_empty() and (at + 1 < parts.size or part.kind is :below)
+fn Reader.note_earlier_answers(self, typed: Page, edit messages: List<Message>) {
+  is_needed = any at, message in messages {
+    not message.signature.lines.is_empty() and (at + 1 < messages.size or message.kind is :below)
   }
 
   if not is_needed { return }
 
   // For each field, the last message that answers it and the deepest that any is quoted.
   var answered = Map<Size, (Int, Int)>()
-  for at, part in parts {
-    if part.is_latest() or part.kind is :introduction { continue }
-    for field in @answered_fields(typed, part) {
-      answered[field] = (at, max(part.depth, answered.get(field)?.1 else 0))
+  for at, message in messages {
+    if message.is_latest() or message.kind is :introduction { continue }
+    for field in @answered_fields(typed, message) {
+      answered[field] = (at, max(message.depth, answered.get(field)?.1 else 0))
     }
   }
 
-  for at, edit part in parts {
-    if part.signature.lines.is_empty() { continue }
+  for at, edit message in messages {
+    if message.signature.lines.is_empty() { continue }
     for field, (last, depth) in answered {
-      if last > at or part.kind is :below and depth > part.depth {
-        part.signature.answered.add(field)
+      if last > at or message.kind is :below and depth > message.depth {
+        message.signature.answered.add(field)
       }
     }
   }
 }
 
 // A group is replaced with its options' blanks, and a section's entries may be replaced as a whole.
-fn Reader.answered_fields(self, typed: Page, part: Message) -> Set<Size> {
-  found = @read_part(typed.text, typed, part).1
-  if not @is_filled_in(typed, part, found) { return Set() }
+fn Reader.answered_fields(self, typed: Page, message: Message) -> Set<Size> {
+  found = @read_in_email(typed.text, typed, message).1
+  if not @is_filled_in(typed, message, found) { return Set() }
   questions = Thread.new(@layout).questions
   var fields = Set.of(found.answered().map(slot => questions[found.slots[slot].place.field]))
   for repeat in Set.of(fields.filter_map(field => @layout.repeat_of_field(field))) {
@@ -45,28 +46,29 @@ fn Reader.answered_fields(self, typed: Page, part: Message) -> Set<Size> {
 
 // What's under a quoted form is only a reply if it has a label, and no answers are typed between
 // the quoted lines. A note with no label or option corrects nothing either, whatever words it has.
-fn Reader.settle_replies(self, typed: Page, parts: [Message]) -> List<Message> {
+fn Reader.settle_replies(self, typed: Page, messages: [Message]) -> List<Message> {
   var kept = List<Message>(), is_joined = false
-  for at, part in parts {
-    is_joined = part.kind is :below
-      and (not @has_any(runs.labeled_fields(@layout), typed, part)
-        or kept[kept.size - 1].is_typed_between(typed, part.depth)
-          and (is_joined or @has_answers(typed, parts[at - 1])))
-    if is_joined { kept[kept.size - 1].join(part) } else { kept.push(part) }
+  for at, message in messages {
+    is_joined = message.kind is :below
+      and (not @has_any(find_passages.labeled_fields(@layout), typed, message)
+        or kept[kept.size - 1].is_typed_between(typed, message.depth)
+          and (is_joined or @has_answers(typed, messages[at - 1])))
+    if is_joined { kept[kept.size - 1].join(message) } else { kept.push(message) }
   }
 
   is_note = kept.size > 1
     and kept[0].kind is :reply
     and not @has_any(@layout.anchors.map(anchor => anchor.field), typed, kept[0])
-    and kept[1..].any(part => part.kind is not :introduction and @has_answers(typed, part))
+    and kept[1..].any(message => message.kind is not :introduction and @has_answers(typed, message))
   if is_note { kept[0].kind = :introduction }
   kept
 }
 
 // Whether a message has a label or an option that's given a field in `fields`, even in its
 // signature.
-fn Reader.has_any(self, fields: [Size?], typed: Page, part: Message) -> Bool {
-  (page, findings) = @read_part(typed.text, typed, Message { ..part, signature: Signature {} })
+fn Reader.has_any(self, fields: [Size?], typed: Page, message: Message) -> Bool {
+  (page, findings) =
+    @read_in_email(typed.text, typed, Message { ..message, signature: Signature {} })
   findings.matches.any((Placed { found, .. }) => {
     fields[found.anchor] is not none
       and @layout.anchors[found.anchor].role is not :hint(_)
@@ -74,19 +76,20 @@ fn Reader.has_any(self, fields: [Size?], typed: Page, part: Message) -> Bool {
   })
 }
 
-fn Reader.has_answers(self, typed: Page, part: Message) -> Bool {
-  @is_filled_in(typed, part, @read_part(typed.text, typed, part).1)
+fn Reader.has_answers(self, typed: Page, message: Message) -> Bool {
+  @is_filled_in(typed, message, @read_in_email(typed.text, typed, message).1)
 }
 
 // If a reply is on both sides of a quote, returns the fields that it has the labels of. A number on
 // one side doesn't replace what's typed at its label on the other.
-fn Reader.labeled_in_reply(self, typed: Page, parts: [Message]) -> List<Size> {
-  sides = parts.filter(part => part.is_latest() and part.lines.start < part.lines.end)
+fn Reader.labeled_in_reply(self, typed: Page, messages: [Message]) -> List<Size> {
+  sides =
+    messages.filter(message => message.is_latest() and message.lines.start < message.lines.end)
   if @index.numbers.is_empty() or sides.size < 2 { return [] }
-  fields = runs.labeled_fields(@layout)
+  fields = find_passages.labeled_fields(@layout)
   var labeled = Set<Size>()
   for side in sides {
-    for placed in @read_part(typed.text, typed, side).1.matches {
+    for placed in @read_in_email(typed.text, typed, side).1.matches {
       is_typed = placed.found.is_number or placed.found.named is not none
       if not is_typed and fields[placed.found.anchor] is some(field) { labeled.add(field) }
     }
@@ -96,7 +99,7 @@ fn Reader.labeled_in_reply(self, typed: Page, parts: [Message]) -> List<Size> {
 }
 
 // A message that adds no answer is handed back, apart from the blank form, unless there's no other.
-fn Reader.read_thread(self, returned: Str, typed: Page, parts: [Message]) -> (Page, Findings) {
+fn Reader.read_thread(self, returned: Str, typed: Page, messages: [Message]) -> (Page, Findings) {
   from returned
   proved require typed.text == returned
   claim result.0.text == returned
@@ -105,16 +108,16 @@ fn Reader.read_thread(self, returned: Str, typed: Page, parts: [Message]) -> (Pa
 
   var page = tokens.split_part(returned, Extent { end: 0 })
   var thread = Thread.new(@layout), all_owners = List<Owner>()
-  labeled = @labeled_in_reply(typed, parts)
-  corrections = messages.corrections(parts)
+  labeled = @labeled_in_reply(typed, messages)
+  corrections = cut_messages.corrections(messages)
   var offered = Map<Size, List<Bool>>()
-  for at, part in parts {
+  for at, message in messages {
     var form_lines = Set<Int>()
-    if part.kind is not :introduction {
-      (own, found) = @read_part(returned, typed, part, labeled)
-      is_kept = part.kind is not :earlier or thread.is_empty() and at == parts.size - 1
+    if message.kind is not :introduction {
+      (own, found) = @read_in_email(returned, typed, message, labeled)
+      is_kept = message.kind is not :earlier or thread.is_empty() and at == messages.size - 1
       var is_used = List<Bool>()
-      if is_kept or @is_filled_in(typed, part, found) {
+      if is_kept or @is_filled_in(typed, message, found) {
         // A correction under this message goes first, and so does one under that.
         var first = List<Size>(), next = corrections[at]
         while next is some(below) and not offered.has(below) {
@@ -123,7 +126,7 @@ fn Reader.read_thread(self, returned: Str, typed: Page, parts: [Message]) -> (Pa
         }
 
         for below in reverse first {
-          offered[below] = thread.offer(@read_part(returned, typed, parts[below], labeled).1)
+          offered[below] = thread.offer(@read_in_email(returned, typed, messages[below], labeled).1)
         }
 
         is_used = offered.swap_remove(at) else thread.offer(found)
@@ -131,15 +134,15 @@ fn Reader.read_thread(self, returned: Str, typed: Page, parts: [Message]) -> (Pa
 
       if is_kept or found.answered().any(slot => is_used.get(slot) == true) {
         all_owners.grow_by(own.size(), :stray)
-        thread.add(found, start: page.size(), is_used: is_used, message: part)
+        thread.add(found, start: page.size(), is_used: is_used, message: message)
         page.append(own)
         continue
       }
 
-      form_lines = @untouched_lines(typed, part, own, found)
+      form_lines = @untouched_lines(typed, message, own, found)
     }
 
-    unused = tokens.split_part(returned, typed.extent(part.lines))
+    unused = tokens.split_part(returned, typed.extent(message.lines))
     var left = assign.assign(@layout, @index, unused, Entries { places: [], matches: [] }).owners
     for number, token in unused.tokens {
       if form_lines.has(token.line) { left[number] = :printed }
@@ -166,15 +169,15 @@ fn Reader.read_thread(self, returned: Str, typed: Page, parts: [Message]) -> (Pa
 fn Reader.untouched_lines(
   self,
   typed: Page,
-  part: Message,
+  message: Message,
   own: Page,
   found: Findings,
 ) -> Set<Int> {
-  form = if @layout.is_untouched(typed, part.lines) { part.lines } else { part.blank_form }
-  if form is none and @is_filled_in(typed, part, found) { return Set() }
+  form = if @layout.is_untouched(typed, message.lines) { message.lines } else { message.blank_form }
+  if form is none and @is_filled_in(typed, message, found) { return Set() }
   var others = Set<Int>()
   if form is some(lines) {
-    for at in lines.end..part.lines.end {
+    for at in lines.end..message.lines.end {
       if typed.key(at) != ">" { others.add(typed.tokens[at].line) }
     }
   } else {
@@ -183,7 +186,8 @@ fn Reader.untouched_lines(
     }
   }
 
-  Set.of(typed.tokens[part.lines.start..part.lines.end].map(token => token.line)).difference(others)
+  Set.of(typed.tokens[message.lines.start..message.lines.end].map(token => token.line))
+    .difference(others)
 }
 
 // Returns the slots that have text or marks.
@@ -201,8 +205,8 @@ pub fn Findings.answered(self) -> Set<Size> {
 }
 
 // Whether a message has any answer but the boxes that came marked.
-fn Reader.is_filled_in(self, typed: Page, part: Message, found: Findings) -> Bool {
-  is_blank = part.is_signed_blank or @layout.is_untouched(typed, part.lines)
+fn Reader.is_filled_in(self, typed: Page, message: Message, found: Findings) -> Bool {
+  is_blank = message.is_signed_blank or @layout.is_untouched(typed, message.lines)
   if is_blank { return false }
   found.answered().any(slot => {
     field = found.slots[slot].place.field
@@ -212,17 +216,22 @@ fn Reader.is_filled_in(self, typed: Page, part: Message, found: Findings) -> Boo
   })
 }
 
-fn Reader.read_part(
+fn Reader.read_in_email(
   self,
   returned: Str,
   typed: Page,
-  part: Message,
+  message: Message,
   labeled: [Size] = [],
 ) -> (Page, Findings) {
   from returned, self
   proved require typed.text == returned
   claim result.0.text == returned
 
-  own = tokens.split_part(returned, typed.extent(part.lines))
-  @read_message(own, part.signature, part.depth, if part.is_latest() { labeled } else { [] })
+  own = tokens.split_part(returned, typed.extent(message.lines))
+  @read_message(
+    own,
+    message.signature,
+    message.depth,
+    if message.is_latest() { labeled } else { [] },
+  )
 }

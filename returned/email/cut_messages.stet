@@ -1,10 +1,9 @@
-// Cuts an email into its messages: a reply, and the earlier ones that it quotes. An answer may have
-// a quote or a header in it too, so it's the form's labels after one that tell.
+// The second step in reading an email. It cuts that into a reply and the earlier messages that it
+// quotes. An answer may have a quote or a header in it too, so it's the passages that tell.
 
-import ../blank/layout { Layout }
-import ../text/tokens { Page, Range }
-import ./index { Index }
-import ./runs { Run }
+import ../../blank/layout { Layout }
+import ../../text/tokens { Page, Range }
+import ./find_passages { Passage }
 import ./signatures { Signature }
 
 // An introduction is the header or the line that comes before an earlier message. What's `below` an
@@ -32,15 +31,14 @@ type Cutter {
 }
 
 // Returns the messages that make up a copy, in its order. `page` has to have its quote marks.
-pub fn find(layout: Layout, index: Index, page: Page) -> List<Message> {
-  var found = runs.find(layout, index, page)
-
+pub fn cut_messages(layout: Layout, page: Page, passages: [Passage]) -> List<Message> {
   // The form's own quotes and headers may look like anything.
-  if not found.is_empty() and layout.is_untouched(page, page.all()) { found.clear() }
+  is_blank = not passages.is_empty() and layout.is_untouched(page, page.all())
+  found = if is_blank { passages[..0] } else { passages }
   depth = found.first()?.depth else 0
   var cutter = Cutter {
     page,
-    field_count: runs.count_fields(layout),
+    field_count: find_passages.count_fields(layout),
     messages: [
       Message { lines: page.all(), kind: if depth > 0 { :earlier } else { :reply }, depth },
     ],
@@ -74,54 +72,57 @@ pub fn Message.is_typed_between(self, page: Page, depth: Int) -> Bool {
 }
 
 // Returns for each message the reply under the quote that it's in, if there is one.
-pub fn corrections(parts: [Message]) -> List<Size?> {
-  var found = List<Size?>.filled(parts.size, none), later = List<Size>()
-  for at, part in reverse parts {
-    if part.kind is :introduction { continue }
-    while later.last() is some(next) and parts[next].depth >= part.depth { _ = later.pop() }
-    if later.last() is some(next) and parts[next].kind is :below { found[at] = next }
+pub fn corrections(messages: [Message]) -> List<Size?> {
+  var found = List<Size?>.filled(messages.size, none), later = List<Size>()
+  for at, message in reverse messages {
+    if message.kind is :introduction { continue }
+    while later.last() is some(next) and messages[next].depth >= message.depth { _ = later.pop() }
+    if later.last() is some(next) and messages[next].kind is :below { found[at] = next }
     later.push(at)
   }
 
   found
 }
 
-// Adds the first of the runs that are left.
-fn Cutter.add(edit self, done: [Run], rest: [Run]) {
-  run = rest[0]
+// Adds the first of the passages that are left.
+fn Cutter.add(edit self, done: [Passage], rest: [Passage]) {
+  passage = rest[0]
   above = done.last()?.lines.end else 0
 
   // With no quote marks to show where it ends, a form only has a reply under it if none is above.
   is_under_unmarked_form = done is [first] and first.is_blank_form and first.depth == 0
   is_between_questions = rest.get(1) is some(next) and next.depth >= @depth() and @goes_on(next)
-  if run.is_blank_form or done.last() is some(last) and @starts_earlier(last, rest) {
-    @cut_earlier(run, above)
+  if passage.is_blank_form or done.last() is some(last) and @starts_earlier(last, rest) {
+    @cut_earlier(passage, above)
     edit earlier = @messages[@messages.size - 1]
-    if run.is_blank_form { earlier.blank_form = run.lines }
-    earlier.is_signed_blank = run.is_signed
+    if passage.is_blank_form { earlier.blank_form = passage.lines }
+    earlier.is_signed_blank = passage.is_signed
   } else if is_under_unmarked_form {
-    @cut(above, :below, run.depth)
-  } else if run.depth < @depth() and not is_between_questions {
-    @cut(@quote_end(min(above, run.lines.start), run), :below, run.depth)
+    @cut(above, :below, passage.depth)
+  } else if passage.depth < @depth() and not is_between_questions {
+    @cut(@quote_end(min(above, passage.lines.start), passage), :below, passage.depth)
   }
 
-  if run.depth == @depth() and run.reach is some(reach) { @reach = max(reach, @reach else 0) }
-  if run.signature is some(lines) {
+  if passage.depth == @depth() and passage.reach is some(reach) {
+    @reach = max(reach, @reach else 0)
+  }
+
+  if passage.signature is some(lines) {
     edit signature = @messages[@messages.size - 1].signature
     for line in lines.start..lines.end { signature.lines.add(line) }
   }
 }
 
-fn Cutter.starts_earlier(self, last: Run, rest: [Run]) -> Bool {
-  run = rest[0]
-  if run.labels.is_empty() { return false }
-  if run.depth <= @depth() {
-    return run.introduction is not none and (run.opens_message or run.goes_back(@reach))
+fn Cutter.starts_earlier(self, last: Passage, rest: [Passage]) -> Bool {
+  passage = rest[0]
+  if passage.labels.is_empty() { return false }
+  if passage.depth <= @depth() {
+    return passage.introduction is not none and (passage.opens_message or passage.goes_back(@reach))
   }
 
   // A quote that's next to a signature isn't in the middle of the reply's answers.
   if last.signature is not none { return true }
-  if run.introduction is none { return @have_most(rest[..1]) }
+  if passage.introduction is none { return @have_most(rest[..1]) }
   is_inside_answer = rest.get(1) is some(next)
     and next.depth <= @depth()
     and @goes_on(next)
@@ -130,38 +131,42 @@ fn Cutter.starts_earlier(self, last: Run, rest: [Run]) -> Bool {
   not is_inside_answer or @have_most(rest[..=count])
 }
 
-// Whether the runs that are quoted in the last message have most of the form's labels.
-fn Cutter.have_most(self, found: [Run]) -> Bool {
+// Whether the passages that are quoted in the last message have most of the form's labels.
+fn Cutter.have_most(self, found: [Passage]) -> Bool {
   var fields = Set<Size>()
-  for run in found {
-    if run.depth > @depth() { run.add_fields(edit fields) }
+  for passage in found {
+    if passage.depth > @depth() { passage.add_fields(edit fields) }
   }
 
   fields.size * 2 > @field_count
 }
 
-// Whether a run takes up the form where the last message left off.
-fn Cutter.goes_on(self, run: Run) -> Bool { run.introduction is none and not run.goes_back(@reach) }
+// Whether a passage takes up the form where the last message left off.
+fn Cutter.goes_on(self, passage: Passage) -> Bool {
+  passage.introduction is none and not passage.goes_back(@reach)
+}
 
-fn Cutter.cut_earlier(edit self, run: Run, above: Int) {
-  if run.introduction is some(lines) {
+fn Cutter.cut_earlier(edit self, passage: Passage, above: Int) {
+  if passage.introduction is some(lines) {
     @cut(lines.start, :introduction)
-    return @cut(lines.end, :earlier, run.depth)
+    return @cut(lines.end, :earlier, passage.depth)
   }
 
-  start = @quote_start(run.lines.start, limit: above)
+  start = @quote_start(passage.lines.start, limit: above)
   if start > above and @follows_introduction(start) {
     @cut(@page.line_around(start - 1).start, :introduction)
   }
 
-  @cut(start, :earlier, run.depth)
+  @cut(start, :earlier, passage.depth)
 }
 
-// Returns the end of the quoted lines that go on from a line, above a run that's less deep.
-fn Cutter.quote_end(self, line: Int, run: Run) -> Int {
+// Returns the end of the quoted lines that go on from a line, above a passage that's less deep.
+fn Cutter.quote_end(self, line: Int, passage: Passage) -> Int {
   var end = line
-  while end < run.lines.start and @page.gap(end) is :line and @page.quote_depth(end) > run.depth {
-    end = @page.line_end(end, limit: run.lines.start)
+  while end < passage.lines.start
+      and @page.gap(end) is :line
+      and @page.quote_depth(end) > passage.depth {
+    end = @page.line_end(end, limit: passage.lines.start)
   }
 
   end

@@ -1,11 +1,11 @@
 // Keeps the labels in a reply's signature from replacing the answers of an earlier copy.
 
-import ../blank/layout { Layout }
-import ../text/tokens { Page, Range }
-import ./align
-import ./email
-import ./index { Index }
-import ./matching { Match }
+import ../../blank/layout { Layout }
+import ../../text/tokens { Page, Range }
+import ../align
+import ../index { Index }
+import ../matching { Match }
+import ./edges
 
 // The numbers of a message's lines that are its signature's, if that has any label, and the
 // fields that an earlier copy answers.
@@ -37,8 +37,8 @@ pub fn Tracker.read(
     // A form may have such a line of its own, and then it's the next line that tells.
     is_printed = layout.anchors.any(anchor => anchor.first_token == "--")
     if is_printed { @closing = number } else { @start = number }
-  } else if email.is_closing_apart(page, line)
-      or not starts_answer and email.may_close_answer(page, line) {
+  } else if edges.is_closing_apart(page, line)
+      or not starts_answer and edges.may_close_answer(page, line) {
     @closing = number
   }
 }

@@ -1,20 +1,21 @@
-// Finds where an email has the form's labels, how deeply they're quoted, and what introduces them.
+// The first step in reading an email. It finds where that has the form's labels, how deeply they're
+// quoted, and what introduces them.
 
-import ../blank/layout { Layout }
-import ../text/tokens { Page, Range }
-import ./email
-import ./index { Index }
-import ./lists { Lists }
-import ./matching { Match }
-import ./numbered
-import ./prose
+import ../../blank/layout { Layout }
+import ../../text/tokens { Page, Range }
+import ../index { Index }
+import ../lists { Lists }
+import ../matching { Match }
+import ../numbered
+import ../prose
+import ./edges
 import ./signatures { Content, Tracker }
 
 // An anchor that a label may be, and its field.
 data Candidate { anchor: Size, field: Size }
 
 // Parts of the form that follow one another at one depth of quoting, with no introduction between.
-pub data Run {
+pub data Passage {
   // The lines from its first part to its last, and those that introduce it.
   lines: Range,
   introduction: Range?,
@@ -41,12 +42,12 @@ data Introduction { lines: Range, depth: Int, body: Int? }
 type Scan {
   layout: read Layout,
   index: read Index,
-  // The copy with its quote marks, whose tokens the runs give, and the same without them.
+  // The copy with its quote marks, whose tokens the passages give, and the same without them.
   typed: read Page,
   page: read Page,
   // The field that each anchor is known by, if it is.
   fields: List<Size?>,
-  runs: List<Run> = [],
+  passages: List<Passage> = [],
   introduction: Introduction? = none,
   hint_end: Int = 0,
   lists: Lists,
@@ -61,21 +62,21 @@ type Scan {
   label_end: Int? = none,
 }
 
-// Returns no runs for a copy that quotes nothing.
-pub fn find(layout: Layout, index: Index, typed: Page) -> List<Run> {
+// Returns no passages for a copy that quotes nothing.
+pub fn find_passages(layout: Layout, index: Index, typed: Page) -> List<Passage> {
   may_quote = typed.has_quotes()
-    or typed.lines().any(line => email.introduction_end(layout, index, typed, line) is not none)
+    or typed.lines().any(line => edges.introduction_end(layout, index, typed, line) is not none)
   if not may_quote { return [] }
   var page = tokens.split_part(typed.text, typed.extent(typed.all()), quotes: tokens.all_quotes)
-  runs = scan(layout, index, typed, edit page)
+  passages = scan(layout, index, typed, edit page)
 
   // The whole email may have been pasted into a code block.
-  if not page.has_fences() or runs.any(run => run.reach is not none) { return runs }
+  if not page.has_fences() or passages.any(passage => passage.reach is not none) { return passages }
   page.ignore_fences()
   scan(layout, index, typed, edit page)
 }
 
-fn scan(layout: Layout, index: Index, typed: Page, edit page: Page) -> List<Run> {
+fn scan(layout: Layout, index: Index, typed: Page, edit page: Page) -> List<Passage> {
   page.after_colons = prose.find_after_colons(layout.anchors, index, page)
   var state = Scan {
     layout,
@@ -98,7 +99,7 @@ fn scan(layout: Layout, index: Index, typed: Page, edit page: Page) -> List<Run>
     }
   }
 
-  take state.runs
+  take state.passages
 }
 
 // A group with no label is known by its options.
@@ -120,7 +121,7 @@ fn Scan.introduction_end(self, line: Range) -> Int? {
   is_code = @page.is_fenced(line.start)
     and (@page.tokens[line.start].is_quoted or @typed.is_fenced(@typed_lines(line).start))
   if is_code or line.start < @hint_end { return none }
-  email.introduction_end(@layout, @index, @page, line)
+  edges.introduction_end(@layout, @index, @page, line)
 }
 
 // Adds a header, and the blank form if that comes next. Returns their end.
@@ -136,11 +137,11 @@ fn Scan.add_header(edit self, header: Range) -> Int {
     @add_introduction(Range { start: header.start, end: start })
     form = Range { start, end }
     depth = max(@page.quote_depth(start) - @layout.first_quotes, 0)
-    @runs.push(Run {
+    @passages.push(Passage {
       lines: @typed_lines(form),
       introduction: @introduction.take()?.lines,
       is_blank_form: true,
-      is_signed: end < @page.size() and email.ends_message(@page, @page.line_around(end)),
+      is_signed: end < @page.size() and edges.ends_message(@page, @page.line_around(end)),
       depth,
       reach: @layout.anchors.size,
     })
@@ -166,18 +167,18 @@ fn Scan.blank_form_end(self, start: Int) -> Int? {
 // A message with none of the form's labels is left with the lines that introduce it and the next.
 fn Scan.add_introduction(edit self, words: Range) {
   var lines = @typed_lines(words)
-  if @introduction is some(first) and email.is_sure(@typed, first.lines) {
+  if @introduction is some(first) and edges.is_sure(@typed, first.lines) {
     lines.start = first.lines.start
   }
 
   depth = @page.quote_depth(words.start)
-  is_deeper = email.names_someone(@page, words)
+  is_deeper = edges.names_someone(@page, words)
     and @page.quote_depth(words.end) > depth
-    and not email.is_printed(@layout, @index, @page, words.end)
+    and not edges.is_printed(@layout, @index, @page, words.end)
   @introduction = Introduction {
     lines,
     depth: if is_deeper { depth + 1 } else { depth },
-    body: email.body_start(@page, words),
+    body: edges.body_start(@page, words),
   }
 }
 
@@ -193,7 +194,7 @@ fn Scan.add_line(edit self, line: Range) {
   // The form may have quote marks of its own.
   var own_depth: Int? = none, has_label = false
   starts_answer = @label_end == line.start
-  run_count = @runs.size
+  passage_count = @passages.size
   for at in line.start..line.end {
     var found = @parts_at(at)
     if number is some(each) and at == line.start and at >= @hint_end { found = [each] }
@@ -217,20 +218,20 @@ fn Scan.add_line(edit self, line: Range) {
         field,
       }))
 
-    edit run = @runs[@runs.size - 1]
-    run.reach = max(first.anchor, run.reach else 0)
-    if not candidates.is_empty() { run.labels.push(candidates) }
+    edit passage = @passages[@passages.size - 1]
+    passage.reach = max(first.anchor, passage.reach else 0)
+    if not candidates.is_empty() { passage.labels.push(candidates) }
   }
 
   is_printed = @hint_end >= line.end and @page.word_count(line) > 0
   content: Content = if has_label { :label } else if is_printed { :printed } else { :other }
   @signature.read(@layout, @page, line, content, starts_answer)
   start = @signature.start else return
-  is_new = @runs.size > run_count
-  edit run = @runs.last() else return
-  if own_depth is not none or run.signature?.start == start {
-    run.signature = Range { start, end: @page.tokens[line.start].line + 1 }
-    if is_new { run.is_signature = true }
+  is_new = @passages.size > passage_count
+  edit passage = @passages.last() else return
+  if own_depth is not none or passage.signature?.start == start {
+    passage.signature = Range { start, end: @page.tokens[line.start].line + 1 }
+    if is_new { passage.is_signature = true }
   }
 }
 
@@ -280,19 +281,19 @@ fn Scan.parts_at(edit self, at: Int) -> List<Match> {
   matches
 }
 
-// Lengthens the last run as far as some words, or starts another with them.
+// Lengthens the last passage as far as some words, or starts another with them.
 fn Scan.reach_line(edit self, words: Range, depth: Int) {
   lines = @typed_lines(words)
   above = @introduction.take()
   introduction = if above is some(own) and own.depth <= depth { own.lines } else { none }
   if introduction is none
-      and @runs.last() is some(last)
+      and @passages.last() is some(last)
       and last.depth == depth
       and not last.is_blank_form {
-    @runs[@runs.size - 1].lines.end = lines.end
+    @passages[@passages.size - 1].lines.end = lines.end
   } else {
     opens_message = introduction is not none and above?.body == @page.line_around(words.start).start
-    @runs.push(Run { lines, introduction, opens_message, depth })
+    @passages.push(Passage { lines, introduction, opens_message, depth })
   }
 }
 
@@ -311,7 +312,7 @@ fn Scan.typed_lines(self, words: Range) -> Range {
 }
 
 // Adds a field for each of its labels, unless all of a label's fields are there already.
-pub fn Run.add_fields(self, edit fields: Set<Size>) {
+pub fn Passage.add_fields(self, edit fields: Set<Size>) {
   for candidates in @labels {
     if candidates.first_where(each => not fields.has(each.field)) is some(own) {
       fields.add(own.field)
@@ -320,7 +321,7 @@ pub fn Run.add_fields(self, edit fields: Set<Size>) {
 }
 
 // Whether it has a label that can only be from the part of the form that's been reached already.
-pub fn Run.goes_back(self, reached: Size?) -> Bool {
+pub fn Passage.goes_back(self, reached: Size?) -> Bool {
   last = reached else return true
   var used = Set<Size>()
   for candidates in @labels {
