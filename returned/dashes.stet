@@ -60,7 +60,7 @@ fn hint_end(anchors: [Anchor], index: Index, page: Page, anchor: Anchor, start: 
   end = try page.bracket_end(start)
   if not is_dash(page, end) { return none }
   var is_own = false
-  index.each_at(page, start, (other, other_end) => {
+  index.trie.each_at(page, start, (other, other_end) => {
     is_hint = anchors[other].role is :hint(:anywhere) and anchors[other].field == anchor.field
     is_own = is_own or is_hint and other_end == end
   })
@@ -72,7 +72,7 @@ fn hint_end(anchors: [Anchor], index: Index, page: Page, anchor: Anchor, start: 
 fn starts_own_part(anchors: [Anchor], index: Index, page: Page, anchor: Anchor, at: Int) -> Bool {
   is_prefix = page.gap(at + 1) is :joined and not (page.gap(at) is :joined and page.is_word(at - 1))
   var is_found = false
-  index.each_at(page, at, (other, end) => {
+  index.trie.each_at(page, at, (other, end) => {
     fits = if anchors[other].role is :option(_) { is_prefix } else { end > at + 1 }
     is_found = is_found or fits and anchors[other].field == anchor.field
   })

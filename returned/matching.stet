@@ -92,7 +92,7 @@ pub fn Match.shifted(self, count: Int) -> Match {
 pub fn matches_at(anchors: [Anchor], index: Index, page: Page, start: Int) -> List<Match> {
   if page.is_skipped(start) { return [] }
   var matches = List<Match>(), before: Before? = none
-  index.each_at(page, start, (number, end) => {
+  index.trie.each_at(page, start, (number, end) => {
     anchor = anchors[number]
     words = Range { start, end }
     found = match anchor.role {
@@ -187,7 +187,7 @@ fn misspelled_label(
   // The words may be another label or a hint, or the label itself after a word of their own.
   var is_spelled_right = false
   for at in number.range.start..end {
-    index.each_at(page, at, (other, words_end) => {
+    index.trie.each_at(page, at, (other, words_end) => {
       reach = match_rest(page, anchors[other], Range { start: at, end: words_end })?.0 else return
       is_other = at <= start and other != own and anchors[other].role is not :option(_)
       is_lengthened = at > start and other == own and page.gap(at) is not :joined
@@ -271,7 +271,7 @@ fn groups_ending_at(anchors: [Anchor], index: Index, page: Page, at: Int, box: I
   var groups = Set<Size?>(), start = at
   while at - start < max_extra_words and page.gap(start) is :space and page.is_word(start - 1) {
     start -= 1
-    index.each_at(page, start, (number, end) => {
+    index.trie.each_at(page, start, (number, end) => {
       if end == box and anchors[number].role is :option(_) { groups.add(anchors[number].field) }
     })
   }
@@ -286,7 +286,7 @@ fn groups_asked_after(anchors: [Anchor], index: Index, page: Page, start: Int) -
   var groups = List<Size?>(), longest = 0
   for at in start + 1..start + max_row_size {
     if not groups.is_empty() or page.gap(at).starts_line() or page.key(at - 1) == "?" { break }
-    index.each_at(page, at, (number, end) => {
+    index.trie.each_at(page, at, (number, end) => {
       if not anchors[number].is_label_last or anchors[number].role is not :label { return }
       if end > longest { groups.clear() }
       longest = end
@@ -318,7 +318,7 @@ pub fn options_after(
   var matches = List<Match>()
   for words_start in word_starts(page, box.range.end) {
     skipped = page.key_of(Range { start: box.range.end, end: words_start })
-    index.each_at(page, words_start, (number, end) => {
+    index.trie.each_at(page, words_start, (number, end) => {
       :option(option) = anchors[number].role else return
       if not option.is_box_first or is_on_line and not option.is_on_line { return }
       if not is_left_of(option.after_box, skipped) { return }
@@ -352,7 +352,7 @@ pub fn unclear_options_at(
     })
   }
 
-  index.each_at(page, start, (number, words_end) => {
+  index.trie.each_at(page, start, (number, words_end) => {
     anchor = anchors[number]
     :option(option) = anchor.role else return
     if option.is_box_first or anchor.field != group { return }

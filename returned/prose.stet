@@ -76,7 +76,7 @@ fn last_colon_before_label(anchors: [Anchor], index: Index, page: Page, line: Ra
     if not has_dash {
       has_dash = dashes.is_dash(page, at)
     } else if not has_label {
-      index.each_at(page, at, (other, _) => {
+      index.trie.each_at(page, at, (other, _) => {
         has_label = has_label or anchors[other].role is :label
       })
     } else if page.key(at) is ":" | ";" {
@@ -96,7 +96,7 @@ fn first_text_colon(anchors: [Anchor], index: Index, page: Page, start: Int, tex
       matching.matches_at(anchors, index, page, at).map(found => (found.anchor, found.range.end))
 
     // An option may be named with no box.
-    index.each_at(page, at, (other, end) => {
+    index.trie.each_at(page, at, (other, end) => {
       if anchors[other].role is :option(_) and page.key(end) == ":" {
         labels.push((other, end + 1))
       }
@@ -204,7 +204,7 @@ fn label_before(anchors: [Anchor], index: Index, page: Page, words: Range) -> Be
       before.add(index, page, anchors[own], words, dash: none)
     }
 
-    index.each_at(page, at, (other, words_end) => {
+    index.trie.each_at(page, at, (other, words_end) => {
       anchor = anchors[other]
       if anchor.role is not :label { return }
       (end, _) = matching.match_rest(page, anchor, Range { start: at, end: words_end }) else return

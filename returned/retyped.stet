@@ -133,7 +133,9 @@ fn has_group_label(layout: Layout, index: Index, page: Page, text: Range) -> Boo
       is_found = is_found or index.numbers.is_asked(number)
     }
 
-    index.each_at(page, at, (anchor, _) => { is_found = is_found or layout.is_group_label(anchor) })
+    index.trie.each_at(page, at, (anchor, _) => {
+      is_found = is_found or layout.is_group_label(anchor)
+    })
   }
 
   is_found

@@ -24,7 +24,7 @@ fn is_untouched(layout: Layout, page: Page, line: Range) -> Bool {
 // Whether a line starts with the label of a grid's row, and has a box or a tick after that.
 fn is_row(layout: Layout, index: Index, page: Page, line: Range) -> Bool {
   var is_found = false
-  index.each_at(page, pieces.lead_end(page, line.start), (number, end) => {
+  index.trie.each_at(page, pieces.lead_end(page, line.start), (number, end) => {
     anchor = layout.anchors[number]
     is_pasted = page.is_fenced(line.start) and not anchor.is_fenced
       or page.key(line.start) == ">" and not anchor.lead.has('>')
