@@ -1,6 +1,7 @@
 // The tables that a copy is looked up in. They're all made once, from the blank form.
 
 import ../blank/layout { Layout }
+import ./labels { Labels }
 import ./leaders { Leaders }
 import ./names { Names }
 import ./numbers { Numbers }
@@ -11,6 +12,8 @@ import ./trie { Trie }
 pub data Index {
   // Each anchor, by its first words.
   trie: Trie,
+  // The anchors that serve as each field's label.
+  labels: Labels,
   // What leads each label that the form repeats.
   leaders: Leaders,
   // Each option, by the words that name it.
@@ -24,12 +27,14 @@ pub data Index {
 }
 
 pub fn Index.new(layout: Layout) -> Index {
+  labels = Labels.new(layout)
   Index {
     trie: Trie.new(layout.anchors),
-    leaders: Leaders.new(layout),
+    leaders: Leaders.new(layout, labels),
     names: Names.new(layout),
-    numbers: Numbers.new(layout),
+    numbers: Numbers.new(layout, labels),
     questions: Questions.new(layout),
     slips: Slips.new(layout),
+    labels,
   }
 }

@@ -3,21 +3,19 @@
 
 import ../blank/anchors { Anchor }
 import ../blank/layout { Layout }
+import ./labels { Labels }
 
 // What's known of an anchor. `title` and `leader` are the last ones up to it, or the anchor itself.
 pub data Part { is_label: Bool, is_repeated: Bool, title: Size?, leader: Size? }
 
 pub data Leaders { parts: List<Part>, has_repeated: Bool }
 
-pub fn Leaders.new(layout: Layout) -> Leaders {
-  var parts = List<Part>(), named = Set<Size?>(), title: Size? = none
+pub fn Leaders.new(layout: Layout, labels: Labels) -> Leaders {
+  var parts = List<Part>(), title: Size? = none
   var on_form = Map<Text, Int>(), under_title = Map<(Size?, Text), Int>()
   for at, anchor in layout.anchors {
     if anchor.role is :title { title = at }
-
-    // A group with no label before it has its first option for one.
-    is_label = anchor.role is :label or anchor.role is :option(_) and not named.has(anchor.field)
-    if anchor.role is not :hint(_) { named.add(anchor.field) }
+    is_label = anchor.role is :label or labels.starts_field(layout, at)
     parts.push(Part { is_label, is_repeated: false, title, leader: none })
     if is_label {
       on_form.increment(words_of(anchor))

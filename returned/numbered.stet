@@ -5,7 +5,6 @@ import ../blank/layout { Layout }
 import ../blank/pieces
 import ../text/boxes
 import ../text/tokens { Page, Range }
-import ./email/find_passages
 import ./index { Index }
 import ./lists { Lists }
 import ./matching { Match }
@@ -70,7 +69,7 @@ fn may_end_answer(page: Page, line: Range, label: Match, matches: [Match]) -> Bo
   (before?.range.end else 0) <= line.start and not is_code
 }
 
-// Returns the fields that a message has the labels of. A group with no label is known by its boxes.
+// Returns the fields that a message has the labels of.
 fn labeled_fields(
   layout: Layout,
   index: Index,
@@ -78,14 +77,13 @@ fn labeled_fields(
   lines: [Range],
   matches: [Match],
 ) -> Set<Size?> {
-  fields = find_passages.labeled_fields(layout)
   var labeled = Set<Size?>()
   for line in lines {
     own = starting_in(matches, line)
     if own.is_empty() { continue }
     by_number = read_by_number(layout, index, page, line, matches)
     kept = if by_number.is_empty() { own } else { by_number[1..] }
-    labeled.extend(kept.map(found => fields[found.anchor]))
+    labeled.extend(kept.map(found => index.labels.field_shown_by(found.anchor)))
   }
 
   labeled

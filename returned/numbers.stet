@@ -3,6 +3,7 @@
 import ../blank/layout { Layout }
 import ../blank/pieces
 import ../text/tokens { Page, Range }
+import ./labels { Labels }
 
 // Each number that a question has, and the anchor that it stands for, if it does.
 pub type Numbers { anchors: Map<Text, Size?> }
@@ -10,9 +11,9 @@ pub type Numbers { anchors: Map<Text, Size?> }
 // A number that starts a line, with the mark after it. `value` is for a whole number.
 pub data Number { range: Range, key: Text, value: Int? }
 
-pub fn Numbers.new(layout: Layout) -> Numbers {
+pub fn Numbers.new(layout: Layout, labels: Labels) -> Numbers {
   var anchors = Map<Text, Size?>(), sections = List<Text>()
-  for at, printed in printed_numbers(layout) {
+  for at, printed in printed_numbers(layout, labels) {
     key = key_of(printed else continue)
     if layout.anchors[at].field is none {
       sections.push(key)
@@ -31,10 +32,9 @@ pub fn Numbers.new(layout: Layout) -> Numbers {
 
 // Returns the number of each label and title. If a group has no label before it, as in "3. [ ] I
 // agree", a number that only its first option has is the group's.
-fn printed_numbers(layout: Layout) -> List<Text?> {
-  var labels = Map<Size?, Size>(), numbered_options = Map<Size?, Int>()
-  for at, anchor in layout.anchors {
-    if anchor.role is :label { labels[anchor.field] = at }
+fn printed_numbers(layout: Layout, labels: Labels) -> List<Text?> {
+  var numbered_options = Map<Size?, Int>()
+  for anchor in layout.anchors {
     if anchor.role is :option(_) and anchor.number is not none {
       numbered_options.increment(anchor.field)
     }
@@ -47,10 +47,10 @@ fn printed_numbers(layout: Layout) -> List<Text?> {
       and option.index == 0
       and not anchor.lead.is_empty()
       and numbered_options.get(anchor.field) == 1
-      and (anchor.is_label_last or not labels.has(anchor.field))
+      and (anchor.is_label_last or labels.of(anchor.field) is none)
       and anchor.field is some(group)
       and layout.fields[group].outer is none
-    if starts_question { found[labels.get(anchor.field) else at] = anchor.number }
+    if starts_question { found[labels.of(anchor.field) else at] = anchor.number }
   }
 
   found

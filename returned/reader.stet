@@ -67,7 +67,7 @@ pub fn Reader.read(self, returned: Str) -> (Page, Findings) {
   claim leftovers.has_no_bare_lines(result.0, result.1.owners)
 
   typed = tokens.split(returned)
-  var cut = cut_messages(@layout, typed, find_passages(@layout, @index, typed))
+  var cut = cut_messages(@layout, @index, typed, find_passages(@layout, @index, typed))
   @note_earlier_answers(typed, edit cut)
   messages = @settle_replies(typed, cut)
   if messages is [only] {

@@ -28,7 +28,6 @@ type Scan {
   assignment: read Assignment,
   // The groups that were read, apart from those of a repeatable section, by their fields.
   homes: Map<Size?, Home>,
-  labeled: Set<Size?>,
   // Where a signature or an earlier message starts.
   endings: List<Int>,
   found: List<Placed> = [],
@@ -69,9 +68,6 @@ pub fn find(
     page,
     assignment,
     homes: homes_of(layout, read_parts),
-    labeled: Set.of(
-      layout.anchors.filter(anchor => anchor.role is :label).map(label => label.field)
-    ),
     endings: edges.find_endings(page, assignment.owners, last_label_end: gaps[gaps.size - 1].start),
   }
 
@@ -258,7 +254,7 @@ fn Scan.may_come(self, option: Match) -> Bool {
   if @anchor(option).is_label_last { return true }
   list = @list_of(option)
   is_in_list = @since is :nothing and @previous is some(before) and @list_of(before) == list
-  is_in_list or not @labeled.has(list) and @since is not :unknown_label
+  is_in_list or @index.labels.of(list) is none and @since is not :unknown_label
 }
 
 fn Scan.list_of(self, found: Match) -> Size? { @layout.outermost(try @anchor(found).field) }

@@ -50,7 +50,7 @@ fn Reader.settle_replies(self, typed: Page, messages: [Message]) -> List<Message
   var kept = List<Message>(), is_joined = false
   for at, message in messages {
     is_joined = message.kind is :below
-      and (not @has_any(find_passages.labeled_fields(@layout), typed, message)
+      and (not @has_label(typed, message)
         or kept[kept.size - 1].is_typed_between(typed, message.depth)
           and (is_joined or @has_answers(typed, messages[at - 1])))
     if is_joined { kept[kept.size - 1].join(message) } else { kept.push(message) }
@@ -58,21 +58,28 @@ fn Reader.settle_replies(self, typed: Page, messages: [Message]) -> List<Message
 
   is_note = kept.size > 1
     and kept[0].kind is :reply
-    and not @has_any(@layout.anchors.map(anchor => anchor.field), typed, kept[0])
+    and not @has_label_or_option(typed, kept[0])
     and kept[1..].any(message => message.kind is not :introduction and @has_answers(typed, message))
   if is_note { kept[0].kind = :introduction }
   kept
 }
 
-// Whether a message has a label or an option that's given a field in `fields`, even in its
-// signature.
-fn Reader.has_any(self, fields: [Size?], typed: Page, message: Message) -> Bool {
-  (page, findings) =
-    @read_in_email(typed.text, typed, Message { ..message, signature: Signature {} })
-  findings.matches.any((Placed { found, .. }) => {
-    fields[found.anchor] is not none
-      and @layout.anchors[found.anchor].role is not :hint(_)
-      and found.is_plain(page)
+fn Reader.has_label(self, typed: Page, message: Message) -> Bool {
+  @plain_anchors(typed, message).any(at => @index.labels.field_shown_by(at) is not none)
+}
+
+fn Reader.has_label_or_option(self, typed: Page, message: Message) -> Bool {
+  @plain_anchors(typed, message).any(at => {
+    @layout.anchors[at].field is not none and @layout.anchors[at].role is not :hint(_)
+  })
+}
+
+// Returns the anchors that a message plainly has, even in its signature.
+fn Reader.plain_anchors(self, typed: Page, message: Message) -> List<Size> {
+  unsigned = Message { ..message, signature: Signature {} }
+  (page, findings) = @read_in_email(typed.text, typed, unsigned)
+  findings.matches.filter_map((Placed { found, .. }) => {
+    if found.is_plain(page) { found.anchor } else { none }
   })
 }
 
@@ -86,12 +93,13 @@ fn Reader.labeled_in_reply(self, typed: Page, messages: [Message]) -> List<Size>
   sides =
     messages.filter(message => message.is_latest() and message.lines.start < message.lines.end)
   if @index.numbers.is_empty() or sides.size < 2 { return [] }
-  fields = find_passages.labeled_fields(@layout)
   var labeled = Set<Size>()
   for side in sides {
     for placed in @read_in_email(typed.text, typed, side).1.matches {
       is_typed = placed.found.is_number or placed.found.named is not none
-      if not is_typed and fields[placed.found.anchor] is some(field) { labeled.add(field) }
+      if not is_typed and @index.labels.field_shown_by(placed.found.anchor) is some(field) {
+        labeled.add(field)
+      }
     }
   }
 

@@ -3,6 +3,7 @@
 
 import ../../blank/layout { Layout }
 import ../../text/tokens { Page, Range }
+import ../index { Index }
 import ./find_passages { Passage }
 import ./signatures { Signature }
 
@@ -31,14 +32,19 @@ type Cutter {
 }
 
 // Returns the messages that make up a copy, in its order. `page` has to have its quote marks.
-pub fn cut_messages(layout: Layout, page: Page, passages: [Passage]) -> List<Message> {
+pub fn cut_messages(
+  layout: Layout,
+  index: Index,
+  page: Page,
+  passages: [Passage],
+) -> List<Message> {
   // The form's own quotes and headers may look like anything.
   is_blank = not passages.is_empty() and layout.is_untouched(page, page.all())
   found = if is_blank { passages[..0] } else { passages }
   depth = found.first()?.depth else 0
   var cutter = Cutter {
     page,
-    field_count: find_passages.count_fields(layout),
+    field_count: index.labels.count_shown(),
     messages: [
       Message { lines: page.all(), kind: if depth > 0 { :earlier } else { :reply }, depth },
     ],

@@ -45,8 +45,6 @@ type Scan {
   // The copy with its quote marks, whose tokens the passages give, and the same without them.
   typed: read Page,
   page: read Page,
-  // The field that each anchor is known by, if it is.
-  fields: List<Size?>,
   passages: List<Passage> = [],
   introduction: Introduction? = none,
   hint_end: Int = 0,
@@ -78,14 +76,7 @@ pub fn find_passages(layout: Layout, index: Index, typed: Page) -> List<Passage>
 
 fn scan(layout: Layout, index: Index, typed: Page, edit page: Page) -> List<Passage> {
   page.after_colons = prose.find_after_colons(layout.anchors, index, page)
-  var state = Scan {
-    layout,
-    index,
-    typed,
-    page,
-    fields: labeled_fields(layout),
-    lists: Lists.new(page),
-  }
+  var state = Scan { layout, index, typed, page, lists: Lists.new(page) }
 
   var start = 0
   while start < page.size() {
@@ -100,20 +91,6 @@ fn scan(layout: Layout, index: Index, typed: Page, edit page: Page) -> List<Pass
   }
 
   take state.passages
-}
-
-// A group with no label is known by its options.
-pub fn labeled_fields(layout: Layout) -> List<Size?> {
-  labeled = Set.of(layout.anchors.filter(anchor => anchor.role is :label).map(label => label.field))
-  layout.anchors.map(anchor => {
-    is_label = anchor.role is :label or anchor.role is :option(_) and not labeled.has(anchor.field)
-    if is_label { anchor.field } else { none }
-  })
-}
-
-// Returns how many fields the whole form would have labels for.
-pub fn count_fields(layout: Layout) -> Size {
-  Set.of(labeled_fields(layout).filter_map(field => field)).size
 }
 
 fn Scan.introduction_end(self, line: Range) -> Int? {
@@ -213,10 +190,8 @@ fn Scan.add_line(edit self, line: Range) {
     candidates = found
       .filter(each => @is_plain(each))
       .sorted_by(each => each.anchor)
-      .filter_map(each => @fields[each.anchor].map(field => Candidate {
-        anchor: each.anchor,
-        field,
-      }))
+      .filter_map(each => @index.labels.field_shown_by(each.anchor)
+        .map(field => Candidate { anchor: each.anchor, field }))
 
     edit passage = @passages[@passages.size - 1]
     passage.reach = max(first.anchor, passage.reach else 0)
