@@ -178,7 +178,7 @@ fn Builder.find_lines_to_fill(edit self) {
 fn Builder.find_underlines(edit self) {
   for index in reverse 1..@lines.size {
     above = @lines[index - 1].range
-    has_prompt_mark = any at in above.start..above.end { @page.key(at) is ":" | "?" }
+    has_prompt_mark = any at in above.start..above.end { prompt_marks.is_at(@page, at) }
     if has_prompt_mark or @page.gap(above.end) is not :line { continue }
     underline = @lines[index].as_underline(@page) else continue
     blank = replace(edit @lines[index], underline)

@@ -4,6 +4,7 @@ part captions, grids, groups, headings, lists, nesting, sections, tables
 
 import ../text/boxes
 import ../text/frames
+import ../text/prompt_marks
 import ../text/tokens { Page, Range }
 import ./anchors { Anchor }
 import ./lines { Line }

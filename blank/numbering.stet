@@ -1,6 +1,7 @@
 // Recognizes the numbering beside an option's box, and decides whether it's a part of the name.
 
 import ../text/boxes
+import ../text/prompt_marks
 import ../text/tokens { Page, Range }
 import ./pieces { Choice, Phrase }
 
@@ -150,7 +151,7 @@ fn whole(page: Page, choice: Choice) -> Phrase {
 pub fn of_option(page: Page, choice: Choice) -> Text? {
   // The "(a)" in "Pet: (a) Cat [ ]" has been taken for a hint.
   start = min(choice.box.range.start, choice.phrase.range.start)
-  is_after_hint = page.key(start - 4) is ":" | "?" and page.key(start - 3) == "("
+  is_after_hint = prompt_marks.is_at(page, start - 4) and page.key(start - 3) == "("
   before = if is_after_hint { at(page, start - 3) } else { none }
   bare(page, try (choice.lead else at(page, whole(page, choice).words_start) else before))
 }

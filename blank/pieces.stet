@@ -1,6 +1,7 @@
 // Recognizes the phrases, hints, blanks and boxes that a blank form's lines are made of.
 
 import ../text/boxes { CheckBox }
+import ../text/prompt_marks
 import ../text/tokens { Page, Range }
 import ./numbering
 import ./printed_boxes { Boxes }
@@ -72,7 +73,7 @@ fn phrase_at(page: Page, printed: Boxes, start: Int) -> Phrase {
       hints.push(Range { start: at, end })
       at = end
     } else {
-      if is_prompt_mark(page, at) { is_prompt = true }
+      if prompt_marks.asks(page, at) { is_prompt = true }
       at += 1
     }
   }
@@ -119,14 +120,6 @@ pub fn is_marked_heading(page: Page, line: Range) -> Bool {
   }) > 0
 
   not has_more and any at in line.start..line.end { page.key(at) == "?" }
-}
-
-// A colon or a question mark asks for an answer, unless it's inside something like "10:30".
-pub fn is_prompt_mark(page: Page, at: Int) -> Bool {
-  page.key(at) is ":" | "?"
-    and (page.gap(at + 1) is not :joined
-      or page.key(at + 1) is "*" | "_" | "." | "─" | "═" | "[" | "("
-      or page.spelling(at).size > 1)
 }
 
 // Skips the bullets, numbering and emphasis that come before a phrase's words.

@@ -2,6 +2,7 @@
 // marked one may be an example, a bullet or a letter, so it's judged by the boxes around it.
 
 import ../text/boxes { CheckBox }
+import ../text/prompt_marks
 import ../text/tokens { Page, Range }
 import ./numbering
 import ./pieces
@@ -98,10 +99,10 @@ fn is_done_task(page: Page, item: Item) -> Bool {
 fn is_ticked_answer(page: Page, box: CheckBox, line: Range) -> Bool {
   Range { start, end } = box.range
   if box.is_round or not has_x(page, box) or is_example(page, start) { return false }
-  if page.key(start - 1) is not ":" | "?" or not page.gap(end).starts_cell() { return false }
+  if not prompt_marks.is_at(page, start - 1) or not page.gap(end).starts_cell() { return false }
   if line.end == page.size() { return true }
   for at in line.end..page.line_end(line.end, limit: page.size()) {
-    if pieces.is_prompt_mark(page, at) { break }
+    if prompt_marks.asks(page, at) { break }
     if narrow_box(page, at) is not none { return page.key(start - 1) == "?" }
   }
 
@@ -116,7 +117,7 @@ fn item_in(page: Page, line: Range, row: [CheckBox]) -> Item? {
     :first
   } else if is_example(page, start) {
     return none
-  } else if page.key(start - 1) is ":" | "?" {
+  } else if prompt_marks.is_at(page, start - 1) {
     if first.end == line.end { return none }
     :after_label
   } else if (page.bracket_end(last_end) else last_end) == line.end or last_end == line.end {
@@ -153,7 +154,7 @@ fn goes_on(page: Page, last: Item, line: Range, item: Item?) -> Bool {
   last.row[0].is_round == next.row[0].is_round and match (last.place, next.place) {
     (:after_label, :first) => true
     (:last, :last) => not any at in line.start..next.row[0].range.start {
-      pieces.is_prompt_mark(page, at)
+      prompt_marks.asks(page, at)
     }
     (:first, :first) => indent == 0 or not starts_solid(page, last) and not starts_solid(page, next)
     else => false
@@ -177,7 +178,7 @@ fn add_list(page: Page, list: [Item], edit found: Boxes) {
   has_bullets = starts_solid(page, list[0]) and not has_label
   for at, item in list {
     // These are labels, as in "■ Size" and "Size (*)".
-    if starts_solid(page, item) and (has_bullets or page.key(item.line.end - 1) is ":" | "?") {
+    if starts_solid(page, item) and (has_bullets or prompt_marks.is_at(page, item.line.end - 1)) {
       continue
     }
 

@@ -2,6 +2,7 @@
 
 import ../blank/anchors { Anchor }
 import ../blank/pieces
+import ../text/prompt_marks
 import ../text/tokens { Page, Range }
 import ./amounts
 import ./index { Index }
@@ -43,7 +44,11 @@ pub fn after(anchors: [Anchor], index: Index, page: Page, anchor: Anchor, label:
   blank = index.questions.blank_after(anchor)
   if starts_answer(page, anchor, whole, takes_text: blank is not none)
       and not (blank is some(keys) and is_untouched(page, at + 1, keys)) {
-    return if anchor.is_prompt and not has_mark(page, whole) { Dash { at, end: at } } else { none }
+    return if anchor.is_prompt and prompt_marks.of_label(page, whole) is none {
+      Dash { at, end: at }
+    } else {
+      none
+    }
   }
 
   // The dash may be inside the label's bold type, or before the star that the form ends it with.
@@ -86,24 +91,11 @@ pub fn starts_answer(page: Page, anchor: Anchor, label: Range, takes_text: Bool)
   at = label.end
   if page.spelling(at) == "—" or page.gap(at + 1) is not :joined { return false }
   is_apart = page.gap(at) is not :joined
-  if has_mark(page, label) {
+  if prompt_marks.of_label(page, label) is not none {
     takes_text and is_apart or amounts.starts_at(page, at + 1) or amounts.is_named_at(page, at + 1)
   } else {
     is_apart and (takes_text or not anchor.is_prompt) and amounts.starts_at(page, at + 1)
   }
-}
-
-fn has_mark(page: Page, label: Range) -> Bool { prompt_mark(page, label) is not none }
-
-// Returns the colon or question mark after a label's words. The one in "Time (hh:mm)" is a hint's.
-pub fn prompt_mark(page: Page, label: Range) -> Int? {
-  var mark: Int? = none, at = label.start
-  while at < label.end {
-    if page.is_word(at) { mark = none } else if page.key(at) is ":" | "?" | ";" { mark = at }
-    at = page.bracket_end(at) else at + 1
-  }
-
-  mark
 }
 
 // Whether a blank with these keys starts at a token, and nothing that was typed touches it.

@@ -7,6 +7,7 @@ import ../blank/numbering
 import ../blank/opposites
 import ../blank/pieces
 import ../text/boxes { CheckBox }
+import ../text/prompt_marks
 import ../text/tokens { Page, Range }
 import ./dashes
 import ./index { Index }
@@ -252,14 +253,14 @@ fn doubt_lone_lines(anchors: [Anchor], page: Page, edit matches: List<Match>) {
 // Whether another of the opposites is on an option's line, with no prompt between them.
 fn has_option_near(page: Page, option: Range) -> Bool {
   for at in option.end..option.end + max_row_size {
-    if page.gap(at).starts_line() or pieces.is_prompt_mark(page, at) { break }
+    if page.gap(at).starts_line() or prompt_marks.asks(page, at) { break }
     if opposites.may_start_option(page, at) { return true }
   }
 
   for at in reverse option.start - max_row_size..option.start {
     if page.gap(at + 1).starts_line() { break }
     if opposites.may_start_option(page, at) { return true }
-    if pieces.is_prompt_mark(page, at) and not opposites.may_start_option(page, at - 1) { break }
+    if prompt_marks.asks(page, at) and not opposites.may_start_option(page, at - 1) { break }
   }
 
   false
@@ -444,7 +445,7 @@ fn match_hint(
     :untouched => (page.gap(range.end) is not :joined
         or page.key(range.end) is "(" | "[" | "<" | "," | ";" | "|")
       and (page.gap(range.start) is not :joined
-        or page.key(range.start - 1) is ":" | "?"
+        or prompt_marks.is_at(page, range.start - 1)
         or dashes.is_right_before(page, range.start))
     :own_line => starts_cell(page, range.start) and ends_cell(page, range.end)
   }
@@ -501,7 +502,7 @@ fn match_label(
   start = lead_start(page, anchor, words.start)
   clues = Clues {
     has_lead: start < words.start and page.key_of(Range { start, end: words.start }) == anchor.lead,
-    has_prompt_mark: has_dash or any at in words.end..end { page.key(at) is ":" | "?" | ";" },
+    has_prompt_mark: has_dash or prompt_marks.is_among(page, Range { start: words.end, end }),
     has_same_case: has_slip or page.spelling(words.start) == anchor.first_token,
     starts_cell: starts_cell(page, start),
     ends_cell: ends_cell(page, end),
@@ -614,14 +615,13 @@ fn match_parts(page: Page, parts: [Part], anchor: Anchor, words: Range) -> (Int,
 }
 
 fn is_symbol(page: Page, at: Int, key: Str) -> Bool {
-  // A scanner often reads a colon as a semicolon.
-  is_misread = key == ":" and page.key(at) == ";" and page.gap(at) is :joined
+  is_misread = key == ":" and prompt_marks.may_be_colon(page, at) and page.gap(at) is :joined
   (page.key(at) == key or is_misread) and not page.gap(at).starts_line()
 }
 
 fn rewritten_hint_end(page: Page, anchor: Anchor, start: Int) -> Int? {
   end = try page.bracket_end(start)
-  if page.key(end) is ":" | "?" and page.gap(end) is :joined { return end }
+  if prompt_marks.is_at(page, end) and page.gap(end) is :joined { return end }
 
   // "(555)-1234" and "[x] - thanks" are answers.
   has_dash = anchor.role is :label

@@ -6,8 +6,8 @@ part repeated, unknown
 import ../blank/anchors { Anchor }
 import ../blank/layout { Layout }
 import ../blank/pieces
+import ../text/prompt_marks
 import ../text/tokens { Page, Range }
-import ./dashes
 import ./indents { Indents }
 import ./index { Index }
 import ./leaders { Part }

@@ -5,8 +5,8 @@
 import ../blank/anchors { Anchor }
 import ../blank/layout { Layout }
 import ../blank/numbering
-import ../blank/pieces
 import ../text/boxes
+import ../text/prompt_marks
 import ../text/tokens { Page, Range }
 import ./assign { Assignment }
 import ./dashes
@@ -91,7 +91,7 @@ fn Counter.group_of(self, placed: Placed) -> Size? {
 fn Counter.add_after(edit self, group: Size, last: Placed, text: Range) -> Int {
   var at = text.start, counted_end = text.start, is_near = true, slot = group
   var is_in_row = @anchor(last).bare_boxes > last.found.boxes.size and last.found.named is none
-  while at < text.end and not pieces.is_prompt_mark(@page, at) {
+  while at < text.end and not prompt_marks.asks(@page, at) {
     if @page.gap(at).starts_line() {
       is_in_row = false
       slot = @slot_at(at, last) else group
@@ -132,7 +132,7 @@ fn Counter.slot_at(self, line_start: Int, last: Placed) -> Size? {
 fn Counter.add_before(edit self, slot: Size, next: Placed, text: Range, starts_group: Bool) {
   var at = text.start, marks = 0
   while starts_group and at < text.end {
-    if @page.gap(at) is :paragraph or pieces.is_prompt_mark(@page, at) { marks = 0 }
+    if @page.gap(at) is :paragraph or prompt_marks.asks(@page, at) { marks = 0 }
     is_listed = @page.gap(at).starts_line() or @page.tokens[at].line == @page.tokens[text.end].line
     if @unclear_option_end(slot, at) is some(end) and @was_typed(at, end) {
       @counts[slot] += 1

@@ -4,6 +4,7 @@
 import ../blank/anchors { Anchor }
 import ../blank/layout { Layout }
 import ../blank/pieces
+import ../text/prompt_marks
 import ../text/tokens { Page, Range }
 import ./dashes
 import ./index { Index }
@@ -79,7 +80,7 @@ fn last_colon_before_label(anchors: [Anchor], index: Index, page: Page, line: Ra
       index.trie.each_at(page, at, (other, _) => {
         has_label = has_label or anchors[other].role is :label
       })
-    } else if page.key(at) is ":" | ";" {
+    } else if prompt_marks.may_be_colon(page, at) {
       return at
     }
   }
@@ -104,8 +105,8 @@ fn first_text_colon(anchors: [Anchor], index: Index, page: Page, start: Int, tex
 
     var next = at + 1
     for (anchor, end) in labels {
-      mark = dashes.prompt_mark(page, Range { start: at, end }) else continue
-      is_own = text.start <= mark <= text.end and page.key(mark) != "?"
+      mark = prompt_marks.of_label(page, Range { start: at, end }) else continue
+      is_own = text.start <= mark <= text.end and prompt_marks.may_be_colon(page, mark)
       if is_own and index.questions.blank_after(anchors[anchor]) is not none { return mark }
 
       // "Name:" may only be the end of a group's "First name:".
@@ -215,7 +216,7 @@ fn label_before(anchors: [Anchor], index: Index, page: Page, words: Range) -> Be
         and not is_in_answer(page, at)
       is_label = is_plain
         or matching.starts_cell(page, matching.lead_start(page, anchor, at))
-        or any mark in words_end..end { pieces.is_prompt_mark(page, mark) }
+        or any mark in words_end..end { prompt_marks.asks(page, mark) }
       if not is_label and dash is not none { lookalikes.add(at) }
       if not is_label or end > words.start { return }
 

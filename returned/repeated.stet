@@ -111,7 +111,7 @@ fn Search.fit(self, found: Match) -> (Bool, Bool, Bool, Bool) {
 }
 
 fn Search.has_mark(self, found: Match) -> Bool {
-  found.has_dash or dashes.prompt_mark(@page, found.range) is not none
+  found.has_dash or prompt_marks.of_label(@page, found.range) is not none
 }
 
 fn Search.lead_of(self, found: Match) -> Str {

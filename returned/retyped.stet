@@ -5,6 +5,7 @@ import ../blank/anchors { Anchor }
 import ../blank/layout { Layout }
 import ../blank/pieces
 import ../text/boxes
+import ../text/prompt_marks
 import ../text/tokens { Page, Range }
 import ./assign { Assignment }
 import ./email/edges
@@ -183,7 +184,7 @@ fn Scan.search(edit self, text: Range) {
 // Boxes aren't the last group's if they come after a prompt, or after other words on their line.
 fn Scan.note_typed(edit self, at: Int, first_word: Int) {
   starts_words = at == first_word and @page.is_word(at) and not boxes.is_tick(@page, at)
-  if pieces.is_prompt_mark(@page, at) or starts_words and has_box(@page, @page.line_around(at)) {
+  if prompt_marks.asks(@page, at) or starts_words and has_box(@page, @page.line_around(at)) {
     @since = :unknown_label
   } else if starts_words and @page.gap(at) is :paragraph {
     @since = :paragraph

@@ -4,6 +4,7 @@ import unicode
 import ../blank/anchors { Anchor }
 import ../blank/layout { Field, Layout }
 import ../blank/pieces
+import ../text/prompt_marks
 import ../text/tokens { Page }
 import ./dashes
 import ./numbers
@@ -96,7 +97,7 @@ pub fn Slips.words_end(
     own = slips else continue
 
     label_end = rest_end(end)
-    is_prompt = any at in end..label_end { is_prompt_mark(page, at) }
+    is_prompt = any at in end..label_end { prompt_marks.ends_misspelled(page, at) }
     is_marked = is_prompt or [end, label_end].any(at => label.is_printed_at(page, at))
 
     // The 5 in "Number of pet 5___" is an answer.
@@ -132,12 +133,6 @@ fn may_go_on(page: Page, at: Int) -> Bool {
   page.gap(at) is not :paragraph
     and not pieces.is_rule(page, at)
     and not (page.gap(at) is :line and numbers.at(page, at) is not none)
-}
-
-// "10:30" is no misspelled "To:".
-fn is_prompt_mark(page: Page, at: Int) -> Bool {
-  page.key(at) is ":" | "?" | ";"
-    and not (page.is_number(at - 1) and page.gap(at + 1) is :joined and page.is_number(at + 1))
 }
 
 // Whether one of its hints, or its blank, starts at a token. A line under an answer may only be a

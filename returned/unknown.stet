@@ -35,16 +35,14 @@ fn Search.is_unknown_among(self, found: Match, alike: Alike) -> Bool {
   // A remark may come between a group's options, and an edited hint between its label and them.
   is_under_own_label =
     @page.gap(start).starts_line() and @previous is some(before) and @anchor(before).role is :label
-  alike.is_shared and pieces.is_prompt_mark(@page, start - 1) and not is_under_own_label
+  alike.is_shared and prompt_marks.asks(@page, start - 1) and not is_under_own_label
 }
 
 // Whether the text before an option may be a label, and is nothing that the form has. It starts the
 // option's line, or it's the line above and ends with a colon or a question mark.
 fn Search.has_label_before(self, option: Int) -> Bool {
   if option <= @end { return false }
-  if @page.gap(option).starts_line() and not pieces.is_prompt_mark(@page, option - 1) {
-    return false
-  }
+  if @page.gap(option).starts_line() and not prompt_marks.asks(@page, option - 1) { return false }
 
   start = @page.tokens.partition_point(token => token.line < @page.tokens[option - 1].line)
   if start < @end { return false }

@@ -5,6 +5,7 @@ import ../blank/anchors { Anchor }
 import ../blank/layout { Layout }
 import ../blank/pieces
 import ../text/boxes { CheckBox }
+import ../text/prompt_marks
 import ../text/tokens { Page, Range }
 import ./dashes
 import ./email/edges
@@ -129,7 +130,7 @@ fn Finder.starts_question(self, place: Place, start: Int) -> Bool {
   name.is_short
     and name.words.end <= words
     and any at in words..@page.line_end(start, limit: place.text.end) {
-      pieces.is_prompt_mark(@page, at)
+      prompt_marks.asks(@page, at)
     }
 }
 
@@ -173,7 +174,7 @@ fn Finder.after_boxes(self, place: Place, start: Int) -> Int? {
   if @ends_line(place, at) { return at }
   rest = Range { start: at, end: @page.line_end(at, limit: place.text.end) }
   if not has_blank and @has_name(place, rest, besides: Set()) { return at }
-  is_question = any mark in rest.start..rest.end { pieces.is_prompt_mark(@page, mark) }
+  is_question = any mark in rest.start..rest.end { prompt_marks.asks(@page, mark) }
   may_wrap = @page.gap(rest.end) is :line and (has_blank or @page.starts_lowercase(rest.end))
   if is_question or may_wrap { none } else { @skip_hints(place, rest.end) }
 }

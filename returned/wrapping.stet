@@ -4,6 +4,7 @@ import ../blank/anchors { Anchor }
 import ../blank/layout { Room }
 import ../blank/pieces
 import ../text/boxes
+import ../text/prompt_marks
 import ../text/tokens { Page, Range }
 import ./dashes
 import ./index { Index }
@@ -90,7 +91,7 @@ pub fn looks_like_label(anchors: [Anchor], index: Index, page: Page, text: Range
   var at = start, words = 0, is_past_dash = false
   if not page.is_word(at) or page.starts_lowercase(at) or page.is_number(at) { return false }
   while at < text.end and words <= max_unknown_label_words {
-    if page.key(at) == ":" { return pieces.is_prompt_mark(page, at) }
+    if page.key(at) == ":" { return prompt_marks.asks(page, at) }
     if page.key(at) == "?" and boxes.at(page, at + 1) is not none { return true }
     if not is_past_dash and dashes.is_dash(page, at) {
       if matching.matches_at(anchors, index, page, start).any(found => found.has_dash) {

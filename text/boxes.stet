@@ -1,5 +1,6 @@
 // Recognizes check boxes, such as "[ ]", "(x)" and "☑".
 
+import ./prompt_marks
 import ./tokens { Page, Range }
 
 // How many words and symbols an unclear box may hold.
@@ -57,7 +58,7 @@ pub fn is_tick(page: Page, at: Int) -> Bool {
 
 // A short line to tick may come back as "___", "_X_", "X__" or "__X". It may only touch a label.
 pub fn on_line(page: Page, start: Int, follows_dash: Bool = false) -> CheckBox? {
-  if page.gap(start) is :joined and not follows_dash and page.key(start - 1) is not ":" | "?" {
+  if page.gap(start) is :joined and not follows_dash and not prompt_marks.is_at(page, start - 1) {
     return none
   }
 
