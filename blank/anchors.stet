@@ -2,7 +2,7 @@
 // answers are what's left between the anchors.
 
 import ../text/tokens { Gap, Page, Range }
-import ./numbering
+import ./numbered_options
 import ./pieces { Choice, Phrase }
 
 // A title names a section.
@@ -78,7 +78,7 @@ pub fn label(page: Page, phrase: Phrase, field: Size?, is_heading: Bool = false)
     role: :label,
     field,
     lead: page.key_of(Range { start: phrase.range.start, end: words.start }),
-    number: numbering.of_label(page, phrase),
+    number: numbered_options.of_label(page, phrase),
     parts,
     first_token: page.spelling(words.start),
     word_count: page.word_count(words),
@@ -114,7 +114,7 @@ pub fn option(page: Page, choice: Choice, group: Size, index: Size, write_in: Si
     } else {
       anchor.lead
     },
-    number: numbering.of_option(page, choice),
+    number: numbered_options.of_option(page, choice),
     role: :option(Option {
       index,
       is_box_first,

@@ -87,7 +87,7 @@ fn Builder.end_groups_from(edit self, first: Size) {
 fn Builder.name_options(edit self, group: Size, options: [OpenOption]) {
   @layout.fields[group].note_opposites()
   for range in closing_hints(@page, options) { @remarks.push(Remark { field: group, range }) }
-  phrases = numbering.name_options(@page, options.map(option => option.choice))
+  phrases = numbered_options.name_options(@page, options.map(option => option.choice))
   for at, name in distinct_names(@page, phrases) {
     option = options[at]
     @layout.fields[group].options[option.index] = name

@@ -8,7 +8,7 @@ import ../text/prompt_marks
 import ../text/tokens { Page, Range }
 import ./anchors { Anchor }
 import ./lines { Line }
-import ./numbering
+import ./numbered_options
 import ./opposites
 import ./pieces { Choice, Phrase, Piece }
 import ./wording { Cue }

@@ -4,7 +4,7 @@ part recutting
 
 import ../text/boxes { CheckBox }
 import ../text/tokens { Page, Range }
-import ./numbering
+import ./numbered_options
 import ./opposites
 import ./pieces { Choice, Phrase, Piece }
 import ./printed_boxes { Boxes }
@@ -89,7 +89,7 @@ fn is_tick_line(page: Page, line: Range, words: Phrase) -> Bool {
 }
 
 fn first_word(page: Page, words: Phrase) -> Int {
-  end = numbering.at(page, words.range.start)?.end else words.range.start
+  end = numbered_options.at(page, words.range.start)?.end else words.range.start
   if end < words.range.end { end } else { words.range.start }
 }
 
@@ -107,11 +107,11 @@ fn with_options(page: Page, row: [Piece]) -> List<Piece> {
           _ = paired.pop()
         }
 
-        paired.push(:option(numbering.set_aside(page, Choice { box, phrase, lead })))
+        paired.push(:option(numbered_options.set_aside(page, Choice { box, phrase, lead })))
         at += 2
       }
       [:phrase(phrase), :box(box), ..] if comes_before_its_box(page, row, at) => {
-        paired.push(:option(numbering.set_aside(page, Choice { box, phrase })))
+        paired.push(:option(numbered_options.set_aside(page, Choice { box, phrase })))
         at += 2
       }
       else => {

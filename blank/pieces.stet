@@ -3,7 +3,7 @@
 import ../text/boxes { CheckBox }
 import ../text/prompt_marks
 import ../text/tokens { Page, Range }
-import ./numbering
+import ./numbered_options
 import ./printed_boxes { Boxes }
 
 // Some printed words. `hints` are the bracketed remarks among them, as in "Name (in full):".
@@ -52,7 +52,7 @@ fn phrase_at(page: Page, printed: Boxes, start: Int) -> Phrase {
   words_start = if printed.has(lead) {
     lead
   } else {
-    numbering.end_before_box(page, lead) else lead
+    numbered_options.end_before_box(page, lead) else lead
   }
 
   var hints = List<Range>(), is_prompt = false, at = max(words_start, start + 1)
@@ -95,7 +95,7 @@ fn wraps(page: Page, so_far: Range) -> Bool {
   next = so_far.end
   if page.gap(next) is :paragraph or not page.starts_lowercase(next) { return false }
   if page.key(next) == "or" and page.gap(next + 1).starts_line() { return false }
-  if numbering.at(page, next) is some(numbers) and not page.gap(numbers.end).starts_line() {
+  if numbered_options.at(page, next) is some(numbers) and not page.gap(numbers.end).starts_line() {
     return false
   }
 

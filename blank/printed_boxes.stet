@@ -4,7 +4,7 @@
 import ../text/boxes { CheckBox }
 import ../text/prompt_marks
 import ../text/tokens { Page, Range }
-import ./numbering
+import ./numbered_options
 import ./pieces
 
 // Each box, by its first token.
@@ -22,7 +22,7 @@ type Place = first | after_label | last
 data Item { line: Range, row: List<CheckBox>, place: Place }
 
 pub fn find(page: Page) -> Boxes {
-  letters = numbering.letters_like_boxes(page)
+  letters = numbered_options.letters_like_boxes(page)
   var found = Boxes(), list = List<Item>(), start = 0
   while start < page.size() {
     line = Range { start, end: page.line_end(start, limit: page.size()) }
@@ -135,7 +135,7 @@ fn item_in(page: Page, line: Range, row: [CheckBox]) -> Item? {
 fn numbering_start(page: Page, line: Range, box: Int) -> Int {
   var start = box - 1
   while start > line.start and page.gap(start) is :joined { start -= 1 }
-  if start >= line.start and numbering.at(page, start)?.end == box { start } else { box }
+  if start >= line.start and numbered_options.at(page, start)?.end == box { start } else { box }
 }
 
 fn is_example(page: Page, box: Int) -> Bool {

@@ -5,11 +5,11 @@
 import ../blank/layout { Layout, Repeat }
 import ../text/boxes
 import ../text/tokens { Page, Range }
+import ./by_number
 import ./email/edges
 import ./index { Index }
 import ./matching { Match }
 import ./moved
-import ./numbered
 import ./prose
 import ./tables
 
@@ -158,7 +158,7 @@ fn with_numbers(
   matches: [Match],
   labeled: [Size],
 ) -> List<Match> {
-  all = numbered.add(layout, index, page, matches, labeled)
+  all = by_number.add(layout, index, page, matches, labeled)
   is_unsettled = all.any(found => found.is_number)
     and (index.leaders.has_repeated
       or all.count(found => not found.is_number) < matches.size

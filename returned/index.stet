@@ -4,8 +4,8 @@ import ../blank/layout { Layout }
 import ./labels { Labels }
 import ./leaders { Leaders }
 import ./names { Names }
-import ./numbers { Numbers }
 import ./prose { Questions }
+import ./question_numbers { Numbers }
 import ./slips { Slips }
 import ./trie { Trie }
 

@@ -6,7 +6,7 @@ import ../blank/pieces
 import ../text/tokens { Page, Range }
 import ./email/edges
 import ./matching { Match }
-import ./numbers { Number }
+import ./question_numbers { Number }
 import ./wrapping
 
 // A text answer that's being typed: where its label ends, and the column that its line starts in.
@@ -65,7 +65,7 @@ pub fn Lists.read(edit self, line: Range) -> Number? {
   @margin = @page.tokens[line.start].column
   if @answer is some(answer) and @ends_before(answer, line) { @answer = none }
   if edges.ends_message(@page, line) { @close() }
-  number = try numbers.at(@page, line.start)
+  number = try question_numbers.at(@page, line.start)
   if number.value is some(value) and @add_item(number, value) { return none }
   if number.has_space(@page) or @is_by_number and not @is_closed { number } else { none }
 }

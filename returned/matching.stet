@@ -3,7 +3,7 @@
 
 import ../blank/anchors { Anchor, Part, Placement }
 import ../blank/layout { Layout }
-import ../blank/numbering
+import ../blank/numbered_options
 import ../blank/opposites
 import ../blank/pieces
 import ../text/boxes { CheckBox }
@@ -11,8 +11,8 @@ import ../text/prompt_marks
 import ../text/tokens { Page, Range }
 import ./dashes
 import ./index { Index }
-import ./numbers
 import ./prose { Before }
+import ./question_numbers
 
 // A label is worth much more than a hint, since people delete hints.
 const label_score = 10_000
@@ -167,7 +167,7 @@ fn misspelled_label(
   exact: [Match],
 ) -> Match? {
   if index.numbers.is_empty() { return none }
-  number = try numbers.before(page, start)
+  number = try question_numbers.before(page, start)
   own = try index.numbers.anchor(number)
   anchor = anchors[own]
 
@@ -369,11 +369,11 @@ pub fn unclear_options_at(
 
 // An option's words may come right after its box, after emphasis, or after numbering too.
 fn word_starts(page: Page, box_end: Int) -> List<Int> {
-  plain = numbering.decoration_end(page, box_end)
+  plain = numbered_options.decoration_end(page, box_end)
   var starts: List<Int> = [box_end]
   starts.push_unique(plain)
   mark = if page.key(plain) == "(" { plain + 2 } else { plain + 1 }
-  if page.key(mark) is "." | ")" { starts.push(numbering.decoration_end(page, mark + 1)) }
+  if page.key(mark) is "." | ")" { starts.push(numbered_options.decoration_end(page, mark + 1)) }
   starts
 }
 

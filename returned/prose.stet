@@ -9,7 +9,7 @@ import ../text/tokens { Page, Range }
 import ./dashes
 import ./index { Index }
 import ./matching
-import ./numbers
+import ./question_numbers
 import ./wrapping
 
 // How many lookalikes, such as "any age -", to pass on the way back to a label. It keeps an answer
@@ -160,7 +160,8 @@ pub fn is_colon(
     and index.names.at(page, field, Range { start: dash + 1, end: page.size() }) is none
   starts_cell = matching.starts_cell(page, start)
   if starts_cell and not is_hyphen { return true }
-  if numbers.before(page, words.start) is some(own) and index.numbers.anchor(own) == number {
+  if question_numbers.before(page, words.start) is some(own)
+      and index.numbers.anchor(own) == number {
     return true
   }
 
@@ -199,7 +200,7 @@ fn label_before(anchors: [Anchor], index: Index, page: Page, words: Range) -> Be
     if found is none and lookalikes.size > max_lookalikes { return Before { takes_text: true } }
     if found is none
         and page.gap(at).starts_line()
-        and numbers.at(page, at) is some(number)
+        and question_numbers.at(page, at) is some(number)
         and index.numbers.anchor(number) is some(own) {
       found = number.range
       before.add(index, page, anchors[own], words, dash: none)

@@ -8,14 +8,14 @@ import ../text/boxes
 import ../text/prompt_marks
 import ../text/tokens { Page, Range }
 import ./assign { Assignment }
+import ./by_number
 import ./email/edges
 import ./entries { Placed }
 import ./indents { Indents }
 import ./index { Index }
 import ./marks
 import ./matching { Match, max_row_size }
-import ./numbered
-import ./numbers
+import ./question_numbers
 import ./residue { Scrap }
 import ./words { Finder }
 
@@ -126,7 +126,7 @@ fn has_box(page: Page, text: Range) -> Bool {
 fn has_group_label(layout: Layout, index: Index, page: Page, text: Range) -> Bool {
   var is_found = false
   for at in text.start..text.end {
-    if page.gap(at).starts_line() and numbers.at(page, at) is some(number) {
+    if page.gap(at).starts_line() and question_numbers.at(page, at) is some(number) {
       is_found = is_found or index.numbers.is_asked(number)
     }
 
@@ -230,7 +230,7 @@ fn Scan.best_at(self, at: Int, rest: Range) -> Match? {
 fn Scan.number_at(self, at: Int, rest: Range) -> Match? {
   if not @page.gap(at).starts_line() or @assignment.owners[at] is not :stray { return none }
   line = @page.line_around(at)
-  found = try numbered.match_at(@layout, @index, @page, line)?.number
+  found = try by_number.match_at(@layout, @index, @page, line)?.number
   is_again = @homes.get(@anchor(found).field)?.is_number == true
   if is_again and found.range.end <= rest.end { found } else { none }
 }

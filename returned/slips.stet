@@ -7,7 +7,7 @@ import ../blank/pieces
 import ../text/prompt_marks
 import ../text/tokens { Page }
 import ./dashes
-import ./numbers
+import ./question_numbers
 
 // A label may have one slip, or two if it has this many letters.
 const letters_for_two_slips = 10
@@ -132,7 +132,7 @@ fn Label.has_dash_at(self, page: Page, at: Int) -> Bool {
 fn may_go_on(page: Page, at: Int) -> Bool {
   page.gap(at) is not :paragraph
     and not pieces.is_rule(page, at)
-    and not (page.gap(at) is :line and numbers.at(page, at) is not none)
+    and not (page.gap(at) is :line and question_numbers.at(page, at) is not none)
 }
 
 // Whether one of its hints, or its blank, starts at a token. A line under an answer may only be a

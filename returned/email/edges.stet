@@ -8,8 +8,8 @@ import ../dashes
 import ../entries
 import ../index { Index }
 import ../matching { Match }
-import ../numbers
 import ../owners { Owner }
+import ../question_numbers
 import ../residue { Scrap }
 import ../words { Finder }
 
@@ -257,7 +257,7 @@ pub fn adds_nothing(
     last = found.range.end - if dashes.is_dash(page, found.range.end - 1) { 2 } else { 1 }
     by_number.has(found.anchor)
       and not found.is_number
-      and (page.key(last) == "?" or numbers.at(page, found.range.start) is not none)
+      and (page.key(last) == "?" or question_numbers.at(page, found.range.start) is not none)
   })
 
   if has_label { return false }

@@ -3,10 +3,10 @@
 
 import ../../blank/layout { Layout }
 import ../../text/tokens { Page, Range }
+import ../by_number
 import ../index { Index }
 import ../lists { Lists }
 import ../matching { Match }
-import ../numbered
 import ../prose
 import ./edges
 import ./signatures { Content, Tracker }
@@ -213,7 +213,7 @@ fn Scan.add_line(edit self, line: Range) {
 // Returns the match for a line that answers by number.
 fn Scan.number_of(edit self, line: Range, depth: Int) -> Match? {
   if @index.numbers.is_empty() { return none }
-  found = numbered.match_at(@layout, @index, @page, line)?.number
+  found = by_number.match_at(@layout, @index, @page, line)?.number
 
   // A list that's typed under a quoted question is its answer. It's a reply by number if that has
   // an answer already, or if the quote has the list's first question too.

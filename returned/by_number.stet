@@ -8,7 +8,7 @@ import ../text/tokens { Page, Range }
 import ./index { Index }
 import ./lists { Lists }
 import ./matching { Match }
-import ./numbers
+import ./question_numbers
 
 // A line's number as a match for its question's label. From `beside` on, the line has the fields
 // that share the form's line with that question.
@@ -160,7 +160,7 @@ fn is_in_passing(layout: Layout, found: Match, number: Match, line: Range) -> Bo
 // Finds a number that starts a line and stands for a question, if the line has no box, question
 // mark or label. Once something has been typed, it may have those of the question's neighbors.
 pub fn match_at(layout: Layout, index: Index, page: Page, line: Range) -> Numbered? {
-  printed = try numbers.at(page, line.start)
+  printed = try question_numbers.at(page, line.start)
   anchor = try index.numbers.anchor(printed)
   is_code = page.is_fenced(line.start) and not layout.anchors[anchor].is_fenced
   if is_code or page.is_skipped(line.start) { return none }
