@@ -1,6 +1,7 @@
 // An anchor is something printed on the blank form, which is looked for in a returned copy. The
 // answers are what's left between the anchors.
 
+import ../text/numbering
 import ../text/tokens { Gap, Page, Range }
 import ./numbered_options
 import ./pieces { Choice, Phrase }
@@ -78,7 +79,7 @@ pub fn label(page: Page, phrase: Phrase, field: Size?, is_heading: Bool = false)
     role: :label,
     field,
     lead: page.key_of(Range { start: phrase.range.start, end: words.start }),
-    number: numbered_options.of_label(page, phrase),
+    number: number_of_label(page, phrase),
     parts,
     first_token: page.spelling(words.start),
     word_count: page.word_count(words),
@@ -88,6 +89,14 @@ pub fn label(page: Page, phrase: Phrase, field: Size?, is_heading: Bool = false)
     is_fenced: page.is_fenced(words.start),
     quote_depth: page.quote_depth(words.start),
   }
+}
+
+// Returns the number or letter that a label's line starts with.
+fn number_of_label(page: Page, phrase: Phrase) -> Text? {
+  var start = phrase.range.start
+  while start < phrase.words_start and page.is_decoration(start) { start += 1 }
+  end = try numbering.before_words(page, start)?.end
+  if end <= phrase.words_start { numbering.bare(page, Range { start, end }) } else { none }
 }
 
 pub fn title(page: Page, phrase: Phrase) -> Anchor {

@@ -261,11 +261,11 @@ fn Builder.add_heading(edit self, index: Size, level: Int) fails FormError {
 
 // Returns a title's numbering, unless its groups are numbered in the same way.
 fn Builder.outer_numbering(self, index: Size) -> Range? {
-  own = try numbered_options.at(@page, @lines[index].range.start)
+  own = try numbering.beside_box(@page, @lines[index].range.start)
   inner =
-    numbered_options.at(@page, @lines[try @next_with_words(index)].range.start) else return own
+    numbering.beside_box(@page, @lines[try @next_with_words(index)].range.start) else return own
   is_same_list =
-    @page.text_of(inner) == @page.text_of(own) or numbered_options.counts_on(@page, [own, inner])
+    @page.text_of(inner) == @page.text_of(own) or numbering.counts_on(@page, [own, inner])
   if is_same_list { none } else { own }
 }
 

@@ -4,6 +4,7 @@ part captions, grids, groups, headings, lists, nesting, sections, tables
 
 import ../text/boxes
 import ../text/frames
+import ../text/numbering
 import ../text/prompt_marks
 import ../text/tokens { Page, Range }
 import ./anchors { Anchor }
@@ -212,7 +213,7 @@ fn Builder.asks_in_a_sentence(self, index: Size) -> Bool {
   line = @lines[index]
   :phrase(phrase) = line.pieces[0] else return false
   if not phrase.has_words(@page) or @is_under_heading() { return false }
-  is_numbered = pieces.numbering_end(@page, line.range.start) is not none
+  is_numbered = numbering.before_words(@page, line.range.start) is not none
   starts_paragraph = @page.gap(line.range.start) is :paragraph
   explains_option = @group is not none and @indent(index) > @indent(@group_line)
   is_hint = explains_option or @is_waiting() and not (is_numbered and @heads_options(index))

@@ -3,6 +3,7 @@
 part recutting
 
 import ../text/boxes { CheckBox }
+import ../text/numbering
 import ../text/tokens { Page, Range }
 import ./numbered_options
 import ./opposites
@@ -89,7 +90,7 @@ fn is_tick_line(page: Page, line: Range, words: Phrase) -> Bool {
 }
 
 fn first_word(page: Page, words: Phrase) -> Int {
-  end = numbered_options.at(page, words.range.start)?.end else words.range.start
+  end = numbering.beside_box(page, words.range.start)?.end else words.range.start
   if end < words.range.end { end } else { words.range.start }
 }
 

@@ -2,8 +2,8 @@
 // "Yes ___ No ___". Any other words with a line after them are a text field's label.
 
 import ../text/boxes { CheckBox }
+import ../text/numbering
 import ../text/tokens { Page, Range }
-import ./numbered_options
 import ./pieces { Choice, Phrase }
 
 pub const pairs = [["yes", "no"], ["y", "n"], ["pass", "fail"], ["true", "false"], ["ok", "not ok"]]
@@ -139,14 +139,14 @@ fn with_lead(page: Page, take choice: Choice, after: read Choice?) -> Choice {
   words = choice.phrase.words_start
   if after is some(before)
       and page.bracket_end(before.box.range.end) == words
-      and numbered_options.at(page, before.box.range.end)?.end != words {
+      and numbering.beside_box(page, before.box.range.end)?.end != words {
     return choice
   }
 
   var start = [words - 3, words - 2].first_where(at => {
     at >= 0
       and page.tokens[at].line == page.tokens[words].line
-      and numbered_options.at(page, at)?.end == words
+      and numbering.beside_box(page, at)?.end == words
   }) else words
 
   // Nor is the "5." in "Yes ___ Go to 5. No ___".

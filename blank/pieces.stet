@@ -1,9 +1,9 @@
 // Recognizes the phrases, hints, blanks and boxes that a blank form's lines are made of.
 
 import ../text/boxes { CheckBox }
+import ../text/numbering
 import ../text/prompt_marks
 import ../text/tokens { Page, Range }
-import ./numbered_options
 import ./printed_boxes { Boxes }
 
 // Some printed words. `hints` are the bracketed remarks among them, as in "Name (in full):".
@@ -52,7 +52,7 @@ fn phrase_at(page: Page, printed: Boxes, start: Int) -> Phrase {
   words_start = if printed.has(lead) {
     lead
   } else {
-    numbered_options.end_before_box(page, lead) else lead
+    numbering.end_before_box(page, lead) else lead
   }
 
   var hints = List<Range>(), is_prompt = false, at = max(words_start, start + 1)
@@ -95,7 +95,7 @@ fn wraps(page: Page, so_far: Range) -> Bool {
   next = so_far.end
   if page.gap(next) is :paragraph or not page.starts_lowercase(next) { return false }
   if page.key(next) == "or" and page.gap(next + 1).starts_line() { return false }
-  if numbered_options.at(page, next) is some(numbers) and not page.gap(numbers.end).starts_line() {
+  if numbering.beside_box(page, next) is some(numbers) and not page.gap(numbers.end).starts_line() {
     return false
   }
 
@@ -127,7 +127,7 @@ pub fn lead_end(page: Page, start: Int, stops_at_box: Bool = false) -> Int {
   var at = start
   while at == start or not page.gap(at).starts_line() {
     if stops_at_box and boxes.at(page, at) is not none { break }
-    if numbering_end(page, at) is some(end) {
+    if numbering.before_words(page, at)?.end is some(end) {
       at = end
     } else if page.is_decoration(at) and (at == start or not is_rule(page, at)) {
       at += 1
@@ -141,30 +141,16 @@ pub fn lead_end(page: Page, start: Int, stops_at_box: Bool = false) -> Int {
 
 // Whether a list item starts here, with a bullet or a number.
 pub fn is_bullet(page: Page, at: Int) -> Bool {
-  page.spelling(at) is "-" | "*" | "+" | "•" or numbering_end(page, at) is not none
-}
-
-// Numbering looks like "1.", "2b)", "(c)" or "3.1", and has more text after it.
-pub fn numbering_end(page: Page, start: Int) -> Int? {
-  var at = if page.key(start) == "(" { start + 1 } else { start }
-  if not is_ordinal(page, at) { return none }
-  at += 1
-  while page.key(at) == "." and page.gap(at + 1) is :joined and page.is_number(at + 1) { at += 2 }
-  has_mark = page.gap(at) is :joined and page.spelling(at) is "." | ")"
-  if has_mark { at += 1 }
-  if (has_mark or at > start + 2) and page.gap(at) is :space | :wide { at } else { none }
-}
-
-pub fn is_ordinal(page: Page, at: Int) -> Bool {
-  if not page.is_word(at) { return false }
-  word = page.spelling(at)
-  word.size == 1 or word.size <= 3 and word.bytes.any(byte => byte.is_digit())
+  page.spelling(at) is "-" | "*" | "+" | "•" or numbering.before_words(page, at) is not none
 }
 
 // Returns the end of a remark in brackets or an HTML comment, if one starts here.
 fn hint_end(page: Page, printed: Boxes, start: Int) -> Int? {
   if page.text[page.tokens[start].start..].starts_with("<!--") { return comment_end(page, start) }
-  if page.gap(start).starts_cell() and numbering_end(page, start) is not none { return none }
+  if page.gap(start).starts_cell() and numbering.before_words(page, start) is not none {
+    return none
+  }
+
   end = try page.bracket_end(start)
   is_link = page.key(start) == "[" and page.key(end) == "(" and page.gap(end) is :joined
   is_suffix = page.gap(start) is :joined and page.is_word(start - 1) and end - start <= 3
@@ -270,7 +256,7 @@ fn is_closing_mark(page: Page, at: Int) -> Bool {
   match page.key(at) {
     ":" | "?" | "." | "," | ";" | "=" | "|" => true
     "-" | "/" => page.gap(at) is not :joined
-    "*" => page.spelling(at).size > 1 or not is_ordinal(page, at - 1)
+    "*" => page.spelling(at).size > 1 or not numbering.is_short_ordinal(page, at - 1)
     "#" => page.spelling(at).size > 1
     else => false
   }

@@ -2,6 +2,7 @@
 // marked one may be an example, a bullet or a letter, so it's judged by the boxes around it.
 
 import ../text/boxes { CheckBox }
+import ../text/numbering
 import ../text/prompt_marks
 import ../text/tokens { Page, Range }
 import ./numbered_options
@@ -135,7 +136,7 @@ fn item_in(page: Page, line: Range, row: [CheckBox]) -> Item? {
 fn numbering_start(page: Page, line: Range, box: Int) -> Int {
   var start = box - 1
   while start > line.start and page.gap(start) is :joined { start -= 1 }
-  if start >= line.start and numbered_options.at(page, start)?.end == box { start } else { box }
+  if start >= line.start and numbering.beside_box(page, start)?.end == box { start } else { box }
 }
 
 fn is_example(page: Page, box: Int) -> Bool {

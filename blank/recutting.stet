@@ -54,7 +54,7 @@ fn lacks_words(page: Page, row: [Piece], at: Int) -> Bool {
 }
 
 fn is_numbering(page: Page, piece: Piece) -> Bool {
-  numbered_options.at(page, piece.range().start) == piece.range()
+  numbering.beside_box(page, piece.range().start) == piece.range()
 }
 
 // In "Pet a. [ ] Cat b. [ ] Dog", each letter goes with the box after it. That's only sure where
@@ -78,12 +78,12 @@ fn has_counting_leads(page: Page, row: [Piece]) -> Bool {
     start = box.range.start - 2
     has_lead = row[..at].last() is some(:phrase(_))
       and page.gap(start) is not :joined
-      and numbered_options.end_before_box(page, start) == box.range.start
+      and numbering.end_before_box(page, start) == box.range.start
     if not has_lead or leads.is_empty() and comes_before_its_box(page, row, at - 1) { return false }
     leads.push(Range { start, end: box.range.start })
   }
 
-  leads.size >= 2 and numbered_options.counts_on(page, leads)
+  leads.size >= 2 and numbering.counts_on(page, leads)
 }
 
 fn cut_leads(page: Page, row: [Piece], edit cut: List<Piece>) {

@@ -140,7 +140,7 @@ fn Builder.ends_before(self, section: OpenSection, index: Size) -> Bool {
   @page.gap(line.range.start) is :paragraph
     or section.is_indented
     or section.level == instruction_level and @indent(index) < section.indent
-    or section.numbering is some(own) and numbered_options.goes_on_at(@page, own, line.range.start)
+    or section.numbering is some(own) and numbering.goes_on_at(@page, own, line.range.start)
     or section.level == line_level and line.has_label(@page)
 }
 

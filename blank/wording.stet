@@ -1,5 +1,6 @@
 // Reads what a label or a hint says about how many boxes to mark.
 
+import ../text/numbering
 import ../text/tokens { Page, Range }
 import ./lines { Line }
 import ./pieces { Phrase }
@@ -140,7 +141,7 @@ fn split(page: Page, range: Range, without: [Range] = []) -> Words {
 
 // A list item's number isn't a count, and the one in "one (1) or two (2)" isn't another.
 fn aside_end(page: Page, at: Int) -> Int? {
-  if page.gap(at).starts_line() { return pieces.numbering_end(page, at) }
+  if page.gap(at).starts_line() { return numbering.before_words(page, at)?.end }
   is_restated = page.key(at) == "("
     and page.is_number(at + 1)
     and page.key(at + 2) == ")"

@@ -81,9 +81,9 @@ fn labeled_fields(
   for line in lines {
     own = starting_in(matches, line)
     if own.is_empty() { continue }
-    by_number = read_by_number(layout, index, page, line, matches)
-    kept = if by_number.is_empty() { own } else { by_number[1..] }
-    labeled.extend(kept.map(found => index.labels.field_shown_by(found.anchor)))
+    found = read_by_number(layout, index, page, line, matches)
+    kept = if found.is_empty() { own } else { found[1..] }
+    labeled.extend(kept.map(each => index.labels.field_shown_by(each.anchor)))
   }
 
   labeled

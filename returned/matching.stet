@@ -7,6 +7,7 @@ import ../blank/numbered_options
 import ../blank/opposites
 import ../blank/pieces
 import ../text/boxes { CheckBox }
+import ../text/numbering
 import ../text/prompt_marks
 import ../text/tokens { Page, Range }
 import ./dashes
@@ -644,7 +645,7 @@ pub fn lead_start(page: Page, anchor: Anchor, words_start: Int) -> Int {
   }
 
   // An option's marked box may look like more numbering, as in "- (x) Tea".
-  stops_at_box = anchor.role is :option(_) and pieces.numbering_end(page, words_start) is not none
+  stops_at_box = anchor.role is :option(_) and numbering.before_words(page, words_start) is not none
   is_new_lead =
     anchor.role is not :hint(_) and pieces.lead_end(page, start, stops_at_box) == words_start
   has_new_number = page.word_count(Range { start, end: words_start }) > 0

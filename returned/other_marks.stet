@@ -4,8 +4,8 @@
 
 import ../blank/anchors { Anchor }
 import ../blank/layout { Layout }
-import ../blank/numbered_options
 import ../text/boxes
+import ../text/numbering
 import ../text/prompt_marks
 import ../text/tokens { Page, Range }
 import ./assign { Assignment }
@@ -183,7 +183,7 @@ fn Counter.tick_end(self, at: Int) -> Int? {
 fn Counter.step(self, at: Int) -> Int {
   box = boxes.at(@page, at) else return at + 1
   if box.is_marked or @page.gap(box.range.end).starts_line() { return box.range.end }
-  numbered_options.at(@page, box.range.end)?.end else box.range.end
+  numbering.beside_box(@page, box.range.end)?.end else box.range.end
 }
 
 // If one of a group's options that wasn't read is here with an unclear box, returns its end.

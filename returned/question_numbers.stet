@@ -1,7 +1,7 @@
 // Knows which question each number stands for, and recognizes a line that starts with one.
 
 import ../blank/layout { Layout }
-import ../blank/pieces
+import ../text/numbering
 import ../text/tokens { Page, Range }
 import ./labels { Labels }
 
@@ -67,22 +67,11 @@ pub fn Numbers.is_asked(self, number: Number) -> Bool { @anchors.has(number.key)
 
 pub fn Numbers.anchor(self, number: Number) -> Size? { try @anchors.get(number.key) }
 
-// Returns the number at a token, if it's like "12.", "2b)" or "3.1:" and nothing touches it.
+// Returns the number at a token, if it's typed as an answer's is.
 pub fn at(page: Page, start: Int) -> Number? {
-  is_ordinal =
-    pieces.is_ordinal(page, start) and page.spelling(start).bytes.any(byte => byte.is_digit())
-  if not (is_ordinal or page.is_number(start)) { return none }
-  var mark = start + 1
-  while page.key(mark) == "."
-      and [mark, mark + 1].all(part => page.gap(part) is :joined)
-      and page.is_number(mark + 1) {
-    mark += 2
-  }
-
-  if page.gap(mark) is not :joined or page.gap(mark + 1) is :joined { return none }
-  if page.spelling(mark) is not "." | ")" | ":" { return none }
-  digits = page.text_of(Range { start, end: mark })
-  Number { range: Range { start, end: mark + 1 }, key: key_of(digits), value: digits.to_int() }
+  range = try numbering.before_answer(page, start)
+  digits = page.text_of(Range { start, end: range.end - 1 })
+  Number { range, key: key_of(digits), value: digits.to_int() }
 }
 
 // Returns the number that starts a line, if a token is the first after it, apart from decoration.

@@ -5,6 +5,7 @@ import ../blank/anchors { Anchor }
 import ../blank/layout { Layout }
 import ../blank/pieces
 import ../text/boxes { CheckBox }
+import ../text/numbering
 import ../text/prompt_marks
 import ../text/tokens { Page, Range }
 import ./dashes
@@ -125,7 +126,7 @@ fn Finder.answer(self, place: Place) -> List<Match> {
 // The 2 in "2. Size: M" names no option, even where that line isn't one of the form's.
 fn Finder.starts_question(self, place: Place, start: Int) -> Bool {
   if not @page.gap(start).starts_line() or @page.key(start) is "y" | "n" { return false }
-  words = pieces.numbering_end(@page, start) else return false
+  words = numbering.before_words(@page, start)?.end else return false
   name = @names.at(@page, place.group, Range { ..place.text, start }) else return false
   name.is_short
     and name.words.end <= words
@@ -136,7 +137,9 @@ fn Finder.starts_question(self, place: Place, start: Int) -> Bool {
 
 fn Finder.starts_option(self, place: Place, at: Int) -> Bool {
   name = @names.at(@page, place.group, Range { ..place.text, start: at }) else return false
-  if name.is_short and pieces.numbering_end(@page, at) is some(words) and name.words.end <= words {
+  if name.is_short
+      and numbering.before_words(@page, at)?.end is some(words)
+      and name.words.end <= words {
     return false
   }
 
