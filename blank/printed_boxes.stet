@@ -17,14 +17,14 @@ const example_words = [
 ]
 
 // Where a line's boxes stand among its words.
-type Place = first | after_label | last
+type BoxPosition = first | after_label | last
 
 // A line that may be a part of a list of options.
-data Item { line: Range, row: List<CheckBox>, place: Place }
+data BoxedLine { line: Range, row: List<CheckBox>, position: BoxPosition }
 
 pub fn find(page: Page) -> Boxes {
   letters = numbered_options.letters_like_boxes(page)
-  var found = Boxes(), list = List<Item>(), start = 0
+  var found = Boxes(), list = List<BoxedLine>(), start = 0
   while start < page.size() {
     line = Range { start, end: page.line_end(start, limit: page.size()) }
     start = line.end
@@ -91,8 +91,8 @@ fn ticked_line(page: Page, start: Int) -> CheckBox? {
 fn has_x(page: Page, box: CheckBox) -> Bool { page.key_of(box.range) is "[x]" | "(x)" | "☒" }
 
 // "[x] Tea" is an option even by itself, as it is in Markdown.
-fn is_done_task(page: Page, item: Item) -> Bool {
-  item.place is :first and not item.row[0].is_round and item.row.all(box => has_x(page, box))
+fn is_done_task(page: Page, item: BoxedLine) -> Bool {
+  item.position is :first and not item.row[0].is_round and item.row.all(box => has_x(page, box))
 }
 
 // The box in "Agree? [x]" is its label's own. But "Tick yours: [x]" may show how to mark the
@@ -110,11 +110,11 @@ fn is_ticked_answer(page: Page, box: CheckBox, line: Range) -> Bool {
   true
 }
 
-fn item_in(page: Page, line: Range, row: [CheckBox]) -> Item? {
+fn item_in(page: Page, line: Range, row: [CheckBox]) -> BoxedLine? {
   first = (try row.first()).range
   start = numbering_start(page, line, first.start)
   last_end = row[row.size - 1].range.end
-  place: Place = if pieces.lead_end(page, line.start, stops_at_box: true) >= start {
+  position: BoxPosition = if pieces.lead_end(page, line.start, stops_at_box: true) >= start {
     :first
   } else if is_example(page, start) {
     return none
@@ -129,7 +129,7 @@ fn item_in(page: Page, line: Range, row: [CheckBox]) -> Item? {
     return none
   }
 
-  Item { line, row, place }
+  BoxedLine { line, row, position }
 }
 
 // Returns where a box's own numbering starts, or else where the box does.
@@ -147,12 +147,12 @@ fn is_example(page: Page, box: Int) -> Bool {
 }
 
 // Whether a list goes on in this line, which is either another item or an explanation of the last.
-fn goes_on(page: Page, last: Item, line: Range, item: Item?) -> Bool {
+fn goes_on(page: Page, last: BoxedLine, line: Range, item: BoxedLine?) -> Bool {
   indent = page.tokens[line.start].column - page.tokens[last.line.start].column
   next = item else return indent > 0 and page.gap(line.start) is :line
   is_bulleted = page.is_decoration(line.start) and page.key(line.start) == page.key(last.line.start)
   if page.gap(line.start) is :paragraph and not is_bulleted { return false }
-  last.row[0].is_round == next.row[0].is_round and match (last.place, next.place) {
+  last.row[0].is_round == next.row[0].is_round and match (last.position, next.position) {
     (:after_label, :first) => true
     (:last, :last) => not any at in line.start..next.row[0].range.start {
       prompt_marks.asks(page, at)
@@ -163,16 +163,16 @@ fn goes_on(page: Page, last: Item, line: Range, item: Item?) -> Bool {
 }
 
 // These are common as bullets, even right above a list of empty boxes.
-fn starts_solid(page: Page, item: Item) -> Bool {
+fn starts_solid(page: Page, item: BoxedLine) -> Bool {
   page.key(item.line.start) is "■" | "●" | "⚫" | "✅" | "☑"
 }
 
-fn has_asterisk(page: Page, item: Item) -> Bool {
+fn has_asterisk(page: Page, item: BoxedLine) -> Bool {
   item.row.size == 1 and page.key(item.row[0].range.start + 1) is "*" | "+"
 }
 
 // A list's marked boxes are real if it has an empty one too, or several with an x.
-fn add_list(page: Page, list: [Item], edit found: Boxes) {
+fn add_list(page: Page, list: [BoxedLine], edit found: Boxes) {
   all = list.flat_map(item => item.row)
   if not (all.any(box => not box.is_marked) or all.count(box => has_x(page, box)) >= 2) { return }
   has_label = follows_label(page, list[0].line)
@@ -183,18 +183,21 @@ fn add_list(page: Page, list: [Item], edit found: Boxes) {
       continue
     }
 
-    if at == 0 and item.place is :last and has_asterisk(page, item) and not has_label { continue }
+    if at == 0 and item.position is :last and has_asterisk(page, item) and not has_label {
+      continue
+    }
+
     if at > 0 and at == list.size - 1 and is_footnote(page, item, list[at - 1]) { continue }
     for box in item.row { found[box.range.start] = box }
   }
 }
 
 // Whether a line such as "(*) Required" or "(+) costs extra" only explains the list above it.
-fn is_footnote(page: Page, item: Item, above: Item) -> Bool {
+fn is_footnote(page: Page, item: BoxedLine, above: BoxedLine) -> Bool {
   words = page.wording(item.line).lower_ascii()
   is_unlike = page.starts_lowercase(item.row[0].range.end)
     and not page.starts_lowercase(above.row[0].range.end)
-  item.place is :first
+  item.position is :first
     and has_asterisk(page, item)
     and (is_unlike or words.contains("required") or words.contains("mandatory"))
 }

@@ -6,17 +6,17 @@ import ../blank/layout { Layout }
 import ./labels { Labels }
 
 // What's known of an anchor. `title` and `leader` are the last ones up to it, or the anchor itself.
-pub data Part { is_label: Bool, is_repeated: Bool, title: Size?, leader: Size? }
+pub data Standing { is_label: Bool, is_repeated: Bool, title: Size?, leader: Size? }
 
-pub data Leaders { parts: List<Part>, has_repeated: Bool }
+pub data Leaders { standings: List<Standing>, has_repeated: Bool }
 
 pub fn Leaders.new(layout: Layout, labels: Labels) -> Leaders {
-  var parts = List<Part>(), title: Size? = none
+  var standings = List<Standing>(), title: Size? = none
   var on_form = Map<Text, Int>(), under_title = Map<(Size?, Text), Int>()
   for at, anchor in layout.anchors {
     if anchor.role is :title { title = at }
     is_label = anchor.role is :label or labels.starts_field(layout, at)
-    parts.push(Part { is_label, is_repeated: false, title, leader: none })
+    standings.push(Standing { is_label, is_repeated: false, title, leader: none })
     if is_label {
       on_form.increment(words_of(anchor))
       under_title.increment((title, name_of(anchor)))
@@ -24,17 +24,18 @@ pub fn Leaders.new(layout: Layout, labels: Labels) -> Leaders {
   }
 
   var leader: Size? = none
-  for at, edit part in parts {
+  for at, edit standing in standings {
     anchor = layout.anchors[at]
-    part.is_repeated = part.is_label and on_form.get(words_of(anchor)) != 1
-    if part.title == at or part.is_label and under_title.get((part.title, name_of(anchor))) == 1 {
+    standing.is_repeated = standing.is_label and on_form.get(words_of(anchor)) != 1
+    if standing.title == at
+        or standing.is_label and under_title.get((standing.title, name_of(anchor))) == 1 {
       leader = at
     }
 
-    part.leader = leader
+    standing.leader = leader
   }
 
-  Leaders { has_repeated: parts.any(part => part.is_repeated), parts }
+  Leaders { has_repeated: standings.any(standing => standing.is_repeated), standings }
 }
 
 fn words_of(anchor: Anchor) -> Text {

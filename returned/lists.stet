@@ -10,7 +10,7 @@ import ./question_numbers { Number }
 import ./wrapping
 
 // A text answer that's being typed: where its label ends, and the column that its line starts in.
-data Answer { room: Room, label_end: Int, margin: Int }
+data OpenAnswer { room: Room, label_end: Int, margin: Int }
 
 // The last item of a list. Numbers that are set to the right end in one column.
 data Item { value: Int, column: Int, end_column: Int }
@@ -18,7 +18,7 @@ data Item { value: Int, column: Int, end_column: Int }
 pub type Lists {
   page: read Page,
   margin: Int = 1,
-  answer: Answer? = none,
+  answer: OpenAnswer? = none,
   // The lists that may go on, from the outermost.
   open: List<Item> = [],
   // The line and the field of the last label or option.
@@ -43,7 +43,7 @@ pub fn Lists.pass(edit self, layout: Layout, found: Match) {
   @is_closed = false
   field = layout.fields[found.write_in(layout) else own else return]
   if not field.is_group() {
-    @answer = Answer { room: field.room, label_end: found.range.end, margin: @margin }
+    @answer = OpenAnswer { room: field.room, label_end: found.range.end, margin: @margin }
   }
 }
 
@@ -85,7 +85,7 @@ fn Lists.add_item(edit self, number: Number, value: Int) -> Bool {
 }
 
 // An answer with little room ends at an empty line, as it does when its text is given out.
-fn Lists.ends_before(self, answer: Answer, line: Range) -> Bool {
+fn Lists.ends_before(self, answer: OpenAnswer, line: Range) -> Bool {
   if @page.gap(line.start) is not :paragraph or line.start <= answer.label_end { return false }
   has_spare_blank = pieces.is_rule(@page, line.start - 1)
   match answer.room {

@@ -10,7 +10,7 @@ import ../text/prompt_marks
 import ../text/tokens { Page, Range }
 import ./indents { Indents }
 import ./index { Index }
-import ./leaders { Part }
+import ./leaders { Standing }
 import ./matching { Match }
 
 type Search {

@@ -6,14 +6,14 @@ import ../blank/layout { Layout }
 import ../text/tokens { Page, Range }
 
 // An option, by its place in its group, and the anchor that has its box.
-pub data Choice { option: Size, anchor: Size }
+pub data NamedOption { option: Size, anchor: Size }
 
-// Where words could name two options, an earlier kind wins. Two of one kind name neither.
-type Kind = name | alias | numbering
-data Meaning { choice: Choice, kind: Kind, is_shared: Bool }
+// Where words could name two options, an earlier source wins. Two from one source name neither.
+type Source = name | alias | numbering
+data Meaning { choice: NamedOption, source: Source, is_shared: Bool }
 
 // Some words that name an option. They're short if they aren't its name itself, as "Y" and "b" are.
-pub data Name { choice: Choice, words: Range, is_short: Bool }
+pub data Name { choice: NamedOption, words: Range, is_short: Bool }
 
 // A trie of tokens. Each field's root has the field's own number.
 pub type Names { edges: Map<(Size, Text), Size>, meanings: List<Meaning?> }
@@ -27,26 +27,32 @@ pub fn Names.new(layout: Layout) -> Names {
       names.add_option(
         group,
         options,
-        Choice { option: option.index, anchor: number },
+        NamedOption { option: option.index, anchor: number },
         anchor.number,
       )
     }
 
     // A lone box that has no words of its own is named after its label, which chooses nothing.
     if anchor.bare_boxes == 1 {
-      names.add_yes(group, Choice { option: 0, anchor: number })
+      names.add_yes(group, NamedOption { option: 0, anchor: number })
       continue
     }
 
     for option in 0..anchor.bare_boxes {
-      names.add_option(group, options, Choice { option, anchor: number }, none)
+      names.add_option(group, options, NamedOption { option, anchor: number }, none)
     }
   }
 
   names
 }
 
-fn Names.add_option(edit self, group: Size, options: [Text], choice: Choice, numbering: Text?) {
+fn Names.add_option(
+  edit self,
+  group: Size,
+  options: [Text],
+  choice: NamedOption,
+  numbering: Text?,
+) {
   name = options[choice.option]
   @add(group, name, choice, :name)
   match name.lower_ascii() {
@@ -63,11 +69,11 @@ fn Names.add_option(edit self, group: Size, options: [Text], choice: Choice, num
   }
 }
 
-fn Names.add_yes(edit self, group: Size, choice: Choice) {
+fn Names.add_yes(edit self, group: Size, choice: NamedOption) {
   for word in ["yes", "y"] { @add(group, word, choice, :alias) }
 }
 
-fn Names.add(edit self, group: Size, words: Str, choice: Choice, kind: Kind) {
+fn Names.add(edit self, group: Size, words: Str, choice: NamedOption, source: Source) {
   page = tokens.split(words)
   var node = group
   for at in 0..page.size() {
@@ -77,11 +83,11 @@ fn Names.add(edit self, group: Size, words: Str, choice: Choice, kind: Kind) {
 
   var is_shared = false
   if @meanings[node] is some(other) {
-    if Int(other.kind) < Int(kind) { return }
-    is_shared = other.kind == kind and (other.is_shared or other.choice != choice)
+    if Int(other.source) < Int(source) { return }
+    is_shared = other.source == source and (other.is_shared or other.choice != choice)
   }
 
-  @meanings[node] = Meaning { choice, kind, is_shared }
+  @meanings[node] = Meaning { choice, source, is_shared }
 }
 
 fn folded(page: Page, at: Int) -> Text {
@@ -98,7 +104,7 @@ pub fn Names.at(self, page: Page, group: Size, text: Range) -> Name? {
     meaning = @meanings[node] else continue
     if is_spaced_dash(page, at) { continue }
     words = Range { start: text.start, end: at + 1 }
-    name = Name { choice: meaning.choice, words, is_short: meaning.kind is not :name }
+    name = Name { choice: meaning.choice, words, is_short: meaning.source is not :name }
     longest = if meaning.is_shared { none } else { name }
   }
 

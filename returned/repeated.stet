@@ -14,12 +14,13 @@ type Tie =
   | in_section
   | untied
 
-fn Search.part(self, anchor: Size) -> read Part { @index.leaders.parts[anchor] }
+fn Search.standing(self, anchor: Size) -> read Standing { @index.leaders.standings[anchor] }
 
 // Returns what a label that was found in the form's order is, given the one before it.
 fn Search.led(self, found: Match) -> Match? {
   may_be_longer = @anchor(found).is_prompt and not @has_mark(found)
-  is_doubtful = @part(found.anchor).is_repeated or @part(found.anchor).is_label and may_be_longer
+  is_doubtful =
+    @standing(found.anchor).is_repeated or @standing(found.anchor).is_label and may_be_longer
   if not is_doubtful or found.is_number { return none }
   is_in_order = @previous?.is_moved != true
   reach = @reach()
@@ -60,11 +61,11 @@ fn Search.moved_label(self, candidates: [Match]) -> Size? {
     .map(found => (@tie(found.anchor, reach), found))
     .min_by(((tie, _)) => Int(tie))
 
-  is_known = tie is not :untied and @part(best.anchor).is_repeated or fitting.size == 1
+  is_known = tie is not :untied and @standing(best.anchor).is_repeated or fitting.size == 1
 
   // On its leader's line, it needs no more to show it than it would in the form's order.
   is_beside = tie is :follows
-    and @part(best.anchor).is_repeated
+    and @standing(best.anchor).is_repeated
     and @previous?.is_moved == true
     and not @anchor(best).gap.starts_line()
   if is_known and (best.is_clear or is_beside) and not best.is_contested {
@@ -76,8 +77,9 @@ fn Search.moved_label(self, candidates: [Match]) -> Size? {
 
 // Once something has moved, a later place may only have been given a label by the form's order.
 fn Search.is_free(self, found: Match) -> Bool {
-  may_take =
-    @has_moved and @part(found.anchor).is_repeated and matching.starts_cell(@page, @start_of(found))
+  may_take = @has_moved
+    and @standing(found.anchor).is_repeated
+    and matching.starts_cell(@page, @start_of(found))
   not (if may_take { @added.has(found.anchor) } else { @used.has(found.anchor) })
 }
 
@@ -88,7 +90,7 @@ fn Search.best_fitting(self, candidates: [Match]) -> List<Match> {
   })
 
   if is_other_option { return [] }
-  labels = candidates.filter(found => @part(found.anchor).is_label)
+  labels = candidates.filter(found => @standing(found.anchor).is_label)
   fits = labels.map(found => @fit(found))
   best = fits.max()
   var fitting = List<Match>()
@@ -122,7 +124,7 @@ fn Search.lead_of(self, found: Match) -> Str {
 fn Search.reach(self) -> Range {
   start = @previous.map(last => last.anchor + 1) else 0
   var end: Int = start
-  while end < @layout.anchors.size and not (@part(end).leader == end and @used.has(Size(end))) {
+  while end < @layout.anchors.size and not (@standing(end).leader == end and @used.has(Size(end))) {
     end += 1
   }
 
@@ -133,12 +135,12 @@ fn Search.tie(self, label: Size, reach: Range) -> Tie {
   last = @previous?.anchor
   if last is some(at) and @layout.repeat_of_anchor(at) is not none { return :untied }
   if reach.start <= label < reach.end {
-    is_next = last is some(at) and @part(at).leader == @part(label - 1).leader
+    is_next = last is some(at) and @standing(at).leader == @standing(label - 1).leader
     return if is_next { :follows } else { :follows_deleted }
   }
 
-  Part { leader, title, .. } = @part(label)
-  if last is some(at) and @part(at).leader == leader { return :shares_leader }
+  Standing { leader, title, .. } = @standing(label)
+  if last is some(at) and @standing(at).leader == leader { return :shares_leader }
   if title == @title and (leader == title or leader == label) { :in_section } else { :untied }
 }
 

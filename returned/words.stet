@@ -27,7 +27,7 @@ pub data Finder {
 
 // The text that may answer a group. It comes after a match, and the matches inside it are hints,
 // or labels that may only be names.
-data Place { group: Size, after: Size, text: Range, inside: [Match] }
+data AnswerArea { group: Size, after: Size, text: Range, inside: [Match] }
 
 // Returns the matches with the names among them. A match that's inside a name is left out.
 pub fn Finder.with_names(self) -> List<Match> {
@@ -75,14 +75,14 @@ pub fn Finder.names_after(self, at: Size) -> List<Match> {
   if text.start == text.end { return [] }
 
   // The end of a list of sub-options may be the end of their outer list too.
-  var place = Place { group, after: at, text, inside }
+  var area = AnswerArea { group, after: at, text, inside }
   loop {
-    follows_box = not @matches[at].boxes.is_empty() or place.group != group
-    if follows_box and next is some(later) and @is_in_list(later, place.group) { return [] }
-    found = @answer(place)
+    follows_box = not @matches[at].boxes.is_empty() or area.group != group
+    if follows_box and next is some(later) and @is_in_list(later, area.group) { return [] }
+    found = @answer(area)
     if found.any(name => @printed.has(residue.scrap(@page, @matches, name.range))) { return [] }
     if not found.is_empty() { return found }
-    place.group = @layout.fields[place.group].outer else return []
+    area.group = @layout.fields[area.group].outer else return []
   }
 }
 
@@ -105,59 +105,59 @@ fn Finder.is_in_list(self, found: Match, group: Size) -> Bool {
   field is not none
 }
 
-fn Finder.answer(self, place: Place) -> List<Match> {
-  start = @start_of_answer(place) else return []
-  if @starts_question(place, start) { return [] }
-  found = @read_names(place, start)
+fn Finder.answer(self, area: AnswerArea) -> List<Match> {
+  start = @start_of_answer(area) else return []
+  if @starts_question(area, start) { return [] }
+  found = @read_names(area, start)
   last = found.last() else return []
   end = last.range.end
 
   // A line of its own may be the start of the next question, as in "Cell Phone:".
-  shares_line = not @page.gap(place.text.end).starts_line()
-    and @page.tokens[place.text.end].line == @page.tokens[start].line
+  shares_line = not @page.gap(area.text.end).starts_line()
+    and @page.tokens[area.text.end].line == @page.tokens[start].line
   if shares_line and @page.gap(start).starts_line() { return [] }
 
   // A scanner may have lost the boxes of a list with one option to a line.
-  below = @skip_hints(place, @page.line_end(end - 1, limit: place.text.end))
-  is_list = not last.opens_blank and @starts_option(place, below)
-  if is_list or @has_lost_box(place, found) { [] } else { found }
+  below = @skip_hints(area, @page.line_end(end - 1, limit: area.text.end))
+  is_list = not last.opens_blank and @starts_option(area, below)
+  if is_list or @has_lost_box(area, found) { [] } else { found }
 }
 
 // The 2 in "2. Size: M" names no option, even where that line isn't one of the form's.
-fn Finder.starts_question(self, place: Place, start: Int) -> Bool {
+fn Finder.starts_question(self, area: AnswerArea, start: Int) -> Bool {
   if not @page.gap(start).starts_line() or @page.key(start) is "y" | "n" { return false }
   words = numbering.before_words(@page, start)?.end else return false
-  name = @names.at(@page, place.group, Range { ..place.text, start }) else return false
+  name = @names.at(@page, area.group, Range { ..area.text, start }) else return false
   name.is_short
     and name.words.end <= words
-    and any at in words..@page.line_end(start, limit: place.text.end) {
+    and any at in words..@page.line_end(start, limit: area.text.end) {
       prompt_marks.asks(@page, at)
     }
 }
 
-fn Finder.starts_option(self, place: Place, at: Int) -> Bool {
-  name = @names.at(@page, place.group, Range { ..place.text, start: at }) else return false
+fn Finder.starts_option(self, area: AnswerArea, at: Int) -> Bool {
+  name = @names.at(@page, area.group, Range { ..area.text, start: at }) else return false
   if name.is_short
       and numbering.before_words(@page, at)?.end is some(words)
       and name.words.end <= words {
     return false
   }
 
-  end = @name_end(place, name.words.end)
-  @may_end(place, end)
+  end = @name_end(area, name.words.end)
+  @may_end(area, end)
     or @page.key(end) is "_" | "and"
     or @leads_to_blank(name, end)
-    or @names.at(@page, place.group, Range { ..place.text, start: end }) is not none
+    or @names.at(@page, area.group, Range { ..area.text, start: end }) is not none
 }
 
 // Returns where the typed text starts, beside the last part of a group or on the next line.
-fn Finder.start_of_answer(self, place: Place) -> Int? {
-  last = @matches[place.after]
-  var start = @skip_hints(place, place.text.start)
-  if not last.boxes.is_empty() { start = try @after_boxes(place, start) }
-  if start >= place.text.end { return none }
-  line = Range { start, end: @page.line_end(start, limit: place.text.end) }
-  is_left_out = @hint_end(place, start) is not none or @page.is_skipped(start)
+fn Finder.start_of_answer(self, area: AnswerArea) -> Int? {
+  last = @matches[area.after]
+  var start = @skip_hints(area, area.text.start)
+  if not last.boxes.is_empty() { start = try @after_boxes(area, start) }
+  if start >= area.text.end { return none }
+  line = Range { start, end: @page.line_end(start, limit: area.text.end) }
+  is_left_out = @hint_end(area, start) is not none or @page.is_skipped(start)
   if is_left_out or edges.ends_message(@page, line) or @is_under_another(last, start) {
     return none
   }
@@ -167,19 +167,19 @@ fn Finder.start_of_answer(self, place: Place) -> Int? {
 
 // Steps over what's left of the last box's line, if that's its blank or a remark with no name in
 // it. Returns none if the next line may be more of what's typed there.
-fn Finder.after_boxes(self, place: Place, start: Int) -> Int? {
-  has_blank = @matches[place.after].write_in(@layout) is not none
+fn Finder.after_boxes(self, area: AnswerArea, start: Int) -> Int? {
+  has_blank = @matches[area.after].write_in(@layout) is not none
   var at = start
-  while has_blank and at < place.text.end and pieces.is_rule(@page, at) {
-    at = @skip_hints(place, at + 1)
+  while has_blank and at < area.text.end and pieces.is_rule(@page, at) {
+    at = @skip_hints(area, at + 1)
   }
 
-  if @ends_line(place, at) { return at }
-  rest = Range { start: at, end: @page.line_end(at, limit: place.text.end) }
-  if not has_blank and @has_name(place, rest, besides: Set()) { return at }
+  if @ends_line(area, at) { return at }
+  rest = Range { start: at, end: @page.line_end(at, limit: area.text.end) }
+  if not has_blank and @has_name(area, rest, besides: Set()) { return at }
   is_question = any mark in rest.start..rest.end { prompt_marks.asks(@page, mark) }
   may_wrap = @page.gap(rest.end) is :line and (has_blank or @page.starts_lowercase(rest.end))
-  if is_question or may_wrap { none } else { @skip_hints(place, rest.end) }
+  if is_question or may_wrap { none } else { @skip_hints(area, rest.end) }
 }
 
 // Whether a line starts in the column of a field that's further left than a group.
@@ -195,22 +195,22 @@ fn Finder.is_under_another(self, last: Match, start: Int) -> Bool {
 }
 
 // Returns the index of the match that ends its text.
-fn Place.next(self) -> Int { @after + @inside.size + 1 }
+fn AnswerArea.next(self) -> Int { @after + @inside.size + 1 }
 
 // If one of the form's hints starts at a token, returns its end.
-fn Finder.hint_end(self, place: Place, at: Int) -> Int? { @hint_at(place, at)?.range.end }
+fn Finder.hint_end(self, area: AnswerArea, at: Int) -> Int? { @hint_at(area, at)?.range.end }
 
-fn Finder.hint_at(self, place: Place, at: Int) -> Match? {
-  hint = try place.inside.get(place.inside.partition_point(found => found.range.start < at))
+fn Finder.hint_at(self, area: AnswerArea, at: Int) -> Match? {
+  hint = try area.inside.get(area.inside.partition_point(found => found.range.start < at))
   if hint.range.start == at and @anchor(hint).role is :hint(_) { hint } else { none }
 }
 
 // Steps over the hints of a group, and of the fields under it.
-fn Finder.skip_hints(self, place: Place, start: Int) -> Int {
+fn Finder.skip_hints(self, area: AnswerArea, start: Int) -> Int {
   var at = start
-  while @hint_at(place, at) is some(hint)
+  while @hint_at(area, at) is some(hint)
       and @anchor(hint).field is some(own)
-      and own >= place.group {
+      and own >= area.group {
     at = hint.range.end
   }
 
@@ -218,15 +218,15 @@ fn Finder.skip_hints(self, place: Place, start: Int) -> Int {
 }
 
 // Returns the names that start at a token, if nothing but a remark follows them on their line.
-fn Finder.read_names(self, place: Place, start: Int) -> List<Match> {
+fn Finder.read_names(self, area: AnswerArea, start: Int) -> List<Match> {
   var found = List<Match>(), end = start, at = start
-  while @names.at(@page, place.group, Range { start: at, end: place.text.end }) is some(name) {
+  while @names.at(@page, area.group, Range { start: at, end: area.text.end }) is some(name) {
     // What's between two names was typed too, so it's in the answer's position.
     words = Range { start: end, end: name.words.end }
-    after = @name_end(place, words.end)
-    next = @separator_end(place, after)
-    opens_blank = @opens_blank(place, name, after)
-    if next is none and not (opens_blank or @may_end(place, after)) { break }
+    after = @name_end(area, words.end)
+    next = @separator_end(area, after)
+    opens_blank = @opens_blank(area, name, after)
+    if next is none and not (opens_blank or @may_end(area, after)) { break }
     found.push(Match {
       anchor: name.choice.anchor,
       range: Range { start: end, end: if opens_blank { @blank_start(name, after) } else { after } },
@@ -241,30 +241,30 @@ fn Finder.read_names(self, place: Place, start: Int) -> List<Match> {
     at = next else break
   }
 
-  if found.is_empty() or not @may_end(place, end) { return [] }
-  goes_on = end < place.text.end and @page.gap(end) is :line and @page.key(end) is "or" | "and"
-  if @ends_line(place, end) and not goes_on { return found }
+  if found.is_empty() or not @may_end(area, end) { return [] }
+  goes_on = end < area.text.end and @page.gap(end) is :line and @page.key(end) is "or" | "and"
+  if @ends_line(area, end) and not goes_on { return found }
   if @page.key(end) == "." { found[found.size - 1].range.end += 1 }
   chosen = Set.of(found.map(name => name.named))
-  remark = @remark(place, end)
-  is_box = @has_box(place, found[found.size - 1], remark)
-  if is_box or @has_name(place, remark, besides: chosen) { [] } else { found }
+  remark = @remark(area, end)
+  is_box = @has_box(area, found[found.size - 1], remark)
+  if is_box or @has_name(area, remark, besides: chosen) { [] } else { found }
 }
 
 // A name may still have its hints after it.
-fn Finder.name_end(self, place: Place, words_end: Int) -> Int {
+fn Finder.name_end(self, area: AnswerArea, words_end: Int) -> Int {
   var end = words_end
-  while not @page.gap(end).starts_line() and @hint_end(place, end) is some(after) { end = after }
+  while not @page.gap(end).starts_line() and @hint_end(area, end) is some(after) { end = after }
 
   // A hint may have started inside the name.
-  last = place.inside.get(place.inside.partition_point(hint => hint.range.start < end) - 1)
+  last = area.inside.get(area.inside.partition_point(hint => hint.range.start < end) - 1)
   if last is some(hint) and @anchor(hint).role is :hint(_) { max(end, hint.range.end) } else { end }
 }
 
 // Whether a name goes on like "Other: juice". In "Other: ____", it has only lost its box.
-fn Finder.opens_blank(self, place: Place, name: Name, at: Int) -> Bool {
-  if @ends_line(place, at) or not @leads_to_blank(name, at) { return false }
-  not (pieces.is_rule(@page, at + 1) and @ends_line(place, @skip_hints(place, at + 2)))
+fn Finder.opens_blank(self, area: AnswerArea, name: Name, at: Int) -> Bool {
+  if @ends_line(area, at) or not @leads_to_blank(name, at) { return false }
+  not (pieces.is_rule(@page, at + 1) and @ends_line(area, @skip_hints(area, at + 2)))
 }
 
 // Whether an option has a blank, and a colon or a dash is at a token.
@@ -282,15 +282,15 @@ fn Finder.blank_start(self, name: Name, at: Int) -> Int {
   if is_sign { at } else { at + 1 }
 }
 
-fn Finder.ends_line(self, place: Place, at: Int) -> Bool {
-  at >= place.text.end or @page.gap(at).starts_line()
+fn Finder.ends_line(self, area: AnswerArea, at: Int) -> Bool {
+  at >= area.text.end or @page.gap(at).starts_line()
 }
 
 // If a comma, an "and" or both are at a token, returns where the next name would start.
-fn Finder.separator_end(self, place: Place, start: Int) -> Int? {
+fn Finder.separator_end(self, area: AnswerArea, start: Int) -> Int? {
   var end = start
   for word in [",", "and"] {
-    if end < place.text.end and @page.key(end) == word and @page.gap(end) is not :paragraph {
+    if end < area.text.end and @page.key(end) == word and @page.gap(end) is not :paragraph {
       end += 1
     }
   }
@@ -299,8 +299,8 @@ fn Finder.separator_end(self, place: Place, start: Int) -> Int? {
 }
 
 // Whether the names may end at a token, with their line or before a remark.
-fn Finder.may_end(self, place: Place, at: Int) -> Bool {
-  if @ends_line(place, at) { return true }
+fn Finder.may_end(self, area: AnswerArea, at: Int) -> Bool {
+  if @ends_line(area, at) { return true }
   is_joined = @page.gap(at + 1) is :joined
   match @page.key(at) {
     "," => not (is_joined and @page.is_number(at - 1) and @page.is_number(at + 1))
@@ -311,7 +311,7 @@ fn Finder.may_end(self, place: Place, at: Int) -> Bool {
 }
 
 // Whether a remark is only what's left of an option, as in "M [#]", "1. [no] M" or "1. [ ] Mm".
-fn Finder.has_box(self, place: Place, name: Match, remark: Range) -> Bool {
+fn Finder.has_box(self, area: AnswerArea, name: Match, remark: Range) -> Bool {
   has_clear_box = any at in remark.start..remark.end { boxes.stands_at(@page, at) }
   start = if @page.key(remark.start) == "." { remark.start + 1 } else { remark.start }
   if has_clear_box or boxes.at(@page, start) is not none { return true }
@@ -321,31 +321,31 @@ fn Finder.has_box(self, place: Place, name: Match, remark: Range) -> Bool {
   }
 
   not has_word
-    or @names.at(@page, place.group, Range { ..remark, start: box.end }) is not none
-    or @layout.fields[place.group].has_boxes_last and @is_missing(place, name)
+    or @names.at(@page, area.group, Range { ..remark, start: box.end }) is not none
+    or @layout.fields[area.group].has_boxes_last and @is_missing(area, name)
 }
 
 // A remark is the rest of its line, and goes on for as long as its sentence seems to.
-fn Finder.remark(self, place: Place, start: Int) -> Range {
-  var end = @page.line_end(start, limit: place.text.end)
-  while end < place.text.end
+fn Finder.remark(self, area: AnswerArea, start: Int) -> Range {
+  var end = @page.line_end(start, limit: area.text.end)
+  while end < area.text.end
       and @page.gap(end) is :line
       and (@page.starts_lowercase(end)
         or @page.key(end - 1) is "," | "or" | "and"
         or @page.bracket_end(start) is some(close) and close > end) {
-    end = @page.line_end(end, limit: place.text.end)
+    end = @page.line_end(end, limit: area.text.end)
   }
 
   Range { start, end }
 }
 
 // Whether some text names one of a group's options, apart from any hints in it.
-fn Finder.has_name(self, place: Place, text: Range, besides: Set<Size?>) -> Bool {
+fn Finder.has_name(self, area: AnswerArea, text: Range, besides: Set<Size?>) -> Bool {
   var at = text.start
   while at < text.end {
-    hint_end = @hint_end(place, at)
+    hint_end = @hint_end(area, at)
     name = if hint_end is none {
-      @names.at(@page, place.group, Range { ..text, start: at })
+      @names.at(@page, area.group, Range { ..text, start: at })
     } else {
       none
     }
@@ -372,10 +372,10 @@ fn Finder.is_meant(self, name: Name) -> Bool {
 }
 
 // The S in "S [ ] M [ ] L" has only lost its box, and so has the L in "[ ] S [ ] M L".
-fn Finder.has_lost_box(self, place: Place, found: [Match]) -> Bool {
+fn Finder.has_lost_box(self, area: AnswerArea, found: [Match]) -> Bool {
   [name] = found else return false
-  last = @matches[place.after]
-  next = @matches.get(place.next())
+  last = @matches[area.after]
+  next = @matches.get(area.next())
   is_before_box = next is some(option)
     and @anchor(option).role is :option(_)
     and option.range.start == name.range.end
@@ -384,7 +384,7 @@ fn Finder.has_lost_box(self, place: Place, found: [Match]) -> Bool {
   // The box may be its own, as in "a. [ ] Cat", or have been taken for another group's.
   is_numbering = @page.key(name.range.end - 1) is "." | ")"
   if is_before_box
-      and (is_numbering or next is some(option) and not @is_in_list(option, place.group)) {
+      and (is_numbering or next is some(option) and not @is_in_list(option, area.group)) {
     return true
   }
 
@@ -396,17 +396,16 @@ fn Finder.has_lost_box(self, place: Place, found: [Match]) -> Bool {
     else => false
   }
 
-  not is_apart and @is_missing(place, name)
+  not is_apart and @is_missing(area, name)
 }
 
 // Whether a name is beside some of its group's boxes, and its own isn't one of them.
-fn Finder.is_missing(self, place: Place, name: Match) -> Bool {
-  first = @matches[..=place.after].find_last_where(near => not @is_beside(near, place.group))
-  after = @matches[place.next()..]
-  count = after.find_where(near => not @is_beside(near, place.group)) else after.size
-  row = @matches[(first else -1) + 1..place.next() + count]
-  row.any(near => @is_in_list(near, place.group))
-    and not row.any(near => near.anchor == name.anchor)
+fn Finder.is_missing(self, area: AnswerArea, name: Match) -> Bool {
+  first = @matches[..=area.after].find_last_where(near => not @is_beside(near, area.group))
+  after = @matches[area.next()..]
+  count = after.find_where(near => not @is_beside(near, area.group)) else after.size
+  row = @matches[(first else -1) + 1..area.next() + count]
+  row.any(near => @is_in_list(near, area.group)) and not row.any(near => near.anchor == name.anchor)
 }
 
 fn Finder.is_beside(self, found: Match, group: Size) -> Bool {

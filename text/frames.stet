@@ -4,12 +4,12 @@ import ./boxes
 import ./tokens { Page, Range }
 
 // What a line may be to a table. A rule has several runs of dashes, and a divider has one.
-type Role = known | cells | rule | divider | other
+type LineKind = known | cells | rule | divider | other
 
 // Returns which tokens are the frames of the tables that some of a page's lines are known to be in.
 pub fn find(page: Page, is_known: fn(Range) -> Bool) -> List<Bool> {
   lines = page.lines()
-  roles = lines.map(line => if is_known(line) { Role.known } else { role_of(page, line) })
+  roles = lines.map(line => if is_known(line) { LineKind.known } else { role_of(page, line) })
   var is_in_table = roles.map(role => role is :known)
   for at in 1..lines.size {
     if not is_in_table[at - 1] or is_in_table[at] { continue }
@@ -49,7 +49,7 @@ pub fn has_frame(page: Page, line: Range) -> Bool {
 // Returns what a line says, however its cells are set apart.
 pub fn key_of(page: Page, line: Range) -> Text { page.key_of(line).replace("|", "") }
 
-fn role_of(page: Page, line: Range) -> Role {
+fn role_of(page: Page, line: Range) -> LineKind {
   if is_dashes(page, line) {
     return if line.end == line.start + 1 { :divider } else { :rule }
   }

@@ -9,12 +9,12 @@ import ./signatures { Signature }
 
 // An introduction is the header or the line that comes before an earlier message. What's `below` an
 // earlier message may be a reply to it, or only the end of its last answer.
-pub type Kind = reply | introduction | earlier | below
+pub type MessageKind = reply | introduction | earlier | below
 
 pub data Message {
   // Some whole lines, by their tokens, and how many quote marks they start with.
   lines: Range,
-  kind: Kind,
+  kind: MessageKind,
   depth: Int = 0,
   // Its lines that are the blank form word for word, if it starts with that.
   blank_form: Range? = none,
@@ -195,7 +195,7 @@ fn Cutter.follows_introduction(self, start: Int) -> Bool {
   @page.gap(line) is :paragraph or @page.key(line - 1) == ">"
 }
 
-fn Cutter.cut(edit self, start: Int, kind: Kind, depth: Int = 0) {
+fn Cutter.cut(edit self, start: Int, kind: MessageKind, depth: Int = 0) {
   @messages[@messages.size - 1].lines.end = start
   @messages.push(Message { lines: Range { start, end: @page.size() }, kind, depth })
   @reach = none

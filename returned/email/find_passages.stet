@@ -12,7 +12,7 @@ import ./edges
 import ./signatures { Content, Tracker }
 
 // An anchor that a label may be, and its field.
-data Candidate { anchor: Size, field: Size }
+data PossibleLabel { anchor: Size, field: Size }
 
 // Parts of the form that follow one another at one depth of quoting, with no introduction between.
 pub data Passage {
@@ -26,8 +26,8 @@ pub data Passage {
   // Whether its sender's closing or signature comes right after that.
   is_signed: Bool = false,
   depth: Int,
-  // The candidates of each label that's plainly one.
-  labels: List<List<Candidate>> = [],
+  // The possible readings of each label that's plainly one.
+  labels: List<List<PossibleLabel>> = [],
   // The furthest anchor that any of its parts has to be.
   reach: Size? = none,
   // The numbers of the lines of a signature that it ends in, and whether that has all its parts.
@@ -39,7 +39,7 @@ pub data Passage {
 // apart.
 data Introduction { lines: Range, depth: Int, body: Int? }
 
-type Scan {
+type PassageScan {
   layout: read Layout,
   index: read Index,
   // The copy with its quote marks, whose tokens the passages give, and the same without them.
@@ -76,7 +76,7 @@ pub fn find_passages(layout: Layout, index: Index, typed: Page) -> List<Passage>
 
 fn scan(layout: Layout, index: Index, typed: Page, edit page: Page) -> List<Passage> {
   page.after_colons = prose.find_after_colons(layout.anchors, index, page)
-  var state = Scan { layout, index, typed, page, lists: Lists.new(page) }
+  var state = PassageScan { layout, index, typed, page, lists: Lists.new(page) }
 
   var start = 0
   while start < page.size() {
@@ -93,7 +93,7 @@ fn scan(layout: Layout, index: Index, typed: Page, edit page: Page) -> List<Pass
   take state.passages
 }
 
-fn Scan.introduction_end(self, line: Range) -> Int? {
+fn PassageScan.introduction_end(self, line: Range) -> Int? {
   // A code block that a reply left open would seem to be closed by one in the quoted form.
   is_code = @page.is_fenced(line.start)
     and (@page.tokens[line.start].is_quoted or @typed.is_fenced(@typed_lines(line).start))
@@ -102,7 +102,7 @@ fn Scan.introduction_end(self, line: Range) -> Int? {
 }
 
 // Adds a header, and the blank form if that comes next. Returns their end.
-fn Scan.add_header(edit self, header: Range) -> Int {
+fn PassageScan.add_header(edit self, header: Range) -> Int {
   @lists.close()
   @seen = Set()
   @signature = Tracker.new()
@@ -131,7 +131,7 @@ fn Scan.add_header(edit self, header: Range) -> Int {
 }
 
 // If the blank form starts at a token, word for word, returns the end of its last line.
-fn Scan.blank_form_end(self, start: Int) -> Int? {
+fn PassageScan.blank_form_end(self, start: Int) -> Int? {
   var rest = @layout.key[..], end = start
   while end < @page.size() and not (rest.is_empty() and @page.gap(end).starts_line()) {
     if @page.key(end) != ">" { rest = try rest.strip_prefix(@page.key(end)) }
@@ -142,7 +142,7 @@ fn Scan.blank_form_end(self, start: Int) -> Int? {
 }
 
 // A message with none of the form's labels is left with the lines that introduce it and the next.
-fn Scan.add_introduction(edit self, words: Range) {
+fn PassageScan.add_introduction(edit self, words: Range) {
   var lines = @typed_lines(words)
   if @introduction is some(first) and edges.is_sure(@typed, first.lines) {
     lines.start = first.lines.start
@@ -159,7 +159,7 @@ fn Scan.add_introduction(edit self, words: Range) {
   }
 }
 
-fn Scan.add_line(edit self, line: Range) {
+fn PassageScan.add_line(edit self, line: Range) {
   depth = @page.quote_depth(line.start)
 
   // A reply may have been pasted into a code block, where no label is looked for.
@@ -191,7 +191,7 @@ fn Scan.add_line(edit self, line: Range) {
       .filter(each => @is_plain(each))
       .sorted_by(each => each.anchor)
       .filter_map(each => @index.labels.field_shown_by(each.anchor)
-        .map(field => Candidate { anchor: each.anchor, field }))
+        .map(field => PossibleLabel { anchor: each.anchor, field }))
 
     edit passage = @passages[@passages.size - 1]
     passage.reach = max(first.anchor, passage.reach else 0)
@@ -211,7 +211,7 @@ fn Scan.add_line(edit self, line: Range) {
 }
 
 // Returns the match for a line that answers by number.
-fn Scan.number_of(edit self, line: Range, depth: Int) -> Match? {
+fn PassageScan.number_of(edit self, line: Range, depth: Int) -> Match? {
   if @index.numbers.is_empty() { return none }
   found = by_number.match_at(@layout, @index, @page, line)?.number
 
@@ -225,7 +225,7 @@ fn Scan.number_of(edit self, line: Range, depth: Int) -> Match? {
 }
 
 // Notes the parts of the form that start at a token, which number_of needs to know of.
-fn Scan.note_parts(edit self, at: Int, found: [Match], depth: Int) {
+fn PassageScan.note_parts(edit self, at: Int, found: [Match], depth: Int) {
   if @index.numbers.is_empty() { return }
   plain = found.filter(each => @is_plain(each))
   if (plain.first() else found.first_where(each => not each.boxes.is_empty())) is some(part) {
@@ -241,7 +241,7 @@ fn Scan.note_parts(edit self, at: Int, found: [Match], depth: Int) {
 
 // Returns the labels, titles and options that start at a token, unless a hint has it. A form may
 // quote an example that starts with one of its labels.
-fn Scan.parts_at(edit self, at: Int) -> List<Match> {
+fn PassageScan.parts_at(edit self, at: Int) -> List<Match> {
   var matches = matching.matches_at(@layout.anchors, @index, @page, at), hidden_end = @hint_end
   for found in matches {
     anchor = @layout.anchors[found.anchor]
@@ -257,7 +257,7 @@ fn Scan.parts_at(edit self, at: Int) -> List<Match> {
 }
 
 // Lengthens the last passage as far as some words, or starts another with them.
-fn Scan.reach_line(edit self, words: Range, depth: Int) {
+fn PassageScan.reach_line(edit self, words: Range, depth: Int) {
   lines = @typed_lines(words)
   above = @introduction.take()
   introduction = if above is some(own) and own.depth <= depth { own.lines } else { none }
@@ -272,14 +272,14 @@ fn Scan.reach_line(edit self, words: Range, depth: Int) {
   }
 }
 
-fn Scan.is_plain(self, found: Match) -> Bool {
+fn PassageScan.is_plain(self, found: Match) -> Bool {
   anchor = @layout.anchors[found.anchor]
   start = matching.lead_start(@page, anchor, found.range.start)
   found.is_clear and (matching.starts_cell(@page, start) or not anchor.gap.starts_line())
 }
 
 // Returns the lines that some words are on, with their quote marks.
-fn Scan.typed_lines(self, words: Range) -> Range {
+fn PassageScan.typed_lines(self, words: Range) -> Range {
   Range {
     start: @typed.tokens.partition_point(token => token.line < @page.tokens[words.start].line),
     end: @typed.tokens.partition_point(token => token.line <= @page.tokens[words.end - 1].line),
