@@ -8,9 +8,8 @@ import ../text/tokens { Page, Range }
 import ./by_number
 import ./email/edges
 import ./index { Index }
-import ./matching { Match }
+import ./matching { Match, Matcher, Scope }
 import ./moved
-import ./prose
 import ./tables
 
 // This is less than any label scores. It makes a label that could come next in the form do so.
@@ -26,6 +25,9 @@ type Chains { links: List<Link>, best: List<Size?> }
 // start a cell or have the form's capitals.
 data Outer { start: Int = -1, end: Int = 0, is_sure: Bool = false, anchors: List<Size> = [] }
 
+// The matches that were chosen in a message, and the scope that they were looked for in.
+pub data Alignment { matches: List<Match>, scope: Scope }
+
 // Aligns a message that's quoted to some depth. Any marks beyond that are dropped too, if that lets
 // the form be found in it. `labeled` has the fields whose labels are in its other parts.
 pub fn find_form(
@@ -34,62 +36,66 @@ pub fn find_form(
   take page: Page,
   depth: Int = 0,
   labeled: [Size] = [],
-) -> (Page, List<Match>) {
+) -> (Page, Alignment) {
   from page
   claim result.0.text == old page.text
 
   if page.has_quotes() {
     extent = page.extent(page.all())
     var bare = tokens.split_part(page.text, extent, quotes: tokens.all_quotes)
-    matches = align_pasted(layout, index, edit bare, labeled)
+    aligned = align_pasted(layout, index, edit bare, labeled)
     has_more = bare.lines().any(line => bare.quote_depth(line.start) > depth)
-    if not has_more or edges.is_form_quoted(layout, bare, matches, depth) { return (bare, matches) }
+    if not has_more or edges.is_form_quoted(layout, bare, aligned.matches, depth) {
+      return (bare, aligned)
+    }
+
     if depth > 0 { page = tokens.split_part(page.text, extent, quotes: depth) }
   }
 
-  matches = align_pasted(layout, index, edit page, labeled)
-  (page, matches)
+  aligned = align_pasted(layout, index, edit page, labeled)
+  (page, aligned)
 }
 
 // The whole form may have been pasted into a code block.
-fn align_pasted(layout: Layout, index: Index, edit page: Page, labeled: [Size]) -> List<Match> {
+fn align_pasted(layout: Layout, index: Index, edit page: Page, labeled: [Size]) -> Alignment {
   claim page.text == old page.text
 
-  matches = align_message(layout, index, edit page, labeled)
-  is_pasted =
-    page.has_fences() and matches.all(found => layout.anchors[found.anchor].role is :hint(_))
-  if not is_pasted { return matches }
+  aligned = align_message(layout, index, edit page, labeled)
+  is_pasted = page.has_fences()
+    and aligned.matches.all(found => layout.anchors[found.anchor].role is :hint(_))
+  if not is_pasted { return aligned }
   page.ignore_fences()
   align_message(layout, index, edit page, labeled)
 }
 
 // An email's signature may have the form's labels too. It's left out if the text above it has been
 // filled in, and it adds nothing to that.
-fn align_message(layout: Layout, index: Index, edit page: Page, labeled: [Size]) -> List<Match> {
+fn align_message(layout: Layout, index: Index, edit page: Page, labeled: [Size]) -> Alignment {
   claim page.text == old page.text
 
   tables.remove_frames(layout, index, edit page)
-  original = edges.find_original(layout, index, page)
-  page.skipped = if original is some(header) { [header] } else { [] }
-  page.after_colons = prose.find_after_colons(layout.anchors, index, page)
-  whole = align(layout, index, page, labeled)
-  for start in edges.find_signatures(layout, index, page, whole) {
-    page.skipped.push(Range { start, end: page.size() })
-    above = align(layout, index, page, labeled)
-    if edges.adds_nothing(layout, index, page, start, above, whole) { return above }
-    _ = page.skipped.pop()
+  original = edges.find_original(Matcher.unscoped(layout, index, page))
+  matcher = Matcher.new(layout, index, page, skipped: original)
+  whole = align(matcher, labeled)
+  for start in edges.find_signatures(matcher, whole) {
+    unsigned = matcher.stopping_at(start)
+    above = align(unsigned, labeled)
+    if edges.adds_nothing(unsigned, start, above, whole) {
+      return Alignment { matches: above, scope: unsigned.scope }
+    }
   }
 
-  whole
+  Alignment { matches: whole, scope: matcher.scope }
 }
 
-pub fn align(layout: Layout, index: Index, page: Page, labeled: [Size] = []) -> List<Match> {
+pub fn align(matcher: Matcher, labeled: [Size] = []) -> List<Match> {
+  Matcher { layout, index, page, .. } = matcher
   var chains = Chains { links: [], best: List.filled(layout.anchors.size + 1, none) }
 
   // A chain can't be extended until the search has passed its last match.
   var unfinished = List<Link>(), hint_end = 0, label_end = 0, outer = Outer {}
   for at in 0..page.size() {
-    matches = matching.matches_at(layout.anchors, index, page, at)
+    matches = matcher.matches_at(at)
     for found in matches {
       // An untouched hint hides the labels and shorter hints that it happens to contain. A group's
       // label hides its own hints, which other groups may have too.
@@ -114,13 +120,13 @@ pub fn align(layout: Layout, index: Index, page: Page, labeled: [Size] = []) -> 
     unfinished.retain(link => link.last.range.end > at + 1)
   }
 
-  var chosen = moved.add_moved(layout, index, page, chains.best_matches())
+  var chosen = moved.add_moved(matcher, chains.best_matches())
   count = chosen.size
   chosen = without_false_entries(layout, chosen)
 
   // What was taken for a section's hint may be the heading's own.
-  if chosen.size < count { chosen = moved.add_moved(layout, index, page, chosen) }
-  if not index.numbers.is_empty() { chosen = with_numbers(layout, index, page, chosen, labeled) }
+  if chosen.size < count { chosen = moved.add_moved(matcher, chosen) }
+  if not index.numbers.is_empty() { chosen = with_numbers(matcher, chosen, labeled) }
   with_leads(layout, page, chosen)
 }
 
@@ -151,20 +157,15 @@ fn Outer.add(edit self, layout: Layout, page: Page, label: Match) {
 // The boxes under a number are its own question's, though another may have been given them. And
 // a label that has gone to a number's line, or was only words there, may be elsewhere too. A number
 // also leads the repeated labels that its label would.
-fn with_numbers(
-  layout: Layout,
-  index: Index,
-  page: Page,
-  matches: [Match],
-  labeled: [Size],
-) -> List<Match> {
-  all = by_number.add(layout, index, page, matches, labeled)
+fn with_numbers(matcher: Matcher, matches: [Match], labeled: [Size]) -> List<Match> {
+  Matcher { layout, index, page, .. } = matcher
+  all = by_number.add(matcher, matches, labeled)
   is_unsettled = all.any(found => found.is_number)
     and (index.leaders.has_repeated
       or all.count(found => not found.is_number) < matches.size
       or all.any(found => found.is_moved and layout.anchors[found.anchor].role is :label)
       or any at in 0..page.size() { boxes.in_copy(page, at) is not none })
-  if is_unsettled { moved.add_moved(layout, index, page, all) } else { all }
+  if is_unsettled { moved.add_moved(matcher, all) } else { all }
 }
 
 // An answer under a heading may have a line such as "Age: unknown". That doesn't start an entry of

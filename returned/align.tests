@@ -6,7 +6,8 @@ fn marked(blank: Str, returned: Str) -> Text {
   learned = layout.learn(blank)
   page = tokens.split(returned)
   var shown = copy returned
-  for found in reverse align(learned, Index.new(learned), page) {
+  index = Index.new(learned)
+  for found in reverse align(Matcher.unscoped(learned, index, page)) {
     shown.insert(page.tokens[found.range.end - 1].end, "»")
     shown.insert(page.tokens[found.range.start].start, "«")
   }

@@ -5,8 +5,8 @@ import ../text/boxes { CheckBox }
 import ../text/tokens { Page, Range }
 import ./email/edges
 import ./entries { Entries, Place, Placed }
-import ./index { Index }
 import ./leftovers
+import ./matching { Matcher }
 import ./owners { Owner }
 import ./wrapping { Column, Progress }
 
@@ -26,7 +26,7 @@ pub data Assignment { slots: List<Slot>, owners: List<Owner> }
 
 type Assigner {
   layout: read Layout,
-  index: read Index,
+  matcher: read Matcher,
   page: read Page,
   slots: List<Slot>,
   owners: List<Owner>,
@@ -46,10 +46,11 @@ type Assigner {
   captions: Map<Int, List<Column>> = Map(),
 }
 
-pub fn assign(layout: Layout, index: Index, page: Page, entries: Entries) -> Assignment {
+pub fn assign(matcher: Matcher, entries: Entries) -> Assignment {
+  Matcher { layout, page, .. } = matcher
   var assigner = Assigner {
     layout,
-    index,
+    matcher,
     page,
     slots: entries.places.map(place => Slot { place }),
     owners: List.filled(page.size(), Owner.stray),
@@ -173,7 +174,7 @@ fn Assigner.add_beside(edit self, text: Range) {
   for cell in wrapping.cells(@page, text) {
     if cell.start > text.start {
       start = @page.tokens[cell.start].column
-      if wrapping.looks_like_label(@layout.anchors, @index, @page, cell) {
+      if wrapping.looks_like_label(@matcher, cell) {
         @add_column(cell, none)
       } else if wrapping.aligned_with(@row_above, start) is some(above)
           and @is_right_of_row(above) {
@@ -250,7 +251,7 @@ fn Assigner.is_closed_by(self, line: Range, column: Column) -> Bool {
 fn Assigner.continues(self, line: Range, column: Column) -> Bool {
   index = column.slot else return true
   slot = @slots[index]
-  wrapping.continues(@layout.anchors, @index, @page, line, column, Progress {
+  wrapping.continues(@matcher, line, column, Progress {
     room: @field(index).room,
     heading_level: @field(index).heading_level,
     has_text: not slot.given.is_empty(),

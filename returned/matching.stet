@@ -90,109 +90,131 @@ pub fn Match.shifted(self, count: Int) -> Match {
   }
 }
 
+// What's known of a message as a whole that bears on its matches. The form isn't looked for in
+// what's `skipped`, such as a header or a signature. `after_colons` are the ends of the lines where
+// a dash may be in an answer to a label with a colon.
+pub data Scope { skipped: List<Range> = [], after_colons: List<Range> = [] }
+
+// Everything that decides what matches at a token.
+pub data Matcher { layout: read Layout, index: read Index, page: read Page, scope: Scope }
+
+// Makes a matcher that knows nothing of the message yet, to work out its scope with.
+pub fn Matcher.unscoped(layout: Layout, index: Index, page: Page) -> Matcher {
+  Matcher { layout, index, page, scope: Scope {} }
+}
+
+pub fn Matcher.new(layout: Layout, index: Index, page: Page, skipped: Range? = none) -> Matcher {
+  var matcher = Matcher.unscoped(layout, index, page)
+  if skipped is some(range) { matcher.scope.skipped.push(range) }
+  matcher.scope.after_colons = prose.find_after_colons(matcher)
+  matcher
+}
+
+// Returns a matcher that finds nothing from a token on.
+pub fn Matcher.stopping_at(self, start: Int) -> Matcher {
+  var matcher = copy self
+  matcher.scope.skipped.push(Range { start, end: @page.size() })
+  matcher
+}
+
+pub fn Matcher.is_skipped(self, at: Int) -> Bool {
+  @scope.skipped.any(range => range.start <= at < range.end)
+}
+
+pub fn Matcher.anchor(self, found: Match) -> read Anchor { @layout.anchors[found.anchor] }
+
 // Returns the matches that start at a token. The bullets and numbering before it aren't included.
-pub fn matches_at(anchors: [Anchor], index: Index, page: Page, start: Int) -> List<Match> {
-  if page.is_skipped(start) { return [] }
+pub fn Matcher.matches_at(self, start: Int) -> List<Match> {
+  if @is_skipped(start) { return [] }
   var matches = List<Match>(), before: Before? = none
-  index.trie.each_at(page, start, (number, end) => {
-    anchor = anchors[number]
+  @index.trie.each_at(@page, start, (number, end) => {
+    anchor = @layout.anchors[number]
     words = Range { start, end }
     found = match anchor.role {
-      :label | :title => match_label(anchors, index, page, number, words, edit before)
-      :option(option) => if option.is_box_first {
-        none
-      } else {
-        match_option(anchors, index, page, number, words, none)
-      }
-      :hint(placement) => match_hint(page, anchor, placement, number, words)
+      :label | :title => @match_label(number, words, edit before)
+      :option(option) => if option.is_box_first { none } else { @match_option(number, words, none) }
+      :hint(placement) => match_hint(@page, anchor, placement, number, words)
     }
 
     if found is some(each) { matches.push(each) }
   })
 
-  if misspelled_label(anchors, index, page, start, matches) is some(label) {
+  if @misspelled_label(start, matches) is some(label) {
     matches.retain(found => found.anchor != label.anchor)
     matches.push(label)
   }
 
-  line = boxes.on_line(page, start, dashes.is_right_before(page, start))
-  if (line else boxes.in_copy(page, start)) is some(box) {
-    matches.append(options_after(anchors, index, page, box, is_on_line: line is not none))
+  line = boxes.on_line(@page, start, dashes.is_right_before(@page, start))
+  if (line else boxes.in_copy(@page, start)) is some(box) {
+    matches.append(@options_after(box, is_on_line: line is not none))
   }
 
-  drop_parts_of_options(anchors, index, page, start, edit matches)
-  doubt_lone_lines(anchors, page, edit matches)
+  @drop_parts_of_options(start, edit matches)
+  doubt_lone_lines(@layout.anchors, @page, edit matches)
 
   // Options that come before their question are only known by it.
-  if matches.any(found => is_before_label(anchors[found.anchor])) {
-    groups = groups_asked_after(anchors, index, page, start)
+  if matches.any(found => is_before_label(@anchor(found))) {
+    groups = @groups_asked_after(start)
     matches.retain(found => {
-      anchor = anchors[found.anchor]
+      anchor = @anchor(found)
       anchor.role is not :option(_)
         or if groups.is_empty() { not anchor.is_label_last } else { groups.has(anchor.field) }
     })
   }
 
   // "[#] M [ ]x S" probably isn't another group's "M [ ]", nor "M x[ ] S [#]" its "[ ] S".
-  has_option = matches.any(found => anchors[found.anchor].role is :option(_))
-  unclear = if has_option { unclear_around(page, start) } else { none }
+  has_option = matches.any(found => @anchor(found).role is :option(_))
+  unclear = if has_option { unclear_around(@page, start) } else { none }
   for edit found in matches {
-    if unclear is some(box) and anchors[found.anchor].role is :option(option) {
-      is_own_numbering = anchors[found.anchor].lead.ends_with(page.key_of(box))
+    if unclear is some(box) and @anchor(found).role is :option(option) {
+      is_own_numbering = @anchor(found).lead.ends_with(@page.key_of(box))
       found.is_contested = option.is_box_first == (box.end > start) and not is_own_numbering
       if found.is_contested {
         found.score = label_score + found.range.end - found.range.start
       }
     }
 
-    is_label = anchors[found.anchor].role is not :hint(_)
-    if is_label and not page.tokens[start].is_quoted { found.score += unquoted_score }
+    is_label = @anchor(found).role is not :hint(_)
+    if is_label and not @page.tokens[start].is_quoted { found.score += unquoted_score }
   }
 
   // A pasted log or script may have anything in it.
-  if page.is_fenced(start) {
-    matches.retain(
-      found => anchors[found.anchor].role is :hint(_) or anchors[found.anchor].is_fenced
-    )
+  if @page.is_fenced(start) {
+    matches.retain(found => @anchor(found).role is :hint(_) or @anchor(found).is_fenced)
   }
 
   matches
 }
 
 // Returns the label of the question whose number is right before a token, if it has a slip there.
-fn misspelled_label(
-  anchors: [Anchor],
-  index: Index,
-  page: Page,
-  start: Int,
-  exact: [Match],
-) -> Match? {
-  if index.numbers.is_empty() { return none }
-  number = try question_numbers.before(page, start)
-  own = try index.numbers.anchor(number)
-  anchor = anchors[own]
+fn Matcher.misspelled_label(self, start: Int, exact: [Match]) -> Match? {
+  if @index.numbers.is_empty() { return none }
+  number = try question_numbers.before(@page, start)
+  own = try @index.numbers.anchor(number)
+  anchor = @layout.anchors[own]
 
   // "Name.:" has a slip, though it starts with the label. "Name A:" and "Name#5" have an answer.
   if exact.first_where(found => found.anchor == own)?.range.end is some(label_end) {
-    after = if dashes.is_dash(page, label_end - 1) { label_end - 1 } else { label_end }
+    after = if dashes.is_dash(@page, label_end - 1) { label_end - 1 } else { label_end }
     starts_answer =
-      page.key(after) != "'" and page.gap(after + 1) is :joined and page.is_word(after + 1)
-    has_speck = page.gap(after) is :joined and not page.is_word(after) and not starts_answer
+      @page.key(after) != "'" and @page.gap(after + 1) is :joined and @page.is_word(after + 1)
+    has_speck = @page.gap(after) is :joined and not @page.is_word(after) and not starts_answer
     if not has_speck { return none }
   }
 
   rest = anchor.parts[anchor.words_end()..]
-  end = try index.slips.words_end(own, page, start, end => {
-    match_parts(page, rest, anchor, Range { start, end })?.0 else end
+  end = try @index.slips.words_end(own, @page, start, end => {
+    match_parts(@page, rest, anchor, Range { start, end })?.0 else end
   })
 
   // The words may be another label or a hint, or the label itself after a word of their own.
   var is_spelled_right = false
   for at in number.range.start..end {
-    index.trie.each_at(page, at, (other, words_end) => {
-      reach = match_rest(page, anchors[other], Range { start: at, end: words_end })?.0 else return
-      is_other = at <= start and other != own and anchors[other].role is not :option(_)
-      is_lengthened = at > start and other == own and page.gap(at) is not :joined
+    @index.trie.each_at(@page, at, (other, words_end) => {
+      reach = match_rest(@page, @layout.anchors[other], Range { start: at, end: words_end })?.0
+        else return
+      is_other = at <= start and other != own and @layout.anchors[other].role is not :option(_)
+      is_lengthened = at > start and other == own and @page.gap(at) is not :joined
       if reach >= end and (is_other or is_lengthened) { is_spelled_right = true }
     })
   }
@@ -200,33 +222,27 @@ fn misspelled_label(
   // "Meat - no sauce" is an answer to "Meal".
   words = Range { start, end }
   is_name =
-    dashes.is_dash(page, end) and index.names.at(page, try anchor.field, words)?.words == words
+    dashes.is_dash(@page, end) and @index.names.at(@page, try anchor.field, words)?.words == words
   if is_spelled_right or is_name { return none }
   var before: Before? = none
-  match_label(anchors, index, page, own, words, edit before, has_slip: true)
+  @match_label(own, words, edit before, has_slip: true)
 }
 
 // "[x] Red wine" isn't its group's Red, nor is "Not OK [x]" its OK.
-fn drop_parts_of_options(
-  anchors: [Anchor],
-  index: Index,
-  page: Page,
-  start: Int,
-  edit matches: List<Match>,
-) {
-  first = matches.first_where(found => anchors[found.anchor].role is :option(_)) else return
+fn Matcher.drop_parts_of_options(self, start: Int, edit matches: List<Match>) {
+  first = matches.first_where(found => @anchor(found).role is :option(_)) else return
   if first.boxes[0].range.start > start {
-    groups = groups_ending_at(anchors, index, page, start, first.boxes[0].range.start)
-    matches.retain(found => found.boxes.is_empty() or not groups.has(anchors[found.anchor].field))
+    groups = @groups_ending_at(start, first.boxes[0].range.start)
+    matches.retain(found => found.boxes.is_empty() or not groups.has(@anchor(found).field))
   } else if matches.any(found => found.range.end != first.range.end) {
     var longest = Map<Size?, Int>()
     for found in matches {
-      edit words = longest.get_or_insert(anchors[found.anchor].field, 0)
-      if not found.boxes.is_empty() { words = max(words, anchors[found.anchor].word_count) }
+      edit words = longest.get_or_insert(@anchor(found).field, 0)
+      if not found.boxes.is_empty() { words = max(words, @anchor(found).word_count) }
     }
 
     matches.retain(found => {
-      anchor = anchors[found.anchor]
+      anchor = @anchor(found)
       found.boxes.is_empty() or longest.get(anchor.field) == anchor.word_count
     })
   }
@@ -269,12 +285,14 @@ fn has_option_near(page: Page, option: Range) -> Bool {
 
 // Returns the groups that have an option whose words start a little before a token, and end at a
 // box.
-fn groups_ending_at(anchors: [Anchor], index: Index, page: Page, at: Int, box: Int) -> Set<Size?> {
+fn Matcher.groups_ending_at(self, at: Int, box: Int) -> Set<Size?> {
   var groups = Set<Size?>(), start = at
-  while at - start < max_extra_words and page.gap(start) is :space and page.is_word(start - 1) {
+  while at - start < max_extra_words and @page.gap(start) is :space and @page.is_word(start - 1) {
     start -= 1
-    index.trie.each_at(page, start, (number, end) => {
-      if end == box and anchors[number].role is :option(_) { groups.add(anchors[number].field) }
+    @index.trie.each_at(@page, start, (number, end) => {
+      if end == box and @layout.anchors[number].role is :option(_) {
+        groups.add(@layout.anchors[number].field)
+      }
     })
   }
 
@@ -284,15 +302,18 @@ fn groups_ending_at(anchors: [Anchor], index: Index, page: Page, at: Int, box: I
 fn is_before_label(anchor: Anchor) -> Bool { anchor.is_label_last and anchor.role is :option(_) }
 
 // Returns the groups whose label comes after its options, and is the next one on a token's line.
-fn groups_asked_after(anchors: [Anchor], index: Index, page: Page, start: Int) -> List<Size?> {
+fn Matcher.groups_asked_after(self, start: Int) -> List<Size?> {
   var groups = List<Size?>(), longest = 0
   for at in start + 1..start + max_row_size {
-    if not groups.is_empty() or page.gap(at).starts_line() or page.key(at - 1) == "?" { break }
-    index.trie.each_at(page, at, (number, end) => {
-      if not anchors[number].is_label_last or anchors[number].role is not :label { return }
+    if not groups.is_empty() or @page.gap(at).starts_line() or @page.key(at - 1) == "?" { break }
+    @index.trie.each_at(@page, at, (number, end) => {
+      if not @layout.anchors[number].is_label_last or @layout.anchors[number].role is not :label {
+        return
+      }
+
       if end > longest { groups.clear() }
       longest = end
-      groups.push(anchors[number].field)
+      groups.push(@layout.anchors[number].field)
     })
   }
 
@@ -310,22 +331,16 @@ fn unclear_around(page: Page, at: Int) -> Range? {
 }
 
 // Returns the options whose words follow a box.
-pub fn options_after(
-  anchors: [Anchor],
-  index: Index,
-  page: Page,
-  box: CheckBox,
-  is_on_line: Bool,
-) -> List<Match> {
+pub fn Matcher.options_after(self, box: CheckBox, is_on_line: Bool) -> List<Match> {
   var matches = List<Match>()
-  for words_start in word_starts(page, box.range.end) {
-    skipped = page.key_of(Range { start: box.range.end, end: words_start })
-    index.trie.each_at(page, words_start, (number, end) => {
-      :option(option) = anchors[number].role else return
+  for words_start in word_starts(@page, box.range.end) {
+    skipped = @page.key_of(Range { start: box.range.end, end: words_start })
+    @index.trie.each_at(@page, words_start, (number, end) => {
+      :option(option) = @layout.anchors[number].role else return
       if not option.is_box_first or is_on_line and not option.is_on_line { return }
       if not is_left_of(option.after_box, skipped) { return }
       words = Range { start: words_start, end }
-      if match_option(anchors, index, page, number, words, box) is some(each) { matches.push(each) }
+      if @match_option(number, words, box) is some(each) { matches.push(each) }
     })
   }
 
@@ -333,34 +348,28 @@ pub fn options_after(
 }
 
 // Returns the options of a group that would match at a token, if their boxes weren't unclear.
-pub fn unclear_options_at(
-  anchors: [Anchor],
-  index: Index,
-  page: Page,
-  start: Int,
-  group: Size,
-) -> List<Match> {
+pub fn Matcher.unclear_options_at(self, start: Int, group: Size) -> List<Match> {
   var matches = List<Match>()
-  if boxes.unclear(page, start) is some(box) and not page.gap(box.range.end).starts_line() {
-    key = page.key_of(box.range)
-    matches = options_after(anchors, index, page, box, is_on_line: false)
+  if boxes.unclear(@page, start) is some(box) and not @page.gap(box.range.end).starts_line() {
+    key = @page.key_of(box.range)
+    matches = @options_after(box, is_on_line: false)
 
     // A copy may keep an option's numbering and delete its box.
     matches.retain(found => {
-      anchor = anchors[found.anchor]
+      anchor = @anchor(found)
       anchor.field == group
         and not anchor.lead.ends_with(key)
         and not (anchor.role is :option(option) and option.after_box == key)
     })
   }
 
-  index.trie.each_at(page, start, (number, words_end) => {
-    anchor = anchors[number]
+  @index.trie.each_at(@page, start, (number, words_end) => {
+    anchor = @layout.anchors[number]
     :option(option) = anchor.role else return
     if option.is_box_first or anchor.field != group { return }
-    (rest_end, _) = match_rest(page, anchor, Range { start, end: words_end }) else return
-    end = option_end(anchors, index, page, anchor, Range { start, end: rest_end })
-    if boxes.unclear(page, end) is some(box) and not page.gap(end).starts_line() {
+    (rest_end, _) = match_rest(@page, anchor, Range { start, end: words_end }) else return
+    end = @option_end(anchor, Range { start, end: rest_end })
+    if boxes.unclear(@page, end) is some(box) and not @page.gap(end).starts_line() {
       matches.push(Match { anchor: number, range: Range { start, end: box.range.end }, score: 0 })
     }
   })
@@ -385,31 +394,24 @@ fn is_left_of(printed: Str, kept: Str) -> Bool {
 }
 
 // An option needs its box, which is the next thing after its words if it isn't given.
-fn match_option(
-  anchors: [Anchor],
-  index: Index,
-  page: Page,
-  number: Size,
-  words: Range,
-  box_before: CheckBox?,
-) -> Match? {
-  anchor = anchors[number]
-  (rest_end, rewritten) = try match_rest(page, anchor, words)
-  end = option_end(anchors, index, page, anchor, Range { ..words, end: rest_end })
+fn Matcher.match_option(self, number: Size, words: Range, box_before: CheckBox?) -> Match? {
+  anchor = @layout.anchors[number]
+  (rest_end, rewritten) = try match_rest(@page, anchor, words)
+  end = @option_end(anchor, Range { ..words, end: rest_end })
   has_line_after = anchor.role is :option(option) and option.has_line_after()
-  line = if has_line_after { opposites.line_at(page, end, name: words.start) } else { none }
-  box = try (box_before else line else boxes.in_copy(page, end))
-  is_tick = box.range.end == box.range.start + 1 and page.is_word(box.range.start)
-  is_on_two_lines = page.gap(if box_before is none { end } else { box.range.end }).starts_line()
+  line = if has_line_after { opposites.line_at(@page, end, name: words.start) } else { none }
+  box = try (box_before else line else boxes.in_copy(@page, end))
+  is_tick = box.range.end == box.range.start + 1 and @page.is_word(box.range.start)
+  is_on_two_lines = @page.gap(if box_before is none { end } else { box.range.end }).starts_line()
   if is_tick and is_on_two_lines { return none }
-  has_numbering = words.start > box.range.end and page.gap(words.start) is not :joined
-  has_same_case = page.spelling(words.start) == anchor.first_token
+  has_numbering = words.start > box.range.end and @page.gap(words.start) is not :joined
+  has_same_case = @page.spelling(words.start) == anchor.first_token
   clues = [not is_tick, not is_on_two_lines, has_same_case, has_numbering]
   range = Range { start: min(words.start, box.range.start), end: max(end, box.range.end) }
-  is_clear = not is_tick or page.gap(lead_start(page, anchor, range.start)).starts_line()
+  is_clear = not is_tick or @page.gap(lead_start(@page, anchor, range.start)).starts_line()
 
   // "Basic" by itself is that option, and not "Basic (yearly)" with its hint deleted.
-  lost_hints = count_lost_hints(page, anchor, range)
+  lost_hints = count_lost_hints(@page, anchor, range)
   Match {
     anchor: number,
     range,
@@ -421,11 +423,11 @@ fn match_option(
 }
 
 // An option is the label of the blank or the box that comes after it, so it may have a dash too.
-fn option_end(anchors: [Anchor], index: Index, page: Page, anchor: Anchor, words: Range) -> Int {
+fn Matcher.option_end(self, anchor: Anchor, words: Range) -> Int {
   is_label =
     anchor.role is :option(option) and (option.write_in is not none or not option.is_box_first)
   if is_label {
-    dashes.after(anchors, index, page, anchor, words)?.end else words.end
+    dashes.after(@layout.anchors, @index, @page, anchor, words)?.end else words.end
   } else {
     words.end
   }
@@ -479,40 +481,38 @@ data Clues {
 }
 
 // `words` are the label's first ones, or all of them if they have a slip.
-fn match_label(
-  anchors: [Anchor],
-  index: Index,
-  page: Page,
+fn Matcher.match_label(
+  self,
   number: Size,
   words: Range,
   edit before: Before?,
   has_slip: Bool = false,
 ) -> Match? {
-  anchor = anchors[number]
+  anchor = @layout.anchors[number]
   rest = anchor.parts[if has_slip { anchor.words_end() } else { 1 }..]
-  (end, rewritten) = try match_parts(page, rest, anchor, words)
+  (end, rewritten) = try match_parts(@page, rest, anchor, words)
   label = Range { start: words.start, end }
   dash = if anchor.role is :label {
-    dashes.after(anchors, index, page, anchor, label)
+    dashes.after(@layout.anchors, @index, @page, anchor, label)
   } else {
     none
   }
 
-  has_dash =
-    dash is some(own) and prose.is_colon(anchors, index, page, number, words, own.at, edit before)
-  start = lead_start(page, anchor, words.start)
+  has_dash = dash is some(own) and prose.is_colon(self, number, words, own.at, edit before)
+  start = lead_start(@page, anchor, words.start)
   clues = Clues {
-    has_lead: start < words.start and page.key_of(Range { start, end: words.start }) == anchor.lead,
-    has_prompt_mark: has_dash or prompt_marks.is_among(page, Range { start: words.end, end }),
-    has_same_case: has_slip or page.spelling(words.start) == anchor.first_token,
-    starts_cell: starts_cell(page, start),
-    ends_cell: ends_cell(page, end),
-    starts_lowercase: page.starts_lowercase(words.start),
-    continues_in_lowercase: page.starts_lowercase(end),
+    has_lead: start < words.start
+      and @page.key_of(Range { start, end: words.start }) == anchor.lead,
+    has_prompt_mark: has_dash or prompt_marks.is_among(@page, Range { start: words.end, end }),
+    has_same_case: has_slip or @page.spelling(words.start) == anchor.first_token,
+    starts_cell: starts_cell(@page, start),
+    ends_cell: ends_cell(@page, end),
+    starts_lowercase: @page.starts_lowercase(words.start),
+    continues_in_lowercase: @page.starts_lowercase(end),
   }
 
   if not is_convincing(anchor, clues) { return none }
-  row = bare_boxes(page, dash?.end else end, anchor.bare_boxes)
+  row = bare_boxes(@page, dash?.end else end, anchor.bare_boxes)
   range = Range { start: words.start, end: row.last()?.range.end else dash?.end else end }
   present = [
     clues.has_lead,
@@ -520,12 +520,12 @@ fn match_label(
     clues.has_same_case,
     clues.starts_cell,
   ]
-  var bonus = if page.gap(start) == anchor.gap { same_gap_score } else { 0 }
+  var bonus = if @page.gap(start) == anchor.gap { same_gap_score } else { 0 }
   if anchor.role is :title and clues.has_same_case { bonus += title_score }
 
   // With no colon to show it, the "(work)" in "Phone (work)" still isn't "(home)".
-  has_other_hint = page.bracket_end(end) is not none and boxes.at(page, end) is none
-  if has_other_hint and not clues.has_prompt_mark and count_lost_hints(page, anchor, range) > 0 {
+  has_other_hint = @page.bracket_end(end) is not none and boxes.at(@page, end) is none
+  if has_other_hint and not clues.has_prompt_mark and count_lost_hints(@page, anchor, range) > 0 {
     bonus -= score_per_clue
   }
 

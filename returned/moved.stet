@@ -9,13 +9,12 @@ import ../blank/pieces
 import ../text/prompt_marks
 import ../text/tokens { Page, Range }
 import ./indents { Indents }
-import ./index { Index }
 import ./leaders { Standing }
-import ./matching { Match }
+import ./matching { Match, Matcher }
 
 type Search {
   layout: read Layout,
-  index: read Index,
+  matcher: read Matcher,
   page: read Page,
   // The anchors that any match has, and those that the matches so far have.
   used: Set<Size>,
@@ -40,36 +39,38 @@ type Search {
 }
 
 // Returns the matches that are in order, with those that were moved among them.
-pub fn add_moved(layout: Layout, index: Index, page: Page, in_order: [Match]) -> List<Match> {
+pub fn add_moved(matcher: Matcher, in_order: [Match]) -> List<Match> {
+  Matcher { layout, page, .. } = matcher
   kept = without_stray_ticks(layout, page, in_order)
-  found = search_among(layout, index, page, kept)
+  found = search_among(matcher, kept)
 
   // A label that's gone to a moved title has left its first section's own label free to be found.
   // So has an option that turned out to be another question's. And a moved label may have been
   // taken for deleted, by one that it leads.
-  has_moved_leader = found.any(each => is_moved_leader(layout, index, each))
+  has_moved_leader = found.any(each => is_moved_leader(matcher, each))
   anchors = Set.of(found.map(each => each.anchor))
   has_freed = has_moved_leader or kept.any(each => not anchors.has(each.anchor))
   if not has_freed { return found }
-  again = search_among(layout, index, page, found)
+  again = search_among(matcher, found)
 
   // A leader that sections share may only have been settled by that search.
   is_settled = again.map(each => each.anchor) == found.map(each => each.anchor)
-  if is_settled or not has_moved_leader { again } else { search_among(layout, index, page, again) }
+  if is_settled or not has_moved_leader { again } else { search_among(matcher, again) }
 }
 
-fn is_moved_leader(layout: Layout, index: Index, found: Match) -> Bool {
-  role = layout.anchors[found.anchor].role
-  found.is_moved and (role is :title or role is :label and index.leaders.has_repeated)
+fn is_moved_leader(matcher: Matcher, found: Match) -> Bool {
+  role = matcher.anchor(found).role
+  found.is_moved and (role is :title or role is :label and matcher.index.leaders.has_repeated)
 }
 
-fn search_among(layout: Layout, index: Index, page: Page, kept: [Match]) -> List<Match> {
+fn search_among(matcher: Matcher, kept: [Match]) -> List<Match> {
+  Matcher { layout, page, .. } = matcher
   var search = Search {
     layout,
-    index,
+    matcher,
     page,
     used: Set.of(kept.map(found => found.anchor)),
-    has_moved: kept.any(found => is_moved_leader(layout, index, found)),
+    has_moved: kept.any(found => is_moved_leader(matcher, found)),
   }
 
   search.has_indents = any at in 1..kept.size { search.is_indented(kept[at - 1], kept[at]) }
@@ -142,7 +143,7 @@ fn Search.is_in_last_field(self, found: Match) -> Bool {
 fn Search.look_before(edit self, limit: Int, is_hint: Bool = false) {
   var at = @end
   while at < limit {
-    candidates = matching.matches_at(@layout.anchors, @index, @page, at)
+    candidates = @matcher.matches_at(at)
     label_count = candidates.count(found => @anchor(found).role is not :hint(_))
     alike = @alike(candidates)
     label = if label_count > 1 { @moved_label(candidates) } else { none }
@@ -214,7 +215,7 @@ fn Search.goes_on_with_section(self, found: Match, taken: Set<Size>) -> Bool {
 // Sections often share their labels, and the form's order would give these to the one above.
 fn Search.under_moved_title(self, found: Match) -> Match? {
   if @section is none or @anchor(found).role is not :label { return none }
-  candidates = matching.matches_at(@layout.anchors, @index, @page, found.range.start)
+  candidates = @matcher.matches_at(found.range.start)
   same = try candidates.first_where(
     other => other.range == found.range and @goes_on_with_section(other, @added)
   )
@@ -262,7 +263,7 @@ fn Search.starts_group(self, found: Match) -> Bool {
 // option belongs with the label that it follows.
 fn Search.regrouped(self, found: Match) -> Match? {
   if @anchor(found).role is not :option(_) or @is_in_last_field(found) { return none }
-  candidates = matching.matches_at(@layout.anchors, @index, @page, found.range.start)
+  candidates = @matcher.matches_at(found.range.start)
   same = try candidates.first_where(
     other => other.range == found.range and (@joins_group(other) or @starts_group(other))
   )
@@ -275,7 +276,7 @@ fn Search.is_only_name(self, found: Match) -> Bool {
     and @layout.is_group_label(before.anchor)
     and @page.tokens[before.range.end - 1].line == @page.tokens[found.range.start].line
     and @anchor(before).field is some(group)
-    and found.is_only_name(@index, @page, group)
+    and found.is_only_name(@matcher.index, @page, group)
 }
 
 // The No in "Yes ___ No ___" is its group's, even if a text field has that label.
@@ -285,7 +286,7 @@ fn Search.as_option(self, found: Match) -> Match? {
     and @layout.fields[field].has_boxes_last
     and not @page.gap(found.range.start).starts_line()
   if @anchor(found).role is not :label or not follows_line { return none }
-  candidates = matching.matches_at(@layout.anchors, @index, @page, found.range.start)
+  candidates = @matcher.matches_at(found.range.start)
   own = try candidates.first_where(other => {
     @anchor(other).role is :option(option) and option.has_line_after() and @joins_group(other)
   })
@@ -306,7 +307,7 @@ fn Search.at_its_depth(self, found: Match) -> Match? {
 
   // In a copy that has lost its indentation, a line doesn't take an option from a later one.
   taken = if @has_indents { @added } else { @used }
-  candidates = matching.matches_at(@layout.anchors, @index, @page, found.range.start)
+  candidates = @matcher.matches_at(found.range.start)
   same = candidates.first_where(other => {
     other.range == found.range and @anchor(other).field == group and not @is_taken(other, taken)
   }) else return found

@@ -12,12 +12,11 @@ import ./assign { Assignment }
 import ./dashes
 import ./entries { Placed }
 import ./indents { Indents }
-import ./index { Index }
-import ./matching
+import ./matching { Matcher }
 
 type Counter {
   layout: read Layout,
-  index: read Index,
+  matcher: read Matcher,
   page: read Page,
   assignment: read Assignment,
   matches: [Placed],
@@ -32,18 +31,17 @@ type Counter {
 
 // Returns how many such marks each slot has, where it was read and where it was retyped.
 pub fn count(
-  layout: Layout,
-  index: Index,
-  page: Page,
+  matcher: Matcher,
   first_places: [Placed],
   retyped: [Placed],
   assignment: Assignment,
 ) -> List<Size> {
+  Matcher { layout, page, .. } = matcher
   all_places = if retyped.is_empty() { [] } else { entries.merged(first_places, retyped) }
   matches = if retyped.is_empty() { first_places } else { all_places[..] }
   var counter = Counter {
     layout,
-    index,
+    matcher,
     page,
     assignment,
     matches,
@@ -189,7 +187,7 @@ fn Counter.step(self, at: Int) -> Int {
 // If one of a group's options that wasn't read is here with an unclear box, returns its end.
 fn Counter.unclear_option_end(edit self, slot: Size, at: Int) -> Int? {
   field = @assignment.slots[slot].place.field
-  options = matching.unclear_options_at(@layout.anchors, @index, @page, at, field)
+  options = @matcher.unclear_options_at(at, field)
   if options.is_empty() { return @run_in_tick_end(field, at) }
   if @found is none { @found = @settled_options() }
   edit found = @found else panic("it was just worked out")

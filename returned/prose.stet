@@ -8,7 +8,7 @@ import ../text/prompt_marks
 import ../text/tokens { Page, Range }
 import ./dashes
 import ./index { Index }
-import ./matching
+import ./matching { Matcher }
 import ./question_numbers
 import ./wrapping
 
@@ -54,13 +54,13 @@ pub fn Questions.blank_after(self, anchor: Anchor) -> [Text]? {
 
 // Returns the rest of each line where a dash may show a label, from the first text answer's label
 // that has its colon.
-pub fn find_after_colons(anchors: [Anchor], index: Index, page: Page) -> List<Range> {
+pub fn find_after_colons(matcher: Matcher) -> List<Range> {
   var found = List<Range>(), above = 0
-  for line in page.lines() {
+  for line in matcher.page.lines() {
     // The label may have wrapped.
-    start = if page.gap(line.start) is :line { above } else { line.start }
-    if last_colon_before_label(anchors, index, page, line) is some(last)
-        and first_text_colon(anchors, index, page, start, Range { ..line, end: last }) is some(at) {
+    start = if matcher.page.gap(line.start) is :line { above } else { line.start }
+    if last_colon_before_label(matcher, line) is some(last)
+        and first_text_colon(matcher, start, Range { ..line, end: last }) is some(at) {
       found.push(Range { start: at + 1, end: line.end })
     }
 
@@ -71,14 +71,15 @@ pub fn find_after_colons(anchors: [Anchor], index: Index, page: Page) -> List<Ra
 }
 
 // Returns a line's last colon that has a label's words after it, and then a dash.
-fn last_colon_before_label(anchors: [Anchor], index: Index, page: Page, line: Range) -> Int? {
+fn last_colon_before_label(matcher: Matcher, line: Range) -> Int? {
+  Matcher { layout, index, page, .. } = matcher
   var has_dash = false, has_label = false
   for at in reverse line.start..line.end {
     if not has_dash {
       has_dash = dashes.is_dash(page, at)
     } else if not has_label {
       index.trie.each_at(page, at, (other, _) => {
-        has_label = has_label or anchors[other].role is :label
+        has_label = has_label or layout.anchors[other].role is :label
       })
     } else if prompt_marks.may_be_colon(page, at) {
       return at
@@ -90,15 +91,15 @@ fn last_colon_before_label(anchors: [Anchor], index: Index, page: Page, line: Ra
 
 // Returns the first colon in or right after some text that ends a text answer's label. That label
 // is looked for from `start` on.
-fn first_text_colon(anchors: [Anchor], index: Index, page: Page, start: Int, text: Range) -> Int? {
+fn first_text_colon(matcher: Matcher, start: Int, text: Range) -> Int? {
+  Matcher { layout, index, page, .. } = matcher
   var at = start
   while at < text.end {
-    var labels =
-      matching.matches_at(anchors, index, page, at).map(found => (found.anchor, found.range.end))
+    var labels = matcher.matches_at(at).map(found => (found.anchor, found.range.end))
 
     // An option may be named with no box.
     index.trie.each_at(page, at, (other, end) => {
-      if anchors[other].role is :option(_) and page.key(end) == ":" {
+      if layout.anchors[other].role is :option(_) and page.key(end) == ":" {
         labels.push((other, end + 1))
       }
     })
@@ -107,7 +108,7 @@ fn first_text_colon(anchors: [Anchor], index: Index, page: Page, start: Int, tex
     for (anchor, end) in labels {
       mark = prompt_marks.of_label(page, Range { start: at, end }) else continue
       is_own = text.start <= mark <= text.end and prompt_marks.may_be_colon(page, mark)
-      if is_own and index.questions.blank_after(anchors[anchor]) is not none { return mark }
+      if is_own and index.questions.blank_after(layout.anchors[anchor]) is not none { return mark }
 
       // "Name:" may only be the end of a group's "First name:".
       next = max(next, mark)
@@ -121,10 +122,10 @@ fn first_text_colon(anchors: [Anchor], index: Index, page: Page, start: Int, tex
 
 // Whether some words run on in an answer whose label has its colon, as "Time" does in "Event: Story
 // Time - toddlers".
-fn is_in_answer(page: Page, start: Int) -> Bool {
-  page.is_after_colon(start)
-    and not page.gap(start).starts_cell()
-    and not pieces.is_rule(page, start - 1)
+fn is_in_answer(matcher: Matcher, start: Int) -> Bool {
+  tokens.is_in(matcher.scope.after_colons, start)
+    and not matcher.page.gap(start).starts_cell()
+    and not pieces.is_rule(matcher.page, start - 1)
 }
 
 // What's known of the last label or number before some words. Several fields may have that label.
@@ -144,18 +145,17 @@ pub data Before {
 // Whether the dash after a label's words counts as its colon. `known` keeps what's before them,
 // for the other labels that start at the same token.
 pub fn is_colon(
-  anchors: [Anchor],
-  index: Index,
-  page: Page,
+  matcher: Matcher,
   number: Size,
   words: Range,
   dash: Int,
   edit known: Before?,
 ) -> Bool {
-  anchor = anchors[number]
+  Matcher { layout, index, page, .. } = matcher
+  anchor = layout.anchors[number]
   field = anchor.field else return false
   start = matching.lead_start(page, anchor, words.start)
-  if is_in_answer(page, start) { return false }
+  if is_in_answer(matcher, start) { return false }
   is_hyphen = is_inside_word(page, dash)
     and index.names.at(page, field, Range { start: dash + 1, end: page.size() }) is none
   starts_cell = matching.starts_cell(page, start)
@@ -165,7 +165,7 @@ pub fn is_colon(
     return true
   }
 
-  if known is none { known = label_before(anchors, index, page, words) }
+  if known is none { known = label_before(matcher, words) }
   before = known else panic("it was just worked out")
   if starts_cell { return before.has_joined_dash or not before.takes_text }
   is_alike =
@@ -192,7 +192,8 @@ fn is_lengthened(page: Page, label: Int) -> Bool {
   wrapping.lengthens_label(page, Range { start, end: label }, margin: page.tokens[start].column)
 }
 
-fn label_before(anchors: [Anchor], index: Index, page: Page, words: Range) -> Before {
+fn label_before(matcher: Matcher, words: Range) -> Before {
+  Matcher { layout, index, page, .. } = matcher
   var before = Before {}, found: Range? = none, lookalikes = Set<Int>()
   for at in reverse 0..words.start {
     if page.tokens[at].is_quoted != page.tokens[words.start].is_quoted { break }
@@ -203,18 +204,18 @@ fn label_before(anchors: [Anchor], index: Index, page: Page, words: Range) -> Be
         and question_numbers.at(page, at) is some(number)
         and index.numbers.anchor(number) is some(own) {
       found = number.range
-      before.add(index, page, anchors[own], words, dash: none)
+      before.add(index, page, layout.anchors[own], words, dash: none)
     }
 
     index.trie.each_at(page, at, (other, words_end) => {
-      anchor = anchors[other]
+      anchor = layout.anchors[other]
       if anchor.role is not :label { return }
       (end, _) = matching.match_rest(page, anchor, Range { start: at, end: words_end }) else return
-      dash = dashes.after(anchors, index, page, anchor, Range { start: at, end })?.at
+      dash = dashes.after(layout.anchors, index, page, anchor, Range { start: at, end })?.at
       is_plain = dash is some(own)
         and page.spelling(at) == anchor.first_token
         and not is_inside_word(page, own)
-        and not is_in_answer(page, at)
+        and not is_in_answer(matcher, at)
       is_label = is_plain
         or matching.starts_cell(page, matching.lead_start(page, anchor, at))
         or any mark in words_end..end { prompt_marks.asks(page, mark) }

@@ -10,7 +10,7 @@ part email/choose_messages
 
 import ../blank/layout { Layout }
 import ../text/tokens { Extent, Page, Range }
-import ./align
+import ./align { Alignment }
 import ./assign { Slot }
 import ./email/cut_messages { Message, cut_messages }
 import ./email/find_passages { find_passages }
@@ -21,6 +21,7 @@ import ./index { Index }
 import ./inner_runs
 import ./leftovers
 import ./marks
+import ./matching { Matcher }
 import ./other_marks
 import ./owners { Owner }
 import ./residue { Scrap }
@@ -38,15 +39,16 @@ pub type Reader {
 
 pub fn Reader.new(take layout: Layout, blank: Str) -> Reader {
   index = Index.new(layout)
-  (page, matches) = align.find_form(layout, index, tokens.split(blank))
+  (page, Alignment { matches, scope }) = align.find_form(layout, index, tokens.split(blank))
+  matcher = Matcher { layout, index, page, scope }
   arranged = entries.arrange(layout, matches)
-  scraps = residue.collect(layout, page, matches, assign.assign(layout, index, page, arranged))
+  scraps = residue.collect(layout, page, matches, assign.assign(matcher, arranged))
   var came_marked = Set<(Size, Size)>()
   for slot, options in marks.gather(layout, arranged.matches, arranged.places.size) {
     came_marked.extend(options.map(option => (arranged.places[slot].field, option)))
   }
 
-  printed_names = words.find_printed(layout, index.names, page, matches)
+  printed_names = words.find_printed(matcher, matches)
   Reader { layout, index, scraps, printed_names, came_marked }
 }
 
@@ -90,17 +92,18 @@ fn Reader.read_message(
   claim has_every_mark(@layout, result.1)
   claim leftovers.has_no_bare_lines(result.0, result.1.owners)
 
-  (aligned, all) = align.find_form(@layout, @index, typed, depth, labeled)
-  var page = aligned
-  matches = signatures.set_aside(@layout, @index, edit page, all, labeled, signature)
-  finder = Finder { layout: @layout, names: @index.names, printed: @printed_names, page, matches }
-  arranged = entries.arrange(@layout, finder.with_names())
-  var assignment = assign.assign(@layout, @index, page, arranged)
+  (page, whole) = align.find_form(@layout, @index, typed, depth, labeled)
+  signed = Matcher { layout: @layout, index: @index, page, scope: whole.scope }
+  aligned = signatures.set_aside(signed, whole.matches, labeled, signature) else whole
+  matches = aligned.matches
+  matcher = Matcher { ..signed, scope: aligned.scope }
+  arranged = entries.arrange(@layout, Finder.new(matcher, matches, @printed_names).with_names())
+  var assignment = assign.assign(matcher, arranged)
   residue.remove(@scraps, @layout, page, matches, edit assignment)
   inner_runs.keep(@layout, page, edit assignment)
   leftovers.drop_bare_lines(page, edit assignment.owners, assignment.slots.size)
-  again = retyped.find(@layout, @index, page, arranged.matches, assignment)
-  unread = other_marks.count(@layout, @index, page, arranged.matches, again, assignment)
+  again = retyped.find(matcher, arranged.matches, assignment)
+  unread = other_marks.count(matcher, arranged.matches, again, assignment)
   conflicting = retyped.in_conflict(@layout, arranged.matches, again, unread)
   var counted = take arranged.matches
   counted.append(conflicting)

@@ -14,7 +14,7 @@ type Tie =
   | in_section
   | untied
 
-fn Search.standing(self, anchor: Size) -> read Standing { @index.leaders.standings[anchor] }
+fn Search.standing(self, anchor: Size) -> read Standing { @matcher.index.leaders.standings[anchor] }
 
 // Returns what a label that was found in the form's order is, given the one before it.
 fn Search.led(self, found: Match) -> Match? {
@@ -31,7 +31,7 @@ fn Search.led(self, found: Match) -> Match? {
     and found.rewritten is none
     and (@anchor(found).number is none or @lead_of(found) == @anchor(found).lead)
   if is_settled { return found }
-  fitting = @best_fitting(matching.matches_at(@layout.anchors, @index, @page, found.range.start))
+  fitting = @best_fitting(@matcher.matches_at(found.range.start))
   (tie, best) = try fitting
     .filter(other => other.anchor == found.anchor or @layout.repeat_of_anchor(other.anchor) is none)
     .filter(other => not @is_taken(other, @added))
@@ -148,7 +148,7 @@ fn Search.tie(self, label: Size, reach: Range) -> Tie {
 fn Search.hint_of_moved(self, found: Match) -> Match? {
   if @anchor(found).role is not :hint(_) or @previous?.is_moved != true { return none }
   if @comes_next(found) { return none }
-  candidates = matching.matches_at(@layout.anchors, @index, @page, found.range.start)
+  candidates = @matcher.matches_at(found.range.start)
   candidates.first_where(other => {
     other.range == found.range and @anchor(other).role is :hint(_) and @comes_next(other)
   })

@@ -12,11 +12,9 @@ import ./by_number
 import ./email/edges
 import ./entries { Placed }
 import ./indents { Indents }
-import ./index { Index }
 import ./marks
-import ./matching { Match, max_row_size }
+import ./matching { Match, Matcher, max_row_size }
 import ./question_numbers
-import ./residue { Scrap }
 import ./words { Finder }
 
 // A group's slot, the token where it was read, and whether that's its number.
@@ -24,7 +22,7 @@ data Home { slot: Size, start: Int, is_number: Bool }
 
 type Scan {
   layout: read Layout,
-  index: read Index,
+  matcher: read Matcher,
   page: read Page,
   assignment: read Assignment,
   // The groups that were read, apart from those of a repeatable section, by their fields.
@@ -47,13 +45,8 @@ type Scan {
 type Since = nothing | paragraph | unknown_label
 
 // Returns the labels, options and names of groups that are in the text between the matches.
-pub fn find(
-  layout: Layout,
-  index: Index,
-  page: Page,
-  matches: [Placed],
-  assignment: Assignment,
-) -> List<Placed> {
+pub fn find(matcher: Matcher, matches: [Placed], assignment: Assignment) -> List<Placed> {
+  Matcher { layout, page, .. } = matcher
   if not layout.fields.any(field => field.is_group() and field.takes_one()) { return [] }
   read_parts = matches.filter(placed => layout.anchors[placed.found.anchor].role is not :hint(_))
   gaps = List.filled_by(read_parts.size + 1, at => Range {
@@ -61,11 +54,11 @@ pub fn find(
     end: read_parts.get(at)?.found.range.start else page.size(),
   })
 
-  is_searched = gaps.map(gap => has_box(page, gap) or has_group_label(layout, index, page, gap))
+  is_searched = gaps.map(gap => has_box(page, gap) or has_group_label(matcher, gap))
   if not is_searched.has(true) { return [] }
   var scan = Scan {
     layout,
-    index,
+    matcher,
     page,
     assignment,
     homes: homes_of(layout, read_parts),
@@ -83,8 +76,7 @@ pub fn find(
 fn Scan.with_names(self, first_places: [Placed]) -> List<Placed> {
   if @found.is_empty() { return [] }
   matches = entries.merged(first_places, @found + @beside).map(placed => placed.found)
-  nothing = Set<Scrap>()
-  finder = Finder { layout: @layout, names: @index.names, printed: nothing, page: @page, matches }
+  finder = Finder.new(@matcher, matches)
   var all = List<Placed>()
   for placed in @found {
     start = placed.found.range.start
@@ -123,7 +115,8 @@ fn has_box(page: Page, text: Range) -> Bool {
   any at in text.start..text.end { boxes.at(page, at) is not none or boxes.is_tick(page, at) }
 }
 
-fn has_group_label(layout: Layout, index: Index, page: Page, text: Range) -> Bool {
+fn has_group_label(matcher: Matcher, text: Range) -> Bool {
+  Matcher { layout, index, page, .. } = matcher
   var is_found = false
   for at in text.start..text.end {
     if page.gap(at).starts_line() and question_numbers.at(page, at) is some(number) {
@@ -220,7 +213,7 @@ fn Scan.message_at(self, at: Int) -> Size { @endings.partition_point(start => st
 // Returns the part of the form that starts at a token, in the text that's left. Of several that
 // have the same words, it's the nearest to the last one.
 fn Scan.best_at(self, at: Int, rest: Range) -> Match? {
-  fitting = matching.matches_at(@layout.anchors, @index, @page, at)
+  fitting = @matcher.matches_at(at)
     .filter(found => found.range.end <= rest.end and @fits(found, rest.start))
   fitting.max_by(found => (found.range.end, @nearness(found), found.score))
     else @number_at(at, rest)
@@ -230,7 +223,7 @@ fn Scan.best_at(self, at: Int, rest: Range) -> Match? {
 fn Scan.number_at(self, at: Int, rest: Range) -> Match? {
   if not @page.gap(at).starts_line() or @assignment.owners[at] is not :stray { return none }
   line = @page.line_around(at)
-  found = try by_number.match_at(@layout, @index, @page, line)?.number
+  found = try by_number.match_at(@matcher, line)?.number
   is_again = @homes.get(@anchor(found).field)?.is_number == true
   if is_again and found.range.end <= rest.end { found } else { none }
 }
@@ -255,7 +248,7 @@ fn Scan.may_come(self, option: Match) -> Bool {
   if @anchor(option).is_label_last { return true }
   list = @list_of(option)
   is_in_list = @since is :nothing and @previous is some(before) and @list_of(before) == list
-  is_in_list or @index.labels.of(list) is none and @since is not :unknown_label
+  is_in_list or @matcher.index.labels.of(list) is none and @since is not :unknown_label
 }
 
 fn Scan.list_of(self, found: Match) -> Size? { @layout.outermost(try @anchor(found).field) }

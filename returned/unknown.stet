@@ -15,10 +15,7 @@ fn Search.alike(self, candidates: [Match]) -> Alike {
 
 fn Search.is_of_unknown_question(self, found: Match) -> Bool {
   @may_be_unknown(found)
-    and @is_unknown_among(
-      found,
-      @alike(matching.matches_at(@layout.anchors, @index, @page, found.range.start)),
-    )
+    and @is_unknown_among(found, @alike(@matcher.matches_at(found.range.start)))
 }
 
 fn Search.may_be_unknown(self, found: Match) -> Bool {

@@ -10,19 +10,27 @@ import ../text/prompt_marks
 import ../text/tokens { Page, Range }
 import ./dashes
 import ./email/edges
-import ./matching { Match }
+import ./matching { Match, Matcher }
 import ./names { Name, Names }
 import ./residue { Scrap }
 import ./wrapping
 
 // What's needed to read the names in a copy, between the parts of the form that were found in it.
-pub data Finder {
+pub type Finder {
   layout: read Layout,
+  matcher: read Matcher,
   names: read Names,
   // The names that the blank form itself has, where an answer could be.
   printed: read Set<Scrap>,
   page: read Page,
   matches: [Match],
+}
+
+const no_scraps: Set<Scrap> = Set()
+
+pub fn Finder.new(matcher: Matcher, matches: [Match], printed: Set<Scrap> = no_scraps) -> Finder {
+  Matcher { layout, index, page, .. } = matcher
+  Finder { layout, matcher, names: index.names, printed, page, matches }
 }
 
 // The text that may answer a group. It comes after a match, and the matches inside it are hints,
@@ -47,13 +55,12 @@ pub fn Finder.with_names(self) -> List<Match> {
 }
 
 // Returns the names that the blank form would be read to have, as scraps.
-pub fn find_printed(layout: Layout, names: Names, page: Page, matches: [Match]) -> Set<Scrap> {
-  none_yet = Set<Scrap>()
-  all = Finder { layout, names, printed: none_yet, page, matches }.with_names()
+pub fn find_printed(matcher: Matcher, matches: [Match]) -> Set<Scrap> {
+  all = Finder.new(matcher, matches).with_names()
   Set.of(
     all
       .filter(found => found.named is not none)
-      .map(name => residue.scrap(page, matches, name.range))
+      .map(name => residue.scrap(matcher.page, matches, name.range))
   )
 }
 
@@ -157,7 +164,7 @@ fn Finder.start_of_answer(self, area: AnswerArea) -> Int? {
   if not last.boxes.is_empty() { start = try @after_boxes(area, start) }
   if start >= area.text.end { return none }
   line = Range { start, end: @page.line_end(start, limit: area.text.end) }
-  is_left_out = @hint_end(area, start) is not none or @page.is_skipped(start)
+  is_left_out = @hint_end(area, start) is not none or @matcher.is_skipped(start)
   if is_left_out or edges.ends_message(@page, line) or @is_under_another(last, start) {
     return none
   }

@@ -1,14 +1,12 @@
 // Decides whether the text under a line of labels goes on with their answers, and with which.
 
-import ../blank/anchors { Anchor }
 import ../blank/layout { Room }
 import ../blank/pieces
 import ../text/boxes
 import ../text/prompt_marks
 import ../text/tokens { Page, Range }
 import ./dashes
-import ./index { Index }
-import ./matching
+import ./matching { Matcher }
 
 // How far to the left of its column a wrapped line may have drifted.
 pub const drift = 2
@@ -35,14 +33,8 @@ pub data Progress {
   is_next_label_lost: Bool,
 }
 
-pub fn continues(
-  anchors: [Anchor],
-  index: Index,
-  page: Page,
-  line: Range,
-  column: Column,
-  answer: Progress,
-) -> Bool {
+pub fn continues(matcher: Matcher, line: Range, column: Column, answer: Progress) -> Bool {
+  Matcher { page, .. } = matcher
   if page.is_fenced(line.start) { return true }
   if answer.room is :open and answer.starts_below_label and answer.heading_level is some(level) {
     return not is_heading(page, line.start, level)
@@ -59,7 +51,7 @@ pub fn continues(
   }
 
   if is_indented { return true }
-  if looks_like_label(anchors, index, page, line) {
+  if looks_like_label(matcher, line) {
     return answer.room is not :line and answer.starts_below_label and not answer.is_next_label_lost
   }
 
@@ -86,7 +78,8 @@ fn takes_paragraph(answer: Progress, has_blank: Bool, is_indented: Bool) -> Bool
 
 // Whether some text starts like "Nickname:" or "Cats? [ ]", and so isn't a part of the answer
 // before it. "Great day - thanks" may be, so before a dash it takes one of the form's own labels.
-pub fn looks_like_label(anchors: [Anchor], index: Index, page: Page, text: Range) -> Bool {
+pub fn looks_like_label(matcher: Matcher, text: Range) -> Bool {
+  Matcher { page, .. } = matcher
   start = pieces.lead_end(page, text.start)
   var at = start, words = 0, is_past_dash = false
   if not page.is_word(at) or page.starts_lowercase(at) or page.is_number(at) { return false }
@@ -94,9 +87,7 @@ pub fn looks_like_label(anchors: [Anchor], index: Index, page: Page, text: Range
     if page.key(at) == ":" { return prompt_marks.asks(page, at) }
     if page.key(at) == "?" and boxes.at(page, at + 1) is not none { return true }
     if not is_past_dash and dashes.is_dash(page, at) {
-      if matching.matches_at(anchors, index, page, start).any(found => found.has_dash) {
-        return true
-      }
+      if matcher.matches_at(start).any(found => found.has_dash) { return true }
 
       is_past_dash = true
     }

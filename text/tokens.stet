@@ -41,17 +41,13 @@ pub fn Range.shifted(self, count: Int) -> Range {
 
 // `keys` holds each token's key, with nothing between them. Two tokens have the same key if they
 // differ only in case, or in a way that scanners and mail programs often change text.
-// `fences` are the insides of Markdown code blocks. The form isn't looked for in what's `skipped`.
-// `after_colons` are the ends of the lines where a dash may be in an answer to a label with a
-// colon.
+// `fences` are the insides of Markdown code blocks.
 pub type Page {
   pub readonly text: Str,
   pub readonly tokens: List<Token>,
   keys: Text,
   bracket_ends: Map<Int, Int>,
   fences: List<Range>,
-  pub skipped: List<Range> = [],
-  pub after_colons: List<Range> = [],
 }
   claim are_in_order(@tokens, @text.size)
   claim every token in @tokens { token.line == line_at(@text.bytes, token.start) }
@@ -492,15 +488,9 @@ pub fn Page.bracket_end(self, start: Int) -> Int? { @bracket_ends.get(start) }
 
 pub fn Page.is_fenced(self, at: Int) -> Bool { is_in(@fences, at) }
 
-pub fn Page.is_after_colon(self, at: Int) -> Bool { is_in(@after_colons, at) }
-
-// The ranges are in order, and don't overlap.
-fn is_in(ranges: [Range], at: Int) -> Bool {
+// Whether a token is in one of some ranges, which are in order and don't overlap.
+pub fn is_in(ranges: [Range], at: Int) -> Bool {
   ranges.get(ranges.partition_point(range => range.end <= at)) is some(range) and range.start <= at
-}
-
-pub fn Page.is_skipped(self, at: Int) -> Bool {
-  @skipped.any(range => range.start <= at < range.end)
 }
 
 pub fn Page.has_fences(self) -> Bool { not @fences.is_empty() }

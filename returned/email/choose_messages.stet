@@ -151,7 +151,11 @@ fn Reader.read_thread(self, returned: Str, typed: Page, messages: [Message]) -> 
     }
 
     unused = tokens.split_part(returned, typed.extent(message.lines))
-    var left = assign.assign(@layout, @index, unused, Entries { places: [], matches: [] }).owners
+    var left = assign.assign(Matcher.unscoped(@layout, @index, unused), Entries {
+      places: [],
+      matches: [],
+    }).owners
+
     for number, token in unused.tokens {
       if form_lines.has(token.line) { left[number] = :printed }
     }

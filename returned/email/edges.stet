@@ -6,11 +6,9 @@ import ../../text/tokens { Page, Range }
 import ../assign
 import ../dashes
 import ../entries
-import ../index { Index }
-import ../matching { Match }
+import ../matching { Match, Matcher }
 import ../owners { Owner }
 import ../question_numbers
-import ../residue { Scrap }
 import ../words { Finder }
 
 const closings = [
@@ -98,7 +96,8 @@ fn is_header(page: Page, at: Int, names: [Str]) -> Bool {
 
 // Returns the lines that introduce the first message that's replied to, unless the form has them.
 // They answer nothing, even where the email wasn't cut there.
-pub fn find_original(layout: Layout, index: Index, page: Page) -> Range? {
+pub fn find_original(matcher: Matcher) -> Range? {
+  Matcher { page, .. } = matcher
   var start = 0
   while start < page.size() {
     line = Range { start, end: page.line_end(start, limit: page.size()) }
@@ -108,7 +107,7 @@ pub fn find_original(layout: Layout, index: Index, page: Page) -> Range? {
 
     // Many forms have a "From", so it's the "Sent" that tells.
     telling = if is_header(page, line.start, ["from"]) { line.end } else { line.start }
-    if is_printed(layout, index, page, telling) { continue }
+    if is_printed(matcher, telling) { continue }
     var end = line.end
     while not is_quote and page.gap(end) is :line and is_header(page, end, header_names) {
       end = page.line_end(end, limit: page.size())
@@ -121,16 +120,16 @@ pub fn find_original(layout: Layout, index: Index, page: Page) -> Range? {
 }
 
 // If a line may start a header, or say who wrote the lines under it, returns where that ends.
-pub fn introduction_end(layout: Layout, index: Index, page: Page, line: Range) -> Int? {
-  if may_start_header(page, line) { return header_end(layout, index, page, line) }
-  end = try naming_end(page, line)
-  if is_printed(layout, index, page, line.start) { none } else { end }
+pub fn introduction_end(matcher: Matcher, line: Range) -> Int? {
+  if may_start_header(matcher.page, line) { return header_end(matcher, line) }
+  end = try naming_end(matcher.page, line)
+  if is_printed(matcher, line.start) { none } else { end }
 }
 
 // Whether a line starts with a part of the form.
-pub fn is_printed(layout: Layout, index: Index, page: Page, line: Int) -> Bool {
-  [line, pieces.lead_end(page, line)].any(at => {
-    at < page.size() and not matching.matches_at(layout.anchors, index, page, at).is_empty()
+pub fn is_printed(matcher: Matcher, line: Int) -> Bool {
+  [line, pieces.lead_end(matcher.page, line)].any(at => {
+    at < matcher.page.size() and not matcher.matches_at(at).is_empty()
   })
 }
 
@@ -142,13 +141,14 @@ fn may_start_header(page: Page, line: Range) -> Bool {
 }
 
 // A header goes on past lines that aren't known, up to a line of the form or another header.
-fn header_end(layout: Layout, index: Index, page: Page, first: Range) -> Int? {
+fn header_end(matcher: Matcher, first: Range) -> Int? {
+  Matcher { page, .. } = matcher
   var lines: List<Range> = [first]
   while page.gap(lines[lines.size - 1].end) is :line {
     start = lines[lines.size - 1].end
     line = Range { start, end: page.line_end(start, limit: page.size()) }
     is_next_header = starts_header(page, line) and (start > first.end or page.is_word(first.start))
-    is_form = not is_header(page, start, header_names) and is_printed(layout, index, page, start)
+    is_form = not is_header(page, start, header_names) and is_printed(matcher, start)
     if is_next_header or is_form { break }
     lines.push(line)
   }
@@ -159,7 +159,7 @@ fn header_end(layout: Layout, index: Index, page: Page, first: Range) -> Int? {
     is_telling = is_header(page, line.start, ["from", "sent"])
       or has_subject and is_header(page, line.start, header_names)
       or not page.is_word(line.start) and starts_header(page, line)
-    is_telling and not is_printed(layout, index, page, line.start)
+    is_telling and not is_printed(matcher, line.start)
   })
 
   if not is_known { return none }
@@ -203,7 +203,8 @@ pub fn body_start(page: Page, header: Range) -> Int? {
 
 // Returns where a signature may start, above the last label. That's at the nearest line that ends a
 // message, or else at a closing under that which has no empty line above it and isn't the form's.
-pub fn find_signatures(layout: Layout, index: Index, page: Page, matches: [Match]) -> List<Int> {
+pub fn find_signatures(matcher: Matcher, matches: [Match]) -> List<Int> {
+  Matcher { layout, page, .. } = matcher
   last = last_label(layout, matches) else return []
   var closing = List<Int>()
   for start in reverse 1..last.start {
@@ -213,9 +214,7 @@ pub fn find_signatures(layout: Layout, index: Index, page: Page, matches: [Match
       return if is_inside_form(layout, matches, line) { closing } else { [start] + closing }
     }
 
-    if closing.is_empty()
-        and may_close_answer(page, line)
-        and not is_printed(layout, index, page, start) {
+    if closing.is_empty() and may_close_answer(page, line) and not is_printed(matcher, start) {
       closing.push(start)
     }
   }
@@ -235,14 +234,8 @@ fn last_label(layout: Layout, matches: [Match]) -> Range? {
 
 // Whether the text above a signature is the copy, and what's below only has its labels again. A
 // closing may be in the middle of a form.
-pub fn adds_nothing(
-  layout: Layout,
-  index: Index,
-  page: Page,
-  start: Int,
-  above: [Match],
-  whole: [Match],
-) -> Bool {
+pub fn adds_nothing(matcher: Matcher, start: Int, above: [Match], whole: [Match]) -> Bool {
+  Matcher { layout, index, page, .. } = matcher
   known = Set.of(labels_from(layout, above, 0).map(found => layout.anchors[found.anchor].field))
   below = labels_from(layout, whole, start)
   only_repeats = below.all(found => {
@@ -261,9 +254,8 @@ pub fn adds_nothing(
   })
 
   if has_label { return false }
-  no_scraps = Set<Scrap>()
-  finder = Finder { layout, names: index.names, printed: no_scraps, page, matches: above }
-  owners = assign.assign(layout, index, page, entries.arrange(layout, finder.with_names())).owners
+  finder = Finder.new(matcher, above)
+  owners = assign.assign(matcher, entries.arrange(layout, finder.with_names())).owners
 
   // With no empty line above it, a closing has to follow the last answer's own text.
   needs_text = may_close_answer(page, page.line_around(start))

@@ -6,8 +6,7 @@ import ../../text/tokens { Page, Range }
 import ../by_number
 import ../index { Index }
 import ../lists { Lists }
-import ../matching { Match }
-import ../prose
+import ../matching { Match, Matcher }
 import ./edges
 import ./signatures { Content, Tracker }
 
@@ -41,7 +40,7 @@ data Introduction { lines: Range, depth: Int, body: Int? }
 
 type PassageScan {
   layout: read Layout,
-  index: read Index,
+  matcher: read Matcher,
   // The copy with its quote marks, whose tokens the passages give, and the same without them.
   typed: read Page,
   page: read Page,
@@ -62,21 +61,22 @@ type PassageScan {
 
 // Returns no passages for a copy that quotes nothing.
 pub fn find_passages(layout: Layout, index: Index, typed: Page) -> List<Passage> {
+  as_typed = Matcher.unscoped(layout, index, typed)
   may_quote = typed.has_quotes()
-    or typed.lines().any(line => edges.introduction_end(layout, index, typed, line) is not none)
+    or typed.lines().any(line => edges.introduction_end(as_typed, line) is not none)
   if not may_quote { return [] }
   var page = tokens.split_part(typed.text, typed.extent(typed.all()), quotes: tokens.all_quotes)
-  passages = scan(layout, index, typed, edit page)
+  passages = scan(Matcher.new(layout, index, page), typed)
 
   // The whole email may have been pasted into a code block.
   if not page.has_fences() or passages.any(passage => passage.reach is not none) { return passages }
   page.ignore_fences()
-  scan(layout, index, typed, edit page)
+  scan(Matcher.new(layout, index, page), typed)
 }
 
-fn scan(layout: Layout, index: Index, typed: Page, edit page: Page) -> List<Passage> {
-  page.after_colons = prose.find_after_colons(layout.anchors, index, page)
-  var state = PassageScan { layout, index, typed, page, lists: Lists.new(page) }
+fn scan(matcher: Matcher, typed: Page) -> List<Passage> {
+  Matcher { layout, page, .. } = matcher
+  var state = PassageScan { layout, matcher, typed, page, lists: Lists.new(page) }
 
   var start = 0
   while start < page.size() {
@@ -98,7 +98,7 @@ fn PassageScan.introduction_end(self, line: Range) -> Int? {
   is_code = @page.is_fenced(line.start)
     and (@page.tokens[line.start].is_quoted or @typed.is_fenced(@typed_lines(line).start))
   if is_code or line.start < @hint_end { return none }
-  edges.introduction_end(@layout, @index, @page, line)
+  edges.introduction_end(@matcher, line)
 }
 
 // Adds a header, and the blank form if that comes next. Returns their end.
@@ -151,7 +151,7 @@ fn PassageScan.add_introduction(edit self, words: Range) {
   depth = @page.quote_depth(words.start)
   is_deeper = edges.names_someone(@page, words)
     and @page.quote_depth(words.end) > depth
-    and not edges.is_printed(@layout, @index, @page, words.end)
+    and not edges.is_printed(@matcher, words.end)
   @introduction = Introduction {
     lines,
     depth: if is_deeper { depth + 1 } else { depth },
@@ -183,15 +183,17 @@ fn PassageScan.add_line(edit self, line: Range) {
     }
 
     if found.any(each => each.is_plain(@page)) { has_label = true }
-    if @index.questions.blank_after(@layout.anchors[first.anchor]) is not none {
+    if @matcher.index.questions.blank_after(@layout.anchors[first.anchor]) is not none {
       @label_end = first.range.end
     }
 
     candidates = found
       .filter(each => @is_plain(each))
       .sorted_by(each => each.anchor)
-      .filter_map(each => @index.labels.field_shown_by(each.anchor)
-        .map(field => PossibleLabel { anchor: each.anchor, field }))
+      .filter_map(
+        each => @matcher.index.labels.field_shown_by(each.anchor)
+          .map(field => PossibleLabel { anchor: each.anchor, field })
+      )
 
     edit passage = @passages[@passages.size - 1]
     passage.reach = max(first.anchor, passage.reach else 0)
@@ -212,8 +214,8 @@ fn PassageScan.add_line(edit self, line: Range) {
 
 // Returns the match for a line that answers by number.
 fn PassageScan.number_of(edit self, line: Range, depth: Int) -> Match? {
-  if @index.numbers.is_empty() { return none }
-  found = by_number.match_at(@layout, @index, @page, line)?.number
+  if @matcher.index.numbers.is_empty() { return none }
+  found = by_number.match_at(@matcher, line)?.number
 
   // A list that's typed under a quoted question is its answer. It's a reply by number if that has
   // an answer already, or if the quote has the list's first question too.
@@ -226,7 +228,7 @@ fn PassageScan.number_of(edit self, line: Range, depth: Int) -> Match? {
 
 // Notes the parts of the form that start at a token, which number_of needs to know of.
 fn PassageScan.note_parts(edit self, at: Int, found: [Match], depth: Int) {
-  if @index.numbers.is_empty() { return }
+  if @matcher.index.numbers.is_empty() { return }
   plain = found.filter(each => @is_plain(each))
   if (plain.first() else found.first_where(each => not each.boxes.is_empty())) is some(part) {
     @lists.pass(@layout, part)
@@ -242,7 +244,7 @@ fn PassageScan.note_parts(edit self, at: Int, found: [Match], depth: Int) {
 // Returns the labels, titles and options that start at a token, unless a hint has it. A form may
 // quote an example that starts with one of its labels.
 fn PassageScan.parts_at(edit self, at: Int) -> List<Match> {
-  var matches = matching.matches_at(@layout.anchors, @index, @page, at), hidden_end = @hint_end
+  var matches = @matcher.matches_at(at), hidden_end = @hint_end
   for found in matches {
     anchor = @layout.anchors[found.anchor]
     if anchor.role is not :hint(_) { continue }

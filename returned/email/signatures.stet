@@ -2,9 +2,8 @@
 
 import ../../blank/layout { Layout }
 import ../../text/tokens { Page, Range }
-import ../align
-import ../index { Index }
-import ../matching { Match }
+import ../align { Alignment }
+import ../matching { Match, Matcher }
 import ./edges
 
 // The numbers of a message's lines that are its signature's, if that has any label, and the
@@ -43,23 +42,21 @@ pub fn Tracker.read(
   }
 }
 
-// Returns a message's matches without those that only its signature would make corrections of.
+// If only its signature would make corrections of some of a message's matches, aligns it without
+// them.
 pub fn set_aside(
-  layout: Layout,
-  index: Index,
-  edit page: Page,
-  take matches: List<Match>,
+  matcher: Matcher,
+  matches: [Match],
   labeled: [Size],
   signature: Signature,
-) -> List<Match> {
-  claim page.text == old page.text
-
-  if signature.answered.is_empty() { return matches }
-  start = page.tokens.find_where(token => signature.lines.has(token.line)) else return matches
+) -> Alignment? {
+  Matcher { layout, page, .. } = matcher
+  if signature.answered.is_empty() { return none }
+  start = page.tokens.find_where(token => signature.lines.has(token.line)) else return none
   was_note = signature.is_note(layout, page, matches)
-  if not matches.any(found => signature.replaces(layout, page, found, was_note)) { return matches }
-  page.skipped.push(Range { start, end: page.size() })
-  var kept = align.align(layout, index, page, labeled)
+  if not matches.any(found => signature.replaces(layout, page, found, was_note)) { return none }
+  unsigned = matcher.stopping_at(start)
+  var kept = align.align(unsigned, labeled)
   is_note = signature.is_note(layout, page, kept)
   kept.retain(found => not signature.replaces(layout, page, found, is_note))
   end_answer(layout, edit kept, start)
@@ -78,12 +75,11 @@ pub fn set_aside(
   }
 
   if kept[count..].any(found => field_of(layout, found) is not none) {
-    _ = page.skipped.pop()
-  } else {
-    kept.truncate(count)
+    return Alignment { matches: kept, scope: matcher.scope }
   }
 
-  kept
+  kept.truncate(count)
+  Alignment { matches: kept, scope: unsigned.scope }
 }
 
 fn Signature.has(self, page: Page, found: Match) -> Bool {
