@@ -202,7 +202,7 @@ fn starts_neighbor(layout: Layout, found: Match, number: Match) -> Bool {
 
 // Whether some words start or end with a box like "[#]", or are an option like "[no] Tea".
 fn is_unclear_box(matcher: Matcher, at: Int, words: Range) -> Bool {
-  Matcher { page, .. } = matcher
+  page = matcher.page
   if page.key(at) is not "[" | "(" or page.gap(at) is :joined { return false }
   box = boxes.unclear(page, at) else return false
   Range { start, end } = box.range

@@ -34,7 +34,7 @@ pub data Progress {
 }
 
 pub fn continues(matcher: Matcher, line: Range, column: Column, answer: Progress) -> Bool {
-  Matcher { page, .. } = matcher
+  page = matcher.page
   if page.is_fenced(line.start) { return true }
   if answer.room is :open and answer.starts_below_label and answer.heading_level is some(level) {
     return not is_heading(page, line.start, level)
@@ -79,7 +79,7 @@ fn takes_paragraph(answer: Progress, has_blank: Bool, is_indented: Bool) -> Bool
 // Whether some text starts like "Nickname:" or "Cats? [ ]", and so isn't a part of the answer
 // before it. "Great day - thanks" may be, so before a dash it takes one of the form's own labels.
 pub fn looks_like_label(matcher: Matcher, text: Range) -> Bool {
-  Matcher { page, .. } = matcher
+  page = matcher.page
   start = pieces.lead_end(page, text.start)
   var at = start, words = 0, is_past_dash = false
   if not page.is_word(at) or page.starts_lowercase(at) or page.is_number(at) { return false }

@@ -97,7 +97,7 @@ fn is_header(page: Page, at: Int, names: [Str]) -> Bool {
 // Returns the lines that introduce the first message that's replied to, unless the form has them.
 // They answer nothing, even where the email wasn't cut there.
 pub fn find_original(matcher: Matcher) -> Range? {
-  Matcher { page, .. } = matcher
+  page = matcher.page
   var start = 0
   while start < page.size() {
     line = Range { start, end: page.line_end(start, limit: page.size()) }
@@ -142,7 +142,7 @@ fn may_start_header(page: Page, line: Range) -> Bool {
 
 // A header goes on past lines that aren't known, up to a line of the form or another header.
 fn header_end(matcher: Matcher, first: Range) -> Int? {
-  Matcher { page, .. } = matcher
+  page = matcher.page
   var lines: List<Range> = [first]
   while page.gap(lines[lines.size - 1].end) is :line {
     start = lines[lines.size - 1].end
@@ -235,7 +235,7 @@ fn last_label(layout: Layout, matches: [Match]) -> Range? {
 // Whether the text above a signature is the copy, and what's below only has its labels again. A
 // closing may be in the middle of a form.
 pub fn adds_nothing(matcher: Matcher, start: Int, above: [Match], whole: [Match]) -> Bool {
-  Matcher { layout, index, page, .. } = matcher
+  Matcher { layout, page, .. } = matcher
   known = Set.of(labels_from(layout, above, 0).map(found => layout.anchors[found.anchor].field))
   below = labels_from(layout, whole, start)
   only_repeats = below.all(found => {
