@@ -6,11 +6,9 @@ import ../blank/layout { Layout, Repeat }
 import ../text/boxes
 import ../text/tokens { Page, Range }
 import ./by_number
-import ./email/edges
 import ./index { Index }
 import ./matching { Match, Matcher, Scope }
 import ./moved
-import ./tables
 
 // This is less than any label scores. It makes a label that could come next in the form do so.
 const going_back_cost = 3_000
@@ -27,66 +25,6 @@ data Outer { start: Int = -1, end: Int = 0, is_sure: Bool = false, anchors: List
 
 // The matches that were chosen in a message, and the scope that they were looked for in.
 pub data Alignment { matches: List<Match>, scope: Scope }
-
-// Aligns a message that's quoted to some depth. Any marks beyond that are dropped too, if that lets
-// the form be found in it. `labeled` has the fields whose labels are in its other parts.
-pub fn find_form(
-  layout: Layout,
-  index: Index,
-  take page: Page,
-  depth: Int = 0,
-  labeled: [Size] = [],
-) -> (Page, Alignment) {
-  from page
-  claim result.0.text == old page.text
-
-  if page.has_quotes() {
-    extent = page.extent(page.all())
-    var bare = tokens.split_part(page.text, extent, quotes: tokens.all_quotes)
-    aligned = align_pasted(layout, index, edit bare, labeled)
-    has_more = bare.lines().any(line => bare.quote_depth(line.start) > depth)
-    if not has_more or edges.is_form_quoted(layout, bare, aligned.matches, depth) {
-      return (bare, aligned)
-    }
-
-    if depth > 0 { page = tokens.split_part(page.text, extent, quotes: depth) }
-  }
-
-  aligned = align_pasted(layout, index, edit page, labeled)
-  (page, aligned)
-}
-
-// The whole form may have been pasted into a code block.
-fn align_pasted(layout: Layout, index: Index, edit page: Page, labeled: [Size]) -> Alignment {
-  claim page.text == old page.text
-
-  aligned = align_message(layout, index, edit page, labeled)
-  is_pasted = page.has_fences()
-    and aligned.matches.all(found => layout.anchors[found.anchor].role is :hint(_))
-  if not is_pasted { return aligned }
-  page.ignore_fences()
-  align_message(layout, index, edit page, labeled)
-}
-
-// An email's signature may have the form's labels too. It's left out if the text above it has been
-// filled in, and it adds nothing to that.
-fn align_message(layout: Layout, index: Index, edit page: Page, labeled: [Size]) -> Alignment {
-  claim page.text == old page.text
-
-  tables.remove_frames(layout, index, edit page)
-  original = edges.find_original(Matcher.unscoped(layout, index, page))
-  matcher = Matcher.new(layout, index, page, skipped: original)
-  whole = align(matcher, labeled)
-  for start in edges.find_signatures(matcher, whole) {
-    unsigned = matcher.stopping_at(start)
-    above = align(unsigned, labeled)
-    if edges.adds_nothing(unsigned, start, above, whole) {
-      return Alignment { matches: above, scope: unsigned.scope }
-    }
-  }
-
-  Alignment { matches: whole, scope: matcher.scope }
-}
 
 pub fn align(matcher: Matcher, labeled: [Size] = []) -> List<Match> {
   Matcher { layout, index, page, .. } = matcher

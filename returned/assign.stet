@@ -3,7 +3,7 @@
 import ../blank/layout { Field, Layout }
 import ../text/boxes { CheckBox }
 import ../text/tokens { Page, Range }
-import ./email/edges
+import ./email/endings
 import ./entries { Entries, Place, Placed }
 import ./leftovers
 import ./matching { Matcher }
@@ -206,7 +206,7 @@ fn Assigner.add_below(edit self, text: Range) {
     return @give(text, none)
   }
 
-  if text.start >= @last_label_end and edges.ends_message(@page, text) { @row.clear() }
+  if text.start >= @last_label_end and endings.ends_message(@page, text) { @row.clear() }
 
   // After an empty line, there's no telling which of several fields a new answer is for.
   if @page.gap(text.start) is :paragraph and @row.size > 1 {
@@ -244,7 +244,7 @@ fn Assigner.takes_overflow(self) -> Bool {
 fn Assigner.is_closed_by(self, line: Range, column: Column) -> Bool {
   slot = column.slot else return false
   line.start >= @last_label_end
-    and edges.may_close_answer(@page, line)
+    and endings.is_possible_closing(@page, line)
     and not leftovers.has_only_separators(@page, @slots[slot].given, @field(slot))
 }
 

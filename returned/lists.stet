@@ -4,7 +4,7 @@
 import ../blank/layout { Layout, Room }
 import ../blank/pieces
 import ../text/tokens { Page, Range }
-import ./email/edges
+import ./email/endings
 import ./matching { Match }
 import ./question_numbers { Number }
 import ./wrapping
@@ -64,7 +64,7 @@ pub fn Lists.close(edit self) {
 pub fn Lists.read(edit self, line: Range) -> Number? {
   @margin = @page.tokens[line.start].column
   if @answer is some(answer) and @ends_before(answer, line) { @answer = none }
-  if edges.ends_message(@page, line) { @close() }
+  if endings.ends_message(@page, line) { @close() }
   number = try question_numbers.at(@page, line.start)
   if number.value is some(value) and @add_item(number, value) { return none }
   if number.has_space(@page) or @is_by_number and not @is_closed { number } else { none }

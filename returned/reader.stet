@@ -15,8 +15,9 @@ import ./assign { Slot }
 import ./email/cut_messages { Message, cut_messages }
 import ./email/find_passages { find_passages }
 import ./email/merge_answers { Thread }
-import ./email/signatures { Signature }
+import ./email/signature_labels { Signature }
 import ./entries { Entries, Placed }
+import ./find_form { find_form }
 import ./index { Index }
 import ./inner_runs
 import ./leftovers
@@ -39,7 +40,7 @@ pub type Reader {
 
 pub fn Reader.new(take layout: Layout, blank: Str) -> Reader {
   index = Index.new(layout)
-  (page, Alignment { matches, scope }) = align.find_form(layout, index, tokens.split(blank))
+  (page, Alignment { matches, scope }) = find_form(layout, index, tokens.split(blank))
   matcher = Matcher { layout, index, page, scope }
   arranged = entries.arrange(layout, matches)
   scraps = residue.collect(layout, page, matches, assign.assign(matcher, arranged))
@@ -92,9 +93,10 @@ fn Reader.read_message(
   claim has_every_mark(@layout, result.1)
   claim leftovers.has_no_bare_lines(result.0, result.1.owners)
 
-  (page, whole) = align.find_form(@layout, @index, typed, depth, labeled)
+  (page, whole) = find_form(@layout, @index, typed, depth, labeled)
   signed = Matcher { layout: @layout, index: @index, page, scope: whole.scope }
-  aligned = signatures.set_aside(signed, whole.matches, labeled, signature) else whole
+  aligned =
+    signature_labels.without_corrections(signed, whole.matches, labeled, signature) else whole
   matches = aligned.matches
   matcher = Matcher { ..signed, scope: aligned.scope }
   arranged = entries.arrange(@layout, Finder.new(matcher, matches, @printed_names).with_names())

@@ -9,7 +9,7 @@ import ../text/prompt_marks
 import ../text/tokens { Page, Range }
 import ./assign { Assignment }
 import ./by_number
-import ./email/edges
+import ./email/signatures
 import ./entries { Placed }
 import ./indents { Indents }
 import ./marks
@@ -62,7 +62,11 @@ pub fn find(matcher: Matcher, matches: [Placed], assignment: Assignment) -> List
     page,
     assignment,
     homes: homes_of(layout, read_parts),
-    endings: edges.find_endings(page, assignment.owners, last_label_end: gaps[gaps.size - 1].start),
+    endings: signatures.all_ends(
+      page,
+      assignment.owners,
+      last_label_end: gaps[gaps.size - 1].start,
+    ),
   }
 
   for at, gap in gaps {

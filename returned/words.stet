@@ -9,7 +9,7 @@ import ../text/numbering
 import ../text/prompt_marks
 import ../text/tokens { Page, Range }
 import ./dashes
-import ./email/edges
+import ./email/endings
 import ./matching { Match, Matcher }
 import ./names { Name, Names }
 import ./residue { Scrap }
@@ -165,7 +165,7 @@ fn Finder.start_of_answer(self, area: AnswerArea) -> Int? {
   if start >= area.text.end { return none }
   line = Range { start, end: @page.line_end(start, limit: area.text.end) }
   is_left_out = @hint_end(area, start) is not none or @matcher.is_skipped(start)
-  if is_left_out or edges.ends_message(@page, line) or @is_under_another(last, start) {
+  if is_left_out or endings.ends_message(@page, line) or @is_under_another(last, start) {
     return none
   }
 

@@ -5,7 +5,7 @@ import ../../blank/layout { Layout }
 import ../../text/tokens { Page, Range }
 import ../index { Index }
 import ./find_passages { Passage }
-import ./signatures { Signature }
+import ./signature_labels { Signature }
 
 // An introduction is the header or the line that comes before an earlier message. What's `below` an
 // earlier message may be a reply to it, or only the end of its last answer.

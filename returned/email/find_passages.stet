@@ -7,7 +7,8 @@ import ../by_number
 import ../index { Index }
 import ../lists { Lists }
 import ../matching { Match, Matcher }
-import ./edges
+import ./endings
+import ./headers
 import ./signatures { Content, Tracker }
 
 // An anchor that a label may be, and its field.
@@ -63,7 +64,7 @@ type PassageScan {
 pub fn find_passages(layout: Layout, index: Index, typed: Page) -> List<Passage> {
   as_typed = Matcher.unscoped(layout, index, typed)
   may_quote = typed.has_quotes()
-    or typed.lines().any(line => edges.introduction_end(as_typed, line) is not none)
+    or typed.lines().any(line => headers.introduction_end(as_typed, line) is not none)
   if not may_quote { return [] }
   var page = tokens.split_part(typed.text, typed.extent(typed.all()), quotes: tokens.all_quotes)
   passages = scan(Matcher.new(layout, index, page), typed)
@@ -98,7 +99,7 @@ fn PassageScan.introduction_end(self, line: Range) -> Int? {
   is_code = @page.is_fenced(line.start)
     and (@page.tokens[line.start].is_quoted or @typed.is_fenced(@typed_lines(line).start))
   if is_code or line.start < @hint_end { return none }
-  edges.introduction_end(@matcher, line)
+  headers.introduction_end(@matcher, line)
 }
 
 // Adds a header, and the blank form if that comes next. Returns their end.
@@ -118,7 +119,7 @@ fn PassageScan.add_header(edit self, header: Range) -> Int {
       lines: @typed_lines(form),
       introduction: @introduction.take()?.lines,
       is_blank_form: true,
-      is_signed: end < @page.size() and edges.ends_message(@page, @page.line_around(end)),
+      is_signed: end < @page.size() and endings.ends_message(@page, @page.line_around(end)),
       depth,
       reach: @layout.anchors.size,
     })
@@ -144,18 +145,18 @@ fn PassageScan.blank_form_end(self, start: Int) -> Int? {
 // A message with none of the form's labels is left with the lines that introduce it and the next.
 fn PassageScan.add_introduction(edit self, words: Range) {
   var lines = @typed_lines(words)
-  if @introduction is some(first) and edges.is_sure(@typed, first.lines) {
+  if @introduction is some(first) and headers.is_sure(@typed, first.lines) {
     lines.start = first.lines.start
   }
 
   depth = @page.quote_depth(words.start)
-  is_deeper = edges.names_someone(@page, words)
+  is_deeper = headers.names_someone(@page, words)
     and @page.quote_depth(words.end) > depth
-    and not edges.is_printed(@matcher, words.end)
+    and not headers.is_printed(@matcher, words.end)
   @introduction = Introduction {
     lines,
     depth: if is_deeper { depth + 1 } else { depth },
-    body: edges.body_start(@page, words),
+    body: headers.body_start(@page, words),
   }
 }
 

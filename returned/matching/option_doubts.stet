@@ -3,11 +3,11 @@
 
 part of matching
 
-// The first two rule options out, and the others only make them less sure.
+// To drop an option rules it out, and to doubt one only makes it less sure.
 fn Matcher.weigh_options(self, start: Int, edit matches: List<Match>) {
   @drop_parts_of_options(start, edit matches)
-  @drop_other_questions(start, edit matches)
   @doubt_lone_lines(edit matches)
+  @drop_other_questions(start, edit matches)
   @doubt_by_unclear_box(start, edit matches)
 }
 
