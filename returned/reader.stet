@@ -80,7 +80,8 @@ pub fn Reader.read(self, returned: Str) -> (Page, Findings) {
   }
 }
 
-// `depth` is how many quote marks the message's lines are known to start with.
+// Reads one message as if it were the whole copy. `depth` is how many quote marks the message's
+// lines are known to start with.
 fn Reader.read_message(
   self,
   take typed: Page,
@@ -99,11 +100,15 @@ fn Reader.read_message(
     signature_labels.without_corrections(signed, whole.matches, labeled, signature) else whole
   matches = aligned.matches
   matcher = Matcher { ..signed, scope: aligned.scope }
+
+  // What's between the matches goes to their fields, apart from what's left of the form there.
   arranged = entries.arrange(@layout, Finder.new(matcher, matches, @printed_names).with_names())
   var assignment = assign.assign(matcher, arranged)
   residue.remove(@scraps, @layout, page, matches, edit assignment)
   inner_runs.keep(@layout, page, edit assignment)
   leftovers.drop_bare_lines(page, edit assignment.owners, assignment.slots.size)
+
+  // Marks that weren't read as an answer may still make a conflict.
   again = retyped.find(matcher, arranged.matches, assignment)
   unread = other_marks.count(matcher, arranged.matches, again, assignment)
   conflicting = retyped.in_conflict(@layout, arranged.matches, again, unread)

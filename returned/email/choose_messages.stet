@@ -106,7 +106,7 @@ fn Reader.labeled_in_reply(self, typed: Page, messages: [Message]) -> List<Size>
   labeled.keys()
 }
 
-// A message that adds no answer is handed back, apart from the blank form, unless there's no other.
+// Reads an email's messages onto one page. One that isn't chosen is handed back as stray text.
 fn Reader.read_thread(self, returned: Str, typed: Page, messages: [Message]) -> (Page, Findings) {
   from returned
   proved require typed.text == returned
@@ -114,57 +114,26 @@ fn Reader.read_thread(self, returned: Str, typed: Page, messages: [Message]) -> 
   claim has_every_mark(@layout, result.1)
   claim leftovers.has_no_bare_lines(result.0, result.1.owners)
 
-  var page = tokens.split_part(returned, Extent { end: 0 })
-  var thread = Thread.new(@layout), all_owners = List<Owner>()
-  labeled = @labeled_in_reply(typed, messages)
-  corrections = cut_messages.corrections(messages)
-  var offered = Map<Size, List<Bool>>()
+  var page = tokens.split_part(returned, Extent { end: 0 }), all_owners = List<Owner>()
+  var chooser = Chooser.new(self, typed, messages)
   for at, message in messages {
-    var form_lines = Set<Int>()
-    if message.kind is not :introduction {
-      (own, found) = @read_in_email(returned, typed, message, labeled)
-      is_kept = message.kind is not :earlier or thread.is_empty() and at == messages.size - 1
-      var is_used = List<Bool>()
-      if is_kept or @is_filled_in(typed, message, found) {
-        // A correction under this message goes first, and so does one under that.
-        var first = List<Size>(), next = corrections[at]
-        while next is some(below) and not offered.has(below) {
-          first.push(below)
-          next = corrections[below]
-        }
+    if message.kind is :introduction {
+      @hand_back(typed, message, Set(), edit page, edit all_owners)
+      continue
+    }
 
-        for below in reverse first {
-          offered[below] = thread.offer(@read_in_email(returned, typed, messages[below], labeled).1)
-        }
-
-        is_used = offered.swap_remove(at) else thread.offer(found)
-      }
-
-      if is_kept or found.answered().any(slot => is_used.get(slot) == true) {
-        all_owners.grow_by(own.size(), :stray)
-        thread.add(found, start: page.size(), is_used: is_used, message: message)
-        page.append(own)
-        continue
-      }
-
+    (own, found) = @read_in_email(returned, typed, message, chooser.labeled)
+    if chooser.choose(at, found) is some(is_used) {
+      all_owners.grow_by(own.size(), :stray)
+      chooser.thread.add(found, start: page.size(), is_used: is_used, message: message)
+      page.append(own)
+    } else {
       form_lines = @untouched_lines(typed, message, own, found)
+      @hand_back(typed, message, form_lines, edit page, edit all_owners)
     }
-
-    unused = tokens.split_part(returned, typed.extent(message.lines))
-    var left = assign.assign(Matcher.unscoped(@layout, @index, unused), Entries {
-      places: [],
-      matches: [],
-    }).owners
-
-    for number, token in unused.tokens {
-      if form_lines.has(token.line) { left[number] = :printed }
-    }
-
-    all_owners.append(left)
-    page.append(unused)
   }
 
-  var merged = thread.merge(all_owners)
+  var merged = chooser.thread.merge(all_owners)
   leftovers.drop_bare_lines(page, edit merged.owners, merged.slots.size)
   findings = Findings {
     marked: marks.gather(@layout, merged.matches, merged.slots.size),
@@ -175,6 +144,91 @@ fn Reader.read_thread(self, returned: Str, typed: Page, messages: [Message]) -> 
   }
 
   (page, findings)
+}
+
+// Offers messages to a thread from the latest to the earliest, since the first offer of an answer
+// wins. That's from the top down, except that a reply may be under the message that it corrects.
+type Chooser {
+  reader: read Reader,
+  typed: read Page,
+  messages: [Message],
+  labeled: List<Size>,
+  corrections: List<Size?>,
+  // The corrections that were offered ahead of their place, and which of their slots are used.
+  offered: Map<Size, List<Bool>> = Map(),
+  thread: Thread,
+}
+
+fn Chooser.new(reader: Reader, typed: Page, messages: [Message]) -> Chooser {
+  Chooser {
+    reader,
+    typed,
+    messages,
+    labeled: reader.labeled_in_reply(typed, messages),
+    corrections: find_corrections(messages),
+    thread: Thread.new(reader.layout),
+  }
+}
+
+// Returns for each message the reply under the quote that it's in, if there is one.
+fn find_corrections(messages: [Message]) -> List<Size?> {
+  var found = List<Size?>.filled(messages.size, none), later = List<Size>()
+  for at, message in reverse messages {
+    if message.kind is :introduction { continue }
+    while later.last() is some(next) and messages[next].depth >= message.depth { _ = later.pop() }
+    if later.last() is some(next) and messages[next].kind is :below { found[at] = next }
+    later.push(at)
+  }
+
+  found
+}
+
+// If a message is chosen, returns which of its slots are used. A reply always is. An earlier
+// message has to add an answer, unless it's the last and nothing has been found.
+fn Chooser.choose(edit self, at: Size, found: Findings) -> List<Bool>? {
+  message = @messages[at]
+  is_kept = message.kind is not :earlier or @thread.is_empty() and at == @messages.size - 1
+  if not (is_kept or @reader.is_filled_in(@typed, message, found)) { return none }
+  @offer_corrections_of(at)
+  is_used = @offered.swap_remove(at) else @thread.offer(found)
+  if is_kept or found.answered().any(slot => is_used[slot]) { is_used } else { none }
+}
+
+// A correction under a message goes before it, and one under that correction goes before both.
+fn Chooser.offer_corrections_of(edit self, at: Size) {
+  var waiting = List<Size>(), next = @corrections[at]
+  while next is some(below) and not @offered.has(below) {
+    waiting.push(below)
+    next = @corrections[below]
+  }
+
+  for below in reverse waiting {
+    found = @reader.read_in_email(@typed.text, @typed, @messages[below], @labeled).1
+    @offered[below] = @thread.offer(found)
+  }
+}
+
+// Adds a message to a page as stray text, apart from the lines that are the blank form's.
+fn Reader.hand_back(
+  self,
+  typed: Page,
+  message: Message,
+  form_lines: Set<Int>,
+  edit page: Page,
+  edit all_owners: List<Owner>,
+) {
+  proved require typed.text == page.text
+  claim page.text == old page.text
+
+  unused = tokens.split_part(page.text, typed.extent(message.lines))
+  no_fields = Entries { places: [], matches: [] }
+  var left = assign.assign(Matcher.unscoped(@layout, @index, unused), no_fields).owners
+  for at, token in unused.tokens {
+    if form_lines.has(token.line) { left[at] = :printed }
+  }
+
+  all_owners.append(left)
+  page.append(unused)
 }
 
 // Returns the numbers of a message's lines that are the untouched form's, or only its quote marks.

@@ -77,19 +77,6 @@ pub fn Message.is_typed_between(self, page: Page, depth: Int) -> Bool {
   false
 }
 
-// Returns for each message the reply under the quote that it's in, if there is one.
-pub fn corrections(messages: [Message]) -> List<Size?> {
-  var found = List<Size?>.filled(messages.size, none), later = List<Size>()
-  for at, message in reverse messages {
-    if message.kind is :introduction { continue }
-    while later.last() is some(next) and messages[next].depth >= message.depth { _ = later.pop() }
-    if later.last() is some(next) and messages[next].kind is :below { found[at] = next }
-    later.push(at)
-  }
-
-  found
-}
-
 // Adds the first of the passages that are left.
 fn Cutter.add(edit self, done: [Passage], rest: [Passage]) {
   passage = rest[0]
