@@ -1,7 +1,7 @@
 // Finds the parts of the form that a copy has out of order. Left alone, a moved field would be read
 // as the rest of the answer above it, and a moved option's mark would be missed.
 
-part repeated, unknown
+part moved/mistaken, moved/repeated, moved/unknown
 
 import ../blank/anchors { Anchor }
 import ../blank/layout { Layout }
@@ -38,24 +38,32 @@ type Search {
   indents: Indents = Indents.new(),
 }
 
-// Returns the matches that are in order, with those that were moved among them.
+// Returns the matches that are in order, with those that were moved among them. A search goes down
+// the copy once, so what it learns late only helps the places above that in another search.
 pub fn add_moved(matcher: Matcher, in_order: [Match]) -> List<Match> {
-  Matcher { layout, page, .. } = matcher
-  kept = without_stray_ticks(layout, page, in_order)
+  kept = without_stray_ticks(matcher.layout, matcher.page, in_order)
   found = search_among(matcher, kept)
+  if found.any(each => is_moved_leader(matcher, each)) {
+    follow_moved_leaders(matcher, found)
+  } else if frees_anchor(before: kept, after: found) {
+    search_among(matcher, found)
+  } else {
+    found
+  }
+}
 
-  // A label that's gone to a moved title has left its first section's own label free to be found.
-  // So has an option that turned out to be another question's. And a moved label may have been
-  // taken for deleted, by one that it leads.
-  has_moved_leader = found.any(each => is_moved_leader(matcher, each))
-  anchors = Set.of(found.map(each => each.anchor))
-  has_freed = has_moved_leader or kept.any(each => not anchors.has(each.anchor))
-  if not has_freed { return found }
+// A moved label may have been taken for deleted, by one above it that it leads. And a leader that
+// sections share may only be settled by the search for those, which then has to be made once more.
+fn follow_moved_leaders(matcher: Matcher, found: [Match]) -> List<Match> {
   again = search_among(matcher, found)
-
-  // A leader that sections share may only have been settled by that search.
   is_settled = again.map(each => each.anchor) == found.map(each => each.anchor)
-  if is_settled or not has_moved_leader { again } else { search_among(matcher, again) }
+  if is_settled { again } else { search_among(matcher, again) }
+}
+
+// A match that turned out to be another anchor's has left its first one free to be found elsewhere.
+fn frees_anchor(before: [Match], after: [Match]) -> Bool {
+  anchors = Set.of(after.map(found => found.anchor))
+  before.any(found => not anchors.has(found.anchor))
 }
 
 fn is_moved_leader(matcher: Matcher, found: Match) -> Bool {
@@ -79,13 +87,8 @@ fn search_among(matcher: Matcher, kept: [Match]) -> List<Match> {
 
     // It may have turned out to be inside a label, or to be an answer to one.
     if found.range.start < search.end or search.is_only_name(found) { continue }
-    settled = search.at_its_depth(found)
-      else search.regrouped(found)
-      else search.as_option(found)
-      else search.led(found)
-      else search.under_moved_title(found)
-      else search.hint_of_moved(found)
-    search.add(settled else found)
+    var rivals = Rivals { start: found.range.start }
+    search.add(search.corrected(found, edit rivals) else found, edit rivals)
   }
 
   search.look_before(page.size())
@@ -108,8 +111,8 @@ fn without_stray_ticks(layout: Layout, page: Page, matches: [Match]) -> List<Mat
 
 fn Search.anchor(self, found: Match) -> read Anchor { @layout.anchors[found.anchor] }
 
-fn Search.add(edit self, found: Match) {
-  is_unknown = @is_of_unknown_question(found)
+fn Search.add(edit self, found: Match, edit rivals: Rivals) {
+  is_unknown = @is_of_unknown_question(found, edit rivals)
   @end = found.range.end
   if @anchor(found).role is not :hint(_) {
     @is_skipping = is_unknown
@@ -163,8 +166,9 @@ fn Search.look_before(edit self, limit: Int, is_hint: Bool = false) {
       continue
     }
 
+    var rivals = Rivals { start: at, matches: candidates }
     at = fitting[best].range.end
-    @add(Match { ..copy fitting[best], is_moved: true })
+    @add(Match { ..copy fitting[best], is_moved: true }, edit rivals)
   }
 }
 
@@ -212,16 +216,6 @@ fn Search.goes_on_with_section(self, found: Match, taken: Set<Size>) -> Bool {
     and not @is_taken(found, taken)
 }
 
-// Sections often share their labels, and the form's order would give these to the one above.
-fn Search.under_moved_title(self, found: Match) -> Match? {
-  if @section is none or @anchor(found).role is not :label { return none }
-  candidates = @matcher.matches_at(found.range.start)
-  same = try candidates.first_where(
-    other => other.range == found.range and @goes_on_with_section(other, @added)
-  )
-  Match { ..same, is_moved: true }
-}
-
 // Someone might type a hint's words in another answer, so there it takes more to be sure.
 fn Search.is_plainly_hint(self, found: Match) -> Bool {
   start = found.range.start
@@ -249,27 +243,6 @@ fn Search.joins_group(self, found: Match) -> Bool {
     and @start_of(found) <= last.range.end
 }
 
-// Whether this is the first option after its own label, whatever hints are between them.
-fn Search.starts_group(self, found: Match) -> Bool {
-  @anchor(found).role is :option(_)
-    and @is_in_last_field(found)
-    and @previous is some(before)
-    and @anchor(before).role is :label
-    and not @anchor(before).is_label_last
-    and not @is_skipping
-}
-
-// When questions are swapped, the form's order would give "Yes" and "No" to the wrong ones. An
-// option belongs with the label that it follows.
-fn Search.regrouped(self, found: Match) -> Match? {
-  if @anchor(found).role is not :option(_) or @is_in_last_field(found) { return none }
-  candidates = @matcher.matches_at(found.range.start)
-  same = try candidates.first_where(
-    other => other.range == found.range and (@joins_group(other) or @starts_group(other))
-  )
-  Match { ..same, is_moved: true }
-}
-
 fn Search.is_only_name(self, found: Match) -> Bool {
   before = @previous else return false
   @anchor(found).role is :label
@@ -277,42 +250,6 @@ fn Search.is_only_name(self, found: Match) -> Bool {
     and @page.tokens[before.range.end - 1].line == @page.tokens[found.range.start].line
     and @anchor(before).field is some(group)
     and found.is_only_name(@matcher.index, @page, group)
-}
-
-// The No in "Yes ___ No ___" is its group's, even if a text field has that label.
-fn Search.as_option(self, found: Match) -> Match? {
-  follows_line = @previous is some(before)
-    and @anchor(before).field is some(field)
-    and @layout.fields[field].has_boxes_last
-    and not @page.gap(found.range.start).starts_line()
-  if @anchor(found).role is not :label or not follows_line { return none }
-  candidates = @matcher.matches_at(found.range.start)
-  own = try candidates.first_where(other => {
-    @anchor(other).role is :option(option) and option.has_line_after() and @joins_group(other)
-  })
-
-  Match { ..own, is_moved: true }
-}
-
-// An option and a sub-option may have the same words, such as "Other". If a match follows another
-// option of its list, returns the one that its indentation shows it to be.
-fn Search.at_its_depth(self, found: Match) -> Match? {
-  before = try @previous
-  if @anchor(found).role is not :option(_) or @anchor(before).role is not :option(_) { return none }
-  own = try @anchor(found).field
-  if @layout.outermost(own) != @layout.outermost(try @anchor(before).field) { return none }
-  start = @page.tokens[@start_of(found)]
-  group = @indents.group_at(@layout, before.anchor, start.column)
-  if group == own or not start.gap.starts_line() { return found }
-
-  // In a copy that has lost its indentation, a line doesn't take an option from a later one.
-  taken = if @has_indents { @added } else { @used }
-  candidates = @matcher.matches_at(found.range.start)
-  same = candidates.first_where(other => {
-    other.range == found.range and @anchor(other).field == group and not @is_taken(other, taken)
-  }) else return found
-
-  Match { ..same, is_moved: true }
 }
 
 // Whether an option starts its line further in than the one before it.

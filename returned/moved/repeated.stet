@@ -17,7 +17,7 @@ type Tie =
 fn Search.standing(self, anchor: Size) -> read Standing { @matcher.index.leaders.standings[anchor] }
 
 // Returns what a label that was found in the form's order is, given the one before it.
-fn Search.led(self, found: Match) -> Match? {
+fn Search.led(self, found: Match, edit rivals: Rivals) -> Match? {
   may_be_longer = @anchor(found).is_prompt and not @has_mark(found)
   is_doubtful =
     @standing(found.anchor).is_repeated or @standing(found.anchor).is_label and may_be_longer
@@ -31,7 +31,7 @@ fn Search.led(self, found: Match) -> Match? {
     and found.rewritten is none
     and (@anchor(found).number is none or @lead_of(found) == @anchor(found).lead)
   if is_settled { return found }
-  fitting = @best_fitting(@matcher.matches_at(found.range.start))
+  fitting = @best_fitting(rivals.all(@matcher))
   (tie, best) = try fitting
     .filter(other => other.anchor == found.anchor or @layout.repeat_of_anchor(other.anchor) is none)
     .filter(other => not @is_taken(other, @added))
@@ -142,14 +142,4 @@ fn Search.tie(self, label: Size, reach: Range) -> Tie {
   Standing { leader, title, .. } = @standing(label)
   if last is some(at) and @standing(at).leader == leader { return :shares_leader }
   if title == @title and (leader == title or leader == label) { :in_section } else { :untied }
-}
-
-// Labels with the same words often have the same hints, which have to go where they do.
-fn Search.hint_of_moved(self, found: Match) -> Match? {
-  if @anchor(found).role is not :hint(_) or @previous?.is_moved != true { return none }
-  if @comes_next(found) { return none }
-  candidates = @matcher.matches_at(found.range.start)
-  candidates.first_where(other => {
-    other.range == found.range and @anchor(other).role is :hint(_) and @comes_next(other)
-  })
 }

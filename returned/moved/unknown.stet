@@ -13,9 +13,8 @@ fn Search.alike(self, candidates: [Match]) -> Alike {
   }
 }
 
-fn Search.is_of_unknown_question(self, found: Match) -> Bool {
-  @may_be_unknown(found)
-    and @is_unknown_among(found, @alike(@matcher.matches_at(found.range.start)))
+fn Search.is_of_unknown_question(self, found: Match, edit rivals: Rivals) -> Bool {
+  @may_be_unknown(found) and @is_unknown_among(found, @alike(rivals.all(@matcher)))
 }
 
 fn Search.may_be_unknown(self, found: Match) -> Bool {
