@@ -1,102 +1,39 @@
-// Chooses which of the possible matches are the form's own text. They're the ones with the best
-// total score that don't overlap, and that come in the form's order, apart from going back for
-// another entry of a repeatable section.
+// Chooses which of the possible matches are the form's own text: first those that are in the form's
+// order, then those that were moved, and then the numbers that stand for labels.
 
-import ../blank/layout { Layout, Repeat }
+import ../blank/layout { Layout }
 import ../text/boxes
-import ../text/tokens { Page, Range }
+import ../text/tokens { Page }
 import ./by_number
+import ./chains
 import ./index { Index }
 import ./matching { Match, Matcher, Scope }
 import ./moved
 
-// This is less than any label scores. It makes a label that could come next in the form do so.
-const going_back_cost = 3_000
-
-// The best chain of matches that ends with this one.
-data Link { last: Match, total: Int, previous: Size? }
-
-// `best` is a Fenwick tree over the anchors. It gives the best chain that ends before any anchor.
-type Chains { links: List<Link>, best: List<Size?> }
-
-// The last words that were plainly a label, and the anchors that they may be. They're sure if they
-// start a cell or have the form's capitals.
-data Outer { start: Int = -1, end: Int = 0, is_sure: Bool = false, anchors: List<Size> = [] }
-
 // The matches that were chosen in a message, and the scope that they were looked for in.
 pub data Alignment { matches: List<Match>, scope: Scope }
 
+// `labeled` has the fields whose labels are in the message's other parts. Moved parts are known by
+// what they follow, so a step that changes that has them looked for again.
 pub fn align(matcher: Matcher, labeled: [Size] = []) -> List<Match> {
-  Matcher { layout, index, page, .. } = matcher
-  var chains = Chains { links: [], best: List.filled(layout.anchors.size + 1, none) }
-
-  // A chain can't be extended until the search has passed its last match.
-  var unfinished = List<Link>(), hint_end = 0, label_end = 0, outer = Outer {}
-  for at in 0..page.size() {
-    matches = matcher.matches_at(at)
-    for found in matches {
-      // An untouched hint hides the labels and shorter hints that it happens to contain. A group's
-      // label hides its own hints, which other groups may have too.
-      is_in_label = layout.anchors[found.anchor].role is :hint(_) and found.range.end <= label_end
-        or is_in_other_label(layout, page, found, outer)
-      if found.range.end > hint_end and not is_in_label {
-        unfinished.push(chains.extend(layout, found))
-      }
-    }
-
-    for found in matches {
-      if layout.anchors[found.anchor].role is :hint(_) { hint_end = max(hint_end, found.range.end) }
-      if not found.is_clear or layout.anchors[found.anchor].role is not :label { continue }
-      if layout.is_group_label(found.anchor) { label_end = max(label_end, found.range.end) }
-      if not is_in_other_label(layout, page, found, outer) { outer.add(layout, page, found) }
-    }
-
-    for link in unfinished {
-      if link.last.range.end == at + 1 { chains.add(link) }
-    }
-
-    unfinished.retain(link => link.last.range.end > at + 1)
-  }
-
-  var chosen = moved.add_moved(matcher, chains.best_matches())
-  count = chosen.size
-  chosen = without_false_entries(layout, chosen)
-
-  // What was taken for a section's hint may be the heading's own.
-  if chosen.size < count { chosen = moved.add_moved(matcher, chosen) }
-  if not index.numbers.is_empty() { chosen = with_numbers(matcher, chosen, labeled) }
-  with_leads(layout, page, chosen)
+  with_moved = moved.add_moved(matcher, chains.best_in_order(matcher))
+  all = with_numbers(matcher, with_true_entries(matcher, with_moved), labeled)
+  with_leads(matcher.layout, matcher.page, all)
 }
 
-// Whether a hint or a label is inside another field's label, as "name:" is in "First name:". If
-// that one was moved, taking this would keep it from being found.
-fn is_in_other_label(layout: Layout, page: Page, found: Match, outer: Outer) -> Bool {
-  if found.range.start == outer.start or found.range.end > outer.end { return false }
-  anchor = layout.anchors[found.anchor]
-  is_last_words = anchor.role is :label and outer.is_sure and page.gap(found.range.start) is :space
-  (anchor.role is :hint(_) or is_last_words)
-    and outer.anchors.all(label => layout.anchors[label].field != anchor.field)
-}
-
-fn Outer.add(edit self, layout: Layout, page: Page, label: Match) {
-  start = label.range.start
-  if start != @start {
-    @anchors.clear()
-    @start = start
-    @end = start
-    @is_sure = matching.starts_cell(page, start)
-  }
-
-  @anchors.push(label.anchor)
-  @end = max(@end, label.range.end)
-  @is_sure = @is_sure or page.spelling(start) == layout.anchors[label.anchor].first_token
+// Once false entries are gone, what was taken for their section's hint may be the heading's own.
+fn with_true_entries(matcher: Matcher, take matches: List<Match>) -> List<Match> {
+  count = matches.size
+  kept = without_false_entries(matcher.layout, matches)
+  if kept.size < count { moved.add_moved(matcher, kept) } else { kept }
 }
 
 // The boxes under a number are its own question's, though another may have been given them. And
 // a label that has gone to a number's line, or was only words there, may be elsewhere too. A number
 // also leads the repeated labels that its label would.
-fn with_numbers(matcher: Matcher, matches: [Match], labeled: [Size]) -> List<Match> {
+fn with_numbers(matcher: Matcher, take matches: List<Match>, labeled: [Size]) -> List<Match> {
   Matcher { layout, index, page, .. } = matcher
+  if index.numbers.is_empty() { return matches }
   all = by_number.add(matcher, matches, labeled)
   is_unsettled = all.any(found => found.is_number)
     and (index.leaders.has_repeated
@@ -130,67 +67,6 @@ fn without_false_entries(layout: Layout, take matches: List<Match>) -> List<Matc
   }
 
   kept
-}
-
-fn Chains.extend(self, layout: Layout, found: Match) -> Link {
-  previous = @best_before(found.anchor)
-  onward = Link { last: found, total: @total(previous) + found.score, previous }
-  repeat = repeat_started_by(layout, found) else return onward
-  last_entry = @best_before(Size(repeat.anchors.end))
-  total = @total(last_entry) + found.score - going_back_cost
-  if total > onward.total { Link { last: found, total, previous: last_entry } } else { onward }
-}
-
-// Returns the section that this match could start another entry of. An option only can if its
-// group starts the section, since it has more likely been moved within its group.
-fn repeat_started_by(layout: Layout, found: Match) -> read Repeat? {
-  repeat = layout.repeats[try layout.repeat_of_anchor(found.anchor)]
-  is_later_option = layout.anchors[found.anchor].role is :option(_)
-    and layout.anchors[repeat.anchors.start].field != layout.anchors[found.anchor].field
-  if found.is_clear and not is_later_option { repeat } else { none }
-}
-
-fn Chains.total(self, link: Size?) -> Int {
-  if link is some(at) { @links[at].total } else { 0 }
-}
-
-// Of chains with the same total, the one that was found first wins. So a label that's typed twice
-// is taken at its first place.
-fn Chains.best_before(self, anchor: Size) -> Size? {
-  var best: Size? = none, node: Int = anchor
-  while node > 0 {
-    if @best[node] is some(link) and @beats(link, best) { best = link }
-    node -= node & -node
-  }
-
-  best
-}
-
-fn Chains.beats(self, link: Size, other: Size?) -> Bool {
-  rival = other else return true
-  (@links[link].total, rival) > (@links[rival].total, link)
-}
-
-fn Chains.add(edit self, link: Link) {
-  if link.total <= @total(@best_before(link.last.anchor + 1)) { return }
-  added = @links.size
-  @links.push(link)
-  var node: Int = link.last.anchor + 1
-  while node < @best.size {
-    if @beats(added, @best[node]) { @best[node] = added }
-    node += node & -node
-  }
-}
-
-fn Chains.best_matches(self) -> List<Match> {
-  var matches = List<Match>(), next = @best_before(@best.size - 1)
-  while next is some(at) {
-    matches.push(@links[at].last)
-    next = @links[at].previous
-  }
-
-  matches.reverse()
-  matches
 }
 
 // Widens each match to take in its bullet or numbering, as far as the match before it allows.

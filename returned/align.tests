@@ -1,5 +1,6 @@
 import ../blank/layout
 import ../text/tokens
+import ./index { Index }
 
 // Returns the copy with the form's own text in guillemets.
 fn marked(blank: Str, returned: Str) -> Text {
