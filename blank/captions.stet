@@ -4,7 +4,7 @@
 part of layout
 
 // Whether this line has only blanks, and the next has a caption for each.
-fn Builder.has_captions(self, index: Size) -> Bool {
+fn Outline.has_captions(self, index: Size) -> Bool {
   line = @lines[index]
   if @page.gap(line.range.end) is not :line { return false }
   below = @lines[index + 1]
@@ -26,8 +26,8 @@ fn is_caption(page: Page, phrase: Phrase) -> Bool {
 }
 
 fn Builder.add_captions(edit self, index: Size) {
-  blanks = @lines[index].pieces.map(piece => piece.range())
-  captions = copy @lines[index + 1].pieces
+  blanks = @outline.lines[index].pieces.map(piece => piece.range())
+  captions = copy @outline.lines[index + 1].pieces
   for at, caption in captions {
     :phrase(phrase) = caption else panic("has_captions found only phrases")
     @add_field(phrase)
@@ -41,7 +41,7 @@ fn Builder.add_captions(edit self, index: Size) {
 
 // Whether this line has only blanks, and there's one for each label of the last row.
 fn Builder.is_under_row(self, index: Size) -> Bool {
-  blanks = @lines[index].pieces
+  blanks = @outline.lines[index].pieces
   first = @layout.fields.size - blanks.size
   if blanks.size < 2 or first < 0 or @current != @layout.fields.size - 1 { return false }
   row_line = @layout.fields[first].line
@@ -51,7 +51,7 @@ fn Builder.is_under_row(self, index: Size) -> Bool {
 }
 
 fn Builder.add_blanks_under_row(edit self, index: Size) {
-  blanks = @lines[index].pieces.map(piece => piece.range())
+  blanks = @outline.lines[index].pieces.map(piece => piece.range())
   for at, blank in blanks {
     @current = @layout.fields.size - blanks.size + at
     @add_blank(blank, is_below_label: true)

@@ -2,11 +2,19 @@
 
 part of layout
 
+data Grids {
+  // The lines of each grid's column headings and rows.
+  lines: List<List<Size>> = [],
+  // The lines that only introduce a grid, and the wording that reaches each row, by its line.
+  introductions: Set<Size> = Set(),
+  row_cues: Map<Size, Cue> = Map(),
+}
+
 // A line's first label that has several boxes with no words. The columns are as on a screen.
 data Row { line: Size, label_end: Int, is_prompt: Bool, box_columns: List<Int> }
 
-fn Builder.find_grids(edit self) {
-  var last: Row? = none, cue = Cue.nothing
+fn Outline.find_grids(self) -> Grids {
+  var grids = Grids {}, last: Row? = none, cue = Cue.nothing
   for index in 0..@lines.size {
     row = @row_at(index) else {
       if last is not none and @ends_grid(index) { last = none }
@@ -14,20 +22,22 @@ fn Builder.find_grids(edit self) {
     }
 
     if @headings_start(row) is some(headings) {
-      cue = @find_introduction(headings)
-      @grids.push(List.filled_by(index - headings, at => Size(headings + at)))
+      cue = @find_introduction(headings, edit grids)
+      grids.lines.push(List.filled_by(index - headings, at => Size(headings + at)))
     } else if not (last is some(before) and @is_next_row(before, row)) {
       last = none
       continue
     }
 
-    @grids[@grids.size - 1].push(index)
-    if cue.reaches() { @row_cues[index] = cue }
+    grids.lines[grids.lines.size - 1].push(index)
+    if cue.reaches() { grids.row_cues[index] = cue }
     last = row
   }
+
+  grids
 }
 
-fn Builder.row_at(self, index: Size) -> Row? {
+fn Outline.row_at(self, index: Size) -> Row? {
   line = @lines[index]
   for at, piece in line.pieces {
     :phrase(label) = piece else continue
@@ -45,14 +55,14 @@ fn Builder.row_at(self, index: Size) -> Row? {
 }
 
 // A heading ends a grid, and so does new wording, unless it's a hint for the row above it.
-fn Builder.ends_grid(self, index: Size) -> Bool {
+fn Outline.ends_grid(self, index: Size) -> Bool {
   line = @lines[index]
   is_remark = line.has_only_hints() and @page.gap(line.range.start) is :line
   @markup_level(index) is not none or not is_remark and wording.in_line(@page, line).reaches()
 }
 
 // The more there is between two rows, the more alike they have to be.
-fn Builder.is_next_row(self, before: Row, row: Row) -> Bool {
+fn Outline.is_next_row(self, before: Row, row: Row) -> Bool {
   between = @lines[before.line + 1..row.line]
   if between.is_empty() and @page.gap(@lines[row.line].range.start) is :line { return true }
   row.box_columns == before.box_columns
@@ -63,7 +73,7 @@ fn Builder.is_next_row(self, before: Row, row: Row) -> Bool {
 
 // If a row is the first under some column headings, returns their first line. They may take
 // several, and have rules around them and a caption under them.
-fn Builder.headings_start(self, row: Row) -> Size? {
+fn Outline.headings_start(self, row: Row) -> Size? {
   var start = try @lines[..row.line].find_last_where(line => @page.word_count(line.range) > 0)
   if not @heads_columns(start, row) {
     is_caption = start > 0 and @lines[start].only_phrase(@page) is not none
@@ -78,7 +88,7 @@ fn Builder.headings_start(self, row: Row) -> Size? {
   start
 }
 
-fn Builder.heads_columns(self, index: Size, row: Row) -> Bool {
+fn Outline.heads_columns(self, index: Size, row: Row) -> Bool {
   line = @lines[index]
   count = row.box_columns.size
   has_cells = line.pieces.size >= count
@@ -90,7 +100,7 @@ fn Builder.heads_columns(self, index: Size, row: Row) -> Bool {
       and not line.has_only_hints()
 }
 
-fn Builder.is_more_headings(self, index: Size, row: Row) -> Bool {
+fn Outline.is_more_headings(self, index: Size, row: Row) -> Bool {
   line = @lines[index]
   @page.gap(line.range.end) is :line
     and (@page.word_count(line.range) == 0 and line.is_printed(@page)
@@ -98,13 +108,13 @@ fn Builder.is_more_headings(self, index: Size, row: Row) -> Bool {
         and (line.pieces.size > 1 or not wording.in_line(@page, line).reaches()))
 }
 
-fn Builder.is_over_boxes(self, index: Size, row: Row) -> Bool {
+fn Outline.is_over_boxes(self, index: Size, row: Row) -> Bool {
   @lines[index].is_printed(@page) and @indent(index) > row.label_end
 }
 
 // Notes the line that introduces the grid under these headings, and returns what it says. Lines of
 // hints under it are a part of it.
-fn Builder.find_introduction(edit self, headings: Size) -> Cue {
+fn Outline.find_introduction(self, headings: Size, edit grids: Grids) -> Cue {
   // Headings in lowercase are taken for more of a sentence above them.
   if @lines[headings].pieces[0] is :phrase(phrase)
       and @page.line_end(phrase.range.start, limit: phrase.range.end) < phrase.range.end {
@@ -121,7 +131,7 @@ fn Builder.find_introduction(edit self, headings: Size) -> Cue {
     is_set_apart = @page.gap(line.range.start) is :paragraph
     if @page.gap(line.range.end) is :paragraph and not (is_set_apart and said.reaches()) { break }
     cue = wording.stronger(cue, said)
-    if @only_introduces(index, said) { @introductions.add(index) }
+    if @only_introduces(index, said) { grids.introductions.add(index) }
     if is_set_apart or not line.has_only_hints() { break }
   }
 
@@ -129,7 +139,7 @@ fn Builder.find_introduction(edit self, headings: Size) -> Cue {
 }
 
 // Whether a line above a grid is neither a field nor the hint of one before it.
-fn Builder.only_introduces(self, index: Size, said: Cue) -> Bool {
+fn Outline.only_introduces(self, index: Size, said: Cue) -> Bool {
   line = @lines[index]
   if line.has_only_hints() { return index > 0 and @row_at(index - 1) is not none }
   if not line.has_label(@page) { return said.reaches() }
@@ -151,7 +161,7 @@ fn is_field_name(page: Page, phrase: Phrase) -> Bool {
 
 // It's found as a label would be, so a copy may lose its hints, but it belongs to no field.
 fn Builder.add_introduction(edit self, index: Size) {
-  line = @lines[index]
+  line = @outline.lines[index]
   @end_paragraph(line.range.start)
   if line.is_printed(@page) { @open_current() }
   @current = none

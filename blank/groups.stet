@@ -22,10 +22,11 @@ data OpenOption {
 
 // On one line by itself, it may only follow up on a group that the options are a part of.
 fn Builder.label_after_options(self, index: Size) -> Size? {
-  line = @lines[index]
+  line = @outline.lines[index]
   at = try line.label_after_options(@page)
-  is_one_of_several =
-    [index - 1, index + 1].any(near => @lines.get(near)?.label_after_options(@page) is not none)
+  is_one_of_several = [index - 1, index + 1].any(
+    near => @outline.lines.get(near)?.label_after_options(@page) is not none
+  )
   is_question = line.pieces[at] is :phrase(label) and label.name(@page).ends_with("?")
   is_apart = line.pieces[at - 1] is :option(last) and @group_to_join(index, last) is none
   if is_one_of_several or is_question and is_apart { at } else { none }
@@ -34,7 +35,7 @@ fn Builder.label_after_options(self, index: Size) -> Size? {
 // Adds a line's first pieces, if they're a group with its label last. Returns how many it added.
 fn Builder.add_options_before_label(edit self, line: Size) -> Size {
   at = @label_after_options(line) else return 0
-  row = copy @lines[line].pieces[..=at]
+  row = copy @outline.lines[line].pieces[..=at]
   :phrase(label) = row[at] else panic("a label is a phrase")
   group = @push_field(label)
   first_anchor = @layout.anchors.size
@@ -163,7 +164,7 @@ fn Builder.add_bare_boxes(edit self, line: Size, label: Size, row: [Piece]) {
   group = @layout.fields.size - 1
   edit field = @layout.fields[group]
   field.has_round_boxes = first.is_round
-  if @row_cues.get(line) is some(cue) { field.outer_cue = cue }
+  if @grids.row_cues.get(line) is some(cue) { field.outer_cue = cue }
   field.options = if row.size == 1 {
     [field.label]
   } else if @columns.size >= row.size {
@@ -200,14 +201,14 @@ fn Builder.group_to_join(self, line: Size, choice: Choice) -> Size? {
   if field.has_round_boxes != choice.box.is_round or @current is none { return none }
 
   // Markdown lets a list have empty lines between its items.
-  start = @lines[line].range.start
+  start = @outline.lines[line].range.start
   if @page.gap(start) is :paragraph {
-    bullet = @page.key(@lines[@group_line].range.start)
+    bullet = @page.key(@outline.lines[@group_line].range.start)
     return if @page.is_decoration(start) and @page.key(start) == bullet { group } else { none }
   }
 
-  is_complete = @lines[@group_line].option_count() > 1
-    and @indent(line) <= @indent(@group_line)
+  is_complete = @outline.lines[@group_line].option_count() > 1
+    and @outline.indent(line) <= @outline.indent(@group_line)
     and has_opposites(field.options)
   if is_complete { none } else { group }
 }
@@ -215,20 +216,20 @@ fn Builder.group_to_join(self, line: Size, choice: Choice) -> Size? {
 // One box under "Email:" is a question of its own, and not the way to give an address.
 fn Builder.stands_alone(self, line: Size) -> Bool {
   field = @current else return true
-  @is_lone_option(line)
+  @outline.is_lone_option(line)
     and not @is_under_heading()
     and not @layout.fields[field].label.ends_with("?")
 }
 
 // Whether several options come right under a line, which isn't itself one such as "(x) Tea".
-fn Builder.heads_options(self, line: Size) -> Bool {
+fn Outline.heads_options(self, line: Size) -> Bool {
   @lines.get(line + 1) is some(next)
     and next.option_count() > 0
     and not @is_lone_option(line + 1)
     and boxes.at(@page, @lines[line].range.start) is none
 }
 
-fn Builder.is_lone_option(self, line: Size) -> Bool {
+fn Outline.is_lone_option(self, line: Size) -> Bool {
   // One line may explain the option, but after a label the next options are that label's.
   near = if @lines.get(line + 1)?.has_label(@page) == true { 0 } else { 2 }
   @lines[line].option_count() == 1

@@ -13,7 +13,7 @@ const line_level = 11
 const max_title_words = 6
 
 // Returns the level of a line that starts with "#" marks, or may be underlined and is.
-fn Builder.markdown_level(self, index: Size, may_be_underlined: Bool) -> Int? {
+fn Outline.markdown_level(self, index: Size, may_be_underlined: Bool) -> Int? {
   line = @lines[index]
   if @has_sample_blocks and @page.is_fenced(line.range.start) { return none }
   first = @page.spelling(line.range.start)
@@ -27,7 +27,7 @@ fn Builder.markdown_level(self, index: Size, may_be_underlined: Bool) -> Int? {
 }
 
 // Returns the level of a line that's marked up as a heading.
-fn Builder.markup_level(self, index: Size) -> Int? {
+fn Outline.markup_level(self, index: Size) -> Int? {
   line = @lines[index]
   phrase = try line.only_phrase(@page)
   if @markdown_level(index, may_be_underlined: not phrase.is_prompt) is some(level) { return level }
@@ -40,7 +40,7 @@ fn Builder.markup_level(self, index: Size) -> Int? {
 }
 
 // Takes lines such as "### What went wrong? Be specific." for headings, each with one phrase.
-fn Builder.join_long_headings(edit self) {
+fn Outline.join_long_headings(edit self) {
   for index in 0..@lines.size {
     line = @lines[index]
     first_line = @page.line_around(line.range.start)
@@ -55,7 +55,7 @@ fn Builder.join_long_headings(edit self) {
 
 // Such a heading is only ever a field. One with fields under it goes back to being what its pieces
 // make it, which is usually an instruction.
-fn Builder.split_long_titles(edit self) {
+fn Outline.split_long_titles(edit self) {
   titles = @long_headings.keys().filter(index => {
     level = @markup_level(index) else return true
     not @takes_answer(index, level, @is_repeatable_heading(index, level))
@@ -70,20 +70,13 @@ fn Builder.split_long_titles(edit self) {
   @find_lines_to_fill()
 }
 
-// A form may be printed in a code block, but if it has a heading outside, a "#" in one is a
-// comment.
-fn Builder.find_sample_blocks(edit self) {
-  @has_sample_blocks = @page.has_fences() and any index, line in @lines {
-    not @page.is_fenced(line.range.start) and @markup_level(index) is not none
-  }
-}
-
-fn Builder.is_question(self, index: Size) -> Bool {
+fn Outline.is_question(self, index: Size) -> Bool {
   @lines[index].pieces[0] is :phrase(phrase) and phrase.name(@page).ends_with("?")
 }
 
-// Returns the level of a short line that names the fields after it.
-fn Builder.title_level(self, index: Size) -> Int? {
+// Returns the level of a short line that names the fields after it. `is_under_heading` says that
+// the last heading is still waiting for its answer.
+fn Outline.title_level(self, index: Size, is_under_heading: Bool) -> Int? {
   line = @lines[index]
   phrase = try line.only_phrase(@page)
   next = try @next_with_words(index)
@@ -115,7 +108,7 @@ fn Builder.title_level(self, index: Size) -> Int? {
       and (@page.gap(line.range.start) is :paragraph
         or not phrase.hints.is_empty() and @says_repeat(index))
       and @page.key(line.range.end - 1) is not "." | "!"
-      and (not @is_under_heading() or @page.gap(@lines[next].range.start) is :line)
+      and (not is_under_heading or @page.gap(@lines[next].range.start) is :line)
   }
 
   if is_title { return plain_level }
@@ -125,7 +118,7 @@ fn Builder.title_level(self, index: Size) -> Int? {
 }
 
 // Whether a line such as "Meals (choose one for each day):" is about the labeled groups under it.
-fn Builder.instructs_groups(self, index: Size) -> Bool {
+fn Outline.instructs_groups(self, index: Size) -> Bool {
   line = @lines[index]
   if not line.has_prompt() or @is_question(index) { return false }
   cue = wording.in_line(@page, line)
@@ -139,7 +132,7 @@ fn Builder.instructs_groups(self, index: Size) -> Bool {
 }
 
 // If a line starts with the label of a group, returns the group's lines.
-fn Builder.labeled_group(self, index: Size) -> [Line]? {
+fn Outline.labeled_group(self, index: Size) -> [Line]? {
   line = @lines[index]
   :phrase(label) = line.pieces[0] else return none
   if not line.is_label(@page, 0) or wording.is_only_instruction(@page, label) { return none }
@@ -151,57 +144,15 @@ fn Builder.labeled_group(self, index: Size) -> [Line]? {
   @lines[start..=start + more]
 }
 
-fn Builder.is_nested(self, line: Size, under: Size) -> Bool {
-  @indent(line) > @indent(under)
-    or @lines[line].has_bullet(@page) and not @lines[under].has_bullet(@page)
-}
-
-fn Builder.next_with_words(self, index: Size) -> Size? {
-  index + 1 + try @lines[index + 1..].find_where(line => not line.has_only_hints())
-}
-
-// Returns the first line after this one that's a heading, or has something to fill in.
-fn Builder.first_to_fill(self, index: Size) -> Size? {
-  @lines_to_fill.get(@lines_to_fill.partition_point(line => line <= index))
-}
-
-fn Builder.find_lines_to_fill(edit self) {
-  for index in 0..@lines.size {
-    if not @lines[index].is_printed(@page) or @markup_level(index) is not none {
-      @lines_to_fill.push(index)
-    }
-  }
-}
-
-// A drawn line is a blank, unless dashes in its place would make a section's title of the line
-// above. That depends on what comes after it, so the last is settled first.
-fn Builder.find_underlines(edit self) {
-  for index in reverse 1..@lines.size {
-    above = @lines[index - 1].range
-    has_prompt_mark = any at in above.start..above.end { prompt_marks.is_at(@page, at) }
-    if has_prompt_mark or @page.gap(above.end) is not :line { continue }
-    underline = @lines[index].as_underline(@page) else continue
-    blank = replace(edit @lines[index], underline)
-    place = @lines_to_fill.partition_point(line => line < index)
-    @lines_to_fill[place] = index - 1
-    is_title = @markup_level(index - 1) is some(level)
-      and not @takes_answer(index - 1, level, @is_repeatable_heading(index - 1, level))
-    if not is_title {
-      @lines[index] = blank
-      @lines_to_fill[place] = index
-    }
-  }
-}
-
 // Whether a line starts a field, with its own label or the sentence before its ruled lines.
-fn Builder.starts_field(self, index: Size) -> Bool {
+fn Outline.starts_field(self, index: Size) -> Bool {
   @lines[index].has_label(@page)
     or @has_captions(index)
     or @lines[index].option_count() == 0 and @follows_sentence(index)
 }
 
 // A heading that ends with a full stop is still a heading.
-fn Builder.follows_sentence(self, index: Size) -> Bool {
+fn Outline.follows_sentence(self, index: Size) -> Bool {
   before = @lines[index - 1]
   before.is_printed(@page)
     and @page.key(before.range.end - 1) == "."
@@ -213,7 +164,7 @@ fn Builder.is_under_heading(self) -> Bool {
 }
 
 // A lone question under a heading explains it, as "What did you expect?" does under "## Outcome".
-fn Builder.explains_heading(self, index: Size) -> Bool {
+fn Outline.explains_heading(self, index: Size) -> Bool {
   line = @lines[index]
   if not line.pieces.all(piece => piece is :phrase(_) | :hint(_)) { return false }
   :phrase(phrase) = line.pieces[0] else return false
@@ -226,25 +177,26 @@ fn Builder.explains_heading(self, index: Size) -> Bool {
 }
 
 fn Builder.add_heading(edit self, index: Size, level: Int) fails FormError {
-  line = @lines[index]
+  line = @outline.lines[index]
   phrase = line.only_phrase(@page) else panic("a heading is one phrase")
   @end_sections_from(level)
-  is_repeatable = @is_repeatable_heading(index, level)
-  is_field = level <= bold_level and @takes_answer(index, level, is_repeatable)
+  is_repeatable = @outline.is_repeatable_heading(index, level, @is_under_heading())
+  is_field = level <= bold_level and @outline.takes_answer(index, level, is_repeatable)
   title = if is_repeatable { phrase.without_number(@page) } else { copy phrase }
   section = OpenSection {
     name: title.name(@page),
     level: if is_repeatable and level == capitals_level { plain_level } else { level },
-    indent: @indent(index),
-    is_indented: @first_to_fill(index) is some(first) and @indent(first) > @indent(index),
+    indent: @outline.indent(index),
+    is_indented: @outline.first_to_fill(index) is some(first)
+      and @outline.indent(first) > @outline.indent(index),
     is_repeatable,
-    is_long: @long_headings.has(index),
+    is_long: @outline.long_headings.has(index),
     start: @mark(),
     cue: wording.in_line(@page, line),
-    numbering: if level == instruction_level { @outer_numbering(index) } else { none },
+    numbering: if level == instruction_level { @outline.outer_numbering(index) } else { none },
   }
 
-  if is_field and not @introductions.has(index) {
+  if is_field and not @grids.introductions.has(index) {
     @add_field(title, heading_level: level)
     @open_current()
   } else {
@@ -260,7 +212,7 @@ fn Builder.add_heading(edit self, index: Size, level: Int) fails FormError {
 }
 
 // Returns a title's numbering, unless its groups are numbered in the same way.
-fn Builder.outer_numbering(self, index: Size) -> Range? {
+fn Outline.outer_numbering(self, index: Size) -> Range? {
   own = try numbering.beside_box(@page, @lines[index].range.start)
   inner =
     numbering.beside_box(@page, @lines[try @next_with_words(index)].range.start) else return own
@@ -269,7 +221,7 @@ fn Builder.outer_numbering(self, index: Size) -> Range? {
   if is_same_list { none } else { own }
 }
 
-fn Builder.takes_answer(self, index: Size, level: Int, is_repeatable: Bool) -> Bool {
+fn Outline.takes_answer(self, index: Size, level: Int, is_repeatable: Bool) -> Bool {
   next = @first_to_fill(index) else return true
 
   // The fields after "## Part 2: Travel" are under that, though it's only an instruction.
@@ -297,7 +249,7 @@ fn Builder.takes_answer(self, index: Size, level: Int, is_repeatable: Bool) -> B
 }
 
 // Whether a line has "#" marks of this level or an outer one, and several phrases.
-fn Builder.is_long_title(self, index: Size, level: Int) -> Bool {
+fn Outline.is_long_title(self, index: Size, level: Int) -> Bool {
   @lines[index].pieces is [:phrase(_), :phrase(_), ..]
     and not @lines[index].has_blank_or_box()
     and @markdown_level(index, may_be_underlined: false) is some(own)

@@ -1,6 +1,6 @@
 // Works out a blank form's fields, and the anchors that find them in a returned copy.
 
-part captions, grids, groups, headings, lists, nesting, sections, tables
+part captions, grids, groups, headings, lists, nesting, outline, sections, tables
 
 import ../text/boxes
 import ../text/frames
@@ -77,18 +77,12 @@ FormError is Shown {
   }
 }
 
+// Goes down the form a line at a time. It only reads its first three fields, which are settled
+// beforehand.
 type Builder {
-  page: Page,
-  lines: List<Line>,
-  has_sample_blocks: Bool = false,
-  lines_to_fill: List<Size> = [],
-  // The headings whose phrases were joined into one, each as it was before, by its line.
-  long_headings: Map<Size, Line> = Map(),
-  // The lines of each grid's column headings and rows.
-  grids: List<List<Size>> = [],
-  // The lines that only introduce a grid, and the wording that reaches each row, by its line.
-  introductions: Set<Size> = Set(),
-  row_cues: Map<Size, Cue> = Map(),
+  page: read Page,
+  outline: read Outline,
+  grids: read Grids,
   layout: Layout = Layout {},
   sections: List<OpenSection> = [],
   repeat_names: Map<Text, Int> = Map(),
@@ -129,25 +123,16 @@ pub fn learn(blank: Str) -> Layout fails FormError {
       .map(at => page.quote_depth(at))
     else 0
   table_lines = remove_frames(edit page)
-  var builder = Builder {
-    page,
-    lines: lines.split(page),
-    layout: Layout { table_lines, key, first_quotes },
-  }
-
-  builder.join_long_headings()
-  builder.find_sample_blocks()
-  builder.find_lines_to_fill()
-  builder.find_underlines()
-  builder.split_long_titles()
-  builder.find_grids()
+  outline = Outline.new(page)
+  grids = outline.find_grids()
+  var builder = Builder { page, outline, grids, layout: Layout { table_lines, key, first_quotes } }
   body = builder.add_front_matter()
-  for index in body..builder.lines.size {
+  for index in body..outline.lines.size {
     // A line of captions is added along with its blanks.
-    if index == body or not builder.has_captions(index - 1) { builder.add_line(index) }
+    if index == body or not outline.has_captions(index - 1) { builder.add_line(index) }
   }
 
-  builder.end_paragraph(builder.page.size())
+  builder.end_paragraph(page.size())
   builder.end_groups_from(0)
   builder.end_sections_from(1)
   if builder.layout.fields.is_empty() { fail FormError.no_fields }
@@ -163,20 +148,27 @@ fn Builder.add_front_matter(edit self) -> Size {
     return 0
   }
 
-  last = 1 + (@lines[1..].find_where(line => line.is_divider(@page)) else return 0)
-  @add_hint(Range { start: 0, end: @lines[last].range.end })
+  last = 1 + (@outline.lines[1..].find_where(line => line.is_divider(@page)) else return 0)
+  @add_hint(Range { start: 0, end: @outline.lines[last].range.end })
   last + 1
 }
 
 fn Builder.add_line(edit self, index: Size) fails FormError {
-  line = @lines[index]
-  if line.is_or(@page) and @lines.get(index + 1)?.starts_with_option(@page) == true {
+  line = @outline.lines[index]
+  if line.is_or(@page) and @outline.lines.get(index + 1)?.starts_with_option(@page) == true {
     @end_paragraph(line.range.start)
     return @add_hint(line.range)
   }
 
-  is_explanation = @is_under_heading() and @markup_level(index) is none and @explains_heading(index)
-  level = if is_explanation { none } else { @markup_level(index) else @title_level(index) }
+  is_explanation = @is_under_heading()
+    and @outline.markup_level(index) is none
+    and @outline.explains_heading(index)
+  level = if is_explanation {
+    none
+  } else {
+    @outline.markup_level(index) else @outline.title_level(index, @is_under_heading())
+  }
+
   is_printed = is_explanation or line.is_printed(@page)
   if not is_printed or level is not none or @page.gap(line.range.start) is :paragraph {
     @end_paragraph(line.range.start)
@@ -188,11 +180,11 @@ fn Builder.add_line(edit self, index: Size) fails FormError {
   if @page.gap(line.range.start) is :paragraph { @paragraph_mark = start }
   if level is some(depth) { return @add_heading(index, depth) }
   if is_printed { @add_unnamed_heading(index) }
-  if @has_captions(index) {
+  if @outline.has_captions(index) {
     @add_captions(index)
   } else if @is_under_row(index) {
     @add_blanks_under_row(index)
-  } else if @introductions.has(index) {
+  } else if @grids.introductions.has(index) {
     @add_introduction(index)
   } else if not is_printed {
     @add_pieces(index)
@@ -205,25 +197,25 @@ fn Builder.add_line(edit self, index: Size) fails FormError {
     @add_instructions(line)
   }
 
-  if @says_repeat(index) { @add_repeat_instruction(index, start) }
+  if @outline.says_repeat(index) { @add_repeat_instruction(index, start) }
 }
 
 // "Describe the damage." is a label if it has ruled lines under it, or a number and an empty line.
 fn Builder.asks_in_a_sentence(self, index: Size) -> Bool {
-  line = @lines[index]
+  line = @outline.lines[index]
   :phrase(phrase) = line.pieces[0] else return false
   if not phrase.has_words(@page) or @is_under_heading() { return false }
   is_numbered = numbering.before_words(@page, line.range.start) is not none
   starts_paragraph = @page.gap(line.range.start) is :paragraph
-  explains_option = @group is not none and @indent(index) > @indent(@group_line)
-  is_hint = explains_option or @is_waiting() and not (is_numbered and @heads_options(index))
+  explains_option = @group is not none and @outline.indent(index) > @outline.indent(@group_line)
+  is_hint = explains_option or @is_waiting() and not (is_numbered and @outline.heads_options(index))
   if is_hint and not starts_paragraph { return false }
   if is_numbered and starts_paragraph and @page.gap(line.range.end) is :paragraph { return true }
-  next = @next_with_words(index) else return false
-  not (@lines[next].is_printed(@page) or @lines[next].has_label(@page) or @has_captions(next))
+  next = @outline.next_with_words(index) else return false
+  not (@outline.lines[next].is_printed(@page)
+    or @outline.lines[next].has_label(@page)
+    or @outline.has_captions(next))
 }
-
-fn Builder.indent(self, line: Size) -> Int { @page.tokens[@lines[line].range.start].column }
 
 // Whether the current field has a label, but no place to answer yet.
 fn Builder.is_waiting(self) -> Bool {
@@ -231,7 +223,7 @@ fn Builder.is_waiting(self) -> Bool {
 }
 
 fn Builder.add_pieces(edit self, index: Size) {
-  line = @lines[index]
+  line = @outline.lines[index]
   field_count = @layout.fields.size
   added = @add_options_before_label(index)
   for at, piece in line.pieces {

@@ -16,17 +16,17 @@ fn Builder.note_list_item(edit self, line: Size, group: Size, choice: Choice) {
     return
   }
 
-  var item = ListItem { group, column: @column_of(choice), is_alone: true, is_spaced: true }
+  var item = ListItem { group, column: @outline.column_of(choice), is_alone: true, is_spaced: true }
   if @open_groups.get(group)?.last()?.line is some(above) {
     item.is_alone = @list_items.get(above)?.is_alone == true
     item.is_spaced = @list_items.get(above)?.is_spaced == true
-      and @page.gap(@lines[line].range.start) is :paragraph
+      and @page.gap(@outline.lines[line].range.start) is :paragraph
   }
 
   @list_items[line] = item
 }
 
-fn Builder.column_of(self, choice: Choice) -> Int {
+fn Outline.column_of(self, choice: Choice) -> Int {
   @page.tokens[Piece.option(choice).range().start].column
 }
 
@@ -57,14 +57,14 @@ fn Builder.interrupted_group(self, line: Size, choice: Choice) -> Size? {
 }
 
 fn Builder.list_above(self, line: Size, choice: Choice) -> Size? {
-  if not @lines[line].starts_with_option(@page) { return none }
+  if not @outline.lines[line].starts_with_option(@page) { return none }
   var above = line
-  while above > 0 and @is_aside(above - 1, line) { above -= 1 }
+  while above > 0 and @outline.is_aside(above - 1, line) { above -= 1 }
   item = try @list_items.get(above - 1)
-  is_set_apart = @page.gap(@lines[line].range.start) is :paragraph
+  is_set_apart = @page.gap(@outline.lines[line].range.start) is :paragraph
   is_interrupted = above < line or is_set_apart or @group != item.group
-  if not is_interrupted or item.column != @column_of(choice) { return none }
-  if @lines[line - 1].is_or(@page) { return item.group }
+  if not is_interrupted or item.column != @outline.column_of(choice) { return none }
+  if @outline.lines[line - 1].is_or(@page) { return item.group }
   if is_set_apart and not item.is_spaced { return none }
   if @expects(item.group, choice) { return item.group }
 
@@ -83,12 +83,12 @@ fn Builder.expects(self, group: Size, choice: Choice) -> Bool {
 }
 
 // Whether a line may come between two options of a list, given the line of one of them.
-fn Builder.is_aside(self, line: Size, option: Size) -> Bool {
+fn Outline.is_aside(self, line: Size, option: Size) -> Bool {
   @lines[line].is_or(@page) or @indent(line) > @indent(option) and @markup_level(line) is none
 }
 
 // Whether a list goes on after the option that starts a line.
-fn Builder.has_next_item(self, line: Size) -> Bool {
+fn Outline.has_next_item(self, line: Size) -> Bool {
   var below = line + 1
   while below < @lines.size and @is_aside(below, line) { below += 1 }
   @lines.get(below) is some(next)

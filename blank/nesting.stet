@@ -15,11 +15,11 @@ data Parent {
 
 // Notes the option that was just added, if boxes under it would be its own.
 fn Builder.note_parent(edit self, line: Size, group: Size, choice: Choice) {
-  if @lines[line].option_count() > 1 or @list_items.get(line)?.is_alone != true { return }
+  if @outline.lines[line].option_count() > 1 or @list_items.get(line)?.is_alone != true { return }
   place = (@open_groups.get(group) else panic("the option was added")).size - 1
-  edge = @edge_of(line, choice)
+  edge = @outline.edge_of(line, choice)
   has_sibling = place > 0
-    or @lines[line + 1..]
+    or @outline.lines[line + 1..]
         .first_where(below => @page.tokens[below.range.start].column <= edge)
         ?.starts_with_option(@page)
       == true
@@ -27,7 +27,7 @@ fn Builder.note_parent(edit self, line: Size, group: Size, choice: Choice) {
 }
 
 // Returns the column that a line has to start beyond, to be indented under an option.
-fn Builder.edge_of(self, line: Size, choice: Choice) -> Int {
+fn Outline.edge_of(self, line: Size, choice: Choice) -> Int {
   if @lines[line].starts_with_option(@page) { @indent(line) } else { @column_of(choice) }
 }
 
@@ -45,18 +45,18 @@ fn Builder.leave_parents(edit self, line: Size) {
 }
 
 fn Builder.is_under(self, parent: Parent, index: Size) -> Bool {
-  line = @lines[index]
+  line = @outline.lines[index]
   if not @open_groups.has(parent.group) { return false }
   if @page.word_count(line.range) == 0 { return true }
-  if @indent(index) <= @edge_of(parent.line, parent.choice) { return false }
-  if @markup_level(index) is not none { return false }
+  if @outline.indent(index) <= @outline.edge_of(parent.line, parent.choice) { return false }
+  if @outline.markup_level(index) is not none { return false }
   some(:option(choice)) = line.pieces.first_where(piece => piece is :option(_)) else return true
-  not line.starts_with_option(@page) or not @only_lines_up(parent, choice)
+  not line.starts_with_option(@page) or not @outline.only_lines_up(parent, choice)
 }
 
 // Whether an option starts further in only to line up with the one above. That's so with numbers
 // that are set to the right, and after a first option that has a label or a bullet.
-fn Builder.only_lines_up(self, parent: Parent, choice: Choice) -> Bool {
+fn Outline.only_lines_up(self, parent: Parent, choice: Choice) -> Bool {
   is_level = @body_column(choice) <= @body_column(parent.choice)
   is_numbered = choice.lead is not none or not choice.is_box_first()
   is_level and is_numbered
@@ -64,7 +64,7 @@ fn Builder.only_lines_up(self, parent: Parent, choice: Choice) -> Bool {
 }
 
 // Returns the column of an option's box or words, whichever comes first.
-fn Builder.body_column(self, choice: Choice) -> Int {
+fn Outline.body_column(self, choice: Choice) -> Int {
   @page.tokens[min(choice.box.range.start, choice.phrase.words_start)].column
 }
 
@@ -72,7 +72,7 @@ fn Builder.body_column(self, choice: Choice) -> Int {
 fn Builder.nested_group(edit self, line: Size, joined: Size?) -> Size? {
   parent = copy (@parents.last() else return joined)
   if parent.line == line or joined is some(group) and group > parent.group { return joined }
-  if @list_items.has(line) or not @lines[line].starts_with_option(@page) { return none }
+  if @list_items.has(line) or not @outline.lines[line].starts_with_option(@page) { return none }
   option =
     copy (@open_groups.get(parent.group) else panic("a parent's group is open"))[parent.place]
   has_blank = option.write_in is some(field) and not @layout.fields[field].blank.is_empty()

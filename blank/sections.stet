@@ -50,21 +50,26 @@ fn Builder.mark(self) -> Mark {
   Mark { fields: @layout.fields.size, anchors: @layout.anchors.size }
 }
 
-fn Builder.says_repeat(self, index: Size) -> Bool {
+fn Outline.says_repeat(self, index: Size) -> Bool {
   has_words(@page.wording(@lines[index].range), repeat_words)
 }
 
 // A heading may say so itself, or in the instructions under it. Under the form's own title, those
 // are about some later part. A bare "(repeat)" only counts in a heading, because of "Password
 // (repeat):".
-fn Builder.is_repeatable_heading(self, index: Size, level: Int) -> Bool {
+fn Outline.is_repeatable_heading(
+  self,
+  index: Size,
+  level: Int,
+  is_under_heading: Bool = false,
+) -> Bool {
   if @says_repeat(index) or @page.wording(@lines[index].range).lower_ascii().contains("(repeat)") {
     return true
   }
 
   if level == 1 { return false }
   for line in index + 1..(@first_to_fill(index) else @lines.size) {
-    if @title_level(line) is not none { return false }
+    if @title_level(line, is_under_heading) is not none { return false }
     if @says_repeat(line) { return true }
   }
 
@@ -76,7 +81,7 @@ fn Builder.is_repeating(self) -> Bool { @sections.any(section => section.is_repe
 fn Builder.open_section(edit self, index: Size, take section: OpenSection) fails FormError {
   // Which of the two a repeated line belonged to could only be guessed.
   if section.is_repeatable and @is_repeating() {
-    fail FormError.nested_repeat(@page.tokens[@lines[index].range.start].line)
+    fail FormError.nested_repeat(@page.tokens[@outline.lines[index].range.start].line)
   }
 
   @sections.push(section)
@@ -85,9 +90,9 @@ fn Builder.open_section(edit self, index: Size, take section: OpenSection) fails
 // With fields under it, "## Part 2: Travel" is read as an instruction. It names no section, and
 // only ends those of headings like it. But the wording of the others mustn't reach past it.
 fn Builder.add_unnamed_heading(edit self, index: Size) {
-  line = @lines[index]
+  line = @outline.lines[index]
   [:phrase(_), :phrase(_), ..] = line.pieces else return
-  level = @markdown_level(index, may_be_underlined: line.has_prompt()) else return
+  level = @outline.markdown_level(index, may_be_underlined: line.has_prompt()) else return
   if @group is not none {
     @end_paragraph(line.range.start)
     @current = none
@@ -103,7 +108,7 @@ fn Builder.add_unnamed_heading(edit self, index: Size) {
   @sections.insert(at, OpenSection {
     name: none,
     level,
-    indent: @indent(index),
+    indent: @outline.indent(index),
     is_repeatable: false,
     start: @mark(),
     cue: wording.in_line(@page, line),
@@ -121,7 +126,7 @@ fn Builder.add_repeat_instruction(edit self, index: Size, line_start: Mark) fail
   @open_section(index, OpenSection {
     name: none,
     level: if has_label { line_level } else { plain_level },
-    indent: @indent(index),
+    indent: @outline.indent(index),
     is_repeatable: true,
     start: if has_label { line_start } else { @paragraph_mark },
   })
@@ -133,13 +138,13 @@ fn Builder.end_sections_before(edit self, index: Size) {
 
 // A title that isn't marked up covers one paragraph of fields, and any that are indented under it.
 fn Builder.ends_before(self, section: OpenSection, index: Size) -> Bool {
-  line = @lines[index]
+  line = @outline.lines[index]
   if section.level < bold_level or @layout.fields.size == section.start.fields { return false }
   if line.is_divider(@page) { return true }
-  if section.level < plain_level or @indent(index) > section.indent { return false }
+  if section.level < plain_level or @outline.indent(index) > section.indent { return false }
   @page.gap(line.range.start) is :paragraph
     or section.is_indented
-    or section.level == instruction_level and @indent(index) < section.indent
+    or section.level == instruction_level and @outline.indent(index) < section.indent
     or section.numbering is some(own) and numbering.goes_on_at(@page, own, line.range.start)
     or section.level == line_level and line.has_label(@page)
 }

@@ -11,18 +11,17 @@ fn find_table_lines(page: Page) -> Set<Int> {
   if framed.is_empty() { return found }
   var bare = copy page
   bare.remove_frame(frames.find(page, _ => true))
-  var builder = Builder { page: copy bare, lines: lines.split(bare) }
-  builder.find_grids()
-  var grids = copy builder.grids
+  outline = Outline { page: bare, lines: lines.split(bare) }
+  var grids = outline.find_grids().lines
 
   // A row whose headings weren't found is a grid by itself.
-  for index, line in builder.lines {
+  for index, line in outline.lines {
     ends_with_box = line.pieces.last() is some(:box(_))
-    if ends_with_box and builder.row_at(index) is not none { grids.push([index]) }
+    if ends_with_box and outline.row_at(index) is not none { grids.push([index]) }
   }
 
   for grid in grids {
-    numbers = grid.map(index => bare.tokens[builder.lines[index].range.end - 1].line)
+    numbers = grid.map(index => bare.tokens[outline.lines[index].range.end - 1].line)
     first_frame = framed.get(framed.partition_point(number => number < numbers[0]))
     if first_frame is some(number) and number <= numbers[numbers.size - 1] { found.extend(numbers) }
   }

@@ -160,9 +160,9 @@ fn Search.look_before(edit self, limit: Int, is_hint: Bool = false) {
     best = fitting.find_max_by(found => {
       (@is_in_last_field(found), found.anchor == label, @is_in_moved_section(found), found.score)
     }) else {
-      retyped = candidates.first_where(found => @is_retyped_label(found))
-      if retyped is not none { @is_skipping = true }
-      at = retyped?.range.end else at + 1
+      retyped_end = candidates.first_where(found => @is_retyped_label(found))?.range.end
+      if retyped_end is not none { @is_skipping = true }
+      at = retyped_end else at + 1
       continue
     }
 
