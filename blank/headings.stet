@@ -12,8 +12,23 @@ const line_level = 11
 
 const max_title_words = 6
 
-// Returns the level of a line that starts with "#" marks, or may be underlined and is.
-fn Outline.markdown_level(self, index: Size, may_be_underlined: Bool) -> Int? {
+// A heading's line and level, and the first line after it that's a heading or has something to fill
+// in.
+data Heading { index: Size, level: Int, next: Size? }
+
+fn Outline.heading_at(self, index: Size, level: Int) -> Heading {
+  Heading { index, level, next: @next_to_fill[index] }
+}
+
+// Returns the level of a line that's marked up as a heading.
+fn Outline.markup_level(self, index: Size) -> Int? { @level_of(index, @is_underlined(index)) }
+
+fn Outline.is_underlined(self, index: Size) -> Bool {
+  @page.gap(@lines[index].range.end) is :line and @lines[index + 1].is_divider(@page)
+}
+
+// Returns the level of a line that starts with "#" marks or is underlined.
+fn Outline.markdown_level(self, index: Size, is_underlined: Bool) -> Int? {
   line = @lines[index]
   if @has_sample_blocks and @page.is_fenced(line.range.start) { return none }
   first = @page.spelling(line.range.start)
@@ -21,53 +36,21 @@ fn Outline.markdown_level(self, index: Size, may_be_underlined: Bool) -> Int? {
     return min(first.size, 6)
   }
 
-  is_underlined = @page.gap(line.range.end) is :line and @lines[index + 1].is_divider(@page)
-  if not (is_underlined and may_be_underlined) { return none }
+  if not is_underlined { return none }
   if @page.key(line.range.end) == "=" { 1 } else { 2 }
 }
 
-// Returns the level of a line that's marked up as a heading.
-fn Outline.markup_level(self, index: Size) -> Int? {
+// Returns the level that a line's markup gives it, with or without an underline.
+fn Outline.level_of(self, index: Size, is_underlined: Bool) -> Int? {
   line = @lines[index]
   phrase = try line.only_phrase(@page)
-  if @markdown_level(index, may_be_underlined: not phrase.is_prompt) is some(level) { return level }
+  if @markdown_level(index, is_underlined and not phrase.is_prompt) is some(level) { return level }
   first = @page.spelling(line.range.start)
   if first == "**" and @long_headings.has(index) { return bold_level }
   closes_bold = any at in phrase.words(@page).end..phrase.range.end { @page.spelling(at) == "**" }
   is_sentence =
     @page.key(phrase.words(@page).end) is "." or @page.key(phrase.words(@page).end - 1) is "!"
   if first == "**" and closes_bold and not is_sentence { bold_level } else { none }
-}
-
-// Takes lines such as "### What went wrong? Be specific." for headings, each with one phrase.
-fn Outline.join_long_headings(edit self) {
-  for index in 0..@lines.size {
-    line = @lines[index]
-    first_line = @page.line_around(line.range.start)
-    if not pieces.is_marked_heading(@page, first_line) or @markup_level(index) is not none {
-      continue
-    }
-
-    whole = line.as_one_phrase(@page) else continue
-    @long_headings[index] = replace(edit @lines[index], whole)
-  }
-}
-
-// Such a heading is only ever a field. One with fields under it goes back to being what its pieces
-// make it, which is usually an instruction.
-fn Outline.split_long_titles(edit self) {
-  titles = @long_headings.keys().filter(index => {
-    level = @markup_level(index) else return true
-    not @takes_answer(index, level, @is_repeatable_heading(index, level))
-  })
-
-  if titles.is_empty() { return }
-  for index in titles {
-    @lines[index] = @long_headings.swap_remove(index) else panic("it's one of the keys")
-  }
-
-  @lines_to_fill.clear()
-  @find_lines_to_fill()
 }
 
 fn Outline.is_question(self, index: Size) -> Bool {
@@ -86,7 +69,7 @@ fn Outline.title_level(self, index: Size, is_under_heading: Bool) -> Int? {
       and is_short
       and name != name.lower_ascii()
       and name == name.upper_ascii() {
-    return if @first_to_fill(index) is some(first) and @starts_field(first) {
+    return if @next_to_fill[index] is some(first) and @starts_field(first) {
       capitals_level
     } else {
       none
@@ -172,7 +155,7 @@ fn Outline.explains_heading(self, index: Size) -> Bool {
     or @page.word_count(phrase.words(@page)) >= 4
     or wording.is_only_instruction(@page, phrase)
   if not phrase.is_prompt or not is_remark or line.has_bullet(@page) { return false }
-  next = @first_to_fill(index) else return true
+  next = @next_to_fill[index] else return true
   @markup_level(next) is not none or not @lines[next].has_label(@page)
 }
 
@@ -180,17 +163,18 @@ fn Builder.add_heading(edit self, index: Size, level: Int) fails FormError {
   line = @outline.lines[index]
   phrase = line.only_phrase(@page) else panic("a heading is one phrase")
   @end_sections_from(level)
-  is_repeatable = @outline.is_repeatable_heading(index, level, @is_under_heading())
-  is_field = level <= bold_level and @outline.takes_answer(index, level, is_repeatable)
+  heading = @outline.heading_at(index, level)
+  is_repeatable = @outline.is_repeatable_heading(heading, @is_under_heading())
+  is_field = level <= bold_level and @outline.takes_answer(heading, is_repeatable)
   title = if is_repeatable { phrase.without_number(@page) } else { copy phrase }
   section = OpenSection {
     name: title.name(@page),
     level: if is_repeatable and level == capitals_level { plain_level } else { level },
     indent: @outline.indent(index),
-    is_indented: @outline.first_to_fill(index) is some(first)
+    is_indented: @outline.next_to_fill[index] is some(first)
       and @outline.indent(first) > @outline.indent(index),
     is_repeatable,
-    is_long: @outline.long_headings.has(index),
+    has_long_heading: @outline.long_headings.has(index),
     start: @mark(),
     cue: wording.in_line(@page, line),
     numbering: if level == instruction_level { @outline.outer_numbering(index) } else { none },
@@ -221,11 +205,15 @@ fn Outline.outer_numbering(self, index: Size) -> Range? {
   if is_same_list { none } else { own }
 }
 
-fn Outline.takes_answer(self, index: Size, level: Int, is_repeatable: Bool) -> Bool {
-  next = @first_to_fill(index) else return true
+fn Outline.takes_answer(self, heading: Heading, is_repeatable: Bool) -> Bool {
+  Heading { index, level, next: some(next) } = heading else return true
 
   // The fields after "## Part 2: Travel" are under that, though it's only an instruction.
-  if any line in index + 1..=next { @is_long_title(line, level) } { return true }
+  has_long_title = any line in index + 1..=next {
+    @long_title_level(line, is_underlined: false) is some(own) and own <= level
+  }
+
+  if has_long_title { return true }
   if @markup_level(next) is some(other) {
     // A sample list or a placeholder asks for an answer, even if there are smaller headings below.
     last = @lines[next - 1]
@@ -246,14 +234,6 @@ fn Outline.takes_answer(self, index: Size, level: Int, is_repeatable: Bool) -> B
     and level > 1
     and not line.has_bullet(@page)
     and (level == bold_level or not line.has_blank_or_box())
-}
-
-// Whether a line has "#" marks of this level or an outer one, and several phrases.
-fn Outline.is_long_title(self, index: Size, level: Int) -> Bool {
-  @lines[index].pieces is [:phrase(_), :phrase(_), ..]
-    and not @lines[index].has_blank_or_box()
-    and @markdown_level(index, may_be_underlined: false) is some(own)
-    and own <= level
 }
 
 // Where two fields of a section have the same label, their hints tell them apart, as in

@@ -1,6 +1,6 @@
 // Works out a blank form's fields, and the anchors that find them in a returned copy.
 
-part captions, grids, groups, headings, lists, nesting, outline, sections, tables
+part captions, grids, groups, headings, lists, long_headings, nesting, outline, sections, tables
 
 import ../text/boxes
 import ../text/frames
@@ -179,7 +179,7 @@ fn Builder.add_line(edit self, index: Size) fails FormError {
   start = @mark()
   if @page.gap(line.range.start) is :paragraph { @paragraph_mark = start }
   if level is some(depth) { return @add_heading(index, depth) }
-  if is_printed { @add_unnamed_heading(index) }
+  if is_printed { @add_long_title(index) }
   if @outline.has_captions(index) {
     @add_captions(index)
   } else if @is_under_row(index) {

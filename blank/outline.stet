@@ -5,61 +5,84 @@ part of layout
 type Outline {
   page: read Page,
   lines: List<Line>,
+  // Whether its code blocks are samples, and not where the form itself is printed.
   has_sample_blocks: Bool = false,
-  lines_to_fill: List<Size> = [],
-  // The headings whose phrases were joined into one, each as it was before, by its line.
-  long_headings: Map<Size, Line> = Map(),
+  // For each line, the first one after it that's a heading, or has something to fill in.
+  next_to_fill: List<Size?> = [],
+  // The lines that are headings of several phrases, which have been joined into one.
+  long_headings: Set<Size> = Set(),
 }
 
 fn Outline.new(page: Page) -> Outline {
-  var outline = Outline { page, lines: lines.split(page) }
-  outline.join_long_headings()
-  outline.find_sample_blocks()
-  outline.find_lines_to_fill()
-  outline.find_underlines()
-  outline.split_long_titles()
+  cut = Outline { page, lines: lines.split(page) }
+  joined = cut.possible_long_headings()
+  if joined.is_empty() { return cut.settled() }
+
+  // Whether one is a field depends on the headings after it, so they're all tried as headings.
+  trial = Outline {
+    page,
+    lines: List.filled_by(cut.lines.size, index => joined.get(index) else cut.lines[index]),
+    long_headings: Set.of(joined.keys()),
+  }.settled()
+
+  fields = trial.long_headings.filter(index => trial.is_field_heading(index))
+  if fields.size == joined.size { return trial }
+
+  // The others are long titles, which keep their lines as they were cut.
+  var outline = Outline {
+    page,
+    lines: List.filled_by(cut.lines.size, index => {
+      if joined.has(index) and not fields.has(index) {
+        cut.lines[index]
+      } else {
+        trial.lines[index]
+      }
+    }),
+    has_sample_blocks: trial.has_sample_blocks,
+    next_to_fill: List.filled(cut.lines.size, none),
+    long_headings: fields,
+  }
+
+  for index in reverse 1..outline.lines.size { outline.note_to_fill(index) }
   outline
+}
+
+// What a line is depends on those under it, so this goes up the form.
+fn Outline.settled(take self) -> Outline {
+  @has_sample_blocks = @has_heading_outside_code()
+  @next_to_fill = List.filled(@lines.size, none)
+  for index in reverse 1..@lines.size {
+    if @as_underline(index) is some(underline) { @lines[index] = underline }
+    @note_to_fill(index)
+  }
+
+  self
 }
 
 // A form may be printed in a code block, but if it has a heading outside, a "#" in one is a
 // comment.
-fn Outline.find_sample_blocks(edit self) {
-  @has_sample_blocks = @page.has_fences() and any index, line in @lines {
+fn Outline.has_heading_outside_code(self) -> Bool {
+  @page.has_fences() and any index, line in @lines {
     not @page.is_fenced(line.range.start) and @markup_level(index) is not none
   }
 }
 
-fn Outline.find_lines_to_fill(edit self) {
-  for index in 0..@lines.size {
-    if not @lines[index].is_printed(@page) or @markup_level(index) is not none {
-      @lines_to_fill.push(index)
-    }
-  }
+// Works out what's next to fill for the line above one that's settled.
+fn Outline.note_to_fill(edit self, index: Size) {
+  is_to_fill = not @lines[index].is_printed(@page) or @markup_level(index) is not none
+  @next_to_fill[index - 1] = if is_to_fill { index } else { @next_to_fill[index] }
 }
 
 // A drawn line is a blank, unless dashes in its place would make a section's title of the line
-// above. That depends on what comes after it, so the last is settled first.
-fn Outline.find_underlines(edit self) {
-  for index in reverse 1..@lines.size {
-    above = @lines[index - 1].range
-    has_prompt_mark = any at in above.start..above.end { prompt_marks.is_at(@page, at) }
-    if has_prompt_mark or @page.gap(above.end) is not :line { continue }
-    underline = @lines[index].as_underline(@page) else continue
-    blank = replace(edit @lines[index], underline)
-    place = @lines_to_fill.partition_point(line => line < index)
-    @lines_to_fill[place] = index - 1
-    is_title = @markup_level(index - 1) is some(level)
-      and not @takes_answer(index - 1, level, @is_repeatable_heading(index - 1, level))
-    if not is_title {
-      @lines[index] = blank
-      @lines_to_fill[place] = index
-    }
-  }
-}
-
-// Returns the first line after this one that's a heading, or has something to fill in.
-fn Outline.first_to_fill(self, index: Size) -> Size? {
-  @lines_to_fill.get(@lines_to_fill.partition_point(line => line <= index))
+// above. If they would, returns it as an underline.
+fn Outline.as_underline(self, index: Size) -> Line? {
+  underline = try @lines[index].as_underline(@page)
+  above = @lines[index - 1].range
+  has_prompt_mark = any at in above.start..above.end { prompt_marks.is_at(@page, at) }
+  if has_prompt_mark or @page.gap(above.end) is not :line { return none }
+  level = try @level_of(index - 1, is_underlined: true)
+  heading = Heading { index: index - 1, level, next: @next_to_fill[index] }
+  if @takes_answer(heading, @is_repeatable_heading(heading)) { none } else { underline }
 }
 
 fn Outline.next_with_words(self, index: Size) -> Size? {

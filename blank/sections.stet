@@ -37,8 +37,8 @@ data OpenSection {
   indent: Int,
   is_indented: Bool = false,
   is_repeatable: Bool,
-  // Whether its heading is a field that has several phrases.
-  is_long: Bool = false,
+  // Whether its heading has several phrases.
+  has_long_heading: Bool = false,
   start: Mark,
   // What its heading's line says about how many to choose.
   cue: Cue = :nothing,
@@ -57,18 +57,14 @@ fn Outline.says_repeat(self, index: Size) -> Bool {
 // A heading may say so itself, or in the instructions under it. Under the form's own title, those
 // are about some later part. A bare "(repeat)" only counts in a heading, because of "Password
 // (repeat):".
-fn Outline.is_repeatable_heading(
-  self,
-  index: Size,
-  level: Int,
-  is_under_heading: Bool = false,
-) -> Bool {
+fn Outline.is_repeatable_heading(self, heading: Heading, is_under_heading: Bool = false) -> Bool {
+  Heading { index, level, next } = heading
   if @says_repeat(index) or @page.wording(@lines[index].range).lower_ascii().contains("(repeat)") {
     return true
   }
 
   if level == 1 { return false }
-  for line in index + 1..(@first_to_fill(index) else @lines.size) {
+  for line in index + 1..(next else @lines.size) {
     if @title_level(line, is_under_heading) is not none { return false }
     if @says_repeat(line) { return true }
   }
@@ -85,34 +81,6 @@ fn Builder.open_section(edit self, index: Size, take section: OpenSection) fails
   }
 
   @sections.push(section)
-}
-
-// With fields under it, "## Part 2: Travel" is read as an instruction. It names no section, and
-// only ends those of headings like it. But the wording of the others mustn't reach past it.
-fn Builder.add_unnamed_heading(edit self, index: Size) {
-  line = @outline.lines[index]
-  [:phrase(_), :phrase(_), ..] = line.pieces else return
-  level = @outline.markdown_level(index, may_be_underlined: line.has_prompt()) else return
-  if @group is not none {
-    @end_paragraph(line.range.start)
-    @current = none
-  }
-
-  @sections.retain(
-    section => section.name is not none and not section.is_long
-      or section.is_repeatable
-      or section.level < level
-  )
-  at = @sections.find_where(section => section.level >= level) else @sections.size
-  for edit section in @sections[at..] { section.cue = :nothing }
-  @sections.insert(at, OpenSection {
-    name: none,
-    level,
-    indent: @outline.indent(index),
-    is_repeatable: false,
-    start: @mark(),
-    cue: wording.in_line(@page, line),
-  })
 }
 
 // An instruction to repeat covers its own line if that has a label, and otherwise its paragraph.
