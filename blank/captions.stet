@@ -36,14 +36,14 @@ fn Builder.add_captions(edit self, index: Size) {
     @note_blank(field, blanks[at])
   }
 
-  @current = none
+  @cursor.field = none
 }
 
 // Whether this line has only blanks, and there's one for each label of the last row.
 fn Builder.is_under_row(self, index: Size) -> Bool {
   blanks = @outline.lines[index].pieces
   first = @layout.fields.size - blanks.size
-  if blanks.size < 2 or first < 0 or @current != @layout.fields.size - 1 { return false }
+  if blanks.size < 2 or first < 0 or @cursor.field != @layout.fields.size - 1 { return false }
   row_line = @layout.fields[first].line
   blanks.all(piece => piece is :blank(_))
     and @layout.fields.get(first - 1)?.line != row_line
@@ -53,7 +53,7 @@ fn Builder.is_under_row(self, index: Size) -> Bool {
 fn Builder.add_blanks_under_row(edit self, index: Size) {
   blanks = @outline.lines[index].pieces.map(piece => piece.range())
   for at, blank in blanks {
-    @current = @layout.fields.size - blanks.size + at
+    @cursor.field = @layout.fields.size - blanks.size + at
     @add_blank(blank, is_below_label: true)
   }
 }

@@ -164,8 +164,7 @@ fn Builder.add_introduction(edit self, index: Size) {
   line = @outline.lines[index]
   @end_paragraph(line.range.start)
   if line.is_printed(@page) { @open_current() }
-  @current = none
-  @group = none
+  @cursor.leave_field()
   for piece in line.pieces {
     if piece is :phrase(phrase)
         and phrase.has_words(@page)

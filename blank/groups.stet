@@ -56,7 +56,7 @@ fn Builder.add_option(edit self, line: Size, choice: Choice, joined: Size?, has_
   @note_list_item(line, group, choice)
   names_group = joined is none or @needs_own_name(group)
   edit field = @layout.fields[group]
-  @open_groups.get_or_insert(group, []).push(OpenOption {
+  @lists.open_groups.get_or_insert(group, []).push(OpenOption {
     choice,
     line,
     index: field.options.size,
@@ -70,16 +70,16 @@ fn Builder.add_option(edit self, line: Size, choice: Choice, joined: Size?, has_
   field.options.push(choice.phrase.name(@page))
   field.has_round_boxes = choice.box.is_round
   field.has_boxes_last = not choice.is_box_first()
-  @group = group
-  @group_line = line
-  @current = write_in else group
+  @cursor.group = group
+  @cursor.group_line = line
+  @cursor.field = write_in else group
   for hint in choice.phrase.hints { @add_hint(hint, is_about_option: true) }
   @note_parent(line, group, choice)
 }
 
 fn Builder.end_groups_from(edit self, first: Size) {
   for group in first..@layout.fields.size {
-    if @open_groups.swap_remove(group) is some(options) { @name_options(group, options) }
+    if @lists.open_groups.swap_remove(group) is some(options) { @name_options(group, options) }
   }
 }
 
@@ -167,16 +167,16 @@ fn Builder.add_bare_boxes(edit self, line: Size, label: Size, row: [Piece]) {
   if @grids.row_cues.get(line) is some(cue) { field.outer_cue = cue }
   field.options = if row.size == 1 {
     [field.label]
-  } else if @columns.size >= row.size {
-    copy @columns.last_items(row.size)
+  } else if @cursor.columns.size >= row.size {
+    copy @cursor.columns.last_items(row.size)
   } else {
     List.filled_by(row.size, at => "{at + 1}")
   }
 
   field.note_opposites()
   @layout.anchors[label].bare_boxes = row.size
-  @group = group
-  @group_line = line
+  @cursor.group = group
+  @cursor.group_line = line
 }
 
 fn column_headings(page: Page, line: Line) -> List<Text> {
@@ -192,30 +192,30 @@ fn column_headings(page: Page, line: Line) -> List<Text> {
 
 fn Builder.group_to_join(self, line: Size, choice: Choice) -> Size? {
   if @is_waiting() {
-    return if @stands_alone(line) { none } else { @current }
+    return if @stands_alone(line) { none } else { @cursor.field }
   }
 
-  group = try @group
-  if line == @group_line { return group }
+  group = try @cursor.group
+  if line == @cursor.group_line { return group }
   field = @layout.fields[group]
-  if field.has_round_boxes != choice.box.is_round or @current is none { return none }
+  if field.has_round_boxes != choice.box.is_round or @cursor.field is none { return none }
 
   // Markdown lets a list have empty lines between its items.
   start = @outline.lines[line].range.start
   if @page.gap(start) is :paragraph {
-    bullet = @page.key(@outline.lines[@group_line].range.start)
+    bullet = @page.key(@outline.lines[@cursor.group_line].range.start)
     return if @page.is_decoration(start) and @page.key(start) == bullet { group } else { none }
   }
 
-  is_complete = @outline.lines[@group_line].option_count() > 1
-    and @outline.indent(line) <= @outline.indent(@group_line)
+  is_complete = @outline.lines[@cursor.group_line].option_count() > 1
+    and @outline.indent(line) <= @outline.indent(@cursor.group_line)
     and has_opposites(field.options)
   if is_complete { none } else { group }
 }
 
 // One box under "Email:" is a question of its own, and not the way to give an address.
 fn Builder.stands_alone(self, line: Size) -> Bool {
-  field = @current else return true
+  field = @cursor.field else return true
   @outline.is_lone_option(line)
     and not @is_under_heading()
     and not @layout.fields[field].label.ends_with("?")

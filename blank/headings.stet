@@ -143,7 +143,7 @@ fn Outline.follows_sentence(self, index: Size) -> Bool {
 }
 
 fn Builder.is_under_heading(self) -> Bool {
-  @is_waiting() and @current is some(field) and @layout.fields[field].heading_level is not none
+  @is_waiting() and @cursor.field is some(field) and @layout.fields[field].heading_level is not none
 }
 
 // A lone question under a heading explains it, as "What did you expect?" does under "## Outcome".
@@ -184,8 +184,7 @@ fn Builder.add_heading(edit self, index: Size, level: Int) fails FormError {
     @add_field(title, heading_level: level)
     @open_current()
   } else {
-    @current = none
-    @group = none
+    @cursor.leave_field()
     @layout.anchors.push(anchors.title(@page, title))
     for hint in phrase.hints { @add_hint(hint) }
   }

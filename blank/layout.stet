@@ -77,35 +77,47 @@ FormError is Shown {
   }
 }
 
-// Goes down the form a line at a time. It only reads its first three fields, which are settled
-// beforehand.
+// Goes down the form a line at a time.
 type Builder {
+  // What's settled beforehand.
   page: read Page,
   outline: read Outline,
   grids: read Grids,
-  layout: Layout = Layout {},
-  sections: List<OpenSection> = [],
+
+  // What's been gathered. Each field's label and the hints are kept, so that their wording can be
+  // read once the groups have their options.
+  layout: Layout,
+  labels: List<Phrase> = [],
+  remarks: List<Remark> = [],
   repeat_names: Map<Text, Int> = Map(),
-  paragraph_mark: Mark = Mark {},
+
+  // Where the reading has got to, and what's still open there.
+  cursor: Cursor = Cursor {},
+  sections: List<OpenSection> = [],
+  lists: OpenLists = OpenLists {},
+}
+
+// What the last lines leave for the next one to go on with.
+data Cursor {
   // The field that the hints and blanks being read belong to.
-  current: Size? = none,
+  field: Size? = none,
   // The field that has the last blank, and the number of the line that it's on.
   last_blank: (Size, Int)? = none,
   // The group that the next box may join, and the line that has its last box so far.
   group: Size? = none,
   group_line: Size = 0,
-  // Each group's options, until it's known that it has no more, and the lines that they're on.
-  open_groups: Map<Size, List<OpenOption>> = Map(),
-  list_items: Map<Size, ListItem> = Map(),
-  // The options that the line being read is indented under, from the outermost.
-  parents: List<Parent> = [],
-  // Each field's label and the hints, whose wording is read once the groups have their options.
-  labels: List<Phrase> = [],
-  remarks: List<Remark> = [],
   // The headings of the columns, if the last instructions could be the top of a grid.
   columns: List<Text> = [],
   // The first token of the instructions being read, if they may go on for more lines.
-  paragraph_start: Int? = none,
+  instructions_start: Int? = none,
+  // What had been gathered when this paragraph began.
+  paragraph_mark: Mark = Mark {},
+}
+
+// Nothing that comes next belongs to the last field or its group.
+fn Cursor.leave_field(edit self) {
+  @field = none
+  @group = none
 }
 
 pub fn Field.is_group(self) -> Bool { not @options.is_empty() }
@@ -177,7 +189,7 @@ fn Builder.add_line(edit self, index: Size) fails FormError {
   @end_sections_before(index)
   @leave_parents(index)
   start = @mark()
-  if @page.gap(line.range.start) is :paragraph { @paragraph_mark = start }
+  if @page.gap(line.range.start) is :paragraph { @cursor.paragraph_mark = start }
   if level is some(depth) { return @add_heading(index, depth) }
   if is_printed { @add_long_title(index) }
   if @outline.has_captions(index) {
@@ -207,7 +219,8 @@ fn Builder.asks_in_a_sentence(self, index: Size) -> Bool {
   if not phrase.has_words(@page) or @is_under_heading() { return false }
   is_numbered = numbering.before_words(@page, line.range.start) is not none
   starts_paragraph = @page.gap(line.range.start) is :paragraph
-  explains_option = @group is not none and @outline.indent(index) > @outline.indent(@group_line)
+  explains_option =
+    @cursor.group is not none and @outline.indent(index) > @outline.indent(@cursor.group_line)
   is_hint = explains_option or @is_waiting() and not (is_numbered and @outline.heads_options(index))
   if is_hint and not starts_paragraph { return false }
   if is_numbered and starts_paragraph and @page.gap(line.range.end) is :paragraph { return true }
@@ -219,7 +232,7 @@ fn Builder.asks_in_a_sentence(self, index: Size) -> Bool {
 
 // Whether the current field has a label, but no place to answer yet.
 fn Builder.is_waiting(self) -> Bool {
-  @current is some(field) and @layout.fields[field].blank.is_empty() and @group is none
+  @cursor.field is some(field) and @layout.fields[field].blank.is_empty() and @cursor.group is none
 }
 
 fn Builder.add_pieces(edit self, index: Size) {
@@ -235,7 +248,8 @@ fn Builder.add_pieces(edit self, index: Size) {
         @add_field(phrase)
         @add_bare_boxes(index, label, line.pieces[at + 1..][..line.bare_boxes_after(at)])
       }
-      :box(_) if @group is not none and @group_line == index => {}  // Its label has added it.
+      // Its label has added it.
+      :box(_) if @cursor.group is not none and @cursor.group_line == index => {}
 
       // This is a bullet.
       :phrase(_) if line.pieces.get(at + 1) is some(:option(next)) and not next.is_opposite => {}
@@ -260,7 +274,7 @@ fn Builder.push_field(edit self, phrase: Phrase) -> Size {
     qualifier: phrase.hints.first().map(hint => @page.wording(hint)),
     section: @sections.last_where(section => section.name is not none)?.name,
     line: @page.tokens[phrase.range.start].line,
-    outer: @parents.last()?.group,
+    outer: @lists.parents.last()?.group,
     outer_cue: @outer_cue(),
   })
 
@@ -272,24 +286,24 @@ fn Builder.add_field(edit self, phrase: Phrase, heading_level: Int? = none) {
   field = @push_field(phrase)
   @layout.fields[field].heading_level = heading_level
   @layout.anchors.push(anchors.label(@page, phrase, field, is_heading: heading_level is not none))
-  @current = field
-  @group = none
+  @cursor.field = field
+  @cursor.group = none
   for hint in phrase.hints { @add_hint(hint) }
 }
 
 // Gives the current field the space under its label, unless it has a blank of its own.
 fn Builder.open_current(edit self) {
-  if @is_waiting() and @current is some(field) { @layout.fields[field].room = :open }
+  if @is_waiting() and @cursor.field is some(field) { @layout.fields[field].room = :open }
 }
 
 fn Builder.add_blank(edit self, range: Range, is_below_label: Bool) {
   // "20__" isn't an anchor, since it may be a number that's typed on another field's blank.
   if range.end > range.start + 1 and pieces.leading_digits(@page, range) is none {
-    @layout.anchors.push(anchors.blank(@page, range, @current))
+    @layout.anchors.push(anchors.blank(@page, range, @cursor.field))
   }
 
-  index = @current else return
-  if @current == @group { return }
+  index = @cursor.field else return
+  if @cursor.field == @cursor.group { return }
   edit field = @layout.fields[index]
   field.room = if is_below_label and not field.blank.is_empty() { :ruled } else { :line }
   if @page.key(range.start) == "[" { field.is_framed = true }
@@ -301,19 +315,19 @@ fn Builder.note_blank(edit self, index: Size, range: Range) {
   place = (index, @page.tokens[range.start].line)
   edit field = @layout.fields[index]
   if field.blank.is_empty() { field.is_blank_below = place.1 > field.line }
-  if range.end > range.start + 1 or @last_blank == place { field.has_blank_in_parts = true }
+  if range.end > range.start + 1 or @cursor.last_blank == place { field.has_blank_in_parts = true }
   if pieces.leading_digits(@page, range) is some(digits) { field.leading_digits.push(digits) }
   for at in range.start..range.end {
     field.blank.push(@page.key(at))
     if @page.spelling(at).starts_with(". ") { field.has_spaced_dots = true }
   }
 
-  @last_blank = place
+  @cursor.last_blank = place
 }
 
 fn Builder.add_hint(edit self, range: Range, is_about_option: Bool = false) {
-  @layout.anchors.push(anchors.hint(@page, range, @current))
-  if @current is some(index) and @page.word_count(range) > 0 {
+  @layout.anchors.push(anchors.hint(@page, range, @cursor.field))
+  if @cursor.field is some(index) and @page.word_count(range) > 0 {
     edit field = @layout.fields[index]
     field.hints.push(@page.wording(range))
     if @page.key(range.start) == "[" { field.is_framed = true }
@@ -325,7 +339,7 @@ fn Builder.add_hint(edit self, range: Range, is_about_option: Bool = false) {
   var start = range.start
   while start < range.end {
     end = @page.line_end(start, limit: range.end)
-    @layout.anchors.push(anchors.hint(@page, Range { start, end }, @current))
+    @layout.anchors.push(anchors.hint(@page, Range { start, end }, @cursor.field))
     start = end
   }
 }
@@ -336,9 +350,9 @@ fn Builder.add_instructions(edit self, line: Line) {
     for piece in line.pieces { @add_hint(piece.range()) }
   } else {
     is_set_apart = @page.gap(line.range.start) is :paragraph
-    if is_set_apart and (line.is_divider(@page) or not @is_under_heading()) { @current = none }
-    @columns = column_headings(@page, line)
-    if @paragraph_start is none { @paragraph_start = line.range.start }
+    if is_set_apart and (line.is_divider(@page) or not @is_under_heading()) { @cursor.field = none }
+    @cursor.columns = column_headings(@page, line)
+    if @cursor.instructions_start is none { @cursor.instructions_start = line.range.start }
   }
 
   @open_current()
@@ -346,5 +360,5 @@ fn Builder.add_instructions(edit self, line: Line) {
 
 // A paragraph is one hint, so that it's still found after a mail program has wrapped it again.
 fn Builder.end_paragraph(edit self, end: Int) {
-  if @paragraph_start.take() is some(start) { @add_hint(Range { start, end }) }
+  if @cursor.instructions_start.take() is some(start) { @add_hint(Range { start, end }) }
 }

@@ -3,12 +3,22 @@
 
 part of layout
 
+// The lists of options that may still go on.
+data OpenLists {
+  // Each group's options, until it's known that it has no more.
+  open_groups: Map<Size, List<OpenOption>> = Map(),
+  // The first option of each line that has any.
+  items: Map<Size, ListItem> = Map(),
+  // The options that the line being read is indented under, from the outermost.
+  parents: List<Parent> = [],
+}
+
 // A line's first option. It's alone if each of its group's options so far has had a line to itself,
 // and spaced if they've had empty lines between them too.
 data ListItem { group: Size, column: Int, is_alone: Bool, is_spaced: Bool }
 
 fn Builder.note_list_item(edit self, line: Size, group: Size, choice: Choice) {
-  if edit @list_items.get(line) is some(item) {
+  if edit @lists.items.get(line) is some(item) {
     if item.group == group {
       item = ListItem { ..item, is_alone: false, is_spaced: false }
     }
@@ -17,13 +27,13 @@ fn Builder.note_list_item(edit self, line: Size, group: Size, choice: Choice) {
   }
 
   var item = ListItem { group, column: @outline.column_of(choice), is_alone: true, is_spaced: true }
-  if @open_groups.get(group)?.last()?.line is some(above) {
-    item.is_alone = @list_items.get(above)?.is_alone == true
-    item.is_spaced = @list_items.get(above)?.is_spaced == true
+  if @lists.open_groups.get(group)?.last()?.line is some(above) {
+    item.is_alone = @lists.items.get(above)?.is_alone == true
+    item.is_spaced = @lists.items.get(above)?.is_spaced == true
       and @page.gap(@outline.lines[line].range.start) is :paragraph
   }
 
-  @list_items[line] = item
+  @lists.items[line] = item
 }
 
 fn Outline.column_of(self, choice: Choice) -> Int {
@@ -40,9 +50,9 @@ fn Builder.interrupted_group(self, line: Size, choice: Choice) -> Size? {
     return first?.field
   }
 
-  group = if @list_items.get(line) is some(first) {
+  group = if @lists.items.get(line) is some(first) {
     // This is the No in "[ ] Yes   How many: ___   [ ] No".
-    is_after_blank = @group is none and not @is_waiting()
+    is_after_blank = @cursor.group is none and not @is_waiting()
     is_second = @layout.fields[first.group].options.size == 1
     if not (is_after_blank and is_second and @expects(first.group, choice)) { return none }
     first.group
@@ -53,23 +63,23 @@ fn Builder.interrupted_group(self, line: Size, choice: Choice) -> Size? {
   field = @layout.fields[group]
   is_alike = field.has_round_boxes == choice.box.is_round
   is_new = not field.options.has(choice.phrase.name(@page))
-  if @open_groups.has(group) and is_alike and is_new { group } else { none }
+  if @lists.open_groups.has(group) and is_alike and is_new { group } else { none }
 }
 
 fn Builder.list_above(self, line: Size, choice: Choice) -> Size? {
   if not @outline.lines[line].starts_with_option(@page) { return none }
   var above = line
   while above > 0 and @outline.is_aside(above - 1, line) { above -= 1 }
-  item = try @list_items.get(above - 1)
+  item = try @lists.items.get(above - 1)
   is_set_apart = @page.gap(@outline.lines[line].range.start) is :paragraph
-  is_interrupted = above < line or is_set_apart or @group != item.group
+  is_interrupted = above < line or is_set_apart or @cursor.group != item.group
   if not is_interrupted or item.column != @outline.column_of(choice) { return none }
   if @outline.lines[line - 1].is_or(@page) { return item.group }
   if is_set_apart and not item.is_spaced { return none }
   if @expects(item.group, choice) { return item.group }
 
   // Otherwise this may be a box by itself, such as "[ ] I agree".
-  has_label = @open_groups.get(item.group)?.first()?.is_unlabeled == false
+  has_label = @lists.open_groups.get(item.group)?.first()?.is_unlabeled == false
   is_complete = has_opposites(@layout.fields[item.group].options)
   if is_complete or is_set_apart and not has_label { none } else { item.group }
 }

@@ -36,9 +36,9 @@ fn Builder.add_long_title(edit self, index: Size) {
   line = @outline.lines[index]
   is_underlined = line.has_prompt() and @outline.is_underlined(index)
   level = @outline.long_title_level(index, is_underlined) else return
-  if @group is not none {
+  if @cursor.group is not none {
     @end_paragraph(line.range.start)
-    @current = none
+    @cursor.field = none
   }
 
   @sections.retain(

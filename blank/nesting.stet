@@ -15,15 +15,15 @@ data Parent {
 
 // Notes the option that was just added, if boxes under it would be its own.
 fn Builder.note_parent(edit self, line: Size, group: Size, choice: Choice) {
-  if @outline.lines[line].option_count() > 1 or @list_items.get(line)?.is_alone != true { return }
-  place = (@open_groups.get(group) else panic("the option was added")).size - 1
+  if @outline.lines[line].option_count() > 1 or @lists.items.get(line)?.is_alone != true { return }
+  place = (@lists.open_groups.get(group) else panic("the option was added")).size - 1
   edge = @outline.edge_of(line, choice)
   has_sibling = place > 0
     or @outline.lines[line + 1..]
         .first_where(below => @page.tokens[below.range.start].column <= edge)
         ?.starts_with_option(@page)
       == true
-  @parents.push(Parent { group, line, choice, place, has_sibling })
+  @lists.parents.push(Parent { group, line, choice, place, has_sibling })
 }
 
 // Returns the column that a line has to start beyond, to be indented under an option.
@@ -33,20 +33,20 @@ fn Outline.edge_of(self, line: Size, choice: Choice) -> Int {
 
 // Goes back to the outer list, at a line that's no longer indented under its option.
 fn Builder.leave_parents(edit self, line: Size) {
-  while @parents.last() is some(parent) and not @is_under(parent, line) {
-    if @group is some(inner) and @layout.fields[inner].outer == parent.group {
-      @group = parent.group
-      @group_line = parent.line
-      if @current is not none { @current = parent.group }
+  while @lists.parents.last() is some(parent) and not @is_under(parent, line) {
+    if @cursor.group is some(inner) and @layout.fields[inner].outer == parent.group {
+      @cursor.group = parent.group
+      @cursor.group_line = parent.line
+      if @cursor.field is not none { @cursor.field = parent.group }
     }
 
-    _ = @parents.pop()
+    _ = @lists.parents.pop()
   }
 }
 
 fn Builder.is_under(self, parent: Parent, index: Size) -> Bool {
   line = @outline.lines[index]
-  if not @open_groups.has(parent.group) { return false }
+  if not @lists.open_groups.has(parent.group) { return false }
   if @page.word_count(line.range) == 0 { return true }
   if @outline.indent(index) <= @outline.edge_of(parent.line, parent.choice) { return false }
   if @outline.markup_level(index) is not none { return false }
@@ -70,11 +70,11 @@ fn Outline.body_column(self, choice: Choice) -> Int {
 
 // Returns the group for an option, given the one that it would join if it weren't indented.
 fn Builder.nested_group(edit self, line: Size, joined: Size?) -> Size? {
-  parent = copy (@parents.last() else return joined)
+  parent = copy (@lists.parents.last() else return joined)
   if parent.line == line or joined is some(group) and group > parent.group { return joined }
-  if @list_items.has(line) or not @outline.lines[line].starts_with_option(@page) { return none }
+  if @lists.items.has(line) or not @outline.lines[line].starts_with_option(@page) { return none }
   option =
-    copy (@open_groups.get(parent.group) else panic("a parent's group is open"))[parent.place]
+    copy (@lists.open_groups.get(parent.group) else panic("a parent's group is open"))[parent.place]
   has_blank = option.write_in is some(field) and not @layout.fields[field].blank.is_empty()
   if has_blank or option.sub_group is not none { return none }
 
@@ -82,7 +82,7 @@ fn Builder.nested_group(edit self, line: Size, joined: Size?) -> Size? {
   group = option.write_in else @push_field(option.choice.phrase)
   @layout.fields[group].outer = parent.group
   @layout.fields[group].outer_cue = @outer_cue()
-  edit options = @open_groups.get(parent.group) else panic("a parent's group is open")
+  edit options = @lists.open_groups.get(parent.group) else panic("a parent's group is open")
   options[parent.place].write_in = none
   options[parent.place].sub_group = group
 
@@ -100,7 +100,7 @@ fn Builder.nested_group(edit self, line: Size, joined: Size?) -> Size? {
 // Whether a new group is under an option that its outer group is named after.
 fn Builder.needs_own_name(self, group: Size) -> Bool {
   outer = @layout.fields[group].outer else return false
-  first = @open_groups.get(outer)?.first() else return false
+  first = @lists.open_groups.get(outer)?.first() else return false
   first.names_group and first.sub_group == group and not @layout.fields[group].is_group()
 }
 
@@ -108,7 +108,7 @@ fn Builder.needs_own_name(self, group: Size) -> Bool {
 // nothing to the groups under that list's options.
 fn Builder.outer_cue(self) -> Cue {
   reaching = @sections.last_where(section => {
-    section.cue.reaches() and not @parents.any(parent => {
+    section.cue.reaches() and not @lists.parents.any(parent => {
       parent.group == section.start.fields
         and @layout.fields[parent.group].heading_level == section.level
     })

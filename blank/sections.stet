@@ -96,7 +96,7 @@ fn Builder.add_repeat_instruction(edit self, index: Size, line_start: Mark) fail
     level: if has_label { line_level } else { plain_level },
     indent: @outline.indent(index),
     is_repeatable: true,
-    start: if has_label { line_start } else { @paragraph_mark },
+    start: if has_label { line_start } else { @cursor.paragraph_mark },
   })
 }
 
@@ -139,9 +139,8 @@ fn Builder.close_section(edit self) {
     anchors: Range { start: section.start.anchors, end: @layout.anchors.size },
   })
 
-  @paragraph_mark = @mark()
-  @current = none
-  @group = none
+  @cursor.paragraph_mark = @mark()
+  @cursor.leave_field()
 }
 
 // Returns the index of the repeatable section that an anchor is in.
