@@ -250,9 +250,7 @@ fn Builder.add_pieces(edit self, index: Size) {
       }
       // Its label has added it.
       :box(_) if @cursor.group is not none and @cursor.group_line == index => {}
-
-      // This is a bullet.
-      :phrase(_) if line.pieces.get(at + 1) is some(:option(next)) and not next.is_opposite => {}
+      :phrase(_) if line.is_option_bullet(at) => {}
       :phrase(_) | :hint(_) | :box(_) => @add_hint(piece.range())
       :option(choice) => {
         joined = @interrupted_group(index, choice) else @group_to_join(index, choice)

@@ -283,7 +283,7 @@ pub fn Line.is_label(self, page: Page, at: Int) -> Bool {
   :phrase(phrase) = @pieces[at] else return false
   if not phrase.has_words(page) { return false }
   next = @piece_after(at)
-  if next is some(:option(choice)) and choice.is_opposite { return phrase.is_prompt }
+  if is_inside_pair(next) { return phrase.is_prompt }
   if next is some(:blank(_) | :box(_) | :option(_)) { return true }
   if not phrase.is_prompt { return ends_with_placeholder(page, phrase) }
   some(:phrase(after)) = next else return true
@@ -292,6 +292,15 @@ pub fn Line.is_label(self, page: Page, at: Int) -> Bool {
     or is_example(page, after)
     or @pieces[at + 1..].any(piece => piece is :blank(_) | :box(_) | :option(_))
 }
+
+// Whether a phrase that's no label is the bullet of the option after it.
+pub fn Line.is_option_bullet(self, at: Int) -> Bool {
+  next = @pieces.get(at + 1)
+  next is some(:option(_)) and not is_inside_pair(next)
+}
+
+// The words in "Yes ___ go to 5 No ___" are a remark, and neither the No's label nor its bullet.
+fn is_inside_pair(next: read Piece?) -> Bool { next is some(:option(choice)) and choice.ends_pair }
 
 // This is the form of "Browser [e.g. Firefox]".
 fn ends_with_placeholder(page: Page, phrase: Phrase) -> Bool {

@@ -42,14 +42,7 @@ fn Outline.column_of(self, choice: Choice) -> Int {
 
 // Returns the group that an option goes on with, if something has come between them.
 fn Builder.interrupted_group(self, line: Size, choice: Choice) -> Size? {
-  if choice.is_opposite {
-    first = @layout.anchors.last_where(anchor => {
-      anchor.role is :option(option) and option.has_line_after()
-    })
-
-    return first?.field
-  }
-
+  if choice.ends_pair { return @group_of_pair() }
   group = if @lists.items.get(line) is some(first) {
     // This is the No in "[ ] Yes   How many: ___   [ ] No".
     is_after_blank = @cursor.group is none and not @is_waiting()
@@ -64,6 +57,13 @@ fn Builder.interrupted_group(self, line: Size, choice: Choice) -> Size? {
   is_alike = field.has_round_boxes == choice.box.is_round
   is_new = not field.options.has(choice.phrase.name(@page))
   if @lists.open_groups.has(group) and is_alike and is_new { group } else { none }
+}
+
+// Returns the group of the Yes that "Yes ___ No ___" began with.
+fn Builder.group_of_pair(self) -> Size? {
+  first =
+    @layout.anchors.last_where(anchor => anchor.role is :option(option) and option.has_line_after())
+  first?.field
 }
 
 fn Builder.list_above(self, line: Size, choice: Choice) -> Size? {

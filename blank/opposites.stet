@@ -57,7 +57,7 @@ fn group_at(page: Page, choices: [Choice]) -> List<Choice> {
   led = with_lead(page, first, after: none)
   has_lead = second.phrase.has_numbering(page) or page.gap(led.phrase.range.start).starts_line()
   var group: List<Choice> = [if has_lead { led } else { copy first }, second]
-  group[1].is_opposite = true
+  group[1].ends_pair = true
   for choice in choices[at + 1..] {
     last = group[group.size - 1]
     extra = with_lead(page, choice, after: last)

@@ -18,8 +18,8 @@ pub data Phrase {
 }
 
 // A box and the words beside it, which may come first. `lead` is any numbering before the box.
-// `is_opposite` is set for the No in "Yes ___ No ___", which joins the Yes across any other words.
-pub data Choice { box: CheckBox, phrase: Phrase, lead: Range? = none, is_opposite: Bool = false }
+// `ends_pair` is set for the No in "Yes ___ No ___". Whatever is between the two is in their group.
+pub data Choice { box: CheckBox, phrase: Phrase, lead: Range? = none, ends_pair: Bool = false }
 
 pub fn Choice.is_box_first(self) -> Bool { @box.range.start < @phrase.range.start }
 
@@ -30,7 +30,7 @@ pub fn Piece.range(self) -> Range {
     :phrase(phrase) => phrase.range
     :hint(range) | :blank(range) => range
     :box(box) => box.range
-    :option(Choice { box, phrase, lead, is_opposite: _ }) => Range {
+    :option(Choice { box, phrase, lead, .. }) => Range {
       start: lead?.start else min(box.range.start, phrase.range.start),
       end: max(box.range.end, phrase.range.end),
     }
