@@ -57,12 +57,12 @@ fn jumble(edit rng: Rng) -> List<Text> {
   List.filled_by(rng.between(1, 25), _ => {
     at = rng.below(fragments.size + grid_fragments.size)
     fragment = if at < fragments.size { fragments[at] } else { grid_fragments[at - fragments.size] }
-    numbering = numbering_fragments[rng.below(numbering_fragments.size)]
-    marked = marked_fragments[rng.below(marked_fragments.size)]
+    numbering = one_of(edit rng, numbering_fragments)
+    marked = one_of(edit rng, marked_fragments)
     part = if rng.chance(0.15) { numbering } else if rng.chance(0.08) { marked } else { fragment }
-    drawn = drawn_fragments[rng.below(drawn_fragments.size)]
+    drawn = one_of(edit rng, drawn_fragments)
     other = if rng.chance(0.5) { copy drawn } else { one_of(edit rng, reply_fragments) }
-    (if rng.chance(0.2) { other } else { copy part }) + gaps[rng.below(gaps.size)]
+    (if rng.chance(0.2) { other } else { copy part }) + one_of(edit rng, gaps)
   })
 }
 
@@ -73,10 +73,10 @@ fn scribble(edit rng: Rng, blank: [Text]) -> (Text, List<Text>) {
   for at, piece in blank {
     match rng.below(8) {
       0 => {}
-      1 => returned.add(blank[rng.below(blank.size)] + piece)
+      1 => returned.add(one_of(edit rng, blank) + piece)
       2 | 3 => {
         typed.push("zq{at}zq")
-        returned.add("{piece} zq{at}zq{gaps[rng.below(gaps.size)]}")
+        returned.add("{piece} zq{at}zq{one_of(edit rng, gaps)}")
       }
       4 => returned.add(piece.replace("[ ]", "[x]").replace("( )", "(x)"))
       else => returned.add(piece)

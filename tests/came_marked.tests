@@ -1,11 +1,6 @@
 // Blank forms that come with a box already marked.
 
-import filledforms { Form, Kind }
-import ./helpers { read }
-
-fn kinds(blank: Str) -> List<(Text, Kind)> {
-  Form.parse(blank).questions().map(question => (question.label, question.kind))
-}
+import ./helpers { kinds, read }
 
 test "a line that came marked is an option, and a second mark is a conflict" {
   blank = "Delivery (choose one):\n(x) Standard\n( ) Express\n( ) Pickup"

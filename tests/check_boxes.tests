@@ -1,9 +1,5 @@
-import filledforms { Conflict, Form, Kind, Span }
-import ./helpers { read }
-
-fn kinds(blank: Str) -> List<(Text, Kind)> {
-  Form.parse(blank).questions().map(question => (question.label, question.kind))
-}
+import filledforms { Conflict, Form }
+import ./helpers { kinds, read }
 
 test "round boxes, wording, and Yes and No make a group choose-one" {
   expect kinds("Size: ( ) S ( ) M") == [("Size", :choose_one(["S", "M"]))]

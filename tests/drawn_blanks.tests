@@ -1,7 +1,7 @@
 // A blank may be drawn with box-drawing lines, or with spaced dots.
 
 import filledforms { Form }
-import ./helpers { read }
+import ./helpers { paths, read }
 
 test "a drawn line or a row of spaced dots isn't a part of the answer" {
   blank = "Name: ──────────\nTown: . . . . . . . ."
@@ -61,20 +61,15 @@ test "each is a blank wherever a dotted line is, however little of it is left" {
   expect outcome(layout, line, rest).replace(line, dots) == outcome(layout, dots, "....")
 }
 
-// Lists each field under its section.
-fn outline(blank: Str) -> Text {
-  Form.parse(blank).questions().map(asked => "{asked.section else ""}/{asked.label}").join(" | ")
-}
-
 test "a drawn line under a title isn't a blank" {
   blank = "Contact\n═══════\nName: ________\n\nEmergency contact\n─────────────────\nName: ________"
-  expect outline(blank) == "Contact/Name | Emergency contact/Name"
+  expect paths(blank) == ["Contact/Name", "Emergency contact/Name"]
   expect read(blank, blank) == ""
 }
 
 test "it's still a blank under words that name no section, or that have a colon" {
   blank = "Name\n────────\n\nTown\n────────"
-  expect outline(blank) == "/Name | /Town"
+  expect paths(blank) == ["/Name", "/Town"]
   expect read(blank, "Name\nAnn─────\n\nTown\n────────") == "Name=Ann"
   label = each("Start:", "Start?", "Start (hh:mm)")
   expect read("{label}\n────────\nName: ___", "{label}\nnoon────\nName: Ann")
@@ -107,7 +102,8 @@ test "a drawn line makes a section's title just where dashes do" {
   returned = "{top}{filled}"
 
   // Where dashes make the words a field, the line is a blank, as a dotted one is.
-  is_title = not outline(blank.replace("LINE", "-------")).lower_ascii().contains("/contact")
+  is_title =
+    not paths(blank.replace("LINE", "-------")).any(path => path.lower_ascii().contains("/contact"))
   like = if is_title { "-------" } else { "......." }
   expect Form.parse(blank.replace("LINE", line)).questions()
     == Form.parse(blank.replace("LINE", like)).questions()

@@ -3,7 +3,7 @@
 
 import filledforms { Form }
 import random { Rng }
-import ./helpers { answers, one_of }
+import ./helpers { answers, one_of, quoted }
 
 const labels: List<Text> = ["Name", "Phone", "Date", "Subject", "Email"]
 
@@ -46,7 +46,7 @@ test "a signature or an earlier message changes no answer" (seed: u32) {
     email = returned
       + one_of(edit rng, signatures).replace("LINE", "{one_of(edit rng, asked)} (print): 555")
       + one_of(edit rng, originals)
-        .replace("QUOTED", earlier.lines().map(line => "> {line}").join("\n"))
+        .replace("QUOTED", quoted(earlier, empty_line: "> "))
         .replace("EARLIER", earlier)
     form = Form.parse(blank)
     expect (email, answers(form.read(email))) == (email, answers(form.read(returned)))

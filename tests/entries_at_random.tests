@@ -1,7 +1,7 @@
 // Makes up forms whose sections have the same labels, and copies with the entries in any order.
 
 import filledforms { Form }
-import random { Rng }
+import random
 import ./helpers { one_of }
 
 const titles: List<Text> = ["Child", "Pet", "Car", "Parent"]

@@ -3,6 +3,7 @@
 import filledforms { Answer, Form }
 import random { Rng }
 import unicode
+import ./helpers { one_of, quoted }
 
 const labels = [
   "Name", "First name", "Phone", "Phone of a friend", "Date", "Date of birth", "City", "Année",
@@ -20,17 +21,15 @@ const options = ["Red", "Red wine", "Tea", "A+"]
 // One field as it's printed and as it comes back. `wrapped` is the rest of its answer.
 data Cell { label: Text, blank: Text, filled: Text, wrapped: Text = "", answer: Answer }
 
-fn pick(edit rng: Rng, items: [Text]) -> Text { items[rng.below(items.size)] }
-
 fn some_words(edit rng: Rng) -> Text {
-  List.filled_by(rng.between(1, 3), _ => pick(edit rng, words)).join(" ")
+  List.filled_by(rng.between(1, 3), _ => one_of(edit rng, words)).join(" ")
 }
 
 fn spaces(edit rng: Rng, least: Int) -> Text { " ".repeat(least + rng.below(4)) }
 
 fn text_cell(edit rng: Rng, label: Str) -> Cell {
-  rule = pick(edit rng, ["________", "........", ""])
-  hint = if rng.chance(0.5) { pick(edit rng, hints) } else { "" }
+  rule = one_of(edit rng, ["________", "........", ""])
+  hint = if rng.chance(0.5) { one_of(edit rng, hints) } else { "" }
   typed = if rng.chance(0.8) { some_words(edit rng) } else { "" }
   wrapped = if typed != "" and rng.chance(0.4) { some_words(edit rng) } else { "" }
   spare = if rng.chance(0.5) { rule } else { "" }
@@ -93,7 +92,7 @@ fn check_form(edit rng: Rng) {
     blank.add(row.map(cell => cell.blank).join("   ") + "\n")
     is_deleted = rng.chance(0.1)
     if not is_deleted {
-      returned.add(filled_row(edit rng, row) + pick(edit rng, ["\n", "\r\n", "\n\n"]))
+      returned.add(filled_row(edit rng, row) + one_of(edit rng, ["\n", "\r\n", "\n\n"]))
     }
 
     for cell in row {
@@ -101,9 +100,7 @@ fn check_form(edit rng: Rng) {
     }
   }
 
-  if rng.chance(0.2) {
-    returned = returned.lines().map(line => "> {line}").join("\n")
-  }
+  if rng.chance(0.2) { returned = quoted(returned, empty_line: "> ") }
 
   reading = Form.parse(blank).read(returned)
   answers = reading.fields.map(field => (field.label, field.answer))

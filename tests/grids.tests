@@ -1,7 +1,7 @@
 // The line that introduces a grid, and the rows that its wording holds for.
 
 import filledforms { Form }
-import ./helpers { read }
+import ./helpers { outline, read }
 
 const survey = """
   Please rate us (choose one per row):
@@ -28,15 +28,6 @@ test "the line that introduces a grid isn't a field" {
 const headings = "           Poor  Good"
 const rows = "Food       [ ]   [ ]\nService    [ ]   [ ]"
 
-// Lists every field's label, with a 1 after it if it's choose-one.
-fn outline(blank: Str) -> Text {
-  expect read(blank, blank) == ""
-  Form.parse(blank)
-    .questions()
-    .map(asked => if asked.kind is :choose_one(_) { "{asked.label} 1" } else { asked.label })
-    .join(", ")
-}
-
 test "a copy may lose the instruction, or the whole line" {
   above = each("Please rate us:\n", "")
   expect read(survey, "{above}Food [x] [ ] [x]") == "Food=conflict[Poor, Good]"
@@ -60,9 +51,9 @@ test "an introduction can be written in many ways" {
     "1. Please rate us (choose one per row)\n",
     "Food and service (choose one per row):\n",
   )
-  expect outline("{above}\n{headings}\n{rows}") == "Food 1, Service 1"
-  expect outline("Pets: [ ] Cat [ ] Dog\n\n{above}\n{headings}\n{rows}")
-    == "Pets, Food 1, Service 1"
+  expect outline("{above}\n{headings}\n{rows}", has_options: false) == "Food () | Service ()"
+  expect outline("Pets: [ ] Cat [ ] Dog\n\n{above}\n{headings}\n{rows}", has_options: false)
+    == "Pets [] | Food () | Service ()"
 }
 
 test "column headings can be written in many ways" {
@@ -75,33 +66,41 @@ test "column headings can be written in many ways" {
     "           Poor  Good\n",
     "           Poor  Good\nKitchen",
   )
-  expect outline("Please rate us (choose one per row){each(":", "")}\n{above}\n{rows}")
-    == "Food 1, Service 1"
+  expect outline(
+    "Please rate us (choose one per row){each(":", "")}\n{above}\n{rows}",
+    has_options: false,
+  ) == "Food () | Service ()"
 }
 
 test "an introduction with no wording isn't a field either" {
   above = each("Please rate us:", "Rate us:", "How did we do?")
-  expect outline("{above}\n{headings}\n{rows}") == "Food, Service"
+  expect outline("{above}\n{headings}\n{rows}", has_options: false) == "Food [] | Service []"
 }
 
 test "a field above a grid keeps its answer" {
   above = each("Name:", "Name: ____", "Name (in full):", "Name:\n", "Name: [e.g. Ann]")
   expect read("{above}\n{headings}\n{rows}", "Name: Bo\n{headings}\n{rows}") == "Name=Bo"
-  expect outline("What else should we know?\n\n{headings}\n{rows}")
-    == "What else should we know?, Food, Service"
+  expect outline("What else should we know?\n\n{headings}\n{rows}", has_options: false)
+    == "What else should we know? | Food [] | Service []"
 }
 
 test "an introduction's wording isn't for the group before it" {
-  expect outline("Pets: [ ] Cat [ ] Dog\nChoose one per row.\n{headings}\n{rows}")
-    == "Pets, Food 1, Service 1"
-  expect outline("{survey}\n(check all that apply)\n{headings}\nRooms      [ ]   [ ]")
-    == "Food 1, Service 1, Rooms"
+  expect outline(
+    "Pets: [ ] Cat [ ] Dog\nChoose one per row.\n{headings}\n{rows}",
+    has_options: false,
+  ) == "Pets [] | Food () | Service ()"
+  expect outline(
+    "{survey}\n(check all that apply)\n{headings}\nRooms      [ ]   [ ]",
+    has_options: false,
+  ) == "Food () | Service () | Rooms []"
 }
 
 test "a grid's rows go on past empty lines, captions and remarks" {
   between = each("\n", "(hot meals)\n", "-----\n", "\nUpstairs\n")
-  expect outline("{survey}\n{between}Rooms      [ ]   [ ]   [ ]") == "Food 1, Service 1, Rooms 1"
-  expect outline("{survey}\n\nRooms [ ] [ ] [ ]") == "Food 1, Service 1, Rooms 1"
+  expect outline("{survey}\n{between}Rooms      [ ]   [ ]   [ ]", has_options: false)
+    == "Food () | Service () | Rooms ()"
+  expect outline("{survey}\n\nRooms [ ] [ ] [ ]", has_options: false)
+    == "Food () | Service () | Rooms ()"
 }
 
 test "an introduction's wording ends with its grid" {
@@ -114,12 +113,14 @@ test "an introduction's wording ends with its grid" {
     "## More\nRooms      [ ]   [ ]   [ ]",
     "{headings}\nRooms      [ ]   [ ]",
   )
-  expect outline("{survey}\n{after}") == "Food 1, Service 1, Rooms"
+  expect outline("{survey}\n{after}", has_options: false) == "Food () | Service () | Rooms []"
 }
 
 test "an instruction further up doesn't reach a grid" {
-  expect outline("Choose one per row.\nBe honest.\n{headings}\n{rows}") == "Food, Service"
-  expect outline("Size (choose one): [ ] S [ ] M\n{headings}\n{rows}") == "Size 1, Food, Service"
+  expect outline("Choose one per row.\nBe honest.\n{headings}\n{rows}", has_options: false)
+    == "Food [] | Service []"
+  expect outline("Size (choose one): [ ] S [ ] M\n{headings}\n{rows}", has_options: false)
+    == "Size () | Food [] | Service []"
 }
 
 test "an introduction isn't a part of a lowercase column heading" {

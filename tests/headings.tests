@@ -1,5 +1,5 @@
 import filledforms { Form }
-import ./helpers { read }
+import ./helpers { paths, read }
 
 const bug_report = """
   ---
@@ -45,10 +45,6 @@ const pull_request = """
   ## Version
   Which one do you run?
   """
-
-fn paths(blank: Str) -> List<Text> {
-  Form.parse(blank).questions().map(question => "{question.section else ""}/{question.label}")
-}
 
 test "a heading is a field, unless it has fields under it" {
   expect paths(bug_report) == [

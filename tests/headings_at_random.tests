@@ -2,7 +2,7 @@
 // that's typed under it.
 
 import filledforms { Answer, Form }
-import random { Rng }
+import random
 import ./helpers { answers, expect_positions, one_of }
 
 const phrases: List<Text> = [

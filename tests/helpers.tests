@@ -1,4 +1,6 @@
-import filledforms { Answer, Field, Form, Reading }
+// What the tests share. They use the package only as its callers do.
+
+import filledforms { Answer, Field, Form, Kind, Reading }
 import random { Rng }
 import unicode
 
@@ -18,6 +20,34 @@ fn describe(field: Field) -> Text? {
     :chosen(options) => "{label}=[{options.join(", ")}]"
     :conflict(options) => "{label}=conflict[{options.join(", ")}]"
   }
+}
+
+// Reads a copy that has every box of a form marked.
+pub fn with_all_marked(blank: Str) -> Text {
+  read(blank, blank.replace("[ ]", "[x]").replace("( )", "(x)"))
+}
+
+// Lists each of a form's labels with its kind.
+pub fn kinds(blank: Str) -> List<(Text, Kind)> {
+  Form.parse(blank).questions().map(question => (question.label, question.kind))
+}
+
+// Lists each of a form's fields as "section/label".
+pub fn paths(blank: Str) -> List<Text> {
+  Form.parse(blank).questions().map(question => "{question.section else ""}/{question.label}")
+}
+
+// Lists each of a form's fields, with a group's options in round brackets if it takes one, or else
+// square ones. It also expects that the untouched form has no answers or stray text.
+pub fn outline(blank: Str, has_options: Bool = true) -> Text {
+  expect read(blank, blank) == ""
+  kinds(blank)
+    .map(((label, kind)) => match kind {
+      :text => label
+      :choose_one(options) => "{label} ({if has_options { options.join(", ") } else { "" }})"
+      :choose_any(options) => "{label} [{if has_options { options.join(", ") } else { "" }}]"
+    })
+    .join(" | ")
 }
 
 pub const line_breaks: List<Text> = ["\r\n", "\r", "\n", "\u{c}", "\u{85}", "\u{2028}", "\u{2029}"]
@@ -64,9 +94,9 @@ pub fn single_choice(marked: [Text]) -> Answer {
   }
 }
 
-// Returns a message as a mail program quotes it.
-pub fn quoted(text: Str) -> Text {
-  text.lines().map(line => if line.is_empty() { ">" } else { "> {line}" }).join("\n")
+// Returns a message as a mail program quotes it. Some leave a space on an empty line.
+pub fn quoted(text: Str, empty_line: Str = ">") -> Text {
+  text.lines().map(line => if line.is_empty() { empty_line } else { "> {line}" }).join("\n")
 }
 
 pub const outing = """

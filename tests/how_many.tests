@@ -3,6 +3,7 @@
 
 import filledforms { Answer, Form, Kind }
 import random { Rng }
+import ./helpers { one_of }
 
 const verbs: List<Text> = ["choose", "select", "pick", "check", "tick", "mark", "circle"]
 const limits: List<Text> = ["", "", "only ", "just ", "exactly ", "at most ", "the ", "only the "]
@@ -33,25 +34,25 @@ const remarks: List<Text> = [
 
 data Instruction { words: Text, takes_one: Bool }
 
-fn pick(edit rng: Rng, items: [Text]) -> Text { items[rng.below(items.size)] }
-
 fn instruction(edit rng: Rng) -> Instruction {
   if rng.chance(0.2) {
-    limit = pick(edit rng, limits + ["up to ", "any "])
+    limit = one_of(edit rng, limits + ["up to ", "any "])
     return Instruction {
-      words: "{pick(edit rng, verbs)} {limit}{pick(edit rng, larger)}",
+      words: "{one_of(edit rng, verbs)} {limit}{one_of(edit rng, larger)}",
       takes_one: false,
     }
   }
 
-  start = pick(edit rng, verbs) + " " + pick(edit rng, limits) + pick(edit rng, ["one", "1"])
+  start = one_of(edit rng, verbs) + " " + one_of(edit rng, limits) + one_of(edit rng, ["one", "1"])
   takes_one = rng.chance(0.5)
   rest = if takes_one {
-    pick(edit rng, remarks)
+    one_of(edit rng, remarks)
   } else if rng.chance(0.3) {
-    pick(edit rng, open_ends)
+    one_of(edit rng, open_ends)
   } else {
-    pick(edit rng, links) + pick(edit rng, larger) + pick(edit rng, ["", " of these", " only"])
+    one_of(edit rng, links)
+      + one_of(edit rng, larger)
+      + one_of(edit rng, ["", " of these", " only"])
   }
 
   words = start + rest
@@ -86,8 +87,8 @@ test "a group takes as many marks as its own wording says" (seed: u32) {
   var rng = random.new(seed)
   for _ in 0..20 {
     Instruction { words, takes_one } = instruction(edit rng)
-    box = pick(edit rng, ["[ ]", "( )"])
-    blank = pick(edit rng, [
+    box = one_of(edit rng, ["[ ]", "( )"])
+    blank = one_of(edit rng, [
       "Size ({words}): {box} S {box} M",
       "Size: {box} S {box} M ({words})",
       "Size:\n({words})\n{box} S\n{box} M",
@@ -121,15 +122,15 @@ const least_to_choose: List<Text> = [
 test "a least number only overrules round boxes, or Yes and No, if it's of boxes" (seed: u32) {
   var rng = random.new(seed)
   for _ in 0..20 {
-    bound = pick(edit rng, bounds)
-      .replace("N", pick(edit rng, larger.filter(n => n is not "11" | "250") + ["one", "1"]))
+    bound = one_of(edit rng, bounds)
+      .replace("N", one_of(edit rng, larger.filter(n => n is not "11" | "250") + ["one", "1"]))
     is_of_boxes = rng.chance(0.5)
-    label = pick(edit rng, if is_of_boxes { least_to_choose } else { amounts })
+    label = one_of(edit rng, if is_of_boxes { least_to_choose } else { amounts })
       .replace(" N", " {bound}")
       .replace("(N", "({bound}")
-      .replace("VERB", pick(edit rng, verbs))
-    group = pick(edit rng, ["( ) S ( ) M", "[ ] Yes [ ] No", "[ ] S [ ] M"])
-    blank = "{label}{pick(edit rng, [":", "?"])} {group}"
+      .replace("VERB", one_of(edit rng, verbs))
+    group = one_of(edit rng, ["( ) S ( ) M", "[ ] Yes [ ] No", "[ ] S [ ] M"])
+    blank = "{label}{one_of(edit rng, [":", "?"])} {group}"
     reading = Form.parse(blank).read(blank.replace("[ ]", "[x]").replace("( )", "(x)"))
     is_conflict = not is_of_boxes and group != "[ ] S [ ] M"
     expect (blank, reading.conflicts().size == 1) == (blank, is_conflict)
@@ -152,7 +153,7 @@ const tasks: List<Text> = [
 test "no item of a checklist is both passed and failed" (seed: u32) {
   var rng = random.new(seed)
   for _ in 0..10 {
-    results = pick(edit rng, [
+    results = one_of(edit rng, [
       "[ ] Yes [ ] No",
       "[ ] Yes [ ] No [ ] N/A",
       "( ) Pass ( ) Fail",
@@ -161,8 +162,11 @@ test "no item of a checklist is both passed and failed" (seed: u32) {
     ])
 
     items = List.filled_by(rng.between(1, 5), at => {
-      task = pick(edit rng, tasks).replace("N", "{rng.between(1, 12)}")
-      pick(edit rng, ["", "- ", "{at + 1}. "]) + "{task}:" + pick(edit rng, [" ", "\n  "]) + results
+      task = one_of(edit rng, tasks).replace("N", "{rng.between(1, 12)}")
+      one_of(edit rng, ["", "- ", "{at + 1}. "])
+        + "{task}:"
+        + one_of(edit rng, [" ", "\n  "])
+        + results
     })
 
     blank = items.join("\n")
@@ -183,15 +187,15 @@ fn Draft.maybe_instruct(edit self, edit rng: Rng, chance: F64) -> Bool? {
     instruction(edit rng)
   }
 
-  hint = pick(edit rng, ["({words})", "<!-- {words} -->"])
+  hint = one_of(edit rng, ["({words})", "<!-- {words} -->"])
   @blank.add(" {hint}")
   @instructions.push(hint)
   takes_one
 }
 
 fn Draft.add_groups(edit self, edit rng: Rng, outer: Bool?) {
-  numbering = pick(edit rng, ["", "", "N. ", "N) ", "(N) "])
-  ordinals = pick(edit rng, ["abc", "ABC", "123"])
+  numbering = one_of(edit rng, ["", "", "N. ", "N) ", "(N) "])
+  ordinals = one_of(edit rng, ["abc", "ABC", "123"])
   for at in 0..rng.between(1, 3) {
     if rng.chance(0.3) {
       @add_grid(edit rng, outer)
@@ -209,9 +213,9 @@ fn Draft.add_groups(edit self, edit rng: Rng, outer: Bool?) {
 
 // A grid's rows take its introduction's wording, and the groups around it don't.
 fn Draft.add_grid(edit self, edit rng: Rng, outer: Bool?) {
-  @blank.add(pick(edit rng, ["Please rate these meals", "Which would you like"]))
+  @blank.add(one_of(edit rng, ["Please rate these meals", "Which would you like"]))
   nearest = @maybe_instruct(edit rng, 0.7) else outer
-  @blank.add(pick(edit rng, [":", "?"]) + "\n" + " ".repeat(12) + "Fish  Beef\n")
+  @blank.add(one_of(edit rng, [":", "?"]) + "\n" + " ".repeat(12) + "Fish  Beef\n")
   for _ in 0..rng.between(1, 3) {
     label = "Row {@groups.size + 1}"
     @blank.add(label)

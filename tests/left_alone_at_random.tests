@@ -3,6 +3,7 @@
 
 import filledforms { Answer, Form }
 import random { Rng }
+import ./helpers { one_of }
 
 const labels: List<Text> = ["Name", "Home town", "Weight", "Reason", "Code", "Start date", "Année"]
 
@@ -51,8 +52,6 @@ const several_lines: List<Pattern> = [
 
 const instructions: List<Text> = ["Please use ink.", "Note: write clearly", "----------"]
 
-fn pick<T: Copy>(edit rng: Rng, items: [T]) -> T { items[rng.below(items.size)] }
-
 // Someone who leaves a field alone may still shift its spacing, or shorten its line.
 fn left_alone(edit rng: Rng, printed: Str) -> Text {
   match rng.below(4) {
@@ -68,19 +67,19 @@ test "a field that's left alone has no answer, whichever others are filled in" (
     var blank = "", returned = "", expected = List<(Text, Answer)>(), is_last_long = true
     for at, label in rng.sample(labels, rng.between(2, labels.size)) {
       is_long = rng.chance(0.3)
-      pattern = pick(edit rng, if is_long { several_lines } else { one_line })
+      pattern = one_of(edit rng, if is_long { several_lines } else { one_line })
       gap = if at == 0 {
         ""
       } else if is_long or is_last_long {
         "\n\n"
       } else {
-        pick(edit rng, ["    ", "\n", "\n\n", "\n\n{pick(edit rng, instructions)}\n\n"])
+        one_of(edit rng, ["    ", "\n", "\n\n", "\n\n{one_of(edit rng, instructions)}\n\n"])
       }
 
       is_filled = rng.chance(0.5)
       typed = "W{at}w"
       kept = if is_filled {
-        pick(edit rng, pattern.filled)
+        one_of(edit rng, pattern.filled)
       } else {
         left_alone(edit rng, pattern.printed)
       }
@@ -116,7 +115,7 @@ test "no answer has any of its blank, in a row of labels above their blanks" (se
   row = rng.sample(labels, rng.between(2, 4))
   var heads = "", lines = "", filled = "", expected = List<(Text, Answer)>()
   for at, label in row {
-    line = pick(edit rng, ["_", "."]).repeat(12)
+    line = one_of(edit rng, ["_", "."]).repeat(12)
     typed = if rng.chance(0.6) { "W{at}w" } else { "" }
     heads.add("{label}:".pad_end(16))
     lines.add(line.pad_end(16))

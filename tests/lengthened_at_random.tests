@@ -2,7 +2,7 @@
 // changes no answer, and the words are handed back.
 
 import filledforms { Answer, Form }
-import random { Rng }
+import random
 import ./helpers { answers, one_of }
 
 const labels: List<Text> = ["Name", "Phone", "Home town", "Reason", "Start date"]

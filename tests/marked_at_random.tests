@@ -3,6 +3,7 @@
 
 import filledforms { Answer, Form }
 import random { Rng }
+import ./helpers { one_of }
 
 const labels: List<Text> = ["Size", "Delivery", "Meal", "Seat"]
 const names: List<Text> = ["S", "M", "Express", "Red", "Red wine", "By bike", "Öl", "2 kg"]
@@ -32,13 +33,11 @@ type Mark = empty | known | unclear
 // `is_clean` says that every mark is a known one.
 data Group { blank: Text, returned: Text, answer: Answer, is_clean: Bool }
 
-fn pick(edit rng: Rng, items: [Text]) -> Text { items[rng.below(items.size)] }
-
 fn group(edit rng: Rng, label: Str, unclear_chance: F64) -> Group {
-  style = styles[rng.below(styles.size)]
+  style = one_of(edit rng, styles)
   says_one = rng.chance(0.5)
   is_box_first = rng.chance(0.7)
-  gap = pick(edit rng, gaps)
+  gap = one_of(edit rng, gaps)
   options = rng.sample(names, rng.between(2, 4))
 
   // One box is always printed empty, since some ticks with none are only bullets.
@@ -48,7 +47,7 @@ fn group(edit rng: Rng, label: Str, unclear_chance: F64) -> Group {
   var marked = List<Text>(), unclear = 0
   for at, name in options {
     came_marked = at != surely_empty and rng.chance(0.25)
-    printed = if came_marked { pick(edit rng, style.marks) } else { style.empty }
+    printed = if came_marked { one_of(edit rng, style.marks) } else { style.empty }
     mark: Mark = if rng.chance(unclear_chance) {
       :unclear
     } else if rng.chance(if came_marked { 0.7 } else { 0.25 }) {
@@ -59,8 +58,8 @@ fn group(edit rng: Rng, label: Str, unclear_chance: F64) -> Group {
 
     box = match mark {
       :empty => style.empty
-      :known => if came_marked { printed } else { pick(edit rng, style.marks) }
-      :unclear => pick(edit rng, style.unclear)
+      :known => if came_marked { printed } else { one_of(edit rng, style.marks) }
+      :unclear => one_of(edit rng, style.unclear)
     }
 
     if mark is :known { marked.push(name) }
@@ -83,7 +82,7 @@ fn group(edit rng: Rng, label: Str, unclear_chance: F64) -> Group {
 fn check_form(edit rng: Rng, unclear_chance: F64) {
   groups =
     labels.first_items(rng.between(1, 4)).map(label => group(edit rng, label, unclear_chance))
-  between = pick(edit rng, ["\n", "\n\n"])
+  between = one_of(edit rng, ["\n", "\n\n"])
   blank = groups.map(group => group.blank).join(between)
   returned = groups.map(group => group.returned).join(between)
   reading = Form.parse(blank).read(returned)

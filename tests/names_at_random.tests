@@ -1,7 +1,7 @@
 // Makes up groups whose options are much alike, and marks each option in turn.
 
 import filledforms { Form }
-import random { Rng }
+import random
 import ./helpers { one_of }
 
 const options: List<Text> = [

@@ -3,6 +3,7 @@
 
 import filledforms { Answer, Form, Kind }
 import random { Rng }
+import ./helpers { one_of }
 
 // There are enough to reach (o), (v), (x) and (y), which look like marked boxes.
 const words: List<Text> = [
@@ -14,8 +15,6 @@ const words: List<Text> = [
 const boxes: List<(Text, Text)> = [("[ ]", "[x]"), ("( )", "(x)"), ("☐", "☒")]
 const marks: List<Text> = ["N.", "N)", "(N)"]
 
-fn pick(edit rng: Rng, items: [Text]) -> Text { items[rng.below(items.size)] }
-
 fn roman(number: Int) -> Text {
   "x".repeat(number / 10)
     + ["", "i", "ii", "iii", "iv", "v", "vi", "vii", "viii", "ix"][number % 10]
@@ -24,7 +23,7 @@ fn roman(number: Int) -> Text {
 // Returns each option's numbering, and whether that counts up from 1, a or A.
 fn numbering(edit rng: Rng, count: Size, kinds: Int = 9) -> (List<Text>, Bool) {
   kind = rng.below(kinds)
-  mark = pick(edit rng, marks)
+  mark = one_of(edit rng, marks)
   labels = List.filled_by(count, at => mark.replace("N", match kind {
     0 | 1 => "{at + 1}"
     2 => "abcdefghijklmnopqrstuvwxyz"[at..at + 1]
@@ -49,7 +48,7 @@ fn after_boxes(edit rng: Rng, count: Size) -> List<Option> {
   if has_twins { said[count - 1] = said[0] }
   is_last_bare = not has_twins and rng.chance(0.2)
   if is_last_bare { said[count - 1] = "None" }
-  gap = pick(edit rng, [" ", " ", "  ", "\t"])
+  gap = one_of(edit rng, [" ", " ", "  ", "\t"])
   List.filled_by(count, at => {
     if is_last_bare and at == count - 1 { return Option { printed: "BOX None", name: "None" } }
     is_left_out = counts_up and not has_twins and not is_last_bare
@@ -70,7 +69,7 @@ fn expect_marks_read(edit rng: Rng, options: [Option], before: Str) {
 }
 
 fn expect_copy_read(edit rng: Rng, options: [Option], before: Str, came_marked: F64) {
-  (empty, mark) = boxes[rng.below(boxes.size)]
+  (empty, mark) = one_of(edit rng, boxes)
   takes_one = rng.chance(0.5)
   colon = if line_starts.has(before) and rng.chance(0.5) { "" } else { ":" }
   label = if takes_one { "Kind (choose one){colon}" } else { "Kind (check all that apply){colon}" }
@@ -108,7 +107,7 @@ test "the marked options are read, whatever numbering follows their boxes" (seed
   var rng = random.new(seed)
   for _ in 0..20 {
     options = after_boxes(edit rng, some_count(edit rng))
-    before = pick(edit rng, line_starts + spaces)
+    before = one_of(edit rng, line_starts + spaces)
     expect_marks_read(edit rng, options, before)
   }
 }
@@ -117,7 +116,7 @@ test "the marked options are read, whatever numbering comes before their boxes" 
   var rng = random.new(seed)
   for _ in 0..20 {
     said = rng.sample(words, some_count(edit rng))
-    before = pick(edit rng, line_starts + spaces)
+    before = one_of(edit rng, line_starts + spaces)
 
     // With only a space between options, nothing but counting tells "Plan B." from "Plan" and "B.".
     (labels, _) = numbering(edit rng, said.size, kinds: if before == " " { 6 } else { 9 })
@@ -143,7 +142,7 @@ test "the marked options are read if their numbers or letters and their words co
     (labels, _) = numbering(edit rng, count, kinds: 5)
     options =
       List.filled_by(count, at => Option { printed: "{labels[at]} {said[at]} BOX", name: said[at] })
-    before = pick(edit rng, line_starts + spaces)
+    before = one_of(edit rng, line_starts + spaces)
     expect_marks_read(edit rng, options, before)
   }
 }

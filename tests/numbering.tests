@@ -1,11 +1,7 @@
 // Options and labels that are numbered or lettered.
 
-import filledforms { Form, Kind }
-import ./helpers { read }
-
-fn kinds(blank: Str) -> List<(Text, Kind)> {
-  Form.parse(blank).questions().map(question => (question.label, question.kind))
-}
+import filledforms { Form }
+import ./helpers { kinds, read, with_all_marked }
 
 test "numbering after a box is left out of the names, and a copy may keep or drop it" {
   [first, second, third] = each(
@@ -57,10 +53,6 @@ test "decimals, initials and other numbering are a part of the names" {
   expect kinds(blank).size == 4
   expect read(blank, returned)
     == "Weight=[2.5 kg] | Doctor=[K. Smith] | Nurse=[B. Lee] | Car=[4. Hired]"
-}
-
-fn with_all_marked(blank: Str) -> Text {
-  read(blank, blank.replace("[ ]", "[x]").replace("( )", "(x)"))
 }
 
 test "numbering stays unless every option has it, in order, and the names differ without it" {

@@ -12,13 +12,13 @@ test "an answer keeps the dash that it starts with" {
   expect read(readings, each("Name: - Ann", "Name -Ann")) == "Name=Ann"
 }
 
-const outing = "Event: ______   Time: ______"
+const timetable = "Event: ______   Time: ______"
 
 test "after a label with its colon, a dash makes no label of an answer's words" {
-  expect read(outing, "Time: 10am\nEvent: Story Time - toddlers")
+  expect read(timetable, "Time: 10am\nEvent: Story Time - toddlers")
     == "Event=Story Time - toddlers | Time=10am"
-  expect read(outing, "Event: Story Time - toddlers") == "Event=Story Time - toddlers"
-  expect read(outing, each("Event: Story   Time - 10am", "Event - Story Time - 10am"))
+  expect read(timetable, "Event: Story Time - toddlers") == "Event=Story Time - toddlers"
+  expect read(timetable, each("Event: Story   Time - 10am", "Event - Story Time - 10am"))
     == "Event=Story | Time=10am"
 }
 
@@ -39,7 +39,7 @@ test "a dash is still the label's before names, other capitals or a blank that's
 }
 
 test "a blank, a tab or a new line lets a dash show a label after one with a colon" {
-  expect read(outing, "Event: Story{each("___ ", "\t", "\n")}Time - 10am")
+  expect read(timetable, "Event: Story{each("___ ", "\t", "\n")}Time - 10am")
     == "Event=Story | Time=10am"
   expect read("Size: ( ) S ( ) M   Time: ____", "Size: M Time - 10am") == "Size=[M] | Time=10am"
   expect read("Pet name: ( ) A ( ) B   Name: ____", "Pet name: B Name - Ann")
@@ -48,7 +48,7 @@ test "a blank, a tab or a new line lets a dash show a label after one with a col
 
 test "an answer's dash corrects nothing" {
   earlier = "On Monday, Ann wrote:\n> Event: Art   Time: 10am"
-  expect read(outing, "Event: Story Time - toddlers\n\n{earlier}")
+  expect read(timetable, "Event: Story Time - toddlers\n\n{earlier}")
     .starts_with("Event=Story Time - toddlers | Time=10am |")
 }
 

@@ -1,7 +1,7 @@
 // Whatever dashes an answer has, it comes back as it was typed after its label's colon.
 
 import filledforms { Form }
-import random { Rng }
+import random
 import unicode
 import ./helpers { expect_positions, one_of }
 

@@ -1,8 +1,8 @@
 // Checks each span's line and column against its byte offsets, by counting from the copy's start.
 
 import filledforms { Form }
-import random { Rng }
-import ./helpers { expect_positions, line_breaks }
+import random
+import ./helpers { expect_positions, line_breaks, one_of }
 
 const form = "Name: ____   Size: [ ] S [ ] M\n\n## Notes\n"
 
@@ -50,15 +50,13 @@ const spacing: List<Text> = [
   "\n\r",
 ]
 
-fn pick(edit rng: Rng, items: [Text]) -> Text { items[rng.below(items.size)] }
-
 test "a span's line and column are those of its first byte" (seed: u32) {
   var rng = random.new(seed)
   for _ in 0..20 {
     returned = List
       .filled_by(rng.between(1, 30), _ => {
-        gap = pick(edit rng, if rng.chance(0.25) { line_breaks } else { spacing })
-        gap + pick(edit rng, parts)
+        gap = one_of(edit rng, if rng.chance(0.25) { line_breaks } else { spacing })
+        gap + one_of(edit rng, parts)
       })
       .join("")
     expect_positions(returned, Form.parse(form).read(returned))

@@ -1,11 +1,7 @@
 // Which groups an instruction holds for, when it's in a heading or above a grid.
 
 import filledforms { Form }
-import ./helpers { read }
-
-fn with_all_marked(blank: Str) -> Text {
-  read(blank, blank.replace("[ ]", "[x]").replace("( )", "(x)"))
-}
+import ./helpers { paths, read, with_all_marked }
 
 const meals = """
   Meals (choose one for each day)
@@ -118,11 +114,6 @@ test "a Markdown heading with words after a colon starts and ends the reach of w
     == "Friday=conflict[Fish, Beef] | By=[Bus, Train] | Sunday=conflict[Tent, Hut] | Hire=[Bike, Boat]"
 }
 
-// Lists each field after its section.
-fn paths(blank: Str) -> Text {
-  Form.parse(blank).questions().map(asked => "{asked.section else ""}/{asked.label}").join(" ")
-}
-
 test "a line that says how many to choose is a title despite its colon, if a labeled group follows" {
   title = each(
     "Meals (choose one for each day):",
@@ -135,14 +126,15 @@ test "a line that says how many to choose is a title despite its colon, if a lab
     "Friday:\n[ ] Fish\n[ ] Beef\nSaturday:\n[ ] Fish\n[ ] Beef",
     "Friday  [ ] Fish [ ] Beef\nSaturday: Fish [ ] Beef [ ]",
   )
-  expect paths("{title}\n{groups}") == "Meals/Friday Meals/Saturday"
+  expect paths("{title}\n{groups}") == ["Meals/Friday", "Meals/Saturday"]
   blank = "{each("", "Name: ___\n", "Name:\n", "Name: ___\n\n")}{title}\n{groups}"
   expect with_all_marked(blank) == "Friday=conflict[Fish, Beef] | Saturday=conflict[Fish, Beef]"
 }
 
 test "any wording makes such a title, and its section ends at an empty line" {
   words = each("check all that apply", "choose two", "2 or more")
-  expect paths("Meals ({words}):\nFriday: [ ] Fish [ ] Beef\n\nName: __") == "Meals/Friday /Name"
+  expect paths("Meals ({words}):\nFriday: [ ] Fish [ ] Beef\n\nName: __")
+    == ["Meals/Friday", "/Name"]
 }
 
 test "any other label with a colon is still a field" {
@@ -158,7 +150,7 @@ test "any other label with a colon is still a field" {
     "Meals (at least 2):\nFriday: [ ] Yes [ ] No",
     "Meals (at least 2):\nFriday:\n[ ] Yes\n[ ] No",
   )
-  expect paths(blank) == "/Meals /Friday"
+  expect paths(blank) == ["/Meals", "/Friday"]
 }
 
 test "a plain title still needs an empty line above it" {
@@ -171,7 +163,8 @@ test "a title with a colon stays inside the section around it" {
     "Guest (repeat for each)\nName: __\n{title}\nFriday: [ ] Fish [ ] Beef",
     "Name: Al\n{title}\nFriday: [x] Fish\nName: Bo\n{title}\nFriday: [x] Fish [x] Beef",
   ) == "Name 1=Al | Friday 1=[Fish] | Name 2=Bo | Friday 2=conflict[Fish, Beef]"
-  expect paths("Stay:\n  {title}\n  Friday: [ ] Fish [ ] Beef\nName: __") == "Meals/Friday /Name"
+  expect paths("Stay:\n  {title}\n  Friday: [ ] Fish [ ] Beef\nName: __")
+    == ["Meals/Friday", "/Name"]
 }
 
 test "a numbered title with a colon doesn't reach the next question of its list" {
@@ -184,5 +177,5 @@ test "a numbered title with a colon doesn't reach the next question of its list"
   expect with_all_marked(blank)
     == "Friday=conflict[Fish, Beef] | Saturday=conflict[Fish, Beef] | Extras=[Tea, Cake]"
   expect paths(blank.replace("a. ", "1. ").replace("2. ", "3. ").replace("b. ", "2. "))
-    == "Meals/Friday Meals/Saturday Meals/Extras"
+    == ["Meals/Friday", "Meals/Saturday", "Meals/Extras"]
 }

@@ -2,7 +2,7 @@
 
 import ./helpers { quoted, read }
 
-const party = "Name: ________\n\nTeam: ________\n\nDiet: ________"
+const sign_up = "Name: ________\n\nTeam: ________\n\nDiet: ________"
 const introduction = "On Monday, Sam wrote:"
 
 test "a reply above the quoted form may leave out a question" {
@@ -21,8 +21,10 @@ test "a reply above the quoted form may leave out a question" {
 }
 
 test "a quote mark is no answer, and a closing above it is stray" {
-  expect read(party, "Team: Ops\nDiet: vegan\n\nThanks,\nAnn\n\n{introduction}\n{quoted(party)}")
-    == "Team=Ops | Diet=vegan | stray: Thanks, | stray: Ann | stray: {introduction}"
+  expect read(
+    sign_up,
+    "Team: Ops\nDiet: vegan\n\nThanks,\nAnn\n\n{introduction}\n{quoted(sign_up)}",
+  ) == "Team=Ops | Diet=vegan | stray: Thanks, | stray: Ann | stray: {introduction}"
 }
 
 test "a reply ends at the header of the message that has the form" {
@@ -71,7 +73,7 @@ test "a form's own From, or one that's added to it, starts no header" {
 
 test "a correction wins, and the earlier copy answers the rest" {
   earlier = "Name: Ann\n\nTeam: Ops\n\nDiet: ________"
-  expect read(party, "Team: Sales\n\n{introduction}\n{quoted(earlier)}")
+  expect read(sign_up, "Team: Sales\n\n{introduction}\n{quoted(earlier)}")
     == "Name=Ann | Team=Sales | stray: {introduction} | stray: Team: Ops"
 }
 
@@ -86,7 +88,7 @@ test "a correction may clear an answer, or change a group and its blank" {
 
 test "a correction may go with answers that are typed between the quoted questions" {
   between = "> Name: ___\nAnn\n> Team: ___\nOps\n> Diet: ___"
-  expect read(party, "Team: Sales\n\n{introduction}\n{between}")
+  expect read(sign_up, "Team: Sales\n\n{introduction}\n{between}")
     == "Name=Ann | Team=Sales | stray: {introduction} | stray: Team: | stray: Ops"
 }
 
@@ -129,23 +131,23 @@ test "entries are only corrected where both copies have as many" {
 }
 
 test "a reply with a label may be under the quoted form" {
-  expect read(party, "{introduction}\n{quoted(party)}\n\nTeam: Ops")
+  expect read(sign_up, "{introduction}\n{quoted(sign_up)}\n\nTeam: Ops")
     == "Team=Ops | stray: {introduction}"
 }
 
 test "text under the quoted form is the last answer if it has no label" {
-  expect read(party, "{introduction}\n{quoted(party)}\n\nvegan")
+  expect read(sign_up, "{introduction}\n{quoted(sign_up)}\n\nvegan")
     == "Diet=vegan | stray: {introduction}"
-  expect read(party, "Team: Ops\n\n{introduction}\n{quoted(party)}\n\nvegan")
+  expect read(sign_up, "Team: Ops\n\n{introduction}\n{quoted(sign_up)}\n\nvegan")
     == "Team=Ops | Diet=vegan | stray: {introduction}"
   blank = "Smoker? [ ] Yes [ ] No\nDriver? [ ] Yes [ ] No"
   expect read(blank, "{quoted(blank)}\n\n[x] Yes") == "stray: [x] Yes"
 }
 
 test "answers between the quoted questions stay there, even with labels" {
-  expect read(party, "> Name: ___\nAnn\n> Team: ___\n> Diet: ___\nno Team Lunch")
+  expect read(sign_up, "> Name: ___\nAnn\n> Team: ___\n> Diet: ___\nno Team Lunch")
     == "Name=Ann | Diet=no Team Lunch"
-  expect read(party, "> Name: ___\nName: Ann\n\n> Team: ___\nOps\n> Diet: ___")
+  expect read(sign_up, "> Name: ___\nName: Ann\n\n> Team: ___\nOps\n> Diet: ___")
     == "Name=Name: Ann | Team=Ops"
 }
 
@@ -167,23 +169,25 @@ test "an untouched quoted form isn't stray, however it's quoted" {
 }
 
 test "what the sender wrote around the form is still stray" {
-  expect read(party, "Team: Ops\n\n{introduction}\n{quoted("Hi all,\n\n{party}\n\nThanks,\nSam")}")
-    == "Team=Ops | stray: {introduction} | stray: > Hi all, | stray: > Thanks, | stray: > Sam"
-  expect read(party, "Team: Ops\n\n{introduction}\n{quoted("{party}\n\n--\nTeam: HR")}")
+  expect read(
+    sign_up,
+    "Team: Ops\n\n{introduction}\n{quoted("Hi all,\n\n{sign_up}\n\nThanks,\nSam")}",
+  ) == "Team=Ops | stray: {introduction} | stray: > Hi all, | stray: > Thanks, | stray: > Sam"
+  expect read(sign_up, "Team: Ops\n\n{introduction}\n{quoted("{sign_up}\n\n--\nTeam: HR")}")
     == "Team=Ops | stray: {introduction} | stray: > -- | stray: > Team: HR"
 }
 
 test "a labeled reply under a filled-in copy is a correction" {
   earlier = quoted("Name: Ann\n\nTeam: Ops\n\nDiet: ________")
-  expect read(party, "On Monday, Ann wrote:\n{earlier}\n\nTeam: Sales")
+  expect read(sign_up, "On Monday, Ann wrote:\n{earlier}\n\nTeam: Sales")
     == "Name=Ann | Team=Sales | stray: On Monday, Ann wrote: | stray: Team: Ops"
-  expect read(party, "{earlier}\nTeam: ___") == "Name=Ann | stray: Team: Ops"
-  expect read(party, "Name: Bo\n\n{introduction}\n{earlier}\n\nDiet: vegan")
+  expect read(sign_up, "{earlier}\nTeam: ___") == "Name=Ann | stray: Team: Ops"
+  expect read(sign_up, "Name: Bo\n\n{introduction}\n{earlier}\n\nDiet: vegan")
     == "Name=Bo | Team=Ops | Diet=vegan | stray: {introduction} | stray: Name: Ann"
 }
 
 test "it isn't one if answers are typed between the quoted lines" {
-  expect read(party, "> Name: Ann\n> Team: ___\nOps\n> Diet: ___\n\nTeam: Sales")
+  expect read(sign_up, "> Name: Ann\n> Team: ___\nOps\n> Diet: ___\n\nTeam: Sales")
     == "Name=Ann | Team=Ops | Diet=Team: Sales"
 }
 

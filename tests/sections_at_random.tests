@@ -3,7 +3,7 @@
 
 import filledforms { Answer, Form }
 import random { Rng }
-import ./helpers { expect_positions }
+import ./helpers { expect_positions, one_of }
 
 const labels: List<Text> = ["Name", "Age", "School", "Phone", "Date of birth", "Année"]
 const titles: List<Text> = ["Child", "Vehicle", "Past job", "Reference"]
@@ -48,12 +48,10 @@ data Draft {
 // A field that's printed on a line. With `has_boxes` it's a question of Yes or No.
 data Asked { label: Text, hint: Text, has_boxes: Bool }
 
-fn pick(edit rng: Rng, items: [Text]) -> Text { items[rng.below(items.size)] }
-
 // Each answer has a word of its own, so that it can't be right in another field.
 fn Draft.some_words(edit self, edit rng: Rng) -> Text {
   @typed_count += 1
-  "{pick(edit rng, words)} w{@typed_count}w {pick(edit rng, words)}"
+  "{one_of(edit rng, words)} w{@typed_count}w {one_of(edit rng, words)}"
 }
 
 fn Asked.printed(self) -> Text {
@@ -62,7 +60,7 @@ fn Asked.printed(self) -> Text {
 
 fn some_fields(edit rng: Rng, most: Int) -> List<Asked> {
   rng.sample(labels, rng.between(1, most)).map(label => {
-    Asked { label, hint: pick(edit rng, line_hints), has_boxes: rng.chance(0.2) }
+    Asked { label, hint: one_of(edit rng, line_hints), has_boxes: rng.chance(0.2) }
   })
 }
 
@@ -78,14 +76,14 @@ fn Draft.fill_rows(edit self, edit rng: Rng, fields: [Asked], width: Size, entry
       @returned.add(field.printed())
       :unanswered
     } else if field.has_boxes {
-      choice = pick(edit rng, ["Yes", "No"])
+      choice = one_of(edit rng, ["Yes", "No"])
       @returned.add(field.printed().replace("[ ] {choice}", "[x] {choice}"))
       :chosen([choice])
     } else {
       typed = @some_words(edit rng)
       wraps = ends_row and rng.chance(0.3)
       @returned.add("{field.label}: " + if wraps { typed.replace(" w", "\nw") } else { copy typed })
-      @returned.add(pick(edit rng, ["", "___"]) + pick(edit rng, ["", field.hint]))
+      @returned.add(one_of(edit rng, ["", "___"]) + one_of(edit rng, ["", field.hint]))
       :text(typed)
     }
 
@@ -97,7 +95,7 @@ fn Draft.fill_rows(edit self, edit rng: Rng, fields: [Asked], width: Size, entry
 // `heading` has TITLE where its words go.
 fn Draft.add_question(edit self, edit rng: Rng, heading: Str, label: Str) {
   top = heading.replace("TITLE", label) + "\n"
-  hint = pick(edit rng, heading_hints)
+  hint = one_of(edit rng, heading_hints)
   @blank.add(top + hint + "\n")
   var typed = ""
   if rng.chance(0.7) {
@@ -106,8 +104,8 @@ fn Draft.add_question(edit self, edit rng: Rng, heading: Str, label: Str) {
   }
 
   lines = if typed == "" { "" } else { typed + "\n" }
-  @returned.add(top + pick(edit rng, ["", "\n"]))
-  @returned.add(pick(edit rng, [lines, hint + lines, hint + "\n" + lines, lines + hint]) + "\n")
+  @returned.add(top + one_of(edit rng, ["", "\n"]))
+  @returned.add(one_of(edit rng, [lines, hint + lines, hint + "\n" + lines, lines + hint]) + "\n")
   answer: Answer = if typed == "" { :unanswered } else { :text(typed) }
   @expected.push(Expected { label, entry: 0, answer })
 }
@@ -130,9 +128,9 @@ fn Draft.add_section(edit self, edit rng: Rng, heading: Str, title: Str, may_rep
     bare = heading.replace("TITLE", title) + "\n"
     numbered = heading.replace("TITLE", "{title} {entry}") + "\n"
     tops: List<Text> = [top, bare, numbered, ""]
-    @returned.add(pick(edit rng, tops[..if entry > 1 { 4 } else if may_repeat { 3 } else { 1 }]))
+    @returned.add(one_of(edit rng, tops[..if entry > 1 { 4 } else if may_repeat { 3 } else { 1 }]))
     @fill_rows(edit rng, fields, width, if may_repeat { entry } else { 0 })
-    @returned.add(pick(edit rng, ["", "\n"]))
+    @returned.add(one_of(edit rng, ["", "\n"]))
   }
 }
 
@@ -164,7 +162,7 @@ test "each answer is read under its own heading, or in its own entry" (seed: u32
   var rng = random.new(seed)
   for _ in 0..10 {
     var draft = Draft {}
-    heading = pick(edit rng, ["## TITLE", "### TITLE", "**TITLE**", "TITLE\n-----"])
+    heading = one_of(edit rng, ["## TITLE", "### TITLE", "**TITLE**", "TITLE\n-----"])
     for at in 0..rng.between(1, 4) {
       if rng.chance(0.5) {
         draft.add_question(edit rng, heading, questions[at])

@@ -1,10 +1,6 @@
 // A group's options don't have to be next to each other.
 
-import ./helpers { read }
-
-fn with_all_marked(blank: Str) -> Text {
-  read(blank, blank.replace("[ ]", "[x]").replace("( )", "(x)"))
-}
+import ./helpers { read, with_all_marked }
 
 test "two marks are a conflict, whatever the form has between their options" {
   blank = each(

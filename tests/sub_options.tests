@@ -1,7 +1,7 @@
 // Boxes that are indented under an option are a group of their own.
 
 import filledforms { Form }
-import ./helpers { read }
+import ./helpers { outline, read }
 
 const payment = """
   Payment (choose one):
@@ -11,19 +11,6 @@ const payment = """
       ( ) Amex
   ( ) Cheque
   """
-
-// Lists each field, with a group's options in round brackets if it takes one, or else square ones.
-fn outline(blank: Str) -> Text {
-  expect read(blank, blank) == ""
-  Form.parse(blank)
-    .questions()
-    .map(asked => match asked.kind {
-      :text => asked.label
-      :choose_one(options) => "{asked.label} ({options.join(", ")})"
-      :choose_any(options) => "{asked.label} [{options.join(", ")}]"
-    })
-    .join(" | ")
-}
 
 fn marking(blank: Str, names: [Str]) -> Text {
   var returned = copy blank

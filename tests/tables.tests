@@ -1,7 +1,7 @@
 // A grid may be drawn as a table, with bars between its cells and lines of dashes.
 
 import filledforms { Form }
-import ./helpers { read }
+import ./helpers { quoted, read }
 
 const top = "Rate each (choose one):\n| Item | Good | Poor |\n|------|------|------|"
 const survey = "{top}\n| Food | [ ]  | [ ]  |\n| Room | [ ]  | [ ]  |"
@@ -45,10 +45,9 @@ test "a table may be pasted in a code block, or have an empty line after each li
 
 test "a table in the message that's replied to is handed back a line at a time" {
   filled = survey.replace("Food | [ ]", "Food | [x]")
-  quoted = filled.lines().map(line => "> {line}")
-  reading = Form.parse(survey).read("{filled}\n\nOn Monday, Bo wrote:\n{quoted.join("\n")}")
+  reading = Form.parse(survey).read("{filled}\n\nOn Monday, Bo wrote:\n{quoted(filled)}")
   expect reading.get("Food").chosen() == ["Good"]
-  expect reading.stray[1..].map(stray => stray.text) == quoted
-  expect read(survey, "{filled}\n\nOn Monday, Bo wrote:\n> {survey.replace("\n", "\n> ")}")
+  expect reading.stray[1..].map(stray => stray.text).join("\n") == quoted(filled)
+  expect read(survey, "{filled}\n\nOn Monday, Bo wrote:\n{quoted(survey)}")
     == "Food=[Good] | stray: On Monday, Bo wrote:"
 }

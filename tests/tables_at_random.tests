@@ -2,8 +2,8 @@
 // spaced in a way of its own.
 
 import filledforms { Answer, Form, Kind }
-import random { Rng }
-import ./helpers { answers, one_of, single_choice }
+import random
+import ./helpers { answers, one_of, quoted, single_choice }
 
 const labels: List<Text> = ["Food", "Room service", "2. Pool", "Parking (if used)"]
 const names: List<Text> = ["Food", "Room service", "Pool", "Parking"]
@@ -67,9 +67,7 @@ test "a table is read as the grid that it draws, however a copy spaces its cells
     top = if takes_one { "Rate each (choose one):" } else { "Rate each:" }
     blank = "{top}\n{drawn(style, rules, empty, width: 20)}\nName: ____"
     var returned = "{top}\n{drawn(style, rules, filled, one_of(edit rng, [0, 2, 20]))}\nName: a | b"
-    if rng.chance(0.2) {
-      returned = returned.lines().map(line => "> {line}").join("\n")
-    }
+    if rng.chance(0.2) { returned = quoted(returned, empty_line: "> ") }
 
     kinds.push(("Name", :text))
     expected.push(("Name", :text("a | b")))

@@ -1,7 +1,6 @@
 // Yes and No may have their lines to tick after them.
 
-import filledforms { Form }
-import ./helpers { read }
+import ./helpers { outline, read }
 
 const habits = """
   Do you smoke? Yes ___ No ___
@@ -9,20 +8,8 @@ const habits = """
   Street ________ No ____
   """
 
-fn fields(blank: Str) -> Text {
-  Form.parse(blank)
-    .questions()
-    .map(asked => match asked.kind {
-      :text => asked.label
-      :choose_one(options) => "{asked.label} one of {options.join(", ")}"
-      :choose_any(options) => "{asked.label} any of {options.join(", ")}"
-    })
-    .join(" | ")
-}
-
 test "opposites with a line after each are a choose-one group" {
-  expect fields(habits)
-    == "Do you smoke? one of Yes, No | Do you drink? one of Yes, No, N/A | Street | No"
+  expect outline(habits) == "Do you smoke? (Yes, No) | Do you drink? (Yes, No, N/A) | Street | No"
   expect read(habits, habits) == ""
 }
 
@@ -43,14 +30,14 @@ test "they may be set out in several ways" {
     "Smoker: FIRST (explain) ___ (go to 5) No ___",
     "FIRST ___ No ___   Smoker?",
   ).replace("FIRST", "Yes")
-  expect fields(blank).replace("?", "") == "Smoker one of Yes, No"
+  expect outline(blank).replace("?", "") == "Smoker (Yes, No)"
   expect read(blank, blank) == ""
   expect read(blank, blank.replace("________", "___").replace("___", "_X_")).replace("?", "")
     == "Smoker=conflict[Yes, No]"
 }
 
 test "they may be in lowercase, come marked, or have a question between them" {
-  expect fields("Smoker: yes ___ no ___") == "Smoker one of yes, no"
+  expect outline("Smoker: yes ___ no ___") == "Smoker (yes, no)"
   expect read("Smoker: Yes ___ No _X_", "Smoker: Yes ___ No _X_") == "Smoker=[No]"
   blank = "Smoker: Yes ___ How many? ____ No ___"
   expect read(blank, "Smoker: Yes _X_ How many? 5 No ___") == "Smoker=[Yes] | How many?=5"
@@ -59,7 +46,7 @@ test "they may be in lowercase, come marked, or have a question between them" {
 test "words between Yes and No don't part them" {
   words = each("if yes, go to 5", "Go to 5.", "- see below", "X")
   blank = "Smoker: Yes ___  {words}  No ___"
-  expect fields(blank) == "Smoker one of Yes, No"
+  expect outline(blank) == "Smoker (Yes, No)"
   expect read(blank, blank) == ""
   expect read(blank, blank.replace("___", "_X_")) == "Smoker=conflict[Yes, No]"
   expect read(blank, "Smoker: No") == "Smoker=[No]"
@@ -67,16 +54,16 @@ test "words between Yes and No don't part them" {
 
 test "nor does a question that has no blank, however it's spaced" {
   blank = "Smoker: Yes ___  Why?  No ___"
-  expect fields(blank) == "Smoker one of Yes, No | Why?"
+  expect outline(blank) == "Smoker (Yes, No) | Why?"
   expect read(blank, "Smoker: Yes _X_  Why? Habit  No ___") == "Smoker=[Yes] | Why?=Habit"
-  expect fields(each("Yes_g( No_", "Yes_y?No_", "Yes_ X No_")).starts_with("Yes one of Yes, No")
+  expect outline(each("Yes_g( No_", "Yes_y?No_", "Yes_ X No_")).starts_with("Yes (Yes, No)")
 }
 
 test "other words with blanks stay text fields, and lines that come first stay first" {
-  expect fields("Smoker: Yes ___ No ___ Unsure ___") == "Smoker one of Yes, No | Unsure"
-  expect fields("Yes ___ Card No ____") == "Yes | Card No"
-  expect fields("Item No ____ Yes ___ No ___") == "Item No | Yes one of Yes, No"
-  expect fields("Smoker: [ ] Yes ____ [ ] No ____") == "Smoker one of Yes, No | Yes | No"
+  expect outline("Smoker: Yes ___ No ___ Unsure ___") == "Smoker (Yes, No) | Unsure"
+  expect outline("Yes ___ Card No ____") == "Yes | Card No"
+  expect outline("Item No ____ Yes ___ No ___") == "Item No | Yes (Yes, No)"
+  expect outline("Smoker: [ ] Yes ____ [ ] No ____") == "Smoker (Yes, No) | Yes | No"
   blank = "Smoker: ___ Yes ___ No ___ N/A"
   expect read(blank, "Smoker: ___ Yes _X_ No ___ N/A") == "Smoker=[No]"
 }

@@ -2,7 +2,7 @@
 // marked in all of a group's places decides whether it's a conflict.
 
 import filledforms { Answer, Form }
-import random { Rng }
+import random
 import ./helpers { answers, one_of, single_choice }
 
 const labels: List<Text> = ["Smoker", "Meal choice", "Seat", "Travel plan"]

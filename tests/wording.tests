@@ -1,6 +1,6 @@
 // The words that say how many of a group's boxes to mark.
 
-import ./helpers { read }
+import ./helpers { read, with_all_marked }
 
 fn with_two_marks(words: Str) -> Text { read("Size ({words}): [ ] S [ ] M", "Size: [x] S [x] M") }
 
@@ -158,10 +158,6 @@ test "a least number with no verb doesn't overrule round boxes, or Yes and No" {
     == "Do you have at least 3 years of experience?=conflict[Yes, No]"
       + " | Have you had 2 or more falls?=conflict[Never, This year]"
       + " | Days=[Mon, Tue] | Topics=[Art, Law] | Shifts=[Early, Late]"
-}
-
-fn with_all_marked(blank: Str) -> Text {
-  read(blank, blank.replace("[ ]", "[x]").replace("( )", "(x)"))
 }
 
 test "a check that's numbered takes one mark, as the first of them does" {
