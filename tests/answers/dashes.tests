@@ -1,7 +1,9 @@
-// A copy may have a dash in place of a label's colon.
+// When a dash stands for a label's colon, and when it's an answer's own.
 
 import filledforms { Form }
 import ../helpers { outing, party, read }
+
+// A dash right after a label stands for its colon.
 
 test "a dash may stand for the colon, before text or names" {
   returned = """
@@ -142,4 +144,147 @@ test "a blank or a short line to tick may touch the dash" {
   blank = "Smoker: ___ Yes ___ No"
   expect read(blank, "Smoker{dash}_X_ Yes ___ No") == "Smoker=[Yes]"
   expect read(blank, "Smoker{dash}_X_ Yse _X_ No") == "Smoker=conflict[No] | stray: _X_ Yse"
+}
+
+// A dash shows some words to be a label, as a colon does, unless it's likely an answer's own.
+
+test "a label with a dash may be moved, or be in lowercase" {
+  dash = each(" - ", "-", "—")
+  expect read(party, "Comments{dash}none\nSize{dash}m\nName{dash}ann")
+    == "Name=ann | Size=[M] | Comments=none"
+  expect read(party, "Comments- none\nName-ann") == "Name=ann | Comments=none"
+  expect read(party, "name{dash}ann\ncomments{dash}none") == "Name=ann | Comments=none"
+  expect read("## Steps\n\n## Version\n", "Steps{dash}run it\nVersion{dash}2")
+    == "Steps=run it | Version=2"
+}
+
+test "each label on a line may have a dash, even after one space" {
+  dash = each(" - ", "-", "—")
+  expect read(party, each("name{dash}Ann age{dash}31", "Age{dash}31 Name{dash}Ann"))
+    == "Name=Ann | Age=31"
+  expect read(party, each("Name{dash}Ann Size{dash}M", "Size{dash}M Name{dash}Ann"))
+    == "Name=Ann | Size=[M]"
+  expect read("1. Name: __   Age: __", "1. Ann age{dash}31") == "Name=Ann | Age=31"
+  expect read("Phone: __", "Cell Phone{dash}555") == "Phone=555 | stray: Cell"
+  expect read("Why? __\nPhone: __", "Why? Fun\nCell Phone{dash}555")
+    == "Why?=Fun | Phone=555 | stray: Cell"
+  expect read("First name: __\nCity: __\nName: __", "First name{dash}Ann City{dash}Rome")
+    == "First name=Ann | City=Rome"
+}
+
+test "a label with a dash starts another entry" {
+  returned = "Name - Rex Age - 3{each("\n", " ")}Name - Bo Age - 4"
+  expect read("Pet (repeat for each)\nName: __\nAge: __", returned)
+    == "Name 1=Rex | Age 1=3 | Name 2=Bo | Age 2=4"
+}
+
+test "a label's words before a dash stay in a sentence" {
+  typed = each("Fine at any age - thanks", "Sunny Days - thanks", "Age-related", "my Name-tag")
+  expect read(party, "Comments{each(":", " -")} {typed}") == "Comments={typed}"
+  expect read("1. Age: __\n2. Notes: __", "2. Fine at any age - thanks")
+    == "Notes=Fine at any age - thanks"
+  expect read("Notes: __\nPhone: __", "Notes: lost my Phone - sorry")
+    == "Notes=lost my Phone - sorry"
+  expect read(party, "Name-an age-old one") == "Name=an age-old one"
+  expect read(party, "Name - an age-old one Age - 3") == "Name=an age-old one | Age=3"
+  expect read(party, "name-ann age-ten") == "Name=ann | Age=ten"
+  expect read(party, "Name - Ann\nwho hides her age - sorry")
+    == "Name=Ann who hides her age - sorry"
+}
+
+test "a wrapped answer may start with a label's word and a hyphen" {
+  word = each("age-related", "Age-related", "Size-wise")
+  expect read(party, "Comments{each(":", " -")} all\n{word} is fine")
+    == "Comments=all {word} is fine"
+  expect read("## Steps\n\n## Version\n", "## Steps\n\nVersion-specific")
+    == "Steps=Version-specific"
+}
+
+test "an option that's also a label may have a remark" {
+  expect read("Contact by: [ ] Email [ ] Post\nEmail: ____", "Contact by - Email - thanks")
+    == "Contact by=[Email] | stray: - thanks"
+}
+
+test "a note that mentions a label before a dash corrects nothing" {
+  earlier = "On Monday, Ann wrote:\n> Size: [ ] S [x] M [ ] L"
+  expect read(party, "Sam, about the Size - is it right?\n\n{earlier}").starts_with("Size=[M] |")
+}
+
+test "another question's label with a dash keeps a number from counting" {
+  expect read(outing, "1. Home address - 1 High St") == "Home address=1 High St"
+}
+
+test "a label that's typed again with a dash isn't more of the answer above" {
+  dash = each(" - ", "-", "—")
+  expect read(party, "Name{dash}Ann{each("\n", "   ")}Name{dash}Bo")
+    == "Name=Ann | stray: Name{dash}Bo"
+  expect read(party, "Size{dash}S\nComments{dash}none\nSize{dash}M")
+    == "Size=conflict[S, M] | Comments=none | stray: Size{dash}M"
+}
+
+test "other words before a dash go on with the answer above" {
+  expect read(party, "Comments - Hello\nGreat day - thanks") == "Comments=Hello Great day - thanks"
+  expect read("Email ____\nNotes ____", "Email a@b\nNotes Use an\nEmail-based login")
+    == "Email=a@b | Notes=Use an Email-based login"
+}
+
+// A dash that an answer was typed with is neither its label's nor another's.
+
+const readings = "Balance: ______\nFlags: ______\nTemperature: ______\nName: ______\nAge: ____"
+
+test "an answer keeps the dash that it starts with" {
+  expect read(readings, "Balance: -₹500\nFlags: -O2 -Wall\nTemperature -18 C\nName:-Ann\nAge-31")
+    == "Balance=-₹500 | Flags=-O2 -Wall | Temperature=-18 C | Name=Ann | Age=31"
+  expect read(readings, "Balance: -CHF 500") == "Balance=-CHF 500"
+  expect read(readings, "Balance:-₹500") == "Balance=-₹500"
+  expect read(readings, each("Name: - Ann", "Name -Ann")) == "Name=Ann"
+}
+
+const timetable = "Event: ______   Time: ______"
+
+test "after a label with its colon, a dash makes no label of an answer's words" {
+  expect read(timetable, "Time: 10am\nEvent: Story Time - toddlers")
+    == "Event=Story Time - toddlers | Time=10am"
+  expect read(timetable, "Event: Story Time - toddlers") == "Event=Story Time - toddlers"
+  expect read(timetable, each("Event: Story   Time - 10am", "Event - Story Time - 10am"))
+    == "Event=Story | Time=10am"
+}
+
+test "a minus sign still shows its label, and may lead to an option's blank" {
+  expect read(readings, "Age -3\ntemperature -18 C") == "Temperature=-18 C | Age=-3"
+  expect read("1. Balance: ____", "1. Balanse -R$5") == "Balance=-R$5"
+  expect read("Fee: [ ] None [ ] Other: ____", "Fee: {each("", "[x] ")}Other -5")
+    == "Fee=[Other] | Other=-5"
+}
+
+test "a dash is still the label's before names, other capitals or a blank that's left alone" {
+  expect read("Size: ( ) S ( ) M ( ) 12", each("Size: -12", "Size: -₹12")).starts_with("stray: -")
+  expect read("Size: ( ) S ( ) M ( ) 12", "Size: -M") == "Size=[M]"
+  expect read("Size: ( ) S ( ) M ( ) 12", "Size -12") == "Size=[12]"
+  expect read("Ref: ____", "Ref:-ABC 12") == "Ref=ABC 12"
+  expect read("Age (years): ____", "Age (years)-31") == "Age=31"
+  expect read("Name: ____\nCost: $____\nYear: 20__", "Name: -____\nCost: -$____\nYear -20__") == ""
+}
+
+test "a blank, a tab or a new line lets a dash show a label after one with a colon" {
+  expect read(timetable, "Event: Story{each("___ ", "\t", "\n")}Time - 10am")
+    == "Event=Story | Time=10am"
+  expect read("Size: ( ) S ( ) M   Time: ____", "Size: M Time - 10am") == "Size=[M] | Time=10am"
+  expect read("Pet name: ( ) A ( ) B   Name: ____", "Pet name: B Name - Ann")
+    == "Pet name=[B] | Name=Ann"
+}
+
+test "an answer's dash corrects nothing" {
+  earlier = "On Monday, Ann wrote:\n> Event: Art   Time: 10am"
+  expect read(timetable, "Event: Story Time - toddlers\n\n{earlier}")
+    .starts_with("Event=Story Time - toddlers | Time=10am |")
+}
+
+test "a minus sign stays after a full-width colon" {
+  expect read("姓名：________\n年龄：____", "姓名：张伟\n年龄：-3") == "姓名=张伟 | 年龄=-3"
+}
+
+test "an answer keeps its dash after a colon that a scanner read as a semicolon" {
+  expect read("Balance: ______\nFlags: ______", "Balance; -5\nFlags; -O2")
+    == "Balance=-5 | Flags=-O2"
 }

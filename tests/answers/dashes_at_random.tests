@@ -1,8 +1,11 @@
-// Makes up forms, and answers them once with colons and once with dashes.
+// Makes up copies with dashes, both for their labels' colons and inside their answers.
 
 import filledforms { Answer, Form, Reading }
 import random { Rng }
+import unicode
 import ../helpers { answers, expect_positions, one_of, quoted }
+
+// These forms are answered once with colons and once with dashes.
 
 const labels: List<Text> = ["Name", "First name", "Age", "Follow-up", "Home address", "Année"]
 const dashes: List<Text> = [" - ", "-", "- ", " -", " – ", "–", " — ", "—", "   -   "]
@@ -135,4 +138,70 @@ test "a number's sign always comes back" (amount: i32) {
   label = each("Balance: ", "Balance - ", "1. Balanse: ", "Balance (in £):")
   reading = form.read("{label}{amount}   Change {amount}")
   expect reading.fields.map(field => field.text()) == ["{amount}", "{amount}"]
+}
+
+// Whatever dashes an answer has, it comes back as it was typed after its label's colon.
+
+const ledger = """
+  1. Balance (if any): ________   Time: ____   Place: ____
+  2. Fee: [ ] None [ ] Other: ________
+  Size: ( ) S ( ) M
+  Notes: ________
+  """
+
+// A field, and a copy that ends with its label and colon.
+const typed_labels: List<(Text, Text)> = [
+  ("Balance", "Balance:"),
+  ("Balance", "1. Balance (if any):"),
+  ("Balance", "1. Balanse:"),
+  ("Balance", "**Balance:**"),
+  ("Balance", "Notes - none\nTime: 5\nBalance:"),
+  ("Time", "Balance: 5   Time:"),
+  ("Other", "Fee: [ ] None [x] Other:"),
+  ("Other", "Fee: Other:"),
+  ("Notes", "Notes:"),
+]
+
+fn expect_typed(form: Form, label: Str, returned: Str, typed: Str) {
+  reading = form.read(returned)
+  expect (returned, reading.get(label).answer, reading.stray) == (returned, :text(typed), [])
+  expect_positions(returned, reading)
+}
+
+test "a minus sign after a colon stays with its amount, in any currency" {
+  form = Form.parse(ledger)
+  var amounts: List<Text> = [
+    "5", ".5", "½", "५००", "R$5", "US$ 5", "CHF 5", "SEK5", "Rs. 5", "kr 5",
+  ]
+  for code in 0..0x2_0000 {
+    if Char.of(u32(code)) is some(sign) and unicode.category(sign) is :currency_symbol {
+      amounts.append(["{sign}5", "{sign} 5"])
+    }
+  }
+
+  (label, start) = each(typed_labels)
+  for amount in amounts {
+    for space in ["", " ", "\t"] {
+      for minus in ["-", "–"] {
+        expect_typed(form, label, "{start}{space}{minus}{amount}", "{minus}{amount}")
+      }
+    }
+  }
+}
+
+const answer_words: List<Text> = ["Time", "time", "Place", "Size", "Notes", "O2", "story", "10"]
+const joints: List<Text> = [" ", " - ", "-", " -", "- ", " – ", "—"]
+
+test "a line that's typed after a colon is one answer, with all its dashes" (seed: u32) {
+  var rng = random.new(seed)
+  form = Form.parse(ledger)
+  for _ in 0..50 {
+    var typed = one_of(edit rng, ["", "-", "–"]) + "big"
+    for _ in 0..rng.between(0, 20) {
+      typed.add(one_of(edit rng, joints) + one_of(edit rng, answer_words))
+    }
+
+    (label, start) = one_of(edit rng, typed_labels)
+    expect_typed(form, label, "{start} {typed}", typed)
+  }
 }
