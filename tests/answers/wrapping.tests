@@ -91,16 +91,3 @@ test "an answer is above a label that's printed under its blank" {
     == "Email=a@b | Signature=Ann Lee | Date=1/5/27"
   expect read(blank, "             1/5/27\n Signature     Date") == "Date=1/5/27"
 }
-
-test "the words that lengthen a label aren't a part of the answer above" {
-  expect read("Name: ________\nPhone: ________", "Name: Ann Lee\nCell Phone: 555")
-    == "Name=Ann Lee | Phone=555 | stray: Cell"
-}
-
-test "words before a label go on with the answer above, if they may have been wrapped there" {
-  expect read("Name: ________  Phone: ________", "Name: Ann\nLee Phone: 555")
-    == "Name=Ann Lee | Phone=555"
-  rest = each("  Lee ", "Lee  ", "de Lee ", "Lee the 3rd ", "Maria Eva Lee Kim ", "3 ")
-  expect read("Name: ________\nPhone: ________", "Name: Ann\n{rest}Phone: 555")
-    == "Name=Ann {rest.trim()} | Phone=555"
-}

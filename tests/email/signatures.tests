@@ -1,7 +1,70 @@
-// A signature's labels never replace an earlier copy's answer.
+// Closings and signatures, and the form's labels that they may have.
 
 import filledforms { Form }
-import ../helpers { read }
+import ../helpers { quoted, read }
+import ./samples { feedback, introduction }
+
+// A closing ends the last answer, with or without an empty line above it.
+
+test "a closing or a signature isn't a part of the last answer" {
+  ending = each("Thanks, Ann", "Best,", "--", "Sent from my phone", "-----Original Message-----")
+  expect read(feedback, "What could we do better?\nTea\n\n{ending}\nAL")
+    == "What could we do better?=Tea | stray: {ending} | stray: AL"
+}
+
+const survey = "1. What is your name?\n\n2. Any comments?\n"
+
+test "a closing right under the last answer is stray" {
+  start = each("1. Ann\n2.", "1. What is your name? Ann\n2. Any comments?")
+  expect read(survey, "{start} None\nKind regards,\nAnn")
+    == "What is your name?=Ann | Any comments?=None | stray: Kind regards, | stray: Ann"
+}
+
+test "it may be the whole answer, or the end of a sentence" {
+  expect read(survey, "2. Any comments?\nThanks!") == "Any comments?=Thanks!"
+  expect read(survey, "2. Any comments? Give the cook my\nthanks.")
+    == "Any comments?=Give the cook my thanks."
+  expect read("Name: __\nCost: $__", "Cost: $\nThanks") == "Cost=$ Thanks"
+}
+
+test "one in a code block or above another question stays in its answer" {
+  expect read(survey, "2. See\n```\nThanks\n```") == "Any comments?=See\n```\nThanks\n```"
+  expect read(survey, "1. Ann\nThanks\n2. None")
+    == "What is your name?=Ann Thanks | Any comments?=None"
+}
+
+test "what's under it is a signature" {
+  expect read("1. Name: __\n2. Phone: __", "1. Ann\n2. 555\nKind regards,\nPhone: 999")
+    == "Name=Ann | Phone=555 | stray: Kind regards, | stray: Phone: 999"
+  expect read("1. Go? ( ) Yes ( ) No\n2. Why?", "1. Yes\n2. Tea\nThanks,\n1. No")
+    == "Go?=[Yes] | Why?=Tea | stray: Thanks, | stray: 1. No"
+}
+
+test "the form's own thanks start no signature" {
+  blank = "Size: ( ) S ( ) M\nName: __\n\nThank you!"
+  expect read(blank, "Size:\nName: Ann\nThank you!\n(x) M") == "Size=[M] | Name=Ann"
+}
+
+test "a closing or a quoted message in the middle of a form doesn't end it" {
+  middle = each("\nThanks!", "On Monday, Bo wrote:\n> Pay", "From: Bo\nSent: Monday")
+  expect read("## Why\n\n## Notes\n", "## Why\nSee:\n{middle}\n## Notes\n") == "Why=See:\n{middle}"
+  expect read("Pet (repeat for each)\nName: ___", "Name: Rex\n--\nName: Tom")
+    .ends_with("Name 2=Tom")
+}
+
+// A signature's labels don't take the place of the form's own, or replace an earlier copy's answer.
+
+test "a label in a signature doesn't take the place of the form's own" {
+  expect read("Name: ___ Phone: ___", "Name: Ann Phone: 1\n\n--\nAcme\nPhone: 555")
+    == "Name=Ann | Phone=1 | stray: -- | stray: Acme | stray: Phone: 555"
+}
+
+test "the sender's own signature under the blank form answers nothing" {
+  blank = "Name: ___\n{each("Phone: ___", "Phone ___", "Phone (day) ___")}{each("", "\nTeam: ___")}"
+  sent = "{blank}\n\n{each("--", "Thanks,")}\nSam\nPhone: 555"
+  cited = each("{introduction}\n{quoted(sent)}", "From: Sam\nSent: Monday\n\n{sent}")
+  expect read(blank, "Name: Ann\n\n{cited}").starts_with("Name=Ann | stray: ")
+}
 
 const order = "Name: ______\nPhone: ______\nSize: ( ) S ( ) M"
 const from_ann = "On Monday, Ann wrote:\n> Name: Ann\n> Phone: 555 0100\n> Size: (x) S ( ) M"

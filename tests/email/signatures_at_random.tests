@@ -1,9 +1,61 @@
-// Makes up threads above a filled-in copy, and signs their replies with the form's own labels. Each
-// question has to keep its answer, unless a reply corrects it above its signature.
+// Makes up emails whose signatures have the form's own labels.
 
 import filledforms { Form }
 import random { Rng }
 import ../helpers { answers, expect_positions, one_of, quoted }
+
+// What comes after a filled-in form may have the same labels, but it changes no answer.
+
+const labels: List<Text> = ["Name", "Phone", "Date", "Subject", "Email"]
+
+const endings: List<Text> = [
+  "",
+  "\n\n--\nAcme Ltd\nLINE",
+  "\n\nKind regards,\nAnn\nLINE\n\nSent from my phone",
+]
+
+// QUOTED is an earlier message with ">" marks, and EARLIER is the same without them.
+const originals: List<Text> = [
+  "",
+  "\n\nOn 1 May, Bo wrote:\nQUOTED",
+  "\n\n-----Original Message-----\nFrom: Bo\nDate: 1 May\nSubject: Form\n\nEARLIER",
+  "\n\nFrom: Bo\nSent: 1 May\nTo: Ann\nSubject: Form\n\nEARLIER",
+]
+
+// Returns a copy with each label once, and with some pets. Only the first answer is sure to be
+// there.
+fn fill_in(edit rng: Rng, asked: [Text], word: Str) -> Text {
+  var text = ""
+  for at, label in asked {
+    if at > 0 { text.add(one_of(edit rng, ["\n", " ", "   "])) }
+    hint = if rng.chance(0.5) { " (print)" } else { "" }
+    text.add(if at == 0 or rng.chance(0.7) { "{label}{hint}: {word}{at}" } else { "{label}: ___" })
+  }
+
+  for at in 0..rng.between(1, 2) { text.add("\n\nPet\nKind: {word}{at}") }
+  text + "\n\nWhy?\n{word}"
+}
+
+test "a signature or an earlier message changes no answer" (seed: u32) {
+  var rng = random.new(seed)
+  for _ in 0..20 {
+    asked = rng.sample(labels, rng.between(1, labels.size))
+    printed = asked.map(label => "{label} (print): ___").join(one_of(edit rng, ["\n", "   "]))
+      + "\n\nPet (repeat for each)\nKind: ___\n\nWhy?\n"
+    earlier = if rng.chance(0.5) { copy printed } else { fill_in(edit rng, asked, "old") }
+    returned = fill_in(edit rng, asked, "new")
+    email = returned
+      + one_of(edit rng, endings).replace("LINE", "{one_of(edit rng, asked)} (print): 555")
+      + one_of(edit rng, originals)
+        .replace("QUOTED", quoted(earlier, empty_line: "> "))
+        .replace("EARLIER", earlier)
+    form = Form.parse(printed)
+    expect (email, answers(form.read(email))) == (email, answers(form.read(returned)))
+  }
+}
+
+// In a thread above a filled-in copy, each question has to keep its answer, unless a reply corrects
+// it above its signature.
 
 const blank = """
   1. Name: ________
