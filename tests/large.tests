@@ -84,7 +84,7 @@ test "a copy may move many questions that lead the same label" {
   expect every at, field in reading.fields { field.answer == :text("a{at / 2}") }
 }
 
-test "a copy may have many such questions twice" {
+test "a copy may have many Yes or No questions twice" {
   blank = List.filled_by(200, n => "Question {n}? [ ] Yes [ ] No").join("\n")
   returned = blank.replace("[ ] No", "[x] No") + "\n" + blank.replace("[ ] Yes", "[x] Yes")
   expect Form.parse(blank).read(returned).conflicts().size == 200

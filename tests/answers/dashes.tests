@@ -20,7 +20,7 @@ test "a dash may stand for the colon, before text or names" {
   expect name.label_span?.end == "Name -".size
 }
 
-test "it may be any dash, however it's spaced, and may follow a hint or a question mark" {
+test "a label may have any dash, however it's spaced, even after a hint or a question mark" {
   returned = """
     Name (in full)- Ann Lee   Age – 31
     Are you coming? - No
@@ -33,7 +33,7 @@ test "it may be any dash, however it's spaced, and may follow a hint or a questi
     == "Name=Ann | Age={if is_sign { dash.trim() } else { "" }}31 | Size=[M]"
 }
 
-test "it may follow the colon or come before boxes, and a later dash stays" {
+test "a label's dash may follow its colon or come before boxes, and a later dash stays" {
   returned = """
     Name: - Mary-Jane Lee
     Size - [ ] S [x] M [ ] L
@@ -222,7 +222,7 @@ test "a label that's typed again with a dash isn't more of the answer above" {
     == "Size=conflict[S, M] | Comments=none | stray: Size{dash}M"
 }
 
-test "other words before a dash go on with the answer above" {
+test "words that are no label of the form go on with the answer above, despite a dash" {
   expect read(party, "Comments - Hello\nGreat day - thanks") == "Comments=Hello Great day - thanks"
   expect read("Email ____\nNotes ____", "Email a@b\nNotes Use an\nEmail-based login")
     == "Email=a@b | Notes=Use an Email-based login"

@@ -10,12 +10,12 @@ test "a drawn line or a row of spaced dots isn't a part of the answer" {
   expect read(blank, "Name: Ann───────\nTown: Oslo . . . . . .") == "Name=Ann | Town=Oslo"
 }
 
-test "what's typed over spaced dots keeps its own" {
+test "what's typed over spaced dots keeps its own dots" {
   typed = each("St. Ives", "wait...", "wait . . . what", "1.5", "It broke.")
   expect read("Note: . . . . . .", "Note: {typed}") == "Note={typed}"
 }
 
-test "they're kept where the blank isn't made of them" {
+test "drawn lines and spaced dots are kept where the blank isn't made of them" {
   expect read("Note: ______", "Note: so . . . . on ─── and ═══") == "Note=so . . . . on ─── and ═══"
 }
 
@@ -52,7 +52,7 @@ fn outcome(layout: (Text, Text), line: Str, rest: Str) -> Text {
   "{labels}: {read(blank, layout.1.replace("LINE", line).replace("REST", rest))}"
 }
 
-test "each is a blank wherever a dotted line is, however little of it is left" {
+test "a drawn line or spaced dots are a blank wherever a dotted line is, however little is left" {
   layout = each(layouts)
   (unit, gap, least) = each(("─", "", 3), ("═", "", 3), (".", " ", 4))
   line = List.filled(each(least, 7), copy unit).join(gap)
@@ -67,7 +67,7 @@ test "a drawn line under a title isn't a blank" {
   expect read(blank, blank) == ""
 }
 
-test "it's still a blank under words that name no section, or that have a colon" {
+test "a drawn line is a blank under words that name no section, or that have a colon" {
   blank = "Name\n────────\n\nTown\n────────"
   expect paths(blank) == ["/Name", "/Town"]
   expect read(blank, "Name\nAnn─────\n\nTown\n────────") == "Name=Ann"

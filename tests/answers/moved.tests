@@ -106,12 +106,12 @@ test "a label goes with its leader in a part of the form, by number, and in a co
     .starts_with("Mother=Ann | Phone=1 | Father=Al | Phone=3 |")
 }
 
-test "it needs no colon that it wouldn't need in order" {
+test "a label that moves with its leader needs no colon that it wouldn't need in order" {
   expect read(parents.replace(":", ""), "Father Bo Phone 2\nMother Ann Phone 1")
     == "Mother=Ann | Phone=1 | Father=Bo | Phone=2"
 }
 
-test "one that's typed twice under a leader isn't another's" {
+test "a label that's typed twice under one leader isn't another leader's" {
   expect read(parents, "Father: Bo   Phone: 2\nPhone: 3\nMother: Ann")
     == "Mother=Ann | Father=Bo | Phone=2 | stray: Phone: 3"
 }
@@ -133,7 +133,7 @@ test "a label's own hint or number outweighs its leader, unless the copy was ren
     == "Food=egg | Why=a | Drink=tea | Why=b"
 }
 
-test "boxes with no label before them go with their leader too" {
+test "boxes with no label before them go with their leader when it's moved" {
   boxes = each("[ ] Call first", "[ ] Yes [ ] No   Call first?")
   marked = boxes.replace("[ ] Call", "[x] Call").replace("[ ] Yes", "[x] Yes")
   blank = "Mother: __\n{boxes}\nFather: __\n{boxes}"

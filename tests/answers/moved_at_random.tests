@@ -102,7 +102,9 @@ test "moving a label with those that it leads changes no answer" (seed: u32) {
   }
 }
 
-test "nor does it inside sections that have the same questions" (seed: u32) {
+test "moving a label with those that it leads changes no answer in sections that are alike" (
+  seed: u32,
+) {
   var rng = random.new(seed)
   for _ in 0..20 {
     heads = rng.sample(leaders(), rng.between(2, 3))

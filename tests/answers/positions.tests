@@ -63,7 +63,7 @@ test "a span's line and column are those of its first byte" (seed: u32) {
   }
 }
 
-test "that's so in any text" (before: Text, after: Text) {
+test "a span's line and column are right in any text" (before: Text, after: Text) {
   returned = "{before} Name: {after} Size: [x] S"
   expect_positions(returned, Form.parse(form).read(returned))
 }

@@ -11,7 +11,7 @@ test "digits before a blank are a part of its answer, and aren't a field" {
     == "Name=Ann | Town=Oslo | Year=2027"
 }
 
-test "the same digits are an answer on another field's blank" {
+test "the digits that one blank is printed with are an answer on another" {
   expect read("Age: ____  Year: 20__", "Age: 20__{each("", "  Year: 20__")}") == "Age=20"
 }
 
@@ -54,7 +54,7 @@ test "a copy may start with what's typed over a blank's digits" {
   expect read("20__\nYear", "27__\nYear") == "Year=27"
 }
 
-test "anything may be typed on such a blank at either end of a copy" {
+test "anything may be typed on a blank with printed digits, at either end of a copy" {
   line = "{each("20", "+44", "$1")}{each("__", "....")}"
   typed = "{each("", "+", "27", "+27", "Ann")}{each("", "_", "__", "....")}{each("", "7")}"
   (blank, returned) = each(("{line}\nYear", "{typed}\nYear"), ("Year: {line}", "Year: {typed}"))
@@ -68,7 +68,7 @@ test "a number after a label's words stays in the label, unless it starts a year
   expect read(blank, blank) == ""
 }
 
-test "such a number is read as it is with a space before the blank" {
+test "a label's number that touches its blank is read as it is with a space between them" {
   label = each(
     "Child ",
     "2. Home address ",
@@ -87,6 +87,6 @@ test "such a number is read as it is with a space before the blank" {
     == read(spaced, "{label}{digits} {typed}{after}")
 }
 
-test "a wide gap before the number doesn't part it from its label" {
+test "a wide gap before a label's number doesn't part the two" {
   expect read("Child  1____\nChild  2____", "Child 2 Bob") == "Child 2=Bob"
 }

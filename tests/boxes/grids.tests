@@ -72,7 +72,7 @@ test "column headings can be written in many ways" {
   ) == "Food () | Service ()"
 }
 
-test "an introduction with no wording isn't a field either" {
+test "a grid's introduction isn't a field, even with no wording" {
   above = each("Please rate us:", "Rate us:", "How did we do?")
   expect outline("{above}\n{headings}\n{rows}", has_options: false) == "Food [] | Service []"
 }

@@ -46,7 +46,7 @@ test "a remark after the names is stray" {
   expect read("Grade: [ ] A [ ] A-", "Grade: A - good") == "Grade=[A] | stray: - good"
 }
 
-test "anything else answers nothing" {
+test "words that aren't just options' names and a remark answer nothing" {
   (label, words) = each(
     ("Allergies?", "No idea"),
     ("Allergies?", "Yes No"),

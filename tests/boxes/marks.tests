@@ -154,7 +154,7 @@ test "a question may come after its boxes" {
     == "Do you smoke?=[Yes] | Do you drive?=[No]"
 }
 
-test "such a question is the boxes' own, unless a label above them has no others" {
+test "a question after some boxes is their label, unless a label above them has no others" {
   rows = "[ ] Yes [ ] No  Smoker?\n[ ] Yes [ ] No  Driver?"
   expect kinds("## Health\n{rows}").map(kind => kind.0) == ["Smoker?", "Driver?"]
   expect kinds(rows.replace("?", each(":", "? (ever)", "? Since: __"))).count(

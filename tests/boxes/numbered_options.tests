@@ -172,7 +172,7 @@ test "a letter that looks like a marked box may number a label, and a real one i
   expect read(row, row) == "Pain=[2]"
 }
 
-test "other ways of numbering are a part of the names" {
+test "numbering that isn't a plain number or letter is a part of the options' names" {
   expect with_all_marked("Pet: [ ] a.) Cat [ ] b.) Dog") == "Pet=[a.) Cat, b.) Dog]"
   expect with_all_marked("Pet: [ ] [1] Cat [ ] [2] Dog") == "Pet=[[1] Cat, [2] Dog]"
   expect with_all_marked("Pet (choose one)\na.) [ ] Cat\nb.) [ ] Dog") == "Pet=conflict[Cat, Dog]"

@@ -13,14 +13,14 @@ test "opposites with a line after each are a choose-one group" {
   expect read(habits, habits) == ""
 }
 
-test "such a group is answered by marks or in words" {
+test "opposites with lines after them are answered by marks or in words" {
   expect read(habits, "Do you smoke? Yes _X_ No _X_\nDo you drink? Yes ___ No _X_ N/A ___")
     == "Do you smoke?=conflict[Yes, No] | Do you drink?=[No]"
   expect read(habits, "Do you smoke? Yes\nDo you drink? N/A")
     == "Do you smoke?=[Yes] | Do you drink?=[N/A]"
 }
 
-test "they may be set out in several ways" {
+test "opposites with lines after them may be set out in several ways" {
   blank = each(
     "Smoker FIRST ___ No ___",
     "Smoker:FIRST___No___",
@@ -36,7 +36,7 @@ test "they may be set out in several ways" {
     == "Smoker=conflict[Yes, No]"
 }
 
-test "they may be in lowercase, come marked, or have a question between them" {
+test "opposites with lines may be in lowercase, come marked, or have a question between them" {
   expect outline("Smoker: yes ___ no ___") == "Smoker (yes, no)"
   expect read("Smoker: Yes ___ No _X_", "Smoker: Yes ___ No _X_") == "Smoker=[No]"
   blank = "Smoker: Yes ___ How many? ____ No ___"
@@ -52,7 +52,7 @@ test "words between Yes and No don't part them" {
   expect read(blank, "Smoker: No") == "Smoker=[No]"
 }
 
-test "nor does a question that has no blank, however it's spaced" {
+test "a question with no blank doesn't part Yes and No, however it's spaced" {
   blank = "Smoker: Yes ___  Why?  No ___"
   expect outline(blank) == "Smoker (Yes, No) | Why?"
   expect read(blank, "Smoker: Yes _X_  Why? Habit  No ___") == "Smoker=[Yes] | Why?=Habit"

@@ -14,7 +14,7 @@ test "a second mark is a conflict even if it isn't a known one" {
 
 expect read("Size: ( ) S ( ) M ( ) L", "Size: (x) S (x M ( ) L") == "Size=conflict[S] | stray: (x M"
 
-test "a tick that missed its box counts too" {
+test "a tick that missed its box counts toward a conflict" {
   blank = "Size: ( ) S ( ) M"
   expect read(blank, each("Size: (x) S x( ) M", "Size: (x) S ( ) M x", "Size:\n(x) S\nx ( ) M"))
     == "Size=conflict[S] | stray: x"
@@ -74,7 +74,7 @@ test "an option with an unclear box isn't taken for another group's" {
     == "Meal=conflict[] | stray: M x○ S (#)"
 }
 
-test "a tick that runs into its option's words counts too" {
+test "a tick that runs into its option's words counts toward a conflict" {
   expect read("Size (choose one): [ ] S [ ] M", "Size: [x] S [ ]xM")
     == "Size=conflict[S] | stray: [ ]xM"
 }

@@ -48,7 +48,7 @@ test "a number doesn't count where the message has that label" {
   expect reply("Are you coming? Yes\n2. No") == "Coming=[Yes] | stray: 2. No"
 }
 
-test "nor on a line that has a box, a question mark or another label" {
+test "a number doesn't count on a line that has a box, a question mark or another label" {
   line = each("1. [ ] Ann", "1. [#] Ann", "1. Ann [x)")
   expect reply(line) == "stray: {line}"
   expect reply("1. Who, me?") == "stray: 1. Who, me?"
@@ -144,7 +144,7 @@ test "a reply by number may be above the quoted form" {
       + " | stray: Thanks, | stray: Priya | stray: {introduction}"
 }
 
-test "or under it" {
+test "a reply by number may be under the quoted form" {
   expect reply("{introduction}\n{quoted(survey)}\n\n1. Priya\n2) yes")
     == "Name=Priya | Coming=[Yes] | stray: {introduction}"
   expect reply("{quoted(survey)}\n\n1. Priya\n2) yes") == "Name=Priya | Coming=[Yes]"
@@ -225,7 +225,7 @@ test "a label that shares its question's line doesn't keep a number from countin
   expect fields[1].answer is :unanswered and fields[5].answer == :text("33")
 }
 
-test "but it does if nothing is typed before it, and so do other labels, boxes and questions" {
+test "a number doesn't count before its neighbor's label alone, or another label, box or question" {
   expect read(habits, "1. {each("", "____   ")}Age: 31").starts_with("Age=31 | stray: 1.")
   expect read(habits, "1. Ann   Partner: Bo") == "Partner=Bo | stray: 1. Ann"
   expect read(habits, "1. Ann?   Age: 31") == "Age=31 | stray: 1. Ann?"
@@ -248,7 +248,7 @@ test "a numbered line that doesn't count is stray, with the lines under it" {
     == "Home address=1 High St | Describe any special needs=None | stray: 4. Why?"
 }
 
-test "it never goes on with an answer by number, whatever its number is" {
+test "a numbered line that doesn't count never goes on with an answer by number" {
   expect read(outing, "2. Relationship: aunt\n3. 1 High St\n2. uncle")
     == "Relationship=aunt | Home address=1 High St | stray: 2. uncle"
   expect read("1. Name: __\n2. Age: __\n2. Team: __", "1. Ann\n2. Ops")
@@ -257,21 +257,21 @@ test "it never goes on with an answer by number, whatever its number is" {
     == "Why?=Tea\n\nThanks! | How?=So | stray: 2. Ok"
 }
 
-test "nor with a labeled answer, if the message doesn't have its question's label" {
+test "a numbered line doesn't go on with a labeled answer, if the message lacks its own label" {
   expect read(outing, "3. Home address: 1 High St\n4. Is there parking?")
     == "Home address=1 High St | stray: 4. Is there parking?"
   expect read(outing, "2. Relationship: aunt\n3. Home address: 1 High St\n2. Why?")
     == "Relationship=aunt | Home address=1 High St 2. Why?"
 }
 
-test "its boxes and labels are still read" {
+test "the boxes and labels on a numbered line that doesn't count are still read" {
   expect read(outing, "3. 1 High St\n4. Sure [x] Yes [ ] No")
     == "Home address=1 High St | Are you coming?=[Yes] | stray: 4. Sure"
   expect read(outing, "3. 1 High St\n4. No, but see Name: Ann")
     == "Name=Ann | Home address=1 High St | stray: 4. No, but see"
 }
 
-test "a list or a code block stays in its answer" {
+test "a numbered line stays in its answer if it's in a list or a code block" {
   expect read(outing, "5. Two things\n1. Is there a ramp?\n2. Is there a lift?")
     == "Describe any special needs=Two things 1. Is there a ramp? 2. Is there a lift?"
   expect read("1. Why?\n\n2. How?\n", "1. So\n```\n2. x?\n```") == "Why?=So\n```\n2. x?\n```"

@@ -24,7 +24,7 @@ test "a character may be wrong, missing or added" {
   expect Form.parse(outing).read(returned).get("Name").label_span?.end == returned.size - 4
 }
 
-test "other words after the number are an answer by number" {
+test "words after a number that aren't its label with a slip are an answer" {
   expect read(outing, "1. Nate") == "Name=Nate"
   expect read(outing, "1. Note: Ann") == "Name=Note: Ann"
   expect read(outing, "3. Address: 1 High St") == "Home address=Address: 1 High St"

@@ -65,7 +65,7 @@ test "a labeled reply under a filled-in copy is a correction" {
     == "Name=Bo | Team=Ops | Diet=vegan | stray: {introduction} | stray: Name: Ann"
 }
 
-test "it isn't one if answers are typed between the quoted lines" {
+test "text under a quote is no correction if answers are typed between the quoted lines" {
   expect read(sign_up, "> Name: Ann\n> Team: ___\nOps\n> Diet: ___\n\nTeam: Sales")
     == "Name=Ann | Team=Ops | Diet=Team: Sales"
 }

@@ -20,20 +20,20 @@ test "a closing right under the last answer is stray" {
     == "What is your name?=Ann | Any comments?=None | stray: Kind regards, | stray: Ann"
 }
 
-test "it may be the whole answer, or the end of a sentence" {
+test "a closing's words may be the whole answer, or the end of a sentence" {
   expect read(survey, "2. Any comments?\nThanks!") == "Any comments?=Thanks!"
   expect read(survey, "2. Any comments? Give the cook my\nthanks.")
     == "Any comments?=Give the cook my thanks."
   expect read("Name: __\nCost: $__", "Cost: $\nThanks") == "Cost=$ Thanks"
 }
 
-test "one in a code block or above another question stays in its answer" {
+test "a closing in a code block or above another question stays in its answer" {
   expect read(survey, "2. See\n```\nThanks\n```") == "Any comments?=See\n```\nThanks\n```"
   expect read(survey, "1. Ann\nThanks\n2. None")
     == "What is your name?=Ann Thanks | Any comments?=None"
 }
 
-test "what's under it is a signature" {
+test "what's under a closing is a signature, even with no empty line above that" {
   expect read("1. Name: __\n2. Phone: __", "1. Ann\n2. 555\nKind regards,\nPhone: 999")
     == "Name=Ann | Phone=555 | stray: Kind regards, | stray: Phone: 999"
   expect read("1. Go? ( ) Yes ( ) No\n2. Why?", "1. Yes\n2. Tea\nThanks,\n1. No")
@@ -91,7 +91,7 @@ test "a signature still answers a question that no earlier copy does" {
     .starts_with("Name=Ann | Phone=0199 |")
 }
 
-test "it doesn't displace the reply's own correction, or make a correction of a note" {
+test "a signature doesn't displace the reply's own correction, or make a correction of a note" {
   expect read(order, "Phone: 0111\n\n--\nName: Sam\nPhone: 0199\n\n{from_ann}")
     .starts_with("Name=Ann | Phone=0111 |")
   expect read(

@@ -143,7 +143,7 @@ test "a heading with two sentences or a colon is a field" {
     == "Version=1.2 | What went wrong? Be specific=It hangs. | Environment: OS and browser=Linux"
 }
 
-test "so is a bold line with a question in it" {
+test "a bold line with a question in it is a field" {
   blank = """
     **Is your feature request related to a problem? Please describe.**
     A clear and concise description of what the problem is.
@@ -156,14 +156,14 @@ test "so is a bold line with a question in it" {
   expect read(blank, blank.replace(blank.lines()[1], "It is slow.")) == "{first}=It is slow."
 }
 
-test "such a heading with fields under it, or a bold statement, is no field" {
+test "a heading of several phrases with fields under it, or a bold statement, is no field" {
   expect paths("# Bugs: widgets\n\n### Version\n") == ["/Version"]
   expect paths("## Part 2: Travel\n### Going? Tell us.\nFrom: ___") == ["/From"]
   expect paths("**Going? Tell us.**\nFrom: ___") == ["/From"]
   expect paths("**Describe the problem.**\n\n**Note: be brief**\n\n**Logs**") == ["/Logs"]
 }
 
-test "the fields under one aren't under the heading before it" {
+test "the fields under a heading of several phrases aren't under the heading before it" {
   expect paths("### Environment: OS\n\n### Part 2: You\nName: ___") == ["/Environment: OS", "/Name"]
   expect paths("### Version\n\n### Part 2: You\nName: ___").first() == "/Version"
 }

@@ -131,13 +131,13 @@ test "a line that says how many to choose is a title despite its colon, if a lab
   expect with_all_marked(blank) == "Friday=conflict[Fish, Beef] | Saturday=conflict[Fish, Beef]"
 }
 
-test "any wording makes such a title, and its section ends at an empty line" {
+test "any wording makes a title of a line with a colon, and its section ends at an empty line" {
   words = each("check all that apply", "choose two", "2 or more")
   expect paths("Meals ({words}):\nFriday: [ ] Fish [ ] Beef\n\nName: __")
     == ["Meals/Friday", "/Name"]
 }
 
-test "any other label with a colon is still a field" {
+test "a label with a colon is a field unless it says how many to choose for a group under it" {
   blank = each(
     "Meals:\nFriday: [ ] Fish [ ] Beef",
     "Meals (choose one): ____\nFriday: [ ] Fish [ ] Beef",

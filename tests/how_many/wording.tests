@@ -32,7 +32,7 @@ test "two marks are chosen where the form allows several" {
   ) == "Workshops=[Clay, Wood]"
 }
 
-test "other wording says to choose one too" {
+test "each way of saying to choose one makes two marks a conflict" {
   words = each(
     "only one",
     "one only",
@@ -49,7 +49,7 @@ test "other wording says to choose one too" {
   expect with_two_marks(words) == "Size=conflict[S, M]"
 }
 
-test "other wording allows several too, even with round boxes" {
+test "each way of allowing several marks holds even for round boxes" {
   words = each(
     "tick any that apply",
     "check all",
@@ -139,7 +139,7 @@ test "a least amount of something else doesn't allow several" {
   expect read("{label} [ ] Yes [ ] No", "[x] Yes [x] No") == "{label}=conflict[Yes, No]"
 }
 
-test "any of the wordings belongs to the label before it, if it stands alone" {
+test "wording that stands alone belongs to the label before it" {
   blank = each("Size:\nWORDS:\n[ ] S\n[ ] M", "Size: WORDS [ ] S [ ] M")
   one = each("Circle one", "Please select only 1", "Check the one that applies")
   expect read(blank.replace("WORDS", one), "Size: [x] S [x] M") == "Size=conflict[S, M]"
